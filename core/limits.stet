@@ -1,0 +1,52 @@
+// A policy in the form that a lane works with, where every field is 32 bits wide and nothing has to
+// be multiplied or divided by a number that differs between users.
+
+import ./policy { Policy, Refill, Span, TimeOfDay, day, max_refill }
+
+pub const max_capacity = 255 * max_refill
+
+// Later than any notification can expire, with a day to spare below 2^32.
+pub const not_ever = 4_290_000_000
+
+// When something could next happen, which may be after the last Time, or `not_ever`.
+pub type Earliest = u32 where it <= not_ever
+
+// An amount of allowance, as the seconds that it takes to refill.
+pub type Capacity = u32 where it <= max_capacity
+pub type Count = u32 where it <= 255
+
+pub data Limits {
+  // Adding this to a time moves the start of the quiet hours to midnight.
+  quiet_shift: TimeOfDay,
+  quiet_length: TimeOfDay,
+  refill: Refill,
+  capacity: Capacity,
+
+  // The capacity without the reserve.
+  like_capacity: Capacity,
+  patience: Count,
+  first_pause: Span,
+  longest_pause: Span,
+  lifetime: Span,
+}
+
+pub fn Limits.new(policy: Policy) -> Limits {
+  allowance = u32(policy.allowance)
+  Limits {
+    quiet_shift: u32((Int(policy.utc_offset) - policy.quiet_from).floor_mod(day)),
+    quiet_length: u32((Int(policy.quiet_until) - policy.quiet_from).floor_mod(day)),
+    refill: policy.refill_every,
+    capacity: allowance * policy.refill_every,
+    like_capacity: (allowance - min(allowance, policy.reserved)) * policy.refill_every,
+    patience: policy.patience,
+    first_pause: policy.first_pause,
+    longest_pause: policy.longest_pause,
+    lifetime: policy.lifetime,
+  }
+}
+
+// The first second, from `time` on, that's outside the quiet hours.
+pub inline fn Limits.awake_at(self, time: Earliest) -> u32 {
+  since_quiet_began = (time + @quiet_shift) % day
+  time + (max(since_quiet_began, @quiet_length) - since_quiet_began)
+}

@@ -1,0 +1,32 @@
+import ./policy { hour, last_time }
+
+fn awake_at(policy: Policy, time: Earliest) -> u32 { Limits(policy).awake_at(time) }
+
+test "quiet hours include their first second, and cross midnight" {
+  policy = Policy { utc_offset: 0 }
+  expect awake_at(policy, 22 * hour - 1) == 22 * hour - 1
+  expect awake_at(policy, 22 * hour) == day + 7 * hour
+  expect awake_at(policy, day + 7 * hour - 1) == day + 7 * hour
+  expect awake_at(policy, day + 7 * hour) == day + 7 * hour
+}
+
+test "quiet hours are in the user's own time" {
+  expect awake_at(Policy { utc_offset: -5 * hour }, 3 * hour) == 12 * hour
+  expect awake_at(Policy { utc_offset: -5 * hour }, 2 * hour) == 2 * hour
+  expect awake_at(Policy { utc_offset: 9 * hour }, 13 * hour) == 22 * hour
+  expect awake_at(Policy { utc_offset: 0 }, last_time) == last_time + 7 * hour
+}
+
+test "a nap needn't cross midnight" {
+  policy = Policy { utc_offset: 0, quiet_from: 13 * hour, quiet_until: 14 * hour }
+  expect awake_at(policy, 0) == 0
+  expect awake_at(policy, 13 * hour + 1) == 14 * hour
+}
+
+test "equal ends mean no quiet hours" (policy: Policy, time: Earliest) {
+  expect awake_at(Policy { ..policy, quiet_until: policy.quiet_from }, time) == time
+}
+
+test "a reserve that's larger than the allowance takes all of it" {
+  expect Limits(Policy { utc_offset: 0, allowance: 2, reserved: 9 }).like_capacity == 0
+}
