@@ -1,0 +1,52 @@
+// The kinds of event, and the statuses and reasons of a decision.
+//
+// Callers see variants. A loop that handles a variant isn't vectorized, so the lanes use a 32-bit
+// code for each case, which is its position.
+
+pub type Kind = like | reply | visit
+pub type Status = sent | waiting | digested | expired
+
+pub type Reason =
+  // Why a notification was sent. Only a reply can use the reserve.
+  | within_allowance
+  | used_reserve
+  // Why one that's waiting or digested was held when it arrived. The first that applies is given.
+  | quiet_hours
+  | no_allowance
+  | reserved_for_replies
+  | backing_off
+  // Why one expired.
+  | seen_in_app
+  | too_old
+
+pub type KindCode = distinct u32
+pub type StatusCode = distinct u32
+pub type ReasonCode = distinct u32
+
+pub const like = KindCode(0)
+pub const reply = KindCode(1)
+pub const visit = KindCode(2)
+
+// Only time passes. A lane is given these once its user's events have run out.
+pub const tick = KindCode(3)
+
+pub const sent = StatusCode(0)
+pub const waiting = StatusCode(1)
+pub const digested = StatusCode(2)
+pub const expired = StatusCode(3)
+
+pub const within_allowance = ReasonCode(0)
+pub const used_reserve = ReasonCode(1)
+pub const quiet_hours = ReasonCode(2)
+pub const no_allowance = ReasonCode(3)
+pub const reserved_for_replies = ReasonCode(4)
+pub const backing_off = ReasonCode(5)
+pub const seen_in_app = ReasonCode(6)
+pub const too_old = ReasonCode(7)
+
+pub fn Kind.code(self) -> KindCode { KindCode(u32(Int(self))) }
+pub fn Reason.code(self) -> ReasonCode { ReasonCode(u32(Int(self))) }
+pub fn StatusCode.status(self) -> Status { Status.all[Int(self)] }
+pub fn ReasonCode.reason(self) -> Reason { Reason.all[Int(self)] }
+
+pub inline fn ReasonCode.is_for_sending(self) -> Bool { self <= used_reserve }

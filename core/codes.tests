@@ -1,0 +1,14 @@
+test "each code stands for the case of the same name" {
+  expect [Kind.like.code(), Kind.reply.code(), Kind.visit.code()] == [like, reply, visit]
+  expect [sent, waiting, digested, expired].map(code => code.status().name)
+    == ["sent", "waiting", "digested", "expired"]
+
+  expect within_allowance.reason() == :within_allowance
+  expect used_reserve.reason() == :used_reserve
+  expect quiet_hours.reason() == :quiet_hours
+  expect no_allowance.reason() == :no_allowance
+  expect reserved_for_replies.reason() == :reserved_for_replies
+  expect backing_off.reason() == :backing_off
+  expect seen_in_app.reason() == :seen_in_app
+  expect too_old.reason() == :too_old
+}

@@ -1,0 +1,76 @@
+// The rules for one user, as the steps that a lane takes. They're inlined into the vector loop, so
+// they use only 32-bit numbers, and have no loops.
+
+import ./codes { KindCode, ReasonCode }
+import ./limits { Capacity, Count, Earliest, Limits, max_capacity, not_ever }
+import ./policy { Span, Time, last_time }
+
+// A time that may be after the last one that an event can have.
+pub type Deadline = u32 where it <= last_time + max_capacity
+
+// All that the rules remember about a user. It holds deadlines and not amounts, so it doesn't
+// change as time passes, and nothing is rounded where a batch ends.
+pub data Meter {
+  // When the allowance will be full again. Each buzz puts this back by one refill.
+  full_at: Deadline = 0,
+  last_buzz: Time = 0,
+
+  // How long likes have to wait after the last buzz.
+  pause: Span = 0,
+
+  // The buzzes since the last visit. No patience is over 255, so the count stops there.
+  ignored: Count = 0,
+
+  // When the newest waiting notification expires, and the newest waiting reply. From those times
+  // on, none is waiting.
+  waiting_until: Deadline = 0,
+  reply_waiting_until: Deadline = 0,
+}
+
+// Takes one event, and returns why it's sent or held. That means nothing for a visit or a tick.
+pub inline fn Meter.arrive(edit self, limits: Limits, kind: KindCode, now: Time) -> ReasonCode {
+  reason = @reason_at(limits, kind == codes.reply, now)
+  if kind == codes.visit {
+    self = Meter { full_at: @full_at, last_buzz: @last_buzz }
+  } else if kind != codes.tick {
+    if reason.is_for_sending() {
+      @buzz(limits, now)
+    } else {
+      @waiting_until = now + limits.lifetime
+      if kind == codes.reply { @reply_waiting_until = now + limits.lifetime }
+    }
+  }
+
+  reason
+}
+
+inline fn Meter.reason_at(self, limits: Limits, is_reply: Bool, now: Time) -> ReasonCode {
+  needs_reserve = now < @room_at(limits, limits.like_capacity)
+  if limits.awake_at(now) != now {
+    codes.quiet_hours
+  } else if now < @room_at(limits, limits.capacity) {
+    codes.no_allowance
+  } else if is_reply {
+    if needs_reserve { codes.used_reserve } else { codes.within_allowance }
+  } else if needs_reserve {
+    codes.reserved_for_replies
+  } else if now < @last_buzz + @pause {
+    codes.backing_off
+  } else {
+    codes.within_allowance
+  }
+}
+
+// When one more buzz will fit in an allowance of this capacity.
+inline fn Meter.room_at(self, limits: Limits, capacity: Capacity) -> Earliest {
+  if capacity == 0 { not_ever } else { max(@full_at + limits.refill, capacity) - capacity }
+}
+
+inline fn Meter.buzz(edit self, limits: Limits, now: Time) {
+  @full_at = max(@full_at, now) + limits.refill
+  @last_buzz = now
+  @ignored = min(@ignored + 1, 255)
+
+  doubled = min(max(2 * @pause, limits.first_pause), limits.longest_pause)
+  @pause = if @ignored < limits.patience { 0 } else { doubled }
+}

@@ -1,0 +1,81 @@
+import ./codes { Kind, Reason }
+import ./policy { Policy, hour }
+
+// Three buzzes, one of them reserved, with no quiet hours and no back-off.
+const plain = Policy {
+  utc_offset: 0,
+  quiet_from: 0,
+  quiet_until: 0,
+  allowance: 3,
+  refill_every: 100,
+  reserved: 1,
+  longest_pause: 0,
+}
+
+fn reasons(policy: Policy, events: [(Kind, Time)]) -> List<Reason> {
+  var meter = Meter {}, found = List<Reason>()
+  for (kind, at) in events {
+    reason = meter.arrive(Limits(policy), kind.code(), at)
+    if kind is not :visit { found.push(reason.reason()) }
+  }
+
+  found
+}
+
+test "likes stop at the reserve, and replies at the end of the allowance" {
+  expect reasons(plain, [(:like, 0), (:like, 0), (:like, 0), (:reply, 0), (:reply, 0)])
+    == [:within_allowance, :within_allowance, :reserved_for_replies, :used_reserve, :no_allowance]
+}
+
+test "a buzz comes back after exactly one refill" {
+  one = Policy { ..plain, allowance: 1, reserved: 0 }
+  expect reasons(one, [(:like, 50), (:like, 149), (:like, 150)])
+    == [:within_allowance, :no_allowance, :within_allowance]
+}
+
+test "a long silence saves up no more than the allowance" {
+  one = Policy { ..plain, allowance: 1, reserved: 0 }
+  expect reasons(one, [(:like, 0), (:like, last_time), (:like, last_time)])
+    == [:within_allowance, :within_allowance, :no_allowance]
+}
+
+test "an allowance of 0 sends nothing" (now: Time) {
+  expect reasons(Policy { ..plain, allowance: 0 }, [(:reply, now)]) == [:no_allowance]
+}
+
+test "even a reply waits in quiet hours" {
+  expect reasons(Policy { utc_offset: 0 }, [(:reply, 7 * hour - 1), (:reply, 7 * hour)])
+    == [:quiet_hours, :within_allowance]
+}
+
+const impatient = Policy { ..plain, allowance: 99, patience: 2, first_pause: 10, longest_pause: 30 }
+
+test "each ignored buzz doubles the pause, up to the longest" {
+  var meter = Meter {}, sent_at = List<Int>()
+  for now in 0..100 {
+    reason = meter.arrive(Limits(impatient), codes.like, u32(now))
+    if reason.is_for_sending() { sent_at.push(now) }
+  }
+
+  expect sent_at == [0, 1, 11, 31, 61, 91]
+}
+
+test "a reply skips the pause, and a visit ends it" {
+  expect reasons(impatient, [
+    (:like, 0),
+    (:like, 0),
+    (:like, 1),
+    (:reply, 1),
+    (:visit, 2),
+    (:like, 2),
+  ]) == [:within_allowance, :within_allowance, :backing_off, :within_allowance, :within_allowance]
+}
+
+test "the pause lasts however many buzzes are ignored" {
+  var meter = Meter {}
+  for n in 0..300 {
+    _ = meter.arrive(Limits(impatient), codes.like, u32(n * 100))
+  }
+
+  expect meter.pause == 30
+}
