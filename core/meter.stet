@@ -27,7 +27,36 @@ pub data Meter {
   reply_waiting_until: Deadline = 0,
 }
 
+// Lets the time pass from `since` to `now`, and returns when the next digest is due, or `not_ever`.
+// If that's no later than `now`, the digest has gone out. It took all that was waiting, so there
+// can't be a second one.
+pub inline fn Meter.catch_up(edit self, limits: Limits, since: Time, now: Time) -> u32 {
+  due = @digest_due(limits, since)
+  if due <= now {
+    @buzz(limits, due)
+    @waiting_until = 0
+    @reply_waiting_until = 0
+  }
+
+  due
+}
+
+// A digest follows the rules for a reply while it has one in it, and otherwise those for a like.
+pub inline fn Meter.digest_due(self, limits: Limits, since: Time) -> u32 {
+  pause_ends = max(since, @last_buzz + @pause)
+  as_reply = limits.awake_at(max(since, @room_at(limits, limits.capacity)))
+  as_like = limits.awake_at(max(pause_ends, @room_at(limits, limits.like_capacity)))
+  if as_reply < @reply_waiting_until {
+    as_reply
+  } else if as_like < @waiting_until {
+    as_like
+  } else {
+    not_ever
+  }
+}
+
 // Takes one event, and returns why it's sent or held. That means nothing for a visit or a tick.
+// Call `catch_up` first, since a digest that's due in the same second goes before the event.
 pub inline fn Meter.arrive(edit self, limits: Limits, kind: KindCode, now: Time) -> ReasonCode {
   reason = @reason_at(limits, kind == codes.reply, now)
   if kind == codes.visit {

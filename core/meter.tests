@@ -79,3 +79,44 @@ test "the pause lasts however many buzzes are ignored" {
 
   expect meter.pause == 30
 }
+
+fn due_after(policy: Policy, events: [(Kind, Time)]) -> u32 {
+  limits = Limits(policy)
+  var meter = Meter {}, since: Time = 0
+  for (kind, at) in events {
+    _ = meter.catch_up(limits, since, at)
+    _ = meter.arrive(limits, kind.code(), at)
+    since = at
+  }
+
+  meter.digest_due(limits, since)
+}
+
+test "no digest is due unless something is waiting" {
+  expect due_after(plain, [(:like, 0)]) == not_ever
+  expect due_after(Policy { utc_offset: 0 }, [(:like, 0), (:visit, 1)]) == not_ever
+}
+
+test "a digest is due when the quiet hours end" {
+  expect due_after(Policy { utc_offset: 0 }, [(:like, hour)]) == 7 * hour
+}
+
+test "only a digest with a reply in it may use the reserve" {
+  expect due_after(plain, [(:reply, 0), (:reply, 0), (:reply, 0), (:like, 0)]) == 200
+  expect due_after(plain, [(:reply, 0), (:reply, 0), (:reply, 0), (:reply, 0)]) == 100
+}
+
+test "a reply that has expired doesn't hurry the digest" {
+  events: List<(Kind, Time)> = [(:reply, 0), (:reply, 0), (:reply, 0), (:reply, 0), (:like, 150)]
+  expect due_after(Policy { ..plain, lifetime: 100 }, events) == 200
+}
+
+test "no digest is sent for what expires in the same second" {
+  expect due_after(Policy { utc_offset: 0, lifetime: hour }, [(:like, 6 * hour)]) == not_ever
+  expect due_after(Policy { utc_offset: 0, lifetime: hour }, [(:like, 6 * hour + 1)]) == 7 * hour
+}
+
+test "a digest takes from the allowance" {
+  policy = Policy { utc_offset: 0, allowance: 1, reserved: 0, refill_every: hour }
+  expect due_after(policy, [(:like, 0), (:like, 7 * hour)]) == 8 * hour
+}
