@@ -1,20 +1,65 @@
 // Decides which of many users' notifications go out now, wait for a digest or expire.
+//
+// The package has no clock and sends nothing. The caller passes in what has happened, and delivers
+// what the report says to.
 
 pub module
 
-import ./core/policy
+import ./core/batch
+import ./core/codes
+import ./core/policy as policies
+import ./core/report as reports
+import ./core/users as state
 
-pub type Span = policy.Span
+pub const minute = policies.minute
+pub const hour = policies.hour
+pub const day = policies.day
+pub const last_time = policies.last_time
 
-pub type Refill = policy.Refill
+pub type Time = policies.Time
+pub type Policy = policies.Policy
+pub type UtcOffset = policies.UtcOffset
+pub type TimeOfDay = policies.TimeOfDay
+pub type Refill = policies.Refill
+pub type Span = policies.Span
 
-pub type TimeOfDay = policy.TimeOfDay
+pub type UserId = batch.UserId
+pub type NotificationId = batch.NotificationId
+pub type Kind = codes.Kind
+pub type Event = batch.Event
+pub type Refusal = batch.Refusal
 
-pub type UtcOffset = policy.UtcOffset
+pub type Status = codes.Status
+pub type Reason = codes.Reason
+pub type Decision = reports.Decision
+pub type Digest = reports.Digest
+pub type Report = reports.Report
 
-pub const minute = policy.minute
-pub const hour = policy.hour
-pub const day = policy.day
+// The state that one batch leaves for the next.
+pub type Planner {
+  // Where the last batch ended.
+  pub readonly now: Time,
+  users: state.Users,
+}
 
-pub type Time = policy.Time
-pub type Policy = policy.Policy
+pub fn Planner.new() -> Planner { Planner { now: 0, users: state.Users() } }
+
+// Adds a user with a full allowance, and returns their id. The ids are 0, 1, 2 and so on.
+pub fn Planner.add_user(edit self, policy: Policy) -> UserId { @users.add(policy) }
+
+pub fn Planner.user_count(self) -> Size { @users.size() }
+
+// Takes the events from `now` to `until`, both included, and lets that time pass for every user.
+// Each user's events have to be in order of time. A batch that's refused changes nothing.
+pub fn Planner.advance(edit self, events: [Event], until: Time) -> Report fails Refusal {
+  checked = batch.Batch(events, @users.size(), @now, until)
+
+  var report = reports.empty(events.size)
+  @users.run(checked, edit report)
+  @now = until
+  report
+}
+
+// The earliest `until` at which a batch with no events would report something, or none if there's
+// no such time. Use it to set a timer.
+pub fn Planner.next_due(self) -> Time? { @users.next_due() }

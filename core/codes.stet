@@ -44,8 +44,8 @@ pub const backing_off = ReasonCode(5)
 pub const seen_in_app = ReasonCode(6)
 pub const too_old = ReasonCode(7)
 
-pub fn Kind.code(self) -> KindCode { KindCode(u32(Int(self))) }
-pub fn Reason.code(self) -> ReasonCode { ReasonCode(u32(Int(self))) }
+internal fn Kind.code(self) -> KindCode { KindCode(u32(Int(self))) }
+internal fn Reason.code(self) -> ReasonCode { ReasonCode(u32(Int(self))) }
 pub fn StatusCode.status(self) -> Status { Status.all[Int(self)] }
 pub fn ReasonCode.reason(self) -> Reason { Reason.all[Int(self)] }
 

@@ -1,0 +1,67 @@
+// What a batch returns.
+
+import ./batch { NotificationId, UserId }
+import ./codes { Reason, Status }
+import ./policy { Time }
+import ./verdict { Verdict }
+
+pub data Decision {
+  id: NotificationId,
+  user: UserId,
+
+  // When it was sent, began to wait, went out in a digest or expired.
+  at: Time,
+  status: Status,
+  reason: Reason,
+}
+
+// One buzz, for all that a user had waiting. `Report.ids_in` lists what's in it.
+pub type Digest {
+  pub readonly user: UserId,
+  pub readonly at: Time,
+
+  // How many notifications it has, which is at least one.
+  pub readonly size: Size,
+  first: Size,
+}
+
+// In both lists, each user's items are together and oldest first. The users are in no set order.
+pub type Report {
+  // One for each like and reply in the batch, and one for each from an earlier batch that has
+  // stopped waiting.
+  pub readonly decisions: List<Decision> = [],
+  pub readonly digests: List<Digest> = [],
+  digested_ids: List<NotificationId> = [],
+}
+
+// The notifications in one of this report's digests, oldest first.
+pub fn Report.ids_in(self, digest: Digest) -> [NotificationId] {
+  @digested_ids[digest.first..digest.first + digest.size]
+}
+
+pub fn empty(expected_size: Size) -> Report {
+  var report = Report {}
+  report.decisions.reserve(expected_size)
+  report
+}
+
+// A user has at most one digest in any second of a batch, so its time tells it from the next.
+internal inline fn Report.add(edit self, user: UserId, id: NotificationId, verdict: Verdict) {
+  at = verdict.at
+  @decisions.push(Decision {
+    id,
+    user,
+    at,
+    status: verdict.status.status(),
+    reason: verdict.reason.reason(),
+  })
+
+  if verdict.status != codes.digested { return }
+  if edit @digests.last() is some(digest) and digest.user == user and digest.at == at {
+    digest.size += 1
+  } else {
+    @digests.push(Digest { user, at, size: 1, first: @digested_ids.size })
+  }
+
+  @digested_ids.push(id)
+}

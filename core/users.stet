@@ -1,0 +1,116 @@
+// Keeps every user's state between batches, and takes a batch through the lanes.
+
+import ./batch { Batch, NotificationId, UserId }
+import ./codes { Reason }
+import ./lanes { Lanes, Row }
+import ./limits { Limits, not_ever }
+import ./meter { Meter }
+import ./policy { Policy, Time }
+import ./report { Report }
+import ./verdict { Ending, Verdict }
+
+// Sixteen 32-bit lanes are one AVX-512 vector, or two of AVX2's.
+const lane_count = 16
+
+// A notification that was still waiting at the end of a batch.
+data Held { id: NotificationId, at: Time, reason: Reason }
+
+// `waiting` is oldest first, which is also the order in which its notifications expire.
+type User { policy: Policy, meter: Meter = Meter {}, waiting: Deque<Held> = Deque() }
+
+pub type Users {
+  users: List<User> = [],
+
+  // When each user's next digest or expiry is due, or `not_ever`. A batch that ends earlier, and
+  // has no events for that user, reads nothing else of theirs.
+  wake_times: List<u32> = [],
+}
+
+pub fn Users.new() -> Users { Users {} }
+pub fn Users.size(self) -> Size { @users.size }
+
+pub fn Users.add(edit self, policy: Policy) -> UserId {
+  user = u32.of(@users.size) else panic("there are no user ids left")
+  @users.push(User { policy })
+  @wake_times.push(not_ever)
+  user
+}
+
+pub fn Users.next_due(self) -> Time? { Time.of(try @wake_times.min()) }
+
+pub fn Users.run(edit self, batch: Batch, edit report: Report) {
+  // A group takes as many steps as its busiest user needs, so users of like size go together.
+  var active = @active_users(batch)
+  active.sort_by_int(user => -batch.count(user))
+
+  var rows = List<Row<lane_count>>()
+  for group in active.chunks(lane_count) { @run_group(group, batch, edit rows, edit report) }
+}
+
+fn Users.active_users(self, batch: Batch) -> List<UserId> {
+  var active = List<UserId>()
+  for index, wake_time in @wake_times {
+    user = u32(index)
+    if batch.count(user) > 0 or wake_time <= batch.until { active.push(user) }
+  }
+
+  active
+}
+
+// The group's busiest user has to be first. `rows` is scratch space.
+fn Users.run_group<n>(
+  edit self,
+  group: [UserId],
+  batch: Batch,
+  edit rows: List<Row<n>>,
+  edit report: Report,
+) {
+  require 1 <= group.size <= n
+
+  rows.clear()
+  rows.grow_by(batch.count(group[0]) + 1, Row<n>.ticks(batch.until))
+
+  var lanes = Lanes<n>.new()
+  for lane, id in group {
+    lanes.set_limits(lane, Limits(@users[id].policy))
+    lanes.set_meter(lane, @users[id].meter)
+    for index, entry in batch.entries_of(id) {
+      rows[index].kind[lane] = entry.kind
+      rows[index].at[lane] = entry.at
+    }
+  }
+
+  lanes.run(edit rows, batch.start, batch.until)
+
+  for lane, id in group {
+    edit user = @users[id]
+    user.meter = lanes.meter(lane)
+    user.end_waits(id, lanes.ending(lane), batch.start, edit report)
+    for index, entry in batch.entries_of(id) {
+      if entry.kind == codes.visit { continue }
+      verdict = rows[index].verdict(lane)
+      report.add(id, entry.id, verdict)
+      if verdict.status == codes.waiting {
+        user.waiting.push_back(Held { id: entry.id, at: entry.at, reason: verdict.reason.reason() })
+      }
+    }
+
+    @wake_times[id] = user.wake_time(rows[rows.size - 1].due[lane])
+  }
+}
+
+// Reports those of the earlier batches' notifications that have stopped waiting.
+fn User.end_waits(edit self, id: UserId, ending: Ending, start: Time, edit report: Report) {
+  while @waiting.first() is some(held) {
+    before = Verdict { status: codes.waiting, reason: held.reason.code(), at: held.at }
+    verdict = before.after(ending, @policy.lifetime, start)
+    if verdict.status == codes.waiting { return }
+    report.add(id, held.id, verdict)
+    @waiting.pop_front()
+  }
+}
+
+fn User.wake_time(self, digest_due: u32) -> u32 {
+  oldest = @waiting.first() else return not_ever
+  min(digest_due, oldest.at + @policy.lifetime)
+}
