@@ -1,0 +1,110 @@
+// A slow, plain version of the rules, which looks at every tick of the clock for one user. It calls
+// nothing of the package's.
+
+import saveup { Decision, Event, NotificationId, Policy, Reason, Status, UserId }
+
+pub data ModelDigest { at: Int, ids: List<NotificationId> }
+
+// All that has been decided for one user. `decisions` has the latest for each notification, by id.
+pub data History { decisions: List<Decision> = [], digests: List<ModelDigest> = [] }
+
+data Waiting { event: Event, reason: Reason }
+
+type Model {
+  policy: Policy,
+
+  // The allowance gains one of these each second, and a buzz costs `refill_every` of them.
+  credit: Int,
+  ignored: Int = 0,
+  last_buzz: Int = 0,
+  waiting: List<Waiting> = [],
+  history: History = History {},
+}
+
+pub fn is_quiet(policy: Policy, now: Int) -> Bool {
+  local = (now + policy.utc_offset).floor_mod(86_400)
+  if policy.quiet_from <= policy.quiet_until {
+    policy.quiet_from <= local < policy.quiet_until
+  } else {
+    local >= policy.quiet_from or local < policy.quiet_until
+  }
+}
+
+// Every time and length, in the policy and the events, has to be a multiple of `tick`.
+pub fn history_of(policy: Policy, events: [Event], start: Int, end: Int, tick: Int) -> History {
+  full = Int(policy.allowance) * policy.refill_every
+  var model = Model { policy, credit: full }, next = 0
+  for now in start..=end by tick {
+    model.expire(now)
+    model.send_digest(now)
+    while events.get(next) is some(event) and event.at == now {
+      model.arrive(event)
+      model.expire(now)
+      next += 1
+    }
+
+    model.credit = min(model.credit + tick, full)
+  }
+
+  for each in copy model.waiting {
+    model.decide(each.event, :waiting, each.reason, each.event.at)
+  }
+
+  model.history.decisions.sort_by(decision => decision.id)
+  model.history
+}
+
+fn Model.expire(edit self, now: Int) {
+  while @waiting.first() is some(oldest) and now - oldest.event.at >= @policy.lifetime {
+    @decide(@waiting.remove(0).event, :expired, :too_old, now)
+  }
+}
+
+fn Model.send_digest(edit self, now: Int) {
+  if @waiting.is_empty() { return }
+  if @obstacle(@waiting.any(each => each.event.kind is :reply), now) is not none { return }
+
+  @history.digests.push(ModelDigest { at: now, ids: @waiting.map(each => each.event.id) })
+  for each in replace(edit @waiting, []) { @decide(each.event, :digested, each.reason, now) }
+  @buzz(now)
+}
+
+fn Model.arrive(edit self, event: Event) {
+  if event.kind is :visit {
+    @ignored = 0
+    for each in replace(edit @waiting, []) { @decide(each.event, :expired, :seen_in_app, event.at) }
+  } else if @obstacle(event.kind is :reply, event.at) is some(reason) {
+    @waiting.push(Waiting { event, reason })
+  } else {
+    reason: Reason = if @left() <= @policy.reserved { :used_reserve } else { :within_allowance }
+    @decide(event, :sent, reason, event.at)
+    @buzz(event.at)
+  }
+}
+
+fn Model.obstacle(self, is_reply: Bool, now: Int) -> Reason? {
+  if is_quiet(@policy, now) { return :quiet_hours }
+  if @left() == 0 { return :no_allowance }
+  if is_reply { return none }
+  if @left() <= @policy.reserved { return :reserved_for_replies }
+  if now - @last_buzz < @pause() { return :backing_off }
+  none
+}
+
+fn Model.left(self) -> Int { @credit / @policy.refill_every }
+
+fn Model.pause(self) -> Int {
+  doublings = @ignored - max(Int(@policy.patience), 1)
+  if doublings < 0 { return 0 }
+  min(Int(@policy.first_pause) * 2.pow(min(doublings, 30)), @policy.longest_pause)
+}
+
+fn Model.buzz(edit self, now: Int) {
+  @credit -= @policy.refill_every
+  @ignored += 1
+  @last_buzz = now
+}
+
+fn Model.decide(edit self, event: Event, status: Status, reason: Reason, at: Int) {
+  @history.decisions.push(Decision { id: event.id, user: event.user, at: u32(at), status, reason })
+}

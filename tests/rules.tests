@@ -1,0 +1,81 @@
+// The rules in NOTES.md, on made-up worlds.
+
+import random
+import saveup { Reason }
+import ./model { History }
+import ./worlds { any_world }
+
+test "the planner agrees with the plain model" (seed: u64) {
+  var rng = random.new(seed)
+  world = any_world(edit rng)
+  for user, history in world.play(world.whole()) {
+    own = world.events.filter(event => event.user == user)
+    expect history
+      == model.history_of(world.policies[user], own, world.start, world.end, world.tick)
+  }
+}
+
+test "splitting the events into batches changes no decision and no digest" (seed: u64) {
+  var rng = random.new(seed)
+  world = any_world(edit rng)
+  expect world.play(world.any_cuts(edit rng)) == world.play(world.whole())
+}
+
+test "each notification has one decision, and is in a digest only if that says so" (seed: u64) {
+  var rng = random.new(seed)
+  world = any_world(edit rng)
+  for user, history in world.play(world.any_cuts(edit rng)) {
+    own = world.events.filter(event => event.user == user and event.kind is not :visit)
+    expect history.decisions.map(decision => decision.id) == own.map(event => event.id)
+
+    digested = history.decisions.filter(decision => decision.status is :digested)
+    expect history.digests.flat_map(digest => digest.ids.map(id => (id, digest.at)))
+      == digested.map(decision => (decision.id, Int(decision.at)))
+  }
+}
+
+fn buzz_times(history: History) -> List<Int> {
+  sent = history.decisions.filter(decision => decision.status is :sent)
+  (sent.map(decision => Int(decision.at)) + history.digests.map(digest => digest.at)).sorted()
+}
+
+test "no phone buzzes in quiet hours, or more often than its allowance" (seed: u64) {
+  var rng = random.new(seed)
+  world = any_world(edit rng)
+  for user, history in world.play(world.any_cuts(edit rng)) {
+    policy = world.policies[user]
+    times = buzz_times(history)
+    for last, time in times {
+      expect not model.is_quiet(policy, time)
+      for first in 0..=last {
+        expect last - first + 1 <= policy.allowance + (time - times[first]) / policy.refill_every
+      }
+    }
+  }
+}
+
+test "next_due is exactly when an empty batch first reports something" (seed: u64) {
+  var rng = random.new(seed)
+  world = any_world(edit rng)
+  var planner = world.planner()
+  _ = planner.advance(world.events, world.events.last()?.at else world.start)
+  while planner.next_due() is some(due) {
+    expect planner.advance([], due - 1).decisions.is_empty()
+    expect not planner.advance([], due).decisions.is_empty()
+  }
+
+  expect planner.advance([], saveup.last_time).decisions.is_empty()
+}
+
+test "the made-up worlds reach every status and reason" {
+  var rng = random.new(1), seen = Set<Text>()
+  for _ in 0..12 {
+    world = any_world(edit rng)
+    for history in world.play(world.whole()) {
+      for each in history.decisions { seen.add("{each.status.name} {each.reason.name}") }
+    }
+  }
+
+  // Two reasons for sending, four each for waiting and digests, and two for expiring.
+  expect seen.size == 12
+}

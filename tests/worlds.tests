@@ -1,0 +1,112 @@
+// Makes up users and events, and plays them through a planner.
+
+import random { Rng }
+import saveup { Event, Kind, Planner, Policy, Report, Time, day, last_time }
+import ./model { History, ModelDigest }
+
+const tick_count = 150
+
+// Every time and length is a small multiple of `tick`, so that ties are common.
+pub data World { policies: List<Policy>, events: List<Event>, start: Time, end: Time, tick: Int }
+
+pub fn any_world(edit rng: Rng) -> World {
+  tick = pick(edit rng, [1, 1, 1800, 3600])
+  start = pick(edit rng, [0, 20_000 * day - 50 * tick, last_time - tick_count * tick])
+  policies =
+    List.filled_by(pick(edit rng, [1, 3, 16, 17, 40]), _ => { any_policy(edit rng, start, tick) })
+
+  var events = List<Event>()
+  for user in 0..policies.size {
+    visit_chance = pick(edit rng, [0.0, 0.03, 0.2])
+    spread = pick(edit rng, [5, 40, tick_count + 1])
+    first = rng.below(tick_count + 2 - spread)
+    for _ in 0..rng.below(pick(edit rng, [2, 10, 30, 30, 30, 120])) {
+      kind = if rng.chance(visit_chance) {
+        Kind.visit
+      } else {
+        pick(edit rng, [Kind.like, :like, :reply])
+      }
+
+      at = u32(start + (first + rng.below(spread)) * tick)
+      events.push(Event { user: u32(user), at, kind, id: 0 })
+    }
+  }
+
+  events.sort_by(event => event.at)
+  for index in 0..events.size { events[index].id = u64(index) }
+  World { policies, events, start: u32(start), end: u32(start + tick_count * tick), tick }
+}
+
+pub fn any_policy(edit rng: Rng, start: Int, tick: Int) -> Policy {
+  utc_offset = rng.below(47) * 1800 / tick * tick * pick(edit rng, [-1, 1])
+  quiet_from = start + utc_offset + (rng.below(tick_count) - 10) * tick
+  Policy {
+    utc_offset: i32(utc_offset),
+    quiet_from: u32(quiet_from.floor_mod(day)),
+    quiet_until: u32((quiet_from + (rng.below(32) - 2) * tick).floor_mod(day)),
+    allowance: pick(edit rng, [u8(0), 1, 2, 3, 3, 5, 5, 255]),
+    refill_every: u32((1 + rng.below(12)) * tick),
+    reserved: u8(rng.below(3)),
+    patience: u8(rng.below(5)),
+    first_pause: u32(rng.below(5) * tick),
+    longest_pause: u32(rng.below(30) * tick),
+    lifetime: u32(rng.below(pick(edit rng, [4, 20, 200])) * tick),
+  }
+}
+
+fn pick<T: Copy>(edit rng: Rng, choices: [T]) -> T { choices[rng.below(choices.size)] }
+
+pub data Cut { events: List<Event>, until: Time }
+
+pub fn World.whole(self) -> List<Cut> { [Cut { events: @events, until: @end }] }
+
+// Cuts the events into batches, some of them empty, that end at any second between two events.
+pub fn World.any_cuts(self, edit rng: Rng) -> List<Cut> {
+  longest = pick(edit rng, [4, 30, 300])
+  var cuts = List<Cut>(), done = 0, now = Int(@start)
+  while done < @events.size {
+    events = @events[done..].first_items(rng.below(longest))
+    done += events.size
+    earliest = Int(events.last()?.at else u32(now))
+    latest = Int(@events.get(done)?.at else @end)
+    now = pick(edit rng, [earliest, latest, earliest + rng.below(latest - earliest + 1)])
+    cuts.push(Cut { events, until: u32(now) })
+  }
+
+  cuts.push(Cut { events: [], until: @end })
+  cuts
+}
+
+pub fn World.planner(self) -> Planner {
+  var planner = Planner()
+  for policy in @policies { _ = planner.add_user(policy) }
+  planner
+}
+
+pub fn World.play(self, cuts: [Cut]) -> List<History> {
+  var planner = @planner()
+  @histories(cuts.map(cut => planner.advance(cut.events, cut.until)))
+}
+
+// Puts the reports together, and checks that no decision was changed once it was final.
+pub fn World.histories(self, reports: [Report]) -> List<History> {
+  var histories = List.filled(@policies.size, History {})
+  for report in reports {
+    for decision in report.decisions {
+      edit decisions = histories[decision.user].decisions
+      if decisions.find_where(each => each.id == decision.id) is some(index) {
+        expect decisions[index].status is :waiting and decision.status is not :waiting
+        decisions[index] = decision
+      } else {
+        decisions.push(decision)
+      }
+    }
+
+    for digest in report.digests {
+      ids = copy report.ids_in(digest)
+      histories[digest.user].digests.push(ModelDigest { at: digest.at, ids })
+    }
+  }
+
+  histories
+}
