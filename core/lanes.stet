@@ -48,7 +48,6 @@ pub type Lanes<n> {
   lifetime: [Span; n] = [0; n],
   full_at: [Deadline; n] = [0; n],
   last_buzz: [Time; n] = [0; n],
-  pause: [Span; n] = [0; n],
   ignored: [Count; n] = [0; n],
   waiting_until: [Deadline; n] = [0; n],
   reply_waiting_until: [Deadline; n] = [0; n],
@@ -145,7 +144,6 @@ pub inline fn Lanes.meter(self, lane: Size) -> Meter {
   Meter {
     full_at: @full_at[lane],
     last_buzz: @last_buzz[lane],
-    pause: @pause[lane],
     ignored: @ignored[lane],
     waiting_until: @waiting_until[lane],
     reply_waiting_until: @reply_waiting_until[lane],
@@ -155,7 +153,6 @@ pub inline fn Lanes.meter(self, lane: Size) -> Meter {
 pub inline fn Lanes.set_meter(edit self, lane: Size, meter: Meter) {
   @full_at[lane] = meter.full_at
   @last_buzz[lane] = meter.last_buzz
-  @pause[lane] = meter.pause
   @ignored[lane] = meter.ignored
   @waiting_until[lane] = meter.waiting_until
   @reply_waiting_until[lane] = meter.reply_waiting_until

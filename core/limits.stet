@@ -13,7 +13,13 @@ pub type Earliest = u32 where it <= not_ever
 
 // An amount of allowance, as the seconds that it takes to refill.
 pub type Capacity = u32 where it <= max_capacity
-pub type Count = u32 where it <= 255
+
+// This many doublings take a pause of one second past the longest Span.
+const max_doublings = 25
+
+// A number of ignored buzzes. This many exhaust any patience, and then reach the longest pause.
+pub const max_count = 255 + max_doublings
+pub type Count = u32 where it <= max_count
 
 pub data Limits {
   // Adding this to a time moves the start of the quiet hours to midnight.
@@ -38,7 +44,7 @@ pub fn Limits.new(policy: Policy) -> Limits {
     refill: policy.refill_every,
     capacity: allowance * policy.refill_every,
     like_capacity: (allowance - min(allowance, policy.reserved)) * policy.refill_every,
-    patience: policy.patience,
+    patience: max(policy.patience, 1),
     first_pause: policy.first_pause,
     longest_pause: policy.longest_pause,
     lifetime: policy.lifetime,
@@ -49,4 +55,16 @@ pub fn Limits.new(policy: Policy) -> Limits {
 pub inline fn Limits.awake_at(self, time: Earliest) -> u32 {
   since_quiet_began = (time + @quiet_shift) % day
   time + (max(since_quiet_began, @quiet_length) - since_quiet_began)
+}
+
+// How long likes have to wait after the last of this many ignored buzzes.
+pub inline fn Limits.pause_after(self, ignored: Count) -> Span {
+  doublings = min(max(ignored, @patience) - @patience, max_doublings)
+  if ignored < @patience {
+    0
+  } else if @first_pause > @longest_pause >> doublings {
+    @longest_pause
+  } else {
+    @first_pause << doublings
+  }
 }

@@ -1,4 +1,4 @@
-import ./policy { hour, last_time }
+import ./policy { hour, last_time, max_span }
 
 fn awake_at(policy: Policy, time: Earliest) -> u32 { Limits(policy).awake_at(time) }
 
@@ -29,4 +29,15 @@ test "equal ends mean no quiet hours" (policy: Policy, time: Earliest) {
 
 test "a reserve that's larger than the allowance takes all of it" {
   expect Limits(Policy { utc_offset: 0, allowance: 2, reserved: 9 }).like_capacity == 0
+}
+
+test "the shortest pause grows to the longest before the count stops" {
+  limits = Limits(Policy { utc_offset: 0, patience: 255, first_pause: 1, longest_pause: max_span })
+  expect limits.pause_after(254) == 0 and limits.pause_after(255) == 1
+  expect limits.pause_after(max_count - 1) == 1 << 24
+  expect limits.pause_after(max_count) == max_span
+}
+
+test "there's no pause until a buzz has been ignored" (policy: Policy) {
+  expect Limits(policy).pause_after(0) == 0
 }

@@ -2,8 +2,8 @@
 // they use only 32-bit numbers, and have no loops.
 
 import ./codes { KindCode, ReasonCode }
-import ./limits { Capacity, Count, Earliest, Limits, max_capacity, not_ever }
-import ./policy { Span, Time, last_time }
+import ./limits { Capacity, Count, Earliest, Limits, max_capacity, max_count, not_ever }
+import ./policy { Time, last_time }
 
 // A time that may be after the last one that an event can have.
 pub type Deadline = u32 where it <= last_time + max_capacity
@@ -15,10 +15,7 @@ pub data Meter {
   full_at: Deadline = 0,
   last_buzz: Time = 0,
 
-  // How long likes have to wait after the last buzz.
-  pause: Span = 0,
-
-  // The buzzes since the last visit. No patience is over 255, so the count stops there.
+  // The buzzes since the last visit. The count stops where more would make no difference.
   ignored: Count = 0,
 
   // When the newest waiting notification expires, and the newest waiting reply. From those times
@@ -43,7 +40,7 @@ pub inline fn Meter.catch_up(edit self, limits: Limits, since: Time, now: Time) 
 
 // A digest follows the rules for a reply while it has one in it, and otherwise those for a like.
 pub inline fn Meter.digest_due(self, limits: Limits, since: Time) -> u32 {
-  pause_ends = max(since, @last_buzz + @pause)
+  pause_ends = max(since, @pause_ends(limits))
   as_reply = limits.awake_at(max(since, @room_at(limits, limits.capacity)))
   as_like = limits.awake_at(max(pause_ends, @room_at(limits, limits.like_capacity)))
   if as_reply < @reply_waiting_until {
@@ -83,7 +80,7 @@ inline fn Meter.reason_at(self, limits: Limits, is_reply: Bool, now: Time) -> Re
     if needs_reserve { codes.used_reserve } else { codes.within_allowance }
   } else if needs_reserve {
     codes.reserved_for_replies
-  } else if now < @last_buzz + @pause {
+  } else if now < @pause_ends(limits) {
     codes.backing_off
   } else {
     codes.within_allowance
@@ -95,11 +92,12 @@ inline fn Meter.room_at(self, limits: Limits, capacity: Capacity) -> Earliest {
   if capacity == 0 { not_ever } else { max(@full_at + limits.refill, capacity) - capacity }
 }
 
+inline fn Meter.pause_ends(self, limits: Limits) -> Earliest {
+  @last_buzz + limits.pause_after(@ignored)
+}
+
 inline fn Meter.buzz(edit self, limits: Limits, now: Time) {
   @full_at = max(@full_at, now) + limits.refill
   @last_buzz = now
-  @ignored = min(@ignored + 1, 255)
-
-  doubled = min(max(2 * @pause, limits.first_pause), limits.longest_pause)
-  @pause = if @ignored < limits.patience { 0 } else { doubled }
+  @ignored = min(@ignored + 1, max_count)
 }

@@ -77,7 +77,7 @@ test "the pause lasts however many buzzes are ignored" {
     _ = meter.arrive(Limits(impatient), codes.like, u32(n * 100))
   }
 
-  expect meter.pause == 30
+  expect meter.pause_ends(Limits(impatient)) == 29_900 + 30
 }
 
 fn due_after(policy: Policy, events: [(Kind, Time)]) -> u32 {
