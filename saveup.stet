@@ -49,6 +49,20 @@ pub fn Planner.add_user(edit self, policy: Policy) -> UserId { @users.add(policy
 
 pub fn Planner.user_count(self) -> Size { @users.size() }
 
+pub fn Planner.policy(self, user: UserId) -> Policy {
+  require user < @user_count()
+
+  @users.policy(user)
+}
+
+// Changes a user's policy from `now` on, even for what's already waiting. The user keeps the buzzes
+// that they had left, up to the new allowance, so a change never tops them up.
+pub fn Planner.set_policy(edit self, user: UserId, policy: Policy) {
+  require user < @user_count()
+
+  @users.set_policy(user, policy, @now)
+}
+
 // Takes the events from `now` to `until`, both included, and lets that time pass for every user.
 // Each user's events have to be in order of time. A batch that's refused changes nothing.
 pub fn Planner.advance(edit self, events: [Event], until: Time) -> Report fails Refusal {

@@ -87,3 +87,29 @@ test "the largest limits work in the last second" {
   expect report.decisions.count(decision => decision.status is :waiting) == 45
   expect planner.next_due() is none
 }
+
+test "a new time zone moves the digest of what's already waiting" {
+  var planner = planner_for(Policy { utc_offset: 0 })
+  _ = planner.advance([like(1, 100)], hour)
+  planner.set_policy(0, Policy { ..planner.policy(0), utc_offset: hour })
+  expect planner.next_due() == 6 * hour
+
+  planner.set_policy(0, Policy { utc_offset: 12 * hour })
+  expect outcomes(planner.advance([], hour)) == ["1 digested quiet_hours 3600"]
+}
+
+test "a shorter lifetime expires notifications when it's set, and no earlier" {
+  var planner = planner_for(Policy { utc_offset: 0 })
+  _ = planner.advance([like(1, 100)], hour)
+  planner.set_policy(0, Policy { utc_offset: 0, lifetime: minute })
+  expect outcomes(planner.advance([], day)) == ["1 expired too_old 3600"]
+}
+
+test "changing a policy and changing it back doesn't refill the allowance" (other: Policy) {
+  policy = Policy { utc_offset: 12 * hour, allowance: 1 }
+  var planner = planner_for(policy)
+  _ = planner.advance([reply(1, 100)], 100)
+  planner.set_policy(0, other)
+  planner.set_policy(0, policy)
+  expect outcomes(planner.advance([reply(2, 100)], 100)) == ["2 waiting no_allowance 100"]
+}

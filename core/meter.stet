@@ -55,19 +55,28 @@ pub inline fn Meter.digest_due(self, limits: Limits, since: Time) -> u32 {
 // Takes one event, and returns why it's sent or held. That means nothing for a visit or a tick.
 // Call `catch_up` first, since a digest that's due in the same second goes before the event.
 pub inline fn Meter.arrive(edit self, limits: Limits, kind: KindCode, now: Time) -> ReasonCode {
-  reason = @reason_at(limits, kind == codes.reply, now)
+  is_reply = kind == codes.reply
+  reason = @reason_at(limits, is_reply, now)
   if kind == codes.visit {
     self = Meter { full_at: @full_at, last_buzz: @last_buzz }
   } else if kind != codes.tick {
-    if reason.is_for_sending() {
-      @buzz(limits, now)
-    } else {
-      @waiting_until = now + limits.lifetime
-      if kind == codes.reply { @reply_waiting_until = now + limits.lifetime }
-    }
+    if reason.is_for_sending() { @buzz(limits, now) } else { @hold(limits, is_reply, now) }
   }
 
   reason
+}
+
+// Notes a notification that began to wait at this time, which is no earlier than any other did.
+pub inline fn Meter.hold(edit self, limits: Limits, is_reply: Bool, at: Time) {
+  @waiting_until = at + limits.lifetime
+  if is_reply { @reply_waiting_until = at + limits.lifetime }
+}
+
+// Carries the buzzes that are left at `now` over to other limits, as far as they fit.
+pub fn Meter.carry_over(edit self, from: Limits, to: Limits, now: Time) {
+  left = from.capacity - (max(@full_at, now) - now)
+  carried = min(Int(left) * to.refill / from.refill, to.capacity)
+  @full_at = now + (to.capacity - u32(carried))
 }
 
 inline fn Meter.reason_at(self, limits: Limits, is_reply: Bool, now: Time) -> ReasonCode {

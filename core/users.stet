@@ -1,22 +1,15 @@
 // Keeps every user's state between batches, and takes a batch through the lanes.
 
-import ./batch { Batch, NotificationId, UserId }
-import ./codes { Reason }
+import ./batch { Batch, UserId }
+import ./codes
 import ./lanes { Lanes, Row }
 import ./limits { Limits, not_ever }
-import ./meter { Meter }
 import ./policy { Policy, Time }
 import ./report { Report }
-import ./verdict { Ending, Verdict }
+import ./user { Held, User }
 
 // Sixteen 32-bit lanes are one AVX-512 vector, or two of AVX2's.
 const lane_count = 16
-
-// A notification that was still waiting at the end of a batch.
-data Held { id: NotificationId, at: Time, reason: Reason }
-
-// `waiting` is oldest first, which is also the order in which its notifications expire.
-type User { policy: Policy, meter: Meter = Meter {}, waiting: Deque<Held> = Deque() }
 
 pub type Users {
   users: List<User> = [],
@@ -30,10 +23,17 @@ pub fn Users.new() -> Users { Users {} }
 pub fn Users.size(self) -> Size { @users.size }
 
 pub fn Users.add(edit self, policy: Policy) -> UserId {
-  user = u32.of(@users.size) else panic("there are no user ids left")
+  id = u32.of(@users.size) else panic("there are no user ids left")
   @users.push(User { policy })
   @wake_times.push(not_ever)
-  user
+  id
+}
+
+pub fn Users.policy(self, id: UserId) -> Policy { @users[id].policy }
+
+pub fn Users.set_policy(edit self, id: UserId, policy: Policy, now: Time) {
+  @users[id].set_policy(policy, now)
+  @wake_times[id] = @users[id].wake_time_from(now)
 }
 
 pub fn Users.next_due(self) -> Time? { Time.of(try @wake_times.min()) }
@@ -91,26 +91,15 @@ fn Users.run_group<n>(
       verdict = rows[index].verdict(lane)
       report.add(id, entry.id, verdict)
       if verdict.status == codes.waiting {
-        user.waiting.push_back(Held { id: entry.id, at: entry.at, reason: verdict.reason.reason() })
+        user.waiting.push_back(Held {
+          id: entry.id,
+          at: entry.at,
+          is_reply: entry.kind == codes.reply,
+          reason: verdict.reason.reason(),
+        })
       }
     }
 
     @wake_times[id] = user.wake_time(rows[rows.size - 1].due[lane])
   }
-}
-
-// Reports those of the earlier batches' notifications that have stopped waiting.
-fn User.end_waits(edit self, id: UserId, ending: Ending, start: Time, edit report: Report) {
-  while @waiting.first() is some(held) {
-    before = Verdict { status: codes.waiting, reason: held.reason.code(), at: held.at }
-    verdict = before.after(ending, @policy.lifetime, start)
-    if verdict.status == codes.waiting { return }
-    report.add(id, held.id, verdict)
-    @waiting.pop_front()
-  }
-}
-
-fn User.wake_time(self, digest_due: u32) -> u32 {
-  oldest = @waiting.first() else return not_ever
-  min(digest_due, oldest.at + @policy.lifetime)
 }

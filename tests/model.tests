@@ -30,10 +30,19 @@ pub fn is_quiet(policy: Policy, now: Int) -> Bool {
   }
 }
 
-// Every time and length, in the policy and the events, has to be a multiple of `tick`.
-pub fn history_of(policy: Policy, events: [Event], start: Int, end: Int, tick: Int) -> History {
-  full = Int(policy.allowance) * policy.refill_every
-  var model = Model { policy, credit: full }, next = 0
+// A new policy, which is set after the events of its second.
+pub data Change { at: Int, policy: Policy }
+
+// Every time and length, in the policies and the events, has to be a multiple of `tick`.
+pub fn history_of(
+  policy: Policy,
+  events: [Event],
+  start: Int,
+  end: Int,
+  tick: Int,
+  change: Change? = none,
+) -> History {
+  var model = Model { policy, credit: full_credit(policy) }, next = 0
   for now in start..=end by tick {
     model.expire(now)
     model.send_digest(now)
@@ -43,7 +52,8 @@ pub fn history_of(policy: Policy, events: [Event], start: Int, end: Int, tick: I
       next += 1
     }
 
-    model.credit = min(model.credit + tick, full)
+    if change is some(due) and due.at == now { model.set_policy(due.policy, now) }
+    model.credit = min(model.credit + tick, full_credit(model.policy))
   }
 
   for each in copy model.waiting {
@@ -52,6 +62,15 @@ pub fn history_of(policy: Policy, events: [Event], start: Int, end: Int, tick: I
 
   model.history.decisions.sort_by(decision => decision.id)
   model.history
+}
+
+fn full_credit(policy: Policy) -> Int { Int(policy.allowance) * policy.refill_every }
+
+fn Model.set_policy(edit self, policy: Policy, now: Int) {
+  @credit = min(@credit * policy.refill_every / @policy.refill_every, full_credit(policy))
+  @policy = policy
+  @expire(now)
+  @send_digest(now)
 }
 
 fn Model.expire(edit self, now: Int) {

@@ -1,9 +1,9 @@
 // The rules in NOTES.md, on made-up worlds.
 
 import random
-import saveup { Reason }
-import ./model { History }
-import ./worlds { any_world }
+import saveup
+import ./model { Change, History }
+import ./worlds { any_policy, any_world }
 
 test "the planner agrees with the plain model" (seed: u64) {
   var rng = random.new(seed)
@@ -12,6 +12,31 @@ test "the planner agrees with the plain model" (seed: u64) {
     own = world.events.filter(event => event.user == user)
     expect history
       == model.history_of(world.policies[user], own, world.start, world.end, world.tick)
+  }
+}
+
+test "the planner agrees with the plain model when policies change" (seed: u64) {
+  var rng = random.new(seed)
+  world = any_world(edit rng)
+  at = u32(world.start + rng.below(100) * world.tick)
+  changes = world.policies.map(before => {
+    var policy = any_policy(edit rng, world.start, world.tick)
+
+    // Another rate could put a refill between two of the model's ticks.
+    if world.tick > 1 { policy.refill_every = before.refill_every }
+    Change { at, policy }
+  })
+
+  var planner = world.planner()
+  first = planner.advance(world.events.filter(event => event.at <= at), at)
+  for user, change in changes { planner.set_policy(u32(user), change.policy) }
+  second = planner.advance(world.events.filter(event => event.at > at), world.end)
+
+  for user, history in world.histories([first, second]) {
+    own = world.events.filter(event => event.user == user)
+    policy = world.policies[user]
+    expect history
+      == model.history_of(policy, own, world.start, world.end, world.tick, changes[user])
   }
 }
 
