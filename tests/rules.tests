@@ -1,7 +1,7 @@
 // The rules in NOTES.md, on made-up worlds.
 
 import random
-import saveup
+import saveup { Event }
 import ./model { Change, History }
 import ./worlds { any_policy, any_world }
 
@@ -76,6 +76,22 @@ test "no phone buzzes in quiet hours, or more often than its allowance" (seed: u
         expect last - first + 1 <= policy.allowance + (time - times[first]) / policy.refill_every
       }
     }
+  }
+}
+
+test "after any flood of likes, the reserved number of replies go straight out" (seed: u64) {
+  var rng = random.new(seed)
+  world = any_world(edit rng)
+  at = u32(world.start + rng.below(100) * world.tick)
+  var planner = world.planner()
+  _ = planner.advance(world.events.filter(event => event.kind is :like and event.at <= at), at)
+
+  for user, policy in world.policies {
+    if model.is_quiet(policy, at) { continue }
+    reply = Event { user: u32(user), at, kind: :reply, id: 0 }
+    room = min(policy.reserved, policy.allowance)
+    report = planner.advance(List.filled(room, reply), at)
+    expect report.decisions.count(decision => decision.status is :sent) == room
   }
 }
 
