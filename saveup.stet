@@ -5,10 +5,12 @@
 
 pub module
 
+import bytes
 import ./core/batch
 import ./core/codes
 import ./core/policy as policies
 import ./core/report as reports
+import ./core/snapshot as snapshots { Snapshot }
 import ./core/users as state
 
 pub const minute = policies.minute
@@ -35,6 +37,8 @@ pub type Decision = reports.Decision
 pub type Digest = reports.Digest
 pub type Report = reports.Report
 
+pub type InvalidState = snapshots.InvalidState
+
 // The state that one batch leaves for the next.
 pub type Planner {
   // Where the last batch ended.
@@ -42,7 +46,7 @@ pub type Planner {
   users: state.Users,
 }
 
-pub fn Planner.new() -> Planner { Planner { now: 0, users: state.Users() } }
+pub fn Planner.new() -> Planner { Planner { now: 0, users: state.Users([], 0) } }
 
 // Adds a user with a full allowance, and returns their id. The ids are 0, 1, 2 and so on.
 pub fn Planner.add_user(edit self, policy: Policy) -> UserId { @users.add(policy) }
@@ -77,3 +81,11 @@ pub fn Planner.advance(edit self, events: [Event], until: Time) -> Report fails 
 // The earliest `until` at which a batch with no events would report something, or none if there's
 // no such time. Use it to set a timer.
 pub fn Planner.next_due(self) -> Time? { @users.next_due() }
+
+// The whole state, for `load` to carry on from. The bytes have no checksum.
+pub fn Planner.save(self) -> List<u8> { bytes.encode(Snapshot(@now, @users.users)) }
+
+pub fn Planner.load(saved: [u8]) -> Planner fails InvalidState {
+  snapshot = bytes.try_decode<Snapshot>(saved) else fail InvalidState {}
+  Planner { now: snapshot.now, users: state.Users(snapshot.restore_users(), snapshot.now) }
+}

@@ -50,3 +50,7 @@ pub fn StatusCode.status(self) -> Status { Status.all[Int(self)] }
 pub fn ReasonCode.reason(self) -> Reason { Reason.all[Int(self)] }
 
 pub inline fn ReasonCode.is_for_sending(self) -> Bool { self <= used_reserve }
+
+internal fn Reason.is_for_holding(self) -> Bool {
+  self is :quiet_hours | :no_allowance | :reserved_for_replies | :backing_off
+}

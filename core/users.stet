@@ -12,14 +12,18 @@ import ./user { Held, User }
 const lane_count = 16
 
 pub type Users {
-  users: List<User> = [],
+  pub readonly users: List<User>,
 
   // When each user's next digest or expiry is due, or `not_ever`. A batch that ends earlier, and
   // has no events for that user, reads nothing else of theirs.
-  wake_times: List<u32> = [],
+  wake_times: List<u32>,
 }
 
-pub fn Users.new() -> Users { Users {} }
+pub fn Users.new(take users: List<User>, now: Time) -> Users {
+  wake_times = users.map(user => user.wake_time_from(now))
+  Users { users, wake_times }
+}
+
 pub fn Users.size(self) -> Size { @users.size }
 
 pub fn Users.add(edit self, policy: Policy) -> UserId {

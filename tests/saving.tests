@@ -1,0 +1,51 @@
+import random
+import saveup { Event, InvalidState, Planner, Policy, day, hour, last_time }
+import ./worlds { any_world }
+
+test "a restart between batches changes no decision and no timer" (seed: u64) {
+  var rng = random.new(seed)
+  world = any_world(edit rng)
+  var kept = world.planner(), restarted = world.planner()
+  for cut in world.any_cuts(edit rng) {
+    expect restarted.advance(cut.events, cut.until) == kept.advance(cut.events, cut.until)
+    if rng.chance(0.3) { restarted = Planner.load(restarted.save()) }
+    expect restarted.now == kept.now and restarted.next_due() == kept.next_due()
+  }
+}
+
+fn saved_at_night() -> List<u8> {
+  var planner = Planner()
+  asleep = planner.add_user(Policy { utc_offset: 0 })
+  awake = planner.add_user(Policy { utc_offset: 12 * hour })
+  events = [asleep, awake, asleep].map(user => Event { user, at: day, kind: :like, id: 1 })
+  _ = planner.advance(events, day + hour)
+  planner.save()
+}
+
+test "a state that's cut short is refused" {
+  saved = saved_at_night()
+  for size in 0..saved.size { expect Planner.load(saved[..size]) fails InvalidState {} }
+}
+
+test "a state with a flipped bit is refused, or runs without a panic" {
+  saved = saved_at_night()
+  for bit in 0..saved.size * 8 {
+    var damaged = copy saved
+    damaged[bit / 8] ^= u8(1) << (bit % 8)
+    var planner = Planner.load(damaged) catch _ { continue }
+    planner.set_policy(1, Policy { utc_offset: 0 })
+    expect planner.advance([], last_time) succeeds
+  }
+}
+
+test "a user with nothing waiting is saved in 14 bytes" {
+  now = 20_000 * day + 12 * hour
+  var planner = Planner()
+  events = List.filled_by(1000, index => {
+    user = planner.add_user(Policy { utc_offset: i32(index % 8 * hour) })
+    Event { user, at: u32(now), kind: :like, id: user }
+  })
+
+  _ = planner.advance(events, u32(now))
+  expect planner.save().size <= 14 * 1000
+}
