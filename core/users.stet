@@ -47,8 +47,23 @@ pub fn Users.run(edit self, batch: Batch, edit report: Report) {
   var active = @active_users(batch)
   active.sort_by_int(user => -batch.count(user))
 
-  var rows = List<Row<lane_count>>()
-  for group in active.chunks(lane_count) { @run_group(group, batch, edit rows, edit report) }
+  var wide_rows = List<Row<lane_count>>(), narrow_rows = List<Row<1>>(), done = 0
+  while done < active.size {
+    group = active[done..].first_items(lane_count)
+    if fills_the_lanes(group, batch) {
+      @run_group(group, batch, edit wide_rows, edit report)
+      done += group.size
+    } else {
+      @run_group(group[..1], batch, edit narrow_rows, edit report)
+      done += 1
+    }
+  }
+}
+
+// Whether a quarter of the lanes' steps would be real ones. If not, the first user runs alone, or
+// one popular post would take sixteen lanes' worth of memory.
+fn fills_the_lanes(group: [UserId], batch: Batch) -> Bool {
+  4 * group.sum(user => batch.count(user) + 1) >= lane_count * (batch.count(group[0]) + 1)
 }
 
 fn Users.active_users(self, batch: Batch) -> List<UserId> {
