@@ -35,47 +35,62 @@ Refusal is Shown {
 // An event whose user is known from where it is.
 pub data Entry { id: NotificationId, at: Time, kind: KindCode }
 
+// One user's part of a batch, which is `count` entries from `first` on.
+pub data Share { user: UserId, first: Size = 0, count: Size = 0 }
+
 pub type Batch {
   pub readonly start: Time,
   pub readonly until: Time,
-  entries: List<Entry>,
 
-  // User u's entries are from bounds[u] up to bounds[u + 1].
-  bounds: List<Size>,
+  // One for each user who has events.
+  pub readonly shares: List<Share>,
+
+  // For each user, the position of their share plus one, or 0 if they have none.
+  share_numbers: List<u32>,
+  entries: List<Entry>,
 }
 
 pub fn Batch.new(events: [Event], user_count: Size, start: Time, until: Time) -> Batch
     fails Refusal {
   if until < start { fail :ends_too_early }
 
-  var bounds = List.filled(user_count + 1, Size(0)), latest = List.filled(user_count, start)
+  var shares = List<Share>(), share_numbers = List.filled(user_count, u32(0))
+  var latest_times = List<Time>()
   for index, event in events {
     if event.user >= user_count { fail :unknown_user(index) }
+    if event.at < start { fail :before_start(index) }
     if event.at > until { fail :after_end(index) }
-    if event.at < latest[event.user] {
-      fail if event.at < start { :before_start(index) } else { :out_of_order(index) }
+    if share_numbers[event.user] == 0 {
+      shares.push(Share { user: event.user })
+      latest_times.push(start)
+      share_numbers[event.user] = u32(shares.size)
     }
 
-    latest[event.user] = event.at
-    bounds[Int(event.user) + 1] += 1
+    position = share_numbers[event.user] - 1
+    if event.at < latest_times[position] { fail :out_of_order(index) }
+    latest_times[position] = event.at
+    shares[position].count += 1
   }
 
-  // Each count becomes the place for its user's next entry, and so ends up just past the last.
+  // Each share is filled from its end, so `first` starts just past that and moves down.
   var total: Size = 0
-  for edit bound in bounds { total += replace(edit bound, total) }
+  for edit share in shares {
+    total += share.count
+    share.first = total
+  }
 
   var entries = List.filled(events.size, Entry { id: 0, at: 0, kind: codes.like })
-  for event in events {
-    edit next = bounds[Int(event.user) + 1]
-    entries[next] = Entry { id: event.id, at: event.at, kind: event.kind.code() }
-    next += 1
+  for event in reverse events {
+    edit share = shares[share_numbers[event.user] - 1]
+    share.first -= 1
+    entries[share.first] = Entry { id: event.id, at: event.at, kind: event.kind.code() }
   }
 
-  Batch { start, until, entries, bounds }
+  Batch { start, until, shares, share_numbers, entries }
 }
 
-pub fn Batch.count(self, user: UserId) -> Size { @bounds[Int(user) + 1] - @bounds[user] }
+pub fn Batch.has_events_for(self, user: UserId) -> Bool { @share_numbers[user] != 0 }
 
-pub fn Batch.entries_of(self, user: UserId) -> [Entry] {
-  @entries[@bounds[user]..@bounds[Int(user) + 1]]
+pub fn Batch.entries_in(self, share: Share) -> [Entry] {
+  @entries[share.first..share.first + share.count]
 }

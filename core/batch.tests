@@ -8,8 +8,9 @@ test "each user's events stay in their order" (picks: List<(u8, Kind)>) {
   batch = Batch(events, 5, 5, 5)
   for user in 0..u32(5) {
     own = events.filter(event => event.user == user)
-    expect batch.count(user) == own.size
-    expect batch.entries_of(user)
+    share = batch.shares.first_where(each => each.user == user) else Share { user }
+    expect share.count == own.size and batch.has_events_for(user) == (own.size > 0)
+    expect batch.entries_in(share)
       == own.map(event => Entry { id: event.id, at: event.at, kind: event.kind.code() })
   }
 }

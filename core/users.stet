@@ -1,6 +1,6 @@
 // Keeps every user's state between batches, and takes a batch through the lanes.
 
-import ./batch { Batch, UserId }
+import ./batch { Batch, Share, UserId }
 import ./codes
 import ./lanes { Lanes, Row }
 import ./limits { Limits, not_ever }
@@ -44,13 +44,14 @@ pub fn Users.next_due(self) -> Time? { Time.of(try @wake_times.min()) }
 
 pub fn Users.run(edit self, batch: Batch, edit report: Report) {
   // A group takes as many steps as its busiest user needs, so users of like size go together.
-  var active = @active_users(batch)
-  active.sort_by_int(user => -batch.count(user))
+  var active = batch.shares + @woken_by(batch)
+  active.sort_by_int(share => -share.count)
 
   var wide_rows = List<Row<lane_count>>(), narrow_rows = List<Row<1>>(), done = 0
   while done < active.size {
     group = active[done..].first_items(lane_count)
-    if fills_the_lanes(group, batch) {
+    if fills_the_lanes(group) {
+      for next in active[done + group.size..].first_items(lane_count) { @users.prefetch(next.user) }
       @run_group(group, batch, edit wide_rows, edit report)
       done += group.size
     } else {
@@ -62,24 +63,26 @@ pub fn Users.run(edit self, batch: Batch, edit report: Report) {
 
 // Whether a quarter of the lanes' steps would be real ones. If not, the first user runs alone, or
 // one popular post would take sixteen lanes' worth of memory.
-fn fills_the_lanes(group: [UserId], batch: Batch) -> Bool {
-  4 * group.sum(user => batch.count(user) + 1) >= lane_count * (batch.count(group[0]) + 1)
+fn fills_the_lanes(group: [Share]) -> Bool {
+  4 * group.sum(share => share.count + 1) >= lane_count * (group[0].count + 1)
 }
 
-fn Users.active_users(self, batch: Batch) -> List<UserId> {
-  var active = List<UserId>()
-  for index, wake_time in @wake_times {
-    user = u32(index)
-    if batch.count(user) > 0 or wake_time <= batch.until { active.push(user) }
+// Empty shares for the users who have no events, but have something due.
+simd fn Users.woken_by(self, batch: Batch) -> List<Share> {
+  var woken = List<Share>(), from = 0
+  while @wake_times[from..].find_where(time => time <= batch.until) is some(offset) {
+    user = u32(from + offset)
+    if not batch.has_events_for(user) { woken.push(Share { user }) }
+    from += offset + 1
   }
 
-  active
+  woken
 }
 
 // The group's busiest user has to be first. `rows` is scratch space.
 fn Users.run_group<n>(
   edit self,
-  group: [UserId],
+  group: [Share],
   batch: Batch,
   edit rows: List<Row<n>>,
   edit report: Report,
@@ -87,13 +90,13 @@ fn Users.run_group<n>(
   require 1 <= group.size <= n
 
   rows.clear()
-  rows.grow_by(batch.count(group[0]) + 1, Row<n>.ticks(batch.until))
+  rows.grow_by(group[0].count + 1, Row<n>.ticks(batch.until))
 
   var lanes = Lanes<n>.new()
-  for lane, id in group {
-    lanes.set_limits(lane, Limits(@users[id].policy))
-    lanes.set_meter(lane, @users[id].meter)
-    for index, entry in batch.entries_of(id) {
+  for lane, share in group {
+    lanes.set_limits(lane, Limits(@users[share.user].policy))
+    lanes.set_meter(lane, @users[share.user].meter)
+    for index, entry in batch.entries_in(share) {
       rows[index].kind[lane] = entry.kind
       rows[index].at[lane] = entry.at
     }
@@ -101,11 +104,18 @@ fn Users.run_group<n>(
 
   lanes.run(edit rows, batch.start, batch.until)
 
-  for lane, id in group {
+  for lane, share in group {
+    id = share.user
     edit user = @users[id]
     user.meter = lanes.meter(lane)
-    user.end_waits(id, lanes.ending(lane), batch.start, edit report)
-    for index, entry in batch.entries_of(id) {
+
+    // Most batches end no wait, and reading the oldest notification would miss the cache.
+    ending = lanes.ending(lane)
+    if ending.status != codes.waiting or @wake_times[id] <= batch.until {
+      user.end_waits(id, ending, batch.start, edit report)
+    }
+
+    for index, entry in batch.entries_in(share) {
       if entry.kind == codes.visit { continue }
       verdict = rows[index].verdict(lane)
       report.add(id, entry.id, verdict)
