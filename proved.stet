@@ -1,0 +1,152 @@
+// The rules, as laws about the steps that a lane takes for one user. Each function takes the real
+// steps, and is proved to return true for every policy, state and time.
+
+import ./core/codes { KindCode }
+import ./core/limits { Limits }
+import ./core/meter { Meter }
+import ./core/policy { Policy, Time }
+
+spec fn is_quiet(policy: Policy, at: Int) -> Bool {
+  local = (at + policy.utc_offset).floor_mod(86_400)
+  if policy.quiet_from <= policy.quiet_until {
+    policy.quiet_from <= local < policy.quiet_until
+  } else {
+    local >= policy.quiet_from or local < policy.quiet_until
+  }
+}
+
+pub fn nothing_is_sent_in_quiet_hours(
+  policy: Policy,
+  edit meter: Meter,
+  kind: KindCode,
+  now: Time,
+) -> ProofOnly<Bool> {
+  claim result
+  claim never panics
+
+  reason = meter.arrive(Limits(policy), kind, now)
+  proof_only(
+    (reason == codes.quiet_hours) == is_quiet(policy, now)
+      and not (reason.is_for_sending() and is_quiet(policy, now))
+  )
+}
+
+pub fn no_digest_goes_out_in_quiet_hours(
+  policy: Policy,
+  edit meter: Meter,
+  since: Time,
+  now: Time,
+) -> ProofOnly<Bool> {
+  claim result
+  claim never panics
+
+  due = meter.catch_up(Limits(policy), since, now)
+  proof_only(due > now or (due >= since and not is_quiet(policy, due)))
+}
+
+pub data Step { kind: KindCode, at: Time }
+
+// This holds from any state, and so for every stretch of time under one policy.
+pub fn buzzes_stay_within_the_allowance(
+  policy: Policy,
+  edit meter: Meter,
+  start: Time,
+  steps: [Step],
+) -> ProofOnly<Bool> {
+  require every step in steps { start <= step.at }
+  require every index in 1..steps.size { steps[index - 1].at <= steps[index].at }
+  claim result
+  claim never panics
+
+  limits = Limits(policy)
+  var now = start, buzz_count = 0
+  for index, step in steps {
+    invariant now == if index == 0 { start } else { steps[index - 1].at }
+    invariant buzz_count == 0
+      or start + buzz_count * limits.refill <= meter.full_at <= now + limits.capacity
+
+    if meter.catch_up(limits, now, step.at) <= step.at { buzz_count += 1 }
+    reason = meter.arrive(limits, step.kind, step.at)
+    is_notification = step.kind == codes.like or step.kind == codes.reply
+    if is_notification and reason.is_for_sending() { buzz_count += 1 }
+    now = step.at
+  }
+
+  proof_only((buzz_count - policy.allowance) * policy.refill_every <= now - start)
+}
+
+pub fn a_like_leaves_room_for_the_reserved_replies(
+  policy: Policy,
+  edit meter: Meter,
+  now: Time,
+) -> Bool {
+  claim result
+  claim never panics
+
+  limits = Limits(policy)
+  if not meter.arrive(limits, codes.like, now).is_for_sending() { return true }
+  for sent in 0..Int(policy.reserved) {
+    invariant now <= meter.full_at
+    invariant meter.full_at + (policy.reserved - sent) * limits.refill <= now + limits.capacity
+
+    if not meter.arrive(limits, codes.reply, now).is_for_sending() { return false }
+  }
+
+  true
+}
+
+// Holding everything back would satisfy the laws above, but not the next two.
+pub fn a_rested_user_gets_a_like_at_once(
+  policy: Policy,
+  edit meter: Meter,
+  now: Time,
+) -> ProofOnly<Bool> {
+  require meter.full_at <= now, meter.last_buzz <= now, policy.allowance > policy.reserved
+  claim result
+  claim never panics
+
+  _ = meter.arrive(Limits(policy), codes.visit, now)
+  reason = meter.arrive(Limits(policy), codes.like, now)
+  proof_only(reason == codes.within_allowance or is_quiet(policy, now))
+}
+
+// If one of a kind is still waiting when a new one would be sent, its digest is due by then.
+pub fn no_digest_is_late(
+  policy: Policy,
+  edit meter: Meter,
+  is_reply: Bool,
+  since: Time,
+  now: Time,
+) -> Bool {
+  require since <= now
+  claim result
+  claim never panics
+
+  limits = Limits(policy)
+  due = meter.digest_due(limits, since)
+  is_waiting = now < if is_reply { meter.reply_waiting_until } else { meter.waiting_until }
+  reason = meter.arrive(limits, if is_reply { codes.reply } else { codes.like }, now)
+  due <= now or not (is_waiting and reason.is_for_sending())
+}
+
+// Ending a batch at `cut` gives the same state and the same digest as running straight on to `now`.
+pub fn ending_a_batch_changes_nothing(
+  policy: Policy,
+  meter: Meter,
+  since: Time,
+  cut: Time,
+  now: Time,
+) -> Bool {
+  require since <= cut <= now
+  claim result
+  claim never panics
+
+  limits = Limits(policy)
+  var whole = copy meter, split = copy meter
+  due = whole.catch_up(limits, since, now)
+  first_due = split.catch_up(limits, since, cut)
+  _ = split.arrive(limits, codes.tick, cut)
+  second_due = split.catch_up(limits, cut, now)
+  split == whole
+    and if first_due <= cut { first_due == due and second_due > now } else { second_due == due }
+}
