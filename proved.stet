@@ -86,7 +86,6 @@ pub fn a_like_leaves_room_for_the_reserved_replies(
   limits = Limits(policy)
   if not meter.arrive(limits, codes.like, now).is_for_sending() { return true }
   for sent in 0..Int(policy.reserved) {
-    invariant now <= meter.full_at
     invariant meter.full_at + (policy.reserved - sent) * limits.refill <= now + limits.capacity
 
     if not meter.arrive(limits, codes.reply, now).is_for_sending() { return false }
