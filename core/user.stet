@@ -8,6 +8,10 @@ import ./policy { Policy, Time }
 import ./report { Report }
 import ./verdict { Ending, Verdict }
 
+// A queue that's longer than this gives its memory back when it's emptied, so that a user doesn't
+// keep the room that one popular post took.
+const long_queue = 1024
+
 // A notification that was still waiting at the end of a batch.
 pub data Held { id: NotificationId, at: Time, is_reply: Bool, reason: Reason }
 
@@ -30,6 +34,7 @@ pub fn User.recount_waiting(edit self) {
 
 // Reports those of the earlier batches' notifications that have stopped waiting.
 pub fn User.end_waits(edit self, id: UserId, ending: Ending, start: Time, edit report: Report) {
+  was_long = @waiting.size > long_queue
   while @waiting.first() is some(held) {
     before = Verdict { status: codes.waiting, reason: held.reason.code(), at: held.at }
     verdict = before.after(ending, @policy.lifetime, start)
@@ -37,6 +42,8 @@ pub fn User.end_waits(edit self, id: UserId, ending: Ending, start: Time, edit r
     report.add(id, held.id, verdict)
     @waiting.pop_front()
   }
+
+  if was_long { @waiting.shrink_to_fit() }
 }
 
 // When the next digest or expiry is due, or `not_ever`.
