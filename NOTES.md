@@ -14,6 +14,8 @@ SPEC.md is a brief, so these were decided here. Each is the owner's to change.
   seen them in the app.
 - **Whose clock counts?** Here, the events' own, or the size of a batch would change its decisions.
   A caller that runs a batch hours late gets decisions for times that have passed.
+- **Can a user be removed?** Not here. An allowance and a lifetime of 0 silence one, and empty their
+  queue.
 
 ## Rules that must always hold
 1. No notification is lost or delivered twice. Each is exactly one of sent, waiting, in a digest or
@@ -24,3 +26,18 @@ SPEC.md is a brief, so these were decided here. Each is the owner's to change.
 5. Splitting the same events into different batches never changes a decision.
 6. What's saved up reaches me as soon as my limits allow, unless I've seen it or it's too old.
 7. A batch that's refused changes nothing.
+
+## Other rules
+- Within one second, old notifications expire first, then a digest goes out, and then that second's
+  events are taken in the order given.
+- Replies and digests count as ignored buzzes too. A visit ends the back-off, and refills nothing.
+- A digest follows the rules for a reply while it has one in it, and otherwise those for a like.
+- If a notification is held for several reasons, the first in README.md's table is given.
+- A new policy applies from the end of the last batch, even to what's waiting. The user keeps the
+  buzzes that they had left, up to the new allowance, so a larger allowance has to fill up first.
+- Notification ids are only passed back. An event that's passed in twice is two notifications.
+- Times run to the start of 2100. An allowance is at most 255, a refill at most a week, and a pause
+  or a lifetime at most 366 days, so that every deadline fits in a 32-bit lane.
+- `policy` and `set_policy` panic for a user who was never added.
+- `load` refuses bytes that are cut short or inconsistent. There's no checksum, so other damage can
+  go unnoticed.

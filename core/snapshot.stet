@@ -19,7 +19,7 @@ pub data SavedUser {
   waiting: Deque<Held>,
 }
 
-// The bytes aren't a saved state, or have one that no batches could have led to.
+// The bytes aren't a saved state, or have one that contradicts itself.
 pub data InvalidState {}
 
 InvalidState is Shown {
