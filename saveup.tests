@@ -113,3 +113,66 @@ test "changing a policy and changing it back doesn't refill the allowance" (othe
   planner.set_policy(0, policy)
   expect outcomes(planner.advance([reply(2, 100)], 100)) == ["2 waiting no_allowance 100"]
 }
+
+const silenced = Policy { utc_offset: 0, allowance: 0, lifetime: 0 }
+
+test "silencing a user makes their expiry due now, and the others still get their digests" {
+  var planner = planner_for(Policy { utc_offset: 0 })
+  second = planner.add_user(Policy { utc_offset: 0 })
+  _ = planner.advance([like(41, hour), Event { ..reply(42, hour), user: second }], 3 * hour)
+  expect planner.next_due() == 7 * hour
+
+  planner.set_policy(0, silenced)
+  restarts = each(false, true)
+  if restarts { planner = Planner.load(planner.save()) }
+  expect planner.next_due() == 3 * hour
+  night = planner.advance([], 3 * hour)
+  expect outcomes(night) == ["41 expired too_old 10800"] and night.digests.is_empty()
+
+  expect planner.next_due() == 7 * hour
+  morning = planner.advance([], 7 * hour)
+  expect outcomes(morning) == ["42 digested quiet_hours 25200"]
+  expect morning.digests.map(digest => (digest.user, digest.at)) == [(second, 7 * hour)]
+  expect morning.ids_in(morning.digests[0]) == [42]
+  expect planner.next_due() is none
+}
+
+test "after a lifetime is cut, what has outlived it is due now, and the rest later" {
+  var planner = planner_for(Policy { utc_offset: 0 })
+  _ = planner.advance([like(1, hour), like(2, 2 * hour + 30 * minute)], 3 * hour)
+  planner.set_policy(0, Policy { utc_offset: 0, lifetime: hour })
+  expect planner.next_due() == 3 * hour
+  expect outcomes(planner.advance([], 3 * hour)) == ["1 expired too_old 10800"]
+  expect planner.next_due() == 3 * hour + 30 * minute
+  expect outcomes(planner.advance([], 3 * hour + 30 * minute)) == ["2 expired too_old 12600"]
+  expect planner.next_due() is none
+}
+
+// At 03:00, a like has waited for 7,200 seconds.
+fn planner_with_an_old_like() -> Planner {
+  var planner = planner_for(Policy { utc_offset: 0 })
+  _ = planner.advance([like(1, hour)], 3 * hour)
+  planner
+}
+
+test "a lifetime that runs out around the last batch's end is due no earlier than that" {
+  (lifetime, due) = each((7199, 3 * hour), (7200, 3 * hour), (7201, 3 * hour + 1))
+  var planner = planner_with_an_old_like()
+  planner.set_policy(0, Policy { utc_offset: 0, lifetime: u32(lifetime) })
+  expect planner.next_due() == u32(due)
+}
+
+test "a lifetime that's cut and put back before the next batch expires nothing" {
+  var planner = planner_with_an_old_like()
+  planner.set_policy(0, Policy { utc_offset: 0, lifetime: 7199 })
+  planner.set_policy(0, Policy { utc_offset: 0, lifetime: day })
+  expect planner.next_due() == 7 * hour
+  expect outcomes(planner.advance([], 7 * hour)) == ["1 digested quiet_hours 25200"]
+}
+
+test "silencing a user who has nothing waiting makes nothing due" {
+  var planner = planner_for(Policy { utc_offset: 0 })
+  _ = planner.advance([], 3 * hour)
+  planner.set_policy(0, silenced)
+  expect planner.next_due() is none
+}
