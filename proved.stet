@@ -1,10 +1,12 @@
-// The rules, as laws about the steps that a lane takes for one user. Each function takes the real
-// steps, and is proved to return true for every policy, state and time.
+// The rules, as laws about the steps that a lane takes for one user, and a last one about the whole
+// planner. Each function takes the real steps, and is proved to return true for every policy, state
+// and time.
 
 import ./core/codes { KindCode }
 import ./core/limits { Limits }
 import ./core/meter { Meter }
 import ./core/policy { Policy, Time }
+import ./saveup { Planner }
 
 spec fn is_quiet(policy: Policy, at: Int) -> Bool {
   local = (at + policy.utc_offset).floor_mod(86_400)
@@ -148,4 +150,13 @@ pub fn ending_a_batch_changes_nothing(
   second_due = split.catch_up(limits, cut, now)
   split == whole
     and if first_due <= cut { first_due == due and second_due > now } else { second_due == due }
+}
+
+// A caller who waits until the due time, and then runs an empty batch, is never refused.
+pub fn the_timers_batch_is_accepted(edit planner: Planner) -> Bool {
+  claim result
+
+  due = planner.next_due() else return true
+  _ = planner.advance([], due) catch _ { return false }
+  true
 }
