@@ -26,6 +26,9 @@ SPEC.md is a brief, so these were decided here. Each is the owner's to change.
 5. Splitting the same events into different batches never changes a decision.
 6. What's saved up reaches me as soon as my limits allow, unless I've seen it or it's too old.
 7. A batch that's refused changes nothing.
+8. An empty batch that ends at the time that the planner gave me is always accepted, and reports
+   something, whatever I did before asking.
+9. No empty batch that ends sooner reports anything. If the planner gave me no time, none does.
 
 ## Other rules
 - Within one second, old notifications expire first, then a digest goes out, and then that second's

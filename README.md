@@ -39,12 +39,15 @@ For a whole night with a popular post, run `stet build demo/main.stet -o tmp/dem
 |-|-|
 | `add_user(policy)` | Adds a user with a full allowance. The ids are 0, 1, 2 and so on. |
 | `advance(events, until)` | Runs a batch, lets time pass for everyone up to `until`, and returns a `Report`. |
-| `next_due()` | Says when an empty batch would next report something, for setting a timer. |
+| `next_due()` | Gives the earliest `until` at which an empty batch is accepted and reports something, or none, for setting a timer. |
 | `policy(user)`, `set_policy(user, policy)` | Read and change a user's settings, as when their clocks change. |
 | `save()`, `Planner.load(bytes)` | Write and read the state, at about 14 bytes a user, plus what's waiting. |
 
 A batch's events have to be from between the last `until` and this one, both included, and each
 user's have to be in order. Otherwise `advance` fails with a `Refusal` that names the event.
+
+Ask `next_due()` again after each batch or change of policy. A new policy can make something due at
+once, and then the answer is the last `until` itself. It's never earlier than that.
 
 ## The rules
 A *buzz* is a notification that's sent, or a digest. Each user has a `Policy`, in seconds:
@@ -80,7 +83,9 @@ These are proved of the steps that a lane takes for one user, under any one poli
 - Ending a batch between two events changes neither the user's allowance and back-off nor the time
   of their digest.
 
-It's also proved that a refused batch leaves the planner as it was.
+It's also proved that a refused batch leaves the planner as it was, and that an empty batch which
+ends at `next_due()` is never refused. That it reports something, that no earlier one does, and that
+there's a due time whenever one would, are only tested.
 
 The rest is only tested: sorting events into lanes, running the steps there, keeping track of what's
 waiting, building the report, changing a policy, saving and loading. So the tests are what show that

@@ -80,9 +80,12 @@ pub fn Planner.advance(edit self, events: [Event], until: Time) -> Report fails 
   report
 }
 
-// The earliest `until` at which a batch with no events would report something, or none if there's
-// no such time. Use it to set a timer.
-pub fn Planner.next_due(self) -> Time? { @users.next_due() }
+// The earliest `until` at which a batch with no events would be accepted and report something, or
+// none if there's no such time. It may be `now`, but is never earlier. Use it to set a timer.
+pub fn Planner.next_due(self) -> Time? {
+  // What has outlived a lifetime that was just cut expires as the next batch begins.
+  max(try @users.next_wake_time(), @now)
+}
 
 // The whole state, for `load` to carry on from. The bytes have no checksum.
 pub fn Planner.save(self) -> List<u8> { bytes.encode(Snapshot(@now, @users.users)) }

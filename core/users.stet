@@ -15,7 +15,8 @@ pub type Users {
   pub readonly users: List<User>,
 
   // When each user's next digest or expiry is due, or `not_ever`. A batch that ends earlier, and
-  // has no events for that user, reads nothing else of theirs.
+  // has no events for that user, reads nothing else of theirs. If their lifetime has been cut, this
+  // may be before the last batch's end.
   wake_times: List<u32>,
 }
 
@@ -40,7 +41,7 @@ pub fn Users.set_policy(edit self, id: UserId, policy: Policy, now: Time) {
   @wake_times[id] = @users[id].wake_time_from(now)
 }
 
-pub fn Users.next_due(self) -> Time? { Time.of(try @wake_times.min()) }
+pub fn Users.next_wake_time(self) -> Time? { Time.of(try @wake_times.min()) }
 
 pub fn Users.run(edit self, batch: Batch, edit report: Report) {
   // A group takes as many steps as its busiest user needs, so users of like size go together.
