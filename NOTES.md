@@ -1,21 +1,7 @@
 # Notes
 
 ## Open questions
-SPEC.md is a brief, so these were decided here. Each is the owner's to change.
-
-- **Does a digest count as a message?** Here it does, since it buzzes the phone. It takes one from
-  the allowance, and never goes out in quiet hours.
-- **When is a digest due?** Here, at the first second at which the rules allow one, and not at a
-  fixed time of day.
-- **What is an ignored message?** Here, one that no app visit has followed yet.
-- **May a reply break the rules?** Here it skips the back-off and may use the reserve, but it obeys
-  quiet hours and the allowance.
-- **What does a visit do to the notifications that are waiting?** Here they expire, as the user has
-  seen them in the app.
-- **Whose clock counts?** Here, the events' own, or the size of a batch would change its decisions.
-  A caller that runs a batch hours late gets decisions for times that have passed.
-- **Can a user be removed?** Not here. An allowance and a lifetime of 0 silence one, and empty their
-  queue.
+None.
 
 ## Rules that must always hold
 1. No notification is lost or delivered twice. Each is exactly one of sent, waiting, in a digest or
@@ -31,6 +17,15 @@ SPEC.md is a brief, so these were decided here. Each is the owner's to change.
 9. No empty batch that ends sooner reports anything. If the planner gave me no time, none does.
 
 ## Other rules
+- A digest counts as a message, since it buzzes the phone. It takes one from the allowance, and never
+  goes out in quiet hours.
+- A digest is due at the first second at which the rules allow one, and not at a fixed time of day.
+- An ignored message is one that no app visit has followed yet.
+- A reply skips the back-off and may use the reserve, but it obeys quiet hours and the allowance.
+- A visit expires the notifications that are waiting, as the user has seen them in the app.
+- The events' own times count, or the size of a batch would change its decisions. A caller that runs
+  a batch hours late gets decisions for times that have passed.
+- A user can't be removed. An allowance and a lifetime of 0 silence one, and empty their queue.
 - Within one second, old notifications expire first, then a digest goes out, and then that second's
   events are taken in the order given.
 - Replies and digests count as ignored buzzes too. A visit ends the back-off, and refills nothing.
