@@ -1,3 +1,4 @@
+import codec
 import random
 import saveup { Event, InvalidState, Planner, Policy, day, hour, last_time }
 import ./worlds { any_world }
@@ -48,4 +49,31 @@ test "a user with nothing waiting is saved in 14 bytes" {
 
   _ = planner.advance(events, u32(now))
   expect planner.save().size <= 14 * 1000
+}
+
+// What the first version saved for three users, ten seconds after midnight on day 20,000.
+const first_format: List<Text> = [
+  "836f9b46b2c5bca305e232409d10d236e172e800000000a204db20ad42d85dbaa6001b0030ff6601c0fe4901",
+  "1b0930ff661f0000000000000010c0fe491b0837ff661b0030ff660101a104db20ad42d85dbaa6001b0530ff",
+  "6603c050c400000000601b0a30ff66a20af7059107481e7122cf592d7ae388fd914cb2fcf919080719706202",
+  "001a60350106031940381984031a8051011908071970620019c0a81a60350101031940381984031a805101",
+]
+
+test "a state that the first version saved still loads" {
+  night = u32(20_000 * day)
+  var planner = Planner.load(codec.from_hex(first_format.join("")) else panic("bad hex"))
+  expect planner.now == night + 10 and planner.user_count() == 3
+  expect planner.policy(1) == Policy { utc_offset: 12 * hour, allowance: 1, reserved: 0 }
+  expect planner.policy(2) == Policy { utc_offset: 0 }
+  expect planner.next_due() == night + 1800
+
+  report = planner.advance([], night + day)
+  expect report.decisions
+      .sorted_by(each => each.user)
+      .map(each => (each.user, each.id, each.at - night, each.status, each.reason))
+    == [
+      (0, 1, 7 * hour, :digested, :quiet_hours),
+      (0, 1 << 60, 7 * hour, :digested, :quiet_hours),
+      (1, 3, 1800, :digested, :no_allowance),
+    ]
 }

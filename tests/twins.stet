@@ -1,0 +1,155 @@
+// Makes the same random calls on the real planner and the plain one, and panics if they differ.
+
+import random { Rng }
+import saveup { Event, Kind, Planner, Policy, Time, day, hour, last_time }
+import ./plain { PlainPlanner, PlainReport }
+
+pub data Scale { user_count: Int, largest_batch: Int, batch_count: Int }
+
+type Twins {
+  rng: Rng,
+  real: Planner,
+  plain: PlainPlanner,
+
+  // Lengths of time are small multiples of this.
+  unit: Int,
+  last_id: u64,
+}
+
+pub fn compare(seed: u64, scale: Scale) {
+  var rng = random.new(seed)
+  unit = pick(edit rng, [1, 7, 600, hour, 9 * day])
+  last_id = pick(edit rng, [u64(0), 1 << 40, u64.max_value() - 50])
+  var twins = Twins { rng, real: Planner(), plain: PlainPlanner(), unit, last_id }
+
+  start = pick(edit twins.rng, [0, 20_000 * day, last_time - 5 * scale.batch_count * unit])
+  twins.advance([], u32(max(start, 0)))
+  for _ in 0..scale.user_count { twins.add_user() }
+  for _ in 0..scale.batch_count {
+    twins.run_batch(scale.largest_batch)
+    for _ in 0..twins.rng.below(4) { twins.make_another_call() }
+  }
+
+  twins.advance([], last_time)
+}
+
+fn pick<T: Copy>(edit rng: Rng, choices: [T]) -> T { choices[rng.below(choices.size)] }
+
+fn Twins.any_user(edit self) -> u32 { u32(@rng.below(@real.user_count())) }
+
+fn Twins.any_policy(edit self) -> Policy {
+  if @rng.chance(0.3) {
+    return Policy { utc_offset: i32(@rng.between(-2, 2) * 5 * hour) }
+  }
+
+  quiet_from = @real.now + @rng.below(60) * @unit + @rng.below(2)
+  Policy {
+    utc_offset: 0,
+    quiet_from: u32(quiet_from % day),
+    quiet_until: u32((quiet_from + @rng.below(20) * @unit + @rng.below(2) * hour) % day),
+    allowance: pick(edit @rng, [u8(0), 1, 2, 3, 3, 6, 40, 255]),
+    refill_every: u32(min(@rng.between(1, 12) * @unit, 7 * day)),
+    reserved: u8(@rng.below(3)),
+    patience: u8(@rng.below(5)),
+    first_pause: u32(@rng.below(5) * @unit),
+    longest_pause: u32(@rng.below(30) * @unit),
+    lifetime: u32(min(@rng.below(pick(edit @rng, [3, 20, 200])) * @unit, 366 * day)),
+  }
+}
+
+fn Twins.add_user(edit self) {
+  policy = @any_policy()
+  _ = @real.add_user(policy)
+  @plain.add_user(policy)
+}
+
+fn Twins.set_policy(edit self, user: u32, policy: Policy) {
+  @real.set_policy(user, policy)
+  @plain.set_policy(user, policy)
+  if @real.policy(user) != policy { panic("a policy wasn't kept") }
+}
+
+fn Twins.make_another_call(edit self) {
+  user = @any_user()
+  match @rng.below(6) {
+    0 => @add_user()
+    1 => @set_policy(user, @any_policy())
+    2 => @set_policy(user, Policy { ..@real.policy(user), lifetime: @any_policy().lifetime })
+    3 => if @real.next_due() is some(due) { @advance([], due) }
+    else => @restart()
+  }
+
+  if @real.next_due() != @plain.next_due() { panic("the due times differ") }
+}
+
+fn Twins.restart(edit self) {
+  restarted = Planner.load(@real.save()) catch _ { panic("a saved state was refused") }
+  for user in 0..u32(@real.user_count()) {
+    if restarted.policy(user) != @real.policy(user) { panic("a restart changed a policy") }
+  }
+
+  @real = restarted
+}
+
+fn Twins.run_batch(edit self, largest_size: Int) {
+  start = Int(@real.now)
+  until = min(start + @rng.below(pick(edit @rng, [1, 3, 10, 30]) * @unit + 1), last_time)
+  size = @rng.below(pick(edit @rng, [3, largest_size / 10 + 1, largest_size, largest_size]))
+  times = List.filled_by(size, _ => u32(@rng.between(start, until))).sorted()
+
+  popular = [@any_user(), @any_user()]
+  visit_chance = pick(edit @rng, [0.0, 0.003, 0.05])
+  reply_chance = pick(edit @rng, [0.0, 0.02, 0.3])
+  id_step = pick(edit @rng, [2, 2, 1 << 16, 1 << 19, 1 << 62])
+  var events = times.map(at => {
+    user = match @rng.below(3) {
+      0 => pick(edit @rng, popular)
+      1 => @any_user() / (1 + u32(@rng.below(30)))
+      else => @any_user()
+    }
+
+    kind: Kind = if @rng.chance(visit_chance) {
+      :visit
+    } else if @rng.chance(reply_chance) {
+      :reply
+    } else {
+      :like
+    }
+
+    @last_id +%= u64(@rng.below(id_step))
+    Event { user, at, kind, id: @last_id }
+  })
+
+  // Only each user's own events have to be in order.
+  if @rng.chance(0.2) { events.sort_by(event => event.user % 3) }
+  if size > 0 and @rng.chance(0.2) { @advance(@spoiled(events, u32(until)), u32(until)) }
+  if @real.now == start { @advance(events, u32(until)) }
+}
+
+// These events with a mistake or two, which usually get them refused.
+fn Twins.spoiled(edit self, take events: List<Event>, until: Time) -> List<Event> {
+  for _ in 0..@rng.between(1, 2) {
+    edit event = events[@rng.below(events.size)]
+    match @rng.below(4) {
+      0 => event.user = u32(@real.user_count())
+      1 => event.at = max(@real.now, 1) - 1
+      2 => event.at = min(until + 1, last_time)
+      else => event.at = @real.now
+    }
+  }
+
+  events
+}
+
+fn Twins.advance(edit self, events: [Event], until: Time) {
+  expected = @plain.refusal(events, until)
+  report = @real.advance(events, until) catch refusal {
+    if expected != refusal { panic("a batch was wrongly refused") }
+    return
+  }
+
+  if expected is not none { panic("a bad batch was accepted") }
+  sorted = PlainReport.of(report) catch _ { panic("a user's items aren't together") }
+  if sorted != @plain.advance(events, until) { panic("the reports differ") }
+  if @real.next_due() != @plain.next_due() { panic("the due times differ") }
+}
