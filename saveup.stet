@@ -9,6 +9,7 @@ import bytes
 import ./core/batch
 import ./core/codes
 import ./core/policy as policies
+import ./core/policy_table { PolicyTable }
 import ./core/report as reports
 import ./core/snapshot as snapshots { Snapshot }
 import ./core/users as state
@@ -46,7 +47,7 @@ pub type Planner {
   users: state.Users,
 }
 
-pub fn Planner.new() -> Planner { Planner { now: 0, users: state.Users([], 0) } }
+pub fn Planner.new() -> Planner { Planner { now: 0, users: state.Users(PolicyTable(), [], 0) } }
 
 // Adds a user with a full allowance, and returns their id. The ids are 0, 1, 2 and so on.
 pub fn Planner.add_user(edit self, policy: Policy) -> UserId { @users.add(policy) }
@@ -88,9 +89,9 @@ pub fn Planner.next_due(self) -> Time? {
 }
 
 // The whole state, for `load` to carry on from. The bytes have no checksum.
-pub fn Planner.save(self) -> List<u8> { bytes.encode(Snapshot(@now, @users.users)) }
+pub fn Planner.save(self) -> List<u8> { bytes.encode(Snapshot(@now, @users)) }
 
 pub fn Planner.load(saved: [u8]) -> Planner fails InvalidState {
   snapshot = bytes.try_decode<Snapshot>(saved) else fail InvalidState {}
-  Planner { now: snapshot.now, users: state.Users(snapshot.restore_users(), snapshot.now) }
+  Planner { now: snapshot.now, users: snapshot.restore_users() }
 }

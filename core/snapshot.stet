@@ -5,7 +5,9 @@ import bytes { Bytes }
 import ./limits { Count, Limits }
 import ./meter { Deadline, Meter }
 import ./policy { Policy, Time }
+import ./policy_table { PolicyTable }
 import ./user { Held, User }
+import ./users { Users }
 
 pub data Snapshot { now: Time, policies: List<Policy>, users: List<SavedUser> }
 
@@ -26,31 +28,31 @@ InvalidState is Shown {
   fn text(self) -> Text { "the bytes aren't a planner's saved state" }
 }
 
-pub fn Snapshot.new(now: Time, users: [User]) -> Snapshot {
-  var indexes = Map<Policy, u32>(), saved = List<SavedUser>()
-  for user in users {
-    saved.push(SavedUser {
-      policy_index: indexes.get_or_insert(user.policy, u32(indexes.size)),
-      full_at: user.meter.full_at,
-      last_buzz: user.meter.last_buzz,
-      ignored: user.meter.ignored,
-      waiting: user.waiting,
-    })
-  }
+pub fn Snapshot.new(now: Time, users: Users) -> Snapshot {
+  saved = users.users.map(user => SavedUser {
+    policy_index: user.policy,
+    full_at: user.meter.full_at,
+    last_buzz: user.meter.last_buzz,
+    ignored: user.meter.ignored,
+    waiting: user.waiting,
+  })
 
-  Snapshot { now, policies: indexes.keys(), users: saved }
+  Snapshot { now, policies: users.table.policies, users: saved }
 }
 
-pub fn Snapshot.restore_users(self) -> List<User> fails InvalidState {
-  @users.map(saved => {
+pub fn Snapshot.restore_users(self) -> Users fails InvalidState {
+  var table = PolicyTable(), users = List<User>()
+  for saved in @users {
     policy = @policies.get(saved.policy_index) else fail InvalidState {}
     if not saved.is_possible(policy, @now) { fail InvalidState {} }
 
     meter = Meter { full_at: saved.full_at, last_buzz: saved.last_buzz, ignored: saved.ignored }
-    var user = User { policy, meter, waiting: saved.waiting }
-    user.recount_waiting()
-    user
-  })
+    var user = User { policy: table.acquire(policy), meter, waiting: saved.waiting }
+    user.recount_waiting(Limits(policy))
+    users.push(user)
+  }
+
+  Users(table, users, @now)
 }
 
 // Nothing is from the future or out of order, and no more than the allowance has been spent.

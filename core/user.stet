@@ -4,7 +4,8 @@ import ./batch { NotificationId, UserId }
 import ./codes { Reason }
 import ./limits { Limits, not_ever }
 import ./meter { Meter }
-import ./policy { Policy, Time }
+import ./policy { Span, Time }
+import ./policy_table { PolicyIndex }
 import ./report { Report }
 import ./verdict { Ending, Verdict }
 
@@ -16,28 +17,28 @@ const long_queue = 1024
 pub data Held { id: NotificationId, at: Time, is_reply: Bool, reason: Reason }
 
 // `waiting` is oldest first, which is also the order in which its notifications expire.
-pub data User { policy: Policy, meter: Meter = Meter {}, waiting: Deque<Held> = Deque() }
-
-pub fn User.set_policy(edit self, policy: Policy, now: Time) {
-  @meter.carry_over(Limits(@policy), Limits(policy), now)
-  @policy = policy
-  @recount_waiting()
-}
+pub data User { policy: PolicyIndex, meter: Meter = Meter {}, waiting: Deque<Held> = Deque() }
 
 // Makes the meter agree with `waiting` and the policy's lifetime.
-pub fn User.recount_waiting(edit self) {
-  limits = Limits(@policy)
+pub fn User.recount_waiting(edit self, limits: Limits) {
   @meter.waiting_until = 0
   @meter.reply_waiting_until = 0
   for held in @waiting { @meter.hold(limits, held.is_reply, held.at) }
 }
 
 // Reports those of the earlier batches' notifications that have stopped waiting.
-pub fn User.end_waits(edit self, id: UserId, ending: Ending, start: Time, edit report: Report) {
+pub fn User.end_waits(
+  edit self,
+  id: UserId,
+  ending: Ending,
+  lifetime: Span,
+  start: Time,
+  edit report: Report,
+) {
   was_long = @waiting.size > long_queue
   while @waiting.first() is some(held) {
     before = Verdict { status: codes.waiting, reason: held.reason.code(), at: held.at }
-    verdict = before.after(ending, @policy.lifetime, start)
+    verdict = before.after(ending, lifetime, start)
     if verdict.status == codes.waiting { return }
     report.add(id, held.id, verdict)
     @waiting.pop_front()
@@ -47,11 +48,11 @@ pub fn User.end_waits(edit self, id: UserId, ending: Ending, start: Time, edit r
 }
 
 // When the next digest or expiry is due, or `not_ever`.
-pub fn User.wake_time(self, digest_due: u32) -> u32 {
+pub fn User.wake_time(self, digest_due: u32, lifetime: Span) -> u32 {
   oldest = @waiting.first() else return not_ever
-  min(digest_due, oldest.at + @policy.lifetime)
+  min(digest_due, oldest.at + lifetime)
 }
 
-pub fn User.wake_time_from(self, now: Time) -> u32 {
-  @wake_time(@meter.digest_due(Limits(@policy), now))
+pub fn User.wake_time_from(self, limits: Limits, now: Time) -> u32 {
+  @wake_time(@meter.digest_due(limits, now), limits.lifetime)
 }

@@ -3,8 +3,9 @@
 import ./batch { Batch, Share, UserId }
 import ./codes
 import ./lanes { Lanes, Row }
-import ./limits { Limits, not_ever }
+import ./limits { not_ever }
 import ./policy { Policy, Time }
+import ./policy_table { PolicyTable }
 import ./report { Report }
 import ./user { Held, User }
 
@@ -12,6 +13,7 @@ import ./user { Held, User }
 const lane_count = 16
 
 pub type Users {
+  pub readonly table: PolicyTable,
   pub readonly users: List<User>,
 
   // When each user's next digest or expiry is due, or `not_ever`. A batch that ends earlier, and
@@ -20,25 +22,32 @@ pub type Users {
   wake_times: List<u32>,
 }
 
-pub fn Users.new(take users: List<User>, now: Time) -> Users {
-  wake_times = users.map(user => user.wake_time_from(now))
-  Users { users, wake_times }
+pub fn Users.new(take table: PolicyTable, take users: List<User>, now: Time) -> Users {
+  wake_times = users.map(user => user.wake_time_from(table.limits[user.policy], now))
+  Users { table, users, wake_times }
 }
 
 pub fn Users.size(self) -> Size { @users.size }
 
 pub fn Users.add(edit self, policy: Policy) -> UserId {
   id = u32.of(@users.size) else panic("there are no user ids left")
-  @users.push(User { policy })
+  @users.push(User { policy: @table.acquire(policy) })
   @wake_times.push(not_ever)
   id
 }
 
-pub fn Users.policy(self, id: UserId) -> Policy { @users[id].policy }
+pub fn Users.policy(self, id: UserId) -> Policy { @table.policies[@users[id].policy] }
 
 pub fn Users.set_policy(edit self, id: UserId, policy: Policy, now: Time) {
-  @users[id].set_policy(policy, now)
-  @wake_times[id] = @users[id].wake_time_from(now)
+  edit user = @users[id]
+  before = @table.limits[user.policy]
+  @table.release(user.policy)
+  user.policy = @table.acquire(policy)
+
+  limits = @table.limits[user.policy]
+  user.meter.carry_over(before, limits, now)
+  user.recount_waiting(limits)
+  @wake_times[id] = user.wake_time_from(limits, now)
 }
 
 pub fn Users.next_wake_time(self) -> Time? { Time.of(try @wake_times.min()) }
@@ -95,7 +104,7 @@ fn Users.run_group<n>(
 
   var lanes = Lanes<n>.new()
   for lane, share in group {
-    lanes.set_limits(lane, Limits(@users[share.user].policy))
+    lanes.set_limits(lane, @table.limits[@users[share.user].policy])
     lanes.set_meter(lane, @users[share.user].meter)
     for index, entry in batch.entries_in(share) {
       rows[index].kind[lane] = entry.kind
@@ -109,11 +118,12 @@ fn Users.run_group<n>(
     id = share.user
     edit user = @users[id]
     user.meter = lanes.meter(lane)
+    lifetime = @table.limits[user.policy].lifetime
 
     // Most batches end no wait, and reading the oldest notification would miss the cache.
     ending = lanes.ending(lane)
     if ending.status != codes.waiting or @wake_times[id] <= batch.until {
-      user.end_waits(id, ending, batch.start, edit report)
+      user.end_waits(id, ending, lifetime, batch.start, edit report)
     }
 
     for index, entry in batch.entries_in(share) {
@@ -130,6 +140,6 @@ fn Users.run_group<n>(
       }
     }
 
-    @wake_times[id] = user.wake_time(rows[rows.size - 1].due[lane])
+    @wake_times[id] = user.wake_time(rows[rows.size - 1].due[lane], lifetime)
   }
 }
