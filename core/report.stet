@@ -45,23 +45,44 @@ pub fn empty(expected_size: Size) -> Report {
   report
 }
 
-// A user has at most one digest in any second of a batch, so its time tells it from the next.
 internal inline fn Report.add(edit self, user: UserId, id: NotificationId, verdict: Verdict) {
   at = verdict.at
-  @decisions.push(Decision {
-    id,
-    user,
-    at,
-    status: verdict.status.status(),
-    reason: verdict.reason.reason(),
-  })
-
-  if verdict.status != codes.digested { return }
-  if edit @digests.last() is some(digest) and digest.user == user and digest.at == at {
-    digest.size += 1
+  reason = verdict.reason.reason()
+  if verdict.status == codes.digested {
+    @digest(id, user, at, reason)
+    @close_digest(user, at)
   } else {
-    @digests.push(Digest { user, at, size: 1, first: @digested_ids.size })
+    @decide(Decision { id, user, at, status: verdict.status.status(), reason })
+  }
+}
+
+// Adds a decision that isn't `digested`.
+internal inline fn Report.decide(edit self, decision: Decision) { @decisions.push(decision) }
+
+// Adds one that is. Call `close_digest` after the last of them.
+internal inline fn Report.digest(
+  edit self,
+  id: NotificationId,
+  user: UserId,
+  at: Time,
+  reason: Reason,
+) {
+  @decisions.push(Decision { id, user, at, status: :digested, reason })
+  @digested_ids.push(id)
+}
+
+// Puts the notifications that are digested, but aren't yet in any digest, in this one. A user has
+// at most one digest in any second of a batch, so its time tells it from the next.
+internal fn Report.close_digest(edit self, user: UserId, at: Time) {
+  var first = 0
+  if edit @digests.last() is some(last) {
+    if last.user == user and last.at == at {
+      last.size = @digested_ids.size - last.first
+      return
+    }
+
+    first = last.first + last.size
   }
 
-  @digested_ids.push(id)
+  @digests.push(Digest { user, at, size: @digested_ids.size - first, first })
 }

@@ -2,11 +2,14 @@
 // once, since most users share a few.
 
 import bytes { Bytes }
+import ./batch { NotificationId }
+import ./codes { Reason }
 import ./limits { Count, Limits }
 import ./meter { Deadline, Meter }
-import ./policy { Policy, Time }
+import ./policy { Policy, Time, max_span }
 import ./policy_table { PolicyTable }
-import ./user { Held, User }
+import ./queue { Item, Queue }
+import ./user { User }
 import ./users { Users }
 
 pub data Snapshot { now: Time, policies: List<Policy>, users: List<SavedUser> }
@@ -21,6 +24,9 @@ pub data SavedUser {
   waiting: Deque<Held>,
 }
 
+// A notification that was still waiting.
+pub data Held { id: NotificationId, at: Time, is_reply: Bool, reason: Reason }
+
 // The bytes aren't a saved state, or have one that contradicts itself.
 pub data InvalidState {}
 
@@ -34,7 +40,7 @@ pub fn Snapshot.new(now: Time, users: Users) -> Snapshot {
     full_at: user.meter.full_at,
     last_buzz: user.meter.last_buzz,
     ignored: user.meter.ignored,
-    waiting: user.waiting,
+    waiting: unpack(user.waiting),
   })
 
   Snapshot { now, policies: users.table.policies, users: saved }
@@ -47,12 +53,36 @@ pub fn Snapshot.restore_users(self) -> Users fails InvalidState {
     if not saved.is_possible(policy, @now) { fail InvalidState {} }
 
     meter = Meter { full_at: saved.full_at, last_buzz: saved.last_buzz, ignored: saved.ignored }
-    var user = User { policy: table.acquire(policy), meter, waiting: saved.waiting }
+    var user = User { policy: table.acquire(policy), meter, waiting: pack(saved.waiting, @now) }
     user.recount_waiting(Limits(policy))
     users.push(user)
   }
 
   Users(table, users, @now)
+}
+
+fn unpack(packed: Queue) -> Deque<Held> {
+  var waiting = Deque<Held>()
+  packed.each(item => {
+    reason = item.reason().reason()
+    waiting.push_back(Held { id: item.id, at: item.at, is_reply: item.is_reply(), reason })
+  })
+
+  waiting
+}
+
+fn pack(waiting: Deque<Held>, now: Time) -> Queue {
+  // Whatever is this old expires as the next batch begins, under any policy. So an earlier time,
+  // which a queue has no room for, would make no difference.
+  earliest = max(now, max_span) - max_span
+
+  var packed = Queue()
+  for held in waiting {
+    tag = queue.tag_of(held.reason.code(), held.is_reply)
+    packed.push(Item { id: held.id, at: max(held.at, earliest), tag })
+  }
+
+  packed
 }
 
 // Nothing is from the future or out of order, and no more than the allowance has been spent.

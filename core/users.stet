@@ -6,8 +6,9 @@ import ./lanes { Lanes, Row }
 import ./limits { not_ever }
 import ./policy { Policy, Time }
 import ./policy_table { PolicyTable }
+import ./queue { Item }
 import ./report { Report }
-import ./user { Held, User }
+import ./user { User }
 
 // Sixteen 32-bit lanes are one AVX-512 vector, or two of AVX2's.
 const lane_count = 16
@@ -131,12 +132,8 @@ fn Users.run_group<n>(
       verdict = rows[index].verdict(lane)
       report.add(id, entry.id, verdict)
       if verdict.status == codes.waiting {
-        user.waiting.push_back(Held {
-          id: entry.id,
-          at: entry.at,
-          is_reply: entry.kind == codes.reply,
-          reason: verdict.reason.reason(),
-        })
+        tag = queue.tag_of(verdict.reason, entry.kind == codes.reply)
+        user.waiting.push(Item { id: entry.id, at: entry.at, tag })
       }
     }
 
