@@ -5,13 +5,13 @@
 
 pub module
 
-import bytes
 import ./core/batch
 import ./core/codes
 import ./core/policy as policies
 import ./core/policy_table { PolicyTable }
 import ./core/report as reports
-import ./core/snapshot as snapshots { Snapshot }
+import ./core/saving
+import ./core/snapshot as snapshots
 import ./core/users as state
 
 pub const minute = policies.minute
@@ -89,9 +89,9 @@ pub fn Planner.next_due(self) -> Time? {
 }
 
 // The whole state, for `load` to carry on from. The bytes have no checksum.
-pub fn Planner.save(self) -> List<u8> { bytes.encode(Snapshot(@now, @users)) }
+pub fn Planner.save(self) -> List<u8> { saving.save(@now, @users) }
 
 pub fn Planner.load(saved: [u8]) -> Planner fails InvalidState {
-  snapshot = bytes.try_decode<Snapshot>(saved) else fail InvalidState {}
-  Planner { now: snapshot.now, users: snapshot.restore_users() }
+  (now, users) = saving.load(saved)
+  Planner { now, users }
 }

@@ -79,6 +79,11 @@ pub fn Meter.carry_over(edit self, from: Limits, to: Limits, now: Time) {
   @full_at = now + (to.capacity - u32(carried))
 }
 
+// Nothing is from the future, and no more than the allowance has been spent.
+pub fn Meter.is_possible(self, limits: Limits, now: Time) -> Bool {
+  @last_buzz <= now and @full_at <= now + limits.capacity
+}
+
 inline fn Meter.reason_at(self, limits: Limits, is_reply: Bool, now: Time) -> ReasonCode {
   needs_reserve = now < @room_at(limits, limits.like_capacity)
   if limits.awake_at(now) != now {

@@ -26,6 +26,9 @@ const first_capacity = 48
 // A queue of up to this many bytes has no gap, since moving so few costs little.
 const small_size = 1024
 
+// Ends a saved queue. No item starts with this, as it would be 8 years after the one before.
+const end_word: u32 = 0xffff_ffff
+
 // Why a notification was held, and whether it's a reply.
 pub type Tag = u32 where it < 8
 
@@ -117,26 +120,87 @@ fn Queue.start_at(edit self, item: Item, position: Int) {
   @oldest_at = item.at
 }
 
+// A queue that isn't empty is saved as the time of its oldest item, its items and `end_word`.
+pub inline fn Queue.saved_size(self) -> Size { @bytes.size - @gap() + 8 * Int(not @is_empty()) }
+
+// Writes at `position`, and moves that past what was written.
+pub inline fn Queue.save(self, edit out: [u8], edit position: Int) {
+  require not @is_empty()
+
+  gap = @gap()
+  end = position + 4 + @bytes.size - gap
+  out.store_le32(position, @oldest_at)
+  out[position + 4..end].copy_from(@bytes[gap..])
+  if gap > 0 {
+    out.store_le32(position + 4, long_word(0, @oldest().tag))
+    out.store_le64(position + 8, @oldest().id)
+  }
+
+  out.store_le32(end, end_word)
+  position = end + 4
+}
+
+// Reads what `save` wrote, and passes each item to `visit`. Returns none if the bytes are cut short
+// or have an item from after `now`.
+pub inline fn Queue.load(saved: [u8], edit position: Int, now: Time, visit: fn(Item)) -> Queue? {
+  oldest_at = try saved.le32(position)
+  start = position + 4
+  var word = try saved.le32(start)
+  if oldest_at > now or word != long_word(0, tag_in(word)) { return none }
+
+  var item = Item { id: 0, at: oldest_at, tag: 0 }
+  position = start
+  while word != end_word {
+    if position > saved.size - size_of(word) or seconds_in(word) > now - item.at { return none }
+    item = read_after(item, saved, edit position)
+    visit(item)
+    word = try saved.le32(position)
+  }
+
+  position += 4
+  Queue {
+    bytes: copy saved[start..position - 4],
+    newest_id: item.id,
+    newest_at: item.at,
+    oldest_at,
+  }
+}
+
 inline fn Queue.oldest(self) -> Item {
-  Item { id: @bytes.load_le64(4), at: @oldest_at, tag: (@bytes.load_le32(0) >> 1) % 8 }
+  Item { id: @bytes.load_le64(4), at: @oldest_at, tag: tag_in(@bytes.load_le32(0)) }
 }
 
 inline fn Queue.gap(self) -> Size {
   if @bytes.size <= small_size { 0 } else { 4 * Int(@bytes.load_le32(0) >> 4) }
 }
 
+inline fn is_long(word: u32) -> Bool { word % 2 == 1 }
+
+inline fn size_of(word: u32) -> Size {
+  if is_long(word) { long_size } else { short_size }
+}
+
+inline fn tag_in(word: u32) -> Tag { (word >> 1) % 8 }
+
+inline fn seconds_in(word: u32) -> u32 {
+  if is_long(word) { word >> 4 } else { (word >> 4) % short_seconds_limit }
+}
+
 inline fn read_after(previous: Item, bytes: [u8], edit position: Int) -> Item {
   word = bytes.load_le32(position)
-  tag = (word >> 1) % 8
-  if word % 2 == 0 {
+  if is_long(word) {
+    position += long_size
+    Item {
+      id: bytes.load_le64(position - 8),
+      at: previous.at + seconds_in(word),
+      tag: tag_in(word),
+    }
+  } else {
     position += short_size
     Item {
       id: previous.id +% u64(word >> 14),
-      at: previous.at + (word >> 4) % short_seconds_limit,
-      tag,
+      at: previous.at + seconds_in(word),
+      tag: tag_in(word),
     }
-  } else {
-    position += long_size
-    Item { id: bytes.load_le64(position - 8), at: previous.at + (word >> 4), tag }
   }
 }

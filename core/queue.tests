@@ -6,6 +6,14 @@ fn items_in(queue: Queue) -> List<Item> {
   items
 }
 
+fn reloaded(queue: Queue, now: Time) -> Queue {
+  var saved = List.filled(queue.saved_size(), u8(0)), written = 0, position = 0
+  queue.save(edit saved, edit written)
+  loaded = Queue.load(saved, edit position, now, _ => {}) else panic("it was refused")
+  expect written == saved.size and position == saved.size
+  loaded
+}
+
 test "a queue gives back what a list would" (seed: u64) {
   var rng = random.new(seed), queue = Queue(), list = List<Item>()
   var last = Item { id: rng.next(), at: 0, tag: 0 }
@@ -25,6 +33,7 @@ test "a queue gives back what a list would" (seed: u64) {
 
     list.retain(item => item.at > time)
     expect items_in(queue) == list and queue.is_empty() == list.is_empty()
+    if not queue.is_empty() { expect items_in(reloaded(queue, last.at)) == list }
   }
 }
 

@@ -1,5 +1,4 @@
-// The state as it's saved. It leaves out what can be worked out again, and has each distinct policy
-// once, since most users share a few.
+// The state as the first version saved it. It's still read, but no longer written.
 
 import bytes { Bytes }
 import ./batch { NotificationId }
@@ -34,41 +33,20 @@ InvalidState is Shown {
   fn text(self) -> Text { "the bytes aren't a planner's saved state" }
 }
 
-pub fn Snapshot.new(now: Time, users: Users) -> Snapshot {
-  saved = users.users.map(user => SavedUser {
-    policy_index: user.policy,
-    full_at: user.meter.full_at,
-    last_buzz: user.meter.last_buzz,
-    ignored: user.meter.ignored,
-    waiting: unpack(user.waiting),
-  })
-
-  Snapshot { now, policies: users.table.policies, users: saved }
-}
-
 pub fn Snapshot.restore_users(self) -> Users fails InvalidState {
   var table = PolicyTable(), users = List<User>()
   for saved in @users {
     policy = @policies.get(saved.policy_index) else fail InvalidState {}
-    if not saved.is_possible(policy, @now) { fail InvalidState {} }
-
     meter = Meter { full_at: saved.full_at, last_buzz: saved.last_buzz, ignored: saved.ignored }
+    if not meter.is_possible(Limits(policy), @now) { fail InvalidState {} }
+    if not could_be_waiting(saved.waiting, @now) { fail InvalidState {} }
+
     var user = User { policy: table.acquire(policy), meter, waiting: pack(saved.waiting, @now) }
     user.recount_waiting(Limits(policy))
     users.push(user)
   }
 
   Users(table, users, @now)
-}
-
-fn unpack(packed: Queue) -> Deque<Held> {
-  var waiting = Deque<Held>()
-  packed.each(item => {
-    reason = item.reason().reason()
-    waiting.push_back(Held { id: item.id, at: item.at, is_reply: item.is_reply(), reason })
-  })
-
-  waiting
 }
 
 fn pack(waiting: Deque<Held>, now: Time) -> Queue {
@@ -85,13 +63,13 @@ fn pack(waiting: Deque<Held>, now: Time) -> Queue {
   packed
 }
 
-// Nothing is from the future or out of order, and no more than the allowance has been spent.
-fn SavedUser.is_possible(self, policy: Policy, now: Time) -> Bool {
+// Nothing is from the future or out of order.
+fn could_be_waiting(waiting: Deque<Held>, now: Time) -> Bool {
   var previous: Time = 0
-  for held in @waiting {
+  for held in waiting {
     if held.at < previous or not held.reason.is_for_holding() { return false }
     previous = held.at
   }
 
-  previous <= now and @last_buzz <= now and @full_at <= now + Limits(policy).capacity
+  previous <= now
 }

@@ -1,3 +1,6 @@
+import ../saveup { Planner }
+import ./policy { day }
+
 const held = Held { id: 7, at: 50, is_reply: false, reason: :quiet_hours }
 
 test "a state that no batches could lead to is refused" {
@@ -24,4 +27,15 @@ test "a state that no batches could lead to is refused" {
   }
 
   expect snapshot.restore_users() fails InvalidState {}
+}
+
+test "what has waited for longer than any lifetime expires as the next batch begins" {
+  now = u32(20_000 * day)
+  waiting = Deque.of([held, Held { ..held, id: 8, at: now - max_span + 1 }])
+  user = SavedUser { policy_index: 0, full_at: 0, last_buzz: 0, ignored: 0, waiting }
+  policy = Policy { utc_offset: 0, lifetime: max_span }
+  var planner = Planner.load(bytes.encode(Snapshot { now, policies: [policy], users: [user] }))
+  expect planner.next_due() == now
+  expect planner.advance([], now + 1).decisions.map(each => (each.id, each.at, each.reason))
+    == [(7, now, :too_old), (8, now + 1, :too_old)]
 }

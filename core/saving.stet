@@ -1,0 +1,131 @@
+// Writes the state as bytes, and reads it back. What can be worked out again is left out.
+//
+// The bytes are a Header, a record for each user, and then the queues that aren't empty. A record
+// has `full_at` (4 bytes), `last_buzz` (4), `ignored` and whether there's a queue (2), and the
+// policy's position in the header (1, 2 or 4). Numbers are little-endian.
+
+import bytes { Bytes }
+import ./limits { Count, Limits }
+import ./meter { Deadline, Meter }
+import ./policy { Policy, Time }
+import ./policy_table { PolicyTable }
+import ./queue { Queue }
+import ./snapshot { InvalidState, Snapshot }
+import ./user { User }
+import ./users { Users }
+
+data Header { now: Time, policies: List<Policy>, user_count: Size }
+
+Header is Bytes
+
+const meter_size = 10
+const has_queue = 0x8000
+
+// How many queues ahead of the one that's being written are fetched.
+const prefetch_distance = 12
+
+fn Header.record_size(self) -> Size {
+  meter_size + if @policies.size <= 1 << 8 { 1 } else if @policies.size <= 1 << 16 { 2 } else { 4 }
+}
+
+pub fn save(now: Time, state: Users) -> List<u8> {
+  var header = Header { now, policies: [], user_count: state.size() }, positions = List<u32>()
+  for index, policy in state.table.policies {
+    positions.push(u32(header.policies.size))
+    if state.table.is_used(index) { header.policies.push(policy) }
+  }
+
+  head = bytes.encode(header)
+  record_size = header.record_size()
+  size = state.users.size * record_size + state.users.sum(user => user.waiting.saved_size())
+  var out = List.filled(head.size + size, u8(0))
+  out[..head.size].copy_from(head)
+  save_users(state.users, positions, record_size, edit out[head.size..])
+  out
+}
+
+// `positions` has the place in the header of each policy in the table.
+fn save_users(users: [User], positions: [u32], record_size: Size, edit out: [u8]) {
+  var with_queues = List.filled(users.size, u32(0)), queue_count = 0, at = 0
+  for index, user in users {
+    flag = has_queue * Int(not user.waiting.is_empty())
+    out.store_le32(at, user.meter.full_at)
+    out.store_le32(at + 4, user.meter.last_buzz)
+    out.store_le16(at + 8, u16(user.meter.ignored + flag))
+    position = positions[user.policy]
+    match record_size - meter_size {
+      1 => out[at + meter_size] = u8(position)
+      2 => out.store_le16(at + meter_size, u16(position))
+      else => out.store_le32(at + meter_size, position)
+    }
+
+    at += record_size
+    with_queues[queue_count] = u32(index)
+    queue_count += Int(not user.waiting.is_empty())
+  }
+
+  for turn, index in with_queues[..queue_count] {
+    if turn + prefetch_distance < queue_count {
+      users[with_queues[turn + prefetch_distance]].waiting.prefetch_oldest()
+    }
+
+    users[index].waiting.save(edit out, edit at)
+  }
+}
+
+// Returns where the last batch ended, and the users.
+pub fn load(saved: [u8]) -> (Time, Users) fails InvalidState {
+  var start = 0
+  header = bytes.try_decode_at<Header>(saved, edit start) else {
+    first_format = bytes.try_decode<Snapshot>(saved) else fail InvalidState {}
+    return (first_format.now, first_format.restore_users())
+  }
+
+  var users = load_users(header, saved[start..]) else fail InvalidState {}
+  var user_counts = List.filled(header.policies.size, 0), table = PolicyTable()
+  for user in users { user_counts[user.policy] += 1 }
+  for position, policy in header.policies {
+    // `save` writes only the policies that are used, and each of them once.
+    count = user_counts[position]
+    if count == 0 or table.acquire(policy, count) != position { fail InvalidState {} }
+  }
+
+  (header.now, Users(table, users, header.now))
+}
+
+fn load_users(header: Header, saved: [u8]) -> List<User>? {
+  record_size = header.record_size()
+  if header.user_count > saved.size / record_size { return none }
+
+  all_limits = header.policies.map(policy => Limits(policy))
+  var users = List<User>(), queue_at = header.user_count * record_size
+  users.reserve_exact(header.user_count)
+  for at in 0..header.user_count * record_size by record_size {
+    policy: u32 = match record_size - meter_size {
+      1 => saved[at + meter_size]
+      2 => saved.load_le16(at + meter_size)
+      else => saved.load_le32(at + meter_size)
+    }
+
+    limits = try all_limits.get(policy)
+    count_and_flag = saved.load_le16(at + 8)
+    var meter = Meter {
+      full_at: try Deadline.of(saved.load_le32(at)),
+      last_buzz: try Time.of(saved.load_le32(at + 4)),
+      ignored: try Count.of(count_and_flag % has_queue),
+    }
+
+    if not meter.is_possible(limits, header.now) { return none }
+    waiting = if count_and_flag < has_queue {
+      Queue()
+    } else {
+      try Queue.load(saved, edit queue_at, header.now, item => {
+        meter.hold(limits, item.is_reply(), item.at)
+      })
+    }
+
+    users.push(User { policy, meter, waiting })
+  }
+
+  if queue_at == saved.size { users } else { none }
+}

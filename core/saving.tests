@@ -1,0 +1,44 @@
+import ../saveup { Event, Planner }
+
+// One user, who has two likes waiting at time 100. The second takes the short form.
+fn header_and_users() -> (Header, List<u8>) {
+  var planner = Planner()
+  user = planner.add_user(Policy { utc_offset: 0 })
+  _ = planner.advance([50, 60].map(at => Event { user, at: u32(at), kind: :like, id: 7 }), 100)
+
+  saved = planner.save()
+  var start = 0
+  header = bytes.try_decode_at<Header>(saved, edit start) else panic("there's no header")
+  (header, copy saved[start..])
+}
+
+test "a state that no batches could lead to is refused" {
+  var (header, users) = header_and_users()
+  expect load(bytes.encode(header) + users) succeeds
+
+  policy = header.policies[0]
+  match each(0..11) {
+    0 => users.store_le32(0, 101 + Limits(policy).capacity)
+    1 => users.store_le32(4, 101)
+    2 => users.store_le16(8, has_queue + limits.max_count + 1)
+    3 => users.store_le16(8, 0)
+    4 => users[10] = 1
+    5 => users.store_le32(11, 101)
+    6 => users.store_le32(11, 91)
+    7 => users[15] += 16
+    8 => users.push(0)
+    9 => header.policies.push(policy)
+    else => header.user_count = 1 << 50
+  }
+
+  expect load(bytes.encode(header) + users) fails InvalidState {}
+}
+
+test "each user keeps their own policy, however many there are" {
+  count = each(0, 256, 257)
+  var planner = Planner()
+  for lifetime in 0..u32(count) { _ = planner.add_user(Policy { utc_offset: 0, lifetime }) }
+  loaded = Planner.load(planner.save())
+  expect loaded.user_count() == count
+  for user in 0..u32(count) { expect loaded.policy(user).lifetime == user }
+}
