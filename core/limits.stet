@@ -1,7 +1,7 @@
 // A policy in the form that a lane works with, where every field is 32 bits wide and nothing has to
 // be multiplied or divided by a number that differs between users.
 
-import ./policy { Policy, Refill, Span, TimeOfDay, day, max_refill }
+import ./policy { Policy, Refill, Span, Time, TimeOfDay, day, max_refill }
 
 pub const max_capacity = 255 * max_refill
 
@@ -55,6 +55,11 @@ pub fn Limits.new(policy: Policy) -> Limits {
 pub inline fn Limits.awake_at(self, time: Earliest) -> u32 {
   since_quiet_began = (time + @quiet_shift) % day
   time + (max(since_quiet_began, @quiet_length) - since_quiet_began)
+}
+
+// When the next quiet hours begin, even if they have no length.
+pub fn Limits.quiet_begins_after(self, time: Time) -> u32 {
+  time + (day - (time + @quiet_shift) % day)
 }
 
 // How long likes have to wait after the last of this many ignored buzzes.

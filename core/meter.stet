@@ -72,6 +72,21 @@ pub inline fn Meter.hold(edit self, limits: Limits, is_reply: Bool, at: Time) {
   if is_reply { @reply_waiting_until = at + limits.lifetime }
 }
 
+// A notification was held at `now` for this reason. Until the time returned, no digest is due, and
+// a like is held for the same reason. So is a reply, if it's `quiet_hours` or `no_allowance`.
+pub fn Meter.holds_until(self, limits: Limits, reason: ReasonCode, now: Time) -> u32 {
+  if reason == codes.quiet_hours { return limits.awake_at(now) }
+  ends = if reason == codes.no_allowance {
+    @room_at(limits, limits.capacity)
+  } else if reason == codes.reserved_for_replies {
+    @room_at(limits, limits.like_capacity)
+  } else {
+    @pause_ends(limits)
+  }
+
+  min(ends, limits.quiet_begins_after(now))
+}
+
 // Carries the buzzes that are left at `now` over to other limits, as far as they fit.
 pub fn Meter.carry_over(edit self, from: Limits, to: Limits, now: Time) {
   left = from.capacity - (max(@full_at, now) - now)

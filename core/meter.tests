@@ -120,3 +120,16 @@ test "a digest takes from the allowance" {
   policy = Policy { utc_offset: 0, allowance: 1, reserved: 0, refill_every: hour }
   expect due_after(policy, [(:like, 0), (:like, 7 * hour)]) == 8 * hour
 }
+
+test "a reason for holding lasts until it runs out, or the quiet hours begin" {
+  limits = Limits(Policy { utc_offset: 0, refill_every: hour })
+  spent = Meter { full_at: 27 * hour + 1 }
+  expect spent.holds_until(limits, codes.quiet_hours, hour) == 7 * hour
+  expect spent.holds_until(limits, codes.no_allowance, 21 * hour) == 22 * hour
+
+  busy = Meter { full_at: 18 * hour, last_buzz: 12 * hour, ignored: 3 }
+  expect busy.holds_until(limits, codes.no_allowance, 12 * hour) == 13 * hour
+  expect busy.holds_until(limits, codes.reserved_for_replies, 13 * hour) == 15 * hour
+  expect Meter { ..busy, full_at: 0 }.holds_until(limits, codes.backing_off, 12 * hour)
+    == 12 * hour + 900
+}

@@ -8,10 +8,14 @@ import ./policy { Policy, Time }
 import ./policy_table { PolicyTable }
 import ./queue { Item }
 import ./report { Report }
+import ./solo
 import ./user { User }
 
 // Sixteen 32-bit lanes are one AVX-512 vector, or two of AVX2's.
 const lane_count = 16
+
+// A user with more events than this in a batch is faster alone.
+const max_lane_events = 31
 
 pub type Users {
   pub readonly table: PolicyTable,
@@ -58,24 +62,33 @@ pub fn Users.run(edit self, batch: Batch, edit report: Report) {
   var active = batch.shares + @woken_by(batch)
   active.sort_by_int(share => -share.count)
 
-  var wide_rows = List<Row<lane_count>>(), narrow_rows = List<Row<1>>(), done = 0
+  var rows = List<Row<lane_count>>(), done = 0
   while done < active.size {
     group = active[done..].first_items(lane_count)
-    if fills_the_lanes(group) {
+    if suits_the_lanes(group) {
       for next in active[done + group.size..].first_items(lane_count) { @users.prefetch(next.user) }
-      @run_group(group, batch, edit wide_rows, edit report)
+      @run_group(group, batch, edit rows, edit report)
       done += group.size
     } else {
-      @run_group(group[..1], batch, edit narrow_rows, edit report)
+      @run_alone(group[0], batch, edit report)
       done += 1
     }
   }
 }
 
-// Whether a quarter of the lanes' steps would be real ones. If not, the first user runs alone, or
-// one popular post would take sixteen lanes' worth of memory.
-fn fills_the_lanes(group: [Share]) -> Bool {
-  4 * group.sum(share => share.count + 1) >= lane_count * (group[0].count + 1)
+// Whether a quarter of the lanes' steps would be real ones, and no user is too busy for a lane. If
+// not, the first user runs alone.
+fn suits_the_lanes(group: [Share]) -> Bool {
+  group[0].count <= max_lane_events
+    and 4 * group.sum(share => share.count + 1) >= lane_count * (group[0].count + 1)
+}
+
+fn Users.run_alone(edit self, share: Share, batch: Batch, edit report: Report) {
+  edit user = @users[share.user]
+  limits = @table.limits[user.policy]
+  entries = batch.entries_in(share)
+  @wake_times[share.user] =
+    solo.run(edit user, share.user, limits, entries, batch.start, batch.until, edit report)
 }
 
 // Empty shares for the users who have no events, but have something due.
