@@ -8,7 +8,6 @@ pub module
 import ./core/batch
 import ./core/codes
 import ./core/policy as policies
-import ./core/policy_table { PolicyTable }
 import ./core/report as reports
 import ./core/saving
 import ./core/snapshot as snapshots
@@ -47,7 +46,7 @@ pub type Planner {
   users: state.Users,
 }
 
-pub fn Planner.new() -> Planner { Planner { now: 0, users: state.Users(PolicyTable(), [], 0) } }
+pub fn Planner.new() -> Planner { Planner { now: 0, users: state.Users.empty() } }
 
 // Adds a user with a full allowance, and returns their id. The ids are 0, 1, 2 and so on.
 pub fn Planner.add_user(edit self, policy: Policy) -> UserId { @users.add(policy) }

@@ -1,4 +1,4 @@
-// Checks a batch of events, and sorts it so that each user's are together.
+// Checks a batch of events, and deals them out to their users' shards.
 
 import ./codes { Kind, KindCode }
 import ./policy { Time }
@@ -32,65 +32,79 @@ Refusal is Shown {
   }
 }
 
-// An event whose user is known from where it is.
-pub data Entry { id: NotificationId, at: Time, kind: KindCode }
+// Users are dealt to the shards in turn, so user 8 is the second in the first shard.
+pub const shard_count = 8
+pub type ShardNumber = Int where 0 <= it < shard_count
 
-// One user's part of a batch, which is `count` entries from `first` on.
-pub data Share { user: UserId, first: Size = 0, count: Size = 0 }
+// A user's position in their shard.
+pub type Seat = u32 where it < (1 << 32) / shard_count
+
+pub inline fn shard_of(user: UserId) -> ShardNumber { Int(user % shard_count) }
+pub inline fn seat_of(user: UserId) -> Seat { user / shard_count }
+pub inline fn user_at(shard: ShardNumber, seat: Seat) -> UserId { seat * shard_count + u32(shard) }
+
+// An event in 16 bytes, whose shard is known from where it is.
+pub type Entry {
+  pub readonly id: NotificationId = 0,
+  pub readonly at: Time = 0,
+  seat_and_kind: u32 = 0,
+}
+
+pub const no_entry = Entry {}
+
+pub inline fn Entry.new(event: Event) -> Entry {
+  seat_and_kind = seat_of(event.user) * shard_count + u32(event.kind.code())
+  Entry { id: event.id, at: event.at, seat_and_kind }
+}
+
+pub inline fn Entry.seat(self) -> Seat { @seat_and_kind / shard_count }
+pub inline fn Entry.kind(self) -> KindCode { KindCode(@seat_and_kind % 4) }
+
+// Some of a batch's events that were next to each other, with a list for each shard.
+pub type Piece { pub readonly entries: [List<Entry>; shard_count] }
 
 pub type Batch {
   pub readonly start: Time,
   pub readonly until: Time,
-
-  // One for each user who has events.
-  pub readonly shares: List<Share>,
-
-  // For each user, the position of their share plus one, or 0 if they have none.
-  share_numbers: List<u32>,
-  entries: List<Entry>,
+  pub readonly pieces: List<Piece>,
 }
 
 pub fn Batch.new(events: [Event], user_count: Size, start: Time, until: Time) -> Batch
     fails Refusal {
   if until < start { fail :ends_too_early }
 
-  var shares = List<Share>(), share_numbers = List.filled(user_count, u32(0))
-  var latest_times = List<Time>()
+  (piece, is_plainly_valid) = deal(events, user_count, start, until)
+  if not is_plainly_valid { check(events, user_count, start, until) }
+  Batch { start, until, pieces: [piece] }
+}
+
+pub fn Batch.size_for(self, shard: ShardNumber) -> Size {
+  @pieces.sum(piece => piece.entries[shard].size)
+}
+
+// Also returns whether the events are for known users, and all in order from `start` to `until`.
+fn deal(events: [Event], user_count: Size, start: Time, until: Time) -> (Piece, Bool) {
+  var entries = [List<Entry>(); shard_count]
+  for edit list in entries { list.reserve(events.size / 4) }
+
+  var previous = start, is_in_order = true, last_user = -1
+  for event in events {
+    is_in_order = is_in_order & (event.at >= previous)
+    previous = event.at
+    last_user = max(last_user, Int(event.user))
+    entries[shard_of(event.user)].push(Entry(event))
+  }
+
+  (Piece { entries }, is_in_order and previous <= until and last_user < user_count)
+}
+
+fn check(events: [Event], user_count: Size, start: Time, until: Time) fails Refusal {
+  var latest_times = List<Time>.filled(user_count, 0)
   for index, event in events {
     if event.user >= user_count { fail :unknown_user(index) }
     if event.at < start { fail :before_start(index) }
     if event.at > until { fail :after_end(index) }
-    if share_numbers[event.user] == 0 {
-      shares.push(Share { user: event.user })
-      latest_times.push(start)
-      share_numbers[event.user] = u32(shares.size)
-    }
-
-    position = share_numbers[event.user] - 1
-    if event.at < latest_times[position] { fail :out_of_order(index) }
-    latest_times[position] = event.at
-    shares[position].count += 1
+    if event.at < latest_times[event.user] { fail :out_of_order(index) }
+    latest_times[event.user] = event.at
   }
-
-  // Each share is filled from its end, so `first` starts just past that and moves down.
-  var total: Size = 0
-  for edit share in shares {
-    total += share.count
-    share.first = total
-  }
-
-  var entries = List.filled(events.size, Entry { id: 0, at: 0, kind: codes.like })
-  for event in reverse events {
-    edit share = shares[share_numbers[event.user] - 1]
-    share.first -= 1
-    entries[share.first] = Entry { id: event.id, at: event.at, kind: event.kind.code() }
-  }
-
-  Batch { start, until, shares, share_numbers, entries }
-}
-
-pub fn Batch.has_events_for(self, user: UserId) -> Bool { @share_numbers[user] != 0 }
-
-pub fn Batch.entries_in(self, share: Share) -> [Entry] {
-  @entries[share.first..share.first + share.count]
 }

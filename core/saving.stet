@@ -1,10 +1,12 @@
 // Writes the state as bytes, and reads it back. What can be worked out again is left out.
 //
-// The bytes are a Header, a record for each user, and then the queues that aren't empty. A record
-// has `full_at` (4 bytes), `last_buzz` (4), `ignored` and whether there's a queue (2), and the
-// policy's position in the header (1, 2 or 4). Numbers are little-endian.
+// The bytes are a Header, and then a part for each shard, which has a record for each user and then
+// the queues that aren't empty. A record has `full_at` (4 bytes), `last_buzz` (4), `ignored` and
+// whether there's a queue (2), and the policy's position in the header (1, 2 or 4). Numbers are
+// little-endian. To change the number of shards is to change this format.
 
 import bytes { Bytes }
+import ./batch { shard_count }
 import ./limits { Count, Limits }
 import ./meter { Deadline, Meter }
 import ./policy { Policy, Time }
@@ -14,7 +16,7 @@ import ./snapshot { InvalidState, Snapshot }
 import ./user { User }
 import ./users { Users }
 
-data Header { now: Time, policies: List<Policy>, user_count: Size }
+data Header { now: Time, policies: List<Policy>, user_count: Size, part_sizes: List<Size> }
 
 Header is Bytes
 
@@ -29,19 +31,35 @@ fn Header.record_size(self) -> Size {
 }
 
 pub fn save(now: Time, state: Users) -> List<u8> {
-  var header = Header { now, policies: [], user_count: state.size() }, positions = List<u32>()
+  var header = Header { now, policies: [], user_count: state.size(), part_sizes: [] }
+  var positions = List<u32>()
   for index, policy in state.table.policies {
     positions.push(u32(header.policies.size))
     if state.table.is_used(index) { header.policies.push(policy) }
   }
 
-  head = bytes.encode(header)
   record_size = header.record_size()
-  size = state.users.size * record_size + state.users.sum(user => user.waiting.saved_size())
-  var out = List.filled(head.size + size, u8(0))
+  header.part_sizes = state.shards.map(shard => {
+    shard.users.sum(user => record_size + user.waiting.saved_size())
+  })
+
+  head = bytes.encode(header)
+  bounds = header.bounds_after(head.size) else panic("the state is too large to save")
+  var out = List.filled(bounds[shard_count], u8(0))
   out[..head.size].copy_from(head)
-  save_users(state.users, positions, record_size, edit out[head.size..])
+  for number, shard in state.shards {
+    save_users(shard.users, positions, record_size, edit out[bounds[number]..bounds[number + 1]])
+  }
+
   out
+}
+
+// Where each part starts, and where the last one ends.
+fn Header.bounds_after(self, header_size: Size) -> List<Int>? {
+  if @part_sizes.size != shard_count { return none }
+  var bounds: List<Int> = [header_size]
+  for index, size in @part_sizes { bounds.push(try bounds[index].checked_add(size)) }
+  bounds
 }
 
 // `positions` has the place in the header of each policy in the table.
@@ -81,26 +99,37 @@ pub fn load(saved: [u8]) -> (Time, Users) fails InvalidState {
     return (first_format.now, first_format.restore_users())
   }
 
-  var users = load_users(header, saved[start..]) else fail InvalidState {}
+  bounds = header.bounds_after(start) else fail InvalidState {}
+  if bounds[shard_count] != saved.size { fail InvalidState {} }
+
+  all_limits = header.policies.map(policy => Limits(policy))
+  dealt = List.filled_by(shard_count, number => {
+    count = (header.user_count + (shard_count - 1 - number)) / shard_count
+    part = saved[bounds[number]..bounds[number + 1]]
+    load_users(header, all_limits, count, part) else fail InvalidState {}
+  })
+
   var user_counts = List.filled(header.policies.size, 0), table = PolicyTable()
-  for user in users { user_counts[user.policy] += 1 }
+  for users in dealt {
+    for user in users { user_counts[user.policy] += 1 }
+  }
+
   for position, policy in header.policies {
     // `save` writes only the policies that are used, and each of them once.
     count = user_counts[position]
     if count == 0 or table.acquire(policy, count) != position { fail InvalidState {} }
   }
 
-  (header.now, Users(table, users, header.now))
+  (header.now, Users(table, dealt, header.now))
 }
 
-fn load_users(header: Header, saved: [u8]) -> List<User>? {
+fn load_users(header: Header, all_limits: [Limits], count: Size, saved: [u8]) -> List<User>? {
   record_size = header.record_size()
-  if header.user_count > saved.size / record_size { return none }
+  if count > saved.size / record_size { return none }
 
-  all_limits = header.policies.map(policy => Limits(policy))
-  var users = List<User>(), queue_at = header.user_count * record_size
-  users.reserve_exact(header.user_count)
-  for at in 0..header.user_count * record_size by record_size {
+  var users = List<User>(), queue_at = count * record_size
+  users.reserve_exact(count)
+  for at in 0..count * record_size by record_size {
     policy: u32 = match record_size - meter_size {
       1 => saved[at + meter_size]
       2 => saved.load_le16(at + meter_size)

@@ -17,7 +17,7 @@ test "a state that no batches could lead to is refused" {
   expect load(bytes.encode(header) + users) succeeds
 
   policy = header.policies[0]
-  match each(0..11) {
+  match each(0..13) {
     0 => users.store_le32(0, 101 + Limits(policy).capacity)
     1 => users.store_le32(4, 101)
     2 => users.store_le16(8, has_queue + limits.max_count + 1)
@@ -27,7 +27,9 @@ test "a state that no batches could lead to is refused" {
     6 => users.store_le32(11, 91)
     7 => users[15] += 16
     8 => users.push(0)
-    9 => header.policies.push(policy)
+    9 => header.part_sizes.push(0)
+    10 => header.user_count = 2
+    11 => header.policies.push(policy)
     else => header.user_count = 1 << 50
   }
 

@@ -1,7 +1,7 @@
 // The state as the first version saved it. It's still read, but no longer written.
 
 import bytes { Bytes }
-import ./batch { NotificationId }
+import ./batch { NotificationId, shard_count }
 import ./codes { Reason }
 import ./limits { Count, Limits }
 import ./meter { Deadline, Meter }
@@ -34,8 +34,8 @@ InvalidState is Shown {
 }
 
 pub fn Snapshot.restore_users(self) -> Users fails InvalidState {
-  var table = PolicyTable(), users = List<User>()
-  for saved in @users {
+  var table = PolicyTable(), dealt = List.filled(shard_count, List<User>())
+  for id, saved in @users {
     policy = @policies.get(saved.policy_index) else fail InvalidState {}
     meter = Meter { full_at: saved.full_at, last_buzz: saved.last_buzz, ignored: saved.ignored }
     if not meter.is_possible(Limits(policy), @now) { fail InvalidState {} }
@@ -43,10 +43,10 @@ pub fn Snapshot.restore_users(self) -> Users fails InvalidState {
 
     var user = User { policy: table.acquire(policy), meter, waiting: pack(saved.waiting, @now) }
     user.recount_waiting(Limits(policy))
-    users.push(user)
+    dealt[id % shard_count].push(user)
   }
 
-  Users(table, users, @now)
+  Users(table, dealt, @now)
 }
 
 fn pack(waiting: Deque<Held>, now: Time) -> Queue {

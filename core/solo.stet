@@ -50,8 +50,8 @@ pub fn run(
 
     first = next
     next += 1
-    reason = user.meter.arrive(limits, entries[first].kind, now)
-    if entries[first].kind == codes.visit {
+    reason = user.meter.arrive(limits, entries[first].kind(), now)
+    if entries[first].kind() == codes.visit {
       solo.settle(Ending { status: codes.expired, at: now }, edit user, edit report)
     } else {
       if not reason.is_for_sending() {
@@ -78,9 +78,9 @@ fn hold_more(
   last_kind = if reason <= codes.no_allowance { codes.reply } else { codes.like }
   var count: Size = 0, through_last_reply: Size = 0
   for entry in entries {
-    if entry.at >= horizon or entry.kind > last_kind { break }
+    if entry.at >= horizon or entry.kind() > last_kind { break }
     count += 1
-    through_last_reply = if entry.kind == codes.reply { count } else { through_last_reply }
+    through_last_reply = if entry.kind() == codes.reply { count } else { through_last_reply }
   }
 
   if through_last_reply > 0 { meter.hold(limits, true, entries[through_last_reply - 1].at) }
@@ -114,7 +114,7 @@ fn Solo.settle(edit self, ending: Ending, edit user: User, edit report: Report) 
       }
 
       for entry in rest {
-        tag = queue.tag_of(run.reason, entry.kind == codes.reply)
+        tag = queue.tag_of(run.reason, entry.kind() == codes.reply)
         user.waiting.push(Item { id: entry.id, at: entry.at, tag })
       }
     } else if ending.status == codes.expired {

@@ -1,4 +1,4 @@
-fn group_of(counts: [Size]) -> List<Share> { counts.map(count => Share { user: 0, count }) }
+fn group_of(counts: [Size]) -> List<Share> { counts.map(count => Share { seat: 0, count }) }
 
 test "a user who is far busier than the rest doesn't take up a row of lanes" {
   expect suits_the_lanes(group_of([5, 5, 4, 4, 3]))
