@@ -73,9 +73,7 @@ pub fn Planner.advance(edit self, events: [Event], until: Time) -> Report fails 
   claim if fails { identical(self, old self) } else { @now == until }
 
   checked = batch.Batch(events, @users.size(), @now, until)
-
-  var report = reports.empty(events.size)
-  @users.run(checked, edit report)
+  report = @users.run(checked)
   @now = until
   report
 }

@@ -1,5 +1,6 @@
 // Checks a batch of events, and deals them out to their users' shards.
 
+import parallel
 import ./codes { Kind, KindCode }
 import ./policy { Time }
 
@@ -61,11 +62,22 @@ pub inline fn Entry.seat(self) -> Seat { @seat_and_kind / shard_count }
 pub inline fn Entry.kind(self) -> KindCode { KindCode(@seat_and_kind % 4) }
 
 // Some of a batch's events that were next to each other, with a list for each shard.
-pub type Piece { pub readonly entries: [List<Entry>; shard_count] }
+pub type Piece {
+  pub readonly entries: [List<Entry>; shard_count],
+
+  // Whether they're all for known users, and in order of time. They needn't be in order to be
+  // valid.
+  is_plainly_valid: Bool,
+}
+
+// Each piece can be dealt on a core of its own.
+const max_piece_count = 8
+const min_piece_size = 2048
 
 pub type Batch {
   pub readonly start: Time,
   pub readonly until: Time,
+  pub readonly size: Size,
   pub readonly pieces: List<Piece>,
 }
 
@@ -73,17 +85,21 @@ pub fn Batch.new(events: [Event], user_count: Size, start: Time, until: Time) ->
     fails Refusal {
   if until < start { fail :ends_too_early }
 
-  (piece, is_plainly_valid) = deal(events, user_count, start, until)
-  if not is_plainly_valid { check(events, user_count, start, until) }
-  Batch { start, until, pieces: [piece] }
+  piece_size = max(events.size.ceil_div(max_piece_count), min_piece_size)
+  pieces = parallel.filled_by(events.size.ceil_div(piece_size), number => {
+    earliest = if number == 0 { start } else { events[number * piece_size - 1].at }
+    deal(events.chunk_up_to(number, piece_size), user_count, earliest, until)
+  })
+
+  if not pieces.all(piece => piece.is_plainly_valid) { check(events, user_count, start, until) }
+  Batch { start, until, size: events.size, pieces }
 }
 
 pub fn Batch.size_for(self, shard: ShardNumber) -> Size {
   @pieces.sum(piece => piece.entries[shard].size)
 }
 
-// Also returns whether the events are for known users, and all in order from `start` to `until`.
-fn deal(events: [Event], user_count: Size, start: Time, until: Time) -> (Piece, Bool) {
+fn deal(events: [Event], user_count: Size, start: Time, until: Time) -> Piece {
   var entries = [List<Entry>(); shard_count]
   for edit list in entries { list.reserve(events.size / 4) }
 
@@ -95,7 +111,7 @@ fn deal(events: [Event], user_count: Size, start: Time, until: Time) -> (Piece, 
     entries[shard_of(event.user)].push(Entry(event))
   }
 
-  (Piece { entries }, is_in_order and previous <= until and last_user < user_count)
+  Piece { entries, is_plainly_valid: is_in_order and previous <= until and last_user < user_count }
 }
 
 fn check(events: [Event], user_count: Size, start: Time, until: Time) fails Refusal {

@@ -6,6 +6,7 @@
 // little-endian. To change the number of shards is to change this format.
 
 import bytes { Bytes }
+import parallel
 import ./batch { shard_count }
 import ./limits { Count, Limits }
 import ./meter { Deadline, Meter }
@@ -39,7 +40,7 @@ pub fn save(now: Time, state: Users) -> List<u8> {
   }
 
   record_size = header.record_size()
-  header.part_sizes = state.shards.map(shard => {
+  header.part_sizes = parallel.map(state.shards, shard => {
     shard.users.sum(user => record_size + user.waiting.saved_size())
   })
 
@@ -47,9 +48,9 @@ pub fn save(now: Time, state: Users) -> List<u8> {
   bounds = header.bounds_after(head.size) else panic("the state is too large to save")
   var out = List.filled(bounds[shard_count], u8(0))
   out[..head.size].copy_from(head)
-  for number, shard in state.shards {
-    save_users(shard.users, positions, record_size, edit out[bounds[number]..bounds[number + 1]])
-  }
+  parallel.parts(edit out, bounds, (number, edit part) => {
+    save_users(state.shards[number].users, positions, record_size, edit part)
+  })
 
   out
 }
@@ -103,7 +104,7 @@ pub fn load(saved: [u8]) -> (Time, Users) fails InvalidState {
   if bounds[shard_count] != saved.size { fail InvalidState {} }
 
   all_limits = header.policies.map(policy => Limits(policy))
-  dealt = List.filled_by(shard_count, number => {
+  dealt = parallel.filled_by(shard_count, number => {
     count = (header.user_count + (shard_count - 1 - number)) / shard_count
     part = saved[bounds[number]..bounds[number + 1]]
     load_users(header, all_limits, count, part) else fail InvalidState {}

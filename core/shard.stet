@@ -7,7 +7,7 @@ import ./limits { Limits, not_ever }
 import ./policy { Time }
 import ./policy_table { PolicyIndex }
 import ./queue { Item }
-import ./report { Report }
+import ./report { Draft }
 import ./shares { Share, Shares, max_lane_events }
 import ./solo
 import ./user { User }
@@ -64,7 +64,7 @@ pub fn Shard.set_policy(
   @earliest = none
 }
 
-pub fn Shard.run(edit self, batch: Batch, all_limits: [Limits], edit report: Report) {
+pub fn Shard.run(edit self, batch: Batch, all_limits: [Limits], edit draft: Draft) {
   if batch.size_for(@number) == 0 and @earliest is some(time) and time > batch.until { return }
 
   shares = Shares(batch, @number, @wake_times)
@@ -76,7 +76,7 @@ pub fn Shard.run(edit self, batch: Batch, all_limits: [Limits], edit report: Rep
         @users.prefetch(next.seat)
       }
 
-      @run_group(group, shares, batch, all_limits, edit rows, edit report)
+      @run_group(group, shares, batch, all_limits, edit rows, edit draft)
       done += group.size
     } else {
       seat = group[0].seat
@@ -88,7 +88,7 @@ pub fn Shard.run(edit self, batch: Batch, all_limits: [Limits], edit report: Rep
         shares.entries_in(group[0]),
         batch.start,
         batch.until,
-        edit report,
+        edit draft,
       )
       done += 1
     }
@@ -112,7 +112,7 @@ fn Shard.run_group<n>(
   batch: Batch,
   all_limits: [Limits],
   edit rows: List<Row<n>>,
-  edit report: Report,
+  edit draft: Draft,
 ) {
   require 1 <= group.size <= n
 
@@ -140,13 +140,13 @@ fn Shard.run_group<n>(
     // Most batches end no wait, and reading the oldest notification would miss the cache.
     ending = lanes.ending(lane)
     if ending.status != codes.waiting or @wake_times[share.seat] <= batch.until {
-      user.end_waits(id, ending, lifetime, batch.start, edit report)
+      user.end_waits(id, ending, lifetime, batch.start, edit draft)
     }
 
     for index, entry in shares.entries_in(share) {
       if entry.kind() == codes.visit { continue }
       verdict = rows[index].verdict(lane)
-      report.add(id, entry.id, verdict)
+      draft.add(id, entry.id, verdict)
       if verdict.status == codes.waiting {
         tag = queue.tag_of(verdict.reason, entry.kind() == codes.reply)
         user.waiting.push(Item { id: entry.id, at: entry.at, tag })

@@ -7,7 +7,7 @@ import ./limits { Limits }
 import ./meter { Meter }
 import ./policy { Time }
 import ./queue { Item }
-import ./report { Decision, Report }
+import ./report { Decision, Draft }
 import ./user { User }
 import ./verdict { Ending }
 
@@ -33,18 +33,18 @@ pub fn run(
   entries: [Entry],
   start: Time,
   until: Time,
-  edit report: Report,
+  edit draft: Draft,
 ) -> u32 {
   var solo = Solo { id, limits, entries, start }, since = start, next = 0
   loop {
     now = entries.get(next)?.at else until
     due = user.meter.catch_up(limits, since, now)
     if due <= now {
-      solo.settle(Ending { status: codes.digested, at: due }, edit user, edit report)
+      solo.settle(Ending { status: codes.digested, at: due }, edit user, edit draft)
     }
 
     if next == entries.size {
-      solo.settle(Ending { status: codes.waiting, at: until }, edit user, edit report)
+      solo.settle(Ending { status: codes.waiting, at: until }, edit user, edit draft)
       return user.wake_time(due, limits.lifetime)
     }
 
@@ -52,7 +52,7 @@ pub fn run(
     next += 1
     reason = user.meter.arrive(limits, entries[first].kind(), now)
     if entries[first].kind() == codes.visit {
-      solo.settle(Ending { status: codes.expired, at: now }, edit user, edit report)
+      solo.settle(Ending { status: codes.expired, at: now }, edit user, edit draft)
     } else {
       if not reason.is_for_sending() {
         next += hold_more(edit user.meter, limits, reason, now, entries[next..])
@@ -89,28 +89,28 @@ fn hold_more(
 }
 
 // Reports the runs, and what was waiting before them, now that their ending is known.
-fn Solo.settle(edit self, ending: Ending, edit user: User, edit report: Report) {
+fn Solo.settle(edit self, ending: Ending, edit user: User, edit draft: Draft) {
   id = @id
   lifetime = @limits.lifetime
-  user.end_waits(id, ending, lifetime, @start, edit report)
+  user.end_waits(id, ending, lifetime, @start, edit draft)
   for run in @runs {
     reason = run.reason.reason()
     var rest = @entries[run.first..run.end]
     if run.reason.is_for_sending() {
-      report.decide(Decision { id: rest[0].id, user: id, at: rest[0].at, status: :sent, reason })
+      draft.decide(Decision { id: rest[0].id, user: id, at: rest[0].at, status: :sent, reason })
       continue
     }
 
     while rest.first() is some(entry) and entry.at + lifetime <= ending.at {
       at = entry.at + lifetime
-      report.decide(Decision { id: entry.id, user: id, at, status: :expired, reason: :too_old })
+      draft.decide(Decision { id: entry.id, user: id, at, status: :expired, reason: :too_old })
       rest = rest[1..]
     }
 
     at = ending.at
     if ending.status == codes.waiting {
       for entry in rest {
-        report.decide(Decision { id: entry.id, user: id, at: entry.at, status: :waiting, reason })
+        draft.decide(Decision { id: entry.id, user: id, at: entry.at, status: :waiting, reason })
       }
 
       for entry in rest {
@@ -119,7 +119,7 @@ fn Solo.settle(edit self, ending: Ending, edit user: User, edit report: Report) 
       }
     } else if ending.status == codes.expired {
       for entry in rest {
-        report.decide(Decision {
+        draft.decide(Decision {
           id: entry.id,
           user: id,
           at,
@@ -128,8 +128,8 @@ fn Solo.settle(edit self, ending: Ending, edit user: User, edit report: Report) 
         })
       }
     } else if not rest.is_empty() {
-      for entry in rest { report.digest(entry.id, id, at, reason) }
-      report.close_digest(id, at)
+      for entry in rest { draft.digest(entry.id, id, at, reason) }
+      draft.close_digest(id, at)
     }
   }
 

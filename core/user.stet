@@ -7,7 +7,7 @@ import ./meter { Meter }
 import ./policy { Span, Time }
 import ./policy_table { PolicyIndex }
 import ./queue { Queue }
-import ./report { Decision, Report }
+import ./report { Decision, Draft }
 import ./verdict { Ending }
 
 // This takes 64 bytes, which is the size of a cache line.
@@ -28,22 +28,22 @@ pub fn User.end_waits(
   ending: Ending,
   lifetime: Span,
   start: Time,
-  edit report: Report,
+  edit draft: Draft,
 ) {
   @waiting.remove_until(Int(ending.at) - lifetime, item => {
     at = max(item.at + lifetime, start)
-    report.decide(Decision { id: item.id, user, at, status: :expired, reason: :too_old })
+    draft.decide(Decision { id: item.id, user, at, status: :expired, reason: :too_old })
   })
 
   if ending.status == codes.waiting or @waiting.is_empty() { return }
   at = ending.at
   if ending.status == codes.expired {
     @waiting.each(item => {
-      report.decide(Decision { id: item.id, user, at, status: :expired, reason: :seen_in_app })
+      draft.decide(Decision { id: item.id, user, at, status: :expired, reason: :seen_in_app })
     })
   } else {
-    @waiting.each(item => report.digest(item.id, user, at, item.reason().reason()))
-    report.close_digest(user, at)
+    @waiting.each(item => draft.digest(item.id, user, at, item.reason().reason()))
+    draft.close_digest(user, at)
   }
 
   @waiting.clear()

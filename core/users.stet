@@ -1,11 +1,17 @@
 // Keeps every user's state between batches, in shards that have nothing in common but the policies.
 
+import parallel
 import ./batch { Batch, UserId, seat_of, shard_count, shard_of }
 import ./policy { Policy, Time }
 import ./policy_table { PolicyTable }
-import ./report { Report }
+import ./report { Draft, Report }
 import ./shard { Shard }
 import ./user { User }
+
+// A batch with less work than this many events isn't worth sharing among the cores. Looking for
+// what's due among this many users is about as much work as one event.
+const min_shared_work = 2000
+const users_per_event = 100
 
 pub type Users { pub readonly table: PolicyTable, pub readonly shards: List<Shard> }
 
@@ -45,6 +51,22 @@ pub fn Users.next_wake_time(self) -> Time? {
   Time.of(try @shards.map(shard => shard.wake_time()).min())
 }
 
-pub fn Users.run(edit self, batch: Batch, edit report: Report) {
-  for edit shard in @shards { shard.run(batch, @table.limits, edit report) }
+pub fn Users.run(edit self, batch: Batch) -> Report {
+  all_limits = @table.limits[..]
+  if batch.size + @size() / users_per_event < min_shared_work {
+    var draft = Draft(batch.size)
+    for edit shard in @shards { shard.run(batch, all_limits, edit draft) }
+    return draft.finish()
+  }
+
+  var drafts = List.filled(shard_count, Draft(0))
+  edit shards = @shards[..]
+  parallel.each_index(shard_count, number => {
+    // Drafts that were written side by side would share cache lines.
+    var draft = Draft(2 * batch.size_for(number))
+    shards[number].run(batch, all_limits, edit draft)
+    drafts[number] = draft
+  })
+
+  report.join(drafts)
 }
