@@ -2,29 +2,22 @@
 // saved as they are.
 //
 // Each item starts with a 32-bit word, which has the seconds since the item before it. If its id is
-// also close to that item's, the word is all that it takes.
+// also close to that item's, the word is all that it takes. The oldest item is always long, with 0
+// for its seconds.
 //
 //     short: id step (18 bits), seconds (10), tag (3), 0
 //     long:  seconds (28), tag (3), 1, and then the id (64 bits)
-//
-// The oldest item is always long, and at the start. In place of seconds, it has the number of words
-// between it and the next item, which are left over from items that have expired.
 
+import hint
 import ./batch { NotificationId }
 import ./codes { ReasonCode }
 import ./policy { Time }
+import ./pool { Extent, Pool }
 
 const short_size = 4
 const long_size = 12
 const short_seconds_limit = 1 << 10
 const short_step_limit = 1 << 18
-const gap_limit = 1 << 28
-
-// Room for a few items, which is all that most users need.
-const first_capacity = 48
-
-// A queue of up to this many bytes has no gap, since moving so few costs little.
-const small_size = 1024
 
 // Ends a saved queue. No item starts with this, as it would be 8 years after the one before.
 const end_word: u32 = 0xffff_ffff
@@ -41,9 +34,9 @@ pub data Item { id: NotificationId, at: Time, tag: Tag }
 pub inline fn Item.reason(self) -> ReasonCode { ReasonCode(@tag % 4 + u32(codes.quiet_hours)) }
 pub inline fn Item.is_reply(self) -> Bool { @tag >= 4 }
 
-// The other fields mean nothing while `bytes` is empty.
+// An empty queue has nothing in its pool, and its other fields mean nothing.
 pub type Queue {
-  bytes: List<u8> = [],
+  extent: Extent = Extent {},
   newest_id: NotificationId = 0,
   newest_at: Time = 0,
   pub readonly oldest_at: Time = 0,
@@ -51,102 +44,156 @@ pub type Queue {
 
 pub fn Queue.new() -> Queue { Queue {} }
 
-pub inline fn Queue.is_empty(self) -> Bool { @bytes.is_empty() }
+pub inline fn Queue.is_empty(self) -> Bool { @extent.end == 0 }
 
-pub inline fn Queue.prefetch_oldest(self) { @bytes.prefetch(0) }
-pub inline fn Queue.prefetch_newest(self) { @bytes.prefetch(@bytes.size) }
+// No fewer than the number of items.
+pub inline fn Queue.size_limit(self) -> Int { @extent.size() / short_size }
+
+pub inline fn Queue.prefetch(self, pool: Pool, wants_oldest: Bool) {
+  pool.lists[@extent.list].prefetch(if wants_oldest { @extent.start } else { @extent.end })
+}
 
 // The item can't be older than the newest one, or more than the longest lifetime after it.
-pub inline fn Queue.push(edit self, item: Item) {
-  if @is_empty() {
-    @bytes.reserve_exact(first_capacity)
-    @bytes.put_le32(long_word(0, item.tag))
-    @bytes.put_le64(item.id)
-    @oldest_at = item.at
-  } else {
-    seconds = item.at - @newest_at
-    step = item.id -% @newest_id
-    is_short = (seconds < short_seconds_limit) & (step < short_step_limit)
-    short_word = u32.wrap(step) <<% 14 | seconds <<% 4 | item.tag << 1
+pub inline fn Queue.push(edit self, edit pool: Pool, item: Item) {
+  if @extent.room < long_size { return @make_room_and_push(edit pool, item) }
+  @push_in_room(edit pool, item)
+}
 
-    // Which form it takes is hard to predict, so the id is always written.
-    size = @bytes.size
-    @bytes.put_le32(if is_short { short_word } else { long_word(seconds, item.tag) })
-    @bytes.put_le64(item.id)
-    @bytes.truncate(size + if is_short { short_size } else { long_size })
+fn Queue.make_room_and_push(edit self, edit pool: Pool, item: Item) {
+  hint.no_inline()
+  if not @is_empty() {
+    @extent = pool.grow(@extent)
+    return @push_in_room(edit pool, item)
   }
 
+  @extent = pool.allocate()
+  @extent.end += long_size
+  @extent.room -= long_size
+  @write_oldest(edit pool, item)
   @newest_id = item.id
   @newest_at = item.at
 }
 
-inline fn long_word(number: u32, tag: Tag) -> u32 { number << 4 | tag << 1 | 1 }
+inline fn Queue.push_in_room(edit self, edit pool: Pool, item: Item) {
+  size = write_after(@newest_id, @newest_at, item, edit pool.lists[@extent.list], @extent.end)
+  @extent.end += size
+  @extent.room -= size
+  @newest_id = item.id
+  @newest_at = item.at
+}
 
-pub inline fn Queue.each(self, visit: fn(Item)) {
-  if @is_empty() { return }
-  var item = @oldest(), position = long_size + @gap()
-  visit(item)
-  while position < @bytes.size {
-    item = read_after(item, @bytes, edit position)
-    visit(item)
+// Pushes `count` items, which `item_at` gives by their number.
+pub inline fn Queue.push_many(edit self, edit pool: Pool, count: Size, item_at: fn(Size) -> Item) {
+  var done: Size = 0
+  while done < count {
+    @push(edit pool, item_at(done))
+    done += 1
+
+    edit room = pool.lists[@extent.list][@extent.end..@extent.end + @extent.room]
+    var id = @newest_id, at = @newest_at, used = 0
+    while done < count and used <= room.size - long_size {
+      item = item_at(done)
+      used += write_after(id, at, item, edit room, used)
+      (id, at) = (item.id, item.at)
+      done += 1
+    }
+
+    @extent.end += used
+    @extent.room -= u32(used)
+    (@newest_id, @newest_at) = (id, at)
   }
 }
 
-pub inline fn Queue.clear(edit self) { @bytes = [] }
+// Returns how many bytes the item takes. There has to be room for a long one.
+inline fn write_after(
+  id: NotificationId,
+  at: Time,
+  item: Item,
+  edit out: [u8],
+  position: Int,
+) -> u32 {
+  seconds = item.at - at
+  step = item.id -% id
+  is_short = ((step / short_step_limit) | u64(seconds / short_seconds_limit)) == 0
 
-// Removes the items from `time` or earlier, and passes each to `visit`.
-pub inline fn Queue.remove_until(edit self, time: Int, visit: fn(Item)) {
-  if @is_empty() or @oldest_at > time { return }
-  var item = @oldest(), position = long_size + @gap()
-  while item.at <= time {
-    visit(item)
-    if position == @bytes.size { return @clear() }
-    item = read_after(item, @bytes, edit position)
-  }
-
-  @start_at(item, position)
+  // Which form it takes is hard to predict, so the id is always written.
+  form = if is_short { u32.wrap(step) <<% 14 } else { 1 }
+  out.store_le32(position, form | (seconds << 4) | (item.tag << 1))
+  out.store_le64(position + 4, item.id)
+  if is_short { short_size } else { long_size }
 }
 
-// Makes this the oldest item. The one after it is at `position`.
-fn Queue.start_at(edit self, item: Item, position: Int) {
-  var gap = position - long_size
-  if @bytes.size <= small_size or 2 * gap >= @bytes.size or gap / 4 >= gap_limit {
-    @bytes.remove_range(long_size, position)
-    gap = 0
-  }
-
-  @bytes.store_le32(0, long_word(u32(gap / 4), item.tag))
-  @bytes.store_le64(4, item.id)
+inline fn Queue.write_oldest(edit self, edit pool: Pool, item: Item) {
+  edit bytes = pool.lists[@extent.list]
+  bytes.store_le32(@extent.start, oldest_word(item.tag))
+  bytes.store_le64(@extent.start + 4, item.id)
   @oldest_at = item.at
 }
 
-// A queue that isn't empty is saved as the time of its oldest item, its items and `end_word`.
-pub inline fn Queue.saved_size(self) -> Size { @bytes.size - @gap() + 8 * Int(not @is_empty()) }
+inline fn oldest_word(tag: Tag) -> u32 { tag << 1 | 1 }
 
-// Writes at `position`, and moves that past what was written.
-pub inline fn Queue.save(self, edit out: [u8], edit position: Int) {
-  require not @is_empty()
+pub inline fn Queue.each(self, pool: Pool, visit: fn(Item)) {
+  bytes = pool.bytes_in(@extent)
+  var item = Item { id: 0, at: @oldest_at, tag: 0 }, position = 0
+  while position < bytes.size {
+    item = read_after(item, bytes, edit position)
+    visit(item)
+  }
+}
 
-  gap = @gap()
-  end = position + 4 + @bytes.size - gap
-  out.store_le32(position, @oldest_at)
-  out[position + 4..end].copy_from(@bytes[gap..])
-  if gap > 0 {
-    out.store_le32(position + 4, long_word(0, @oldest().tag))
-    out.store_le64(position + 8, @oldest().id)
+pub inline fn Queue.clear(edit self, edit pool: Pool) {
+  if not @is_empty() { pool.release(@extent) }
+  @extent = Extent {}
+}
+
+pub inline fn Queue.has_any_until(self, time: Int) -> Bool {
+  not @is_empty() and @oldest_at <= time
+}
+
+// Removes the items from `time` or earlier, and passes each to `visit`.
+pub inline fn Queue.remove_until(edit self, edit pool: Pool, time: Int, visit: fn(Item)) {
+  if not @has_any_until(time) { return }
+  bytes = pool.bytes_in(@extent)
+  var position = 0
+  var item = read_after(Item { id: 0, at: @oldest_at, tag: 0 }, bytes, edit position)
+  while item.at <= time {
+    visit(item)
+    if position == bytes.size { return @clear(edit pool) }
+    item = read_after(item, bytes, edit position)
   }
 
+  // The item that's now the oldest is written again, in the long form.
+  @extent = pool.drop_first(@extent, position - long_size)
+  @write_oldest(edit pool, item)
+}
+
+// A queue that isn't empty is saved as the time of its oldest item, its items and `end_word`.
+pub inline fn Queue.saved_size(self) -> Int { @extent.size() + 8 * Int(not @is_empty()) }
+
+// Writes at `position`, and moves that past what was written.
+pub inline fn Queue.save(self, pool: Pool, edit out: [u8], edit position: Int) {
+  require not @is_empty()
+
+  end = position + 4 + @extent.size()
+  out.store_le32(position, @oldest_at)
+  out[position + 4..end].copy_from(pool.bytes_in(@extent))
   out.store_le32(end, end_word)
   position = end + 4
 }
 
 // Reads what `save` wrote, and passes each item to `visit`. Returns none if the bytes are cut short
 // or have an item from after `now`.
-pub inline fn Queue.load(saved: [u8], edit position: Int, now: Time, visit: fn(Item)) -> Queue? {
+pub inline fn Queue.load(
+  edit pool: Pool,
+  saved: [u8],
+  edit position: Int,
+  now: Time,
+  visit: fn(Item),
+) -> Queue? {
   oldest_at = try saved.le32(position)
   start = position + 4
   var word = try saved.le32(start)
-  if oldest_at > now or word != long_word(0, tag_in(word)) { return none }
+  if oldest_at > now or word != oldest_word(tag_in(word)) { return none }
 
   var item = Item { id: 0, at: oldest_at, tag: 0 }
   position = start
@@ -157,21 +204,9 @@ pub inline fn Queue.load(saved: [u8], edit position: Int, now: Time, visit: fn(I
     word = try saved.le32(position)
   }
 
+  extent = pool.store(saved[start..position])
   position += 4
-  Queue {
-    bytes: copy saved[start..position - 4],
-    newest_id: item.id,
-    newest_at: item.at,
-    oldest_at,
-  }
-}
-
-inline fn Queue.oldest(self) -> Item {
-  Item { id: @bytes.load_le64(4), at: @oldest_at, tag: tag_in(@bytes.load_le32(0)) }
-}
-
-inline fn Queue.gap(self) -> Size {
-  if @bytes.size <= small_size { 0 } else { 4 * Int(@bytes.load_le32(0) >> 4) }
+  Queue { extent, newest_id: item.id, newest_at: item.at, oldest_at }
 }
 
 inline fn is_long(word: u32) -> Bool { word % 2 == 1 }

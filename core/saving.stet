@@ -12,7 +12,9 @@ import ./limits { Count, Limits }
 import ./meter { Deadline, Meter }
 import ./policy { Policy, Time }
 import ./policy_table { PolicyTable }
+import ./pool { Pool }
 import ./queue { Queue }
+import ./shard { Contents, Shard }
 import ./snapshot { InvalidState, Snapshot }
 import ./user { User }
 import ./users { Users }
@@ -49,7 +51,7 @@ pub fn save(now: Time, state: Users) -> List<u8> {
   var out = List.filled(bounds[shard_count], u8(0))
   out[..head.size].copy_from(head)
   parallel.parts(edit out, bounds, (number, edit part) => {
-    save_users(state.shards[number].users, positions, record_size, edit part)
+    save_users(state.shards[number], positions, record_size, edit part)
   })
 
   out
@@ -64,7 +66,8 @@ fn Header.bounds_after(self, header_size: Size) -> List<Int>? {
 }
 
 // `positions` has the place in the header of each policy in the table.
-fn save_users(users: [User], positions: [u32], record_size: Size, edit out: [u8]) {
+fn save_users(shard: Shard, positions: [u32], record_size: Size, edit out: [u8]) {
+  users = shard.users[..]
   var with_queues = List.filled(users.size, u32(0)), queue_count = 0, at = 0
   for index, user in users {
     flag = has_queue * Int(not user.waiting.is_empty())
@@ -85,10 +88,10 @@ fn save_users(users: [User], positions: [u32], record_size: Size, edit out: [u8]
 
   for turn, index in with_queues[..queue_count] {
     if turn + prefetch_distance < queue_count {
-      users[with_queues[turn + prefetch_distance]].waiting.prefetch_oldest()
+      users[with_queues[turn + prefetch_distance]].waiting.prefetch(shard.pool, true)
     }
 
-    users[index].waiting.save(edit out, edit at)
+    users[index].waiting.save(shard.pool, edit out, edit at)
   }
 }
 
@@ -111,8 +114,8 @@ pub fn load(saved: [u8]) -> (Time, Users) fails InvalidState {
   })
 
   var user_counts = List.filled(header.policies.size, 0), table = PolicyTable()
-  for users in dealt {
-    for user in users { user_counts[user.policy] += 1 }
+  for contents in dealt {
+    for user in contents.users { user_counts[user.policy] += 1 }
   }
 
   for position, policy in header.policies {
@@ -124,11 +127,11 @@ pub fn load(saved: [u8]) -> (Time, Users) fails InvalidState {
   (header.now, Users(table, dealt, header.now))
 }
 
-fn load_users(header: Header, all_limits: [Limits], count: Size, saved: [u8]) -> List<User>? {
+fn load_users(header: Header, all_limits: [Limits], count: Size, saved: [u8]) -> Contents? {
   record_size = header.record_size()
   if count > saved.size / record_size { return none }
 
-  var users = List<User>(), queue_at = count * record_size
+  var users = List<User>(), pool = Pool(), queue_at = count * record_size
   users.reserve_exact(count)
   for at in 0..count * record_size by record_size {
     policy: u32 = match record_size - meter_size {
@@ -149,7 +152,7 @@ fn load_users(header: Header, all_limits: [Limits], count: Size, saved: [u8]) ->
     waiting = if count_and_flag < has_queue {
       Queue()
     } else {
-      try Queue.load(saved, edit queue_at, header.now, item => {
+      try Queue.load(edit pool, saved, edit queue_at, header.now, item => {
         meter.hold(limits, item.is_reply(), item.at)
       })
     }
@@ -157,5 +160,5 @@ fn load_users(header: Header, all_limits: [Limits], count: Size, saved: [u8]) ->
     users.push(User { policy, meter, waiting })
   }
 
-  if queue_at == saved.size { users } else { none }
+  if queue_at == saved.size { Contents { users, pool } } else { none }
 }

@@ -6,6 +6,7 @@ import ./lanes { Lanes, Row }
 import ./limits { Limits, not_ever }
 import ./policy { Time }
 import ./policy_table { PolicyIndex }
+import ./pool { Pool }
 import ./queue { Item }
 import ./report { Draft }
 import ./shares { Share, Shares, max_lane_events }
@@ -15,9 +16,13 @@ import ./user { User }
 // Sixteen 32-bit lanes are one AVX-512 vector, or two of AVX2's.
 const lane_count = 16
 
+// A shard's users, and the pool that their queues are in.
+pub data Contents { users: List<User> = [], pool: Pool = Pool() }
+
 pub type Shard {
   number: ShardNumber,
   pub readonly users: List<User>,
+  pub readonly pool: Pool,
 
   // When each user's next digest or expiry is due, or `not_ever`. A batch that ends earlier, and
   // has no events for that user, reads nothing else of theirs. If their lifetime has been cut, this
@@ -31,12 +36,13 @@ pub type Shard {
 // `all_limits` has those of each policy in the table, here and below.
 pub fn Shard.new(
   number: ShardNumber,
-  take users: List<User>,
+  take contents: Contents,
   all_limits: [Limits],
   now: Time,
 ) -> Shard {
+  Contents { users, pool } = take contents
   wake_times = users.map(user => user.wake_time_from(all_limits[user.policy], now))
-  Shard { number, users, earliest: earliest_of(wake_times), wake_times }
+  Shard { number, users, pool, earliest: earliest_of(wake_times), wake_times }
 }
 
 fn earliest_of(wake_times: [u32]) -> u32 { wake_times.min() else not_ever }
@@ -59,7 +65,7 @@ pub fn Shard.set_policy(
   edit user = @users[seat]
   user.policy = policy
   user.meter.carry_over(before, limits, now)
-  user.recount_waiting(limits)
+  user.recount_waiting(@pool, limits)
   @wake_times[seat] = user.wake_time_from(limits, now)
   @earliest = none
 }
@@ -83,6 +89,7 @@ pub fn Shard.run(edit self, batch: Batch, all_limits: [Limits], edit draft: Draf
       edit user = @users[seat]
       @wake_times[seat] = solo.run(
         edit user,
+        edit @pool,
         user_at(@number, seat),
         all_limits[user.policy],
         shares.entries_in(group[0]),
@@ -140,7 +147,7 @@ fn Shard.run_group<n>(
     // Most batches end no wait, and reading the oldest notification would miss the cache.
     ending = lanes.ending(lane)
     if ending.status != codes.waiting or @wake_times[share.seat] <= batch.until {
-      user.end_waits(id, ending, lifetime, batch.start, edit draft)
+      user.end_waits(edit @pool, id, ending, lifetime, batch.start, edit draft)
     }
 
     for index, entry in shares.entries_in(share) {
@@ -149,7 +156,7 @@ fn Shard.run_group<n>(
       draft.add(id, entry.id, verdict)
       if verdict.status == codes.waiting {
         tag = queue.tag_of(verdict.reason, entry.kind() == codes.reply)
-        user.waiting.push(Item { id: entry.id, at: entry.at, tag })
+        user.waiting.push(edit @pool, Item { id: entry.id, at: entry.at, tag })
       }
     }
 

@@ -7,7 +7,9 @@ import ./limits { Count, Limits }
 import ./meter { Deadline, Meter }
 import ./policy { Policy, Time, max_span }
 import ./policy_table { PolicyTable }
+import ./pool { Pool }
 import ./queue { Item, Queue }
+import ./shard { Contents }
 import ./user { User }
 import ./users { Users }
 
@@ -34,22 +36,24 @@ InvalidState is Shown {
 }
 
 pub fn Snapshot.restore_users(self) -> Users fails InvalidState {
-  var table = PolicyTable(), dealt = List.filled(shard_count, List<User>())
+  var table = PolicyTable(), dealt = List.filled(shard_count, Contents {})
   for id, saved in @users {
     policy = @policies.get(saved.policy_index) else fail InvalidState {}
     meter = Meter { full_at: saved.full_at, last_buzz: saved.last_buzz, ignored: saved.ignored }
     if not meter.is_possible(Limits(policy), @now) { fail InvalidState {} }
     if not could_be_waiting(saved.waiting, @now) { fail InvalidState {} }
 
-    var user = User { policy: table.acquire(policy), meter, waiting: pack(saved.waiting, @now) }
-    user.recount_waiting(Limits(policy))
-    dealt[id % shard_count].push(user)
+    edit contents = dealt[id % shard_count]
+    waiting = pack(saved.waiting, edit contents.pool, @now)
+    var user = User { policy: table.acquire(policy), meter, waiting }
+    user.recount_waiting(contents.pool, Limits(policy))
+    contents.users.push(user)
   }
 
   Users(table, dealt, @now)
 }
 
-fn pack(waiting: Deque<Held>, now: Time) -> Queue {
+fn pack(waiting: Deque<Held>, edit pool: Pool, now: Time) -> Queue {
   // Whatever is this old expires as the next batch begins, under any policy. So an earlier time,
   // which a queue has no room for, would make no difference.
   earliest = max(now, max_span) - max_span
@@ -57,7 +61,7 @@ fn pack(waiting: Deque<Held>, now: Time) -> Queue {
   var packed = Queue()
   for held in waiting {
     tag = queue.tag_of(held.reason.code(), held.is_reply)
-    packed.push(Item { id: held.id, at: max(held.at, earliest), tag })
+    packed.push(edit pool, Item { id: held.id, at: max(held.at, earliest), tag })
   }
 
   packed

@@ -6,6 +6,7 @@ import ./codes { ReasonCode }
 import ./limits { Limits }
 import ./meter { Meter }
 import ./policy { Time }
+import ./pool { Pool }
 import ./queue { Item }
 import ./report { Decision, Draft }
 import ./user { User }
@@ -28,6 +29,7 @@ type Solo {
 // Runs a batch that began at `start` and ends at `until`, and returns the user's wake time.
 pub fn run(
   edit user: User,
+  edit pool: Pool,
   id: UserId,
   limits: Limits,
   entries: [Entry],
@@ -40,11 +42,11 @@ pub fn run(
     now = entries.get(next)?.at else until
     due = user.meter.catch_up(limits, since, now)
     if due <= now {
-      solo.settle(Ending { status: codes.digested, at: due }, edit user, edit draft)
+      solo.settle(Ending { status: codes.digested, at: due }, edit user, edit pool, edit draft)
     }
 
     if next == entries.size {
-      solo.settle(Ending { status: codes.waiting, at: until }, edit user, edit draft)
+      solo.settle(Ending { status: codes.waiting, at: until }, edit user, edit pool, edit draft)
       return user.wake_time(due, limits.lifetime)
     }
 
@@ -52,7 +54,7 @@ pub fn run(
     next += 1
     reason = user.meter.arrive(limits, entries[first].kind(), now)
     if entries[first].kind() == codes.visit {
-      solo.settle(Ending { status: codes.expired, at: now }, edit user, edit draft)
+      solo.settle(Ending { status: codes.expired, at: now }, edit user, edit pool, edit draft)
     } else {
       if not reason.is_for_sending() {
         next += hold_more(edit user.meter, limits, reason, now, entries[next..])
@@ -89,10 +91,10 @@ fn hold_more(
 }
 
 // Reports the runs, and what was waiting before them, now that their ending is known.
-fn Solo.settle(edit self, ending: Ending, edit user: User, edit draft: Draft) {
+fn Solo.settle(edit self, ending: Ending, edit user: User, edit pool: Pool, edit draft: Draft) {
   id = @id
   lifetime = @limits.lifetime
-  user.end_waits(id, ending, lifetime, @start, edit draft)
+  user.end_waits(edit pool, id, ending, lifetime, @start, edit draft)
   for run in @runs {
     reason = run.reason.reason()
     var rest = @entries[run.first..run.end]
@@ -113,10 +115,14 @@ fn Solo.settle(edit self, ending: Ending, edit user: User, edit draft: Draft) {
         draft.decide(Decision { id: entry.id, user: id, at: entry.at, status: :waiting, reason })
       }
 
-      for entry in rest {
-        tag = queue.tag_of(run.reason, entry.kind() == codes.reply)
-        user.waiting.push(Item { id: entry.id, at: entry.at, tag })
-      }
+      user.waiting.push_many(edit pool, rest.size, index => {
+        entry = rest[index]
+        Item {
+          id: entry.id,
+          at: entry.at,
+          tag: queue.tag_of(run.reason, entry.kind() == codes.reply),
+        }
+      })
     } else if ending.status == codes.expired {
       for entry in rest {
         draft.decide(Decision {

@@ -6,6 +6,7 @@ import ./limits { Limits, not_ever }
 import ./meter { Meter }
 import ./policy { Span, Time }
 import ./policy_table { PolicyIndex }
+import ./pool { Pool }
 import ./queue { Queue }
 import ./report { Decision, Draft }
 import ./verdict { Ending }
@@ -14,9 +15,9 @@ import ./verdict { Ending }
 pub data User { policy: PolicyIndex, meter: Meter = Meter {}, waiting: Queue = Queue() }
 
 // Makes the meter agree with `waiting` and the policy's lifetime.
-pub fn User.recount_waiting(edit self, limits: Limits) {
+pub fn User.recount_waiting(edit self, pool: Pool, limits: Limits) {
   var meter = Meter { ..@meter, waiting_until: 0, reply_waiting_until: 0 }
-  @waiting.each(item => meter.hold(limits, item.is_reply(), item.at))
+  @waiting.each(pool, item => meter.hold(limits, item.is_reply(), item.at))
   @meter = meter
 }
 
@@ -24,13 +25,14 @@ pub fn User.recount_waiting(edit self, limits: Limits) {
 // the batch began, which only matters if the lifetime was cut then.
 pub fn User.end_waits(
   edit self,
+  edit pool: Pool,
   user: UserId,
   ending: Ending,
   lifetime: Span,
   start: Time,
   edit draft: Draft,
 ) {
-  @waiting.remove_until(Int(ending.at) - lifetime, item => {
+  @waiting.remove_until(edit pool, Int(ending.at) - lifetime, item => {
     at = max(item.at + lifetime, start)
     draft.decide(Decision { id: item.id, user, at, status: :expired, reason: :too_old })
   })
@@ -38,15 +40,15 @@ pub fn User.end_waits(
   if ending.status == codes.waiting or @waiting.is_empty() { return }
   at = ending.at
   if ending.status == codes.expired {
-    @waiting.each(item => {
+    @waiting.each(pool, item => {
       draft.decide(Decision { id: item.id, user, at, status: :expired, reason: :seen_in_app })
     })
   } else {
-    @waiting.each(item => draft.digest(item.id, user, at, item.reason().reason()))
+    @waiting.each(pool, item => draft.digest(item.id, user, at, item.reason().reason()))
     draft.close_digest(user, at)
   }
 
-  @waiting.clear()
+  @waiting.clear(edit pool)
 }
 
 // When the next digest or expiry is due, or `not_ever`.

@@ -5,8 +5,7 @@ import ./batch { Batch, UserId, seat_of, shard_count, shard_of }
 import ./policy { Policy, Time }
 import ./policy_table { PolicyTable }
 import ./report { Draft, Report }
-import ./shard { Shard }
-import ./user { User }
+import ./shard { Contents, Shard }
 
 // A batch with less work than this many events isn't worth sharing among the cores. Looking for
 // what's due among this many users is about as much work as one event.
@@ -16,13 +15,15 @@ const users_per_event = 100
 pub type Users { pub readonly table: PolicyTable, pub readonly shards: List<Shard> }
 
 pub fn Users.empty() -> Users {
-  Users(PolicyTable(), List.filled(shard_count, List<User>()), 0)
+  Users(PolicyTable(), List.filled(shard_count, Contents {}), 0)
 }
 
-// `dealt` has a list for each shard.
-pub fn Users.new(take table: PolicyTable, take dealt: List<List<User>>, now: Time) -> Users {
-  shards =
-    List.filled_by(shard_count, number => Shard(number, dealt[number].take(), table.limits, now))
+// `dealt` has one for each shard.
+pub fn Users.new(take table: PolicyTable, take dealt: List<Contents>, now: Time) -> Users {
+  shards = List.filled_by(
+    shard_count,
+    number => Shard(number, replace(edit dealt[number], Contents {}), table.limits, now),
+  )
   Users { table, shards }
 }
 
