@@ -45,11 +45,7 @@ pub inline fn seat_of(user: UserId) -> Seat { user / shard_count }
 pub inline fn user_at(shard: ShardNumber, seat: Seat) -> UserId { seat * shard_count + u32(shard) }
 
 // An event in 16 bytes, whose shard is known from where it is.
-pub type Entry {
-  pub readonly id: NotificationId = 0,
-  pub readonly at: Time = 0,
-  seat_and_kind: u32 = 0,
-}
+pub type Entry { pub readonly id: NotificationId = 0, pub at: Time = 0, seat_and_kind: u32 = 0 }
 
 pub const no_entry = Entry {}
 

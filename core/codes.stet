@@ -49,6 +49,16 @@ internal fn Reason.code(self) -> ReasonCode { ReasonCode(u32(Int(self))) }
 pub fn StatusCode.status(self) -> Status { Status.all[Int(self)] }
 pub fn ReasonCode.reason(self) -> Reason { Reason.all[Int(self)] }
 
+// A status and a reason in one byte.
+pub type Outcome = u8 where it < 32
+
+pub inline fn outcome_of(status: StatusCode, reason: ReasonCode) -> Outcome {
+  u8(u32(status) * 8 + u32(reason))
+}
+
+pub inline fn status_in(outcome: Outcome) -> Status { Status.all[outcome / 8] }
+pub inline fn reason_in(outcome: Outcome) -> Reason { Reason.all[outcome % 8] }
+
 pub inline fn ReasonCode.is_for_sending(self) -> Bool { self <= used_reserve }
 
 internal fn Reason.is_for_holding(self) -> Bool {

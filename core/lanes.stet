@@ -19,6 +19,9 @@ pub data Row<n> {
 
   // When the next digest was due, just before this event.
   due: [u32; n],
+
+  // A bit for each lane whose event is a notification that's left waiting.
+  waiting_lanes: u32 = 0,
 }
 
 pub fn Row.ticks(at: Time) -> Row<n> {
@@ -31,8 +34,9 @@ pub fn Row.ticks(at: Time) -> Row<n> {
   }
 }
 
-pub inline fn Row.verdict(self, lane: Size) -> Verdict {
-  Verdict { status: @status[lane], reason: @reason[lane], at: @at[lane] }
+pub inline fn Row.clear(edit self, at: Time) {
+  @kind = [codes.tick; n]
+  @at = [at; n]
 }
 
 // A Limits, a Meter and an Ending for each lane, with a vector for each of their fields.
@@ -105,6 +109,14 @@ inline fn Lanes.sweep_backward(edit self, edit rows: [Row<n>], start: Time, unti
       @ending_status[lane] = ending.status
       @ending_at[lane] = ending.at
     }
+
+    var waiting_lanes: u32 = 0
+    for lane in 0..n {
+      is_waiting = (row.status[lane] == codes.waiting) & (row.kind[lane] <= codes.reply)
+      waiting_lanes |= if is_waiting { u32(1) << lane } else { 0 }
+    }
+
+    row.waiting_lanes = waiting_lanes
   }
 }
 
@@ -113,6 +125,18 @@ inline fn Lanes.sweep_backward(edit self, edit rows: [Row<n>], start: Time, unti
 pub inline fn Lanes.ending(self, lane: Size) -> Ending {
   Ending { status: @ending_status[lane], at: @ending_at[lane] }
 }
+
+// A bit for each lane that had a digest or a visit in the last run.
+pub simd fn Lanes.with_endings(self) -> u32 {
+  var found: u32 = 0
+  for lane in 0..n {
+    found |= if @ending_status[lane] != codes.waiting { u32(1) << lane } else { 0 }
+  }
+
+  found
+}
+
+pub inline fn Lanes.lifetime_in(self, lane: Size) -> Span { @lifetime[lane] }
 
 inline fn Lanes.limits(self, lane: Size) -> Limits {
   Limits {

@@ -1,17 +1,20 @@
 // Keeps some of the users between batches, and takes their part of a batch through the lanes.
 
-import ./batch { Batch, Seat, ShardNumber, user_at }
-import ./codes
+import hint
+import masks
+import ./batch { Batch, Entry, Seat, ShardNumber, user_at }
+import ./codes { Outcome, outcome_of, status_in }
+import ./draft { Draft }
 import ./lanes { Lanes, Row }
 import ./limits { Limits, not_ever }
-import ./policy { Time }
+import ./policy { Span, Time }
 import ./policy_table { PolicyIndex }
 import ./pool { Pool }
 import ./queue { Item }
-import ./report { Draft }
-import ./shares { Share, Shares, max_lane_events }
+import ./shares { Share, max_lane_events }
 import ./solo
 import ./user { User }
+import ./verdict { Ending }
 
 // Sixteen 32-bit lanes are one AVX-512 vector, or two of AVX2's.
 const lane_count = 16
@@ -70,38 +73,32 @@ pub fn Shard.set_policy(
   @earliest = none
 }
 
-pub fn Shard.run(edit self, batch: Batch, all_limits: [Limits], edit draft: Draft) {
-  if batch.size_for(@number) == 0 and @earliest is some(time) and time > batch.until { return }
+pub fn Shard.run(edit self, batch: Batch, all_limits: [Limits]) -> Draft {
+  if batch.size_for(@number) == 0 and @earliest is some(time) and time > batch.until {
+    return Draft(@number, [])
+  }
 
-  shares = Shares(batch, @number, @wake_times)
+  (entries, active) = shares.sort(batch, @number, @wake_times)
+  var draft = Draft(@number, entries), lanes = Lanes<lane_count>.new()
   var rows = List<Row<lane_count>>(), done = 0
-  while done < shares.all.size {
-    group = shares.all[done..].first_items(lane_count)
+  while done < active.size {
+    group = active[done..].first_items(lane_count)
     if suits_the_lanes(group) {
-      for next in shares.all[done + group.size..].first_items(lane_count) {
-        @users.prefetch(next.seat)
-      }
-
-      @run_group(group, shares, batch, all_limits, edit rows, edit draft)
+      for next in active[done + group.size..].first_items(lane_count) { @users.prefetch(next.seat) }
+      @run_group(group, batch, all_limits, edit lanes, edit rows, edit draft)
       done += group.size
     } else {
       seat = group[0].seat
       edit user = @users[seat]
-      @wake_times[seat] = solo.run(
-        edit user,
-        edit @pool,
-        user_at(@number, seat),
-        all_limits[user.policy],
-        shares.entries_in(group[0]),
-        batch.start,
-        batch.until,
-        edit draft,
-      )
+      id = user_at(@number, seat)
+      limits = all_limits[user.policy]
+      @wake_times[seat] = solo.run(edit user, edit @pool, id, limits, group[0], batch, edit draft)
       done += 1
     }
   }
 
   @earliest = earliest_of(@wake_times)
+  draft
 }
 
 // Whether a quarter of the lanes' steps would be real ones, and no user is too busy for a lane. If
@@ -111,55 +108,111 @@ fn suits_the_lanes(group: [Share]) -> Bool {
     and 4 * group.sum(share => share.count + 1) >= lane_count * (group[0].count + 1)
 }
 
-// The group's busiest user has to be first. `rows` is scratch space.
-fn Shard.run_group<n>(
+// The group's busiest user has to be first. `lanes` and `rows` are scratch space.
+fn Shard.run_group(
   edit self,
   group: [Share],
-  shares: Shares,
   batch: Batch,
   all_limits: [Limits],
-  edit rows: List<Row<n>>,
+  edit lanes: Lanes<lane_count>,
+  edit rows: List<Row<lane_count>>,
   edit draft: Draft,
 ) {
-  require 1 <= group.size <= n
+  require 1 <= group.size <= lane_count
 
-  rows.clear()
-  rows.grow_by(group[0].count + 1, Row<n>.ticks(batch.until))
+  step_count = group[0].count + 1
+  rows.grow_to(step_count, Row<lane_count>.ticks(batch.until))
+  edit steps = rows[..step_count]
+  for edit row in steps { row.clear(batch.until) }
 
-  var lanes = Lanes<n>.new()
+  var woken: u64 = 0
   for lane, share in group {
-    lanes.set_limits(lane, all_limits[@users[share.seat].policy])
-    lanes.set_meter(lane, @users[share.seat].meter)
-    for index, entry in shares.entries_in(share) {
+    user = @users[share.seat]
+    is_woken = @wake_times[share.seat] <= batch.until
+    woken |= u64(Int(is_woken)) << lane
+    user.waiting.prefetch(@pool, is_woken)
+    lanes.set_limits(lane, all_limits[user.policy])
+    lanes.set_meter(lane, user.meter)
+  }
+
+  load_entries(group, draft.entries, edit steps)
+  lanes.run(edit steps, batch.start, batch.until)
+  store_verdicts(group, steps, edit draft.entries, edit draft.outcomes)
+
+  // Most users have no digest, visit or expiry.
+  var ending_lanes = (woken | lanes.with_endings()) % (u64(1) << group.size)
+  while ending_lanes != 0 {
+    lane = masks.first_set_bit(ending_lanes)
+    ending_lanes = masks.clear_first_set_bit(ending_lanes)
+    @end_waits(group[lane], lanes.ending(lane), lanes.lifetime_in(lane), batch.start, edit draft)
+  }
+
+  for index, row in steps[..step_count - 1] {
+    var waiting_lanes = u64(row.waiting_lanes)
+    while waiting_lanes != 0 {
+      lane = masks.first_set_bit(waiting_lanes)
+      waiting_lanes = masks.clear_first_set_bit(waiting_lanes)
+      share = group[lane]
+      tag = queue.tag_of(row.reason[lane], row.kind[lane] == codes.reply)
+      item = Item { id: draft.entries[share.first + index].id, at: row.at[lane], tag }
+      @users[share.seat].waiting.push(edit @pool, item)
+    }
+  }
+
+  for lane, share in group {
+    edit user = @users[share.seat]
+    user.meter = lanes.meter(lane)
+    @wake_times[share.seat] =
+      user.wake_time(steps[step_count - 1].due[lane], lanes.lifetime_in(lane))
+  }
+}
+
+fn load_entries(group: [Share], entries: [Entry], edit rows: [Row<lane_count>]) {
+  require group.size <= lane_count
+
+  hint.no_inline()
+  for lane, share in group {
+    for index, entry in entries[share.first..share.end()] {
       rows[index].kind[lane] = entry.kind()
       rows[index].at[lane] = entry.at
     }
   }
+}
 
-  lanes.run(edit rows, batch.start, batch.until)
+fn store_verdicts(
+  group: [Share],
+  rows: [Row<lane_count>],
+  edit entries: [Entry],
+  edit outcomes: [Outcome],
+) {
+  require group.size <= lane_count
 
+  hint.no_inline()
   for lane, share in group {
-    id = user_at(@number, share.seat)
-    edit user = @users[share.seat]
-    user.meter = lanes.meter(lane)
-    lifetime = all_limits[user.policy].lifetime
-
-    // Most batches end no wait, and reading the oldest notification would miss the cache.
-    ending = lanes.ending(lane)
-    if ending.status != codes.waiting or @wake_times[share.seat] <= batch.until {
-      user.end_waits(edit @pool, id, ending, lifetime, batch.start, edit draft)
+    for index, row in rows[..share.count] {
+      entries[share.first + index].at = row.at[lane]
+      outcomes[share.first + index] = outcome_of(row.status[lane], row.reason[lane])
     }
+  }
+}
 
-    for index, entry in shares.entries_in(share) {
-      if entry.kind() == codes.visit { continue }
-      verdict = rows[index].verdict(lane)
-      draft.add(id, entry.id, verdict)
-      if verdict.status == codes.waiting {
-        tag = queue.tag_of(verdict.reason, entry.kind() == codes.reply)
-        user.waiting.push(edit @pool, Item { id: entry.id, at: entry.at, tag })
-      }
+// Reports what has stopped waiting, and the visits and digests among the user's entries.
+fn Shard.end_waits(
+  edit self,
+  share: Share,
+  ending: Ending,
+  lifetime: Span,
+  start: Time,
+  edit draft: Draft,
+) {
+  id = user_at(@number, share.seat)
+  @users[share.seat].end_waits(edit @pool, id, ending, lifetime, start, share.first, edit draft)
+  for place in share.first..share.end() {
+    entry = draft.entries[place]
+    if entry.kind() == codes.visit {
+      draft.count_visit()
+    } else if status_in(draft.outcomes[place]) is :digested {
+      draft.add_to_digest(id, entry.at, place, place + 1)
     }
-
-    @wake_times[share.seat] = user.wake_time(rows[rows.size - 1].due[lane], lifetime)
   }
 }

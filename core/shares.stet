@@ -11,20 +11,16 @@ pub const max_lane_events = 31
 // One user's part of a batch, which is `count` entries from `first` on.
 pub data Share { seat: Seat, first: Size = 0, count: Size = 0 }
 
-pub type Shares {
-  // One for each user who has events, or has something due. Those with over `max_lane_events` are
-  // first, and the rest go from the busiest down, since a group of lanes takes as many steps as
-  // its busiest user needs.
-  pub readonly all: List<Share>,
-  pub readonly entries: List<Entry>,
-}
+pub inline fn Share.end(self) -> Size { @first + @count }
 
+// Returns the entries, and a share of them for each user who has events or has something due.
 // `wake_times` has one for each of the shard's users.
-pub fn Shares.new(batch: Batch, shard: ShardNumber, wake_times: [u32]) -> Shares {
+//
+// Both lists are in the same order. Those with over `max_lane_events` are first, and the rest go
+// from the busiest down, since a group of lanes takes as many steps as its busiest user needs.
+pub fn sort(batch: Batch, shard: ShardNumber, wake_times: [u32]) -> (List<Entry>, List<Share>) {
   size = batch.size_for(shard)
-  if size == 0 {
-    return Shares { all: woken(wake_times, batch.until, _ => true), entries: [] }
-  }
+  if size == 0 { return ([], woken(wake_times, batch.until, 0, _ => true)) }
 
   // For each user, this has how many entries they have, and later where their next one goes.
   var places = List<Size>.filled(wake_times.size, 0)
@@ -33,17 +29,13 @@ pub fn Shares.new(batch: Batch, shard: ShardNumber, wake_times: [u32]) -> Shares
     seat_count = count(piece.entries[shard], edit places, edit seats, seat_count)
   }
 
-  idle = woken(wake_times, batch.until, seat => places[seat] == 0)
+  idle = woken(wake_times, batch.until, size, seat => places[seat] == 0)
   var all = lay_out(seats[..seat_count], edit places, idle.size)
   all[seat_count..].copy_from(idle)
 
   var entries = List.filled(size, no_entry)
   for piece in batch.pieces { scatter(piece.entries[shard], edit places, edit entries) }
-  Shares { all, entries }
-}
-
-pub inline fn Shares.entries_in(self, share: Share) -> [Entry] {
-  @entries[share.first..share.first + share.count]
+  (entries, all)
 }
 
 // Adds each user who's new to `seats`, which has `known` so far, and returns how many it has then.
@@ -71,14 +63,19 @@ fn lay_out(seats: [Seat], edit places: [Size], spare: Size) -> List<Share> {
   var total: Size = 0
   for edit start in reverse starts { (start, total) = (total, total + start) }
 
-  var shares = List.filled(seats.size + spare, Share { seat: 0 }), first: Size = 0
+  var shares = List.filled(seats.size + spare, Share { seat: 0 })
   for seat in seats {
     count = places[seat]
     edit next = starts[min(count, max_lane_events + 1)]
-    shares[next] = Share { seat, first, count }
+    shares[next] = Share { seat, count }
     next += 1
-    places[seat] = first
-    first += count
+  }
+
+  var first: Size = 0
+  for edit share in shares[..seats.size] {
+    share.first = first
+    places[share.seat] = first
+    first += share.count
   }
 
   shares
@@ -94,13 +91,18 @@ fn scatter(entries: [Entry], edit places: [Size], edit sorted: [Entry]) {
 }
 
 // Empty shares for the users who have something due, and no events.
-simd fn woken(wake_times: [u32], until: Time, is_idle: fn(Seat) -> Bool) -> List<Share> {
+simd fn woken(
+  wake_times: [u32],
+  until: Time,
+  entry_count: Size,
+  is_idle: fn(Seat) -> Bool,
+) -> List<Share> {
   var shares = List<Share>(), first: Size = 0
   while first + 64 <= wake_times.size {
     var due = masks.bitmask_x64(offset => wake_times[first + offset] <= until)
     while due != 0 {
       seat = u32(first + masks.first_set_bit(due))
-      if is_idle(seat) { shares.push(Share { seat }) }
+      if is_idle(seat) { shares.push(Share { seat, first: entry_count }) }
       due = masks.clear_first_set_bit(due)
     }
 
@@ -108,7 +110,9 @@ simd fn woken(wake_times: [u32], until: Time, is_idle: fn(Seat) -> Bool) -> List
   }
 
   for seat in u32(first)..u32(wake_times.size) {
-    if wake_times[seat] <= until and is_idle(seat) { shares.push(Share { seat }) }
+    if wake_times[seat] <= until and is_idle(seat) {
+      shares.push(Share { seat, first: entry_count })
+    }
   }
 
   shares

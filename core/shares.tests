@@ -7,13 +7,13 @@ test "each user's events stay in their order" (picks: List<(u8, Kind)>) {
     Event { user: user_at(3, picks[index].0 % 4), at: 5, kind: picks[index].1, id: u64(index) }
   })
 
-  shares = Shares(Batch(events, 40, 5, 5), 3, [not_ever; 5])
+  (entries, shares) = sort(Batch(events, 40, 5, 5), 3, [not_ever; 5])
   for seat in 0..u32(5) {
     own = events.filter(event => event.user == user_at(3, seat))
-    found = shares.all.filter(each => each.seat == seat)
+    found = shares.filter(each => each.seat == seat)
     share = found.first() else Share { seat }
     expect share.count == own.size and found.size == Int(own.size > 0)
-    expect shares.entries_in(share).map(entry => (entry.id, entry.at, entry.kind()))
+    expect entries[share.first..share.end()].map(entry => (entry.id, entry.at, entry.kind()))
       == own.map(event => (event.id, event.at, event.kind.code()))
   }
 }
@@ -25,7 +25,7 @@ test "the busiest users are first, and those who only have something due are las
 
   var wake_times = List<u32>.filled(72, 6)
   for seat in [2, 63, 64] { wake_times[seat] = 5 }
-  shares = Shares(Batch(events, 72 * 8, 5, 5), 0, wake_times)
-  expect shares.all.map(share => (share.seat, share.count))
+  (_, shares) = sort(Batch(events, 72 * 8, 5, 5), 0, wake_times)
+  expect shares.map(share => (share.seat, share.count))
     == [(2, 3), (70, 2), (1, 1), (63, 0), (64, 0)]
 }

@@ -1,69 +1,72 @@
 // Runs one busy user's events outside the lanes. Nearly all of such a user's notifications are held
 // for the same reason as the one before, so the rules are only asked about the first of each run.
 
-import ./batch { Entry, UserId }
-import ./codes { ReasonCode }
+import hint
+import ./batch { Batch, Entry, UserId }
+import ./codes { ReasonCode, outcome_of }
+import ./draft { Draft }
 import ./limits { Limits }
 import ./meter { Meter }
-import ./policy { Time }
+import ./policy { Span, Time }
 import ./pool { Pool }
-import ./queue { Item }
-import ./report { Decision, Draft }
+import ./queue { Item, Queue }
+import ./shares { Share }
 import ./user { User }
 import ./verdict { Ending }
 
-// The entries from `first` up to `end`, which were all sent, or all held, for this reason.
+// The entries from `first` up to `end`, which were all held for this reason.
 data Run { first: Size, end: Size, reason: ReasonCode }
 
 // One user's part of a batch that began at `start`.
 type Solo {
   id: UserId,
-  limits: Limits,
-  entries: [Entry],
+  lifetime: Span,
+  share: Share,
   start: Time,
 
   // The runs since the last digest or visit, which haven't been reported yet.
   runs: List<Run> = [],
 }
 
-// Runs a batch that began at `start` and ends at `until`, and returns the user's wake time.
+// Runs the user's share of the draft's entries, and returns their wake time.
 pub fn run(
   edit user: User,
   edit pool: Pool,
   id: UserId,
   limits: Limits,
-  entries: [Entry],
-  start: Time,
-  until: Time,
+  share: Share,
+  batch: Batch,
   edit draft: Draft,
 ) -> u32 {
-  var solo = Solo { id, limits, entries, start }, since = start, next = 0
+  var solo = Solo { id, lifetime: limits.lifetime, share, start: batch.start }
+  var since = batch.start, next = share.first
   loop {
-    now = entries.get(next)?.at else until
+    now = if next < share.end() { draft.entries[next].at } else { batch.until }
     due = user.meter.catch_up(limits, since, now)
+    since = now
     if due <= now {
       solo.settle(Ending { status: codes.digested, at: due }, edit user, edit pool, edit draft)
     }
 
-    if next == entries.size {
-      solo.settle(Ending { status: codes.waiting, at: until }, edit user, edit pool, edit draft)
+    if next == share.end() {
+      solo.settle(Ending { status: codes.waiting, at: now }, edit user, edit pool, edit draft)
       return user.wake_time(due, limits.lifetime)
     }
 
     first = next
     next += 1
-    reason = user.meter.arrive(limits, entries[first].kind(), now)
-    if entries[first].kind() == codes.visit {
+    kind = draft.entries[first].kind()
+    reason = user.meter.arrive(limits, kind, now)
+    if kind == codes.visit {
+      draft.count_visit()
       solo.settle(Ending { status: codes.expired, at: now }, edit user, edit pool, edit draft)
+    } else if reason.is_for_sending() {
+      draft.outcomes[first] = outcome_of(codes.sent, reason)
     } else {
-      if not reason.is_for_sending() {
-        next += hold_more(edit user.meter, limits, reason, now, entries[next..])
-      }
-
+      next += hold_more(edit user.meter, limits, reason, now, draft.entries[next..share.end()])
+      since = draft.entries[next - 1].at
       solo.runs.push(Run { first, end: next, reason })
     }
-
-    since = entries[next - 1].at
   }
 }
 
@@ -92,52 +95,33 @@ fn hold_more(
 
 // Reports the runs, and what was waiting before them, now that their ending is known.
 fn Solo.settle(edit self, ending: Ending, edit user: User, edit pool: Pool, edit draft: Draft) {
-  id = @id
-  lifetime = @limits.lifetime
-  user.end_waits(edit pool, id, ending, lifetime, @start, edit draft)
+  user.end_waits(edit pool, @id, ending, @lifetime, @start, @share.first, edit draft)
   for run in @runs {
-    reason = run.reason.reason()
-    var rest = @entries[run.first..run.end]
-    if run.reason.is_for_sending() {
-      draft.decide(Decision { id: rest[0].id, user: id, at: rest[0].at, status: :sent, reason })
-      continue
+    var first = run.first
+    while first < run.end and draft.entries[first].at + @lifetime <= ending.at {
+      draft.entries[first].at += @lifetime
+      draft.outcomes[first] = outcome_of(codes.expired, codes.too_old)
+      first += 1
     }
 
-    while rest.first() is some(entry) and entry.at + lifetime <= ending.at {
-      at = entry.at + lifetime
-      draft.decide(Decision { id: entry.id, user: id, at, status: :expired, reason: :too_old })
-      rest = rest[1..]
-    }
-
-    at = ending.at
+    if first == run.end { continue }
+    reason = if ending.status == codes.expired { codes.seen_in_app } else { run.reason }
+    draft.outcomes[first..run.end].fill(outcome_of(ending.status, reason))
     if ending.status == codes.waiting {
-      for entry in rest {
-        draft.decide(Decision { id: entry.id, user: id, at: entry.at, status: :waiting, reason })
-      }
-
-      user.waiting.push_many(edit pool, rest.size, index => {
-        entry = rest[index]
-        Item {
-          id: entry.id,
-          at: entry.at,
-          tag: queue.tag_of(run.reason, entry.kind() == codes.reply),
-        }
-      })
-    } else if ending.status == codes.expired {
-      for entry in rest {
-        draft.decide(Decision {
-          id: entry.id,
-          user: id,
-          at,
-          status: :expired,
-          reason: :seen_in_app,
-        })
-      }
-    } else if not rest.is_empty() {
-      for entry in rest { draft.digest(entry.id, id, at, reason) }
-      draft.close_digest(id, at)
+      enqueue(draft.entries[first..run.end], reason, edit user.waiting, edit pool)
+    } else {
+      for edit entry in draft.entries[first..run.end] { entry.at = ending.at }
+      if ending.status == codes.digested { draft.add_to_digest(@id, ending.at, first, run.end) }
     }
   }
 
   @runs.clear()
+}
+
+fn enqueue(entries: [Entry], reason: ReasonCode, edit waiting: Queue, edit pool: Pool) {
+  hint.no_inline()
+  waiting.push_many(edit pool, entries.size, index => {
+    entry = entries[index]
+    Item { id: entry.id, at: entry.at, tag: queue.tag_of(reason, entry.kind() == codes.reply) }
+  })
 }

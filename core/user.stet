@@ -2,13 +2,13 @@
 
 import ./batch { UserId }
 import ./codes
+import ./draft { Draft }
 import ./limits { Limits, not_ever }
 import ./meter { Meter }
 import ./policy { Span, Time }
 import ./policy_table { PolicyIndex }
 import ./pool { Pool }
 import ./queue { Queue }
-import ./report { Decision, Draft }
 import ./verdict { Ending }
 
 // This takes 64 bytes, which is the size of a cache line.
@@ -21,8 +21,9 @@ pub fn User.recount_waiting(edit self, pool: Pool, limits: Limits) {
   @meter = meter
 }
 
-// Reports those of the earlier batches' notifications that have stopped waiting. `start` is when
-// the batch began, which only matters if the lifetime was cut then.
+// Reports those of the earlier batches' notifications that have stopped waiting. `place` is that of
+// the user's first entry in the draft. `start` is when the batch began, which only matters if the
+// lifetime was cut then.
 pub fn User.end_waits(
   edit self,
   edit pool: Pool,
@@ -30,24 +31,15 @@ pub fn User.end_waits(
   ending: Ending,
   lifetime: Span,
   start: Time,
+  place: Size,
   edit draft: Draft,
 ) {
   @waiting.remove_until(edit pool, Int(ending.at) - lifetime, item => {
-    at = max(item.at + lifetime, start)
-    draft.decide(Decision { id: item.id, user, at, status: :expired, reason: :too_old })
+    draft.add_too_old(place, user, item.id, max(item.at + lifetime, start))
   })
 
   if ending.status == codes.waiting or @waiting.is_empty() { return }
-  at = ending.at
-  if ending.status == codes.expired {
-    @waiting.each(pool, item => {
-      draft.decide(Decision { id: item.id, user, at, status: :expired, reason: :seen_in_app })
-    })
-  } else {
-    @waiting.each(pool, item => draft.digest(item.id, user, at, item.reason().reason()))
-    draft.close_digest(user, at)
-  }
-
+  draft.add_queue(place, user, @waiting, pool, ending.status == codes.digested, ending.at)
   @waiting.clear(edit pool)
 }
 

@@ -2,9 +2,10 @@
 
 import parallel
 import ./batch { Batch, UserId, seat_of, shard_count, shard_of }
+import ./draft { Draft }
 import ./policy { Policy, Time }
 import ./policy_table { PolicyTable }
-import ./report { Draft, Report }
+import ./report { Report }
 import ./shard { Contents, Shard }
 
 // A batch with less work than this many events isn't worth sharing among the cores. Looking for
@@ -55,19 +56,16 @@ pub fn Users.next_wake_time(self) -> Time? {
 pub fn Users.run(edit self, batch: Batch) -> Report {
   all_limits = @table.limits[..]
   if batch.size + @size() / users_per_event < min_shared_work {
-    var draft = Draft(batch.size)
-    for edit shard in @shards { shard.run(batch, all_limits, edit draft) }
-    return draft.finish()
+    return report.write(
+      List.filled_by(shard_count, number => @shards[number].run(batch, all_limits))
+    )
   }
 
-  var drafts = List.filled(shard_count, Draft(0))
+  var drafts = List.filled(shard_count, Draft(0, []))
   edit shards = @shards[..]
   parallel.each_index(shard_count, number => {
-    // Drafts that were written side by side would share cache lines.
-    var draft = Draft(2 * batch.size_for(number))
-    shards[number].run(batch, all_limits, edit draft)
-    drafts[number] = draft
+    drafts[number] = shards[number].run(batch, all_limits)
   })
 
-  report.join(drafts)
+  report.write(drafts)
 }
