@@ -33,8 +33,8 @@ Refusal is Shown {
   }
 }
 
-// Users are dealt to the shards in turn, so user 8 is the second in the first shard.
-pub const shard_count = 8
+// Users are dealt to the shards in turn, so user 4 is the second in the first shard.
+pub const shard_count = 4
 pub type ShardNumber = Int where 0 <= it < shard_count
 
 // A user's position in their shard.
@@ -67,7 +67,7 @@ pub type Piece {
 }
 
 // Each piece can be dealt on a core of its own.
-const max_piece_count = 8
+const max_piece_count = 4
 const min_piece_size = 2048
 
 pub type Batch {

@@ -8,6 +8,7 @@ import ./policy { Time }
 import ./pool { Pool }
 import ./queue { Queue }
 import ./report { Decision }
+import ./scratch { recycle }
 
 // Some of a user's notifications, which are `size` of the draft's ids from `first` on, and when
 // they stopped waiting.
@@ -20,8 +21,8 @@ pub type Draft {
   shard: ShardNumber,
 
   // Each user's are together. Once an entry has its outcome, its `at` is that of its decision.
-  pub entries: List<Entry>,
-  pub outcomes: List<Outcome>,
+  pub entries: List<Entry> = [],
+  pub outcomes: List<Outcome> = [],
   visit_count: Size = 0,
 
   // In order of `place`.
@@ -35,8 +36,17 @@ pub type Draft {
   id_count: Size = 0,
 }
 
-pub fn Draft.new(shard: ShardNumber, take entries: List<Entry>) -> Draft {
-  Draft { shard, outcomes: List.filled(entries.size, 0), entries }
+pub fn Draft.new(shard: ShardNumber) -> Draft { Draft { shard } }
+
+// Gets ready for the next batch.
+pub fn Draft.clear(edit self) {
+  recycle(edit @entries)
+  recycle(edit @outcomes)
+  recycle(edit @ended)
+  recycle(edit @digests)
+  recycle(edit @ids)
+  recycle(edit @id_outcomes)
+  (@visit_count, @ended_count, @id_count) = (0, 0, 0)
 }
 
 // The number of decisions.
@@ -126,6 +136,7 @@ const spare_ids = 512
 inline fn Draft.make_room(edit self, count: Int) {
   if @id_count + count > @ids.size {
     size = @id_count + count + min(@id_count, spare_ids)
+    if @ids.is_empty() { @ids.reserve(2 * @entries.size) }
     @ids.grow_to(size, 0)
     @id_outcomes.grow_to(size, 0)
   }

@@ -3,8 +3,8 @@
 import parallel
 import ./batch { NotificationId, UserId, shard_of }
 import ./codes { Reason, Status }
-import ./draft { Draft }
 import ./policy { Time }
+import ./shard { Shard }
 
 pub data Decision {
   id: NotificationId,
@@ -47,27 +47,32 @@ const no_decision = Decision { id: 0, user: 0, at: 0, status: :sent, reason: :wi
 // A report with fewer decisions than this isn't worth sharing among the cores.
 const min_shared_size = 4000
 
-// Writes out a draft for each shard.
-pub fn write(take drafts: List<Draft>) -> Report {
+// Writes out each shard's draft, and clears it.
+pub fn write(edit shards: [Shard]) -> Report {
   var bounds: List<Int> = [0]
-  for number, draft in drafts { bounds.push(bounds[number] + draft.size()) }
+  for number, shard in shards { bounds.push(bounds[number] + shard.draft.size()) }
 
-  var decisions = List.filled(bounds[drafts.size], no_decision)
+  var decisions = List.filled(bounds[shards.size], no_decision)
   if decisions.size < min_shared_size {
-    for number, draft in drafts {
-      draft.write(edit decisions[bounds[number]..bounds[number + 1]])
+    for number, shard in shards {
+      shard.draft.write(edit decisions[bounds[number]..bounds[number + 1]])
     }
   } else {
-    parallel.parts(edit decisions, bounds, (number, edit part) => drafts[number].write(edit part))
+    parallel.parts(
+      edit decisions,
+      bounds,
+      (number, edit part) => shards[number].draft.write(edit part),
+    )
   }
 
   var digests = List<Digest>(), ids = List<List<NotificationId>>()
-  for edit draft in drafts {
-    for each in draft.digests {
+  for edit shard in shards {
+    for each in shard.draft.digests {
       digests.push(Digest { user: each.user, at: each.at, size: each.size, first: each.first })
     }
 
-    ids.push(draft.take_ids())
+    ids.push(shard.draft.take_ids())
+    shard.draft.clear()
   }
 
   Report { decisions, digests, ids }

@@ -11,7 +11,7 @@ import ./policy { Span, Time }
 import ./policy_table { PolicyIndex }
 import ./pool { Pool }
 import ./queue { Item }
-import ./shares { Share, max_lane_events }
+import ./shares { Share, Sorter, max_lane_events }
 import ./solo
 import ./user { User }
 import ./verdict { Ending }
@@ -34,6 +34,10 @@ pub type Shard {
 
   // The earliest of those, unless a policy has changed since it was worked out.
   earliest: u32?,
+
+  // These are empty between batches.
+  sorter: Sorter = Sorter(),
+  pub draft: Draft,
 }
 
 // `all_limits` has those of each policy in the table, here and below.
@@ -45,7 +49,7 @@ pub fn Shard.new(
 ) -> Shard {
   Contents { users, pool } = take contents
   wake_times = users.map(user => user.wake_time_from(all_limits[user.policy], now))
-  Shard { number, users, pool, earliest: earliest_of(wake_times), wake_times }
+  Shard { number, users, pool, earliest: earliest_of(wake_times), wake_times, draft: Draft(number) }
 }
 
 fn earliest_of(wake_times: [u32]) -> u32 { wake_times.min() else not_ever }
@@ -73,13 +77,16 @@ pub fn Shard.set_policy(
   @earliest = none
 }
 
-pub fn Shard.run(edit self, batch: Batch, all_limits: [Limits]) -> Draft {
-  if batch.size_for(@number) == 0 and @earliest is some(time) and time > batch.until {
-    return Draft(@number, [])
-  }
+// Leaves what's to be reported in `draft`.
+pub fn Shard.run(edit self, batch: Batch, all_limits: [Limits]) {
+  if batch.size_for(@number) == 0 and @earliest is some(time) and time > batch.until { return }
 
-  (entries, active) = shares.sort(batch, @number, @wake_times)
-  var draft = Draft(@number, entries), lanes = Lanes<lane_count>.new()
+  var draft = replace(edit @draft, Draft(@number)), sorter = replace(edit @sorter, Sorter())
+  sorter.sort(batch, @number, @wake_times, edit draft.entries)
+  draft.outcomes.grow_by(draft.entries.size, 0)
+
+  active = sorter.shares[..]
+  var lanes = Lanes<lane_count>.new()
   var rows = List<Row<lane_count>>(), done = 0
   while done < active.size {
     group = active[done..].first_items(lane_count)
@@ -98,7 +105,9 @@ pub fn Shard.run(edit self, batch: Batch, all_limits: [Limits]) -> Draft {
   }
 
   @earliest = earliest_of(@wake_times)
-  draft
+  sorter.clear()
+  @sorter = sorter
+  @draft = draft
 }
 
 // Whether a quarter of the lanes' steps would be real ones, and no user is too busy for a lane. If

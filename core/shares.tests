@@ -2,6 +2,12 @@ import ./batch { Event, user_at }
 import ./codes { Kind }
 import ./limits { not_ever }
 
+fn sort(batch: Batch, shard: ShardNumber, wake_times: [u32]) -> (List<Entry>, List<Share>) {
+  var sorter = Sorter(), entries = List<Entry>()
+  sorter.sort(batch, shard, wake_times, edit entries)
+  (entries, sorter.shares)
+}
+
 test "each user's events stay in their order" (picks: List<(u8, Kind)>) {
   events = List.filled_by(picks.size, index => {
     Event { user: user_at(3, picks[index].0 % 4), at: 5, kind: picks[index].1, id: u64(index) }
@@ -25,7 +31,7 @@ test "the busiest users are first, and those who only have something due are las
 
   var wake_times = List<u32>.filled(72, 6)
   for seat in [2, 63, 64] { wake_times[seat] = 5 }
-  (_, shares) = sort(Batch(events, 72 * 8, 5, 5), 0, wake_times)
+  (_, shares) = sort(Batch(events, 72 * 4, 5, 5), 0, wake_times)
   expect shares.map(share => (share.seat, share.count))
     == [(2, 3), (70, 2), (1, 1), (63, 0), (64, 0)]
 }

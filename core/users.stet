@@ -1,8 +1,6 @@
 // Keeps every user's state between batches, in shards that have nothing in common but the policies.
 
-import parallel
 import ./batch { Batch, UserId, seat_of, shard_count, shard_of }
-import ./draft { Draft }
 import ./policy { Policy, Time }
 import ./policy_table { PolicyTable }
 import ./report { Report }
@@ -56,16 +54,10 @@ pub fn Users.next_wake_time(self) -> Time? {
 pub fn Users.run(edit self, batch: Batch) -> Report {
   all_limits = @table.limits[..]
   if batch.size + @size() / users_per_event < min_shared_work {
-    return report.write(
-      List.filled_by(shard_count, number => @shards[number].run(batch, all_limits))
-    )
+    for edit shard in @shards { shard.run(batch, all_limits) }
+  } else {
+    @shards.parallel_each((_, edit shard) => shard.run(batch, all_limits))
   }
 
-  var drafts = List.filled(shard_count, Draft(0, []))
-  edit shards = @shards[..]
-  parallel.each_index(shard_count, number => {
-    drafts[number] = shards[number].run(batch, all_limits)
-  })
-
-  report.write(drafts)
+  report.write(edit @shards)
 }

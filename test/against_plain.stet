@@ -12,6 +12,11 @@ fn main() {
     twins.compare(seed, Scale { user_count: 20_000, largest_batch: 100_000, batch_count: 20 })
   }
 
+  // These give a shard more entries than a 16-bit number can count.
+  for seed in 0..u64(4) {
+    twins.compare(seed, Scale { user_count: 300, largest_batch: 400_000, batch_count: 5 })
+  }
+
   // Each of these counts of policies is saved in a different width.
   for count in [1 << 16, (1 << 16) + 1] { restart_with_policies(u32(count)) }
 }
