@@ -21,7 +21,7 @@ pub data Row<n> {
   due: [u32; n],
 
   // A bit for each lane whose event is a notification that's left waiting.
-  waiting_lanes: u32 = 0,
+  waiting_lanes: u64 = 0,
 }
 
 pub fn Row.ticks(at: Time) -> Row<n> {
@@ -57,21 +57,26 @@ pub type Lanes<n> {
   reply_waiting_until: [Deadline; n] = [0; n],
   ending_status: [StatusCode; n] = [codes.waiting; n],
   ending_at: [Time; n] = [0; n],
+
+  // After a run, when each lane's next digest is due, and a bit for each that had a digest or a
+  // visit.
+  pub readonly due: [u32; n] = [0; n],
+  pub readonly ending_lanes: u64 = 0,
 }
 
 pub fn Lanes.new() -> Lanes<n> { Lanes {} }
 
-// Runs a batch that began at `start` and ends at `until`. Each lane's events have to be in order,
-// and to end with a tick at `until`.
+// Runs a batch that began at `start` and ends at `until`. Each lane's events have to be in order.
+// If it has fewer than there are rows, the rest have to be ticks at `until`.
 pub simd fn Lanes.run(edit self, edit rows: [Row<n>], start: Time, until: Time) {
   // The vectors of a local copy can stay in registers.
   var lanes = self
-  lanes.sweep_forward(edit rows, start)
-  lanes.sweep_backward(edit rows, start, until)
+  lanes.sweep_forward(edit rows, start, until)
+  lanes.sweep_backward(edit rows, start)
   self = lanes
 }
 
-inline fn Lanes.sweep_forward(edit self, edit rows: [Row<n>], start: Time) {
+inline fn Lanes.sweep_forward(edit self, edit rows: [Row<n>], start: Time, until: Time) {
   var since = [start; n]
   for edit row in rows {
     for lane in 0..n {
@@ -84,11 +89,18 @@ inline fn Lanes.sweep_forward(edit self, edit rows: [Row<n>], start: Time) {
       since[lane] = now
     }
   }
+
+  for lane in 0..n {
+    var meter = @meter(lane)
+    due = meter.catch_up(@limits(lane), since[lane], until)
+    @set_meter(lane, meter)
+    @due[lane] = due
+    @ending_status[lane] = if due <= until { codes.digested } else { codes.waiting }
+    @ending_at[lane] = min(due, until)
+  }
 }
 
-inline fn Lanes.sweep_backward(edit self, edit rows: [Row<n>], start: Time, until: Time) {
-  @ending_status = [codes.waiting; n]
-  @ending_at = [until; n]
+inline fn Lanes.sweep_backward(edit self, edit rows: [Row<n>], start: Time) {
   for index in reverse 0..rows.size {
     edit row = rows[index]
     for lane in 0..n {
@@ -118,22 +130,19 @@ inline fn Lanes.sweep_backward(edit self, edit rows: [Row<n>], start: Time, unti
 
     row.waiting_lanes = waiting_lanes
   }
+
+  var ending_lanes: u32 = 0
+  for lane in 0..n {
+    ending_lanes |= if @ending_status[lane] != codes.waiting { u32(1) << lane } else { 0 }
+  }
+
+  @ending_lanes = ending_lanes
 }
 
 // After a run, this is the batch's first ending, which applies to what earlier batches left
 // waiting.
 pub inline fn Lanes.ending(self, lane: Size) -> Ending {
   Ending { status: @ending_status[lane], at: @ending_at[lane] }
-}
-
-// A bit for each lane that had a digest or a visit in the last run.
-pub simd fn Lanes.with_endings(self) -> u32 {
-  var found: u32 = 0
-  for lane in 0..n {
-    found |= if @ending_status[lane] != codes.waiting { u32(1) << lane } else { 0 }
-  }
-
-  found
 }
 
 pub inline fn Lanes.lifetime_in(self, lane: Size) -> Span { @lifetime[lane] }

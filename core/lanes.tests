@@ -9,7 +9,7 @@ test "a lane gives back what it was given" (limits: Limits, meter: Meter) {
 }
 
 test "each lane follows its own user's night" {
-  var lanes = Lanes<4>.new(), rows = List.filled(3, Row<4>.ticks(day))
+  var lanes = Lanes<4>.new(), rows = List.filled(2, Row<4>.ticks(day))
   lanes.set_limits(0, Limits(Policy { utc_offset: 12 * hour }))
   lanes.set_limits(1, Limits(Policy { utc_offset: 0 }))
   lanes.set_limits(2, Limits(Policy { utc_offset: 0 }))
@@ -28,4 +28,5 @@ test "each lane follows its own user's night" {
   expect rows[0].at == [hour, 7 * hour, 2 * hour, 2 * hour]
   expect lanes.ending(0) == Ending { status: codes.waiting, at: day }
   expect lanes.ending(1) == Ending { status: codes.digested, at: 7 * hour }
+  expect lanes.ending_lanes == 0b0110 and rows[0].waiting_lanes == 0
 }

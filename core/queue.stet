@@ -147,7 +147,7 @@ pub inline fn Queue.clear(edit self, edit pool: Pool) {
 }
 
 pub inline fn Queue.has_any_until(self, time: Int) -> Bool {
-  not @is_empty() and @oldest_at <= time
+  (not @is_empty()) & (@oldest_at <= time)
 }
 
 // Removes the items from `time` or earlier, and passes each to `visit`.

@@ -16,8 +16,8 @@ import ./solo
 import ./user { User }
 import ./verdict { Ending }
 
-// Sixteen 32-bit lanes are one AVX-512 vector, or two of AVX2's.
-const lane_count = 16
+// These are two AVX-512 vectors, so that one's step can go ahead while the other's waits.
+const lane_count = 32
 
 // A shard's users, and the pool that their queues are in.
 pub data Contents { users: List<User> = [], pool: Pool = Pool() }
@@ -129,50 +129,90 @@ fn Shard.run_group(
 ) {
   require 1 <= group.size <= lane_count
 
-  step_count = group[0].count + 1
-  rows.grow_to(step_count, Row<lane_count>.ticks(batch.until))
-  edit steps = rows[..step_count]
-  for edit row in steps { row.clear(batch.until) }
-
-  var woken: u64 = 0
-  for lane, share in group {
-    user = @users[share.seat]
-    is_woken = @wake_times[share.seat] <= batch.until
-    woken |= u64(Int(is_woken)) << lane
-    user.waiting.prefetch(@pool, is_woken)
-    lanes.set_limits(lane, all_limits[user.policy])
-    lanes.set_meter(lane, user.meter)
+  if rows.size < group[0].count { rows.grow_to(group[0].count, Row<lane_count>.ticks(0)) }
+  edit steps = rows[..group[0].count]
+  if group.size < lane_count or group[lane_count - 1].count < steps.size {
+    for edit row in steps { row.clear(batch.until) }
   }
 
+  outdated = load_users(group, @users, @pool, all_limits, batch.until, edit lanes)
   load_entries(group, draft.entries, edit steps)
   lanes.run(edit steps, batch.start, batch.until)
   store_verdicts(group, steps, edit draft.entries, edit draft.outcomes)
 
   // Most users have no digest, visit or expiry.
-  var ending_lanes = (woken | lanes.with_endings()) % (u64(1) << group.size)
+  var ending_lanes = (outdated | lanes.ending_lanes) & ((u64(1) << group.size) - 1)
   while ending_lanes != 0 {
     lane = masks.first_set_bit(ending_lanes)
     ending_lanes = masks.clear_first_set_bit(ending_lanes)
     @end_waits(group[lane], lanes.ending(lane), lanes.lifetime_in(lane), batch.start, edit draft)
   }
 
-  for index, row in steps[..step_count - 1] {
-    var waiting_lanes = u64(row.waiting_lanes)
-    while waiting_lanes != 0 {
-      lane = masks.first_set_bit(waiting_lanes)
-      waiting_lanes = masks.clear_first_set_bit(waiting_lanes)
-      share = group[lane]
-      tag = queue.tag_of(row.reason[lane], row.kind[lane] == codes.reply)
-      item = Item { id: draft.entries[share.first + index].id, at: row.at[lane], tag }
-      @users[share.seat].waiting.push(edit @pool, item)
-    }
+  for index, row in steps {
+    enqueue(group, row, draft.entries[index..], edit @users, edit @pool)
   }
 
+  store_users(group, lanes, edit @users, edit @wake_times)
+}
+
+// Returns a bit for each lane whose oldest notification would be too old by `until`.
+fn load_users(
+  group: [Share],
+  users: [User],
+  pool: Pool,
+  all_limits: [Limits],
+  until: Time,
+  edit lanes: Lanes<lane_count>,
+) -> u64 {
+  require group.size <= lane_count
+
+  hint.no_inline()
+  var outdated: u64 = 0
+  for lane, share in reverse group {
+    user = users[share.seat]
+    limits = all_limits[user.policy]
+    lanes.set_limits(lane, limits)
+    lanes.set_meter(lane, user.meter)
+    user.waiting.prefetch(pool, share.count == 0)
+    outdated = (outdated <<% 1) | u64(Int(user.waiting.has_any_until(Int(until) - limits.lifetime)))
+  }
+
+  outdated
+}
+
+fn store_users(
+  group: [Share],
+  lanes: Lanes<lane_count>,
+  edit users: [User],
+  edit wake_times: [u32],
+) {
+  require group.size <= lane_count, wake_times.size == users.size
+
+  hint.no_inline()
   for lane, share in group {
-    edit user = @users[share.seat]
+    edit user = users[share.seat]
     user.meter = lanes.meter(lane)
-    @wake_times[share.seat] =
-      user.wake_time(steps[step_count - 1].due[lane], lanes.lifetime_in(lane))
+    wake_times[share.seat] = user.wake_time(lanes.due[lane], lanes.lifetime_in(lane))
+  }
+}
+
+// Adds what a row left waiting to the queues. A lane's entry is at its share's `first`.
+fn enqueue(
+  group: [Share],
+  row: Row<lane_count>,
+  entries: [Entry],
+  edit users: [User],
+  edit pool: Pool,
+) {
+  hint.no_inline()
+  var waiting_lanes = row.waiting_lanes
+  while waiting_lanes != 0 {
+    lane = masks.first_set_bit(waiting_lanes)
+    waiting_lanes = masks.clear_first_set_bit(waiting_lanes)
+    share = group[lane]
+    tag = queue.tag_of(row.reason[lane], row.kind[lane] == codes.reply)
+    item = Item { id: entries[share.first].id, at: row.at[lane], tag }
+    users[share.seat].waiting.push(edit pool, item)
   }
 }
 
