@@ -104,9 +104,11 @@ pub inline fn Draft.add_queue(
 
 // Gives each item the outcome that it has in a digest, and returns how many there are.
 fn unpack(queue: Queue, pool: Pool, edit ids: [NotificationId], edit outcomes: [Outcome]) -> Size {
+  require outcomes.size == ids.size
+
   hint.no_inline()
   var count: Size = 0
-  queue.each(pool, item => {
+  queue.each_untimed(pool, item => {
     ids[count] = item.id
     outcomes[count] = outcome_of(codes.digested, item.reason())
     count += 1

@@ -20,6 +20,10 @@ pub type Pool {
   pub lists: List<List<u8>>,
   free_lists: List<u32> = [],
 
+  // How many extents are in use, and their total size.
+  pub readonly extent_count: Size = 0,
+  pub readonly used_size: Int = 0,
+
   // Where the free blocks of each size start. The one that was freed last is likeliest to be
   // cached.
   free_blocks: [List<Size>; size_count],
@@ -35,6 +39,8 @@ pub inline fn Pool.bytes_in(self, extent: Extent) -> [u8] {
 
 // Returns an extent with a copy of these bytes.
 pub fn Pool.store(edit self, bytes: [u8]) -> Extent {
+  @extent_count += 1
+  @used_size += bytes.size
   if bytes.size > largest_block { return @adopt(copy bytes) }
   extent = @take_block(size_class(bytes.size), bytes.size)
   @lists[shared][extent.start..extent.end].copy_from(bytes)
@@ -42,7 +48,17 @@ pub fn Pool.store(edit self, bytes: [u8]) -> Extent {
 }
 
 // Returns an empty extent, with room for at least `smallest_block` bytes.
-pub inline fn Pool.allocate(edit self) -> Extent { @take_block(0, 0) }
+pub inline fn Pool.allocate(edit self) -> Extent {
+  @extent_count += 1
+  @take_block(0, 0)
+}
+
+// Notes that the first `count` bytes of an extent's room have been written.
+pub inline fn Pool.lengthen(edit self, edit extent: Extent, count: u32) {
+  extent.end += count
+  extent.room -= count
+  @used_size += count
+}
 
 // Returns an extent that has the same bytes, and at least `smallest_block` more room.
 pub fn Pool.grow(edit self, extent: Extent) -> Extent {
@@ -54,18 +70,19 @@ pub fn Pool.grow(edit self, extent: Extent) -> Extent {
   class = size_class(extent.size() + extent.room) + 1
   if class == size_count {
     moved = @adopt(copy @bytes_in(extent))
-    @release(extent)
+    @free(extent)
     return @grow(moved)
   }
 
   larger = @take_block(class, extent.size())
   @lists[shared].copy_items(extent.start, larger.start, extent.size())
-  @release(extent)
+  @free(extent)
   larger
 }
 
 // Returns what's left of an extent without its first `count` bytes.
 pub fn Pool.drop_first(edit self, extent: Extent, count: Size) -> Extent {
+  @used_size -= count
   start = extent.start + count
   size = extent.end - start
   if extent.list == shared {
@@ -80,6 +97,12 @@ pub fn Pool.drop_first(edit self, extent: Extent, count: Size) -> Extent {
 }
 
 pub inline fn Pool.release(edit self, extent: Extent) {
+  @extent_count -= 1
+  @used_size -= extent.size()
+  @free(extent)
+}
+
+inline fn Pool.free(edit self, extent: Extent) {
   if extent.list == shared {
     @free_blocks[size_class(extent.size() + extent.room)].push(extent.start)
   } else {

@@ -22,13 +22,14 @@ test "extents keep their own bytes as they grow, shrink and are released" (seed:
         extent = pool.grow(extent)
         more = rng.bytes(extent.room)
         pool.lists[extent.list][extent.end..extent.end + more.size].copy_from(more)
-        extent = Extent { ..extent, end: extent.end + more.size, room: 0 }
+        pool.lengthen(edit extent, u32(more.size))
         expected[which].extend(more)
       }
     }
 
     extents[which] = extent
     for index in 0..4 { expect pool.bytes_in(extents[index]) == expected[index] }
+    expect pool.extent_count == 4 and pool.used_size == expected.sum(each => each.size)
   }
 }
 

@@ -49,8 +49,15 @@ pub inline fn Queue.is_empty(self) -> Bool { @extent.end == 0 }
 // No fewer than the number of items.
 pub inline fn Queue.size_limit(self) -> Int { @extent.size() / short_size }
 
-pub inline fn Queue.prefetch(self, pool: Pool, wants_oldest: Bool) {
-  pool.lists[@extent.list].prefetch(if wants_oldest { @extent.start } else { @extent.end })
+// Fetches where the next item would go.
+pub inline fn Queue.prefetch_end(self, pool: Pool) {
+  pool.lists[@extent.list].prefetch(@extent.end)
+}
+
+// Fetches the oldest items, in up to four cache lines.
+pub inline fn Queue.prefetch_start(self, pool: Pool) {
+  bytes = pool.lists[@extent.list][..]
+  for line in 0..4 { bytes.prefetch(min(@extent.start + 64 * line, @extent.end)) }
 }
 
 // The item can't be older than the newest one, or more than the longest lifetime after it.
@@ -67,8 +74,7 @@ fn Queue.make_room_and_push(edit self, edit pool: Pool, item: Item) {
   }
 
   @extent = pool.allocate()
-  @extent.end += long_size
-  @extent.room -= long_size
+  pool.lengthen(edit @extent, long_size)
   @write_oldest(edit pool, item)
   @newest_id = item.id
   @newest_at = item.at
@@ -76,8 +82,7 @@ fn Queue.make_room_and_push(edit self, edit pool: Pool, item: Item) {
 
 inline fn Queue.push_in_room(edit self, edit pool: Pool, item: Item) {
   size = write_after(@newest_id, @newest_at, item, edit pool.lists[@extent.list], @extent.end)
-  @extent.end += size
-  @extent.room -= size
+  pool.lengthen(edit @extent, size)
   @newest_id = item.id
   @newest_at = item.at
 }
@@ -98,8 +103,7 @@ pub inline fn Queue.push_many(edit self, edit pool: Pool, count: Size, item_at: 
       done += 1
     }
 
-    @extent.end += used
-    @extent.room -= u32(used)
+    pool.lengthen(edit @extent, u32(used))
     (@newest_id, @newest_at) = (id, at)
   }
 }
@@ -141,6 +145,24 @@ pub inline fn Queue.each(self, pool: Pool, visit: fn(Item)) {
   }
 }
 
+// Like `each`, but quicker, for when the times aren't needed. It leaves them 0.
+pub inline fn Queue.each_untimed(self, pool: Pool, visit: fn(Item)) {
+  bytes = pool.bytes_in(@extent)
+  var id: NotificationId = 0, position: Size = 0
+  while position + short_size <= bytes.size {
+    word = bytes.load_le32(position)
+    if is_long(word) {
+      id = bytes.load_le64(position + 4)
+      position += long_size
+    } else {
+      id +%= step_in(word)
+      position += short_size
+    }
+
+    visit(Item { id, at: 0, tag: tag_in(word) })
+  }
+}
+
 pub inline fn Queue.clear(edit self, edit pool: Pool) {
   if not @is_empty() { pool.release(@extent) }
   @extent = Extent {}
@@ -168,7 +190,8 @@ pub inline fn Queue.remove_until(edit self, edit pool: Pool, time: Int, visit: f
 }
 
 // A queue that isn't empty is saved as the time of its oldest item, its items and `end_word`.
-pub inline fn Queue.saved_size(self) -> Int { @extent.size() + 8 * Int(not @is_empty()) }
+// This is the size of all those in a pool.
+pub fn saved_size(pool: Pool) -> Int { pool.used_size + 8 * pool.extent_count }
 
 // Writes at `position`, and moves that past what was written.
 pub inline fn Queue.save(self, pool: Pool, edit out: [u8], edit position: Int) {
@@ -215,6 +238,7 @@ inline fn size_of(word: u32) -> Size {
   if is_long(word) { long_size } else { short_size }
 }
 
+inline fn step_in(word: u32) -> u64 { word >> 14 }
 inline fn tag_in(word: u32) -> Tag { (word >> 1) % 8 }
 
 inline fn seconds_in(word: u32) -> u32 {
@@ -232,10 +256,6 @@ inline fn read_after(previous: Item, bytes: [u8], edit position: Int) -> Item {
     }
   } else {
     position += short_size
-    Item {
-      id: previous.id +% u64(word >> 14),
-      at: previous.at + seconds_in(word),
-      tag: tag_in(word),
-    }
+    Item { id: previous.id +% step_in(word), at: previous.at + seconds_in(word), tag: tag_in(word) }
   }
 }

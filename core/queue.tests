@@ -3,12 +3,16 @@ import random
 fn items_in(queue: Queue, pool: Pool) -> List<Item> {
   var items = List<Item>()
   queue.each(pool, item => items.push(item))
+
+  var untimed = List<Item>()
+  queue.each_untimed(pool, item => untimed.push(item))
+  expect untimed == items.map(item => Item { ..item, at: 0 })
   items
 }
 
 fn reloaded(queue: Queue, pool: Pool, now: Time) -> List<Item> {
   var other = Pool()
-  var saved = List.filled(queue.saved_size(), u8(0)), written = 0, position = 0
+  var saved = List.filled(saved_size(pool), u8(0)), written = 0, position = 0
   queue.save(pool, edit saved, edit written)
   loaded = Queue.load(edit other, saved, edit position, now, _ => {}) else panic("it was refused")
   expect written == saved.size and position == saved.size

@@ -26,6 +26,9 @@ Header is Bytes
 const meter_size = 10
 const has_queue = 0x8000
 
+// This many users' records are written and then their queues, while they're still in the cache.
+const users_at_once = 2048
+
 // How many queues ahead of the one that's being written are fetched.
 const prefetch_distance = 12
 
@@ -42,9 +45,8 @@ pub fn save(now: Time, state: Users) -> List<u8> {
   }
 
   record_size = header.record_size()
-  header.part_sizes = parallel.map(state.shards, shard => {
-    shard.users.sum(user => record_size + user.waiting.saved_size())
-  })
+  header.part_sizes =
+    state.shards.map(shard => shard.users.size * record_size + queue.saved_size(shard.pool))
 
   head = bytes.encode(header)
   bounds = header.bounds_after(head.size) else panic("the state is too large to save")
@@ -67,31 +69,40 @@ fn Header.bounds_after(self, header_size: Size) -> List<Int>? {
 
 // `positions` has the place in the header of each policy in the table.
 fn save_users(shard: Shard, positions: [u32], record_size: Size, edit out: [u8]) {
-  users = shard.users[..]
-  var with_queues = List.filled(users.size, u32(0)), queue_count = 0, at = 0
-  for index, user in users {
-    flag = has_queue * Int(not user.waiting.is_empty())
-    out.store_le32(at, user.meter.full_at)
-    out.store_le32(at + 4, user.meter.last_buzz)
-    out.store_le16(at + 8, u16(user.meter.ignored + flag))
-    position = positions[user.policy]
-    match record_size - meter_size {
-      1 => out[at + meter_size] = u8(position)
-      2 => out.store_le16(at + meter_size, u16(position))
-      else => out.store_le32(at + meter_size, position)
+  var at = 0, queue_at = shard.users.size * record_size, with_queues = [0; users_at_once]
+  for users in shard.users.chunks(users_at_once) {
+    var queue_count = 0
+    for index, user in users {
+      save_record(user, positions[user.policy], edit out[at..at + record_size])
+      at += record_size
+
+      // Who has a queue is hard to predict.
+      with_queues[queue_count] = index
+      queue_count += Int(not user.waiting.is_empty())
     }
 
-    at += record_size
-    with_queues[queue_count] = u32(index)
-    queue_count += Int(not user.waiting.is_empty())
+    for turn, index in with_queues[..queue_count] {
+      if turn + prefetch_distance < queue_count {
+        users[with_queues[turn + prefetch_distance]].waiting.prefetch_start(shard.pool)
+      }
+
+      users[index].waiting.save(shard.pool, edit out, edit queue_at)
+    }
   }
 
-  for turn, index in with_queues[..queue_count] {
-    if turn + prefetch_distance < queue_count {
-      users[with_queues[turn + prefetch_distance]].waiting.prefetch(shard.pool, true)
-    }
+  if queue_at != out.size { panic("a shard's saved size was miscounted") }
+}
 
-    users[index].waiting.save(shard.pool, edit out, edit at)
+inline fn save_record(user: User, position: u32, edit record: [u8]) {
+  require record.size > meter_size
+
+  record.store_le32(0, user.meter.full_at)
+  record.store_le32(4, user.meter.last_buzz)
+  record.store_le16(8, u16(user.meter.ignored + has_queue * Int(not user.waiting.is_empty())))
+  match record.size - meter_size {
+    1 => record[meter_size] = u8(position)
+    2 => record.store_le16(meter_size, u16(position))
+    else => record.store_le32(meter_size, position)
   }
 }
 

@@ -95,6 +95,8 @@ pub fn Shard.run(edit self, batch: Batch, all_limits: [Limits]) {
       @run_group(group, batch, all_limits, edit lanes, edit rows, edit draft)
       done += group.size
     } else {
+      if active.get(done + 2) is some(later) { @users.prefetch(later.seat) }
+      if active.get(done + 1) is some(next) { @users[next.seat].waiting.prefetch_end(@pool) }
       seat = group[0].seat
       edit user = @users[seat]
       id = user_at(@number, seat)
@@ -138,15 +140,14 @@ fn Shard.run_group(
   outdated = load_users(group, @users, @pool, all_limits, batch.until, edit lanes)
   load_entries(group, draft.entries, edit steps)
   lanes.run(edit steps, batch.start, batch.until)
-  store_verdicts(group, steps, edit draft.entries, edit draft.outcomes)
 
   // Most users have no digest, visit or expiry.
-  var ending_lanes = (outdated | lanes.ending_lanes) & ((u64(1) << group.size) - 1)
-  while ending_lanes != 0 {
-    lane = masks.first_set_bit(ending_lanes)
-    ending_lanes = masks.clear_first_set_bit(ending_lanes)
+  ending_lanes = (outdated | lanes.ending_lanes) & ((u64(1) << group.size) - 1)
+  each_lane(ending_lanes, lane => @users[group[lane].seat].waiting.prefetch_start(@pool))
+  store_verdicts(group, steps, edit draft.entries, edit draft.outcomes)
+  each_lane(ending_lanes, lane => {
     @end_waits(group[lane], lanes.ending(lane), lanes.lifetime_in(lane), batch.start, edit draft)
-  }
+  })
 
   for index, row in steps {
     enqueue(group, row, draft.entries[index..], edit @users, edit @pool)
@@ -173,7 +174,7 @@ fn load_users(
     limits = all_limits[user.policy]
     lanes.set_limits(lane, limits)
     lanes.set_meter(lane, user.meter)
-    user.waiting.prefetch(pool, share.count == 0)
+    user.waiting.prefetch_end(pool)
     outdated = (outdated <<% 1) | u64(Int(user.waiting.has_any_until(Int(until) - limits.lifetime)))
   }
 
@@ -205,14 +206,19 @@ fn enqueue(
   edit pool: Pool,
 ) {
   hint.no_inline()
-  var waiting_lanes = row.waiting_lanes
-  while waiting_lanes != 0 {
-    lane = masks.first_set_bit(waiting_lanes)
-    waiting_lanes = masks.clear_first_set_bit(waiting_lanes)
+  each_lane(row.waiting_lanes, lane => {
     share = group[lane]
     tag = queue.tag_of(row.reason[lane], row.kind[lane] == codes.reply)
     item = Item { id: entries[share.first].id, at: row.at[lane], tag }
     users[share.seat].waiting.push(edit pool, item)
+  })
+}
+
+inline fn each_lane(mask: u64, visit: fn(Int)) {
+  var rest = mask
+  while rest != 0 {
+    visit(masks.first_set_bit(rest))
+    rest = masks.clear_first_set_bit(rest)
   }
 }
 
