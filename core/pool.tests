@@ -22,7 +22,7 @@ test "extents keep their own bytes as they grow, shrink and are released" (seed:
         extent = pool.grow(extent)
         more = rng.bytes(extent.room)
         pool.lists[extent.list][extent.end..extent.end + more.size].copy_from(more)
-        pool.lengthen(edit extent, u32(more.size))
+        pool.lengthen(edit extent, u16(more.size))
         expected[which].extend(more)
       }
     }

@@ -103,7 +103,7 @@ pub inline fn Queue.push_many(edit self, edit pool: Pool, count: Size, item_at: 
       done += 1
     }
 
-    pool.lengthen(edit @extent, u32(used))
+    pool.lengthen(edit @extent, u16(used))
     (@newest_id, @newest_at) = (id, at)
   }
 }
@@ -115,7 +115,7 @@ inline fn write_after(
   item: Item,
   edit out: [u8],
   position: Int,
-) -> u32 {
+) -> u16 {
   seconds = item.at - at
   step = item.id -% id
   is_short = ((step / short_step_limit) | u64(seconds / short_seconds_limit)) == 0
