@@ -66,8 +66,8 @@ pub type Piece {
   is_plainly_valid: Bool,
 }
 
-// Each piece can be dealt on a core of its own.
-const max_piece_count = 4
+// There are more pieces than cores, so that a core that's slow to wake holds up little.
+const max_piece_count = 12
 const min_piece_size = 2048
 
 pub type Batch {
@@ -97,7 +97,7 @@ pub fn Batch.size_for(self, shard: ShardNumber) -> Size {
 
 fn deal(events: [Event], user_count: Size, start: Time, until: Time) -> Piece {
   var entries = [List<Entry>(); shard_count]
-  for edit list in entries { list.reserve(events.size / 4) }
+  for edit list in entries { list.reserve(events.size / 2) }
 
   var previous = start, is_in_order = true, last_user = -1
   for event in events {

@@ -20,6 +20,8 @@ pub data Extent {
   list: u32 = 0,
   room: u16 = 0,
   owns_list: Bool = false,
+
+  // This makes a User 64 bytes.
   padding: u8 = 0,
 }
 
@@ -76,21 +78,13 @@ pub inline fn Pool.lengthen(edit self, edit extent: Extent, count: u16) {
 
 // Returns an extent that has the same bytes, and at least `smallest_block` more room.
 pub fn Pool.grow(edit self, extent: Extent) -> Extent {
-  if extent.owns_list {
-    edit list = @lists[extent.list]
-
-    // A list would double its capacity, which wastes megabytes on the longest queues.
-    step = 1 << (u64(list.size + growth).bit_width() - 3)
-    list.reserve_exact((list.size + growth).round_up(step) - list.size)
-    list.grow_by(growth, 0)
-    return Extent { ..extent, room: extent.room + growth }
-  }
+  if extent.owns_list { return @grow_own_list(extent) }
 
   class = size_class(extent.size() + extent.room) + 1
   if class == size_count {
     moved = @adopt(copy @bytes_in(extent))
     @free(extent)
-    return @grow(moved)
+    return @grow_own_list(moved)
   }
 
   larger = @take_block(class, extent.size())
@@ -104,6 +98,16 @@ pub fn Pool.grow(edit self, extent: Extent) -> Extent {
 
   @free(extent)
   larger
+}
+
+fn Pool.grow_own_list(edit self, extent: Extent) -> Extent {
+  edit list = @lists[extent.list]
+
+  // A list would double its capacity, which wastes megabytes on the longest queues.
+  step = 1 << (u64(list.size + growth).bit_width() - 3)
+  list.reserve_exact((list.size + growth).round_up(step) - list.size)
+  list.grow_by(growth, 0)
+  Extent { ..extent, room: extent.room + growth }
 }
 
 // Returns what's left of an extent without its first `count` bytes.
