@@ -49,6 +49,8 @@ pub fn Draft.clear(edit self) {
   (@visit_count, @ended_count, @id_count) = (0, 0, 0)
 }
 
+pub fn Draft.is_empty(self) -> Bool { @entries.is_empty() and @ended.is_empty() }
+
 // The number of decisions.
 pub fn Draft.size(self) -> Int { @entries.size - @visit_count + @ended_count }
 

@@ -1,7 +1,7 @@
 // What a batch returns.
 
 import parallel
-import ./batch { NotificationId, UserId, shard_of }
+import ./batch { NotificationId, UserId, shard_count, shard_of }
 import ./codes { Reason, Status }
 import ./policy { Time }
 import ./shard { Shard }
@@ -34,7 +34,7 @@ pub type Report {
   pub readonly digests: List<Digest>,
 
   // A list for each shard, in which each of its digests has a stretch.
-  ids: List<List<NotificationId>>,
+  ids: [List<NotificationId>; shard_count],
 }
 
 // The notifications in one of this report's digests, oldest first.
@@ -49,12 +49,15 @@ const min_shared_size = 4000
 
 // Writes out each shard's draft, and clears it.
 pub fn write(edit shards: [Shard]) -> Report {
-  var bounds: List<Int> = [0]
-  for number, shard in shards { bounds.push(bounds[number] + shard.draft.size()) }
+  require shards.size == shard_count
+
+  var bounds = [0; shard_count + 1]
+  for number, shard in shards { bounds[number + 1] = bounds[number] + shard.draft.size() }
 
   var decisions = List.filled(bounds[shards.size], no_decision)
   if decisions.size < min_shared_size {
     for number, shard in shards {
+      if shard.draft.is_empty() { continue }
       shard.draft.write(edit decisions[bounds[number]..bounds[number + 1]])
     }
   } else {
@@ -65,13 +68,14 @@ pub fn write(edit shards: [Shard]) -> Report {
     )
   }
 
-  var digests = List<Digest>(), ids = List<List<NotificationId>>()
-  for edit shard in shards {
+  var digests = List<Digest>(), ids = [List<NotificationId>(); shard_count]
+  for number, edit shard in shards {
+    if shard.draft.is_empty() { continue }
     for each in shard.draft.digests {
       digests.push(Digest { user: each.user, at: each.at, size: each.size, first: each.first })
     }
 
-    ids.push(shard.draft.take_ids())
+    ids[number] = shard.draft.take_ids()
     shard.draft.clear()
   }
 

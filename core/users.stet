@@ -1,6 +1,7 @@
 // Keeps every user's state between batches, in shards that have nothing in common but the policies.
 
 import ./batch { Batch, UserId, seat_of, shard_count, shard_of }
+import ./limits { not_ever }
 import ./policy { Policy, Time }
 import ./policy_table { PolicyTable }
 import ./report { Report }
@@ -48,7 +49,9 @@ pub fn Users.set_policy(edit self, id: UserId, policy: Policy, now: Time) {
 }
 
 pub fn Users.next_wake_time(self) -> Time? {
-  Time.of(try @shards.map(shard => shard.wake_time()).min())
+  var earliest: u32 = not_ever
+  for shard in @shards { earliest = min(earliest, shard.wake_time()) }
+  Time.of(earliest)
 }
 
 pub fn Users.run(edit self, batch: Batch) -> Report {
