@@ -152,6 +152,33 @@ pub fn ending_a_batch_changes_nothing(
     and if first_due <= cut { first_due == due and second_due > now } else { second_due == due }
 }
 
+// A busy user's run is held without taking these steps for each notification. Taking them for one
+// more would have sent no digest, held it for the same reason, and left the run's end where it was.
+pub fn a_run_is_held_as_the_steps_would_hold_it(
+  policy: Policy,
+  edit meter: Meter,
+  since: Time,
+  now: Time,
+  later: Time,
+  is_reply: Bool,
+  is_later_reply: Bool,
+) -> Bool {
+  require since <= now <= later
+  claim result
+  claim never panics
+
+  limits = Limits(policy)
+  _ = meter.catch_up(limits, since, now)
+  reason = meter.arrive(limits, if is_reply { codes.reply } else { codes.like }, now)
+  if reason.is_for_sending() or (is_later_reply and reason > codes.no_allowance) { return true }
+  horizon = meter.holds_until(limits, reason, now)
+  if later >= horizon { return true }
+
+  meter.catch_up(limits, now, later) > later
+    and meter.arrive(limits, if is_later_reply { codes.reply } else { codes.like }, later) == reason
+    and meter.holds_until(limits, reason, later) == horizon
+}
+
 // A caller who waits until the due time, and then runs an empty batch, is never refused.
 pub fn the_timers_batch_is_accepted(edit planner: Planner) -> Bool {
   claim result
