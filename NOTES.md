@@ -1,7 +1,9 @@
 # Notes
 
 ## Open questions
-None.
+- SPEC.md has each SIMD lane step through one user's events. May a busy user run outside the lanes?
+  For now, one with over 31 events in a batch does, since that's faster. That's few users, but in a
+  busy week it's likely to be most of the events. The decisions are the same either way.
 
 ## Rules that must always hold
 1. No notification is lost or delivered twice. Each is exactly one of sent, waiting, in a digest or
@@ -39,3 +41,4 @@ None.
 - `policy` and `set_policy` panic for a user who was never added.
 - `load` refuses bytes that are cut short or inconsistent. There's no checksum, so other damage can
   go unnoticed.
+- `load` also reads what the first version saved. That version refuses what this one saves.

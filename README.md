@@ -41,7 +41,7 @@ For a whole night with a popular post, run `stet build demo/main.stet -o tmp/dem
 | `advance(events, until)` | Runs a batch, lets time pass for everyone up to `until`, and returns a `Report`. |
 | `next_due()` | Gives the earliest `until` at which an empty batch is accepted and reports something, or none, for setting a timer. |
 | `policy(user)`, `set_policy(user, policy)` | Read and change a user's settings, as when their clocks change. |
-| `save()`, `Planner.load(bytes)` | Write and read the state, at about 14 bytes a user, plus what's waiting. |
+| `save()`, `Planner.load(bytes)` | Write and read the state, at about 11 bytes a user, and 4 or 12 for each notification that's waiting. |
 
 A batch's events have to be from between the last `until` and this one, both included, and each
 user's have to be in order. Otherwise `advance` fails with a `Refusal` that names the event.
@@ -82,29 +82,45 @@ These are proved of the steps that a lane takes for one user, under any one poli
 - A digest is due by the time that a new notification of a kind that's waiting would be sent.
 - Ending a batch between two events changes neither the user's allowance and back-off nor the time
   of their digest.
+- Once a notification is held, the steps would hold later ones for the same reason, and send no
+  digest, until the time that the planner works out for that. A busy user's events skip the steps
+  until then. Finding which events those are, and noting that they're waiting, is only tested.
 
 It's also proved that a refused batch leaves the planner as it was, and that an empty batch which
 ends at `next_due()` is never refused. That it reports something, that no earlier one does, and that
 there's a due time whenever one would, are only tested.
 
-The rest is only tested: sorting events into lanes, running the steps there, keeping track of what's
-waiting, building the report, changing a policy, saving and loading. So the tests are what show that
-each notification has exactly one outcome, and that splitting batches never changes one. They check
-those rules on made-up traffic, and compare every decision with a plain model that goes through the
-time tick by tick (tests/).
+The rest is only tested: sorting events into shards and lanes, running the steps there, keeping track
+of what's waiting, building the report, changing a policy, saving and loading. So the tests are what
+show that each notification has exactly one outcome, and that splitting batches never changes one.
+They check those rules on made-up traffic, and compare every decision with a plain model that goes
+through the time tick by tick (tests/). They also compare every report, refusal and due time with
+those of a plain planner, on several cores and in batches of up to 400,000 events (test/).
 
 ## Speed
-A batch is sorted by user, and users with similar numbers of events run sixteen at a time, one in each
-32-bit lane (core/lanes.stet). A user who is far busier than the rest runs alone. Most of the time
-goes on moving notifications in and out of memory, and about a tenth on the rules.
+Users are dealt into four shards, which run on separate cores if the batch is large enough. The
+package needs no grant for that, and its answers don't depend on it. `STET_CORES=1` keeps it to one.
 
-`stet build bench/main.stet -o tmp/bench && tmp/bench` gave about these times, on one core of a
-shared server with AVX-512. They were much the same with only AVX2, and up to 2.5 times as long in
-the worst run.
+Each shard sorts its events by user, and users with similar numbers of events run 32 at a time, one in
+each 32-bit lane (core/lanes.stet). A user with over 31 events in the batch, or too few others like
+them to fill the lanes, runs alone (core/solo.stet). What's waiting is kept packed, in the form that's
+saved (core/queue.stet), so ids that rise in small steps take the least memory.
 
-| Users | Events in a batch | Time for each event |
-|-|-|-|
-| 10,000 | 100,000, spread evenly or mostly for one user | 30 ns |
-| 10,000 | 100 | 60 ns |
-| 10,000 | 10,000,000, mostly for one user | 60 ns |
-| 1,000,000 | 10,000 | 120 ns |
+bench/week.stet plays a week of 100 million events for 200,000 users, reads every report, saves each
+hour and loads each day. `stet build bench/week.stet -o tmp/week && tmp/week` gave about these, on a
+shared server with AVX-512, where times vary by a quarter. They were much the same with only AVX2.
+
+| Cores | In all | `advance` | `save` | Peak memory |
+|-|-|-|-|-|
+| 4 | 2.1 s | 1.7 s | 0.16 s | 125 MB |
+| 1 | 3.6 s | 2.9 s | 0.4 s | 110 MB |
+
+bench/main.stet times `advance` on other shapes of traffic:
+
+| Users | Events in a batch | For each event, on 4 cores | On 1 |
+|-|-|-|-|
+| 10,000 | 100,000, spread evenly | 10 ns | 27 ns |
+| 10,000 | 100,000, mostly for one user | 9 ns | 13 ns |
+| 10,000 | 100 | 55 ns | 55 ns |
+| 10,000 | 10,000,000, mostly for one user | 10 to 30 ns | 30 ns |
+| 1,000,000 | 10,000 | 35 ns | 70 ns |
