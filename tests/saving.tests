@@ -77,3 +77,30 @@ test "a state that the first version saved still loads" {
       (1, 3, 1800, :digested, :no_allowance),
     ]
 }
+
+// The same users in today's format, with one more like, which takes the short form.
+const second_format: List<Text> = [
+  "84bc3e9ca346b2c5bc03442f1f0b001b0a30ff66a20af7059107481e7122cf592d7ae388fd914cb2fcf91908",
+  "0719706202001a60350106031940381984031a8051011908071970620019c0a81a6035010103194038198403",
+  "1a80510100000000000000000080000030ff6601000000010000000000000099000000000000000000001010",
+  "400100ffffffff0837ff660030ff660180010530ff66030000000300000000000000ffffffff000000000000",
+  "0000000000",
+]
+
+test "a state that was saved with packed queues still loads" {
+  night = u32(20_000 * day)
+  var planner = Planner.load(codec.from_hex(second_format.join("")) else panic("bad hex"))
+  expect planner.now == night + 10 and planner.user_count() == 3
+  expect planner.policy(1) == Policy { utc_offset: 12 * hour, allowance: 1, reserved: 0 }
+
+  report = planner.advance([], night + day)
+  expect report.decisions
+      .sorted_by(each => each.user)
+      .map(each => (each.user, each.id, each.at - night, each.reason))
+    == [
+      (0, 1, 7 * hour, :quiet_hours),
+      (0, 1 << 60, 7 * hour, :quiet_hours),
+      (0, (1 << 60) + 5, 7 * hour, :quiet_hours),
+      (1, 3, 1800, :no_allowance),
+    ]
+}
