@@ -1,7 +1,6 @@
 // One shard's part of a report, in a compact form. Nobody knows how many decisions there are until
 // every shard has run, so they're only written out then, straight into their places.
 
-import hint
 import ./batch { Entry, NotificationId, ShardNumber, UserId, user_at }
 import ./codes { Outcome, outcome_of, reason_in, status_in }
 import ./policy { Time }
@@ -108,7 +107,6 @@ pub inline fn Draft.add_queue(
 fn unpack(queue: Queue, pool: Pool, edit ids: [NotificationId], edit outcomes: [Outcome]) -> Size {
   require outcomes.size == ids.size
 
-  hint.no_inline()
   var count: Size = 0
   queue.each_untimed(pool, item => {
     ids[count] = item.id
@@ -182,7 +180,6 @@ fn write_entries(
 ) -> Size {
   require outcomes.size == entries.size
 
-  hint.no_inline()
   var count: Size = 0
   for index, entry in entries {
     // A visit is hard to predict, so it's written too if there's room, and then overwritten.
@@ -203,7 +200,6 @@ fn write_ended(
 ) {
   require outcomes.size == ids.size, out.size == ids.size
 
-  hint.no_inline()
   for index, id in ids { out[index] = decision(id, user, at, outcomes[index]) }
 }
 

@@ -8,7 +8,6 @@
 //     short: id step (18 bits), seconds (10), tag (3), 0
 //     long:  seconds (28), tag (3), 1, and then the id (64 bits)
 
-import hint
 import ./batch { NotificationId }
 import ./codes { ReasonCode }
 import ./policy { Time }
@@ -67,7 +66,6 @@ pub inline fn Queue.push(edit self, edit pool: Pool, item: Item) {
 }
 
 fn Queue.make_room_and_push(edit self, edit pool: Pool, item: Item) {
-  hint.no_inline()
   if not @is_empty() {
     @extent = pool.grow(@extent)
     return @push_in_room(edit pool, item)

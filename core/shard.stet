@@ -1,6 +1,5 @@
 // Keeps some of the users between batches, and takes their part of a batch through the lanes.
 
-import hint
 import masks
 import ./batch { Batch, Entry, Seat, ShardNumber, user_at }
 import ./codes { Outcome, outcome_of, status_in }
@@ -167,7 +166,6 @@ fn load_users(
 ) -> u64 {
   require group.size <= lane_count
 
-  hint.no_inline()
   var outdated: u64 = 0
   for lane, share in reverse group {
     user = users[share.seat]
@@ -189,7 +187,6 @@ fn store_users(
 ) {
   require group.size <= lane_count, wake_times.size == users.size
 
-  hint.no_inline()
   for lane, share in group {
     edit user = users[share.seat]
     user.meter = lanes.meter(lane)
@@ -205,7 +202,6 @@ fn enqueue(
   edit users: [User],
   edit pool: Pool,
 ) {
-  hint.no_inline()
   each_lane(row.waiting_lanes, lane => {
     share = group[lane]
     tag = queue.tag_of(row.reason[lane], row.kind[lane] == codes.reply)
@@ -225,7 +221,6 @@ inline fn each_lane(mask: u64, visit: fn(Int)) {
 fn load_entries(group: [Share], entries: [Entry], edit rows: [Row<lane_count>]) {
   require group.size <= lane_count
 
-  hint.no_inline()
   for lane, share in group {
     for index, entry in entries[share.first..share.end()] {
       rows[index].kind[lane] = entry.kind()
@@ -242,7 +237,6 @@ fn store_verdicts(
 ) {
   require group.size <= lane_count
 
-  hint.no_inline()
   for lane, share in group {
     for index, row in rows[..share.count] {
       entries[share.first + index].at = row.at[lane]

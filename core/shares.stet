@@ -1,6 +1,5 @@
 // Sorts one shard's part of a batch, so that each user's events are together.
 
-import hint
 import masks
 import ./batch { Batch, Entry, Seat, ShardNumber, no_entry }
 import ./policy { Time }
@@ -91,7 +90,6 @@ fn count<P: Place + Plain>(
   edit seats: [Seat],
   known: Size,
 ) -> Size {
-  hint.no_inline()
   var seat_count = known
   for entry in entries {
     seat = entry.seat()
@@ -107,7 +105,6 @@ fn count<P: Place + Plain>(
 // Makes these users' shares, and replaces each one's count in `places` with the position of their
 // first entry.
 fn lay_out<P: Place + Plain>(seats: [Seat], edit places: [P], edit shares: [Share]) {
-  hint.no_inline()
   var starts: [Size; max_lane_events + 2] = [0; max_lane_events + 2]
   for seat in seats { starts[min(places[seat].number(), max_lane_events + 1)] += 1 }
 
@@ -130,7 +127,6 @@ fn lay_out<P: Place + Plain>(seats: [Seat], edit places: [P], edit shares: [Shar
 }
 
 fn scatter<P: Place + Plain>(entries: [Entry], edit places: [P], edit sorted: [Entry]) {
-  hint.no_inline()
   for entry in entries {
     edit place = places[entry.seat()]
     sorted[place.number()] = entry

@@ -1,7 +1,6 @@
 // Runs one busy user's events outside the lanes. Nearly all of such a user's notifications are held
 // for the same reason as the one before, so the rules are only asked about the first of each run.
 
-import hint
 import ./batch { Batch, Entry, UserId }
 import ./codes { ReasonCode, outcome_of }
 import ./draft { Draft }
@@ -119,7 +118,6 @@ fn Solo.settle(edit self, ending: Ending, edit user: User, edit pool: Pool, edit
 }
 
 fn enqueue(entries: [Entry], reason: ReasonCode, edit waiting: Queue, edit pool: Pool) {
-  hint.no_inline()
   waiting.push_many(edit pool, entries.size, index => {
     entry = entries[index]
     Item { id: entry.id, at: entry.at, tag: queue.tag_of(reason, entry.kind() == codes.reply) }
