@@ -108,7 +108,8 @@ saved (core/queue.stet), so ids that rise in small steps take the least memory.
 
 bench/week.stet plays a week of 100 million events for 200,000 users, reads every report, saves each
 hour and loads each day. `stet build bench/week.stet -o tmp/week && tmp/week` gave about these, on a
-shared server with AVX-512, where times vary by a quarter. They were much the same with only AVX2.
+shared server with AVX-512. They were much the same with only AVX2, and over half as long again in the
+worst runs.
 
 | Cores | In all | `advance` | `save` | Peak memory |
 |-|-|-|-|-|
