@@ -1,4 +1,4 @@
-// Makes the same random calls on the real planner and the plain one, and panics if they differ.
+// Makes the same calls on the real planner and the plain one, and panics if they differ.
 
 import random { Rng }
 import saveup { Event, Kind, Planner, Policy, Time, day, hour, last_time }
@@ -6,7 +6,7 @@ import ./plain { PlainPlanner, PlainReport }
 
 pub data Scale { user_count: Int, largest_batch: Int, batch_count: Int }
 
-type Twins {
+pub type Twins {
   rng: Rng,
   real: Planner,
   plain: PlainPlanner,
@@ -16,15 +16,19 @@ type Twins {
   last_id: u64,
 }
 
-pub fn compare(seed: u64, scale: Scale) {
+pub fn Twins.new(seed: u64) -> Twins {
   var rng = random.new(seed)
   unit = pick(edit rng, [1, 7, 600, hour, 9 * day])
   last_id = pick(edit rng, [u64(0), 1 << 40, u64.max_value() - 50])
-  var twins = Twins { rng, real: Planner(), plain: PlainPlanner(), unit, last_id }
+  Twins { rng, real: Planner(), plain: PlainPlanner(), unit, last_id }
+}
 
-  start = pick(edit twins.rng, [0, 20_000 * day, last_time - 5 * scale.batch_count * unit])
+// Makes random calls.
+pub fn compare(seed: u64, scale: Scale) {
+  var twins = Twins(seed)
+  start = pick(edit twins.rng, [0, 20_000 * day, last_time - 5 * scale.batch_count * twins.unit])
   twins.advance([], u32(max(start, 0)))
-  for _ in 0..scale.user_count { twins.add_user() }
+  for _ in 0..scale.user_count { twins.add_user(twins.any_policy()) }
   for _ in 0..scale.batch_count {
     twins.run_batch(scale.largest_batch)
     for _ in 0..twins.rng.below(4) { twins.make_another_call() }
@@ -57,8 +61,7 @@ fn Twins.any_policy(edit self) -> Policy {
   }
 }
 
-fn Twins.add_user(edit self) {
-  policy = @any_policy()
+pub fn Twins.add_user(edit self, policy: Policy) {
   _ = @real.add_user(policy)
   @plain.add_user(policy)
 }
@@ -72,7 +75,7 @@ fn Twins.set_policy(edit self, user: u32, policy: Policy) {
 fn Twins.make_another_call(edit self) {
   user = @any_user()
   match @rng.below(6) {
-    0 => @add_user()
+    0 => @add_user(@any_policy())
     1 => @set_policy(user, @any_policy())
     2 => @set_policy(user, Policy { ..@real.policy(user), lifetime: @any_policy().lifetime })
     3 => if @real.next_due() is some(due) { @advance([], due) }
@@ -82,13 +85,14 @@ fn Twins.make_another_call(edit self) {
   if @real.next_due() != @plain.next_due() { panic("the due times differ") }
 }
 
-fn Twins.restart(edit self) {
+pub fn Twins.restart(edit self) {
   restarted = Planner.load(@real.save()) catch _ { panic("a saved state was refused") }
   for user in 0..u32(@real.user_count()) {
     if restarted.policy(user) != @real.policy(user) { panic("a restart changed a policy") }
   }
 
   @real = restarted
+  if @real.next_due() != @plain.next_due() { panic("a restart changed the due time") }
 }
 
 fn Twins.run_batch(edit self, largest_size: Int) {
@@ -141,7 +145,7 @@ fn Twins.spoiled(edit self, take events: List<Event>, until: Time) -> List<Event
   events
 }
 
-fn Twins.advance(edit self, events: [Event], until: Time) {
+pub fn Twins.advance(edit self, events: [Event], until: Time) {
   expected = @plain.refusal(events, until)
   report = @real.advance(events, until) catch refusal {
     if expected != refusal { panic("a batch was wrongly refused") }
