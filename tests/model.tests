@@ -30,8 +30,9 @@ pub fn is_quiet(policy: Policy, now: Int) -> Bool {
   }
 }
 
-// A new policy, which is set after the events of its second.
-pub data Change { at: Int, policy: Policy }
+// Policies that are set one after another, between two batches. `next_id` is that of the first
+// event that comes after them.
+pub data Change { at: Int, next_id: NotificationId, policies: List<Policy> }
 
 // Every time and length, in the policies and the events, has to be a multiple of `tick`.
 pub fn history_of(
@@ -40,19 +41,27 @@ pub fn history_of(
   start: Int,
   end: Int,
   tick: Int,
-  change: Change? = none,
+  changes: [Change] = [],
 ) -> History {
-  var model = Model { policy, credit: full_credit(policy) }, next = 0
+  var model = Model { policy, credit: full_credit(policy) }, next = 0, changed = 0
   for now in start..=end by tick {
     model.expire(now)
     model.send_digest(now)
-    while events.get(next) is some(event) and event.at == now {
-      model.arrive(event)
-      model.expire(now)
-      next += 1
+    loop {
+      if changes.get(changed) is some(change)
+          and change.at == now
+          and (next == events.size or events[next].id >= change.next_id) {
+        model.change(change.policies, now)
+        changed += 1
+      } else if events.get(next) is some(event) and event.at == now {
+        model.arrive(event)
+        model.expire(now)
+        next += 1
+      } else {
+        break
+      }
     }
 
-    if change is some(due) and due.at == now { model.set_policy(due.policy, now) }
     model.credit = min(model.credit + tick, full_credit(model.policy))
   }
 
@@ -66,9 +75,12 @@ pub fn history_of(
 
 fn full_credit(policy: Policy) -> Int { Int(policy.allowance) * policy.refill_every }
 
-fn Model.set_policy(edit self, policy: Policy, now: Int) {
-  @credit = min(@credit * policy.refill_every / @policy.refill_every, full_credit(policy))
-  @policy = policy
+fn Model.change(edit self, policies: [Policy], now: Int) {
+  for policy in policies {
+    @credit = min(@credit * policy.refill_every / @policy.refill_every, full_credit(policy))
+    @policy = policy
+  }
+
   @expire(now)
   @send_digest(now)
 }

@@ -1,9 +1,9 @@
 // The rules in NOTES.md, on made-up worlds.
 
-import random
-import saveup { Event }
+import random { Rng }
+import saveup { Event, Planner, Policy, Report }
 import ./model { Change, History }
-import ./worlds { any_policy, any_world }
+import ./worlds { World, any_policy, any_world }
 
 test "the planner agrees with the plain model" (seed: u64) {
   var rng = random.new(seed)
@@ -15,28 +15,55 @@ test "the planner agrees with the plain model" (seed: u64) {
   }
 }
 
-test "the planner agrees with the plain model when policies change" (seed: u64) {
+test "the planner agrees with the model through cuts, restarts and changes of policy" (seed: u64) {
   var rng = random.new(seed)
   world = any_world(edit rng)
-  at = u32(world.start + rng.below(100) * world.tick)
-  changes = world.policies.map(before => {
-    var policy = any_policy(edit rng, world.start, world.tick)
+  var planner = world.planner(), reports = List<Report>(), next_id: u64 = 0
+  var changes = List.filled(world.policies.size, List<Change>())
+  cuts = world.any_cuts(edit rng)
 
-    // Another rate could put a refill between two of the model's ticks.
-    if world.tick > 1 { policy.refill_every = before.refill_every }
-    Change { at, policy }
-  })
+  // However many cuts there are, each user gets a few changes.
+  chance = min(4.0 / F64(cuts.size), 1.0)
+  for number, cut in cuts {
+    reports.push(planner.advance(cut.events, cut.until))
+    next_id += u64(cut.events.size)
+    if rng.chance(chance / 2.0) { planner = Planner.load(planner.save()) }
 
-  var planner = world.planner()
-  first = planner.advance(world.events.filter(event => event.at <= at), at)
-  for user, change in changes { planner.set_policy(u32(user), change.policy) }
-  second = planner.advance(world.events.filter(event => event.at > at), world.end)
+    // The model only sees its ticks, and a change only shows in a later batch.
+    if (cut.until - world.start) % world.tick != 0 or number == cuts.size - 1 { continue }
+    for user in 0..u32(world.policies.size) {
+      if not rng.chance(chance) { continue }
+      policies = List.filled_by(rng.between(1, 2), _ => {
+        policy = changed(planner.policy(user), world, edit rng)
+        planner.set_policy(user, policy)
+        policy
+      })
 
-  for user, history in world.histories([first, second]) {
+      changes[user].push(Change { at: cut.until, next_id, policies })
+    }
+
+    if rng.chance(chance / 2.0) { planner = Planner.load(planner.save()) }
+  }
+
+  for user, history in world.histories(reports) {
     own = world.events.filter(event => event.user == user)
     policy = world.policies[user]
     expect history
       == model.history_of(policy, own, world.start, world.end, world.tick, changes[user])
+  }
+}
+
+// The same policy with one setting changed, or a new one.
+fn changed(before: Policy, world: World, edit rng: Rng) -> Policy {
+  var other = any_policy(edit rng, world.start, world.tick)
+
+  // Another rate could put a refill between two of the model's ticks.
+  if world.tick > 1 { other.refill_every = before.refill_every }
+  match rng.below(6) {
+    0 => Policy { ..before, lifetime: other.lifetime }
+    1 => Policy { ..before, allowance: other.allowance }
+    2 => Policy { ..before, refill_every: other.refill_every }
+    else => other
   }
 }
 
