@@ -2,10 +2,12 @@
 // planner. Each function takes the real steps, and is proved to return true for every policy, state
 // and time.
 
+part proofs/rates
+
 import ./core/codes { KindCode }
 import ./core/limits { Limits }
 import ./core/meter { Meter }
-import ./core/policy { Policy, Time }
+import ./core/policy { Policy, Refill, Time }
 import ./saveup { Planner }
 
 spec fn is_quiet(policy: Policy, at: Int) -> Bool {
@@ -77,6 +79,85 @@ pub fn buzzes_stay_within_the_allowance(
   proof_only((buzz_count - policy.allowance) * policy.refill_every <= now - start)
 }
 
+// An event, or a change to another policy, which a caller makes by ending a batch at that time.
+pub data Happening { kind: KindCode, at: Time, new_policy: Policy? }
+
+// However often the policy changes, the user gets no more than they had room for at first, plus
+// what the fastest of their refills would have added since. So a change never tops them up.
+pub fn no_change_of_policy_adds_a_buzz(
+  first: Policy,
+  edit meter: Meter,
+  start: Time,
+  happenings: [Happening],
+  fastest: Refill,
+) -> ProofOnly<Bool> {
+  require meter.is_possible(Limits(first), start), fastest <= first.refill_every
+  require every each in happenings { start <= each.at }
+  require every index in 1..happenings.size { happenings[index - 1].at <= happenings[index].at }
+  require every each in happenings {
+    if each.new_policy is some(policy) { fastest <= policy.refill_every }
+  }
+
+  claim result
+  claim never panics
+
+  var limits = Limits(first), now = start, buzz_count = 0
+  spec var budget = Int(first.allowance) * fastest
+  proof scaled(meter.left(limits, now), limits.capacity, fastest)
+  for index, each in happenings {
+    invariant now == if index == 0 { start } else { happenings[index - 1].at }
+    invariant 0 <= buzz_count <= 2 * index, fastest <= limits.refill, meter.is_possible(limits, now)
+    invariant limits.has_whole_buzzes()
+    invariant budget == (first.allowance - buzz_count) * fastest + (now - start)
+    invariant is_within(meter.left(limits, now), limits.refill, budget, fastest)
+
+    spec before = meter.left(limits, now)
+    spec earlier_count = buzz_count
+    if meter.catch_up(limits, now, each.at) <= each.at { buzz_count += 1 }
+    reason = meter.arrive(limits, each.kind, each.at)
+    is_notification = each.kind == codes.like or each.kind == codes.reply
+    if is_notification and reason.is_for_sending() { buzz_count += 1 }
+
+    spec after = meter.left(limits, each.at)
+    spec buzzes = buzz_count - earlier_count
+    proof spending(before, after, each.at - now, buzzes, limits.refill, budget, fastest)
+    spec budget += each.at - now - buzzes * fastest
+    now = each.at
+
+    if each.new_policy is some(policy) {
+      next = Limits(policy)
+      meter.carry_over(limits, next, now)
+      proof carrying(after, limits.refill, meter.left(next, now), next.refill, budget, fastest)
+      limits = next
+    }
+  }
+
+  proof not_overspent(meter.left(limits, now), limits.refill, budget, fastest)
+  proof_only((buzz_count - first.allowance) * fastest <= now - start)
+}
+
+// Nor does a change take away a buzz that the new allowance has room for.
+pub fn a_change_of_policy_keeps_what_is_left(
+  from: Policy,
+  to: Policy,
+  edit meter: Meter,
+  now: Time,
+) -> ProofOnly<Bool> {
+  require meter.is_possible(Limits(from), now)
+  claim result
+  claim never panics
+
+  spec before = meter.left(Limits(from), now)
+  spec had = before / from.refill_every
+  meter.carry_over(Limits(from), Limits(to), now)
+  spec after = meter.left(Limits(to), now)
+  proof if after < Limits(to).capacity {
+    whole_buzzes_carry(before, from.refill_every, after, to.refill_every, had)
+  }
+
+  proof_only(after >= had * to.refill_every or after == Int(to.allowance) * to.refill_every)
+}
+
 pub fn a_like_leaves_room_for_the_reserved_replies(
   policy: Policy,
   edit meter: Meter,
@@ -91,6 +172,29 @@ pub fn a_like_leaves_room_for_the_reserved_replies(
     invariant meter.full_at + (policy.reserved - sent) * limits.refill <= now + limits.capacity
 
     if not meter.arrive(limits, codes.reply, now).is_for_sending() { return false }
+  }
+
+  true
+}
+
+// The same goes for a digest that has no reply in it.
+pub fn a_digest_of_likes_leaves_room_for_the_reserved_replies(
+  policy: Policy,
+  edit meter: Meter,
+  since: Time,
+  now: Time,
+) -> Bool {
+  claim result
+  claim never panics
+
+  limits = Limits(policy)
+  replies_expire = meter.reply_waiting_until
+  due = meter.catch_up(limits, since, now)
+  if due > now or due < replies_expire { return true }
+  for sent in 0..Int(policy.reserved) {
+    invariant meter.full_at + (policy.reserved - sent) * limits.refill <= due + limits.capacity
+
+    if not meter.arrive(limits, codes.reply, due).is_for_sending() { return false }
   }
 
   true

@@ -36,6 +36,13 @@ pub data Limits {
   lifetime: Span,
 }
 
+// Whether the reserve is part of the allowance, and neither is a fraction of a buzz.
+pub spec fn Limits.has_whole_buzzes(self) -> Bool {
+  @like_capacity <= @capacity
+    and (@capacity == 0 or @capacity >= @refill)
+    and (@like_capacity == 0 or @like_capacity >= @refill)
+}
+
 pub fn Limits.new(policy: Policy) -> Limits {
   allowance = u32(policy.allowance)
   Limits {

@@ -89,9 +89,19 @@ pub fn Meter.holds_until(self, limits: Limits, reason: ReasonCode, now: Time) ->
 
 // Carries the buzzes that are left at `now` over to other limits, as far as they fit.
 pub fn Meter.carry_over(edit self, from: Limits, to: Limits, now: Time) {
+  spec before = (old self).left(from, now)
+  claim self == Meter { ..old self, full_at: @full_at }
+  claim 0 <= @left(to, now), @left(to, now) * from.refill <= before * to.refill
+  claim @left(to, now) == to.capacity or before * to.refill < (@left(to, now) + 1) * from.refill
+
   left = from.capacity - (max(@full_at, now) - now)
   carried = min(Int(left) * to.refill / from.refill, to.capacity)
   @full_at = now + (to.capacity - u32(carried))
+}
+
+// What's left of the allowance, as the seconds that it took to refill.
+pub spec fn Meter.left(self, limits: Limits, now: Int) -> Int {
+  limits.capacity - max(@full_at - now, 0)
 }
 
 // Nothing is from the future, and no more than the allowance has been spent.
