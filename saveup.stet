@@ -70,6 +70,8 @@ pub fn Planner.set_policy(edit self, user: UserId, policy: Policy) {
 // Takes the events from `now` to `until`, both included, and lets that time pass for every user.
 // Each user's events have to be in order of time. A batch that's refused changes nothing.
 pub fn Planner.advance(edit self, events: [Event], until: Time) -> Report fails Refusal {
+  claim succeeds == batch.is_valid(events, (old self).user_count(), old @now, until)
+  claim if fails refusal { refusal.is_fair(events, @user_count(), @now, until) }
   claim if fails { identical(self, old self) } else { @now == until }
 
   checked = batch.Batch(events, @users.size(), @now, until)

@@ -1,5 +1,7 @@
 // Checks a batch of events, and deals them out to their users' shards.
 
+part proofs/batch
+
 import parallel
 import ./codes { Kind, KindCode }
 import ./policy { Time }
@@ -30,6 +32,50 @@ Refusal is Shown {
       :after_end(index) => "event {index} is from after the end of its batch"
       :out_of_order(index) => "event {index} is older than the same user's previous event"
     }
+  }
+}
+
+// What a batch has to be, for a planner that has this many users and has run up to `start`.
+pub spec fn is_valid(events: [Event], user_count: Int, start: Time, until: Time) -> Bool {
+  start <= until
+    and every index in 0..events.size { is_good(events, index, user_count, start, until) }
+}
+
+spec fn is_good(events: [Event], index: Int, user_count: Int, start: Time, until: Time) -> Bool {
+  require 0 <= index < events.size
+
+  events[index].user < user_count
+    and start <= events[index].at <= until
+    and is_latest(events, index)
+}
+
+spec fn is_latest(events: [Event], index: Int) -> Bool {
+  require 0 <= index < events.size
+
+  every earlier in 0..index {
+    if events[earlier].user == events[index].user { events[earlier].at <= events[index].at }
+  }
+}
+
+// Whether what a refusal says is true, and no earlier event is at fault.
+pub spec fn Refusal.is_fair(
+  self,
+  events: [Event],
+  user_count: Int,
+  start: Time,
+  until: Time,
+) -> Bool {
+  match self {
+    :ends_too_early => until < start
+    :unknown_user(index) | :before_start(index) | :after_end(index) | :out_of_order(index) => index
+        < events.size
+      and is_valid(events[..index], user_count, start, until)
+      and match self {
+        :unknown_user(_) => events[index].user >= user_count
+        :before_start(_) => events[index].at < start
+        :after_end(_) => events[index].at > until
+        else => not is_latest(events, index)
+      }
   }
 }
 
@@ -79,6 +125,11 @@ pub type Batch {
 
 pub fn Batch.new(events: [Event], user_count: Size, start: Time, until: Time) -> Batch
     fails Refusal {
+  claim succeeds == is_valid(events, user_count, start, until)
+  claim if fails refusal { refusal.is_fair(events, user_count, start, until) }
+  claim if succeeds { result.start == start and result.until == until }
+  claim never panics
+
   if until < start { fail :ends_too_early }
 
   piece_size = max(events.size.ceil_div(max_piece_count), min_piece_size)
@@ -87,7 +138,27 @@ pub fn Batch.new(events: [Event], user_count: Size, start: Time, until: Time) ->
     deal(events.chunk_up_to(number, piece_size), user_count, earliest, until)
   })
 
-  if not pieces.all(piece => piece.is_plainly_valid) { check(events, user_count, start, until) }
+  if not pieces.all(piece => piece.is_plainly_valid) {
+    check(events, user_count, start, until)
+  } else {
+    prove every number in 0..pieces.size + 1 {
+      is_plain(events[..min(number * piece_size, events.size)], user_count, start, until)
+    } by {
+      if number > 0 {
+        plain_joins(
+          events,
+          (number - 1) * piece_size,
+          min(number * piece_size, events.size),
+          user_count,
+          start,
+          until,
+        )
+      }
+    }
+
+    prove is_plain(events[..min(pieces.size * piece_size, events.size)], user_count, start, until)
+  }
+
   Batch { start, until, size: events.size, pieces }
 }
 
@@ -96,11 +167,17 @@ pub fn Batch.size_for(self, shard: ShardNumber) -> Size {
 }
 
 fn deal(events: [Event], user_count: Size, start: Time, until: Time) -> Piece {
+  claim if result.is_plainly_valid { is_plain(events, user_count, start, until) }
+
   var entries = [List<Entry>(); shard_count]
   for edit list in entries { list.reserve(events.size / 2) }
 
-  var previous = start, is_in_order = true, last_user = -1
-  for event in events {
+  var previous: Time = start, is_in_order = true, last_user = -1
+  for index, event in events {
+    invariant if is_in_order {
+      start <= previous and is_plain(events[..index], last_user + 1, start, previous)
+    }
+
     is_in_order = is_in_order & (event.at >= previous)
     previous = event.at
     last_user = max(last_user, Int(event.user))
@@ -111,8 +188,20 @@ fn deal(events: [Event], user_count: Size, start: Time, until: Time) -> Piece {
 }
 
 fn check(events: [Event], user_count: Size, start: Time, until: Time) fails Refusal {
+  proved require start <= until
+  claim succeeds == is_valid(events, user_count, start, until)
+  claim if fails refusal { refusal.is_fair(events, user_count, start, until) }
+
   var latest_times = List<Time>.filled(user_count, 0)
   for index, event in events {
+    invariant is_valid(events[..index], user_count, start, until)
+    invariant every earlier in 0..index { events[earlier].at <= latest_times[events[earlier].user] }
+    invariant every user in 0..user_count {
+      latest_times[user] == 0 or any earlier in 0..index {
+        events[earlier].user == user and events[earlier].at == latest_times[user]
+      }
+    }
+
     if event.user >= user_count { fail :unknown_user(index) }
     if event.at < start { fail :before_start(index) }
     if event.at > until { fail :after_end(index) }
