@@ -19,9 +19,9 @@ pub type Reason =
   | seen_in_app
   | too_old
 
-pub type KindCode = distinct u32
-pub type StatusCode = distinct u32
-pub type ReasonCode = distinct u32
+pub type KindCode = distinct u32 where it < 4
+pub type StatusCode = distinct u32 where it < 4
+pub type ReasonCode = distinct u32 where it < 8
 
 pub const like = KindCode(0)
 pub const reply = KindCode(1)

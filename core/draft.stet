@@ -33,27 +33,25 @@ pub type Draft {
   ids: List<NotificationId> = [],
   id_outcomes: List<Outcome> = [],
   id_count: Size = 0,
-}
+} where id_outcomes.size == ids.size and id_count <= ids.size
 
 pub fn Draft.new(shard: ShardNumber) -> Draft { Draft { shard } }
 
-// Gets ready for the next batch.
-pub fn Draft.clear(edit self) {
+// Gets ready for the next batch, and returns the ids that the digests refer to.
+pub fn Draft.finish(edit self) -> List<NotificationId> {
   recycle(edit @entries)
   recycle(edit @outcomes)
   recycle(edit @ended)
   recycle(edit @digests)
-  recycle(edit @ids)
   recycle(edit @id_outcomes)
   (@visit_count, @ended_count, @id_count) = (0, 0, 0)
+  @ids.take()
 }
 
 pub fn Draft.is_empty(self) -> Bool { @entries.is_empty() and @ended.is_empty() }
 
 // The number of decisions.
 pub fn Draft.size(self) -> Int { @entries.size - @visit_count + @ended_count }
-
-pub fn Draft.take_ids(edit self) -> List<NotificationId> { @ids.take() }
 
 // Call this for each entry that's a visit, since those get no decision.
 pub inline fn Draft.count_visit(edit self) { @visit_count += 1 }

@@ -12,7 +12,7 @@ pub type PolicyTable {
   user_counts: List<Size> = [],
   indexes: Map<Policy, PolicyIndex> = Map(),
   unused: List<PolicyIndex> = [],
-}
+} where limits.size == policies.size and user_counts.size == policies.size
 
 pub fn PolicyTable.new() -> PolicyTable { PolicyTable {} }
 

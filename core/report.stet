@@ -75,8 +75,7 @@ pub fn write(edit shards: [Shard]) -> Report {
       digests.push(Digest { user: each.user, at: each.at, size: each.size, first: each.first })
     }
 
-    ids[number] = shard.draft.take_ids()
-    shard.draft.clear()
+    ids[number] = shard.draft.finish()
   }
 
   Report { decisions, digests, ids }

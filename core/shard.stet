@@ -37,7 +37,7 @@ pub type Shard {
   // These are empty between batches.
   sorter: Sorter = Sorter(),
   pub draft: Draft,
-}
+} where wake_times.size == users.size
 
 // `all_limits` has those of each policy in the table, here and below.
 pub fn Shard.new(

@@ -13,13 +13,15 @@ const min_shared_work = 2000
 const users_per_event = 100
 
 pub type Users { pub readonly table: PolicyTable, pub readonly shards: List<Shard> }
+  where shards.size == shard_count
 
 pub fn Users.empty() -> Users {
   Users(PolicyTable(), List.filled(shard_count, Contents {}), 0)
 }
 
-// `dealt` has one for each shard.
 pub fn Users.new(take table: PolicyTable, take dealt: List<Contents>, now: Time) -> Users {
+  require dealt.size == shard_count
+
   shards = List.filled_by(
     shard_count,
     number => Shard(number, replace(edit dealt[number], Contents {}), table.limits, now),
@@ -27,7 +29,11 @@ pub fn Users.new(take table: PolicyTable, take dealt: List<Contents>, now: Time)
   Users { table, shards }
 }
 
-pub fn Users.size(self) -> Size { @shards.sum(shard => shard.users.size) }
+pub fn Users.size(self) -> Size {
+  var size = 0
+  for number in 0..shard_count { size += @shards[number].users.size }
+  size
+}
 
 pub fn Users.add(edit self, policy: Policy) -> UserId {
   id = u32.of(@size()) else panic("there are no user ids left")
