@@ -3,10 +3,13 @@
 // A sweep forward through the rows decides which events are sent or held, and when digests go out.
 // A sweep backward then carries each digest or visit to the held notifications before it.
 
+part proofs/lanes
+
 import ./codes { KindCode, ReasonCode, StatusCode }
 import ./limits { Capacity, Count, Limits, not_ever }
 import ./meter { Deadline, Meter }
 import ./policy { Refill, Span, Time, TimeOfDay }
+import ./turn { Turn, more_ticks }
 import ./verdict { Ending, Verdict }
 
 // One event for each lane. The caller sets `kind` and `at`, and the sweeps leave the event's
@@ -66,20 +69,66 @@ pub type Lanes<n> {
 
 pub fn Lanes.new() -> Lanes<n> { Lanes {} }
 
+fn no_turns() -> ProofOnly<List<Turn>> { proof_only([]) }
+
 // Runs a batch that began at `start` and ends at `until`. Each lane's events have to be in order.
 // If it has fewer than there are rows, the rest have to be ticks at `until`.
-pub simd fn Lanes.run(edit self, edit rows: [Row<n>], start: Time, until: Time) {
+// `turns` are those that the first lanes have been given.
+pub simd fn Lanes.run(
+  edit self,
+  edit rows: [Row<n>],
+  start: Time,
+  until: Time,
+  turns: ProofOnly<List<Turn>> = no_turns(),
+) {
+  proved require turns.size <= n <= 32
+  proved require every lane, turn in turns { is_loaded(self, rows, lane, turn, start, until) }
+  claim every lane, turn in turns { has_run(self, rows, lane, turn) }
+  claim every lane in 0..n {
+    every index in 0..rows.size { rows[index].kind[lane] == (old rows)[index].kind[lane] }
+  }
+
+  claim every row in rows { marks_waiting(row) }
+
   // The vectors of a local copy can stay in registers.
   var lanes = self
-  lanes.sweep_forward(edit rows, start, until)
-  lanes.sweep_backward(edit rows, start)
+  lanes.sweep_forward(edit rows, start, until, turns)
+  lanes.sweep_backward(edit rows, start, turns)
   self = lanes
 }
 
-inline fn Lanes.sweep_forward(edit self, edit rows: [Row<n>], start: Time, until: Time) {
+inline fn Lanes.sweep_forward(
+  edit self,
+  edit rows: [Row<n>],
+  start: Time,
+  until: Time,
+  turns: ProofOnly<List<Turn>>,
+) {
+  proved require turns.size <= n
+  proved require every lane, turn in turns { is_loaded(self, rows, lane, turn, start, until) }
+  claim every lane, turn in turns { is_swept_forward(self, rows, lane, turn) }
+  claim every index in 0..rows.size { rows[index].kind == (old rows)[index].kind }
+
   var since = [start; n]
-  for edit row in rows {
+  for step, edit row in rows {
+    invariant every index in 0..rows.size {
+      rows[index].kind == (old rows)[index].kind and rows[index].at == (old rows)[index].at
+    }
+
+    invariant every each, turn in turns { is_before(self, since, each, turn, step) }
+    invariant every each, turn in turns {
+      every index in 0..step { has_step(rows[index], each, turn, index) }
+    }
+
     for lane in 0..n {
+      invariant every each, turn in turns {
+        is_before(self, since, each, turn, step + Int(each < lane))
+      }
+
+      invariant every each, turn in turns {
+        if each < lane { has_step(row, each, turn, step) }
+      }
+
       limits = @limits(lane)
       now = row.at[lane]
       var meter = @meter(lane)
@@ -91,6 +140,15 @@ inline fn Lanes.sweep_forward(edit self, edit rows: [Row<n>], start: Time, until
   }
 
   for lane in 0..n {
+    invariant every each, turn in turns {
+      if each < lane {
+        has_ended(self, each, turn) and @ending(each) == turn.ending(rows.size)
+      } else {
+        is_before(self, since, each, turn, rows.size)
+      }
+    }
+
+    proof if lane < turns.size { last_step(turns[lane], rows.size) }
     var meter = @meter(lane)
     due = meter.catch_up(@limits(lane), since[lane], until)
     @set_meter(lane, meter)
@@ -100,10 +158,46 @@ inline fn Lanes.sweep_forward(edit self, edit rows: [Row<n>], start: Time, until
   }
 }
 
-inline fn Lanes.sweep_backward(edit self, edit rows: [Row<n>], start: Time) {
+inline fn Lanes.sweep_backward(
+  edit self,
+  edit rows: [Row<n>],
+  start: Time,
+  turns: ProofOnly<List<Turn>>,
+) {
+  proved require turns.size <= n <= 32
+  proved require every lane, turn in turns {
+    is_swept_forward(self, rows, lane, turn) and turn.start == start
+  }
+
+  claim every lane, turn in turns { has_run(self, rows, lane, turn) }
+  claim every index in 0..rows.size { rows[index].kind == (old rows)[index].kind }
+  claim every row in rows { marks_waiting(row) }
+
   for index in reverse 0..rows.size {
+    invariant every step in 0..index { rows[step] == (old rows)[step] }
+    invariant every step in index..rows.size {
+      rows[step].kind == (old rows)[step].kind and marks_waiting(rows[step])
+    }
+
+    invariant every each, turn in turns { @ending(each) == turn.ending(index) }
+    invariant every each, turn in turns {
+      every step in index..rows.size { has_verdict(rows[step], each, turn, step) }
+    }
+
     edit row = rows[index]
     for lane in 0..n {
+      invariant every each, turn in turns {
+        if each < lane {
+          @ending(each) == turn.ending(index) and has_verdict(row, each, turn, index)
+        } else {
+          @ending(each) == turn.ending(index + 1) and has_step(row, each, turn, index)
+        }
+      }
+
+      proof if lane < turns.size and index > turns[lane].entries.size {
+        more_ticks(turns[lane], index)
+      }
+
       now = row.at[lane]
       reason = row.reason[lane]
       status = if reason.is_for_sending() { codes.sent } else { codes.waiting }
@@ -124,6 +218,10 @@ inline fn Lanes.sweep_backward(edit self, edit rows: [Row<n>], start: Time) {
 
     var waiting_lanes: u32 = 0
     for lane in 0..n {
+      invariant every each in 0..64 {
+        has_bit(waiting_lanes, each) == (each < lane and is_left_waiting(row, each))
+      }
+
       is_waiting = (row.status[lane] == codes.waiting) & (row.kind[lane] <= codes.reply)
       waiting_lanes |= if is_waiting { u32(1) << lane } else { 0 }
     }
@@ -133,6 +231,10 @@ inline fn Lanes.sweep_backward(edit self, edit rows: [Row<n>], start: Time) {
 
   var ending_lanes: u32 = 0
   for lane in 0..n {
+    invariant every each in 0..64 {
+      has_bit(ending_lanes, each) == (each < lane and @ending_status[each] != codes.waiting)
+    }
+
     ending_lanes |= if @ending_status[lane] != codes.waiting { u32(1) << lane } else { 0 }
   }
 
