@@ -33,6 +33,13 @@ pub data Item { id: NotificationId, at: Time, tag: Tag }
 pub inline fn Item.reason(self) -> ReasonCode { ReasonCode(@tag % 4 + u32(codes.quiet_hours)) }
 pub inline fn Item.is_reply(self) -> Bool { @tag >= 4 }
 
+// Whether the items are oldest first, and none is from after `now`.
+pub spec fn is_in_order(items: [Item], now: Int) -> Bool {
+  every index, item in items {
+    item.at <= now and every earlier in 0..index { items[earlier].at <= item.at }
+  }
+}
+
 // An empty queue has nothing in its pool, and its other fields mean nothing.
 pub type Queue {
   extent: Extent = Extent {},

@@ -1,14 +1,15 @@
 // What a batch has to do for one user, worked out a step at a time with the rules in meter.stet.
 // None of this runs. The lanes and a busy user's runs are proved to give these answers.
 
-part proofs/turn
+part proofs/turn, proofs/splitting
 
-import ./batch { Entry, UserId }
+import ./batch { Entry, NotificationId, UserId }
 import ./codes { KindCode, ReasonCode }
-import ./limits { Limits }
+import ./limits { Limits, not_ever }
 import ./meter { Meter }
 import ./policy { Time }
 import ./queue { Item }
+import ./report { Decision }
 import ./verdict { Ending, Verdict }
 
 // A user as they were at `start`, and their events from then to `until`.
@@ -20,6 +21,19 @@ pub spec data Turn {
   entries: List<Entry>,
   start: Time,
   until: Time,
+}
+
+// Nothing is out of order, or from the wrong side of `start` or `until`.
+pub spec fn Turn.is_valid(self) -> Bool {
+  @start <= @until and is_in_order(@entries, @start, @until) and queue.is_in_order(@waiting, @start)
+}
+
+pub spec fn is_in_order(entries: [Entry], start: Time, until: Time) -> Bool {
+  every index, entry in entries {
+    start <= entry.at <= until
+      and entry.kind() != codes.tick
+      and every earlier in 0..index { entries[earlier].at <= entry.at }
+  }
 }
 
 // There's a step for each entry. Any others are ticks at `until`.
@@ -50,6 +64,8 @@ pub spec fn Turn.due(self, step: Int) -> u32 {
 }
 
 pub spec fn Turn.reason(self, step: Int) -> ReasonCode {
+  claim result <= codes.backing_off
+
   reason_for(@meter_before(step), @limits, @since(step), @kind(step), @at(step))
 }
 
@@ -75,6 +91,77 @@ pub spec fn Turn.verdict(self, step: Int) -> Verdict {
   Verdict { status, reason, at: @at(step) }.after(@ending(step + 1), @limits.lifetime, @start)
 }
 
+// The same for a notification that an earlier batch left waiting.
+pub spec fn Turn.later_verdict(self, item: Item) -> Verdict {
+  held = Verdict { status: codes.waiting, reason: item.reason(), at: item.at }
+  held.after(@ending(0), @limits.lifetime, @start)
+}
+
+// The user's decisions in the report.
+pub spec fn Turn.decisions(self) -> [Decision] {
+  @late_decisions(@waiting) + @new_decisions(@entries.size)
+}
+
+// One for each of these items that stops waiting.
+pub spec fn Turn.late_decisions(self, items: [Item]) -> [Decision] {
+  item = items.last() else return []
+  verdict = @later_verdict(item)
+  @late_decisions(items[..items.size - 1])
+    + if verdict.status == codes.waiting { [] } else { [@decision(item.id, verdict)] }
+}
+
+// One for each like and reply among the first `count` steps.
+pub spec fn Turn.new_decisions(self, count: Int) -> [Decision] {
+  if not 0 < count <= @entries.size { return [] }
+  step = count - 1
+  @new_decisions(step)
+    + if @kind(step) == codes.visit { [] } else { [@decision(@entries[step].id, @verdict(step))] }
+}
+
+pub spec fn Turn.decision(self, id: NotificationId, verdict: Verdict) -> Decision {
+  Decision {
+    id,
+    user: @user,
+    at: verdict.at,
+    status: verdict.status.status(),
+    reason: verdict.reason.reason(),
+  }
+}
+
+// What's left for the next batch.
+pub spec fn Turn.last_waiting(self) -> [Item] { @kept(@waiting) + @held(@entries.size) }
+
+// Those of these items that go on waiting.
+pub spec fn Turn.kept(self, items: [Item]) -> [Item] {
+  item = items.last() else return []
+  @kept(items[..items.size - 1])
+    + if @later_verdict(item).status == codes.waiting { [item] } else { [] }
+}
+
+// What the first `count` steps leave waiting.
+pub spec fn Turn.held(self, count: Int) -> [Item] {
+  if not 0 < count <= @entries.size { return [] }
+  @held(count - 1) + if @is_held(count - 1) { [@item(count - 1)] } else { [] }
+}
+
+pub spec fn Turn.is_held(self, step: Int) -> Bool {
+  @kind(step) <= codes.reply and @verdict(step).status == codes.waiting
+}
+
+pub spec fn Turn.item(self, step: Int) -> Item {
+  require 0 <= step < @entries.size
+  claim if not @reason(step).is_for_sending() { result.reason() == @reason(step) }
+  claim result.is_reply() == (@kind(step) == codes.reply)
+
+  tag = (Int(@reason(step)) + 2) % 4 + 4 * Int(@kind(step) == codes.reply)
+  Item { id: @entries[step].id, at: @at(step), tag: u32(tag) }
+}
+
+// The same user's turn in the next batch.
+pub spec fn Turn.next(self, entries: [Entry], until: Time) -> Turn {
+  Turn { ..self, meter: @last_meter(), waiting: @last_waiting(), entries, start: @until, until }
+}
+
 // A claim can't make a call that edits, so these two take the real steps on a copy.
 pub inline fn stepped(
   meter: Meter,
@@ -98,6 +185,7 @@ pub inline fn reason_for(
   kind: KindCode,
   now: Time,
 ) -> ReasonCode {
+  claim result <= codes.backing_off
   claim never panics
 
   var next = copy meter
