@@ -10,15 +10,6 @@ import ./core/meter { Meter }
 import ./core/policy { Policy, Refill, Time }
 import ./saveup { Planner }
 
-spec fn is_quiet(policy: Policy, at: Int) -> Bool {
-  local = (at + policy.utc_offset).floor_mod(86_400)
-  if policy.quiet_from <= policy.quiet_until {
-    policy.quiet_from <= local < policy.quiet_until
-  } else {
-    local >= policy.quiet_from or local < policy.quiet_until
-  }
-}
-
 pub fn nothing_is_sent_in_quiet_hours(
   policy: Policy,
   edit meter: Meter,
@@ -30,8 +21,8 @@ pub fn nothing_is_sent_in_quiet_hours(
 
   reason = meter.arrive(Limits(policy), kind, now)
   proof_only(
-    (reason == codes.quiet_hours) == is_quiet(policy, now)
-      and not (reason.is_for_sending() and is_quiet(policy, now))
+    (reason == codes.quiet_hours) == policy.is_quiet(now)
+      and not (reason.is_for_sending() and policy.is_quiet(now))
   )
 }
 
@@ -45,7 +36,7 @@ pub fn no_digest_goes_out_in_quiet_hours(
   claim never panics
 
   due = meter.catch_up(Limits(policy), since, now)
-  proof_only(due > now or (due >= since and not is_quiet(policy, due)))
+  proof_only(due > now or (due >= since and not policy.is_quiet(due)))
 }
 
 pub data Step { kind: KindCode, at: Time }
@@ -212,7 +203,7 @@ pub fn a_rested_user_gets_a_like_at_once(
 
   _ = meter.arrive(Limits(policy), codes.visit, now)
   reason = meter.arrive(Limits(policy), codes.like, now)
-  proof_only(reason == codes.within_allowance or is_quiet(policy, now))
+  proof_only(reason == codes.within_allowance or policy.is_quiet(now))
 }
 
 // If one of a kind is still waiting when a new one would be sent, its digest is due by then.

@@ -49,3 +49,12 @@ pub data Policy {
   // A notification that has waited this long expires.
   lifetime: Span = day,
 }
+
+pub spec fn Policy.is_quiet(self, at: Int) -> Bool {
+  local = (at + @utc_offset).floor_mod(86_400)
+  if @quiet_from <= @quiet_until {
+    @quiet_from <= local < @quiet_until
+  } else {
+    local >= @quiet_from or local < @quiet_until
+  }
+}

@@ -1,13 +1,13 @@
 // What a batch has to do for one user, worked out a step at a time with the rules in meter.stet.
 // None of this runs. The lanes and a busy user's runs are proved to give these answers.
 
-part proofs/turn, proofs/splitting
+part proofs/turn, proofs/splitting, proofs/rules
 
 import ./batch { Entry, NotificationId, UserId }
 import ./codes { KindCode, ReasonCode }
 import ./limits { Limits, not_ever }
 import ./meter { Meter }
-import ./policy { Time }
+import ./policy { Policy, Time }
 import ./queue { Item }
 import ./report { Decision }
 import ./verdict { Ending, Verdict }
@@ -125,6 +125,24 @@ pub spec fn Turn.decision(self, id: NotificationId, verdict: Verdict) -> Decisio
     at: verdict.at,
     status: verdict.status.status(),
     reason: verdict.reason.reason(),
+  }
+}
+
+// What a digest has in it, and when it goes out.
+pub spec data Bundle { at: Time, ids: List<NotificationId> }
+
+// One user's digests, given their decisions. Those that were digested at one time are one digest.
+pub spec fn digests_in(decisions: [Decision]) -> [Bundle] {
+  last = decisions.last() else return []
+  earlier = digests_in(decisions[..decisions.size - 1])
+  if last.status is :digested { with_ids(earlier, last.at, [last.id]) } else { earlier }
+}
+
+pub spec fn with_ids(digests: [Bundle], at: Time, ids: [NotificationId]) -> [Bundle] {
+  if digests.last() is some(last) and last.at == at {
+    digests[..digests.size - 1] + [Bundle { at, ids: last.ids + ids }]
+  } else {
+    digests + [Bundle { at, ids }]
   }
 }
 

@@ -43,3 +43,14 @@ pub proof fn one_more_item(turn: Turn, items: [Item], item: Item) {
 
   prove (items + [item])[..items.size] == items
 }
+
+pub proof fn one_more_decision(decisions: [Decision], last: Decision) {
+  claim digests_in(decisions + [last])
+    == if last.status is :digested {
+      with_ids(digests_in(decisions), last.at, [last.id])
+    } else {
+      digests_in(decisions)
+    }
+
+  prove (decisions + [last])[..decisions.size] == decisions
+}

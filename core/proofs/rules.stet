@@ -1,0 +1,220 @@
+// Why a turn's decisions keep the rules.
+
+part of turn
+
+pub proof fn nothing_is_lost(turn: Turn, id: NotificationId) {
+  require turn.is_valid()
+  claim turn.waiting.count(item => item.id == id)
+      + turn.entries.count(entry => entry.id == id and entry.kind() != codes.visit)
+    == turn.decisions().count(each => each.id == id and each.status is not :waiting)
+      + turn.last_waiting().count(item => item.id == id)
+
+  claim turn.decisions().count(each => each.id == id and each.status is :waiting)
+    == turn.held(turn.entries.size).count(item => item.id == id)
+
+  no_item_is_lost(turn, turn.waiting, id)
+  no_entry_is_lost(turn, turn.entries.size, id)
+}
+
+proof fn no_item_is_lost(turn: Turn, items: [Item], id: NotificationId) {
+  claim items.count(item => item.id == id)
+    == turn.late_decisions(items).count(each => each.id == id and each.status is not :waiting)
+      + turn.kept(items).count(item => item.id == id)
+
+  claim turn.late_decisions(items).count(each => each.id == id and each.status is :waiting) == 0
+  decreases items.size
+
+  if items.size > 0 { no_item_is_lost(turn, items[..items.size - 1], id) }
+}
+
+proof fn no_entry_is_lost(turn: Turn, count: Int, id: NotificationId) {
+  require turn.is_valid(), 0 <= count <= turn.entries.size
+  claim turn.entries[..count].count(entry => entry.id == id and entry.kind() != codes.visit)
+    == turn.new_decisions(count).count(each => each.id == id and each.status is not :waiting)
+      + turn.held(count).count(item => item.id == id)
+
+  claim turn.new_decisions(count).count(each => each.id == id and each.status is :waiting)
+    == turn.held(count).count(item => item.id == id)
+
+  if count > 0 { no_entry_is_lost(turn, count - 1, id) }
+}
+
+pub spec fn buzzes_while_awake(decisions: [Decision], policy: Policy) -> Bool {
+  every each in decisions {
+    if each.status is :sent | :digested { not policy.is_quiet(each.at) }
+  }
+}
+
+pub proof fn nothing_buzzes_in_quiet_hours(turn: Turn, policy: Policy) {
+  require turn.limits == Limits(policy)
+  claim buzzes_while_awake(turn.decisions(), policy)
+  claim every digest in digests_in(turn.decisions()) { not policy.is_quiet(digest.at) }
+
+  late_decisions_are_awake(turn, policy, turn.waiting)
+  new_decisions_are_awake(turn, policy, turn.entries.size)
+  digests_are_awake(turn.decisions(), policy)
+}
+
+proof fn step_is_awake(meter: Meter, policy: Policy, since: Time, kind: KindCode, now: Time) {
+  spec due = meter.digest_due(Limits(policy), since)
+
+  claim if due <= now { not policy.is_quiet(due) }
+  claim if reason_for(meter, Limits(policy), since, kind, now).is_for_sending() {
+    not policy.is_quiet(now)
+  }
+}
+
+proof fn ending_is_awake(turn: Turn, policy: Policy, step: Int) {
+  require turn.limits == Limits(policy)
+  claim if turn.ending(step).status == codes.digested { not policy.is_quiet(turn.ending(step).at) }
+  claim turn.ending(step).status != codes.sent
+  decreases turn.entries.size + 1 - step
+
+  step_is_awake(turn.meter_before(step), policy, turn.since(step), turn.kind(step), turn.at(step))
+  if step <= turn.entries.size { ending_is_awake(turn, policy, step + 1) }
+}
+
+proof fn late_decisions_are_awake(turn: Turn, policy: Policy, items: [Item]) {
+  require turn.limits == Limits(policy)
+  claim buzzes_while_awake(turn.late_decisions(items), policy)
+  decreases items.size
+
+  ending_is_awake(turn, policy, 0)
+  if items.size > 0 {
+    late_decisions_are_awake(turn, policy, items[..items.size - 1])
+  }
+}
+
+proof fn new_decisions_are_awake(turn: Turn, policy: Policy, count: Int) {
+  require turn.limits == Limits(policy)
+  claim buzzes_while_awake(turn.new_decisions(count), policy)
+
+  if count > 0 {
+    step = count - 1
+    new_decisions_are_awake(turn, policy, step)
+    ending_is_awake(turn, policy, count)
+    step_is_awake(turn.meter_before(step), policy, turn.since(step), turn.kind(step), turn.at(step))
+  }
+}
+
+proof fn digests_are_awake(decisions: [Decision], policy: Policy) {
+  require buzzes_while_awake(decisions, policy)
+  claim every digest in digests_in(decisions) { not policy.is_quiet(digest.at) }
+  decreases decisions.size
+
+  if decisions.size > 0 { digests_are_awake(decisions[..decisions.size - 1], policy) }
+}
+
+pub spec fn buzz_count(decisions: [Decision]) -> Int {
+  decisions.count(each => each.status is :sent) + digests_in(decisions).size
+}
+
+// Each buzz is paid for, from what was left at the start or has refilled since.
+pub proof fn buzzes_are_paid_for(turn: Turn) {
+  require turn.is_valid(),
+    turn.limits.has_whole_buzzes(),
+    turn.meter.is_possible(turn.limits, turn.start)
+
+  spec left = turn.last_meter().left(turn.limits, turn.until)
+
+  claim turn.last_meter().is_possible(turn.limits, turn.until)
+  claim buzz_count(turn.decisions()) * turn.limits.refill + left
+    <= turn.meter.left(turn.limits, turn.start) + (turn.until - turn.start)
+
+  steps_are_paid_for(turn, turn.entries.size + 1)
+  decisions_have_steps(turn, turn.entries.size)
+  prove buzz_count(turn.decisions()) <= turn.buzzes_before(turn.entries.size + 1)
+  prove buzz_count(turn.decisions()) * turn.limits.refill
+    <= turn.buzzes_before(turn.entries.size + 1) * turn.limits.refill
+}
+
+spec fn Turn.buzzes_before(self, count: Int) -> Int {
+  if count <= 0 { return 0 }
+  step = count - 1
+  @buzzes_before(step)
+    + Int(@due(step) <= @at(step))
+    + Int(@kind(step) <= codes.reply and @reason(step).is_for_sending())
+}
+
+proof fn step_is_paid_for(meter: Meter, limits: Limits, since: Time, kind: KindCode, now: Time) {
+  require since <= now, limits.has_whole_buzzes(), meter.is_possible(limits, since)
+
+  spec next = stepped(meter, limits, since, kind, now)
+  spec is_sent =
+    kind <= codes.reply and reason_for(meter, limits, since, kind, now).is_for_sending()
+
+  claim next.is_possible(limits, now)
+  claim next.left(limits, now)
+      + (if meter.digest_due(limits, since) <= now { limits.refill } else { 0 })
+      + (if is_sent { limits.refill } else { 0 })
+    <= meter.left(limits, since) + (now - since)
+}
+
+proof fn steps_are_paid_for(turn: Turn, count: Int) {
+  require turn.is_valid(),
+    turn.limits.has_whole_buzzes(),
+    turn.meter.is_possible(turn.limits, turn.start),
+    count >= 0
+  claim turn.meter_before(count).is_possible(turn.limits, turn.since(count))
+  claim turn.buzzes_before(count) * turn.limits.refill
+      + turn.meter_before(count).left(turn.limits, turn.since(count))
+    <= turn.meter.left(turn.limits, turn.start) + (turn.since(count) - turn.start)
+
+  if count > 0 {
+    step = count - 1
+    steps_are_paid_for(turn, step)
+    step_is_paid_for(
+      turn.meter_before(step),
+      turn.limits,
+      turn.since(step),
+      turn.kind(step),
+      turn.at(step),
+    )
+  }
+}
+
+// Whether these decisions have no more buzzes than the steps so far, but for a digest that's next.
+spec fn has_steps(turn: Turn, decisions: [Decision], step: Int) -> Bool {
+  buzz_count(decisions) <= turn.buzzes_before(step)
+    or (buzz_count(decisions) == turn.buzzes_before(step) + 1
+      and turn.ending(step).status == codes.digested
+      and digests_in(decisions).last() is some(last)
+      and last.at == turn.ending(step).at)
+}
+
+proof fn late_decisions_have_steps(turn: Turn, items: [Item]) {
+  require turn.is_valid()
+  claim has_steps(turn, turn.late_decisions(items), 0)
+  decreases items.size
+
+  ending_is_in_range(turn, 0)
+  if items.last() is some(item) {
+    earlier = items[..items.size - 1]
+    late_decisions_have_steps(turn, earlier)
+    one_more_decision(
+      turn.late_decisions(earlier),
+      turn.decision(item.id, turn.later_verdict(item)),
+    )
+  }
+}
+
+proof fn decisions_have_steps(turn: Turn, count: Int) {
+  require turn.is_valid(), 0 <= count <= turn.entries.size
+
+  spec late = turn.late_decisions(turn.waiting)
+
+  claim has_steps(turn, late + turn.new_decisions(count), count)
+
+  if count == 0 {
+    late_decisions_have_steps(turn, turn.waiting)
+  } else {
+    step = count - 1
+    earlier = late + turn.new_decisions(step)
+    decision = turn.decision(turn.entries[step].id, turn.verdict(step))
+    decisions_have_steps(turn, step)
+    ending_is_in_range(turn, count)
+    one_more_decision(earlier, decision)
+    prove late + turn.new_decisions(count)
+      == if turn.kind(step) == codes.visit { earlier } else { earlier + [decision] }
+  }
+}
