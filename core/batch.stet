@@ -103,6 +103,15 @@ pub inline fn Entry.new(event: Event) -> Entry {
 pub inline fn Entry.seat(self) -> Seat { @seat_and_kind / shard_count }
 pub inline fn Entry.kind(self) -> KindCode { KindCode(@seat_and_kind % 4) }
 
+// One user's events, in the order given.
+pub spec fn entries_of(events: [Event], user: UserId) -> [Entry] {
+  events.filter(event => event.user == user).map(event => Entry(event))
+}
+
+pub spec fn dealt(events: [Event], shard: ShardNumber) -> [Entry] {
+  events.filter(event => shard_of(event.user) == shard).map(event => Entry(event))
+}
+
 // Some of a batch's events that were next to each other, with a list for each shard.
 pub type Piece {
   pub readonly entries: [List<Entry>; shard_count],
@@ -128,6 +137,10 @@ pub fn Batch.new(events: [Event], user_count: Size, start: Time, until: Time) ->
   claim succeeds == is_valid(events, user_count, start, until)
   claim if fails refusal { refusal.is_fair(events, user_count, start, until) }
   claim if succeeds { result.start == start and result.until == until }
+  claim if succeeds {
+    every shard: ShardNumber { result.entries_for(shard) == dealt(events, shard) }
+  }
+
   claim never panics
 
   if until < start { fail :ends_too_early }
@@ -159,21 +172,32 @@ pub fn Batch.new(events: [Event], user_count: Size, start: Time, until: Time) ->
     prove is_plain(events[..min(pieces.size * piece_size, events.size)], user_count, start, until)
   }
 
+  prove every shard: ShardNumber { joined(pieces, shard) == dealt(events, shard) } by {
+    dealt_pieces(events, pieces, piece_size, shard, pieces.size)
+  }
+
   Batch { start, until, size: events.size, pieces }
 }
 
+pub spec fn Batch.entries_for(self, shard: ShardNumber) -> [Entry] { joined(@pieces, shard) }
+
 pub fn Batch.size_for(self, shard: ShardNumber) -> Size {
+  claim result == @entries_for(shard).size
+
+  proof joined_size(@pieces, shard)
   @pieces.sum(piece => piece.entries[shard].size)
 }
 
 fn deal(events: [Event], user_count: Size, start: Time, until: Time) -> Piece {
   claim if result.is_plainly_valid { is_plain(events, user_count, start, until) }
+  claim every shard: ShardNumber { result.entries[shard] == dealt(events, shard) }
 
   var entries = [List<Entry>(); shard_count]
   for edit list in entries { list.reserve(events.size / 2) }
 
   var previous: Time = start, is_in_order = true, last_user = -1
   for index, event in events {
+    invariant every shard: ShardNumber { entries[shard] == dealt(events[..index], shard) }
     invariant if is_in_order {
       start <= previous and is_plain(events[..index], last_user + 1, start, previous)
     }
