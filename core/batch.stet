@@ -84,7 +84,8 @@ pub const shard_count = 4
 pub type ShardNumber = Int where 0 <= it < shard_count
 
 // A user's position in their shard.
-pub type Seat = u32 where it < (1 << 32) / shard_count
+pub type Seat = u32 where it < max_seat_count
+pub const max_seat_count = (1 << 32) / shard_count
 
 pub inline fn shard_of(user: UserId) -> ShardNumber { Int(user % shard_count) }
 pub inline fn seat_of(user: UserId) -> Seat { user / shard_count }
@@ -130,7 +131,7 @@ pub type Batch {
   pub readonly until: Time,
   pub readonly size: Size,
   pub readonly pieces: List<Piece>,
-}
+} where pieces.size <= max_piece_count
 
 pub fn Batch.new(events: [Event], user_count: Size, start: Time, until: Time) -> Batch
     fails Refusal {
@@ -183,6 +184,7 @@ pub spec fn Batch.entries_for(self, shard: ShardNumber) -> [Entry] { joined(@pie
 
 pub fn Batch.size_for(self, shard: ShardNumber) -> Size {
   claim result == @entries_for(shard).size
+  claim never panics
 
   proof joined_size(@pieces, shard)
   @pieces.sum(piece => piece.entries[shard].size)
