@@ -106,7 +106,7 @@ fn unpack(queue: Queue, pool: Pool, edit ids: [NotificationId], edit outcomes: [
   require outcomes.size == ids.size
 
   var count: Size = 0
-  queue.each_untimed(pool, item => {
+  queue.each_untimed(pool, (_, item) => {
     ids[count] = item.id
     outcomes[count] = outcome_of(codes.digested, item.reason())
     count += 1

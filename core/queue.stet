@@ -8,10 +8,12 @@
 //     short: id step (18 bits), seconds (10), tag (3), 0
 //     long:  seconds (28), tag (3), 1, and then the id (64 bits)
 
+part proofs/queue
+
 import ./batch { NotificationId }
 import ./codes { ReasonCode }
-import ./policy { Time }
-import ./pool { Extent, Pool }
+import ./policy { Time, last_time, max_span }
+import ./pool { Extent, Pool, follows_on, no_extent, writing_is_private }
 
 const short_size = 4
 const long_size = 12
@@ -42,13 +44,23 @@ pub spec fn is_in_order(items: [Item], now: Int) -> Bool {
 
 // An empty queue has nothing in its pool, and its other fields mean nothing.
 pub type Queue {
-  extent: Extent = Extent {},
+  pub readonly extent: Extent = no_extent,
   newest_id: NotificationId = 0,
   newest_at: Time = 0,
   pub readonly oldest_at: Time = 0,
 }
 
 pub fn Queue.new() -> Queue { Queue {} }
+
+// What's in the queue.
+pub spec fn Queue.items(self, pool: Pool) -> [Item] {
+  unpacked(pool.contents(@extent), 0, @oldest_at)
+}
+
+// Whether this is the queue `before` after a change, which left the pool's other queues alone.
+pub spec fn Queue.follows(self, pool: Pool, before: Queue, earlier: Pool) -> Bool {
+  pool.follows(earlier, before.extent, @extent) and @is_in(pool)
+}
 
 pub inline fn Queue.is_empty(self) -> Bool { @extent.end == 0 }
 
@@ -66,13 +78,23 @@ pub inline fn Queue.prefetch_start(self, pool: Pool) {
   for line in 0..4 { bytes.prefetch(min(@extent.start + 64 * line, @extent.end)) }
 }
 
-// The item can't be older than the newest one, or more than the longest lifetime after it.
+// An item can't be older than the newest one, or more than the longest lifetime after it.
+pub spec fn can_follow(items: [Item], item: Item) -> Bool {
+  if items.last() is some(last) { last.at <= item.at <= last.at + max_span }
+}
+
 pub inline fn Queue.push(edit self, edit pool: Pool, item: Item) {
+  proved require pool.is_sound(), @is_in(pool), can_follow(@items(pool), item)
+  claim @follows(pool, old self, old pool), @items(pool) == (old self).items(old pool) + [item]
+
   if @extent.room < long_size { return @make_room_and_push(edit pool, item) }
   @push_in_room(edit pool, item)
 }
 
 fn Queue.make_room_and_push(edit self, edit pool: Pool, item: Item) {
+  proved require pool.is_sound(), @is_in(pool), can_follow(@items(pool), item)
+  claim @follows(pool, old self, old pool), @items(pool) == (old self).items(old pool) + [item]
+
   if not @is_empty() {
     @extent = pool.grow(@extent)
     return @push_in_room(edit pool, item)
@@ -86,29 +108,73 @@ fn Queue.make_room_and_push(edit self, edit pool: Pool, item: Item) {
 }
 
 inline fn Queue.push_in_room(edit self, edit pool: Pool, item: Item) {
+  proved require pool.is_sound(),
+    @is_in(pool),
+    can_follow(@items(pool), item),
+    @extent.room >= long_size
+  claim @follows(pool, old self, old pool), @items(pool) == (old self).items(old pool) + [item]
+
   size = write_after(@newest_id, @newest_at, item, edit pool.lists[@extent.list], @extent.end)
+  proof writing_is_private(old pool, pool, @extent)
+  spec added = pool.lists[@extent.list][@extent.end..@extent.end + size]
   pool.lengthen(edit @extent, size)
+  prove pool.contents(@extent) == (old pool).contents(old @extent) + added
+  proof appending((old pool).contents(old @extent), added, @oldest_at, @newest_id, @newest_at)
   @newest_id = item.id
   @newest_at = item.at
 }
 
 // Pushes `count` items, which `item_at` gives by their number.
-pub inline fn Queue.push_many(edit self, edit pool: Pool, count: Size, item_at: fn(Size) -> Item) {
+pub inline fn Queue.push_many(
+  edit self,
+  edit pool: Pool,
+  count: Size,
+  item_at: fn(Size) -> Item,
+  items: ProofOnly<List<Item>>,
+) {
+  proved require pool.is_sound(), @is_in(pool), items.size == count
+  proved require every index, item in items {
+    item_at(index) == item and can_follow(@items(pool) + items[..index], item)
+  }
+
+  claim @follows(pool, old self, old pool), @items(pool) == (old self).items(old pool) + items
+
   var done: Size = 0
   while done < count {
+    invariant done <= count, @follows(pool, old self, old pool)
+    invariant @items(pool) == (old self).items(old pool) + items[..done]
+
     @push(edit pool, item_at(done))
     done += 1
 
+    spec (before, first) = (pool, done)
+    spec extent = @extent
+    prove @follows(pool, old self, old pool),
+      @items(pool) == (old self).items(old pool) + items[..done]
+    prove @newest_at == items[done - 1].at, not @is_empty()
     edit room = pool.lists[@extent.list][@extent.end..@extent.end + @extent.room]
-    var id = @newest_id, at = @newest_at, used = 0
+    var id = @newest_id, at: Time = @newest_at, used = 0
     while done < count and used <= room.size - long_size {
+      invariant first <= done <= count, 0 <= used <= room.size, at == items[done - 1].at
+      invariant ends_with(room[..used], @newest_id, @newest_at, id, at)
+      invariant unpacked(room[..used], @newest_id, @newest_at) == items[first..done]
+
       item = item_at(done)
+      spec written = copy room[..used]
+      prove can_follow((old self).items(old pool) + items[..done], item),
+        at <= item.at <= at + max_span
       used += write_after(id, at, item, edit room, used)
+      prove room[..used] == written + room[written.size..used]
+      proof joining(written, room[written.size..used], @newest_id, @newest_at, id, at)
       (id, at) = (item.id, item.at)
       done += 1
     }
 
+    spec added = copy room[..used]
+    proof writing_is_private(before, pool, extent)
     pool.lengthen(edit @extent, u16(used))
+    prove pool.contents(@extent) == before.contents(extent) + added
+    proof appending(before.contents(extent), added, @oldest_at, @newest_id, @newest_at)
     (@newest_id, @newest_at) = (id, at)
   }
 }
@@ -121,40 +187,80 @@ inline fn write_after(
   edit out: [u8],
   position: Int,
 ) -> u16 {
+  proved require at <= item.at <= at + max_span
+  claim 0 <= position and position + long_size <= out.size and short_size <= result <= long_size
+  claim is_item(out[position..position + result], id, at, item)
+  claim every index in 0..out.size {
+    position <= index < position + long_size or out[index] == (old out)[index]
+  }
+
   seconds = item.at - at
   step = item.id -% id
   is_short = ((step / short_step_limit) | u64(seconds / short_seconds_limit)) == 0
 
   // Which form it takes is hard to predict, so the id is always written.
   form = if is_short { u32.wrap(step) <<% 14 } else { 1 }
-  out.store_le32(position, form | (seconds << 4) | (item.tag << 1))
+  word = form | (seconds << 4) | (item.tag << 1)
+  prove is_long(word) != is_short,
+    tag_in(word) == item.tag,
+    seconds_in(word) == seconds,
+    word != end_word
+  prove if is_short { step_in(word) == step }
+  out.store_le32(position, word)
   out.store_le64(position + 4, item.id)
+  proof one_item(out[position..position + size_of(word)], id, at, item)
   if is_short { short_size } else { long_size }
 }
 
 inline fn Queue.write_oldest(edit self, edit pool: Pool, item: Item) {
+  proved require pool.is_sound(), pool.has(@extent), @extent.size() >= long_size
+  spec rest = (old pool).contents(old @extent)[long_size..]
+
+  claim self == Queue { ..old self, oldest_at: item.at }, pool.follows(old pool, @extent, @extent)
+  claim starts_a_queue(pool.contents(@extent))
+  claim is_packed(pool.contents(@extent), item.at) == is_packed(rest, item.at)
+  claim @items(pool) == [item] + unpacked(rest, item.id, item.at)
+
   edit bytes = pool.lists[@extent.list]
   bytes.store_le32(@extent.start, oldest_word(item.tag))
   bytes.store_le64(@extent.start + 4, item.id)
   @oldest_at = item.at
+  proof writing_is_private(old pool, pool, @extent)
+  prove pool.contents(@extent)[long_size..] == rest
+  prove word_in(pool.contents(@extent)) == oldest_word(item.tag)
+  prove first_item(pool.contents(@extent), 0, item.at) == item
 }
 
 inline fn oldest_word(tag: Tag) -> u32 { tag << 1 | 1 }
 
-pub inline fn Queue.each(self, pool: Pool, visit: fn(Item)) {
+// Passes each item to `visit`, with its position in the queue.
+pub inline fn Queue.each(self, pool: Pool, visit: fn(Int, Item)) {
+  proved require pool.is_sound(), @is_in(pool)
+
   bytes = pool.bytes_in(@extent)
-  var item = Item { id: 0, at: @oldest_at, tag: 0 }, position = 0
+  var item = Item { id: 0, at: @oldest_at, tag: 0 }, position = 0, index = 0
   while position < bytes.size {
+    invariant is_reading(bytes, position, item, @items(pool), index)
+
+    proof reading_on(bytes, position, item, @items(pool), index)
     item = read_after(item, bytes, edit position)
-    visit(item)
+    visit(index, item)
+    index += 1
   }
 }
 
 // Like `each`, but quicker, for when the times aren't needed. It leaves them 0.
-pub inline fn Queue.each_untimed(self, pool: Pool, visit: fn(Item)) {
+pub inline fn Queue.each_untimed(self, pool: Pool, visit: fn(Int, Item)) {
+  proved require pool.is_sound(), @is_in(pool)
+
   bytes = pool.bytes_in(@extent)
-  var id: NotificationId = 0, position: Size = 0
+  var id: NotificationId = 0, position: Size = 0, index = 0
+  spec var last = Item { id: 0, at: @oldest_at, tag: 0 }
   while position + short_size <= bytes.size {
+    invariant is_reading(bytes, position, last, @items(pool), index), id == last.id
+
+    proof reading_on(bytes, position, last, @items(pool), index)
+    spec last = @items(pool)[index]
     word = bytes.load_le32(position)
     if is_long(word) {
       id = bytes.load_le64(position + 4)
@@ -164,34 +270,61 @@ pub inline fn Queue.each_untimed(self, pool: Pool, visit: fn(Item)) {
       position += short_size
     }
 
-    visit(Item { id, at: 0, tag: tag_in(word) })
+    prove id == last.id, tag_in(word) == last.tag
+    visit(index, Item { id, at: 0, tag: tag_in(word) })
+    index += 1
   }
 }
 
 pub inline fn Queue.clear(edit self, edit pool: Pool) {
+  proved require pool.is_sound(), @is_in(pool)
+  claim @follows(pool, old self, old pool), @is_empty(), @items(pool) == []
+
   if not @is_empty() { pool.release(@extent) }
-  @extent = Extent {}
+  @extent = no_extent
 }
 
 pub inline fn Queue.has_any_until(self, time: Int) -> Bool {
   (not @is_empty()) & (@oldest_at <= time)
 }
 
+// How many of the items, which are in order, are from `time` or earlier.
+pub spec fn count_until(items: [Item], time: Int) -> Int {
+  items.find_where(item => item.at > time) else items.size
+}
+
 // Removes the items from `time` or earlier, and passes each to `visit`.
-pub inline fn Queue.remove_until(edit self, edit pool: Pool, time: Int, visit: fn(Item)) {
+pub inline fn Queue.remove_until(edit self, edit pool: Pool, time: Int, visit: fn(Int, Item)) {
+  proved require pool.is_sound(), @is_in(pool)
+  spec all = (old self).items(old pool)
+
+  claim @follows(pool, old self, old pool), @items(pool) == all[count_until(all, time)..]
+
+  proof describe(self, pool)
   if not @has_any_until(time) { return }
   bytes = pool.bytes_in(@extent)
-  var position = 0
+  var position = 0, index = 0
+  proof reading_on(bytes, 0, Item { id: 0, at: @oldest_at, tag: 0 }, all, 0)
   var item = read_after(Item { id: 0, at: @oldest_at, tag: 0 }, bytes, edit position)
   while item.at <= time {
-    visit(item)
+    invariant 0 <= index < all.size, item == all[index], position >= long_size
+    invariant is_reading(bytes, position, item, all, index + 1)
+    invariant every earlier in 0..index { all[earlier].at <= time }
+
+    visit(index, item)
+    index += 1
     if position == bytes.size { return @clear(edit pool) }
+    proof reading_on(bytes, position, item, all, index)
     item = read_after(item, bytes, edit position)
   }
 
   // The item that's now the oldest is written again, in the long form.
+  prove index == count_until(all, time)
+  spec rest = bytes[position..]
   @extent = pool.drop_first(@extent, position - long_size)
+  prove pool.contents(@extent)[long_size..] == rest
   @write_oldest(edit pool, item)
+  prove @items(pool) == all[index..]
 }
 
 // A queue that isn't empty is saved as the time of its oldest item, its items and `end_word`.
@@ -251,6 +384,11 @@ inline fn seconds_in(word: u32) -> u32 {
 }
 
 inline fn read_after(previous: Item, bytes: [u8], edit position: Int) -> Item {
+  claim 0 <= old position
+    and old position + short_size <= bytes.size
+    and position == old position + size_of(word_in(bytes[old position..])) <= bytes.size
+    and result == first_item(bytes[old position..], previous.id, previous.at)
+
   word = bytes.load_le32(position)
   if is_long(word) {
     position += long_size

@@ -2,10 +2,10 @@ import random
 
 fn items_in(queue: Queue, pool: Pool) -> List<Item> {
   var items = List<Item>()
-  queue.each(pool, item => items.push(item))
+  queue.each(pool, (_, item) => items.push(item))
 
   var untimed = List<Item>()
-  queue.each_untimed(pool, item => untimed.push(item))
+  queue.each_untimed(pool, (_, item) => untimed.push(item))
   expect untimed == items.map(item => Item { ..item, at: 0 })
   items
 }
@@ -33,14 +33,14 @@ test "a queue gives back what a list would" (seed: u64) {
 
     list.extend(added)
     if rng.chance(0.5) {
-      queue.push_many(edit pool, added.size, index => added[index])
+      queue.push_many(edit pool, added.size, index => added[index], proof_only(added))
     } else {
       for item in added { queue.push(edit pool, item) }
     }
 
     time = list.get(rng.below(list.size / rng.between(1, 8) + 1))?.at else last.at
     var removed = List<Item>()
-    queue.remove_until(edit pool, time, item => removed.push(item))
+    queue.remove_until(edit pool, time, (_, item) => removed.push(item))
     expect removed == list.filter(item => item.at <= time)
 
     list.retain(item => item.at > time)
@@ -61,7 +61,7 @@ test "a queue that's never empty doesn't keep what has expired" {
   var pool = Pool(), queue = Queue()
   for at in 0..u32(10_000) {
     queue.push(edit pool, Item { id: at, at, tag: 0 })
-    queue.remove_until(edit pool, Int(at) - 1000, _ => {})
+    queue.remove_until(edit pool, Int(at) - 1000, (_, _) => {})
   }
 
   expect queue.extent.end <= 2 * (long_size + 1000 * short_size)

@@ -118,8 +118,15 @@ fn Solo.settle(edit self, ending: Ending, edit user: User, edit pool: Pool, edit
 }
 
 fn enqueue(entries: [Entry], reason: ReasonCode, edit waiting: Queue, edit pool: Pool) {
-  waiting.push_many(edit pool, entries.size, index => {
-    entry = entries[index]
-    Item { id: entry.id, at: entry.at, tag: queue.tag_of(reason, entry.kind() == codes.reply) }
-  })
+  spec items = entries.map(entry => item_for(entry, reason))
+  waiting.push_many(
+    edit pool,
+    entries.size,
+    index => item_for(entries[index], reason),
+    proof_only(items),
+  )
+}
+
+inline fn item_for(entry: Entry, reason: ReasonCode) -> Item {
+  Item { id: entry.id, at: entry.at, tag: queue.tag_of(reason, entry.kind() == codes.reply) }
 }

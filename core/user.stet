@@ -17,7 +17,7 @@ pub data User { policy: PolicyIndex, meter: Meter = Meter {}, waiting: Queue = Q
 // Makes the meter agree with `waiting` and the policy's lifetime.
 pub fn User.recount_waiting(edit self, pool: Pool, limits: Limits) {
   var meter = Meter { ..@meter, waiting_until: 0, reply_waiting_until: 0 }
-  @waiting.each(pool, item => meter.hold(limits, item.is_reply(), item.at))
+  @waiting.each(pool, (_, item) => meter.hold(limits, item.is_reply(), item.at))
   @meter = meter
 }
 
@@ -34,7 +34,7 @@ pub fn User.end_waits(
   place: Size,
   edit draft: Draft,
 ) {
-  @waiting.remove_until(edit pool, Int(ending.at) - lifetime, item => {
+  @waiting.remove_until(edit pool, Int(ending.at) - lifetime, (_, item) => {
     draft.add_too_old(place, user, item.id, max(item.at + lifetime, start))
   })
 

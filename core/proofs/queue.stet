@@ -1,0 +1,162 @@
+// What a queue's bytes mean.
+
+part of queue
+
+spec fn word_in(bytes: [u8]) -> u32 {
+  if bytes.size < 4 { end_word } else { bytes[..4].load_le32(0) }
+}
+
+spec fn has_an_item(bytes: [u8]) -> Bool { bytes.size >= size_of(word_in(bytes)) }
+
+// `id` and `at` are those of the item before it, here and below.
+spec fn first_item(bytes: [u8], id: NotificationId, at: Time) -> Item {
+  word = word_in(bytes)
+  Item {
+    id: if bytes.size >= long_size and is_long(word) {
+      bytes[4..12].load_le64(0)
+    } else {
+      id +% step_in(word)
+    },
+    at: u32(min(at + Int(seconds_in(word)), last_time)),
+    tag: tag_in(word),
+  }
+}
+
+spec fn unpacked(bytes: [u8], id: NotificationId, at: Time) -> [Item] {
+  claim result.size * short_size <= bytes.size
+  decreases bytes.size
+
+  if not has_an_item(bytes) { return [] }
+  item = first_item(bytes, id, at)
+  [item] + unpacked(bytes[size_of(word_in(bytes))..], item.id, item.at)
+}
+
+// Whether the bytes are whole items, whose times are all in range.
+spec fn is_packed(bytes: [u8], at: Int) -> Bool {
+  decreases bytes.size
+
+  word = word_in(bytes)
+  bytes.is_empty()
+    or (has_an_item(bytes)
+      and word != end_word
+      and at + seconds_in(word) <= last_time
+      and is_packed(bytes[size_of(word)..], at + seconds_in(word)))
+}
+
+spec fn starts_a_queue(bytes: [u8]) -> Bool {
+  bytes.size >= long_size and word_in(bytes) == oldest_word(tag_in(word_in(bytes)))
+}
+
+// Whether the bytes are whole items, after which the latest id and time are these.
+spec fn ends_with(
+  bytes: [u8],
+  id: NotificationId,
+  at: Time,
+  last_id: NotificationId,
+  last_at: Time,
+) -> Bool {
+  last = unpacked(bytes, id, at).last() else Item { id, at, tag: 0 }
+  is_packed(bytes, at) and last.id == last_id and last.at == last_at
+}
+
+spec fn is_item(bytes: [u8], id: NotificationId, at: Time, item: Item) -> Bool {
+  is_packed(bytes, at) and unpacked(bytes, id, at) == [item]
+}
+
+pub spec fn Queue.is_in(self, pool: Pool) -> Bool {
+  if @is_empty() {
+    @extent == no_extent
+  } else {
+    pool.has(@extent) and @is_packed_in(pool.contents(@extent))
+  }
+}
+
+spec fn Queue.is_packed_in(self, bytes: [u8]) -> Bool {
+  starts_a_queue(bytes) and ends_with(bytes, 0, @oldest_at, @newest_id, @newest_at)
+}
+
+proof fn one_item(bytes: [u8], id: NotificationId, at: Time, item: Item) {
+  require bytes.size == size_of(word_in(bytes)), word_in(bytes) != end_word
+  require first_item(bytes, id, at) == item, at + seconds_in(word_in(bytes)) == item.at
+  claim is_item(bytes, id, at, item)
+}
+
+proof fn same_start(bytes: [u8], more: [u8], id: NotificationId, at: Time) {
+  require has_an_item(bytes)
+
+  spec size = size_of(word_in(bytes))
+
+  claim word_in(bytes + more) == word_in(bytes),
+    first_item(bytes + more, id, at) == first_item(bytes, id, at)
+  claim (bytes + more)[size..] == bytes[size..] + more
+
+  prove (bytes + more)[..4] == bytes[..4]
+  prove if bytes.size >= long_size { (bytes + more)[4..12] == bytes[4..12] }
+}
+
+proof fn joining(
+  bytes: [u8],
+  more: [u8],
+  id: NotificationId,
+  at: Time,
+  last_id: NotificationId,
+  last_at: Time,
+) {
+  require ends_with(bytes, id, at, last_id, last_at)
+  claim is_packed(bytes + more, at) == is_packed(more, last_at)
+  claim unpacked(bytes + more, id, at) == unpacked(bytes, id, at) + unpacked(more, last_id, last_at)
+  decreases bytes.size
+
+  if not bytes.is_empty() {
+    item = first_item(bytes, id, at)
+    same_start(bytes, more, id, at)
+    joining(bytes[size_of(word_in(bytes))..], more, item.id, item.at, last_id, last_at)
+  }
+}
+
+proof fn appending(
+  bytes: [u8],
+  more: [u8],
+  oldest_at: Time,
+  last_id: NotificationId,
+  last_at: Time,
+) {
+  require starts_a_queue(bytes), ends_with(bytes, 0, oldest_at, last_id, last_at)
+  claim starts_a_queue(bytes + more), is_packed(bytes + more, oldest_at) == is_packed(more, last_at)
+  claim unpacked(bytes + more, 0, oldest_at)
+    == unpacked(bytes, 0, oldest_at) + unpacked(more, last_id, last_at)
+
+  same_start(bytes, more, 0, oldest_at)
+  joining(bytes, more, 0, oldest_at, last_id, last_at)
+}
+
+// Whether the bytes from `position` on, which come after `last`, are the items from `index` on.
+spec fn is_reading(bytes: [u8], position: Int, last: Item, items: [Item], index: Int) -> Bool {
+  0 <= position <= bytes.size
+    and 0 <= index <= items.size
+    and is_packed(bytes[position..], last.at)
+    and unpacked(bytes[position..], last.id, last.at) == items[index..]
+}
+
+proof fn reading_on(bytes: [u8], position: Int, last: Item, items: [Item], index: Int) {
+  require is_reading(bytes, position, last, items, index), position < bytes.size
+
+  spec word = word_in(bytes[position..])
+
+  claim index < items.size
+    and items[index] == first_item(bytes[position..], last.id, last.at)
+    and items[index].at == last.at + seconds_in(word)
+    and is_reading(bytes, position + size_of(word), items[index], items, index + 1)
+
+  prove bytes[position..][size_of(word)..] == bytes[position + size_of(word)..]
+  prove items[index..].size > 0 and items[index..][1..] == items[index + 1..]
+}
+
+pub proof fn describe(queue: Queue, pool: Pool) {
+  require pool.is_sound(), queue.is_in(pool)
+
+  spec items = queue.items(pool)
+
+  claim queue.is_empty() == items.is_empty(), items.size <= queue.size_limit()
+  claim if not queue.is_empty() { items[0].at == queue.oldest_at }
+}
