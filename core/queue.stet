@@ -334,37 +334,97 @@ pub fn saved_size(pool: Pool) -> Int { pool.used_size + 8 * pool.extent_count }
 // Writes at `position`, and moves that past what was written.
 pub inline fn Queue.save(self, pool: Pool, edit out: [u8], edit position: Int) {
   require not @is_empty()
+  proved require pool.is_sound(), @is_in(pool)
+  claim 0 <= old position and position == old position + 8 + @extent.size() <= out.size
+  claim every now: Time {
+    if is_in_order(@items(pool), now) { is_saved_queue(out[old position..position], now) }
+  }
+
+  claim saved_items(out[old position..position]) == @items(pool)
+  claim every index in 0..out.size {
+    old position <= index < position or out[index] == (old out)[index]
+  }
 
   end = position + 4 + @extent.size()
   out.store_le32(position, @oldest_at)
   out[position + 4..end].copy_from(pool.bytes_in(@extent))
   out.store_le32(end, end_word)
+  spec saved = out[position..end + 4]
+  prove word_in(saved) == @oldest_at,
+    body_of(saved) == pool.contents(@extent),
+    word_in(saved[saved.size - 4..]) == end_word
+  prove every now: Time {
+    if is_in_order(@items(pool), now) {
+      is_packed_by(body_of(saved), @oldest_at, now) and @oldest_at <= now
+    }
+  } by {
+    packed_by(body_of(saved), 0, @oldest_at, now)
+    describe(self, pool)
+  }
+
   position = end + 4
 }
 
-// Reads what `save` wrote, and passes each item to `visit`. Returns none if the bytes are cut short
-// or have an item from after `now`.
+// Reads what `save` wrote, and visits each item as `each` does. Returns none if the bytes are cut
+// short or have an item from after `now`.
 pub inline fn Queue.load(
   edit pool: Pool,
   saved: [u8],
   edit position: Int,
   now: Time,
-  visit: fn(Item),
+  visit: fn(Int, Item),
 ) -> Queue? {
+  proved require pool.is_sound(), 0 <= position <= saved.size
+  claim if result is some(queue) {
+    old position < position <= saved.size
+      and queue.follows(pool, Queue(), old pool)
+      and not queue.is_empty()
+      and is_in_order(queue.items(pool), now)
+      and queue.items(pool) == saved_items(saved[old position..position])
+      and queue.items(pool).is_prefix_of(items_from(saved[old position..]))
+  }
+
+  claim every end in old position..=saved.size {
+    if is_saved_queue(saved[old position..end], now) { result is not none and position == end }
+  }
+
+  spec from = position
+  proof saved_queues_start(saved, from, now)
   oldest_at = try saved.le32(position)
   start = position + 4
   var word = try saved.le32(start)
   if oldest_at > now or word != oldest_word(tag_in(word)) { return none }
 
-  var item = Item { id: 0, at: oldest_at, tag: 0 }
+  var item = Item { id: 0, at: oldest_at, tag: 0 }, index = 0
   position = start
   while word != end_word {
+    invariant start <= position <= saved.size - 4 and word == word_in(saved[position..]),
+      item.at <= now
+    invariant position == start or starts_a_queue(saved[start..position])
+    invariant ends_with(saved[start..position], 0, oldest_at, item.id, item.at)
+    invariant index == unpacked(saved[start..position], 0, oldest_at).size
+    invariant every end in from..=saved.size {
+      if is_saved_queue(saved[from..end], now) {
+        is_before_the_end(saved, position, end, item.at, now)
+      }
+    }
+
+    proof saved_queues_go_on(saved, position, item.at, now)
     if position > saved.size - size_of(word) or seconds_in(word) > now - item.at { return none }
+    proof loading_on(saved, start, position, oldest_at, item)
     item = read_after(item, saved, edit position)
-    visit(item)
+    prove item == items_from(saved[from..])[index]
+    visit(index, item)
+    index += 1
     word = try saved.le32(position)
   }
 
+  proof saved_queues_go_on(saved, position, item.at, now)
+  proof times_rise(saved[start..position], 0, oldest_at)
+  proof joining(saved[start..position], saved[position..], 0, oldest_at, item.id, item.at)
+  prove saved[start..position] + saved[position..] == saved[from..][4..]
+  prove body_of(saved[from..position + 4]) == saved[start..position],
+    word_in(saved[from..position + 4]) == oldest_at
   extent = pool.store(saved[start..position])
   position += 4
   Queue { extent, newest_id: item.id, newest_at: item.at, oldest_at }

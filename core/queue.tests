@@ -14,7 +14,8 @@ fn reloaded(queue: Queue, pool: Pool, now: Time) -> List<Item> {
   var other = Pool()
   var saved = List.filled(saved_size(pool), u8(0)), written = 0, position = 0
   queue.save(pool, edit saved, edit written)
-  loaded = Queue.load(edit other, saved, edit position, now, _ => {}) else panic("it was refused")
+  loaded =
+    Queue.load(edit other, saved, edit position, now, (_, _) => {}) else panic("it was refused")
   expect written == saved.size and position == saved.size
   items_in(loaded, other)
 }

@@ -163,7 +163,7 @@ fn load_users(header: Header, all_limits: [Limits], count: Size, saved: [u8]) ->
     waiting = if count_and_flag < has_queue {
       Queue()
     } else {
-      try Queue.load(edit pool, saved, edit queue_at, header.now, item => {
+      try Queue.load(edit pool, saved, edit queue_at, header.now, (_, item) => {
         meter.hold(limits, item.is_reply(), item.at)
       })
     }

@@ -160,3 +160,144 @@ pub proof fn describe(queue: Queue, pool: Pool) {
   claim queue.is_empty() == items.is_empty(), items.size <= queue.size_limit()
   claim if not queue.is_empty() { items[0].at == queue.oldest_at }
 }
+
+// Like `is_packed`, but no item may be from after `now`.
+spec fn is_packed_by(bytes: [u8], at: Int, now: Time) -> Bool {
+  decreases bytes.size
+
+  word = word_in(bytes)
+  bytes.is_empty()
+    or (has_an_item(bytes)
+      and word != end_word
+      and at + seconds_in(word) <= now
+      and is_packed_by(bytes[size_of(word)..], at + seconds_in(word), now))
+}
+
+spec fn body_of(saved: [u8]) -> [u8] {
+  if saved.size < 8 { [] } else { saved[4..saved.size - 4] }
+}
+
+spec fn oldest_in(saved: [u8]) -> Time { min(word_in(saved), last_time) }
+
+pub spec fn is_saved_queue(saved: [u8], now: Time) -> Bool {
+  starts_a_queue(body_of(saved))
+    and word_in(saved) <= now
+    and is_packed_by(body_of(saved), word_in(saved), now)
+    and word_in(saved[saved.size - 4..]) == end_word
+}
+
+pub spec fn saved_items(saved: [u8]) -> [Item] { unpacked(body_of(saved), 0, oldest_in(saved)) }
+
+// The items of the saved queue that these bytes start with, and then some that mean nothing.
+pub spec fn items_from(saved: [u8]) -> [Item] {
+  if saved.size < 4 { [] } else { unpacked(saved[4..], 0, oldest_in(saved)) }
+}
+
+proof fn packed_by(bytes: [u8], id: NotificationId, at: Time, now: Time) {
+  require is_packed(bytes, at), every item in unpacked(bytes, id, at) { item.at <= now }
+  claim is_packed_by(bytes, at, now)
+  decreases bytes.size
+
+  if not bytes.is_empty() {
+    item = first_item(bytes, id, at)
+    rest = bytes[size_of(word_in(bytes))..]
+    prove unpacked(bytes, id, at)[0] == item,
+      unpacked(bytes, id, at)[1..] == unpacked(rest, item.id, item.at)
+    packed_by(rest, item.id, item.at, now)
+  }
+}
+
+proof fn times_rise(bytes: [u8], id: NotificationId, at: Time) {
+  spec items = unpacked(bytes, id, at)
+
+  claim every index, item in items {
+    at <= item.at and every earlier in 0..index { items[earlier].at <= item.at }
+  }
+
+  decreases bytes.size
+
+  if has_an_item(bytes) {
+    item = first_item(bytes, id, at)
+    times_rise(bytes[size_of(word_in(bytes))..], item.id, item.at)
+  }
+}
+
+// Whether whole items lead from `position` to an `end_word` that's just before `end`.
+spec fn is_before_the_end(saved: [u8], position: Int, end: Int, at: Int, now: Time) -> Bool {
+  0 <= position <= end - 4 <= saved.size - 4
+    and is_packed_by(saved[position..end - 4], at, now)
+    and word_in(saved[end - 4..]) == end_word
+}
+
+proof fn same_word(saved: [u8], from: Int, end: Int) {
+  require 0 <= from, from + 4 <= end <= saved.size
+  claim word_in(saved[from..end]) == word_in(saved[from..]) == saved.le32(from)
+
+  prove saved[from..end][..4] == saved[from..][..4]
+}
+
+proof fn saved_queues_start(saved: [u8], from: Int, now: Time) {
+  require 0 <= from <= saved.size
+  claim every end in from..=saved.size {
+    if is_saved_queue(saved[from..end], now) {
+      word_in(saved[from..]) <= now
+        and starts_a_queue(saved[from + 4..])
+        and is_before_the_end(saved, from + 4, end, word_in(saved[from..]), now)
+    }
+  } by {
+    same_word(saved, from, end)
+    same_word(saved, from + 4, end - 4)
+    same_word(saved, end - 4, end)
+    prove body_of(saved[from..end]) == saved[from + 4..end - 4],
+      saved[from..end][end - from - 4..] == saved[end - 4..end]
+  }
+}
+
+proof fn saved_queues_go_on(saved: [u8], position: Int, at: Int, now: Time) {
+  require 0 <= position <= saved.size
+
+  spec word = word_in(saved[position..])
+
+  claim every end in 0..=saved.size {
+    if is_before_the_end(saved, position, end, at, now) {
+      if word == end_word {
+        end == position + 4
+      } else {
+        at + seconds_in(word) <= now
+          and is_before_the_end(saved, position + size_of(word), end, at + seconds_in(word), now)
+      }
+    }
+  } by {
+    if position < end - 4 {
+      same_word(saved, position, end - 4)
+      prove saved[position..end - 4][size_of(word)..] == saved[position + size_of(word)..end - 4]
+    }
+  }
+}
+
+proof fn loading_on(saved: [u8], start: Int, position: Int, oldest_at: Time, last: Item) {
+  require 0 <= start <= position <= saved.size
+
+  spec word = word_in(saved[position..])
+  spec end = position + size_of(word)
+  spec item = first_item(saved[position..], last.id, last.at)
+  spec done = unpacked(saved[start..position], 0, oldest_at)
+
+  require end <= saved.size, word != end_word, last.at + seconds_in(word) <= last_time
+  require ends_with(saved[start..position], 0, oldest_at, last.id, last.at)
+
+  claim ends_with(saved[start..end], 0, oldest_at, item.id, item.at)
+  claim unpacked(saved[start..end], 0, oldest_at) == done + [item]
+  claim unpacked(saved[start..], 0, oldest_at).get(done.size) == item
+  claim word_in(saved[start..end]) == word_in(saved[start..])
+
+  same_word(saved, start, end)
+  same_word(saved, position, end)
+  same_start(saved[position..end], saved[end..], last.id, last.at)
+  prove saved[position..end] + saved[end..] == saved[position..]
+  one_item(saved[position..end], last.id, last.at, item)
+  joining(saved[start..position], saved[position..end], 0, oldest_at, last.id, last.at)
+  prove saved[start..position] + saved[position..end] == saved[start..end]
+  joining(saved[start..position], saved[position..], 0, oldest_at, last.id, last.at)
+  prove saved[start..position] + saved[position..] == saved[start..]
+}
