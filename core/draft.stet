@@ -1,13 +1,16 @@
 // One shard's part of a report, in a compact form. Nobody knows how many decisions there are until
 // every shard has run, so they're only written out then, straight into their places.
 
+part proofs/draft
+
 import ./batch { Entry, NotificationId, ShardNumber, UserId, user_at }
 import ./codes { Outcome, outcome_of, reason_in, status_in }
 import ./policy { Time }
 import ./pool { Pool }
-import ./queue { Queue }
-import ./report { Decision }
+import ./queue { Item, Queue, describe }
+import ./report { Decision, of_user }
 import ./scratch { recycle }
+import ./turn { Bundle, with_ids }
 
 // Some of a user's notifications, which are `size` of the draft's ids from `first` on, and when
 // they stopped waiting.
@@ -17,12 +20,12 @@ pub data Stretch { user: UserId, at: Time, first: Size, size: Size }
 data Ended { place: Size, stretch: Stretch }
 
 pub type Draft {
-  shard: ShardNumber,
+  pub readonly shard: ShardNumber,
 
   // Each user's are together. Once an entry has its outcome, its `at` is that of its decision.
   pub entries: List<Entry> = [],
   pub outcomes: List<Outcome> = [],
-  visit_count: Size = 0,
+  pub readonly visit_count: Size = 0,
 
   // In order of `place`.
   ended: List<Ended> = [],
@@ -35,10 +38,42 @@ pub type Draft {
   id_count: Size = 0,
 } where id_outcomes.size == ids.size and id_count <= ids.size
 
-pub fn Draft.new(shard: ShardNumber) -> Draft { Draft { shard } }
+pub fn Draft.new(shard: ShardNumber) -> Draft {
+  claim result.is_blank(), result.shard == shard
+
+  Draft { shard }
+}
+
+// The decisions that `write` will give this user.
+pub spec fn Draft.decisions_of(self, user: UserId) -> [Decision] {
+  @late(user) + of_user(decided(@shard, @entries, @outcomes), user)
+}
+
+// Those of them that are for earlier batches' notifications.
+pub spec fn Draft.late(self, user: UserId) -> [Decision] {
+  late_in(@ended, @ids, @id_outcomes, user)
+}
+
+pub spec fn Draft.digests_of(self, user: UserId) -> [Bundle] { bundles_in(@digests, @ids, user) }
+
+// Whether this is the draft `before`, with more noted for one user, whose entries start at `place`.
+pub spec fn Draft.follows(self, before: Draft, user: UserId, place: Int) -> Bool {
+  @is_sound()
+    and @shard == before.shard
+    and adds_only(@ended, before.ended, user, place)
+    and every other: UserId {
+      other == user
+        or (@late(other) == before.late(other) and @digests_of(other) == before.digests_of(other))
+    }
+}
 
 // Gets ready for the next batch, and returns the ids that the digests refer to.
 pub fn Draft.finish(edit self) -> List<NotificationId> {
+  claim @is_blank(), @shard == old @shard
+  claim every user: UserId {
+    bundles_in(old @digests, result, user) == (old self).digests_of(user)
+  }
+
   recycle(edit @entries)
   recycle(edit @outcomes)
   recycle(edit @ended)
@@ -64,6 +99,12 @@ pub inline fn Draft.add_too_old(
   id: NotificationId,
   at: Time,
 ) {
+  proved require @is_sound(), @can_expire(user)
+  claim @follows(old self, user, place), @can_expire(user)
+  claim @late(user)
+    == (old self).late(user) + [Decision { id, user, at, status: :expired, reason: :too_old }]
+  claim @digests_of(user) == (old self).digests_of(user)
+
   @make_room(1)
   @ids[@id_count] = id
   @id_outcomes[@id_count] = outcome_of(codes.expired, codes.too_old)
@@ -75,6 +116,26 @@ pub inline fn Draft.add_too_old(
 
   @id_count += 1
   @ended_count += 1
+  prove every other: UserId {
+    @digests_of(other) == (old self).digests_of(other)
+      and @late(other)
+        == (old self).late(other)
+          + if other == user {
+            [Decision { id, user, at, status: :expired, reason: :too_old }]
+          } else {
+            []
+          }
+  } by {
+    same_notes(old self, @ids, @id_outcomes, other)
+    one_more_late(
+      old @ended,
+      @ended,
+      @ids,
+      @id_outcomes,
+      Stretch { user, at, first: old @id_count, size: 1 },
+      other,
+    )
+  }
 }
 
 // Notes that all of a queue went out in a digest, or else was seen in the app.
@@ -87,6 +148,17 @@ pub inline fn Draft.add_queue(
   is_digest: Bool,
   at: Time,
 ) {
+  proved require @is_sound(), @digests_of(user) == []
+  proved require pool.is_sound(), queue.is_in(pool), not queue.is_empty()
+  spec items = queue.items(pool)
+
+  claim @follows(old self, user, place), @can_add(user)
+  claim @late(user)
+    == (old self).late(user) + items.map(item => ended_by(item, user, is_digest, at))
+  claim @digests_of(user)
+    == if is_digest { [Bundle { at, ids: items.map(item => item.id) }] } else { [] }
+
+  proof describe(queue, pool)
   @make_room(queue.size_limit())
   size = unpack(queue, pool, edit @ids[@id_count..], edit @id_outcomes[@id_count..])
   stretch = Stretch { user, at, first: @id_count, size }
@@ -99,14 +171,46 @@ pub inline fn Draft.add_queue(
   @ended.push(Ended { place, stretch })
   @id_count += size
   @ended_count += size
+  prove ids_in(stretch, @ids) == items.map(item => item.id)
+  prove spread(stretch, @ids, @id_outcomes)
+    == items.map(item => ended_by(item, user, is_digest, at))
+  prove every other: UserId {
+    @digests_of(other)
+        == (old self).digests_of(other)
+          + (if other == user and is_digest {
+            [Bundle { at, ids: ids_in(stretch, @ids) }]
+          } else {
+            []
+          })
+      and @late(other)
+        == (old self).late(other)
+          + if other == user { spread(stretch, @ids, @id_outcomes) } else { [] }
+  } by {
+    same_notes(old self, @ids, @id_outcomes, other)
+    prove @ended[..@ended.size - 1] == old @ended
+    prove if is_digest { @digests[..@digests.size - 1] == old @digests }
+  }
+}
+
+pub spec fn ended_by(item: Item, user: UserId, is_digest: Bool, at: Time) -> Decision {
+  if is_digest {
+    Decision { id: item.id, user, at, status: :digested, reason: item.reason().reason() }
+  } else {
+    Decision { id: item.id, user, at, status: :expired, reason: :seen_in_app }
+  }
 }
 
 // Gives each item the outcome that it has in a digest, and returns how many there are.
 fn unpack(queue: Queue, pool: Pool, edit ids: [NotificationId], edit outcomes: [Outcome]) -> Size {
   require outcomes.size == ids.size
+  proved require pool.is_sound(), queue.is_in(pool), queue.items(pool).size <= ids.size
+  claim result == queue.items(pool).size, is_unpacked(queue.items(pool), ids, outcomes)
 
   var count: Size = 0
-  queue.each_untimed(pool, (_, item) => {
+  queue.each_untimed(pool, (index, item) => {
+    invariant count == index <= queue.items(pool).size
+      and is_unpacked(queue.items(pool)[..index], ids, outcomes)
+
     ids[count] = item.id
     outcomes[count] = outcome_of(codes.digested, item.reason())
     count += 1
@@ -118,9 +222,23 @@ fn unpack(queue: Queue, pool: Pool, edit ids: [NotificationId], edit outcomes: [
 // Puts these entries in the user's digest at this time. A user has at most one digest in any second
 // of a batch, so its time tells it from the next.
 pub fn Draft.add_to_digest(edit self, user: UserId, at: Time, first: Size, end: Size) {
+  proved require @is_sound(), @can_add(user), first < end <= @entries.size
+  claim every place: Int { @follows(old self, user, place) }, @can_add(user)
+  claim @late(user) == (old self).late(user)
+  claim @digests_of(user)
+    == with_ids((old self).digests_of(user), at, @entries[first..end].map(entry => entry.id))
+
   size = end - first
   @make_room(size)
-  for index, entry in @entries[first..end] { @ids[@id_count + index] = entry.id }
+  for index, entry in @entries[first..end] {
+    invariant every each in 0..@id_count { @ids[each] == (old @ids)[each] }
+    invariant every each in 0..index { @ids[@id_count + each] == @entries[first + each].id }
+
+    @ids[@id_count + index] = entry.id
+  }
+
+  spec added = Stretch { user, at, first: @id_count, size }
+  prove ids_in(added, @ids) == @entries[first..end].map(entry => entry.id)
   if edit @digests.last() is some(last) and last.user == user and last.at == at {
     last.size += size
   } else {
@@ -128,6 +246,18 @@ pub fn Draft.add_to_digest(edit self, user: UserId, at: Time, first: Size, end: 
   }
 
   @id_count += size
+  prove every other: UserId {
+    @late(other) == (old self).late(other)
+      and @digests_of(other)
+        == if other == user {
+          with_ids((old self).digests_of(user), at, ids_in(added, @ids))
+        } else {
+          (old self).digests_of(other)
+        }
+  } by {
+    same_notes(old self, @ids, @id_outcomes, other)
+    one_more_bundle(old @digests, @digests, @ids, added, other)
+  }
 }
 
 // How many more ids than are needed to make room for at once.
@@ -142,17 +272,28 @@ inline fn Draft.make_room(edit self, count: Int) {
   }
 }
 
-// `out` has to have the draft's size.
 pub fn Draft.write(self, edit out: [Decision]) {
+  proved require @is_ready(), out.size == @size()
+  claim every user: UserId { of_user(out, user) == @decisions_of(user) }
+
   var place = 0, written = 0
-  for each in @ended {
+  for index, each in @ended {
+    invariant place == if index == 0 { 0 } else { @ended[index - 1].place }
+    invariant 0 <= written <= out.size and @is_written(out[..written], index, place)
+
+    spec done = copy out[..written]
+    proof has_room(self, done, index, place, each.place)
     written += write_entries(
       @shard,
       @entries[place..each.place],
       @outcomes[place..each.place],
       edit out[written..],
     )
+    prove out[..written]
+      == done + decided(@shard, @entries[place..each.place], @outcomes[place..each.place])
+    proof entries_written(self, done, index, place, each.place)
     place = each.place
+    spec up_to_place = copy out[..written]
 
     Stretch { user, at, first, size } = each.stretch
     write_ended(
@@ -163,9 +304,15 @@ pub fn Draft.write(self, edit out: [Decision]) {
       edit out[written..written + size],
     )
     written += size
+    prove out[..written] == up_to_place + spread(each.stretch, @ids, @id_outcomes)
+    proof ended_written(self, up_to_place, index)
   }
 
+  spec done = copy out[..written]
+  proof has_room(self, done, @ended.size, place, @entries.size)
   written += write_entries(@shard, @entries[place..], @outcomes[place..], edit out[written..])
+  prove out[..written] == done + decided(@shard, @entries[place..], @outcomes[place..])
+  proof entries_written(self, done, @ended.size, place, @entries.size)
   if written != out.size { panic("a draft's decisions were miscounted") }
 }
 
@@ -177,9 +324,16 @@ fn write_entries(
   edit out: [Decision],
 ) -> Size {
   require outcomes.size == entries.size
+  proved require decided(shard, entries, outcomes).size <= out.size
+  claim result <= out.size and out[..result] == decided(shard, entries, outcomes)
 
   var count: Size = 0
   for index, entry in entries {
+    invariant count <= out.size
+      and out[..count] == decided(shard, entries[..index], outcomes[..index])
+
+    proof decided_joins(shard, entries, outcomes, index)
+
     // A visit is hard to predict, so it's written too if there's room, and then overwritten.
     if count >= out.size { break }
     out[count] = decision(entry.id, user_at(shard, entry.seat()), entry.at, outcomes[index])
@@ -197,10 +351,11 @@ fn write_ended(
   edit out: [Decision],
 ) {
   require outcomes.size == ids.size, out.size == ids.size
+  claim every index, each in out { each == decision(ids[index], user, at, outcomes[index]) }
 
   for index, id in ids { out[index] = decision(id, user, at, outcomes[index]) }
 }
 
-inline fn decision(id: NotificationId, user: UserId, at: Time, outcome: Outcome) -> Decision {
+pub inline fn decision(id: NotificationId, user: UserId, at: Time, outcome: Outcome) -> Decision {
   Decision { id, user, at, status: status_in(outcome), reason: reason_in(outcome) }
 }

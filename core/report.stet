@@ -16,6 +16,10 @@ pub data Decision {
   reason: Reason,
 }
 
+pub spec fn of_user(decisions: [Decision], user: UserId) -> [Decision] {
+  decisions.filter(each => each.user == user)
+}
+
 // One buzz, for all that a user had waiting. `Report.ids_in` lists what's in it.
 pub type Digest {
   pub readonly user: UserId,

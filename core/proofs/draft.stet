@@ -1,0 +1,347 @@
+// What a draft's lists stand for.
+
+part of draft
+
+pub spec fn ids_in(stretch: Stretch, ids: [NotificationId]) -> [NotificationId] {
+  if stretch.end() <= ids.size { ids[stretch.first..stretch.end()] } else { [] }
+}
+
+pub spec fn Stretch.end(self) -> Int { @first + @size }
+
+spec fn spread(stretch: Stretch, ids: [NotificationId], outcomes: [Outcome]) -> [Decision] {
+  if stretch.end() > min(ids.size, outcomes.size) { return [] }
+  range_list(stretch.first, stretch.end())
+    .map(at => decision(ids.get(at) else 0, stretch.user, stretch.at, outcomes.get(at) else 0))
+}
+
+spec fn late_in(
+  ended: [Ended],
+  ids: [NotificationId],
+  outcomes: [Outcome],
+  user: UserId,
+) -> [Decision] {
+  last = ended.last() else return []
+  late_in(ended[..ended.size - 1], ids, outcomes, user)
+    + if last.stretch.user == user { spread(last.stretch, ids, outcomes) } else { [] }
+}
+
+pub spec fn bundles_in(digests: [Stretch], ids: [NotificationId], user: UserId) -> [Bundle] {
+  last = digests.last() else return []
+  bundles_in(digests[..digests.size - 1], ids, user)
+    + if last.user == user { [Bundle { at: last.at, ids: ids_in(last, ids) }] } else { [] }
+}
+
+// The decisions for those of these entries that aren't visits.
+pub spec fn decided(shard: ShardNumber, entries: [Entry], outcomes: [Outcome]) -> [Decision] {
+  last = entries.last() else return []
+  outcome = outcomes.last() else return []
+  decided(shard, entries[..entries.size - 1], outcomes[..outcomes.size - 1])
+    + if last.kind() == codes.visit {
+      []
+    } else {
+      [decision(last.id, user_at(shard, last.seat()), last.at, outcome)]
+    }
+}
+
+spec fn is_unpacked(items: [Item], ids: [NotificationId], outcomes: [Outcome]) -> Bool {
+  items.size <= min(ids.size, outcomes.size) and every index, item in items {
+    ids[index] == item.id and outcomes[index] == outcome_of(codes.digested, item.reason())
+  }
+}
+
+pub spec fn Draft.is_sound(self) -> Bool {
+  (every each in @ended { each.stretch.size > 0 and each.stretch.end() <= @id_count })
+    and (every each in @digests { each.size > 0 and each.end() <= @id_count })
+    and @ended_count == @ended.sum(each => each.stretch.size) <= @id_count
+}
+
+pub spec fn Draft.is_blank(self) -> Bool {
+  @entries.is_empty()
+    and @outcomes.is_empty()
+    and @ended.is_empty()
+    and @digests.is_empty()
+    and @visit_count == 0
+    and @ended_count == 0
+}
+
+// Whether the user's last stretch of that kind, if they have one, can be made longer.
+pub spec fn Draft.can_expire(self, user: UserId) -> Bool {
+  if @ended.last() is some(last) and last.stretch.user == user { last.stretch.end() == @id_count }
+}
+
+pub spec fn Draft.can_add(self, user: UserId) -> Bool {
+  @digests_of(user) == []
+    or (@digests.last() is some(last) and last.user == user and last.end() == @id_count)
+}
+
+spec fn adds_only(ended: [Ended], before: [Ended], user: UserId, place: Int) -> Bool {
+  before.size <= ended.size and every index, each in ended {
+    if index < before.size {
+      each.place == before[index].place and each.stretch.user == before[index].stretch.user
+    } else {
+      each.place == place and each.stretch.user == user
+    }
+  }
+}
+
+pub spec fn is_before_own(shard: ShardNumber, entries: [Entry], place: Int, user: UserId) -> Bool {
+  place <= entries.size
+    and every index in 0..place { user_at(shard, entries[index].seat()) != user }
+}
+
+// Whether the late decisions are in order, up to `limit`, and each goes before its user's entries.
+pub spec fn Draft.is_placed(self, entries: [Entry], limit: Int) -> Bool {
+  every index, each in @ended {
+    each.place <= limit
+      and is_before_own(@shard, entries, each.place, each.stretch.user)
+      and every earlier in 0..index { @ended[earlier].place <= each.place }
+  }
+}
+
+pub spec fn Draft.is_ready(self) -> Bool {
+  @is_sound()
+    and @outcomes.size == @entries.size
+    and @visit_count == @entries.count(entry => entry.kind() == codes.visit)
+    and @is_placed(@entries, @entries.size)
+}
+
+pub proof fn stays_placed(
+  before: Draft,
+  after: Draft,
+  user: UserId,
+  place: Int,
+  entries: [Entry],
+  limit: Int,
+) {
+  require before.is_placed(entries, place), after.follows(before, user, place), place <= limit
+  require is_before_own(before.shard, entries, place, user)
+  claim after.is_placed(entries, limit)
+}
+
+proof fn same_late(
+  ended: [Ended],
+  ids: [NotificationId],
+  outcomes: [Outcome],
+  new_ids: [NotificationId],
+  new_outcomes: [Outcome],
+  count: Int,
+  user: UserId,
+) {
+  require count <= min(min(ids.size, outcomes.size), min(new_ids.size, new_outcomes.size))
+  require every each in ended { each.stretch.end() <= count }
+  require every at in 0..count { ids[at] == new_ids[at] and outcomes[at] == new_outcomes[at] }
+  claim late_in(ended, new_ids, new_outcomes, user) == late_in(ended, ids, outcomes, user)
+  decreases ended.size
+
+  if ended.last() is some(last) {
+    same_late(ended[..ended.size - 1], ids, outcomes, new_ids, new_outcomes, count, user)
+    prove spread(last.stretch, new_ids, new_outcomes) == spread(last.stretch, ids, outcomes)
+  }
+}
+
+proof fn same_bundles(
+  digests: [Stretch],
+  ids: [NotificationId],
+  new_ids: [NotificationId],
+  count: Int,
+  user: UserId,
+) {
+  require count <= min(ids.size, new_ids.size), every each in digests { each.end() <= count }
+  require every at in 0..count { ids[at] == new_ids[at] }
+  claim bundles_in(digests, new_ids, user) == bundles_in(digests, ids, user)
+  decreases digests.size
+
+  if digests.last() is some(last) {
+    same_bundles(digests[..digests.size - 1], ids, new_ids, count, user)
+    prove ids_in(last, new_ids) == ids_in(last, ids)
+  }
+}
+
+// Only the ids that are in use matter.
+proof fn same_notes(draft: Draft, ids: [NotificationId], outcomes: [Outcome], user: UserId) {
+  require draft.is_sound(), draft.id_count <= ids.size == outcomes.size
+  require every at in 0..draft.id_count {
+    ids[at] == draft.ids[at] and outcomes[at] == draft.id_outcomes[at]
+  }
+
+  claim late_in(draft.ended, ids, outcomes, user) == draft.late(user)
+  claim bundles_in(draft.digests, ids, user) == draft.digests_of(user)
+
+  same_late(draft.ended, draft.ids, draft.id_outcomes, ids, outcomes, draft.id_count, user)
+  same_bundles(draft.digests, draft.ids, ids, draft.id_count, user)
+}
+
+spec fn extends(long: Stretch, short: Stretch, added: Stretch) -> Bool {
+  long.user == short.user == added.user
+    and long.at == short.at == added.at
+    and long.first == short.first
+    and short.end() == added.first
+    and long.end() == added.end()
+}
+
+proof fn one_more_late(
+  before: [Ended],
+  after: [Ended],
+  ids: [NotificationId],
+  outcomes: [Outcome],
+  added: Stretch,
+  user: UserId,
+) {
+  require after.size > 0, added.end() <= ids.size == outcomes.size
+
+  spec last = after[after.size - 1].stretch
+  spec rest = after[..after.size - 1]
+
+  require (rest == before and last == added)
+    or (before.size == after.size
+      and rest == before[..before.size - 1]
+      and extends(last, before[before.size - 1].stretch, added))
+
+  claim late_in(after, ids, outcomes, user)
+    == late_in(before, ids, outcomes, user)
+      + if user == added.user { spread(added, ids, outcomes) } else { [] }
+
+  if before.size == after.size {
+    prove spread(last, ids, outcomes)
+      == spread(before[before.size - 1].stretch, ids, outcomes) + spread(added, ids, outcomes)
+  }
+}
+
+proof fn one_more_bundle(
+  before: [Stretch],
+  after: [Stretch],
+  ids: [NotificationId],
+  added: Stretch,
+  user: UserId,
+) {
+  require after.size > 0, added.end() <= ids.size
+
+  spec last = after[after.size - 1]
+  spec rest = after[..after.size - 1]
+  spec earlier = bundles_in(before, ids, user)
+
+  require if before.last() is some(previous)
+      and previous.user == added.user
+      and previous.at == added.at {
+    rest == before[..before.size - 1]
+      and (user != added.user or extends(last, previous, added))
+      and last.user == added.user
+  } else {
+    rest == before and last == added
+  }
+
+  require user != added.user
+    or earlier == []
+    or (before.last() is some(previous) and previous.user == user)
+
+  claim bundles_in(after, ids, user)
+    == if user == added.user { with_ids(earlier, added.at, ids_in(added, ids)) } else { earlier }
+
+  if before.last() is some(previous) and extends(last, previous, added) {
+    prove ids_in(last, ids) == ids_in(previous, ids) + ids_in(added, ids)
+  }
+}
+
+pub proof fn decided_joins(shard: ShardNumber, entries: [Entry], outcomes: [Outcome], cut: Int) {
+  require 0 <= cut <= entries.size == outcomes.size
+  claim decided(shard, entries, outcomes)
+    == decided(shard, entries[..cut], outcomes[..cut])
+      + decided(shard, entries[cut..], outcomes[cut..])
+  decreases entries.size
+
+  if cut < entries.size {
+    last = entries.size - 1
+    decided_joins(shard, entries[..last], outcomes[..last], cut)
+    prove entries[cut..][..last - cut] == entries[..last][cut..],
+      outcomes[cut..][..last - cut] == outcomes[..last][cut..]
+  }
+}
+
+proof fn decided_size(shard: ShardNumber, entries: [Entry], outcomes: [Outcome]) {
+  require entries.size == outcomes.size
+  claim decided(shard, entries, outcomes).size
+    == entries.size - entries.count(entry => entry.kind() == codes.visit)
+  decreases entries.size
+
+  if entries.size > 0 {
+    decided_size(shard, entries[..entries.size - 1], outcomes[..entries.size - 1])
+  }
+}
+
+pub proof fn none_decided(shard: ShardNumber, entries: [Entry], outcomes: [Outcome], user: UserId) {
+  require entries.size == outcomes.size,
+    every entry in entries { user_at(shard, entry.seat()) != user }
+  claim of_user(decided(shard, entries, outcomes), user) == []
+  decreases entries.size
+
+  if entries.size > 0 {
+    none_decided(shard, entries[..entries.size - 1], outcomes[..entries.size - 1], user)
+  }
+}
+
+// Whether `out` has the first `count` stretches and the entries before `place`.
+spec fn Draft.is_written(self, out: [Decision], count: Int, place: Int) -> Bool {
+  0 <= count <= @ended.size
+    and 0 <= place <= @entries.size == @outcomes.size
+    and out.size == @ended[..count].sum(each => each.stretch.size) + @decided_before(place).size
+    and every user: UserId {
+      of_user(out, user)
+        == late_in(@ended[..count], @ids, @id_outcomes, user)
+          + of_user(@decided_before(place), user)
+    }
+}
+
+spec fn Draft.decided_before(self, place: Int) -> [Decision] {
+  require 0 <= place <= @entries.size == @outcomes.size
+
+  decided(@shard, @entries[..place], @outcomes[..place])
+}
+
+proof fn has_room(draft: Draft, out: [Decision], count: Int, place: Int, next: Int) {
+  require draft.is_ready(), draft.is_written(out, count, place), place <= next <= draft.entries.size
+
+  spec end =
+    out.size + decided(draft.shard, draft.entries[place..next], draft.outcomes[place..next]).size
+
+  claim end + (if count < draft.ended.size { draft.ended[count].stretch.size } else { 0 })
+    <= draft.size()
+  claim if count == draft.ended.size and next == draft.entries.size { end == draft.size() }
+
+  decided_size(draft.shard, draft.entries, draft.outcomes)
+  decided_joins(draft.shard, draft.entries, draft.outcomes, next)
+  decided_joins(draft.shard, draft.entries[..next], draft.outcomes[..next], place)
+}
+
+proof fn entries_written(draft: Draft, out: [Decision], count: Int, place: Int, next: Int) {
+  require draft.is_written(out, count, place), place <= next <= draft.entries.size
+  claim draft.is_written(
+    out + decided(draft.shard, draft.entries[place..next], draft.outcomes[place..next]),
+    count,
+    next,
+  )
+
+  decided_joins(draft.shard, draft.entries[..next], draft.outcomes[..next], place)
+}
+
+proof fn ended_written(draft: Draft, out: [Decision], index: Int) {
+  require draft.is_ready(), 0 <= index < draft.ended.size
+
+  spec each = draft.ended[index]
+  spec added = spread(each.stretch, draft.ids, draft.id_outcomes)
+
+  require draft.is_written(out, index, each.place)
+
+  claim draft.is_written(out + added, index + 1, each.place)
+
+  none_decided(
+    draft.shard,
+    draft.entries[..each.place],
+    draft.outcomes[..each.place],
+    each.stretch.user,
+  )
+  prove every user: UserId {
+    of_user(added, user) == if user == each.stretch.user { added } else { [] }
+  }
+
+  prove draft.ended[..index + 1][..index] == draft.ended[..index]
+}
