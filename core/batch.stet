@@ -104,6 +104,11 @@ pub inline fn Entry.new(event: Event) -> Entry {
 pub inline fn Entry.seat(self) -> Seat { @seat_and_kind / shard_count }
 pub inline fn Entry.kind(self) -> KindCode { KindCode(@seat_and_kind % 4) }
 
+// Whether only their times differ.
+pub spec fn Entry.is_like(self, other: Entry) -> Bool {
+  @id == other.id and @seat_and_kind == other.seat_and_kind
+}
+
 // One user's events, in the order given.
 pub spec fn entries_of(events: [Event], user: UserId) -> [Entry] {
   events.filter(event => event.user == user).map(event => Entry(event))

@@ -1,7 +1,7 @@
 // Keeps some of the users between batches, and takes their part of a batch through the lanes.
 
 import masks
-import ./batch { Batch, Entry, Seat, ShardNumber, user_at }
+import ./batch { Batch, Entry, Seat, ShardNumber, UserId, own, seat_of, shard_of, user_at }
 import ./codes { Outcome, outcome_of, status_in }
 import ./draft { Draft }
 import ./lanes { Lanes, Row }
@@ -12,6 +12,7 @@ import ./pool { Pool }
 import ./queue { Item }
 import ./shares { Share, Sorter, max_lane_events }
 import ./solo
+import ./turn { Turn }
 import ./user { User }
 import ./verdict { Ending }
 
@@ -100,7 +101,16 @@ pub fn Shard.run(edit self, batch: Batch, all_limits: [Limits]) {
       edit user = @users[seat]
       id = user_at(@number, seat)
       limits = all_limits[user.policy]
-      @wake_times[seat] = solo.run(edit user, edit @pool, id, limits, group[0], batch, edit draft)
+      @wake_times[seat] = solo.run(
+        edit user,
+        edit @pool,
+        id,
+        limits,
+        group[0],
+        batch,
+        edit draft,
+        proof_only(turn_for(id, user, @pool, limits, batch)),
+      )
       done += 1
     }
   }
@@ -130,6 +140,17 @@ fn Shard.run_group(
 ) {
   require 1 <= group.size <= lane_count
 
+  turns: ProofOnly<List<Turn>> = proof_only(
+    group.map(
+      share => turn_for(
+        user_at(@number, share.seat),
+        @users[share.seat],
+        @pool,
+        all_limits[@users[share.seat].policy],
+        batch,
+      )
+    )
+  )
   if rows.size < group[0].count { rows.grow_to(group[0].count, Row<lane_count>.ticks(0)) }
   edit steps = rows[..group[0].count]
   if group.size < lane_count or group[lane_count - 1].count < steps.size {
@@ -145,7 +166,14 @@ fn Shard.run_group(
   each_lane(ending_lanes, lane => @users[group[lane].seat].waiting.prefetch_start(@pool))
   store_verdicts(group, steps, edit draft.entries, edit draft.outcomes)
   each_lane(ending_lanes, lane => {
-    @end_waits(group[lane], lanes.ending(lane), lanes.lifetime_in(lane), batch.start, edit draft)
+    @end_waits(
+      group[lane],
+      lanes.ending(lane),
+      lanes.lifetime_in(lane),
+      batch.start,
+      edit draft,
+      turn_in(turns, lane),
+    )
   })
 
   for index, row in steps {
@@ -253,9 +281,19 @@ fn Shard.end_waits(
   lifetime: Span,
   start: Time,
   edit draft: Draft,
+  turn: ProofOnly<Turn>,
 ) {
   id = user_at(@number, share.seat)
-  @users[share.seat].end_waits(edit @pool, id, ending, lifetime, start, share.first, edit draft)
+  @users[share.seat].end_waits(
+    edit @pool,
+    id,
+    ending,
+    lifetime,
+    start,
+    share.first,
+    edit draft,
+    turn,
+  )
   for place in share.first..share.end() {
     entry = draft.entries[place]
     if entry.kind() == codes.visit {
@@ -264,4 +302,23 @@ fn Shard.end_waits(
       draft.add_to_digest(id, entry.at, place, place + 1)
     }
   }
+}
+
+// What a batch has to do for a user who's in this state.
+pub spec fn turn_for(id: UserId, user: User, pool: Pool, limits: Limits, batch: Batch) -> Turn {
+  Turn {
+    user: id,
+    limits,
+    meter: user.meter,
+    waiting: user.waiting.items(pool),
+    entries: own(batch.entries_for(shard_of(id)), seat_of(id)),
+    start: batch.start,
+    until: batch.until,
+  }
+}
+
+inline fn turn_in(turns: ProofOnly<List<Turn>>, lane: Int) -> ProofOnly<Turn> {
+  proved require 0 <= lane < turns.size
+
+  proof_only(turns[lane])
 }

@@ -1,17 +1,23 @@
 // Runs one busy user's events outside the lanes. Nearly all of such a user's notifications are held
 // for the same reason as the one before, so the rules are only asked about the first of each run.
 
+part proofs/solo
+
 import ./batch { Batch, Entry, UserId }
-import ./codes { ReasonCode, outcome_of }
+import ./codes { KindCode, Outcome, ReasonCode, outcome_of }
 import ./draft { Draft }
 import ./limits { Limits }
 import ./meter { Meter }
-import ./policy { Span, Time }
+import ./policy { Span, Time, max_span }
 import ./pool { Pool }
-import ./queue { Item, Queue }
+import ./queue { Item, Queue, describe, is_recent, recent_items_follow }
 import ./shares { Share }
-import ./user { User }
-import ./verdict { Ending }
+import ./turn {
+  Turn, all_digested, all_held, ending_is_in_range, last_due, none_digested, none_held,
+  one_more_step, reason_for, stepped, waiting_is_recent, with_ids,
+}
+import ./user { User, is_decided, visit_count }
+import ./verdict { Ending, Verdict }
 
 // The entries from `first` up to `end`, which were all held for this reason.
 data Run { first: Size, end: Size, reason: ReasonCode }
@@ -36,19 +42,85 @@ pub fn run(
   share: Share,
   batch: Batch,
   edit draft: Draft,
+  turn: ProofOnly<Turn>,
 ) -> u32 {
+  proved require turn.is_valid(), turn.user == id, turn.limits == limits, limits.has_whole_buzzes()
+  proved require turn.start == batch.start, turn.until == batch.until, turn.meter == user.meter
+  proved require pool.is_sound(),
+    user.waiting.is_in(pool),
+    draft.is_sound(),
+    user.is_unreported(pool, draft, turn)
+  proved require share.end() <= draft.entries.size == draft.outcomes.size,
+    draft.entries[share.first..share.end()] == turn.entries
+  claim user.has_had(turn, pool, draft, share), result == user.wake_time_from(limits, batch.until)
+  claim user.waiting.follows(pool, (old user).waiting, old pool), user.policy == (old user).policy
+  claim keeps_to(share, id, draft, old draft)
+  claim draft.visit_count == (old draft).visit_count + visit_count(turn.entries)
+
   var solo = Solo { id, lifetime: limits.lifetime, share, start: batch.start }
-  var since = batch.start, next = share.first
+  var since: Time = batch.start, next: Size = share.first
+  spec var settled = 0
   loop {
+    invariant solo.is_for(turn),
+      solo.share == share,
+      0 <= settled <= next - share.first <= share.count
+    invariant user.meter == turn.meter_before(next - share.first),
+      since == turn.since(next - share.first)
+    invariant user.waiting.follows(pool, (old user).waiting, old pool),
+      keeps_to(share, id, draft, old draft)
+    invariant draft.visit_count
+      == (old draft).visit_count + visit_count(turn.entries[..next - share.first])
+    invariant is_decided_up_to(
+      draft.entries,
+      draft.outcomes,
+      share,
+      turn,
+      settled,
+      next - share.first,
+    )
+    invariant covers(solo.runs, share, turn, settled, next - share.first)
+    invariant can_settle(
+      user,
+      pool,
+      draft,
+      turn,
+      settled,
+      next - share.first,
+      turn.ending(next - share.first),
+    )
+    decreases share.end() - next
+
+    spec step = next - share.first
     now = if next < share.end() { draft.entries[next].at } else { batch.until }
     due = user.meter.catch_up(limits, since, now)
+    prove now == turn.at(step), due == turn.due(step)
     since = now
     if due <= now {
-      solo.settle(Ending { status: codes.digested, at: due }, edit user, edit pool, edit draft)
+      solo.settle(
+        Ending { status: codes.digested, at: due },
+        edit user,
+        edit pool,
+        edit draft,
+        turn,
+        proof_only(settled),
+        proof_only(step),
+      )
+      spec settled = step
     }
 
     if next == share.end() {
-      solo.settle(Ending { status: codes.waiting, at: now }, edit user, edit pool, edit draft)
+      prove user.meter == turn.last_meter()
+      solo.settle(
+        Ending { status: codes.waiting, at: now },
+        edit user,
+        edit pool,
+        edit draft,
+        turn,
+        proof_only(settled),
+        proof_only(step),
+      )
+      proof last_due(turn)
+      proof describe(user.waiting, pool)
       return user.wake_time(due, limits.lifetime)
     }
 
@@ -56,13 +128,36 @@ pub fn run(
     next += 1
     kind = draft.entries[first].kind()
     reason = user.meter.arrive(limits, kind, now)
+    prove kind == turn.kind(step),
+      reason == turn.reason(step),
+      user.meter == turn.meter_before(step + 1)
     if kind == codes.visit {
       draft.count_visit()
-      solo.settle(Ending { status: codes.expired, at: now }, edit user, edit pool, edit draft)
+      solo.settle(
+        Ending { status: codes.expired, at: now },
+        edit user,
+        edit pool,
+        edit draft,
+        turn,
+        proof_only(settled),
+        proof_only(step),
+      )
+      proof one_more_step(turn, step)
+      spec settled = step + 1
     } else if reason.is_for_sending() {
       draft.outcomes[first] = outcome_of(codes.sent, reason)
     } else {
-      next += hold_more(edit user.meter, limits, reason, now, draft.entries[next..share.end()])
+      prove draft.entries[next..share.end()] == turn.entries[step + 1..]
+      next += hold_more(
+        edit user.meter,
+        limits,
+        reason,
+        now,
+        draft.entries[next..share.end()],
+        turn,
+        proof_only(step + 1),
+      )
+      proof one_more_run(solo.runs, share, turn, settled, Run { first, end: next, reason })
       since = draft.entries[next - 1].at
       solo.runs.push(Run { first, end: next, reason })
     }
@@ -77,12 +172,35 @@ fn hold_more(
   reason: ReasonCode,
   now: Time,
   entries: [Entry],
+  turn: ProofOnly<Turn>,
+  first: ProofOnly<Int>,
 ) -> Size {
+  proved require turn.is_valid(), turn.limits == limits, limits.has_whole_buzzes()
+  proved require 1 <= first <= turn.entries.size, entries == turn.entries[first..]
+  proved require meter == turn.meter_before(first),
+    now == turn.at(first - 1),
+    is_held_for(turn, first - 1, reason)
+  claim result <= entries.size, meter == turn.meter_before(first + result)
+  claim every step in first..first + result {
+    is_held_for(turn, step, reason) and turn.due(step) > turn.at(step)
+  }
+
   horizon = meter.holds_until(limits, reason, now)
   last_kind = if reason <= codes.no_allowance { codes.reply } else { codes.like }
   var count: Size = 0, through_last_reply: Size = 0
-  for entry in entries {
+  for index, entry in entries {
+    invariant through_last_reply <= count == index
+    invariant every step in first..first + count {
+      is_held_for(turn, step, reason) and turn.due(step) > turn.at(step)
+    }
+
+    invariant turn.meter_before(first + count)
+      == after_holding(meter, limits, entries, count, through_last_reply)
+    invariant horizon
+      == turn.meter_before(first + count).holds_until(limits, reason, turn.at(first + count - 1))
+
     if entry.at >= horizon or entry.kind() > last_kind { break }
+    proof run_goes_on(turn, first + count, reason)
     count += 1
     through_last_reply = if entry.kind() == codes.reply { count } else { through_last_reply }
   }
@@ -93,32 +211,150 @@ fn hold_more(
 }
 
 // Reports the runs, and what was waiting before them, now that their ending is known.
-fn Solo.settle(edit self, ending: Ending, edit user: User, edit pool: Pool, edit draft: Draft) {
-  user.end_waits(edit pool, @id, ending, @lifetime, @start, @share.first, edit draft)
-  for run in @runs {
-    var first = run.first
-    while first < run.end and draft.entries[first].at + @lifetime <= ending.at {
-      draft.entries[first].at += @lifetime
-      draft.outcomes[first] = outcome_of(codes.expired, codes.too_old)
-      first += 1
-    }
+fn Solo.settle(
+  edit self,
+  ending: Ending,
+  edit user: User,
+  edit pool: Pool,
+  edit draft: Draft,
+  turn: ProofOnly<Turn>,
+  from: ProofOnly<Int>,
+  to: ProofOnly<Int>,
+) {
+  proved require @is_for(turn),
+    0 <= from <= to <= @share.count,
+    covers(@runs, @share, turn, from, to)
+  proved require pool.is_sound(), user.waiting.is_in(pool), draft.is_sound()
+  proved require is_decided_up_to(draft.entries, draft.outcomes, @share, turn, from, to)
+  proved require can_settle(user, pool, draft, turn, from, to, ending)
+  claim @runs.is_empty(), user.is_reported(pool, draft, turn, to)
+  claim is_decided_up_to(draft.entries, draft.outcomes, @share, turn, to, to)
+  claim user.waiting.follows(pool, (old user).waiting, old pool),
+    keeps_to(@share, @id, draft, old draft)
+  claim ending.status == codes.waiting or user.waiting.is_empty()
 
-    if first == run.end { continue }
-    reason = if ending.status == codes.expired { codes.seen_in_app } else { run.reason }
-    draft.outcomes[first..run.end].fill(outcome_of(ending.status, reason))
-    if ending.status == codes.waiting {
-      enqueue(draft.entries[first..run.end], reason, edit user.waiting, edit pool)
-    } else {
-      for edit entry in draft.entries[first..run.end] { entry.at = ending.at }
-      if ending.status == codes.digested { draft.add_to_digest(@id, ending.at, first, run.end) }
-    }
+  user.end_waits(edit pool, @id, ending, @lifetime, @start, @share.first, edit draft, turn)
+  proof describe((old user).waiting, old pool)
+  proof describe(user.waiting, pool)
+  for index, run in @runs {
+    invariant from <= settled_by(@runs[..index], @share, from) <= to
+    invariant user.is_reported(pool, draft, turn, settled_by(@runs[..index], @share, from))
+    invariant is_decided_up_to(
+      draft.entries,
+      draft.outcomes,
+      @share,
+      turn,
+      settled_by(@runs[..index], @share, from),
+      to,
+    )
+    invariant user.waiting.follows(pool, (old user).waiting, old pool),
+      keeps_to(@share, @id, draft, old draft)
+    invariant ending.status == codes.waiting or user.waiting.is_empty()
+
+    proof skip_sent(turn, settled_by(@runs[..index], @share, from), run.first - @share.first)
+    @settle_run(run, ending, edit user, edit pool, edit draft, turn, to)
   }
 
+  proof skip_sent(turn, settled_by(@runs, @share, from), to)
   @runs.clear()
 }
 
-fn enqueue(entries: [Entry], reason: ReasonCode, edit waiting: Queue, edit pool: Pool) {
-  spec items = entries.map(entry => item_for(entry, reason))
+inline fn Solo.settle_run(
+  self,
+  run: Run,
+  ending: Ending,
+  edit user: User,
+  edit pool: Pool,
+  edit draft: Draft,
+  turn: ProofOnly<Turn>,
+  to: ProofOnly<Int>,
+) {
+  spec from = run.first - @share.first
+  spec end = run.end - @share.first
+  proved require @is_for(turn), 0 <= from < end <= to <= @share.count, is_run(run, @share, turn)
+  proved require every step in from..end { turn.ending(step + 1) == ending }
+  proved require pool.is_sound(),
+    user.waiting.is_in(pool),
+    draft.is_sound(),
+    user.is_reported(pool, draft, turn, from)
+  proved require is_decided_up_to(draft.entries, draft.outcomes, @share, turn, from, to)
+  claim user.is_reported(pool, draft, turn, end)
+  claim is_decided_up_to(draft.entries, draft.outcomes, @share, turn, end, to)
+  claim user.waiting.follows(pool, (old user).waiting, old pool),
+    keeps_to(@share, @id, draft, old draft)
+  claim ending.status == codes.waiting or user.waiting == (old user).waiting
+
+  proof ending_is_in_range(turn, end)
+  var first = run.first
+  while first < run.end and draft.entries[first].at + @lifetime <= ending.at {
+    invariant run.first <= first <= run.end, keeps_to(@share, @id, draft, old draft)
+    invariant is_decided_up_to(
+      draft.entries,
+      draft.outcomes,
+      @share,
+      turn,
+      first - @share.first,
+      to,
+    )
+    invariant every step in from..first - @share.first {
+      turn.verdict(step).status == codes.expired
+    }
+
+    draft.entries[first].at += @lifetime
+    draft.outcomes[first] = outcome_of(codes.expired, codes.too_old)
+    first += 1
+  }
+
+  spec cut = first - @share.first
+  proof none_digested(turn, from, cut)
+  proof none_held(turn, from, cut)
+  if first == run.end { return }
+  reason = if ending.status == codes.expired { codes.seen_in_app } else { run.reason }
+  prove draft.entries[first..run.end] == turn.entries[cut..end]
+  proof rest_of_run(turn, cut, end, ending, run.reason)
+  draft.outcomes[first..run.end].fill(outcome_of(ending.status, reason))
+  if ending.status == codes.waiting {
+    proof waiting_is_recent(turn, end)
+    enqueue(
+      draft.entries[first..run.end],
+      reason,
+      edit user.waiting,
+      edit pool,
+      proof_only(turn.until),
+    )
+  } else {
+    spec before = draft.entries
+    for index, edit entry in draft.entries[first..run.end] {
+      invariant every place, each in draft.entries {
+        each.is_like(before[place])
+          and each.at == if first <= place < first + index { ending.at } else { before[place].at }
+      }
+
+      entry.at = ending.at
+    }
+
+    prove draft.entries[first..run.end].map(entry => entry.id)
+      == turn.entries[cut..end].map(entry => entry.id)
+    if ending.status == codes.digested { draft.add_to_digest(@id, ending.at, first, run.end) }
+  }
+}
+
+fn enqueue(
+  entries: [Entry],
+  reason: ReasonCode,
+  edit waiting: Queue,
+  edit pool: Pool,
+  now: ProofOnly<Time>,
+) {
+  proved require pool.is_sound(),
+    waiting.is_in(pool),
+    codes.quiet_hours <= reason <= codes.backing_off
+  proved require is_recent(waiting.items(pool) + items_for(entries, reason), now)
+  claim waiting.follows(pool, old waiting, old pool)
+  claim waiting.items(pool) == (old waiting).items(old pool) + items_for(entries, reason)
+
+  spec items = items_for(entries, reason)
+  proof recent_items_follow(waiting.items(pool), items, now)
   waiting.push_many(
     edit pool,
     entries.size,

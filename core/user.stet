@@ -1,14 +1,19 @@
 // What's kept for one user between batches.
 
-import ./batch { UserId }
-import ./codes
-import ./draft { Draft }
+part proofs/user
+
+import ./batch { Entry, UserId }
+import ./codes { Outcome, outcome_of }
+import ./draft { Draft, ended_by }
 import ./limits { Limits, not_ever }
 import ./meter { Meter }
 import ./policy { Span, Time }
 import ./policy_table { PolicyIndex }
 import ./pool { Pool }
-import ./queue { Queue }
+import ./queue { Item, Queue, count_until, describe }
+import ./report { Decision }
+import ./shares { Share }
+import ./turn { Bundle, Turn, digests_in, ending_is_in_range, one_more_decision }
 import ./verdict { Ending }
 
 // This takes 64 bytes, which is the size of a cache line.
@@ -33,11 +38,31 @@ pub fn User.end_waits(
   start: Time,
   place: Size,
   edit draft: Draft,
+  turn: ProofOnly<Turn>,
 ) {
-  @waiting.remove_until(edit pool, Int(ending.at) - lifetime, (_, item) => {
+  spec is_first = (old self).is_unreported(old pool, old draft, turn) and ending == turn.ending(0)
+  proved require pool.is_sound(), @waiting.is_in(pool), draft.is_sound(), turn.is_valid()
+  proved require user == turn.user, lifetime == turn.limits.lifetime, start == turn.start
+  proved require @waiting.is_empty()
+    or (@is_unreported(pool, draft, turn) and ending == turn.ending(0))
+  claim @waiting.follows(pool, old @waiting, old pool), draft.follows(old draft, user, place)
+  claim if is_first { @is_reported(pool, draft, turn, 0) }
+  claim if (old @waiting).is_empty() { identical(draft, old draft) }
+  claim if (old @waiting).is_empty() or ending.status != codes.waiting { @waiting.is_empty() }
+
+  spec all = @waiting.items(pool)
+  proof describe(@waiting, pool)
+  @waiting.remove_until(edit pool, Int(ending.at) - lifetime, (index, item) => {
+    invariant 0 <= index <= all.size, draft.follows(old draft, user, place)
+    invariant if index == 0 { identical(draft, old draft) } else { draft.can_expire(user) }
+    invariant draft.late(user) == (old draft).late(user) + too_old(turn, all[..index])
+    invariant draft.digests_of(user) == (old draft).digests_of(user)
+
     draft.add_too_old(place, user, item.id, max(item.at + lifetime, start))
   })
 
+  proof describe(@waiting, pool)
+  proof if is_first { old_items_end(turn, all.size) }
   if ending.status == codes.waiting or @waiting.is_empty() { return }
   draft.add_queue(place, user, @waiting, pool, ending.status == codes.digested, ending.at)
   @waiting.clear(edit pool)

@@ -301,3 +301,15 @@ proof fn loading_on(saved: [u8], start: Int, position: Int, oldest_at: Time, las
   joining(saved[start..position], saved[position..], 0, oldest_at, last.id, last.at)
   prove saved[start..position] + saved[position..] == saved[start..]
 }
+
+pub spec fn is_recent(items: [Item], now: Int) -> Bool {
+  is_in_order(items, now) and every item in items { item.at + max_span >= now }
+}
+
+pub proof fn recent_items_follow(items: [Item], more: [Item], now: Int) {
+  require is_recent(items + more, now)
+  claim every index, item in more { can_follow(items + more[..index], item) } by {
+    prove (items + more)[items.size + index] == item
+    prove items + more[..index] == (items + more)[..items.size + index]
+  }
+}

@@ -54,3 +54,131 @@ pub proof fn one_more_decision(decisions: [Decision], last: Decision) {
 
   prove (decisions + [last])[..decisions.size] == decisions
 }
+
+pub spec fn Turn.is_sent(self, step: Int) -> Bool {
+  @kind(step) <= codes.reply and @reason(step).is_for_sending()
+}
+
+pub spec fn Turn.is_digested(self, step: Int) -> Bool {
+  @kind(step) <= codes.reply and @verdict(step).status == codes.digested
+}
+
+// The user's digests and what they have waiting, with only the first `count` steps' notifications.
+pub spec fn Turn.digests_before(self, count: Int) -> [Bundle] {
+  digests_in(@late_decisions(@waiting) + @new_decisions(count))
+}
+
+pub spec fn Turn.waiting_before(self, count: Int) -> [Item] { @kept(@waiting) + @held(count) }
+
+pub proof fn one_more_step(turn: Turn, step: Int) {
+  require turn.is_valid(), 0 <= step < turn.entries.size
+
+  spec digests = turn.digests_before(step)
+
+  claim turn.digests_before(step + 1)
+    == if turn.is_digested(step) {
+      with_ids(digests, turn.verdict(step).at, [turn.entries[step].id])
+    } else {
+      digests
+    }
+
+  claim turn.waiting_before(step + 1)
+    == turn.waiting_before(step) + if turn.is_held(step) { [turn.item(step)] } else { [] }
+
+  earlier = turn.late_decisions(turn.waiting) + turn.new_decisions(step)
+  decision = turn.decision(turn.entries[step].id, turn.verdict(step))
+  one_more_decision(earlier, decision)
+  prove turn.late_decisions(turn.waiting) + turn.new_decisions(step + 1)
+    == if turn.kind(step) == codes.visit { earlier } else { earlier + [decision] }
+}
+
+pub proof fn none_digested(turn: Turn, first: Int, end: Int) {
+  require turn.is_valid(), 0 <= first <= end <= turn.entries.size
+  require every step in first..end { not turn.is_digested(step) }
+  claim turn.digests_before(end) == turn.digests_before(first)
+
+  if first < end {
+    none_digested(turn, first, end - 1)
+    one_more_step(turn, end - 1)
+  }
+}
+
+pub proof fn none_held(turn: Turn, first: Int, end: Int) {
+  require 0 <= first <= end <= turn.entries.size
+  require every step in first..end { not turn.is_held(step) }
+  claim turn.waiting_before(end) == turn.waiting_before(first)
+
+  if first < end { none_held(turn, first, end - 1) }
+}
+
+proof fn ids_join(digests: [Bundle], at: Time, first: [NotificationId], second: [NotificationId]) {
+  claim with_ids(with_ids(digests, at, first), at, second) == with_ids(digests, at, first + second)
+}
+
+pub proof fn all_digested(turn: Turn, first: Int, end: Int, at: Time) {
+  require turn.is_valid(), 0 <= first < end <= turn.entries.size
+  require every step in first..end { turn.is_digested(step) and turn.verdict(step).at == at }
+  claim turn.digests_before(end)
+    == with_ids(turn.digests_before(first), at, turn.entries[first..end].map(entry => entry.id))
+
+  one_more_step(turn, end - 1)
+  earlier = turn.entries[first..end - 1].map(entry => entry.id)
+  prove turn.entries[first..end].map(entry => entry.id) == earlier + [turn.entries[end - 1].id]
+  if first < end - 1 {
+    all_digested(turn, first, end - 1, at)
+    ids_join(turn.digests_before(first), at, earlier, [turn.entries[end - 1].id])
+  }
+}
+
+pub proof fn all_held(turn: Turn, first: Int, items: [Item]) {
+  require 0 <= first, first + items.size <= turn.entries.size
+  require every index, item in items {
+    turn.is_held(first + index) and item == turn.item(first + index)
+  }
+
+  claim turn.waiting_before(first + items.size) == turn.waiting_before(first) + items
+  decreases items.size
+
+  if items.size > 0 { all_held(turn, first, items[..items.size - 1]) }
+}
+
+proof fn kept_is_recent(turn: Turn, items: [Item], now: Int) {
+  require turn.is_valid(), queue.is_in_order(items, now)
+  claim queue.is_in_order(turn.kept(items), now)
+  claim every item in turn.kept(items) { item.at + turn.limits.lifetime > turn.until }
+  claim if turn.ending(0).status != codes.waiting { turn.kept(items) == [] }
+  decreases items.size
+
+  ending_is_in_range(turn, 0)
+  if items.last() is some(last) { kept_is_recent(turn, items[..items.size - 1], last.at) }
+}
+
+pub proof fn waiting_is_recent(turn: Turn, count: Int) {
+  require turn.is_valid(), 0 <= count <= turn.entries.size
+
+  spec items = turn.waiting_before(count)
+
+  claim queue.is_in_order(items, turn.since(count)), turn.since(count) <= turn.until
+  claim every item in items { item.at + turn.limits.lifetime > turn.until }
+  claim if turn.ending(count).status != codes.waiting { items == [] }
+
+  ending_is_in_range(turn, count)
+  if count == 0 {
+    kept_is_recent(turn, turn.waiting, turn.start)
+  } else {
+    waiting_is_recent(turn, count - 1)
+    one_more_step(turn, count - 1)
+  }
+}
+
+// When the user next has something due, as their last step finds it.
+pub proof fn last_due(turn: Turn) {
+  require turn.is_valid()
+  claim turn.last_waiting() == []
+    or (turn.until
+      < turn.due(turn.entries.size)
+      == turn.last_meter().digest_due(turn.limits, turn.until))
+
+  waiting_is_recent(turn, turn.entries.size)
+  more_ticks(turn, turn.entries.size + 1)
+}

@@ -1,0 +1,101 @@
+// How much of a user's turn is in their queue and the draft.
+
+part of user
+
+pub spec fn User.is_unreported(self, pool: Pool, draft: Draft, turn: Turn) -> Bool {
+  @waiting.items(pool) == turn.waiting
+    and draft.late(turn.user) == []
+    and draft.digests_of(turn.user) == []
+}
+
+// Whether what was waiting, and the first `count` steps, have been noted or queued.
+pub spec fn User.is_reported(self, pool: Pool, draft: Draft, turn: Turn, count: Int) -> Bool {
+  @waiting.items(pool) == turn.waiting_before(count)
+    and is_noted(draft, turn, count)
+    and draft.can_add(turn.user)
+}
+
+pub spec fn is_noted(draft: Draft, turn: Turn, count: Int) -> Bool {
+  draft.late(turn.user) == turn.late_decisions(turn.waiting)
+    and draft.digests_of(turn.user) == turn.digests_before(count)
+}
+
+// Whether the entry at `place` is still this step's, and now has its verdict.
+pub spec fn is_decided(
+  entries: [Entry],
+  outcomes: [Outcome],
+  place: Int,
+  turn: Turn,
+  step: Int,
+) -> Bool {
+  0 <= place < entries.size == outcomes.size
+    and 0 <= step < turn.entries.size
+    and entries[place].is_like(turn.entries[step])
+    and (turn.kind(step) == codes.visit
+      or (entries[place].at == turn.verdict(step).at
+        and outcomes[place] == outcome_of(turn.verdict(step).status, turn.verdict(step).reason)))
+}
+
+pub spec fn are_decided(entries: [Entry], outcomes: [Outcome], share: Share, turn: Turn) -> Bool {
+  every place in share.first..share.end() {
+    is_decided(entries, outcomes, place, turn, place - share.first)
+  }
+}
+
+// Whether the user has had the whole of their turn.
+pub spec fn User.has_had(self, turn: Turn, pool: Pool, draft: Draft, share: Share) -> Bool {
+  @meter == turn.last_meter()
+    and @waiting.items(pool) == turn.last_waiting()
+    and is_noted(draft, turn, turn.entries.size)
+    and are_decided(draft.entries, draft.outcomes, share, turn)
+}
+
+pub spec fn visit_count(entries: [Entry]) -> Int {
+  entries.count(entry => entry.kind() == codes.visit)
+}
+
+spec fn too_old(turn: Turn, items: [Item]) -> [Decision] {
+  items.map(item => {
+    at = min(max(item.at + turn.limits.lifetime, turn.start), policy.last_time)
+    Decision { id: item.id, user: turn.user, at: u32(at), status: :expired, reason: :too_old }
+  })
+}
+
+// The oldest items get too old, and the rest share the turn's first ending.
+proof fn old_items_end(turn: Turn, count: Int) {
+  require turn.is_valid(), 0 <= count <= turn.waiting.size
+
+  spec ending = turn.ending(0)
+  spec cut = min(count_until(turn.waiting, ending.at - turn.limits.lifetime), count)
+  spec rest = turn.waiting[cut..count]
+  spec is_digest = ending.status == codes.digested
+  spec late = turn.late_decisions(turn.waiting[..count])
+
+  claim late
+    == too_old(turn, turn.waiting[..cut])
+      + if ending.status == codes.waiting {
+        []
+      } else {
+        rest.map(item => ended_by(item, turn.user, is_digest, ending.at))
+      }
+
+  claim turn.kept(turn.waiting[..count]) == if ending.status == codes.waiting { rest } else { [] }
+  claim digests_in(late)
+    == if is_digest and cut < count {
+      [Bundle { at: ending.at, ids: rest.map(item => item.id) }]
+    } else {
+      []
+    }
+
+  ending_is_in_range(turn, 0)
+  if count > 0 {
+    item = turn.waiting[count - 1]
+    old_items_end(turn, count - 1)
+    prove turn.waiting[..count][..count - 1] == turn.waiting[..count - 1]
+    prove (cut == count) == (item.at + turn.limits.lifetime <= ending.at)
+    one_more_decision(
+      turn.late_decisions(turn.waiting[..count - 1]),
+      turn.decision(item.id, turn.later_verdict(item)),
+    )
+  }
+}
