@@ -1,13 +1,13 @@
 // What a batch has to do for one user, worked out a step at a time with the rules in meter.stet.
 // None of this runs. The lanes and a busy user's runs are proved to give these answers.
 
-part proofs/turn, proofs/splitting, proofs/rules
+part proofs/turn, proofs/splitting, proofs/rules, proofs/soundness
 
 import ./batch { Entry, NotificationId, UserId }
 import ./codes { KindCode, ReasonCode }
 import ./limits { Limits, not_ever }
 import ./meter { Meter }
-import ./policy { Policy, Time }
+import ./policy { Policy, Span, Time }
 import ./queue { Item }
 import ./report { Decision }
 import ./verdict { Ending, Verdict }

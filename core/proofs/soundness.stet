@@ -1,0 +1,150 @@
+// Why a user's meter and queue still agree after a turn.
+
+part of turn
+
+// When the newest of these items expires, or the newest reply among them, or 0 if there's none.
+pub spec fn expiry(items: [Item], lifetime: Span, is_for_replies: Bool) -> Int {
+  last = items.last() else return 0
+  if last.is_reply() or not is_for_replies { return last.at + lifetime }
+  expiry(items[..items.size - 1], lifetime, is_for_replies)
+}
+
+// Whether the meter knows what's waiting. It may also remember what has expired by `now`.
+pub spec fn agrees(meter: Meter, items: [Item], lifetime: Span, now: Time) -> Bool {
+  max(meter.waiting_until, now) == max(expiry(items, lifetime, false), now)
+    and max(meter.reply_waiting_until, now) == max(expiry(items, lifetime, true), now)
+}
+
+// Whether the meter knows of just these items.
+pub spec fn has_counted(meter: Meter, items: [Item], lifetime: Span) -> Bool {
+  meter.waiting_until == expiry(items, lifetime, false)
+    and meter.reply_waiting_until == expiry(items, lifetime, true)
+}
+
+// What's true of every user between batches.
+pub spec fn is_at_rest(meter: Meter, items: [Item], limits: Limits, now: Time) -> Bool {
+  limits.has_whole_buzzes()
+    and meter.is_possible(limits, now)
+    and queue.is_in_order(items, now)
+    and agrees(meter, items, limits.lifetime, now)
+}
+
+pub spec fn Turn.is_sound(self) -> Bool {
+  @is_valid() and is_at_rest(@meter, @waiting, @limits, @start)
+}
+
+pub proof fn ends_at_rest(turn: Turn) {
+  require turn.is_sound()
+  claim is_at_rest(turn.last_meter(), turn.last_waiting(), turn.limits, turn.until)
+
+  buzzes_are_paid_for(turn)
+  waiting_is_recent(turn, turn.entries.size)
+  steps_agree(turn, turn.entries.size)
+}
+
+proof fn expiry_is_bounded(items: [Item], lifetime: Span, is_for_replies: Bool, now: Time) {
+  require every item in items { item.at <= now }
+  claim expiry(items, lifetime, is_for_replies) <= now + lifetime
+}
+
+pub proof fn one_more_expiry(items: [Item], item: Item, lifetime: Span) {
+  claim expiry(items + [item], lifetime, false) == item.at + lifetime
+  claim expiry(items + [item], lifetime, true)
+    == if item.is_reply() { item.at + lifetime } else { expiry(items, lifetime, true) }
+
+  prove (items + [item])[..items.size] == items
+}
+
+proof fn kept_items_agree(turn: Turn, items: [Item], is_for_replies: Bool) {
+  require turn.is_valid(),
+    queue.is_in_order(items, turn.start),
+    turn.ending(0).status == codes.waiting
+
+  spec lifetime = turn.limits.lifetime
+
+  claim max(expiry(turn.kept(items), lifetime, is_for_replies), turn.until)
+    == max(expiry(items, lifetime, is_for_replies), turn.until)
+
+  decreases items.size
+
+  ending_is_in_range(turn, 0)
+  if items.last() is some(last) {
+    earlier = items[..items.size - 1]
+    kept_items_agree(turn, earlier, is_for_replies)
+    expiry_is_bounded(earlier, lifetime, is_for_replies, last.at)
+    one_more_expiry(turn.kept(earlier), last, lifetime)
+  }
+}
+
+// Once there are no more digests or visits to come, the meter knows what will be left waiting.
+proof fn steps_agree(turn: Turn, count: Int) {
+  require turn.is_sound(), 0 <= count <= turn.entries.size
+
+  spec lifetime = turn.limits.lifetime
+
+  claim if turn.ending(count).status == codes.waiting {
+    agrees(turn.meter_before(count), turn.waiting_before(count), lifetime, turn.until)
+  }
+
+  if count == 0 {
+    if turn.ending(0).status == codes.waiting {
+      kept_items_agree(turn, turn.waiting, false)
+      kept_items_agree(turn, turn.waiting, true)
+    }
+  } else {
+    step = count - 1
+    steps_agree(turn, step)
+    one_more_step(turn, step)
+    waiting_is_recent(turn, step)
+    ending_is_in_range(turn, count)
+    expiry_is_bounded(turn.waiting_before(step), lifetime, false, turn.at(step))
+    expiry_is_bounded(turn.waiting_before(step), lifetime, true, turn.at(step))
+    one_more_expiry(turn.waiting_before(step), turn.item(step), lifetime)
+  }
+}
+
+// When the next digest or expiry is due, or `not_ever`.
+pub spec fn wake_time_of(meter: Meter, items: [Item], limits: Limits, now: Time) -> Int {
+  if items.is_empty() {
+    not_ever
+  } else {
+    min(meter.digest_due(limits, now), items[0].at + limits.lifetime)
+  }
+}
+
+// Without a digest or a visit, what isn't too old goes on waiting.
+pub proof fn all_are_kept(turn: Turn, items: [Item]) {
+  require turn.is_valid(), turn.ending(0).status == codes.waiting
+  require every item in items { item.at + turn.limits.lifetime > turn.until }
+  claim turn.kept(items) == items, turn.late_decisions(items) == []
+  decreases items.size
+
+  ending_is_in_range(turn, 0)
+  if items.size > 0 { all_are_kept(turn, items[..items.size - 1]) }
+}
+
+// A user who has no events and nothing due can be left alone.
+pub proof fn idle_turn(turn: Turn) {
+  spec wake_time = wake_time_of(turn.meter, turn.waiting, turn.limits, turn.start)
+
+  require turn.is_sound(), turn.entries.is_empty(), wake_time > turn.until
+
+  claim turn.last_meter() == turn.meter, turn.last_waiting() == turn.waiting, turn.decisions() == []
+  claim wake_time_of(turn.meter, turn.waiting, turn.limits, turn.until) == wake_time
+
+  prove turn.due(0) > turn.until
+  more_ticks(turn, 1)
+  all_are_kept(turn, turn.waiting)
+}
+
+// One who has something due gets a decision.
+pub proof fn woken_turn(turn: Turn) {
+  require turn.is_sound(), turn.entries.is_empty()
+  require wake_time_of(turn.meter, turn.waiting, turn.limits, turn.start) <= turn.until
+  claim turn.decisions() != []
+
+  oldest = turn.waiting[0]
+  prove turn.waiting == [] + [oldest] + turn.waiting[1..]
+  one_more_item(turn, [], oldest)
+  late_and_kept_join(turn, [oldest], turn.waiting[1..])
+}
