@@ -1,19 +1,23 @@
 // Keeps some of the users between batches, and takes their part of a batch through the lanes.
 
+part proofs/group
+
 import masks
 import ./batch { Batch, Entry, Seat, ShardNumber, UserId, own, seat_of, shard_of, user_at }
 import ./codes { Outcome, outcome_of, status_in }
-import ./draft { Draft }
-import ./lanes { Lanes, Row }
+import ./draft { Draft, is_before_own, stays_placed }
+import ./lanes { Lanes, Row, has_event, has_run, has_verdict }
 import ./limits { Limits, not_ever }
 import ./policy { Span, Time }
 import ./policy_table { PolicyIndex }
 import ./pool { Pool }
-import ./queue { Item }
-import ./shares { Share, Sorter, max_lane_events }
+import ./queue { Item, describe }
+import ./shares {
+  Share, Sorter, end_of, has_share, is_busiest_first, is_distinct, is_tiled, max_lane_events,
+}
 import ./solo
-import ./turn { Turn }
-import ./user { User }
+import ./turn { Turn, all_are_kept, last_due, one_more_step, waiting_is_recent, wake_time_of }
+import ./user { User, are_decided, is_decided, is_noted, visit_count }
 import ./verdict { Ending }
 
 // These are two AVX-512 vectors, so that one's step can go ahead while the other's waits.
@@ -92,7 +96,25 @@ pub fn Shard.run(edit self, batch: Batch, all_limits: [Limits]) {
     group = active[done..].first_items(lane_count)
     if suits_the_lanes(group) {
       for next in active[done + group.size..].first_items(lane_count) { @users.prefetch(next.seat) }
-      @run_group(group, batch, all_limits, edit lanes, edit rows, edit draft)
+      @run_group(
+        group,
+        batch,
+        all_limits,
+        edit lanes,
+        edit rows,
+        edit draft,
+        proof_only(
+          group.map(
+            share => turn_for(
+              user_at(@number, share.seat),
+              @users[share.seat],
+              @pool,
+              all_limits[@users[share.seat].policy],
+              batch,
+            )
+          )
+        ),
+      )
       done += group.size
     } else {
       if active.get(done + 2) is some(later) { @users.prefetch(later.seat) }
@@ -137,50 +159,116 @@ fn Shard.run_group(
   edit lanes: Lanes<lane_count>,
   edit rows: List<Row<lane_count>>,
   edit draft: Draft,
+  turns: ProofOnly<List<Turn>>,
 ) {
   require 1 <= group.size <= lane_count
+  proved require @can_run(group, turns, draft, all_limits, batch)
+  proved require every lane, share in group {
+    group[group.size - 1].count <= share.count <= group[0].count
+  }
 
-  turns: ProofOnly<List<Turn>> = proof_only(
-    group.map(
-      share => turn_for(
-        user_at(@number, share.seat),
-        @users[share.seat],
-        @pool,
-        all_limits[@users[share.seat].policy],
-        batch,
-      )
-    )
-  )
+  claim @has_run_group(group, turns, draft, old self, old draft)
+
   if rows.size < group[0].count { rows.grow_to(group[0].count, Row<lane_count>.ticks(0)) }
   edit steps = rows[..group[0].count]
   if group.size < lane_count or group[lane_count - 1].count < steps.size {
-    for edit row in steps { row.clear(batch.until) }
+    for index, edit row in steps {
+      invariant every earlier in 0..index { is_clear(steps[earlier], batch.until) }
+
+      row.clear(batch.until)
+    }
   }
 
-  outdated = load_users(group, @users, @pool, all_limits, batch.until, edit lanes)
-  load_entries(group, draft.entries, edit steps)
-  lanes.run(edit steps, batch.start, batch.until)
+  outdated = load_users(group, @users, @pool, all_limits, batch.until, edit lanes, turns)
+  load_entries(group, draft.entries, edit steps, turns)
+  lanes.run(edit steps, batch.start, batch.until, turns)
+  prove every lane, turn in turns {
+    has_run(lanes, steps, lane, turn) and lanes.lifetime_in(lane) == turn.limits.lifetime
+  }
+
+  prove every index, row in steps { has_verdicts(row, index, turns) }
 
   // Most users have no digest, visit or expiry.
   ending_lanes = (outdated | lanes.ending_lanes) & ((u64(1) << group.size) - 1)
+  prove every lane in 0..64 {
+    has_bit(ending_lanes, lane)
+      == (lane < group.size and (has_bit(outdated, lane) or has_bit(lanes.ending_lanes, lane)))
+  }
+
+  prove every lane, turn in turns { has_bit(ending_lanes, lane) or is_uneventful(turn) } by {
+    describe(@users[group[lane].seat].waiting, @pool)
+  }
+
   each_lane(ending_lanes, lane => @users[group[lane].seat].waiting.prefetch_start(@pool))
-  store_verdicts(group, steps, edit draft.entries, edit draft.outcomes)
+  store_verdicts(group, steps, edit draft.entries, edit draft.outcomes, turns)
+  proof stays_drafted(old draft, draft, group[0].first)
+  @end_lanes(group, ending_lanes, lanes, batch.start, edit draft, turns)
+
+  spec ended = self
+  for index, row in steps {
+    invariant has_queued(@users, @pool, group, turns, index, 0),
+      keeps_queues(@users, @pool, ended.users, ended.pool, group)
+
+    enqueue(group, row, draft.entries[index..], edit @users, edit @pool, turns, proof_only(index))
+  }
+
+  store_users(group, lanes, edit @users, edit @wake_times)
+  prove every lane, share in group { @has_had(share, turns[lane], draft) } by {
+    last_due(turns[lane])
+    describe(@users[share.seat].waiting, @pool)
+  }
+}
+
+// Ends the waits of the users in `ending_lanes`. The others have nothing to end.
+inline fn Shard.end_lanes(
+  edit self,
+  group: [Share],
+  ending_lanes: u64,
+  lanes: Lanes<lane_count>,
+  start: Time,
+  edit draft: Draft,
+  turns: ProofOnly<List<Turn>>,
+) {
+  proved require group.size <= lane_count,
+    is_group(group, turns, @users.size, draft),
+    draft.shard == @number
+  proved require every lane, turn in turns {
+    turn.start == start
+      and lanes.ending(lane) == turn.ending(0)
+      and lanes.lifetime_in(lane) == turn.limits.lifetime
+      and (has_bit(ending_lanes, lane) or is_uneventful(turn))
+      and are_decided(draft.entries, draft.outcomes, group[lane], turn)
+  }
+
+  proved require every lane in group.size..64 { not has_bit(ending_lanes, lane) }
+  proved require has_ended(@users, @pool, draft, group, turns, 0)
+  claim has_ended(@users, @pool, draft, group, turns, group.size)
+  claim keeps_queues(@users, @pool, old @users, old @pool, group),
+    keeps_notes(draft, old draft, group)
+
+  spec var done = 0
   each_lane(ending_lanes, lane => {
+    invariant 0 <= done <= min(lane, group.size),
+      every skipped in done..min(lane, 64) { not has_bit(ending_lanes, skipped) }
+    invariant has_ended(@users, @pool, draft, group, turns, done)
+    invariant keeps_queues(@users, @pool, old @users, old @pool, group),
+      keeps_notes(draft, old draft, group)
+
+    proof skip_uneventful(@users, @pool, draft, group, turns, done, lane)
+    spec before = (self, draft)
     @end_waits(
       group[lane],
       lanes.ending(lane),
       lanes.lifetime_in(lane),
-      batch.start,
+      start,
       edit draft,
       turn_in(turns, lane),
     )
+    proof one_more_ended(before.0, before.1, self, draft, group, turns, lane)
+    spec done = lane + 1
   })
 
-  for index, row in steps {
-    enqueue(group, row, draft.entries[index..], edit @users, edit @pool)
-  }
-
-  store_users(group, lanes, edit @users, edit @wake_times)
+  proof skip_uneventful(@users, @pool, draft, group, turns, done, group.size)
 }
 
 // Returns a bit for each lane whose oldest notification would be too old by `until`.
@@ -191,11 +279,28 @@ fn load_users(
   all_limits: [Limits],
   until: Time,
   edit lanes: Lanes<lane_count>,
+  turns: ProofOnly<List<Turn>>,
 ) -> u64 {
   require group.size <= lane_count
+  proved require turns.size == group.size
+  proved require every lane, share in group {
+    share.seat < users.size and starts_turn(users[share.seat], all_limits, turns[lane])
+  }
+
+  claim every lane, turn in turns { lanes.is_for(lane, turn) }
+  claim every lane, share in group {
+    has_bit(result, lane)
+      == users[share.seat].waiting.has_any_until(until - turns[lane].limits.lifetime)
+  }
 
   var outdated: u64 = 0
   for lane, share in reverse group {
+    invariant every each in lane..group.size { lanes.is_for(each, turns[each]) }
+    invariant every each in lane..group.size {
+      has_bit(outdated, each - lane)
+        == users[group[each].seat].waiting.has_any_until(until - turns[each].limits.lifetime)
+    }
+
     user = users[share.seat]
     limits = all_limits[user.policy]
     lanes.set_limits(lane, limits)
@@ -214,8 +319,28 @@ fn store_users(
   edit wake_times: [u32],
 ) {
   require group.size <= lane_count, wake_times.size == users.size
+  proved require is_distinct(group), every share in group { share.seat < users.size }
+  claim every seat, user in users {
+    user == User { ..(old users)[seat], meter: user.meter }
+      and (has_share(group, seat)
+        or (user == (old users)[seat] and wake_times[seat] == (old wake_times)[seat]))
+  }
+
+  claim every lane, share in group {
+    is_stored(users[share.seat], wake_times[share.seat], lanes, lane)
+  }
 
   for lane, share in group {
+    invariant every seat, user in users {
+      user == User { ..(old users)[seat], meter: user.meter }
+        and (has_share(group, seat)
+          or (user == (old users)[seat] and wake_times[seat] == (old wake_times)[seat]))
+    }
+
+    invariant every each in 0..lane {
+      is_stored(users[group[each].seat], wake_times[group[each].seat], lanes, each)
+    }
+
     edit user = users[share.seat]
     user.meter = lanes.meter(lane)
     wake_times[share.seat] = user.wake_time(lanes.due[lane], lanes.lifetime_in(lane))
@@ -229,28 +354,92 @@ fn enqueue(
   entries: [Entry],
   edit users: [User],
   edit pool: Pool,
+  turns: ProofOnly<List<Turn>>,
+  step: ProofOnly<Int>,
 ) {
+  proved require 0 <= step,
+    is_distinct(group),
+    has_queued(users, pool, group, turns, step, 0),
+    has_verdicts(row, step, turns)
+  proved require every lane, turn in turns {
+    turn.is_valid()
+      and (step >= turn.entries.size or entries.get(group[lane].first)?.id == turn.entries[step].id)
+  }
+
+  claim has_queued(users, pool, group, turns, step + 1, 0),
+    keeps_queues(users, pool, old users, old pool, group)
+
+  spec var done = 0
   each_lane(row.waiting_lanes, lane => {
+    invariant 0 <= done <= min(lane, group.size),
+      every skipped in done..min(lane, 64) { not has_bit(row.waiting_lanes, skipped) }
+    invariant has_queued(users, pool, group, turns, step, done),
+      keeps_queues(users, pool, old users, old pool, group)
+
+    proof skip_unheld(users, pool, group, turns, step, done, lane)
     share = group[lane]
     tag = queue.tag_of(row.reason[lane], row.kind[lane] == codes.reply)
     item = Item { id: entries[share.first].id, at: row.at[lane], tag }
+    prove item == turns[lane].item(step)
+    proof item_can_follow(turns[lane], step)
+    spec before = (users, pool)
     users[share.seat].waiting.push(edit pool, item)
+    proof queue_replaced(before.0, before.1, users, pool, share.seat)
+    spec done = lane + 1
   })
+
+  proof skip_unheld(users, pool, group, turns, step, done, group.size)
 }
 
 inline fn each_lane(mask: u64, visit: fn(Int)) {
   var rest = mask
   while rest != 0 {
+    invariant every lane in 0..64 {
+      has_bit(rest, lane) == (has_bit(mask, lane) and lane >= masks.first_set_bit(rest))
+    }
+
     visit(masks.first_set_bit(rest))
     rest = masks.clear_first_set_bit(rest)
   }
 }
 
-fn load_entries(group: [Share], entries: [Entry], edit rows: [Row<lane_count>]) {
+fn load_entries(
+  group: [Share],
+  entries: [Entry],
+  edit rows: [Row<lane_count>],
+  turns: ProofOnly<List<Turn>>,
+) {
   require group.size <= lane_count
+  proved require turns.size == group.size
+  proved require every lane, share in group {
+    share.count <= rows.size and has_entries(entries, share, turns[lane])
+  }
+
+  claim every index, row in rows {
+    every lane in 0..lane_count { has_loaded(row, (old rows)[index], index, lane, turns, true) }
+  }
 
   for lane, share in group {
+    invariant every index, row in rows {
+      every each in 0..lane_count {
+        has_loaded(row, (old rows)[index], index, each, turns, each < lane)
+      }
+    }
+
     for index, entry in entries[share.first..share.end()] {
+      invariant every step, row in rows {
+        every each in 0..lane_count {
+          has_loaded(
+            row,
+            (old rows)[step],
+            step,
+            each,
+            turns,
+            each < lane or (each == lane and step < index),
+          )
+        }
+      }
+
       rows[index].kind[lane] = entry.kind()
       rows[index].at[lane] = entry.at
     }
@@ -262,11 +451,44 @@ fn store_verdicts(
   rows: [Row<lane_count>],
   edit entries: [Entry],
   edit outcomes: [Outcome],
+  turns: ProofOnly<List<Turn>>,
 ) {
   require group.size <= lane_count
+  proved require turns.size == group.size, is_consecutive(group), outcomes.size == entries.size
+  proved require every lane, share in group {
+    share.count <= rows.size and has_entries(entries, share, turns[lane])
+  }
+
+  proved require every index, row in rows { has_verdicts(row, index, turns) }
+  claim every lane, share in group { are_decided(entries, outcomes, share, turns[lane]) }
+  claim only_decides(entries, outcomes, old entries, old outcomes, group[0].first, end_of(group))
 
   for lane, share in group {
+    invariant every each in 0..lane { are_decided(entries, outcomes, group[each], turns[each]) }
+    invariant only_decides(
+      entries,
+      outcomes,
+      old entries,
+      old outcomes,
+      group[0].first,
+      boundary(group, lane),
+    )
+
     for index, row in rows[..share.count] {
+      invariant every each in 0..lane { are_decided(entries, outcomes, group[each], turns[each]) }
+      invariant every place in share.first..share.first + index {
+        is_decided(entries, outcomes, place, turns[lane], place - share.first)
+      }
+
+      invariant only_decides(
+        entries,
+        outcomes,
+        old entries,
+        old outcomes,
+        group[0].first,
+        share.first + index,
+      )
+
       entries[share.first + index].at = row.at[lane]
       outcomes[share.first + index] = outcome_of(row.status[lane], row.reason[lane])
     }
@@ -283,6 +505,19 @@ fn Shard.end_waits(
   edit draft: Draft,
   turn: ProofOnly<Turn>,
 ) {
+  proved require turn.is_valid(),
+    turn.user == user_at(@number, share.seat),
+    share.count == turn.entries.size
+  proved require ending == turn.ending(0), lifetime == turn.limits.lifetime, start == turn.start
+  proved require are_apart(@users, @pool),
+    draft.is_sound(),
+    are_decided(draft.entries, draft.outcomes, share, turn)
+  proved require share.seat < @users.size, @users[share.seat].is_unreported(@pool, draft, turn)
+  claim is_noted(draft, turn, share.count), draft.follows(old draft, turn.user, share.first)
+  claim draft.visit_count == (old draft).visit_count + visit_count(turn.entries)
+  claim changes_one_queue(@users, @pool, old @users, old @pool, share.seat)
+  claim @users[share.seat].waiting.items(@pool) == turn.waiting_before(0)
+
   id = user_at(@number, share.seat)
   @users[share.seat].end_waits(
     edit @pool,
@@ -294,7 +529,15 @@ fn Shard.end_waits(
     edit draft,
     turn,
   )
+  proof queue_replaced(old @users, old @pool, @users, @pool, share.seat)
   for place in share.first..share.end() {
+    invariant is_noted(draft, turn, place - share.first),
+      draft.can_add(id),
+      draft.follows(old draft, id, share.first)
+    invariant draft.visit_count
+      == (old draft).visit_count + visit_count(turn.entries[..place - share.first])
+
+    proof one_more_step(turn, place - share.first)
     entry = draft.entries[place]
     if entry.kind() == codes.visit {
       draft.count_visit()
@@ -315,10 +558,4 @@ pub spec fn turn_for(id: UserId, user: User, pool: Pool, limits: Limits, batch: 
     start: batch.start,
     until: batch.until,
   }
-}
-
-inline fn turn_in(turns: ProofOnly<List<Turn>>, lane: Int) -> ProofOnly<Turn> {
-  proved require 0 <= lane < turns.size
-
-  proof_only(turns[lane])
 }

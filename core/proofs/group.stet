@@ -1,0 +1,411 @@
+// How far a group of lanes has got through its users' turns.
+
+part of shard
+
+inline fn turn_in(turns: ProofOnly<List<Turn>>, lane: Int) -> ProofOnly<Turn> {
+  proved require 0 <= lane < turns.size
+
+  proof_only(turns[lane])
+}
+
+// Whether each user's queue is in the pool, and shares no bytes with another's.
+pub spec fn are_apart(users: [User], pool: Pool) -> Bool {
+  pool.is_sound()
+    and pool.used_size == users.sum(user => user.waiting.extent.size())
+    and pool.extent_count == users.count(user => not user.waiting.is_empty())
+    and (every user in users { user.waiting.is_in(pool) })
+    and every seat, user in users {
+      every other_seat, other in users {
+        seat == other_seat or user.waiting.extent.is_apart_from(other.waiting.extent)
+      }
+    }
+}
+
+spec fn changes_one_queue(
+  users: [User],
+  pool: Pool,
+  before: [User],
+  earlier: Pool,
+  changed: Int,
+) -> Bool {
+  are_apart(users, pool) and users.size == before.size and every seat, user in users {
+    user.policy == before[seat].policy
+      and (seat == changed
+        or (user == before[seat] and user.waiting.items(pool) == user.waiting.items(earlier)))
+  }
+}
+
+proof fn queue_replaced(before: [User], earlier: Pool, users: [User], pool: Pool, seat: Int) {
+  require are_apart(before, earlier),
+    0 <= seat < users.size == before.size,
+    users == before.with_item_at(seat, users[seat])
+  require users[seat].waiting.follows(pool, before[seat].waiting, earlier),
+    users[seat].policy == before[seat].policy
+  claim changes_one_queue(users, pool, before, earlier, seat)
+}
+
+// Whether the users who aren't in the group are as they were.
+spec fn keeps_queues(
+  users: [User],
+  pool: Pool,
+  before: [User],
+  earlier: Pool,
+  group: [Share],
+) -> Bool {
+  users.size == before.size and every seat, user in users {
+    user.policy == before[seat].policy
+      and (has_share(group, seat)
+        or (user == before[seat] and user.waiting.items(pool) == user.waiting.items(earlier)))
+  }
+}
+
+spec fn keeps_notes(draft: Draft, before: Draft, group: [Share]) -> Bool {
+  draft.shard == before.shard and every user: UserId {
+    (shard_of(user) == draft.shard and has_share(group, seat_of(user)))
+      or (draft.late(user) == before.late(user)
+        and draft.digests_of(user) == before.digests_of(user))
+  }
+}
+
+// Whether only the entries in this range have changed, and only by being decided.
+spec fn only_decides(
+  entries: [Entry],
+  outcomes: [Outcome],
+  before: [Entry],
+  earlier: [Outcome],
+  first: Int,
+  end: Int,
+) -> Bool {
+  entries.size == before.size == outcomes.size == earlier.size and every place, entry in entries {
+    entry.is_like(before[place])
+      and (first <= place < end or (entry == before[place] and outcomes[place] == earlier[place]))
+  }
+}
+
+// Whether the draft would be ready to write, if it had no entries from `limit` on.
+spec fn is_drafted(draft: Draft, limit: Int) -> Bool {
+  draft.is_sound()
+    and 0 <= limit <= draft.entries.size == draft.outcomes.size
+    and draft.is_placed(draft.entries, limit)
+    and draft.visit_count == visit_count(draft.entries[..limit])
+}
+
+proof fn same_visits(entries: [Entry], others: [Entry]) {
+  require entries.size == others.size,
+    every place, entry in entries { entry.is_like(others[place]) }
+  claim visit_count(entries) == visit_count(others)
+}
+
+proof fn stays_drafted(before: Draft, draft: Draft, limit: Int) {
+  require is_drafted(before, limit),
+    draft.follows(before, 0, 0),
+    draft.visit_count == before.visit_count
+  require draft.is_placed(before.entries, limit)
+  require only_decides(
+    draft.entries,
+    draft.outcomes,
+    before.entries,
+    before.outcomes,
+    0,
+    before.entries.size,
+  )
+  claim is_drafted(draft, limit)
+
+  same_visits(draft.entries[..limit], before.entries[..limit])
+}
+
+proof fn one_more_drafted(before: Draft, draft: Draft, share: Share, turn: Turn) {
+  require is_drafted(before, share.first), draft.follows(before, turn.user, share.first)
+  require only_decides(
+    draft.entries,
+    draft.outcomes,
+    before.entries,
+    before.outcomes,
+    0,
+    before.entries.size,
+  )
+  require is_before_own(before.shard, before.entries, share.first, turn.user)
+  require share.count == turn.entries.size, are_decided(draft.entries, draft.outcomes, share, turn)
+  require draft.visit_count == before.visit_count + visit_count(turn.entries)
+  claim is_drafted(draft, share.end())
+
+  stays_placed(before, draft, turn.user, share.first, before.entries, share.end())
+  same_visits(draft.entries[..share.first], before.entries[..share.first])
+  same_visits(draft.entries[share.first..share.end()], turn.entries)
+}
+
+spec fn is_consecutive(group: [Share]) -> Bool {
+  not group.is_empty() and every lane, share in group {
+    (lane == 0 or share.first == group[lane - 1].end())
+      and every earlier in 0..lane { group[earlier].end() <= share.first }
+  }
+}
+
+// Where the entries of the first `count` lanes end.
+spec fn boundary(group: [Share], count: Int) -> Int {
+  if 0 <= count < group.size { group[count].first } else { end_of(group) }
+}
+
+spec fn is_group(group: [Share], turns: [Turn], seat_count: Int, draft: Draft) -> Bool {
+  turns.size == group.size
+    and is_consecutive(group)
+    and is_distinct(group)
+    and every lane, share in group {
+      share.seat < seat_count
+        and turns[lane].is_valid()
+        and turns[lane].user == user_at(draft.shard, share.seat)
+        and share.count == turns[lane].entries.size
+        and is_before_own(draft.shard, draft.entries, share.first, turns[lane].user)
+    }
+}
+
+spec fn has_entries(entries: [Entry], share: Share, turn: Turn) -> Bool {
+  share.end() <= entries.size and entries[share.first..share.end()] == turn.entries
+}
+
+spec fn starts_turn(user: User, all_limits: [Limits], turn: Turn) -> Bool {
+  user.policy < all_limits.size
+    and all_limits[user.policy] == turn.limits
+    and user.meter == turn.meter
+}
+
+spec fn Shard.awaits(self, share: Share, turn: Turn, draft: Draft, all_limits: [Limits]) -> Bool {
+  share.seat < @users.size
+    and starts_turn(@users[share.seat], all_limits, turn)
+    and @users[share.seat].is_unreported(@pool, draft, turn)
+    and has_entries(draft.entries, share, turn)
+}
+
+spec fn Shard.has_had(self, share: Share, turn: Turn, draft: Draft) -> Bool {
+  share.seat < @users.size
+    and @users[share.seat].has_had(turn, @pool, draft, share)
+    and @wake_times[share.seat]
+      == wake_time_of(turn.last_meter(), turn.last_waiting(), turn.limits, turn.until)
+}
+
+spec fn Shard.can_run(
+  self,
+  group: [Share],
+  turns: [Turn],
+  draft: Draft,
+  all_limits: [Limits],
+  batch: Batch,
+) -> Bool {
+  is_group(group, turns, @users.size, draft)
+    and draft.shard == @number
+    and are_apart(@users, @pool)
+    and is_drafted(draft, group[0].first)
+    and every lane, turn in turns {
+      turn.start == batch.start
+        and turn.until == batch.until
+        and turn.limits.has_whole_buzzes()
+        and @awaits(group[lane], turn, draft, all_limits)
+    }
+}
+
+spec fn Shard.has_run_group(
+  self,
+  group: [Share],
+  turns: [Turn],
+  draft: Draft,
+  before: Shard,
+  earlier: Draft,
+) -> Bool {
+  turns.size == group.size > 0
+    and are_apart(@users, @pool)
+    and is_drafted(draft, end_of(group))
+    and (every lane, share in group { @has_had(share, turns[lane], draft) })
+    and keeps_queues(@users, @pool, before.users, before.pool, group)
+    and keeps_notes(draft, earlier, group)
+    and only_decides(
+      draft.entries,
+      draft.outcomes,
+      earlier.entries,
+      earlier.outcomes,
+      group[0].first,
+      end_of(group),
+    )
+    and every seat, time in @wake_times {
+      has_share(group, seat) or time == before.wake_times[seat]
+    }
+}
+
+spec fn is_clear(row: Row<lane_count>, at: Time) -> Bool {
+  every lane in 0..lane_count { row.kind[lane] == codes.tick and row.at[lane] == at }
+}
+
+spec fn has_loaded(
+  row: Row<lane_count>,
+  before: Row<lane_count>,
+  step: Int,
+  lane: Int,
+  turns: [Turn],
+  is_done: Bool,
+) -> Bool {
+  require 0 <= lane < lane_count
+
+  if is_done and lane < turns.size and step < turns[lane].entries.size {
+    has_event(row, lane, turns[lane], step)
+  } else {
+    row.kind[lane] == before.kind[lane] and row.at[lane] == before.at[lane]
+  }
+}
+
+spec fn has_verdicts(row: Row<lane_count>, step: Int, turns: [Turn]) -> Bool {
+  turns.size <= lane_count
+    and (every lane, turn in turns {
+      has_verdict(row, lane, turn, step) and row.kind[lane] == turn.kind(step)
+    })
+    and every lane in 0..64 {
+      has_bit(row.waiting_lanes, lane) == (lane < turns.size and turns[lane].is_held(step))
+    }
+}
+
+spec fn is_stored(user: User, wake_time: u32, lanes: Lanes<lane_count>, lane: Int) -> Bool {
+  0 <= lane < lane_count
+    and user.meter == lanes.meter(lane)
+    and wake_time == user.wake_time(lanes.due[lane], lanes.lifetime_in(lane))
+}
+
+// Whether the user has no digest or visit, and nothing from an earlier batch gets too old.
+spec fn is_uneventful(turn: Turn) -> Bool {
+  turn.ending(0).status == codes.waiting
+    and (turn.waiting.is_empty() or turn.waiting[0].at + turn.limits.lifetime > turn.until)
+}
+
+// Whether the waits of the first `count` lanes have been ended.
+spec fn has_ended(
+  users: [User],
+  pool: Pool,
+  draft: Draft,
+  group: [Share],
+  turns: [Turn],
+  count: Int,
+) -> Bool {
+  turns.size == group.size
+    and are_apart(users, pool)
+    and is_drafted(draft, boundary(group, count))
+    and every lane, turn in turns {
+      seat = group[lane].seat
+      seat < users.size
+        and if lane < count {
+          users[seat].waiting.items(pool) == turn.waiting_before(0)
+            and is_noted(draft, turn, turn.entries.size)
+        } else {
+          users[seat].is_unreported(pool, draft, turn)
+        }
+    }
+}
+
+proof fn uneventful_steps(turn: Turn, count: Int) {
+  require turn.is_valid(), turn.ending(0).status == codes.waiting, 0 <= count <= turn.entries.size
+  claim turn.ending(count).status == codes.waiting
+  claim turn.digests_before(count) == turn.digests_before(0),
+    visit_count(turn.entries[..count]) == 0
+
+  if count > 0 {
+    uneventful_steps(turn, count - 1)
+    one_more_step(turn, count - 1)
+  }
+}
+
+proof fn skip_uneventful(
+  users: [User],
+  pool: Pool,
+  draft: Draft,
+  group: [Share],
+  turns: [Turn],
+  from: Int,
+  to: Int,
+) {
+  require is_group(group, turns, users.size, draft),
+    0 <= from <= to <= group.size,
+    has_ended(users, pool, draft, group, turns, from)
+  require every lane in from..to {
+    is_uneventful(turns[lane])
+      and are_decided(draft.entries, draft.outcomes, group[lane], turns[lane])
+  }
+
+  claim has_ended(users, pool, draft, group, turns, to)
+  decreases to - from
+
+  if from < to {
+    turn = turns[to - 1]
+    skip_uneventful(users, pool, draft, group, turns, from, to - 1)
+    all_are_kept(turn, turn.waiting)
+    uneventful_steps(turn, turn.entries.size)
+    one_more_drafted(draft, draft, group[to - 1], turn)
+  }
+}
+
+proof fn one_more_ended(
+  before: Shard,
+  earlier: Draft,
+  shard: Shard,
+  draft: Draft,
+  group: [Share],
+  turns: [Turn],
+  lane: Int,
+) {
+  require is_group(group, turns, before.users.size, earlier), 0 <= lane < group.size
+
+  spec share = group[lane]
+  spec turn = turns[lane]
+
+  require has_ended(before.users, before.pool, earlier, group, turns, lane)
+  require draft.entries == earlier.entries,
+    draft.outcomes == earlier.outcomes,
+    are_decided(draft.entries, draft.outcomes, share, turn)
+  require is_noted(draft, turn, share.count), draft.follows(earlier, turn.user, share.first)
+  require draft.visit_count == earlier.visit_count + visit_count(turn.entries)
+  require changes_one_queue(shard.users, shard.pool, before.users, before.pool, share.seat)
+  require shard.users[share.seat].waiting.items(shard.pool) == turn.waiting_before(0)
+
+  claim has_ended(shard.users, shard.pool, draft, group, turns, lane + 1)
+  claim keeps_queues(shard.users, shard.pool, before.users, before.pool, group),
+    keeps_notes(draft, earlier, group)
+
+  one_more_drafted(earlier, draft, share, turn)
+}
+
+// Whether the queues have what's left waiting before this step, and by the first `count` lanes in
+// it.
+spec fn has_queued(
+  users: [User],
+  pool: Pool,
+  group: [Share],
+  turns: [Turn],
+  step: Int,
+  count: Int,
+) -> Bool {
+  turns.size == group.size and are_apart(users, pool) and every lane, turn in turns {
+    seat = group[lane].seat
+    seat < users.size
+      and users[seat].waiting.items(pool)
+        == turn.waiting_before(min(step + Int(lane < count), turn.entries.size))
+  }
+}
+
+proof fn skip_unheld(
+  users: [User],
+  pool: Pool,
+  group: [Share],
+  turns: [Turn],
+  step: Int,
+  from: Int,
+  to: Int,
+) {
+  require 0 <= step,
+    0 <= from <= to <= turns.size,
+    has_queued(users, pool, group, turns, step, from)
+  require every lane in from..to { not turns[lane].is_held(step) }
+  claim has_queued(users, pool, group, turns, step, to)
+}
+
+proof fn item_can_follow(turn: Turn, step: Int) {
+  require turn.is_valid(), 0 <= step < turn.entries.size, turn.is_held(step)
+  claim queue.can_follow(turn.waiting_before(step), turn.item(step))
+  claim turn.waiting_before(step + 1) == turn.waiting_before(step) + [turn.item(step)]
+
+  waiting_is_recent(turn, step)
+}
