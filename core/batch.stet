@@ -5,6 +5,7 @@ part proofs/batch
 import parallel
 import ./codes { Kind, KindCode }
 import ./policy { Time }
+import ./turn
 
 // Users are numbered from 0, in the order that they were added.
 pub type UserId = u32
@@ -186,6 +187,15 @@ pub fn Batch.new(events: [Event], user_count: Size, start: Time, until: Time) ->
 }
 
 pub spec fn Batch.entries_for(self, shard: ShardNumber) -> [Entry] { joined(@pieces, shard) }
+
+// Whether a shard with this many users can run its part.
+pub spec fn Batch.suits(self, shard: ShardNumber, seat_count: Int) -> Bool {
+  @start <= @until
+    and (every entry in @entries_for(shard) { entry.seat() < seat_count })
+    and every seat: Seat {
+      turn.is_in_order(own(@entries_for(shard), seat), @start, @until)
+    }
+}
 
 pub fn Batch.size_for(self, shard: ShardNumber) -> Size {
   claim result == @entries_for(shard).size

@@ -1,22 +1,29 @@
 // Keeps some of the users between batches, and takes their part of a batch through the lanes.
 
-part proofs/group
+part proofs/group, proofs/shard
 
 import masks
-import ./batch { Batch, Entry, Seat, ShardNumber, UserId, own, seat_of, shard_of, user_at }
+import ./batch {
+  Batch, Entry, Seat, ShardNumber, UserId, max_seat_count, own, seat_of, shard_of, user_at,
+}
 import ./codes { Outcome, outcome_of, status_in }
-import ./draft { Draft, is_before_own, stays_placed }
+import ./draft { Draft, decided, decided_joins, is_before_own, none_decided, stays_placed }
 import ./lanes { Lanes, Row, has_event, has_run, has_verdict }
 import ./limits { Limits, not_ever }
-import ./policy { Span, Time }
+import ./policy { Policy, Span, Time }
 import ./policy_table { PolicyIndex }
 import ./pool { Pool }
 import ./queue { Item, describe }
+import ./report { of_user }
 import ./shares {
-  Share, Sorter, end_of, has_share, is_busiest_first, is_distinct, is_tiled, max_lane_events,
+  Share, Sorter, end_of, has_share, is_busiest_first, is_distinct, is_sorted, is_tiled,
+  max_lane_events,
 }
 import ./solo
-import ./turn { Turn, all_are_kept, last_due, one_more_step, waiting_is_recent, wake_time_of }
+import ./turn {
+  Turn, all_are_kept, digests_in, ends_at_rest, idle_turn, is_at_rest, is_in_order, last_due,
+  one_more_step, waiting_is_recent, wake_time_of,
+}
 import ./user { User, are_decided, is_decided, is_noted, visit_count }
 import ./verdict { Ending }
 
@@ -27,7 +34,7 @@ const lane_count = 32
 pub data Contents { users: List<User> = [], pool: Pool = Pool() }
 
 pub type Shard {
-  number: ShardNumber,
+  pub readonly number: ShardNumber,
   pub readonly users: List<User>,
   pub readonly pool: Pool,
 
@@ -56,7 +63,12 @@ pub fn Shard.new(
   Shard { number, users, pool, earliest: earliest_of(wake_times), wake_times, draft: Draft(number) }
 }
 
-fn earliest_of(wake_times: [u32]) -> u32 { wake_times.min() else not_ever }
+fn earliest_of(wake_times: [u32]) -> u32 {
+  claim every time in wake_times { result <= time }
+  claim if wake_times.is_empty() { result == not_ever } else { wake_times.has(result) }
+
+  wake_times.min() else not_ever
+}
 
 pub fn Shard.wake_time(self) -> u32 { @earliest else earliest_of(@wake_times) }
 
@@ -81,21 +93,75 @@ pub fn Shard.set_policy(
   @earliest = none
 }
 
+// What a batch has to do for the user in this seat.
+pub spec fn Shard.turn(self, seat: Seat, batch: Batch, all_limits: [Limits]) -> Turn {
+  user = @users.get(seat) else User { policy: 0 }
+  Turn {
+    user: user_at(@number, seat),
+    limits: all_limits.get(user.policy) else no_limits,
+    meter: user.meter,
+    waiting: user.waiting.items(@pool),
+    entries: own(batch.entries_for(@number), seat),
+    start: batch.start,
+    until: batch.until,
+  }
+}
+
+const no_limits = Limits(Policy { utc_offset: 0 })
+
+// Whether each user has had their turn, and the draft has nothing else.
+pub spec fn Shard.has_run(self, before: Shard, batch: Batch, all_limits: [Limits]) -> Bool {
+  @number == before.number
+    and @users.size == before.users.size
+    and @is_settled(all_limits, batch.until)
+    and @draft.is_ready()
+    and (every seat, user in @users { user.policy == before.users[seat].policy })
+    and every id: UserId {
+      if shard_of(id) == @number and seat_of(id) < @users.size {
+        @has_given(before.turn(seat_of(id), batch, all_limits), seat_of(id))
+      } else {
+        @draft.decisions_of(id) == [] and @draft.digests_of(id) == []
+      }
+    }
+}
+
+pub spec fn Shard.has_given(self, turn: Turn, seat: Seat) -> Bool {
+  seat < @users.size
+    and @users[seat].meter == turn.last_meter()
+    and @users[seat].waiting.items(@pool) == turn.last_waiting()
+    and @draft.decisions_of(turn.user) == turn.decisions()
+    and @draft.digests_of(turn.user) == digests_in(turn.decisions())
+}
+
 // Leaves what's to be reported in `draft`.
 pub fn Shard.run(edit self, batch: Batch, all_limits: [Limits]) {
-  if batch.size_for(@number) == 0 and @earliest is some(time) and time > batch.until { return }
+  proved require @is_settled(all_limits, batch.start),
+    @draft.is_blank(),
+    batch.suits(@number, @users.size)
+  claim @has_run(old self, batch, all_limits)
+
+  if batch.size_for(@number) == 0 and @earliest is some(time) and time > batch.until {
+    proof all_are_idle(self, batch, all_limits)
+    return
+  }
 
   var draft = replace(edit @draft, Draft(@number)), sorter = replace(edit @sorter, Sorter())
   sorter.sort(batch, @number, @wake_times, edit draft.entries)
   draft.outcomes.grow_by(draft.entries.size, 0)
 
   active = sorter.shares[..]
+  spec plan = Plan { before: old self, batch, all_limits, shares: active, sorted: draft.entries }
+  proof starts_running(plan, self, draft)
   var lanes = Lanes<lane_count>.new()
   var rows = List<Row<lane_count>>(), done = 0
   while done < active.size {
+    invariant plan.is_run_up_to(self, draft, done)
+
+    spec before = (self, draft, done)
     group = active[done..].first_items(lane_count)
     if suits_the_lanes(group) {
       for next in active[done + group.size..].first_items(lane_count) { @users.prefetch(next.seat) }
+      proof next_can_run(plan, self, draft, done, done + group.size)
       @run_group(
         group,
         batch,
@@ -103,44 +169,48 @@ pub fn Shard.run(edit self, batch: Batch, all_limits: [Limits]) {
         edit lanes,
         edit rows,
         edit draft,
-        proof_only(
-          group.map(
-            share => turn_for(
-              user_at(@number, share.seat),
-              @users[share.seat],
-              @pool,
-              all_limits[@users[share.seat].policy],
-              batch,
-            )
-          )
-        ),
+        proof_only(plan.turns(done, done + group.size)),
       )
       done += group.size
     } else {
       if active.get(done + 2) is some(later) { @users.prefetch(later.seat) }
       if active.get(done + 1) is some(next) { @users[next.seat].waiting.prefetch_end(@pool) }
-      seat = group[0].seat
-      edit user = @users[seat]
-      id = user_at(@number, seat)
-      limits = all_limits[user.policy]
-      @wake_times[seat] = solo.run(
-        edit user,
-        edit @pool,
-        id,
-        limits,
-        group[0],
-        batch,
-        edit draft,
-        proof_only(turn_for(id, user, @pool, limits, batch)),
-      )
+      proof next_can_run(plan, self, draft, done, done + 1)
+      prove active[done..done + 1] == [group[0]]
+      @run_alone(group[0], batch, all_limits, edit draft, proof_only(plan.turns(done, done + 1)))
       done += 1
     }
+
+    proof more_have_run(plan, before.0, before.1, self, draft, before.2, done)
   }
 
+  spec last = self
   @earliest = earliest_of(@wake_times)
   sorter.clear()
   @sorter = sorter
   @draft = draft
+  proof all_have_run(plan, last, self)
+}
+
+inline fn Shard.run_alone(
+  edit self,
+  share: Share,
+  batch: Batch,
+  all_limits: [Limits],
+  edit draft: Draft,
+  turns: ProofOnly<List<Turn>>,
+) {
+  proved require @can_run([share], turns, draft, all_limits, batch)
+  claim @has_run_group([share], turns, draft, old self, old draft)
+
+  edit user = @users[share.seat]
+  id = user_at(@number, share.seat)
+  limits = all_limits[user.policy]
+  @wake_times[share.seat] =
+    solo.run(edit user, edit @pool, id, limits, share, batch, edit draft, turn_in(turns, 0))
+  proof queue_replaced(old @users, old @pool, @users, @pool, share.seat)
+  proof one_more_drafted(old draft, draft, share, turns[0])
+  proof describe(@users[share.seat].waiting, @pool)
 }
 
 // Whether a quarter of the lanes' steps would be real ones, and no user is too busy for a lane. If
@@ -544,18 +614,5 @@ fn Shard.end_waits(
     } else if status_in(draft.outcomes[place]) is :digested {
       draft.add_to_digest(id, entry.at, place, place + 1)
     }
-  }
-}
-
-// What a batch has to do for a user who's in this state.
-pub spec fn turn_for(id: UserId, user: User, pool: Pool, limits: Limits, batch: Batch) -> Turn {
-  Turn {
-    user: id,
-    limits,
-    meter: user.meter,
-    waiting: user.waiting.items(pool),
-    entries: own(batch.entries_for(shard_of(id)), seat_of(id)),
-    start: batch.start,
-    until: batch.until,
   }
 }

@@ -53,6 +53,7 @@ pub spec fn Draft.is_sound(self) -> Bool {
   (every each in @ended { each.stretch.size > 0 and each.stretch.end() <= @id_count })
     and (every each in @digests { each.size > 0 and each.end() <= @id_count })
     and @ended_count == @ended.sum(each => each.stretch.size) <= @id_count
+    and (@digests.is_empty() or not @is_empty())
 }
 
 pub spec fn Draft.is_blank(self) -> Bool {

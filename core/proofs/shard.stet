@@ -1,0 +1,327 @@
+// What's true of a shard between batches, and how far it has got through one.
+
+part of shard
+
+pub spec fn Shard.is_settled(self, all_limits: [Limits], now: Time) -> Bool {
+  @is_intact() and every seat, user in @users {
+    user.policy < all_limits.size and @rests(seat, all_limits[user.policy], now)
+  }
+}
+
+pub spec fn Shard.is_intact(self) -> Bool {
+  are_apart(@users, @pool)
+    and @users.size <= max_seat_count
+    and @sorter.shares.is_empty()
+    and @draft.shard == @number
+    and if @earliest is some(time) { is_earliest(time, @wake_times) }
+}
+
+spec fn is_earliest(earliest: u32, wake_times: [u32]) -> Bool {
+  (every time in wake_times { earliest <= time })
+    and (earliest == not_ever or wake_times.has(earliest))
+}
+
+pub spec fn Shard.rests(self, seat: Int, limits: Limits, now: Time) -> Bool {
+  require 0 <= seat < @users.size
+
+  user = @users[seat]
+  is_at_rest(user.meter, user.waiting.items(@pool), limits, now)
+    and @wake_times[seat] == wake_time_of(user.meter, user.waiting.items(@pool), limits, now)
+}
+
+proof fn all_are_idle(shard: Shard, batch: Batch, all_limits: [Limits]) {
+  require shard.is_settled(all_limits, batch.start),
+    shard.draft.is_blank(),
+    batch.start <= batch.until
+  require batch.entries_for(shard.number).is_empty(),
+    every time in shard.wake_times { time > batch.until }
+  claim shard.has_run(shard, batch, all_limits)
+
+  prove every seat: Seat {
+    if seat < shard.users.size { is_left_alone(shard, seat, batch, all_limits) }
+  } by {
+    idle_seat(shard, seat, batch, all_limits)
+  }
+
+  prove every seat, user in shard.users {
+    shard.rests(seat, all_limits[user.policy], batch.until)
+  } by {
+    idle_seat(shard, u32(seat), batch, all_limits)
+  }
+}
+
+spec fn is_left_alone(shard: Shard, seat: Seat, batch: Batch, all_limits: [Limits]) -> Bool {
+  turn = shard.turn(seat, batch, all_limits)
+  turn.last_meter() == turn.meter and turn.last_waiting() == turn.waiting and turn.decisions() == []
+}
+
+proof fn idle_seat(shard: Shard, seat: Seat, batch: Batch, all_limits: [Limits]) {
+  require shard.is_settled(all_limits, batch.start),
+    batch.start <= batch.until,
+    seat < shard.users.size
+  require own(batch.entries_for(shard.number), seat).is_empty(),
+    shard.wake_times[seat] > batch.until
+  claim is_left_alone(shard, seat, batch, all_limits)
+  claim shard.rests(seat, all_limits[shard.users[seat].policy], batch.until)
+
+  idle_turn(shard.turn(seat, batch, all_limits))
+  ends_at_rest(shard.turn(seat, batch, all_limits))
+}
+
+// A shard as it was before a batch, and the batch once it's sorted.
+spec data Plan {
+  before: Shard,
+  batch: Batch,
+  all_limits: List<Limits>,
+  shares: List<Share>,
+  sorted: List<Entry>,
+}
+
+spec fn Plan.turn(self, seat: Seat) -> Turn { @before.turn(seat, @batch, @all_limits) }
+
+spec fn Plan.turns(self, from: Int, to: Int) -> [Turn] {
+  require 0 <= from <= to <= @shares.size
+  claim result.size == to - from
+    and every index, turn in result { turn == @turn(@shares[from + index].seat) }
+
+  @shares[from..to].map(share => @turn(share.seat))
+}
+
+spec fn Plan.is_valid(self) -> Bool {
+  @before.is_settled(@all_limits, @batch.start)
+    and @batch.suits(@before.number, @before.users.size)
+    and is_sorted(
+      @batch.entries_for(@before.number),
+      @shares,
+      @sorted,
+      @before.wake_times,
+      @batch.until,
+    )
+}
+
+spec fn Plan.is_run_up_to(self, shard: Shard, draft: Draft, done: Int) -> Bool {
+  @is_valid()
+    and 0 <= done <= @shares.size
+    and shard.number == @before.number == draft.shard
+    and are_apart(shard.users, shard.pool)
+    and is_drafted(draft, boundary(@shares, done))
+    and draft.entries.size == @sorted.size
+    and (every place, entry in draft.entries { entry.is_like(@sorted[place]) })
+    and keeps_queues(shard.users, shard.pool, @before.users, @before.pool, @shares)
+    and (every seat, time in shard.wake_times {
+      has_share(@shares, seat) or time == @before.wake_times[seat]
+    })
+    and (every user: UserId {
+      (shard_of(user) == shard.number and has_share(@shares, seat_of(user)))
+        or (draft.late(user) == [] and draft.digests_of(user) == [])
+    })
+    and every index, share in @shares {
+      if index < done {
+        shard.has_had(share, @turn(share.seat), draft)
+      } else {
+        shard.awaits(share, @turn(share.seat), draft, @all_limits)
+      }
+    }
+}
+
+proof fn starts_running(plan: Plan, shard: Shard, draft: Draft) {
+  require plan.is_valid(), shard.number == plan.before.number == draft.shard
+  require shard.users == plan.before.users,
+    identical(shard.pool, plan.before.pool),
+    shard.wake_times == plan.before.wake_times
+  require is_drafted(draft, 0), draft.entries == plan.sorted
+  require every user: UserId { draft.late(user) == [] and draft.digests_of(user) == [] }
+  claim plan.is_run_up_to(shard, draft, 0)
+}
+
+proof fn has_owner(shares: [Share], place: Int) {
+  require is_tiled(shares), 0 <= place < end_of(shares)
+  claim any share in shares { share.first <= place < share.end() }
+  decreases shares.size
+
+  if place < shares[shares.size - 1].first { has_owner(shares[..shares.size - 1], place) }
+}
+
+// A share has all of its user's entries, and no others.
+proof fn places_are_owned(plan: Plan) {
+  require plan.is_valid()
+  claim every place, entry in plan.sorted {
+    has_share(plan.shares, entry.seat()) and every share in plan.shares {
+      (entry.seat() == share.seat) == (share.first <= place < share.end())
+    }
+  } by {
+    has_owner(plan.shares, place)
+    if plan.shares.first_where(each => each.first <= place < each.end()) is some(owner) {
+      prove entry
+        == own(plan.batch.entries_for(plan.before.number), owner.seat)[place - owner.first]
+      prove entry.seat() == owner.seat
+    }
+  }
+}
+
+proof fn next_can_run(plan: Plan, shard: Shard, draft: Draft, from: Int, to: Int) {
+  require plan.is_run_up_to(shard, draft, from), from < to <= plan.shares.size
+  claim shard.can_run(
+    plan.shares[from..to],
+    plan.turns(from, to),
+    draft,
+    plan.all_limits,
+    plan.batch,
+  )
+
+  places_are_owned(plan)
+  prove every share in plan.shares { plan.turn(share.seat).is_sound() }
+  prove every share in plan.shares {
+    is_before_own(draft.shard, draft.entries, share.first, user_at(draft.shard, share.seat))
+  }
+
+  prove is_consecutive(plan.shares[from..to])
+}
+
+proof fn more_have_run(
+  plan: Plan,
+  before: Shard,
+  earlier: Draft,
+  shard: Shard,
+  draft: Draft,
+  from: Int,
+  to: Int,
+) {
+  require plan.is_run_up_to(before, earlier, from),
+    from < to <= plan.shares.size,
+    shard.number == before.number
+
+  spec group = plan.shares[from..to]
+
+  require shard.has_run_group(group, plan.turns(from, to), draft, before, earlier)
+
+  claim plan.is_run_up_to(shard, draft, to)
+
+  prove every seat: Int {
+    if has_share(group, seat) { has_share(plan.shares, seat) }
+  }
+
+  prove boundary(plan.shares, to) == end_of(group)
+  prove every index, share in plan.shares {
+    if index < to {
+      shard.has_had(share, plan.turn(share.seat), draft)
+    } else {
+      shard.awaits(share, plan.turn(share.seat), draft, plan.all_limits)
+    }
+  } by {
+    if from <= index < to {
+      prove group[index - from] == share,
+        plan.turns(from, to)[index - from] == plan.turn(share.seat)
+    } else {
+      prove not has_share(group, share.seat),
+        share.end() <= group[0].first or end_of(group) <= share.first
+      prove draft.entries[share.first..share.end()] == earlier.entries[share.first..share.end()]
+    }
+  }
+}
+
+proof fn own_decisions(
+  shard: ShardNumber,
+  entries: [Entry],
+  outcomes: [Outcome],
+  share: Share,
+  turn: Turn,
+  count: Int,
+) {
+  require 0 <= count <= share.count == turn.entries.size,
+    share.end() <= entries.size == outcomes.size
+  require are_decided(entries, outcomes, share, turn), turn.user == user_at(shard, share.seat)
+  require every entry in turn.entries { entry.seat() == share.seat }
+
+  spec end = share.first + count
+
+  claim of_user(decided(shard, entries[share.first..end], outcomes[share.first..end]), turn.user)
+    == turn.new_decisions(count)
+
+  if count > 0 {
+    own_decisions(shard, entries, outcomes, share, turn, count - 1)
+    prove is_decided(entries, outcomes, end - 1, turn, count - 1)
+    prove entries[share.first..end][..count - 1] == entries[share.first..end - 1]
+    prove outcomes[share.first..end][..count - 1] == outcomes[share.first..end - 1]
+  }
+}
+
+proof fn share_was_given(plan: Plan, last: Shard, draft: Draft, index: Int) {
+  require plan.is_run_up_to(last, draft, plan.shares.size), 0 <= index < plan.shares.size
+
+  spec share = plan.shares[index]
+  spec turn = plan.turn(share.seat)
+
+  claim draft.decisions_of(turn.user) == turn.decisions()
+  claim last.has_had(share, turn, draft),
+    is_at_rest(turn.last_meter(), turn.last_waiting(), turn.limits, turn.until)
+
+  (entries, outcomes) = (draft.entries, draft.outcomes)
+  ends_at_rest(turn)
+  places_are_owned(plan)
+  prove last.has_had(share, turn, draft)
+  own_decisions(last.number, entries, outcomes, share, turn, share.count)
+  decided_joins(last.number, entries, outcomes, share.end())
+  decided_joins(last.number, entries[..share.end()], outcomes[..share.end()], share.first)
+  none_decided(last.number, entries[..share.first], outcomes[..share.first], turn.user)
+  none_decided(last.number, entries[share.end()..], outcomes[share.end()..], turn.user)
+}
+
+proof fn seat_was_given(plan: Plan, last: Shard, shard: Shard, seat: Seat) {
+  require is_finished(plan, last, shard), seat < shard.users.size
+  claim shard.has_given(plan.turn(seat), seat),
+    shard.rests(seat, plan.turn(seat).limits, plan.batch.until)
+
+  if plan.shares.find_where(share => share.seat == seat) is some(index) {
+    share_was_given(plan, last, shard.draft, index)
+  } else {
+    idle_seat(plan.before, seat, plan.batch, plan.all_limits)
+    has_no_decisions(plan, last, shard.draft, user_at(shard.number, seat))
+  }
+}
+
+proof fn has_no_decisions(plan: Plan, last: Shard, draft: Draft, user: UserId) {
+  require plan.is_run_up_to(last, draft, plan.shares.size)
+  require shard_of(user) != last.number or not has_share(plan.shares, seat_of(user))
+  claim draft.decisions_of(user) == [], draft.digests_of(user) == []
+
+  places_are_owned(plan)
+  none_decided(last.number, draft.entries, draft.outcomes, user)
+}
+
+spec fn is_finished(plan: Plan, last: Shard, shard: Shard) -> Bool {
+  plan.is_run_up_to(last, shard.draft, plan.shares.size)
+    and identical(shard, Shard {
+      ..last,
+      earliest: shard.earliest,
+      sorter: shard.sorter,
+      draft: shard.draft,
+    })
+    and shard.is_intact()
+}
+
+proof fn all_have_run(plan: Plan, last: Shard, shard: Shard) {
+  require is_finished(plan, last, shard)
+  claim shard.has_run(plan.before, plan.batch, plan.all_limits)
+
+  prove every seat, user in shard.users {
+    user.policy < plan.all_limits.size
+      and shard.rests(seat, plan.all_limits[user.policy], plan.batch.until)
+  } by {
+    seat_was_given(plan, last, shard, u32(seat))
+  }
+
+  prove every id: UserId {
+    if shard_of(id) == shard.number and seat_of(id) < shard.users.size {
+      shard.has_given(plan.turn(seat_of(id)), seat_of(id))
+    } else {
+      shard.draft.decisions_of(id) == [] and shard.draft.digests_of(id) == []
+    }
+  } by {
+    if shard_of(id) == shard.number and seat_of(id) < shard.users.size {
+      seat_was_given(plan, last, shard, seat_of(id))
+    } else {
+      has_no_decisions(plan, last, shard.draft, id)
+    }
+  }
+}
