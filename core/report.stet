@@ -1,10 +1,14 @@
 // What a batch returns.
 
+part proofs/report
+
 import parallel
 import ./batch { NotificationId, UserId, shard_count, shard_of }
 import ./codes { Reason, Status }
+import ./draft { Draft, Stretch, bundles_as_map, bundles_in, has_no_digests }
 import ./policy { Time }
 import ./shard { Shard }
+import ./turn { Bundle }
 
 pub data Decision {
   id: NotificationId,
@@ -43,7 +47,17 @@ pub type Report {
 
 // The notifications in one of this report's digests, oldest first.
 pub fn Report.ids_in(self, digest: Digest) -> [NotificationId] {
+  claim result == bundle_of(self, digest).ids
+
   @ids[shard_of(digest.user)][digest.first..digest.first + digest.size]
+}
+
+pub spec fn digests_of(report: Report, user: UserId) -> [Bundle] {
+  report.digests.filter(digest => digest.user == user).map(digest => bundle_of(report, digest))
+}
+
+pub spec fn bundle_of(report: Report, digest: Digest) -> Bundle {
+  Bundle { at: digest.at, ids: draft.ids_in(digest.stretch(), report.ids[shard_of(digest.user)]) }
 }
 
 const no_decision = Decision { id: 0, user: 0, at: 0, status: :sent, reason: :within_allowance }
@@ -54,33 +68,81 @@ const min_shared_size = 4000
 // Writes out each shard's draft, and clears it.
 pub fn write(edit shards: [Shard]) -> Report {
   require shards.size == shard_count
+  proved require every number, shard in shards {
+    shard.draft.is_ready() and is_only_for(shard.draft, number)
+  }
+
+  claim every user: UserId {
+    drafted = (old shards)[shard_of(user)].draft
+    of_user(result.decisions, user) == drafted.decisions_of(user)
+      and digests_of(result, user) == drafted.digests_of(user)
+  }
+
+  claim every number, shard in shards { shard.is_cleared((old shards)[number]) }
 
   var bounds = [0; shard_count + 1]
-  for number, shard in shards { bounds[number + 1] = bounds[number] + shard.draft.size() }
+  for number, shard in shards {
+    invariant are_bounds(bounds, shards, number)
+
+    bounds[number + 1] = bounds[number] + shard.draft.size()
+  }
 
   var decisions = List.filled(bounds[shards.size], no_decision)
   if decisions.size < min_shared_size {
     for number, shard in shards {
+      invariant every earlier in 0..number { has_part(decisions, bounds, shards, earlier) }
+
+      spec before = copy decisions
       if shard.draft.is_empty() { continue }
       shard.draft.write(edit decisions[bounds[number]..bounds[number + 1]])
+      prove every earlier in 0..number {
+        decisions[bounds[earlier]..bounds[earlier + 1]]
+          == before[bounds[earlier]..bounds[earlier + 1]]
+      }
     }
   } else {
-    parallel.parts(
-      edit decisions,
-      bounds,
-      (number, edit part) => shards[number].draft.write(edit part),
-    )
+    parallel.parts(edit decisions, bounds, (number, edit part) => {
+      invariant every earlier in 0..number { has_part(decisions, bounds, shards, earlier) }
+
+      shards[number].draft.write(edit part)
+    })
+  }
+
+  prove every user: UserId {
+    of_user(decisions, user) == shards[shard_of(user)].draft.decisions_of(user)
+  } by {
+    decisions_join(decisions, bounds, shards, user, shard_count)
   }
 
   var digests = List<Digest>(), ids = [List<NotificationId>(); shard_count]
   for number, edit shard in shards {
+    invariant every each, other in shards {
+      if each < number {
+        other.is_cleared((old shards)[each])
+      } else {
+        identical(other, (old shards)[each])
+      }
+    }
+
+    invariant stretches(digests) == all_digests(old shards, number)
+    invariant every each in 0..number { has_ids((old shards)[each].draft, ids[each]) }
+
     if shard.draft.is_empty() { continue }
-    for each in shard.draft.digests {
+    for index, each in shard.draft.digests {
+      invariant stretches(digests) == all_digests(old shards, number) + shard.draft.digests[..index]
+
       digests.push(Digest { user: each.user, at: each.at, size: each.size, first: each.first })
     }
 
     ids[number] = shard.draft.finish()
   }
 
-  Report { decisions, digests, ids }
+  report = Report { decisions, digests, ids }
+  prove every user: UserId {
+    digests_of(report, user) == (old shards)[shard_of(user)].draft.digests_of(user)
+  } by {
+    digests_join(report, old shards, user)
+  }
+
+  report
 }

@@ -31,6 +31,26 @@ pub spec fn bundles_in(digests: [Stretch], ids: [NotificationId], user: UserId) 
     + if last.user == user { [Bundle { at: last.at, ids: ids_in(last, ids) }] } else { [] }
 }
 
+pub proof fn bundles_as_map(digests: [Stretch], ids: [NotificationId], user: UserId) {
+  claim bundles_in(digests, ids, user)
+    == digests
+      .filter(each => each.user == user)
+      .map(each => Bundle { at: each.at, ids: ids_in(each, ids) })
+  decreases digests.size
+
+  if digests.last() is some(last) {
+    bundles_as_map(digests[..digests.size - 1], ids, user)
+    prove digests == digests[..digests.size - 1] + [last]
+  }
+}
+
+pub proof fn has_no_digests(draft: Draft, user: UserId) {
+  require draft.digests_of(user) == []
+  claim draft.digests.filter(each => each.user == user) == []
+
+  bundles_as_map(draft.digests, draft.ids, user)
+}
+
 // The decisions for those of these entries that aren't visits.
 pub spec fn decided(shard: ShardNumber, entries: [Entry], outcomes: [Outcome]) -> [Decision] {
   last = entries.last() else return []

@@ -16,6 +16,13 @@ pub spec fn Shard.is_intact(self) -> Bool {
     and if @earliest is some(time) { is_earliest(time, @wake_times) }
 }
 
+// Whether this is the shard `before`, with its draft cleared.
+pub spec fn Shard.is_cleared(self, before: Shard) -> Bool {
+  identical(self, Shard { ..before, draft: @draft })
+    and @draft.is_blank()
+    and @draft.shard == before.draft.shard
+}
+
 spec fn is_earliest(earliest: u32, wake_times: [u32]) -> Bool {
   (every time in wake_times { earliest <= time })
     and (earliest == not_ever or wake_times.has(earliest))
