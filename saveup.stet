@@ -49,7 +49,9 @@ pub type Planner {
 pub fn Planner.new() -> Planner { Planner { now: 0, users: state.Users.empty() } }
 
 // Adds a user with a full allowance, and returns their id. The ids are 0, 1, 2 and so on.
-pub fn Planner.add_user(edit self, policy: Policy) -> UserId { @users.add(policy) }
+pub fn Planner.add_user(edit self, policy: Policy) -> UserId {
+  @users.add(policy, proof_only(@now))
+}
 
 pub fn Planner.user_count(self) -> Size { @users.size() }
 

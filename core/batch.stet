@@ -92,6 +92,11 @@ pub inline fn shard_of(user: UserId) -> ShardNumber { Int(user % shard_count) }
 pub inline fn seat_of(user: UserId) -> Seat { user / shard_count }
 pub inline fn user_at(shard: ShardNumber, seat: Seat) -> UserId { seat * shard_count + u32(shard) }
 
+// How many of this many users are in a shard.
+pub spec fn seats_in(shard: Int, user_count: Int) -> Int {
+  (user_count + (shard_count - 1 - shard)) / shard_count
+}
+
 // An event in 16 bytes, whose shard is known from where it is.
 pub type Entry { pub readonly id: NotificationId = 0, pub at: Time = 0, seat_and_kind: u32 = 0 }
 
@@ -145,8 +150,10 @@ pub fn Batch.new(events: [Event], user_count: Size, start: Time, until: Time) ->
   claim if fails refusal { refusal.is_fair(events, user_count, start, until) }
   claim if succeeds { result.start == start and result.until == until }
   claim if succeeds {
-    every shard: ShardNumber { result.entries_for(shard) == dealt(events, shard) }
+    every user: UserId { result.entries_by(user) == entries_of(events, user) }
   }
+
+  claim if succeeds { result.suits_users(user_count) }
 
   claim never panics
 
@@ -183,10 +190,20 @@ pub fn Batch.new(events: [Event], user_count: Size, start: Time, until: Time) ->
     dealt_pieces(events, pieces, piece_size, shard, pieces.size)
   }
 
-  Batch { start, until, size: events.size, pieces }
+  checked = Batch { start, until, size: events.size, pieces }
+  proof is_dealt(checked, events, user_count)
+  checked
 }
 
 pub spec fn Batch.entries_for(self, shard: ShardNumber) -> [Entry] { joined(@pieces, shard) }
+
+pub spec fn Batch.entries_by(self, user: UserId) -> [Entry] {
+  own(@entries_for(shard_of(user)), seat_of(user))
+}
+
+pub spec fn Batch.suits_users(self, user_count: Int) -> Bool {
+  every shard: ShardNumber { @suits(shard, seats_in(shard, user_count)) }
+}
 
 // Whether a shard with this many users can run its part.
 pub spec fn Batch.suits(self, shard: ShardNumber, seat_count: Int) -> Bool {

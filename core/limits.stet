@@ -44,6 +44,8 @@ pub spec fn Limits.has_whole_buzzes(self) -> Bool {
 }
 
 pub fn Limits.new(policy: Policy) -> Limits {
+  claim result.has_whole_buzzes(), result.lifetime == policy.lifetime
+
   allowance = u32(policy.allowance)
   Limits {
     quiet_shift: u32((Int(policy.utc_offset) - policy.quiet_from).floor_mod(day)),

@@ -89,19 +89,30 @@ pub fn Meter.holds_until(self, limits: Limits, reason: ReasonCode, now: Time) ->
 
 // Carries the buzzes that are left at `now` over to other limits, as far as they fit.
 pub fn Meter.carry_over(edit self, from: Limits, to: Limits, now: Time) {
-  spec before = (old self).left(from, now)
   claim self == Meter { ..old self, full_at: @full_at }
-  claim 0 <= @left(to, now), @left(to, now) * from.refill <= before * to.refill
-  claim @left(to, now) == to.capacity or before * to.refill < (@left(to, now) + 1) * from.refill
+  claim is_carried((old self).left(from, now), from, @left(to, now), to)
 
   left = from.capacity - (max(@full_at, now) - now)
   carried = min(Int(left) * to.refill / from.refill, to.capacity)
   @full_at = now + (to.capacity - u32(carried))
 }
 
+// Whether `after` is as many buzzes as `before`, to the second, or else a full allowance that's
+// less.
+pub spec fn is_carried(before: Int, from: Limits, after: Int, to: Limits) -> Bool {
+  0 <= after
+    and after * from.refill <= before * to.refill
+    and (after == to.capacity or before * to.refill < (after + 1) * from.refill)
+}
+
 // What's left of the allowance, as the seconds that it took to refill.
 pub spec fn Meter.left(self, limits: Limits, now: Int) -> Int {
   limits.capacity - max(@full_at - now, 0)
+}
+
+// Whether the two have the same allowance and back-off.
+pub spec fn Meter.has_spent_as(self, other: Meter) -> Bool {
+  @full_at == other.full_at and @last_buzz == other.last_buzz and @ignored == other.ignored
 }
 
 // Nothing is from the future, and no more than the allowance has been spent.

@@ -13,20 +13,60 @@ pub type PolicyTable {
   indexes: Map<Policy, PolicyIndex> = Map(),
   unused: List<PolicyIndex> = [],
 } where limits.size == policies.size and user_counts.size == policies.size
+  claim every index, policy in @policies {
+    @limits[index] == Limits(policy)
+      and (@user_counts[index] == 0 or (@indexes.get(policy) is some(found) and found == index))
+  }
+  claim every policy, index in @indexes {
+    index < @policies.size and @policies[index] == policy and @user_counts[index] > 0
+  }
+  claim every position, index in @unused {
+    index < @policies.size
+      and @user_counts[index] == 0
+      and every earlier in 0..position { @unused[earlier] != index }
+  }
 
-pub fn PolicyTable.new() -> PolicyTable { PolicyTable {} }
+pub fn PolicyTable.new() -> PolicyTable {
+  claim result.policies == [], result.has_no_gaps()
+
+  PolicyTable {}
+}
+
+pub spec fn PolicyTable.count(self, index: Int) -> Int { @user_counts.get(index) else 0 }
+
+pub spec fn PolicyTable.has_no_gaps(self) -> Bool { @unused.is_empty() }
+
+// Whether this is the table `before`, with `change` more users at one place.
+pub spec fn PolicyTable.follows(self, before: PolicyTable, changed: Int, change: Int) -> Bool {
+  before.policies.size <= @policies.size
+    and (every index: Int {
+      @count(index) == before.count(index) + if index == changed { change } else { 0 }
+    })
+    and every index, policy in before.policies {
+      before.count(index) == 0 or @policies[index] == policy
+    }
+}
 
 // Notes that `count` more users have this policy.
 pub fn PolicyTable.acquire(edit self, policy: Policy, count: Size = 1) -> PolicyIndex {
   require count > 0
+  claim @follows(old self, result, count), @policies.get(result) == policy
+  claim if (old self).has_no_gaps() { @has_no_gaps() }
+  claim if (old self).has_no_gaps() and not (old @policies).has(policy) {
+    result == old @policies.size
+  }
 
-  index = @indexes.get(policy) else @insert(policy)
+  claim if result == old @policies.size { @policies == old @policies + [policy] }
+
+  index = @indexes.get(policy) else return @insert(policy, count)
   @user_counts[index] += count
   index
 }
 
 // Notes that one user fewer has this policy.
 pub fn PolicyTable.release(edit self, index: PolicyIndex) {
+  claim @follows(old self, index, -1)
+
   @user_counts[index] -= 1
   if @user_counts[index] == 0 {
     _ = @indexes.swap_remove(@policies[index])
@@ -34,17 +74,32 @@ pub fn PolicyTable.release(edit self, index: PolicyIndex) {
   }
 }
 
-pub fn PolicyTable.is_used(self, index: Size) -> Bool { @user_counts[index] > 0 }
+pub fn PolicyTable.is_used(self, index: Size) -> Bool {
+  claim result == (@count(index) > 0)
 
-fn PolicyTable.insert(edit self, policy: Policy) -> PolicyIndex {
+  @user_counts[index] > 0
+}
+
+fn PolicyTable.insert(edit self, policy: Policy, count: Size) -> PolicyIndex {
+  proved require count > 0, not @indexes.has(policy)
+  claim @follows(old self, result, count), @policies.get(result) == policy
+  claim if (old self).has_no_gaps() { @has_no_gaps() }
+  claim if (old self).has_no_gaps() and not (old @policies).has(policy) {
+    result == old @policies.size
+  }
+
+  claim if result == old @policies.size { @policies == old @policies + [policy] }
+
+  prove every other, each in @policies { @user_counts[other] == 0 or each != policy }
   index = @unused.pop() else u32(@policies.size)
   if index == @policies.size {
     @policies.push(policy)
     @limits.push(Limits(policy))
-    @user_counts.push(0)
+    @user_counts.push(count)
   } else {
     @policies[index] = policy
     @limits[index] = Limits(policy)
+    @user_counts[index] = count
   }
 
   @indexes[policy] = index

@@ -10,6 +10,7 @@ import ./codes { Outcome, outcome_of, status_in }
 import ./draft { Draft, decided, decided_joins, is_before_own, none_decided, stays_placed }
 import ./lanes { Lanes, Row, has_event, has_run, has_verdict }
 import ./limits { Limits, not_ever }
+import ./meter { is_carried }
 import ./policy { Policy, Span, Time }
 import ./policy_table { PolicyIndex }
 import ./pool { Pool }
@@ -70,9 +71,25 @@ fn earliest_of(wake_times: [u32]) -> u32 {
   wake_times.min() else not_ever
 }
 
-pub fn Shard.wake_time(self) -> u32 { @earliest else earliest_of(@wake_times) }
+pub fn Shard.wake_time(self) -> u32 {
+  proved require @is_intact()
+  claim @wakes_at(result)
+
+  @earliest else earliest_of(@wake_times)
+}
 
 pub fn Shard.add(edit self, policy: PolicyIndex) {
+  proved require @is_intact(), @users.size < max_seat_count
+  claim @is_intact(),
+    @users == old @users + [User { policy }],
+    @keeps_others(old self, old @users.size)
+  claim @users[old @users.size].waiting.items(@pool) == []
+  claim every limits: Limits {
+    every now: Time {
+      if limits.has_whole_buzzes() { @rests(old @users.size, limits, now) }
+    }
+  }
+
   @users.push(User { policy })
   @wake_times.push(not_ever)
 }
@@ -85,12 +102,33 @@ pub fn Shard.set_policy(
   limits: Limits,
   now: Time,
 ) {
+  proved require @is_intact(),
+    seat < @users.size,
+    @rests(seat, before, now),
+    limits.has_whole_buzzes()
+  spec was = old @users[seat]
+
+  claim @is_intact(),
+    @users.size == old @users.size,
+    @keeps_others(old self, seat),
+    @rests(seat, limits, now)
+  claim @users == (old @users).with_item_at(seat, User { ..was, policy, meter: @users[seat].meter })
+  claim @users[seat].meter.last_buzz == was.meter.last_buzz,
+    @users[seat].meter.ignored == was.meter.ignored
+  claim is_carried(
+    was.meter.left(before, now),
+    before,
+    @users[seat].meter.left(limits, now),
+    limits,
+  )
+
   edit user = @users[seat]
   user.policy = policy
   user.meter.carry_over(before, limits, now)
   user.recount_waiting(@pool, limits)
   @wake_times[seat] = user.wake_time_from(limits, now)
   @earliest = none
+  proof describe(@users[seat].waiting, @pool)
 }
 
 // What a batch has to do for the user in this seat.

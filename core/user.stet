@@ -13,7 +13,9 @@ import ./pool { Pool }
 import ./queue { Item, Queue, count_until, describe }
 import ./report { Decision }
 import ./shares { Share }
-import ./turn { Bundle, Turn, digests_in, ending_is_in_range, one_more_decision }
+import ./turn {
+  Bundle, Turn, digests_in, ending_is_in_range, has_counted, one_more_decision, one_more_expiry,
+}
 import ./verdict { Ending }
 
 // This takes 64 bytes, which is the size of a cache line.
@@ -21,8 +23,21 @@ pub data User { policy: PolicyIndex, meter: Meter = Meter {}, waiting: Queue = Q
 
 // Makes the meter agree with `waiting` and the policy's lifetime.
 pub fn User.recount_waiting(edit self, pool: Pool, limits: Limits) {
+  proved require pool.is_sound(), @waiting.is_in(pool)
+  claim @policy == old @policy, @waiting == old @waiting, @meter.has_spent_as(old @meter)
+  claim has_counted(@meter, @waiting.items(pool), limits.lifetime)
+
+  spec items = @waiting.items(pool)
   var meter = Meter { ..@meter, waiting_until: 0, reply_waiting_until: 0 }
-  @waiting.each(pool, (_, item) => meter.hold(limits, item.is_reply(), item.at))
+  @waiting.each(pool, (index, item) => {
+    invariant 0 <= index <= items.size,
+      meter.has_spent_as(@meter),
+      has_counted(meter, items[..index], limits.lifetime)
+
+    proof one_more_expiry(items[..index], item, limits.lifetime)
+    meter.hold(limits, item.is_reply(), item.at)
+  })
+
   @meter = meter
 }
 

@@ -76,3 +76,46 @@ pub proof fn own_entries(events: [Event], shard: ShardNumber, seat: Seat) {
     prove events == events[..events.size - 1] + [last]
   }
 }
+
+pub proof fn entries_are_in_order(
+  events: [Event],
+  user_count: Int,
+  start: Time,
+  until: Time,
+  user: UserId,
+) {
+  require is_valid(events, user_count, start, until)
+  claim turn.is_in_order(entries_of(events, user), start, until)
+  decreases events.size
+
+  if events.last() is some(last) {
+    earlier = events[..events.size - 1]
+    prove is_good(events, events.size - 1, user_count, start, until)
+    entries_are_in_order(earlier, user_count, start, until, user)
+    prove events == earlier + [last]
+    if last.user == user { entries_are_no_later(earlier, user, last.at) }
+  }
+}
+
+proof fn entries_are_no_later(events: [Event], user: UserId, time: Time) {
+  require every event in events { event.user != user or event.at <= time }
+  claim every entry in entries_of(events, user) { entry.at <= time }
+}
+
+proof fn is_dealt(checked: Batch, events: [Event], user_count: Int) {
+  require is_valid(events, user_count, checked.start, checked.until)
+  require every shard: ShardNumber { checked.entries_for(shard) == dealt(events, shard) }
+  claim checked.suits_users(user_count)
+  claim every user: UserId { checked.entries_by(user) == entries_of(events, user) } by {
+    own_entries(events, shard_of(user), seat_of(user))
+  }
+
+  prove every shard: ShardNumber { checked.suits(shard, seats_in(shard, user_count)) } by {
+    prove every seat: Seat {
+      turn.is_in_order(own(dealt(events, shard), seat), checked.start, checked.until)
+    } by {
+      own_entries(events, shard, seat)
+      entries_are_in_order(events, user_count, checked.start, checked.until, user_at(shard, seat))
+    }
+  }
+}

@@ -23,9 +23,22 @@ pub spec fn Shard.is_cleared(self, before: Shard) -> Bool {
     and @draft.shard == before.draft.shard
 }
 
+// Whether only the user in this seat differs.
+pub spec fn Shard.keeps_others(self, before: Shard, changed: Int) -> Bool {
+  @number == before.number
+    and identical(@pool, before.pool)
+    and identical(@draft, before.draft)
+    and before.users.size <= @users.size
+    and every seat, user in before.users {
+      seat == changed or (@users[seat] == user and @wake_times[seat] == before.wake_times[seat])
+    }
+}
+
+pub spec fn Shard.wakes_at(self, time: u32) -> Bool { is_earliest(time, @wake_times) }
+
 spec fn is_earliest(earliest: u32, wake_times: [u32]) -> Bool {
-  (every time in wake_times { earliest <= time })
-    and (earliest == not_ever or wake_times.has(earliest))
+  (every time in wake_times { min(earliest, not_ever) <= time })
+    and (earliest >= not_ever or wake_times.has(earliest))
 }
 
 pub spec fn Shard.rests(self, seat: Int, limits: Limits, now: Time) -> Bool {

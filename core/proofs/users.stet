@@ -1,0 +1,132 @@
+// What's true of all the users between batches.
+
+part of users
+
+pub spec fn Users.count(self) -> Int {
+  @shards[0].users.size + @shards[1].users.size + @shards[2].users.size + @shards[3].users.size
+}
+
+pub spec fn holder_count(users: [User], policy: Int) -> Int {
+  users.count(user => user.policy == policy)
+}
+
+spec fn Users.holder_count(self, policy: Int) -> Int {
+  holder_count(@shards[0].users, policy)
+    + holder_count(@shards[1].users, policy)
+    + holder_count(@shards[2].users, policy)
+    + holder_count(@shards[3].users, policy)
+}
+
+pub spec fn Users.is_sound(self, now: Time) -> Bool {
+  (every policy: Int { @table.count(policy) == @holder_count(policy) })
+    and every number, shard in @shards {
+      shard.number == number
+        and shard.users.size == seats_in(number, @count())
+        and shard.draft.is_blank()
+        and shard.is_settled(@table.limits, now)
+    }
+}
+
+pub proof fn policies_are_used(users: Users, now: Time) {
+  require users.is_sound(now)
+  claim every shard in users.shards {
+    every user in shard.users { users.table.count(user.policy) > 0 }
+  } by {
+    prove holder_count(shard.users, user.policy) > 0
+  }
+}
+
+// If anyone else has this user's policy, it's still used without them.
+proof fn policy_is_shared(users: Users, now: Time, id: UserId) {
+  require users.is_sound(now), id < users.count()
+
+  spec own = users.shards[shard_of(id)].users
+
+  claim seat_of(id) < own.size and every number, shard in users.shards {
+    every seat, user in shard.users {
+      if user.policy == own[seat_of(id)].policy
+          and (number != shard_of(id) or seat != seat_of(id)) {
+        users.table.count(user.policy) > 1
+      }
+    }
+  }
+
+  policy = own[seat_of(id)].policy
+  prove every number, shard in users.shards {
+    every seat, user in shard.users {
+      if user.policy == policy and (number != shard_of(id) or seat != seat_of(id)) {
+        users.table.count(policy) > 1
+      }
+    }
+  } by {
+    prove holder_count(own, policy) > 0, holder_count(shard.users, policy) > 0
+    if number == shard_of(id) {
+      two_holders(own, min(seat, seat_of(id)), max(seat, seat_of(id)))
+    }
+  }
+}
+
+proof fn two_holders(users: [User], first: Int, second: Int) {
+  require 0 <= first < second < users.size, users[first].policy == users[second].policy
+  claim holder_count(users, users[first].policy) > 1
+
+  prove users == users[..second] + users[second..]
+  prove holder_count(users[..second], users[first].policy) > 0,
+    holder_count(users[second..], users[first].policy) > 0
+}
+
+spec fn have_run(
+  shards: [Shard],
+  before: [Shard],
+  count: Int,
+  batch: Batch,
+  all_limits: [Limits],
+) -> Bool {
+  shards.size == before.size and every number, shard in shards {
+    if number < count {
+      shard.has_run(before[number], batch, all_limits)
+    } else {
+      identical(shard, before[number])
+    }
+  }
+}
+
+pub spec fn has_served(
+  users: Users,
+  before: Users,
+  batch: Batch,
+  written: Report,
+  id: UserId,
+) -> Bool {
+  if id < before.count() {
+    person = before.person(id)
+    person.has_had(
+      person.turn(id, batch.entries_by(id), batch.start, batch.until),
+      written,
+      users.person(id),
+    )
+  } else {
+    of_user(written.decisions, id) == [] and digests_of(written, id) == []
+  }
+}
+
+proof fn same_holders(users: [User], before: [User], policy: Int) {
+  require users.size == before.size,
+    every seat, user in users { user.policy == before[seat].policy }
+  claim holder_count(users, policy) == holder_count(before, policy)
+}
+
+proof fn stays_sound(before: Users, drafted: [Shard], users: Users, batch: Batch) {
+  require before.is_sound(batch.start), identical(users.table, before.table)
+  require have_run(drafted, before.shards, shard_count, batch, before.table.limits)
+  require every number, shard in users.shards { shard.is_cleared(drafted[number]) }
+  claim users.is_sound(batch.until), users.count() == before.count()
+
+  prove every policy: Int { users.holder_count(policy) == before.holder_count(policy) } by {
+    prove every number, shard in users.shards {
+      holder_count(shard.users, policy) == holder_count(before.shards[number].users, policy)
+    } by {
+      same_holders(shard.users, before.shards[number].users, policy)
+    }
+  }
+}
