@@ -45,6 +45,7 @@ pub type Planner {
   pub readonly now: Time,
   users: state.Users,
 }
+  claim @users.is_sound(@now)
 
 pub fn Planner.new() -> Planner { Planner { now: 0, users: state.Users.empty() } }
 
@@ -86,7 +87,7 @@ pub fn Planner.advance(edit self, events: [Event], until: Time) -> Report fails 
 // none if there's no such time. It may be `now`, but is never earlier. Use it to set a timer.
 pub fn Planner.next_due(self) -> Time? {
   // What has outlived a lifetime that was just cut expires as the next batch begins.
-  max(try @users.next_wake_time(), @now)
+  max(try @users.next_wake_time(proof_only(@now)), @now)
 }
 
 // The whole state, for `load` to carry on from. The bytes have no checksum.

@@ -9,6 +9,7 @@ import ./turn
 
 // Users are numbered from 0, in the order that they were added.
 pub type UserId = u32
+pub const max_user_count = 1 << 32
 
 // The caller's name for a notification. It's only passed back, and a visit's is ignored.
 pub type NotificationId = u64
@@ -86,7 +87,7 @@ pub type ShardNumber = Int where 0 <= it < shard_count
 
 // A user's position in their shard.
 pub type Seat = u32 where it < max_seat_count
-pub const max_seat_count = (1 << 32) / shard_count
+pub const max_seat_count = max_user_count / shard_count
 
 pub inline fn shard_of(user: UserId) -> ShardNumber { Int(user % shard_count) }
 pub inline fn seat_of(user: UserId) -> Seat { user / shard_count }

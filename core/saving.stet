@@ -7,17 +7,18 @@
 
 import bytes { Bytes }
 import parallel
-import ./batch { shard_count }
+import ./batch { max_seat_count, max_user_count, shard_count }
 import ./limits { Count, Limits }
 import ./meter { Deadline, Meter }
 import ./policy { Policy, Time }
 import ./policy_table { PolicyTable }
 import ./pool { Pool }
-import ./queue { Queue }
-import ./shard { Contents, Shard }
+import ./queue { Queue, items_from }
+import ./shard { Contents, Shard, one_more_user }
 import ./snapshot { InvalidState, Snapshot }
+import ./turn { has_counted, is_at_rest, one_more_expiry }
 import ./user { User }
-import ./users { Users }
+import ./users { Users, holder_count, holders_in }
 
 data Header { now: Time, policies: List<Policy>, user_count: Size, part_sizes: List<Size> }
 
@@ -37,6 +38,8 @@ fn Header.record_size(self) -> Size {
 }
 
 pub fn save(now: Time, state: Users) -> List<u8> {
+  proved require state.is_sound(now)
+
   var header = Header { now, policies: [], user_count: state.size(), part_sizes: [] }
   var positions = List<u32>()
   for index, policy in state.table.policies {
@@ -61,14 +64,35 @@ pub fn save(now: Time, state: Users) -> List<u8> {
 
 // Where each part starts, and where the last one ends.
 fn Header.bounds_after(self, header_size: Size) -> List<Int>? {
+  claim if result is some(bounds) { @has_bounds(bounds, header_size) }
+
   if @part_sizes.size != shard_count { return none }
   var bounds: List<Int> = [header_size]
-  for index, size in @part_sizes { bounds.push(try bounds[index].checked_add(size)) }
+  for index, size in @part_sizes {
+    invariant bounds.size == index + 1, bounds[0] == header_size
+    invariant every each in 0..index {
+      0 <= bounds[each] <= bounds[each + 1] == bounds[each] + @part_sizes[each]
+    }
+
+    bounds.push(try bounds[index].checked_add(size))
+  }
+
   bounds
+}
+
+spec fn Header.has_bounds(self, bounds: [Int], header_size: Int) -> Bool {
+  @part_sizes.size == shard_count
+    and bounds.size == shard_count + 1
+    and bounds[0] == header_size
+    and every number in 0..shard_count {
+      0 <= bounds[number] <= bounds[number + 1] == bounds[number] + @part_sizes[number]
+    }
 }
 
 // `positions` has the place in the header of each policy in the table.
 fn save_users(shard: Shard, positions: [u32], record_size: Size, edit out: [u8]) {
+  proved require shard.is_intact()
+
   var at = 0, queue_at = shard.users.size * record_size, with_queues = [0; users_at_once]
   for users in shard.users.chunks(users_at_once) {
     var queue_count = 0
@@ -108,6 +132,8 @@ inline fn save_record(user: User, position: u32, edit record: [u8]) {
 
 // Returns where the last batch ended, and the users.
 pub fn load(saved: [u8]) -> (Time, Users) fails InvalidState {
+  claim if succeeds { result.1.is_sound(result.0) }
+
   var start = 0
   header = bytes.try_decode_at<Header>(saved, edit start) else {
     first_format = bytes.try_decode<Snapshot>(saved) else fail InvalidState {}
@@ -115,7 +141,9 @@ pub fn load(saved: [u8]) -> (Time, Users) fails InvalidState {
   }
 
   bounds = header.bounds_after(start) else fail InvalidState {}
-  if bounds[shard_count] != saved.size { fail InvalidState {} }
+  if bounds[shard_count] != saved.size or header.user_count > max_user_count {
+    fail InvalidState {}
+  }
 
   all_limits = header.policies.map(policy => Limits(policy))
   dealt = parallel.filled_by(shard_count, number => {
@@ -124,27 +152,87 @@ pub fn load(saved: [u8]) -> (Time, Users) fails InvalidState {
     load_users(header, all_limits, count, part) else fail InvalidState {}
   })
 
-  var user_counts = List.filled(header.policies.size, 0), table = PolicyTable()
-  for contents in dealt {
-    for user in contents.users { user_counts[user.policy] += 1 }
-  }
-
-  for position, policy in header.policies {
-    // `save` writes only the policies that are used, and each of them once.
-    count = user_counts[position]
-    if count == 0 or table.acquire(policy, count) != position { fail InvalidState {} }
-  }
-
+  table = table_for(header.policies, count_holders(dealt, header.policies.size))
+    else fail InvalidState {}
+  prove table.limits == all_limits
   (header.now, Users(table, dealt, header.now))
 }
 
+// How many users have each policy.
+fn count_holders(dealt: [Contents], policy_count: Size) -> List<Size> {
+  proved require dealt.size == shard_count
+  proved require every contents in dealt {
+    contents.users.size <= max_seat_count
+      and every user in contents.users { user.policy < policy_count }
+  }
+
+  claim result.size == policy_count
+  claim every policy: Int {
+    (result.get(policy) else 0) == holders_in(dealt, shard_count, policy)
+  }
+
+  var counts = List<Size>.filled(policy_count, 0)
+  for number, contents in dealt {
+    invariant every policy: Int {
+      (counts.get(policy) else 0) == holders_in(dealt, number, policy)
+    }
+
+    for seat, user in contents.users {
+      invariant every policy: Int {
+        (counts.get(policy) else 0)
+          == holders_in(dealt, number, policy) + holder_count(contents.users[..seat], policy)
+      }
+
+      counts[user.policy] += 1
+    }
+  }
+
+  counts
+}
+
+// `save` writes only the policies that are used, and each of them once.
+fn table_for(policies: [Policy], counts: [Size]) -> PolicyTable? {
+  require counts.size == policies.size
+  claim if result is some(table) {
+    table.policies == policies
+      and every index: Int { table.count(index) == (counts.get(index) else 0) }
+  }
+
+  claim if every index, policy in policies {
+    counts[index] > 0 and not policies[..index].has(policy)
+  } {
+    result is not none
+  }
+
+  var table = PolicyTable()
+  for position, policy in policies {
+    invariant table.policies == policies[..position], table.has_no_gaps()
+    invariant every index: Int { table.count(index) == (counts[..position].get(index) else 0) }
+
+    count = counts[position]
+    if count == 0 or table.acquire(policy, count) != position { return none }
+  }
+
+  table
+}
+
 fn load_users(header: Header, all_limits: [Limits], count: Size, saved: [u8]) -> Contents? {
+  proved require count <= max_seat_count, every limits in all_limits { limits.has_whole_buzzes() }
+  claim if result is some(contents) {
+    contents.users.size == count and contents.is_sound(all_limits, header.now)
+  }
+
   record_size = header.record_size()
   if count > saved.size / record_size { return none }
 
   var users = List<User>(), pool = Pool(), queue_at = count * record_size
   users.reserve_exact(count)
-  for at in 0..count * record_size by record_size {
+  for seat in 0..count {
+    invariant users.size == seat,
+      0 <= queue_at <= saved.size,
+      Contents { users, pool }.is_sound(all_limits, header.now)
+
+    at = seat * record_size
     policy: u32 = match record_size - meter_size {
       1 => saved[at + meter_size]
       2 => saved.load_le16(at + meter_size)
@@ -160,14 +248,22 @@ fn load_users(header: Header, all_limits: [Limits], count: Size, saved: [u8]) ->
     }
 
     if not meter.is_possible(limits, header.now) { return none }
+    spec (spent, before, items) = (meter, pool, items_from(saved[queue_at..]))
     waiting = if count_and_flag < has_queue {
       Queue()
     } else {
-      try Queue.load(edit pool, saved, edit queue_at, header.now, (_, item) => {
+      try Queue.load(edit pool, saved, edit queue_at, header.now, (index, item) => {
+        invariant 0 <= index <= items.size,
+          meter.has_spent_as(spent),
+          has_counted(meter, items[..index], limits.lifetime)
+
+        proof one_more_expiry(items[..index], item, limits.lifetime)
         meter.hold(limits, item.is_reply(), item.at)
       })
     }
 
+    prove is_at_rest(meter, waiting.items(pool), limits, header.now)
+    proof one_more_user(users, before, pool, User { policy, meter, waiting })
     users.push(User { policy, meter, waiting })
   }
 

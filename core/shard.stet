@@ -59,8 +59,19 @@ pub fn Shard.new(
   all_limits: [Limits],
   now: Time,
 ) -> Shard {
+  proved require contents.is_sound(all_limits, now)
+  claim result.is_settled(all_limits, now), result.draft.is_blank(), result.number == number
+  claim result.users == (old contents).users, identical(result.pool, (old contents).pool)
+
   Contents { users, pool } = take contents
   wake_times = users.map(user => user.wake_time_from(all_limits[user.policy], now))
+  prove every seat, user in users {
+    wake_times[seat]
+      == wake_time_of(user.meter, user.waiting.items(pool), all_limits[user.policy], now)
+  } by {
+    describe(user.waiting, pool)
+  }
+
   Shard { number, users, pool, earliest: earliest_of(wake_times), wake_times, draft: Draft(number) }
 }
 
@@ -245,7 +256,7 @@ inline fn Shard.run_alone(
   id = user_at(@number, share.seat)
   limits = all_limits[user.policy]
   @wake_times[share.seat] =
-    solo.run(edit user, edit @pool, id, limits, share, batch, edit draft, turn_in(turns, 0))
+    solo.run(edit user, edit @pool, id, limits, share, batch, edit draft, proof_only(turns[0]))
   proof queue_replaced(old @users, old @pool, @users, @pool, share.seat)
   proof one_more_drafted(old draft, draft, share, turns[0])
   proof describe(@users[share.seat].waiting, @pool)
@@ -271,7 +282,7 @@ fn Shard.run_group(
 ) {
   require 1 <= group.size <= lane_count
   proved require @can_run(group, turns, draft, all_limits, batch)
-  proved require every lane, share in group {
+  proved require every share in group {
     group[group.size - 1].count <= share.count <= group[0].count
   }
 
@@ -355,13 +366,20 @@ inline fn Shard.end_lanes(
     keeps_notes(draft, old draft, group)
 
   spec var done = 0
-  each_lane(ending_lanes, lane => {
-    invariant 0 <= done <= min(lane, group.size),
-      every skipped in done..min(lane, 64) { not has_bit(ending_lanes, skipped) }
+  var rest = ending_lanes
+  while rest != 0 {
+    invariant 0 <= done <= group.size, is_rest_of(rest, ending_lanes, done)
     invariant has_ended(@users, @pool, draft, group, turns, done)
     invariant keeps_queues(@users, @pool, old @users, old @pool, group),
       keeps_notes(draft, old draft, group)
 
+    lane = masks.first_set_bit(rest)
+    prove done <= lane < group.size, has_bit(ending_lanes, lane)
+    prove every skipped in done..lane {
+      not has_bit(rest, skipped) and not has_bit(ending_lanes, skipped)
+    }
+
+    rest = masks.clear_first_set_bit(rest)
     proof skip_uneventful(@users, @pool, draft, group, turns, done, lane)
     spec before = (self, draft)
     @end_waits(
@@ -370,11 +388,15 @@ inline fn Shard.end_lanes(
       lanes.lifetime_in(lane),
       start,
       edit draft,
-      turn_in(turns, lane),
+      proof_only(turns[lane]),
     )
     proof one_more_ended(before.0, before.1, self, draft, group, turns, lane)
     spec done = lane + 1
-  })
+  }
+
+  prove every skipped in done..group.size {
+    not has_bit(rest, skipped) and not has_bit(ending_lanes, skipped)
+  }
 
   proof skip_uneventful(@users, @pool, draft, group, turns, done, group.size)
 }
@@ -478,12 +500,19 @@ fn enqueue(
     keeps_queues(users, pool, old users, old pool, group)
 
   spec var done = 0
-  each_lane(row.waiting_lanes, lane => {
-    invariant 0 <= done <= min(lane, group.size),
-      every skipped in done..min(lane, 64) { not has_bit(row.waiting_lanes, skipped) }
+  var rest = row.waiting_lanes
+  while rest != 0 {
+    invariant 0 <= done <= group.size, is_rest_of(rest, row.waiting_lanes, done)
     invariant has_queued(users, pool, group, turns, step, done),
       keeps_queues(users, pool, old users, old pool, group)
 
+    lane = masks.first_set_bit(rest)
+    prove done <= lane < group.size, has_bit(row.waiting_lanes, lane)
+    prove every skipped in done..lane {
+      not has_bit(rest, skipped) and not has_bit(row.waiting_lanes, skipped)
+    }
+
+    rest = masks.clear_first_set_bit(rest)
     proof skip_unheld(users, pool, group, turns, step, done, lane)
     share = group[lane]
     tag = queue.tag_of(row.reason[lane], row.kind[lane] == codes.reply)
@@ -494,7 +523,11 @@ fn enqueue(
     users[share.seat].waiting.push(edit pool, item)
     proof queue_replaced(before.0, before.1, users, pool, share.seat)
     spec done = lane + 1
-  })
+  }
+
+  prove every skipped in done..group.size {
+    not has_bit(rest, skipped) and not has_bit(row.waiting_lanes, skipped)
+  }
 
   proof skip_unheld(users, pool, group, turns, step, done, group.size)
 }
@@ -502,10 +535,6 @@ fn enqueue(
 inline fn each_lane(mask: u64, visit: fn(Int)) {
   var rest = mask
   while rest != 0 {
-    invariant every lane in 0..64 {
-      has_bit(rest, lane) == (has_bit(mask, lane) and lane >= masks.first_set_bit(rest))
-    }
-
     visit(masks.first_set_bit(rest))
     rest = masks.clear_first_set_bit(rest)
   }

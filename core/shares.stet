@@ -15,7 +15,7 @@ pub const max_lane_events = 31
 // One user's part of a batch, which is `count` entries from `first` on.
 pub data Share { seat: Seat, first: Size = 0, count: Size = 0 }
 
-pub inline fn Share.end(self) -> Size { @first + @count }
+pub inline fn Share.end(self) -> Int { @first + @count }
 
 pub type Sorter {
   // One for each user who has events or has something due. Those with over `max_lane_events` are

@@ -1,7 +1,7 @@
 // The state as the first version saved it. It's still read, but no longer written.
 
 import bytes { Bytes }
-import ./batch { NotificationId, shard_count }
+import ./batch { NotificationId, max_user_count, shard_count }
 import ./codes { Reason }
 import ./limits { Count, Limits }
 import ./meter { Deadline, Meter }
@@ -11,7 +11,7 @@ import ./pool { Pool }
 import ./queue { Item, Queue }
 import ./shard { Contents }
 import ./user { User }
-import ./users { Users }
+import ./users { Users, is_dealt, one_more_dealt }
 
 pub data Snapshot { now: Time, policies: List<Policy>, users: List<SavedUser> }
 
@@ -36,30 +36,43 @@ InvalidState is Shown {
 }
 
 pub fn Snapshot.restore_users(self) -> Users fails InvalidState {
+  claim if succeeds { result.is_sound(@now) }
+
+  if @users.size > max_user_count { fail InvalidState {} }
   var table = PolicyTable(), dealt = List.filled(shard_count, Contents {})
   for id, saved in @users {
+    invariant is_dealt(dealt, table, id, @now)
+
     policy = @policies.get(saved.policy_index) else fail InvalidState {}
     meter = Meter { full_at: saved.full_at, last_buzz: saved.last_buzz, ignored: saved.ignored }
     if not meter.is_possible(Limits(policy), @now) { fail InvalidState {} }
     if not could_be_waiting(saved.waiting, @now) { fail InvalidState {} }
 
+    spec before = (copy dealt, table)
     edit contents = dealt[id % shard_count]
     waiting = pack(saved.waiting, edit contents.pool, @now)
     var user = User { policy: table.acquire(policy), meter, waiting }
     user.recount_waiting(contents.pool, Limits(policy))
     contents.users.push(user)
+    proof one_more_dealt(before.0, before.1, dealt, table, id, user, @now)
   }
 
   Users(table, dealt, @now)
 }
 
 fn pack(waiting: Deque<Held>, edit pool: Pool, now: Time) -> Queue {
+  proved require pool.is_sound(), is_in_order(waiting.items(), now)
+  claim result.follows(pool, Queue(), old pool), queue.is_in_order(result.items(pool), now)
+
   // Whatever is this old expires as the next batch begins, under any policy. So an earlier time,
   // which a queue has no room for, would make no difference.
   earliest = max(now, max_span) - max_span
 
   var packed = Queue()
-  for held in waiting {
+  for index, held in waiting {
+    invariant packed.follows(pool, Queue(), old pool), packed.items(pool).size == index
+    invariant every each, item in packed.items(pool) { item.at == max(waiting[each].at, earliest) }
+
     tag = queue.tag_of(held.reason.code(), held.is_reply)
     packed.push(edit pool, Item { id: held.id, at: max(held.at, earliest), tag })
   }
@@ -69,11 +82,23 @@ fn pack(waiting: Deque<Held>, edit pool: Pool, now: Time) -> Queue {
 
 // Nothing is from the future or out of order.
 fn could_be_waiting(waiting: Deque<Held>, now: Time) -> Bool {
+  claim if result { is_in_order(waiting.items(), now) }
+
   var previous: Time = 0
-  for held in waiting {
+  for index, held in waiting {
+    invariant is_in_order(waiting.items()[..index], previous)
+
     if held.at < previous or not held.reason.is_for_holding() { return false }
     previous = held.at
   }
 
   previous <= now
+}
+
+spec fn is_in_order(waiting: [Held], now: Time) -> Bool {
+  every index, held in waiting {
+    held.at <= now
+      and held.reason.is_for_holding()
+      and every earlier in 0..index { waiting[earlier].at <= held.at }
+  }
 }

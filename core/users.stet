@@ -2,15 +2,17 @@
 
 part proofs/users
 
-import ./batch { Batch, Entry, UserId, max_seat_count, seat_of, seats_in, shard_count, shard_of }
+import ./batch {
+  Batch, Entry, UserId, max_user_count, seat_of, seats_in, shard_count, shard_of, user_at,
+}
 import ./limits { Limits, not_ever }
 import ./meter { Meter, is_carried }
-import ./policy { Policy, Time }
+import ./policy { Policy, Time, last_time }
 import ./policy_table { PolicyTable }
-import ./queue { Item }
+import ./queue { Item, Queue }
 import ./report { Report, digests_of, is_only_for, of_user }
-import ./shard { Contents, Shard }
-import ./turn { Turn, digests_in, is_at_rest }
+import ./shard { Contents, Shard, one_more_user }
+import ./turn { Turn, digests_in, is_at_rest, wake_time_of }
 import ./user { User }
 
 // A batch with less work than this many events isn't worth sharing among the cores. Looking for
@@ -29,6 +31,10 @@ pub spec fn Users.person(self, id: UserId) -> Person {
   user = shard.users.get(seat_of(id)) else User { policy: 0 }
   policy = @table.policies.get(user.policy) else Policy { utc_offset: 0 }
   Person { policy, meter: user.meter, waiting: user.waiting.items(shard.pool) }
+}
+
+pub spec fn Person.wake_time(self, now: Time) -> Int {
+  wake_time_of(@meter, @waiting, Limits(@policy), now)
 }
 
 // What a batch that has these entries for the user has to do for them.
@@ -62,16 +68,29 @@ pub spec fn Person.has_changed(self, before: Person, policy: Policy, now: Time) 
 }
 
 pub fn Users.empty() -> Users {
+  claim result.is_sound(0), result.count() == 0
+
   Users(PolicyTable(), List.filled(shard_count, Contents {}), 0)
 }
 
 pub fn Users.new(take table: PolicyTable, take dealt: List<Contents>, now: Time) -> Users {
   require dealt.size == shard_count
+  proved require is_dealt(dealt, table, user_count_in(dealt), now)
+  claim result.is_sound(now), identical(result.table, old table)
+  claim every number, shard in result.shards {
+    shard.users == (old dealt)[number].users and identical(shard.pool, (old dealt)[number].pool)
+  }
 
-  shards = List.filled_by(
-    shard_count,
-    number => Shard(number, replace(edit dealt[number], Contents {}), table.limits, now),
-  )
+  var shards = List<Shard>()
+  for number, contents in take dealt {
+    invariant shards.size == number
+    invariant every each, shard in shards {
+      is_made_from(shard, each, (old dealt)[each], table.limits, now)
+    }
+
+    shards.push(Shard(number, contents, table.limits, now))
+  }
+
   Users { table, shards }
 }
 
@@ -122,9 +141,27 @@ pub fn Users.set_policy(edit self, id: UserId, policy: Policy, now: Time) {
   shard.set_policy(seat_of(id), index, before, @table.limits[index], now)
 }
 
-pub fn Users.next_wake_time(self) -> Time? {
+pub fn Users.next_wake_time(self, now: ProofOnly<Time>) -> Time? {
+  proved require @is_sound(now)
+  claim every id: UserId {
+    if id < @count() { @person(id).wake_time(now) >= (result else last_time + 1) }
+  }
+
+  claim if result is some(time) {
+    any id: UserId { id < @count() and @person(id).wake_time(now) == time }
+  }
+
   var earliest: u32 = not_ever
-  for shard in @shards { earliest = min(earliest, shard.wake_time()) }
+  for number, shard in @shards {
+    invariant earliest <= not_ever,
+      every earlier in 0..number { @shards[earlier].sleeps_until(earliest) }
+    invariant earliest == not_ever
+      or any earlier in 0..number { @shards[earlier].wakes_at(earliest) }
+
+    earliest = min(earliest, shard.wake_time())
+  }
+
+  proof first_to_wake(self, now, earliest)
   Time.of(earliest)
 }
 

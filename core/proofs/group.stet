@@ -2,12 +2,6 @@
 
 part of shard
 
-inline fn turn_in(turns: ProofOnly<List<Turn>>, lane: Int) -> ProofOnly<Turn> {
-  proved require 0 <= lane < turns.size
-
-  proof_only(turns[lane])
-}
-
 // Whether each user's queue is in the pool, and shares no bytes with another's.
 pub spec fn are_apart(users: [User], pool: Pool) -> Bool {
   pool.is_sound()
@@ -228,6 +222,13 @@ spec fn Shard.has_run_group(
     and every seat, time in @wake_times {
       has_share(group, seat) or time == before.wake_times[seat]
     }
+}
+
+// Whether `rest` has the lanes of `mask` from `first` on.
+spec fn is_rest_of(rest: u64, mask: u64, first: Int) -> Bool {
+  every lane in 0..64 {
+    has_bit(rest, lane) == (has_bit(mask, lane) and lane >= first)
+  }
 }
 
 spec fn is_clear(row: Row<lane_count>, at: Time) -> Bool {

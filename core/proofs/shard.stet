@@ -2,6 +2,19 @@
 
 part of shard
 
+pub spec fn Contents.is_sound(self, all_limits: [Limits], now: Time) -> Bool {
+  are_apart(@users, @pool) and @users.size <= max_seat_count and every user in @users {
+    user.policy < all_limits.size
+      and is_at_rest(user.meter, user.waiting.items(@pool), all_limits[user.policy], now)
+  }
+}
+
+pub proof fn one_more_user(users: [User], before: Pool, pool: Pool, user: User) {
+  require are_apart(users, before), user.waiting.follows(pool, queue.Queue(), before)
+  claim are_apart(users + [user], pool)
+  claim every each in users { each.waiting.items(pool) == each.waiting.items(before) }
+}
+
 pub spec fn Shard.is_settled(self, all_limits: [Limits], now: Time) -> Bool {
   @is_intact() and every seat, user in @users {
     user.policy < all_limits.size and @rests(seat, all_limits[user.policy], now)
@@ -35,6 +48,12 @@ pub spec fn Shard.keeps_others(self, before: Shard, changed: Int) -> Bool {
 }
 
 pub spec fn Shard.wakes_at(self, time: u32) -> Bool { is_earliest(time, @wake_times) }
+
+pub spec fn Shard.sleeps_until(self, time: u32) -> Bool {
+  every each in @wake_times { time <= each }
+}
+
+pub spec fn Shard.first_to_wake_at(self, time: u32) -> Int { @wake_times.find(time) else 0 }
 
 spec fn is_earliest(earliest: u32, wake_times: [u32]) -> Bool {
   (every time in wake_times { min(earliest, not_ever) <= time })

@@ -27,6 +27,46 @@ pub spec fn Users.is_sound(self, now: Time) -> Bool {
     }
 }
 
+pub spec fn user_count_in(dealt: [Contents]) -> Int {
+  require dealt.size == shard_count
+
+  dealt[0].users.size + dealt[1].users.size + dealt[2].users.size + dealt[3].users.size
+}
+
+// How many users of the first `count` shards have this policy.
+pub spec fn holders_in(dealt: [Contents], count: Int, policy: Int) -> Int {
+  require dealt.size == shard_count
+
+  (if count > 0 { holder_count(dealt[0].users, policy) } else { 0 })
+    + (if count > 1 { holder_count(dealt[1].users, policy) } else { 0 })
+    + (if count > 2 { holder_count(dealt[2].users, policy) } else { 0 })
+    + (if count > 3 { holder_count(dealt[3].users, policy) } else { 0 })
+}
+
+pub spec fn is_dealt(dealt: [Contents], table: PolicyTable, user_count: Int, now: Time) -> Bool {
+  dealt.size == shard_count
+    and (every policy: Int {
+      table.count(policy) == holders_in(dealt, shard_count, policy)
+    })
+    and every number, contents in dealt {
+      contents.users.size == seats_in(number, user_count) and contents.is_sound(table.limits, now)
+    }
+}
+
+spec fn is_made_from(
+  shard: Shard,
+  number: Int,
+  contents: Contents,
+  all_limits: [Limits],
+  now: Time,
+) -> Bool {
+  shard.is_settled(all_limits, now)
+    and shard.draft.is_blank()
+    and shard.number == number
+    and shard.users == contents.users
+    and identical(shard.pool, contents.pool)
+}
+
 pub proof fn policies_are_used(users: Users, now: Time) {
   require users.is_sound(now)
   claim every shard in users.shards {
@@ -129,4 +169,63 @@ proof fn stays_sound(before: Users, drafted: [Shard], users: Users, batch: Batch
       same_holders(shard.users, before.shards[number].users, policy)
     }
   }
+}
+
+proof fn first_to_wake(users: Users, now: Time, earliest: u32) {
+  require users.is_sound(now), every shard in users.shards { shard.sleeps_until(earliest) }
+  require earliest >= not_ever or any shard in users.shards { shard.wakes_at(earliest) }
+  claim every id: UserId {
+    if id < users.count() { users.person(id).wake_time(now) >= earliest }
+  } by {
+    prove users.shards[shard_of(id)].sleeps_until(earliest),
+      seat_of(id) < users.shards[shard_of(id)].users.size
+  }
+
+  claim earliest >= not_ever or any id: UserId {
+    id < users.count() and users.person(id).wake_time(now) == earliest
+  }
+
+  if earliest < not_ever
+      and users.shards.find_where(shard => shard.wakes_at(earliest)) is some(number) {
+    id = user_at(number, u32(users.shards[number].first_to_wake_at(earliest)))
+    prove id < users.count() and users.person(id).wake_time(now) == earliest
+  }
+}
+
+pub proof fn one_more_dealt(
+  before: [Contents],
+  earlier: PolicyTable,
+  dealt: [Contents],
+  table: PolicyTable,
+  id: Int,
+  user: User,
+  now: Time,
+) {
+  require 0 <= id < max_user_count, is_dealt(before, earlier, id, now), dealt.size == shard_count
+
+  spec contents = dealt[id % shard_count]
+  spec was = before[id % shard_count]
+
+  require every number, each in dealt {
+    number == id % shard_count or identical(each, before[number])
+  }
+
+  require contents.users == was.users + [user],
+    user.waiting.follows(contents.pool, Queue(), was.pool)
+  require table.follows(earlier, user.policy, 1), user.policy < table.limits.size
+  require is_at_rest(user.meter, user.waiting.items(contents.pool), table.limits[user.policy], now)
+
+  claim is_dealt(dealt, table, id + 1, now)
+
+  one_more_user(was.users, was.pool, contents.pool, user)
+  prove every each in before {
+    every other in each.users {
+      earlier.count(other.policy) > 0 and table.limits[other.policy] == earlier.limits[other.policy]
+    }
+  } by {
+    prove holder_count(each.users, other.policy) > 0
+  }
+
+  prove every number, each in dealt { each.users.size == seats_in(number, id + 1) }
+  prove every each in dealt { each.is_sound(table.limits, now) }
 }
