@@ -1,277 +1,167 @@
-// The rules, as laws about the steps that a lane takes for one user, and a last one about the whole
-// planner. Each function takes the real steps, and is proved to return true for every policy, state
-// and time.
+// The rules in NOTES.md, as laws about the real planner. Each function makes the real calls, and is
+// proved to return true for every planner, batch and user. proofs/steps.stet has some more.
 
-part proofs/rates
+part proofs/steps, proofs/rates, proofs/events
 
+import ./core/batch { entries_of }
 import ./core/codes { KindCode }
 import ./core/limits { Limits }
 import ./core/meter { Meter }
 import ./core/policy { Policy, Refill, Time }
-import ./saveup { Planner }
+import ./core/report as reports { digests_of, of_user }
+import ./core/turn as turns
+import ./saveup { Decision, Event, NotificationId, Planner, Report, UserId, turn_is_sound }
 
-pub fn nothing_is_sent_in_quiet_hours(
-  policy: Policy,
-  edit meter: Meter,
-  kind: KindCode,
-  now: Time,
+// What was waiting or has just arrived is either given a final decision or left waiting. Ids
+// needn't be unique, so this counts those that have one id.
+pub fn each_notification_has_one_outcome(
+  edit planner: Planner,
+  events: [Event],
+  until: Time,
+  user: UserId,
+  id: NotificationId,
 ) -> ProofOnly<Bool> {
+  require user < planner.user_count()
   claim result
-  claim never panics
 
-  reason = meter.arrive(Limits(policy), kind, now)
+  spec before = planner
+  report = planner.advance(events, until) catch _ { return proof_only(true) }
+  proof turn_is_sound(before, user, events, until)
+  proof turns.nothing_is_lost(before.turn(user, events, until), id)
+  proof same_notifications(events, user, id)
   proof_only(
-    (reason == codes.quiet_hours) == policy.is_quiet(now)
-      and not (reason.is_for_sending() and policy.is_quiet(now))
+    before.person(user).waiting.count(item => item.id == id)
+        + events.count(event => event.user == user and event.id == id and event.kind is not :visit)
+      == of_user(report.decisions, user)
+          .count(each => each.id == id and each.status is not :waiting)
+        + planner.person(user).waiting.count(item => item.id == id)
   )
 }
 
-pub fn no_digest_goes_out_in_quiet_hours(
-  policy: Policy,
-  edit meter: Meter,
-  since: Time,
-  now: Time,
+pub fn no_report_has_a_buzz_in_quiet_hours(
+  edit planner: Planner,
+  events: [Event],
+  until: Time,
+  user: UserId,
 ) -> ProofOnly<Bool> {
+  require user < planner.user_count()
   claim result
-  claim never panics
 
-  due = meter.catch_up(Limits(policy), since, now)
-  proof_only(due > now or (due >= since and not policy.is_quiet(due)))
-}
-
-pub data Step { kind: KindCode, at: Time }
-
-// This holds from any state, and so for every stretch of time under one policy.
-pub fn buzzes_stay_within_the_allowance(
-  policy: Policy,
-  edit meter: Meter,
-  start: Time,
-  steps: [Step],
-) -> ProofOnly<Bool> {
-  require every step in steps { start <= step.at }
-  require every index in 1..steps.size { steps[index - 1].at <= steps[index].at }
-  claim result
-  claim never panics
-
-  limits = Limits(policy)
-  var now = start, buzz_count = 0
-  for index, step in steps {
-    invariant now == if index == 0 { start } else { steps[index - 1].at }
-    invariant buzz_count == 0
-      or start + buzz_count * limits.refill <= meter.full_at <= now + limits.capacity
-
-    if meter.catch_up(limits, now, step.at) <= step.at { buzz_count += 1 }
-    reason = meter.arrive(limits, step.kind, step.at)
-    is_notification = step.kind == codes.like or step.kind == codes.reply
-    if is_notification and reason.is_for_sending() { buzz_count += 1 }
-    now = step.at
+  policy = planner.policy(user)
+  spec turn = planner.turn(user, events, until)
+  report = planner.advance(events, until) catch _ { return proof_only(true) }
+  proof turns.nothing_buzzes_in_quiet_hours(turn, policy)
+  prove every each in report.decisions {
+    each.user != user or of_user(report.decisions, user).has(each)
   }
 
-  proof_only((buzz_count - policy.allowance) * policy.refill_every <= now - start)
+  proof digests_are_listed(report, user)
+  proof_only(
+    (every each in report.decisions {
+      if each.user == user and each.status is :sent | :digested { not policy.is_quiet(each.at) }
+    })
+      and every digest in report.digests {
+        if digest.user == user { not policy.is_quiet(digest.at) }
+      }
+  )
 }
 
-// An event, or a change to another policy, which a caller makes by ending a batch at that time.
-pub data Happening { kind: KindCode, at: Time, new_policy: Policy? }
-
-// However often the policy changes, the user gets no more than they had room for at first, plus
-// what the fastest of their refills would have added since. So a change never tops them up.
-pub fn no_change_of_policy_adds_a_buzz(
-  first: Policy,
-  edit meter: Meter,
-  start: Time,
-  happenings: [Happening],
-  fastest: Refill,
+// Each buzz uses up a refill's worth of what was left or has refilled since. What's left is never
+// negative or more than the allowance, so this adds up over any number of batches.
+pub fn no_report_overspends_the_allowance(
+  edit planner: Planner,
+  events: [Event],
+  until: Time,
+  user: UserId,
 ) -> ProofOnly<Bool> {
-  require meter.is_possible(Limits(first), start), fastest <= first.refill_every
-  require every each in happenings { start <= each.at }
-  require every index in 1..happenings.size { happenings[index - 1].at <= happenings[index].at }
-  require every each in happenings {
-    if each.new_policy is some(policy) { fastest <= policy.refill_every }
-  }
-
+  require user < planner.user_count()
   claim result
-  claim never panics
 
-  var limits = Limits(first), now = start, buzz_count = 0
-  spec var budget = Int(first.allowance) * fastest
-  proof scaled(meter.left(limits, now), limits.capacity, fastest)
-  for index, each in happenings {
-    invariant now == if index == 0 { start } else { happenings[index - 1].at }
-    invariant 0 <= buzz_count <= 2 * index, fastest <= limits.refill, meter.is_possible(limits, now)
-    invariant limits.has_whole_buzzes()
-    invariant budget == (first.allowance - buzz_count) * fastest + (now - start)
-    invariant is_within(meter.left(limits, now), limits.refill, budget, fastest)
+  policy = planner.policy(user)
+  spec before = planner
+  report = planner.advance(events, until) catch _ { return proof_only(true) }
+  proof turn_is_sound(before, user, events, until)
+  proof turns.buzzes_are_paid_for(before.turn(user, events, until))
+  spec buzz_count = of_user(report.decisions, user).count(each => each.status is :sent)
+    + report.digests.count(digest => digest.user == user)
+  spec had = before.person(user).meter.left(Limits(policy), before.now)
+  spec left = planner.person(user).meter.left(Limits(policy), until)
+  proof_only(
+    buzz_count * policy.refill_every + left <= had + (until - before.now)
+      and 0 <= left
+      and had <= Int(policy.allowance) * policy.refill_every
+  )
+}
 
-    spec before = meter.left(limits, now)
-    spec earlier_count = buzz_count
-    if meter.catch_up(limits, now, each.at) <= each.at { buzz_count += 1 }
-    reason = meter.arrive(limits, each.kind, each.at)
-    is_notification = each.kind == codes.like or each.kind == codes.reply
-    if is_notification and reason.is_for_sending() { buzz_count += 1 }
+// Cutting a batch in two leaves each user in the same state, and gives each final decision just as
+// often. So do any number of cuts, since those can be made one at a time.
+pub fn splitting_a_batch_changes_no_decision(
+  planner: Planner,
+  events: [Event],
+  first_size: Size,
+  cut: Time,
+  until: Time,
+  decision: Decision,
+) -> ProofOnly<Bool> {
+  require first_size <= events.size,
+    decision.user < planner.user_count(),
+    decision.status is not :waiting
+  claim succeeds and result
 
-    spec after = meter.left(limits, each.at)
-    spec buzzes = buzz_count - earlier_count
-    proof spending(before, after, each.at - now, buzzes, limits.refill, budget, fastest)
-    spec budget += each.at - now - buzzes * fastest
-    now = each.at
+  user = decision.user
+  (early, late) = (events[..first_size], events[first_size..])
+  var whole = copy planner, split = copy planner
+  first = split.advance(early, cut) catch _ { return proof_only(true) }
+  spec between = split
+  second = split.advance(late, until) catch _ { return proof_only(true) }
+  proof valid_batches_join(events, first_size, planner.user_count(), planner.now, cut, until, user)
+  report = whole.advance(events, until)
 
-    if each.new_policy is some(policy) {
-      next = Limits(policy)
-      meter.carry_over(limits, next, now)
-      proof carrying(after, limits.refill, meter.left(next, now), next.refill, budget, fastest)
-      limits = next
+  proof turn_is_sound(planner, user, early, cut)
+  proof turn_is_sound(between, user, late, until)
+  proof turns.cutting_changes_nothing(
+    planner.turn(user, events, until),
+    planner.turn(user, early, cut),
+    between.turn(user, late, until),
+    decision,
+  )
+  proof_only(
+    split.person(user) == whole.person(user)
+      and of_user(first.decisions, user).count_of(decision)
+          + of_user(second.decisions, user).count_of(decision)
+        == of_user(report.decisions, user).count_of(decision)
+  )
+}
+
+// An empty batch reports something if it ends at the due time or later, and otherwise nothing.
+pub fn the_timer_is_exact(edit planner: Planner, until: Time) -> Bool {
+  require planner.now <= until
+  claim succeeds and result
+
+  spec before = planner
+  is_due = planner.next_due() is some(due) and due <= until
+  report = planner.advance([], until)
+  prove every user: UserId {
+    if user < before.user_count() {
+      (of_user(report.decisions, user) != [])
+          == (before.person(user).wake_time(before.now) <= until)
+        and (of_user(report.decisions, user) != [] or digests_of(report, user) == [])
+    }
+  } by {
+    turn_is_sound(before, user, [], until)
+    if before.person(user).wake_time(before.now) <= until {
+      turns.woken_turn(before.turn(user, [], until))
+    } else {
+      turns.idle_turn(before.turn(user, [], until))
     }
   }
 
-  proof not_overspent(meter.left(limits, now), limits.refill, budget, fastest)
-  proof_only((buzz_count - first.allowance) * fastest <= now - start)
-}
-
-// Nor does a change take away a buzz that the new allowance has room for.
-pub fn a_change_of_policy_keeps_what_is_left(
-  from: Policy,
-  to: Policy,
-  edit meter: Meter,
-  now: Time,
-) -> ProofOnly<Bool> {
-  require meter.is_possible(Limits(from), now)
-  claim result
-  claim never panics
-
-  spec before = meter.left(Limits(from), now)
-  spec had = before / from.refill_every
-  meter.carry_over(Limits(from), Limits(to), now)
-  spec after = meter.left(Limits(to), now)
-  proof if after < Limits(to).capacity {
-    whole_buzzes_carry(before, from.refill_every, after, to.refill_every, had)
+  proof first_items_are_listed(report)
+  if is_due {
+    not report.decisions.is_empty()
+  } else {
+    report.decisions.is_empty() and report.digests.is_empty()
   }
-
-  proof_only(after >= had * to.refill_every or after == Int(to.allowance) * to.refill_every)
-}
-
-pub fn a_like_leaves_room_for_the_reserved_replies(
-  policy: Policy,
-  edit meter: Meter,
-  now: Time,
-) -> Bool {
-  claim result
-  claim never panics
-
-  limits = Limits(policy)
-  if not meter.arrive(limits, codes.like, now).is_for_sending() { return true }
-  for sent in 0..Int(policy.reserved) {
-    invariant meter.full_at + (policy.reserved - sent) * limits.refill <= now + limits.capacity
-
-    if not meter.arrive(limits, codes.reply, now).is_for_sending() { return false }
-  }
-
-  true
-}
-
-// The same goes for a digest that has no reply in it.
-pub fn a_digest_of_likes_leaves_room_for_the_reserved_replies(
-  policy: Policy,
-  edit meter: Meter,
-  since: Time,
-  now: Time,
-) -> Bool {
-  claim result
-  claim never panics
-
-  limits = Limits(policy)
-  replies_expire = meter.reply_waiting_until
-  due = meter.catch_up(limits, since, now)
-  if due > now or due < replies_expire { return true }
-  for sent in 0..Int(policy.reserved) {
-    invariant meter.full_at + (policy.reserved - sent) * limits.refill <= due + limits.capacity
-
-    if not meter.arrive(limits, codes.reply, due).is_for_sending() { return false }
-  }
-
-  true
-}
-
-// Holding everything back would satisfy the laws above, but not the next two.
-pub fn a_rested_user_gets_a_like_at_once(
-  policy: Policy,
-  edit meter: Meter,
-  now: Time,
-) -> ProofOnly<Bool> {
-  require meter.full_at <= now, meter.last_buzz <= now, policy.allowance > policy.reserved
-  claim result
-  claim never panics
-
-  _ = meter.arrive(Limits(policy), codes.visit, now)
-  reason = meter.arrive(Limits(policy), codes.like, now)
-  proof_only(reason == codes.within_allowance or policy.is_quiet(now))
-}
-
-// If one of a kind is still waiting when a new one would be sent, its digest is due by then.
-pub fn no_digest_is_late(
-  policy: Policy,
-  edit meter: Meter,
-  is_reply: Bool,
-  since: Time,
-  now: Time,
-) -> Bool {
-  require since <= now
-  claim result
-  claim never panics
-
-  limits = Limits(policy)
-  due = meter.digest_due(limits, since)
-  is_waiting = now < if is_reply { meter.reply_waiting_until } else { meter.waiting_until }
-  reason = meter.arrive(limits, if is_reply { codes.reply } else { codes.like }, now)
-  due <= now or not (is_waiting and reason.is_for_sending())
-}
-
-// Ending a batch at `cut` gives the same state and the same digest as running straight on to `now`.
-pub fn ending_a_batch_changes_nothing(
-  policy: Policy,
-  meter: Meter,
-  since: Time,
-  cut: Time,
-  now: Time,
-) -> Bool {
-  require since <= cut <= now
-  claim result
-  claim never panics
-
-  limits = Limits(policy)
-  var whole = copy meter, split = copy meter
-  due = whole.catch_up(limits, since, now)
-  first_due = split.catch_up(limits, since, cut)
-  _ = split.arrive(limits, codes.tick, cut)
-  second_due = split.catch_up(limits, cut, now)
-  split == whole
-    and if first_due <= cut { first_due == due and second_due > now } else { second_due == due }
-}
-
-// A busy user's run is held without taking these steps for each notification. Taking them for one
-// more would have sent no digest, held it for the same reason, and left the run's end where it was.
-pub fn a_run_is_held_as_the_steps_would_hold_it(
-  policy: Policy,
-  edit meter: Meter,
-  since: Time,
-  now: Time,
-  later: Time,
-  is_reply: Bool,
-  is_later_reply: Bool,
-) -> Bool {
-  require since <= now <= later
-  claim result
-  claim never panics
-
-  limits = Limits(policy)
-  _ = meter.catch_up(limits, since, now)
-  reason = meter.arrive(limits, if is_reply { codes.reply } else { codes.like }, now)
-  if reason.is_for_sending() or (is_later_reply and reason > codes.no_allowance) { return true }
-  horizon = meter.holds_until(limits, reason, now)
-  if later >= horizon { return true }
-
-  meter.catch_up(limits, now, later) > later
-    and meter.arrive(limits, if is_later_reply { codes.reply } else { codes.like }, later) == reason
-    and meter.holds_until(limits, reason, later) == horizon
 }
 
 // A caller who waits until the due time, and then runs an empty batch, is never refused.

@@ -7,11 +7,13 @@ pub module
 
 import ./core/batch
 import ./core/codes
+import ./core/meter { Meter }
 import ./core/policy as policies
 import ./core/report as reports
 import ./core/saving
 import ./core/snapshot as snapshots
-import ./core/users as state
+import ./core/turn { Turn }
+import ./core/users as state { Person }
 
 pub const minute = policies.minute
 pub const hour = policies.hour
@@ -47,10 +49,27 @@ pub type Planner {
 }
   claim @users.is_sound(@now)
 
-pub fn Planner.new() -> Planner { Planner { now: 0, users: state.Users.empty() } }
+internal spec fn Planner.person(self, user: UserId) -> Person { @users.person(user) }
+
+// What a batch has to do for one user. core/turn.stet works that out.
+internal spec fn Planner.turn(self, user: UserId, events: [Event], until: Time) -> Turn {
+  @person(user).turn(user, batch.entries_of(events, user), @now, until)
+}
+
+pub fn Planner.new() -> Planner {
+  claim result.now == 0, result.user_count() == 0
+
+  Planner { now: 0, users: state.Users.empty() }
+}
 
 // Adds a user with a full allowance, and returns their id. The ids are 0, 1, 2 and so on.
 pub fn Planner.add_user(edit self, policy: Policy) -> UserId {
+  claim result == (old self).user_count(), @user_count() == result + 1, @now == old @now
+  claim @person(result) == Person { policy, meter: Meter {}, waiting: [] }
+  claim every other: UserId {
+    if other < result { @person(other) == (old self).person(other) }
+  }
+
   @users.add(policy, proof_only(@now))
 }
 
@@ -58,6 +77,7 @@ pub fn Planner.user_count(self) -> Size { @users.size() }
 
 pub fn Planner.policy(self, user: UserId) -> Policy {
   require user < @user_count()
+  claim result == @person(user).policy
 
   @users.policy(user)
 }
@@ -66,6 +86,11 @@ pub fn Planner.policy(self, user: UserId) -> Policy {
 // that they had left, up to the new allowance, so a change never tops them up.
 pub fn Planner.set_policy(edit self, user: UserId, policy: Policy) {
   require user < @user_count()
+  claim @user_count() == (old self).user_count(), @now == old @now
+  claim @person(user).has_changed((old self).person(user), policy, @now)
+  claim every other: UserId {
+    if other < @user_count() and other != user { @person(other) == (old self).person(other) }
+  }
 
   @users.set_policy(user, policy, @now)
 }
@@ -76,6 +101,16 @@ pub fn Planner.advance(edit self, events: [Event], until: Time) -> Report fails 
   claim succeeds == batch.is_valid(events, (old self).user_count(), old @now, until)
   claim if fails refusal { refusal.is_fair(events, @user_count(), @now, until) }
   claim if fails { identical(self, old self) } else { @now == until }
+  claim @user_count() == (old self).user_count()
+  claim if succeeds {
+    every user: UserId {
+      if user < @user_count() {
+        (old self).person(user).has_had((old self).turn(user, events, until), result, @person(user))
+      } else {
+        reports.of_user(result.decisions, user) == [] and reports.digests_of(result, user) == []
+      }
+    }
+  }
 
   checked = batch.Batch(events, @users.size(), @now, until)
   report = @users.run(checked)
@@ -86,6 +121,18 @@ pub fn Planner.advance(edit self, events: [Event], until: Time) -> Report fails 
 // The earliest `until` at which a batch with no events would be accepted and report something, or
 // none if there's no such time. It may be `now`, but is never earlier. Use it to set a timer.
 pub fn Planner.next_due(self) -> Time? {
+  claim every user: UserId {
+    if user < @user_count() {
+      max(@person(user).wake_time(@now), @now) >= (result else last_time + 1)
+    }
+  }
+
+  claim if result is some(due) {
+    @now <= due and any user: UserId {
+      user < @user_count() and @person(user).wake_time(@now) <= due
+    }
+  }
+
   // What has outlived a lifetime that was just cut expires as the next batch begins.
   max(try @users.next_wake_time(proof_only(@now)), @now)
 }
@@ -96,4 +143,14 @@ pub fn Planner.save(self) -> List<u8> { saving.save(@now, @users) }
 pub fn Planner.load(saved: [u8]) -> Planner fails InvalidState {
   (now, users) = saving.load(saved)
   Planner { now, users }
+}
+
+// Any batch that's accepted gives each user a turn that the laws in core/proofs/ apply to.
+internal proof fn turn_is_sound(planner: Planner, user: UserId, events: [Event], until: Time) {
+  require user < planner.user_count(),
+    batch.is_valid(events, planner.user_count(), planner.now, until)
+  claim planner.turn(user, events, until).is_sound()
+
+  batch.entries_are_in_order(events, planner.user_count(), planner.now, until, user)
+  state.is_a_person(planner.users, planner.now, user)
 }

@@ -67,6 +67,16 @@ spec fn is_made_from(
     and identical(shard.pool, contents.pool)
 }
 
+pub proof fn is_a_person(users: Users, now: Time, id: UserId) {
+  require users.is_sound(now), id < users.count()
+
+  spec person = users.person(id)
+
+  claim is_at_rest(person.meter, person.waiting, Limits(person.policy), now)
+
+  prove seat_of(id) < users.shards[shard_of(id)].users.size
+}
+
 pub proof fn policies_are_used(users: Users, now: Time) {
   require users.is_sound(now)
   claim every shard in users.shards {
