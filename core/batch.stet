@@ -104,6 +104,13 @@ pub type Entry { pub readonly id: NotificationId = 0, pub at: Time = 0, seat_and
 pub const no_entry = Entry {}
 
 pub inline fn Entry.new(event: Event) -> Entry {
+  claim result.id == event.id, result.at == event.at, result.seat() == seat_of(event.user)
+  claim result.kind() == match event.kind {
+    :like => codes.like
+    :reply => codes.reply
+    :visit => codes.visit
+  }
+
   seat_and_kind = seat_of(event.user) * shard_count + u32(event.kind.code())
   Entry { id: event.id, at: event.at, seat_and_kind }
 }

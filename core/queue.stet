@@ -27,7 +27,12 @@ const end_word: u32 = 0xffff_ffff
 pub type Tag = u32 where it < 8
 
 pub inline fn tag_of(reason: ReasonCode, is_reply: Bool) -> Tag {
-  u32(reason) - u32(codes.quiet_hours) + 4 * u32(Int(is_reply))
+  claim Item { id: 0, at: 0, tag: result }.is_reply() == is_reply
+  claim if codes.quiet_hours <= reason <= codes.backing_off {
+    Item { id: 0, at: 0, tag: result }.reason() == reason
+  }
+
+  (u32(reason) -% u32(codes.quiet_hours)) % 4 + 4 * u32(Int(is_reply))
 }
 
 pub data Item { id: NotificationId, at: Time, tag: Tag }
@@ -124,27 +129,25 @@ inline fn Queue.push_in_room(edit self, edit pool: Pool, item: Item) {
   @newest_at = item.at
 }
 
-// Pushes `count` items, which `item_at` gives by their number.
-pub inline fn Queue.push_many(
+// Pushes an item for each of `sources`.
+pub inline fn Queue.push_many<T: Plain>(
   edit self,
   edit pool: Pool,
-  count: Size,
-  item_at: fn(Size) -> Item,
-  items: ProofOnly<List<Item>>,
+  sources: [T],
+  item_for: pure fn(T) -> Item,
 ) {
-  proved require pool.is_sound(), @is_in(pool), items.size == count
-  proved require every index, item in items {
-    item_at(index) == item and can_follow(@items(pool) + items[..index], item)
-  }
+  spec items = sources.map(source => item_for(source))
 
+  proved require pool.is_sound(), @is_in(pool)
+  proved require every index, item in items { can_follow(@items(pool) + items[..index], item) }
   claim @follows(pool, old self, old pool), @items(pool) == (old self).items(old pool) + items
 
   var done: Size = 0
-  while done < count {
-    invariant done <= count, @follows(pool, old self, old pool)
+  while done < sources.size {
+    invariant done <= sources.size, @follows(pool, old self, old pool)
     invariant @items(pool) == (old self).items(old pool) + items[..done]
 
-    @push(edit pool, item_at(done))
+    @push(edit pool, item_for(sources[done]))
     done += 1
 
     spec (before, first) = (pool, done)
@@ -154,12 +157,12 @@ pub inline fn Queue.push_many(
     prove @newest_at == items[done - 1].at, not @is_empty()
     edit room = pool.lists[@extent.list][@extent.end..@extent.end + @extent.room]
     var id = @newest_id, at: Time = @newest_at, used = 0
-    while done < count and used <= room.size - long_size {
-      invariant first <= done <= count, 0 <= used <= room.size, at == items[done - 1].at
+    while done < sources.size and used <= room.size - long_size {
+      invariant first <= done <= sources.size, 0 <= used <= room.size, at == items[done - 1].at
       invariant ends_with(room[..used], @newest_id, @newest_at, id, at)
       invariant unpacked(room[..used], @newest_id, @newest_at) == items[first..done]
 
-      item = item_at(done)
+      item = item_for(sources[done])
       spec written = copy room[..used]
       prove can_follow((old self).items(old pool) + items[..done], item),
         at <= item.at <= at + max_span
@@ -270,7 +273,6 @@ pub inline fn Queue.each_untimed(self, pool: Pool, visit: fn(Int, Item)) {
       position += short_size
     }
 
-    prove id == last.id, tag_in(word) == last.tag
     visit(index, Item { id, at: 0, tag: tag_in(word) })
     index += 1
   }

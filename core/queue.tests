@@ -34,7 +34,7 @@ test "a queue gives back what a list would" (seed: u64) {
 
     list.extend(added)
     if rng.chance(0.5) {
-      queue.push_many(edit pool, added.size, index => added[index], proof_only(added))
+      queue.push_many(edit pool, added, item => item)
     } else {
       for item in added { queue.push(edit pool, item) }
     }

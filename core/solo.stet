@@ -353,16 +353,8 @@ fn enqueue(
   claim waiting.follows(pool, old waiting, old pool)
   claim waiting.items(pool) == (old waiting).items(old pool) + items_for(entries, reason)
 
-  spec items = items_for(entries, reason)
-  proof recent_items_follow(waiting.items(pool), items, now)
-  waiting.push_many(
-    edit pool,
-    entries.size,
-    index => item_for(entries[index], reason),
-    proof_only(items),
-  )
-}
-
-inline fn item_for(entry: Entry, reason: ReasonCode) -> Item {
-  Item { id: entry.id, at: entry.at, tag: queue.tag_of(reason, entry.kind() == codes.reply) }
+  proof recent_items_follow(waiting.items(pool), items_for(entries, reason), now)
+  waiting.push_many(edit pool, entries, entry => {
+    Item { id: entry.id, at: entry.at, tag: queue.tag_of(reason, entry.kind() == codes.reply) }
+  })
 }
