@@ -105,3 +105,12 @@ fn PolicyTable.insert(edit self, policy: Policy, count: Size) -> PolicyIndex {
   @indexes[policy] = index
   index
 }
+
+pub proof fn is_only_at(table: PolicyTable, index: Int) {
+  require 0 <= index < table.policies.size
+  claim every other in 0..index {
+    table.count(index) == 0
+      or table.count(other) == 0
+      or table.policies[other] != table.policies[index]
+  }
+}

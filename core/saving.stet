@@ -5,20 +5,22 @@
 // whether there's a queue (2), and the policy's position in the header (1, 2 or 4). Numbers are
 // little-endian. To change the number of shards is to change this format.
 
+part proofs/saving
+
 import bytes { Bytes }
 import parallel
-import ./batch { max_seat_count, max_user_count, shard_count }
+import ./batch { UserId, max_seat_count, max_user_count, seat_of, seats_in, shard_of, shard_count }
 import ./limits { Count, Limits }
 import ./meter { Deadline, Meter }
 import ./policy { Policy, Time }
 import ./policy_table { PolicyTable }
 import ./pool { Pool }
-import ./queue { Queue, items_from }
-import ./shard { Contents, Shard, one_more_user }
+import ./queue { Item, Queue, describe, is_saved_queue, items_from, saved_items }
+import ./shard { Contents, Shard, are_apart, one_more_user }
 import ./snapshot { InvalidState, Snapshot }
 import ./turn { has_counted, is_at_rest, one_more_expiry }
 import ./user { User }
-import ./users { Users, holder_count, holders_in }
+import ./users { Users, holder_count, holders_in, policies_are_used }
 
 data Header { now: Time, policies: List<Policy>, user_count: Size, part_sizes: List<Size> }
 
@@ -34,32 +36,67 @@ const users_at_once = 2048
 const prefetch_distance = 12
 
 fn Header.record_size(self) -> Size {
+  claim is_record_size(result)
+
   meter_size + if @policies.size <= 1 << 8 { 1 } else if @policies.size <= 1 << 16 { 2 } else { 4 }
 }
 
 pub fn save(now: Time, state: Users) -> List<u8> {
   proved require state.is_sound(now)
+  claim is_saved(result, now, state)
 
-  var header = Header { now, policies: [], user_count: state.size(), part_sizes: [] }
-  var positions = List<u32>()
-  for index, policy in state.table.policies {
-    positions.push(u32(header.policies.size))
-    if state.table.is_used(index) { header.policies.push(policy) }
-  }
-
+  (policies, positions) = used_policies(state.table)
+  var header = Header { now, policies, user_count: state.size(), part_sizes: [] }
   record_size = header.record_size()
   header.part_sizes =
     state.shards.map(shard => shard.users.size * record_size + queue.saved_size(shard.pool))
 
   head = bytes.encode(header)
   bounds = header.bounds_after(head.size) else panic("the state is too large to save")
+  spec image = Image {
+    header,
+    bounds,
+    parts: state.shards.map(shard => slots_of(shard, positions, record_size)),
+  }
+
+  proof image_is_fair(image, state, positions)
+  prove every number, shard in state.shards {
+    bounds[number + 1] - bounds[number]
+      == part_size(shard, record_size)
+      >= shard.users.size * record_size
+  } by {
+    queues_add_up(shard.users, shard.pool)
+  }
+
   var out = List.filled(bounds[shard_count], u8(0))
   out[..head.size].copy_from(head)
+  saved_at: ProofOnly<Time> = proof_only(now)
   parallel.parts(edit out, bounds, (number, edit part) => {
-    save_users(state.shards[number], positions, record_size, edit part)
+    invariant out[..head.size] == head, every earlier in 0..number { image.has_part(out, earlier) }
+
+    save_users(state.shards[number], positions, record_size, edit part, saved_at)
   })
 
+  prove image.is_in(out), image.is_valid(), image.is_of(now, state)
   out
+}
+
+// The policies that anyone has, and the place among those of each one in the table.
+fn used_policies(table: PolicyTable) -> (List<Policy>, List<u32>) {
+  claim lists_used(result.0, result.1, table), result.1.size == table.policies.size
+
+  var policies = List<Policy>(), positions = List<u32>()
+  for index, policy in table.policies {
+    invariant positions.size == index,
+      policies.size <= index,
+      lists_used(policies, positions, table)
+
+    proof policy_table.is_only_at(table, index)
+    positions.push(u32(policies.size))
+    if table.is_used(index) { policies.push(policy) }
+  }
+
+  (policies, positions)
 }
 
 // Where each part starts, and where the last one ends.
@@ -90,28 +127,82 @@ spec fn Header.has_bounds(self, bounds: [Int], header_size: Int) -> Bool {
 }
 
 // `positions` has the place in the header of each policy in the table.
-fn save_users(shard: Shard, positions: [u32], record_size: Size, edit out: [u8]) {
-  proved require shard.is_intact()
+fn save_users(
+  shard: Shard,
+  positions: [u32],
+  record_size: Size,
+  edit out: [u8],
+  now: ProofOnly<Time>,
+) {
+  spec slots = slots_of(shard, positions, record_size)
 
-  var at = 0, queue_at = shard.users.size * record_size, with_queues = [0; users_at_once]
-  for users in shard.users.chunks(users_at_once) {
-    var queue_count = 0
-    for index, user in users {
+  proved require can_save(shard, now),
+    is_record_size(record_size),
+    shard.users.size * record_size <= out.size
+  proved require out.size == part_size(shard, record_size)
+  claim spells(out, slots, record_size, now)
+
+  proof slots_are_tiled(shard, positions, record_size)
+  var first: Size = 0
+  var queue_at = shard.users.size * record_size
+  var with_queues: [Size; users_at_once] = [0; users_at_once]
+  while first < shard.users.size {
+    invariant first <= slots.size,
+      is_saved_up_to(out, slots, record_size, now, first, first, queue_at)
+
+    end = min(first + users_at_once, shard.users.size)
+    var queue_count: Size = 0
+    for seat in first..end {
+      invariant is_saved_up_to(out, slots, record_size, now, seat, first, queue_at)
+      invariant queue_count <= seat - first,
+        lists_queues(with_queues[..queue_count], shard.users, first, seat)
+
+      spec before = copy out
+      user = shard.users[seat]
+      at = seat * record_size
       save_record(user, positions[user.policy], edit out[at..at + record_size])
-      at += record_size
+      proof describe(user.waiting, shard.pool)
+      proof one_more_record(before, out, slots, record_size, now, seat, first, queue_at)
 
       // Who has a queue is hard to predict.
-      with_queues[queue_count] = index
+      with_queues[queue_count] = seat
       queue_count += Int(not user.waiting.is_empty())
     }
 
-    for turn, index in with_queues[..queue_count] {
+    seats = with_queues[..queue_count]
+    for turn, seat in seats {
+      invariant first <= after(seats[..turn], first) <= end
+      invariant is_saved_up_to(
+        out,
+        slots,
+        record_size,
+        now,
+        end,
+        after(seats[..turn], first),
+        queue_at,
+      )
+
       if turn + prefetch_distance < queue_count {
-        users[with_queues[turn + prefetch_distance]].waiting.prefetch_start(shard.pool)
+        shard.users[seats[turn + prefetch_distance]].waiting.prefetch_start(shard.pool)
       }
 
-      users[index].waiting.save(shard.pool, edit out, edit queue_at)
+      spec before = (copy out, queue_at)
+      proof skip_empty(
+        out,
+        slots,
+        record_size,
+        now,
+        end,
+        after(seats[..turn], first),
+        seat,
+        queue_at,
+      )
+      shard.users[seat].waiting.save(shard.pool, edit out, edit queue_at)
+      proof one_more_queue(before.0, out, slots, record_size, now, end, seat)
     }
+
+    proof skip_empty(out, slots, record_size, now, end, after(seats, first), end, queue_at)
+    first = end
   }
 
   if queue_at != out.size { panic("a shard's saved size was miscounted") }
@@ -119,6 +210,8 @@ fn save_users(shard: Shard, positions: [u32], record_size: Size, edit out: [u8])
 
 inline fn save_record(user: User, position: u32, edit record: [u8]) {
   require record.size > meter_size
+  proved require is_record_size(record.size)
+  claim is_record(record, user.meter, not user.waiting.is_empty(), position)
 
   record.store_le32(0, user.meter.full_at)
   record.store_le32(4, user.meter.last_buzz)

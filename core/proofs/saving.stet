@@ -1,0 +1,407 @@
+// What the saved bytes stand for.
+
+part of saving
+
+// A saved user. Their queue is from `from` up to `to` in their shard's part.
+spec data Slot { meter: Meter, policy: u32, waiting: List<Item>, from: Int, to: Int }
+
+spec data Image { header: Header, bounds: List<Int>, parts: List<List<Slot>> }
+
+pub spec fn is_saved(saved: [u8], now: Time, state: Users) -> Bool {
+  any image: Image {
+    image.is_in(saved) and image.is_valid() and image.is_of(now, state)
+  }
+}
+
+spec fn Image.is_in(self, saved: [u8]) -> Bool {
+  head = bytes.written(@header)
+  @header.has_bounds(@bounds, head.size)
+    and head.size <= @bounds[shard_count] == saved.size
+    and bytes.spells(saved[..head.size], @header)
+    and every number in 0..shard_count { @has_part(saved, number) }
+}
+
+spec fn Image.has_part(self, saved: [u8], number: Int) -> Bool {
+  0 <= number < @parts.size < @bounds.size
+    and 0 <= @bounds[number] <= @bounds[number + 1] <= saved.size
+    and spells(
+      saved[@bounds[number]..@bounds[number + 1]],
+      @parts[number],
+      @header.record_size(),
+      @header.now,
+    )
+}
+
+// Whether it's one that `load` has to accept.
+spec fn Image.is_valid(self) -> Bool {
+  policies = @header.policies
+  @parts.size == shard_count
+    and @header.user_count <= max_user_count
+    and (every position, policy in policies {
+      not policies[..position].has(policy) and @is_used(position)
+    })
+    and every number, slots in @parts {
+      slots.size == seats_in(number, @header.user_count)
+        and are_possible(slots, policies.map(policy => Limits(policy)), @header.now)
+    }
+}
+
+spec fn Image.is_used(self, position: Int) -> Bool {
+  any slots in @parts {
+    any slot in slots { slot.policy == position }
+  }
+}
+
+spec fn are_possible(slots: [Slot], all_limits: [Limits], now: Time) -> Bool {
+  every slot in slots {
+    slot.policy < all_limits.size and slot.meter.is_possible(all_limits[slot.policy], now)
+  }
+}
+
+spec fn Image.is_of(self, now: Time, state: Users) -> Bool {
+  @header.now == now
+    and @header.user_count == state.count()
+    and @parts.size == shard_count
+    and every id: UserId {
+      if id < state.count() {
+        person = state.person(id)
+        @parts[shard_of(id)].get(seat_of(id)) is some(slot)
+          and @header.policies.get(slot.policy) == person.policy
+          and slot.meter.has_spent_as(person.meter)
+          and slot.waiting == person.waiting
+      }
+    }
+}
+
+spec fn is_record_size(size: Int) -> Bool {
+  size == meter_size + 1 or size == meter_size + 2 or size == meter_size + 4
+}
+
+spec fn is_record(record: [u8], meter: Meter, is_waiting: Bool, policy: u32) -> Bool {
+  is_record_size(record.size)
+    and record.load_le32(0) == meter.full_at
+    and record.load_le32(4) == meter.last_buzz
+    and record.load_le16(8) == meter.ignored + (if is_waiting { has_queue } else { 0 })
+    and match record.size - meter_size {
+      1 => record[meter_size] == policy
+      2 => record.load_le16(meter_size) == policy
+      else => record.load_le32(meter_size) == policy
+    }
+}
+
+spec fn has_record(part: [u8], at: Int, size: Int, slot: Slot) -> Bool {
+  0 <= at <= at + size <= part.size
+    and is_record(part[at..at + size], slot.meter, not slot.waiting.is_empty(), slot.policy)
+}
+
+spec fn has_items(part: [u8], slot: Slot, now: Time) -> Bool {
+  0 <= slot.from <= slot.to <= part.size
+    and if slot.waiting.is_empty() {
+      slot.from == slot.to
+    } else {
+      is_saved_queue(part[slot.from..slot.to], now)
+        and saved_items(part[slot.from..slot.to]) == slot.waiting
+    }
+}
+
+// Where the queues of the first `count` users end.
+spec fn queues_end(slots: [Slot], record_size: Int, count: Int) -> Int {
+  if 0 < count <= slots.size { slots[count - 1].to } else { slots.size * record_size }
+}
+
+spec fn are_tiled(slots: [Slot], record_size: Int) -> Bool {
+  every seat, slot in slots {
+    slot.from == queues_end(slots, record_size, seat)
+      and slots.size * record_size <= slot.from <= slot.to
+      and (not slot.waiting.is_empty() or slot.from == slot.to)
+      and every earlier in 0..seat { slots[earlier].to <= slot.from }
+  }
+}
+
+spec fn is_saved_up_to(
+  part: [u8],
+  slots: [Slot],
+  record_size: Int,
+  now: Time,
+  records: Int,
+  queues: Int,
+  end: Int,
+) -> Bool {
+  is_record_size(record_size)
+    and are_tiled(slots, record_size)
+    and 0 <= records <= slots.size
+    and 0 <= queues <= slots.size
+    and end == queues_end(slots, record_size, queues) <= part.size
+    and (every seat in 0..records {
+      has_record(part, seat * record_size, record_size, slots[seat])
+    })
+    and every seat in 0..queues { has_items(part, slots[seat], now) }
+}
+
+spec fn spells(part: [u8], slots: [Slot], record_size: Int, now: Time) -> Bool {
+  is_saved_up_to(part, slots, record_size, now, slots.size, slots.size, part.size)
+}
+
+spec fn saved_size_of(users: [User]) -> Int {
+  users.sum(user => if user.waiting.is_empty() { 0 } else { 8 + user.waiting.extent.size() })
+}
+
+spec fn part_size(shard: Shard, record_size: Int) -> Int {
+  shard.users.size * record_size + saved_size_of(shard.users)
+}
+
+proof fn queues_add_up(users: [User], pool: Pool) {
+  require are_apart(users, pool)
+  claim 0 <= saved_size_of(users) == pool.used_size + 8 * pool.extent_count
+
+  sizes_add_up(users)
+}
+
+proof fn sizes_add_up(users: [User]) {
+  require every user in users {
+    user.waiting.extent.size() >= 0
+      and (not user.waiting.is_empty() or user.waiting.extent.size() == 0)
+  }
+
+  claim 0
+    <= saved_size_of(users)
+    == users.sum(user => user.waiting.extent.size())
+      + 8 * users.count(user => not user.waiting.is_empty())
+}
+
+spec fn slot_of(shard: Shard, positions: [u32], record_size: Int, seat: Int) -> Slot {
+  user = shard.users.get(seat) else User { policy: 0 }
+  start = shard.users.size * record_size
+  Slot {
+    meter: user.meter,
+    policy: positions.get(user.policy) else 0,
+    waiting: user.waiting.items(shard.pool),
+    from: start + saved_size_of(shard.users[..seat.clamp(0, shard.users.size)]),
+    to: start + saved_size_of(shard.users[..(seat + 1).clamp(0, shard.users.size)]),
+  }
+}
+
+spec fn slots_of(shard: Shard, positions: [u32], record_size: Int) -> [Slot] {
+  claim result.size == shard.users.size
+    and every seat, slot in result { slot == slot_of(shard, positions, record_size, seat) }
+
+  range_list(0, shard.users.size).map(seat => slot_of(shard, positions, record_size, seat))
+}
+
+spec fn can_save(shard: Shard, now: Time) -> Bool {
+  shard.is_intact()
+    and every user in shard.users { queue.is_in_order(user.waiting.items(shard.pool), now) }
+}
+
+proof fn slots_are_tiled(shard: Shard, positions: [u32], record_size: Int) {
+  require shard.is_intact()
+
+  spec slots = slots_of(shard, positions, record_size)
+
+  claim every seat, user in shard.users {
+    slots[seat].waiting.is_empty() == user.waiting.is_empty()
+      and slots[seat].to
+        == slots[seat].from
+          + if user.waiting.is_empty() { 0 } else { 8 + user.waiting.extent.size() }
+  } by {
+    describe(user.waiting, shard.pool)
+  }
+
+  claim are_tiled(slots, record_size)
+
+  prove every user in shard.users { user.waiting.extent.size() >= 0 }
+}
+
+// Whether `seats` has just those from `first` up to `end` that have queues, in order.
+spec fn lists_queues(seats: [Size], users: [User], first: Int, end: Int) -> Bool {
+  have_no_queues(users, after(seats, first), end) and every turn, seat in seats {
+    first <= seat < end
+      and not users[seat].waiting.is_empty()
+      and have_no_queues(users, after(seats[..turn], first), seat)
+  }
+}
+
+spec fn after(seats: [Size], first: Int) -> Int {
+  if seats.last() is some(last) { last + 1 } else { first }
+}
+
+spec fn have_no_queues(users: [User], from: Int, to: Int) -> Bool {
+  0 <= from <= to <= users.size and every seat in from..to { users[seat].waiting.is_empty() }
+}
+
+spec fn only_differs_in(part: [u8], before: [u8], from: Int, to: Int) -> Bool {
+  part.size == before.size
+    and every at in 0..part.size { from <= at < to or part[at] == before[at] }
+}
+
+proof fn stays_saved(
+  before: [u8],
+  part: [u8],
+  slots: [Slot],
+  record_size: Int,
+  now: Time,
+  records: Int,
+  queues: Int,
+  from: Int,
+  to: Int,
+) {
+  spec end = queues_end(slots, record_size, queues)
+
+  require is_saved_up_to(before, slots, record_size, now, records, queues, end),
+    only_differs_in(part, before, from, to)
+  require end <= from or (records * record_size <= from and to <= slots.size * record_size)
+
+  claim is_saved_up_to(part, slots, record_size, now, records, queues, end)
+
+  prove every seat in 0..records {
+    has_record(part, seat * record_size, record_size, slots[seat])
+  } by {
+    at = seat * record_size
+    prove at + record_size <= records * record_size <= slots.size * record_size <= end
+    prove part[at..at + record_size] == before[at..at + record_size]
+  }
+
+  prove every seat in 0..queues { has_items(part, slots[seat], now) } by {
+    prove has_items(before, slots[seat], now), slots[seat].to <= end
+    prove part[slots[seat].from..slots[seat].to] == before[slots[seat].from..slots[seat].to]
+  }
+}
+
+proof fn one_more_record(
+  before: [u8],
+  part: [u8],
+  slots: [Slot],
+  record_size: Int,
+  now: Time,
+  seat: Int,
+  queues: Int,
+  end: Int,
+) {
+  require is_saved_up_to(before, slots, record_size, now, seat, queues, end), seat < slots.size
+  require only_differs_in(part, before, seat * record_size, (seat + 1) * record_size)
+  require has_record(part, seat * record_size, record_size, slots[seat])
+  claim is_saved_up_to(part, slots, record_size, now, seat + 1, queues, end)
+
+  stays_saved(
+    before,
+    part,
+    slots,
+    record_size,
+    now,
+    seat,
+    queues,
+    seat * record_size,
+    (seat + 1) * record_size,
+  )
+}
+
+proof fn one_more_queue(
+  before: [u8],
+  part: [u8],
+  slots: [Slot],
+  record_size: Int,
+  now: Time,
+  records: Int,
+  seat: Int,
+) {
+  require 0 <= seat < slots.size,
+    is_saved_up_to(before, slots, record_size, now, records, seat, slots[seat].from)
+  require only_differs_in(part, before, slots[seat].from, slots[seat].to),
+    has_items(part, slots[seat], now)
+  claim is_saved_up_to(part, slots, record_size, now, records, seat + 1, slots[seat].to)
+
+  stays_saved(
+    before,
+    part,
+    slots,
+    record_size,
+    now,
+    records,
+    seat,
+    slots[seat].from,
+    slots[seat].to,
+  )
+}
+
+proof fn skip_empty(
+  part: [u8],
+  slots: [Slot],
+  record_size: Int,
+  now: Time,
+  records: Int,
+  from: Int,
+  to: Int,
+  end: Int,
+) {
+  require is_saved_up_to(part, slots, record_size, now, records, from, end),
+    from <= to <= slots.size
+  require every seat in from..to { slots[seat].waiting.is_empty() }
+  claim is_saved_up_to(part, slots, record_size, now, records, to, end)
+  decreases to - from
+
+  if from < to {
+    skip_empty(part, slots, record_size, now, records, from, to - 1, end)
+  }
+}
+
+// Whether `policies` are the used ones among the first of the table's, and at these `positions`.
+spec fn lists_used(policies: [Policy], positions: [u32], table: PolicyTable) -> Bool {
+  positions.size <= table.policies.size
+    and (every index, position in positions {
+      table.count(index) == 0 or policies.get(position) == table.policies[index]
+    })
+    and every position, policy in policies {
+      not policies[..position].has(policy) and any index in 0..positions.size {
+        table.count(index) > 0 and positions[index] == position
+      }
+    }
+}
+
+proof fn has_a_holder(image: Image, state: Users, positions: [u32], index: Int) {
+  require state.is_sound(image.header.now),
+    0 <= index < positions.size,
+    state.table.count(index) > 0
+  require image.parts
+    == state.shards.map(shard => slots_of(shard, positions, image.header.record_size()))
+  claim image.is_used(positions[index])
+
+  prove any shard in state.shards { holder_count(shard.users, index) > 0 }
+
+  if state.shards.find_where(shard => holder_count(shard.users, index) > 0) is some(number) {
+    prove any user in state.shards[number].users { user.policy == index }
+    if state.shards[number].users.find_where(user => user.policy == index) is some(seat) {
+      prove image.parts[number][seat].policy == positions[index]
+    }
+  }
+}
+
+proof fn image_is_fair(image: Image, state: Users, positions: [u32]) {
+  spec header = image.header
+
+  require state.is_sound(header.now), header.user_count == state.count()
+  require lists_used(header.policies, positions, state.table),
+    positions.size == state.table.policies.size
+  require image.parts == state.shards.map(shard => slots_of(shard, positions, header.record_size()))
+
+  claim image.is_valid(), image.is_of(header.now, state)
+
+  policies_are_used(state, header.now)
+  prove every index, position in positions {
+    state.table.count(index) == 0 or image.is_used(position)
+  } by {
+    if state.table.count(index) > 0 { has_a_holder(image, state, positions, index) }
+  }
+
+  prove every number, shard in state.shards {
+    every seat, user in shard.users {
+      slot = image.parts[number][seat]
+      header.policies.get(slot.policy) == state.table.policies[user.policy]
+        and slot.meter == user.meter
+        and slot.waiting == user.waiting.items(shard.pool)
+    }
+  }
+
+  prove every id: UserId {
+    id >= state.count() or seat_of(id) < state.shards[shard_of(id)].users.size
+  }
+}
