@@ -133,6 +133,35 @@ pub fn splitting_a_batch_changes_no_decision(
   )
 }
 
+// What was saved is always loaded, and then any batch gives each user what it would have anyway.
+pub fn a_restart_changes_no_decision(
+  planner: Planner,
+  events: [Event],
+  until: Time,
+  user: UserId,
+) -> ProofOnly<Bool> {
+  require user < planner.user_count()
+  claim succeeds and result
+
+  var kept = copy planner, restarted = Planner.load(planner.save())
+  spec loaded = restarted
+  expected = kept.advance(events, until) catch _ { return proof_only(loaded.is_like(planner)) }
+  report = restarted.advance(events, until)
+
+  proof turn_is_sound(planner, user, events, until)
+  proof turn_is_sound(loaded, user, events, until)
+  proof turns.expired_items_make_no_difference(
+    planner.turn(user, events, until),
+    loaded.turn(user, events, until),
+  )
+  proof_only(
+    loaded.is_like(planner)
+      and of_user(report.decisions, user) == of_user(expected.decisions, user)
+      and digests_of(report, user) == digests_of(expected, user)
+      and restarted.person(user).is_like(kept.person(user))
+  )
+}
+
 // An empty batch reports something if it ends at the due time or later, and otherwise nothing.
 pub fn the_timer_is_exact(edit planner: Planner, until: Time) -> Bool {
   require planner.now <= until

@@ -56,6 +56,14 @@ internal spec fn Planner.turn(self, user: UserId, events: [Event], until: Time) 
   @person(user).turn(user, batch.entries_of(events, user), @now, until)
 }
 
+internal spec fn Planner.is_saved_in(self, saved: [u8]) -> Bool {
+  saving.is_saved(saved, @now, @users)
+}
+
+internal spec fn Planner.is_like(self, other: Planner) -> Bool {
+  @now == other.now and @users.is_like(other.users)
+}
+
 pub fn Planner.new() -> Planner {
   claim result.now == 0, result.user_count() == 0
 
@@ -138,9 +146,17 @@ pub fn Planner.next_due(self) -> Time? {
 }
 
 // The whole state, for `load` to carry on from. The bytes have no checksum.
-pub fn Planner.save(self) -> List<u8> { saving.save(@now, @users) }
+pub fn Planner.save(self) -> List<u8> {
+  claim @is_saved_in(result)
+
+  saving.save(@now, @users)
+}
 
 pub fn Planner.load(saved: [u8]) -> Planner fails InvalidState {
+  claim every planner: Planner {
+    if planner.is_saved_in(saved) { succeeds and result.is_like(planner) }
+  }
+
   (now, users) = saving.load(saved)
   Planner { now, users }
 }

@@ -101,6 +101,12 @@ fn used_policies(table: PolicyTable) -> (List<Policy>, List<u32>) {
 
 // Where each part starts, and where the last one ends.
 fn Header.bounds_after(self, header_size: Size) -> List<Int>? {
+  claim every image: Image {
+    if @has_bounds(image.bounds, header_size) and image.bounds[shard_count] <= Size.largest() {
+      result is not none
+    }
+  }
+
   claim if result is some(bounds) { @has_bounds(bounds, header_size) }
 
   if @part_sizes.size != shard_count { return none }
@@ -226,6 +232,15 @@ inline fn save_record(user: User, position: u32, edit record: [u8]) {
 // Returns where the last batch ended, and the users.
 pub fn load(saved: [u8]) -> (Time, Users) fails InvalidState {
   claim if succeeds { result.1.is_sound(result.0) }
+  claim every image: Image {
+    if image.is_in(saved) and image.is_valid() { succeeds and image.is_of(result.0, result.1) }
+  }
+
+  claim every state: Users {
+    every now: Time {
+      if is_saved(saved, now, state) { succeeds and result.0 == now and result.1.is_like(state) }
+    }
+  }
 
   var start = 0
   header = bytes.try_decode_at<Header>(saved, edit start) else {
@@ -233,22 +248,85 @@ pub fn load(saved: [u8]) -> (Time, Users) fails InvalidState {
     return (first_format.now, first_format.restore_users())
   }
 
-  bounds = header.bounds_after(start) else fail InvalidState {}
-  if bounds[shard_count] != saved.size or header.user_count > max_user_count {
-    fail InvalidState {}
+  prove every image: Image {
+    if image.is_in(saved) { image.header == header and image.bounds[0] == start }
   }
 
+  (header.now, load_shards(header, saved, start) else fail InvalidState {})
+}
+
+fn load_shards(header: Header, saved: [u8], start: Size) -> Users? {
+  claim if result is some(state) { state.is_sound(header.now) }
+  claim every image: Image {
+    if image.starts_with(header, start, saved) {
+      result is some(state) and image.is_of(header.now, state)
+    }
+  }
+
+  bounds = try header.bounds_after(start)
+  prove every image: Image {
+    if image.starts_with(header, start, saved) { image.bounds == bounds }
+  }
+
+  if bounds[shard_count] != saved.size or header.user_count > max_user_count { return none }
+
   all_limits = header.policies.map(policy => Limits(policy))
-  dealt = parallel.filled_by(shard_count, number => {
+  loaded = parallel.filled_by(shard_count, number => {
     count = (header.user_count + (shard_count - 1 - number)) / shard_count
-    part = saved[bounds[number]..bounds[number + 1]]
-    load_users(header, all_limits, count, part) else fail InvalidState {}
+    load_users(header, all_limits, count, saved[bounds[number]..bounds[number + 1]])
   })
 
-  table = table_for(header.policies, count_holders(dealt, header.policies.size))
-    else fail InvalidState {}
+  prove every image: Image {
+    if image.starts_with(header, start, saved) {
+      every number, each in loaded {
+        each is some(contents)
+          and are_loaded(
+            contents.users,
+            contents.pool,
+            image.parts[number],
+            image.parts[number].size,
+          )
+      }
+    }
+  } by {
+    prove every number in 0..shard_count {
+      Part { slots: image.parts[number] }.is_in(
+        saved[bounds[number]..bounds[number + 1]],
+        header,
+        all_limits,
+        seats_in(number, header.user_count),
+      )
+    }
+  }
+
+  spec all = loaded
+  var dealt = List<Contents>()
+  for number, contents in take loaded {
+    invariant dealt.size == number,
+      every each, earlier in dealt { identical(all[each], some(earlier)) }
+
+    dealt.push(try contents)
+  }
+
+  counts = count_holders(dealt, header.policies.size)
+  prove every image: Image {
+    if image.starts_with(header, start, saved) {
+      every count in counts { count > 0 }
+    }
+  } by {
+    all_are_held(image, dealt)
+  }
+
+  table = try table_for(header.policies, counts)
   prove table.limits == all_limits
-  (header.now, Users(table, dealt, header.now))
+  state = Users(table, dealt, header.now)
+  prove every image: Image {
+    if image.starts_with(header, start, saved) { image.is_of(header.now, state) }
+  } by {
+    is_restored(image, state)
+  }
+
+  state
 }
 
 // How many users have each policy.
@@ -315,6 +393,12 @@ fn load_users(header: Header, all_limits: [Limits], count: Size, saved: [u8]) ->
     contents.users.size == count and contents.is_sound(all_limits, header.now)
   }
 
+  claim every part: Part {
+    if part.is_in(saved, header, all_limits, count) {
+      result is some(contents) and are_loaded(contents.users, contents.pool, part.slots, count)
+    }
+  }
+
   record_size = header.record_size()
   if count > saved.size / record_size { return none }
 
@@ -324,41 +408,81 @@ fn load_users(header: Header, all_limits: [Limits], count: Size, saved: [u8]) ->
     invariant users.size == seat,
       0 <= queue_at <= saved.size,
       Contents { users, pool }.is_sound(all_limits, header.now)
+    invariant every part: Part {
+      if part.is_in(saved, header, all_limits, count) {
+        queue_at == queues_end(part.slots, record_size, seat)
+          and are_loaded(users, pool, part.slots, seat)
+      }
+    }
 
+    spec before = pool
     at = seat * record_size
-    policy: u32 = match record_size - meter_size {
-      1 => saved[at + meter_size]
-      2 => saved.load_le16(at + meter_size)
-      else => saved.load_le32(at + meter_size)
+    record = saved[at..at + record_size]
+    prove every part: Part {
+      if part.is_in(saved, header, all_limits, count) {
+        is_next(part.slots[seat], record, saved, queue_at, all_limits, header.now)
+      }
     }
 
-    limits = try all_limits.get(policy)
-    count_and_flag = saved.load_le16(at + 8)
-    var meter = Meter {
-      full_at: try Deadline.of(saved.load_le32(at)),
-      last_buzz: try Time.of(saved.load_le32(at + 4)),
-      ignored: try Count.of(count_and_flag % has_queue),
-    }
-
-    if not meter.is_possible(limits, header.now) { return none }
-    spec (spent, before, items) = (meter, pool, items_from(saved[queue_at..]))
-    waiting = if count_and_flag < has_queue {
-      Queue()
-    } else {
-      try Queue.load(edit pool, saved, edit queue_at, header.now, (index, item) => {
-        invariant 0 <= index <= items.size,
-          meter.has_spent_as(spent),
-          has_counted(meter, items[..index], limits.lifetime)
-
-        proof one_more_expiry(items[..index], item, limits.lifetime)
-        meter.hold(limits, item.is_reply(), item.at)
-      })
-    }
-
-    prove is_at_rest(meter, waiting.items(pool), limits, header.now)
-    proof one_more_user(users, before, pool, User { policy, meter, waiting })
-    users.push(User { policy, meter, waiting })
+    user = try load_user(record, saved, edit queue_at, edit pool, all_limits, header.now)
+    proof one_more_user(users, before, pool, user)
+    users.push(user)
   }
 
   if queue_at == saved.size { Contents { users, pool } } else { none }
+}
+
+// If the user has a queue, it's read from `queue_at` in `saved`.
+inline fn load_user(
+  record: [u8],
+  saved: [u8],
+  edit queue_at: Int,
+  edit pool: Pool,
+  all_limits: [Limits],
+  now: Time,
+) -> User? {
+  require record.size > meter_size
+  proved require is_record_size(record.size), 0 <= queue_at <= saved.size, pool.is_sound()
+  proved require every limits in all_limits { limits.has_whole_buzzes() }
+  claim if result is some(user) {
+    0 <= queue_at <= saved.size
+      and user.waiting.follows(pool, Queue(), old pool)
+      and user.policy < all_limits.size
+      and is_at_rest(user.meter, user.waiting.items(pool), all_limits[user.policy], now)
+  }
+
+  claim every slot: Slot {
+    if is_next(slot, record, saved, old queue_at, all_limits, now) {
+      result is some(user) and is_loaded(user, pool, slot) and queue_at == slot.to
+    }
+  }
+
+  policy: u32 = match record.size - meter_size {
+    1 => record[meter_size]
+    2 => record.load_le16(meter_size)
+    else => record.load_le32(meter_size)
+  }
+
+  limits = try all_limits.get(policy)
+  count_and_flag = record.load_le16(8)
+  var meter = Meter {
+    full_at: try Deadline.of(record.load_le32(0)),
+    last_buzz: try Time.of(record.load_le32(4)),
+    ignored: try Count.of(count_and_flag % has_queue),
+  }
+
+  if not meter.is_possible(limits, now) { return none }
+  if count_and_flag < has_queue { return User { policy, meter } }
+
+  spec (spent, items) = (meter, items_from(saved[queue_at..]))
+  waiting = try Queue.load(edit pool, saved, edit queue_at, now, (index, item) => {
+    invariant 0 <= index <= items.size,
+      meter.has_spent_as(spent),
+      has_counted(meter, items[..index], limits.lifetime)
+
+    proof one_more_expiry(items[..index], item, limits.lifetime)
+    meter.hold(limits, item.is_reply(), item.at)
+  })
+
+  User { policy, meter, waiting }
 }

@@ -67,6 +67,16 @@ pub spec fn Person.has_changed(self, before: Person, policy: Policy, now: Time) 
     and is_carried(before.meter.left(from, now), from, @meter.left(to, now), to)
 }
 
+// Whether only what the meters remember of expired notifications may differ.
+pub spec fn Users.is_like(self, other: Users) -> Bool {
+  @count() == other.count()
+    and every id: UserId { id >= @count() or @person(id).is_like(other.person(id)) }
+}
+
+pub spec fn Person.is_like(self, other: Person) -> Bool {
+  @policy == other.policy and @waiting == other.waiting and @meter.has_spent_as(other.meter)
+}
+
 pub fn Users.empty() -> Users {
   claim result.is_sound(0), result.count() == 0
 

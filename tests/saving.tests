@@ -14,6 +14,31 @@ test "a restart between batches changes no decision and no timer" (seed: u64) {
   }
 }
 
+test "a restart keeps the back-off, however many buzzes were ignored" {
+  patience = each(u8(1), 63, 64, 100, 128, 255)
+  var planner = Planner()
+  user = planner.add_user(Policy {
+    utc_offset: 12 * hour,
+    allowance: 255,
+    refill_every: 1,
+    patience,
+    first_pause: 1,
+    longest_pause: 366 * day,
+  })
+
+  // Each reply after the user's patience has run out doubles the pause.
+  ignored = Int(patience) + each(0, 1, 25)
+  replies = List.filled_by(ignored, at => Event { user, at: u32(at), kind: :reply, id: 0 })
+  now = u32(ignored - 1)
+  _ = planner.advance(replies, now)
+
+  var restarted = Planner.load(planner.save())
+  like = Event { user, at: now, kind: :like, id: 1 }
+  report = restarted.advance([like], now)
+  expect report.decisions.map(each => each.reason) == [:backing_off]
+  expect report == planner.advance([like], now) and restarted.next_due() == planner.next_due()
+}
+
 fn saved_at_night() -> List<u8> {
   var planner = Planner()
   asleep = planner.add_user(Policy { utc_offset: 0 })

@@ -405,3 +405,73 @@ proof fn image_is_fair(image: Image, state: Users, positions: [u32]) {
     id >= state.count() or seat_of(id) < state.shards[shard_of(id)].users.size
   }
 }
+
+spec fn Image.starts_with(self, header: Header, size: Int, saved: [u8]) -> Bool {
+  @is_in(saved) and @is_valid() and @header == header and @bounds[0] == size
+}
+
+spec data Part { slots: List<Slot> }
+
+spec fn Part.is_in(self, saved: [u8], header: Header, all_limits: [Limits], count: Int) -> Bool {
+  @slots.size == count
+    and spells(saved, @slots, header.record_size(), header.now)
+    and are_possible(@slots, all_limits, header.now)
+}
+
+spec fn is_next(
+  slot: Slot,
+  record: [u8],
+  saved: [u8],
+  queue_at: Int,
+  all_limits: [Limits],
+  now: Time,
+) -> Bool {
+  is_record(record, slot.meter, not slot.waiting.is_empty(), slot.policy)
+    and slot.from == queue_at
+    and has_items(saved, slot, now)
+    and slot.policy < all_limits.size
+    and slot.meter.is_possible(all_limits[slot.policy], now)
+}
+
+spec fn is_loaded(user: User, pool: Pool, slot: Slot) -> Bool {
+  user.policy == slot.policy
+    and slot.meter.has_spent_as(user.meter)
+    and user.waiting.items(pool) == slot.waiting
+}
+
+spec fn are_loaded(users: [User], pool: Pool, slots: [Slot], count: Int) -> Bool {
+  count == users.size <= slots.size
+    and every seat, user in users { is_loaded(user, pool, slots[seat]) }
+}
+
+proof fn all_are_held(image: Image, dealt: [Contents]) {
+  require image.is_valid(), dealt.size == shard_count
+  require every number, contents in dealt {
+    are_loaded(contents.users, contents.pool, image.parts[number], image.parts[number].size)
+  }
+
+  claim every position in 0..image.header.policies.size {
+    holders_in(dealt, shard_count, position) > 0
+  } by {
+    prove image.is_used(position)
+    if image.parts.find_where(slots => slots.any(slot => slot.policy == position)) is some(number)
+        and image.parts[number].find_where(slot => slot.policy == position) is some(seat) {
+      prove dealt[number].users[seat].policy == position,
+        holder_count(dealt[number].users, position) > 0
+    }
+  }
+}
+
+proof fn is_restored(image: Image, state: Users) {
+  require image.is_valid(), state.table.policies == image.header.policies
+  require every number, shard in state.shards {
+    are_loaded(shard.users, shard.pool, image.parts[number], image.parts[number].size)
+  }
+
+  claim image.is_of(image.header.now, state)
+
+  prove state.count() == image.header.user_count
+  prove every id: UserId {
+    id >= state.count() or seat_of(id) < state.shards[shard_of(id)].users.size
+  }
+}

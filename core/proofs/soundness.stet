@@ -148,3 +148,95 @@ pub proof fn woken_turn(turn: Turn) {
   one_more_item(turn, [], oldest)
   late_and_kept_join(turn, [oldest], turn.waiting[1..])
 }
+
+// Whether the meters differ only in notifications that have expired by `now`.
+spec fn are_alike(meter: Meter, other: Meter, now: Time) -> Bool {
+  meter.has_spent_as(other)
+    and max(meter.waiting_until, now) == max(other.waiting_until, now)
+    and max(meter.reply_waiting_until, now) == max(other.reply_waiting_until, now)
+}
+
+spec fn are_twins(turn: Turn, other: Turn) -> Bool {
+  turn.is_valid()
+    and other == Turn { ..turn, meter: other.meter }
+    and are_alike(turn.meter, other.meter, turn.start)
+}
+
+pub proof fn expired_items_make_no_difference(turn: Turn, other: Turn) {
+  require turn.is_sound(),
+    other.is_sound(),
+    other == Turn { ..turn, meter: other.meter },
+    turn.meter.has_spent_as(other.meter)
+  claim other.decisions() == turn.decisions(), other.last_waiting() == turn.last_waiting()
+  claim other.last_meter().has_spent_as(turn.last_meter())
+
+  twins_step_alike(turn, other, turn.entries.size + 1)
+  twins_keep_alike(turn, other, turn.waiting)
+  twins_decide_alike(turn, other, turn.entries.size)
+}
+
+proof fn one_step_alike(
+  meter: Meter,
+  other: Meter,
+  limits: Limits,
+  since: Time,
+  kind: KindCode,
+  now: Time,
+) {
+  require are_alike(meter, other, since), since <= now
+  claim meter.digest_due(limits, since) == other.digest_due(limits, since)
+  claim reason_for(meter, limits, since, kind, now) == reason_for(other, limits, since, kind, now)
+  claim are_alike(
+    stepped(meter, limits, since, kind, now),
+    stepped(other, limits, since, kind, now),
+    now,
+  )
+}
+
+proof fn twins_step_alike(turn: Turn, other: Turn, step: Int) {
+  require are_twins(turn, other), step >= 0
+  claim are_alike(turn.meter_before(step), other.meter_before(step), turn.since(step))
+  claim are_alike(turn.meter_before(step + 1), other.meter_before(step + 1), turn.at(step))
+  claim turn.due(step) == other.due(step), turn.reason(step) == other.reason(step)
+
+  if step > 0 { twins_step_alike(turn, other, step - 1) }
+  one_step_alike(
+    turn.meter_before(step),
+    other.meter_before(step),
+    turn.limits,
+    turn.since(step),
+    turn.kind(step),
+    turn.at(step),
+  )
+}
+
+proof fn twins_end_alike(turn: Turn, other: Turn, step: Int) {
+  require are_twins(turn, other), step >= 0
+  claim turn.ending(step) == other.ending(step)
+  decreases turn.entries.size + 1 - step
+
+  twins_step_alike(turn, other, step)
+  if step <= turn.entries.size { twins_end_alike(turn, other, step + 1) }
+}
+
+proof fn twins_keep_alike(turn: Turn, other: Turn, items: [Item]) {
+  require are_twins(turn, other)
+  claim turn.kept(items) == other.kept(items),
+    turn.late_decisions(items) == other.late_decisions(items)
+  decreases items.size
+
+  twins_end_alike(turn, other, 0)
+  if items.size > 0 { twins_keep_alike(turn, other, items[..items.size - 1]) }
+}
+
+proof fn twins_decide_alike(turn: Turn, other: Turn, count: Int) {
+  require are_twins(turn, other), 0 <= count <= turn.entries.size
+  claim turn.held(count) == other.held(count),
+    turn.new_decisions(count) == other.new_decisions(count)
+
+  if count > 0 {
+    twins_decide_alike(turn, other, count - 1)
+    twins_step_alike(turn, other, count - 1)
+    twins_end_alike(turn, other, count)
+  }
+}
