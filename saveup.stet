@@ -87,7 +87,7 @@ pub fn Planner.policy(self, user: UserId) -> Policy {
   require user < @user_count()
   claim result == @person(user).policy
 
-  @users.policy(user)
+  @users.policy(user, proof_only(@now))
 }
 
 // Changes a user's policy from `now` on, even for what's already waiting. The user keeps the buzzes

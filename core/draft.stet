@@ -203,6 +203,7 @@ pub spec fn ended_by(item: Item, user: UserId, is_digest: Bool, at: Time) -> Dec
 // Gives each item the outcome that it has in a digest, and returns how many there are.
 fn unpack(queue: Queue, pool: Pool, edit ids: [NotificationId], edit outcomes: [Outcome]) -> Size {
   require outcomes.size == ids.size
+  claim result <= outcomes.size
   proved require pool.is_sound(), queue.is_in(pool), queue.items(pool).size <= ids.size
   claim result == queue.items(pool).size, is_unpacked(queue.items(pool), ids, outcomes)
 
@@ -275,6 +276,7 @@ inline fn Draft.make_room(edit self, count: Int) {
 pub fn Draft.write(self, edit out: [Decision]) {
   proved require @is_ready(), out.size == @size()
   claim every user: UserId { of_user(out, user) == @decisions_of(user) }
+  claim never panics
 
   var place = 0, written = 0
   for index, each in @ended {

@@ -89,6 +89,7 @@ pub fn Meter.holds_until(self, limits: Limits, reason: ReasonCode, now: Time) ->
 
 // Carries the buzzes that are left at `now` over to other limits, as far as they fit.
 pub fn Meter.carry_over(edit self, from: Limits, to: Limits, now: Time) {
+  proved require @is_possible(from, now)
   claim self == Meter { ..old self, full_at: @full_at }
   claim is_carried((old self).left(from, now), from, @left(to, now), to)
 

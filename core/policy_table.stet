@@ -1,7 +1,9 @@
 // Keeps each distinct policy once, along with its limits, since most users share a few.
 
+import ./batch { max_user_count }
 import ./limits { Limits }
 import ./policy { Policy }
+import ./room { out_of_room }
 
 // A place in the table. It's given to another policy once no user has this one.
 pub type PolicyIndex = u32
@@ -13,6 +15,7 @@ pub type PolicyTable {
   indexes: Map<Policy, PolicyIndex> = Map(),
   unused: List<PolicyIndex> = [],
 } where limits.size == policies.size and user_counts.size == policies.size
+  claim @policies.size <= max_user_count
   claim every index, policy in @policies {
     @limits[index] == Limits(policy)
       and (@user_counts[index] == 0 or (@indexes.get(policy) is some(found) and found == index))
@@ -50,6 +53,7 @@ pub spec fn PolicyTable.follows(self, before: PolicyTable, changed: Int, change:
 // Notes that `count` more users have this policy.
 pub fn PolicyTable.acquire(edit self, policy: Policy, count: Size = 1) -> PolicyIndex {
   require count > 0
+  proved require count <= max_user_count, every index: Int { @count(index) <= max_user_count }
   claim @follows(old self, result, count), @policies.get(result) == policy
   claim if (old self).has_no_gaps() { @has_no_gaps() }
   claim if (old self).has_no_gaps() and not (old @policies).has(policy) {
@@ -65,6 +69,7 @@ pub fn PolicyTable.acquire(edit self, policy: Policy, count: Size = 1) -> Policy
 
 // Notes that one user fewer has this policy.
 pub fn PolicyTable.release(edit self, index: PolicyIndex) {
+  proved require @count(index) > 0
   claim @follows(old self, index, -1)
 
   @user_counts[index] -= 1
@@ -75,6 +80,7 @@ pub fn PolicyTable.release(edit self, index: PolicyIndex) {
 }
 
 pub fn PolicyTable.is_used(self, index: Size) -> Bool {
+  proved require index < @policies.size
   claim result == (@count(index) > 0)
 
   @user_counts[index] > 0
@@ -91,7 +97,7 @@ fn PolicyTable.insert(edit self, policy: Policy, count: Size) -> PolicyIndex {
   claim if result == old @policies.size { @policies == old @policies + [policy] }
 
   prove every other, each in @policies { @user_counts[other] == 0 or each != policy }
-  index = @unused.pop() else u32(@policies.size)
+  index = @unused.pop() else u32.of(@policies.size) else out_of_room()
   if index == @policies.size {
     @policies.push(policy)
     @limits.push(Limits(policy))

@@ -4,6 +4,8 @@
 
 part proofs/pool
 
+import ./room { out_of_room }
+
 const smallest_block = 64
 const size_count = 6
 const largest_block = smallest_block << (size_count - 1)
@@ -39,7 +41,7 @@ pub type Pool {
   free_lists: List<u32> = [],
 
   // How many extents are in use, and their total size.
-  pub readonly extent_count: Size = 0,
+  pub readonly extent_count: Int = 0,
   pub readonly used_size: Int = 0,
 
   // Those of each size. The one that was freed last is likeliest to be cached.
@@ -56,6 +58,8 @@ pub fn Pool.new() -> Pool {
 }
 
 pub inline fn Pool.bytes_in(self, extent: Extent) -> [u8] {
+  proved require @is_sound(), extent == no_extent or @has(extent)
+
   @lists[extent.list][extent.start..extent.end]
 }
 
@@ -80,7 +84,7 @@ pub fn Pool.store(edit self, bytes: [u8]) -> Extent {
   claim @follows(old self, no_extent, result), @has(result), @contents(result) == bytes
 
   @extent_count += 1
-  @used_size += bytes.size
+  @add_to_used(bytes.size)
   if bytes.size > largest_block { return @adopt(copy bytes) }
   extent = @take_block(size_class(bytes.size), bytes.size)
   spec blank = self
@@ -101,19 +105,19 @@ pub inline fn Pool.allocate(edit self) -> Extent {
 
 // Notes that the first `count` bytes of an extent's room have been written.
 pub inline fn Pool.lengthen(edit self, edit extent: Extent, count: u16) {
-  proved require @is_sound(), @has(extent)
+  proved require @is_sound(), @has(extent), count <= extent.room
   claim @follows(old self, old extent, extent), @lists == old @lists
   claim extent == Extent { ..old extent, end: extent.end, room: extent.room }
   claim extent.end == old extent.end + count, extent.room == old extent.room - count
 
   extent.end += count
   extent.room -= count
-  @used_size += count
+  @add_to_used(count)
 }
 
 // Returns an extent that has the same bytes, and at least `smallest_block` more room.
 pub fn Pool.grow(edit self, extent: Extent) -> Extent {
-  proved require @is_sound(), @has(extent)
+  proved require @is_sound(), @has(extent), extent.room <= largest_block
   claim @follows(old self, extent, result), @has(result)
   claim @contents(result) == (old self).contents(extent), result.room >= smallest_block
 
@@ -143,7 +147,7 @@ pub fn Pool.grow(edit self, extent: Extent) -> Extent {
 }
 
 fn Pool.grow_own_list(edit self, extent: Extent) -> Extent {
-  proved require @is_sound(), @has(extent), extent.owns_list
+  proved require @is_sound(), @has(extent), extent.owns_list, extent.room <= largest_block
   claim @follows(old self, extent, result), @has(result)
   claim @contents(result) == (old self).contents(extent), result.room >= smallest_block
 
@@ -163,7 +167,7 @@ pub fn Pool.drop_first(edit self, extent: Extent, count: Size) -> Extent {
   claim (old self).contents(extent).size >= count
     and @contents(result) == (old self).contents(extent)[count..]
 
-  @used_size -= count
+  @add_to_used(-count)
   start = extent.start + count
   size = extent.end - start
   if not extent.owns_list {
@@ -182,7 +186,7 @@ pub inline fn Pool.release(edit self, extent: Extent) {
   claim @follows(old self, extent, no_extent)
 
   @extent_count -= 1
-  @used_size -= extent.size()
+  @add_to_used(-extent.size())
   @free(extent)
 }
 
@@ -200,8 +204,13 @@ inline fn Pool.free(edit self, extent: Extent) {
   }
 }
 
+inline fn Pool.add_to_used(edit self, change: Int) {
+  @used_size = @used_size.checked_add(change) else out_of_room()
+}
+
 // How many times the smallest block has to be doubled to hold this many bytes.
 inline fn size_class(size: Int) -> Int {
+  proved require size >= 0
   claim if 0 <= size <= largest_block {
     0 <= result < size_count
       and size <= block_size(result)
@@ -212,7 +221,7 @@ inline fn size_class(size: Int) -> Int {
 }
 
 inline fn Pool.take_block(edit self, class: Int, used: Int) -> Extent {
-  proved require @is_sound(), 0 <= class < size_count, 0 <= used
+  proved require @is_sound(), 0 <= class < size_count, 0 <= used <= block_size(class)
   claim @is_sound(), @has(result), @keeps_others(old self, no_extent, result)
   claim not result.owns_list,
     result.size() == used,
@@ -225,7 +234,8 @@ inline fn Pool.take_block(edit self, class: Int, used: Int) -> Extent {
 }
 
 fn Pool.cut_block(edit self, size: Int) -> Block {
-  proved require @is_sound(), size > 0
+  proved require @is_sound(), 0 < size <= largest_block
+  claim result.start + size <= largest_slab
   claim @is_sound(),
     @is_cut(result.list, result.start, size),
     @is_not_free(result.list, result.start, result.start + size)
@@ -253,14 +263,16 @@ fn Pool.cut_block(edit self, size: Int) -> Block {
 fn Pool.adopt(edit self, take bytes: List<u8>) -> Extent {
   proved require @is_sound()
   claim @is_sound(), @has(result), @keeps_others(old self, no_extent, result)
-  claim result.owns_list, @contents(result) == old bytes
+  claim result.owns_list, result.room == 0, @contents(result) == old bytes
   claim @used_size == old @used_size, @extent_count == old @extent_count
 
   Extent { end: bytes.size, list: @add_list(bytes), owns_list: true }
 }
 
 fn Pool.add_list(edit self, take bytes: List<u8>) -> u32 {
-  index = @free_lists.pop() else u32(@lists.size)
+  proved require every free in @free_lists { free < @lists.size }
+
+  index = @free_lists.pop() else u32.of(@lists.size) else out_of_room()
   if index == @lists.size { @lists.push(bytes) } else { @lists[index] = bytes }
   index
 }

@@ -74,11 +74,15 @@ pub inline fn Queue.size_limit(self) -> Int { @extent.size() / short_size }
 
 // Fetches where the next item would go.
 pub inline fn Queue.prefetch_end(self, pool: Pool) {
+  proved require @extent.list < pool.lists.size
+
   pool.lists[@extent.list].prefetch(@extent.end)
 }
 
 // Fetches the oldest items, in up to four cache lines.
 pub inline fn Queue.prefetch_start(self, pool: Pool) {
+  proved require @extent.list < pool.lists.size
+
   bytes = pool.lists[@extent.list][..]
   for line in 0..4 { bytes.prefetch(min(@extent.start + 64 * line, @extent.end)) }
 }
@@ -97,7 +101,12 @@ pub inline fn Queue.push(edit self, edit pool: Pool, item: Item) {
 }
 
 fn Queue.make_room_and_push(edit self, edit pool: Pool, item: Item) {
-  proved require pool.is_sound(), @is_in(pool), can_follow(@items(pool), item)
+  claim @extent.list < pool.lists.size
+
+  proved require pool.is_sound(),
+    @is_in(pool),
+    can_follow(@items(pool), item),
+    @extent.room < long_size
   claim @follows(pool, old self, old pool), @items(pool) == (old self).items(old pool) + [item]
 
   if not @is_empty() {
@@ -191,7 +200,8 @@ inline fn write_after(
   position: Int,
 ) -> u16 {
   proved require at <= item.at <= at + max_span
-  claim 0 <= position and position + long_size <= out.size and short_size <= result <= long_size
+  proved require 0 <= position <= out.size - long_size
+  claim short_size <= result <= long_size
   claim is_item(out[position..position + result], id, at, item)
   claim every index in 0..out.size {
     position <= index < position + long_size or out[index] == (old out)[index]
@@ -331,13 +341,14 @@ pub inline fn Queue.remove_until(edit self, edit pool: Pool, time: Int, visit: f
 
 // A queue that isn't empty is saved as the time of its oldest item, its items and `end_word`.
 // This is the size of all those in a pool.
-pub fn saved_size(pool: Pool) -> Int { pool.used_size + 8 * pool.extent_count }
+pub fn saved_size(pool: Pool) -> i128 { i128(pool.used_size) + 8 * i128(pool.extent_count) }
 
 // Writes at `position`, and moves that past what was written.
 pub inline fn Queue.save(self, pool: Pool, edit out: [u8], edit position: Int) {
   require not @is_empty()
   proved require pool.is_sound(), @is_in(pool)
-  claim 0 <= old position and position == old position + 8 + @extent.size() <= out.size
+  proved require 0 <= position <= out.size - 8 - @extent.size()
+  claim position == old position + 8 + @extent.size()
   claim every now: Time {
     if is_in_order(@items(pool), now) { is_saved_queue(out[old position..position], now) }
   }
@@ -446,10 +457,13 @@ inline fn seconds_in(word: u32) -> u32 {
 }
 
 inline fn read_after(previous: Item, bytes: [u8], edit position: Int) -> Item {
-  claim 0 <= old position
-    and old position + short_size <= bytes.size
-    and position == old position + size_of(word_in(bytes[old position..])) <= bytes.size
-    and result == first_item(bytes[old position..], previous.id, previous.at)
+  spec rest = bytes[(old position).clamp(0, bytes.size)..]
+
+  proved require 0 <= position <= bytes.size,
+    has_an_item(rest),
+    previous.at + seconds_in(word_in(rest)) <= last_time
+  claim position == old position + size_of(word_in(rest)),
+    result == first_item(rest, previous.id, previous.at)
 
   word = bytes.load_le32(position)
   if is_long(word) {

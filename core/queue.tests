@@ -12,7 +12,7 @@ fn items_in(queue: Queue, pool: Pool) -> List<Item> {
 
 fn reloaded(queue: Queue, pool: Pool, now: Time) -> List<Item> {
   var other = Pool()
-  var saved = List.filled(saved_size(pool), u8(0)), written = 0, position = 0
+  var saved = List.filled(Int(saved_size(pool)), u8(0)), written = 0, position = 0
   queue.save(pool, edit saved, edit written)
   loaded =
     Queue.load(edit other, saved, edit position, now, (_, _) => {}) else panic("it was refused")

@@ -49,7 +49,9 @@ pub type Report {
 pub fn Report.ids_in(self, digest: Digest) -> [NotificationId] {
   claim result == bundle_of(self, digest).ids
 
-  @ids[shard_of(digest.user)][digest.first..digest.first + digest.size]
+  ids = @ids[shard_of(digest.user)][..]
+  if digest.first + digest.size > ids.size { panic("that digest is from another report") }
+  ids[digest.first..digest.first + digest.size]
 }
 
 pub spec fn digests_of(report: Report, user: UserId) -> [Bundle] {

@@ -16,6 +16,7 @@ import ./policy { Policy, Time }
 import ./policy_table { PolicyTable }
 import ./pool { Pool }
 import ./queue { Item, Queue, describe, is_saved_queue, items_from, saved_items }
+import ./room { out_of_room }
 import ./shard { Contents, Shard, are_apart, one_more_user }
 import ./snapshot { InvalidState, Snapshot }
 import ./turn { has_counted, is_at_rest, one_more_expiry }
@@ -48,11 +49,12 @@ pub fn save(now: Time, state: Users) -> List<u8> {
   (policies, positions) = used_policies(state.table)
   var header = Header { now, policies, user_count: state.size(), part_sizes: [] }
   record_size = header.record_size()
-  header.part_sizes =
-    state.shards.map(shard => shard.users.size * record_size + queue.saved_size(shard.pool))
+  header.part_sizes = state.shards.map(shard => {
+    Size.of(i128(shard.users.size * record_size) + queue.saved_size(shard.pool)) else out_of_room()
+  })
 
   head = bytes.encode(header)
-  bounds = header.bounds_after(head.size) else panic("the state is too large to save")
+  bounds = header.bounds_after(head.size) else out_of_room()
   spec image = Image {
     header,
     bounds,
@@ -60,6 +62,7 @@ pub fn save(now: Time, state: Users) -> List<u8> {
   }
 
   proof image_is_fair(image, state, positions)
+  proof policies_are_used(state, now)
   prove every number, shard in state.shards {
     bounds[number + 1] - bounds[number]
       == part_size(shard, record_size)
@@ -100,7 +103,7 @@ fn used_policies(table: PolicyTable) -> (List<Policy>, List<u32>) {
 }
 
 // Where each part starts, and where the last one ends.
-fn Header.bounds_after(self, header_size: Size) -> List<Int>? {
+fn Header.bounds_after(self, header_size: Int) -> List<Int>? {
   claim every image: Image {
     if @has_bounds(image.bounds, header_size) and image.bounds[shard_count] <= Size.largest() {
       result is not none
@@ -109,7 +112,7 @@ fn Header.bounds_after(self, header_size: Size) -> List<Int>? {
 
   claim if result is some(bounds) { @has_bounds(bounds, header_size) }
 
-  if @part_sizes.size != shard_count { return none }
+  if @part_sizes.size != shard_count or header_size < 0 { return none }
   var bounds: List<Int> = [header_size]
   for index, size in @part_sizes {
     invariant bounds.size == index + 1, bounds[0] == header_size
@@ -146,7 +149,12 @@ fn save_users(
     is_record_size(record_size),
     shard.users.size * record_size <= out.size
   proved require out.size == part_size(shard, record_size)
+  proved require every user in shard.users {
+    positions.get(user.policy) is some(position) and fits_in(record_size, position)
+  }
+
   claim spells(out, slots, record_size, now)
+  claim never panics
 
   proof slots_are_tiled(shard, positions, record_size)
   var first: Size = 0
@@ -203,6 +211,7 @@ fn save_users(
         seat,
         queue_at,
       )
+      prove slots[seat].from == queue_at, slots[seat].to <= slots[slots.size - 1].to == out.size
       shard.users[seat].waiting.save(shard.pool, edit out, edit queue_at)
       proof one_more_queue(before.0, out, slots, record_size, now, end, seat)
     }
@@ -216,7 +225,7 @@ fn save_users(
 
 inline fn save_record(user: User, position: u32, edit record: [u8]) {
   require record.size > meter_size
-  proved require is_record_size(record.size)
+  proved require is_record_size(record.size), fits_in(record.size, position)
   claim is_record(record, user.meter, not user.waiting.is_empty(), position)
 
   record.store_le32(0, user.meter.full_at)
@@ -255,7 +264,7 @@ pub fn load(saved: [u8]) -> (Time, Users) fails InvalidState {
   (header.now, load_shards(header, saved, start) else fail InvalidState {})
 }
 
-fn load_shards(header: Header, saved: [u8], start: Size) -> Users? {
+fn load_shards(header: Header, saved: [u8], start: Int) -> Users? {
   claim if result is some(state) { state.is_sound(header.now) }
   claim every image: Image {
     if image.starts_with(header, start, saved) {
@@ -337,7 +346,7 @@ fn count_holders(dealt: [Contents], policy_count: Size) -> List<Size> {
       and every user in contents.users { user.policy < policy_count }
   }
 
-  claim result.size == policy_count
+  claim result.size == policy_count, every count in result { count <= max_user_count }
   claim every policy: Int {
     (result.get(policy) else 0) == holders_in(dealt, shard_count, policy)
   }
@@ -364,6 +373,7 @@ fn count_holders(dealt: [Contents], policy_count: Size) -> List<Size> {
 // `save` writes only the policies that are used, and each of them once.
 fn table_for(policies: [Policy], counts: [Size]) -> PolicyTable? {
   require counts.size == policies.size
+  proved require every count in counts { count <= max_user_count }
   claim if result is some(table) {
     table.policies == policies
       and every index: Int { table.count(index) == (counts.get(index) else 0) }

@@ -223,6 +223,7 @@ pub fn Shard.run(edit self, batch: Batch, all_limits: [Limits]) {
       done += group.size
     } else {
       if active.get(done + 2) is some(later) { @users.prefetch(later.seat) }
+      prove every share in active { share.seat < @users.size }
       if active.get(done + 1) is some(next) { @users[next.seat].waiting.prefetch_end(@pool) }
       proof next_can_run(plan, self, draft, done, done + 1)
       prove active[done..done + 1] == [group[0]]
@@ -265,6 +266,9 @@ inline fn Shard.run_alone(
 // Whether a quarter of the lanes' steps would be real ones, and no user is too busy for a lane. If
 // not, the first user runs alone.
 fn suits_the_lanes(group: [Share]) -> Bool {
+  proved require 1 <= group.size <= lane_count,
+    every share in group { share.count <= Size.max_items() }
+
   group[0].count <= max_lane_events
     and 4 * group.sum(share => share.count + 1) >= lane_count * (group[0].count + 1)
 }
@@ -318,7 +322,7 @@ fn Shard.run_group(
     describe(@users[group[lane].seat].waiting, @pool)
   }
 
-  each_lane(ending_lanes, lane => @users[group[lane].seat].waiting.prefetch_start(@pool))
+  prefetch_queues(group, ending_lanes, @users, @pool)
   store_verdicts(group, steps, edit draft.entries, edit draft.outcomes, turns)
   proof stays_drafted(old draft, draft, group[0].first)
   @end_lanes(group, ending_lanes, lanes, batch.start, edit draft, turns)
@@ -412,7 +416,8 @@ fn load_users(
   turns: ProofOnly<List<Turn>>,
 ) -> u64 {
   require group.size <= lane_count
-  proved require turns.size == group.size
+  proved require turns.size == group.size,
+    every user in users { user.waiting.extent.list < pool.lists.size }
   proved require every lane, share in group {
     share.seat < users.size and starts_turn(users[share.seat], all_limits, turns[lane])
   }
@@ -532,10 +537,15 @@ fn enqueue(
   proof skip_unheld(users, pool, group, turns, step, done, group.size)
 }
 
-inline fn each_lane(mask: u64, visit: fn(Int)) {
+inline fn prefetch_queues(group: [Share], mask: u64, users: [User], pool: Pool) {
+  proved require every lane in 0..64 { lane < group.size or not has_bit(mask, lane) }
+  proved require are_apart(users, pool), every share in group { share.seat < users.size }
+
   var rest = mask
   while rest != 0 {
-    visit(masks.first_set_bit(rest))
+    invariant every lane in 0..64 { lane < group.size or not has_bit(rest, lane) }
+
+    users[group[masks.first_set_bit(rest)].seat].waiting.prefetch_start(pool)
     rest = masks.clear_first_set_bit(rest)
   }
 }

@@ -110,7 +110,10 @@ pub fn Sorter.sort(
 // stays in the cache.
 trait Place {
   largest() -> Int
+
   holding(number: Int) -> Self
+    proved require 0 <= number <= Self.largest()
+
   number(self) -> Int
 }
 

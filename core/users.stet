@@ -127,7 +127,8 @@ pub fn Users.add(edit self, policy: Policy, now: ProofOnly<Time>) -> UserId {
   id
 }
 
-pub fn Users.policy(self, id: UserId) -> Policy {
+pub fn Users.policy(self, id: UserId, now: ProofOnly<Time>) -> Policy {
+  proved require @is_sound(now), id < @count()
   claim result == @person(id).policy
 
   @table.policies[@shards[shard_of(id)].users[seat_of(id)].policy]

@@ -62,6 +62,7 @@ pub spec fn Pool.has(self, extent: Extent) -> Bool {
           or size == block_size(3)
           or size == block_size(4)
           or size == block_size(5))
+        and extent.limit() <= largest_slab
         and @is_not_free(extent.list, extent.start, extent.limit())
     }
 }
@@ -69,7 +70,7 @@ pub spec fn Pool.has(self, extent: Extent) -> Bool {
 // Nothing is free twice.
 pub spec fn Pool.is_sound(self) -> Bool {
   @uncut.list < @lists.size
-    and @uncut.start <= @lists[@uncut.list].size
+    and @uncut.start <= @lists[@uncut.list].size <= largest_slab
     and @lists[0].is_empty()
     and (every index, free in @free_lists {
       0 < free < @lists.size
@@ -77,7 +78,10 @@ pub spec fn Pool.is_sound(self) -> Bool {
         and every earlier in 0..index { @free_lists[earlier] != free }
     })
     and (every class in 0..size_count {
-      every block in @free_blocks[class] { @is_cut(block.list, block.start, block_size(class)) }
+      every block in @free_blocks[class] {
+        @is_cut(block.list, block.start, block_size(class))
+          and block.start + block_size(class) <= largest_slab
+      }
     })
     and every class in 0..size_count {
       every other_class in 0..size_count {

@@ -77,6 +77,11 @@ spec fn is_record_size(size: Int) -> Bool {
   size == meter_size + 1 or size == meter_size + 2 or size == meter_size + 4
 }
 
+spec fn fits_in(record_size: Int, position: u32) -> Bool {
+  record_size == meter_size + 4
+    or position < if record_size == meter_size + 1 { 1 << 8 } else { 1 << 16 }
+}
+
 spec fn is_record(record: [u8], meter: Meter, is_waiting: Bool, policy: u32) -> Bool {
   is_record_size(record.size)
     and record.load_le32(0) == meter.full_at
