@@ -3,9 +3,6 @@
 
 part proofs/steps, proofs/rates, proofs/events
 
-// This covers the whole package.
-must only panic explicitly
-
 import ./core/batch { entries_of }
 import ./core/codes { KindCode }
 import ./core/limits { Limits }

@@ -5,6 +5,8 @@
 
 pub module
 
+must only panic explicitly
+
 import ./core/batch
 import ./core/codes
 import ./core/meter { Meter }

@@ -212,12 +212,18 @@ fn unpack(queue: Queue, pool: Pool, edit ids: [NotificationId], edit outcomes: [
     invariant count == index <= queue.items(pool).size
       and is_unpacked(queue.items(pool)[..index], ids, outcomes)
 
-    ids[count] = item.id
-    outcomes[count] = outcome_of(codes.digested, item.reason())
+    put_digested(item, count, edit ids, edit outcomes)
     count += 1
   })
 
   count
+}
+
+inline fn put_digested(item: Item, at: Size, edit ids: [NotificationId], edit outcomes: [Outcome]) {
+  proved require at < ids.size == outcomes.size
+
+  ids[at] = item.id
+  outcomes[at] = outcome_of(codes.digested, item.reason())
 }
 
 // Puts these entries in the user's digest at this time. A user has at most one digest in any second

@@ -247,7 +247,11 @@ pub inline fn Lanes.ending(self, lane: Size) -> Ending {
   Ending { status: @ending_status[lane], at: @ending_at[lane] }
 }
 
-pub inline fn Lanes.lifetime_in(self, lane: Size) -> Span { @lifetime[lane] }
+pub inline fn Lanes.lifetime_in(self, lane: Size) -> Span {
+  require lane < n
+
+  @lifetime[lane]
+}
 
 inline fn Lanes.limits(self, lane: Size) -> Limits {
   Limits {
@@ -264,6 +268,8 @@ inline fn Lanes.limits(self, lane: Size) -> Limits {
 }
 
 pub inline fn Lanes.set_limits(edit self, lane: Size, limits: Limits) {
+  require lane < n
+
   @quiet_shift[lane] = limits.quiet_shift
   @quiet_length[lane] = limits.quiet_length
   @refill[lane] = limits.refill

@@ -161,8 +161,8 @@ fn Pool.grow_own_list(edit self, extent: Extent) -> Extent {
 }
 
 // Returns what's left of an extent without its first `count` bytes.
-pub fn Pool.drop_first(edit self, extent: Extent, count: Size) -> Extent {
-  proved require @is_sound(), @has(extent), count <= extent.size()
+pub fn Pool.drop_first(edit self, extent: Extent, count: Int) -> Extent {
+  proved require @is_sound(), @has(extent), 0 <= count <= extent.size()
   claim @follows(old self, extent, result), @has(result)
   claim (old self).contents(extent).size >= count
     and @contents(result) == (old self).contents(extent)[count..]

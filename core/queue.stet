@@ -10,7 +10,7 @@
 
 part proofs/queue
 
-import ./batch { NotificationId }
+import ./batch { Entry, NotificationId }
 import ./codes { ReasonCode }
 import ./policy { Time, last_time, max_span }
 import ./pool { Extent, Pool, follows_on, no_extent, writing_is_private }
@@ -138,25 +138,20 @@ inline fn Queue.push_in_room(edit self, edit pool: Pool, item: Item) {
   @newest_at = item.at
 }
 
-// Pushes an item for each of `sources`.
-pub inline fn Queue.push_many<T: Plain>(
-  edit self,
-  edit pool: Pool,
-  sources: [T],
-  item_for: pure fn(T) -> Item,
-) {
-  spec items = sources.map(source => item_for(source))
+// Pushes a run of notifications that were held for one reason.
+pub inline fn Queue.push_many(edit self, edit pool: Pool, entries: [Entry], reason: ReasonCode) {
+  spec items = items_for(entries, reason)
 
   proved require pool.is_sound(), @is_in(pool)
   proved require every index, item in items { can_follow(@items(pool) + items[..index], item) }
   claim @follows(pool, old self, old pool), @items(pool) == (old self).items(old pool) + items
 
   var done: Size = 0
-  while done < sources.size {
-    invariant done <= sources.size, @follows(pool, old self, old pool)
+  while done < entries.size {
+    invariant done <= entries.size, @follows(pool, old self, old pool)
     invariant @items(pool) == (old self).items(old pool) + items[..done]
 
-    @push(edit pool, item_for(sources[done]))
+    @push(edit pool, item_for(entries[done], reason))
     done += 1
 
     spec (before, first) = (pool, done)
@@ -166,12 +161,12 @@ pub inline fn Queue.push_many<T: Plain>(
     prove @newest_at == items[done - 1].at, not @is_empty()
     edit room = pool.lists[@extent.list][@extent.end..@extent.end + @extent.room]
     var id = @newest_id, at: Time = @newest_at, used = 0
-    while done < sources.size and used <= room.size - long_size {
-      invariant first <= done <= sources.size, 0 <= used <= room.size, at == items[done - 1].at
+    while done < entries.size and used <= room.size - long_size {
+      invariant first <= done <= entries.size, 0 <= used <= room.size, at == items[done - 1].at
       invariant ends_with(room[..used], @newest_id, @newest_at, id, at)
       invariant unpacked(room[..used], @newest_id, @newest_at) == items[first..done]
 
-      item = item_for(sources[done])
+      item = item_for(entries[done], reason)
       spec written = copy room[..used]
       prove can_follow((old self).items(old pool) + items[..done], item),
         at <= item.at <= at + max_span
@@ -189,6 +184,14 @@ pub inline fn Queue.push_many<T: Plain>(
     proof appending(before.contents(extent), added, @oldest_at, @newest_id, @newest_at)
     (@newest_id, @newest_at) = (id, at)
   }
+}
+
+inline fn item_for(entry: Entry, reason: ReasonCode) -> Item {
+  Item { id: entry.id, at: entry.at, tag: tag_of(reason, entry.kind() == codes.reply) }
+}
+
+pub spec fn items_for(entries: [Entry], reason: ReasonCode) -> [Item] {
+  entries.map(entry => item_for(entry, reason))
 }
 
 // Returns how many bytes the item takes. There has to be room for a long one.
@@ -276,7 +279,7 @@ pub inline fn Queue.each_untimed(self, pool: Pool, visit: fn(Int, Item)) {
     spec last = @items(pool)[index]
     word = bytes.load_le32(position)
     if is_long(word) {
-      id = bytes.load_le64(position + 4)
+      id = long_id(bytes, position)
       position += long_size
     } else {
       id +%= step_in(word)
@@ -423,7 +426,10 @@ pub inline fn Queue.load(
     }
 
     proof saved_queues_go_on(saved, position, item.at, now)
-    if position > saved.size - size_of(word) or seconds_in(word) > now - item.at { return none }
+    if position > saved.size - size_of(word) or seconds_in(word) > Int(now) - item.at {
+      return none
+    }
+
     proof loading_on(saved, start, position, oldest_at, item)
     item = read_after(item, saved, edit position)
     prove item == items_from(saved[from..])[index]
@@ -447,6 +453,12 @@ inline fn is_long(word: u32) -> Bool { word % 2 == 1 }
 
 inline fn size_of(word: u32) -> Size {
   if is_long(word) { long_size } else { short_size }
+}
+
+inline fn long_id(bytes: [u8], position: Int) -> NotificationId {
+  proved require 0 <= position <= bytes.size - long_size
+
+  bytes.load_le64(position + 4)
 }
 
 inline fn step_in(word: u32) -> u64 { word >> 14 }

@@ -1,4 +1,5 @@
 import random
+import ./batch { Event }
 
 fn items_in(queue: Queue, pool: Pool) -> List<Item> {
   var items = List<Item>()
@@ -20,6 +21,15 @@ fn reloaded(queue: Queue, pool: Pool, now: Time) -> List<Item> {
   items_in(loaded, other)
 }
 
+fn entry_for(item: Item) -> Entry {
+  Entry(Event {
+    user: 0,
+    at: item.at,
+    kind: if item.is_reply() { :reply } else { :like },
+    id: item.id,
+  })
+}
+
 test "a queue gives back what a list would" (seed: u64) {
   var rng = random.new(seed), pool = Pool(), queue = Queue(), list = List<Item>()
   var last = Item { id: rng.next(), at: 0, tag: 0 }
@@ -32,13 +42,16 @@ test "a queue gives back what a list would" (seed: u64) {
       added.push(last)
     }
 
-    list.extend(added)
     if rng.chance(0.5) {
-      queue.push_many(edit pool, added, item => item)
+      // A run has one reason, and any mix of kinds.
+      reason = last.reason()
+      for edit item in added { item.tag = tag_of(reason, item.is_reply()) }
+      queue.push_many(edit pool, added.map(entry_for), reason)
     } else {
       for item in added { queue.push(edit pool, item) }
     }
 
+    list.extend(added)
     time = list.get(rng.below(list.size / rng.between(1, 8) + 1))?.at else last.at
     var removed = List<Item>()
     queue.remove_until(edit pool, time, (_, item) => removed.push(item))

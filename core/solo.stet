@@ -10,7 +10,7 @@ import ./limits { Limits }
 import ./meter { Meter }
 import ./policy { Span, Time, max_span }
 import ./pool { Pool }
-import ./queue { Item, Queue, describe, is_recent, recent_items_follow }
+import ./queue { Queue, describe, is_recent, items_for, recent_items_follow }
 import ./shares { Share }
 import ./turn {
   Turn, all_digested, all_held, ending_is_in_range, last_due, none_digested, none_held,
@@ -354,7 +354,5 @@ fn enqueue(
   claim waiting.items(pool) == (old waiting).items(old pool) + items_for(entries, reason)
 
   proof recent_items_follow(waiting.items(pool), items_for(entries, reason), now)
-  waiting.push_many(edit pool, entries, entry => {
-    Item { id: entry.id, at: entry.at, tag: queue.tag_of(reason, entry.kind() == codes.reply) }
-  })
+  waiting.push_many(edit pool, entries, reason)
 }

@@ -150,6 +150,7 @@ pub fn Users.set_policy(edit self, id: UserId, policy: Policy, now: Time) {
   @table.release(previous)
   index = @table.acquire(policy)
   shard.set_policy(seat_of(id), index, before, @table.limits[index], now)
+  proof one_policy_changed(old self, self, id, now)
 }
 
 pub fn Users.next_wake_time(self, now: ProofOnly<Time>) -> Time? {

@@ -44,6 +44,7 @@ pub fn PlainPlanner.add_user(edit self, policy: Policy) { @users.push(PlainUser 
 
 pub fn PlainPlanner.set_policy(edit self, id: u32, policy: Policy) {
   edit user = @users[id]
+  if not user.meter.is_possible(Limits(user.policy), @now) { panic("a user has overspent") }
   user.meter.carry_over(Limits(user.policy), Limits(policy), @now)
   user.policy = policy
   user.meter.waiting_until = 0

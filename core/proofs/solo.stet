@@ -194,16 +194,6 @@ proof fn run_goes_on(turn: Turn, step: Int, reason: ReasonCode) {
   )
 }
 
-spec fn items_for(entries: [Entry], reason: ReasonCode) -> [Item] {
-  entries.map(entry => {
-    Item {
-      id: entry.id,
-      at: entry.at,
-      tag: u32((Int(reason) + 2) % 4 + 4 * Int(entry.kind() == codes.reply)),
-    }
-  })
-}
-
 // Once one of a run isn't too old, the rest share its ending.
 proof fn rest_of_run(turn: Turn, from: Int, to: Int, ending: Ending, reason: ReasonCode) {
   require turn.is_valid(),

@@ -116,6 +116,53 @@ proof fn policy_is_shared(users: Users, now: Time, id: UserId) {
   }
 }
 
+proof fn one_policy_changed(before: Users, users: Users, id: UserId, now: Time) {
+  spec was = before.shards[shard_of(id)]
+  spec shard = users.shards[shard_of(id)]
+  spec seat = seat_of(id)
+
+  require before.is_sound(now), seat < was.users.size == shard.users.size
+  require every number, each in users.shards {
+    number == shard_of(id) or identical(each, before.shards[number])
+  }
+
+  require shard.is_intact(),
+    shard.keeps_others(was, seat),
+    shard.users == was.users.with_item_at(seat, shard.users[seat])
+
+  spec policy = shard.users[seat].policy
+
+  require policy < users.table.limits.size, shard.rests(seat, users.table.limits[policy], now)
+  require every index: Int {
+    users.table.count(index)
+      == before.table.count(index) + Int(index == policy) - Int(index == was.users[seat].policy)
+  }
+
+  require before.table.policies.size <= users.table.policies.size
+  require every index, each in before.table.policies {
+    before.table.count(index) <= Int(index == was.users[seat].policy)
+      or users.table.policies[index] == each
+  }
+
+  claim users.is_sound(now), users.count() == before.count()
+  claim every other: UserId {
+    if other < users.count() and other != id { users.person(other) == before.person(other) }
+  }
+
+  policies_are_used(before, now)
+  policy_is_shared(before, now, id)
+  prove every number, each in before.shards {
+    every other, user in each.users {
+      (number == shard_of(id) and other == seat)
+        or (users.table.policies[user.policy] == before.table.policies[user.policy]
+          and users.table.limits[user.policy] == before.table.limits[user.policy])
+    }
+  }
+
+  prove every index: Int { users.table.count(index) == users.holder_count(index) }
+  prove every each in users.shards { each.is_settled(users.table.limits, now) }
+}
+
 proof fn two_holders(users: [User], first: Int, second: Int) {
   require 0 <= first < second < users.size, users[first].policy == users[second].policy
   claim holder_count(users, users[first].policy) > 1
