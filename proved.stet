@@ -51,9 +51,6 @@ pub fn no_report_has_a_buzz_in_quiet_hours(
   spec turn = planner.turn(user, events, until)
   report = planner.advance(events, until) catch _ { return proof_only(true) }
   proof turns.nothing_buzzes_in_quiet_hours(turn, policy)
-  prove every each in report.decisions {
-    each.user != user or of_user(report.decisions, user).has(each)
-  }
 
   proof digests_are_listed(report, user)
   proof_only(
@@ -118,7 +115,6 @@ pub fn splitting_a_batch_changes_no_decision(
   report = whole.advance(events, until)
 
   proof turn_is_sound(planner, user, early, cut)
-  proof turn_is_sound(between, user, late, until)
   proof turns.cutting_changes_nothing(
     planner.turn(user, events, until),
     planner.turn(user, early, cut),

@@ -170,5 +170,4 @@ internal proof fn turn_is_sound(planner: Planner, user: UserId, events: [Event],
   claim planner.turn(user, events, until).is_sound()
 
   batch.entries_are_in_order(events, planner.user_count(), planner.now, until, user)
-  state.is_a_person(planner.users, planner.now, user)
 }

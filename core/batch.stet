@@ -178,17 +178,6 @@ pub fn Batch.new(events: [Event], user_count: Size, start: Time, until: Time) ->
   } else {
     prove every number in 0..pieces.size + 1 {
       is_plain(events[..min(number * piece_size, events.size)], user_count, start, until)
-    } by {
-      if number > 0 {
-        plain_joins(
-          events,
-          (number - 1) * piece_size,
-          min(number * piece_size, events.size),
-          user_count,
-          start,
-          until,
-        )
-      }
     }
 
     prove is_plain(events[..min(pieces.size * piece_size, events.size)], user_count, start, until)
@@ -260,7 +249,6 @@ fn check(events: [Event], user_count: Size, start: Time, until: Time) fails Refu
 
   var latest_times = List<Time>.filled(user_count, 0)
   for index, event in events {
-    invariant is_valid(events[..index], user_count, start, until)
     invariant every earlier in 0..index { events[earlier].at <= latest_times[events[earlier].user] }
     invariant every user in 0..user_count {
       latest_times[user] == 0 or any earlier in 0..index {

@@ -187,8 +187,6 @@ pub inline fn Draft.add_queue(
           + if other == user { spread(stretch, @ids, @id_outcomes) } else { [] }
   } by {
     same_notes(old self, @ids, @id_outcomes, other)
-    prove @ended[..@ended.size - 1] == old @ended
-    prove if is_digest { @digests[..@digests.size - 1] == old @digests }
   }
 }
 
@@ -237,12 +235,7 @@ pub fn Draft.add_to_digest(edit self, user: UserId, at: Time, first: Size, end: 
 
   size = end - first
   @make_room(size)
-  for index, entry in @entries[first..end] {
-    invariant every each in 0..@id_count { @ids[each] == (old @ids)[each] }
-    invariant every each in 0..index { @ids[@id_count + each] == @entries[first + each].id }
-
-    @ids[@id_count + index] = entry.id
-  }
+  for index, entry in @entries[first..end] { @ids[@id_count + index] = entry.id }
 
   spec added = Stretch { user, at, first: @id_count, size }
   prove ids_in(added, @ids) == @entries[first..end].map(entry => entry.id)
@@ -337,9 +330,6 @@ fn write_entries(
 
   var count: Size = 0
   for index, entry in entries {
-    invariant count <= out.size
-      and out[..count] == decided(shard, entries[..index], outcomes[..index])
-
     proof decided_joins(shard, entries, outcomes, index)
 
     // A visit is hard to predict, so it's written too if there's room, and then overwritten.

@@ -111,10 +111,6 @@ inline fn Lanes.sweep_forward(
 
   var since = [start; n]
   for step, edit row in rows {
-    invariant every index in 0..rows.size {
-      rows[index].kind == (old rows)[index].kind and rows[index].at == (old rows)[index].at
-    }
-
     invariant every each, turn in turns { is_before(self, since, each, turn, step) }
     invariant every each, turn in turns {
       every index in 0..step { has_step(rows[index], each, turn, index) }
@@ -180,9 +176,6 @@ inline fn Lanes.sweep_backward(
     }
 
     invariant every each, turn in turns { @ending(each) == turn.ending(index) }
-    invariant every each, turn in turns {
-      every step in index..rows.size { has_verdict(rows[step], each, turn, step) }
-    }
 
     edit row = rows[index]
     for lane in 0..n {

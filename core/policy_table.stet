@@ -96,7 +96,6 @@ fn PolicyTable.insert(edit self, policy: Policy, count: Size) -> PolicyIndex {
 
   claim if result == old @policies.size { @policies == old @policies + [policy] }
 
-  prove every other, each in @policies { @user_counts[other] == 0 or each != policy }
   index = @unused.pop() else u32.of(@policies.size) else out_of_room()
   if index == @policies.size {
     @policies.push(policy)
@@ -110,13 +109,4 @@ fn PolicyTable.insert(edit self, policy: Policy, count: Size) -> PolicyIndex {
 
   @indexes[policy] = index
   index
-}
-
-pub proof fn is_only_at(table: PolicyTable, index: Int) {
-  require 0 <= index < table.policies.size
-  claim every other in 0..index {
-    table.count(index) == 0
-      or table.count(other) == 0
-      or table.policies[other] != table.policies[index]
-  }
 }

@@ -87,9 +87,7 @@ pub fn Pool.store(edit self, bytes: [u8]) -> Extent {
   @add_to_used(bytes.size)
   if bytes.size > largest_block { return @adopt(copy bytes) }
   extent = @take_block(size_class(bytes.size), bytes.size)
-  spec blank = self
   @lists[extent.list][extent.start..extent.end].copy_from(bytes)
-  proof writing_is_private(blank, self, extent)
   extent
 }
 
@@ -141,7 +139,6 @@ pub fn Pool.grow(edit self, extent: Extent) -> Extent {
   }
 
   proof writing_is_private(blank, self, larger)
-  prove @contents(larger) == (old self).contents(extent)
   @free(extent)
   larger
 }

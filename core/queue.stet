@@ -13,7 +13,7 @@ part proofs/queue
 import ./batch { Entry, NotificationId }
 import ./codes { ReasonCode }
 import ./policy { Time, last_time, max_span }
-import ./pool { Extent, Pool, follows_on, no_extent, writing_is_private }
+import ./pool { Extent, Pool, no_extent, writing_is_private }
 
 const short_size = 4
 const long_size = 12
@@ -129,10 +129,8 @@ inline fn Queue.push_in_room(edit self, edit pool: Pool, item: Item) {
   claim @follows(pool, old self, old pool), @items(pool) == (old self).items(old pool) + [item]
 
   size = write_after(@newest_id, @newest_at, item, edit pool.lists[@extent.list], @extent.end)
-  proof writing_is_private(old pool, pool, @extent)
   spec added = pool.lists[@extent.list][@extent.end..@extent.end + size]
   pool.lengthen(edit @extent, size)
-  prove pool.contents(@extent) == (old pool).contents(old @extent) + added
   proof appending((old pool).contents(old @extent), added, @oldest_at, @newest_id, @newest_at)
   @newest_id = item.id
   @newest_at = item.at
@@ -221,10 +219,8 @@ inline fn write_after(
     tag_in(word) == item.tag,
     seconds_in(word) == seconds,
     word != end_word
-  prove if is_short { step_in(word) == step }
   out.store_le32(position, word)
   out.store_le64(position + 4, item.id)
-  proof one_item(out[position..position + size_of(word)], id, at, item)
   if is_short { short_size } else { long_size }
 }
 
@@ -241,9 +237,7 @@ inline fn Queue.write_oldest(edit self, edit pool: Pool, item: Item) {
   bytes.store_le32(@extent.start, oldest_word(item.tag))
   bytes.store_le64(@extent.start + 4, item.id)
   @oldest_at = item.at
-  proof writing_is_private(old pool, pool, @extent)
   prove pool.contents(@extent)[long_size..] == rest
-  prove word_in(pool.contents(@extent)) == oldest_word(item.tag)
   prove first_item(pool.contents(@extent), 0, item.at) == item
 }
 
@@ -258,7 +252,6 @@ pub inline fn Queue.each(self, pool: Pool, visit: fn(Int, Item)) {
   while position < bytes.size {
     invariant is_reading(bytes, position, item, @items(pool), index)
 
-    proof reading_on(bytes, position, item, @items(pool), index)
     item = read_after(item, bytes, edit position)
     visit(index, item)
     index += 1
@@ -275,7 +268,6 @@ pub inline fn Queue.each_untimed(self, pool: Pool, visit: fn(Int, Item)) {
   while position + short_size <= bytes.size {
     invariant is_reading(bytes, position, last, @items(pool), index), id == last.id
 
-    proof reading_on(bytes, position, last, @items(pool), index)
     spec last = @items(pool)[index]
     word = bytes.load_le32(position)
     if is_long(word) {
@@ -375,7 +367,6 @@ pub inline fn Queue.save(self, pool: Pool, edit out: [u8], edit position: Int) {
     }
   } by {
     packed_by(body_of(saved), 0, @oldest_at, now)
-    describe(self, pool)
   }
 
   position = end + 4

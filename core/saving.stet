@@ -90,11 +90,6 @@ fn used_policies(table: PolicyTable) -> (List<Policy>, List<u32>) {
 
   var policies = List<Policy>(), positions = List<u32>()
   for index, policy in table.policies {
-    invariant positions.size == index,
-      policies.size <= index,
-      lists_used(policies, positions, table)
-
-    proof policy_table.is_only_at(table, index)
     positions.push(u32(policies.size))
     if table.is_used(index) { policies.push(policy) }
   }
@@ -114,14 +109,7 @@ fn Header.bounds_after(self, header_size: Int) -> List<Int>? {
 
   if @part_sizes.size != shard_count or header_size < 0 { return none }
   var bounds: List<Int> = [header_size]
-  for index, size in @part_sizes {
-    invariant bounds.size == index + 1, bounds[0] == header_size
-    invariant every each in 0..index {
-      0 <= bounds[each] <= bounds[each + 1] == bounds[each] + @part_sizes[each]
-    }
-
-    bounds.push(try bounds[index].checked_add(size))
-  }
+  for index, size in @part_sizes { bounds.push(try bounds[index].checked_add(size)) }
 
   bounds
 }
@@ -171,12 +159,9 @@ fn save_users(
       invariant queue_count <= seat - first,
         lists_queues(with_queues[..queue_count], shard.users, first, seat)
 
-      spec before = copy out
       user = shard.users[seat]
       at = seat * record_size
       save_record(user, positions[user.policy], edit out[at..at + record_size])
-      proof describe(user.waiting, shard.pool)
-      proof one_more_record(before, out, slots, record_size, now, seat, first, queue_at)
 
       // Who has a queue is hard to predict.
       with_queues[queue_count] = seat
@@ -185,17 +170,6 @@ fn save_users(
 
     seats = with_queues[..queue_count]
     for turn, seat in seats {
-      invariant first <= after(seats[..turn], first) <= end
-      invariant is_saved_up_to(
-        out,
-        slots,
-        record_size,
-        now,
-        end,
-        after(seats[..turn], first),
-        queue_at,
-      )
-
       if turn + prefetch_distance < queue_count {
         shard.users[seats[turn + prefetch_distance]].waiting.prefetch_start(shard.pool)
       }
@@ -257,10 +231,6 @@ pub fn load(saved: [u8]) -> (Time, Users) fails InvalidState {
     return (first_format.now, first_format.restore_users())
   }
 
-  prove every image: Image {
-    if image.is_in(saved) { image.header == header and image.bounds[0] == start }
-  }
-
   (header.now, load_shards(header, saved, start) else fail InvalidState {})
 }
 
@@ -273,9 +243,6 @@ fn load_shards(header: Header, saved: [u8], start: Int) -> Users? {
   }
 
   bounds = try header.bounds_after(start)
-  prove every image: Image {
-    if image.starts_with(header, start, saved) { image.bounds == bounds }
-  }
 
   if bounds[shard_count] != saved.size or header.user_count > max_user_count { return none }
 
@@ -296,15 +263,6 @@ fn load_shards(header: Header, saved: [u8], start: Int) -> Users? {
             image.parts[number].size,
           )
       }
-    }
-  } by {
-    prove every number in 0..shard_count {
-      Part { slots: image.parts[number] }.is_in(
-        saved[bounds[number]..bounds[number + 1]],
-        header,
-        all_limits,
-        seats_in(number, header.user_count),
-      )
     }
   }
 
@@ -353,10 +311,6 @@ fn count_holders(dealt: [Contents], policy_count: Size) -> List<Size> {
 
   var counts = List<Size>.filled(policy_count, 0)
   for number, contents in dealt {
-    invariant every policy: Int {
-      (counts.get(policy) else 0) == holders_in(dealt, number, policy)
-    }
-
     for seat, user in contents.users {
       invariant every policy: Int {
         (counts.get(policy) else 0)
@@ -388,7 +342,6 @@ fn table_for(policies: [Policy], counts: [Size]) -> PolicyTable? {
   var table = PolicyTable()
   for position, policy in policies {
     invariant table.policies == policies[..position], table.has_no_gaps()
-    invariant every index: Int { table.count(index) == (counts[..position].get(index) else 0) }
 
     count = counts[position]
     if count == 0 or table.acquire(policy, count) != position { return none }

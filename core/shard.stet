@@ -7,7 +7,7 @@ import ./batch {
   Batch, Entry, Seat, ShardNumber, UserId, max_seat_count, own, seat_of, shard_of, user_at,
 }
 import ./codes { Outcome, outcome_of, status_in }
-import ./draft { Draft, decided, decided_joins, is_before_own, none_decided, stays_placed }
+import ./draft { Draft, decided, decided_joins, is_before_own, none_decided }
 import ./lanes { Lanes, Row, has_event, has_run, has_verdict }
 import ./limits { Limits, not_ever }
 import ./meter { is_carried }
@@ -17,15 +17,14 @@ import ./pool { Pool }
 import ./queue { Item, describe }
 import ./report { of_user }
 import ./shares {
-  Share, Sorter, end_of, has_share, is_busiest_first, is_distinct, is_sorted, is_tiled,
-  max_lane_events,
+  Share, Sorter, end_of, has_share, is_distinct, is_sorted, is_tiled, max_lane_events,
 }
 import ./solo
 import ./turn {
-  Turn, all_are_kept, digests_in, ends_at_rest, idle_turn, is_at_rest, is_in_order, last_due,
-  one_more_step, waiting_is_recent, wake_time_of,
+  Turn, all_are_kept, digests_in, ends_at_rest, idle_turn, is_at_rest, last_due, one_more_step,
+  waiting_is_recent, wake_time_of,
 }
-import ./user { User, are_decided, is_decided, is_noted, visit_count }
+import ./user { User, are_decided, is_noted, visit_count }
 import ./verdict { Ending }
 
 // These are two AVX-512 vectors, so that one's step can go ahead while the other's waits.
@@ -65,12 +64,6 @@ pub fn Shard.new(
 
   Contents { users, pool } = take contents
   wake_times = users.map(user => user.wake_time_from(all_limits[user.policy], now))
-  prove every seat, user in users {
-    wake_times[seat]
-      == wake_time_of(user.meter, user.waiting.items(pool), all_limits[user.policy], now)
-  } by {
-    describe(user.waiting, pool)
-  }
 
   Shard { number, users, pool, earliest: earliest_of(wake_times), wake_times, draft: Draft(number) }
 }
@@ -223,10 +216,7 @@ pub fn Shard.run(edit self, batch: Batch, all_limits: [Limits]) {
       done += group.size
     } else {
       if active.get(done + 2) is some(later) { @users.prefetch(later.seat) }
-      prove every share in active { share.seat < @users.size }
       if active.get(done + 1) is some(next) { @users[next.seat].waiting.prefetch_end(@pool) }
-      proof next_can_run(plan, self, draft, done, done + 1)
-      prove active[done..done + 1] == [group[0]]
       @run_alone(group[0], batch, all_limits, edit draft, proof_only(plan.turns(done, done + 1)))
       done += 1
     }
@@ -260,7 +250,6 @@ inline fn Shard.run_alone(
     solo.run(edit user, edit @pool, id, limits, share, batch, edit draft, proof_only(turns[0]))
   proof queue_replaced(old @users, old @pool, @users, @pool, share.seat)
   proof one_more_drafted(old draft, draft, share, turns[0])
-  proof describe(@users[share.seat].waiting, @pool)
 }
 
 // Whether a quarter of the lanes' steps would be real ones, and no user is too busy for a lane. If
@@ -374,8 +363,6 @@ inline fn Shard.end_lanes(
   while rest != 0 {
     invariant 0 <= done <= group.size, is_rest_of(rest, ending_lanes, done)
     invariant has_ended(@users, @pool, draft, group, turns, done)
-    invariant keeps_queues(@users, @pool, old @users, old @pool, group),
-      keeps_notes(draft, old draft, group)
 
     lane = masks.first_set_bit(rest)
     prove done <= lane < group.size, has_bit(ending_lanes, lane)
@@ -430,7 +417,6 @@ fn load_users(
 
   var outdated: u64 = 0
   for lane, share in reverse group {
-    invariant every each in lane..group.size { lanes.is_for(each, turns[each]) }
     invariant every each in lane..group.size {
       has_bit(outdated, each - lane)
         == users[group[each].seat].waiting.has_any_until(until - turns[each].limits.lifetime)
@@ -466,16 +452,6 @@ fn store_users(
   }
 
   for lane, share in group {
-    invariant every seat, user in users {
-      user == User { ..(old users)[seat], meter: user.meter }
-        and (has_share(group, seat)
-          or (user == (old users)[seat] and wake_times[seat] == (old wake_times)[seat]))
-    }
-
-    invariant every each in 0..lane {
-      is_stored(users[group[each].seat], wake_times[group[each].seat], lanes, each)
-    }
-
     edit user = users[share.seat]
     user.meter = lanes.meter(lane)
     wake_times[share.seat] = user.wake_time(lanes.due[lane], lanes.lifetime_in(lane))
@@ -508,14 +484,9 @@ fn enqueue(
   var rest = row.waiting_lanes
   while rest != 0 {
     invariant 0 <= done <= group.size, is_rest_of(rest, row.waiting_lanes, done)
-    invariant has_queued(users, pool, group, turns, step, done),
-      keeps_queues(users, pool, old users, old pool, group)
 
     lane = masks.first_set_bit(rest)
     prove done <= lane < group.size, has_bit(row.waiting_lanes, lane)
-    prove every skipped in done..lane {
-      not has_bit(rest, skipped) and not has_bit(row.waiting_lanes, skipped)
-    }
 
     rest = masks.clear_first_set_bit(rest)
     proof skip_unheld(users, pool, group, turns, step, done, lane)
@@ -543,8 +514,6 @@ inline fn prefetch_queues(group: [Share], mask: u64, users: [User], pool: Pool) 
 
   var rest = mask
   while rest != 0 {
-    invariant every lane in 0..64 { lane < group.size or not has_bit(rest, lane) }
-
     users[group[masks.first_set_bit(rest)].seat].waiting.prefetch_start(pool)
     rest = masks.clear_first_set_bit(rest)
   }
@@ -567,26 +536,7 @@ fn load_entries(
   }
 
   for lane, share in group {
-    invariant every index, row in rows {
-      every each in 0..lane_count {
-        has_loaded(row, (old rows)[index], index, each, turns, each < lane)
-      }
-    }
-
     for index, entry in entries[share.first..share.end()] {
-      invariant every step, row in rows {
-        every each in 0..lane_count {
-          has_loaded(
-            row,
-            (old rows)[step],
-            step,
-            each,
-            turns,
-            each < lane or (each == lane and step < index),
-          )
-        }
-      }
-
       rows[index].kind[lane] = entry.kind()
       rows[index].at[lane] = entry.at
     }
@@ -611,31 +561,7 @@ fn store_verdicts(
   claim only_decides(entries, outcomes, old entries, old outcomes, group[0].first, end_of(group))
 
   for lane, share in group {
-    invariant every each in 0..lane { are_decided(entries, outcomes, group[each], turns[each]) }
-    invariant only_decides(
-      entries,
-      outcomes,
-      old entries,
-      old outcomes,
-      group[0].first,
-      boundary(group, lane),
-    )
-
     for index, row in rows[..share.count] {
-      invariant every each in 0..lane { are_decided(entries, outcomes, group[each], turns[each]) }
-      invariant every place in share.first..share.first + index {
-        is_decided(entries, outcomes, place, turns[lane], place - share.first)
-      }
-
-      invariant only_decides(
-        entries,
-        outcomes,
-        old entries,
-        old outcomes,
-        group[0].first,
-        share.first + index,
-      )
-
       entries[share.first + index].at = row.at[lane]
       outcomes[share.first + index] = outcome_of(row.status[lane], row.reason[lane])
     }

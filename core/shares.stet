@@ -218,9 +218,6 @@ fn count<P: Place + Plain>(
     seats[seat_count] = seat
     seat_count += Int(before == 0)
     proof one_more_counted(done + entries[..index], earlier.0, earlier.1, entry)
-    prove numbers(counts) == earlier.0.with_item_at(seat, before + 1)
-    prove seats[..seat_count] == if before == 0 { earlier.1 + [seat] } else { earlier.1 }
-    prove done + entries[..index + 1] == done + entries[..index] + [entry]
   }
 
   seat_count
@@ -290,15 +287,12 @@ fn lay_out<P: Place + Plain>(seats: [Seat], edit places: [P], edit shares: [Shar
 
     invariant first == total_of(order[..index], counts)
     invariant first == end_of(shares[..index]), is_tiled(shares[..index])
-    invariant every each in shares[..index] { numbers(places).get(each.seat) == each.first }
 
     proof total_grows(order, counts, index)
     share.first = first
     places[share.seat] = P.holding(first)
     first += share.count
   }
-
-  prove shares.map(share => share.seat) == order
 }
 
 fn scatter<P: Place + Plain>(
@@ -329,9 +323,6 @@ fn scatter<P: Place + Plain>(
     edit place = places[entry.seat()]
     sorted[place.number()] = entry
     place = P.holding(place.number() + 1)
-    prove numbers(places) == earlier.0.with_item_at(entry.seat(), earlier.0[entry.seat()] + 1)
-    prove sorted == earlier.1.with_item_at(earlier.0[entry.seat()], entry)
-    prove done + entries[..index + 1] == done + entries[..index] + [entry]
   }
 }
 
@@ -357,7 +348,6 @@ simd fn add_woken<P: Place + Plain>(
 
   var first: Size = 0
   while first + 32 <= wake_times.size {
-    invariant (old shares).is_prefix_of(shares), first <= wake_times.size
     invariant are_woken(
       shares[old shares.size..],
       wake_times,
@@ -384,24 +374,16 @@ simd fn add_woken<P: Place + Plain>(
       }
 
       seat = first + masks.first_set_bit(due)
-      prove every skipped in next..seat {
-        not has_bit(due, skipped - first) and wake_times[skipped] > until
-      }
 
       spec next = seat + 1
       if counts[seat].number() == 0 { shares.push(Share { seat: u32(seat), first: entry_count }) }
       due = masks.clear_first_set_bit(due)
     }
 
-    prove every skipped in next..first + 32 {
-      not has_bit(due, skipped - first) and wake_times[skipped] > until
-    }
-
     first += 32
   }
 
   for seat in first..wake_times.size {
-    invariant (old shares).is_prefix_of(shares)
     invariant are_woken(
       shares[old shares.size..],
       wake_times,

@@ -71,7 +71,6 @@ fn pack(waiting: Deque<Held>, edit pool: Pool, now: Time) -> Queue {
   var packed = Queue()
   for index, held in waiting {
     invariant packed.follows(pool, Queue(), old pool), packed.items(pool).size == index
-    invariant every each, item in packed.items(pool) { item.at == max(waiting[each].at, earliest) }
 
     tag = queue.tag_of(held.reason.code(), held.is_reply)
     packed.push(edit pool, Item { id: held.id, at: max(held.at, earliest), tag })

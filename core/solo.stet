@@ -4,17 +4,17 @@
 part proofs/solo
 
 import ./batch { Batch, Entry, UserId }
-import ./codes { KindCode, Outcome, ReasonCode, outcome_of }
+import ./codes { Outcome, ReasonCode, outcome_of }
 import ./draft { Draft }
 import ./limits { Limits }
 import ./meter { Meter }
-import ./policy { Span, Time, max_span }
+import ./policy { Span, Time }
 import ./pool { Pool }
-import ./queue { Queue, describe, is_recent, items_for, recent_items_follow }
+import ./queue { Queue, describe, is_recent, items_for }
 import ./shares { Share }
 import ./turn {
-  Turn, all_digested, all_held, ending_is_in_range, last_due, none_digested, none_held,
-  one_more_step, reason_for, stepped, waiting_is_recent, with_ids,
+  Turn, all_digested, all_held, last_due, none_digested, none_held, one_more_step,
+  waiting_is_recent, with_ids,
 }
 import ./user { User, is_decided, visit_count }
 import ./verdict { Ending, Verdict }
@@ -147,7 +147,6 @@ pub fn run(
     } else if reason.is_for_sending() {
       draft.outcomes[first] = outcome_of(codes.sent, reason)
     } else {
-      prove draft.entries[next..share.end()] == turn.entries[step + 1..]
       next += hold_more(
         edit user.meter,
         limits,
@@ -196,6 +195,8 @@ fn hold_more(
 
     invariant turn.meter_before(first + count)
       == after_holding(meter, limits, entries, count, through_last_reply)
+
+    // Holding one more doesn't move the horizon, so it only has to be worked out once.
     invariant horizon
       == turn.meter_before(first + count).holds_until(limits, reason, turn.at(first + count - 1))
 
@@ -234,8 +235,6 @@ fn Solo.settle(
   claim ending.status == codes.waiting or user.waiting.is_empty()
 
   user.end_waits(edit pool, @id, ending, @lifetime, @start, @share.first, edit draft, turn)
-  proof describe((old user).waiting, old pool)
-  proof describe(user.waiting, pool)
   for index, run in @runs {
     invariant from <= settled_by(@runs[..index], @share, from) <= to
     invariant user.is_reported(pool, draft, turn, settled_by(@runs[..index], @share, from))
@@ -249,13 +248,11 @@ fn Solo.settle(
     )
     invariant user.waiting.follows(pool, (old user).waiting, old pool),
       keeps_to(@share, @id, draft, old draft)
-    invariant ending.status == codes.waiting or user.waiting.is_empty()
 
     proof skip_sent(turn, settled_by(@runs[..index], @share, from), run.first - @share.first)
     @settle_run(run, ending, edit user, edit pool, edit draft, turn, to)
   }
 
-  proof skip_sent(turn, settled_by(@runs, @share, from), to)
   @runs.clear()
 }
 
@@ -284,10 +281,8 @@ inline fn Solo.settle_run(
     keeps_to(@share, @id, draft, old draft)
   claim ending.status == codes.waiting or user.waiting == (old user).waiting
 
-  proof ending_is_in_range(turn, end)
   var first = run.first
   while first < run.end and draft.entries[first].at + @lifetime <= ending.at {
-    invariant run.first <= first <= run.end, keeps_to(@share, @id, draft, old draft)
     invariant is_decided_up_to(
       draft.entries,
       draft.outcomes,
@@ -296,9 +291,6 @@ inline fn Solo.settle_run(
       first - @share.first,
       to,
     )
-    invariant every step in from..first - @share.first {
-      turn.verdict(step).status == codes.expired
-    }
 
     draft.entries[first].at += @lifetime
     draft.outcomes[first] = outcome_of(codes.expired, codes.too_old)
@@ -323,15 +315,7 @@ inline fn Solo.settle_run(
       proof_only(turn.until),
     )
   } else {
-    spec before = draft.entries
-    for index, edit entry in draft.entries[first..run.end] {
-      invariant every place, each in draft.entries {
-        each.is_like(before[place])
-          and each.at == if first <= place < first + index { ending.at } else { before[place].at }
-      }
-
-      entry.at = ending.at
-    }
+    for edit entry in draft.entries[first..run.end] { entry.at = ending.at }
 
     prove draft.entries[first..run.end].map(entry => entry.id)
       == turn.entries[cut..end].map(entry => entry.id)
@@ -353,6 +337,5 @@ fn enqueue(
   claim waiting.follows(pool, old waiting, old pool)
   claim waiting.items(pool) == (old waiting).items(old pool) + items_for(entries, reason)
 
-  proof recent_items_follow(waiting.items(pool), items_for(entries, reason), now)
   waiting.push_many(edit pool, entries, reason)
 }

@@ -13,9 +13,7 @@ import ./pool { Pool }
 import ./queue { Item, Queue, count_until, describe }
 import ./report { Decision }
 import ./shares { Share }
-import ./turn {
-  Bundle, Turn, digests_in, ending_is_in_range, has_counted, one_more_decision, one_more_expiry,
-}
+import ./turn { Bundle, Turn, digests_in, ending_is_in_range, has_counted }
 import ./verdict { Ending }
 
 // This takes 64 bytes, which is the size of a cache line.
@@ -34,7 +32,6 @@ pub fn User.recount_waiting(edit self, pool: Pool, limits: Limits) {
       meter.has_spent_as(@meter),
       has_counted(meter, items[..index], limits.lifetime)
 
-    proof one_more_expiry(items[..index], item, limits.lifetime)
     meter.hold(limits, item.is_reply(), item.at)
   })
 

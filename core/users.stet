@@ -10,7 +10,7 @@ import ./meter { Meter, is_carried }
 import ./policy { Policy, Time, last_time }
 import ./policy_table { PolicyTable }
 import ./queue { Item, Queue }
-import ./report { Report, digests_of, is_only_for, of_user }
+import ./report { Report, digests_of, of_user }
 import ./shard { Contents, Shard, one_more_user }
 import ./turn { Turn, digests_in, is_at_rest, wake_time_of }
 import ./user { User }
@@ -143,7 +143,6 @@ pub fn Users.set_policy(edit self, id: UserId, policy: Policy, now: Time) {
   }
 
   proof policies_are_used(self, now)
-  proof policy_is_shared(self, now, id)
   edit shard = @shards[shard_of(id)]
   previous = shard.users[seat_of(id)].policy
   before = @table.limits[previous]
@@ -167,8 +166,6 @@ pub fn Users.next_wake_time(self, now: ProofOnly<Time>) -> Time? {
   for number, shard in @shards {
     invariant earliest <= not_ever,
       every earlier in 0..number { @shards[earlier].sleeps_until(earliest) }
-    invariant earliest == not_ever
-      or any earlier in 0..number { @shards[earlier].wakes_at(earliest) }
 
     earliest = min(earliest, shard.wake_time())
   }

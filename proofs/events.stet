@@ -7,10 +7,7 @@ proof fn same_notifications(events: [Event], user: UserId, id: NotificationId) {
     == events.count(event => event.user == user and event.id == id and event.kind is not :visit)
   decreases events.size
 
-  if events.last() is some(last) {
-    same_notifications(events[..events.size - 1], user, id)
-    prove events == events[..events.size - 1] + [last]
-  }
+  if events.last() is some(last) { same_notifications(events[..events.size - 1], user, id) }
 }
 
 proof fn valid_batches_join(
@@ -28,8 +25,6 @@ proof fn valid_batches_join(
   claim batch.is_valid(events, user_count, start, until)
   claim entries_of(events, user)
     == entries_of(events[..size], user) + entries_of(events[size..], user)
-
-  prove events == events[..size] + events[size..]
 }
 
 proof fn digests_are_listed(written: Report, user: UserId) {

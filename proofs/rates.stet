@@ -9,16 +9,6 @@ spec fn is_within(left: Int, refill: Int, budget: Int, fastest: Int) -> Bool {
   left * fastest <= budget * refill
 }
 
-proof fn scaled(low: Int, high: Int, factor: Int) {
-  require low <= high, factor >= 0
-  claim low * factor <= high * factor
-}
-
-proof fn not_overspent(left: Int, refill: Int, budget: Int, fastest: Int) {
-  require is_within(left, refill, budget, fastest), left >= 0, refill >= 1, fastest >= 1
-  claim budget >= 0
-}
-
 proof fn spending(
   before: Int,
   after: Int,
@@ -31,24 +21,15 @@ proof fn spending(
   require is_within(before, refill, budget, fastest), 1 <= fastest <= refill, seconds >= 0
   require after <= before + seconds - buzzes * refill
   claim is_within(after, refill, budget + seconds - buzzes * fastest, fastest)
-
-  scaled(after, before + seconds - buzzes * refill, fastest)
-  scaled(fastest, refill, seconds)
 }
 
 proof fn carrying(before: Int, from: Int, after: Int, to: Int, budget: Int, fastest: Int) {
   require is_within(before, from, budget, fastest), from >= 1, to >= 1, fastest >= 1
   require after * from <= before * to
   claim is_within(after, to, budget, fastest)
-
-  scaled(after * from, before * to, fastest)
-  scaled(before * fastest, budget * from, to)
 }
 
 proof fn whole_buzzes_carry(before: Int, from: Int, after: Int, to: Int, whole: Int) {
   require from >= 1, to >= 1, whole * from <= before, before * to < (after + 1) * from
   claim whole * to <= after
-
-  scaled(whole * from, before, to)
-  if whole * to > after { scaled(after + 1, whole * to, from) }
 }

@@ -87,13 +87,11 @@ pub fn no_change_of_policy_adds_a_buzz(
 
   var limits = Limits(first), now = start, buzz_count = 0
   spec var budget = Int(first.allowance) * fastest
-  proof scaled(meter.left(limits, now), limits.capacity, fastest)
   for index, each in happenings {
     invariant now == if index == 0 { start } else { happenings[index - 1].at }
     invariant 0 <= buzz_count <= 2 * index, fastest <= limits.refill, meter.is_possible(limits, now)
     invariant limits.has_whole_buzzes()
     invariant budget == (first.allowance - buzz_count) * fastest + (now - start)
-    invariant is_within(meter.left(limits, now), limits.refill, budget, fastest)
 
     spec before = meter.left(limits, now)
     spec earlier_count = buzz_count
@@ -116,7 +114,6 @@ pub fn no_change_of_policy_adds_a_buzz(
     }
   }
 
-  proof not_overspent(meter.left(limits, now), limits.refill, budget, fastest)
   proof_only((buzz_count - first.allowance) * fastest <= now - start)
 }
 

@@ -9,25 +9,6 @@ spec fn is_plain(events: [Event], user_count: Int, start: Time, until: Time) -> 
   }
 }
 
-proof fn plain_joins(
-  events: [Event],
-  cut: Int,
-  end: Int,
-  user_count: Int,
-  start: Time,
-  until: Time,
-) {
-  require 0 <= cut <= end <= events.size
-  require is_plain(events[..cut], user_count, start, until)
-  require is_plain(
-    events[cut..end],
-    user_count,
-    if cut == 0 { start } else { events[cut - 1].at },
-    until,
-  )
-  claim is_plain(events[..end], user_count, start, until)
-}
-
 pub spec fn joined(pieces: [Piece], shard: ShardNumber) -> [Entry] {
   last = pieces.last() else return []
   joined(pieces[..pieces.size - 1], shard) + last.entries[shard]
@@ -54,12 +35,7 @@ proof fn dealt_pieces(events: [Event], pieces: [Piece], size: Int, shard: ShardN
 
   claim joined(pieces[..count], shard) == dealt(events[..min(count * size, events.size)], shard)
 
-  if count > 0 {
-    cut = (count - 1) * size
-    end = min(count * size, events.size)
-    dealt_pieces(events, pieces, size, shard, count - 1)
-    prove events[..end] == events[..cut] + events[cut..end]
-  }
+  if count > 0 { dealt_pieces(events, pieces, size, shard, count - 1) }
 }
 
 // The entries for one of a shard's users.
@@ -90,9 +66,7 @@ pub proof fn entries_are_in_order(
 
   if events.last() is some(last) {
     earlier = events[..events.size - 1]
-    prove is_good(events, events.size - 1, user_count, start, until)
     entries_are_in_order(earlier, user_count, start, until, user)
-    prove events == earlier + [last]
     if last.user == user { entries_are_no_later(earlier, user, last.at) }
   }
 }
@@ -114,7 +88,6 @@ proof fn is_dealt(checked: Batch, events: [Event], user_count: Int) {
     prove every seat: Seat {
       turn.is_in_order(own(dealt(events, shard), seat), checked.start, checked.until)
     } by {
-      own_entries(events, shard, seat)
       entries_are_in_order(events, user_count, checked.start, checked.until, user_at(shard, seat))
     }
   }

@@ -38,10 +38,7 @@ pub proof fn bundles_as_map(digests: [Stretch], ids: [NotificationId], user: Use
       .map(each => Bundle { at: each.at, ids: ids_in(each, ids) })
   decreases digests.size
 
-  if digests.last() is some(last) {
-    bundles_as_map(digests[..digests.size - 1], ids, user)
-    prove digests == digests[..digests.size - 1] + [last]
-  }
+  if digests.last() is some(last) { bundles_as_map(digests[..digests.size - 1], ids, user) }
 }
 
 pub proof fn has_no_digests(draft: Draft, user: UserId) {
@@ -126,19 +123,6 @@ pub spec fn Draft.is_ready(self) -> Bool {
     and @is_placed(@entries, @entries.size)
 }
 
-pub proof fn stays_placed(
-  before: Draft,
-  after: Draft,
-  user: UserId,
-  place: Int,
-  entries: [Entry],
-  limit: Int,
-) {
-  require before.is_placed(entries, place), after.follows(before, user, place), place <= limit
-  require is_before_own(before.shard, entries, place, user)
-  claim after.is_placed(entries, limit)
-}
-
 proof fn same_late(
   ended: [Ended],
   ids: [NotificationId],
@@ -156,25 +140,6 @@ proof fn same_late(
 
   if ended.last() is some(last) {
     same_late(ended[..ended.size - 1], ids, outcomes, new_ids, new_outcomes, count, user)
-    prove spread(last.stretch, new_ids, new_outcomes) == spread(last.stretch, ids, outcomes)
-  }
-}
-
-proof fn same_bundles(
-  digests: [Stretch],
-  ids: [NotificationId],
-  new_ids: [NotificationId],
-  count: Int,
-  user: UserId,
-) {
-  require count <= min(ids.size, new_ids.size), every each in digests { each.end() <= count }
-  require every at in 0..count { ids[at] == new_ids[at] }
-  claim bundles_in(digests, new_ids, user) == bundles_in(digests, ids, user)
-  decreases digests.size
-
-  if digests.last() is some(last) {
-    same_bundles(digests[..digests.size - 1], ids, new_ids, count, user)
-    prove ids_in(last, new_ids) == ids_in(last, ids)
   }
 }
 
@@ -189,7 +154,6 @@ proof fn same_notes(draft: Draft, ids: [NotificationId], outcomes: [Outcome], us
   claim bundles_in(draft.digests, ids, user) == draft.digests_of(user)
 
   same_late(draft.ended, draft.ids, draft.id_outcomes, ids, outcomes, draft.id_count, user)
-  same_bundles(draft.digests, draft.ids, ids, draft.id_count, user)
 }
 
 spec fn extends(long: Stretch, short: Stretch, added: Stretch) -> Bool {
@@ -257,10 +221,6 @@ proof fn one_more_bundle(
 
   claim bundles_in(after, ids, user)
     == if user == added.user { with_ids(earlier, added.at, ids_in(added, ids)) } else { earlier }
-
-  if before.last() is some(previous) and extends(last, previous, added) {
-    prove ids_in(last, ids) == ids_in(previous, ids) + ids_in(added, ids)
-  }
 }
 
 pub proof fn decided_joins(shard: ShardNumber, entries: [Entry], outcomes: [Outcome], cut: Int) {
@@ -273,8 +233,6 @@ pub proof fn decided_joins(shard: ShardNumber, entries: [Entry], outcomes: [Outc
   if cut < entries.size {
     last = entries.size - 1
     decided_joins(shard, entries[..last], outcomes[..last], cut)
-    prove entries[cut..][..last - cut] == entries[..last][cut..],
-      outcomes[cut..][..last - cut] == outcomes[..last][cut..]
   }
 }
 
@@ -329,7 +287,6 @@ proof fn has_room(draft: Draft, out: [Decision], count: Int, place: Int, next: I
   claim if count == draft.ended.size and next == draft.entries.size { end == draft.size() }
 
   decided_size(draft.shard, draft.entries, draft.outcomes)
-  decided_joins(draft.shard, draft.entries, draft.outcomes, next)
   decided_joins(draft.shard, draft.entries[..next], draft.outcomes[..next], place)
 }
 
@@ -360,9 +317,6 @@ proof fn ended_written(draft: Draft, out: [Decision], index: Int) {
     draft.outcomes[..each.place],
     each.stretch.user,
   )
-  prove every user: UserId {
-    of_user(added, user) == if user == each.stretch.user { added } else { [] }
-  }
 
   prove draft.ended[..index + 1][..index] == draft.ended[..index]
 }

@@ -104,8 +104,6 @@ proof fn stays_drafted(before: Draft, draft: Draft, limit: Int) {
     before.entries.size,
   )
   claim is_drafted(draft, limit)
-
-  same_visits(draft.entries[..limit], before.entries[..limit])
 }
 
 proof fn one_more_drafted(before: Draft, draft: Draft, share: Share, turn: Turn) {
@@ -123,9 +121,7 @@ proof fn one_more_drafted(before: Draft, draft: Draft, share: Share, turn: Turn)
   require draft.visit_count == before.visit_count + visit_count(turn.entries)
   claim is_drafted(draft, share.end())
 
-  stays_placed(before, draft, turn.user, share.first, before.entries, share.end())
   same_visits(draft.entries[..share.first], before.entries[..share.first])
-  same_visits(draft.entries[share.first..share.end()], turn.entries)
 }
 
 spec fn is_consecutive(group: [Share]) -> Bool {
@@ -304,10 +300,7 @@ proof fn uneventful_steps(turn: Turn, count: Int) {
   claim turn.digests_before(count) == turn.digests_before(0),
     visit_count(turn.entries[..count]) == 0
 
-  if count > 0 {
-    uneventful_steps(turn, count - 1)
-    one_more_step(turn, count - 1)
-  }
+  if count > 0 { uneventful_steps(turn, count - 1) }
 }
 
 proof fn skip_uneventful(

@@ -91,6 +91,5 @@ proof fn last_step(turn: Turn, step: Int) {
       Ending { status: codes.waiting, at: turn.until }
     }
 
-  more_ticks(turn, step + 1)
   if step > turn.entries.size { more_ticks(turn, step) }
 }

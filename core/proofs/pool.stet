@@ -127,15 +127,3 @@ pub proof fn writing_is_private(before: Pool, after: Pool, extent: Extent) {
   require before.is_sound(), before.has(extent), after.is_written(before, extent)
   claim after.follows(before, extent, extent), after.has(extent)
 }
-
-pub proof fn follows_on(
-  first: Pool,
-  second: Pool,
-  third: Pool,
-  was: Extent,
-  between: Extent,
-  now: Extent,
-) {
-  require second.follows(first, was, between), third.follows(second, between, now)
-  claim third.follows(first, was, now)
-}

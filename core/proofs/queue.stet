@@ -81,19 +81,6 @@ proof fn one_item(bytes: [u8], id: NotificationId, at: Time, item: Item) {
   claim is_item(bytes, id, at, item)
 }
 
-proof fn same_start(bytes: [u8], more: [u8], id: NotificationId, at: Time) {
-  require has_an_item(bytes)
-
-  spec size = size_of(word_in(bytes))
-
-  claim word_in(bytes + more) == word_in(bytes),
-    first_item(bytes + more, id, at) == first_item(bytes, id, at)
-  claim (bytes + more)[size..] == bytes[size..] + more
-
-  prove (bytes + more)[..4] == bytes[..4]
-  prove if bytes.size >= long_size { (bytes + more)[4..12] == bytes[4..12] }
-}
-
 proof fn joining(
   bytes: [u8],
   more: [u8],
@@ -109,7 +96,6 @@ proof fn joining(
 
   if not bytes.is_empty() {
     item = first_item(bytes, id, at)
-    same_start(bytes, more, id, at)
     joining(bytes[size_of(word_in(bytes))..], more, item.id, item.at, last_id, last_at)
   }
 }
@@ -126,7 +112,6 @@ proof fn appending(
   claim unpacked(bytes + more, 0, oldest_at)
     == unpacked(bytes, 0, oldest_at) + unpacked(more, last_id, last_at)
 
-  same_start(bytes, more, 0, oldest_at)
   joining(bytes, more, 0, oldest_at, last_id, last_at)
 }
 
@@ -147,9 +132,6 @@ proof fn reading_on(bytes: [u8], position: Int, last: Item, items: [Item], index
     and items[index] == first_item(bytes[position..], last.id, last.at)
     and items[index].at == last.at + seconds_in(word)
     and is_reading(bytes, position + size_of(word), items[index], items, index + 1)
-
-  prove bytes[position..][size_of(word)..] == bytes[position + size_of(word)..]
-  prove items[index..].size > 0 and items[index..][1..] == items[index + 1..]
 }
 
 pub proof fn describe(queue: Queue, pool: Pool) {
@@ -201,8 +183,6 @@ proof fn packed_by(bytes: [u8], id: NotificationId, at: Time, now: Time) {
   if not bytes.is_empty() {
     item = first_item(bytes, id, at)
     rest = bytes[size_of(word_in(bytes))..]
-    prove unpacked(bytes, id, at)[0] == item,
-      unpacked(bytes, id, at)[1..] == unpacked(rest, item.id, item.at)
     packed_by(rest, item.id, item.at, now)
   }
 }
@@ -229,13 +209,6 @@ spec fn is_before_the_end(saved: [u8], position: Int, end: Int, at: Int, now: Ti
     and word_in(saved[end - 4..]) == end_word
 }
 
-proof fn same_word(saved: [u8], from: Int, end: Int) {
-  require 0 <= from, from + 4 <= end <= saved.size
-  claim word_in(saved[from..end]) == word_in(saved[from..]) == saved.le32(from)
-
-  prove saved[from..end][..4] == saved[from..][..4]
-}
-
 proof fn saved_queues_start(saved: [u8], from: Int, now: Time) {
   require 0 <= from <= saved.size
   claim every end in from..=saved.size {
@@ -244,12 +217,6 @@ proof fn saved_queues_start(saved: [u8], from: Int, now: Time) {
         and starts_a_queue(saved[from + 4..])
         and is_before_the_end(saved, from + 4, end, word_in(saved[from..]), now)
     }
-  } by {
-    same_word(saved, from, end)
-    same_word(saved, from + 4, end - 4)
-    same_word(saved, end - 4, end)
-    prove body_of(saved[from..end]) == saved[from + 4..end - 4],
-      saved[from..end][end - from - 4..] == saved[end - 4..end]
   }
 }
 
@@ -266,11 +233,6 @@ proof fn saved_queues_go_on(saved: [u8], position: Int, at: Int, now: Time) {
         at + seconds_in(word) <= now
           and is_before_the_end(saved, position + size_of(word), end, at + seconds_in(word), now)
       }
-    }
-  } by {
-    if position < end - 4 {
-      same_word(saved, position, end - 4)
-      prove saved[position..end - 4][size_of(word)..] == saved[position + size_of(word)..end - 4]
     }
   }
 }
@@ -291,25 +253,11 @@ proof fn loading_on(saved: [u8], start: Int, position: Int, oldest_at: Time, las
   claim unpacked(saved[start..], 0, oldest_at).get(done.size) == item
   claim word_in(saved[start..end]) == word_in(saved[start..])
 
-  same_word(saved, start, end)
-  same_word(saved, position, end)
-  same_start(saved[position..end], saved[end..], last.id, last.at)
-  prove saved[position..end] + saved[end..] == saved[position..]
   one_item(saved[position..end], last.id, last.at, item)
   joining(saved[start..position], saved[position..end], 0, oldest_at, last.id, last.at)
-  prove saved[start..position] + saved[position..end] == saved[start..end]
   joining(saved[start..position], saved[position..], 0, oldest_at, last.id, last.at)
-  prove saved[start..position] + saved[position..] == saved[start..]
 }
 
 pub spec fn is_recent(items: [Item], now: Int) -> Bool {
   is_in_order(items, now) and every item in items { item.at + max_span >= now }
-}
-
-pub proof fn recent_items_follow(items: [Item], more: [Item], now: Int) {
-  require is_recent(items + more, now)
-  claim every index, item in more { can_follow(items + more[..index], item) } by {
-    prove (items + more)[items.size + index] == item
-    prove items + more[..index] == (items + more)[..items.size + index]
-  }
 }

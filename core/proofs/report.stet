@@ -45,12 +45,7 @@ proof fn decisions_join(
     and of_user(decisions[..bounds[count]], user)
       == if shard_of(user) < count { shards[shard_of(user)].draft.decisions_of(user) } else { [] }
 
-  if count > 0 {
-    decisions_join(decisions, bounds, shards, user, count - 1)
-    prove has_part(decisions, bounds, shards, count - 1)
-    prove decisions[..bounds[count]]
-      == decisions[..bounds[count - 1]] + decisions[bounds[count - 1]..bounds[count]]
-  }
+  if count > 0 { decisions_join(decisions, bounds, shards, user, count - 1) }
 }
 
 spec fn all_digests(shards: [Shard], count: Int) -> [Stretch] {
@@ -91,7 +86,6 @@ proof fn digests_as_stretches(report: Report, digests: [Digest], user: UserId) {
   if digests.last() is some(last) {
     earlier = digests[..digests.size - 1]
     digests_as_stretches(report, earlier, user)
-    prove digests == earlier + [last], stretches(digests)[..earlier.size] == stretches(earlier)
   }
 }
 
@@ -107,5 +101,4 @@ proof fn digests_join(report: Report, shards: [Shard], user: UserId) {
   own_digests(shards, user, shard_count)
   digests_as_stretches(report, report.digests, user)
   bundles_as_map(stretches(report.digests), ids, user)
-  bundles_as_map(shards[shard_of(user)].draft.digests, ids, user)
 }

@@ -123,9 +123,6 @@ pub proof fn buzzes_are_paid_for(turn: Turn) {
 
   steps_are_paid_for(turn, turn.entries.size + 1)
   decisions_have_steps(turn, turn.entries.size)
-  prove buzz_count(turn.decisions()) <= turn.buzzes_before(turn.entries.size + 1)
-  prove buzz_count(turn.decisions()) * turn.limits.refill
-    <= turn.buzzes_before(turn.entries.size + 1) * turn.limits.refill
 }
 
 spec fn Turn.buzzes_before(self, count: Int) -> Int {
@@ -134,20 +131,6 @@ spec fn Turn.buzzes_before(self, count: Int) -> Int {
   @buzzes_before(step)
     + Int(@due(step) <= @at(step))
     + Int(@kind(step) <= codes.reply and @reason(step).is_for_sending())
-}
-
-proof fn step_is_paid_for(meter: Meter, limits: Limits, since: Time, kind: KindCode, now: Time) {
-  require since <= now, limits.has_whole_buzzes(), meter.is_possible(limits, since)
-
-  spec next = stepped(meter, limits, since, kind, now)
-  spec is_sent =
-    kind <= codes.reply and reason_for(meter, limits, since, kind, now).is_for_sending()
-
-  claim next.is_possible(limits, now)
-  claim next.left(limits, now)
-      + (if meter.digest_due(limits, since) <= now { limits.refill } else { 0 })
-      + (if is_sent { limits.refill } else { 0 })
-    <= meter.left(limits, since) + (now - since)
 }
 
 proof fn steps_are_paid_for(turn: Turn, count: Int) {
@@ -163,13 +146,6 @@ proof fn steps_are_paid_for(turn: Turn, count: Int) {
   if count > 0 {
     step = count - 1
     steps_are_paid_for(turn, step)
-    step_is_paid_for(
-      turn.meter_before(step),
-      turn.limits,
-      turn.since(step),
-      turn.kind(step),
-      turn.at(step),
-    )
   }
 }
 
@@ -191,10 +167,6 @@ proof fn late_decisions_have_steps(turn: Turn, items: [Item]) {
   if items.last() is some(item) {
     earlier = items[..items.size - 1]
     late_decisions_have_steps(turn, earlier)
-    one_more_decision(
-      turn.late_decisions(earlier),
-      turn.decision(item.id, turn.later_verdict(item)),
-    )
   }
 }
 
@@ -209,12 +181,7 @@ proof fn decisions_have_steps(turn: Turn, count: Int) {
     late_decisions_have_steps(turn, turn.waiting)
   } else {
     step = count - 1
-    earlier = late + turn.new_decisions(step)
-    decision = turn.decision(turn.entries[step].id, turn.verdict(step))
     decisions_have_steps(turn, step)
     ending_is_in_range(turn, count)
-    one_more_decision(earlier, decision)
-    prove late + turn.new_decisions(count)
-      == if turn.kind(step) == codes.visit { earlier } else { earlier + [decision] }
   }
 }

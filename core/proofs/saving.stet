@@ -158,20 +158,6 @@ spec fn part_size(shard: Shard, record_size: Int) -> Int {
 proof fn queues_add_up(users: [User], pool: Pool) {
   require are_apart(users, pool)
   claim 0 <= saved_size_of(users) == pool.used_size + 8 * pool.extent_count
-
-  sizes_add_up(users)
-}
-
-proof fn sizes_add_up(users: [User]) {
-  require every user in users {
-    user.waiting.extent.size() >= 0
-      and (not user.waiting.is_empty() or user.waiting.extent.size() == 0)
-  }
-
-  claim 0
-    <= saved_size_of(users)
-    == users.sum(user => user.waiting.extent.size())
-      + 8 * users.count(user => not user.waiting.is_empty())
 }
 
 spec fn slot_of(shard: Shard, positions: [u32], record_size: Int, seat: Int) -> Slot {
@@ -239,67 +225,6 @@ spec fn only_differs_in(part: [u8], before: [u8], from: Int, to: Int) -> Bool {
     and every at in 0..part.size { from <= at < to or part[at] == before[at] }
 }
 
-proof fn stays_saved(
-  before: [u8],
-  part: [u8],
-  slots: [Slot],
-  record_size: Int,
-  now: Time,
-  records: Int,
-  queues: Int,
-  from: Int,
-  to: Int,
-) {
-  spec end = queues_end(slots, record_size, queues)
-
-  require is_saved_up_to(before, slots, record_size, now, records, queues, end),
-    only_differs_in(part, before, from, to)
-  require end <= from or (records * record_size <= from and to <= slots.size * record_size)
-
-  claim is_saved_up_to(part, slots, record_size, now, records, queues, end)
-
-  prove every seat in 0..records {
-    has_record(part, seat * record_size, record_size, slots[seat])
-  } by {
-    at = seat * record_size
-    prove at + record_size <= records * record_size <= slots.size * record_size <= end
-    prove part[at..at + record_size] == before[at..at + record_size]
-  }
-
-  prove every seat in 0..queues { has_items(part, slots[seat], now) } by {
-    prove has_items(before, slots[seat], now), slots[seat].to <= end
-    prove part[slots[seat].from..slots[seat].to] == before[slots[seat].from..slots[seat].to]
-  }
-}
-
-proof fn one_more_record(
-  before: [u8],
-  part: [u8],
-  slots: [Slot],
-  record_size: Int,
-  now: Time,
-  seat: Int,
-  queues: Int,
-  end: Int,
-) {
-  require is_saved_up_to(before, slots, record_size, now, seat, queues, end), seat < slots.size
-  require only_differs_in(part, before, seat * record_size, (seat + 1) * record_size)
-  require has_record(part, seat * record_size, record_size, slots[seat])
-  claim is_saved_up_to(part, slots, record_size, now, seat + 1, queues, end)
-
-  stays_saved(
-    before,
-    part,
-    slots,
-    record_size,
-    now,
-    seat,
-    queues,
-    seat * record_size,
-    (seat + 1) * record_size,
-  )
-}
-
 proof fn one_more_queue(
   before: [u8],
   part: [u8],
@@ -314,18 +239,6 @@ proof fn one_more_queue(
   require only_differs_in(part, before, slots[seat].from, slots[seat].to),
     has_items(part, slots[seat], now)
   claim is_saved_up_to(part, slots, record_size, now, records, seat + 1, slots[seat].to)
-
-  stays_saved(
-    before,
-    part,
-    slots,
-    record_size,
-    now,
-    records,
-    seat,
-    slots[seat].from,
-    slots[seat].to,
-  )
 }
 
 proof fn skip_empty(
@@ -370,13 +283,8 @@ proof fn has_a_holder(image: Image, state: Users, positions: [u32], index: Int) 
     == state.shards.map(shard => slots_of(shard, positions, image.header.record_size()))
   claim image.is_used(positions[index])
 
-  prove any shard in state.shards { holder_count(shard.users, index) > 0 }
-
   if state.shards.find_where(shard => holder_count(shard.users, index) > 0) is some(number) {
     prove any user in state.shards[number].users { user.policy == index }
-    if state.shards[number].users.find_where(user => user.policy == index) is some(seat) {
-      prove image.parts[number][seat].policy == positions[index]
-    }
   }
 }
 
@@ -459,11 +367,6 @@ proof fn all_are_held(image: Image, dealt: [Contents]) {
     holders_in(dealt, shard_count, position) > 0
   } by {
     prove image.is_used(position)
-    if image.parts.find_where(slots => slots.any(slot => slot.policy == position)) is some(number)
-        and image.parts[number].find_where(slot => slot.policy == position) is some(seat) {
-      prove dealt[number].users[seat].policy == position,
-        holder_count(dealt[number].users, position) > 0
-    }
   }
 }
 
@@ -474,9 +377,4 @@ proof fn is_restored(image: Image, state: Users) {
   }
 
   claim image.is_of(image.header.now, state)
-
-  prove state.count() == image.header.user_count
-  prove every id: UserId {
-    id >= state.count() or seat_of(id) < state.shards[shard_of(id)].users.size
-  }
 }

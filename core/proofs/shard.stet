@@ -104,7 +104,6 @@ proof fn idle_seat(shard: Shard, seat: Seat, batch: Batch, all_limits: [Limits])
   claim shard.rests(seat, all_limits[shard.users[seat].policy], batch.until)
 
   idle_turn(shard.turn(seat, batch, all_limits))
-  ends_at_rest(shard.turn(seat, batch, all_limits))
 }
 
 // A shard as it was before a batch, and the batch once it's sorted.
@@ -190,11 +189,6 @@ proof fn places_are_owned(plan: Plan) {
     }
   } by {
     has_owner(plan.shares, place)
-    if plan.shares.first_where(each => each.first <= place < each.end()) is some(owner) {
-      prove entry
-        == own(plan.batch.entries_for(plan.before.number), owner.seat)[place - owner.first]
-      prove entry.seat() == owner.seat
-    }
   }
 }
 
@@ -210,9 +204,6 @@ proof fn next_can_run(plan: Plan, shard: Shard, draft: Draft, from: Int, to: Int
 
   places_are_owned(plan)
   prove every share in plan.shares { plan.turn(share.seat).is_sound() }
-  prove every share in plan.shares {
-    is_before_own(draft.shard, draft.entries, share.first, user_at(draft.shard, share.seat))
-  }
 
   prove is_consecutive(plan.shares[from..to])
 }
@@ -235,10 +226,6 @@ proof fn more_have_run(
   require shard.has_run_group(group, plan.turns(from, to), draft, before, earlier)
 
   claim plan.is_run_up_to(shard, draft, to)
-
-  prove every seat: Int {
-    if has_share(group, seat) { has_share(plan.shares, seat) }
-  }
 
   prove boundary(plan.shares, to) == end_of(group)
   prove every index, share in plan.shares {
@@ -279,9 +266,6 @@ proof fn own_decisions(
 
   if count > 0 {
     own_decisions(shard, entries, outcomes, share, turn, count - 1)
-    prove is_decided(entries, outcomes, end - 1, turn, count - 1)
-    prove entries[share.first..end][..count - 1] == entries[share.first..end - 1]
-    prove outcomes[share.first..end][..count - 1] == outcomes[share.first..end - 1]
   }
 }
 
@@ -298,9 +282,7 @@ proof fn share_was_given(plan: Plan, last: Shard, draft: Draft, index: Int) {
   (entries, outcomes) = (draft.entries, draft.outcomes)
   ends_at_rest(turn)
   places_are_owned(plan)
-  prove last.has_had(share, turn, draft)
   own_decisions(last.number, entries, outcomes, share, turn, share.count)
-  decided_joins(last.number, entries, outcomes, share.end())
   decided_joins(last.number, entries[..share.end()], outcomes[..share.end()], share.first)
   none_decided(last.number, entries[..share.first], outcomes[..share.first], turn.user)
   none_decided(last.number, entries[share.end()..], outcomes[share.end()..], turn.user)
@@ -357,9 +339,7 @@ proof fn all_have_run(plan: Plan, last: Shard, shard: Shard) {
       shard.draft.decisions_of(id) == [] and shard.draft.digests_of(id) == []
     }
   } by {
-    if shard_of(id) == shard.number and seat_of(id) < shard.users.size {
-      seat_was_given(plan, last, shard, seat_of(id))
-    } else {
+    if shard_of(id) == shard.number and seat_of(id) < shard.users.size {} else {
       has_no_decisions(plan, last, shard.draft, id)
     }
   }

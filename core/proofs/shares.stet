@@ -57,8 +57,6 @@ proof fn one_more_ranked(seats: [Seat], index: Int, counts: [Int]) {
       == with_rank(seats[..index], counts, rank)
         + if rank_of(counts, seats[index]) == rank { [seats[index]] } else { [] }
   }
-
-  prove seats[..index + 1] == seats[..index] + [seats[index]]
 }
 
 proof fn ranked_size(seats: [Seat], counts: [Int], lowest: Int) {
@@ -102,8 +100,6 @@ proof fn ranked_shrinks(seats: [Seat], counts: [Int], low: Int, high: Int) {
 proof fn listed_once(seats: [Seat], earlier: Int, later: Int) {
   require 0 <= earlier < later < seats.size, seats.count_of(seats[later]) <= 1
   claim seats[earlier] != seats[later]
-
-  prove seats == seats[..later] + seats[later..]
 }
 
 proof fn ranks_hold_all(seats: [Seat], counts: [Int]) {
@@ -120,10 +116,6 @@ proof fn ranks_hold_all(seats: [Seat], counts: [Int]) {
   ranked_size(seats, counts, 0)
   prove every seat: Seat { order.count_of(seat) == seats.count_of(seat) } by {
     ranked_count(seats, counts, 0, seat)
-  }
-
-  prove every rank in 0..=rank_count { ranked(seats, counts, rank).size <= seats.size } by {
-    ranked_shrinks(seats, counts, 0, rank)
   }
 
   prove every later in 0..order.size {
@@ -155,13 +147,6 @@ spec fn is_filled(
     and every at in first..next { unplaced(counts, filled[at - first], shares[at]) }
 }
 
-proof fn rank_has_room(seats: [Seat], counts: [Int], rank: Int, done: Int) {
-  require 0 <= done <= seats.size
-  claim with_rank(seats[..done], counts, rank).size <= with_rank(seats, counts, rank).size
-
-  prove seats == seats[..done] + seats[done..]
-}
-
 proof fn next_is_free(seats: [Seat], counts: [Int], index: Int) {
   require 0 <= index < seats.size
 
@@ -169,9 +154,6 @@ proof fn next_is_free(seats: [Seat], counts: [Int], index: Int) {
 
   claim ranked(seats, counts, rank + 1).size + with_rank(seats[..index], counts, rank).size
     < ranked(seats, counts, rank).size
-
-  one_more_ranked(seats, index, counts)
-  rank_has_room(seats, counts, rank, index + 1)
 }
 
 proof fn one_more_filled(
@@ -198,9 +180,6 @@ proof fn one_more_filled(
 
   claim is_filled(after, seats, counts, rank, index + 1, starts[rank] + Int(rank == own_rank))
 
-  one_more_ranked(seats, index, counts)
-  rank_has_room(seats, counts, rank, index)
-  rank_has_room(seats, counts, own_rank, index + 1)
   if rank < own_rank { ranked_shrinks(seats, counts, rank + 1, own_rank) }
   if rank > own_rank { ranked_shrinks(seats, counts, own_rank + 1, rank) }
 }
@@ -224,10 +203,7 @@ proof fn all_filled(
 
   decreases rank_count - lowest
 
-  if lowest < rank_count {
-    all_filled(shares, seats, counts, starts, lowest + 1)
-    prove is_filled(shares, seats, counts, lowest, seats.size, starts[lowest])
-  }
+  if lowest < rank_count { all_filled(shares, seats, counts, starts, lowest + 1) }
 }
 
 spec fn total_of(seats: [Seat], counts: [Int]) -> Int { seats.sum(seat => count_at(counts, seat)) }
@@ -238,8 +214,6 @@ proof fn total_grows(seats: [Seat], counts: [Int], index: Int) {
   claim total_of(seats[..index], counts) + count_at(counts, seats[index])
     == total_of(seats[..index + 1], counts)
     <= total_of(seats, counts)
-
-  prove seats.count_of(seats[index]) > 0
 }
 
 proof fn counts_add_up(all: [Entry], counts: [Int], seats: [Seat]) {
@@ -262,15 +236,7 @@ proof fn distinct_seats_add_up(all: [Entry], counts: [Int], seats: [Seat]) {
   if seats.last() is some(last) {
     earlier = seats[..seats.size - 1]
     distinct_seats_add_up(all, counts, earlier)
-    one_more_seat(all, earlier, last)
-    prove seats == earlier + [last]
   }
-}
-
-proof fn one_more_seat(all: [Entry], seats: [Seat], seat: Seat) {
-  require not seats.has(seat)
-  claim all.count(entry => (seats + [seat]).has(entry.seat()))
-    == all.count(entry => seats.has(entry.seat())) + own(all, seat).size
 }
 
 spec fn is_laid_out(shares: [Share], seats: [Seat], counts: [Int]) -> Bool {
@@ -311,18 +277,7 @@ proof fn shares_add_up(all: [Entry], shares: [Share]) {
   if shares.last() is some(last) {
     earlier = shares[..shares.size - 1]
     shares_add_up(all, earlier)
-    one_more_share(all, earlier, shares, last.seat)
   }
-}
-
-proof fn one_more_share(all: [Entry], earlier: [Share], shares: [Share], seat: Seat) {
-  require not has_share(earlier, seat)
-  require every other: Seat {
-    has_share(shares, other) == (other == seat or has_share(earlier, other))
-  }
-
-  claim all.count(entry => has_share(shares, entry.seat()))
-    == all.count(entry => has_share(earlier, entry.seat())) + own(all, seat).size
 }
 
 proof fn busy_shares_cover(all: [Entry], counts: [Int], seats: [Seat], shares: [Share]) {
@@ -344,7 +299,6 @@ proof fn busy_shares_cover(all: [Entry], counts: [Int], seats: [Seat], shares: [
   }
 
   prove every seat: Seat { has_share(shares, seat) == order.has(seat) }
-  prove every seat: Seat { has_share(shares, seat) == (count_at(counts, seat) > 0) }
   prove every entry in all {
     own(all, entry.seat()).size > 0 and has_share(shares, entry.seat())
   }
@@ -376,16 +330,6 @@ proof fn shares_cover(
   claim every share in woken { share.count == 0 }
 
   busy_shares_cover(all, counts, seats, busy)
-  prove every index, share in shares {
-    if index < seats.size { share == busy[index] } else { share == woken[index - seats.size] }
-  }
-
-  prove every share in busy { share.end() <= all.size }
-  prove is_tiled(shares), end_of(shares) == all.size
-  prove is_distinct(shares)
-  prove every seat in 0..counts.size {
-    if has_share(busy, seat) or has_share(woken, seat) { has_share(shares, seat) }
-  }
 }
 
 spec fn can_hold(shares: [Share], entries: [Entry]) -> Bool {
@@ -396,8 +340,6 @@ spec fn can_hold(shares: [Share], entries: [Entry]) -> Bool {
 proof fn has_room(all: [Entry], some_of_them: [Entry], shares: [Share]) {
   require can_hold(shares, all), some_of_them.is_prefix_of(all)
   claim can_hold(shares, some_of_them)
-
-  prove all == some_of_them + all[some_of_them.size..]
 }
 
 spec fn is_scattered(done: [Entry], shares: [Share], places: [Int], sorted: [Entry]) -> Bool {
@@ -431,21 +373,4 @@ proof fn one_more_scattered(
       places.with_item_at(seat, places[seat] + 1),
       sorted.with_item_at(places[seat], entry),
     )
-
-  prove (done + [entry] + rest)[done.size] == entry, has_share(shares, seat)
-  if shares.find_where(share => share.seat == seat) is some(found) {
-    prove shares[found].first <= places[seat] < shares[found].end() <= sorted.size
-    prove every index, share in shares {
-      has_entries(
-        own(done + [entry], share.seat),
-        share,
-        places.with_item_at(seat, places[seat] + 1),
-        sorted.with_item_at(places[seat], entry),
-      )
-    } by {
-      prove has_entries(own(done, share.seat), share, places, sorted)
-      prove own(done + [entry], share.seat)
-        == own(done, share.seat) + if index == found { [entry] } else { [] }
-    }
-  }
 }

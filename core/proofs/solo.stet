@@ -89,9 +89,6 @@ proof fn skip_sent(turn: Turn, from: Int, to: Int) {
   require turn.is_valid(), 0 <= from, to <= turn.entries.size, are_sent(turn, from, to)
   claim turn.digests_before(to) == turn.digests_before(from),
     turn.waiting_before(to) == turn.waiting_before(from)
-
-  none_digested(turn, from, to)
-  none_held(turn, from, to)
 }
 
 proof fn one_more_run(runs: [Run], share: Share, turn: Turn, from: Int, run: Run) {
@@ -109,9 +106,6 @@ proof fn one_more_run(runs: [Run], share: Share, turn: Turn, from: Int, run: Run
   claim if 0 <= first {
     visit_count(turn.entries[..end]) == visit_count(turn.entries[..first])
   }
-
-  prove every step in first + 1..=end { turn.ending(step) == turn.ending(first + 1) }
-  prove if 0 <= first { visit_count(turn.entries[first..end]) == 0 }
 }
 
 spec fn holding(meter: Meter, limits: Limits, is_reply: Bool, at: Time) -> Meter {
@@ -143,33 +137,6 @@ spec fn after_holding(
   }
 }
 
-// After a notification is held, the steps hold one more that's before the horizon, and that's all.
-proof fn step_is_held(
-  before: Meter,
-  limits: Limits,
-  since: Time,
-  kind: KindCode,
-  now: Time,
-  later_kind: KindCode,
-  later: Time,
-) {
-  spec reason = reason_for(before, limits, since, kind, now)
-  spec meter = stepped(before, limits, since, kind, now)
-  spec horizon = meter.holds_until(limits, reason, now)
-  spec next = stepped(meter, limits, now, later_kind, later)
-
-  require limits.has_whole_buzzes(),
-    since <= now <= later < horizon,
-    kind <= codes.reply,
-    not reason.is_for_sending()
-  require later_kind <= if reason <= codes.no_allowance { codes.reply } else { codes.like }
-
-  claim meter.digest_due(limits, now) > later
-  claim reason_for(meter, limits, now, later_kind, later) == reason
-  claim next == holding(meter, limits, later_kind == codes.reply, later)
-  claim next.holds_until(limits, reason, later) == horizon
-}
-
 proof fn run_goes_on(turn: Turn, step: Int, reason: ReasonCode) {
   spec horizon = turn.meter_before(step).holds_until(turn.limits, reason, turn.at(step - 1))
 
@@ -181,17 +148,6 @@ proof fn run_goes_on(turn: Turn, step: Int, reason: ReasonCode) {
   claim turn.meter_before(step + 1)
     == holding(turn.meter_before(step), turn.limits, turn.kind(step) == codes.reply, turn.at(step))
   claim turn.meter_before(step + 1).holds_until(turn.limits, reason, turn.at(step)) == horizon
-
-  last = step - 1
-  step_is_held(
-    turn.meter_before(last),
-    turn.limits,
-    turn.since(last),
-    turn.kind(last),
-    turn.at(last),
-    turn.kind(step),
-    turn.at(step),
-  )
 }
 
 // Once one of a run isn't too old, the rest share its ending.
@@ -220,8 +176,6 @@ proof fn rest_of_run(turn: Turn, from: Int, to: Int, ending: Ending, reason: Rea
     } else {
       turn.digests_before(from)
     }
-
-  prove every step in from..to { turn.verdict(step).status == ending.status }
 
   if ending.status == codes.waiting {
     all_held(turn, from, items_for(turn.entries[from..to], reason))

@@ -51,8 +51,6 @@ pub proof fn one_more_expiry(items: [Item], item: Item, lifetime: Span) {
   claim expiry(items + [item], lifetime, false) == item.at + lifetime
   claim expiry(items + [item], lifetime, true)
     == if item.is_reply() { item.at + lifetime } else { expiry(items, lifetime, true) }
-
-  prove (items + [item])[..items.size] == items
 }
 
 proof fn kept_items_agree(turn: Turn, items: [Item], is_for_replies: Bool) {
@@ -72,7 +70,6 @@ proof fn kept_items_agree(turn: Turn, items: [Item], is_for_replies: Bool) {
     earlier = items[..items.size - 1]
     kept_items_agree(turn, earlier, is_for_replies)
     expiry_is_bounded(earlier, lifetime, is_for_replies, last.at)
-    one_more_expiry(turn.kept(earlier), last, lifetime)
   }
 }
 
@@ -133,7 +130,6 @@ pub proof fn idle_turn(turn: Turn) {
   claim wake_time_of(turn.meter, turn.waiting, turn.limits, turn.until) == wake_time
 
   prove turn.due(0) > turn.until
-  more_ticks(turn, 1)
   all_are_kept(turn, turn.waiting)
 }
 
@@ -142,11 +138,6 @@ pub proof fn woken_turn(turn: Turn) {
   require turn.is_sound(), turn.entries.is_empty()
   require wake_time_of(turn.meter, turn.waiting, turn.limits, turn.start) <= turn.until
   claim turn.decisions() != []
-
-  oldest = turn.waiting[0]
-  prove turn.waiting == [] + [oldest] + turn.waiting[1..]
-  one_more_item(turn, [], oldest)
-  late_and_kept_join(turn, [oldest], turn.waiting[1..])
 }
 
 // Whether the meters differ only in notifications that have expired by `now`.

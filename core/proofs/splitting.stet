@@ -86,10 +86,6 @@ proof fn same_steps_after(whole: Turn, first: Turn, second: Turn, step: Int) {
   } else {
     same_steps_after(whole, first, second, step - 1)
   }
-
-  prove second.since(step) == whole.since(first.entries.size + step)
-  prove second.at(step) == whole.at(first.entries.size + step),
-    second.kind(step) == whole.kind(first.entries.size + step)
 }
 
 proof fn same_ending_after(whole: Turn, first: Turn, second: Turn, step: Int) {
@@ -137,7 +133,6 @@ proof fn same_verdict(whole: Turn, first: Turn, second: Turn, step: Int, held: V
     }
 
   same_ending_before(whole, first, second, step)
-  ending_is_in_range(first, step)
   ending_is_in_range(second, 0)
 }
 

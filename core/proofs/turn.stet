@@ -27,10 +27,7 @@ pub proof fn late_and_kept_join(turn: Turn, first: [Item], second: [Item]) {
   claim turn.kept(first + second) == turn.kept(first) + turn.kept(second)
   decreases second.size
 
-  if second.size > 0 {
-    prove (first + second)[..first.size + second.size - 1] == first + second[..second.size - 1]
-    late_and_kept_join(turn, first, second[..second.size - 1])
-  }
+  if second.size > 0 { late_and_kept_join(turn, first, second[..second.size - 1]) }
 }
 
 pub proof fn one_more_item(turn: Turn, items: [Item], item: Item) {
@@ -40,19 +37,6 @@ pub proof fn one_more_item(turn: Turn, items: [Item], item: Item) {
   claim turn.kept(items + [item]) == turn.kept(items) + if is_kept { [item] } else { [] }
   claim turn.late_decisions(items + [item])
     == turn.late_decisions(items) + if is_kept { [] } else { [turn.decision(item.id, verdict)] }
-
-  prove (items + [item])[..items.size] == items
-}
-
-pub proof fn one_more_decision(decisions: [Decision], last: Decision) {
-  claim digests_in(decisions + [last])
-    == if last.status is :digested {
-      with_ids(digests_in(decisions), last.at, [last.id])
-    } else {
-      digests_in(decisions)
-    }
-
-  prove (decisions + [last])[..decisions.size] == decisions
 }
 
 pub spec fn Turn.is_sent(self, step: Int) -> Bool {
@@ -84,12 +68,6 @@ pub proof fn one_more_step(turn: Turn, step: Int) {
 
   claim turn.waiting_before(step + 1)
     == turn.waiting_before(step) + if turn.is_held(step) { [turn.item(step)] } else { [] }
-
-  earlier = turn.late_decisions(turn.waiting) + turn.new_decisions(step)
-  decision = turn.decision(turn.entries[step].id, turn.verdict(step))
-  one_more_decision(earlier, decision)
-  prove turn.late_decisions(turn.waiting) + turn.new_decisions(step + 1)
-    == if turn.kind(step) == codes.visit { earlier } else { earlier + [decision] }
 }
 
 pub proof fn none_digested(turn: Turn, first: Int, end: Int) {
@@ -97,10 +75,7 @@ pub proof fn none_digested(turn: Turn, first: Int, end: Int) {
   require every step in first..end { not turn.is_digested(step) }
   claim turn.digests_before(end) == turn.digests_before(first)
 
-  if first < end {
-    none_digested(turn, first, end - 1)
-    one_more_step(turn, end - 1)
-  }
+  if first < end { none_digested(turn, first, end - 1) }
 }
 
 pub proof fn none_held(turn: Turn, first: Int, end: Int) {
@@ -109,10 +84,6 @@ pub proof fn none_held(turn: Turn, first: Int, end: Int) {
   claim turn.waiting_before(end) == turn.waiting_before(first)
 
   if first < end { none_held(turn, first, end - 1) }
-}
-
-proof fn ids_join(digests: [Bundle], at: Time, first: [NotificationId], second: [NotificationId]) {
-  claim with_ids(with_ids(digests, at, first), at, second) == with_ids(digests, at, first + second)
 }
 
 pub proof fn all_digested(turn: Turn, first: Int, end: Int, at: Time) {
@@ -124,10 +95,7 @@ pub proof fn all_digested(turn: Turn, first: Int, end: Int, at: Time) {
   one_more_step(turn, end - 1)
   earlier = turn.entries[first..end - 1].map(entry => entry.id)
   prove turn.entries[first..end].map(entry => entry.id) == earlier + [turn.entries[end - 1].id]
-  if first < end - 1 {
-    all_digested(turn, first, end - 1, at)
-    ids_join(turn.digests_before(first), at, earlier, [turn.entries[end - 1].id])
-  }
+  if first < end - 1 { all_digested(turn, first, end - 1, at) }
 }
 
 pub proof fn all_held(turn: Turn, first: Int, items: [Item]) {
@@ -167,7 +135,6 @@ pub proof fn waiting_is_recent(turn: Turn, count: Int) {
     kept_is_recent(turn, turn.waiting, turn.start)
   } else {
     waiting_is_recent(turn, count - 1)
-    one_more_step(turn, count - 1)
   }
 }
 
@@ -180,5 +147,4 @@ pub proof fn last_due(turn: Turn) {
       == turn.last_meter().digest_due(turn.limits, turn.until))
 
   waiting_is_recent(turn, turn.entries.size)
-  more_ticks(turn, turn.entries.size + 1)
 }

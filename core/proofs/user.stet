@@ -88,14 +88,5 @@ proof fn old_items_end(turn: Turn, count: Int) {
     }
 
   ending_is_in_range(turn, 0)
-  if count > 0 {
-    item = turn.waiting[count - 1]
-    old_items_end(turn, count - 1)
-    prove turn.waiting[..count][..count - 1] == turn.waiting[..count - 1]
-    prove (cut == count) == (item.at + turn.limits.lifetime <= ending.at)
-    one_more_decision(
-      turn.late_decisions(turn.waiting[..count - 1]),
-      turn.decision(item.id, turn.later_verdict(item)),
-    )
-  }
+  if count > 0 { old_items_end(turn, count - 1) }
 }

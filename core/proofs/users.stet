@@ -67,16 +67,6 @@ spec fn is_made_from(
     and identical(shard.pool, contents.pool)
 }
 
-pub proof fn is_a_person(users: Users, now: Time, id: UserId) {
-  require users.is_sound(now), id < users.count()
-
-  spec person = users.person(id)
-
-  claim is_at_rest(person.meter, person.waiting, Limits(person.policy), now)
-
-  prove seat_of(id) < users.shards[shard_of(id)].users.size
-}
-
 pub proof fn policies_are_used(users: Users, now: Time) {
   require users.is_sound(now)
   claim every shard in users.shards {
@@ -166,10 +156,6 @@ proof fn one_policy_changed(before: Users, users: Users, id: UserId, now: Time) 
 proof fn two_holders(users: [User], first: Int, second: Int) {
   require 0 <= first < second < users.size, users[first].policy == users[second].policy
   claim holder_count(users, users[first].policy) > 1
-
-  prove users == users[..second] + users[second..]
-  prove holder_count(users[..second], users[first].policy) > 0,
-    holder_count(users[second..], users[first].policy) > 0
 }
 
 spec fn have_run(
@@ -207,12 +193,6 @@ pub spec fn has_served(
   }
 }
 
-proof fn same_holders(users: [User], before: [User], policy: Int) {
-  require users.size == before.size,
-    every seat, user in users { user.policy == before[seat].policy }
-  claim holder_count(users, policy) == holder_count(before, policy)
-}
-
 proof fn stays_sound(before: Users, drafted: [Shard], users: Users, batch: Batch) {
   require before.is_sound(batch.start), identical(users.table, before.table)
   require have_run(drafted, before.shards, shard_count, batch, before.table.limits)
@@ -222,8 +202,6 @@ proof fn stays_sound(before: Users, drafted: [Shard], users: Users, batch: Batch
   prove every policy: Int { users.holder_count(policy) == before.holder_count(policy) } by {
     prove every number, shard in users.shards {
       holder_count(shard.users, policy) == holder_count(before.shards[number].users, policy)
-    } by {
-      same_holders(shard.users, before.shards[number].users, policy)
     }
   }
 }
