@@ -90,6 +90,31 @@ pub fn no_report_overspends_the_allowance(
   )
 }
 
+// However many likes arrive, alone or in digests, only a reply can use any of the reserve.
+pub fn likes_never_use_the_reserve(
+  edit planner: Planner,
+  events: [Event],
+  until: Time,
+  user: UserId,
+) -> ProofOnly<Bool> {
+  require user < planner.user_count()
+  proved require every event in events { event.user != user or event.kind is not :reply }
+  proved require every item in planner.person(user).waiting { not item.is_reply() }
+  claim result
+
+  policy = planner.policy(user)
+  spec before = planner
+  _ = planner.advance(events, until) catch _ { return proof_only(true) }
+  proof turn_is_sound(before, user, events, until)
+  proof turns.likes_leave_the_reserve(
+    before.turn(user, events, until),
+    entries_of(events, user).size + 1,
+  )
+  spec had = before.person(user).meter.left(Limits(policy), before.now)
+  spec reserve = Int(min(policy.reserved, policy.allowance)) * policy.refill_every
+  proof_only(planner.person(user).meter.left(Limits(policy), until) >= min(had, reserve))
+}
+
 // Cutting a batch in two leaves each user in the same state, and gives each final decision just as
 // often. So do any number of cuts, since those can be made one at a time.
 pub fn splitting_a_batch_changes_no_decision(

@@ -185,3 +185,28 @@ proof fn decisions_have_steps(turn: Turn, count: Int) {
     ending_is_in_range(turn, count)
   }
 }
+
+// Whether the user has as much of their reserve at `now` as they had when the turn began.
+spec fn keeps_reserve(turn: Turn, meter: Meter, now: Time) -> Bool {
+  reserve = turn.limits.capacity - turn.limits.like_capacity
+  meter.left(turn.limits, now) >= min(turn.meter.left(turn.limits, turn.start), reserve)
+}
+
+pub proof fn likes_leave_the_reserve(turn: Turn, count: Int) {
+  require turn.is_sound(), count >= 0
+  require every item in turn.waiting { not item.is_reply() }
+  require every entry in turn.entries { entry.kind() != codes.reply }
+  claim keeps_reserve(turn, turn.meter_before(count), turn.since(count))
+  claim turn.meter_before(count).reply_waiting_until <= turn.since(count)
+
+  if count == 0 {
+    no_reply_is_waiting(turn.waiting, turn.limits.lifetime)
+  } else {
+    likes_leave_the_reserve(turn, count - 1)
+  }
+}
+
+proof fn no_reply_is_waiting(items: [Item], lifetime: Span) {
+  require every item in items { not item.is_reply() }
+  claim expiry(items, lifetime, true) == 0
+}
