@@ -72,30 +72,54 @@ A notification that's `waiting` is reported once more, by the batch in which it'
 expires. A digest takes all that its user has waiting, at the first second that the rules allow.
 
 ## What's proved, and what's tested
-These are proved of the steps that a lane takes for one user, under any one policy (proved.stet):
+core/turn.stet says what a batch has to do for one user, by taking the steps in core/meter.stet one
+event at a time. `advance` is proved to give every user just those decisions and digests, and to
+leave them in that state. That proof covers the sorting, the shards, the lanes, a busy user's runs,
+the packed queues, the pool and the report.
+
+These are proved of the real planner's calls, for every state and batch (saveup.stet, proved.stet):
+- A batch is refused exactly when it's bad. The refusal names the first event that's at fault, and
+  the planner is left as it was.
+- Each notification that was waiting or has just arrived either gets one final decision or is left
+  waiting. A user's digests have just the notifications that are reported as digested.
 - No notification is sent, and no digest goes out, in quiet hours.
+- A user's buzzes in a batch are paid for by what they had left and what has refilled since. A change
+  of policy carries over what's left, and never adds to it.
+- While a user has no replies waiting or arriving, likes and their digests use none of the reserve.
+- Cutting a batch in two changes no final decision, and leaves each user in the same state.
+- `load` accepts whatever `save` wrote, and gives back each user's policy, allowance, back-off and
+  waiting notifications. The next batch gives the same decisions and digests as without the restart.
+- An empty batch reports something exactly if it ends at `next_due()` or later, and one that ends
+  then is never refused.
+
+These are proved of the steps for one user, which `advance` follows (proofs/steps.stet):
 - In any stretch of time, there are no more buzzes than the allowance plus what refills in that time.
-- After a like is sent, the reserved number of replies could all be sent at once. That a digest of
-  likes leaves the same room is only tested.
+  If the policy changes along the way, that's the first allowance and the fastest of the refills.
+- After a like is sent, or a digest with no reply in it, the reserved number of replies could all be
+  sent at once.
 - A user who is awake, has a full allowance that's larger than the reserve, and has just opened the
   app, gets a like at once.
 - A digest is due by the time that a new notification of a kind that's waiting would be sent.
-- Ending a batch between two events changes neither the user's allowance and back-off nor the time
-  of their digest.
-- Once a notification is held, the steps would hold later ones for the same reason, and send no
-  digest, until the time that the planner works out for that. A busy user's events skip the steps
-  until then. Finding which events those are, and noting that they're waiting, is only tested.
 
-It's also proved that a refused batch leaves the planner as it was, and that an empty batch which
-ends at `next_due()` is never refused. That it reports something, that no earlier one does, and that
-there's a due time whenever one would, are only tested.
+The proofs are about calls that return. Every index, conversion and sum is also proved safe, for any
+batch and any saved bytes, apart from some counters that `stet add` lists as 9 guards. What can still
+panic is a user who was never added, a digest from another report, or running out of user ids or of
+room. Two more panics check sizes that are proved to be right.
 
-The rest is only tested: sorting events into shards and lanes, running the steps there, keeping track
-of what's waiting, building the report, changing a policy, saving and loading. So the tests are what
-show that each notification has exactly one outcome, and that splitting batches never changes one.
-They check those rules on made-up traffic, and compare every decision with a plain model that goes
-through the time tick by tick (tests/). They also compare every report, refusal and due time with
-those of a plain planner, on several cores and in batches of up to 400,000 events (test/).
+These are only tested:
+- That the steps are the rest of the rules above: which reason is given, how long a pause lasts, when
+  a notification expires, and what a visit does. A plain model that shares no code with the package
+  goes through the time tick by tick, and every decision is compared with its own, through random
+  cuts, restarts and changes of policy (tests/).
+- That cutting a batch never turns one digest into two, and that each user's items are next to each
+  other in a report.
+- That what an earlier version saved still loads, and means what it did.
+- That several cores give the same answers as one, which the proofs assume. The scripts in test/
+  compare a built planner with a plain one, in batches of up to 400,000 events, and at each size
+  where the planner changes how it works.
+
+`stet add` proves the package's guards again for you. That takes about a minute on four cores, and
+so does your first release. `stet check` and `stet build` don't wait for it.
 
 ## Speed
 Users are dealt into four shards, which run on separate cores if the batch is large enough. The
