@@ -101,10 +101,10 @@ These are proved of the steps for one user, which `advance` follows (proofs/step
   app, gets a like at once.
 - A digest is due by the time that a new notification of a kind that's waiting would be sent.
 
-The proofs are about calls that return. Every index, conversion and sum is also proved safe, for any
-batch and any saved bytes, apart from some counters that `stet add` lists as 9 guards. What can still
-panic is a user who was never added, a digest from another report, or running out of user ids or of
-room. Two more panics check sizes that are proved to be right.
+The proofs are about calls that return. Every index, conversion and sum in the package's own code is
+also proved safe, for any batch and any saved bytes, apart from some 64-bit counters that `stet add`
+lists as 9 guards. What can still panic is a user who was never added, a digest from another report,
+or running out of user ids or of room. Two more panics check sizes that are proved to be right.
 
 These are only tested:
 - That the steps are the rest of the rules above: which reason is given, how long a pause lasts, when
