@@ -222,3 +222,13 @@ pub fn the_timers_batch_is_accepted(edit planner: Planner) -> Bool {
   _ = planner.advance([], due) catch _ { return false }
   true
 }
+
+// `ids_in` may panic for another report's digest, but never for one of its own.
+pub fn a_report_lists_each_of_its_digests(report: Report, position: Size) -> Bool {
+  require position < report.digests.size
+  claim result
+  claim never panics
+
+  digest = report.digests[position]
+  report.ids_in(digest).size == digest.size > 0
+}

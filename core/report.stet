@@ -49,6 +49,9 @@ pub type Report {
 pub fn Report.ids_in(self, digest: Digest) -> [NotificationId] {
   claim result == bundle_of(self, digest).ids
 
+  // Whatever it's asked about, it never gives ids that weren't for that user at that time.
+  claim digests_of(self, digest.user).has(Bundle { at: digest.at, ids: result })
+
   ids = @ids[shard_of(digest.user)][..]
   if digest.first + digest.size > ids.size { panic("that digest is from another report") }
   ids[digest.first..digest.first + digest.size]
