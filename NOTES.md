@@ -39,7 +39,8 @@
 - Times run to the start of 2100. An allowance is at most 255, a refill at most a week, and a pause
   or a lifetime at most 366 days, so that every deadline fits in a 32-bit lane.
 - `policy` and `set_policy` panic for a user who was never added.
-- `ids_in` is only for a report's own digests. Given another's, it panics or gives the wrong ids.
+- `ids_in` panics for a digest that isn't in its report. It can't tell one of its own from another
+  report's that has the same user, time, size and place.
 - `load` refuses bytes that are cut short or inconsistent. There's no checksum, so other damage can
   go unnoticed.
 - `load` also reads what the first version saved. That version refuses what this one saves.

@@ -82,6 +82,8 @@ These are proved of the real planner's calls, for every state and batch (saveup.
   the planner is left as it was.
 - Each notification that was waiting or has just arrived either gets one final decision or is left
   waiting. A user's digests have just the notifications that are reported as digested.
+- `ids_in` answers for each of its report's digests. Whatever it's given, it only returns ids that the
+  report has for that user at that time.
 - No notification is sent, and no digest goes out, in quiet hours.
 - A user's buzzes in a batch are paid for by what they had left and what has refilled since. A change
   of policy carries over what's left, and never adds to it.

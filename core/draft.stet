@@ -70,6 +70,7 @@ pub spec fn Draft.follows(self, before: Draft, user: UserId, place: Int) -> Bool
 // Gets ready for the next batch, and returns the ids that the digests refer to.
 pub fn Draft.finish(edit self) -> List<NotificationId> {
   claim @is_blank(), @shard == old @shard
+  claim if (old self).is_sound() { are_within(old @digests, result.size) }
   claim every user: UserId {
     bundles_in(old @digests, result, user) == (old self).digests_of(user)
   }

@@ -5,7 +5,7 @@ part proofs/report
 import parallel
 import ./batch { NotificationId, UserId, shard_count, shard_of }
 import ./codes { Reason, Status }
-import ./draft { Draft, Stretch, bundles_as_map, bundles_in, has_no_digests }
+import ./draft { Draft, Stretch, are_within, bundles_as_map, bundles_in, has_no_digests }
 import ./policy { Time }
 import ./shard { Shard }
 import ./turn { Bundle }
@@ -31,7 +31,10 @@ pub type Digest {
 
   // How many notifications it has, which is at least one.
   pub readonly size: Size,
+
+  // Where its ids start, and its own place in its report's list.
   first: Size,
+  position: Size,
 }
 
 // In both lists, each user's items are together and oldest first. The users are in no set order.
@@ -44,17 +47,17 @@ pub type Report {
   // A list for each shard, in which each of its digests has a stretch.
   ids: [List<NotificationId>; shard_count],
 }
+  claim are_numbered(@digests), have_ids(stretches(@digests), @ids)
 
-// The notifications in one of this report's digests, oldest first.
+// The notifications in one of this report's digests, oldest first. Panics for any other digest.
 pub fn Report.ids_in(self, digest: Digest) -> [NotificationId] {
   claim result == bundle_of(self, digest).ids
 
   // Whatever it's asked about, it never gives ids that weren't for that user at that time.
   claim digests_of(self, digest.user).has(Bundle { at: digest.at, ids: result })
 
-  ids = @ids[shard_of(digest.user)][..]
-  if digest.first + digest.size > ids.size { panic("that digest is from another report") }
-  ids[digest.first..digest.first + digest.size]
+  if @digests.get(digest.position) != digest { panic("that digest is from another report") }
+  @ids[shard_of(digest.user)][digest.first..digest.first + digest.size]
 }
 
 pub spec fn digests_of(report: Report, user: UserId) -> [Bundle] {
@@ -131,17 +134,21 @@ pub fn write(edit shards: [Shard]) -> Report {
 
     invariant stretches(digests) == all_digests(old shards, number)
     invariant every each in 0..number { has_ids((old shards)[each].draft, ids[each]) }
+    invariant are_numbered(digests)
 
     if shard.draft.is_empty() { continue }
     for index, each in shard.draft.digests {
       invariant stretches(digests) == all_digests(old shards, number) + shard.draft.digests[..index]
+      invariant are_numbered(digests)
 
-      digests.push(Digest { user: each.user, at: each.at, size: each.size, first: each.first })
+      Stretch { user, at, first, size } = each
+      digests.push(Digest { user, at, size, first, position: digests.size })
     }
 
     ids[number] = shard.draft.finish()
   }
 
+  proof all_have_ids(old shards, ids, shard_count)
   report = Report { decisions, digests, ids }
   prove every user: UserId {
     digests_of(report, user) == (old shards)[shard_of(user)].draft.digests_of(user)

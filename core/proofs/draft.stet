@@ -8,6 +8,11 @@ pub spec fn ids_in(stretch: Stretch, ids: [NotificationId]) -> [NotificationId] 
 
 pub spec fn Stretch.end(self) -> Int { @first + @size }
 
+// Whether each of these has at least one of the first `count` ids, and no others.
+pub spec fn are_within(digests: [Stretch], count: Int) -> Bool {
+  every each in digests { each.size > 0 and each.end() <= count }
+}
+
 spec fn spread(stretch: Stretch, ids: [NotificationId], outcomes: [Outcome]) -> [Decision] {
   if stretch.end() > min(ids.size, outcomes.size) { return [] }
   range_list(stretch.first, stretch.end())

@@ -8,6 +8,17 @@ spec fn Digest.stretch(self) -> Stretch {
 
 spec fn stretches(digests: [Digest]) -> [Stretch] { digests.map(digest => digest.stretch()) }
 
+spec fn are_numbered(digests: [Digest]) -> Bool {
+  every position, digest in digests { digest.position == position }
+}
+
+// Whether each digest has some of its own shard's ids.
+spec fn have_ids(digests: [Stretch], ids: [List<NotificationId>; shard_count]) -> Bool {
+  every each in digests {
+    each.size > 0 and each.end() <= ids[shard_of(each.user)].size
+  }
+}
+
 pub spec fn is_only_for(drafted: Draft, shard: Int) -> Bool {
   every user: UserId {
     shard_of(user) == shard or (drafted.decisions_of(user) == [] and drafted.digests_of(user) == [])
@@ -57,8 +68,25 @@ spec fn all_digests(shards: [Shard], count: Int) -> [Stretch] {
 }
 
 spec fn has_ids(drafted: Draft, ids: [NotificationId]) -> Bool {
-  every user: UserId {
+  are_within(drafted.digests, ids.size) and every user: UserId {
     bundles_in(drafted.digests, ids, user) == drafted.digests_of(user)
+  }
+}
+
+proof fn all_have_ids(shards: [Shard], ids: [List<NotificationId>; shard_count], count: Int) {
+  require 0 <= count <= shards.size == shard_count
+  require every number, shard in shards {
+    is_only_for(shard.draft, number) and has_ids(shard.draft, ids[number])
+  }
+
+  claim have_ids(all_digests(shards, count), ids)
+
+  if count > 0 {
+    all_have_ids(shards, ids, count - 1)
+    drafted = shards[count - 1].draft
+    prove every each in drafted.digests { shard_of(each.user) == count - 1 } by {
+      if shard_of(each.user) != count - 1 { has_no_digests(drafted, each.user) }
+    }
   }
 }
 
