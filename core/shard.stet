@@ -2,12 +2,14 @@
 
 part proofs/group, proofs/shard
 
+import cost
 import masks
 import ./batch {
   Batch, Entry, Seat, ShardNumber, UserId, max_seat_count, own, seat_of, shard_of, user_at,
 }
 import ./codes { Outcome, outcome_of, status_in }
 import ./draft { Draft, decided, decided_joins, is_before_own, none_decided }
+import ./earliest { BlockTimes, is_earliest }
 import ./lanes { Lanes, Row, has_event, has_run, has_verdict }
 import ./limits { Limits, not_ever }
 import ./meter { is_carried }
@@ -42,9 +44,7 @@ pub type Shard {
   // has no events for that user, reads nothing else of theirs. If their lifetime has been cut, this
   // may be before the last batch's end.
   wake_times: List<u32>,
-
-  // The earliest of those, unless a policy has changed since it was worked out.
-  earliest: u32?,
+  block_times: BlockTimes,
 
   // These are empty between batches.
   sorter: Sorter = Sorter(),
@@ -65,21 +65,22 @@ pub fn Shard.new(
   Contents { users, pool } = take contents
   wake_times = users.map(user => user.wake_time_from(all_limits[user.policy], now))
 
-  Shard { number, users, pool, earliest: earliest_of(wake_times), wake_times, draft: Draft(number) }
-}
-
-fn earliest_of(wake_times: [u32]) -> u32 {
-  claim every time in wake_times { result <= time }
-  claim if wake_times.is_empty() { result == not_ever } else { wake_times.has(result) }
-
-  wake_times.min() else not_ever
+  Shard {
+    number,
+    users,
+    pool,
+    block_times: BlockTimes(wake_times),
+    wake_times,
+    draft: Draft(number),
+  }
 }
 
 pub fn Shard.wake_time(self) -> u32 {
   proved require @is_intact()
   claim @wakes_at(result)
+  claim cost.steps() <= 20 + @users.size / 1000
 
-  @earliest else earliest_of(@wake_times)
+  @block_times.first(proof_only(@wake_times))
 }
 
 pub fn Shard.add(edit self, policy: PolicyIndex) {
@@ -95,6 +96,7 @@ pub fn Shard.add(edit self, policy: PolicyIndex) {
   }
 
   @users.push(User { policy })
+  @block_times.make_room(@wake_times)
   @wake_times.push(not_ever)
 }
 
@@ -131,7 +133,7 @@ pub fn Shard.set_policy(
   user.meter.carry_over(before, limits, now)
   user.recount_waiting(@pool, limits)
   @wake_times[seat] = user.wake_time_from(limits, now)
-  @earliest = none
+  @block_times.update(@wake_times, seat, proof_only(old @wake_times))
   proof describe(@users[seat].waiting, @pool)
 }
 
@@ -182,7 +184,7 @@ pub fn Shard.run(edit self, batch: Batch, all_limits: [Limits]) {
     batch.suits(@number, @users.size)
   claim @has_run(old self, batch, all_limits)
 
-  if batch.size_for(@number) == 0 and @earliest is some(time) and time > batch.until {
+  if batch.size_for(@number) == 0 and @wake_time() > batch.until {
     proof all_are_idle(self, batch, all_limits)
     return
   }
@@ -225,7 +227,7 @@ pub fn Shard.run(edit self, batch: Batch, all_limits: [Limits]) {
   }
 
   spec last = self
-  @earliest = earliest_of(@wake_times)
+  @block_times.update_all(@wake_times)
   sorter.clear()
   @sorter = sorter
   @draft = draft

@@ -26,7 +26,7 @@ pub spec fn Shard.is_intact(self) -> Bool {
     and @users.size <= max_seat_count
     and @sorter.shares.is_empty()
     and @draft.shard == @number
-    and if @earliest is some(time) { is_earliest(time, @wake_times) }
+    and @block_times.is_for(@wake_times)
 }
 
 // Whether this is the shard `before`, with its draft cleared.
@@ -54,11 +54,6 @@ pub spec fn Shard.sleeps_until(self, time: u32) -> Bool {
 }
 
 pub spec fn Shard.first_to_wake_at(self, time: u32) -> Int { @wake_times.find(time) else 0 }
-
-spec fn is_earliest(earliest: u32, wake_times: [u32]) -> Bool {
-  (every time in wake_times { min(earliest, not_ever) <= time })
-    and (earliest >= not_ever or wake_times.has(earliest))
-}
 
 pub spec fn Shard.rests(self, seat: Int, limits: Limits, now: Time) -> Bool {
   require 0 <= seat < @users.size
@@ -314,7 +309,7 @@ spec fn is_finished(plan: Plan, last: Shard, shard: Shard) -> Bool {
   plan.is_run_up_to(last, shard.draft, plan.shares.size)
     and identical(shard, Shard {
       ..last,
-      earliest: shard.earliest,
+      block_times: shard.block_times,
       sorter: shard.sorter,
       draft: shard.draft,
     })
