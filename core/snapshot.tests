@@ -1,4 +1,4 @@
-import ../saveup { Planner }
+import ../saveup { Event, Planner }
 import ./policy { day }
 
 const held = Held { id: 7, at: 50, is_reply: false, reason: :quiet_hours }
@@ -38,4 +38,38 @@ test "what has waited for longer than any lifetime expires as the next batch beg
   expect planner.next_due() == now
   expect planner.advance([], now + 1).decisions.map(each => (each.id, each.at, each.reason))
     == [(7, now, :too_old), (8, now + 1, :too_old)]
+}
+
+test "the first format's back-off is kept" {
+  noon = u32(20_000 * day + day / 2)
+  policy = Policy { utc_offset: 0 }
+  user = SavedUser {
+    policy_index: 0,
+    full_at: 0,
+    last_buzz: noon - 10,
+    ignored: 4,
+    waiting: Deque(),
+  }
+
+  var planner =
+    Planner.load(bytes.encode(Snapshot { now: noon, policies: [policy], users: [user] }))
+  report = planner.advance([Event { user: 0, at: noon, kind: :like, id: 1 }], noon)
+  expect report.decisions.map(each => each.reason) == [:backing_off]
+  expect planner.next_due() == noon - 10 + 2 * policy.first_pause
+}
+
+test "only what the first format calls a reply may use the reserve" {
+  noon = u32(20_000 * day + day / 2)
+  policy = Policy { utc_offset: 0 }
+  (is_reply, refills) = each((true, u32(1)), (false, u32(3)))
+  user = SavedUser {
+    policy_index: 0,
+    full_at: noon + Limits(policy).capacity,
+    last_buzz: noon,
+    ignored: 0,
+    waiting: Deque.of([Held { id: 7, at: noon, is_reply, reason: :no_allowance }]),
+  }
+
+  planner = Planner.load(bytes.encode(Snapshot { now: noon, policies: [policy], users: [user] }))
+  expect planner.next_due() == noon + refills * policy.refill_every
 }
