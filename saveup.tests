@@ -176,3 +176,29 @@ test "silencing a user who has nothing waiting makes nothing due" {
   planner.set_policy(0, silenced)
   expect planner.next_due() is none
 }
+
+test "the pause goes on doubling after hundreds of ignored buzzes, until a visit" {
+  patience = each(u8(1), 100, 255)
+  doublings = each(0, 1, 15, 24, 25, 300)
+  var planner = planner_for(Policy {
+    utc_offset: 0,
+    quiet_until: 22 * hour,
+    allowance: 255,
+    refill_every: 1,
+    reserved: 0,
+    patience,
+    first_pause: 1,
+    longest_pause: 365 * day,
+    lifetime: 366 * day,
+  })
+
+  now = u32(Int(patience) + doublings)
+  replies = List.filled_by(now, index => reply(0, u32(index + 1)))
+  _ = planner.advance(replies + [like(1, now)], now)
+  expect planner.next_due() == now + u32(if doublings < 25 { 1 << doublings } else { 365 * day })
+
+  // After a visit, the user has all of their patience again.
+  likes = List.filled(Int(patience) + 1, like(2, now + 1))
+  report = planner.advance([visit(now)] + likes, now + 1)
+  expect report.decisions.count(each => each.status is :sent) == patience
+}
