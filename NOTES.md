@@ -4,6 +4,12 @@
 - SPEC.md has each SIMD lane step through one user's events. May a busy user run outside the lanes?
   For now, one with over 31 events in a batch does, since that's faster. That's few users, but in a
   busy week it's likely to be most of the events. The decisions are the same either way.
+- Should the saved state have a checksum? For now it has none, which leaves that to whatever stores it.
+  Of the 1,648 one-bit flips of a small state, 920 loaded. 311 of those changed a notification's id,
+  and 11 sent a digest in the real quiet hours. A checksum would need a third format, and slow `save`.
+- Should a user get likes if their reserve is their whole allowance? For now they don't, unless a
+  digest with a reply takes them along. `reserved` is 2 by default, so setting just `allowance` to 1 or
+  2 does that, with no warning. The alternative is to always leave likes one buzz.
 
 ## Rules that must always hold
 1. No notification is lost or delivered twice. Each is exactly one of sent, waiting, in a digest or

@@ -41,7 +41,7 @@ For a whole night with a popular post, run `stet build demo/main.stet -o tmp/dem
 | `advance(events, until)` | Runs a batch, lets time pass for everyone up to `until`, and returns a `Report`. |
 | `next_due()` | Gives the earliest `until` at which an empty batch is accepted and reports something, or none, for setting a timer. |
 | `policy(user)`, `set_policy(user, policy)` | Read and change a user's settings, as when their clocks change. |
-| `save()`, `Planner.load(bytes)` | Write and read the state, at about 11 bytes a user, and 4 or 12 for each notification that's waiting. |
+| `save()`, `Planner.load(bytes)` | Write and read the state, at about 11 bytes a user, 25 for each different policy, and 4 or 12 for each notification that's waiting. |
 
 A batch's events have to be from between the last `until` and this one, both included, and each
 user's have to be in order. Otherwise `advance` fails with a `Refusal` that names the event.
@@ -57,7 +57,7 @@ A *buzz* is a notification that's sent, or a digest. Each user has a `Policy`, i
 | `utc_offset` | required | How far the user's clock is ahead of UTC. |
 | `quiet_from`, `quiet_until` | 22:00, 07:00 | Nothing buzzes between these local times. Equal times turn that off. |
 | `allowance`, `refill_every` | 6, 30 minutes | How many buzzes can be saved up, and how fast each comes back. |
-| `reserved` | 2 | How many of them likes have to leave for replies. |
+| `reserved` | 2 | How many of them likes have to leave for replies. If that's the whole allowance, likes only get through in a digest that has a reply. |
 | `patience`, `first_pause`, `longest_pause` | 3, 15 minutes, 4 hours | After that many buzzes with no visit, likes pause. Each further buzz doubles the pause. |
 | `lifetime` | a day | How long a notification may wait. |
 
@@ -77,7 +77,8 @@ event at a time. `advance` is proved to give every user just those decisions and
 leave them in that state. That proof covers the sorting, the shards, the lanes, a busy user's runs,
 the packed queues, the pool and the report.
 
-These are proved of the real planner's calls, for every state and batch (saveup.stet, proved.stet):
+These are proved of the real planner's calls, for every state and batch (mostly in saveup.stet and
+proved.stet):
 - A batch is refused exactly when it's bad. The refusal names the first event that's at fault, and
   the planner is left as it was.
 - Each notification that was waiting or has just arrived either gets one final decision or is left
@@ -92,7 +93,8 @@ These are proved of the real planner's calls, for every state and batch (saveup.
 - `load` accepts whatever `save` wrote, and gives back each user's policy, allowance, back-off and
   waiting notifications. The next batch gives the same decisions and digests as without the restart.
 - An empty batch reports something exactly if it ends at `next_due()` or later, and one that ends
-  then is never refused. Working that time out takes at most 100 steps, and one for each 100 users.
+  then is never refused.
+- `next_due()` doesn't look at every user. It takes at most 100 steps, plus one for each 100 users.
 
 These are proved of the steps for one user, which `advance` follows (proofs/steps.stet):
 - In any stretch of time, there are no more buzzes than the allowance plus what refills in that time.
@@ -116,7 +118,7 @@ These are only tested:
 - That cutting a batch never turns one digest into two, and that each user's items are next to each
   other in a report.
 - That what an earlier version saved still loads, and means what it did.
-- That adding a user or changing a policy spends no time on all the other users.
+- That adding a user or changing a policy stays quick among 500,000 users.
 - That several cores give the same answers as one, which the proofs assume. The scripts in test/
   compare a built planner with a plain one, in batches of up to 400,000 events, and at each size
   where the planner changes how it works.
@@ -132,6 +134,9 @@ Each shard sorts its events by user, and users with similar numbers of events ru
 each 32-bit lane (core/lanes.stet). A user with over 31 events in the batch, or too few others like
 them to fill the lanes, runs alone (core/solo.stet). What's waiting is kept packed, in the form that's
 saved (core/queue.stet), so ids that rise in small steps take the least memory.
+
+A batch also reads a number for each user in the shards that it has work for. With a million users,
+even a batch of one event takes about 30 µs, so gather events into batches.
 
 bench/week.stet plays a week of 100 million events for 200,000 users, reads every report, saves each
 hour and loads each day. `stet build bench/week.stet -o tmp/week && tmp/week` gave about these, on a
