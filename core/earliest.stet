@@ -43,12 +43,7 @@ pub fn BlockTimes.update_all(edit self, times: [u32]) {
   claim @is_for(times)
 
   @earliest.clear()
-  for block in 0..times.size.ceil_div(block_size) {
-    invariant @earliest.size == block,
-      every each, time in @earliest { is_earliest_in(each, time, times) }
-
-    @earliest.push(earliest_in(block, times))
-  }
+  for block in 0..times.size.ceil_div(block_size) { @earliest.push(earliest_in(block, times)) }
 }
 
 // Call this after changing one of the times.

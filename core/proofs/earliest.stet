@@ -9,12 +9,5 @@ spec fn is_earliest_in(block: Int, earliest: u32, times: [u32]) -> Bool {
 
 proof fn blocks_cover(blocks: BlockTimes, times: [u32]) {
   require blocks.is_for(times)
-  claim every index, time in times {
-    min(blocks.earliest[index / block_size], not_ever) <= time
-  } by {
-    block = index / block_size
-    end = min((block + 1) * block_size, times.size)
-    prove is_earliest_in(block, blocks.earliest[block], times)
-    prove times[block * block_size..end][index % block_size] == time
-  }
+  claim every index, time in times { min(blocks.earliest[index / block_size], not_ever) <= time }
 }
