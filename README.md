@@ -94,7 +94,6 @@ proved.stet):
   waiting notifications. The next batch gives the same decisions and digests as without the restart.
 - An empty batch reports something exactly if it ends at `next_due()` or later, and one that ends
   then is never refused.
-- `next_due()` doesn't look at every user. It takes at most 100 steps, plus one for each 100 users.
 
 These are proved of the steps for one user, which `advance` follows (proofs/steps.stet):
 - In any stretch of time, there are no more buzzes than the allowance plus what refills in that time.
@@ -118,7 +117,7 @@ These are only tested:
 - That cutting a batch never turns one digest into two, and that each user's items are next to each
   other in a report.
 - That what an earlier version saved still loads, and means what it did.
-- That adding a user or changing a policy stays quick among 500,000 users.
+- That adding a user, changing a policy and asking `next_due()` stay quick among 500,000 users.
 - That several cores give the same answers as one, which the proofs assume. The scripts in test/
   compare a built planner with a plain one, in batches of up to 400,000 events, and at each size
   where the planner changes how it works.

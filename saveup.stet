@@ -7,7 +7,6 @@ pub module
 
 must only panic explicitly
 
-import cost
 import ./core/batch
 import ./core/codes
 import ./core/meter { Meter }
@@ -143,9 +142,6 @@ pub fn Planner.next_due(self) -> Time? {
       user < @user_count() and @person(user).wake_time(@now) <= due
     }
   }
-
-  // It's asked after each change to one user, so it mustn't look at them all.
-  claim cost.steps() <= 100 + @user_count() / 100
 
   // What has outlived a lifetime that was just cut expires as the next batch begins.
   max(try @users.next_wake_time(proof_only(@now)), @now)

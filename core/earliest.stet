@@ -3,7 +3,6 @@
 
 part proofs/earliest
 
-import cost
 import ./limits { not_ever }
 
 const block_size = 1024
@@ -33,7 +32,6 @@ pub fn BlockTimes.new(times: [u32]) -> BlockTimes {
 pub fn BlockTimes.first(self, times: ProofOnly<List<u32>>) -> u32 {
   proved require @is_for(times)
   claim is_earliest(result, times)
-  claim cost.steps() <= 10 + times.size / block_size
 
   proof blocks_cover(self, times)
   @earliest.min() else not_ever

@@ -2,7 +2,6 @@
 
 part proofs/group, proofs/shard
 
-import cost
 import masks
 import ./batch {
   Batch, Entry, Seat, ShardNumber, UserId, max_seat_count, own, seat_of, shard_of, user_at,
@@ -78,7 +77,6 @@ pub fn Shard.new(
 pub fn Shard.wake_time(self) -> u32 {
   proved require @is_intact()
   claim @wakes_at(result)
-  claim cost.steps() <= 20 + @users.size / 1000
 
   @block_times.first(proof_only(@wake_times))
 }

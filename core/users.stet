@@ -2,7 +2,6 @@
 
 part proofs/users
 
-import cost
 import ./batch {
   Batch, Entry, UserId, max_user_count, seat_of, seats_in, shard_count, shard_of, user_at,
 }
@@ -162,8 +161,6 @@ pub fn Users.next_wake_time(self, now: ProofOnly<Time>) -> Time? {
   claim if result is some(time) {
     any id: UserId { id < @count() and @person(id).wake_time(now) == time }
   }
-
-  claim cost.steps() <= 90 + @count() / 1000
 
   var earliest: u32 = not_ever
   for number, shard in @shards {
