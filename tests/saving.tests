@@ -48,6 +48,34 @@ fn saved_at_night() -> List<u8> {
   planner.save()
 }
 
+// Like 41 arrived at 01:00, and is waiting for 07:00.
+fn saved_with_one_like() -> List<u8> {
+  var planner = Planner()
+  user = planner.add_user(Policy { utc_offset: 0 })
+  _ = planner.advance([Event { user, at: hour, kind: :like, id: 41 }], 2 * hour)
+  planner.save()
+}
+
+fn expect_the_morning_digest(saved: [u8]) {
+  var planner = Planner.load(saved)
+  report = planner.advance([], 8 * hour)
+  expect report.digests.map(digest => (digest.at, copy report.ids_in(digest))) == [(7 * hour, [41])]
+}
+
+test "a waiting like only loads from the very bytes that were saved" {
+  saved = saved_with_one_like()
+  expect_the_morning_digest(saved)
+  expect Planner.load(saved + [0]) fails InvalidState {}
+  for at in 0..saved.size {
+    expect Planner.load(saved[..at]) fails InvalidState {}
+    for flipped in 1..256 {
+      var damaged = copy saved
+      damaged[at] ^= u8(flipped)
+      expect Planner.load(damaged) fails InvalidState {}
+    }
+  }
+}
+
 test "a state that's cut short is refused" {
   saved = saved_at_night()
   for size in 0..saved.size { expect Planner.load(saved[..size]) fails InvalidState {} }
