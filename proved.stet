@@ -183,6 +183,27 @@ pub fn a_restart_changes_no_decision(
   )
 }
 
+pub fn a_state_with_a_changed_byte_is_refused(planner: Planner, at: Size, byte: u8) -> Bool {
+  claim result
+
+  var saved = planner.save()
+  if at >= saved.size or saved[at] == byte { return true }
+  saved[at] = byte
+  _ = Planner.load(saved) catch _ { return true }
+  false
+}
+
+// Of all the bytes that agree with a saved state as far as both go, only that state loads.
+pub fn a_shorter_or_longer_state_is_refused(planner: Planner, other: [u8]) -> Bool {
+  claim result
+
+  saved = planner.save()
+  common = min(saved.size, other.size)
+  if other.size == saved.size or other[..common] != saved[..common] { return true }
+  _ = Planner.load(other) catch _ { return true }
+  false
+}
+
 // An empty batch reports something if it ends at the due time or later, and otherwise nothing.
 pub fn the_timer_is_exact(edit planner: Planner, until: Time) -> Bool {
   require planner.now <= until

@@ -1,5 +1,5 @@
 import codec
-import random
+import random { Rng }
 import saveup { Event, InvalidState, Planner, Policy, day, hour, last_time }
 import ./worlds { any_world }
 
@@ -72,6 +72,43 @@ test "a waiting like only loads from the very bytes that were saved" {
       var damaged = copy saved
       damaged[at] ^= u8(flipped)
       expect Planner.load(damaged) fails InvalidState {}
+    }
+  }
+}
+
+type Damage = overwrite | zero | insert | remove | keep_only | swap | tear
+
+// Damages a stretch of `saved`, which may be at either end. A torn write leaves some of `older`.
+fn damaged_copy(saved: [u8], older: [u8], damage: Damage, edit rng: Rng) -> List<u8> {
+  from = if rng.chance(0.2) { 0 } else { rng.below(saved.size) }
+  to = if rng.chance(0.2) { saved.size } else { min(from + rng.between(1, 40), saved.size) }
+  (before, stretch, after) = (saved[..from], saved[from..to], saved[to..])
+  noise = List.filled_by(stretch.size, _ => u8(rng.below(256)))
+  match damage {
+    :overwrite => concat([before, noise, after])
+    :zero => concat([before, List.filled(stretch.size, u8(0)), after])
+    :insert => concat([before, noise, stretch, after])
+    :remove => concat([before, after])
+    :keep_only => copy stretch
+    :swap => concat([before, after, stretch])
+    :tear => concat([before, older[min(from, older.size)..]])
+  }
+}
+
+test "a state with wider damage is refused" (seed: u64) {
+  var rng = random.new(seed)
+  world = any_world(edit rng)
+  var planner = world.planner()
+  older = planner.save()
+  at = u32(world.start + rng.below(100) * world.tick)
+  _ = planner.advance(world.events.filter(event => event.at <= at), at)
+  saved = planner.save()
+  for damage in Damage.all {
+    for _ in 0..20 {
+      damaged = damaged_copy(saved, older, damage, edit rng)
+      if damaged != saved and damaged != older {
+        expect Planner.load(damaged) fails InvalidState {}
+      }
     }
   }
 }
