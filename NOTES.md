@@ -4,9 +4,6 @@
 - SPEC.md has each SIMD lane step through one user's events. May a busy user run outside the lanes?
   For now, one with over 31 events in a batch does, since that's faster. That's few users, but in a
   busy week it's likely to be most of the events. The decisions are the same either way.
-- Should the saved state have a checksum? For now it has none, which leaves that to whatever stores it.
-  Of the 1,648 one-bit flips of a small state, 920 loaded. 311 of those changed a notification's id,
-  and 11 sent a digest in the real quiet hours. A checksum would need a third format, and slow `save`.
 - Should a user get likes if their reserve is their whole allowance? For now they don't, unless a
   digest with a reply takes them along. `reserved` is 2 by default, so setting just `allowance` to 1 or
   2 does that, with no warning. The alternative is to always leave likes one buzz.
@@ -23,6 +20,8 @@
 8. An empty batch that ends at the time that the planner gave me is always accepted, and reports
    something, whatever I did before asking.
 9. No empty batch that ends sooner reports anything. If the planner gave me no time, none does.
+10. State that's saved now never loads with a byte changed, cut short or with bytes added.
+11. Undamaged state always loads, and carries on just as if there had been no restart.
 
 ## Other rules
 - A digest counts as a message, since it buzzes the phone. It takes one from the allowance, and never
@@ -47,6 +46,5 @@
 - `policy` and `set_policy` panic for a user who was never added.
 - `ids_in` panics for a digest that isn't in its report. It can't tell one of its own from another
   report's that has the same user, time, size and place.
-- `load` refuses bytes that are cut short or inconsistent. There's no checksum, so other damage can
-  go unnoticed.
-- `load` also reads what the first version saved. That version refuses what this one saves.
+- `load` refuses a state that contradicts itself, even if its checksum is right.
+- Earlier versions refuse what this one saves.

@@ -49,6 +49,15 @@ user's have to be in order. Otherwise `advance` fails with a `Refusal` that name
 Ask `next_due()` again after each batch or change of policy. A new policy can make something due at
 once, and then the answer is the last `until` itself. It's never earlier than that.
 
+### Damaged state
+Saved state has its size and a CRC-64 in it. If any one byte has changed, or bytes have been cut off
+its end or added there, `load` always fails with `InvalidState`, however large the state is. Any
+other accidental damage gets through about once in 2^64 times.
+
+That's no defense against someone who works out a new checksum, or against being given a whole state
+that's out of date. What the two earlier formats saved still loads, but has no checksum, so damage to
+it can go unnoticed. Save it again to give it one.
+
 ## The rules
 A *buzz* is a notification that's sent, or a digest. Each user has a `Policy`, in seconds:
 
@@ -92,6 +101,7 @@ proved.stet):
 - Cutting a batch in two changes no final decision, and leaves each user in the same state.
 - `load` accepts whatever `save` wrote, and gives back each user's policy, allowance, back-off and
   waiting notifications. The next batch gives the same decisions and digests as without the restart.
+- `load` refuses whatever `save` wrote if one byte has changed, or its end is cut off or added to.
 - An empty batch reports something exactly if it ends at `next_due()` or later, and one that ends
   then is never refused.
 
@@ -117,6 +127,7 @@ These are only tested:
 - That cutting a batch never turns one digest into two, and that each user's items are next to each
   other in a report.
 - That what an earlier version saved still loads, and means what it did.
+- That state with wider damage is refused.
 - That adding a user, changing a policy and asking `next_due()` stay quick among 500,000 users.
 - That several cores give the same answers as one, which the proofs assume. The scripts in test/
   compare a built planner with a plain one, in batches of up to 400,000 events, and at each size

@@ -9,6 +9,7 @@ import ./core/limits { Limits }
 import ./core/meter { Meter }
 import ./core/policy { Policy, Refill, Time }
 import ./core/report as reports { digests_of, of_user }
+import ./core/seal
 import ./core/turn as turns
 import ./saveup { Decision, Event, NotificationId, Planner, Report, UserId, turn_is_sound }
 
@@ -188,6 +189,7 @@ pub fn a_state_with_a_changed_byte_is_refused(planner: Planner, at: Size, byte: 
 
   var saved = planner.save()
   if at >= saved.size or saved[at] == byte { return true }
+  proof seal.a_changed_byte_shows(saved, at, byte)
   saved[at] = byte
   _ = Planner.load(saved) catch _ { return true }
   false

@@ -13,6 +13,7 @@ import ./core/meter { Meter }
 import ./core/policy as policies
 import ./core/report as reports
 import ./core/saving
+import ./core/seal
 import ./core/snapshot as snapshots
 import ./core/turn { Turn }
 import ./core/users as state { Person }
@@ -147,14 +148,16 @@ pub fn Planner.next_due(self) -> Time? {
   max(try @users.next_wake_time(proof_only(@now)), @now)
 }
 
-// The whole state, for `load` to carry on from. The bytes have no checksum.
+// The whole state, for `load` to carry on from.
 pub fn Planner.save(self) -> List<u8> {
   claim @is_saved_in(result)
 
   saving.save(@now, @users)
 }
 
+// Refuses a damaged state, though damage can go unnoticed in one from before there was a checksum.
 pub fn Planner.load(saved: [u8]) -> Planner fails InvalidState {
+  claim if succeeds { seal.may_load(saved) }
   claim every planner: Planner {
     if planner.is_saved_in(saved) { succeeds and result.is_like(planner) }
   }

@@ -4,6 +4,8 @@
 // the queues that aren't empty. A record has `full_at` (4 bytes), `last_buzz` (4), `ignored` and
 // whether there's a queue (2), and the policy's position in the header (1, 2 or 4). Numbers are
 // little-endian. To change the number of shards is to change this format.
+//
+// All of that goes inside a seal. The second format was the same without one.
 
 part proofs/saving
 
@@ -17,6 +19,7 @@ import ./policy_table { PolicyTable }
 import ./pool { Pool }
 import ./queue { Item, Queue, describe, is_saved_queue, items_from, saved_items }
 import ./room { out_of_room }
+import ./seal
 import ./shard { Contents, Shard, are_apart, one_more_user }
 import ./snapshot { InvalidState, Snapshot }
 import ./turn { has_counted, is_at_rest, one_more_expiry }
@@ -71,7 +74,9 @@ pub fn save(now: Time, state: Users) -> List<u8> {
     queues_add_up(shard.users, shard.pool)
   }
 
-  var out = List.filled(bounds[shard_count], u8(0))
+  size = Size.of(i128(bounds[shard_count]) + seal.head_size + seal.tail_size) else out_of_room()
+  var saved = List.filled(size, u8(0))
+  edit out = saved[seal.head_size..size - seal.tail_size]
   out[..head.size].copy_from(head)
   saved_at: ProofOnly<Time> = proof_only(now)
   parallel.parts(edit out, bounds, (number, edit part) => {
@@ -81,7 +86,8 @@ pub fn save(now: Time, state: Users) -> List<u8> {
   })
 
   prove image.is_in(out), image.is_valid(), image.is_of(now, state)
-  out
+  seal.close(edit saved)
+  saved
 }
 
 // The policies that anyone has, and the place among those of each one in the table.
@@ -214,15 +220,21 @@ inline fn save_record(user: User, position: u32, edit record: [u8]) {
 
 // Returns where the last batch ended, and the users.
 pub fn load(saved: [u8]) -> (Time, Users) fails InvalidState {
-  claim if succeeds { result.1.is_sound(result.0) }
-  claim every image: Image {
-    if image.is_in(saved) and image.is_valid() { succeeds and image.is_of(result.0, result.1) }
-  }
-
+  claim if succeeds { result.1.is_sound(result.0) and seal.may_load(saved) }
   claim every state: Users {
     every now: Time {
       if is_saved(saved, now, state) { succeeds and result.0 == now and result.1.is_like(state) }
     }
+  }
+
+  if seal.is_from_before_seals(saved) { return load_contents(saved) }
+  load_contents(seal.open(saved) else fail InvalidState {})
+}
+
+fn load_contents(saved: [u8]) -> (Time, Users) fails InvalidState {
+  claim if succeeds { result.1.is_sound(result.0) }
+  claim every image: Image {
+    if image.is_in(saved) and image.is_valid() { succeeds and image.is_of(result.0, result.1) }
   }
 
   var start = 0

@@ -6,15 +6,22 @@ fn header_and_users() -> (Header, List<u8>) {
   user = planner.add_user(Policy { utc_offset: 0 })
   _ = planner.advance([50, 60].map(at => Event { user, at: u32(at), kind: :like, id: 7 }), 100)
 
-  saved = planner.save()
+  whole = planner.save()
+  saved = seal.open(whole) else panic("there's no seal")
   var start = 0
   header = bytes.try_decode_at<Header>(saved, edit start) else panic("there's no header")
   (header, copy saved[start..])
 }
 
-test "a state that no batches could lead to is refused" {
+fn sealed(contents: [u8]) -> List<u8> {
+  var saved = concat([[0; seal.head_size], contents, [0; seal.tail_size]])
+  seal.close(edit saved)
+  saved
+}
+
+test "a state that no batches could lead to is refused, even with a whole seal" {
   var (header, users) = header_and_users()
-  expect load(bytes.encode(header) + users) succeeds
+  expect load(sealed(bytes.encode(header) + users)) succeeds
 
   policy = header.policies[0]
   match each(0..13) {
@@ -33,7 +40,7 @@ test "a state that no batches could lead to is refused" {
     else => header.user_count = 1 << 50
   }
 
-  expect load(bytes.encode(header) + users) fails InvalidState {}
+  expect load(sealed(bytes.encode(header) + users)) fails InvalidState {}
 }
 
 test "each user keeps their own policy, however many there are" {

@@ -28,7 +28,7 @@ pub data SavedUser {
 // A notification that was still waiting.
 pub data Held { id: NotificationId, at: Time, is_reply: Bool, reason: Reason }
 
-// The bytes aren't a saved state, or have one that contradicts itself.
+// The bytes aren't a saved state, or have one that's damaged or contradicts itself.
 pub data InvalidState {}
 
 InvalidState is Shown {

@@ -118,8 +118,17 @@ test "a state that's cut short is refused" {
   for size in 0..saved.size { expect Planner.load(saved[..size]) fails InvalidState {} }
 }
 
-test "a state with a flipped bit is refused, or runs without a panic" {
+test "a state with a flipped bit is refused" {
   saved = saved_at_night()
+  for bit in 0..saved.size * 8 {
+    var damaged = copy saved
+    damaged[bit / 8] ^= u8(1) << (bit % 8)
+    expect Planner.load(damaged) fails InvalidState {}
+  }
+}
+
+test "an earlier format's state with a flipped bit is refused, or runs without a panic" {
+  saved = from_hex(each(first_format, second_format))
   for bit in 0..saved.size * 8 {
     var damaged = copy saved
     damaged[bit / 8] ^= u8(1) << (bit % 8)
@@ -141,6 +150,8 @@ test "a user with nothing waiting is saved in 14 bytes" {
   expect planner.save().size <= 14 * 1000
 }
 
+fn from_hex(lines: [Text]) -> List<u8> { codec.from_hex(lines.join("")) else panic("bad hex") }
+
 // What the first version saved for three users, ten seconds after midnight on day 20,000.
 const first_format: List<Text> = [
   "836f9b46b2c5bca305e232409d10d236e172e800000000a204db20ad42d85dbaa6001b0030ff6601c0fe4901",
@@ -151,7 +162,7 @@ const first_format: List<Text> = [
 
 test "a state that the first version saved still loads" {
   night = u32(20_000 * day)
-  var planner = Planner.load(codec.from_hex(first_format.join("")) else panic("bad hex"))
+  var planner = Planner.load(from_hex(first_format))
   expect planner.now == night + 10 and planner.user_count() == 3
   expect planner.policy(1) == Policy { utc_offset: 12 * hour, allowance: 1, reserved: 0 }
   expect planner.policy(2) == Policy { utc_offset: 0 }
@@ -168,7 +179,7 @@ test "a state that the first version saved still loads" {
     ]
 }
 
-// The same users in today's format, with one more like, which takes the short form.
+// The same users in the second format, with one more like, which takes the short form.
 const second_format: List<Text> = [
   "84bc3e9ca346b2c5bc03442f1f0b001b0a30ff66a20af7059107481e7122cf592d7ae388fd914cb2fcf91908",
   "0719706202001a60350106031940381984031a8051011908071970620019c0a81a6035010103194038198403",
@@ -179,7 +190,7 @@ const second_format: List<Text> = [
 
 test "a state that was saved with packed queues still loads" {
   night = u32(20_000 * day)
-  var planner = Planner.load(codec.from_hex(second_format.join("")) else panic("bad hex"))
+  var planner = Planner.load(from_hex(second_format))
   expect planner.now == night + 10 and planner.user_count() == 3
   expect planner.policy(1) == Policy { utc_offset: 12 * hour, allowance: 1, reserved: 0 }
 
@@ -193,4 +204,12 @@ test "a state that was saved with packed queues still loads" {
       (0, (1 << 60) + 5, 7 * hour, :quiet_hours),
       (1, 3, 1800, :no_allowance),
     ]
+}
+
+test "a waiting like that was saved with no checksum still gets its digest" {
+  expect_the_morning_digest(from_hex([
+    "84bc3e9ca346b2c5bc01441f00000019201ca10af7059107481e7122cf592d7ae388fd914cb2fcf919080719",
+    "706202001a60350106031940381984031a8051010000000000000000008000100e0000010000002900000000",
+    "000000ffffffff",
+  ]))
 }
