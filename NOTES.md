@@ -1,12 +1,7 @@
 # Notes
 
 ## Open questions
-- SPEC.md has each SIMD lane step through one user's events. May a busy user run outside the lanes?
-  For now, one with over 31 events in a batch does, since that's faster. That's few users, but in a
-  busy week it's likely to be most of the events. The decisions are the same either way.
-- Should a user get likes if their reserve is their whole allowance? For now they don't, unless a
-  digest with a reply takes them along. `reserved` is 2 by default, so setting just `allowance` to 1 or
-  2 does that, with no warning. The alternative is to always leave likes one buzz.
+None.
 
 ## Rules that must always hold
 1. No notification is lost or delivered twice. Each is exactly one of sent, waiting, in a digest or
@@ -21,7 +16,9 @@
    something, whatever I did before asking.
 9. No empty batch that ends sooner reports anything. If the planner gave me no time, none does.
 10. State that's saved now never loads with a byte changed, cut short or with bytes added.
-11. Undamaged state always loads, and carries on just as if there had been no restart.
+11. Undamaged state always loads, and carries on just as if there had been no restart, even in
+    an outage.
+12. While an outage lasts, nothing is sent and no digest goes out, for any user.
 
 ## Other rules
 - A digest counts as a message, since it buzzes the phone. It takes one from the allowance, and never
@@ -31,7 +28,14 @@
 - A reply skips the back-off and may use the reserve, but it obeys quiet hours and the allowance.
 - A visit expires the notifications that are waiting, as the user has seen them in the app.
 - The events' own times count, or the size of a batch would change its decisions. A caller that runs
-  a batch hours late gets decisions for times that have passed.
+  a batch hours late, and hasn't set a resume time, gets decisions for times that have passed.
+- An outage lasts from the end of the last batch up to the resume time, but not including it. It's
+  quiet hours for every user, whatever their policy and whenever they were added, and nothing more.
+- A new resume time replaces the last. One that's no later than the end of the last batch ends the
+  outage there. Nothing that has been reported changes.
+- A reserve that's the whole allowance means "replies only". Likes then only get through in a digest
+  that has a reply.
+- A busy user may run outside the lanes, so long as the decisions are the same.
 - A user can't be removed. An allowance and a lifetime of 0 silence one, and empty their queue.
 - Within one second, old notifications expire first, then a digest goes out, and then that second's
   events are taken in the order given.
@@ -43,7 +47,7 @@
 - Notification ids are only passed back. An event that's passed in twice is two notifications.
 - Times run to the start of 2100. An allowance is at most 255, a refill at most a week, and a pause
   or a lifetime at most 366 days, so that every deadline fits in a 32-bit lane.
-- `policy` and `set_policy` panic for a user who was never added.
+- `policy` and `set_policy` panic for a user who was never added, which is the caller's mistake.
 - `ids_in` panics for a digest that isn't in its report. It can't tell one of its own from another
   report's that has the same user, time, size and place.
 - `load` refuses a state that contradicts itself, even if its checksum is right.
