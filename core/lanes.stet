@@ -46,6 +46,7 @@ pub inline fn Row.clear(edit self, at: Time) {
 pub type Lanes<n> {
   quiet_shift: [TimeOfDay; n] = [0; n],
   quiet_length: [TimeOfDay; n] = [0; n],
+  resume_time: [Time; n] = [0; n],
   refill: [Refill; n] = [1; n],
   capacity: [Capacity; n] = [0; n],
   like_capacity: [Capacity; n] = [0; n],
@@ -250,6 +251,7 @@ inline fn Lanes.limits(self, lane: Size) -> Limits {
   Limits {
     quiet_shift: @quiet_shift[lane],
     quiet_length: @quiet_length[lane],
+    resume_time: @resume_time[lane],
     refill: @refill[lane],
     capacity: @capacity[lane],
     like_capacity: @like_capacity[lane],
@@ -265,6 +267,7 @@ pub inline fn Lanes.set_limits(edit self, lane: Size, limits: Limits) {
 
   @quiet_shift[lane] = limits.quiet_shift
   @quiet_length[lane] = limits.quiet_length
+  @resume_time[lane] = limits.resume_time
   @refill[lane] = limits.refill
   @capacity[lane] = limits.capacity
   @like_capacity[lane] = limits.like_capacity

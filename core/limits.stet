@@ -25,6 +25,9 @@ pub data Limits {
   // Adding this to a time moves the start of the quiet hours to midnight.
   quiet_shift: TimeOfDay,
   quiet_length: TimeOfDay,
+
+  // Any time before this is quiet too, since the caller can't deliver. It's the same for all users.
+  resume_time: Time,
   refill: Refill,
   capacity: Capacity,
 
@@ -43,13 +46,14 @@ pub spec fn Limits.has_whole_buzzes(self) -> Bool {
     and (@like_capacity == 0 or @like_capacity >= @refill)
 }
 
-pub fn Limits.new(policy: Policy) -> Limits {
+pub fn Limits.new(policy: Policy, resume_time: Time = 0) -> Limits {
   claim result.has_whole_buzzes(), result.lifetime == policy.lifetime
 
   allowance = u32(policy.allowance)
   Limits {
     quiet_shift: u32((Int(policy.utc_offset) - policy.quiet_from).floor_mod(day)),
     quiet_length: u32((Int(policy.quiet_until) - policy.quiet_from).floor_mod(day)),
+    resume_time,
     refill: policy.refill_every,
     capacity: allowance * policy.refill_every,
     like_capacity: (allowance - min(allowance, policy.reserved)) * policy.refill_every,
@@ -60,10 +64,11 @@ pub fn Limits.new(policy: Policy) -> Limits {
   }
 }
 
-// The first second, from `time` on, that's outside the quiet hours.
+// The first second, from `time` on, that's outside the quiet hours and any outage.
 pub inline fn Limits.awake_at(self, time: Earliest) -> u32 {
-  since_quiet_began = (time + @quiet_shift) % day
-  time + (max(since_quiet_began, @quiet_length) - since_quiet_began)
+  resumed = max(time, @resume_time)
+  since_quiet_began = (resumed + @quiet_shift) % day
+  resumed + (max(since_quiet_began, @quiet_length) - since_quiet_began)
 }
 
 // When the next quiet hours begin, even if they have no length.

@@ -27,6 +27,15 @@ test "equal ends mean no quiet hours" (policy: Policy, time: Earliest) {
   expect awake_at(Policy { ..policy, quiet_until: policy.quiet_from }, time) == time
 }
 
+test "an outage is quiet up to the resume time, and then the user's own hours decide" {
+  policy = Policy { utc_offset: 0 }
+  expect Limits(policy, 12 * hour).awake_at(hour) == 12 * hour
+  expect Limits(policy, 12 * hour).awake_at(12 * hour - 1) == 12 * hour
+  expect Limits(policy, 12 * hour).awake_at(12 * hour + 1) == 12 * hour + 1
+  expect Limits(policy, day + 3 * hour).awake_at(21 * hour) == day + 7 * hour
+  expect Limits(Policy { ..policy, quiet_until: 22 * hour }, last_time).awake_at(0) == last_time
+}
+
 test "a reserve that's larger than the allowance takes all of it" {
   expect Limits(Policy { utc_offset: 0, allowance: 2, reserved: 9 }).like_capacity == 0
 }

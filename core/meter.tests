@@ -48,6 +48,15 @@ test "even a reply waits in quiet hours" {
     == [:quiet_hours, :within_allowance]
 }
 
+test "in an outage, even a reply to a user with no quiet hours waits for the resume time" {
+  limits = Limits(plain, resume_time: 500)
+  var meter = Meter {}
+  expect meter.arrive(limits, codes.reply, 499) == codes.quiet_hours
+  expect meter.holds_until(limits, codes.quiet_hours, 499) == 500
+  expect meter.catch_up(limits, 499, 500) == 500
+  expect meter.arrive(limits, codes.like, 500) == codes.within_allowance
+}
+
 const impatient = Policy { ..plain, allowance: 99, patience: 2, first_pause: 10, longest_pause: 30 }
 
 test "each ignored buzz doubles the pause, up to the longest" {
