@@ -54,6 +54,8 @@ pub type Planner {
 
 internal spec fn Planner.person(self, user: UserId) -> Person { @users.person(user) }
 
+internal spec fn Planner.resume_time(self) -> Time { @users.table.resume_time }
+
 // What a batch has to do for one user. core/turn.stet works that out.
 internal spec fn Planner.turn(self, user: UserId, events: [Event], until: Time) -> Turn {
   @person(user).turn(user, batch.entries_of(events, user), @now, until)
@@ -68,7 +70,7 @@ internal spec fn Planner.is_like(self, other: Planner) -> Bool {
 }
 
 pub fn Planner.new() -> Planner {
-  claim result.now == 0, result.user_count() == 0
+  claim result.now == 0, result.user_count() == 0, result.resume_time() == 0
 
   Planner { now: 0, users: state.Users.empty() }
 }
@@ -76,7 +78,9 @@ pub fn Planner.new() -> Planner {
 // Adds a user with a full allowance, and returns their id. The ids are 0, 1, 2 and so on.
 pub fn Planner.add_user(edit self, policy: Policy) -> UserId {
   claim result == (old self).user_count(), @user_count() == result + 1, @now == old @now
-  claim @person(result) == Person { policy, meter: Meter {}, waiting: [] }
+  claim @resume_time() == (old self).resume_time()
+  claim @person(result)
+    == Person { policy, resume_time: @resume_time(), meter: Meter {}, waiting: [] }
   claim every other: UserId {
     if other < result { @person(other) == (old self).person(other) }
   }
@@ -98,6 +102,7 @@ pub fn Planner.policy(self, user: UserId) -> Policy {
 pub fn Planner.set_policy(edit self, user: UserId, policy: Policy) {
   require user < @user_count()
   claim @user_count() == (old self).user_count(), @now == old @now
+  claim @resume_time() == (old self).resume_time()
   claim @person(user).has_changed((old self).person(user), policy, @now)
   claim every other: UserId {
     if other < @user_count() and other != user { @person(other) == (old self).person(other) }
@@ -106,13 +111,25 @@ pub fn Planner.set_policy(edit self, user: UserId, policy: Policy) {
   @users.set_policy(user, policy, @now)
 }
 
+// Says that nothing can be delivered from `now` up to this time, which makes those quiet hours for
+// every user. It replaces any earlier resume time, so one that's no later than `now` ends an
+// outage. Call it before the batch that catches up.
+pub fn Planner.set_resume_time(edit self, resume_time: Time) {
+  claim @resume_time() == resume_time, @user_count() == (old self).user_count(), @now == old @now
+  claim every user: UserId {
+    @person(user) == Person { ..(old self).person(user), resume_time }
+  }
+
+  @users.set_resume_time(resume_time, @now)
+}
+
 // Takes the events from `now` to `until`, both included, and lets that time pass for every user.
 // Each user's events have to be in order of time. A batch that's refused changes nothing.
 pub fn Planner.advance(edit self, events: [Event], until: Time) -> Report fails Refusal {
   claim succeeds == batch.is_valid(events, (old self).user_count(), old @now, until)
   claim if fails refusal { refusal.is_fair(events, @user_count(), @now, until) }
   claim if fails { identical(self, old self) } else { @now == until }
-  claim @user_count() == (old self).user_count()
+  claim @user_count() == (old self).user_count(), @resume_time() == (old self).resume_time()
   claim if succeeds {
     every user: UserId {
       if user < @user_count() {

@@ -202,3 +202,116 @@ test "the pause goes on doubling after hundreds of ignored buzzes, until a visit
   report = planner.advance([visit(now)] + likes, now + 1)
   expect report.decisions.count(each => each.status is :sent) == patience
 }
+
+test "a reserve that's the whole allowance means replies only" {
+  var planner = planner_for(Policy { utc_offset: 0, allowance: 2 })
+  expect outcomes(planner.advance([like(1, 12 * hour)], 12 * hour))
+    == ["1 waiting reserved_for_replies 43200"]
+  expect outcomes(planner.advance([], 2 * day)) == ["1 expired too_old 129600"]
+}
+
+fn digests(report: Report) -> List<(Time, List<NotificationId>)> {
+  report.digests.map(digest => (digest.at, copy report.ids_in(digest)))
+}
+
+test "catching up after an outage buzzes nobody in the night" {
+  var planner = planner_for(Policy { utc_offset: 0 })
+  _ = planner.advance([], 21 * hour)
+  evening = [reply(1, 21 * hour + 10 * minute), like(2, 21 * hour + 20 * minute)]
+  var unaware = copy planner
+  expect outcomes(unaware.advance(evening, day + 3 * hour))
+    == ["1 sent within_allowance 76200", "2 sent within_allowance 76800"]
+
+  planner.set_resume_time(day + 3 * hour)
+  expect outcomes(planner.advance(evening, day + 3 * hour))
+    == ["1 waiting quiet_hours 76200", "2 waiting quiet_hours 76800"]
+  expect planner.next_due() == day + 7 * hour
+  expect digests(planner.advance([], day + 7 * hour)) == [(day + 7 * hour, [1, 2])]
+}
+
+test "an outage counts visits, and ends just before its resume time" {
+  policy = each(Policy { utc_offset: 0 }, Policy { utc_offset: 0, quiet_until: 22 * hour })
+  var planner = planner_for(policy)
+  _ = planner.advance([], 10 * hour)
+  planner.set_resume_time(12 * hour)
+  var events: List<Event> = [
+    like(1, 10 * hour + 30 * minute),
+    visit(11 * hour),
+    like(2, 11 * hour + 30 * minute),
+    reply(3, 12 * hour - 1),
+    like(4, 12 * hour),
+  ]
+
+  var decided = List<Text>()
+  restarts = each(false, true)
+  if restarts {
+    decided = outcomes(planner.advance(events[..2], 11 * hour + 15 * minute))
+    events.remove_range(0, 2)
+    planner = Planner.load(planner.save())
+  }
+
+  report = planner.advance(events, 12 * hour)
+  expect decided + outcomes(report) == [
+    "1 expired seen_in_app 39600",
+    "2 digested quiet_hours 43200",
+    "3 digested quiet_hours 43200",
+    "4 sent within_allowance 43200",
+  ]
+
+  expect digests(report) == [(12 * hour, [2, 3])]
+  expect planner.policy(0) == policy
+}
+
+// Like 41 was due at 07:00, and at 06:00 the resume time was set to 09:00.
+fn planner_in_an_outage(lifetime: Span) -> Planner {
+  var planner = planner_for(Policy { utc_offset: 0, lifetime })
+  _ = planner.advance([like(41, hour)], 6 * hour)
+  expect planner.next_due() == 7 * hour
+  planner.set_resume_time(9 * hour)
+  planner
+}
+
+test "an outage puts off a digest that was due in it" {
+  var planner = planner_in_an_outage(day)
+  expect planner.next_due() == 9 * hour
+  expect digests(planner.advance([], 9 * hour)) == [(9 * hour, [41])]
+}
+
+test "a notification still grows too old in an outage" {
+  var planner = planner_in_an_outage(7 * hour)
+  expect planner.next_due() == 8 * hour
+  expect outcomes(planner.advance([], 8 * hour)) == ["41 expired too_old 28800"]
+  expect planner.next_due() is none
+}
+
+test "a new resume time replaces the last, and one that has passed ends the outage now" {
+  var planner = planner_in_an_outage(day)
+  expect planner.advance([], 8 * hour).decisions.is_empty()
+  planner.set_resume_time(8 * hour + 30 * minute)
+  expect planner.next_due() == 8 * hour + 30 * minute
+  planner.set_resume_time(7 * hour + 30 * minute)
+  expect planner.next_due() == 8 * hour
+  expect digests(planner.advance([], 8 * hour)) == [(8 * hour, [41])]
+}
+
+test "an outage covers a user who's added in it, and their next policy" {
+  var planner = Planner()
+  _ = planner.advance([], 10 * hour)
+  planner.set_resume_time(12 * hour)
+  restarts = each(false, true)
+  if restarts { planner = Planner.load(planner.save()) }
+  user = planner.add_user(Policy { utc_offset: 0 })
+  expect outcomes(planner.advance([reply(7, 10 * hour)], 11 * hour))
+    == ["7 waiting quiet_hours 36000"]
+
+  planner.set_policy(user, Policy { utc_offset: 0, quiet_until: 22 * hour })
+  expect planner.next_due() == 12 * hour
+  expect digests(planner.advance([], 12 * hour)) == [(12 * hour, [7])]
+}
+
+test "an outage can last until the last second" {
+  var planner = planner_for(Policy { utc_offset: 12 * hour, lifetime: 366 * day })
+  planner.set_resume_time(last_time)
+  expect outcomes(planner.advance([reply(1, 0), reply(2, last_time - 1)], last_time))
+    == ["1 expired too_old {366 * day}", "2 digested quiet_hours {last_time}"]
+}

@@ -2,7 +2,7 @@
 
 import ./batch { max_user_count }
 import ./limits { Limits }
-import ./policy { Policy }
+import ./policy { Policy, Time }
 import ./room { out_of_room }
 
 // A place in the table. It's given to another policy once no user has this one.
@@ -11,13 +11,16 @@ pub type PolicyIndex = u32
 pub type PolicyTable {
   pub readonly policies: List<Policy> = [],
   pub readonly limits: List<Limits> = [],
+
+  // When the latest outage ends, which is part of all the limits. It may have passed.
+  pub readonly resume_time: Time,
   user_counts: List<Size> = [],
   indexes: Map<Policy, PolicyIndex> = Map(),
   unused: List<PolicyIndex> = [],
 } where limits.size == policies.size and user_counts.size == policies.size
   claim @policies.size <= max_user_count
   claim every index, policy in @policies {
-    @limits[index] == Limits(policy)
+    @limits[index] == Limits(policy, @resume_time)
       and (@user_counts[index] == 0 or (@indexes.get(policy) is some(found) and found == index))
   }
   claim every policy, index in @indexes {
@@ -29,10 +32,10 @@ pub type PolicyTable {
       and every earlier in 0..position { @unused[earlier] != index }
   }
 
-pub fn PolicyTable.new() -> PolicyTable {
-  claim result.policies == [], result.has_no_gaps()
+pub fn PolicyTable.new(resume_time: Time = 0) -> PolicyTable {
+  claim result.policies == [], result.has_no_gaps(), result.resume_time == resume_time
 
-  PolicyTable {}
+  PolicyTable { resume_time }
 }
 
 pub spec fn PolicyTable.count(self, index: Int) -> Int { @user_counts.get(index) else 0 }
@@ -41,7 +44,8 @@ pub spec fn PolicyTable.has_no_gaps(self) -> Bool { @unused.is_empty() }
 
 // Whether this is the table `before`, with `change` more users at one place.
 pub spec fn PolicyTable.follows(self, before: PolicyTable, changed: Int, change: Int) -> Bool {
-  before.policies.size <= @policies.size
+  @resume_time == before.resume_time
+    and before.policies.size <= @policies.size
     and (every index: Int {
       @count(index) == before.count(index) + if index == changed { change } else { 0 }
     })
@@ -79,6 +83,13 @@ pub fn PolicyTable.release(edit self, index: PolicyIndex) {
   }
 }
 
+pub fn PolicyTable.set_resume_time(edit self, resume_time: Time) {
+  claim identical(self, PolicyTable { ..old self, resume_time, limits: @limits })
+
+  @limits = @policies.map(policy => Limits(policy, resume_time))
+  @resume_time = resume_time
+}
+
 pub fn PolicyTable.is_used(self, index: Size) -> Bool {
   proved require index < @policies.size
   claim result == (@count(index) > 0)
@@ -99,11 +110,11 @@ fn PolicyTable.insert(edit self, policy: Policy, count: Size) -> PolicyIndex {
   index = @unused.pop() else u32.of(@policies.size) else out_of_room()
   if index == @policies.size {
     @policies.push(policy)
-    @limits.push(Limits(policy))
+    @limits.push(Limits(policy, @resume_time))
     @user_counts.push(count)
   } else {
     @policies[index] = policy
-    @limits[index] = Limits(policy)
+    @limits[index] = Limits(policy, @resume_time)
     @user_counts[index] = count
   }
 

@@ -5,7 +5,7 @@
 // whether there's a queue (2), and the policy's position in the header (1, 2 or 4). Numbers are
 // little-endian. To change the number of shards is to change this format.
 //
-// All of that goes inside a seal. The second format was the same without one.
+// All of that goes inside a seal. The second format had no seal and no resume time.
 
 part proofs/saving
 
@@ -26,7 +26,13 @@ import ./turn { has_counted, is_at_rest, one_more_expiry }
 import ./user { User }
 import ./users { Users, holder_count, holders_in, policies_are_used }
 
-data Header { now: Time, policies: List<Policy>, user_count: Size, part_sizes: List<Size> }
+data Header {
+  now: Time,
+  resume_time: Time = 0,
+  policies: List<Policy>,
+  user_count: Size,
+  part_sizes: List<Size>,
+}
 
 Header is Bytes
 
@@ -50,7 +56,14 @@ pub fn save(now: Time, state: Users) -> List<u8> {
   claim is_saved(result, now, state)
 
   (policies, positions) = used_policies(state.table)
-  var header = Header { now, policies, user_count: state.size(), part_sizes: [] }
+  var header = Header {
+    now,
+    resume_time: state.table.resume_time,
+    policies,
+    user_count: state.size(),
+    part_sizes: [],
+  }
+
   record_size = header.record_size()
   header.part_sizes = state.shards.map(shard => {
     Size.of(i128(shard.users.size * record_size) + queue.saved_size(shard.pool)) else out_of_room()
@@ -258,7 +271,7 @@ fn load_shards(header: Header, saved: [u8], start: Int) -> Users? {
 
   if bounds[shard_count] != saved.size or header.user_count > max_user_count { return none }
 
-  all_limits = header.policies.map(policy => Limits(policy))
+  all_limits = header.policies.map(policy => Limits(policy, header.resume_time))
   loaded = parallel.filled_by(shard_count, number => {
     count = (header.user_count + (shard_count - 1 - number)) / shard_count
     load_users(header, all_limits, count, saved[bounds[number]..bounds[number + 1]])
@@ -296,7 +309,7 @@ fn load_shards(header: Header, saved: [u8], start: Int) -> Users? {
     all_are_held(image, dealt)
   }
 
-  table = try table_for(header.policies, counts)
+  table = try table_for(header.policies, counts, header.resume_time)
   prove table.limits == all_limits
   state = Users(table, dealt, header.now)
   prove every image: Image {
@@ -337,11 +350,12 @@ fn count_holders(dealt: [Contents], policy_count: Size) -> List<Size> {
 }
 
 // `save` writes only the policies that are used, and each of them once.
-fn table_for(policies: [Policy], counts: [Size]) -> PolicyTable? {
+fn table_for(policies: [Policy], counts: [Size], resume_time: Time) -> PolicyTable? {
   require counts.size == policies.size
   proved require every count in counts { count <= max_user_count }
   claim if result is some(table) {
     table.policies == policies
+      and table.resume_time == resume_time
       and every index: Int { table.count(index) == (counts.get(index) else 0) }
   }
 
@@ -351,7 +365,7 @@ fn table_for(policies: [Policy], counts: [Size]) -> PolicyTable? {
     result is not none
   }
 
-  var table = PolicyTable()
+  var table = PolicyTable(resume_time)
   for position, policy in policies {
     invariant table.policies == policies[..position], table.has_no_gaps()
 

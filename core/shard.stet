@@ -135,6 +135,15 @@ pub fn Shard.set_policy(
   proof describe(@users[seat].waiting, @pool)
 }
 
+// Call this when all the limits have a new resume time.
+pub fn Shard.reschedule(edit self, all_limits: [Limits], now: Time) {
+  proved require @is_intact(), Contents { users: @users, pool: @pool }.is_sound(all_limits, now)
+  claim @is_rescheduled(old self, all_limits, now)
+
+  @wake_times = @users.map(user => user.wake_time_from(all_limits[user.policy], now))
+  @block_times.update_all(@wake_times)
+}
+
 // What a batch has to do for the user in this seat.
 pub spec fn Shard.turn(self, seat: Seat, batch: Batch, all_limits: [Limits]) -> Turn {
   user = @users.get(seat) else User { policy: 0 }

@@ -24,43 +24,43 @@ pub type Users { pub readonly table: PolicyTable, pub readonly shards: List<Shar
   where shards.size == shard_count
 
 // All that's known of a user between batches.
-pub spec data Person { policy: Policy, meter: Meter, waiting: List<Item> }
+pub spec data Person { policy: Policy, resume_time: Time, meter: Meter, waiting: List<Item> }
+
+pub spec fn Person.limits(self) -> Limits { Limits(@policy, @resume_time) }
 
 pub spec fn Users.person(self, id: UserId) -> Person {
   shard = @shards[shard_of(id)]
   user = shard.users.get(seat_of(id)) else User { policy: 0 }
   policy = @table.policies.get(user.policy) else Policy { utc_offset: 0 }
-  Person { policy, meter: user.meter, waiting: user.waiting.items(shard.pool) }
+  Person {
+    policy,
+    resume_time: @table.resume_time,
+    meter: user.meter,
+    waiting: user.waiting.items(shard.pool),
+  }
 }
 
 pub spec fn Person.wake_time(self, now: Time) -> Int {
-  wake_time_of(@meter, @waiting, Limits(@policy), now)
+  wake_time_of(@meter, @waiting, @limits(), now)
 }
 
 // What a batch that has these entries for the user has to do for them.
 pub spec fn Person.turn(self, id: UserId, entries: [Entry], start: Time, until: Time) -> Turn {
-  Turn {
-    user: id,
-    limits: Limits(@policy),
-    meter: @meter,
-    waiting: @waiting,
-    entries,
-    start,
-    until,
-  }
+  Turn { user: id, limits: @limits(), meter: @meter, waiting: @waiting, entries, start, until }
 }
 
 // Whether the report and the state `after` are what this turn of the user's comes to.
 pub spec fn Person.has_had(self, turn: Turn, report: Report, after: Person) -> Bool {
   of_user(report.decisions, turn.user) == turn.decisions()
     and digests_of(report, turn.user) == digests_in(turn.decisions())
-    and after == Person { policy: @policy, meter: turn.last_meter(), waiting: turn.last_waiting() }
+    and after == Person { ..self, meter: turn.last_meter(), waiting: turn.last_waiting() }
 }
 
 // Whether this is what becomes of the user `before` when their policy is set at `now`.
 pub spec fn Person.has_changed(self, before: Person, policy: Policy, now: Time) -> Bool {
-  (from, to) = (Limits(before.policy), Limits(policy))
+  (from, to) = (before.limits(), @limits())
   @policy == policy
+    and @resume_time == before.resume_time
     and @waiting == before.waiting
     and @meter.last_buzz == before.meter.last_buzz
     and @meter.ignored == before.meter.ignored
@@ -70,15 +70,19 @@ pub spec fn Person.has_changed(self, before: Person, policy: Policy, now: Time) 
 // Whether only what the meters remember of expired notifications may differ.
 pub spec fn Users.is_like(self, other: Users) -> Bool {
   @count() == other.count()
+    and @table.resume_time == other.table.resume_time
     and every id: UserId { id >= @count() or @person(id).is_like(other.person(id)) }
 }
 
 pub spec fn Person.is_like(self, other: Person) -> Bool {
-  @policy == other.policy and @waiting == other.waiting and @meter.has_spent_as(other.meter)
+  @policy == other.policy
+    and @resume_time == other.resume_time
+    and @waiting == other.waiting
+    and @meter.has_spent_as(other.meter)
 }
 
 pub fn Users.empty() -> Users {
-  claim result.is_sound(0), result.count() == 0
+  claim result.is_sound(0), result.count() == 0, result.table.resume_time == 0
 
   Users(PolicyTable(), List.filled(shard_count, Contents {}), 0)
 }
@@ -116,7 +120,9 @@ pub fn Users.size(self) -> Size {
 pub fn Users.add(edit self, policy: Policy, now: ProofOnly<Time>) -> UserId {
   proved require @is_sound(now)
   claim @is_sound(now), result == (old self).count(), @count() == result + 1
-  claim @person(result) == Person { policy, meter: Meter {}, waiting: [] }
+  claim @table.resume_time == old @table.resume_time
+  claim @person(result)
+    == Person { policy, resume_time: @table.resume_time, meter: Meter {}, waiting: [] }
   claim every id: UserId {
     if id < result { @person(id) == (old self).person(id) }
   }
@@ -136,7 +142,7 @@ pub fn Users.policy(self, id: UserId, now: ProofOnly<Time>) -> Policy {
 
 pub fn Users.set_policy(edit self, id: UserId, policy: Policy, now: Time) {
   proved require @is_sound(now), id < @count()
-  claim @is_sound(now), @count() == (old self).count()
+  claim @is_sound(now), @count() == (old self).count(), @table.resume_time == old @table.resume_time
   claim @person(id).has_changed((old self).person(id), policy, now)
   claim every other: UserId {
     if other < @count() and other != id { @person(other) == (old self).person(other) }
@@ -150,6 +156,17 @@ pub fn Users.set_policy(edit self, id: UserId, policy: Policy, now: Time) {
   index = @table.acquire(policy)
   shard.set_policy(seat_of(id), index, before, @table.limits[index], now)
   proof one_policy_changed(old self, self, id, now)
+}
+
+pub fn Users.set_resume_time(edit self, resume_time: Time, now: Time) {
+  proved require @is_sound(now)
+  claim @is_sound(now), @count() == (old self).count(), @table.resume_time == resume_time
+  claim every id: UserId {
+    @person(id) == Person { ..(old self).person(id), resume_time }
+  }
+
+  @table.set_resume_time(resume_time)
+  for edit shard in @shards { shard.reschedule(@table.limits, now) }
 }
 
 pub fn Users.next_wake_time(self, now: ProofOnly<Time>) -> Time? {

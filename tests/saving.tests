@@ -206,10 +206,24 @@ test "a state that was saved with packed queues still loads" {
     ]
 }
 
-test "a waiting like that was saved with no checksum still gets its digest" {
-  expect_the_morning_digest(from_hex([
+test "a waiting like that was saved with no checksum still gets its digest, and has no outage" {
+  saved = from_hex([
     "84bc3e9ca346b2c5bc01441f00000019201ca10af7059107481e7122cf592d7ae388fd914cb2fcf919080719",
     "706202001a60350106031940381984031a8051010000000000000000008000100e0000010000002900000000",
     "000000ffffffff",
+  ])
+
+  expect_the_morning_digest(saved)
+  expect Planner.load(saved).save() == saved_with_one_like()
+}
+
+test "the same like, saved in the third format with an outage until 09:00, still loads" {
+  var planner = Planner.load(from_hex([
+    "73767033780000000000000085bc3ecd9d9ca346b2c5bc0119907e441f00000019201ca10af7059107481e71",
+    "22cf592d7ae388fd914cb2fcf919080719706202001a60350106031940381984031a80510100000000000000",
+    "00008000100e0000010000002900000000000000ffffffff464e32ad679a2bcd",
   ]))
+
+  expect planner.advance([], day).decisions.map(each => (each.id, each.status, each.at))
+    == [(41, :digested, 9 * hour)]
 }

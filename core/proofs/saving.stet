@@ -42,7 +42,11 @@ spec fn Image.is_valid(self) -> Bool {
     })
     and every number, slots in @parts {
       slots.size == seats_in(number, @header.user_count)
-        and are_possible(slots, policies.map(policy => Limits(policy)), @header.now)
+        and are_possible(
+          slots,
+          policies.map(policy => Limits(policy, @header.resume_time)),
+          @header.now,
+        )
     }
 }
 
@@ -60,6 +64,7 @@ spec fn are_possible(slots: [Slot], all_limits: [Limits], now: Time) -> Bool {
 
 spec fn Image.is_of(self, now: Time, state: Users) -> Bool {
   @header.now == now
+    and @header.resume_time == state.table.resume_time
     and @header.user_count == state.count()
     and @parts.size == shard_count
     and every id: UserId {
@@ -292,6 +297,7 @@ proof fn image_is_fair(image: Image, state: Users, positions: [u32]) {
   spec header = image.header
 
   require state.is_sound(header.now), header.user_count == state.count()
+  require header.resume_time == state.table.resume_time
   require lists_used(header.policies, positions, state.table),
     positions.size == state.table.policies.size
   require image.parts == state.shards.map(shard => slots_of(shard, positions, header.record_size()))
@@ -372,6 +378,7 @@ proof fn all_are_held(image: Image, dealt: [Contents]) {
 
 proof fn is_restored(image: Image, state: Users) {
   require image.is_valid(), state.table.policies == image.header.policies
+  require state.table.resume_time == image.header.resume_time
   require every number, shard in state.shards {
     are_loaded(shard.users, shard.pool, image.parts[number], image.parts[number].size)
   }

@@ -36,6 +36,12 @@ pub spec fn Shard.is_cleared(self, before: Shard) -> Bool {
     and @draft.shard == before.draft.shard
 }
 
+// Whether this is the shard `before`, with the wake times that these limits give.
+pub spec fn Shard.is_rescheduled(self, before: Shard, all_limits: [Limits], now: Time) -> Bool {
+  @is_settled(all_limits, now)
+    and identical(self, Shard { ..before, wake_times: @wake_times, block_times: @block_times })
+}
+
 // Whether only the user in this seat differs.
 pub spec fn Shard.keeps_others(self, before: Shard, changed: Int) -> Bool {
   @number == before.number

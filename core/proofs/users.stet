@@ -128,6 +128,7 @@ proof fn one_policy_changed(before: Users, users: Users, id: UserId, now: Time) 
       == before.table.count(index) + Int(index == policy) - Int(index == was.users[seat].policy)
   }
 
+  require before.table.resume_time == users.table.resume_time
   require before.table.policies.size <= users.table.policies.size
   require every index, each in before.table.policies {
     before.table.count(index) <= Int(index == was.users[seat].policy)
