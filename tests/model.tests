@@ -17,6 +17,9 @@ type Model {
   credit: Int,
   ignored: Int = 0,
   last_buzz: Int = 0,
+
+  // The seconds that are left of an outage.
+  outage: Int = 0,
   waiting: List<Waiting> = [],
   history: History = History {},
 }
@@ -30,11 +33,16 @@ pub fn is_quiet(policy: Policy, now: Int) -> Bool {
   }
 }
 
-// Policies that are set one after another, between two batches. `next_id` is that of the first
-// event that comes after them.
-pub data Change { at: Int, next_id: NotificationId, policies: List<Policy> }
+// Policies and resume times that are set one after another, between two batches. `next_id` is that
+// of the first event that comes after them.
+pub data Change {
+  at: Int,
+  next_id: NotificationId,
+  policies: List<Policy>,
+  resume_times: List<Int>,
+}
 
-// Every time and length, in the policies and the events, has to be a multiple of `tick`.
+// Every time and length, in the policies, events and changes, has to be a multiple of `tick`.
 pub fn history_of(
   policy: Policy,
   events: [Event],
@@ -51,7 +59,7 @@ pub fn history_of(
       if changes.get(changed) is some(change)
           and change.at == now
           and (next == events.size or events[next].id >= change.next_id) {
-        model.change(change.policies, now)
+        model.change(change, now)
         changed += 1
       } else if events.get(next) is some(event) and event.at == now {
         model.arrive(event)
@@ -63,6 +71,7 @@ pub fn history_of(
     }
 
     model.credit = min(model.credit + tick, full_credit(model.policy))
+    model.outage = max(model.outage - tick, 0)
   }
 
   for each in copy model.waiting {
@@ -75,8 +84,9 @@ pub fn history_of(
 
 fn full_credit(policy: Policy) -> Int { Int(policy.allowance) * policy.refill_every }
 
-fn Model.change(edit self, policies: [Policy], now: Int) {
-  for policy in policies {
+fn Model.change(edit self, change: Change, now: Int) {
+  for resume_time in change.resume_times { @outage = max(resume_time - now, 0) }
+  for policy in change.policies {
     @credit = min(@credit * policy.refill_every / @policy.refill_every, full_credit(policy))
     @policy = policy
   }
@@ -114,7 +124,7 @@ fn Model.arrive(edit self, event: Event) {
 }
 
 fn Model.obstacle(self, is_reply: Bool, now: Int) -> Reason? {
-  if is_quiet(@policy, now) { return :quiet_hours }
+  if @outage > 0 or is_quiet(@policy, now) { return :quiet_hours }
   if @left() == 0 { return :no_allowance }
   if is_reply { return none }
   if @left() <= @policy.reserved { return :reserved_for_replies }

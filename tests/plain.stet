@@ -36,7 +36,12 @@ data Waiting { event: Event, reason: Reason, position: Int }
 data PlainUser { policy: Policy, meter: Meter = Meter {}, waiting: Deque<Waiting> = Deque() }
 data Decided { position: Int, decision: Decision }
 
-pub type PlainPlanner { now: Time = 0, users: List<PlainUser> = [], event_count: Int = 0 }
+pub type PlainPlanner {
+  now: Time = 0,
+  resume_time: Time = 0,
+  users: List<PlainUser> = [],
+  event_count: Int = 0,
+}
 
 pub fn PlainPlanner.new() -> PlainPlanner { PlainPlanner {} }
 
@@ -54,10 +59,13 @@ pub fn PlainPlanner.set_policy(edit self, id: u32, policy: Policy) {
   }
 }
 
+pub fn PlainPlanner.set_resume_time(edit self, resume_time: Time) { @resume_time = resume_time }
+
 pub fn PlainPlanner.next_due(self) -> Time? {
   wake_times = @users.filter_map(user => {
     oldest = try user.waiting.first()
-    min(user.meter.digest_due(Limits(user.policy), @now), oldest.event.at + user.policy.lifetime)
+    due = user.meter.digest_due(Limits(user.policy, @resume_time), @now)
+    min(due, oldest.event.at + user.policy.lifetime)
   })
 
   max(try Time.of(wake_times.min() else not_ever), @now)
@@ -83,7 +91,7 @@ pub fn PlainPlanner.advance(edit self, events: [Event], until: Time) -> PlainRep
   var indexes = List.filled(@users.size, List<Int>()), report = PlainReport {}
   for index, event in events { indexes[event.user].push(index) }
   for id in 0..@users.size {
-    var turn = Turn { now: @now }
+    var turn = Turn { now: @now, resume_time: @resume_time }
     edit user = @users[id]
     for index in indexes[id] {
       turn.pass_time(edit user, events[index].at)
@@ -110,10 +118,15 @@ pub fn PlainPlanner.advance(edit self, events: [Event], until: Time) -> PlainRep
 }
 
 // One user's part of a batch.
-data Turn { now: Time, decided: List<Decided> = [], digests: List<PlainDigest> = [] }
+data Turn {
+  now: Time,
+  resume_time: Time,
+  decided: List<Decided> = [],
+  digests: List<PlainDigest> = [],
+}
 
 fn Turn.pass_time(edit self, edit user: PlainUser, to: Time) {
-  due = user.meter.catch_up(Limits(user.policy), @now, to)
+  due = user.meter.catch_up(Limits(user.policy, @resume_time), @now, to)
   lifetime = user.policy.lifetime
   while user.waiting.first() is some(oldest) and oldest.event.at + lifetime <= min(due, to) {
     @decide(oldest, :expired, :too_old, max(oldest.event.at + lifetime, @now))
@@ -131,7 +144,7 @@ fn Turn.pass_time(edit self, edit user: PlainUser, to: Time) {
 
 fn Turn.arrive(edit self, edit user: PlainUser, event: Event, position: Int) {
   kind = KindCode(u32(Int(event.kind)))
-  reason = user.meter.arrive(Limits(user.policy), kind, event.at)
+  reason = user.meter.arrive(Limits(user.policy, @resume_time), kind, event.at)
   new = Waiting { event, reason: reason.reason(), position }
   if event.kind is :visit {
     while user.waiting.pop_front() is some(held) { @decide(held, :expired, :seen_in_app, event.at) }

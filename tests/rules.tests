@@ -1,7 +1,7 @@
 // The rules in NOTES.md, on made-up worlds.
 
 import random { Rng }
-import saveup { Event, Planner, Policy, Report }
+import saveup { Event, Kind, Planner, Policy, Report, day, hour }
 import ./model { Change, History }
 import ./worlds { World, any_policy, any_world }
 
@@ -15,7 +15,9 @@ test "the planner agrees with the plain model" (seed: u64) {
   }
 }
 
-test "the planner agrees with the model through cuts, restarts and changes of policy" (seed: u64) {
+test "the planner agrees with the model through cuts, restarts, outages and new policies" (
+  seed: u64,
+) {
   var rng = random.new(seed)
   world = any_world(edit rng)
   var planner = world.planner(), reports = List<Report>(), next_id: u64 = 0
@@ -31,15 +33,20 @@ test "the planner agrees with the model through cuts, restarts and changes of po
 
     // The model only sees its ticks, and a change only shows in a later batch.
     if (cut.until - world.start) % world.tick != 0 or number == cuts.size - 1 { continue }
+    resume_times = List.filled_by(call_count(chance / 2.0, edit rng), _ => {
+      resume_time = world.any_resume_time(cut.until, edit rng)
+      planner.set_resume_time(resume_time)
+      Int(resume_time)
+    })
+
     for user in 0..u32(world.policies.size) {
-      if not rng.chance(chance) { continue }
-      policies = List.filled_by(rng.between(1, 2), _ => {
+      policies = List.filled_by(call_count(chance, edit rng), _ => {
         policy = changed(planner.policy(user), world, edit rng)
         planner.set_policy(user, policy)
         policy
       })
 
-      changes[user].push(Change { at: cut.until, next_id, policies })
+      changes[user].push(Change { at: cut.until, next_id, policies, resume_times })
     }
 
     if rng.chance(chance / 2.0) { planner = Planner.load(planner.save()) }
@@ -51,6 +58,10 @@ test "the planner agrees with the model through cuts, restarts and changes of po
     expect history
       == model.history_of(policy, own, world.start, world.end, world.tick, changes[user])
   }
+}
+
+fn call_count(chance: F64, edit rng: Rng) -> Int {
+  if rng.chance(chance) { rng.between(1, 2) } else { 0 }
 }
 
 // The same policy with one setting changed, or a new one.
@@ -104,6 +115,29 @@ test "no phone buzzes in quiet hours, or more often than its allowance" (seed: u
       }
     }
   }
+}
+
+test "catching up on six hours for 2,000 users around the world wakes none of them" {
+  var rng = random.new(1), planner = Planner()
+  policies = List.filled_by(2000, _ => Policy { utc_offset: i32(rng.between(-11, 12) * hour) })
+  for policy in policies { _ = planner.add_user(policy) }
+  _ = planner.advance([], 21 * hour)
+  events = List.filled_by(6 * hour, second => {
+    kind = Kind.all[rng.below(2)]
+    Event { user: u32(rng.below(policies.size)), at: u32(21 * hour + second), kind, id: 0 }
+  })
+
+  resume_time: u32 = day + 3 * hour
+  planner.set_resume_time(resume_time)
+  report = planner.advance(events, resume_time)
+  expect not report.decisions.any(decision => decision.status is :sent)
+  expect report.digests.all(digest => digest.at == resume_time)
+
+  // Those who are awake get one digest each.
+  awake = Set.of(events.map(event => event.user))
+    .keys()
+    .filter(user => not model.is_quiet(policies[user], resume_time))
+  expect report.digests.map(digest => digest.user).sorted() == awake.sorted()
 }
 
 test "after any flood of likes, the reserved number of replies go straight out" (seed: u64) {

@@ -9,6 +9,12 @@ test "a restart between batches changes no decision and no timer" (seed: u64) {
   var kept = world.planner(), restarted = world.planner()
   for cut in world.any_cuts(edit rng) {
     expect restarted.advance(cut.events, cut.until) == kept.advance(cut.events, cut.until)
+    if rng.chance(0.05) {
+      resume_time = world.any_resume_time(cut.until, edit rng)
+      kept.set_resume_time(resume_time)
+      restarted.set_resume_time(resume_time)
+    }
+
     if rng.chance(0.3) { restarted = Planner.load(restarted.save()) }
     expect restarted.now == kept.now and restarted.next_due() == kept.next_due()
   }

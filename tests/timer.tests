@@ -12,6 +12,7 @@ type Call =
   | replace_policy
   | change_lifetime
   | silence
+  | set_resume_time
   | restart
 
 const call_count = 40
@@ -66,6 +67,7 @@ fn make_call(edit planner: Planner, call: Call, world: World, edit rng: Rng) {
     :change_lifetime =>
       planner.set_policy(user, Policy { ..policy, lifetime: u32(rng.below(20) * world.tick) })
     :silence => planner.set_policy(user, Policy { ..policy, allowance: 0, lifetime: 0 })
+    :set_resume_time => planner.set_resume_time(world.any_resume_time(planner.now, edit rng))
     :restart => planner = Planner.load(planner.save())
   }
 }

@@ -73,13 +73,19 @@ fn Twins.set_policy(edit self, user: u32, policy: Policy) {
   if @real.policy(user) != policy { panic("a policy wasn't kept") }
 }
 
+fn Twins.set_resume_time(edit self, resume_time: Time) {
+  @real.set_resume_time(resume_time)
+  @plain.set_resume_time(resume_time)
+}
+
 fn Twins.make_another_call(edit self) {
   user = @any_user()
-  match @rng.below(6) {
+  match @rng.below(7) {
     0 => @add_user(@any_policy())
     1 => @set_policy(user, @any_policy())
     2 => @set_policy(user, Policy { ..@real.policy(user), lifetime: @any_policy().lifetime })
     3 => if @real.next_due() is some(due) { @advance([], due) }
+    4 => @set_resume_time(u32((@real.now + @rng.between(-5, 20) * @unit).clamp(0, last_time)))
     else => @restart()
   }
 

@@ -54,6 +54,11 @@ pub fn any_policy(edit rng: Rng, start: Int, tick: Int) -> Policy {
   }
 }
 
+// It may be before `now`, or many batches after it.
+pub fn World.any_resume_time(self, now: Time, edit rng: Rng) -> Time {
+  u32((now + (rng.below(pick(edit rng, [5, 20, 80])) - 2) * @tick).clamp(0, last_time))
+}
+
 fn pick<T: Copy>(edit rng: Rng, choices: [T]) -> T { choices[rng.below(choices.size)] }
 
 pub data Cut { events: List<Event>, until: Time }
