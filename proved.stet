@@ -51,7 +51,7 @@ pub fn no_report_has_a_buzz_in_quiet_hours(
   policy = planner.policy(user)
   spec turn = planner.turn(user, events, until)
   report = planner.advance(events, until) catch _ { return proof_only(true) }
-  proof turns.nothing_buzzes_in_quiet_hours(turn, policy)
+  proof turns.nothing_buzzes_in_quiet_hours(turn, policy, turn.limits.resume_time)
 
   proof digests_are_listed(report, user)
   proof_only(
@@ -60,6 +60,37 @@ pub fn no_report_has_a_buzz_in_quiet_hours(
     })
       and every digest in report.digests {
         if digest.user == user { not policy.is_quiet(digest.at) }
+      }
+  )
+}
+
+// `set_resume_time` claims to set `resume_time()`. Every other call claims to keep it, and so does
+// a restart. So this holds of every batch until it's set again, whoever has been added since.
+pub fn nothing_buzzes_before_the_resume_time(
+  edit planner: Planner,
+  events: [Event],
+  until: Time,
+  user: UserId,
+) -> ProofOnly<Bool> {
+  require user < planner.user_count()
+  claim result
+
+  spec before = planner
+  spec resume_time = planner.resume_time()
+  report = planner.advance(events, until) catch _ { return proof_only(true) }
+  proof turns.nothing_buzzes_in_quiet_hours(
+    before.turn(user, events, until),
+    before.person(user).policy,
+    resume_time,
+  )
+
+  proof digests_are_listed(report, user)
+  proof_only(
+    (every each in report.decisions {
+      if each.user == user and each.status is :sent | :digested { each.at >= resume_time }
+    })
+      and every digest in report.digests {
+        if digest.user == user { digest.at >= resume_time }
       }
   )
 }

@@ -5,6 +5,7 @@ part of proved
 
 pub fn nothing_is_sent_in_quiet_hours(
   policy: Policy,
+  resume_time: Time,
   edit meter: Meter,
   kind: KindCode,
   now: Time,
@@ -12,15 +13,16 @@ pub fn nothing_is_sent_in_quiet_hours(
   claim result
   claim never panics
 
-  reason = meter.arrive(Limits(policy), kind, now)
+  reason = meter.arrive(Limits(policy, resume_time), kind, now)
+  spec is_quiet = policy.is_quiet(now) or now < resume_time
   proof_only(
-    (reason == codes.quiet_hours) == policy.is_quiet(now)
-      and not (reason.is_for_sending() and policy.is_quiet(now))
+    (reason == codes.quiet_hours) == is_quiet and not (reason.is_for_sending() and is_quiet)
   )
 }
 
 pub fn no_digest_goes_out_in_quiet_hours(
   policy: Policy,
+  resume_time: Time,
   edit meter: Meter,
   since: Time,
   now: Time,
@@ -28,11 +30,12 @@ pub fn no_digest_goes_out_in_quiet_hours(
   claim result
   claim never panics
 
-  due = meter.catch_up(Limits(policy), since, now)
-  proof_only(due > now or (due >= since and not policy.is_quiet(due)))
+  due = meter.catch_up(Limits(policy, resume_time), since, now)
+  proof_only(due > now or (due >= since and due >= resume_time and not policy.is_quiet(due)))
 }
 
-pub data Step { kind: KindCode, at: Time }
+// An event, and the resume time that held since the one before it.
+pub data Step { kind: KindCode, at: Time, resume_time: Time }
 
 // This holds from any state, and so for every stretch of time under one policy.
 pub fn buzzes_stay_within_the_allowance(
@@ -46,13 +49,13 @@ pub fn buzzes_stay_within_the_allowance(
   claim result
   claim never panics
 
-  limits = Limits(policy)
-  var now = start, buzz_count = 0
+  var limits = Limits(policy), now = start, buzz_count = 0
   for index, step in steps {
     invariant now == if index == 0 { start } else { steps[index - 1].at }
     invariant buzz_count == 0
       or start + buzz_count * limits.refill <= meter.full_at <= now + limits.capacity
 
+    limits.resume_time = step.resume_time
     if meter.catch_up(limits, now, step.at) <= step.at { buzz_count += 1 }
     reason = meter.arrive(limits, step.kind, step.at)
     is_notification = step.kind == codes.like or step.kind == codes.reply
@@ -64,7 +67,7 @@ pub fn buzzes_stay_within_the_allowance(
 }
 
 // An event, or a change to another policy, which a caller makes by ending a batch at that time.
-pub data Happening { kind: KindCode, at: Time, new_policy: Policy? }
+pub data Happening { kind: KindCode, at: Time, resume_time: Time, new_policy: Policy? }
 
 // However often the policy changes, the user gets no more than they had room for at first, plus
 // what the fastest of their refills would have added since. So a change never tops them up.
@@ -95,6 +98,7 @@ pub fn no_change_of_policy_adds_a_buzz(
 
     spec before = meter.left(limits, now)
     spec earlier_count = buzz_count
+    limits.resume_time = each.resume_time
     if meter.catch_up(limits, now, each.at) <= each.at { buzz_count += 1 }
     reason = meter.arrive(limits, each.kind, each.at)
     is_notification = each.kind == codes.like or each.kind == codes.reply
@@ -110,7 +114,7 @@ pub fn no_change_of_policy_adds_a_buzz(
       next = Limits(policy)
       meter.carry_over(limits, next, now)
       proof carrying(after, limits.refill, meter.left(next, now), next.refill, budget, fastest)
-      limits = next
+      limits = copy next
     }
   }
 
@@ -121,6 +125,7 @@ pub fn no_change_of_policy_adds_a_buzz(
 pub fn a_change_of_policy_keeps_what_is_left(
   from: Policy,
   to: Policy,
+  resume_time: Time,
   edit meter: Meter,
   now: Time,
 ) -> ProofOnly<Bool> {
@@ -130,7 +135,7 @@ pub fn a_change_of_policy_keeps_what_is_left(
 
   spec before = meter.left(Limits(from), now)
   spec had = before / from.refill_every
-  meter.carry_over(Limits(from), Limits(to), now)
+  meter.carry_over(Limits(from, resume_time), Limits(to, resume_time), now)
   spec after = meter.left(Limits(to), now)
   proof if after < Limits(to).capacity {
     whole_buzzes_carry(before, from.refill_every, after, to.refill_every, had)
@@ -141,13 +146,14 @@ pub fn a_change_of_policy_keeps_what_is_left(
 
 pub fn a_like_leaves_room_for_the_reserved_replies(
   policy: Policy,
+  resume_time: Time,
   edit meter: Meter,
   now: Time,
 ) -> Bool {
   claim result
   claim never panics
 
-  limits = Limits(policy)
+  limits = Limits(policy, resume_time)
   if not meter.arrive(limits, codes.like, now).is_for_sending() { return true }
   for sent in 0..Int(policy.reserved) {
     invariant meter.full_at + (policy.reserved - sent) * limits.refill <= now + limits.capacity
@@ -161,6 +167,7 @@ pub fn a_like_leaves_room_for_the_reserved_replies(
 // The same goes for a digest that has no reply in it.
 pub fn a_digest_of_likes_leaves_room_for_the_reserved_replies(
   policy: Policy,
+  resume_time: Time,
   edit meter: Meter,
   since: Time,
   now: Time,
@@ -168,7 +175,7 @@ pub fn a_digest_of_likes_leaves_room_for_the_reserved_replies(
   claim result
   claim never panics
 
-  limits = Limits(policy)
+  limits = Limits(policy, resume_time)
   replies_expire = meter.reply_waiting_until
   due = meter.catch_up(limits, since, now)
   if due > now or due < replies_expire { return true }
@@ -184,6 +191,7 @@ pub fn a_digest_of_likes_leaves_room_for_the_reserved_replies(
 // Holding everything back would satisfy the laws above, but not the next two.
 pub fn a_rested_user_gets_a_like_at_once(
   policy: Policy,
+  resume_time: Time,
   edit meter: Meter,
   now: Time,
 ) -> ProofOnly<Bool> {
@@ -191,14 +199,15 @@ pub fn a_rested_user_gets_a_like_at_once(
   claim result
   claim never panics
 
-  _ = meter.arrive(Limits(policy), codes.visit, now)
-  reason = meter.arrive(Limits(policy), codes.like, now)
-  proof_only(reason == codes.within_allowance or policy.is_quiet(now))
+  _ = meter.arrive(Limits(policy, resume_time), codes.visit, now)
+  reason = meter.arrive(Limits(policy, resume_time), codes.like, now)
+  proof_only(reason == codes.within_allowance or policy.is_quiet(now) or now < resume_time)
 }
 
 // If one of a kind is still waiting when a new one would be sent, its digest is due by then.
 pub fn no_digest_is_late(
   policy: Policy,
+  resume_time: Time,
   edit meter: Meter,
   is_reply: Bool,
   since: Time,
@@ -208,7 +217,7 @@ pub fn no_digest_is_late(
   claim result
   claim never panics
 
-  limits = Limits(policy)
+  limits = Limits(policy, resume_time)
   due = meter.digest_due(limits, since)
   is_waiting = now < if is_reply { meter.reply_waiting_until } else { meter.waiting_until }
   reason = meter.arrive(limits, if is_reply { codes.reply } else { codes.like }, now)
@@ -218,6 +227,7 @@ pub fn no_digest_is_late(
 // Ending a batch at `cut` gives the same state and the same digest as running straight on to `now`.
 pub fn ending_a_batch_changes_nothing(
   policy: Policy,
+  resume_time: Time,
   meter: Meter,
   since: Time,
   cut: Time,
@@ -227,7 +237,7 @@ pub fn ending_a_batch_changes_nothing(
   claim result
   claim never panics
 
-  limits = Limits(policy)
+  limits = Limits(policy, resume_time)
   var whole = copy meter, split = copy meter
   due = whole.catch_up(limits, since, now)
   first_due = split.catch_up(limits, since, cut)
@@ -241,6 +251,7 @@ pub fn ending_a_batch_changes_nothing(
 // more would have sent no digest, held it for the same reason, and left the run's end where it was.
 pub fn a_run_is_held_as_the_steps_would_hold_it(
   policy: Policy,
+  resume_time: Time,
   edit meter: Meter,
   since: Time,
   now: Time,
@@ -252,7 +263,7 @@ pub fn a_run_is_held_as_the_steps_would_hold_it(
   claim result
   claim never panics
 
-  limits = Limits(policy)
+  limits = Limits(policy, resume_time)
   _ = meter.catch_up(limits, since, now)
   reason = meter.arrive(limits, if is_reply { codes.reply } else { codes.like }, now)
   if reason.is_for_sending() or (is_later_reply and reason > codes.no_allowance) { return true }

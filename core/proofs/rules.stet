@@ -39,70 +39,101 @@ proof fn no_entry_is_lost(turn: Turn, count: Int, id: NotificationId) {
   if count > 0 { no_entry_is_lost(turn, count - 1, id) }
 }
 
-pub spec fn buzzes_while_awake(decisions: [Decision], policy: Policy) -> Bool {
+// Whether this time is outside both the user's quiet hours and the outage.
+pub spec fn is_awake(at: Int, policy: Policy, resume_time: Time) -> Bool {
+  not policy.is_quiet(at) and at >= resume_time
+}
+
+pub spec fn buzzes_while_awake(decisions: [Decision], policy: Policy, resume_time: Time) -> Bool {
   every each in decisions {
-    if each.status is :sent | :digested { not policy.is_quiet(each.at) }
+    if each.status is :sent | :digested { is_awake(each.at, policy, resume_time) }
   }
 }
 
-pub proof fn nothing_buzzes_in_quiet_hours(turn: Turn, policy: Policy) {
-  require turn.limits == Limits(policy)
-  claim buzzes_while_awake(turn.decisions(), policy)
-  claim every digest in digests_in(turn.decisions()) { not policy.is_quiet(digest.at) }
+pub proof fn nothing_buzzes_in_quiet_hours(turn: Turn, policy: Policy, resume_time: Time) {
+  require turn.limits == Limits(policy, resume_time)
+  claim buzzes_while_awake(turn.decisions(), policy, resume_time)
+  claim every digest in digests_in(turn.decisions()) { is_awake(digest.at, policy, resume_time) }
 
-  late_decisions_are_awake(turn, policy, turn.waiting)
-  new_decisions_are_awake(turn, policy, turn.entries.size)
-  digests_are_awake(turn.decisions(), policy)
+  late_decisions_are_awake(turn, policy, resume_time, turn.waiting)
+  new_decisions_are_awake(turn, policy, resume_time, turn.entries.size)
+  digests_are_awake(turn.decisions(), policy, resume_time)
 }
 
-proof fn step_is_awake(meter: Meter, policy: Policy, since: Time, kind: KindCode, now: Time) {
-  spec due = meter.digest_due(Limits(policy), since)
+proof fn step_is_awake(
+  meter: Meter,
+  policy: Policy,
+  resume_time: Time,
+  since: Time,
+  kind: KindCode,
+  now: Time,
+) {
+  spec due = meter.digest_due(Limits(policy, resume_time), since)
 
-  claim if due <= now { not policy.is_quiet(due) }
-  claim if reason_for(meter, Limits(policy), since, kind, now).is_for_sending() {
-    not policy.is_quiet(now)
+  claim if due <= now { is_awake(due, policy, resume_time) }
+  claim if reason_for(meter, Limits(policy, resume_time), since, kind, now).is_for_sending() {
+    is_awake(now, policy, resume_time)
   }
 }
 
-proof fn ending_is_awake(turn: Turn, policy: Policy, step: Int) {
-  require turn.limits == Limits(policy)
-  claim if turn.ending(step).status == codes.digested { not policy.is_quiet(turn.ending(step).at) }
+proof fn ending_is_awake(turn: Turn, policy: Policy, resume_time: Time, step: Int) {
+  require turn.limits == Limits(policy, resume_time)
+  claim if turn.ending(step).status == codes.digested {
+    is_awake(turn.ending(step).at, policy, resume_time)
+  }
+
   claim turn.ending(step).status != codes.sent
   decreases turn.entries.size + 1 - step
 
-  step_is_awake(turn.meter_before(step), policy, turn.since(step), turn.kind(step), turn.at(step))
-  if step <= turn.entries.size { ending_is_awake(turn, policy, step + 1) }
+  step_is_awake(
+    turn.meter_before(step),
+    policy,
+    resume_time,
+    turn.since(step),
+    turn.kind(step),
+    turn.at(step),
+  )
+  if step <= turn.entries.size { ending_is_awake(turn, policy, resume_time, step + 1) }
 }
 
-proof fn late_decisions_are_awake(turn: Turn, policy: Policy, items: [Item]) {
-  require turn.limits == Limits(policy)
-  claim buzzes_while_awake(turn.late_decisions(items), policy)
+proof fn late_decisions_are_awake(turn: Turn, policy: Policy, resume_time: Time, items: [Item]) {
+  require turn.limits == Limits(policy, resume_time)
+  claim buzzes_while_awake(turn.late_decisions(items), policy, resume_time)
   decreases items.size
 
-  ending_is_awake(turn, policy, 0)
+  ending_is_awake(turn, policy, resume_time, 0)
   if items.size > 0 {
-    late_decisions_are_awake(turn, policy, items[..items.size - 1])
+    late_decisions_are_awake(turn, policy, resume_time, items[..items.size - 1])
   }
 }
 
-proof fn new_decisions_are_awake(turn: Turn, policy: Policy, count: Int) {
-  require turn.limits == Limits(policy)
-  claim buzzes_while_awake(turn.new_decisions(count), policy)
+proof fn new_decisions_are_awake(turn: Turn, policy: Policy, resume_time: Time, count: Int) {
+  require turn.limits == Limits(policy, resume_time)
+  claim buzzes_while_awake(turn.new_decisions(count), policy, resume_time)
 
   if count > 0 {
     step = count - 1
-    new_decisions_are_awake(turn, policy, step)
-    ending_is_awake(turn, policy, count)
-    step_is_awake(turn.meter_before(step), policy, turn.since(step), turn.kind(step), turn.at(step))
+    new_decisions_are_awake(turn, policy, resume_time, step)
+    ending_is_awake(turn, policy, resume_time, count)
+    step_is_awake(
+      turn.meter_before(step),
+      policy,
+      resume_time,
+      turn.since(step),
+      turn.kind(step),
+      turn.at(step),
+    )
   }
 }
 
-proof fn digests_are_awake(decisions: [Decision], policy: Policy) {
-  require buzzes_while_awake(decisions, policy)
-  claim every digest in digests_in(decisions) { not policy.is_quiet(digest.at) }
+proof fn digests_are_awake(decisions: [Decision], policy: Policy, resume_time: Time) {
+  require buzzes_while_awake(decisions, policy, resume_time)
+  claim every digest in digests_in(decisions) { is_awake(digest.at, policy, resume_time) }
   decreases decisions.size
 
-  if decisions.size > 0 { digests_are_awake(decisions[..decisions.size - 1], policy) }
+  if decisions.size > 0 {
+    digests_are_awake(decisions[..decisions.size - 1], policy, resume_time)
+  }
 }
 
 pub spec fn buzz_count(decisions: [Decision]) -> Int {
