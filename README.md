@@ -41,13 +41,52 @@ For a whole night with a popular post, run `stet build demo/main.stet -o tmp/dem
 | `advance(events, until)` | Runs a batch, lets time pass for everyone up to `until`, and returns a `Report`. |
 | `next_due()` | Gives the earliest `until` at which an empty batch is accepted and reports something, or none, for setting a timer. |
 | `policy(user)`, `set_policy(user, policy)` | Read and change a user's settings, as when their clocks change. |
+| `set_resume_time(time)` | Says that you can't deliver from the last `until` up to that time, which makes those quiet hours for everyone. |
 | `save()`, `Planner.load(bytes)` | Write and read the state, at about 11 bytes a user, 25 for each different policy, and 4 or 12 for each notification that's waiting. |
 
 A batch's events have to be from between the last `until` and this one, both included, and each
 user's have to be in order. Otherwise `advance` fails with a `Refusal` that names the event.
 
-Ask `next_due()` again after each batch or change of policy. A new policy can make something due at
-once, and then the answer is the last `until` itself. It's never earlier than that.
+Ask `next_due()` again after each batch, change of policy or new resume time. The last two can make
+something due at once, and then the answer is the last `until` itself. It's never earlier than that.
+
+### Catching up after an outage
+Events keep their own times, so a batch that runs late reports buzzes that you can only push late,
+perhaps to someone who's asleep by then. So first give the time at which you can deliver again.
+
+```stet
+import social/saveup { Event, Planner, Policy, day, hour }
+
+fn main() {
+  var planner = Planner()
+  ada = planner.add_user(Policy { utc_offset: 0 })
+  _ = planner.advance([], 21 * hour)
+
+  // The service was down from 21:00, and is back at 03:00. Do this before catching up.
+  now: u32 = day + 3 * hour
+  planner.set_resume_time(now)
+
+  missed = [Event { user: ada, at: 21 * hour + 600, kind: :reply, id: 1 }]
+  for decision in planner.advance(missed, now).decisions {
+    Console.print("{decision.id} is {decision.status.name}: {decision.reason.name}")
+  }
+
+  if planner.next_due() is some(due) { Console.print("its digest is due at {due % day / hour}:00") }
+}
+```
+```text
+1 is waiting: quiet_hours
+its digest is due at 7:00
+```
+
+From the end of the last batch up to the resume time, but not including it, it's quiet hours for every
+user, even one who has none or is added later. Allowances still refill, pauses run out, visits count
+and notifications grow too old. From the resume time on, each user's own rules decide, so what's
+waiting goes out as one digest at the first second that they allow.
+
+The resume time may be several batches ahead, and is saved with the state. The outage starts at once,
+so for planned maintenance, make the call when that begins. A second call replaces the first, and a
+time that's no later than the end of the last batch ends the outage there.
 
 ### Damaged state
 Saved state has its size and a CRC-64 in it. If any one byte has changed, or bytes have been cut off
@@ -94,24 +133,29 @@ proved.stet):
   waiting. A user's digests have just the notifications that are reported as digested.
 - `ids_in` answers for each of its report's digests. Whatever it's given, it only returns ids that the
   report has for that user at that time.
-- No notification is sent, and no digest goes out, in quiet hours.
+- No notification is sent, and no digest goes out, in quiet hours or before the resume time. Only
+  `set_resume_time` changes that time, and it changes nobody's policy, allowance or queue.
 - A user's buzzes in a batch are paid for by what they had left and what has refilled since. A change
   of policy carries over what's left, and never adds to it.
 - While a user has no replies waiting or arriving, likes and their digests use none of the reserve.
 - Cutting a batch in two changes no final decision, and leaves each user in the same state.
-- `load` accepts whatever `save` wrote, and gives back each user's policy, allowance, back-off and
-  waiting notifications. The next batch gives the same decisions and digests as without the restart.
+- `load` accepts whatever `save` wrote, and gives back the resume time and each user's policy,
+  allowance, back-off and waiting notifications. The next batch gives the same decisions and digests as
+  without the restart.
 - `load` refuses whatever `save` wrote if one byte has changed, or its end is cut off or added to.
 - An empty batch reports something exactly if it ends at `next_due()` or later, and one that ends
   then is never refused.
 
-These are proved of the steps for one user, which `advance` follows (proofs/steps.stet):
+These are proved of the steps for one user, which `advance` follows, whatever the resume time
+(proofs/steps.stet):
+- A new notification is held for `quiet_hours` exactly if it arrives in the user's quiet hours or
+  before the resume time.
 - In any stretch of time, there are no more buzzes than the allowance plus what refills in that time.
   If the policy changes along the way, that's the first allowance and the fastest of the refills.
 - After a like is sent, or a digest with no reply in it, the reserved number of replies could all be
   sent at once.
 - A user who is awake, has a full allowance that's larger than the reserve, and has just opened the
-  app, gets a like at once.
+  app, gets a like at once, unless there's an outage.
 - A digest is due by the time that a new notification of a kind that's waiting would be sent.
 
 The proofs are about calls that return. Every index, conversion and sum in the package's own code is
@@ -120,10 +164,10 @@ lists as 9 guards. What can still panic is a user who was never added, a digest 
 or running out of user ids or of room. Two more panics check sizes that are proved to be right.
 
 These are only tested:
-- That the steps are the rest of the rules above: which reason is given, how long a pause lasts, when
-  a notification expires, and what a visit does. A plain model that shares no code with the package
+- That the steps are the rest of the rules above: which other reason is given, how long a pause lasts,
+  when a notification expires, and what a visit does. A plain model that shares no code with the package
   goes through the time tick by tick, and every decision is compared with its own, through random
-  cuts, restarts and changes of policy (tests/).
+  cuts, restarts, outages and changes of policy (tests/).
 - That cutting a batch never turns one digest into two, and that each user's items are next to each
   other in a report.
 - That what an earlier version saved still loads, and means what it did.
@@ -147,11 +191,12 @@ saved (core/queue.stet), so ids that rise in small steps take the least memory.
 
 A batch also reads a number for each user in the shards that it has work for. With a million users,
 even a batch of one event takes about 30 µs, so gather events into batches.
+`set_resume_time` visits every user, and takes about 25 ms for a million.
 
 bench/week.stet plays a week of 100 million events for 200,000 users, reads every report, saves each
 hour and loads each day. `stet build bench/week.stet -o tmp/week && tmp/week` gave about these, on a
 shared server with AVX-512. They were much the same with only AVX2, and over half as long again in the
-worst runs.
+worst runs. They leave out `save`'s checksum, which adds about 0.1 s to the week.
 
 | Cores | In all | `advance` | `save` | Peak memory |
 |-|-|-|-|-|
