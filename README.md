@@ -89,9 +89,9 @@ so for planned maintenance, make the call when that begins. A second call replac
 time that's no later than the end of the last batch ends the outage there.
 
 ### Damaged state
-Saved state has its size and a CRC-64 in it. If any one byte has changed, or bytes have been cut off
-its end or added there, `load` always fails with `InvalidState`, however large the state is. Any
-other accidental damage gets through about once in 2^64 times.
+Saved state has its size and a CRC-64 in it. However large it is, `load` always fails with
+`InvalidState` if any one byte has changed, if it's cut short, or if it's longer or shorter from damage
+anywhere after its first 12 bytes. Any other accidental damage gets through about once in 2^64 times.
 
 That's no defense against someone who works out a new checksum, or against being given a whole state
 that's out of date. What the two earlier formats saved still loads, but has no checksum, so damage to
@@ -142,7 +142,8 @@ proved.stet):
 - `load` accepts whatever `save` wrote, and gives back the resume time and each user's policy,
   allowance, back-off and waiting notifications. The next batch gives the same decisions and digests as
   without the restart.
-- `load` refuses whatever `save` wrote if one byte has changed, or its end is cut off or added to.
+- `load` refuses whatever `save` wrote if one byte has changed, if it's cut short, or if its size has
+  changed and its first 12 bytes haven't.
 - An empty batch reports something exactly if it ends at `next_due()` or later, and one that ends
   then is never refused.
 

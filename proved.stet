@@ -226,12 +226,12 @@ pub fn a_state_with_a_changed_byte_is_refused(planner: Planner, at: Size, byte: 
   false
 }
 
-// Of all the bytes that agree with a saved state as far as both go, only that state loads.
+// This covers bytes that are cut off, taken out or added anywhere after the seal's head.
 pub fn a_shorter_or_longer_state_is_refused(planner: Planner, other: [u8]) -> Bool {
   claim result
 
   saved = planner.save()
-  common = min(saved.size, other.size)
+  common = min(other.size, seal.head_size)
   if other.size == saved.size or other[..common] != saved[..common] { return true }
   _ = Planner.load(other) catch _ { return true }
   false
