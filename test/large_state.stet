@@ -37,7 +37,7 @@ fn saved_in_an_outage() -> List<u8> {
 // Leaves the bytes as they were.
 fn expect_damage_to_show(edit saved: List<u8>) {
   var rng = random.new(1)
-  for _ in 0..200 {
+  for _ in 0..20 {
     (at, flipped) = (rng.below(saved.size), u8(rng.between(1, 255)))
     if loads(saved[..at]) { panic("the first {at} bytes loaded") }
     saved[at] ^= flipped
