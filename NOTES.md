@@ -10,7 +10,8 @@ None.
 3. My phone never buzzes more often than my allowance permits.
 4. Likes never use up the room that's reserved for replies.
 5. Splitting the same events into different batches never changes a decision.
-6. What's saved up reaches me as soon as my limits allow, unless I've seen it or it's too old.
+6. What's saved up reaches me as soon as my limits allow, unless I've seen it, it's too old or
+   it's dropped.
 7. A batch that's refused changes nothing.
 8. An empty batch that ends at the time that the planner gave me is always accepted, and reports
    something, whatever I did before asking.
@@ -19,6 +20,10 @@ None.
 11. Undamaged state always loads, and carries on just as if there had been no restart, even in
     an outage.
 12. While an outage lasts, nothing is sent and no digest goes out, for any user.
+13. From when I mute a post until I unmute it, nothing about it is sent to me or put in my digest.
+14. A dropped notification never reaches me, and all my others are decided just as if it had never
+    been passed in.
+15. A digest's posts account for exactly its notifications, each once and under its own post.
 
 ## Other rules
 - A digest counts as a message, since it buzzes the phone. It takes one from the allowance, and never
@@ -44,11 +49,24 @@ None.
 - If a notification is held for several reasons, the first in README.md's table is given.
 - A new policy applies from the end of the last batch, even to what's waiting. The user keeps the
   buzzes that they had left, up to the new allowance, so a larger allowance has to fill up first.
-- Notification ids are only passed back. An event that's passed in twice is two notifications.
+- Notification ids needn't be unique. An event that's passed in twice is two notifications, and a
+  take-back drops both.
+- A take-back, a mute or an unmute is ordered and refused like any event, and counts in quiet hours
+  and outages. It gets no decision, and isn't a visit.
+- A take-back drops the user's waiting notifications with its id. If there are none, it's forgotten.
+- A mute drops the user's waiting notifications on its post, and later ones as they arrive, whatever
+  else would have applied. It lasts until it's unmuted. Post 0 means no post, and can't be muted.
+- A dropped notification expires, as `taken_back` or `muted`, whichever came first. It uses no
+  allowance and isn't an ignored buzz. Nothing is given back for a buzz that has gone out.
+- What an event doesn't need is ignored: a take-back's post, a mute's or an unmute's id, and both for
+  a visit.
+- A digest's posts go from the most replies down, then from the most likes, then from the lowest
+  number. Notifications with no post make one entry, as post 0.
 - Times run to the start of 2100. An allowance is at most 255, a refill at most a week, and a pause
   or a lifetime at most 366 days, so that every deadline fits in a 32-bit lane.
-- `policy` and `set_policy` panic for a user who was never added, which is the caller's mistake.
-- `ids_in` panics for a digest that isn't in its report. It can't tell one of its own from another
-  report's that has the same user, time, size and place.
+- `policy`, `set_policy` and `muted_posts` panic for a user who was never added, which is the caller's
+  mistake.
+- `ids_in` and `posts_in` panic for a digest that isn't in their report. They can't tell one of its
+  own from another report's that has the same user, time, size and place.
 - `load` refuses a state that contradicts itself, even if its checksum is right.
-- Earlier versions refuse what this one saves.
+- Earlier versions refuse what this one saves. What they saved has no posts and no mutes.
