@@ -32,6 +32,7 @@ pub type Span = policies.Span
 
 pub type UserId = batch.UserId
 pub type NotificationId = batch.NotificationId
+pub type PostId = batch.PostId
 pub type Kind = codes.Kind
 pub type Event = batch.Event
 pub type Refusal = batch.Refusal

@@ -14,8 +14,12 @@ pub const max_user_count = 1 << 32
 // The caller's name for a notification. It's only passed back, and a visit's is ignored.
 pub type NotificationId = u64
 
+// The caller's number for the post that a like or a reply is about.
+pub type PostId = u64
+pub const no_post: PostId = 0
+
 // A like or a reply for `user`, or that user opening the app.
-pub data Event { user: UserId, at: Time, kind: Kind, id: NotificationId }
+pub data Event { user: UserId, at: Time, kind: Kind, id: NotificationId, post: PostId = no_post }
 
 // Why a batch was refused. A number is the position of the first event that's at fault.
 pub type Refusal =
@@ -98,13 +102,19 @@ pub spec fn seats_in(shard: Int, user_count: Int) -> Int {
   (user_count + (shard_count - 1 - shard)) / shard_count
 }
 
-// An event in 16 bytes, whose shard is known from where it is.
-pub type Entry { pub readonly id: NotificationId = 0, pub at: Time = 0, seat_and_kind: u32 = 0 }
+// An event in 24 bytes, whose shard is known from where it is.
+pub type Entry {
+  pub readonly id: NotificationId = 0,
+  pub readonly post: PostId = no_post,
+  pub at: Time = 0,
+  seat_and_kind: u32 = 0,
+}
 
 pub const no_entry = Entry {}
 
 pub inline fn Entry.new(event: Event) -> Entry {
-  claim result.id == event.id, result.at == event.at, result.seat() == seat_of(event.user)
+  claim result.id == event.id, result.post == event.post
+  claim result.at == event.at, result.seat() == seat_of(event.user)
   claim result.kind() == match event.kind {
     :like => codes.like
     :reply => codes.reply
@@ -112,7 +122,7 @@ pub inline fn Entry.new(event: Event) -> Entry {
   }
 
   seat_and_kind = seat_of(event.user) * shard_count + u32(event.kind.code())
-  Entry { id: event.id, at: event.at, seat_and_kind }
+  Entry { id: event.id, post: event.post, at: event.at, seat_and_kind }
 }
 
 pub inline fn Entry.seat(self) -> Seat { @seat_and_kind / shard_count }
@@ -120,7 +130,7 @@ pub inline fn Entry.kind(self) -> KindCode { KindCode(@seat_and_kind % 4) }
 
 // Whether only their times differ.
 pub spec fn Entry.is_like(self, other: Entry) -> Bool {
-  @id == other.id and @seat_and_kind == other.seat_and_kind
+  @id == other.id and @post == other.post and @seat_and_kind == other.seat_and_kind
 }
 
 // One user's events, in the order given.

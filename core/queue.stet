@@ -2,25 +2,28 @@
 // saved as they are.
 //
 // Each item starts with a 32-bit word, which has the seconds since the item before it. If its id is
-// also close to that item's, the word is all that it takes. The oldest item is always long, with 0
-// for its seconds.
+// also close to that item's, and it has no post, the word is all that it takes. The oldest item is
+// never short, and has 0 for its seconds.
 //
-//     short: id step (18 bits), seconds (10), tag (3), 0
-//     long:  seconds (28), tag (3), 1, and then the id (64 bits)
+//     short:       id step (18 bits), seconds (10), tag (3), 0
+//     long:        0, seconds (27), tag (3), 1, and then the id (64 bits)
+//     with a post: 1, seconds (27), tag (3), 1, and then the id and the post (64 bits each)
 
 part proofs/queue
 
-import ./batch { Entry, NotificationId }
+import ./batch { Entry, NotificationId, PostId, no_post }
 import ./codes { ReasonCode }
-import ./policy { Time, last_time, max_span }
+import ./policy { Span, Time, last_time, max_span }
 import ./pool { Extent, Pool, no_extent, writing_is_private }
 
 const short_size = 4
 const long_size = 12
+const largest_size = 20
+const post_bit: u32 = 1 << 31
 const short_seconds_limit = 1 << 10
 const short_step_limit = 1 << 18
 
-// Ends a saved queue. No item starts with this, as it would be 8 years after the one before.
+// Ends a saved queue. No item starts with this, as it would be 4 years after the one before.
 const end_word: u32 = 0xffff_ffff
 
 // Why a notification was held, and whether it's a reply.
@@ -35,7 +38,7 @@ pub inline fn tag_of(reason: ReasonCode, is_reply: Bool) -> Tag {
   (u32(reason) -% u32(codes.quiet_hours)) % 4 + 4 * u32(Int(is_reply))
 }
 
-pub data Item { id: NotificationId, at: Time, tag: Tag }
+pub data Item { id: NotificationId, post: PostId = no_post, at: Time, tag: Tag }
 
 pub inline fn Item.reason(self) -> ReasonCode { ReasonCode(@tag % 4 + u32(codes.quiet_hours)) }
 pub inline fn Item.is_reply(self) -> Bool { @tag >= 4 }
@@ -96,7 +99,7 @@ pub inline fn Queue.push(edit self, edit pool: Pool, item: Item) {
   proved require pool.is_sound(), @is_in(pool), can_follow(@items(pool), item)
   claim @follows(pool, old self, old pool), @items(pool) == (old self).items(old pool) + [item]
 
-  if @extent.room < long_size { return @make_room_and_push(edit pool, item) }
+  if @extent.room < largest_size { return @make_room_and_push(edit pool, item) }
   @push_in_room(edit pool, item)
 }
 
@@ -106,7 +109,7 @@ fn Queue.make_room_and_push(edit self, edit pool: Pool, item: Item) {
   proved require pool.is_sound(),
     @is_in(pool),
     can_follow(@items(pool), item),
-    @extent.room < long_size
+    @extent.room < largest_size
   claim @follows(pool, old self, old pool), @items(pool) == (old self).items(old pool) + [item]
 
   if not @is_empty() {
@@ -115,7 +118,7 @@ fn Queue.make_room_and_push(edit self, edit pool: Pool, item: Item) {
   }
 
   @extent = pool.allocate()
-  pool.lengthen(edit @extent, long_size)
+  pool.lengthen(edit @extent, full_size(item))
   @write_oldest(edit pool, item)
   @newest_id = item.id
   @newest_at = item.at
@@ -125,7 +128,7 @@ inline fn Queue.push_in_room(edit self, edit pool: Pool, item: Item) {
   proved require pool.is_sound(),
     @is_in(pool),
     can_follow(@items(pool), item),
-    @extent.room >= long_size
+    @extent.room >= largest_size
   claim @follows(pool, old self, old pool), @items(pool) == (old self).items(old pool) + [item]
 
   size = write_after(@newest_id, @newest_at, item, edit pool.lists[@extent.list], @extent.end)
@@ -159,7 +162,7 @@ pub inline fn Queue.push_many(edit self, edit pool: Pool, entries: [Entry], reas
     prove @newest_at == items[done - 1].at, not @is_empty()
     edit room = pool.lists[@extent.list][@extent.end..@extent.end + @extent.room]
     var id = @newest_id, at: Time = @newest_at, used = 0
-    while done < entries.size and used <= room.size - long_size {
+    while done < entries.size and used <= room.size - largest_size {
       invariant first <= done <= entries.size, 0 <= used <= room.size, at == items[done - 1].at
       invariant ends_with(room[..used], @newest_id, @newest_at, id, at)
       invariant unpacked(room[..used], @newest_id, @newest_at) == items[first..done]
@@ -185,14 +188,15 @@ pub inline fn Queue.push_many(edit self, edit pool: Pool, entries: [Entry], reas
 }
 
 inline fn item_for(entry: Entry, reason: ReasonCode) -> Item {
-  Item { id: entry.id, at: entry.at, tag: tag_of(reason, entry.kind() == codes.reply) }
+  tag = tag_of(reason, entry.kind() == codes.reply)
+  Item { id: entry.id, post: entry.post, at: entry.at, tag }
 }
 
 pub spec fn items_for(entries: [Entry], reason: ReasonCode) -> [Item] {
   entries.map(entry => item_for(entry, reason))
 }
 
-// Returns how many bytes the item takes. There has to be room for a long one.
+// Returns how many bytes the item takes. There has to be room for one with a post.
 inline fn write_after(
   id: NotificationId,
   at: Time,
@@ -201,21 +205,23 @@ inline fn write_after(
   position: Int,
 ) -> u16 {
   proved require at <= item.at <= at + max_span
-  proved require 0 <= position <= out.size - long_size
-  claim short_size <= result <= long_size
+  proved require 0 <= position <= out.size - largest_size
+  claim short_size <= result <= largest_size
   claim is_item(out[position..position + result], id, at, item)
   claim every index in 0..out.size {
-    position <= index < position + long_size or out[index] == (old out)[index]
+    position <= index < position + largest_size or out[index] == (old out)[index]
   }
 
   seconds = item.at - at
   step = item.id -% id
+  if item.post != no_post { return write_with_post(seconds, item, edit out, position) }
   is_short = ((step / short_step_limit) | u64(seconds / short_seconds_limit)) == 0
 
   // Which form it takes is hard to predict, so the id is always written.
   form = if is_short { u32.wrap(step) <<% 14 } else { 1 }
   word = form | (seconds << 4) | (item.tag << 1)
   prove is_long(word) != is_short,
+    not has_post(word),
     tag_in(word) == item.tag,
     seconds_in(word) == seconds,
     word != end_word
@@ -224,9 +230,25 @@ inline fn write_after(
   if is_short { short_size } else { long_size }
 }
 
+inline fn write_with_post(seconds: Span, item: Item, edit out: [u8], position: Int) -> u16 {
+  proved require 0 <= position <= out.size - largest_size
+
+  word = post_bit | (seconds << 4) | (item.tag << 1) | 1
+  prove has_post(word), tag_in(word) == item.tag, seconds_in(word) == seconds, word != end_word
+  out.store_le32(position, word)
+  out.store_le64(position + 4, item.id)
+  out.store_le64(position + long_size, item.post)
+  largest_size
+}
+
+// How many bytes the item takes when it can't be short.
+inline fn full_size(item: Item) -> u16 {
+  if item.post == no_post { long_size } else { largest_size }
+}
+
 inline fn Queue.write_oldest(edit self, edit pool: Pool, item: Item) {
-  proved require pool.is_sound(), pool.has(@extent), @extent.size() >= long_size
-  spec rest = (old pool).contents(old @extent)[long_size..]
+  proved require pool.is_sound(), pool.has(@extent), @extent.size() >= full_size(item)
+  spec rest = (old pool).contents(old @extent)[full_size(item)..]
 
   claim self == Queue { ..old self, oldest_at: item.at }, pool.follows(old pool, @extent, @extent)
   claim starts_a_queue(pool.contents(@extent))
@@ -234,14 +256,20 @@ inline fn Queue.write_oldest(edit self, edit pool: Pool, item: Item) {
   claim @items(pool) == [item] + unpacked(rest, item.id, item.at)
 
   edit bytes = pool.lists[@extent.list]
-  bytes.store_le32(@extent.start, oldest_word(item.tag))
-  bytes.store_le64(@extent.start + 4, item.id)
+  if item.post == no_post {
+    bytes.store_le32(@extent.start, oldest_word(item.tag))
+    bytes.store_le64(@extent.start + 4, item.id)
+  } else {
+    _ = write_with_post(0, item, edit bytes, @extent.start)
+  }
+
   @oldest_at = item.at
-  prove pool.contents(@extent)[long_size..] == rest
+  prove pool.contents(@extent)[full_size(item)..] == rest
   prove first_item(pool.contents(@extent), 0, item.at) == item
 }
 
 inline fn oldest_word(tag: Tag) -> u32 { tag << 1 | 1 }
+inline fn is_oldest(word: u32) -> Bool { is_long(word) and seconds_in(word) == 0 }
 
 // Passes each item to `visit`, with its position in the queue.
 pub inline fn Queue.each(self, pool: Pool, visit: fn(Int, Item)) {
@@ -270,15 +298,17 @@ pub inline fn Queue.each_untimed(self, pool: Pool, visit: fn(Int, Item)) {
 
     spec last = @items(pool)[index]
     word = bytes.load_le32(position)
+    var post = no_post
     if is_long(word) {
       id = long_id(bytes, position)
-      position += long_size
+      post = long_post(bytes, position)
+      position += size_of(word)
     } else {
       id +%= step_in(word)
       position += short_size
     }
 
-    visit(index, Item { id, at: 0, tag: tag_in(word) })
+    visit(index, Item { id, post, at: 0, tag: tag_in(word) })
     index += 1
   }
 }
@@ -314,7 +344,7 @@ pub inline fn Queue.remove_until(edit self, edit pool: Pool, time: Int, visit: f
   proof reading_on(bytes, 0, Item { id: 0, at: @oldest_at, tag: 0 }, all, 0)
   var item = read_after(Item { id: 0, at: @oldest_at, tag: 0 }, bytes, edit position)
   while item.at <= time {
-    invariant 0 <= index < all.size, item == all[index], position >= long_size
+    invariant 0 <= index < all.size, item == all[index], position >= full_size(item)
     invariant is_reading(bytes, position, item, all, index + 1)
     invariant every earlier in 0..index { all[earlier].at <= time }
 
@@ -325,11 +355,11 @@ pub inline fn Queue.remove_until(edit self, edit pool: Pool, time: Int, visit: f
     item = read_after(item, bytes, edit position)
   }
 
-  // The item that's now the oldest is written again, in the long form.
+  // The item that's now the oldest is written again, in full.
   prove index == count_until(all, time)
   spec rest = bytes[position..]
-  @extent = pool.drop_first(@extent, position - long_size)
-  prove pool.contents(@extent)[long_size..] == rest
+  @extent = pool.drop_first(@extent, position - full_size(item))
+  prove pool.contents(@extent)[full_size(item)..] == rest
   @write_oldest(edit pool, item)
   prove @items(pool) == all[index..]
 }
@@ -400,7 +430,7 @@ pub inline fn Queue.load(
   oldest_at = try saved.le32(position)
   start = position + 4
   var word = try saved.le32(start)
-  if oldest_at > now or word != oldest_word(tag_in(word)) { return none }
+  if oldest_at > now or not is_oldest(word) { return none }
 
   var item = Item { id: 0, at: oldest_at, tag: 0 }, index = 0
   position = start
@@ -442,8 +472,10 @@ pub inline fn Queue.load(
 
 inline fn is_long(word: u32) -> Bool { word % 2 == 1 }
 
+inline fn has_post(word: u32) -> Bool { is_long(word) and word >= post_bit }
+
 inline fn size_of(word: u32) -> Size {
-  if is_long(word) { long_size } else { short_size }
+  if has_post(word) { largest_size } else if is_long(word) { long_size } else { short_size }
 }
 
 inline fn long_id(bytes: [u8], position: Int) -> NotificationId {
@@ -452,11 +484,18 @@ inline fn long_id(bytes: [u8], position: Int) -> NotificationId {
   bytes.load_le64(position + 4)
 }
 
+inline fn long_post(bytes: [u8], position: Int) -> PostId {
+  proved require 0 <= position <= bytes.size - 4,
+    position <= bytes.size - size_of(bytes.load_le32(position))
+
+  if has_post(bytes.load_le32(position)) { bytes.load_le64(position + long_size) } else { no_post }
+}
+
 inline fn step_in(word: u32) -> u64 { word >> 14 }
 inline fn tag_in(word: u32) -> Tag { (word >> 1) % 8 }
 
 inline fn seconds_in(word: u32) -> u32 {
-  if is_long(word) { word >> 4 } else { (word >> 4) % short_seconds_limit }
+  if is_long(word) { (word % post_bit) >> 4 } else { (word >> 4) % short_seconds_limit }
 }
 
 inline fn read_after(previous: Item, bytes: [u8], edit position: Int) -> Item {
@@ -470,12 +509,9 @@ inline fn read_after(previous: Item, bytes: [u8], edit position: Int) -> Item {
 
   word = bytes.load_le32(position)
   if is_long(word) {
-    position += long_size
-    Item {
-      id: bytes.load_le64(position - 8),
-      at: previous.at + seconds_in(word),
-      tag: tag_in(word),
-    }
+    (id, post) = (long_id(bytes, position), long_post(bytes, position))
+    position += size_of(word)
+    Item { id, post, at: previous.at + seconds_in(word), tag: tag_in(word) }
   } else {
     position += short_size
     Item { id: previous.id +% step_in(word), at: previous.at + seconds_in(word), tag: tag_in(word) }

@@ -27,6 +27,7 @@ fn entry_for(item: Item) -> Entry {
     at: item.at,
     kind: if item.is_reply() { :reply } else { :like },
     id: item.id,
+    post: item.post,
   })
 }
 
@@ -38,7 +39,8 @@ test "a queue gives back what a list would" (seed: u64) {
     for _ in 0..rng.below(200) {
       step = rng.choice([u64(0), 1, 1, short_step_limit - 1, short_step_limit, rng.next()]) else 0
       seconds = rng.choice([u32(0), 1, 1, short_seconds_limit - 1, short_seconds_limit]) else 0
-      last = Item { id: last.id +% step, at: last.at + seconds, tag: u32(rng.below(8)) }
+      post = rng.choice([no_post, no_post, no_post, 1, u64.max_value(), rng.next()]) else 0
+      last = Item { id: last.id +% step, post, at: last.at + seconds, tag: u32(rng.below(8)) }
       added.push(last)
     }
 

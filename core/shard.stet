@@ -483,7 +483,8 @@ fn enqueue(
     has_verdicts(row, step, turns)
   proved require every lane, turn in turns {
     turn.is_valid()
-      and (step >= turn.entries.size or entries.get(group[lane].first)?.id == turn.entries[step].id)
+      and (step >= turn.entries.size
+        or (entries.get(group[lane].first) is some(entry) and entry.is_like(turn.entries[step])))
   }
 
   claim has_queued(users, pool, group, turns, step + 1, 0),
@@ -501,7 +502,8 @@ fn enqueue(
     proof skip_unheld(users, pool, group, turns, step, done, lane)
     share = group[lane]
     tag = queue.tag_of(row.reason[lane], row.kind[lane] == codes.reply)
-    item = Item { id: entries[share.first].id, at: row.at[lane], tag }
+    entry = entries[share.first]
+    item = Item { id: entry.id, post: entry.post, at: row.at[lane], tag }
     prove item == turns[lane].item(step)
     proof item_can_follow(turns[lane], step)
     spec before = (users, pool)

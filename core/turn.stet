@@ -172,7 +172,7 @@ pub spec fn Turn.item(self, step: Int) -> Item {
   claim result.is_reply() == (@kind(step) == codes.reply)
 
   tag = (Int(@reason(step)) + 2) % 4 + 4 * Int(@kind(step) == codes.reply)
-  Item { id: @entries[step].id, at: @at(step), tag: u32(tag) }
+  Item { id: @entries[step].id, post: @entries[step].post, at: @at(step), tag: u32(tag) }
 }
 
 // The same user's turn in the next batch.

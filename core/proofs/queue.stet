@@ -17,6 +17,11 @@ spec fn first_item(bytes: [u8], id: NotificationId, at: Time) -> Item {
     } else {
       id +% step_in(word)
     },
+    post: if bytes.size >= largest_size and has_post(word) {
+      bytes[12..20].load_le64(0)
+    } else {
+      no_post
+    },
     at: u32(min(at + Int(seconds_in(word)), last_time)),
     tag: tag_in(word),
   }
@@ -44,7 +49,7 @@ spec fn is_packed(bytes: [u8], at: Int) -> Bool {
 }
 
 spec fn starts_a_queue(bytes: [u8]) -> Bool {
-  bytes.size >= long_size and word_in(bytes) == oldest_word(tag_in(word_in(bytes)))
+  bytes.size >= long_size and is_oldest(word_in(bytes))
 }
 
 // Whether the bytes are whole items, after which the latest id and time are these.
