@@ -11,6 +11,7 @@ import ./core/batch
 import ./core/codes
 import ./core/meter { Meter }
 import ./core/policy as policies
+import ./core/posts
 import ./core/report as reports
 import ./core/saving
 import ./core/seal
@@ -41,6 +42,7 @@ pub type Status = codes.Status
 pub type Reason = codes.Reason
 pub type Decision = reports.Decision
 pub type Digest = reports.Digest
+pub type PostSummary = posts.PostSummary
 pub type Report = reports.Report
 
 pub type InvalidState = snapshots.InvalidState

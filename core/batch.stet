@@ -21,6 +21,9 @@ pub const no_post: PostId = 0
 // A like or a reply for `user`, or that user opening the app.
 pub data Event { user: UserId, at: Time, kind: Kind, id: NotificationId, post: PostId = no_post }
 
+// What a digest says of a like or a reply.
+pub data Notification { id: NotificationId, post: PostId, is_reply: Bool }
+
 // Why a batch was refused. A number is the position of the first event that's at fault.
 pub type Refusal =
   | ends_too_early
@@ -127,6 +130,10 @@ pub inline fn Entry.new(event: Event) -> Entry {
 
 pub inline fn Entry.seat(self) -> Seat { @seat_and_kind / shard_count }
 pub inline fn Entry.kind(self) -> KindCode { KindCode(@seat_and_kind % 4) }
+
+pub inline fn Entry.notification(self) -> Notification {
+  Notification { id: @id, post: @post, is_reply: @kind() == codes.reply }
+}
 
 // Whether only their times differ.
 pub spec fn Entry.is_like(self, other: Entry) -> Bool {

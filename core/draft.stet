@@ -3,16 +3,19 @@
 
 part proofs/draft
 
-import ./batch { Entry, NotificationId, ShardNumber, UserId, user_at }
+import ./batch {
+  Entry, Notification, NotificationId, ShardNumber, UserId, notifications_in, user_at,
+}
 import ./codes { Outcome, outcome_of, reason_in, status_in }
 import ./policy { Time }
 import ./pool { Pool }
 import ./queue { Item, Queue, describe }
 import ./report { Decision, of_user }
+import ./roster { Roster }
 import ./scratch { recycle }
-import ./turn { Bundle, with_ids }
+import ./turn { Bundle, with_more }
 
-// Some of a user's notifications, which are `size` of the draft's ids from `first` on, and when
+// Some of a user's notifications, which are `size` of the draft's roster from `first` on, and when
 // they stopped waiting.
 pub data Stretch { user: UserId, at: Time, first: Size, size: Size }
 
@@ -33,10 +36,10 @@ pub type Draft {
   pub readonly digests: List<Stretch> = [],
 
   // The first `id_count` are in use. Only those in `ended` have an outcome here.
-  ids: List<NotificationId> = [],
+  roster: Roster = Roster(),
   id_outcomes: List<Outcome> = [],
   id_count: Size = 0,
-} where id_outcomes.size == ids.size and id_count <= ids.size
+} where id_outcomes.size == roster.ids.size and id_count <= roster.ids.size
 
 pub fn Draft.new(shard: ShardNumber) -> Draft {
   claim result.is_blank(), result.shard == shard
@@ -51,10 +54,12 @@ pub spec fn Draft.decisions_of(self, user: UserId) -> [Decision] {
 
 // Those of them that are for earlier batches' notifications.
 pub spec fn Draft.late(self, user: UserId) -> [Decision] {
-  late_in(@ended, @ids, @id_outcomes, user)
+  late_in(@ended, @roster.ids, @id_outcomes, user)
 }
 
-pub spec fn Draft.digests_of(self, user: UserId) -> [Bundle] { bundles_in(@digests, @ids, user) }
+pub spec fn Draft.digests_of(self, user: UserId) -> [Bundle] {
+  bundles_in(@digests, @roster.items(), user)
+}
 
 // Whether this is the draft `before`, with more noted for one user, whose entries start at `place`.
 pub spec fn Draft.follows(self, before: Draft, user: UserId, place: Int) -> Bool {
@@ -67,12 +72,12 @@ pub spec fn Draft.follows(self, before: Draft, user: UserId, place: Int) -> Bool
     }
 }
 
-// Gets ready for the next batch, and returns the ids that the digests refer to.
-pub fn Draft.finish(edit self) -> List<NotificationId> {
+// Gets ready for the next batch, and returns the roster that the digests refer to.
+pub fn Draft.finish(edit self) -> Roster {
   claim @is_blank(), @shard == old @shard
-  claim if (old self).is_sound() { are_within(old @digests, result.size) }
+  claim if (old self).is_sound() { are_within(old @digests, result.ids.size) }
   claim every user: UserId {
-    bundles_in(old @digests, result, user) == (old self).digests_of(user)
+    bundles_in(old @digests, result.items(), user) == (old self).digests_of(user)
   }
 
   recycle(edit @entries)
@@ -81,7 +86,7 @@ pub fn Draft.finish(edit self) -> List<NotificationId> {
   recycle(edit @digests)
   recycle(edit @id_outcomes)
   (@visit_count, @ended_count, @id_count) = (0, 0, 0)
-  @ids.take()
+  replace(edit @roster, Roster())
 }
 
 pub fn Draft.is_empty(self) -> Bool { @entries.is_empty() and @ended.is_empty() }
@@ -97,9 +102,11 @@ pub inline fn Draft.add_too_old(
   edit self,
   place: Size,
   user: UserId,
-  id: NotificationId,
+  notification: Notification,
   at: Time,
 ) {
+  spec id = notification.id
+
   proved require @is_sound(), @can_expire(user)
   claim @follows(old self, user, place), @can_expire(user)
   claim @late(user)
@@ -107,7 +114,7 @@ pub inline fn Draft.add_too_old(
   claim @digests_of(user) == (old self).digests_of(user)
 
   @make_room(1)
-  @ids[@id_count] = id
+  @roster.set(@id_count, notification)
   @id_outcomes[@id_count] = outcome_of(codes.expired, codes.too_old)
   if edit @ended.last() is some(last) and last.stretch.user == user and last.stretch.at == at {
     last.stretch.size += 1
@@ -127,11 +134,11 @@ pub inline fn Draft.add_too_old(
             []
           }
   } by {
-    same_notes(old self, @ids, @id_outcomes, other)
+    same_notes(old self, @roster, @id_outcomes, other)
     one_more_late(
       old @ended,
       @ended,
-      @ids,
+      @roster.ids,
       @id_outcomes,
       Stretch { user, at, first: old @id_count, size: 1 },
       other,
@@ -152,16 +159,16 @@ pub inline fn Draft.add_queue(
   proved require @is_sound(), @digests_of(user) == []
   proved require pool.is_sound(), queue.is_in(pool), not queue.is_empty()
   spec items = queue.items(pool)
+  spec notifications = items.map(item => item.notification())
 
   claim @follows(old self, user, place), @can_add(user)
   claim @late(user)
     == (old self).late(user) + items.map(item => ended_by(item, user, is_digest, at))
-  claim @digests_of(user)
-    == if is_digest { [Bundle { at, ids: items.map(item => item.id) }] } else { [] }
+  claim @digests_of(user) == if is_digest { [Bundle { at, notifications }] } else { [] }
 
   proof describe(queue, pool)
   @make_room(queue.size_limit())
-  size = unpack(queue, pool, edit @ids[@id_count..], edit @id_outcomes[@id_count..])
+  size = unpack(queue, pool, @id_count, edit @roster, edit @id_outcomes)
   stretch = Stretch { user, at, first: @id_count, size }
   if is_digest {
     @digests.push(stretch)
@@ -172,22 +179,18 @@ pub inline fn Draft.add_queue(
   @ended.push(Ended { place, stretch })
   @id_count += size
   @ended_count += size
-  prove ids_in(stretch, @ids) == items.map(item => item.id)
-  prove spread(stretch, @ids, @id_outcomes)
+  prove part_of(stretch, @roster.items()) == notifications
+  prove spread(stretch, @roster.ids, @id_outcomes)
     == items.map(item => ended_by(item, user, is_digest, at))
   prove every other: UserId {
     @digests_of(other)
         == (old self).digests_of(other)
-          + (if other == user and is_digest {
-            [Bundle { at, ids: ids_in(stretch, @ids) }]
-          } else {
-            []
-          })
+          + (if other == user and is_digest { [Bundle { at, notifications }] } else { [] })
       and @late(other)
         == (old self).late(other)
-          + if other == user { spread(stretch, @ids, @id_outcomes) } else { [] }
+          + if other == user { spread(stretch, @roster.ids, @id_outcomes) } else { [] }
   } by {
-    same_notes(old self, @ids, @id_outcomes, other)
+    same_notes(old self, @roster, @id_outcomes, other)
   }
 }
 
@@ -199,29 +202,42 @@ pub spec fn ended_by(item: Item, user: UserId, is_digest: Bool, at: Time) -> Dec
   }
 }
 
-// Gives each item the outcome that it has in a digest, and returns how many there are.
-fn unpack(queue: Queue, pool: Pool, edit ids: [NotificationId], edit outcomes: [Outcome]) -> Size {
-  require outcomes.size == ids.size
-  claim result <= outcomes.size
-  proved require pool.is_sound(), queue.is_in(pool), queue.items(pool).size <= ids.size
-  claim result == queue.items(pool).size, is_unpacked(queue.items(pool), ids, outcomes)
+// Puts the items from `first` on, with the outcomes that they have in a digest, and returns how
+// many there are.
+fn unpack(
+  queue: Queue,
+  pool: Pool,
+  first: Size,
+  edit roster: Roster,
+  edit outcomes: [Outcome],
+) -> Size {
+  spec items = queue.items(pool)
+
+  proved require pool.is_sound(),
+    queue.is_in(pool),
+    first + items.size <= outcomes.size == roster.ids.size
+  claim result == items.size,
+    roster.ids.size == outcomes.size,
+    is_unpacked(items, first, roster, outcomes)
+  claim starts_alike(roster, old roster, first), outcomes[..first] == (old outcomes)[..first]
 
   var count: Size = 0
   queue.each_untimed(pool, (index, item) => {
-    invariant count == index <= queue.items(pool).size
-      and is_unpacked(queue.items(pool)[..index], ids, outcomes)
+    invariant count == index <= items.size, roster.ids.size == outcomes.size
+    invariant is_unpacked(items[..index], first, roster, outcomes)
+    invariant starts_alike(roster, old roster, first), outcomes[..first] == (old outcomes)[..first]
 
-    put_digested(item, count, edit ids, edit outcomes)
+    put_digested(item, first + count, edit roster, edit outcomes)
     count += 1
   })
 
   count
 }
 
-inline fn put_digested(item: Item, at: Size, edit ids: [NotificationId], edit outcomes: [Outcome]) {
-  proved require at < ids.size == outcomes.size
+inline fn put_digested(item: Item, at: Size, edit roster: Roster, edit outcomes: [Outcome]) {
+  proved require at < roster.ids.size == outcomes.size
 
-  ids[at] = item.id
+  roster.set(at, item.notification())
   outcomes[at] = outcome_of(codes.digested, item.reason())
 }
 
@@ -232,14 +248,20 @@ pub fn Draft.add_to_digest(edit self, user: UserId, at: Time, first: Size, end: 
   claim every place: Int { @follows(old self, user, place) }, @can_add(user)
   claim @late(user) == (old self).late(user)
   claim @digests_of(user)
-    == with_ids((old self).digests_of(user), at, @entries[first..end].map(entry => entry.id))
+    == with_more((old self).digests_of(user), at, notifications_in(@entries[first..end]))
 
   size = end - first
   @make_room(size)
-  for index, entry in @entries[first..end] { @ids[@id_count + index] = entry.id }
+  for index, entry in @entries[first..end] {
+    invariant @roster.ids.size == @id_outcomes.size, starts_alike(@roster, old @roster, @id_count)
+    invariant @roster.items()[@id_count..@id_count + index]
+      == notifications_in(@entries[first..first + index])
+
+    @roster.set(@id_count + index, entry.notification())
+  }
 
   spec added = Stretch { user, at, first: @id_count, size }
-  prove ids_in(added, @ids) == @entries[first..end].map(entry => entry.id)
+  prove part_of(added, @roster.items()) == notifications_in(@entries[first..end])
   if edit @digests.last() is some(last) and last.user == user and last.at == at {
     last.size += size
   } else {
@@ -251,13 +273,13 @@ pub fn Draft.add_to_digest(edit self, user: UserId, at: Time, first: Size, end: 
     @late(other) == (old self).late(other)
       and @digests_of(other)
         == if other == user {
-          with_ids((old self).digests_of(user), at, ids_in(added, @ids))
+          with_more((old self).digests_of(user), at, part_of(added, @roster.items()))
         } else {
           (old self).digests_of(other)
         }
   } by {
-    same_notes(old self, @ids, @id_outcomes, other)
-    one_more_bundle(old @digests, @digests, @ids, added, other)
+    same_notes(old self, @roster, @id_outcomes, other)
+    one_more_bundle(old @digests, @digests, @roster.items(), added, other)
   }
 }
 
@@ -265,10 +287,9 @@ pub fn Draft.add_to_digest(edit self, user: UserId, at: Time, first: Size, end: 
 const spare_ids = 512
 
 inline fn Draft.make_room(edit self, count: Int) {
-  if @id_count + count > @ids.size {
+  if @id_count + count > @roster.ids.size {
     size = @id_count + count + min(@id_count, spare_ids)
-    if @ids.is_empty() { @ids.reserve(2 * @entries.size) }
-    @ids.grow_to(size, 0)
+    @roster.grow_to(size, 2 * @entries.size)
     @id_outcomes.grow_to(size, 0)
   }
 }
@@ -301,12 +322,12 @@ pub fn Draft.write(self, edit out: [Decision]) {
     write_ended(
       user,
       at,
-      @ids[first..first + size],
+      @roster.ids[first..first + size],
       @id_outcomes[first..first + size],
       edit out[written..written + size],
     )
     written += size
-    prove out[..written] == up_to_place + spread(each.stretch, @ids, @id_outcomes)
+    prove out[..written] == up_to_place + spread(each.stretch, @roster.ids, @id_outcomes)
     proof ended_written(self, up_to_place, index)
   }
 

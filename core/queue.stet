@@ -11,7 +11,7 @@
 
 part proofs/queue
 
-import ./batch { Entry, NotificationId, PostId, no_post }
+import ./batch { Entry, Notification, NotificationId, PostId, no_post }
 import ./codes { ReasonCode }
 import ./policy { Span, Time, last_time, max_span }
 import ./pool { Extent, Pool, no_extent, writing_is_private }
@@ -42,6 +42,10 @@ pub data Item { id: NotificationId, post: PostId = no_post, at: Time, tag: Tag }
 
 pub inline fn Item.reason(self) -> ReasonCode { ReasonCode(@tag % 4 + u32(codes.quiet_hours)) }
 pub inline fn Item.is_reply(self) -> Bool { @tag >= 4 }
+
+pub inline fn Item.notification(self) -> Notification {
+  Notification { id: @id, post: @post, is_reply: @is_reply() }
+}
 
 // Whether the items are oldest first, and none is from after `now`.
 pub spec fn is_in_order(items: [Item], now: Int) -> Bool {

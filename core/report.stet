@@ -5,8 +5,10 @@ part proofs/report
 import parallel
 import ./batch { NotificationId, UserId, shard_count, shard_of }
 import ./codes { Reason, Status }
-import ./draft { Draft, Stretch, are_within, bundles_as_map, bundles_in, has_no_digests }
+import ./draft { Draft, Stretch, are_within, bundles_as_map, bundles_in, has_no_digests, part_of }
 import ./policy { Time }
+import ./posts { PostSummary, account_for, summarize }
+import ./roster { Roster }
 import ./shard { Shard }
 import ./turn { Bundle }
 
@@ -24,7 +26,8 @@ pub spec fn of_user(decisions: [Decision], user: UserId) -> [Decision] {
   decisions.filter(each => each.user == user)
 }
 
-// One buzz, for all that a user had waiting. `Report.ids_in` lists what's in it.
+// One buzz, for all that a user had waiting. `Report.ids_in` and `Report.posts_in` list what's in
+// it.
 pub type Digest {
   pub readonly user: UserId,
   pub readonly at: Time,
@@ -44,20 +47,36 @@ pub type Report {
   pub readonly decisions: List<Decision>,
   pub readonly digests: List<Digest>,
 
-  // A list for each shard, in which each of its digests has a stretch.
-  ids: [List<NotificationId>; shard_count],
+  // One for each shard, in which each of its digests has a stretch.
+  rosters: [Roster; shard_count],
 }
-  claim are_numbered(@digests), have_ids(stretches(@digests), @ids)
+  claim are_numbered(@digests), have_ids(stretches(@digests), @rosters)
 
 // The notifications in one of this report's digests, oldest first. Panics for any other digest.
 pub fn Report.ids_in(self, digest: Digest) -> [NotificationId] {
-  claim result == bundle_of(self, digest).ids
+  claim result == bundle_of(self, digest).ids()
 
   // Whatever it's asked about, it never gives ids that weren't for that user at that time.
-  claim digests_of(self, digest.user).has(Bundle { at: digest.at, ids: result })
+  claim digests_of(self, digest.user).has(bundle_of(self, digest))
 
+  @roster_for(digest).ids[digest.first..digest.first + digest.size]
+}
+
+// The same notifications by post, from the most replies down, then from the most likes, and then
+// from the lowest post. They're worked out at each call. Panics for another report's digest.
+pub fn Report.posts_in(self, digest: Digest) -> List<PostSummary> {
+  claim account_for(result, bundle_of(self, digest).notifications)
+  claim digests_of(self, digest.user).has(bundle_of(self, digest))
+
+  roster = @roster_for(digest)
+  notifications = List.filled_by(digest.size, index => roster.get(digest.first + index))
+  prove notifications == bundle_of(self, digest).notifications
+  summarize(notifications)
+}
+
+inline fn Report.roster_for(self, digest: Digest) -> read Roster {
   if @digests.get(digest.position) != digest { panic("that digest is from another report") }
-  @ids[shard_of(digest.user)][digest.first..digest.first + digest.size]
+  @rosters[shard_of(digest.user)]
 }
 
 pub spec fn digests_of(report: Report, user: UserId) -> [Bundle] {
@@ -65,7 +84,8 @@ pub spec fn digests_of(report: Report, user: UserId) -> [Bundle] {
 }
 
 pub spec fn bundle_of(report: Report, digest: Digest) -> Bundle {
-  Bundle { at: digest.at, ids: draft.ids_in(digest.stretch(), report.ids[shard_of(digest.user)]) }
+  roster = report.rosters[shard_of(digest.user)]
+  Bundle { at: digest.at, notifications: part_of(digest.stretch(), roster.items()) }
 }
 
 const no_decision = Decision { id: 0, user: 0, at: 0, status: :sent, reason: :within_allowance }
@@ -122,7 +142,7 @@ pub fn write(edit shards: [Shard]) -> Report {
     decisions_join(decisions, bounds, shards, user, shard_count)
   }
 
-  var digests = List<Digest>(), ids = [List<NotificationId>(); shard_count]
+  var digests = List<Digest>(), rosters = [Roster(); shard_count]
   for number, edit shard in shards {
     invariant every each, other in shards {
       if each < number {
@@ -133,7 +153,7 @@ pub fn write(edit shards: [Shard]) -> Report {
     }
 
     invariant stretches(digests) == all_digests(old shards, number)
-    invariant every each in 0..number { has_ids((old shards)[each].draft, ids[each]) }
+    invariant every each in 0..number { has_ids((old shards)[each].draft, rosters[each]) }
     invariant are_numbered(digests)
 
     if shard.draft.is_empty() { continue }
@@ -145,11 +165,11 @@ pub fn write(edit shards: [Shard]) -> Report {
       digests.push(Digest { user, at, size, first, position: digests.size })
     }
 
-    ids[number] = shard.draft.finish()
+    rosters[number] = shard.draft.finish()
   }
 
-  proof all_have_ids(old shards, ids, shard_count)
-  report = Report { decisions, digests, ids }
+  proof all_have_ids(old shards, rosters, shard_count)
+  report = Report { decisions, digests, rosters }
   prove every user: UserId {
     digests_of(report, user) == (old shards)[shard_of(user)].draft.digests_of(user)
   } by {

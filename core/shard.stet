@@ -22,7 +22,7 @@ import ./shares {
 }
 import ./solo
 import ./turn {
-  Turn, all_are_kept, digests_in, ends_at_rest, idle_turn, is_at_rest, last_due, one_more_step,
+  Turn, all_are_kept, ends_at_rest, idle_turn, is_at_rest, last_due, one_more_step,
   waiting_is_recent, wake_time_of,
 }
 import ./user { User, are_decided, is_noted, visit_count }
@@ -181,7 +181,7 @@ pub spec fn Shard.has_given(self, turn: Turn, seat: Seat) -> Bool {
     and @users[seat].meter == turn.last_meter()
     and @users[seat].waiting.items(@pool) == turn.last_waiting()
     and @draft.decisions_of(turn.user) == turn.decisions()
-    and @draft.digests_of(turn.user) == digests_in(turn.decisions())
+    and @draft.digests_of(turn.user) == turn.digests()
 }
 
 // Leaves what's to be reported in `draft`.

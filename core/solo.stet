@@ -3,7 +3,7 @@
 
 part proofs/solo
 
-import ./batch { Batch, Entry, UserId }
+import ./batch { Batch, Entry, UserId, notifications_in }
 import ./codes { Outcome, ReasonCode, outcome_of }
 import ./draft { Draft }
 import ./limits { Limits }
@@ -14,7 +14,7 @@ import ./queue { Queue, describe, is_recent, items_for }
 import ./shares { Share }
 import ./turn {
   Turn, all_digested, all_held, last_due, none_digested, none_held, one_more_step,
-  waiting_is_recent, with_ids,
+  waiting_is_recent, with_more,
 }
 import ./user { User, is_decided, visit_count }
 import ./verdict { Ending, Verdict }
@@ -317,8 +317,8 @@ inline fn Solo.settle_run(
   } else {
     for edit entry in draft.entries[first..run.end] { entry.at = ending.at }
 
-    prove draft.entries[first..run.end].map(entry => entry.id)
-      == turn.entries[cut..end].map(entry => entry.id)
+    prove notifications_in(draft.entries[first..run.end])
+      == notifications_in(turn.entries[cut..end])
     if ending.status == codes.digested { draft.add_to_digest(@id, ending.at, first, run.end) }
   }
 }

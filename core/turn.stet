@@ -3,7 +3,7 @@
 
 part proofs/turn, proofs/splitting, proofs/rules, proofs/soundness
 
-import ./batch { Entry, NotificationId, UserId }
+import ./batch { Entry, Notification, NotificationId, UserId, notifications_in }
 import ./codes { KindCode, ReasonCode }
 import ./limits { Limits, not_ever }
 import ./meter { Meter }
@@ -129,20 +129,61 @@ pub spec fn Turn.decision(self, id: NotificationId, verdict: Verdict) -> Decisio
 }
 
 // What a digest has in it, and when it goes out.
-pub spec data Bundle { at: Time, ids: List<NotificationId> }
+pub spec data Bundle { at: Time, notifications: List<Notification> }
 
-// One user's digests, given their decisions. Those that were digested at one time are one digest.
-pub spec fn digests_in(decisions: [Decision]) -> [Bundle] {
-  last = decisions.last() else return []
-  earlier = digests_in(decisions[..decisions.size - 1])
-  if last.status is :digested { with_ids(earlier, last.at, [last.id]) } else { earlier }
+pub spec fn Bundle.ids(self) -> [NotificationId] { @notifications.map(each => each.id) }
+
+// The user's digests. What's digested at one time is one digest.
+pub spec fn Turn.digests(self) -> [Bundle] { @digests_before(@entries.size) }
+
+// The same, with only what was waiting and the first `count` steps' notifications.
+pub spec fn Turn.digests_before(self, count: Int) -> [Bundle] {
+  if not 0 < count <= @entries.size { return @late_digests(@waiting) }
+  step = count - 1
+  earlier = @digests_before(step)
+  if not @is_digested(step) { return earlier }
+  with_more(earlier, @verdict(step).at, [@entries[step].notification()])
 }
 
-pub spec fn with_ids(digests: [Bundle], at: Time, ids: [NotificationId]) -> [Bundle] {
+pub spec fn Turn.is_digested(self, step: Int) -> Bool {
+  @kind(step) <= codes.reply and @verdict(step).status == codes.digested
+}
+
+pub spec fn Turn.late_digests(self, items: [Item]) -> [Bundle] {
+  item = items.last() else return []
+  earlier = @late_digests(items[..items.size - 1])
+  verdict = @later_verdict(item)
+  if verdict.status != codes.digested { return earlier }
+  with_more(earlier, verdict.at, [item.notification()])
+}
+
+pub spec fn with_more(digests: [Bundle], at: Time, more: [Notification]) -> [Bundle] {
   if digests.last() is some(last) and last.at == at {
-    digests[..digests.size - 1] + [Bundle { at, ids: last.ids + ids }]
+    digests[..digests.size - 1] + [Bundle { at, notifications: last.notifications + more }]
   } else {
-    digests + [Bundle { at, ids }]
+    digests + [Bundle { at, notifications: more }]
+  }
+}
+
+// A digest, as far as the decisions tell of it.
+pub spec data Listing { at: Time, ids: List<NotificationId> }
+
+pub spec fn listings(digests: [Bundle]) -> [Listing] {
+  digests.map(digest => Listing { at: digest.at, ids: digest.ids() })
+}
+
+// One user's digests, given their decisions.
+pub spec fn digests_in(decisions: [Decision]) -> [Listing] {
+  last = decisions.last() else return []
+  earlier = digests_in(decisions[..decisions.size - 1])
+  if last.status is :digested { with_id(earlier, last.at, last.id) } else { earlier }
+}
+
+spec fn with_id(digests: [Listing], at: Time, id: NotificationId) -> [Listing] {
+  if digests.last() is some(last) and last.at == at {
+    digests[..digests.size - 1] + [Listing { at, ids: last.ids + [id] }]
+  } else {
+    digests + [Listing { at, ids: [id] }]
   }
 }
 

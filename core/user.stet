@@ -13,7 +13,7 @@ import ./pool { Pool }
 import ./queue { Item, Queue, count_until, describe }
 import ./report { Decision }
 import ./shares { Share }
-import ./turn { Bundle, Turn, digests_in, ending_is_in_range, has_counted }
+import ./turn { Bundle, Turn, ending_is_in_range, has_counted }
 import ./verdict { Ending }
 
 // This takes 64 bytes, which is the size of a cache line.
@@ -70,7 +70,7 @@ pub fn User.end_waits(
     invariant draft.late(user) == (old draft).late(user) + too_old(turn, all[..index])
     invariant draft.digests_of(user) == (old draft).digests_of(user)
 
-    draft.add_too_old(place, user, item.id, max(item.at + lifetime, start))
+    draft.add_too_old(place, user, item.notification(), max(item.at + lifetime, start))
   })
 
   proof describe(@waiting, pool)

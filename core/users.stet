@@ -12,7 +12,7 @@ import ./policy_table { PolicyTable }
 import ./queue { Item, Queue }
 import ./report { Report, digests_of, of_user }
 import ./shard { Contents, Shard, one_more_user }
-import ./turn { Turn, digests_in, is_at_rest, wake_time_of }
+import ./turn { Turn, is_at_rest, wake_time_of }
 import ./user { User }
 
 // A batch with less work than this many events isn't worth sharing among the cores. Looking for
@@ -52,7 +52,7 @@ pub spec fn Person.turn(self, id: UserId, entries: [Entry], start: Time, until: 
 // Whether the report and the state `after` are what this turn of the user's comes to.
 pub spec fn Person.has_had(self, turn: Turn, report: Report, after: Person) -> Bool {
   of_user(report.decisions, turn.user) == turn.decisions()
-    and digests_of(report, turn.user) == digests_in(turn.decisions())
+    and digests_of(report, turn.user) == turn.digests()
     and after == Person { ..self, meter: turn.last_meter(), waiting: turn.last_waiting() }
 }
 

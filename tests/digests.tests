@@ -10,7 +10,7 @@ fn ask(report: Report, digest: Digest) -> List<NotificationId>? {
 }
 
 test "yesterday's digest doesn't get another user's ids from today's report" {
-  sim.allow_panics(1)
+  sim.allow_panics(2)
   var planner = Planner()
   for _ in 0..5 { _ = planner.add_user(Policy { utc_offset: 0 }) }
   yesterday = planner.advance([Event { user: 0, at: hour, kind: :like, id: 41 }], day)
@@ -18,4 +18,5 @@ test "yesterday's digest doesn't get another user's ids from today's report" {
 
   expect yesterday.ids_in(yesterday.digests[0]) == [41]
   expect ask(today, yesterday.digests[0]) is none
+  expect tasks.isolated(() => today.posts_in(yesterday.digests[0])) fails _
 }

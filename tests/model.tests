@@ -1,9 +1,9 @@
 // A slow, plain version of the rules, which looks at every tick of the clock for one user. It calls
 // nothing of the package's.
 
-import saveup { Decision, Event, NotificationId, Policy, Reason, Status, UserId }
+import saveup { Decision, Event, NotificationId, Policy, PostSummary, Reason, Status, UserId }
 
-pub data ModelDigest { at: Int, ids: List<NotificationId> }
+pub data ModelDigest { at: Int, ids: List<NotificationId>, posts: List<PostSummary> }
 
 // All that has been decided for one user. `decisions` has the latest for each notification, by id.
 pub data History { decisions: List<Decision> = [], digests: List<ModelDigest> = [] }
@@ -105,9 +105,35 @@ fn Model.send_digest(edit self, now: Int) {
   if @waiting.is_empty() { return }
   if @obstacle(@waiting.any(each => each.event.kind is :reply), now) is not none { return }
 
-  @history.digests.push(ModelDigest { at: now, ids: @waiting.map(each => each.event.id) })
+  events = @waiting.map(each => each.event)
+  ids = events.map(event => event.id)
+  @history.digests.push(ModelDigest { at: now, ids, posts: posts_of(events) })
   for each in replace(edit @waiting, []) { @decide(each.event, :digested, each.reason, now) }
   @buzz(now)
+}
+
+fn posts_of(events: [Event]) -> List<PostSummary> {
+  var posts = List<PostSummary>()
+  for event in events {
+    if posts.any(each => each.post == event.post) { continue }
+    own = events.filter(other => other.post == event.post)
+    new = PostSummary {
+      post: event.post,
+      like_count: own.count(other => other.kind is :like),
+      reply_count: own.count(other => other.kind is :reply),
+      ids: own.map(other => other.id),
+    }
+
+    posts.insert(posts.count(each => goes_before(each, new)), new)
+  }
+
+  posts
+}
+
+fn goes_before(one: PostSummary, other: PostSummary) -> Bool {
+  if one.reply_count != other.reply_count { return one.reply_count > other.reply_count }
+  if one.like_count != other.like_count { return one.like_count > other.like_count }
+  one.post < other.post
 }
 
 fn Model.arrive(edit self, event: Event) {

@@ -1,12 +1,14 @@
 // A plain planner, which the tests compare the real one with. It takes the steps in core/meter.stet
 // for one user and one event at a time, and has no lanes, shortcuts or packing.
 
-import saveup { Decision, Event, NotificationId, Policy, Reason, Refusal, Report, Status, Time }
+import saveup {
+  Decision, Event, NotificationId, Policy, PostSummary, Reason, Refusal, Report, Status, Time,
+}
 import /core/codes { KindCode }
 import /core/limits { Limits, not_ever }
 import /core/meter { Meter }
 
-pub data PlainDigest { user: u32, at: Time, ids: List<NotificationId> }
+pub data PlainDigest { user: u32, at: Time, ids: List<NotificationId>, posts: List<PostSummary> }
 
 // A report whose users are in order of id.
 pub data PlainReport { decisions: List<Decision> = [], digests: List<PlainDigest> = [] }
@@ -14,7 +16,8 @@ pub data PlainReport { decisions: List<Decision> = [], digests: List<PlainDigest
 // Fails if a user's items aren't together.
 pub fn PlainReport.of(report: Report) -> PlainReport fails Scattered {
   digests = report.digests.map(digest => {
-    PlainDigest { user: digest.user, at: digest.at, ids: copy report.ids_in(digest) }
+    ids = copy report.ids_in(digest)
+    PlainDigest { user: digest.user, at: digest.at, ids, posts: report.posts_in(digest) }
   })
 
   PlainReport {
@@ -135,11 +138,25 @@ fn Turn.pass_time(edit self, edit user: PlainUser, to: Time) {
 
   if due <= to {
     ids = user.waiting.map(held => held.event.id)
-    @digests.push(PlainDigest { user: user.waiting[0].event.user, at: due, ids })
+    posts = posts_of(user.waiting.map(held => held.event))
+    @digests.push(PlainDigest { user: user.waiting[0].event.user, at: due, ids, posts })
     while user.waiting.pop_front() is some(held) { @decide(held, :digested, held.reason, due) }
   }
 
   @now = to
+}
+
+fn posts_of(events: [Event]) -> List<PostSummary> {
+  var posts = events.sorted_by(event => event.post).chunks_by(event => event.post).map(own => {
+    reply_count = own.count(event => event.kind is :reply)
+    ids = own.map(event => event.id)
+    PostSummary { post: own[0].post, like_count: own.size - reply_count, reply_count, ids }
+  })
+
+  // Each sort keeps the last one's order among ties.
+  posts.sort_by(each => -each.like_count)
+  posts.sort_by(each => -each.reply_count)
+  posts
 }
 
 fn Turn.arrive(edit self, edit user: PlainUser, event: Event, position: Int) {

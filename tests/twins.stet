@@ -112,6 +112,7 @@ fn Twins.run_batch(edit self, largest_size: Int) {
   visit_chance = pick(edit @rng, [0.0, 0.003, 0.05])
   reply_chance = pick(edit @rng, [0.0, 0.02, 0.3])
   id_step = pick(edit @rng, [2, 2, 1 << 16, 1 << 19, 1 << 62])
+  post_count = pick(edit @rng, [1, 1, 3, 50])
   var events = times.map(at => {
     user = match @rng.below(3) {
       0 => pick(edit @rng, popular)
@@ -128,7 +129,7 @@ fn Twins.run_batch(edit self, largest_size: Int) {
     }
 
     @last_id +%= u64(@rng.below(id_step))
-    Event { user, at, kind, id: @last_id }
+    Event { user, at, kind, id: @last_id, post: @any_post(post_count) }
   })
 
   // Only each user's own events have to be in order.
@@ -136,6 +137,9 @@ fn Twins.run_batch(edit self, largest_size: Int) {
   if size > 0 and @rng.chance(0.2) { @advance(@spoiled(events, u32(until)), u32(until)) }
   if @real.now == start { @advance(events, u32(until)) }
 }
+
+// One of the first few posts, which are far apart. The very first is 0.
+fn Twins.any_post(edit self, count: Int) -> u64 { u64(@rng.below(count)) *% 0x9e37_79b9_7f4a_7c15 }
 
 // These events with a mistake or two, which usually get them refused.
 fn Twins.spoiled(edit self, take events: List<Event>, until: Time) -> List<Event> {

@@ -18,6 +18,7 @@ pub fn any_world(edit rng: Rng) -> World {
   var events = List<Event>()
   for user in 0..policies.size {
     visit_chance = pick(edit rng, [0.0, 0.03, 0.2])
+    post_count = pick(edit rng, [1, 2, 5])
     spread = pick(edit rng, [5, 40, tick_count + 1])
     first = rng.below(tick_count + 2 - spread)
     for _ in 0..rng.below(pick(edit rng, [2, 10, 30, 30, 30, 120])) {
@@ -28,7 +29,7 @@ pub fn any_world(edit rng: Rng) -> World {
       }
 
       at = u32(start + (first + rng.below(spread)) * tick)
-      events.push(Event { user: u32(user), at, kind, id: 0 })
+      events.push(Event { user: u32(user), at, kind, id: 0, post: u64(rng.below(post_count)) })
     }
   }
 
@@ -109,7 +110,8 @@ pub fn World.histories(self, reports: [Report]) -> List<History> {
 
     for digest in report.digests {
       ids = copy report.ids_in(digest)
-      histories[digest.user].digests.push(ModelDigest { at: digest.at, ids })
+      posts = report.posts_in(digest)
+      histories[digest.user].digests.push(ModelDigest { at: digest.at, ids, posts })
     }
   }
 

@@ -92,3 +92,7 @@ proof fn is_dealt(checked: Batch, events: [Event], user_count: Int) {
     }
   }
 }
+
+pub spec fn notifications_in(entries: [Entry]) -> [Notification] {
+  entries.map(entry => entry.notification())
+}

@@ -2,8 +2,8 @@
 
 part of draft
 
-pub spec fn ids_in(stretch: Stretch, ids: [NotificationId]) -> [NotificationId] {
-  if stretch.end() <= ids.size { ids[stretch.first..stretch.end()] } else { [] }
+pub spec fn part_of(stretch: Stretch, all: [Notification]) -> [Notification] {
+  if stretch.end() <= all.size { all[stretch.first..stretch.end()] } else { [] }
 }
 
 pub spec fn Stretch.end(self) -> Int { @first + @size }
@@ -30,27 +30,31 @@ spec fn late_in(
     + if last.stretch.user == user { spread(last.stretch, ids, outcomes) } else { [] }
 }
 
-pub spec fn bundles_in(digests: [Stretch], ids: [NotificationId], user: UserId) -> [Bundle] {
+pub spec fn bundles_in(digests: [Stretch], all: [Notification], user: UserId) -> [Bundle] {
   last = digests.last() else return []
-  bundles_in(digests[..digests.size - 1], ids, user)
-    + if last.user == user { [Bundle { at: last.at, ids: ids_in(last, ids) }] } else { [] }
+  bundles_in(digests[..digests.size - 1], all, user)
+    + if last.user == user {
+      [Bundle { at: last.at, notifications: part_of(last, all) }]
+    } else {
+      []
+    }
 }
 
-pub proof fn bundles_as_map(digests: [Stretch], ids: [NotificationId], user: UserId) {
-  claim bundles_in(digests, ids, user)
+pub proof fn bundles_as_map(digests: [Stretch], all: [Notification], user: UserId) {
+  claim bundles_in(digests, all, user)
     == digests
       .filter(each => each.user == user)
-      .map(each => Bundle { at: each.at, ids: ids_in(each, ids) })
+      .map(each => Bundle { at: each.at, notifications: part_of(each, all) })
   decreases digests.size
 
-  if digests.last() is some(last) { bundles_as_map(digests[..digests.size - 1], ids, user) }
+  if digests.last() is some(last) { bundles_as_map(digests[..digests.size - 1], all, user) }
 }
 
 pub proof fn has_no_digests(draft: Draft, user: UserId) {
   require draft.digests_of(user) == []
   claim draft.digests.filter(each => each.user == user) == []
 
-  bundles_as_map(draft.digests, draft.ids, user)
+  bundles_as_map(draft.digests, draft.roster.items(), user)
 }
 
 // The decisions for those of these entries that aren't visits.
@@ -65,9 +69,17 @@ pub spec fn decided(shard: ShardNumber, entries: [Entry], outcomes: [Outcome]) -
     }
 }
 
-spec fn is_unpacked(items: [Item], ids: [NotificationId], outcomes: [Outcome]) -> Bool {
-  items.size <= min(ids.size, outcomes.size) and every index, item in items {
-    ids[index] == item.id and outcomes[index] == outcome_of(codes.digested, item.reason())
+spec fn is_unpacked(items: [Item], first: Int, roster: Roster, outcomes: [Outcome]) -> Bool {
+  0 <= first <= min(roster.ids.size, outcomes.size) - items.size and every index, item in items {
+    roster.items()[first + index] == item.notification()
+      and outcomes[first + index] == outcome_of(codes.digested, item.reason())
+  }
+}
+
+// Whether the two have the same first `count` notifications.
+spec fn starts_alike(roster: Roster, other: Roster, count: Int) -> Bool {
+  count <= min(roster.ids.size, other.ids.size) and every at in 0..count {
+    roster.items()[at] == other.items()[at] and roster.ids[at] == other.ids[at]
   }
 }
 
@@ -148,17 +160,18 @@ proof fn same_late(
   }
 }
 
-// Only the ids that are in use matter.
-proof fn same_notes(draft: Draft, ids: [NotificationId], outcomes: [Outcome], user: UserId) {
-  require draft.is_sound(), draft.id_count <= ids.size == outcomes.size
-  require every at in 0..draft.id_count {
-    ids[at] == draft.ids[at] and outcomes[at] == draft.id_outcomes[at]
-  }
+// Only the part of the roster that's in use matters.
+proof fn same_notes(draft: Draft, roster: Roster, outcomes: [Outcome], user: UserId) {
+  require draft.is_sound(), starts_alike(roster, draft.roster, draft.id_count)
+  require roster.ids.size == outcomes.size
+  require every at in 0..draft.id_count { outcomes[at] == draft.id_outcomes[at] }
 
-  claim late_in(draft.ended, ids, outcomes, user) == draft.late(user)
-  claim bundles_in(draft.digests, ids, user) == draft.digests_of(user)
+  claim late_in(draft.ended, roster.ids, outcomes, user) == draft.late(user)
+  claim bundles_in(draft.digests, roster.items(), user) == draft.digests_of(user)
 
-  same_late(draft.ended, draft.ids, draft.id_outcomes, ids, outcomes, draft.id_count, user)
+  same_late(
+    draft.ended, draft.roster.ids, draft.id_outcomes, roster.ids, outcomes, draft.id_count, user,
+  )
 }
 
 spec fn extends(long: Stretch, short: Stretch, added: Stretch) -> Bool {
@@ -200,15 +213,15 @@ proof fn one_more_late(
 proof fn one_more_bundle(
   before: [Stretch],
   after: [Stretch],
-  ids: [NotificationId],
+  all: [Notification],
   added: Stretch,
   user: UserId,
 ) {
-  require after.size > 0, added.end() <= ids.size
+  require after.size > 0, added.end() <= all.size
 
   spec last = after[after.size - 1]
   spec rest = after[..after.size - 1]
-  spec earlier = bundles_in(before, ids, user)
+  spec earlier = bundles_in(before, all, user)
 
   require if before.last() is some(previous)
       and previous.user == added.user
@@ -224,8 +237,8 @@ proof fn one_more_bundle(
     or earlier == []
     or (before.last() is some(previous) and previous.user == user)
 
-  claim bundles_in(after, ids, user)
-    == if user == added.user { with_ids(earlier, added.at, ids_in(added, ids)) } else { earlier }
+  claim bundles_in(after, all, user)
+    == if user == added.user { with_more(earlier, added.at, part_of(added, all)) } else { earlier }
 }
 
 pub proof fn decided_joins(shard: ShardNumber, entries: [Entry], outcomes: [Outcome], cut: Int) {
@@ -270,7 +283,7 @@ spec fn Draft.is_written(self, out: [Decision], count: Int, place: Int) -> Bool 
     and out.size == @ended[..count].sum(each => each.stretch.size) + @decided_before(place).size
     and every user: UserId {
       of_user(out, user)
-        == late_in(@ended[..count], @ids, @id_outcomes, user)
+        == late_in(@ended[..count], @roster.ids, @id_outcomes, user)
           + of_user(@decided_before(place), user)
     }
 }
@@ -310,7 +323,7 @@ proof fn ended_written(draft: Draft, out: [Decision], index: Int) {
   require draft.is_ready(), 0 <= index < draft.ended.size
 
   spec each = draft.ended[index]
-  spec added = spread(each.stretch, draft.ids, draft.id_outcomes)
+  spec added = spread(each.stretch, draft.roster.ids, draft.id_outcomes)
 
   require draft.is_written(out, index, each.place)
 

@@ -13,9 +13,9 @@ spec fn are_numbered(digests: [Digest]) -> Bool {
 }
 
 // Whether each digest has some of its own shard's ids.
-spec fn have_ids(digests: [Stretch], ids: [List<NotificationId>; shard_count]) -> Bool {
+spec fn have_ids(digests: [Stretch], rosters: [Roster; shard_count]) -> Bool {
   every each in digests {
-    each.size > 0 and each.end() <= ids[shard_of(each.user)].size
+    each.size > 0 and each.end() <= rosters[shard_of(each.user)].ids.size
   }
 }
 
@@ -67,22 +67,22 @@ spec fn all_digests(shards: [Shard], count: Int) -> [Stretch] {
   }
 }
 
-spec fn has_ids(drafted: Draft, ids: [NotificationId]) -> Bool {
-  are_within(drafted.digests, ids.size) and every user: UserId {
-    bundles_in(drafted.digests, ids, user) == drafted.digests_of(user)
+spec fn has_ids(drafted: Draft, roster: Roster) -> Bool {
+  are_within(drafted.digests, roster.ids.size) and every user: UserId {
+    bundles_in(drafted.digests, roster.items(), user) == drafted.digests_of(user)
   }
 }
 
-proof fn all_have_ids(shards: [Shard], ids: [List<NotificationId>; shard_count], count: Int) {
+proof fn all_have_ids(shards: [Shard], rosters: [Roster; shard_count], count: Int) {
   require 0 <= count <= shards.size == shard_count
   require every number, shard in shards {
-    is_only_for(shard.draft, number) and has_ids(shard.draft, ids[number])
+    is_only_for(shard.draft, number) and has_ids(shard.draft, rosters[number])
   }
 
-  claim have_ids(all_digests(shards, count), ids)
+  claim have_ids(all_digests(shards, count), rosters)
 
   if count > 0 {
-    all_have_ids(shards, ids, count - 1)
+    all_have_ids(shards, rosters, count - 1)
     drafted = shards[count - 1].draft
     prove every each in drafted.digests { shard_of(each.user) == count - 1 } by {
       if shard_of(each.user) != count - 1 { has_no_digests(drafted, each.user) }
@@ -108,7 +108,7 @@ proof fn own_digests(shards: [Shard], user: UserId, count: Int) {
 
 proof fn digests_as_stretches(report: Report, digests: [Digest], user: UserId) {
   claim digests.filter(digest => digest.user == user).map(digest => bundle_of(report, digest))
-    == bundles_in(stretches(digests), report.ids[shard_of(user)], user)
+    == bundles_in(stretches(digests), report.rosters[shard_of(user)].items(), user)
   decreases digests.size
 
   if digests.last() is some(last) {
@@ -120,13 +120,13 @@ proof fn digests_as_stretches(report: Report, digests: [Digest], user: UserId) {
 proof fn digests_join(report: Report, shards: [Shard], user: UserId) {
   require shards.size == shard_count, stretches(report.digests) == all_digests(shards, shard_count)
   require every number, shard in shards {
-    is_only_for(shard.draft, number) and has_ids(shard.draft, report.ids[number])
+    is_only_for(shard.draft, number) and has_ids(shard.draft, report.rosters[number])
   }
 
   claim digests_of(report, user) == shards[shard_of(user)].draft.digests_of(user)
 
-  ids = report.ids[shard_of(user)]
+  all = report.rosters[shard_of(user)].items()
   own_digests(shards, user, shard_count)
   digests_as_stretches(report, report.digests, user)
-  bundles_as_map(stretches(report.digests), ids, user)
+  bundles_as_map(stretches(report.digests), all, user)
 }

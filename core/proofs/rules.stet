@@ -39,6 +39,40 @@ proof fn no_entry_is_lost(turn: Turn, count: Int, id: NotificationId) {
   if count > 0 { no_entry_is_lost(turn, count - 1, id) }
 }
 
+// A user's digests have just the notifications that are reported as digested.
+pub proof fn digests_match_decisions(turn: Turn, count: Int) {
+  require 0 <= count <= turn.entries.size
+  claim listings(turn.digests_before(count))
+    == digests_in(turn.late_decisions(turn.waiting) + turn.new_decisions(count))
+
+  if count == 0 {
+    late_digests_match(turn, turn.waiting)
+  } else {
+    step = count - 1
+    digests_match_decisions(turn, step)
+    one_more_listed(
+      turn.digests_before(step),
+      turn.verdict(step).at,
+      turn.entries[step].notification(),
+    )
+  }
+}
+
+proof fn late_digests_match(turn: Turn, items: [Item]) {
+  claim listings(turn.late_digests(items)) == digests_in(turn.late_decisions(items))
+  decreases items.size
+
+  if items.last() is some(item) {
+    earlier = items[..items.size - 1]
+    late_digests_match(turn, earlier)
+    one_more_listed(turn.late_digests(earlier), turn.later_verdict(item).at, item.notification())
+  }
+}
+
+proof fn one_more_listed(digests: [Bundle], at: Time, added: Notification) {
+  claim listings(with_more(digests, at, [added])) == with_id(listings(digests), at, added.id)
+}
+
 // Whether this time is outside both the user's quiet hours and the outage.
 pub spec fn is_awake(at: Int, policy: Policy, resume_time: Time) -> Bool {
   not policy.is_quiet(at) and at >= resume_time

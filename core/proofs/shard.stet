@@ -92,7 +92,10 @@ proof fn all_are_idle(shard: Shard, batch: Batch, all_limits: [Limits]) {
 
 spec fn is_left_alone(shard: Shard, seat: Seat, batch: Batch, all_limits: [Limits]) -> Bool {
   turn = shard.turn(seat, batch, all_limits)
-  turn.last_meter() == turn.meter and turn.last_waiting() == turn.waiting and turn.decisions() == []
+  turn.last_meter() == turn.meter
+    and turn.last_waiting() == turn.waiting
+    and turn.decisions() == []
+    and turn.digests() == []
 }
 
 proof fn idle_seat(shard: Shard, seat: Seat, batch: Batch, all_limits: [Limits]) {

@@ -172,7 +172,7 @@ proof fn rest_of_run(turn: Turn, from: Int, to: Int, ending: Ending, reason: Rea
       + if ending.status == codes.waiting { items_for(turn.entries[from..to], reason) } else { [] }
   claim turn.digests_before(to)
     == if ending.status == codes.digested {
-      with_ids(turn.digests_before(from), ending.at, turn.entries[from..to].map(entry => entry.id))
+      with_more(turn.digests_before(from), ending.at, notifications_in(turn.entries[from..to]))
     } else {
       turn.digests_before(from)
     }

@@ -113,7 +113,7 @@ pub spec fn wake_time_of(meter: Meter, items: [Item], limits: Limits, now: Time)
 pub proof fn all_are_kept(turn: Turn, items: [Item]) {
   require turn.is_valid(), turn.ending(0).status == codes.waiting
   require every item in items { item.at + turn.limits.lifetime > turn.until }
-  claim turn.kept(items) == items, turn.late_decisions(items) == []
+  claim turn.kept(items) == items, turn.late_decisions(items) == [], turn.late_digests(items) == []
   decreases items.size
 
   ending_is_in_range(turn, 0)
@@ -126,7 +126,8 @@ pub proof fn idle_turn(turn: Turn) {
 
   require turn.is_sound(), turn.entries.is_empty(), wake_time > turn.until
 
-  claim turn.last_meter() == turn.meter, turn.last_waiting() == turn.waiting, turn.decisions() == []
+  claim turn.last_meter() == turn.meter, turn.last_waiting() == turn.waiting
+  claim turn.decisions() == [], turn.digests() == []
   claim wake_time_of(turn.meter, turn.waiting, turn.limits, turn.until) == wake_time
 
   prove turn.due(0) > turn.until
@@ -159,7 +160,7 @@ pub proof fn expired_items_make_no_difference(turn: Turn, other: Turn) {
     other == Turn { ..turn, meter: other.meter },
     turn.meter.has_spent_as(other.meter)
   claim other.decisions() == turn.decisions(), other.last_waiting() == turn.last_waiting()
-  claim other.last_meter().has_spent_as(turn.last_meter())
+  claim other.digests() == turn.digests(), other.last_meter().has_spent_as(turn.last_meter())
 
   twins_step_alike(turn, other, turn.entries.size + 1)
   twins_keep_alike(turn, other, turn.waiting)
@@ -213,7 +214,8 @@ proof fn twins_end_alike(turn: Turn, other: Turn, step: Int) {
 proof fn twins_keep_alike(turn: Turn, other: Turn, items: [Item]) {
   require are_twins(turn, other)
   claim turn.kept(items) == other.kept(items),
-    turn.late_decisions(items) == other.late_decisions(items)
+    turn.late_decisions(items) == other.late_decisions(items),
+    turn.late_digests(items) == other.late_digests(items)
   decreases items.size
 
   twins_end_alike(turn, other, 0)
@@ -223,9 +225,12 @@ proof fn twins_keep_alike(turn: Turn, other: Turn, items: [Item]) {
 proof fn twins_decide_alike(turn: Turn, other: Turn, count: Int) {
   require are_twins(turn, other), 0 <= count <= turn.entries.size
   claim turn.held(count) == other.held(count),
-    turn.new_decisions(count) == other.new_decisions(count)
+    turn.new_decisions(count) == other.new_decisions(count),
+    turn.digests_before(count) == other.digests_before(count)
 
-  if count > 0 {
+  if count == 0 {
+    twins_keep_alike(turn, other, turn.waiting)
+  } else {
     twins_decide_alike(turn, other, count - 1)
     twins_step_alike(turn, other, count - 1)
     twins_end_alike(turn, other, count)

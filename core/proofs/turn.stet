@@ -43,15 +43,7 @@ pub spec fn Turn.is_sent(self, step: Int) -> Bool {
   @kind(step) <= codes.reply and @reason(step).is_for_sending()
 }
 
-pub spec fn Turn.is_digested(self, step: Int) -> Bool {
-  @kind(step) <= codes.reply and @verdict(step).status == codes.digested
-}
-
-// The user's digests and what they have waiting, with only the first `count` steps' notifications.
-pub spec fn Turn.digests_before(self, count: Int) -> [Bundle] {
-  digests_in(@late_decisions(@waiting) + @new_decisions(count))
-}
-
+// What the user has waiting, with only the first `count` steps' notifications.
 pub spec fn Turn.waiting_before(self, count: Int) -> [Item] { @kept(@waiting) + @held(count) }
 
 pub proof fn one_more_step(turn: Turn, step: Int) {
@@ -61,7 +53,7 @@ pub proof fn one_more_step(turn: Turn, step: Int) {
 
   claim turn.digests_before(step + 1)
     == if turn.is_digested(step) {
-      with_ids(digests, turn.verdict(step).at, [turn.entries[step].id])
+      with_more(digests, turn.verdict(step).at, [turn.entries[step].notification()])
     } else {
       digests
     }
@@ -90,11 +82,12 @@ pub proof fn all_digested(turn: Turn, first: Int, end: Int, at: Time) {
   require turn.is_valid(), 0 <= first < end <= turn.entries.size
   require every step in first..end { turn.is_digested(step) and turn.verdict(step).at == at }
   claim turn.digests_before(end)
-    == with_ids(turn.digests_before(first), at, turn.entries[first..end].map(entry => entry.id))
+    == with_more(turn.digests_before(first), at, notifications_in(turn.entries[first..end]))
 
   one_more_step(turn, end - 1)
-  earlier = turn.entries[first..end - 1].map(entry => entry.id)
-  prove turn.entries[first..end].map(entry => entry.id) == earlier + [turn.entries[end - 1].id]
+  earlier = notifications_in(turn.entries[first..end - 1])
+  prove notifications_in(turn.entries[first..end])
+    == earlier + [turn.entries[end - 1].notification()]
   if first < end - 1 { all_digested(turn, first, end - 1, at) }
 }
 

@@ -80,9 +80,9 @@ proof fn old_items_end(turn: Turn, count: Int) {
       }
 
   claim turn.kept(turn.waiting[..count]) == if ending.status == codes.waiting { rest } else { [] }
-  claim digests_in(late)
+  claim turn.late_digests(turn.waiting[..count])
     == if is_digest and cut < count {
-      [Bundle { at: ending.at, ids: rest.map(item => item.id) }]
+      [Bundle { at: ending.at, notifications: rest.map(item => item.notification()) }]
     } else {
       []
     }
