@@ -11,18 +11,29 @@ import ./turn
 pub type UserId = u32
 pub const max_user_count = 1 << 32
 
-// The caller's name for a notification. It's only passed back, and a visit's is ignored.
+// The caller's name for a notification. It needn't be unique.
 pub type NotificationId = u64
 
 // The caller's number for the post that a like or a reply is about.
 pub type PostId = u64
 pub const no_post: PostId = 0
 
-// A like or a reply for `user`, or that user opening the app.
+// A like or a reply for `user`, that user opening the app, or a take-back of `id`. Any field that
+// its kind doesn't need is ignored.
 pub data Event { user: UserId, at: Time, kind: Kind, id: NotificationId, post: PostId = no_post }
 
 // What a digest says of a like or a reply.
 pub data Notification { id: NotificationId, post: PostId, is_reply: Bool }
+
+// An event that can drop notifications.
+pub type Request = take_back(NotificationId)
+
+pub spec fn request_in(event: Event) -> Request? {
+  match event.kind {
+    :like | :reply | :visit => none
+    :take_back => :take_back(event.id)
+  }
+}
 
 // Why a batch was refused. A number is the position of the first event that's at fault.
 pub type Refusal =
@@ -105,7 +116,7 @@ pub spec fn seats_in(shard: Int, user_count: Int) -> Int {
   (user_count + (shard_count - 1 - shard)) / shard_count
 }
 
-// An event in 24 bytes, whose shard is known from where it is.
+// An event in 24 bytes, whose shard is known from where it is. A request's kind is a tick.
 pub type Entry {
   pub readonly id: NotificationId = 0,
   pub readonly post: PostId = no_post,
@@ -116,12 +127,14 @@ pub type Entry {
 pub const no_entry = Entry {}
 
 pub inline fn Entry.new(event: Event) -> Entry {
-  claim result.id == event.id, result.post == event.post
+  claim result.request() == request_in(event)
+  claim if result.is_notification() { result.id == event.id and result.post == event.post }
   claim result.at == event.at, result.seat() == seat_of(event.user)
   claim result.kind() == match event.kind {
     :like => codes.like
     :reply => codes.reply
     :visit => codes.visit
+    :take_back => codes.tick
   }
 
   seat_and_kind = seat_of(event.user) * shard_count + u32(event.kind.code())
@@ -130,6 +143,12 @@ pub inline fn Entry.new(event: Event) -> Entry {
 
 pub inline fn Entry.seat(self) -> Seat { @seat_and_kind / shard_count }
 pub inline fn Entry.kind(self) -> KindCode { KindCode(@seat_and_kind % 4) }
+
+pub inline fn Entry.is_notification(self) -> Bool { @kind() <= codes.reply }
+
+pub inline fn Entry.request(self) -> Request? {
+  if @kind() == codes.tick { :take_back(@id) } else { none }
+}
 
 pub inline fn Entry.notification(self) -> Notification {
   Notification { id: @id, post: @post, is_reply: @kind() == codes.reply }
@@ -156,6 +175,7 @@ pub type Piece {
   // Whether they're all for known users, and in order of time. They needn't be in order to be
   // valid.
   is_plainly_valid: Bool,
+  has_requests: Bool,
 }
 
 // There are more pieces than cores, so that a core that's slow to wake holds up little.
@@ -167,6 +187,7 @@ pub type Batch {
   pub readonly until: Time,
   pub readonly size: Size,
   pub readonly pieces: List<Piece>,
+  pub readonly has_requests: Bool,
 } where pieces.size <= max_piece_count
 
 pub fn Batch.new(events: [Event], user_count: Size, start: Time, until: Time) -> Batch
@@ -204,7 +225,12 @@ pub fn Batch.new(events: [Event], user_count: Size, start: Time, until: Time) ->
     dealt_pieces(events, pieces, piece_size, shard, pieces.size)
   }
 
-  checked = Batch { start, until, size: events.size, pieces }
+  has_requests = pieces.any(piece => piece.has_requests)
+  prove every shard: ShardNumber { has_requests or has_no_requests(joined(pieces, shard)) } by {
+    if not has_requests { none_are_joined(pieces, shard) }
+  }
+
+  checked = Batch { start, until, size: events.size, pieces, has_requests }
   proof is_dealt(checked, events, user_count)
   checked
 }
@@ -222,6 +248,7 @@ pub spec fn Batch.suits_users(self, user_count: Int) -> Bool {
 // Whether a shard with this many users can run its part.
 pub spec fn Batch.suits(self, shard: ShardNumber, seat_count: Int) -> Bool {
   @start <= @until
+    and (@has_requests or has_no_requests(@entries_for(shard)))
     and (every entry in @entries_for(shard) { entry.seat() < seat_count })
     and every seat: Seat {
       turn.is_in_order(own(@entries_for(shard), seat), @start, @until)
@@ -239,13 +266,15 @@ pub fn Batch.size_for(self, shard: ShardNumber) -> Size {
 fn deal(events: [Event], user_count: Size, start: Time, until: Time) -> Piece {
   claim if result.is_plainly_valid { is_plain(events, user_count, start, until) }
   claim every shard: ShardNumber { result.entries[shard] == dealt(events, shard) }
+  claim result.has_requests or every shard: ShardNumber { has_no_requests(result.entries[shard]) }
 
   var entries = [List<Entry>(); shard_count]
   for edit list in entries { list.reserve(events.size / 2) }
 
-  var previous: Time = start, is_in_order = true, last_user = -1
+  var previous: Time = start, is_in_order = true, last_user = -1, has_requests = false
   for index, event in events {
     invariant every shard: ShardNumber { entries[shard] == dealt(events[..index], shard) }
+    invariant has_requests or every shard: ShardNumber { has_no_requests(entries[shard]) }
     invariant if is_in_order {
       start <= previous and is_plain(events[..index], last_user + 1, start, previous)
     }
@@ -253,10 +282,13 @@ fn deal(events: [Event], user_count: Size, start: Time, until: Time) -> Piece {
     is_in_order = is_in_order & (event.at >= previous)
     previous = event.at
     last_user = max(last_user, Int(event.user))
-    entries[shard_of(event.user)].push(Entry(event))
+    entry = Entry(event)
+    has_requests = has_requests | (entry.kind() == codes.tick)
+    entries[shard_of(event.user)].push(entry)
   }
 
-  Piece { entries, is_plainly_valid: is_in_order and previous <= until and last_user < user_count }
+  is_plainly_valid = is_in_order and previous <= until and last_user < user_count
+  Piece { entries, is_plainly_valid, has_requests }
 }
 
 fn check(events: [Event], user_count: Size, start: Time, until: Time) fails Refusal {

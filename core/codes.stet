@@ -3,7 +3,7 @@
 // Callers see variants. A loop that handles a variant isn't vectorized, so the lanes use a 32-bit
 // code for each case, which is its position.
 
-pub type Kind = like | reply | visit
+pub type Kind = like | reply | visit | take_back
 pub type Status = sent | waiting | digested | expired
 
 pub type Reason =
@@ -18,16 +18,18 @@ pub type Reason =
   // Why one expired.
   | seen_in_app
   | too_old
+  | taken_back
 
 pub type KindCode = distinct u32 where it < 4
 pub type StatusCode = distinct u32 where it < 4
-pub type ReasonCode = distinct u32 where it < 8
+pub type ReasonCode = distinct u32 where it < 9
 
 pub const like = KindCode(0)
 pub const reply = KindCode(1)
 pub const visit = KindCode(2)
 
-// Only time passes. A lane is given these once its user's events have run out.
+// Only time passes. A lane is given these once its user's events have run out. It's also the code
+// for every kind after a visit.
 pub const tick = KindCode(3)
 
 pub const sent = StatusCode(0)
@@ -43,21 +45,22 @@ pub const reserved_for_replies = ReasonCode(4)
 pub const backing_off = ReasonCode(5)
 pub const seen_in_app = ReasonCode(6)
 pub const too_old = ReasonCode(7)
+pub const taken_back = ReasonCode(8)
 
-internal fn Kind.code(self) -> KindCode { KindCode(u32(Int(self))) }
+internal fn Kind.code(self) -> KindCode { KindCode(u32(min(Int(self), Int(tick)))) }
 internal fn Reason.code(self) -> ReasonCode { ReasonCode(u32(Int(self))) }
 pub fn StatusCode.status(self) -> Status { Status.all[Int(self)] }
 pub fn ReasonCode.reason(self) -> Reason { Reason.all[Int(self)] }
 
 // A status and a reason in one byte.
-pub type Outcome = u8 where it < 32
+pub type Outcome = u8 where it < 36
 
 pub inline fn outcome_of(status: StatusCode, reason: ReasonCode) -> Outcome {
-  u8(u32(status) * 8 + u32(reason))
+  u8(u32(reason) * 4 + u32(status))
 }
 
-pub inline fn status_in(outcome: Outcome) -> Status { Status.all[outcome / 8] }
-pub inline fn reason_in(outcome: Outcome) -> Reason { Reason.all[outcome % 8] }
+pub inline fn status_in(outcome: Outcome) -> Status { Status.all[outcome % 4] }
+pub inline fn reason_in(outcome: Outcome) -> Reason { Reason.all[outcome / 4] }
 
 pub inline fn ReasonCode.is_for_sending(self) -> Bool { self <= used_reserve }
 

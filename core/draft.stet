@@ -28,7 +28,7 @@ pub type Draft {
   // Each user's are together. Once an entry has its outcome, its `at` is that of its decision.
   pub entries: List<Entry> = [],
   pub outcomes: List<Outcome> = [],
-  pub readonly visit_count: Size = 0,
+  pub readonly skipped_count: Size = 0,
 
   // In order of `place`.
   ended: List<Ended> = [],
@@ -85,37 +85,37 @@ pub fn Draft.finish(edit self) -> Roster {
   recycle(edit @ended)
   recycle(edit @digests)
   recycle(edit @id_outcomes)
-  (@visit_count, @ended_count, @id_count) = (0, 0, 0)
+  (@skipped_count, @ended_count, @id_count) = (0, 0, 0)
   replace(edit @roster, Roster())
 }
 
 pub fn Draft.is_empty(self) -> Bool { @entries.is_empty() and @ended.is_empty() }
 
 // The number of decisions.
-pub fn Draft.size(self) -> Int { @entries.size - @visit_count + @ended_count }
+pub fn Draft.size(self) -> Int { @entries.size - @skipped_count + @ended_count }
 
-// Call this for each entry that's a visit, since those get no decision.
-pub inline fn Draft.count_visit(edit self) { @visit_count += 1 }
+// Call this for each entry that's a visit or a request, since those get no decision.
+pub inline fn Draft.count_skipped(edit self) { @skipped_count += 1 }
 
-// Notes that one of an earlier batch's notifications got too old.
-pub inline fn Draft.add_too_old(
+// Notes what has become of one of an earlier batch's notifications.
+pub inline fn Draft.add_late(
   edit self,
   place: Size,
   user: UserId,
   notification: Notification,
   at: Time,
+  outcome: Outcome,
 ) {
-  spec id = notification.id
+  spec added = decision(notification.id, user, at, outcome)
 
   proved require @is_sound(), @can_expire(user)
   claim @follows(old self, user, place), @can_expire(user)
-  claim @late(user)
-    == (old self).late(user) + [Decision { id, user, at, status: :expired, reason: :too_old }]
+  claim @late(user) == (old self).late(user) + [added]
   claim @digests_of(user) == (old self).digests_of(user)
 
   @make_room(1)
   @roster.set(@id_count, notification)
-  @id_outcomes[@id_count] = outcome_of(codes.expired, codes.too_old)
+  @id_outcomes[@id_count] = outcome
   if edit @ended.last() is some(last) and last.stretch.user == user and last.stretch.at == at {
     last.stretch.size += 1
   } else {
@@ -126,13 +126,7 @@ pub inline fn Draft.add_too_old(
   @ended_count += 1
   prove every other: UserId {
     @digests_of(other) == (old self).digests_of(other)
-      and @late(other)
-        == (old self).late(other)
-          + if other == user {
-            [Decision { id, user, at, status: :expired, reason: :too_old }]
-          } else {
-            []
-          }
+      and @late(other) == (old self).late(other) + if other == user { [added] } else { [] }
   } by {
     same_notes(old self, @roster, @id_outcomes, other)
     one_more_late(
@@ -260,8 +254,37 @@ pub fn Draft.add_to_digest(edit self, user: UserId, at: Time, first: Size, end: 
     @roster.set(@id_count + index, entry.notification())
   }
 
-  spec added = Stretch { user, at, first: @id_count, size }
-  prove part_of(added, @roster.items()) == notifications_in(@entries[first..end])
+  @extend_digest(user, at, size, proof_only(old self))
+}
+
+// The same for one notification, which needn't be an entry.
+pub fn Draft.add_one_to_digest(edit self, user: UserId, at: Time, notification: Notification) {
+  proved require @is_sound(), @can_add(user), not @entries.is_empty()
+  claim every place: Int { @follows(old self, user, place) }, @can_add(user)
+  claim @late(user) == (old self).late(user)
+  claim @digests_of(user) == with_more((old self).digests_of(user), at, [notification])
+
+  @make_room(1)
+  @roster.set(@id_count, notification)
+  @extend_digest(user, at, 1, proof_only(old self))
+}
+
+// Puts the roster's next `size` in the digest. They're all that has changed since `before`.
+inline fn Draft.extend_digest(
+  edit self,
+  user: UserId,
+  at: Time,
+  size: Size,
+  before: ProofOnly<Draft>,
+) {
+  spec added = Stretch { user, at, first: old @id_count, size }
+
+  proved require before.is_sound(), before.can_add(user), not @entries.is_empty()
+  proved require 0 < size <= @roster.ids.size - @id_count, @has_notes_of(before)
+  claim every place: Int { @follows(before, user, place) }, @can_add(user)
+  claim @late(user) == before.late(user)
+  claim @digests_of(user) == with_more(before.digests_of(user), at, part_of(added, @roster.items()))
+
   if edit @digests.last() is some(last) and last.user == user and last.at == at {
     last.size += size
   } else {
@@ -270,15 +293,15 @@ pub fn Draft.add_to_digest(edit self, user: UserId, at: Time, first: Size, end: 
 
   @id_count += size
   prove every other: UserId {
-    @late(other) == (old self).late(other)
+    @late(other) == before.late(other)
       and @digests_of(other)
         == if other == user {
-          with_more((old self).digests_of(user), at, part_of(added, @roster.items()))
+          with_more(before.digests_of(user), at, part_of(added, @roster.items()))
         } else {
-          (old self).digests_of(other)
+          before.digests_of(other)
         }
   } by {
-    same_notes(old self, @roster, @id_outcomes, other)
+    same_notes(before, @roster, @id_outcomes, other)
     one_more_bundle(old @digests, @digests, @roster.items(), added, other)
   }
 }
@@ -357,7 +380,7 @@ fn write_entries(
     // A visit is hard to predict, so it's written too if there's room, and then overwritten.
     if count >= out.size { break }
     out[count] = decision(entry.id, user_at(shard, entry.seat()), entry.at, outcomes[index])
-    count += Int(entry.kind() != codes.visit)
+    count += Int(entry.is_notification())
   }
 
   count

@@ -191,7 +191,7 @@ pub inline fn Queue.push_many(edit self, edit pool: Pool, entries: [Entry], reas
   }
 }
 
-inline fn item_for(entry: Entry, reason: ReasonCode) -> Item {
+pub inline fn item_for(entry: Entry, reason: ReasonCode) -> Item {
   tag = tag_of(reason, entry.kind() == codes.reply)
   Item { id: entry.id, post: entry.post, at: entry.at, tag }
 }

@@ -4,10 +4,12 @@ part proofs/group, proofs/shard
 
 import masks
 import ./batch {
-  Batch, Entry, Seat, ShardNumber, UserId, max_seat_count, own, seat_of, shard_of, user_at,
+  Batch, Entry, Seat, ShardNumber, UserId, has_no_requests, max_seat_count, own, seat_of, shard_of,
+  user_at,
 }
 import ./codes { Outcome, outcome_of, status_in }
 import ./draft { Draft, decided, decided_joins, is_before_own, none_decided }
+import ./drops
 import ./earliest { BlockTimes, is_earliest }
 import ./lanes { Lanes, Row, has_event, has_run, has_verdict }
 import ./limits { Limits, not_ever }
@@ -25,7 +27,7 @@ import ./turn {
   Turn, all_are_kept, ends_at_rest, idle_turn, is_at_rest, last_due, one_more_step,
   waiting_is_recent, wake_time_of,
 }
-import ./user { User, are_decided, is_noted, visit_count }
+import ./user { User, are_decided, is_noted, skipped_count }
 import ./verdict { Ending }
 
 // These are two AVX-512 vectors, so that one's step can go ahead while the other's waits.
@@ -205,12 +207,25 @@ pub fn Shard.run(edit self, batch: Batch, all_limits: [Limits]) {
   proof starts_running(plan, self, draft)
   var lanes = Lanes<lane_count>.new()
   var rows = List<Row<lane_count>>(), done = 0
+
+  // The users from `done` up to this have nothing that could be dropped.
+  var plain_end = if batch.has_requests { plain_count(active, draft.entries) } else { active.size }
   while done < active.size {
     invariant plan.is_run_up_to(self, draft, done)
 
     spec before = (self, draft, done)
-    group = active[done..].first_items(lane_count)
-    if suits_the_lanes(group) {
+    group = active[done..plain_end].first_items(lane_count)
+    if group.is_empty() {
+      @run_with_drops(
+        active[done],
+        batch,
+        all_limits,
+        edit draft,
+        proof_only(plan.turns(done, done + 1)),
+      )
+      done += 1
+      plain_end = done + plain_count(active[done..], draft.entries)
+    } else if suits_the_lanes(group) {
       for next in active[done + group.size..].first_items(lane_count) { @users.prefetch(next.seat) }
       proof next_can_run(plan, self, draft, done, done + group.size)
       @run_group(
@@ -257,6 +272,35 @@ inline fn Shard.run_alone(
   limits = all_limits[user.policy]
   @wake_times[share.seat] =
     solo.run(edit user, edit @pool, id, limits, share, batch, edit draft, proof_only(turns[0]))
+  proof queue_replaced(old @users, old @pool, @users, @pool, share.seat)
+  proof one_more_drafted(old draft, draft, share, turns[0])
+}
+
+// How many of these users come before the first who may have something dropped.
+fn plain_count(active: [Share], entries: [Entry]) -> Size {
+  proved require every share in active { share.end() <= entries.size }
+
+  active.find_where(share => {
+    entries[share.first..share.end()].any(entry => entry.request() is not none)
+  }) else active.size
+}
+
+fn Shard.run_with_drops(
+  edit self,
+  share: Share,
+  batch: Batch,
+  all_limits: [Limits],
+  edit draft: Draft,
+  turns: ProofOnly<List<Turn>>,
+) {
+  proved require @can_run([share], turns, draft, all_limits, batch)
+  claim @has_run_group([share], turns, draft, old self, old draft)
+
+  edit user = @users[share.seat]
+  id = user_at(@number, share.seat)
+  limits = all_limits[user.policy]
+  drops.run(edit user, edit @pool, id, limits, share, batch, edit draft, proof_only(turns[0]))
+  @wake_times[share.seat] = user.wake_time_from(limits, batch.until)
   proof queue_replaced(old @users, old @pool, @users, @pool, share.seat)
   proof one_more_drafted(old draft, draft, share, turns[0])
 }
@@ -482,7 +526,7 @@ fn enqueue(
     has_queued(users, pool, group, turns, step, 0),
     has_verdicts(row, step, turns)
   proved require every lane, turn in turns {
-    turn.is_valid()
+    turn.is_plain()
       and (step >= turn.entries.size
         or (entries.get(group[lane].first) is some(entry) and entry.is_like(turn.entries[step])))
   }
@@ -589,7 +633,7 @@ fn Shard.end_waits(
   edit draft: Draft,
   turn: ProofOnly<Turn>,
 ) {
-  proved require turn.is_valid(),
+  proved require turn.is_plain(),
     turn.user == user_at(@number, share.seat),
     share.count == turn.entries.size
   proved require ending == turn.ending(0), lifetime == turn.limits.lifetime, start == turn.start
@@ -598,7 +642,7 @@ fn Shard.end_waits(
     are_decided(draft.entries, draft.outcomes, share, turn)
   proved require share.seat < @users.size, @users[share.seat].is_unreported(@pool, draft, turn)
   claim is_noted(draft, turn, share.count), draft.follows(old draft, turn.user, share.first)
-  claim draft.visit_count == (old draft).visit_count + visit_count(turn.entries)
+  claim draft.skipped_count == (old draft).skipped_count + skipped_count(turn.entries)
   claim changes_one_queue(@users, @pool, old @users, old @pool, share.seat)
   claim @users[share.seat].waiting.items(@pool) == turn.waiting_before(0)
 
@@ -618,13 +662,13 @@ fn Shard.end_waits(
     invariant is_noted(draft, turn, place - share.first),
       draft.can_add(id),
       draft.follows(old draft, id, share.first)
-    invariant draft.visit_count
-      == (old draft).visit_count + visit_count(turn.entries[..place - share.first])
+    invariant draft.skipped_count
+      == (old draft).skipped_count + skipped_count(turn.entries[..place - share.first])
 
     proof one_more_step(turn, place - share.first)
     entry = draft.entries[place]
     if entry.kind() == codes.visit {
-      draft.count_visit()
+      draft.count_skipped()
     } else if status_in(draft.outcomes[place]) is :digested {
       draft.add_to_digest(id, entry.at, place, place + 1)
     }

@@ -16,7 +16,7 @@ import ./turn {
   Turn, all_digested, all_held, last_due, none_digested, none_held, one_more_step,
   waiting_is_recent, with_more,
 }
-import ./user { User, is_decided, visit_count }
+import ./user { User, is_decided, skipped_count }
 import ./verdict { Ending, Verdict }
 
 // The entries from `first` up to `end`, which were all held for this reason.
@@ -44,7 +44,7 @@ pub fn run(
   edit draft: Draft,
   turn: ProofOnly<Turn>,
 ) -> u32 {
-  proved require turn.is_valid(), turn.user == id, turn.limits == limits, limits.has_whole_buzzes()
+  proved require turn.is_plain(), turn.user == id, turn.limits == limits, limits.has_whole_buzzes()
   proved require turn.start == batch.start, turn.until == batch.until, turn.meter == user.meter
   proved require pool.is_sound(),
     user.waiting.is_in(pool),
@@ -55,7 +55,7 @@ pub fn run(
   claim user.has_had(turn, pool, draft, share), result == user.wake_time_from(limits, batch.until)
   claim user.waiting.follows(pool, (old user).waiting, old pool), user.policy == (old user).policy
   claim keeps_to(share, id, draft, old draft)
-  claim draft.visit_count == (old draft).visit_count + visit_count(turn.entries)
+  claim draft.skipped_count == (old draft).skipped_count + skipped_count(turn.entries)
 
   var solo = Solo { id, lifetime: limits.lifetime, share, start: batch.start }
   var since: Time = batch.start, next: Size = share.first
@@ -68,8 +68,8 @@ pub fn run(
       since == turn.since(next - share.first)
     invariant user.waiting.follows(pool, (old user).waiting, old pool),
       keeps_to(share, id, draft, old draft)
-    invariant draft.visit_count
-      == (old draft).visit_count + visit_count(turn.entries[..next - share.first])
+    invariant draft.skipped_count
+      == (old draft).skipped_count + skipped_count(turn.entries[..next - share.first])
     invariant is_decided_up_to(
       draft.entries,
       draft.outcomes,
@@ -132,7 +132,7 @@ pub fn run(
       reason == turn.reason(step),
       user.meter == turn.meter_before(step + 1)
     if kind == codes.visit {
-      draft.count_visit()
+      draft.count_skipped()
       solo.settle(
         Ending { status: codes.expired, at: now },
         edit user,
@@ -174,7 +174,7 @@ fn hold_more(
   turn: ProofOnly<Turn>,
   first: ProofOnly<Int>,
 ) -> Size {
-  proved require turn.is_valid(), turn.limits == limits, limits.has_whole_buzzes()
+  proved require turn.is_plain(), turn.limits == limits, limits.has_whole_buzzes()
   proved require 1 <= first <= turn.entries.size, entries == turn.entries[first..]
   proved require meter == turn.meter_before(first),
     now == turn.at(first - 1),

@@ -1,16 +1,18 @@
 // What a batch has to do for one user, worked out a step at a time with the rules in meter.stet.
-// None of this runs. The lanes and a busy user's runs are proved to give these answers.
+// None of this runs. The lanes, a busy user's runs and drops.stet are proved to give these answers.
 
-part proofs/turn, proofs/splitting, proofs/rules, proofs/soundness
+part proofs/turn, proofs/dropping, proofs/splitting, proofs/rules, proofs/soundness
 
-import ./batch { Entry, Notification, NotificationId, UserId, notifications_in }
+import ./batch {
+  Entry, Notification, NotificationId, Request, UserId, has_no_requests, notifications_in,
+}
 import ./codes { KindCode, ReasonCode }
 import ./limits { Limits, not_ever }
 import ./meter { Meter }
 import ./policy { Policy, Span, Time }
 import ./queue { Item }
 import ./report { Decision }
-import ./verdict { Ending, Verdict }
+import ./verdict { Drop, Ending, Verdict }
 
 // A user as they were at `start`, and their events from then to `until`.
 pub spec data Turn {
@@ -30,9 +32,23 @@ pub spec fn Turn.is_valid(self) -> Bool {
 
 pub spec fn is_in_order(entries: [Entry], start: Time, until: Time) -> Bool {
   every index, entry in entries {
-    start <= entry.at <= until
-      and entry.kind() != codes.tick
-      and every earlier in 0..index { entries[earlier].at <= entry.at }
+    start <= entry.at <= until and every earlier in 0..index { entries[earlier].at <= entry.at }
+  }
+}
+
+// Whether nothing can be dropped, as the lanes and a busy user's runs need.
+pub spec fn Turn.is_plain(self) -> Bool { @is_valid() and has_no_requests(@entries) }
+
+pub spec fn Turn.request(self, step: Int) -> Request? {
+  if 0 <= step < @entries.size { @entries[step].request() } else { none }
+}
+
+// Whether this step drops the notification, if it's waiting, and why.
+pub spec fn Turn.drop_at(self, step: Int, notification: Notification) -> Drop? {
+  if @request(step) == :take_back(notification.id) {
+    Drop { reason: codes.taken_back, at: @at(step) }
+  } else {
+    none
   }
 }
 
@@ -50,9 +66,55 @@ pub spec fn Turn.since(self, step: Int) -> Time {
 }
 
 pub spec fn Turn.meter_before(self, step: Int) -> Meter {
+  decreases (step, 1)
+
   if step <= 0 { return @meter }
   last = step - 1
-  stepped(@meter_before(last), @limits, @since(last), @kind(last), @at(last))
+  meter = stepped(@meter_before(last), @limits, @since(last), @kind(last), @at(last))
+  if @request(last) is none {
+    meter
+  } else {
+    recounted(meter, @queue_before(step), @limits.lifetime)
+  }
+}
+
+// What's waiting once the steps before this one have been taken.
+pub spec fn Turn.queue_before(self, step: Int) -> [Item] {
+  opaque
+
+  decreases (step, 0)
+
+  if step <= 0 { return @waiting }
+  last = step - 1
+  @queue_after(last, @meter_before(last), @queue_before(last))
+}
+
+// What a step leaves waiting, given the meter and the items that it starts with.
+pub spec fn Turn.queue_after(self, step: Int, meter: Meter, items: [Item]) -> [Item] {
+  is_ended = meter.digest_due(@limits, @since(step)) <= @at(step) or @kind(step) == codes.visit
+  reason = reason_for(meter, @limits, @since(step), @kind(step), @at(step))
+  is_held = @kind(step) <= codes.reply and not reason.is_for_sending()
+  (if is_ended { [] } else { @survivors(step, items) })
+    + if is_held and @limits.lifetime > 0 { [item_for(@entries[step], reason)] } else { [] }
+}
+
+// Those of these items that this step doesn't drop, and that aren't too old by its time.
+pub spec fn Turn.survivors(self, step: Int, items: [Item]) -> [Item] {
+  item = items.last() else return []
+  @survivors(step, items[..items.size - 1]) + if @survives(step, item) { [item] } else { [] }
+}
+
+pub spec fn Turn.survives(self, step: Int, item: Item) -> Bool {
+  @drop_at(step, item.notification()) is none and item.at + @limits.lifetime > @at(step)
+}
+
+// The meter, knowing of just these items.
+pub spec fn recounted(meter: Meter, items: [Item], lifetime: Span) -> Meter {
+  Meter {
+    ..meter,
+    waiting_until: u32(expiry(items, lifetime, false)),
+    reply_waiting_until: u32(expiry(items, lifetime, true)),
+  }
 }
 
 // One tick takes the user to the end of the batch.
@@ -84,17 +146,38 @@ pub spec fn Turn.ending(self, step: Int) -> Ending {
   }
 }
 
+// The first step from this one on that drops the notification, unless there's an ending first.
+pub spec fn Turn.drop(self, step: Int, notification: Notification) -> Drop? {
+  opaque
+
+  claim if has_no_requests(@entries) { result is none }
+  decreases @entries.size - step
+
+  if step >= @entries.size or @due(step) <= @at(step) or @kind(step) == codes.visit { return none }
+  @drop_at(step, notification) else @drop(step + 1, notification)
+}
+
+// What becomes of a notification that's waiting before this step, with the verdict `held`.
+pub spec fn Turn.fate(self, step: Int, notification: Notification, held: Verdict) -> Verdict {
+  if @drop(step, notification) is some(drop) {
+    held.after_drop(drop, @limits.lifetime, @start)
+  } else {
+    held.after(@ending(step), @limits.lifetime, @start)
+  }
+}
+
 // What has become of a step's notification by the end of the batch.
 pub spec fn Turn.verdict(self, step: Int) -> Verdict {
   reason = @reason(step)
-  status = if reason.is_for_sending() { codes.sent } else { codes.waiting }
-  Verdict { status, reason, at: @at(step) }.after(@ending(step + 1), @limits.lifetime, @start)
+  if reason.is_for_sending() { return Verdict { status: codes.sent, reason, at: @at(step) } }
+  notification = (@entries.get(step) else batch.no_entry).notification()
+  @fate(step + 1, notification, Verdict { status: codes.waiting, reason, at: @at(step) })
 }
 
 // The same for a notification that an earlier batch left waiting.
 pub spec fn Turn.later_verdict(self, item: Item) -> Verdict {
   held = Verdict { status: codes.waiting, reason: item.reason(), at: item.at }
-  held.after(@ending(0), @limits.lifetime, @start)
+  @fate(0, item.notification(), held)
 }
 
 // The user's decisions in the report.
@@ -115,7 +198,11 @@ pub spec fn Turn.new_decisions(self, count: Int) -> [Decision] {
   if not 0 < count <= @entries.size { return [] }
   step = count - 1
   @new_decisions(step)
-    + if @kind(step) == codes.visit { [] } else { [@decision(@entries[step].id, @verdict(step))] }
+    + if @entries[step].is_notification() {
+      [@decision(@entries[step].id, @verdict(step))]
+    } else {
+      []
+    }
 }
 
 pub spec fn Turn.decision(self, id: NotificationId, verdict: Verdict) -> Decision {
@@ -212,8 +299,12 @@ pub spec fn Turn.item(self, step: Int) -> Item {
   claim if not @reason(step).is_for_sending() { result.reason() == @reason(step) }
   claim result.is_reply() == (@kind(step) == codes.reply)
 
-  tag = (Int(@reason(step)) + 2) % 4 + 4 * Int(@kind(step) == codes.reply)
-  Item { id: @entries[step].id, post: @entries[step].post, at: @at(step), tag: u32(tag) }
+  item_for(@entries[step], @reason(step))
+}
+
+spec fn item_for(entry: Entry, reason: ReasonCode) -> Item {
+  tag = (Int(reason) + 2) % 4 + 4 * Int(entry.kind() == codes.reply)
+  Item { id: entry.id, post: entry.post, at: entry.at, tag: u32(tag) }
 }
 
 // The same user's turn in the next batch.

@@ -40,7 +40,7 @@ pub fn User.recount_waiting(edit self, pool: Pool, limits: Limits) {
 
 // Reports those of the earlier batches' notifications that have stopped waiting. `place` is that of
 // the user's first entry in the draft. `start` is when the batch began, which only matters if the
-// lifetime was cut then.
+// lifetime was cut then. None of them may be dropped.
 pub fn User.end_waits(
   edit self,
   edit pool: Pool,
@@ -54,6 +54,7 @@ pub fn User.end_waits(
 ) {
   spec is_first = (old self).is_unreported(old pool, old draft, turn) and ending == turn.ending(0)
   proved require pool.is_sound(), @waiting.is_in(pool), draft.is_sound(), turn.is_valid()
+  proved require turn.spares(turn.waiting)
   proved require user == turn.user, lifetime == turn.limits.lifetime, start == turn.start
   proved require @waiting.is_empty()
     or (@is_unreported(pool, draft, turn) and ending == turn.ending(0))
@@ -70,7 +71,8 @@ pub fn User.end_waits(
     invariant draft.late(user) == (old draft).late(user) + too_old(turn, all[..index])
     invariant draft.digests_of(user) == (old draft).digests_of(user)
 
-    draft.add_too_old(place, user, item.notification(), max(item.at + lifetime, start))
+    at = max(item.at + lifetime, start)
+    draft.add_late(place, user, item.notification(), at, outcome_of(codes.expired, codes.too_old))
   })
 
   proof describe(@waiting, pool)

@@ -26,3 +26,16 @@ pub inline fn Verdict.after(self, ending: Ending, lifetime: Span, start: Time) -
     Verdict { status: ending.status, reason, at: ending.at }
   }
 }
+
+// A request that drops a notification, with the reason that it gives.
+pub data Drop { reason: ReasonCode, at: Time }
+
+// Like `after`, for a notification that was held, and is dropped before it has an ending.
+pub fn Verdict.after_drop(self, drop: Drop, lifetime: Span, start: Time) -> Verdict {
+  expires_at = max(@at + lifetime, start)
+  if expires_at <= drop.at {
+    Verdict { status: codes.expired, reason: codes.too_old, at: expires_at }
+  } else {
+    Verdict { status: codes.expired, reason: drop.reason, at: drop.at }
+  }
+}

@@ -33,14 +33,9 @@ pub fn is_quiet(policy: Policy, now: Int) -> Bool {
   }
 }
 
-// Policies and resume times that are set one after another, between two batches. `next_id` is that
-// of the first event that comes after them.
-pub data Change {
-  at: Int,
-  next_id: NotificationId,
-  policies: List<Policy>,
-  resume_times: List<Int>,
-}
+// Policies and resume times that are set one after another, between two batches. `event_count` of
+// the user's events come before them.
+pub data Change { at: Int, event_count: Int, policies: List<Policy>, resume_times: List<Int> }
 
 // Every time and length, in the policies, events and changes, has to be a multiple of `tick`.
 pub fn history_of(
@@ -56,9 +51,7 @@ pub fn history_of(
     model.expire(now)
     model.send_digest(now)
     loop {
-      if changes.get(changed) is some(change)
-          and change.at == now
-          and (next == events.size or events[next].id >= change.next_id) {
+      if changes.get(changed) is some(change) and change.at == now and next == change.event_count {
         model.change(change, now)
         changed += 1
       } else if events.get(next) is some(event) and event.at == now {
@@ -140,12 +133,24 @@ fn Model.arrive(edit self, event: Event) {
   if event.kind is :visit {
     @ignored = 0
     for each in replace(edit @waiting, []) { @decide(each.event, :expired, :seen_in_app, event.at) }
+  } else if event.kind is :take_back {
+    @drop(waiting => waiting.id == event.id, :taken_back, event.at)
   } else if @obstacle(event.kind is :reply, event.at) is some(reason) {
     @waiting.push(Waiting { event, reason })
   } else {
     reason: Reason = if @left() <= @policy.reserved { :used_reserve } else { :within_allowance }
     @decide(event, :sent, reason, event.at)
     @buzz(event.at)
+  }
+}
+
+fn Model.drop(edit self, is_named: fn(Event) -> Bool, reason: Reason, now: Int) {
+  for each in replace(edit @waiting, []) {
+    if is_named(each.event) {
+      @decide(each.event, :expired, reason, now)
+    } else {
+      @waiting.push(each)
+    }
   }
 }
 

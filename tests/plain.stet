@@ -55,10 +55,14 @@ pub fn PlainPlanner.set_policy(edit self, id: u32, policy: Policy) {
   if not user.meter.is_possible(Limits(user.policy), @now) { panic("a user has overspent") }
   user.meter.carry_over(Limits(user.policy), Limits(policy), @now)
   user.policy = policy
-  user.meter.waiting_until = 0
-  user.meter.reply_waiting_until = 0
-  for held in user.waiting {
-    user.meter.hold(Limits(policy), held.event.kind is :reply, held.event.at)
+  user.recount()
+}
+
+fn PlainUser.recount(edit self) {
+  @meter.waiting_until = 0
+  @meter.reply_waiting_until = 0
+  for held in @waiting {
+    @meter.hold(Limits(@policy), held.event.kind is :reply, held.event.at)
   }
 }
 
@@ -160,6 +164,10 @@ fn posts_of(events: [Event]) -> List<PostSummary> {
 }
 
 fn Turn.arrive(edit self, edit user: PlainUser, event: Event, position: Int) {
+  if event.kind is :take_back {
+    return @drop(edit user, waiting => waiting.id == event.id, :taken_back)
+  }
+
   kind = KindCode(u32(Int(event.kind)))
   reason = user.meter.arrive(Limits(user.policy, @resume_time), kind, event.at)
   new = Waiting { event, reason: reason.reason(), position }
@@ -170,6 +178,15 @@ fn Turn.arrive(edit self, edit user: PlainUser, event: Event, position: Int) {
   } else {
     user.waiting.push_back(new)
   }
+}
+
+fn Turn.drop(edit self, edit user: PlainUser, is_named: fn(Event) -> Bool, reason: Reason) {
+  for held in user.waiting {
+    if is_named(held.event) { @decide(held, :expired, reason, @now) }
+  }
+
+  user.waiting.retain(held => not is_named(held.event))
+  user.recount()
 }
 
 fn Turn.decide(edit self, held: Waiting, status: Status, reason: Reason, at: Time) {

@@ -18,6 +18,17 @@ fn reply(id: NotificationId, at: Time, post: PostId = 0) -> Event {
   Event { user: 0, at, kind: :reply, id, post }
 }
 
+fn take_back(id: NotificationId, at: Time) -> Event { Event { user: 0, at, kind: :take_back, id } }
+fn visit(at: Time) -> Event { Event { user: 0, at, kind: :visit, id: 0 } }
+
+fn clock(at: Time) -> Text {
+  "{(at / hour).zero_pad(2)}:{(at % hour / minute).zero_pad(2)}"
+}
+
+fn outcomes(report: Report) -> List<Text> {
+  report.decisions.map(each => "{each.id} {each.status.name} {each.reason.name} {clock(each.at)}")
+}
+
 fn digests(report: Report) -> List<(Time, List<NotificationId>)> {
   report.digests.map(digest => (digest.at, copy report.ids_in(digest)))
 }
@@ -57,4 +68,57 @@ test "a post can have any number that an id can" {
   planner = Planner.load(planner.save())
   report = planner.advance([], 8 * hour)
   expect report.posts_in(report.digests[0]).map(each => each.post) == posts.reversed()
+}
+
+test "a reply that's taken back in the night leaves no digest" {
+  var planner = planner_for(1)
+  _ = planner.advance([reply(1, hour)], 2 * hour)
+  expect planner.next_due() == 7 * hour
+  expect outcomes(planner.advance([take_back(1, 3 * hour)], 4 * hour))
+    == ["1 expired taken_back 03:00"]
+  expect planner.next_due() is none
+  report = planner.advance([], 8 * hour)
+  expect report.decisions.is_empty() and report.digests.is_empty()
+}
+
+test "a digest goes out before a take-back in the same second" {
+  var planner = planner_for(1)
+  _ = planner.advance([reply(1, hour)], 2 * hour)
+  report = planner.advance([take_back(1, 7 * hour)], 8 * hour)
+  expect outcomes(report) == ["1 digested quiet_hours 07:00"]
+  expect digests(report) == [(7 * hour, [1])]
+}
+
+test "once the last waiting reply is taken back, the digest follows the rules for a like" {
+  var planner = planner_for(1)
+  replies = List.filled_by(6, index => reply(u64(index + 1), 12 * hour))
+  later = [like(7, 12 * hour + minute), reply(8, 12 * hour + 2 * minute)]
+  noon = planner.advance(replies + later, 12 * hour + 5 * minute)
+  expect noon.decisions[..6].all(each => each.status is :sent)
+  expect outcomes(noon)[6..] == ["7 waiting no_allowance 12:01", "8 waiting no_allowance 12:02"]
+  expect planner.next_due() == 12 * hour + 30 * minute
+
+  at = u32(12 * hour + 10 * minute)
+  expect outcomes(planner.advance([take_back(8, at)], at)) == ["8 expired taken_back 12:10"]
+  expect planner.next_due() == 14 * hour
+  expect digests(planner.advance([], 14 * hour)) == [(14 * hour, [7])]
+}
+
+test "whichever of a visit, a take-back and old age comes first gives the reason" {
+  var planner = planner_for(1)
+  planner.set_policy(0, Policy { utc_offset: 0, lifetime: 2 * hour })
+  events = [
+    like(1, hour),
+    like(2, 2 * hour),
+    like(3, 2 * hour),
+    take_back(1, 3 * hour),
+    take_back(2, 3 * hour),
+    visit(3 * hour),
+    take_back(3, 3 * hour),
+  ]
+
+  cut = each(0, 3)
+  _ = planner.advance(events[..cut], hour * u32(cut / 2 * 2))
+  expect outcomes(planner.advance(events[cut..], 8 * hour))
+    == ["1 expired too_old 03:00", "2 expired taken_back 03:00", "3 expired seen_in_app 03:00"]
 }

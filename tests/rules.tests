@@ -20,7 +20,8 @@ test "the planner agrees with the model through cuts, restarts, outages and new 
 ) {
   var rng = random.new(seed)
   world = any_world(edit rng)
-  var planner = world.planner(), reports = List<Report>(), next_id: u64 = 0
+  var planner = world.planner(), reports = List<Report>()
+  var event_counts = List.filled(world.policies.size, 0)
   var changes = List.filled(world.policies.size, List<Change>())
   cuts = world.any_cuts(edit rng)
 
@@ -28,7 +29,7 @@ test "the planner agrees with the model through cuts, restarts, outages and new 
   chance = min(4.0 / F64(cuts.size), 1.0)
   for number, cut in cuts {
     reports.push(planner.advance(cut.events, cut.until))
-    next_id += u64(cut.events.size)
+    for event in cut.events { event_counts[event.user] += 1 }
     if rng.chance(chance / 2.0) { planner = Planner.load(planner.save()) }
 
     // The model only sees its ticks, and a change only shows in a later batch.
@@ -46,7 +47,8 @@ test "the planner agrees with the model through cuts, restarts, outages and new 
         policy
       })
 
-      changes[user].push(Change { at: cut.until, next_id, policies, resume_times })
+      event_count = event_counts[user]
+      changes[user].push(Change { at: cut.until, event_count, policies, resume_times })
     }
 
     if rng.chance(chance / 2.0) { planner = Planner.load(planner.save()) }
@@ -88,7 +90,7 @@ test "each notification has one decision, and is in a digest only if that says s
   var rng = random.new(seed)
   world = any_world(edit rng)
   for user, history in world.play(world.any_cuts(edit rng)) {
-    own = world.events.filter(event => event.user == user and event.kind is not :visit)
+    own = world.events.filter(event => event.user == user and event.kind is :like | :reply)
     expect history.decisions.map(decision => decision.id) == own.map(event => event.id)
 
     digested = history.decisions.filter(decision => decision.status is :digested)
@@ -178,6 +180,6 @@ test "the made-up worlds reach every status and reason" {
     }
   }
 
-  // Two reasons for sending, four each for waiting and digests, and two for expiring.
-  expect seen.size == 12
+  // Two reasons for sending, four each for waiting and digests, and three for expiring.
+  expect seen.size == 13
 }

@@ -14,6 +14,9 @@ pub type Twins {
   // Lengths of time are small multiples of this.
   unit: Int,
   last_id: u64,
+
+  // Some of the latest likes and replies, for requests to name.
+  recent: List<Event> = [],
 }
 
 pub fn Twins.new(seed: u64) -> Twins {
@@ -113,7 +116,14 @@ fn Twins.run_batch(edit self, largest_size: Int) {
   reply_chance = pick(edit @rng, [0.0, 0.02, 0.3])
   id_step = pick(edit @rng, [2, 2, 1 << 16, 1 << 19, 1 << 62])
   post_count = pick(edit @rng, [1, 1, 3, 50])
+
+  // The plain planner reads a whole queue for each request, so a large batch only has a few.
+  request_chance = min(pick(edit @rng, [0.0, 0.0, 0.02, 0.3]), 300.0 / F64(size + 1))
   var events = times.map(at => {
+    if @rng.chance(request_chance) and @rng.choice(@recent) is some(named) {
+      return Event { ..named, at, kind: :take_back }
+    }
+
     user = match @rng.below(3) {
       0 => pick(edit @rng, popular)
       1 => @any_user() / (1 + u32(@rng.below(30)))
@@ -129,7 +139,9 @@ fn Twins.run_batch(edit self, largest_size: Int) {
     }
 
     @last_id +%= u64(@rng.below(id_step))
-    Event { user, at, kind, id: @last_id, post: @any_post(post_count) }
+    event = Event { user, at, kind, id: @last_id, post: @any_post(post_count) }
+    if @recent.size < 50 { @recent.push(event) } else { @recent[@rng.below(50)] = event }
+    event
   })
 
   // Only each user's own events have to be in order.

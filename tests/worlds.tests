@@ -16,14 +16,18 @@ pub fn any_world(edit rng: Rng) -> World {
     List.filled_by(pick(edit rng, [1, 3, 16, 17, 40]), _ => { any_policy(edit rng, start, tick) })
 
   var events = List<Event>()
+  request_chances = pick(edit rng, [[0.0, 0.0], [0.0, 0.2], [0.05, 0.3]])
   for user in 0..policies.size {
     visit_chance = pick(edit rng, [0.0, 0.03, 0.2])
+    request_chance = pick(edit rng, request_chances)
     post_count = pick(edit rng, [1, 2, 5])
     spread = pick(edit rng, [5, 40, tick_count + 1])
     first = rng.below(tick_count + 2 - spread)
     for _ in 0..rng.below(pick(edit rng, [2, 10, 30, 30, 30, 120])) {
       kind = if rng.chance(visit_chance) {
         Kind.visit
+      } else if rng.chance(request_chance) {
+        Kind.take_back
       } else {
         pick(edit rng, [Kind.like, :like, :reply])
       }
@@ -35,7 +39,18 @@ pub fn any_world(edit rng: Rng) -> World {
 
   events.sort_by(event => event.at)
   for index in 0..events.size { events[index].id = u64(index) }
+  for index in 0..events.size {
+    if events[index].kind is :take_back { events[index].id = id_near(events, index, edit rng) }
+  }
+
   World { policies, events, start: u32(start), end: u32(start + tick_count * tick), tick }
+}
+
+// Usually the id of one of the same user's last few events, and sometimes one that's yet to come.
+fn id_near(events: [Event], index: Int, edit rng: Rng) -> u64 {
+  own = events[..index].filter(event => event.user == events[index].user)
+  if own.is_empty() or rng.chance(0.1) { return u64(index + rng.below(5)) }
+  pick(edit rng, own.last_items(pick(edit rng, [1, 3, 20]))).id
 }
 
 pub fn any_policy(edit rng: Rng, start: Int, tick: Int) -> Policy {

@@ -18,6 +18,18 @@ proof fn joined_size(pieces: [Piece], shard: ShardNumber) {
   claim joined(pieces, shard).size == pieces.sum(piece => piece.entries[shard].size)
 }
 
+pub spec fn has_no_requests(entries: [Entry]) -> Bool {
+  every entry in entries { entry.kind() != codes.tick }
+}
+
+proof fn none_are_joined(pieces: [Piece], shard: ShardNumber) {
+  require every piece in pieces { has_no_requests(piece.entries[shard]) }
+  claim has_no_requests(joined(pieces, shard))
+  decreases pieces.size
+
+  if pieces.size > 0 { none_are_joined(pieces[..pieces.size - 1], shard) }
+}
+
 pub proof fn joined_grows(pieces: [Piece], shard: ShardNumber, count: Int) {
   require 0 <= count <= pieces.size
   claim joined(pieces[..count], shard).is_prefix_of(joined(pieces, shard))
@@ -79,6 +91,10 @@ proof fn entries_are_no_later(events: [Event], user: UserId, time: Time) {
 proof fn is_dealt(checked: Batch, events: [Event], user_count: Int) {
   require is_valid(events, user_count, checked.start, checked.until)
   require every shard: ShardNumber { checked.entries_for(shard) == dealt(events, shard) }
+  require every shard: ShardNumber {
+    checked.has_requests or has_no_requests(checked.entries_for(shard))
+  }
+
   claim checked.suits_users(user_count)
   claim every user: UserId { checked.entries_by(user) == entries_of(events, user) } by {
     own_entries(events, shard_of(user), seat_of(user))

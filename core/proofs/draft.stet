@@ -57,12 +57,12 @@ pub proof fn has_no_digests(draft: Draft, user: UserId) {
   bundles_as_map(draft.digests, draft.roster.items(), user)
 }
 
-// The decisions for those of these entries that aren't visits.
+// The decisions for those of these entries that are likes or replies.
 pub spec fn decided(shard: ShardNumber, entries: [Entry], outcomes: [Outcome]) -> [Decision] {
   last = entries.last() else return []
   outcome = outcomes.last() else return []
   decided(shard, entries[..entries.size - 1], outcomes[..outcomes.size - 1])
-    + if last.kind() == codes.visit {
+    + if not last.is_notification() {
       []
     } else {
       [decision(last.id, user_at(shard, last.seat()), last.at, outcome)]
@@ -95,7 +95,7 @@ pub spec fn Draft.is_blank(self) -> Bool {
     and @outcomes.is_empty()
     and @ended.is_empty()
     and @digests.is_empty()
-    and @visit_count == 0
+    and @skipped_count == 0
     and @ended_count == 0
 }
 
@@ -136,7 +136,7 @@ pub spec fn Draft.is_placed(self, entries: [Entry], limit: Int) -> Bool {
 pub spec fn Draft.is_ready(self) -> Bool {
   @is_sound()
     and @outcomes.size == @entries.size
-    and @visit_count == @entries.count(entry => entry.kind() == codes.visit)
+    and @skipped_count == @entries.count(entry => not entry.is_notification())
     and @is_placed(@entries, @entries.size)
 }
 
@@ -158,6 +158,17 @@ proof fn same_late(
   if ended.last() is some(last) {
     same_late(ended[..ended.size - 1], ids, outcomes, new_ids, new_outcomes, count, user)
   }
+}
+
+// Whether this is the draft `before`, but for the part of the roster that isn't in use.
+spec fn Draft.has_notes_of(self, before: Draft) -> Bool {
+  @shard == before.shard
+    and @ended == before.ended
+    and @ended_count == before.ended_count
+    and @digests == before.digests
+    and @id_count == before.id_count
+    and starts_alike(@roster, before.roster, @id_count)
+    and every at in 0..@id_count { @id_outcomes[at] == before.id_outcomes[at] }
 }
 
 // Only the part of the roster that's in use matters.
@@ -257,7 +268,7 @@ pub proof fn decided_joins(shard: ShardNumber, entries: [Entry], outcomes: [Outc
 proof fn decided_size(shard: ShardNumber, entries: [Entry], outcomes: [Outcome]) {
   require entries.size == outcomes.size
   claim decided(shard, entries, outcomes).size
-    == entries.size - entries.count(entry => entry.kind() == codes.visit)
+    == entries.size - entries.count(entry => not entry.is_notification())
   decreases entries.size
 
   if entries.size > 0 {

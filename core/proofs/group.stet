@@ -81,19 +81,19 @@ spec fn is_drafted(draft: Draft, limit: Int) -> Bool {
   draft.is_sound()
     and 0 <= limit <= draft.entries.size == draft.outcomes.size
     and draft.is_placed(draft.entries, limit)
-    and draft.visit_count == visit_count(draft.entries[..limit])
+    and draft.skipped_count == skipped_count(draft.entries[..limit])
 }
 
-proof fn same_visits(entries: [Entry], others: [Entry]) {
+proof fn same_skips(entries: [Entry], others: [Entry]) {
   require entries.size == others.size,
     every place, entry in entries { entry.is_like(others[place]) }
-  claim visit_count(entries) == visit_count(others)
+  claim skipped_count(entries) == skipped_count(others)
 }
 
 proof fn stays_drafted(before: Draft, draft: Draft, limit: Int) {
   require is_drafted(before, limit),
     draft.follows(before, 0, 0),
-    draft.visit_count == before.visit_count
+    draft.skipped_count == before.skipped_count
   require draft.is_placed(before.entries, limit)
   require only_decides(
     draft.entries,
@@ -118,10 +118,10 @@ proof fn one_more_drafted(before: Draft, draft: Draft, share: Share, turn: Turn)
   )
   require is_before_own(before.shard, before.entries, share.first, turn.user)
   require share.count == turn.entries.size, are_decided(draft.entries, draft.outcomes, share, turn)
-  require draft.visit_count == before.visit_count + visit_count(turn.entries)
+  require draft.skipped_count == before.skipped_count + skipped_count(turn.entries)
   claim is_drafted(draft, share.end())
 
-  same_visits(draft.entries[..share.first], before.entries[..share.first])
+  same_skips(draft.entries[..share.first], before.entries[..share.first])
 }
 
 spec fn is_consecutive(group: [Share]) -> Bool {
@@ -142,7 +142,7 @@ spec fn is_group(group: [Share], turns: [Turn], seat_count: Int, draft: Draft) -
     and is_distinct(group)
     and every lane, share in group {
       share.seat < seat_count
-        and turns[lane].is_valid()
+        and turns[lane].is_plain()
         and turns[lane].user == user_at(draft.shard, share.seat)
         and share.count == turns[lane].entries.size
         and is_before_own(draft.shard, draft.entries, share.first, turns[lane].user)
@@ -295,10 +295,10 @@ spec fn has_ended(
 }
 
 proof fn uneventful_steps(turn: Turn, count: Int) {
-  require turn.is_valid(), turn.ending(0).status == codes.waiting, 0 <= count <= turn.entries.size
+  require turn.is_plain(), turn.ending(0).status == codes.waiting, 0 <= count <= turn.entries.size
   claim turn.ending(count).status == codes.waiting
   claim turn.digests_before(count) == turn.digests_before(0),
-    visit_count(turn.entries[..count]) == 0
+    skipped_count(turn.entries[..count]) == 0
 
   if count > 0 { uneventful_steps(turn, count - 1) }
 }
@@ -351,7 +351,7 @@ proof fn one_more_ended(
     draft.outcomes == earlier.outcomes,
     are_decided(draft.entries, draft.outcomes, share, turn)
   require is_noted(draft, turn, share.count), draft.follows(earlier, turn.user, share.first)
-  require draft.visit_count == earlier.visit_count + visit_count(turn.entries)
+  require draft.skipped_count == earlier.skipped_count + skipped_count(turn.entries)
   require changes_one_queue(shard.users, shard.pool, before.users, before.pool, share.seat)
   require shard.users[share.seat].waiting.items(shard.pool) == turn.waiting_before(0)
 
@@ -397,7 +397,7 @@ proof fn skip_unheld(
 }
 
 proof fn item_can_follow(turn: Turn, step: Int) {
-  require turn.is_valid(), 0 <= step < turn.entries.size, turn.is_held(step)
+  require turn.is_plain(), 0 <= step < turn.entries.size, turn.is_held(step)
   claim queue.can_follow(turn.waiting_before(step), turn.item(step))
   claim turn.waiting_before(step + 1) == turn.waiting_before(step) + [turn.item(step)]
 

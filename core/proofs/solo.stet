@@ -3,7 +3,7 @@
 part of solo
 
 spec fn Solo.is_for(self, turn: Turn) -> Bool {
-  turn.is_valid()
+  turn.is_plain()
     and @id == turn.user
     and @lifetime == turn.limits.lifetime
     and @start == turn.start
@@ -86,7 +86,7 @@ spec fn can_settle(
 }
 
 proof fn skip_sent(turn: Turn, from: Int, to: Int) {
-  require turn.is_valid(), 0 <= from, to <= turn.entries.size, are_sent(turn, from, to)
+  require turn.is_plain(), 0 <= from, to <= turn.entries.size, are_sent(turn, from, to)
   claim turn.digests_before(to) == turn.digests_before(from),
     turn.waiting_before(to) == turn.waiting_before(from)
 }
@@ -104,7 +104,7 @@ proof fn one_more_run(runs: [Run], share: Share, turn: Turn, from: Int, run: Run
   claim covers(runs + [run], share, turn, from, end)
   claim every step in first + 1..=end { turn.ending(step) == turn.ending(first + 1) }
   claim if 0 <= first {
-    visit_count(turn.entries[..end]) == visit_count(turn.entries[..first])
+    skipped_count(turn.entries[..end]) == skipped_count(turn.entries[..first])
   }
 }
 
@@ -140,7 +140,7 @@ spec fn after_holding(
 proof fn run_goes_on(turn: Turn, step: Int, reason: ReasonCode) {
   spec horizon = turn.meter_before(step).holds_until(turn.limits, reason, turn.at(step - 1))
 
-  require turn.is_valid(), turn.limits.has_whole_buzzes(), 1 <= step < turn.entries.size
+  require turn.is_plain(), turn.limits.has_whole_buzzes(), 1 <= step < turn.entries.size
   require is_held_for(turn, step - 1, reason), turn.at(step) < horizon
   require turn.kind(step) <= if reason <= codes.no_allowance { codes.reply } else { codes.like }
 
@@ -152,7 +152,7 @@ proof fn run_goes_on(turn: Turn, step: Int, reason: ReasonCode) {
 
 // Once one of a run isn't too old, the rest share its ending.
 proof fn rest_of_run(turn: Turn, from: Int, to: Int, ending: Ending, reason: ReasonCode) {
-  require turn.is_valid(),
+  require turn.is_plain(),
     0 <= from < to <= turn.entries.size,
     turn.at(from) + turn.limits.lifetime > ending.at
   require every step in from..to {

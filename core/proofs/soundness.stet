@@ -4,6 +4,8 @@ part of turn
 
 // When the newest of these items expires, or the newest reply among them, or 0 if there's none.
 pub spec fn expiry(items: [Item], lifetime: Span, is_for_replies: Bool) -> Int {
+  claim 0 <= result <= policy.last_time + lifetime
+
   last = items.last() else return 0
   if last.is_reply() or not is_for_replies { return last.at + lifetime }
   expiry(items[..items.size - 1], lifetime, is_for_replies)

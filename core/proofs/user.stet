@@ -31,7 +31,7 @@ pub spec fn is_decided(
   0 <= place < entries.size == outcomes.size
     and 0 <= step < turn.entries.size
     and entries[place].is_like(turn.entries[step])
-    and (turn.kind(step) == codes.visit
+    and (not turn.entries[step].is_notification()
       or (entries[place].at == turn.verdict(step).at
         and outcomes[place] == outcome_of(turn.verdict(step).status, turn.verdict(step).reason)))
 }
@@ -50,8 +50,8 @@ pub spec fn User.has_had(self, turn: Turn, pool: Pool, draft: Draft, share: Shar
     and are_decided(draft.entries, draft.outcomes, share, turn)
 }
 
-pub spec fn visit_count(entries: [Entry]) -> Int {
-  entries.count(entry => entry.kind() == codes.visit)
+pub spec fn skipped_count(entries: [Entry]) -> Int {
+  entries.count(entry => not entry.is_notification())
 }
 
 spec fn too_old(turn: Turn, items: [Item]) -> [Decision] {
@@ -63,7 +63,7 @@ spec fn too_old(turn: Turn, items: [Item]) -> [Decision] {
 
 // The oldest items get too old, and the rest share the turn's first ending.
 proof fn old_items_end(turn: Turn, count: Int) {
-  require turn.is_valid(), 0 <= count <= turn.waiting.size
+  require turn.is_valid(), turn.spares(turn.waiting), 0 <= count <= turn.waiting.size
 
   spec ending = turn.ending(0)
   spec cut = min(count_until(turn.waiting, ending.at - turn.limits.lifetime), count)

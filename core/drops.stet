@@ -1,0 +1,273 @@
+// Runs a user who may have notifications dropped, which the lanes and solo.stet can't do.
+//
+// Like the lanes, it sweeps forward to see what's held and when digests go out, and then backward
+// to give each notification its verdict. Each sweep takes a fixed time for each event, and what's
+// waiting is read once, however many requests there are.
+
+part proofs/drops
+
+import ./batch { Batch, Entry, Notification, UserId, has_no_requests }
+import ./codes { ReasonCode, outcome_of }
+import ./draft { Draft }
+import ./limits { Limits }
+import ./meter { Deadline, Meter }
+import ./policy { Span, Time }
+import ./pool { Pool }
+import ./queue { Item, Queue, describe, tag_of }
+import ./requests { Requests, first_naming }
+import ./shares { Share }
+import ./solo { keeps_to }
+import ./turn { Turn, expiry, one_more_step }
+import ./user { User, is_decided, skipped_count }
+import ./verdict { Drop, Ending, Verdict }
+
+// A notification that was held, and the first step that would drop it.
+data Held { item: Item, named_at: Size }
+
+// What the rules said at one step.
+data Step { due: u32, reason: ReasonCode }
+
+// The next digest or visit, and its step. If it's after the last entry, that's the number of
+// entries.
+data Outlook { ending: Ending, step: Size }
+
+// One user's part of a batch that began at `start`.
+data Part { id: UserId, lifetime: Span, start: Time, entries: List<Entry>, named_at: List<Size> }
+
+// Runs the user's share of the draft's entries.
+pub fn run(
+  edit user: User,
+  edit pool: Pool,
+  id: UserId,
+  limits: Limits,
+  share: Share,
+  batch: Batch,
+  edit draft: Draft,
+  turn: ProofOnly<Turn>,
+) {
+  proved require turn.is_valid(), turn.user == id, turn.limits == limits, share.count > 0
+  proved require turn.start == batch.start, turn.until == batch.until, turn.meter == user.meter
+  proved require pool.is_sound(),
+    user.waiting.is_in(pool),
+    draft.is_sound(),
+    user.is_unreported(pool, draft, turn)
+  proved require share.end() <= draft.entries.size == draft.outcomes.size,
+    draft.entries[share.first..share.end()] == turn.entries
+  claim user.has_had(turn, pool, draft, share)
+  claim user.waiting.follows(pool, (old user).waiting, old pool), user.policy == (old user).policy
+  claim keeps_to(share, id, draft, old draft)
+  claim draft.skipped_count == (old draft).skipped_count + skipped_count(turn.entries)
+
+  entries = copy draft.entries[share.first..share.end()]
+  (all_requests, named_at) = requests.index(entries, turn)
+  part = Part { id, lifetime: limits.lifetime, start: batch.start, entries, named_at }
+  earlier = read_queue(user.waiting, pool, all_requests, turn)
+
+  (steps, last_ending) = part.sweep_forward(edit user.meter, limits, earlier, batch.until, turn)
+  (verdicts, outlook) = part.sweep_backward(steps, last_ending, turn)
+
+  if earlier.any(held => held.named_at < outlook.step) {
+    part.sift_queue(earlier, outlook, share.first, edit user.waiting, edit pool, edit draft, turn)
+  } else {
+    user.end_waits(
+      edit pool,
+      id,
+      outlook.ending,
+      part.lifetime,
+      part.start,
+      share.first,
+      edit draft,
+      turn,
+    )
+  }
+
+  part.report(verdicts, share, edit user.waiting, edit pool, edit draft, turn)
+}
+
+fn read_queue(
+  waiting: Queue,
+  pool: Pool,
+  all_requests: Requests,
+  turn: ProofOnly<Turn>,
+) -> List<Held> {
+  proved require pool.is_sound(), waiting.is_in(pool), waiting.items(pool) == turn.waiting
+  proved require all_requests.start_at(turn, 0)
+  claim are_read(result, turn, turn.waiting.size)
+
+  var earlier = List<Held>()
+  waiting.each(pool, (index, item) => {
+    invariant are_read(earlier, turn, index)
+
+    earlier.push(Held { item, named_at: all_requests.first_for(item.notification()) })
+  })
+
+  earlier
+}
+
+// Takes the meter to `until`. Returns each entry's step, and the ending that follows the last.
+fn Part.sweep_forward(
+  self,
+  edit meter: Meter,
+  limits: Limits,
+  earlier: [Held],
+  until: Time,
+  turn: ProofOnly<Turn>,
+) -> (List<Step>, Ending) {
+  proved require @is_for(turn), limits == turn.limits, until == turn.until, meter == turn.meter
+  proved require are_read(earlier, turn, turn.waiting.size)
+  claim meter == turn.last_meter(), result.1 == turn.ending(@entries.size)
+  claim are_steps(result.0, turn, @entries.size)
+
+  // These have all that's waiting, and the replies among it. They may also have some that have
+  // expired, which are only removed once they're the newest.
+  var held = copy earlier, replies = earlier.filter(each => each.item.is_reply())
+  var steps = List<Step>(), since = @start
+  for step, entry in @entries {
+    invariant meter == turn.meter_before(step),
+      since == turn.since(step),
+      are_steps(steps, turn, step)
+
+    kind = entry.kind()
+    due = meter.catch_up(limits, since, entry.at)
+    reason = meter.arrive(limits, kind, entry.at)
+    steps.push(Step { due, reason })
+    since = entry.at
+
+    if due <= entry.at or kind == codes.visit {
+      held.clear()
+      replies.clear()
+    }
+
+    if entry.request() is not none {
+      meter.waiting_until = newest_expiry(edit held, step, entry.at, @lifetime)
+      meter.reply_waiting_until = newest_expiry(edit replies, step, entry.at, @lifetime)
+    } else if kind <= codes.reply and not reason.is_for_sending() {
+      new = Held { item: queue.item_for(entry, reason), named_at: @named_at[step] }
+      held.push(new)
+      if kind == codes.reply { replies.push(new) }
+    }
+  }
+
+  due = meter.catch_up(limits, since, until)
+  status = if due <= until { codes.digested } else { codes.waiting }
+  (steps, Ending { status, at: min(due, until) })
+}
+
+// When the newest of these that's still waiting after this step will expire, or 0 if none is.
+fn newest_expiry(edit held: List<Held>, step: Size, now: Time, lifetime: Span) -> Deadline {
+  while held.last() is some(newest) {
+    expires_at = newest.item.at + lifetime
+    if newest.named_at > step and expires_at > now { return expires_at }
+    _ = held.pop()
+  }
+
+  0
+}
+
+// Returns each entry's verdict, and the outlook for what earlier batches left waiting.
+fn Part.sweep_backward(
+  self,
+  steps: [Step],
+  last_ending: Ending,
+  turn: ProofOnly<Turn>,
+) -> (List<Verdict>, Outlook) {
+  proved require @is_for(turn),
+    are_steps(steps, turn, @entries.size),
+    last_ending == turn.ending(@entries.size)
+  claim result.0.size == @entries.size, result.1.is_for(turn, 0)
+  claim every step, verdict in result.0 { verdict == turn.verdict(step) }
+
+  var verdicts =
+    List.filled(steps.size, Verdict { status: codes.sent, reason: codes.within_allowance, at: 0 })
+  var outlook = Outlook { ending: last_ending, step: steps.size }
+  for step, entry in reverse @entries {
+    invariant outlook.is_for(turn, step), verdicts.size == steps.size
+    invariant every later in step..steps.size { verdicts[later] == turn.verdict(later) }
+
+    Step { due, reason } = steps[step]
+    verdicts[step] = if reason.is_for_sending() {
+      Verdict { status: codes.sent, reason, at: entry.at }
+    } else {
+      @verdict(Held { item: queue.item_for(entry, reason), named_at: @named_at[step] }, outlook)
+    }
+
+    if due <= entry.at {
+      outlook = Outlook { ending: Ending { status: codes.digested, at: due }, step }
+    } else if entry.kind() == codes.visit {
+      outlook = Outlook { ending: Ending { status: codes.expired, at: entry.at }, step }
+    }
+  }
+
+  (verdicts, outlook)
+}
+
+inline fn Part.verdict(self, held: Held, outlook: Outlook) -> Verdict {
+  proved require outlook.step <= @entries.size
+
+  waiting = Verdict { status: codes.waiting, reason: held.item.reason(), at: held.item.at }
+  if held.named_at >= outlook.step { return waiting.after(outlook.ending, @lifetime, @start) }
+  drop = Drop { reason: codes.taken_back, at: @entries[held.named_at].at }
+  waiting.after_drop(drop, @lifetime, @start)
+}
+
+// Reports what has become of each earlier notification, and packs the queue again from the rest.
+fn Part.sift_queue(
+  self,
+  earlier: [Held],
+  outlook: Outlook,
+  place: Size,
+  edit waiting: Queue,
+  edit pool: Pool,
+  edit draft: Draft,
+  turn: ProofOnly<Turn>,
+) {
+  proved require @is_for(turn), are_read(earlier, turn, turn.waiting.size), outlook.is_for(turn, 0)
+
+  waiting.clear(edit pool)
+  for held in earlier {
+    Verdict { status, reason, at } = @verdict(held, outlook)
+    if status == codes.waiting {
+      waiting.push(edit pool, held.item)
+    } else {
+      draft.add_late(place, @id, held.item.notification(), at, outcome_of(status, reason))
+    }
+  }
+
+  // A digest's notifications have to be next to each other, so they're listed again.
+  if outlook.ending.status != codes.digested { return }
+  for held in earlier {
+    if @verdict(held, outlook).status == codes.digested {
+      draft.add_one_to_digest(@id, outlook.ending.at, held.item.notification())
+    }
+  }
+}
+
+// Gives the entries their verdicts, and puts them in the digests and the queue.
+fn Part.report(
+  self,
+  verdicts: [Verdict],
+  share: Share,
+  edit waiting: Queue,
+  edit pool: Pool,
+  edit draft: Draft,
+  turn: ProofOnly<Turn>,
+) {
+  proved require @is_for(turn), verdicts.size == @entries.size == share.count
+  proved require share.end() <= draft.entries.size == draft.outcomes.size
+
+  for step, entry in @entries {
+    if not entry.is_notification() {
+      draft.count_skipped()
+      continue
+    }
+
+    Verdict { status, reason, at } = verdicts[step]
+    draft.entries[share.first + step].at = at
+    draft.outcomes[share.first + step] = outcome_of(status, reason)
+    if status == codes.digested {
+      draft.add_one_to_digest(@id, at, entry.notification())
+    } else if status == codes.waiting {
+      waiting.push(edit pool, queue.item_for(entry, reason))
+    }
+  }
+}

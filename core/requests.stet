@@ -1,0 +1,54 @@
+// Finds the request that would drop a notification, without searching one user's entries for it.
+
+import ./batch { Entry, Notification, NotificationId }
+import ./turn { Turn }
+
+// The first step that names each id, from some step on.
+pub type Requests { taken_back: Map<NotificationId, Size> = Map(), step_count: Size }
+
+// The first step from this one on that would drop the notification, or else the number of steps.
+pub spec fn first_naming(turn: Turn, step: Int, notification: Notification) -> Int {
+  claim min(step, turn.entries.size) <= result <= turn.entries.size
+  claim result == turn.entries.size or turn.drop_at(result, notification) is not none
+  decreases turn.entries.size - step
+
+  if step >= turn.entries.size { return turn.entries.size }
+  if turn.drop_at(step, notification) is none {
+    first_naming(turn, step + 1, notification)
+  } else {
+    step
+  }
+}
+
+pub spec fn Requests.start_at(self, turn: Turn, step: Int) -> Bool {
+  @step_count == turn.entries.size and every notification: Notification {
+    @first_for(notification) == first_naming(turn, step, notification)
+  }
+}
+
+// Returns all of the requests, and for each entry, the first later step that would drop it.
+pub fn index(entries: [Entry], turn: ProofOnly<Turn>) -> (Requests, List<Size>) {
+  proved require entries == turn.entries
+  claim result.0.start_at(turn, 0), result.1.size == entries.size
+  claim every step, entry in entries {
+    result.1[step] == first_naming(turn, step + 1, entry.notification())
+  }
+
+  var requests = Requests { step_count: entries.size }
+  var named_at = List<Size>.filled(entries.size, 0)
+  for step, entry in reverse entries {
+    invariant requests.start_at(turn, step), named_at.size == entries.size
+    invariant every later in step..entries.size {
+      named_at[later] == first_naming(turn, later + 1, entries[later].notification())
+    }
+
+    named_at[step] = requests.first_for(entry.notification())
+    if entry.request() is some(:take_back(id)) { requests.taken_back[id] = step }
+  }
+
+  (requests, named_at)
+}
+
+pub inline fn Requests.first_for(self, notification: Notification) -> Size {
+  @taken_back.get(notification.id) else @step_count
+}
