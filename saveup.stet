@@ -83,7 +83,7 @@ pub fn Planner.add_user(edit self, policy: Policy) -> UserId {
   claim result == (old self).user_count(), @user_count() == result + 1, @now == old @now
   claim @resume_time() == (old self).resume_time()
   claim @person(result)
-    == Person { policy, resume_time: @resume_time(), meter: Meter {}, waiting: [] }
+    == Person { policy, resume_time: @resume_time(), meter: Meter {}, waiting: [], muted: [] }
   claim every other: UserId {
     if other < result { @person(other) == (old self).person(other) }
   }
@@ -98,6 +98,15 @@ pub fn Planner.policy(self, user: UserId) -> Policy {
   claim result == @person(user).policy
 
   @users.policy(user, proof_only(@now))
+}
+
+// The posts that a user has muted as of `now`, in rising order.
+pub fn Planner.muted_posts(self, user: UserId) -> List<PostId> {
+  require user < @user_count()
+  claim every post: PostId { result.has(post) == @person(user).muted.has(post) }
+  claim every index in 1..result.size { result[index - 1] < result[index] }
+
+  @users.muted_posts(user)
 }
 
 // Changes a user's policy from `now` on, even for what's already waiting. The user keeps the buzzes

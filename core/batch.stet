@@ -18,20 +18,22 @@ pub type NotificationId = u64
 pub type PostId = u64
 pub const no_post: PostId = 0
 
-// A like or a reply for `user`, that user opening the app, or a take-back of `id`. Any field that
-// its kind doesn't need is ignored.
+// A like or a reply for `user`, that user opening the app, a take-back of `id`, or a mute or an
+// unmute of `post`. Any field that its kind doesn't need is ignored.
 pub data Event { user: UserId, at: Time, kind: Kind, id: NotificationId, post: PostId = no_post }
 
 // What a digest says of a like or a reply.
 pub data Notification { id: NotificationId, post: PostId, is_reply: Bool }
 
-// An event that can drop notifications.
-pub type Request = take_back(NotificationId)
+// An event that changes which notifications are wanted.
+pub type Request = take_back(NotificationId) | mute(PostId) | unmute(PostId)
 
 pub spec fn request_in(event: Event) -> Request? {
   match event.kind {
     :like | :reply | :visit => none
     :take_back => :take_back(event.id)
+    :mute => :mute(event.post)
+    :unmute => :unmute(event.post)
   }
 }
 
@@ -116,7 +118,9 @@ pub spec fn seats_in(shard: Int, user_count: Int) -> Int {
   (user_count + (shard_count - 1 - shard)) / shard_count
 }
 
-// An event in 24 bytes, whose shard is known from where it is. A request's kind is a tick.
+// An event in 24 bytes, whose shard is known from where it is. There's no room for more kinds, so
+// a request is a tick, whose `id` is the id or the post that it names, and whose `post` is its
+// Kind.
 pub type Entry {
   pub readonly id: NotificationId = 0,
   pub readonly post: PostId = no_post,
@@ -134,11 +138,16 @@ pub inline fn Entry.new(event: Event) -> Entry {
     :like => codes.like
     :reply => codes.reply
     :visit => codes.visit
-    :take_back => codes.tick
+    :take_back | :mute | :unmute => codes.tick
   }
 
   seat_and_kind = seat_of(event.user) * shard_count + u32(event.kind.code())
-  Entry { id: event.id, post: event.post, at: event.at, seat_and_kind }
+  if event.kind.code() != codes.tick {
+    return Entry { id: event.id, post: event.post, at: event.at, seat_and_kind }
+  }
+
+  named = if event.kind is :take_back { event.id } else { event.post }
+  Entry { id: named, post: u64(Int(event.kind)), at: event.at, seat_and_kind }
 }
 
 pub inline fn Entry.seat(self) -> Seat { @seat_and_kind / shard_count }
@@ -147,8 +156,13 @@ pub inline fn Entry.kind(self) -> KindCode { KindCode(@seat_and_kind % 4) }
 pub inline fn Entry.is_notification(self) -> Bool { @kind() <= codes.reply }
 
 pub inline fn Entry.request(self) -> Request? {
-  if @kind() == codes.tick { :take_back(@id) } else { none }
+  if @kind() != codes.tick { return none }
+  if @post == u64(Int(Kind.mute)) { return :mute(@id) }
+  if @post == u64(Int(Kind.unmute)) { :unmute(@id) } else { :take_back(@id) }
 }
+
+// Whether it could drop what's waiting.
+pub inline fn Entry.can_drop(self) -> Bool { @request() is some(:take_back(_) | :mute(_)) }
 
 pub inline fn Entry.notification(self) -> Notification {
   Notification { id: @id, post: @post, is_reply: @kind() == codes.reply }

@@ -3,7 +3,7 @@
 // Callers see variants. A loop that handles a variant isn't vectorized, so the lanes use a 32-bit
 // code for each case, which is its position.
 
-pub type Kind = like | reply | visit | take_back
+pub type Kind = like | reply | visit | take_back | mute | unmute
 pub type Status = sent | waiting | digested | expired
 
 pub type Reason =
@@ -19,10 +19,11 @@ pub type Reason =
   | seen_in_app
   | too_old
   | taken_back
+  | muted
 
 pub type KindCode = distinct u32 where it < 4
 pub type StatusCode = distinct u32 where it < 4
-pub type ReasonCode = distinct u32 where it < 9
+pub type ReasonCode = distinct u32 where it < 10
 
 pub const like = KindCode(0)
 pub const reply = KindCode(1)
@@ -46,6 +47,7 @@ pub const backing_off = ReasonCode(5)
 pub const seen_in_app = ReasonCode(6)
 pub const too_old = ReasonCode(7)
 pub const taken_back = ReasonCode(8)
+pub const muted = ReasonCode(9)
 
 internal fn Kind.code(self) -> KindCode { KindCode(u32(min(Int(self), Int(tick)))) }
 internal fn Reason.code(self) -> ReasonCode { ReasonCode(u32(Int(self))) }
@@ -53,7 +55,7 @@ pub fn StatusCode.status(self) -> Status { Status.all[Int(self)] }
 pub fn ReasonCode.reason(self) -> Reason { Reason.all[Int(self)] }
 
 // A status and a reason in one byte.
-pub type Outcome = u8 where it < 36
+pub type Outcome = u8 where it < 40
 
 pub inline fn outcome_of(status: StatusCode, reason: ReasonCode) -> Outcome {
   u8(u32(reason) * 4 + u32(status))

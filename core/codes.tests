@@ -12,4 +12,5 @@ test "each code stands for the case of the same name" {
   expect seen_in_app.reason() == :seen_in_app
   expect too_old.reason() == :too_old
   expect taken_back.reason() == :taken_back
+  expect muted.reason() == :muted
 }

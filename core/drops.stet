@@ -6,11 +6,12 @@
 
 part proofs/drops
 
-import ./batch { Batch, Entry, Notification, UserId, has_no_requests }
-import ./codes { ReasonCode, outcome_of }
+import ./batch { Batch, Entry, Notification, UserId }
+import ./codes { KindCode, ReasonCode, outcome_of }
 import ./draft { Draft }
 import ./limits { Limits }
 import ./meter { Deadline, Meter }
+import ./mutes { Mutes }
 import ./policy { Span, Time }
 import ./pool { Pool }
 import ./queue { Item, Queue, describe, tag_of }
@@ -32,12 +33,22 @@ data Step { due: u32, reason: ReasonCode }
 data Outlook { ending: Ending, step: Size }
 
 // One user's part of a batch that began at `start`.
-data Part { id: UserId, lifetime: Span, start: Time, entries: List<Entry>, named_at: List<Size> }
+data Part {
+  id: UserId,
+  lifetime: Span,
+  start: Time,
+  entries: List<Entry>,
+
+  // For each entry, its kind as the meter sees it, and the first later step that would drop it.
+  kinds: List<KindCode>,
+  named_at: List<Size>,
+}
 
 // Runs the user's share of the draft's entries.
 pub fn run(
   edit user: User,
   edit pool: Pool,
+  edit mutes: Mutes,
   id: UserId,
   limits: Limits,
   share: Share,
@@ -53,15 +64,21 @@ pub fn run(
     user.is_unreported(pool, draft, turn)
   proved require share.end() <= draft.entries.size == draft.outcomes.size,
     draft.entries[share.first..share.end()] == turn.entries
+  proved require mutes.of(share.seat) == turn.muted
   claim user.has_had(turn, pool, draft, share)
+  claim turn.leaves_muted(mutes.of(share.seat)), mutes.keeps_others(old mutes, share.seat)
   claim user.waiting.follows(pool, (old user).waiting, old pool), user.policy == (old user).policy
   claim keeps_to(share, id, draft, old draft)
   claim draft.skipped_count == (old draft).skipped_count + skipped_count(turn.entries)
 
   entries = copy draft.entries[share.first..share.end()]
+  kinds = mutes.apply(share.seat, entries, turn)
   (all_requests, named_at) = requests.index(entries, turn)
-  part = Part { id, lifetime: limits.lifetime, start: batch.start, entries, named_at }
-  earlier = read_queue(user.waiting, pool, all_requests, turn)
+  part = Part { id, lifetime: limits.lifetime, start: batch.start, entries, kinds, named_at }
+
+  // A long queue isn't read just because a notification is muted.
+  can_drop = part.entries.any(entry => entry.can_drop())
+  earlier = if can_drop { read_queue(user.waiting, pool, all_requests, turn) } else { [] }
 
   (steps, last_ending) = part.sweep_forward(edit user.meter, limits, earlier, batch.until, turn)
   (verdicts, outlook) = part.sweep_backward(steps, last_ending, turn)
@@ -114,7 +131,7 @@ fn Part.sweep_forward(
   turn: ProofOnly<Turn>,
 ) -> (List<Step>, Ending) {
   proved require @is_for(turn), limits == turn.limits, until == turn.until, meter == turn.meter
-  proved require are_read(earlier, turn, turn.waiting.size)
+  proved require not turn.can_drop() or are_read(earlier, turn, turn.waiting.size)
   claim meter == turn.last_meter(), result.1 == turn.ending(@entries.size)
   claim are_steps(result.0, turn, @entries.size)
 
@@ -127,7 +144,7 @@ fn Part.sweep_forward(
       since == turn.since(step),
       are_steps(steps, turn, step)
 
-    kind = entry.kind()
+    kind = @kinds[step]
     due = meter.catch_up(limits, since, entry.at)
     reason = meter.arrive(limits, kind, entry.at)
     steps.push(Step { due, reason })
@@ -138,7 +155,7 @@ fn Part.sweep_forward(
       replies.clear()
     }
 
-    if entry.request() is not none {
+    if entry.can_drop() {
       meter.waiting_until = newest_expiry(edit held, step, entry.at, @lifetime)
       meter.reply_waiting_until = newest_expiry(edit replies, step, entry.at, @lifetime)
     } else if kind <= codes.reply and not reason.is_for_sending() {
@@ -185,7 +202,9 @@ fn Part.sweep_backward(
     invariant every later in step..steps.size { verdicts[later] == turn.verdict(later) }
 
     Step { due, reason } = steps[step]
-    verdicts[step] = if reason.is_for_sending() {
+    verdicts[step] = if entry.is_notification() and @kinds[step] == codes.tick {
+      Verdict { status: codes.expired, reason: codes.muted, at: entry.at }
+    } else if reason.is_for_sending() {
       Verdict { status: codes.sent, reason, at: entry.at }
     } else {
       @verdict(Held { item: queue.item_for(entry, reason), named_at: @named_at[step] }, outlook)
@@ -206,8 +225,9 @@ inline fn Part.verdict(self, held: Held, outlook: Outlook) -> Verdict {
 
   waiting = Verdict { status: codes.waiting, reason: held.item.reason(), at: held.item.at }
   if held.named_at >= outlook.step { return waiting.after(outlook.ending, @lifetime, @start) }
-  drop = Drop { reason: codes.taken_back, at: @entries[held.named_at].at }
-  waiting.after_drop(drop, @lifetime, @start)
+  entry = @entries[held.named_at]
+  reason = if entry.request() is some(:mute(_)) { codes.muted } else { codes.taken_back }
+  waiting.after_drop(Drop { reason, at: entry.at }, @lifetime, @start)
 }
 
 // Reports what has become of each earlier notification, and packs the queue again from the rest.

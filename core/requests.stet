@@ -1,10 +1,14 @@
 // Finds the request that would drop a notification, without searching one user's entries for it.
 
-import ./batch { Entry, Notification, NotificationId }
+import ./batch { Entry, Notification, NotificationId, PostId, no_post }
 import ./turn { Turn }
 
-// The first step that names each id, from some step on.
-pub type Requests { taken_back: Map<NotificationId, Size> = Map(), step_count: Size }
+// The first step that takes back each id and mutes each post, from some step on.
+pub type Requests {
+  taken_back: Map<NotificationId, Size> = Map(),
+  muted: Map<PostId, Size> = Map(),
+  step_count: Size,
+}
 
 // The first step from this one on that would drop the notification, or else the number of steps.
 pub spec fn first_naming(turn: Turn, step: Int, notification: Notification) -> Int {
@@ -21,9 +25,11 @@ pub spec fn first_naming(turn: Turn, step: Int, notification: Notification) -> I
 }
 
 pub spec fn Requests.start_at(self, turn: Turn, step: Int) -> Bool {
-  @step_count == turn.entries.size and every notification: Notification {
-    @first_for(notification) == first_naming(turn, step, notification)
-  }
+  @step_count == turn.entries.size
+    and not @muted.has(no_post)
+    and every notification: Notification {
+      @first_for(notification) == first_naming(turn, step, notification)
+    }
 }
 
 // Returns all of the requests, and for each entry, the first later step that would drop it.
@@ -43,12 +49,19 @@ pub fn index(entries: [Entry], turn: ProofOnly<Turn>) -> (Requests, List<Size>) 
     }
 
     named_at[step] = requests.first_for(entry.notification())
-    if entry.request() is some(:take_back(id)) { requests.taken_back[id] = step }
+    match entry.request() {
+      some(:take_back(id)) => requests.taken_back[id] = step
+      some(:mute(post)) => if post != no_post { requests.muted[post] = step }
+      else => {}
+    }
   }
 
   (requests, named_at)
 }
 
 pub inline fn Requests.first_for(self, notification: Notification) -> Size {
-  @taken_back.get(notification.id) else @step_count
+  min(
+    @taken_back.get(notification.id) else @step_count,
+    @muted.get(notification.post) else @step_count,
+  )
 }

@@ -14,6 +14,7 @@ import ./earliest { BlockTimes, is_earliest }
 import ./lanes { Lanes, Row, has_event, has_run, has_verdict }
 import ./limits { Limits, not_ever }
 import ./meter { is_carried }
+import ./mutes { Mutes }
 import ./policy { Policy, Span, Time }
 import ./policy_table { PolicyIndex }
 import ./pool { Pool }
@@ -40,6 +41,7 @@ pub type Shard {
   pub readonly number: ShardNumber,
   pub readonly users: List<User>,
   pub readonly pool: Pool,
+  pub mutes: Mutes = Mutes(),
 
   // When each user's next digest or expiry is due, or `not_ever`. A batch that ends earlier, and
   // has no events for that user, reads nothing else of theirs. If their lifetime has been cut, this
@@ -61,6 +63,7 @@ pub fn Shard.new(
 ) -> Shard {
   proved require contents.is_sound(all_limits, now)
   claim result.is_settled(all_limits, now), result.draft.is_blank(), result.number == number
+  claim result.mutes.by_seat.is_empty()
   claim result.users == (old contents).users, identical(result.pool, (old contents).pool)
 
   Contents { users, pool } = take contents
@@ -154,6 +157,7 @@ pub spec fn Shard.turn(self, seat: Seat, batch: Batch, all_limits: [Limits]) -> 
     limits: all_limits.get(user.policy) else no_limits,
     meter: user.meter,
     waiting: user.waiting.items(@pool),
+    muted: @mutes.of(seat),
     entries: own(batch.entries_for(@number), seat),
     start: batch.start,
     until: batch.until,
@@ -173,7 +177,9 @@ pub spec fn Shard.has_run(self, before: Shard, batch: Batch, all_limits: [Limits
       if shard_of(id) == @number and seat_of(id) < @users.size {
         @has_given(before.turn(seat_of(id), batch, all_limits), seat_of(id))
       } else {
-        @draft.decisions_of(id) == [] and @draft.digests_of(id) == []
+        @draft.decisions_of(id) == []
+          and @draft.digests_of(id) == []
+          and (shard_of(id) != @number or @mutes.of(seat_of(id)) == before.mutes.of(seat_of(id)))
       }
     }
 }
@@ -182,6 +188,7 @@ pub spec fn Shard.has_given(self, turn: Turn, seat: Seat) -> Bool {
   seat < @users.size
     and @users[seat].meter == turn.last_meter()
     and @users[seat].waiting.items(@pool) == turn.last_waiting()
+    and turn.leaves_muted(@mutes.of(seat))
     and @draft.decisions_of(turn.user) == turn.decisions()
     and @draft.digests_of(turn.user) == turn.digests()
 }
@@ -209,7 +216,8 @@ pub fn Shard.run(edit self, batch: Batch, all_limits: [Limits]) {
   var rows = List<Row<lane_count>>(), done = 0
 
   // The users from `done` up to this have nothing that could be dropped.
-  var plain_end = if batch.has_requests { plain_count(active, draft.entries) } else { active.size }
+  may_drop = batch.has_requests or not @mutes.by_seat.is_empty()
+  var plain_end = if may_drop { plain_count(active, draft.entries, @mutes) } else { active.size }
   while done < active.size {
     invariant plan.is_run_up_to(self, draft, done)
 
@@ -224,7 +232,7 @@ pub fn Shard.run(edit self, batch: Batch, all_limits: [Limits]) {
         proof_only(plan.turns(done, done + 1)),
       )
       done += 1
-      plain_end = done + plain_count(active[done..], draft.entries)
+      plain_end = done + plain_count(active[done..], draft.entries, @mutes)
     } else if suits_the_lanes(group) {
       for next in active[done + group.size..].first_items(lane_count) { @users.prefetch(next.seat) }
       proof next_can_run(plan, self, draft, done, done + group.size)
@@ -277,11 +285,12 @@ inline fn Shard.run_alone(
 }
 
 // How many of these users come before the first who may have something dropped.
-fn plain_count(active: [Share], entries: [Entry]) -> Size {
+fn plain_count(active: [Share], entries: [Entry], mutes: Mutes) -> Size {
   proved require every share in active { share.end() <= entries.size }
 
   active.find_where(share => {
-    entries[share.first..share.end()].any(entry => entry.request() is not none)
+    given = entries[share.first..share.end()]
+    given.any(entry => entry.request() is not none) or mutes.covers_any(share.seat, given)
   }) else active.size
 }
 
@@ -299,7 +308,17 @@ fn Shard.run_with_drops(
   edit user = @users[share.seat]
   id = user_at(@number, share.seat)
   limits = all_limits[user.policy]
-  drops.run(edit user, edit @pool, id, limits, share, batch, edit draft, proof_only(turns[0]))
+  drops.run(
+    edit user,
+    edit @pool,
+    edit @mutes,
+    id,
+    limits,
+    share,
+    batch,
+    edit draft,
+    proof_only(turns[0]),
+  )
   @wake_times[share.seat] = user.wake_time_from(limits, batch.until)
   proof queue_replaced(old @users, old @pool, @users, @pool, share.seat)
   proof one_more_drafted(old draft, draft, share, turns[0])

@@ -10,7 +10,8 @@ fn sort(batch: Batch, shard: ShardNumber, wake_times: [u32]) -> (List<Entry>, Li
 
 test "each user's events stay in their order" (picks: List<(u8, Kind)>) {
   events = List.filled_by(picks.size, index => {
-    Event { user: user_at(3, picks[index].0 % 4), at: 5, kind: picks[index].1, id: u64(index) }
+    user = user_at(3, picks[index].0 % 4)
+    Event { user, at: 5, kind: picks[index].1, id: u64(index), post: u64(index) }
   })
 
   (entries, shares) = sort(Batch(events, 40, 5, 5), 3, [not_ever; 5])

@@ -4,7 +4,8 @@
 part proofs/turn, proofs/dropping, proofs/splitting, proofs/rules, proofs/soundness
 
 import ./batch {
-  Entry, Notification, NotificationId, Request, UserId, has_no_requests, notifications_in,
+  Entry, Notification, NotificationId, PostId, Request, UserId, has_no_requests, no_post,
+  notifications_in,
 }
 import ./codes { KindCode, ReasonCode }
 import ./limits { Limits, not_ever }
@@ -20,6 +21,7 @@ pub spec data Turn {
   limits: Limits,
   meter: Meter,
   waiting: List<Item>,
+  muted: List<PostId>,
   entries: List<Entry>,
   start: Time,
   until: Time,
@@ -37,24 +39,52 @@ pub spec fn is_in_order(entries: [Entry], start: Time, until: Time) -> Bool {
 }
 
 // Whether nothing can be dropped, as the lanes and a busy user's runs need.
-pub spec fn Turn.is_plain(self) -> Bool { @is_valid() and has_no_requests(@entries) }
+pub spec fn Turn.is_plain(self) -> Bool {
+  @is_valid()
+    and has_no_requests(@entries)
+    and every step in 0..@entries.size { not @is_muted(step) }
+}
 
 pub spec fn Turn.request(self, step: Int) -> Request? {
   if 0 <= step < @entries.size { @entries[step].request() } else { none }
+}
+
+// Whether the post is muted once the steps before this one have been taken.
+pub spec fn Turn.has_muted(self, step: Int, post: PostId) -> Bool {
+  opaque
+
+  if step <= 0 { return @muted.has(post) }
+  if @request(step - 1) == :mute(post) and post != no_post { return true }
+  @request(step - 1) != :unmute(post) and @has_muted(step - 1, post)
+}
+
+// Whether these are the posts that are muted at the end.
+pub spec fn Turn.leaves_muted(self, posts: [PostId]) -> Bool {
+  every post: PostId { posts.has(post) == @has_muted(@entries.size, post) }
+}
+
+// Whether the step is a notification that's muted when it arrives.
+pub spec fn Turn.is_muted(self, step: Int) -> Bool {
+  0 <= step < @entries.size
+    and @entries[step].is_notification()
+    and @has_muted(step, @entries[step].post)
 }
 
 // Whether this step drops the notification, if it's waiting, and why.
 pub spec fn Turn.drop_at(self, step: Int, notification: Notification) -> Drop? {
   if @request(step) == :take_back(notification.id) {
     Drop { reason: codes.taken_back, at: @at(step) }
+  } else if @request(step) == :mute(notification.post) and notification.post != no_post {
+    Drop { reason: codes.muted, at: @at(step) }
   } else {
     none
   }
 }
 
-// There's a step for each entry. Any others are ticks at `until`.
+// There's a step for each entry. Any others are ticks at `until`. To the meter, a request or a
+// muted notification is a tick too.
 pub spec fn Turn.kind(self, step: Int) -> KindCode {
-  if 0 <= step < @entries.size { @entries[step].kind() } else { codes.tick }
+  if 0 <= step < @entries.size and not @is_muted(step) { @entries[step].kind() } else { codes.tick }
 }
 
 pub spec fn Turn.at(self, step: Int) -> Time {
@@ -71,7 +101,7 @@ pub spec fn Turn.meter_before(self, step: Int) -> Meter {
   if step <= 0 { return @meter }
   last = step - 1
   meter = stepped(@meter_before(last), @limits, @since(last), @kind(last), @at(last))
-  if @request(last) is none {
+  if not (last < @entries.size and @entries[last].can_drop()) {
     meter
   } else {
     recounted(meter, @queue_before(step), @limits.lifetime)
@@ -146,11 +176,15 @@ pub spec fn Turn.ending(self, step: Int) -> Ending {
   }
 }
 
+pub spec fn Turn.can_drop(self) -> Bool {
+  any entry in @entries { entry.can_drop() }
+}
+
 // The first step from this one on that drops the notification, unless there's an ending first.
 pub spec fn Turn.drop(self, step: Int, notification: Notification) -> Drop? {
   opaque
 
-  claim if has_no_requests(@entries) { result is none }
+  claim @can_drop() or result is none
   decreases @entries.size - step
 
   if step >= @entries.size or @due(step) <= @at(step) or @kind(step) == codes.visit { return none }
@@ -168,6 +202,10 @@ pub spec fn Turn.fate(self, step: Int, notification: Notification, held: Verdict
 
 // What has become of a step's notification by the end of the batch.
 pub spec fn Turn.verdict(self, step: Int) -> Verdict {
+  if @is_muted(step) {
+    return Verdict { status: codes.expired, reason: codes.muted, at: @at(step) }
+  }
+
   reason = @reason(step)
   if reason.is_for_sending() { return Verdict { status: codes.sent, reason, at: @at(step) } }
   notification = (@entries.get(step) else batch.no_entry).notification()
@@ -297,7 +335,7 @@ pub spec fn Turn.is_held(self, step: Int) -> Bool {
 pub spec fn Turn.item(self, step: Int) -> Item {
   require 0 <= step < @entries.size
   claim if not @reason(step).is_for_sending() { result.reason() == @reason(step) }
-  claim result.is_reply() == (@kind(step) == codes.reply)
+  claim result.notification() == @entries[step].notification()
 
   item_for(@entries[step], @reason(step))
 }
@@ -307,9 +345,14 @@ spec fn item_for(entry: Entry, reason: ReasonCode) -> Item {
   Item { id: entry.id, post: entry.post, at: entry.at, tag: u32(tag) }
 }
 
-// The same user's turn in the next batch.
-pub spec fn Turn.next(self, entries: [Entry], until: Time) -> Turn {
-  Turn { ..self, meter: @last_meter(), waiting: @last_waiting(), entries, start: @until, until }
+// Whether this is the same user's turn in the batch after `last`.
+pub spec fn Turn.follows(self, last: Turn) -> Bool {
+  @user == last.user
+    and @limits == last.limits
+    and @start == last.until
+    and @meter == last.last_meter()
+    and @waiting == last.last_waiting()
+    and last.leaves_muted(@muted)
 }
 
 // A claim can't make a call that edits, so these two take the real steps on a copy.

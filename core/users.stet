@@ -3,7 +3,7 @@
 part proofs/users
 
 import ./batch {
-  Batch, Entry, UserId, max_user_count, seat_of, seats_in, shard_count, shard_of, user_at,
+  Batch, Entry, PostId, UserId, max_user_count, seat_of, seats_in, shard_count, shard_of, user_at,
 }
 import ./limits { Limits, not_ever }
 import ./meter { Meter, is_carried }
@@ -24,7 +24,13 @@ pub type Users { pub readonly table: PolicyTable, pub readonly shards: List<Shar
   where shards.size == shard_count
 
 // All that's known of a user between batches.
-pub spec data Person { policy: Policy, resume_time: Time, meter: Meter, waiting: List<Item> }
+pub spec data Person {
+  policy: Policy,
+  resume_time: Time,
+  meter: Meter,
+  waiting: List<Item>,
+  muted: List<PostId>,
+}
 
 pub spec fn Person.limits(self) -> Limits { Limits(@policy, @resume_time) }
 
@@ -37,6 +43,7 @@ pub spec fn Users.person(self, id: UserId) -> Person {
     resume_time: @table.resume_time,
     meter: user.meter,
     waiting: user.waiting.items(shard.pool),
+    muted: shard.mutes.of(seat_of(id)),
   }
 }
 
@@ -46,14 +53,29 @@ pub spec fn Person.wake_time(self, now: Time) -> Int {
 
 // What a batch that has these entries for the user has to do for them.
 pub spec fn Person.turn(self, id: UserId, entries: [Entry], start: Time, until: Time) -> Turn {
-  Turn { user: id, limits: @limits(), meter: @meter, waiting: @waiting, entries, start, until }
+  Turn {
+    user: id,
+    limits: @limits(),
+    meter: @meter,
+    waiting: @waiting,
+    muted: @muted,
+    entries,
+    start,
+    until,
+  }
 }
 
 // Whether the report and the state `after` are what this turn of the user's comes to.
 pub spec fn Person.has_had(self, turn: Turn, report: Report, after: Person) -> Bool {
   of_user(report.decisions, turn.user) == turn.decisions()
     and digests_of(report, turn.user) == turn.digests()
-    and after == Person { ..self, meter: turn.last_meter(), waiting: turn.last_waiting() }
+    and after == Person {
+      ..self,
+      meter: turn.last_meter(),
+      waiting: turn.last_waiting(),
+      muted: after.muted,
+    }
+    and turn.leaves_muted(after.muted)
 }
 
 // Whether this is what becomes of the user `before` when their policy is set at `now`.
@@ -62,6 +84,7 @@ pub spec fn Person.has_changed(self, before: Person, policy: Policy, now: Time) 
   @policy == policy
     and @resume_time == before.resume_time
     and @waiting == before.waiting
+    and @muted == before.muted
     and @meter.last_buzz == before.meter.last_buzz
     and @meter.ignored == before.meter.ignored
     and is_carried(before.meter.left(from, now), from, @meter.left(to, now), to)
@@ -78,6 +101,7 @@ pub spec fn Person.is_like(self, other: Person) -> Bool {
   @policy == other.policy
     and @resume_time == other.resume_time
     and @waiting == other.waiting
+    and (every post: PostId { @muted.has(post) == other.muted.has(post) })
     and @meter.has_spent_as(other.meter)
 }
 
@@ -121,8 +145,14 @@ pub fn Users.add(edit self, policy: Policy, now: ProofOnly<Time>) -> UserId {
   proved require @is_sound(now)
   claim @is_sound(now), result == (old self).count(), @count() == result + 1
   claim @table.resume_time == old @table.resume_time
-  claim @person(result)
-    == Person { policy, resume_time: @table.resume_time, meter: Meter {}, waiting: [] }
+  claim @person(result) == Person {
+    policy,
+    resume_time: @table.resume_time,
+    meter: Meter {},
+    waiting: [],
+    muted: (old self).person(result).muted,
+  }
+
   claim every id: UserId {
     if id < result { @person(id) == (old self).person(id) }
   }
@@ -138,6 +168,13 @@ pub fn Users.policy(self, id: UserId, now: ProofOnly<Time>) -> Policy {
   claim result == @person(id).policy
 
   @table.policies[@shards[shard_of(id)].users[seat_of(id)].policy]
+}
+
+pub fn Users.muted_posts(self, id: UserId) -> List<PostId> {
+  claim every post: PostId { result.has(post) == @person(id).muted.has(post) }
+  claim every index in 1..result.size { result[index - 1] < result[index] }
+
+  @shards[shard_of(id)].mutes.in_order(seat_of(id))
 }
 
 pub fn Users.set_policy(edit self, id: UserId, policy: Policy, now: Time) {

@@ -1,7 +1,7 @@
 // The cases for posts, take-backs and mutes. Users have the default policy, and keep UTC.
 
 import saveup {
-  Event, NotificationId, Planner, Policy, PostId, PostSummary, Report, Time, hour, minute,
+  Event, NotificationId, Planner, Policy, PostId, PostSummary, Report, Time, day, hour, minute,
 }
 
 fn planner_for(user_count: Int) -> Planner {
@@ -19,6 +19,8 @@ fn reply(id: NotificationId, at: Time, post: PostId = 0) -> Event {
 }
 
 fn take_back(id: NotificationId, at: Time) -> Event { Event { user: 0, at, kind: :take_back, id } }
+fn mute(post: PostId, at: Time) -> Event { Event { user: 0, at, kind: :mute, id: 0, post } }
+fn unmute(post: PostId, at: Time) -> Event { Event { user: 0, at, kind: :unmute, id: 0, post } }
 fn visit(at: Time) -> Event { Event { user: 0, at, kind: :visit, id: 0 } }
 
 fn clock(at: Time) -> Text {
@@ -121,4 +123,62 @@ test "whichever of a visit, a take-back and old age comes first gives the reason
   _ = planner.advance(events[..cut], hour * u32(cut / 2 * 2))
   expect outcomes(planner.advance(events[cut..], 8 * hour))
     == ["1 expired too_old 03:00", "2 expired taken_back 03:00", "3 expired seen_in_app 03:00"]
+}
+
+test "a mute outlasts a visit, and muted likes use no allowance" {
+  var planner = planner_for(1)
+  likes = List.filled_by(10, index => like(u64(index + 1), 12 * hour, 10))
+  events = [mute(10, 11 * hour), visit(11 * hour + 30 * minute)] + likes + [like(11, 12 * hour, 20)]
+  expect outcomes(planner.advance(events, 12 * hour))
+    == likes.map(each => "{each.id} expired muted 12:00") + ["11 sent within_allowance 12:00"]
+  expect planner.next_due() is none
+}
+
+test "a take-back drops all with its id that are waiting for its user, and post 0 can't be muted" {
+  var planner = planner_for(2)
+  events = [
+    take_back(9, 30 * minute),
+    like(9, hour),
+    like(8, hour + 10 * minute),
+    like(8, hour + 20 * minute),
+    take_back(8, 2 * hour),
+    mute(0, 2 * hour + 30 * minute),
+    Event { ..take_back(9, 2 * hour), user: 1 },
+  ]
+
+  report = planner.advance(events, 8 * hour)
+  expect outcomes(report)
+    == ["9 digested quiet_hours 07:00", "8 expired taken_back 02:00", "8 expired taken_back 02:00"]
+  expect digests(report) == [(7 * hour, [9])] and report.digests[0].user == 0
+  expect planner.muted_posts(0) == []
+}
+
+test "mutes count in an outage, outlast a new policy, and are listed in rising order" {
+  var planner = planner_for(1)
+  planner.set_resume_time(day)
+  posts = [7, u64.max_value(), 3, 7, 5]
+  _ = planner.advance(
+    posts.map(post => mute(post, hour)) + [unmute(5, hour), unmute(4, hour)],
+    hour,
+  )
+  planner.set_policy(0, Policy { utc_offset: 0, lifetime: 0 })
+  expect planner.muted_posts(0) == [3, 7, u64.max_value()]
+  expect outcomes(planner.advance([reply(1, 2 * hour, 7), reply(2, 2 * hour, 5)], 2 * hour))
+    == ["1 expired muted 02:00", "2 expired too_old 02:00"]
+}
+
+test "an event's other fields are ignored" {
+  var planner = planner_for(1)
+  events = [
+    like(1, hour, 10),
+    like(2, hour, 20),
+    like(3, hour, 30),
+    Event { ..take_back(1, hour), post: 20 },
+    Event { ..mute(30, hour), id: 2 },
+  ]
+
+  expect outcomes(planner.advance(events, hour))
+    == ["1 expired taken_back 01:00", "2 waiting quiet_hours 01:00", "3 expired muted 01:00"]
+  expect outcomes(planner.advance([Event { ..visit(hour), post: 30 }], hour))
+    == ["2 expired seen_in_app 01:00"]
 }

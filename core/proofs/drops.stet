@@ -8,7 +8,8 @@ spec fn Part.is_for(self, turn: Turn) -> Bool {
     and @lifetime == turn.limits.lifetime
     and @start == turn.start
     and @entries == turn.entries
-    and @named_at.size == @entries.size
+    and @kinds.size == @named_at.size == @entries.size
+    and (every step, kind in @kinds { kind == turn.kind(step) })
     and every step, entry in @entries {
       @named_at[step] == first_naming(turn, step + 1, entry.notification())
     }

@@ -6,7 +6,7 @@ part of turn
 pub spec fn is_cut(whole: Turn, first: Turn, second: Turn) -> Bool {
   first.is_valid()
     and whole == Turn { ..first, entries: first.entries + second.entries, until: second.until }
-    and second == first.next(second.entries, second.until)
+    and second.follows(first)
     and first.until <= second.until
     and is_in_order(second.entries, second.start, second.until)
 }
