@@ -53,7 +53,7 @@ pub type Planner {
   pub readonly now: Time,
   users: state.Users,
 }
-  claim @users.is_sound(@now)
+  claim @users.is_sound(@now), @users.honors_mutes()
 
 internal spec fn Planner.person(self, user: UserId) -> Person { @users.person(user) }
 

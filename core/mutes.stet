@@ -1,5 +1,6 @@
 // The posts that one shard's users have muted.
 
+import bytes { Bytes }
 import ./batch { Entry, PostId, Seat, no_post }
 import ./codes { KindCode }
 import ./turn { Turn }
@@ -7,6 +8,8 @@ import ./turn { Turn }
 // Only a user who has muted something is in the map.
 pub type Mutes { pub readonly by_seat: Map<Seat, Set<PostId>> = Map() }
   claim every _, posts in @by_seat { not posts.is_empty() and not posts.has(no_post) }
+
+pub Mutes is Bytes
 
 pub fn Mutes.new() -> Mutes {
   claim every seat: Seat { result.of(seat) == [] }

@@ -329,6 +329,22 @@ pub inline fn Queue.has_any_until(self, time: Int) -> Bool {
   (not @is_empty()) & (@oldest_at <= time)
 }
 
+pub fn Queue.has_any_on(self, pool: Pool, posts: Set<PostId>) -> Bool {
+  proved require pool.is_sound(), @is_in(pool)
+  claim result == any item in @items(pool) { posts.has(item.post) }
+
+  spec items = @items(pool)
+  var is_found = false
+  @each(pool, (index, item) => {
+    invariant 0 <= index <= items.size,
+      is_found == any each in items[..index] { posts.has(each.post) }
+
+    is_found = is_found or posts.has(item.post)
+  })
+
+  is_found
+}
+
 // How many of the items, which are in order, are from `time` or earlier.
 pub spec fn count_until(items: [Item], time: Int) -> Int {
   items.find_where(item => item.at > time) else items.size

@@ -5,7 +5,8 @@
 // whether there's a queue (2), and the policy's position in the header (1, 2 or 4). Numbers are
 // little-endian. To change the number of shards is to change this format.
 //
-// All of that goes inside a seal. The second format had no seal and no resume time.
+// All of that goes inside a seal. The second format had no seal and no resume time, and the third
+// had no mutes and no posts.
 
 part proofs/saving
 
@@ -14,6 +15,7 @@ import parallel
 import ./batch { UserId, max_seat_count, max_user_count, seat_of, seats_in, shard_of, shard_count }
 import ./limits { Count, Limits }
 import ./meter { Deadline, Meter }
+import ./mutes { Mutes }
 import ./policy { Policy, Time }
 import ./policy_table { PolicyTable }
 import ./pool { Pool }
@@ -32,9 +34,14 @@ data Header {
   policies: List<Policy>,
   user_count: Size,
   part_sizes: List<Size>,
+
+  // One for each shard.
+  mutes: List<Mutes> = no_mutes,
 }
 
 Header is Bytes
+
+const no_mutes = List.filled(shard_count, Mutes())
 
 const meter_size = 10
 const has_queue = 0x8000
@@ -52,7 +59,7 @@ fn Header.record_size(self) -> Size {
 }
 
 pub fn save(now: Time, state: Users) -> List<u8> {
-  proved require state.is_sound(now)
+  proved require state.is_sound(now), state.honors_mutes()
   claim is_saved(result, now, state)
 
   (policies, positions) = used_policies(state.table)
@@ -62,6 +69,7 @@ pub fn save(now: Time, state: Users) -> List<u8> {
     policies,
     user_count: state.size(),
     part_sizes: [],
+    mutes: state.shards.map(shard => shard.mutes),
   }
 
   record_size = header.record_size()
@@ -233,30 +241,43 @@ inline fn save_record(user: User, position: u32, edit record: [u8]) {
 
 // Returns where the last batch ended, and the users.
 pub fn load(saved: [u8]) -> (Time, Users) fails InvalidState {
-  claim if succeeds { result.1.is_sound(result.0) and seal.may_load(saved) }
+  claim if succeeds {
+    result.1.is_sound(result.0) and result.1.honors_mutes() and seal.may_load(saved)
+  }
+
   claim every state: Users {
     every now: Time {
       if is_saved(saved, now, state) { succeeds and result.0 == now and result.1.is_like(state) }
     }
   }
 
-  if seal.is_from_before_seals(saved) { return load_contents(saved) }
-  load_contents(seal.open(saved) else fail InvalidState {})
+  contents = if seal.is_from_before_seals(saved) {
+    saved
+  } else {
+    seal.open(saved) else fail InvalidState {}
+  }
+
+  var (now, state, mutes) = load_contents(contents)
+  if not state.restore_mutes(mutes, proof_only(now)) { fail InvalidState {} }
+  (now, state)
 }
 
-fn load_contents(saved: [u8]) -> (Time, Users) fails InvalidState {
+fn load_contents(saved: [u8]) -> (Time, Users, List<Mutes>) fails InvalidState {
   claim if succeeds { result.1.is_sound(result.0) }
   claim every image: Image {
-    if image.is_in(saved) and image.is_valid() { succeeds and image.is_of(result.0, result.1) }
+    if image.is_in(saved) and image.is_valid() {
+      succeeds and image.is_of(result.0, result.1) and identical(result.2, image.header.mutes)
+    }
   }
 
   var start = 0
   header = bytes.try_decode_at<Header>(saved, edit start) else {
     first_format = bytes.try_decode<Snapshot>(saved) else fail InvalidState {}
-    return (first_format.now, first_format.restore_users())
+    return (first_format.now, first_format.restore_users(), no_mutes)
   }
 
-  (header.now, load_shards(header, saved, start) else fail InvalidState {})
+  state = load_shards(header, saved, start) else fail InvalidState {}
+  (header.now, state, header.mutes)
 }
 
 fn load_shards(header: Header, saved: [u8], start: Int) -> Users? {

@@ -5,8 +5,10 @@ fn header_and_users() -> (Header, List<u8>) {
   var planner = Planner()
   user = planner.add_user(Policy { utc_offset: 0 })
   _ = planner.advance([50, 60].map(at => Event { user, at: u32(at), kind: :like, id: 7 }), 100)
+  split(planner.save())
+}
 
-  whole = planner.save()
+fn split(whole: [u8]) -> (Header, List<u8>) {
   saved = seal.open(whole) else panic("there's no seal")
   var start = 0
   header = bytes.try_decode_at<Header>(saved, edit start) else panic("there's no header")
@@ -50,4 +52,29 @@ test "each user keeps their own policy, however many there are" {
   loaded = Planner.load(planner.save())
   expect loaded.user_count() == count
   for user in 0..u32(count) { expect loaded.policy(user).lifetime == user }
+}
+
+// The mutes of the first shard, in which this user has muted post 10.
+fn muting(user: UserId) -> Mutes {
+  var planner = Planner()
+  for _ in 0..=user { _ = planner.add_user(Policy { utc_offset: 0 }) }
+  _ = planner.advance([Event { user, at: 0, kind: :mute, id: 0, post: 10 }], 0)
+  split(planner.save()).0.mutes[0]
+}
+
+test "mutes that contradict the rest of a state are refused" {
+  var planner = Planner()
+  user = planner.add_user(Policy { utc_offset: 0 })
+  _ = planner.advance([Event { user, at: 50, kind: :like, id: 7, post: 10 }], 100)
+  var (header, users) = split(planner.save())
+  expect load(sealed(bytes.encode(header) + users)) succeeds
+
+  match each(0..4) {
+    0 => header.mutes[0] = muting(user)
+    1 => header.mutes[0] = muting(shard_count)
+    2 => header.mutes.push(Mutes())
+    else => header.mutes.clear()
+  }
+
+  expect load(sealed(bytes.encode(header) + users)) fails InvalidState {}
 }

@@ -149,6 +149,16 @@ pub fn Shard.reschedule(edit self, all_limits: [Limits], now: Time) {
   @block_times.update_all(@wake_times)
 }
 
+// Whether these mutes are all for the shard's users, and none has anything waiting on their post.
+pub fn Shard.honors(self, mutes: Mutes) -> Bool {
+  proved require @is_intact()
+  claim result == every seat: Seat { @honors_for(mutes, seat) }
+
+  mutes.by_seat.all((seat, posts) => {
+    @users.get(seat) is some(user) and not user.waiting.has_any_on(@pool, posts)
+  })
+}
+
 // What a batch has to do for the user in this seat.
 pub spec fn Shard.turn(self, seat: Seat, batch: Batch, all_limits: [Limits]) -> Turn {
   user = @users.get(seat) else User { policy: 0 }

@@ -7,6 +7,7 @@ import ./batch {
 }
 import ./limits { Limits, not_ever }
 import ./meter { Meter, is_carried }
+import ./mutes { Mutes }
 import ./policy { Policy, Time, last_time }
 import ./policy_table { PolicyTable }
 import ./queue { Item, Queue }
@@ -90,6 +91,15 @@ pub spec fn Person.has_changed(self, before: Person, policy: Policy, now: Time) 
     and is_carried(before.meter.left(from, now), from, @meter.left(to, now), to)
 }
 
+// Whether nothing is waiting on a muted post, and only users who've been added have mutes.
+pub spec fn Users.honors_mutes(self) -> Bool {
+  every id: UserId {
+    person = @person(id)
+    (id < @count() or person.muted == [])
+      and every item in person.waiting { not person.muted.has(item.post) }
+  }
+}
+
 // Whether only what the meters remember of expired notifications may differ.
 pub spec fn Users.is_like(self, other: Users) -> Bool {
   @count() == other.count()
@@ -130,6 +140,28 @@ pub fn Users.new(take table: PolicyTable, take dealt: List<Contents>, now: Time)
   }
 
   Users { table, shards }
+}
+
+// Gives each shard its saved mutes. Returns false if they contradict the rest of the state.
+pub fn Users.restore_mutes(edit self, take saved: List<Mutes>, now: ProofOnly<Time>) -> Bool {
+  proved require @is_sound(now)
+  claim if result { @is_sound(now) and @honors_mutes() }
+  claim every state: Users {
+    if state.is_sound(now)
+        and state.honors_mutes()
+        and (old self).is_like_but_for_mutes(state)
+        and state.has_mutes(old saved) {
+      result and @is_like(state)
+    }
+  }
+
+  if saved.size != shard_count { return false }
+  for number, mutes in take saved {
+    if not @shards[number].honors(mutes) { return false }
+    @shards[number].mutes = mutes
+  }
+
+  true
 }
 
 pub fn Users.size(self) -> Size {

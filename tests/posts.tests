@@ -182,3 +182,31 @@ test "an event's other fields are ignored" {
   expect outcomes(planner.advance([Event { ..visit(hour), post: 30 }], hour))
     == ["2 expired seen_in_app 01:00"]
 }
+
+test "a mute drops what's waiting and what arrives, through a restart, until it's unmuted" {
+  var planner = planner_for(2)
+  events = [like(1, hour, 10), like(2, hour + 10 * minute, 20), mute(10, 2 * hour)]
+  expect outcomes(planner.advance(events, 2 * hour + 30 * minute))
+    == ["1 expired muted 02:00", "2 waiting quiet_hours 01:10"]
+
+  planner = Planner.load(planner.save())
+  expect planner.muted_posts(0) == [10] and planner.muted_posts(1) == []
+
+  other = Event { ..like(5, 3 * hour, 10), user: 1 }
+  report = planner.advance(
+    [reply(3, 3 * hour, 10), unmute(10, 4 * hour), like(4, 5 * hour, 10), other],
+    8 * hour,
+  )
+  expect outcomes(report).sorted() == [
+    "2 digested quiet_hours 07:00",
+    "3 expired muted 03:00",
+    "4 digested quiet_hours 07:00",
+    "5 digested quiet_hours 07:00",
+  ]
+
+  by_user = report.digests.sorted_by(digest => digest.user)
+  expect by_user.map(digest => (digest.user, digest.at, copy report.ids_in(digest)))
+    == [(0, 7 * hour, [2, 4]), (1, 7 * hour, [5])]
+  expect report.posts_in(by_user[0]).map(each => each.post) == [10, 20]
+  expect planner.muted_posts(0) == []
+}

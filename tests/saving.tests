@@ -1,6 +1,6 @@
 import codec
 import random { Rng }
-import saveup { Event, InvalidState, Planner, Policy, day, hour, last_time }
+import saveup { Event, InvalidState, Planner, Policy, PostSummary, day, hour, last_time }
 import ./worlds { any_world }
 
 test "a restart between batches changes no decision and no timer" (seed: u64) {
@@ -232,4 +232,24 @@ test "the same like, saved in the third format with an outage until 09:00, still
 
   expect planner.advance([], day).decisions.map(each => (each.id, each.status, each.at))
     == [(41, :digested, 9 * hour)]
+}
+
+test "what the third format saved has no posts and no mutes, and a refused batch mutes nothing" {
+  // Like 41 arrived at 01:00 and reply 42 at 01:01, in a batch that ended at 02:00.
+  var planner = Planner.load(from_hex([
+    "737670337a0000000000000085bc3ecd9d9ca346b2c5bc0100442300000019201ca10af7059107481e7122cf",
+    "592d7ae388fd914cb2fcf919080719706202001a60350106031940381984031a805101000000000000000000",
+    "8000100e0000010000002900000000000000c8430000ffffffffea4d3f35f5ba06ec",
+  ]))
+
+  mute = Event { user: 0, at: 4 * hour, kind: :mute, id: 0, post: 10 }
+  like = Event { user: 0, at: 3 * hour, kind: :like, id: 43 }
+  expect planner.advance([mute, like], 8 * hour) fails :out_of_order(1)
+  expect planner.muted_posts(0) == []
+
+  report = planner.advance([], 8 * hour)
+  expect report.digests.map(digest => (digest.at, copy report.ids_in(digest)))
+    == [(7 * hour, [41, 42])]
+  expect report.posts_in(report.digests[0])
+    == [PostSummary { post: 0, like_count: 1, reply_count: 1, ids: [41, 42] }]
 }

@@ -8,8 +8,11 @@ spec data Slot { meter: Meter, policy: u32, waiting: List<Item>, from: Int, to: 
 spec data Image { header: Header, bounds: List<Int>, parts: List<List<Slot>> }
 
 pub spec fn is_saved(saved: [u8], now: Time, state: Users) -> Bool {
-  seal.is_sealed(saved) and any image: Image {
-    image.is_in(seal.contents_of(saved)) and image.is_valid() and image.is_of(now, state)
+  seal.is_sealed(saved) and state.is_sound(now) and state.honors_mutes() and any image: Image {
+    image.is_in(seal.contents_of(saved))
+      and image.is_valid()
+      and image.is_of(now, state)
+      and state.has_mutes(image.header.mutes)
   }
 }
 

@@ -348,3 +348,8 @@ proof fn all_have_run(plan: Plan, last: Shard, shard: Shard) {
     }
   }
 }
+
+pub spec fn Shard.honors_for(self, mutes: Mutes, seat: Seat) -> Bool {
+  user = @users.get(seat) else return mutes.of(seat) == []
+  every item in user.waiting.items(@pool) { not mutes.of(seat).has(item.post) }
+}

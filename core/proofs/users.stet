@@ -265,3 +265,15 @@ pub proof fn one_more_dealt(
   prove every number, each in dealt { each.users.size == seats_in(number, id + 1) }
   prove every each in dealt { each.is_sound(table.limits, now) }
 }
+
+pub spec fn Users.has_mutes(self, saved: [Mutes]) -> Bool {
+  saved.size == shard_count
+    and every number, shard in @shards { identical(shard.mutes, saved[number]) }
+}
+
+pub spec fn Users.is_like_but_for_mutes(self, other: Users) -> Bool {
+  @count() == other.count() and @table.resume_time == other.table.resume_time and every id: UserId {
+    id >= @count()
+      or Person { ..@person(id), muted: [] }.is_like(Person { ..other.person(id), muted: [] })
+  }
+}
