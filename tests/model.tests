@@ -1,7 +1,9 @@
 // A slow, plain version of the rules, which looks at every tick of the clock for one user. It calls
 // nothing of the package's.
 
-import saveup { Decision, Event, NotificationId, Policy, PostSummary, Reason, Status, UserId }
+import saveup {
+  Decision, Event, NotificationId, Policy, PostId, PostSummary, Reason, Status, UserId,
+}
 
 pub data ModelDigest { at: Int, ids: List<NotificationId>, posts: List<PostSummary> }
 
@@ -21,6 +23,7 @@ type Model {
   // The seconds that are left of an outage.
   outage: Int = 0,
   waiting: List<Waiting> = [],
+  muted: List<PostId> = [],
   history: History = History {},
 }
 
@@ -135,6 +138,14 @@ fn Model.arrive(edit self, event: Event) {
     for each in replace(edit @waiting, []) { @decide(each.event, :expired, :seen_in_app, event.at) }
   } else if event.kind is :take_back {
     @drop(waiting => waiting.id == event.id, :taken_back, event.at)
+  } else if event.kind is :mute {
+    if event.post == 0 or @muted.has(event.post) { return }
+    @muted.push(event.post)
+    @drop(waiting => waiting.post == event.post, :muted, event.at)
+  } else if event.kind is :unmute {
+    @muted.retain(post => post != event.post)
+  } else if @muted.has(event.post) {
+    @decide(event, :expired, :muted, event.at)
   } else if @obstacle(event.kind is :reply, event.at) is some(reason) {
     @waiting.push(Waiting { event, reason })
   } else {

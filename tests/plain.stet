@@ -2,7 +2,8 @@
 // for one user and one event at a time, and has no lanes, shortcuts or packing.
 
 import saveup {
-  Decision, Event, NotificationId, Policy, PostSummary, Reason, Refusal, Report, Status, Time,
+  Decision, Event, NotificationId, Policy, PostId, PostSummary, Reason, Refusal, Report, Status,
+  Time,
 }
 import /core/codes { KindCode }
 import /core/limits { Limits, not_ever }
@@ -36,7 +37,14 @@ fn by_user<T: Copy>(items: [T], user_of: fn(T) -> u32) -> List<T> fails Scattere
 
 // `position` is that of the notification among all that the planner has been given.
 data Waiting { event: Event, reason: Reason, position: Int }
-data PlainUser { policy: Policy, meter: Meter = Meter {}, waiting: Deque<Waiting> = Deque() }
+
+data PlainUser {
+  policy: Policy,
+  meter: Meter = Meter {},
+  waiting: Deque<Waiting> = Deque(),
+  muted: Set<PostId> = Set(),
+}
+
 data Decided { position: Int, decision: Decision }
 
 pub type PlainPlanner {
@@ -67,6 +75,8 @@ fn PlainUser.recount(edit self) {
 }
 
 pub fn PlainPlanner.set_resume_time(edit self, resume_time: Time) { @resume_time = resume_time }
+
+pub fn PlainPlanner.muted_posts(self, id: u32) -> List<PostId> { @users[id].muted.keys().sorted() }
 
 pub fn PlainPlanner.next_due(self) -> Time? {
   wake_times = @users.filter_map(user => {
@@ -164,10 +174,19 @@ fn posts_of(events: [Event]) -> List<PostSummary> {
 }
 
 fn Turn.arrive(edit self, edit user: PlainUser, event: Event, position: Int) {
-  if event.kind is :take_back {
-    return @drop(edit user, waiting => waiting.id == event.id, :taken_back)
+  match event.kind {
+    :take_back => @drop(edit user, waiting => waiting.id == event.id, :taken_back)
+    :mute => if event.post != 0 and user.muted.add(event.post) {
+      @drop(edit user, waiting => waiting.post == event.post, :muted)
+    }
+    :unmute => user.muted.swap_remove(event.post)
+    :like | :reply if user.muted.has(event.post) =>
+      @decide(Waiting { event, reason: :muted, position }, :expired, :muted, event.at)
+    :like | :reply | :visit => @take_step(edit user, event, position)
   }
+}
 
+fn Turn.take_step(edit self, edit user: PlainUser, event: Event, position: Int) {
   kind = KindCode(u32(Int(event.kind)))
   reason = user.meter.arrive(Limits(user.policy, @resume_time), kind, event.at)
   new = Waiting { event, reason: reason.reason(), position }

@@ -1,9 +1,9 @@
 // The rules in NOTES.md, on made-up worlds.
 
 import random { Rng }
-import saveup { Event, Kind, Planner, Policy, Report, day, hour }
+import saveup { Decision, Event, Kind, Planner, Policy, Report, day, hour }
 import ./model { Change, History }
-import ./worlds { World, any_policy, any_world }
+import ./worlds { Cut, World, any_policy, any_world }
 
 test "the planner agrees with the plain model" (seed: u64) {
   var rng = random.new(seed)
@@ -99,6 +99,50 @@ test "each notification has one decision, and is in a digest only if that says s
   }
 }
 
+test "the others are decided as if a dropped notification had never been passed in" (seed: u64) {
+  var rng = random.new(seed)
+  world = any_world(edit rng)
+  histories = world.play(world.any_cuts(edit rng))
+  dropped =
+    Set.of(histories.flat_map(history => history.decisions.filter(is_dropped).map(each => each.id)))
+
+  // With those gone, the requests have nothing left to do either.
+  rest = world.events.filter(event => {
+    event.kind is :visit or (event.kind is :like | :reply and not dropped.has(event.id))
+  })
+
+  expect world.play([Cut { events: rest, until: world.end }]) == histories.map(history => History {
+    ..history,
+    decisions: history.decisions.filter(each => not is_dropped(each)),
+  })
+}
+
+fn is_dropped(decision: Decision) -> Bool { decision.reason is :taken_back | :muted }
+
+test "nothing about a post reaches a user between their mute and their unmute" (seed: u64) {
+  var rng = random.new(seed)
+  world = any_world(edit rng)
+  for user, history in world.play(world.any_cuts(edit rng)) {
+    own = world.events.filter(event => event.user == user)
+    for index, mute in own {
+      if mute.kind is not :mute or mute.post == 0 { continue }
+      later = own[index..]
+      end = later.find_where(event => event.kind is :unmute and event.post == mute.post)
+        else later.size
+      for event in later[..end] {
+        if event.kind is not :like | :reply or event.post != mute.post { continue }
+        expect history.decisions.any(each => each.id == event.id and each.status is :expired)
+      }
+
+      until = later.get(end)?.at else world.end
+      for digest in history.digests {
+        expect not (mute.at < digest.at <= until
+          and digest.posts.any(each => each.post == mute.post))
+      }
+    }
+  }
+}
+
 fn buzz_times(history: History) -> List<Int> {
   sent = history.decisions.filter(decision => decision.status is :sent)
   (sent.map(decision => Int(decision.at)) + history.digests.map(digest => digest.at)).sorted()
@@ -180,6 +224,6 @@ test "the made-up worlds reach every status and reason" {
     }
   }
 
-  // Two reasons for sending, four each for waiting and digests, and three for expiring.
-  expect seen.size == 13
+  // Two reasons for sending, four each for waiting and digests, and four for expiring.
+  expect seen.size == 14
 }

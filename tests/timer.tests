@@ -54,7 +54,8 @@ fn make_call(edit planner: Planner, call: Call, world: World, edit rng: Rng) {
   user = u32(rng.below(planner.user_count()))
   policy = planner.policy(user)
   until = u32(min(planner.now + rng.below(8) * world.tick, last_time))
-  event = Event { user, at: planner.now, kind: Kind.all[rng.below(Kind.all.size)], id: 0 }
+  kind = if rng.chance(0.5) { Kind.all[rng.below(2)] } else { Kind.all[rng.below(Kind.all.size)] }
+  event = Event { user, at: planner.now, kind, id: u64(rng.below(2)), post: u64(rng.below(3)) }
   match call {
     :run_batch => _ = planner.advance(List.filled(rng.below(6), event), until)
     :run_refused_batch => {

@@ -99,6 +99,7 @@ pub fn Twins.restart(edit self) {
   restarted = Planner.load(@real.save()) catch _ { panic("a saved state was refused") }
   for user in 0..u32(@real.user_count()) {
     if restarted.policy(user) != @real.policy(user) { panic("a restart changed a policy") }
+    if restarted.muted_posts(user) != @plain.muted_posts(user) { panic("the muted posts differ") }
   }
 
   @real = restarted
@@ -121,7 +122,11 @@ fn Twins.run_batch(edit self, largest_size: Int) {
   request_chance = min(pick(edit @rng, [0.0, 0.0, 0.02, 0.3]), 300.0 / F64(size + 1))
   var events = times.map(at => {
     if @rng.chance(request_chance) and @rng.choice(@recent) is some(named) {
-      return Event { ..named, at, kind: :take_back }
+      return Event {
+        ..named,
+        at,
+        kind: pick(edit @rng, [Kind.take_back, :take_back, :mute, :unmute]),
+      }
     }
 
     user = match @rng.below(3) {

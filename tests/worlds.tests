@@ -27,7 +27,7 @@ pub fn any_world(edit rng: Rng) -> World {
       kind = if rng.chance(visit_chance) {
         Kind.visit
       } else if rng.chance(request_chance) {
-        Kind.take_back
+        pick(edit rng, [Kind.take_back, :take_back, :mute, :unmute])
       } else {
         pick(edit rng, [Kind.like, :like, :reply])
       }
