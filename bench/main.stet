@@ -1,4 +1,6 @@
-// Times the planner on a day of made-up traffic, in several shapes.
+// Times the planner on a day of made-up traffic, in several shapes. Pass the names of the loads
+// to run, or none for all. Add `posts` to give each notification a post, or `drops` to also take
+// back one in twenty.
 
 import random { Rng }
 import saveup { Event, Kind, Planner, Policy, day, hour }
@@ -14,14 +16,18 @@ table Load   | user_count: Int | batch_count: Int | batch_size: Int {
   one_batch  | 10_000          | 1                | 10_000_000
 }
 
+type Extras = nothing | posts | drops
+
 fn main() {
   names = Env.args()
+  extras = Extras.all.last_where(each => names.any(name => name == each.name)) else Extras.nothing
+  named = Load.all.filter(load => names.any(name => name == load.name))
   for load in Load.all {
-    if names.is_empty() or names.any(name => name == load.name) { load.run() }
+    if named.is_empty() or named.has(load) { load.run(extras) }
   }
 }
 
-fn Load.run(self) {
+fn Load.run(self, extras: Extras) {
   var rng = random.new(1), planner = Planner()
   for _ in 0..@user_count {
     _ = planner.add_user(Policy { utc_offset: i32(rng.between(-11, 12) * hour) })
@@ -29,7 +35,8 @@ fn Load.run(self) {
 
   var spent = 0s, decision_count = 0, digest_count = 0
   for index in 0..@batch_count {
-    events = @batch(index, edit rng)
+    var events = @batch(index, edit rng)
+    extras.add_to(edit events, edit rng)
     began = Clock.monotonic()
     report = planner.advance(events, events[events.size - 1].at)
     spent += Clock.monotonic() - began
@@ -56,6 +63,18 @@ fn Load.batch(self, batch_index: Int, edit rng: Rng) -> List<Event> {
     at = start + id * day / (@batch_count * @batch_size)
     Event { user: u32(@any_user(edit rng)), at: u32(at), kind, id: u64(id) }
   })
+}
+
+fn Extras.add_to(self, edit events: [Event], edit rng: Rng) {
+  if self is :nothing { return }
+  for index in 0..events.size {
+    event = events[index]
+    events[index] = if self is :drops and rng.below(20) == 0 {
+      Event { ..events[rng.below(index + 1)], at: event.at, kind: :take_back }
+    } else {
+      Event { ..event, post: u64(event.user) * 8 + u64(rng.between(1, 8)) }
+    }
+  }
 }
 
 fn Load.any_user(self, edit rng: Rng) -> Int {
