@@ -31,11 +31,29 @@ pub fn each_notification_has_one_outcome(
   proof turns.nothing_is_lost(before.turn(user, events, until), id)
   proof same_notifications(events, user, id)
   proof_only(
-    before.person(user).waiting.count(item => item.id == id)
-        + events.count(event => event.user == user and event.id == id and event.kind is not :visit)
+    before.person(user).waiting.count(item => item.id == id) + events.count(
+      event => event.user == user and event.id == id and event.kind is :like | :reply
+    )
       == of_user(report.decisions, user)
           .count(each => each.id == id and each.status is not :waiting)
         + planner.person(user).waiting.count(item => item.id == id)
+  )
+}
+
+pub fn digests_have_just_what_is_reported_as_digested(
+  edit planner: Planner,
+  events: [Event],
+  until: Time,
+  user: UserId,
+) -> ProofOnly<Bool> {
+  require user < planner.user_count()
+  claim result
+
+  spec turn = planner.turn(user, events, until)
+  report = planner.advance(events, until) catch _ { return proof_only(true) }
+  proof turns.digests_match_decisions(turn, turn.entries.size)
+  proof_only(
+    turns.listings(digests_of(report, user)) == turns.digests_in(of_user(report.decisions, user))
   )
 }
 
@@ -53,6 +71,7 @@ pub fn no_report_has_a_buzz_in_quiet_hours(
   report = planner.advance(events, until) catch _ { return proof_only(true) }
   proof turns.nothing_buzzes_in_quiet_hours(turn, policy, turn.limits.resume_time)
 
+  proof turns.digests_match_decisions(turn, turn.entries.size)
   proof digests_are_listed(report, user)
   proof_only(
     (every each in report.decisions {
@@ -84,6 +103,10 @@ pub fn nothing_buzzes_before_the_resume_time(
     resume_time,
   )
 
+  proof turns.digests_match_decisions(
+    before.turn(user, events, until),
+    entries_of(events, user).size,
+  )
   proof digests_are_listed(report, user)
   proof_only(
     (every each in report.decisions {
@@ -111,6 +134,10 @@ pub fn no_report_overspends_the_allowance(
   report = planner.advance(events, until) catch _ { return proof_only(true) }
   proof turn_is_sound(before, user, events, until)
   proof turns.buzzes_are_paid_for(before.turn(user, events, until))
+  proof turns.digests_match_decisions(
+    before.turn(user, events, until),
+    entries_of(events, user).size,
+  )
   spec buzz_count = of_user(report.decisions, user).count(each => each.status is :sent)
     + report.digests.count(digest => digest.user == user)
   spec had = before.person(user).meter.left(Limits(policy), before.now)
@@ -179,7 +206,7 @@ pub fn splitting_a_batch_changes_no_decision(
     decision,
   )
   proof_only(
-    split.person(user) == whole.person(user)
+    split.person(user).is_same_as(whole.person(user))
       and of_user(first.decisions, user).count_of(decision)
           + of_user(second.decisions, user).count_of(decision)
         == of_user(report.decisions, user).count_of(decision)
@@ -253,6 +280,7 @@ pub fn the_timer_is_exact(edit planner: Planner, until: Time) -> Bool {
     }
   } by {
     turn_is_sound(before, user, [], until)
+    turns.digests_match_decisions(before.turn(user, [], until), 0)
     if before.person(user).wake_time(before.now) <= until {
       turns.woken_turn(before.turn(user, [], until))
     } else {

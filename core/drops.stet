@@ -18,8 +18,11 @@ import ./queue { Item, Queue, describe, tag_of }
 import ./requests { Requests, first_naming }
 import ./shares { Share }
 import ./solo { keeps_to }
-import ./turn { Turn, expiry, one_more_step }
-import ./user { User, is_decided, skipped_count }
+import ./turn {
+  Turn, ending_is_in_range, expiry, item_can_follow, kept_is_recent, one_more_expiry, one_more_step,
+  one_more_survivor, queue_goes_on,
+}
+import ./user { User, are_decided, is_decided, skipped_count }
 import ./verdict { Drop, Ending, Verdict }
 
 // A notification that was held, and the first step that would drop it.
@@ -84,8 +87,9 @@ pub fn run(
   (verdicts, outlook) = part.sweep_backward(steps, last_ending, turn)
 
   if earlier.any(held => held.named_at < outlook.step) {
-    part.sift_queue(earlier, outlook, share.first, edit user.waiting, edit pool, edit draft, turn)
+    part.sift_queue(earlier, outlook, share.first, edit user, edit pool, edit draft, turn)
   } else {
+    proof none_is_dropped(turn, earlier)
     user.end_waits(
       edit pool,
       id,
@@ -98,7 +102,7 @@ pub fn run(
     )
   }
 
-  part.report(verdicts, share, edit user.waiting, edit pool, edit draft, turn)
+  part.report(verdicts, share, edit user, edit pool, edit draft, turn)
 }
 
 fn read_queue(
@@ -138,30 +142,44 @@ fn Part.sweep_forward(
   // These have all that's waiting, and the replies among it. They may also have some that have
   // expired, which are only removed once they're the newest.
   var held = copy earlier, replies = earlier.filter(each => each.item.is_reply())
+  proof if turn.can_drop() { start_tracking(turn, earlier) }
   var steps = List<Step>(), since = @start
   for step, entry in @entries {
     invariant meter == turn.meter_before(step),
       since == turn.since(step),
       are_steps(steps, turn, step)
+    invariant if turn.can_drop() {
+      tracks(held, turn, step, false) and tracks(replies, turn, step, true)
+    }
 
+    spec before = (held, replies)
     kind = @kinds[step]
     due = meter.catch_up(limits, since, entry.at)
     reason = meter.arrive(limits, kind, entry.at)
     steps.push(Step { due, reason })
     since = entry.at
+    prove due == turn.due(step), reason == turn.reason(step)
 
     if due <= entry.at or kind == codes.visit {
       held.clear()
       replies.clear()
     }
 
-    if entry.can_drop() {
-      meter.waiting_until = newest_expiry(edit held, step, entry.at, @lifetime)
-      meter.reply_waiting_until = newest_expiry(edit replies, step, entry.at, @lifetime)
-    } else if kind <= codes.reply and not reason.is_for_sending() {
+    if kind <= codes.reply and not reason.is_for_sending() {
       new = Held { item: queue.item_for(entry, reason), named_at: @named_at[step] }
+      prove new.item == turn.item(step)
       held.push(new)
       if kind == codes.reply { replies.push(new) }
+    }
+
+    proof if turn.can_drop() {
+      go_on_tracking(before.0, held, turn, step, false)
+      go_on_tracking(before.1, replies, turn, step, true)
+    }
+
+    if entry.can_drop() {
+      meter.waiting_until = @newest_expiry(edit held, step, turn, proof_only(false))
+      meter.reply_waiting_until = @newest_expiry(edit replies, step, turn, proof_only(true))
     }
   }
 
@@ -171,10 +189,24 @@ fn Part.sweep_forward(
 }
 
 // When the newest of these that's still waiting after this step will expire, or 0 if none is.
-fn newest_expiry(edit held: List<Held>, step: Size, now: Time, lifetime: Span) -> Deadline {
+fn Part.newest_expiry(
+  self,
+  edit held: List<Held>,
+  step: Size,
+  turn: ProofOnly<Turn>,
+  is_for_replies: ProofOnly<Bool>,
+) -> Deadline {
+  proved require @is_for(turn), step < @entries.size, tracks(held, turn, step + 1, is_for_replies)
+  claim tracks(held, turn, step + 1, is_for_replies)
+  claim result == expiry(turn.queue_before(step + 1), @lifetime, is_for_replies)
+
+  proof expiry_of_kind(turn.queue_before(step + 1), @lifetime, is_for_replies)
   while held.last() is some(newest) {
-    expires_at = newest.item.at + lifetime
-    if newest.named_at > step and expires_at > now { return expires_at }
+    invariant tracks(held, turn, step + 1, is_for_replies)
+    decreases held.size
+
+    expires_at = newest.item.at + @lifetime
+    if newest.named_at > step and expires_at > @entries[step].at { return expires_at }
     _ = held.pop()
   }
 
@@ -207,7 +239,8 @@ fn Part.sweep_backward(
     } else if reason.is_for_sending() {
       Verdict { status: codes.sent, reason, at: entry.at }
     } else {
-      @verdict(Held { item: queue.item_for(entry, reason), named_at: @named_at[step] }, outlook)
+      held = Held { item: queue.item_for(entry, reason), named_at: @named_at[step] }
+      @verdict(held, outlook, turn, proof_only(step + 1))
     }
 
     if due <= entry.at {
@@ -220,9 +253,25 @@ fn Part.sweep_backward(
   (verdicts, outlook)
 }
 
-inline fn Part.verdict(self, held: Held, outlook: Outlook) -> Verdict {
-  proved require outlook.step <= @entries.size
+// `step` is the one after it was held, or 0 if that was in an earlier batch.
+fn Part.verdict(
+  self,
+  held: Held,
+  outlook: Outlook,
+  turn: ProofOnly<Turn>,
+  step: ProofOnly<Int>,
+) -> Verdict {
+  spec notification = held.item.notification()
 
+  proved require @is_for(turn), 0 <= step, outlook.is_for(turn, step)
+  proved require held.named_at == first_naming(turn, step, notification)
+  claim result == turn.fate(step, notification, Verdict {
+    status: codes.waiting,
+    reason: held.item.reason(),
+    at: held.item.at,
+  })
+
+  proof drop_comes_first(turn, step, notification)
   waiting = Verdict { status: codes.waiting, reason: held.item.reason(), at: held.item.at }
   if held.named_at >= outlook.step { return waiting.after(outlook.ending, @lifetime, @start) }
   entry = @entries[held.named_at]
@@ -236,28 +285,50 @@ fn Part.sift_queue(
   earlier: [Held],
   outlook: Outlook,
   place: Size,
-  edit waiting: Queue,
+  edit user: User,
   edit pool: Pool,
   edit draft: Draft,
   turn: ProofOnly<Turn>,
 ) {
   proved require @is_for(turn), are_read(earlier, turn, turn.waiting.size), outlook.is_for(turn, 0)
+  proved require pool.is_sound(),
+    user.waiting.is_in(pool),
+    draft.is_sound(),
+    not draft.entries.is_empty()
+  proved require user.is_unreported(pool, draft, turn)
+  claim user.is_reported(pool, draft, turn, 0), draft.follows(old draft, @id, place)
+  claim user.waiting.follows(pool, (old user).waiting, old pool)
 
-  waiting.clear(edit pool)
-  for held in earlier {
-    Verdict { status, reason, at } = @verdict(held, outlook)
+  user.waiting.clear(edit pool)
+  for index, held in earlier {
+    invariant user.waiting.follows(pool, (old user).waiting, old pool),
+      draft.follows(old draft, @id, place)
+    invariant user.waiting.items(pool) == turn.kept(turn.waiting[..index])
+    invariant draft.late(@id) == turn.late_decisions(turn.waiting[..index]), draft.can_expire(@id)
+    invariant draft.digests_of(@id) == []
+
+    Verdict { status, reason, at } = @verdict(held, outlook, turn, proof_only(0))
+    prove Verdict { status, reason, at } == turn.later_verdict(turn.waiting[index])
     if status == codes.waiting {
-      waiting.push(edit pool, held.item)
+      proof kept_is_recent(turn, turn.waiting[..index], held.item.at)
+      user.waiting.push(edit pool, held.item)
     } else {
       draft.add_late(place, @id, held.item.notification(), at, outcome_of(status, reason))
     }
   }
 
   // A digest's notifications have to be next to each other, so they're listed again.
+  proof no_late_digest(turn, turn.waiting)
   if outlook.ending.status != codes.digested { return }
-  for held in earlier {
-    if @verdict(held, outlook).status == codes.digested {
-      draft.add_one_to_digest(@id, outlook.ending.at, held.item.notification())
+  for index, held in earlier {
+    invariant draft.follows(old draft, @id, place),
+      draft.late(@id) == turn.late_decisions(turn.waiting)
+    invariant draft.digests_of(@id) == turn.late_digests(turn.waiting[..index]), draft.can_add(@id)
+
+    verdict = @verdict(held, outlook, turn, proof_only(0))
+    prove verdict == turn.later_verdict(turn.waiting[index])
+    if verdict.status == codes.digested {
+      draft.add_one_to_digest(@id, verdict.at, held.item.notification())
     }
   }
 }
@@ -267,15 +338,33 @@ fn Part.report(
   self,
   verdicts: [Verdict],
   share: Share,
-  edit waiting: Queue,
+  edit user: User,
   edit pool: Pool,
   edit draft: Draft,
   turn: ProofOnly<Turn>,
 ) {
   proved require @is_for(turn), verdicts.size == @entries.size == share.count
-  proved require share.end() <= draft.entries.size == draft.outcomes.size
+  proved require every step, verdict in verdicts { verdict == turn.verdict(step) }
+  proved require pool.is_sound(), user.waiting.is_in(pool), draft.is_sound()
+  proved require share.end() <= draft.entries.size == draft.outcomes.size,
+    draft.entries[share.first..share.end()] == turn.entries
+  proved require user.is_reported(pool, draft, turn, 0)
+  claim user.is_reported(pool, draft, turn, share.count),
+    are_decided(draft.entries, draft.outcomes, share, turn)
+  claim user.waiting.follows(pool, (old user).waiting, old pool),
+    keeps_to(share, @id, draft, old draft)
+  claim draft.skipped_count == (old draft).skipped_count + skipped_count(turn.entries)
 
   for step, entry in @entries {
+    invariant user.is_reported(pool, draft, turn, step)
+    invariant user.waiting.follows(pool, (old user).waiting, old pool),
+      keeps_to(share, @id, draft, old draft)
+    invariant draft.skipped_count == (old draft).skipped_count + skipped_count(turn.entries[..step])
+    invariant every place in share.first..share.first + step {
+      is_decided(draft.entries, draft.outcomes, place, turn, place - share.first)
+    }
+
+    proof one_more_step(turn, step)
     if not entry.is_notification() {
       draft.count_skipped()
       continue
@@ -284,10 +373,14 @@ fn Part.report(
     Verdict { status, reason, at } = verdicts[step]
     draft.entries[share.first + step].at = at
     draft.outcomes[share.first + step] = outcome_of(status, reason)
+    prove turn.is_digested(step) == (status == codes.digested),
+      turn.is_held(step) == (status == codes.waiting)
     if status == codes.digested {
       draft.add_one_to_digest(@id, at, entry.notification())
     } else if status == codes.waiting {
-      waiting.push(edit pool, queue.item_for(entry, reason))
+      prove queue.item_for(entry, reason) == turn.item(step)
+      proof item_can_follow(turn, step)
+      user.waiting.push(edit pool, queue.item_for(entry, reason))
     }
   }
 }

@@ -22,6 +22,17 @@ pub spec fn Mutes.of(self, seat: Seat) -> [PostId] {
   if @by_seat.get(seat) is some(posts) { posts.keys() } else { [] }
 }
 
+// Whether each shard has the same mutes in both, in whatever order.
+pub spec fn are_alike(all: [Mutes], others: [Mutes]) -> Bool {
+  all.size == others.size and every number, mutes in all {
+    every seat: Seat {
+      every post: PostId {
+        mutes.of(seat).has(post) == others[number].of(seat).has(post)
+      }
+    }
+  }
+}
+
 pub spec fn Mutes.keeps_others(self, before: Mutes, changed: Seat) -> Bool {
   every seat: Seat { seat == changed or @of(seat) == before.of(seat) }
 }

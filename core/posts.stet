@@ -26,8 +26,11 @@ pub spec fn account_for(summaries: [PostSummary], notifications: [Notification])
 // Whether it has just those of the notifications that are on its post, and there are some.
 spec fn PostSummary.is_of(self, notifications: [Notification]) -> Bool {
   own = notifications.filter(each => each.post == @post)
-  own != []
-    and @ids == own.map(each => each.id)
+  own != [] and @sums_up(own)
+}
+
+spec fn PostSummary.sums_up(self, own: [Notification]) -> Bool {
+  @ids == own.map(each => each.id)
     and @reply_count == own.count(each => each.is_reply)
     and @like_count == own.count(each => not each.is_reply)
 }
@@ -45,16 +48,21 @@ spec fn PostSummary.leads(self, other: PostSummary) -> Bool {
 pub fn summarize(notifications: [Notification]) -> List<PostSummary> {
   claim account_for(result, notifications)
 
-  var summaries = List<PostSummary>()
-  for post, own in notifications.group_by(each => each.post) {
-    summaries.push(PostSummary {
-      post,
-      like_count: own.count(each => not each.is_reply),
-      reply_count: own.count(each => each.is_reply),
-      ids: own.map(each => each.id),
-    })
-  }
-
+  groups = notifications.group_by(each => each.post)
+  var summaries = groups.map((post, own) => summary_of(post, own))
+  prove every summary in summaries { summary.is_of(notifications) }
   summaries.sort_by(each => (-each.reply_count, -each.like_count, each.post))
   summaries
+}
+
+fn summary_of(post: PostId, own: [Notification]) -> PostSummary {
+  claim result.post == post, result.sums_up(own)
+
+  reply_count = own.count(each => each.is_reply)
+  PostSummary {
+    post,
+    like_count: own.size - reply_count,
+    reply_count,
+    ids: own.map(each => each.id),
+  }
 }

@@ -236,6 +236,7 @@ inline fn write_after(
 
 inline fn write_with_post(seconds: Span, item: Item, edit out: [u8], position: Int) -> u16 {
   proved require 0 <= position <= out.size - largest_size
+  claim result == largest_size
 
   word = post_bit | (seconds << 4) | (item.tag << 1) | 1
   prove has_post(word), tag_in(word) == item.tag, seconds_in(word) == seconds, word != end_word

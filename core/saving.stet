@@ -15,7 +15,7 @@ import parallel
 import ./batch { UserId, max_seat_count, max_user_count, seat_of, seats_in, shard_of, shard_count }
 import ./limits { Count, Limits }
 import ./meter { Deadline, Meter }
-import ./mutes { Mutes }
+import ./mutes { Mutes, are_alike }
 import ./policy { Policy, Time }
 import ./policy_table { PolicyTable }
 import ./pool { Pool }
@@ -26,7 +26,7 @@ import ./shard { Contents, Shard, are_apart, one_more_user }
 import ./snapshot { InvalidState, Snapshot }
 import ./turn { has_counted, is_at_rest, one_more_expiry }
 import ./user { User }
-import ./users { Users, holder_count, holders_in, policies_are_used }
+import ./users { Users, can_restore, holder_count, holders_in, policies_are_used }
 
 data Header {
   now: Time,
@@ -258,6 +258,20 @@ pub fn load(saved: [u8]) -> (Time, Users) fails InvalidState {
   }
 
   var (now, state, mutes) = load_contents(contents)
+  prove every was: Users {
+    every time: Time {
+      if is_saved(saved, time, was) { now == time and can_restore(state, mutes, was, now) }
+    }
+  } by {
+    prove every image: Image {
+      if image.is_saving_of(contents, time, was) {
+        now == time and can_restore(state, mutes, was, now)
+      }
+    } by {
+      if image.is_saving_of(contents, time, was) { images_agree(image, state, mutes, was, now) }
+    }
+  }
+
   if not state.restore_mutes(mutes, proof_only(now)) { fail InvalidState {} }
   (now, state)
 }
@@ -266,7 +280,7 @@ fn load_contents(saved: [u8]) -> (Time, Users, List<Mutes>) fails InvalidState {
   claim if succeeds { result.1.is_sound(result.0) }
   claim every image: Image {
     if image.is_in(saved) and image.is_valid() {
-      succeeds and image.is_of(result.0, result.1) and identical(result.2, image.header.mutes)
+      succeeds and image.is_of(result.0, result.1) and are_alike(result.2, image.header.mutes)
     }
   }
 
@@ -274,6 +288,10 @@ fn load_contents(saved: [u8]) -> (Time, Users, List<Mutes>) fails InvalidState {
   header = bytes.try_decode_at<Header>(saved, edit start) else {
     first_format = bytes.try_decode<Snapshot>(saved) else fail InvalidState {}
     return (first_format.now, first_format.restore_users(), no_mutes)
+  }
+
+  prove every image: Image {
+    if image.is_in(saved) { header == image.header and start == image.bounds[0] }
   }
 
   state = load_shards(header, saved, start) else fail InvalidState {}

@@ -25,7 +25,7 @@ import ./shares {
 }
 import ./solo
 import ./turn {
-  Turn, all_are_kept, ends_at_rest, idle_turn, is_at_rest, last_due, one_more_step,
+  Turn, all_are_kept, ends_at_rest, idle_turn, is_at_rest, item_can_follow, last_due, one_more_step,
   waiting_is_recent, wake_time_of,
 }
 import ./user { User, are_decided, is_noted, skipped_count }
@@ -63,7 +63,7 @@ pub fn Shard.new(
 ) -> Shard {
   proved require contents.is_sound(all_limits, now)
   claim result.is_settled(all_limits, now), result.draft.is_blank(), result.number == number
-  claim result.mutes.by_seat.is_empty()
+  claim every seat: Seat { result.mutes.of(seat) == [] }
   claim result.users == (old contents).users, identical(result.pool, (old contents).pool)
 
   Contents { users, pool } = take contents
@@ -152,7 +152,7 @@ pub fn Shard.reschedule(edit self, all_limits: [Limits], now: Time) {
 // Whether these mutes are all for the shard's users, and none has anything waiting on their post.
 pub fn Shard.honors(self, mutes: Mutes) -> Bool {
   proved require @is_intact()
-  claim result == every seat: Seat { @honors_for(mutes, seat) }
+  claim result == @honors_all(mutes)
 
   mutes.by_seat.all((seat, posts) => {
     @users.get(seat) is some(user) and not user.waiting.has_any_on(@pool, posts)
@@ -228,12 +228,15 @@ pub fn Shard.run(edit self, batch: Batch, all_limits: [Limits]) {
   // The users from `done` up to this have nothing that could be dropped.
   may_drop = batch.has_requests or not @mutes.by_seat.is_empty()
   var plain_end = if may_drop { plain_count(active, draft.entries, @mutes) } else { active.size }
+  proof next_are_plain(plan, self, draft, 0, plain_end)
   while done < active.size {
     invariant plan.is_run_up_to(self, draft, done)
+    invariant plan.has_muted_up_to(@mutes, done), plan.is_plain_between(done, plain_end)
 
     spec before = (self, draft, done)
     group = active[done..plain_end].first_items(lane_count)
     if group.is_empty() {
+      proof next_can_run(plan, self, draft, done, done + 1)
       @run_with_drops(
         active[done],
         batch,
@@ -242,8 +245,14 @@ pub fn Shard.run(edit self, batch: Batch, all_limits: [Limits]) {
         proof_only(plan.turns(done, done + 1)),
       )
       done += 1
+      proof more_have_run(plan, before.0, before.1, self, draft, before.2, done)
+      proof one_more_has_muted(plan, before.0.mutes, @mutes, before.2)
       plain_end = done + plain_count(active[done..], draft.entries, @mutes)
-    } else if suits_the_lanes(group) {
+      proof next_are_plain(plan, self, draft, done, plain_end)
+      continue
+    }
+
+    if suits_the_lanes(group) {
       for next in active[done + group.size..].first_items(lane_count) { @users.prefetch(next.seat) }
       proof next_can_run(plan, self, draft, done, done + group.size)
       @run_group(
@@ -259,11 +268,13 @@ pub fn Shard.run(edit self, batch: Batch, all_limits: [Limits]) {
     } else {
       if active.get(done + 2) is some(later) { @users.prefetch(later.seat) }
       if active.get(done + 1) is some(next) { @users[next.seat].waiting.prefetch_end(@pool) }
+      proof next_can_run(plan, self, draft, done, done + 1)
       @run_alone(group[0], batch, all_limits, edit draft, proof_only(plan.turns(done, done + 1)))
       done += 1
     }
 
     proof more_have_run(plan, before.0, before.1, self, draft, before.2, done)
+    proof plain_turns_keep_mutes(plan, @mutes, before.2, done)
   }
 
   spec last = self
@@ -282,7 +293,7 @@ inline fn Shard.run_alone(
   edit draft: Draft,
   turns: ProofOnly<List<Turn>>,
 ) {
-  proved require @can_run([share], turns, draft, all_limits, batch)
+  proved require @can_run([share], turns, draft, all_limits, batch), are_plain(turns)
   claim @has_run_group([share], turns, draft, old self, old draft)
 
   edit user = @users[share.seat]
@@ -297,6 +308,8 @@ inline fn Shard.run_alone(
 // How many of these users come before the first who may have something dropped.
 fn plain_count(active: [Share], entries: [Entry], mutes: Mutes) -> Size {
   proved require every share in active { share.end() <= entries.size }
+  claim result <= active.size, every share in active[..result] { is_plain(share, entries, mutes) }
+  claim result == active.size or active[result].count > 0
 
   active.find_where(share => {
     given = entries[share.first..share.end()]
@@ -313,7 +326,9 @@ fn Shard.run_with_drops(
   turns: ProofOnly<List<Turn>>,
 ) {
   proved require @can_run([share], turns, draft, all_limits, batch)
+  proved require share.count > 0, @mutes.of(share.seat) == turns[0].muted
   claim @has_run_group([share], turns, draft, old self, old draft)
+  claim turns[0].leaves_muted(@mutes.of(share.seat)), @mutes.keeps_others(old @mutes, share.seat)
 
   edit user = @users[share.seat]
   id = user_at(@number, share.seat)
@@ -330,6 +345,7 @@ fn Shard.run_with_drops(
     proof_only(turns[0]),
   )
   @wake_times[share.seat] = user.wake_time_from(limits, batch.until)
+  proof describe(@users[share.seat].waiting, @pool)
   proof queue_replaced(old @users, old @pool, @users, @pool, share.seat)
   proof one_more_drafted(old draft, draft, share, turns[0])
 }
@@ -356,7 +372,7 @@ fn Shard.run_group(
   turns: ProofOnly<List<Turn>>,
 ) {
   require 1 <= group.size <= lane_count
-  proved require @can_run(group, turns, draft, all_limits, batch)
+  proved require @can_run(group, turns, draft, all_limits, batch), are_plain(turns)
   proved require every share in group {
     group[group.size - 1].count <= share.count <= group[0].count
   }
@@ -425,6 +441,7 @@ inline fn Shard.end_lanes(
 ) {
   proved require group.size <= lane_count,
     is_group(group, turns, @users.size, draft),
+    are_plain(turns),
     draft.shard == @number
   proved require every lane, turn in turns {
     turn.start == start
@@ -610,7 +627,7 @@ fn load_entries(
   turns: ProofOnly<List<Turn>>,
 ) {
   require group.size <= lane_count
-  proved require turns.size == group.size
+  proved require turns.size == group.size, are_plain(turns)
   proved require every lane, share in group {
     share.count <= rows.size and has_entries(entries, share, turns[lane])
   }

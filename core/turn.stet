@@ -53,6 +53,8 @@ pub spec fn Turn.request(self, step: Int) -> Request? {
 pub spec fn Turn.has_muted(self, step: Int, post: PostId) -> Bool {
   opaque
 
+  claim if has_no_requests(@entries) { result == @muted.has(post) }
+
   if step <= 0 { return @muted.has(post) }
   if @request(step - 1) == :mute(post) and post != no_post { return true }
   @request(step - 1) != :unmute(post) and @has_muted(step - 1, post)
@@ -130,6 +132,8 @@ pub spec fn Turn.queue_after(self, step: Int, meter: Meter, items: [Item]) -> [I
 
 // Those of these items that this step doesn't drop, and that aren't too old by its time.
 pub spec fn Turn.survivors(self, step: Int, items: [Item]) -> [Item] {
+  claim every item in result { @survives(step, item) and items.has(item) }
+
   item = items.last() else return []
   @survivors(step, items[..items.size - 1]) + if @survives(step, item) { [item] } else { [] }
 }

@@ -3,17 +3,18 @@
 part proofs/users
 
 import ./batch {
-  Batch, Entry, PostId, UserId, max_user_count, seat_of, seats_in, shard_count, shard_of, user_at,
+  Batch, Entry, PostId, Seat, ShardNumber, UserId, max_user_count, seat_of, seats_in, shard_count,
+  shard_of, user_at,
 }
 import ./limits { Limits, not_ever }
 import ./meter { Meter, is_carried }
-import ./mutes { Mutes }
+import ./mutes { Mutes, are_alike }
 import ./policy { Policy, Time, last_time }
 import ./policy_table { PolicyTable }
 import ./queue { Item, Queue }
 import ./report { Report, digests_of, of_user }
 import ./shard { Contents, Shard, one_more_user }
-import ./turn { Turn, is_at_rest, wake_time_of }
+import ./turn { Turn, is_at_rest, nothing_muted_is_left, wake_time_of }
 import ./user { User }
 
 // A batch with less work than this many events isn't worth sharing among the cores. Looking for
@@ -107,6 +108,11 @@ pub spec fn Users.is_like(self, other: Users) -> Bool {
     and every id: UserId { id >= @count() or @person(id).is_like(other.person(id)) }
 }
 
+// Whether only the order of their muted posts may differ, which means nothing.
+pub spec fn Person.is_same_as(self, other: Person) -> Bool {
+  @is_like(other) and @meter == other.meter
+}
+
 pub spec fn Person.is_like(self, other: Person) -> Bool {
   @policy == other.policy
     and @resume_time == other.resume_time
@@ -116,7 +122,10 @@ pub spec fn Person.is_like(self, other: Person) -> Bool {
 }
 
 pub fn Users.empty() -> Users {
-  claim result.is_sound(0), result.count() == 0, result.table.resume_time == 0
+  claim result.is_sound(0),
+    result.honors_mutes(),
+    result.count() == 0,
+    result.table.resume_time == 0
 
   Users(PolicyTable(), List.filled(shard_count, Contents {}), 0)
 }
@@ -125,6 +134,7 @@ pub fn Users.new(take table: PolicyTable, take dealt: List<Contents>, now: Time)
   require dealt.size == shard_count
   proved require is_dealt(dealt, table, user_count_in(dealt), now)
   claim result.is_sound(now), identical(result.table, old table)
+  claim every id: UserId { result.person(id).muted == [] }
   claim every number, shard in result.shards {
     shard.users == (old dealt)[number].users and identical(shard.pool, (old dealt)[number].pool)
   }
@@ -147,20 +157,31 @@ pub fn Users.restore_mutes(edit self, take saved: List<Mutes>, now: ProofOnly<Ti
   proved require @is_sound(now)
   claim if result { @is_sound(now) and @honors_mutes() }
   claim every state: Users {
-    if state.is_sound(now)
-        and state.honors_mutes()
-        and (old self).is_like_but_for_mutes(state)
-        and state.has_mutes(old saved) {
-      result and @is_like(state)
-    }
+    if can_restore(old self, old saved, state, now) { result and @is_like(state) }
   }
 
   if saved.size != shard_count { return false }
+  for number, mutes in saved {
+    invariant every earlier in 0..number { @shards[earlier].honors_all(saved[earlier]) }
+
+    if not @shards[number].honors(mutes) {
+      prove every state: Users { not can_restore(self, saved, state, now) } by {
+        if can_restore(self, saved, state, now) {
+          saved_mutes_are_honored(self, saved, state, now, number)
+        }
+      }
+
+      return false
+    }
+  }
+
   for number, mutes in take saved {
-    if not @shards[number].honors(mutes) { return false }
+    invariant has_taken_mutes(self, old self, old saved, number)
+
     @shards[number].mutes = mutes
   }
 
+  proof mutes_are_restored(self, old self, old saved, now)
   true
 }
 
@@ -174,16 +195,11 @@ pub fn Users.size(self) -> Size {
 }
 
 pub fn Users.add(edit self, policy: Policy, now: ProofOnly<Time>) -> UserId {
-  proved require @is_sound(now)
-  claim @is_sound(now), result == (old self).count(), @count() == result + 1
+  proved require @is_sound(now), @honors_mutes()
+  claim @is_sound(now), @honors_mutes(), result == (old self).count(), @count() == result + 1
   claim @table.resume_time == old @table.resume_time
-  claim @person(result) == Person {
-    policy,
-    resume_time: @table.resume_time,
-    meter: Meter {},
-    waiting: [],
-    muted: (old self).person(result).muted,
-  }
+  claim @person(result)
+    == Person { policy, resume_time: @table.resume_time, meter: Meter {}, waiting: [], muted: [] }
 
   claim every id: UserId {
     if id < result { @person(id) == (old self).person(id) }
@@ -192,6 +208,8 @@ pub fn Users.add(edit self, policy: Policy, now: ProofOnly<Time>) -> UserId {
   id = u32.of(@size()) else panic("there are no user ids left")
   proof policies_are_used(self, now)
   @shards[shard_of(id)].add(@table.acquire(policy))
+  prove every number, shard in @shards { shard.users.size == seats_in(number, @count()) }
+  prove every shard in @shards { shard.is_settled(@table.limits, now) }
   id
 }
 
@@ -211,6 +229,7 @@ pub fn Users.muted_posts(self, id: UserId) -> List<PostId> {
 
 pub fn Users.set_policy(edit self, id: UserId, policy: Policy, now: Time) {
   proved require @is_sound(now), id < @count()
+  claim if (old self).honors_mutes() { @honors_mutes() }
   claim @is_sound(now), @count() == (old self).count(), @table.resume_time == old @table.resume_time
   claim @person(id).has_changed((old self).person(id), policy, now)
   claim every other: UserId {
@@ -263,6 +282,7 @@ pub fn Users.next_wake_time(self, now: ProofOnly<Time>) -> Time? {
 pub fn Users.run(edit self, batch: Batch) -> Report {
   proved require @is_sound(batch.start), batch.suits_users(@count())
   claim @is_sound(batch.until), @count() == (old self).count()
+  claim if (old self).honors_mutes() { @honors_mutes() }
   claim every id: UserId { has_served(self, old self, batch, result, id) }
 
   all_limits = @table.limits[..]
@@ -288,5 +308,6 @@ pub fn Users.run(edit self, batch: Batch) -> Report {
     prove @shards[shard_of(id)].is_cleared(drafted[shard_of(id)])
   }
 
+  proof mutes_stay_honored(old self, self, batch, written)
   written
 }

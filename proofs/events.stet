@@ -3,8 +3,8 @@
 part of proved
 
 proof fn same_notifications(events: [Event], user: UserId, id: NotificationId) {
-  claim entries_of(events, user).count(entry => entry.id == id and entry.kind() != codes.visit)
-    == events.count(event => event.user == user and event.id == id and event.kind is not :visit)
+  claim entries_of(events, user).count(entry => entry.id == id and entry.is_notification())
+    == events.count(event => event.user == user and event.id == id and event.kind is :like | :reply)
   decreases events.size
 
   if events.last() is some(last) { same_notifications(events[..events.size - 1], user, id) }

@@ -41,3 +41,146 @@ spec fn ending_step(turn: Turn, step: Int) -> Int {
 spec fn Outlook.is_for(self, turn: Turn, step: Int) -> Bool {
   @ending == turn.ending(step) and @step == ending_step(turn, step)
 }
+
+proof fn drop_comes_first(turn: Turn, step: Int, notification: Notification) {
+  require 0 <= step
+
+  spec named_at = first_naming(turn, step, notification)
+
+  claim turn.drop(step, notification)
+    == if named_at < ending_step(turn, step) { turn.drop_at(named_at, notification) } else { none }
+
+  decreases turn.entries.size - step
+
+  if step < turn.entries.size { drop_comes_first(turn, step + 1, notification) }
+}
+
+proof fn none_is_dropped(turn: Turn, earlier: [Held]) {
+  require not turn.can_drop() or are_read(earlier, turn, turn.waiting.size)
+  require every held in earlier { held.named_at >= ending_step(turn, 0) }
+  claim turn.spares(turn.waiting)
+
+  prove every index, item in turn.waiting { turn.drop(0, item.notification()) is none } by {
+    drop_comes_first(turn, 0, item.notification())
+    if turn.can_drop() { prove earlier[index].item == item }
+  }
+}
+
+proof fn no_late_digest(turn: Turn, items: [Item]) {
+  claim turn.ending(0).status == codes.digested or turn.late_digests(items) == []
+  decreases items.size
+
+  if items.size > 0 { no_late_digest(turn, items[..items.size - 1]) }
+}
+
+// Those of these that are still waiting before this step.
+spec fn still_waiting(held: [Held], turn: Turn, step: Int) -> [Item] {
+  last = held.last() else return []
+  is_waiting =
+    last.named_at >= step and (step == 0 or last.item.at + turn.limits.lifetime > turn.since(step))
+  still_waiting(held[..held.size - 1], turn, step) + if is_waiting { [last.item] } else { [] }
+}
+
+spec fn of_kind(items: [Item], is_for_replies: Bool) -> [Item] {
+  last = items.last() else return []
+  of_kind(items[..items.size - 1], is_for_replies)
+    + if last.is_reply() or not is_for_replies { [last] } else { [] }
+}
+
+spec fn are_named(held: [Held], turn: Turn, step: Int) -> Bool {
+  every each in held {
+    each.named_at < step or each.named_at == first_naming(turn, step, each.item.notification())
+  }
+}
+
+// Whether these have all that's waiting before this step, or just the replies.
+spec fn tracks(held: [Held], turn: Turn, step: Int, is_for_replies: Bool) -> Bool {
+  are_named(held, turn, step)
+    and still_waiting(held, turn, step) == of_kind(turn.queue_before(step), is_for_replies)
+}
+
+proof fn one_more_of_kind(items: [Item], item: Item, is_for_replies: Bool) {
+  claim of_kind(items + [item], is_for_replies)
+    == of_kind(items, is_for_replies)
+      + if item.is_reply() or not is_for_replies { [item] } else { [] }
+}
+
+proof fn expiry_of_kind(items: [Item], lifetime: Span, is_for_replies: Bool) {
+  claim expiry(items, lifetime, is_for_replies)
+    == if of_kind(items, is_for_replies).last() is some(last) { last.at + lifetime } else { 0 }
+  decreases items.size
+
+  if items.size > 0 {
+    expiry_of_kind(items[..items.size - 1], lifetime, is_for_replies)
+  }
+}
+
+proof fn start_tracking(turn: Turn, earlier: [Held]) {
+  require are_read(earlier, turn, earlier.size)
+
+  spec items = turn.waiting[..earlier.size]
+  spec replies = earlier.filter(each => each.item.is_reply())
+
+  claim are_named(earlier, turn, 0), are_named(replies, turn, 0)
+  claim still_waiting(earlier, turn, 0) == of_kind(items, false)
+  claim still_waiting(replies, turn, 0) == of_kind(items, true)
+
+  decreases earlier.size
+
+  if earlier.last() is some(last) {
+    start_tracking(turn, earlier[..earlier.size - 1])
+    prove earlier == earlier[..earlier.size - 1] + [last]
+  }
+}
+
+proof fn survivors_of_kind(turn: Turn, step: Int, items: [Item], is_for_replies: Bool) {
+  claim of_kind(turn.survivors(step, items), is_for_replies)
+    == turn.survivors(step, of_kind(items, is_for_replies))
+  decreases items.size
+
+  if items.last() is some(item) {
+    earlier = items[..items.size - 1]
+    survivors_of_kind(turn, step, earlier, is_for_replies)
+    one_more_of_kind(turn.survivors(step, earlier), item, is_for_replies)
+    one_more_survivor(turn, step, of_kind(earlier, is_for_replies), item)
+  }
+}
+
+proof fn survivors_still_wait(held: [Held], turn: Turn, step: Int) {
+  require turn.is_valid(), 0 <= step < turn.entries.size, are_named(held, turn, step)
+  claim are_named(held, turn, step + 1)
+  claim still_waiting(held, turn, step + 1) == turn.survivors(step, still_waiting(held, turn, step))
+  decreases held.size
+
+  if held.last() is some(last) {
+    earlier = held[..held.size - 1]
+    survivors_still_wait(earlier, turn, step)
+    one_more_survivor(turn, step, still_waiting(earlier, turn, step), last.item)
+  }
+}
+
+proof fn go_on_tracking(before: [Held], held: [Held], turn: Turn, step: Int, is_for_replies: Bool) {
+  require turn.is_valid(), 0 <= step < turn.entries.size, tracks(before, turn, step, is_for_replies)
+
+  spec left = if turn.is_ending(step) { [] } else { before }
+  spec item = turn.item(step)
+
+  require if turn.holds(step) and (item.is_reply() or not is_for_replies) {
+    held.last() is some(new)
+      and held[..held.size - 1] == left
+      and new.item == item
+      and new.named_at == first_naming(turn, step + 1, item.notification())
+  } else {
+    held == left
+  }
+
+  claim tracks(held, turn, step + 1, is_for_replies)
+
+  items = if turn.is_ending(step) { [] } else { turn.survivors(step, turn.queue_before(step)) }
+  queue_goes_on(turn, step)
+  survivors_still_wait(before, turn, step)
+  survivors_of_kind(turn, step, turn.queue_before(step), is_for_replies)
+  prove are_named(left, turn, step + 1),
+    still_waiting(left, turn, step + 1) == of_kind(items, is_for_replies)
+  one_more_of_kind(items, item, is_for_replies)
+}

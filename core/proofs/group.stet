@@ -142,11 +142,15 @@ spec fn is_group(group: [Share], turns: [Turn], seat_count: Int, draft: Draft) -
     and is_distinct(group)
     and every lane, share in group {
       share.seat < seat_count
-        and turns[lane].is_plain()
+        and turns[lane].is_valid()
         and turns[lane].user == user_at(draft.shard, share.seat)
         and share.count == turns[lane].entries.size
         and is_before_own(draft.shard, draft.entries, share.first, turns[lane].user)
     }
+}
+
+spec fn are_plain(turns: [Turn]) -> Bool {
+  every turn in turns { turn.is_plain() }
 }
 
 spec fn has_entries(entries: [Entry], share: Share, turn: Turn) -> Bool {
@@ -314,7 +318,8 @@ proof fn skip_uneventful(
 ) {
   require is_group(group, turns, users.size, draft),
     0 <= from <= to <= group.size,
-    has_ended(users, pool, draft, group, turns, from)
+    has_ended(users, pool, draft, group, turns, from),
+    are_plain(turns)
   require every lane in from..to {
     is_uneventful(turns[lane])
       and are_decided(draft.entries, draft.outcomes, group[lane], turns[lane])
@@ -394,12 +399,4 @@ proof fn skip_unheld(
     has_queued(users, pool, group, turns, step, from)
   require every lane in from..to { not turns[lane].is_held(step) }
   claim has_queued(users, pool, group, turns, step, to)
-}
-
-proof fn item_can_follow(turn: Turn, step: Int) {
-  require turn.is_plain(), 0 <= step < turn.entries.size, turn.is_held(step)
-  claim queue.can_follow(turn.waiting_before(step), turn.item(step))
-  claim turn.waiting_before(step + 1) == turn.waiting_before(step) + [turn.item(step)]
-
-  waiting_is_recent(turn, step)
 }

@@ -11,6 +11,7 @@ pub spec fn is_loaded<n>(
   until: Time,
 ) -> Bool {
   0 <= lane < n
+    and turn.is_plain()
     and turn.start == start
     and turn.until == until
     and turn.entries.size <= rows.size
@@ -50,6 +51,7 @@ spec fn has_ended<n>(lanes: Lanes<n>, lane: Int, turn: Turn) -> Bool {
 
 spec fn is_swept_forward<n>(lanes: Lanes<n>, rows: [Row<n>], lane: Int, turn: Turn) -> Bool {
   has_ended(lanes, lane, turn)
+    and turn.is_plain()
     and turn.since(turn.entries.size) <= turn.until
     and lanes.ending(lane) == turn.ending(rows.size)
     and every step in 0..rows.size { has_step(rows[step], lane, turn, step) }

@@ -5,7 +5,7 @@ part of turn
 pub proof fn nothing_is_lost(turn: Turn, id: NotificationId) {
   require turn.is_valid()
   claim turn.waiting.count(item => item.id == id)
-      + turn.entries.count(entry => entry.id == id and entry.kind() != codes.visit)
+      + turn.entries.count(entry => entry.id == id and entry.is_notification())
     == turn.decisions().count(each => each.id == id and each.status is not :waiting)
       + turn.last_waiting().count(item => item.id == id)
 
@@ -29,7 +29,7 @@ proof fn no_item_is_lost(turn: Turn, items: [Item], id: NotificationId) {
 
 proof fn no_entry_is_lost(turn: Turn, count: Int, id: NotificationId) {
   require turn.is_valid(), 0 <= count <= turn.entries.size
-  claim turn.entries[..count].count(entry => entry.id == id and entry.kind() != codes.visit)
+  claim turn.entries[..count].count(entry => entry.id == id and entry.is_notification())
     == turn.new_decisions(count).count(each => each.id == id and each.status is not :waiting)
       + turn.held(count).count(item => item.id == id)
 
@@ -263,12 +263,14 @@ pub proof fn likes_leave_the_reserve(turn: Turn, count: Int) {
   require every entry in turn.entries { entry.kind() != codes.reply }
   claim keeps_reserve(turn, turn.meter_before(count), turn.since(count))
   claim turn.meter_before(count).reply_waiting_until <= turn.since(count)
+  claim every item in turn.queue_before(count) { not item.is_reply() }
 
-  if count == 0 {
-    no_reply_is_waiting(turn.waiting, turn.limits.lifetime)
-  } else {
+  if count > 0 {
     likes_leave_the_reserve(turn, count - 1)
+    queue_goes_on(turn, count - 1)
   }
+
+  no_reply_is_waiting(turn.queue_before(count), turn.limits.lifetime)
 }
 
 proof fn no_reply_is_waiting(items: [Item], lifetime: Span) {

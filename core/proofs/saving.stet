@@ -8,12 +8,17 @@ spec data Slot { meter: Meter, policy: u32, waiting: List<Item>, from: Int, to: 
 spec data Image { header: Header, bounds: List<Int>, parts: List<List<Slot>> }
 
 pub spec fn is_saved(saved: [u8], now: Time, state: Users) -> Bool {
-  seal.is_sealed(saved) and state.is_sound(now) and state.honors_mutes() and any image: Image {
-    image.is_in(seal.contents_of(saved))
-      and image.is_valid()
-      and image.is_of(now, state)
-      and state.has_mutes(image.header.mutes)
-  }
+  seal.is_sealed(saved)
+    and any image: Image { image.is_saving_of(seal.contents_of(saved), now, state) }
+}
+
+spec fn Image.is_saving_of(self, contents: [u8], now: Time, state: Users) -> Bool {
+  state.is_sound(now)
+    and state.honors_mutes()
+    and @is_in(contents)
+    and @is_valid()
+    and @is_of(now, state)
+    and state.has_mutes(@header.mutes)
 }
 
 spec fn Image.is_in(self, saved: [u8]) -> Bool {
@@ -387,4 +392,10 @@ proof fn is_restored(image: Image, state: Users) {
   }
 
   claim image.is_of(image.header.now, state)
+}
+
+proof fn images_agree(image: Image, loaded: Users, mutes: [Mutes], state: Users, now: Time) {
+  require image.is_of(now, loaded), are_alike(mutes, image.header.mutes)
+  require image.is_of(now, state), state.has_mutes(image.header.mutes)
+  claim loaded.is_like_but_for_mutes(state), state.has_mutes(mutes)
 }

@@ -42,10 +42,15 @@ pub spec fn Shard.is_rescheduled(self, before: Shard, all_limits: [Limits], now:
     and identical(self, Shard { ..before, wake_times: @wake_times, block_times: @block_times })
 }
 
+pub spec fn Shard.is_but_for_mutes(self, other: Shard) -> Bool {
+  identical(self, Shard { ..other, mutes: @mutes })
+}
+
 // Whether only the user in this seat differs.
 pub spec fn Shard.keeps_others(self, before: Shard, changed: Int) -> Bool {
   @number == before.number
     and identical(@pool, before.pool)
+    and identical(@mutes, before.mutes)
     and identical(@draft, before.draft)
     and before.users.size <= @users.size
     and every seat, user in before.users {
@@ -164,6 +169,68 @@ spec fn Plan.is_run_up_to(self, shard: Shard, draft: Draft, done: Int) -> Bool {
         shard.awaits(share, @turn(share.seat), draft, @all_limits)
       }
     }
+}
+
+// Whether just the users of the first `done` shares have had their mutes and unmutes.
+spec fn Plan.has_muted_up_to(self, mutes: Mutes, done: Int) -> Bool {
+  (every seat: Seat {
+    has_share(@shares, seat) or mutes.of(seat) == @before.mutes.of(seat)
+  })
+    and every index, share in @shares {
+      if index < done {
+        @turn(share.seat).leaves_muted(mutes.of(share.seat))
+      } else {
+        mutes.of(share.seat) == @before.mutes.of(share.seat)
+      }
+    }
+}
+
+// Whether these shares' turns are plain, and any next one has entries.
+spec fn Plan.is_plain_between(self, from: Int, to: Int) -> Bool {
+  0 <= from <= to <= @shares.size
+    and (to == @shares.size or @shares[to].count > 0)
+    and every index in from..to { @turn(@shares[index].seat).is_plain() }
+}
+
+spec fn is_plain(share: Share, entries: [Entry], mutes: Mutes) -> Bool {
+  share.end() <= entries.size and every entry in entries[share.first..share.end()] {
+    entry.kind() != codes.tick
+      and not (entry.is_notification() and mutes.of(share.seat).has(entry.post))
+  }
+}
+
+proof fn next_are_plain(plan: Plan, shard: Shard, draft: Draft, from: Int, to: Int) {
+  require plan.is_run_up_to(shard, draft, from), plan.has_muted_up_to(shard.mutes, from)
+  require from <= to <= plan.shares.size, to == plan.shares.size or plan.shares[to].count > 0
+  require (not plan.batch.has_requests and shard.mutes.by_seat.is_empty())
+    or every share in plan.shares[from..to] { is_plain(share, draft.entries, shard.mutes) }
+  claim plan.is_plain_between(from, to)
+
+  prove every index in from..to { plan.turn(plan.shares[index].seat).is_plain() } by {
+    share = plan.shares[index]
+    turn = plan.turn(share.seat)
+    prove has_entries(draft.entries, share, turn), turn.muted == shard.mutes.of(share.seat)
+    prove is_plain(share, draft.entries, shard.mutes)
+    prove has_no_requests(turn.entries)
+  }
+}
+
+proof fn plain_turns_keep_mutes(plan: Plan, mutes: Mutes, from: Int, to: Int) {
+  require plan.has_muted_up_to(mutes, from), 0 <= from <= to <= plan.shares.size
+  require every index in from..to { plan.turn(plan.shares[index].seat).is_plain() }
+  claim plan.has_muted_up_to(mutes, to)
+}
+
+proof fn one_more_has_muted(plan: Plan, before: Mutes, mutes: Mutes, index: Int) {
+  require plan.has_muted_up_to(before, index),
+    0 <= index < plan.shares.size,
+    is_distinct(plan.shares)
+
+  spec seat = plan.shares[index].seat
+
+  require plan.turn(seat).leaves_muted(mutes.of(seat)), mutes.keeps_others(before, seat)
+
+  claim plan.has_muted_up_to(mutes, index + 1)
 }
 
 proof fn starts_running(plan: Plan, shard: Shard, draft: Draft) {
@@ -316,6 +383,7 @@ proof fn has_no_decisions(plan: Plan, last: Shard, draft: Draft, user: UserId) {
 
 spec fn is_finished(plan: Plan, last: Shard, shard: Shard) -> Bool {
   plan.is_run_up_to(last, shard.draft, plan.shares.size)
+    and plan.has_muted_up_to(last.mutes, plan.shares.size)
     and identical(shard, Shard {
       ..last,
       block_times: shard.block_times,
@@ -347,6 +415,10 @@ proof fn all_have_run(plan: Plan, last: Shard, shard: Shard) {
       has_no_decisions(plan, last, shard.draft, id)
     }
   }
+}
+
+pub spec fn Shard.honors_all(self, mutes: Mutes) -> Bool {
+  every seat: Seat { @honors_for(mutes, seat) }
 }
 
 pub spec fn Shard.honors_for(self, mutes: Mutes, seat: Seat) -> Bool {

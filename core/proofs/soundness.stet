@@ -40,8 +40,8 @@ pub proof fn ends_at_rest(turn: Turn) {
   claim is_at_rest(turn.last_meter(), turn.last_waiting(), turn.limits, turn.until)
 
   buzzes_are_paid_for(turn)
-  waiting_is_recent(turn, turn.entries.size)
-  steps_agree(turn, turn.entries.size)
+  steps_agree(turn, turn.entries.size + 1)
+  queue_is_left_waiting(turn)
 }
 
 proof fn expiry_is_bounded(items: [Item], lifetime: Span, is_for_replies: Bool, now: Time) {
@@ -55,50 +55,59 @@ pub proof fn one_more_expiry(items: [Item], item: Item, lifetime: Span) {
     == if item.is_reply() { item.at + lifetime } else { expiry(items, lifetime, true) }
 }
 
-proof fn kept_items_agree(turn: Turn, items: [Item], is_for_replies: Bool) {
-  require turn.is_valid(),
-    queue.is_in_order(items, turn.start),
-    turn.ending(0).status == codes.waiting
-
-  spec lifetime = turn.limits.lifetime
-
-  claim max(expiry(turn.kept(items), lifetime, is_for_replies), turn.until)
-    == max(expiry(items, lifetime, is_for_replies), turn.until)
-
+proof fn survivors_are_in_order(turn: Turn, step: Int, items: [Item], now: Int) {
+  require queue.is_in_order(items, now)
+  claim queue.is_in_order(turn.survivors(step, items), now)
   decreases items.size
 
-  ending_is_in_range(turn, 0)
   if items.last() is some(last) {
-    earlier = items[..items.size - 1]
-    kept_items_agree(turn, earlier, is_for_replies)
-    expiry_is_bounded(earlier, lifetime, is_for_replies, last.at)
+    survivors_are_in_order(turn, step, items[..items.size - 1], last.at)
   }
 }
 
-// Once there are no more digests or visits to come, the meter knows what will be left waiting.
-proof fn steps_agree(turn: Turn, count: Int) {
-  require turn.is_sound(), 0 <= count <= turn.entries.size
+// The meter needn't be told of what only grows too old.
+proof fn survivors_agree(turn: Turn, step: Int, items: [Item], is_for_replies: Bool) {
+  require queue.is_in_order(items, turn.at(step))
+  require turn.request(step) is not some(:take_back(_) | :mute(_))
 
   spec lifetime = turn.limits.lifetime
 
-  claim if turn.ending(count).status == codes.waiting {
-    agrees(turn.meter_before(count), turn.waiting_before(count), lifetime, turn.until)
-  }
+  claim max(expiry(turn.survivors(step, items), lifetime, is_for_replies), turn.at(step))
+    == max(expiry(items, lifetime, is_for_replies), turn.at(step))
 
-  if count == 0 {
-    if turn.ending(0).status == codes.waiting {
-      kept_items_agree(turn, turn.waiting, false)
-      kept_items_agree(turn, turn.waiting, true)
-    }
-  } else {
+  decreases items.size
+
+  if items.last() is some(last) {
+    earlier = items[..items.size - 1]
+    survivors_agree(turn, step, earlier, is_for_replies)
+    expiry_is_bounded(earlier, lifetime, is_for_replies, last.at)
+    one_more_expiry(turn.survivors(step, earlier), last, lifetime)
+  }
+}
+
+// At each step, the meter knows what's waiting.
+proof fn steps_agree(turn: Turn, count: Int) {
+  require turn.is_sound(), 0 <= count <= turn.entries.size + 1
+
+  spec lifetime = turn.limits.lifetime
+
+  claim queue.is_in_order(turn.queue_before(count), turn.since(count))
+  claim agrees(turn.meter_before(count), turn.queue_before(count), lifetime, turn.since(count))
+
+  if count > 0 {
     step = count - 1
+    items = turn.queue_before(step)
     steps_agree(turn, step)
-    one_more_step(turn, step)
-    waiting_is_recent(turn, step)
-    ending_is_in_range(turn, count)
-    expiry_is_bounded(turn.waiting_before(step), lifetime, false, turn.at(step))
-    expiry_is_bounded(turn.waiting_before(step), lifetime, true, turn.at(step))
-    one_more_expiry(turn.waiting_before(step), turn.item(step), lifetime)
+    queue_goes_on(turn, step)
+    survivors_are_in_order(turn, step, items, turn.since(step))
+    if turn.request(step) is not some(:take_back(_) | :mute(_)) {
+      survivors_agree(turn, step, items, false)
+      survivors_agree(turn, step, items, true)
+      left = if turn.is_ending(step) { [] } else { turn.survivors(step, items) }
+      expiry_is_bounded(left, lifetime, false, turn.at(step))
+      expiry_is_bounded(left, lifetime, true, turn.at(step))
+      if turn.holds(step) { one_more_expiry(left, turn.item(step), lifetime) }
+    }
   }
 }
 
@@ -113,7 +122,7 @@ pub spec fn wake_time_of(meter: Meter, items: [Item], limits: Limits, now: Time)
 
 // Without a digest or a visit, what isn't too old goes on waiting.
 pub proof fn all_are_kept(turn: Turn, items: [Item]) {
-  require turn.is_valid(), turn.ending(0).status == codes.waiting
+  require turn.is_plain(), turn.ending(0).status == codes.waiting
   require every item in items { item.at + turn.limits.lifetime > turn.until }
   claim turn.kept(items) == items, turn.late_decisions(items) == [], turn.late_digests(items) == []
   decreases items.size
@@ -150,21 +159,26 @@ spec fn are_alike(meter: Meter, other: Meter, now: Time) -> Bool {
     and max(meter.reply_waiting_until, now) == max(other.reply_waiting_until, now)
 }
 
+// Whether they differ only in their meters, and the order of their muted posts.
+pub spec fn Turn.is_like(self, other: Turn) -> Bool {
+  other == Turn { ..self, meter: other.meter, muted: other.muted }
+    and every post: PostId { @muted.has(post) == other.muted.has(post) }
+}
+
 spec fn are_twins(turn: Turn, other: Turn) -> Bool {
-  turn.is_valid()
-    and other == Turn { ..turn, meter: other.meter }
-    and are_alike(turn.meter, other.meter, turn.start)
+  turn.is_valid() and turn.is_like(other) and are_alike(turn.meter, other.meter, turn.start)
 }
 
 pub proof fn expired_items_make_no_difference(turn: Turn, other: Turn) {
   require turn.is_sound(),
     other.is_sound(),
-    other == Turn { ..turn, meter: other.meter },
+    turn.is_like(other),
     turn.meter.has_spent_as(other.meter)
   claim other.decisions() == turn.decisions(), other.last_waiting() == turn.last_waiting()
   claim other.digests() == turn.digests(), other.last_meter().has_spent_as(turn.last_meter())
+  claim have_same_mutes(turn, turn.entries.size, other, turn.entries.size)
 
-  twins_step_alike(turn, other, turn.entries.size + 1)
+  twins_step_alike(turn, other, turn.entries.size)
   twins_keep_alike(turn, other, turn.waiting)
   twins_decide_alike(turn, other, turn.entries.size)
 }
@@ -187,13 +201,20 @@ proof fn one_step_alike(
   )
 }
 
+spec fn are_twins_before(turn: Turn, other: Turn, step: Int) -> Bool {
+  are_alike(turn.meter_before(step), other.meter_before(step), turn.since(step))
+    and turn.queue_before(step) == other.queue_before(step)
+    and have_same_mutes(turn, step, other, step)
+}
+
 proof fn twins_step_alike(turn: Turn, other: Turn, step: Int) {
   require are_twins(turn, other), step >= 0
-  claim are_alike(turn.meter_before(step), other.meter_before(step), turn.since(step))
-  claim are_alike(turn.meter_before(step + 1), other.meter_before(step + 1), turn.at(step))
-  claim turn.due(step) == other.due(step), turn.reason(step) == other.reason(step)
+  claim are_twins_before(turn, other, step), are_twins_before(turn, other, step + 1)
+  claim turn.due(step) == other.due(step), are_decided_alike(turn, step, other, step)
 
   if step > 0 { twins_step_alike(turn, other, step - 1) }
+  prove are_twins_before(turn, other, step)
+  same_mutes_next(turn, step, other, step)
   one_step_alike(
     turn.meter_before(step),
     other.meter_before(step),
@@ -202,15 +223,21 @@ proof fn twins_step_alike(turn: Turn, other: Turn, step: Int) {
     turn.kind(step),
     turn.at(step),
   )
+
+  same_survivors(turn, step, other, step, turn.queue_before(step))
+  queue_goes_on(turn, step)
+  queue_goes_on(other, step)
+  prove turn.queue_before(step + 1) == other.queue_before(step + 1)
 }
 
-proof fn twins_end_alike(turn: Turn, other: Turn, step: Int) {
+proof fn twins_end_alike(turn: Turn, other: Turn, step: Int, notification: Notification) {
   require are_twins(turn, other), step >= 0
   claim turn.ending(step) == other.ending(step)
+  claim turn.drop(step, notification) == other.drop(step, notification)
   decreases turn.entries.size + 1 - step
 
   twins_step_alike(turn, other, step)
-  if step <= turn.entries.size { twins_end_alike(turn, other, step + 1) }
+  if step <= turn.entries.size { twins_end_alike(turn, other, step + 1, notification) }
 }
 
 proof fn twins_keep_alike(turn: Turn, other: Turn, items: [Item]) {
@@ -220,8 +247,11 @@ proof fn twins_keep_alike(turn: Turn, other: Turn, items: [Item]) {
     turn.late_digests(items) == other.late_digests(items)
   decreases items.size
 
-  twins_end_alike(turn, other, 0)
-  if items.size > 0 { twins_keep_alike(turn, other, items[..items.size - 1]) }
+  if items.last() is some(item) {
+    twins_keep_alike(turn, other, items[..items.size - 1])
+    twins_end_alike(turn, other, 0, item.notification())
+    prove turn.later_verdict(item) == other.later_verdict(item)
+  }
 }
 
 proof fn twins_decide_alike(turn: Turn, other: Turn, count: Int) {
@@ -235,6 +265,7 @@ proof fn twins_decide_alike(turn: Turn, other: Turn, count: Int) {
   } else {
     twins_decide_alike(turn, other, count - 1)
     twins_step_alike(turn, other, count - 1)
-    twins_end_alike(turn, other, count)
+    twins_end_alike(turn, other, count, turn.entries[count - 1].notification())
+    prove turn.verdict(count - 1) == other.verdict(count - 1)
   }
 }

@@ -15,10 +15,17 @@ pub proof fn cutting_changes_nothing(whole: Turn, first: Turn, second: Turn, dec
   require is_cut(whole, first, second), decision.status is not :waiting
   claim second.last_meter() == whole.last_meter()
   claim second.last_waiting() == whole.last_waiting()
+  claim have_same_mutes(whole, whole.entries.size, second, second.entries.size)
   claim first.decisions().count_of(decision) + second.decisions().count_of(decision)
     == whole.decisions().count_of(decision)
 
   same_steps_after(whole, first, second, second.entries.size + 1)
+  if second.entries.is_empty() {
+    same_step_at_the_cut(whole, first, second)
+  } else {
+    same_steps_after(whole, first, second, second.entries.size)
+  }
+
   same_for_old_items(whole, first, second, first.waiting, decision)
   same_before(whole, first, second, first.entries.size, decision)
   same_after(whole, first, second, second.entries.size)
@@ -27,10 +34,15 @@ pub proof fn cutting_changes_nothing(whole: Turn, first: Turn, second: Turn, dec
 
 proof fn same_steps_before(whole: Turn, first: Turn, second: Turn, step: Int) {
   require is_cut(whole, first, second), 0 <= step <= first.entries.size
-  claim whole.meter_before(step) == first.meter_before(step)
-  claim whole.due(step) == first.due(step)
+  claim are_level(whole, step, first, step), whole.due(step) == first.due(step)
+  claim if step < first.entries.size { are_decided_alike(whole, step, first, step) }
 
-  if step > 0 { same_steps_before(whole, first, second, step - 1) }
+  if step > 0 {
+    same_steps_before(whole, first, second, step - 1)
+    stay_level(whole, step - 1, first, step - 1)
+  }
+
+  if step < first.entries.size { stay_level(whole, step, first, step) }
 }
 
 // Stopping at `cut` on the way to a step changes neither the step nor the digest before it.
@@ -52,16 +64,34 @@ proof fn tick_between(
   claim middle.digest_due(limits, cut) == if due <= cut { not_ever } else { due }
 }
 
+proof fn survivors_of_the_cut(whole: Turn, first: Turn, second: Turn, items: [Item]) {
+  require is_cut(whole, first, second)
+
+  spec cut = first.entries.size
+
+  claim second.survivors(0, first.survivors(cut, items)) == whole.survivors(cut, items)
+
+  decreases items.size
+
+  if items.last() is some(item) {
+    earlier = items[..items.size - 1]
+    survivors_of_the_cut(whole, first, second, earlier)
+    one_more_survivor(second, 0, first.survivors(cut, earlier), item)
+    prove whole.survives(cut, item) == (first.survives(cut, item) and second.survives(0, item))
+  }
+}
+
 proof fn same_step_at_the_cut(whole: Turn, first: Turn, second: Turn) {
   require is_cut(whole, first, second)
 
   spec cut = first.entries.size
 
-  claim second.meter_before(1) == whole.meter_before(cut + 1)
-  claim second.reason(0) == whole.reason(cut)
+  claim have_same_mutes(whole, cut, second, 0), are_decided_alike(whole, cut, second, 0)
+  claim are_level(whole, cut + 1, second, 1)
   claim second.due(0) == if first.due(cut) <= first.until { not_ever } else { whole.due(cut) }
 
   same_steps_before(whole, first, second, cut)
+  same_mutes_next(whole, cut, second, 0)
   prove whole.kind(cut) == second.kind(0),
     whole.at(cut) == second.at(0),
     whole.since(cut) == first.since(cut)
@@ -73,19 +103,30 @@ proof fn same_step_at_the_cut(whole: Turn, first: Turn, second: Turn) {
     second.kind(0),
     second.at(0),
   )
+
+  queue_is_left_waiting(first)
+  queue_goes_on(first, cut)
+  queue_goes_on(whole, cut)
+  queue_goes_on(second, 0)
+  survivors_of_the_cut(whole, first, second, first.queue_before(cut))
+  prove second.queue_before(0) == first.queue_before(cut + 1)
+  prove second.queue_before(1) == whole.queue_before(cut + 1)
 }
 
 proof fn same_steps_after(whole: Turn, first: Turn, second: Turn, step: Int) {
   require is_cut(whole, first, second), step >= 1
-  claim second.meter_before(step) == whole.meter_before(first.entries.size + step)
+  claim are_level(whole, first.entries.size + step, second, step)
   claim second.due(step) == whole.due(first.entries.size + step)
-  claim second.reason(step) == whole.reason(first.entries.size + step)
+  claim are_decided_alike(whole, first.entries.size + step, second, step)
 
   if step == 1 {
     same_step_at_the_cut(whole, first, second)
   } else {
     same_steps_after(whole, first, second, step - 1)
+    stay_level(whole, first.entries.size + step - 1, second, step - 1)
   }
+
+  stay_level(whole, first.entries.size + step, second, step)
 }
 
 proof fn same_ending_after(whole: Turn, first: Turn, second: Turn, step: Int) {
@@ -117,23 +158,67 @@ proof fn same_ending_before(whole: Turn, first: Turn, second: Turn, step: Int) {
   }
 }
 
-// What `first` leaves waiting at this step gets the verdict from `second` that `whole` gives it.
-proof fn same_verdict(whole: Turn, first: Turn, second: Turn, step: Int, held: Verdict) {
+proof fn same_drop_after(
+  whole: Turn,
+  first: Turn,
+  second: Turn,
+  step: Int,
+  notification: Notification,
+) {
+  require is_cut(whole, first, second), step >= 1
+  claim second.drop(step, notification) == whole.drop(first.entries.size + step, notification)
+  decreases second.entries.size - step
+
+  same_steps_after(whole, first, second, step)
+  if step < second.entries.size {
+    same_drop_after(whole, first, second, step + 1, notification)
+  }
+}
+
+proof fn same_drop_before(
+  whole: Turn,
+  first: Turn,
+  second: Turn,
+  step: Int,
+  notification: Notification,
+) {
   require is_cut(whole, first, second), 0 <= step <= first.entries.size
-  require held.status <= codes.waiting
 
-  spec lifetime = first.limits.lifetime
-  spec early = held.after(first.ending(step), lifetime, first.start)
+  spec early = first.drop(step, notification)
 
-  claim held.after(whole.ending(step), lifetime, whole.start)
-    == if early.status == codes.waiting {
-      held.after(second.ending(0), lifetime, second.start)
+  claim whole.drop(step, notification)
+    == if early is none and first.ending(step).status == codes.waiting {
+      second.drop(0, notification)
     } else {
       early
     }
 
+  decreases first.entries.size - step
+
+  same_steps_before(whole, first, second, step)
+  if step < first.entries.size {
+    same_drop_before(whole, first, second, step + 1, notification)
+  } else {
+    same_step_at_the_cut(whole, first, second)
+    same_drop_after(whole, first, second, 1, notification)
+  }
+}
+
+// What `first` leaves waiting at this step gets the verdict from `second` that `whole` gives it.
+proof fn same_verdict(whole: Turn, first: Turn, second: Turn, step: Int, item: Item) {
+  require is_cut(whole, first, second), 0 <= step <= first.entries.size
+
+  spec held = Verdict { status: codes.waiting, reason: item.reason(), at: item.at }
+  spec early = first.fate(step, item.notification(), held)
+
+  claim whole.fate(step, item.notification(), held)
+    == if early.status == codes.waiting { second.later_verdict(item) } else { early }
+
   same_ending_before(whole, first, second, step)
+  same_drop_before(whole, first, second, step, item.notification())
+  ending_is_in_range(first, step)
   ending_is_in_range(second, 0)
+  drop_is_in_range(second, 0, item.notification())
 }
 
 proof fn same_for_old_items(
@@ -153,12 +238,7 @@ proof fn same_for_old_items(
   if items.last() is some(item) {
     earlier = items[..items.size - 1]
     same_for_old_items(whole, first, second, earlier, decision)
-    same_verdict(whole, first, second, 0, Verdict {
-      status: codes.waiting,
-      reason: item.reason(),
-      at: item.at,
-    })
-
+    same_verdict(whole, first, second, 0, item)
     one_more_item(second, first.kept(earlier), item)
   }
 }
@@ -178,12 +258,7 @@ proof fn same_before(whole: Turn, first: Turn, second: Turn, count: Int, decisio
     same_steps_before(whole, first, second, step)
     prove whole.entries[step] == first.entries[step], whole.since(step) == first.since(step)
     prove whole.reason(step) == first.reason(step), whole.item(step) == first.item(step)
-    same_verdict(whole, first, second, count, Verdict {
-      status: codes.waiting,
-      reason: first.reason(step),
-      at: first.at(step),
-    })
-
+    same_verdict(whole, first, second, count, first.item(step))
     prove whole.verdict(step)
       == if first.verdict(step).status == codes.waiting {
         second.later_verdict(first.item(step))
@@ -213,6 +288,7 @@ proof fn same_after(whole: Turn, first: Turn, second: Turn, count: Int) {
     }
 
     same_ending_after(whole, first, second, count)
+    same_drop_after(whole, first, second, count, second.entries[step].notification())
     prove whole.entries[cut + step] == second.entries[step]
     prove whole.verdict(cut + step) == second.verdict(step),
       whole.item(cut + step) == second.item(step)

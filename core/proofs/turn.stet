@@ -103,7 +103,7 @@ pub proof fn all_held(turn: Turn, first: Int, items: [Item]) {
   if items.size > 0 { all_held(turn, first, items[..items.size - 1]) }
 }
 
-proof fn kept_is_recent(turn: Turn, items: [Item], now: Int) {
+pub proof fn kept_is_recent(turn: Turn, items: [Item], now: Int) {
   require turn.is_valid(), queue.is_in_order(items, now)
   claim queue.is_in_order(turn.kept(items), now)
   claim every item in turn.kept(items) { item.at + turn.limits.lifetime > turn.until }
@@ -140,4 +140,12 @@ pub proof fn last_due(turn: Turn) {
       == turn.last_meter().digest_due(turn.limits, turn.until))
 
   waiting_is_recent(turn, turn.entries.size)
+}
+
+pub proof fn item_can_follow(turn: Turn, step: Int) {
+  require turn.is_valid(), 0 <= step < turn.entries.size, turn.is_held(step)
+  claim queue.can_follow(turn.waiting_before(step), turn.item(step))
+  claim turn.waiting_before(step + 1) == turn.waiting_before(step) + [turn.item(step)]
+
+  waiting_is_recent(turn, step)
 }

@@ -64,6 +64,7 @@ spec fn is_made_from(
     and shard.draft.is_blank()
     and shard.number == number
     and shard.users == contents.users
+    and (every seat: Seat { shard.mutes.of(seat) == [] })
     and identical(shard.pool, contents.pool)
 }
 
@@ -190,7 +191,9 @@ pub spec fn has_served(
       users.person(id),
     )
   } else {
-    of_user(written.decisions, id) == [] and digests_of(written, id) == []
+    of_user(written.decisions, id) == []
+      and digests_of(written, id) == []
+      and users.person(id).muted == before.person(id).muted
   }
 }
 
@@ -203,6 +206,26 @@ proof fn stays_sound(before: Users, drafted: [Shard], users: Users, batch: Batch
   prove every policy: Int { users.holder_count(policy) == before.holder_count(policy) } by {
     prove every number, shard in users.shards {
       holder_count(shard.users, policy) == holder_count(before.shards[number].users, policy)
+    }
+  }
+}
+
+proof fn mutes_stay_honored(before: Users, users: Users, batch: Batch, written: Report) {
+  require before.is_sound(batch.start),
+    batch.suits_users(before.count()),
+    users.count() == before.count()
+  require every id: UserId { has_served(users, before, batch, written, id) }
+  claim if before.honors_mutes() { users.honors_mutes() }
+
+  if before.honors_mutes() {
+    prove every id: UserId {
+      if id < before.count() {
+        every item in users.person(id).waiting { not users.person(id).muted.has(item.post) }
+      }
+    } by {
+      nothing_muted_is_left(
+        before.person(id).turn(id, batch.entries_by(id), batch.start, batch.until)
+      )
     }
   }
 }
@@ -267,13 +290,67 @@ pub proof fn one_more_dealt(
 }
 
 pub spec fn Users.has_mutes(self, saved: [Mutes]) -> Bool {
-  saved.size == shard_count
-    and every number, shard in @shards { identical(shard.mutes, saved[number]) }
+  are_alike(saved, @shards.map(shard => shard.mutes))
 }
 
 pub spec fn Users.is_like_but_for_mutes(self, other: Users) -> Bool {
   @count() == other.count() and @table.resume_time == other.table.resume_time and every id: UserId {
     id >= @count()
       or Person { ..@person(id), muted: [] }.is_like(Person { ..other.person(id), muted: [] })
+  }
+}
+
+// Whether `users` and `saved` were loaded from what was saved of `state`.
+pub spec fn can_restore(users: Users, saved: [Mutes], state: Users, now: Time) -> Bool {
+  state.is_sound(now)
+    and state.honors_mutes()
+    and users.is_like_but_for_mutes(state)
+    and state.has_mutes(saved)
+}
+
+proof fn saved_mutes_are_honored(
+  users: Users,
+  saved: [Mutes],
+  state: Users,
+  now: Time,
+  number: ShardNumber,
+) {
+  require users.is_sound(now), can_restore(users, saved, state, now)
+  claim users.shards[number].honors_all(saved[number])
+
+  prove every seat: Seat { users.shards[number].honors_for(saved[number], seat) } by {
+    id = user_at(number, seat)
+    prove every post: PostId {
+      state.person(id).muted.has(post) == saved[number].of(seat).has(post)
+    }
+
+    if saved[number].of(seat).first() is some(post) { prove state.person(id).muted.has(post) }
+    prove (id < users.count()) == (seat < users.shards[number].users.size)
+    prove id >= users.count() or users.person(id).waiting == state.person(id).waiting
+  }
+}
+
+// Whether these are the users `before`, with the saved mutes in the first `count` shards.
+spec fn has_taken_mutes(users: Users, before: Users, saved: [Mutes], count: Int) -> Bool {
+  saved.size == shard_count
+    and identical(users.table, before.table)
+    and every number, shard in users.shards {
+      shard.is_but_for_mutes(before.shards[number])
+        and (number >= count or identical(shard.mutes, saved[number]))
+    }
+}
+
+proof fn mutes_are_restored(users: Users, before: Users, saved: [Mutes], now: Time) {
+  require before.is_sound(now), has_taken_mutes(users, before, saved, shard_count)
+  require every number, shard in before.shards { shard.honors_all(saved[number]) }
+  claim users.is_sound(now), users.honors_mutes()
+  claim every state: Users {
+    if can_restore(before, saved, state, now) { users.is_like(state) }
+  }
+
+  prove users.count() == before.count()
+  prove every id: UserId {
+    users.person(id) == Person { ..before.person(id), muted: saved[shard_of(id)].of(seat_of(id)) }
+      and before.shards[shard_of(id)].honors_for(saved[shard_of(id)], seat_of(id))
   }
 }
