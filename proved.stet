@@ -1,9 +1,10 @@
 // The rules in NOTES.md, as laws about the real planner. Each function makes the real calls, and is
-// proved to return true for every planner, batch and user. proofs/steps.stet has some more.
+// proved to return true for every planner, batch and user. proofs/posts.stet has those
+// about posts, and proofs/steps.stet has some more.
 
-part proofs/steps, proofs/rates, proofs/events
+part proofs/posts, proofs/steps, proofs/rates, proofs/events
 
-import ./core/batch { entries_of }
+import ./core/batch { Entry, Notification, entries_of, no_post }
 import ./core/codes { KindCode }
 import ./core/limits { Limits }
 import ./core/meter { Meter }
@@ -11,7 +12,7 @@ import ./core/policy { Policy, Refill, Time }
 import ./core/report as reports { digests_of, of_user }
 import ./core/seal
 import ./core/turn as turns
-import ./saveup { Decision, Event, NotificationId, Planner, Report, UserId, turn_is_sound }
+import ./saveup { Decision, Event, NotificationId, Planner, PostId, Report, UserId, turn_is_sound }
 
 // What was waiting or has just arrived is either given a final decision or left waiting. Ids
 // needn't be unique, so this counts those that have one id.

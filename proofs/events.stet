@@ -10,6 +10,15 @@ proof fn same_notifications(events: [Event], user: UserId, id: NotificationId) {
   if events.last() is some(last) { same_notifications(events[..events.size - 1], user, id) }
 }
 
+proof fn same_arrivals(events: [Event], user: UserId, notification: Notification) {
+  claim entries_of(events, user)
+      .count(entry => entry.is_notification() and entry.notification() == notification)
+    == events.count(event => is_arrival(event, user, notification))
+  decreases events.size
+
+  if events.last() is some(last) { same_arrivals(events[..events.size - 1], user, notification) }
+}
+
 proof fn valid_batches_join(
   events: [Event],
   size: Int,
