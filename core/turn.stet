@@ -1,7 +1,13 @@
 // What a batch has to do for one user, worked out a step at a time with the rules in meter.stet.
 // None of this runs. The lanes, a busy user's runs and drops.stet are proved to give these answers.
 
-part proofs/turn, proofs/dropping, proofs/posts, proofs/splitting, proofs/rules, proofs/soundness
+part proofs/turn
+part proofs/dropping
+part proofs/absence
+part proofs/posts
+part proofs/splitting
+part proofs/rules
+part proofs/soundness
 
 import ./batch {
   Entry, Notification, NotificationId, PostId, Request, UserId, has_no_requests, no_post,

@@ -114,9 +114,12 @@ pub spec fn Person.is_same_as(self, other: Person) -> Bool {
 }
 
 pub spec fn Person.is_like(self, other: Person) -> Bool {
+  @waiting == other.waiting and @is_like_but_for_waiting(other)
+}
+
+pub spec fn Person.is_like_but_for_waiting(self, other: Person) -> Bool {
   @policy == other.policy
     and @resume_time == other.resume_time
-    and @waiting == other.waiting
     and (every post: PostId { @muted.has(post) == other.muted.has(post) })
     and @meter.has_spent_as(other.meter)
 }

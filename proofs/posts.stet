@@ -75,6 +75,88 @@ pub fn nothing_that_is_taken_back_goes_on_waiting(
   proof_only(every item in planner.person(user).waiting { item.id != take_back.id })
 }
 
+// The next two laws follow a notification that's dropped, from when it arrives until then, beside a
+// planner that was never given it. A batch can be cut so that it arrives alone, and then if it's
+// not sent, it only adds its own decision, and itself to what's waiting.
+pub fn a_notification_that_is_not_sent_changes_no_other(
+  planner: Planner,
+  event: Event,
+) -> ProofOnly<Bool> {
+  require event.kind is :like | :reply, event.user < planner.user_count(), planner.now <= event.at
+  claim succeeds and result
+
+  user = event.user
+  var given = copy planner, spared = copy planner
+  report = given.advance([event], event.at)
+  expected = spared.advance([], event.at)
+
+  spec turn = planner.turn(user, [event], event.at)
+  spec decision = turn.decision(event.id, turn.verdict(0))
+  spec waiting = spared.person(user).waiting
+  proof turn_is_sound(planner, user, [event], event.at)
+  prove turn.entries == [Entry(event)]
+  proof if decision.status is not :sent {
+    turns.arriving_in_vain_changes_nothing(turn, planner.turn(user, [], event.at))
+  }
+
+  proof_only(
+    of_user(report.decisions, user).last() == decision
+      and (decision.status is :sent
+        or (of_user(report.decisions, user) == of_user(expected.decisions, user) + [decision]
+          and digests_of(report, user) == digests_of(expected, user)
+          and given.person(user).waiting
+            == waiting + (if decision.status is :waiting { [turn.item(0)] } else { [] })
+          and given.person(user).is_like_but_for_waiting(spared.person(user))))
+  )
+}
+
+// From then on, each batch in which it isn't digested gives both planners the same digests and the
+// same other decisions. Once it has expired, they're alike again.
+pub fn a_notification_that_is_not_digested_changes_no_other(
+  edit given: Planner,
+  edit spared: Planner,
+  events: [Event],
+  until: Time,
+  user: UserId,
+  index: Size,
+) -> ProofOnly<Bool> {
+  require user < given.user_count(),
+    given.user_count() == spared.user_count(),
+    given.now == spared.now
+  proved require index < given.person(user).waiting.size
+  proved require spared.person(user).waiting == given.person(user).waiting.without(index)
+  proved require given.person(user).is_like_but_for_waiting(spared.person(user))
+  claim succeeds and result
+
+  spec before = (given, spared)
+  spec turn = given.turn(user, events, until)
+  spec item = turn.waiting[index]
+  spec decision = turn.decision(item.id, turn.later_verdict(item))
+  report = given.advance(events, until) catch _ { return proof_only(true) }
+  expected = spared.advance(events, until)
+
+  proof turn_is_sound(before.0, user, events, until)
+  proof turn_is_sound(before.1, user, events, until)
+  proof if decision.status is not :digested {
+    turns.waiting_in_vain_changes_nothing(turn, before.1.turn(user, events, until), index)
+  }
+
+  spec (decisions, others) = (of_user(report.decisions, user), of_user(expected.decisions, user))
+  spec (waiting, rest) = (given.person(user).waiting, spared.person(user).waiting)
+  spec earlier = turn.waiting[..index]
+  proof_only(
+    decision.status is :digested
+      or (digests_of(report, user) == digests_of(expected, user)
+        and given.person(user).is_like_but_for_waiting(spared.person(user))
+        and if decision.status is :waiting {
+          others == decisions and turns.is_all_but(rest, waiting, turn.kept(earlier).size, item)
+        } else {
+          rest == waiting
+            and turns.is_all_but(others, decisions, turn.late_decisions(earlier).size, decision)
+        })
+  )
+}
+
 // `posts_in` claims to account for a digest's notifications. This says that each of those, and each
 // that goes on waiting, has the post and the kind that it was passed in with.
 pub fn each_notification_keeps_its_post(

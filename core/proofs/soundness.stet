@@ -179,6 +179,10 @@ pub proof fn expired_items_make_no_difference(turn: Turn, other: Turn) {
   claim have_same_mutes(turn, turn.entries.size, other, turn.entries.size)
 
   twins_step_alike(turn, other, turn.entries.size)
+  prove every step in 0..=turn.entries.size { are_steps_alike(turn, other, step) } by {
+    twins_step_alike(turn, other, step)
+  }
+
   twins_keep_alike(turn, other, turn.waiting)
   twins_decide_alike(turn, other, turn.entries.size)
 }
@@ -230,18 +234,31 @@ proof fn twins_step_alike(turn: Turn, other: Turn, step: Int) {
   prove turn.queue_before(step + 1) == other.queue_before(step + 1)
 }
 
+// Whether the two have the same events, and each step comes to the same, whatever was waiting.
+spec fn go_alike(turn: Turn, other: Turn) -> Bool {
+  other == Turn { ..turn, meter: other.meter, waiting: other.waiting, muted: other.muted }
+    and every step in 0..=turn.entries.size { are_steps_alike(turn, other, step) }
+}
+
+spec fn are_steps_alike(turn: Turn, other: Turn, step: Int) -> Bool {
+  are_decided_alike(turn, step, other, step)
+    and (turn.due(step) == other.due(step) or min(turn.due(step), other.due(step)) > turn.at(step))
+}
+
 proof fn twins_end_alike(turn: Turn, other: Turn, step: Int, notification: Notification) {
-  require are_twins(turn, other), step >= 0
+  require go_alike(turn, other), step >= 0
   claim turn.ending(step) == other.ending(step)
   claim turn.drop(step, notification) == other.drop(step, notification)
   decreases turn.entries.size + 1 - step
 
-  twins_step_alike(turn, other, step)
-  if step <= turn.entries.size { twins_end_alike(turn, other, step + 1, notification) }
+  if step <= turn.entries.size {
+    prove are_steps_alike(turn, other, step)
+    twins_end_alike(turn, other, step + 1, notification)
+  }
 }
 
 proof fn twins_keep_alike(turn: Turn, other: Turn, items: [Item]) {
-  require are_twins(turn, other)
+  require go_alike(turn, other)
   claim turn.kept(items) == other.kept(items),
     turn.late_decisions(items) == other.late_decisions(items),
     turn.late_digests(items) == other.late_digests(items)
@@ -255,16 +272,15 @@ proof fn twins_keep_alike(turn: Turn, other: Turn, items: [Item]) {
 }
 
 proof fn twins_decide_alike(turn: Turn, other: Turn, count: Int) {
-  require are_twins(turn, other), 0 <= count <= turn.entries.size
+  require go_alike(turn, other), 0 <= count <= turn.entries.size
+  require turn.late_digests(turn.waiting) == other.late_digests(other.waiting)
   claim turn.held(count) == other.held(count),
     turn.new_decisions(count) == other.new_decisions(count),
     turn.digests_before(count) == other.digests_before(count)
 
-  if count == 0 {
-    twins_keep_alike(turn, other, turn.waiting)
-  } else {
+  if count > 0 {
     twins_decide_alike(turn, other, count - 1)
-    twins_step_alike(turn, other, count - 1)
+    prove are_steps_alike(turn, other, count - 1)
     twins_end_alike(turn, other, count, turn.entries[count - 1].notification())
     prove turn.verdict(count - 1) == other.verdict(count - 1)
   }
