@@ -23,9 +23,9 @@ fn main() {
 
 // Each power of two is here, so that a threshold is likely to stay covered if it's tuned again. The
 // others are where the cores share a batch or a report, a batch's pieces begin to grow, and a queue
-// of long items leaves its last block.
+// of long items, or of those with posts, leaves its last block.
 fn edge_sizes() -> List<Int> {
-  edges = List.filled_by(18, power => 1 << power) + [2000, 4000, 12 * 2048, 171]
+  edges = List.filled_by(18, power => 1 << power) + [2000, 4000, 12 * 2048, 171, 102]
   var sizes = edges.flat_map(edge => [edge - 2, edge - 1, edge, edge + 1, edge + 2])
   sizes.retain(size => size > 0)
   sizes.sort()
@@ -36,11 +36,13 @@ fn edge_sizes() -> List<Int> {
 // Plays the same traffic by night and by day, with restarts while it's waiting. Only every
 // `stride`th user has any, so a stride of `shard_count` puts it all in one shard.
 fn play(user_count: Int, events_each: Int, stride: Int) {
-  // Ids that are far apart take the long form in a queue.
-  for id_step in [u64(1), 1 << 30] { play_with(user_count, events_each, stride, id_step) }
+  // Ids that are far apart take the long form in a queue, and a post takes a third form.
+  for (id_step, post) in [(u64(1), u64(0)), (1 << 30, 0), (1, 7)] {
+    play_with(user_count, events_each, stride, id_step, post)
+  }
 }
 
-fn play_with(user_count: Int, events_each: Int, stride: Int, id_step: u64) {
+fn play_with(user_count: Int, events_each: Int, stride: Int, id_step: u64, post: u64) {
   var twins = Twins(0)
   for user in 0..user_count * stride {
     twins.add_user(Policy { utc_offset: 0, lifetime: if user % 3 == 1 { hour } else { day } })
@@ -51,7 +53,8 @@ fn play_with(user_count: Int, events_each: Int, stride: Int, id_step: u64) {
     events = List.filled_by(size, index => {
       kind: Kind = if index % 5 == 4 { :reply } else { :like }
       at = start + index * hour / size
-      Event { user: u32(index % user_count * stride), at: u32(at), kind, id: u64(index) * id_step }
+      user = u32(index % user_count * stride)
+      Event { user, at: u32(at), kind, id: u64(index) * id_step, post }
     })
 
     twins.advance(events, u32(start + hour))

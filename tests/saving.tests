@@ -156,6 +156,17 @@ test "a user with nothing waiting is saved in 14 bytes" {
   expect planner.save().size <= 14 * 1000
 }
 
+test "a waiting notification is saved in 4 bytes, or in 20 if it has a post" {
+  (post, size) = each((u64(0), 4), (u64(7), 20))
+  var planner = Planner()
+  user = planner.add_user(Policy { utc_offset: 0 })
+  _ = planner.advance(
+    List.filled_by(1000, id => Event { user, at: hour, kind: :like, id: u64(id), post }),
+    hour,
+  )
+  expect size * 1000 < planner.save().size < size * 1000 + 200
+}
+
 fn from_hex(lines: [Text]) -> List<u8> { codec.from_hex(lines.join("")) else panic("bad hex") }
 
 // What the first version saved for three users, ten seconds after midnight on day 20,000.
