@@ -281,7 +281,6 @@ pub fn the_timer_is_exact(edit planner: Planner, until: Time) -> Bool {
     }
   } by {
     turn_is_sound(before, user, [], until)
-    turns.digests_match_decisions(before.turn(user, [], until), 0)
     if before.person(user).wake_time(before.now) <= until {
       turns.woken_turn(before.turn(user, [], until))
     } else {

@@ -240,9 +240,6 @@ pub fn Batch.new(events: [Event], user_count: Size, start: Time, until: Time) ->
   }
 
   has_requests = pieces.any(piece => piece.has_requests)
-  prove every shard: ShardNumber { has_requests or has_no_requests(joined(pieces, shard)) } by {
-    if not has_requests { none_are_joined(pieces, shard) }
-  }
 
   checked = Batch { start, until, size: events.size, pieces, has_requests }
   proof is_dealt(checked, events, user_count)
@@ -288,7 +285,6 @@ fn deal(events: [Event], user_count: Size, start: Time, until: Time) -> Piece {
   var previous: Time = start, is_in_order = true, last_user = -1, has_requests = false
   for index, event in events {
     invariant every shard: ShardNumber { entries[shard] == dealt(events[..index], shard) }
-    invariant has_requests or every shard: ShardNumber { has_no_requests(entries[shard]) }
     invariant if is_in_order {
       start <= previous and is_plain(events[..index], last_user + 1, start, previous)
     }

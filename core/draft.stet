@@ -247,7 +247,6 @@ pub fn Draft.add_to_digest(edit self, user: UserId, at: Time, first: Size, end: 
   size = end - first
   @make_room(size)
   for index, entry in @entries[first..end] {
-    invariant @roster.ids.size == @id_outcomes.size, starts_alike(@roster, old @roster, @id_count)
     invariant @roster.items()[@id_count..@id_count + index]
       == notifications_in(@entries[first..first + index])
 
@@ -302,7 +301,6 @@ inline fn Draft.extend_digest(
         }
   } by {
     same_notes(before, @roster, @id_outcomes, other)
-    one_more_bundle(old @digests, @digests, @roster.items(), added, other)
   }
 }
 

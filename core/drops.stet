@@ -14,15 +14,12 @@ import ./meter { Deadline, Meter }
 import ./mutes { Mutes }
 import ./policy { Span, Time }
 import ./pool { Pool }
-import ./queue { Item, Queue, describe, tag_of }
+import ./queue { Item, Queue }
 import ./requests { Requests, first_naming }
 import ./shares { Share }
 import ./solo { keeps_to }
-import ./turn {
-  Turn, ending_is_in_range, expiry, item_can_follow, kept_is_recent, one_more_expiry, one_more_step,
-  one_more_survivor, queue_goes_on,
-}
-import ./user { User, are_decided, is_decided, skipped_count }
+import ./turn { Turn, expiry, item_can_follow, kept_is_recent, one_more_step }
+import ./user { User, are_decided, skipped_count }
 import ./verdict { Drop, Ending, Verdict }
 
 // A notification that was held, and the first step that would drop it.
@@ -202,7 +199,6 @@ fn Part.newest_expiry(
 
   proof expiry_of_kind(turn.queue_before(step + 1), @lifetime, is_for_replies)
   while held.last() is some(newest) {
-    invariant tracks(held, turn, step + 1, is_for_replies)
     decreases held.size
 
     expires_at = newest.item.at + @lifetime
@@ -230,6 +226,7 @@ fn Part.sweep_backward(
     List.filled(steps.size, Verdict { status: codes.sent, reason: codes.within_allowance, at: 0 })
   var outlook = Outlook { ending: last_ending, step: steps.size }
   for step, entry in reverse @entries {
+    // What's held at a step shares the outlook of the steps after it, which are done.
     invariant outlook.is_for(turn, step), verdicts.size == steps.size
     invariant every later in step..steps.size { verdicts[later] == turn.verdict(later) }
 
@@ -359,10 +356,6 @@ fn Part.report(
     invariant user.is_reported(pool, draft, turn, step)
     invariant user.waiting.follows(pool, (old user).waiting, old pool),
       keeps_to(share, @id, draft, old draft)
-    invariant draft.skipped_count == (old draft).skipped_count + skipped_count(turn.entries[..step])
-    invariant every place in share.first..share.first + step {
-      is_decided(draft.entries, draft.outcomes, place, turn, place - share.first)
-    }
 
     proof one_more_step(turn, step)
     if not entry.is_notification() {
@@ -373,12 +366,9 @@ fn Part.report(
     Verdict { status, reason, at } = verdicts[step]
     draft.entries[share.first + step].at = at
     draft.outcomes[share.first + step] = outcome_of(status, reason)
-    prove turn.is_digested(step) == (status == codes.digested),
-      turn.is_held(step) == (status == codes.waiting)
     if status == codes.digested {
       draft.add_one_to_digest(@id, at, entry.notification())
     } else if status == codes.waiting {
-      prove queue.item_for(entry, reason) == turn.item(step)
       proof item_can_follow(turn, step)
       user.waiting.push(edit pool, queue.item_for(entry, reason))
     }

@@ -378,9 +378,7 @@ pub inline fn Queue.remove_until(edit self, edit pool: Pool, time: Int, visit: f
 
   // The item that's now the oldest is written again, in full.
   prove index == count_until(all, time)
-  spec rest = bytes[position..]
   @extent = pool.drop_first(@extent, position - full_size(item))
-  prove pool.contents(@extent)[full_size(item)..] == rest
   @write_oldest(edit pool, item)
   prove @items(pool) == all[index..]
 }

@@ -70,7 +70,6 @@ pub fn Report.posts_in(self, digest: Digest) -> List<PostSummary> {
 
   roster = @roster_for(digest)
   notifications = List.filled_by(digest.size, index => roster.get(digest.first + index))
-  prove notifications == bundle_of(self, digest).notifications
   summarize(notifications)
 }
 

@@ -26,7 +26,7 @@ import ./shares {
 import ./solo
 import ./turn {
   Turn, all_are_kept, ends_at_rest, idle_turn, is_at_rest, item_can_follow, last_due, one_more_step,
-  waiting_is_recent, wake_time_of,
+  wake_time_of,
 }
 import ./user { User, are_decided, is_noted, skipped_count }
 import ./verdict { Ending }
@@ -225,7 +225,7 @@ pub fn Shard.run(edit self, batch: Batch, all_limits: [Limits]) {
   var lanes = Lanes<lane_count>.new()
   var rows = List<Row<lane_count>>(), done = 0
 
-  // The users from `done` up to this have nothing that could be dropped.
+  // The users from `done` up to this have nothing that could be dropped. Any user at it may.
   may_drop = batch.has_requests or not @mutes.by_seat.is_empty()
   var plain_end = if may_drop { plain_count(active, draft.entries, @mutes) } else { active.size }
   proof next_are_plain(plan, self, draft, 0, plain_end)
@@ -236,7 +236,6 @@ pub fn Shard.run(edit self, batch: Batch, all_limits: [Limits]) {
     spec before = (self, draft, done)
     group = active[done..plain_end].first_items(lane_count)
     if group.is_empty() {
-      proof next_can_run(plan, self, draft, done, done + 1)
       @run_with_drops(
         active[done],
         batch,
@@ -248,7 +247,6 @@ pub fn Shard.run(edit self, batch: Batch, all_limits: [Limits]) {
       proof more_have_run(plan, before.0, before.1, self, draft, before.2, done)
       proof one_more_has_muted(plan, before.0.mutes, @mutes, before.2)
       plain_end = done + plain_count(active[done..], draft.entries, @mutes)
-      proof next_are_plain(plan, self, draft, done, plain_end)
       continue
     }
 
@@ -268,13 +266,11 @@ pub fn Shard.run(edit self, batch: Batch, all_limits: [Limits]) {
     } else {
       if active.get(done + 2) is some(later) { @users.prefetch(later.seat) }
       if active.get(done + 1) is some(next) { @users[next.seat].waiting.prefetch_end(@pool) }
-      proof next_can_run(plan, self, draft, done, done + 1)
       @run_alone(group[0], batch, all_limits, edit draft, proof_only(plan.turns(done, done + 1)))
       done += 1
     }
 
     proof more_have_run(plan, before.0, before.1, self, draft, before.2, done)
-    proof plain_turns_keep_mutes(plan, @mutes, before.2, done)
   }
 
   spec last = self

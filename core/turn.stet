@@ -1,13 +1,8 @@
 // What a batch has to do for one user, worked out a step at a time with the rules in meter.stet.
 // None of this runs. The lanes, a busy user's runs and drops.stet are proved to give these answers.
 
-part proofs/turn
-part proofs/dropping
-part proofs/absence
-part proofs/posts
-part proofs/splitting
-part proofs/rules
-part proofs/soundness
+part proofs/turn, proofs/splitting, proofs/rules, proofs/soundness
+part proofs/dropping, proofs/absence, proofs/posts
 
 import ./batch {
   Entry, Notification, NotificationId, PostId, Request, UserId, has_no_requests, no_post,

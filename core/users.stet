@@ -178,11 +178,7 @@ pub fn Users.restore_mutes(edit self, take saved: List<Mutes>, now: ProofOnly<Ti
     }
   }
 
-  for number, mutes in take saved {
-    invariant has_taken_mutes(self, old self, old saved, number)
-
-    @shards[number].mutes = mutes
-  }
+  for number, mutes in take saved { @shards[number].mutes = mutes }
 
   proof mutes_are_restored(self, old self, old saved, now)
   true

@@ -70,7 +70,6 @@ pub fn nothing_that_is_taken_back_goes_on_waiting(
   _ = planner.advance(events, until) catch _ { return proof_only(true) }
   proof turn_is_sound(before, user, events, until)
   prove events == events[..events.size - 1] + [take_back]
-  prove turn.entries.last() == Entry(take_back)
   proof turns.nothing_taken_back_is_left(turn, take_back.id)
   proof_only(every item in planner.person(user).waiting { item.id != take_back.id })
 }

@@ -104,9 +104,7 @@ proof fn meter_knows_more(turn: Turn, other: Turn, step: Int, item: Item) {
 
   steps_agree(turn, step)
   steps_agree(other, step)
-  expiry_is_the_latest(turn.queue_before(step), lifetime, false, turn.since(step))
   expiry_is_the_latest(turn.queue_before(step), lifetime, true, turn.since(step))
-  expiry_is_the_latest(other.queue_before(step), lifetime, false, turn.since(step))
   expiry_is_the_latest(other.queue_before(step), lifetime, true, turn.since(step))
 }
 
@@ -178,8 +176,6 @@ pub proof fn waiting_in_vain_changes_nothing(turn: Turn, other: Turn, index: Int
 
   later = turn.waiting[index + 1..]
   prove turn.waiting == earlier + [item] + later, other.waiting == earlier + later
-  ending_is_in_range(turn, 0)
-  prove lacks_one(turn, other, item)
   prove every step in 0..=turn.entries.size { are_steps_alike(turn, other, step) } by {
     steps_go_without(turn, other, step, item)
   }

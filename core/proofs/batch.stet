@@ -22,14 +22,6 @@ pub spec fn has_no_requests(entries: [Entry]) -> Bool {
   every entry in entries { entry.kind() != codes.tick }
 }
 
-proof fn none_are_joined(pieces: [Piece], shard: ShardNumber) {
-  require every piece in pieces { has_no_requests(piece.entries[shard]) }
-  claim has_no_requests(joined(pieces, shard))
-  decreases pieces.size
-
-  if pieces.size > 0 { none_are_joined(pieces[..pieces.size - 1], shard) }
-}
-
 pub proof fn joined_grows(pieces: [Piece], shard: ShardNumber, count: Int) {
   require 0 <= count <= pieces.size
   claim joined(pieces[..count], shard).is_prefix_of(joined(pieces, shard))

@@ -214,42 +214,6 @@ proof fn one_more_late(
   claim late_in(after, ids, outcomes, user)
     == late_in(before, ids, outcomes, user)
       + if user == added.user { spread(added, ids, outcomes) } else { [] }
-
-  if before.size == after.size {
-    prove spread(last, ids, outcomes)
-      == spread(before[before.size - 1].stretch, ids, outcomes) + spread(added, ids, outcomes)
-  }
-}
-
-proof fn one_more_bundle(
-  before: [Stretch],
-  after: [Stretch],
-  all: [Notification],
-  added: Stretch,
-  user: UserId,
-) {
-  require after.size > 0, added.end() <= all.size
-
-  spec last = after[after.size - 1]
-  spec rest = after[..after.size - 1]
-  spec earlier = bundles_in(before, all, user)
-
-  require if before.last() is some(previous)
-      and previous.user == added.user
-      and previous.at == added.at {
-    rest == before[..before.size - 1]
-      and (user != added.user or extends(last, previous, added))
-      and last.user == added.user
-  } else {
-    rest == before and last == added
-  }
-
-  require user != added.user
-    or earlier == []
-    or (before.last() is some(previous) and previous.user == user)
-
-  claim bundles_in(after, all, user)
-    == if user == added.user { with_more(earlier, added.at, part_of(added, all)) } else { earlier }
 }
 
 pub proof fn decided_joins(shard: ShardNumber, entries: [Entry], outcomes: [Outcome], cut: Int) {

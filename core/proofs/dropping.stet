@@ -48,11 +48,6 @@ spec fn Turn.lasting(self, step: Int, items: [Item]) -> [Item] {
   @lasting(step, items[..items.size - 1]) + if @lasts(step, item) { [item] } else { [] }
 }
 
-proof fn one_more_lasting(turn: Turn, step: Int, items: [Item], item: Item) {
-  claim turn.lasting(step, items + [item])
-    == turn.lasting(step, items) + if turn.lasts(step, item) { [item] } else { [] }
-}
-
 proof fn kept_items_last(turn: Turn, items: [Item]) {
   require turn.is_valid()
   claim turn.kept(items) == turn.lasting(0, items)
@@ -75,11 +70,6 @@ proof fn survivors_last(turn: Turn, step: Int, items: [Item]) {
   if items.last() is some(item) {
     earlier = items[..items.size - 1]
     survivors_last(turn, step, earlier)
-    one_more_lasting(turn, step + 1, turn.survivors(step, earlier), item)
-    prove turn.lasts(step, item)
-      == (not turn.is_ending(step)
-        and turn.survives(step, item)
-        and (step == turn.entries.size or turn.lasts(step + 1, item)))
   }
 }
 
@@ -92,13 +82,8 @@ proof fn waiting_items_last(turn: Turn, count: Int) {
   } else {
     step = count - 1
     waiting_items_last(turn, step)
-    one_more_step(turn, step)
-    queue_goes_on(turn, step)
     ending_is_in_range(turn, count)
     survivors_last(turn, step, turn.queue_before(step))
-    left = if turn.is_ending(step) { [] } else { turn.survivors(step, turn.queue_before(step)) }
-    one_more_lasting(turn, count, left, turn.item(step))
-    prove turn.is_held(step) == (turn.holds(step) and turn.lasts(count, turn.item(step)))
   }
 }
 
@@ -110,7 +95,6 @@ proof fn queue_is_left_waiting(turn: Turn) {
   size = turn.entries.size
   waiting_items_last(turn, size)
   survivors_last(turn, size, turn.queue_before(size))
-  queue_goes_on(turn, size)
 }
 
 // Whether these two steps, of two turns, are for the same event, if any, at the same time.
@@ -159,11 +143,7 @@ proof fn stay_level(turn: Turn, step: Int, other: Turn, other_step: Int) {
     are_decided_alike(turn, step, other, other_step)
   claim turn.due(step) == other.due(other_step)
 
-  same_mutes_next(turn, step, other, other_step)
   same_survivors(turn, step, other, other_step, turn.queue_before(step))
-  queue_goes_on(turn, step)
-  queue_goes_on(other, other_step)
-  prove turn.queue_before(step + 1) == other.queue_before(other_step + 1)
 }
 
 spec fn are_decided_alike(turn: Turn, step: Int, other: Turn, other_step: Int) -> Bool {
@@ -181,10 +161,7 @@ proof fn nothing_muted_is_queued(turn: Turn, step: Int) {
   require turn.has_none_muted(0, turn.waiting), step >= 0
   claim turn.has_none_muted(step, turn.queue_before(step))
 
-  if step > 0 {
-    nothing_muted_is_queued(turn, step - 1)
-    queue_goes_on(turn, step - 1)
-  }
+  if step > 0 { nothing_muted_is_queued(turn, step - 1) }
 }
 
 pub proof fn nothing_muted_is_left(turn: Turn) {

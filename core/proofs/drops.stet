@@ -99,12 +99,6 @@ spec fn tracks(held: [Held], turn: Turn, step: Int, is_for_replies: Bool) -> Boo
     and still_waiting(held, turn, step) == of_kind(turn.queue_before(step), is_for_replies)
 }
 
-proof fn one_more_of_kind(items: [Item], item: Item, is_for_replies: Bool) {
-  claim of_kind(items + [item], is_for_replies)
-    == of_kind(items, is_for_replies)
-      + if item.is_reply() or not is_for_replies { [item] } else { [] }
-}
-
 proof fn expiry_of_kind(items: [Item], lifetime: Span, is_for_replies: Bool) {
   claim expiry(items, lifetime, is_for_replies)
     == if of_kind(items, is_for_replies).last() is some(last) { last.at + lifetime } else { 0 }
@@ -127,10 +121,7 @@ proof fn start_tracking(turn: Turn, earlier: [Held]) {
 
   decreases earlier.size
 
-  if earlier.last() is some(last) {
-    start_tracking(turn, earlier[..earlier.size - 1])
-    prove earlier == earlier[..earlier.size - 1] + [last]
-  }
+  if earlier.last() is some(last) { start_tracking(turn, earlier[..earlier.size - 1]) }
 }
 
 proof fn survivors_of_kind(turn: Turn, step: Int, items: [Item], is_for_replies: Bool) {
@@ -141,8 +132,6 @@ proof fn survivors_of_kind(turn: Turn, step: Int, items: [Item], is_for_replies:
   if items.last() is some(item) {
     earlier = items[..items.size - 1]
     survivors_of_kind(turn, step, earlier, is_for_replies)
-    one_more_of_kind(turn.survivors(step, earlier), item, is_for_replies)
-    one_more_survivor(turn, step, of_kind(earlier, is_for_replies), item)
   }
 }
 
@@ -155,7 +144,6 @@ proof fn survivors_still_wait(held: [Held], turn: Turn, step: Int) {
   if held.last() is some(last) {
     earlier = held[..held.size - 1]
     survivors_still_wait(earlier, turn, step)
-    one_more_survivor(turn, step, still_waiting(earlier, turn, step), last.item)
   }
 }
 
@@ -176,11 +164,6 @@ proof fn go_on_tracking(before: [Held], held: [Held], turn: Turn, step: Int, is_
 
   claim tracks(held, turn, step + 1, is_for_replies)
 
-  items = if turn.is_ending(step) { [] } else { turn.survivors(step, turn.queue_before(step)) }
-  queue_goes_on(turn, step)
   survivors_still_wait(before, turn, step)
   survivors_of_kind(turn, step, turn.queue_before(step), is_for_replies)
-  prove are_named(left, turn, step + 1),
-    still_waiting(left, turn, step + 1) == of_kind(items, is_for_replies)
-  one_more_of_kind(items, item, is_for_replies)
 }

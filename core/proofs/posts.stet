@@ -14,7 +14,6 @@ pub proof fn stays_muted(turn: Turn, post: PostId, from: Int, to: Int) {
   decreases to
 
   if from < to { stays_muted(turn, post, from, to - 1) }
-  prove turn.has_muted(to, post)
 }
 
 pub proof fn muted_arrivals_expire(turn: Turn, count: Int) {
@@ -48,7 +47,6 @@ proof fn digest_is_outside(turn: Turn, step: Int, notification: Notification, fr
 
   decreases turn.entries.size - step
 
-  ending_is_in_range(turn, step)
   if step < from and not turn.is_ending(step) and turn.drop_at(step, notification) is none {
     digest_is_outside(turn, step + 1, notification, from, to)
   }
@@ -100,7 +98,6 @@ pub proof fn nothing_taken_back_is_left(turn: Turn, id: NotificationId) {
   claim every item in turn.last_waiting() { item.id != id }
 
   queue_is_left_waiting(turn)
-  queue_goes_on(turn, turn.entries.size - 1)
   queue_goes_on(turn, turn.entries.size)
 }
 
@@ -127,12 +124,6 @@ proof fn no_item_is_made_up(turn: Turn, notification: Notification, items: [Item
   if items.last() is some(item) {
     earlier = items[..items.size - 1]
     no_item_is_made_up(turn, notification, earlier)
-    one_more_counted(
-      turn.late_digests(earlier),
-      turn.later_verdict(item).at,
-      item.notification(),
-      notification,
-    )
   }
 }
 

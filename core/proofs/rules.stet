@@ -65,7 +65,6 @@ proof fn late_digests_match(turn: Turn, items: [Item]) {
   if items.last() is some(item) {
     earlier = items[..items.size - 1]
     late_digests_match(turn, earlier)
-    one_more_listed(turn.late_digests(earlier), turn.later_verdict(item).at, item.notification())
   }
 }
 
@@ -265,10 +264,7 @@ pub proof fn likes_leave_the_reserve(turn: Turn, count: Int) {
   claim turn.meter_before(count).reply_waiting_until <= turn.since(count)
   claim every item in turn.queue_before(count) { not item.is_reply() }
 
-  if count > 0 {
-    likes_leave_the_reserve(turn, count - 1)
-    queue_goes_on(turn, count - 1)
-  }
+  if count > 0 { likes_leave_the_reserve(turn, count - 1) }
 
   no_reply_is_waiting(turn.queue_before(count), turn.limits.lifetime)
 }

@@ -215,12 +215,6 @@ proof fn next_are_plain(plan: Plan, shard: Shard, draft: Draft, from: Int, to: I
   }
 }
 
-proof fn plain_turns_keep_mutes(plan: Plan, mutes: Mutes, from: Int, to: Int) {
-  require plan.has_muted_up_to(mutes, from), 0 <= from <= to <= plan.shares.size
-  require every index in from..to { plan.turn(plan.shares[index].seat).is_plain() }
-  claim plan.has_muted_up_to(mutes, to)
-}
-
 proof fn one_more_has_muted(plan: Plan, before: Mutes, mutes: Mutes, index: Int) {
   require plan.has_muted_up_to(before, index),
     0 <= index < plan.shares.size,

@@ -80,8 +80,6 @@ proof fn survivors_agree(turn: Turn, step: Int, items: [Item], is_for_replies: B
   if items.last() is some(last) {
     earlier = items[..items.size - 1]
     survivors_agree(turn, step, earlier, is_for_replies)
-    expiry_is_bounded(earlier, lifetime, is_for_replies, last.at)
-    one_more_expiry(turn.survivors(step, earlier), last, lifetime)
   }
 }
 
@@ -106,7 +104,6 @@ proof fn steps_agree(turn: Turn, count: Int) {
       left = if turn.is_ending(step) { [] } else { turn.survivors(step, items) }
       expiry_is_bounded(left, lifetime, false, turn.at(step))
       expiry_is_bounded(left, lifetime, true, turn.at(step))
-      if turn.holds(step) { one_more_expiry(left, turn.item(step), lifetime) }
     }
   }
 }
@@ -227,11 +224,6 @@ proof fn twins_step_alike(turn: Turn, other: Turn, step: Int) {
     turn.kind(step),
     turn.at(step),
   )
-
-  same_survivors(turn, step, other, step, turn.queue_before(step))
-  queue_goes_on(turn, step)
-  queue_goes_on(other, step)
-  prove turn.queue_before(step + 1) == other.queue_before(step + 1)
 }
 
 // Whether the two have the same events, and each step comes to the same, whatever was waiting.
@@ -251,10 +243,7 @@ proof fn twins_end_alike(turn: Turn, other: Turn, step: Int, notification: Notif
   claim turn.drop(step, notification) == other.drop(step, notification)
   decreases turn.entries.size + 1 - step
 
-  if step <= turn.entries.size {
-    prove are_steps_alike(turn, other, step)
-    twins_end_alike(turn, other, step + 1, notification)
-  }
+  if step <= turn.entries.size { twins_end_alike(turn, other, step + 1, notification) }
 }
 
 proof fn twins_keep_alike(turn: Turn, other: Turn, items: [Item]) {
@@ -267,7 +256,6 @@ proof fn twins_keep_alike(turn: Turn, other: Turn, items: [Item]) {
   if items.last() is some(item) {
     twins_keep_alike(turn, other, items[..items.size - 1])
     twins_end_alike(turn, other, 0, item.notification())
-    prove turn.later_verdict(item) == other.later_verdict(item)
   }
 }
 
@@ -280,8 +268,6 @@ proof fn twins_decide_alike(turn: Turn, other: Turn, count: Int) {
 
   if count > 0 {
     twins_decide_alike(turn, other, count - 1)
-    prove are_steps_alike(turn, other, count - 1)
     twins_end_alike(turn, other, count, turn.entries[count - 1].notification())
-    prove turn.verdict(count - 1) == other.verdict(count - 1)
   }
 }

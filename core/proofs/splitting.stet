@@ -20,11 +20,7 @@ pub proof fn cutting_changes_nothing(whole: Turn, first: Turn, second: Turn, dec
     == whole.decisions().count_of(decision)
 
   same_steps_after(whole, first, second, second.entries.size + 1)
-  if second.entries.is_empty() {
-    same_step_at_the_cut(whole, first, second)
-  } else {
-    same_steps_after(whole, first, second, second.entries.size)
-  }
+  if not second.entries.is_empty() { same_steps_after(whole, first, second, second.entries.size) }
 
   same_for_old_items(whole, first, second, first.waiting, decision)
   same_before(whole, first, second, first.entries.size, decision)
@@ -41,8 +37,6 @@ proof fn same_steps_before(whole: Turn, first: Turn, second: Turn, step: Int) {
     same_steps_before(whole, first, second, step - 1)
     stay_level(whole, step - 1, first, step - 1)
   }
-
-  if step < first.entries.size { stay_level(whole, step, first, step) }
 }
 
 // Stopping at `cut` on the way to a step changes neither the step nor the digest before it.
@@ -76,7 +70,6 @@ proof fn survivors_of_the_cut(whole: Turn, first: Turn, second: Turn, items: [It
   if items.last() is some(item) {
     earlier = items[..items.size - 1]
     survivors_of_the_cut(whole, first, second, earlier)
-    one_more_survivor(second, 0, first.survivors(cut, earlier), item)
     prove whole.survives(cut, item) == (first.survives(cut, item) and second.survives(0, item))
   }
 }
@@ -125,8 +118,6 @@ proof fn same_steps_after(whole: Turn, first: Turn, second: Turn, step: Int) {
     same_steps_after(whole, first, second, step - 1)
     stay_level(whole, first.entries.size + step - 1, second, step - 1)
   }
-
-  stay_level(whole, first.entries.size + step, second, step)
 }
 
 proof fn same_ending_after(whole: Turn, first: Turn, second: Turn, step: Int) {

@@ -84,10 +84,6 @@ pub proof fn all_digested(turn: Turn, first: Int, end: Int, at: Time) {
   claim turn.digests_before(end)
     == with_more(turn.digests_before(first), at, notifications_in(turn.entries[first..end]))
 
-  one_more_step(turn, end - 1)
-  earlier = notifications_in(turn.entries[first..end - 1])
-  prove notifications_in(turn.entries[first..end])
-    == earlier + [turn.entries[end - 1].notification()]
   if first < end - 1 { all_digested(turn, first, end - 1, at) }
 }
 

@@ -325,8 +325,6 @@ proof fn saved_mutes_are_honored(
     }
 
     if saved[number].of(seat).first() is some(post) { prove state.person(id).muted.has(post) }
-    prove (id < users.count()) == (seat < users.shards[number].users.size)
-    prove id >= users.count() or users.person(id).waiting == state.person(id).waiting
   }
 }
 
