@@ -1,8 +1,8 @@
 # saveup: send now or save up
 
 A Stet package that keeps a popular post from buzzing someone's phone all night. You pass it batches
-of likes, replies and app visits. It returns a decision and a reason for every notification, and the
-digests that are due. It has no clock and sends nothing itself.
+of likes, replies, app visits, take-backs and mutes. It returns a decision and a reason for every
+notification, and the digests that are due. It has no clock and sends nothing itself.
 
 ## Using it
 Add it with `stet add PATH_TO_THIS_FOLDER social/saveup`.
@@ -41,14 +41,73 @@ For a whole night with a popular post, run `stet build demo/main.stet -o tmp/dem
 | `advance(events, until)` | Runs a batch, lets time pass for everyone up to `until`, and returns a `Report`. |
 | `next_due()` | Gives the earliest `until` at which an empty batch is accepted and reports something, or none, for setting a timer. |
 | `policy(user)`, `set_policy(user, policy)` | Read and change a user's settings, as when their clocks change. |
+| `muted_posts(user)` | Lists the posts that a user has muted, as of the last `until`, in rising order. |
 | `set_resume_time(time)` | Says that you can't deliver from the last `until` up to that time, which makes those quiet hours for everyone. |
-| `save()`, `Planner.load(bytes)` | Write and read the state, at about 11 bytes a user, 25 for each different policy, and 4 or 12 for each notification that's waiting. |
+| `save()`, `Planner.load(bytes)` | Write and read the state, at about 11 bytes a user, 25 for each different policy, 4 or 12 for each notification that's waiting, or 20 if it has a post, and up to 9 for each mute. |
 
 A batch's events have to be from between the last `until` and this one, both included, and each
 user's have to be in order. Otherwise `advance` fails with a `Refusal` that names the event.
 
 Ask `next_due()` again after each batch, change of policy or new resume time. The last two can make
 something due at once, and then the answer is the last `until` itself. It's never earlier than that.
+
+### Posts, mutes and take-backs
+A like or a reply may name its `post`. The default is 0, which means none.
+
+```stet
+import saveup { Event, Planner, Policy, hour }
+
+fn main() {
+  var planner = Planner()
+  ada = planner.add_user(Policy { utc_offset: 0 })
+  night = [
+    Event { user: ada, at: hour, kind: :like, id: 1, post: 10 },
+    Event { user: ada, at: hour, kind: :like, id: 2, post: 10 },
+    Event { user: ada, at: hour, kind: :reply, id: 3, post: 20 },
+    Event { user: ada, at: hour, kind: :reply, id: 4, post: 20 },
+    Event { user: ada, at: hour, kind: :like, id: 5, post: 30 },
+
+    // Reply 4 is deleted, and Ada mutes post 30. A mute's id is ignored.
+    Event { user: ada, at: 2 * hour, kind: :take_back, id: 4 },
+    Event { user: ada, at: 3 * hour, kind: :mute, id: 0, post: 30 },
+  ]
+
+  report = planner.advance(night, 8 * hour)
+  for decision in report.decisions {
+    if decision.status is :expired { Console.print("{decision.id} is {decision.reason.name}") }
+  }
+
+  for digest in report.digests {
+    for each in report.posts_in(digest) {
+      Console.print(
+        "post {each.post}: likes {each.like_count}, replies {each.reply_count}, {each.ids}"
+      )
+    }
+  }
+
+  Console.print("Ada has muted {planner.muted_posts(ada)}")
+}
+```
+```text
+4 is taken_back
+5 is muted
+post 20: likes 0, replies 1, [3]
+post 10: likes 2, replies 0, [1, 2]
+Ada has muted [30]
+```
+
+`posts_in` puts the post with the most replies first. Ties go to the most likes, and then to the lowest
+number. Each has its ids, oldest first, and notifications with no post are under post 0.
+
+| Kind | Names | What it does for its user |
+|-|-|-|
+| `take_back` | `id` | Each waiting notification with that id expires, as `taken_back`. If there's none, nothing is remembered. |
+| `mute` | `post` | What's waiting on that post expires, as `muted`, and so does whatever arrives on it later. Post 0 can't be muted. |
+| `unmute` | `post` | Ends the mute, which lasts through visits, new policies and restarts. Nothing comes back. |
+
+These three are ordered and refused like any event, so a digest that's due in the same second goes out
+first. They count in quiet hours and outages, get no decision and aren't visits. What they drop uses no
+allowance, and the rest are decided as if it had never been passed in.
 
 ### Catching up after an outage
 Events keep their own times, so a batch that runs late reports buzzes that you can only push late,
@@ -94,8 +153,8 @@ Saved state has its size and a CRC-64 in it. However large it is, `load` always 
 anywhere after its first 12 bytes. Any other accidental damage gets through about once in 2^64 times.
 
 That's no defense against someone who works out a new checksum, or against being given a whole state
-that's out of date. What the two earlier formats saved still loads, but has no checksum, so damage to
-it can go unnoticed. Save it again to give it one.
+that's out of date. Whatever earlier versions saved still loads, with no posts and no mutes. The first
+two formats have no checksum, so damage to them can go unnoticed. Save such a state again to give it one.
 
 ## The rules
 A *buzz* is a notification that's sent, or a digest. Each user has a `Policy`, in seconds:
@@ -114,7 +173,7 @@ A *buzz* is a notification that's sent, or a digest. Each user has a `Policy`, i
 | `sent` | `within_allowance`, `used_reserve` |
 | `waiting` | `quiet_hours`, `no_allowance`, `reserved_for_replies`, `backing_off` |
 | `digested` | The reason that it had to wait |
-| `expired` | `seen_in_app`, `too_old` |
+| `expired` | `seen_in_app`, `too_old`, `taken_back`, `muted` |
 
 A notification that's `waiting` is reported once more, by the batch in which it's digested or
 expires. A digest takes all that its user has waiting, at the first second that the rules allow.
@@ -123,16 +182,24 @@ expires. A digest takes all that its user has waiting, at the first second that 
 core/turn.stet says what a batch has to do for one user, by taking the steps in core/meter.stet one
 event at a time. `advance` is proved to give every user just those decisions and digests, and to
 leave them in that state. That proof covers the sorting, the shards, the lanes, a busy user's runs,
-the packed queues, the pool and the report.
+take-backs and mutes, the packed queues, the pool and the report.
 
-These are proved of the real planner's calls, for every state and batch (mostly in saveup.stet and
-proved.stet):
+These are proved of the real planner's calls, for every state and batch (mostly in saveup.stet,
+proved.stet and proofs/posts.stet):
 - A batch is refused exactly when it's bad. The refusal names the first event that's at fault, and
   the planner is left as it was.
 - Each notification that was waiting or has just arrived either gets one final decision or is left
   waiting. A user's digests have just the notifications that are reported as digested.
 - `ids_in` answers for each of its report's digests. Whatever it's given, it only returns ids that the
   report has for that user at that time.
+- `posts_in` lists each of a digest's notifications once, under the post that it was passed in with,
+  with the right counts and in the order above.
+- Between a mute and its unmute, whatever arrives on the post expires as `muted`, and no digest has
+  anything on it. Nothing is ever left waiting on a muted post. `muted_posts` lists just those posts, in
+  rising order.
+- A batch that ends with a take-back leaves nothing with that id waiting for its user.
+- A notification that's never sent or digested, as a dropped one isn't, changes no other decision and no
+  digest. That's proved of its arrival, and of each batch that it waits through.
 - No notification is sent, and no digest goes out, in quiet hours or before the resume time. Only
   `set_resume_time` changes that time, and it changes nobody's policy, allowance or queue.
 - A user's buzzes in a batch are paid for by what they had left and what has refilled since. A change
@@ -140,8 +207,8 @@ proved.stet):
 - While a user has no replies waiting or arriving, likes and their digests use none of the reserve.
 - Cutting a batch in two changes no final decision, and leaves each user in the same state.
 - `load` accepts whatever `save` wrote, and gives back the resume time and each user's policy,
-  allowance, back-off and waiting notifications. The next batch gives the same decisions and digests as
-  without the restart.
+  allowance, back-off, mutes and waiting notifications, with their posts. The next batch gives the same
+  decisions and digests as without the restart.
 - `load` refuses whatever `save` wrote if one byte has changed, if it's cut short, or if its size has
   changed and its first 12 bytes haven't.
 - An empty batch reports something exactly if it ends at `next_due()` or later, and one that ends
@@ -168,17 +235,18 @@ These are only tested:
 - That the steps are the rest of the rules above: which other reason is given, how long a pause lasts,
   when a notification expires, and what a visit does. A plain model that shares no code with the package
   goes through the time tick by tick, and every decision is compared with its own, through random
-  cuts, restarts, outages and changes of policy (tests/).
+  cuts, restarts, outages, changes of policy, take-backs and mutes (tests/).
 - That cutting a batch never turns one digest into two, and that each user's items are next to each
   other in a report.
 - That what an earlier version saved still loads, and means what it did.
 - That state with wider damage is refused.
 - That adding a user, changing a policy and asking `next_due()` stay quick among 500,000 users.
+- That hundreds of thousands of take-backs and mutes stay quick, for a queue of a million.
 - That several cores give the same answers as one, which the proofs assume. The scripts in test/
   compare a built planner with a plain one, in batches of up to 400,000 events, and at each size
   where the planner changes how it works.
 
-`stet add` proves the package's guards again for you. That takes about a minute on four cores, and
+`stet add` proves the package's guards again for you. That takes a minute or two on four cores, and
 so does your first release. `stet check` and `stet build` don't wait for it.
 
 ## Speed
@@ -197,7 +265,8 @@ even a batch of one event takes about 30 µs, so gather events into batches.
 bench/week.stet plays a week of 100 million events for 200,000 users, reads every report, saves each
 hour and loads each day. `stet build bench/week.stet -o tmp/week && tmp/week` gave about these, on a
 shared server with AVX-512. They were much the same with only AVX2, and over half as long again in the
-worst runs. They leave out `save`'s checksum, which adds about 0.1 s to the week.
+worst runs. They leave out `save`'s checksum, which adds about 0.1 s to the week. They and the next
+table are also from before there were posts, whose cost is below.
 
 | Cores | In all | `advance` | `save` | Peak memory |
 |-|-|-|-|-|
@@ -213,3 +282,28 @@ bench/main.stet times `advance` on other shapes of traffic:
 | 10,000 | 100 | 55 ns | 55 ns |
 | 10,000 | 10,000,000, mostly for one user | 10 to 30 ns | 30 ns |
 | 1,000,000 | 10,000 | 35 ns | 70 ns |
+
+### What posts cost
+If you use no posts, take-backs or mutes, `advance` takes about a tenth longer than it did before there
+were any, since an event now has 32 bytes and not 24. Saved state is 10 bytes larger.
+
+`stet build bench/main.stet -o tmp/bench && tmp/bench posts` gives each notification a post, and `drops`
+also makes one event in twenty a take-back. On 4 cores, `advance` took about this many times as long as
+with neither:
+
+| Users | Events in a batch | With posts | With take-backs too |
+|-|-|-|-|
+| 10,000 | 100,000, spread evenly | 1.3 | 2.3 |
+| 10,000 | 100,000, mostly for one user | 1.1 | 2.7 |
+| 10,000 | 100 | 1.4 | 1.9 |
+| 1,000,000 | 10,000 | 1 | 1.1 |
+
+- A user runs outside the lanes in a batch that has one of the three events for them, or a notification
+  that's muted (core/drops.stet).
+- A batch that has take-backs or mutes for a user reads that user's whole queue once, however many it
+  has. That takes about 13 ms for a queue of a million, and 64 bytes or more for each item while it
+  runs, so gather such events into batches.
+- A waiting notification with a post takes 20 bytes, in memory and when it's saved, and not 4 or 12.
+- A mute takes about 30 bytes of memory, and up to 9 when it's saved. A user's first takes about 150, and
+  up to 15 when it's saved.
+- `posts_in` does its work at each call, which takes about 0.1 s for a million different posts.

@@ -6,7 +6,7 @@
 
 import crc { crc64_of, crc64_shows_change }
 
-// The 3 is for the third format.
+// The 3 is for the third format, which was the first to have a seal.
 const mark: [u8] = "svp3"
 
 pub const head_size = 12
