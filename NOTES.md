@@ -24,6 +24,8 @@ None.
 14. A dropped notification never reaches me, and all my others are decided just as if it had never
     been passed in.
 15. A digest's posts account for exactly its notifications, each once and under its own post.
+16. My decisions and digests are just what they'd be if the copies had been left out.
+17. A like or a reply that isn't a copy is never ignored.
 
 ## Other rules
 - A digest counts as a message, since it buzzes the phone. It takes one from the allowance, and never
@@ -49,7 +51,13 @@ None.
 - If a notification is held for several reasons, the first in README.md's table is given.
 - A new policy applies from the end of the last batch, even to what's waiting. The user keeps the
   buzzes that they had left, up to the new allowance, so a larger allowance has to fill up first.
-- Notification ids needn't be unique. An event that's passed in twice is two notifications, and a
+- A like or a reply is a copy if an earlier one has the same user, time, kind, id and post, whatever
+  became of that one. It's the same notification, so it's ignored, and the first keeps its place.
+- That holds across batches and restarts, since a batch may have events from the second in which the
+  last one ended. What was in a refused batch doesn't count as earlier.
+- A copy is checked and refused like any event, and counts in the position that a refusal gives.
+  Visits, take-backs, mutes and unmutes are never copies.
+- Notification ids needn't be unique. Two that differ in anything else are two notifications, and a
   take-back drops both.
 - A take-back, a mute or an unmute is ordered and refused like any event, and counts in quiet hours
   and outages. It gets no decision, and isn't a visit.
@@ -69,4 +77,7 @@ None.
 - `ids_in` and `posts_in` panic for a digest that isn't in their report. They can't tell one of its
   own from another report's that has the same user, time, size and place.
 - `load` refuses a state that contradicts itself, even if its checksum is right.
-- Earlier versions refuse what this one saves. What they saved has no posts and no mutes.
+- Earlier versions refuse what this one saves. What they saved before there were posts has no posts and
+  no mutes.
+- A state from before copies were ignored only tells of what's waiting. So a copy of one of those is
+  ignored, but not a copy of one that was sent or had expired. Copies that are waiting in it stay.
