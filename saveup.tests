@@ -198,7 +198,7 @@ test "the pause goes on doubling after hundreds of ignored buzzes, until a visit
   expect planner.next_due() == now + u32(if doublings < 25 { 1 << doublings } else { 365 * day })
 
   // After a visit, the user has all of their patience again.
-  likes = List.filled(Int(patience) + 1, like(2, now + 1))
+  likes = List.filled_by(Int(patience) + 1, index => like(u64(index + 2), now + 1))
   report = planner.advance([visit(now)] + likes, now + 1)
   expect report.decisions.count(each => each.status is :sent) == patience
 }

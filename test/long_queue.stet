@@ -66,7 +66,7 @@ fn drop_a_fifth() {
 fn take_back_each_new_reply() {
   var planner = planner_with_a_long_queue()
   events = List.filled_by(size, index => {
-    event(if index % 2 == 0 { :reply } else { :take_back }, size + 1, 2 * hour)
+    event(if index % 2 == 0 { :reply } else { :take_back }, size + 1 + index / 2, 2 * hour)
   })
 
   report = planner.advance(events, 2 * hour)
@@ -83,7 +83,8 @@ fn run_small_batches() {
   if planner.muted_posts(0).size != size { panic("a restart lost some mutes") }
 
   for number in size + 1..=size + tenth {
-    report = planner.advance([event(:like, number, hour), event(:like, 1, hour)], hour)
+    unmuted = Event { ..event(:like, number, hour), post: 1 }
+    report = planner.advance([event(:like, number, hour), unmuted], hour)
     if report.decisions.map(each => each.reason) != [:muted, :quiet_hours] {
       panic("post {number} wasn't muted")
     }

@@ -195,9 +195,9 @@ test "after any flood of likes, the reserved number of replies go straight out" 
 
   for user, policy in world.policies {
     if model.is_quiet(policy, at) { continue }
-    reply = Event { user: u32(user), at, kind: :reply, id: 0 }
     room = min(policy.reserved, policy.allowance)
-    report = planner.advance(List.filled(room, reply), at)
+    replies = List.filled_by(room, id => Event { user: u32(user), at, kind: :reply, id: u64(id) })
+    report = planner.advance(replies, at)
     expect report.decisions.count(decision => decision.status is :sent) == room
   }
 }

@@ -49,7 +49,13 @@ fn saved_at_night() -> List<u8> {
   var planner = Planner()
   asleep = planner.add_user(Policy { utc_offset: 0 })
   awake = planner.add_user(Policy { utc_offset: 12 * hour })
-  events = [asleep, awake, asleep].map(user => Event { user, at: day, kind: :like, id: 1 })
+  events = [(asleep, 1), (awake, 1), (asleep, 2)].map(((user, id)) => Event {
+    user,
+    at: day,
+    kind: :like,
+    id: u64(id),
+  })
+
   _ = planner.advance(events, day + hour)
   planner.save()
 }

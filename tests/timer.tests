@@ -57,7 +57,10 @@ fn make_call(edit planner: Planner, call: Call, world: World, edit rng: Rng) {
   kind = if rng.chance(0.5) { Kind.all[rng.below(2)] } else { Kind.all[rng.below(Kind.all.size)] }
   event = Event { user, at: planner.now, kind, id: u64(rng.below(2)), post: u64(rng.below(3)) }
   match call {
-    :run_batch => _ = planner.advance(List.filled(rng.below(6), event), until)
+    :run_batch => {
+      events = List.filled_by(rng.below(6), index => Event { ..event, id: event.id + u64(index) })
+      _ = planner.advance(events, until)
+    }
     :run_refused_batch => {
       stranger = Event { ..event, user: u32(planner.user_count()) }
       expect planner.advance([event, stranger], until) fails :unknown_user(1)
