@@ -9,6 +9,7 @@ must only panic explicitly
 
 import ./core/batch
 import ./core/codes
+import ./core/copies
 import ./core/meter { Meter }
 import ./core/policy as policies
 import ./core/posts
@@ -152,7 +153,8 @@ pub fn Planner.advance(edit self, events: [Event], until: Time) -> Report fails 
     }
   }
 
-  checked = batch.Batch(events, @users.size(), @now, until)
+  var checked = batch.Batch(events, @users.size(), @now, until)
+  copies.remove(edit checked)
   report = @users.run(checked)
   @now = until
   report

@@ -274,6 +274,19 @@ pub fn Batch.size_for(self, shard: ShardNumber) -> Size {
   @pieces.sum(piece => piece.entries[shard].size)
 }
 
+// A shard's entries, in one list.
+pub fn Batch.gather(self, shard: ShardNumber) -> List<Entry> {
+  var entries = List<Entry>()
+  entries.reserve(@size_for(shard))
+  for piece in @pieces { entries.extend(piece.entries[shard]) }
+  entries
+}
+
+// Puts these in place of a shard's entries. They all go in the first piece.
+pub fn Batch.replace_entries(edit self, shard: ShardNumber, take entries: List<Entry>) {
+  for edit piece in @pieces { piece.entries[shard] = replace(edit entries, []) }
+}
+
 fn deal(events: [Event], user_count: Size, start: Time, until: Time) -> Piece {
   claim if result.is_plainly_valid { is_plain(events, user_count, start, until) }
   claim every shard: ShardNumber { result.entries[shard] == dealt(events, shard) }

@@ -106,7 +106,12 @@ pub fn PlainPlanner.advance(edit self, events: [Event], until: Time) -> PlainRep
   require @refusal(events, until) is none
 
   var indexes = List.filled(@users.size, List<Int>()), report = PlainReport {}
-  for index, event in events { indexes[event.user].push(index) }
+  var given = Set<Event>()
+  for index, event in events {
+    is_copy = event.kind is :like | :reply and not given.add(event)
+    if not is_copy { indexes[event.user].push(index) }
+  }
+
   for id in 0..@users.size {
     var turn = Turn { now: @now, resume_time: @resume_time }
     edit user = @users[id]

@@ -1,39 +1,7 @@
 // The cases for posts, take-backs and mutes. Users have the default policy, and keep UTC.
 
-import saveup {
-  Event, NotificationId, Planner, Policy, PostId, PostSummary, Report, Time, day, hour, minute,
-}
-
-fn planner_for(user_count: Int) -> Planner {
-  var planner = Planner()
-  for _ in 0..user_count { _ = planner.add_user(Policy { utc_offset: 0 }) }
-  planner
-}
-
-fn like(id: NotificationId, at: Time, post: PostId = 0) -> Event {
-  Event { user: 0, at, kind: :like, id, post }
-}
-
-fn reply(id: NotificationId, at: Time, post: PostId = 0) -> Event {
-  Event { user: 0, at, kind: :reply, id, post }
-}
-
-fn take_back(id: NotificationId, at: Time) -> Event { Event { user: 0, at, kind: :take_back, id } }
-fn mute(post: PostId, at: Time) -> Event { Event { user: 0, at, kind: :mute, id: 0, post } }
-fn unmute(post: PostId, at: Time) -> Event { Event { user: 0, at, kind: :unmute, id: 0, post } }
-fn visit(at: Time) -> Event { Event { user: 0, at, kind: :visit, id: 0 } }
-
-fn clock(at: Time) -> Text {
-  "{(at / hour).zero_pad(2)}:{(at % hour / minute).zero_pad(2)}"
-}
-
-fn outcomes(report: Report) -> List<Text> {
-  report.decisions.map(each => "{each.id} {each.status.name} {each.reason.name} {clock(each.at)}")
-}
-
-fn digests(report: Report) -> List<(Time, List<NotificationId>)> {
-  report.digests.map(digest => (digest.at, copy report.ids_in(digest)))
-}
+import saveup { Event, Planner, Policy, PostSummary, day, hour, minute }
+import ./cases { digests, like, mute, outcomes, planner_for, reply, take_back, unmute, visit }
 
 test "a digest's posts go from the most replies, to the most likes, to the lowest number" {
   var planner = planner_for(1)
