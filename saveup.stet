@@ -9,7 +9,7 @@ must only panic explicitly
 
 import ./core/batch
 import ./core/codes
-import ./core/copies
+import ./core/copies { Latest }
 import ./core/meter { Meter }
 import ./core/policy as policies
 import ./core/posts
@@ -53,6 +53,7 @@ pub type Planner {
   // Where the last batch ended.
   pub readonly now: Time,
   users: state.Users,
+  latest: Latest,
 }
   claim @users.is_sound(@now), @users.honors_mutes()
 
@@ -76,7 +77,7 @@ internal spec fn Planner.is_like(self, other: Planner) -> Bool {
 pub fn Planner.new() -> Planner {
   claim result.now == 0, result.user_count() == 0, result.resume_time() == 0
 
-  Planner { now: 0, users: state.Users.empty() }
+  Planner { now: 0, users: state.Users.empty(), latest: Latest() }
 }
 
 // Adds a user with a full allowance, and returns their id. The ids are 0, 1, 2 and so on.
@@ -138,6 +139,7 @@ pub fn Planner.set_resume_time(edit self, resume_time: Time) {
 
 // Takes the events from `now` to `until`, both included, and lets that time pass for every user.
 // Each user's events have to be in order of time. A batch that's refused changes nothing.
+// A like or a reply that's equal to an earlier one, in any batch, is a copy and is ignored.
 pub fn Planner.advance(edit self, events: [Event], until: Time) -> Report fails Refusal {
   claim succeeds == batch.is_valid(events, (old self).user_count(), old @now, until)
   claim if fails refusal { refusal.is_fair(events, @user_count(), @now, until) }
@@ -154,7 +156,7 @@ pub fn Planner.advance(edit self, events: [Event], until: Time) -> Report fails 
   }
 
   var checked = batch.Batch(events, @users.size(), @now, until)
-  copies.remove(edit checked)
+  @latest.remove_copies(edit checked)
   report = @users.run(checked)
   @now = until
   report
@@ -183,7 +185,7 @@ pub fn Planner.next_due(self) -> Time? {
 pub fn Planner.save(self) -> List<u8> {
   claim @is_saved_in(result)
 
-  saving.save(@now, @users)
+  saving.save(@now, @users, @latest)
 }
 
 // Refuses a damaged state, though damage can go unnoticed in one from before there was a checksum.
@@ -193,8 +195,8 @@ pub fn Planner.load(saved: [u8]) -> Planner fails InvalidState {
     if planner.is_saved_in(saved) { succeeds and result.is_like(planner) }
   }
 
-  (now, users) = saving.load(saved)
-  Planner { now, users }
+  (now, users, latest) = saving.load(saved)
+  Planner { now, users, latest }
 }
 
 // Any batch that's accepted gives each user a turn that the laws in core/proofs/ apply to.

@@ -1,7 +1,12 @@
 // Takes the copies out of a batch that has been checked, so that the shards never see them.
+//
+// A copy has the same time as the first, and a batch has nothing from before the last one's end. So
+// only the likes and replies of that one second have to be remembered.
 
-import parallel
-import ./batch { Batch, Entry, NotificationId, ShardNumber, shard_count }
+import ./batch { Batch, Entry, NotificationId, PostId, Seat, ShardNumber, shard_count, user_at }
+import ./codes
+import ./policy { Time }
+import ./scratch { recycle }
 
 // A batch with fewer events than this isn't worth sharing among the cores.
 const min_shared_size = 2000
@@ -9,26 +14,107 @@ const min_shared_size = 2000
 // With this many slots for each entry, about one entry in as many shares its slot by chance.
 const slots_per_entry = 16
 
-pub fn remove(edit batch: Batch) {
-  sifted = if batch.size < min_shared_size {
-    List.filled_by(shard_count, shard => sift(batch, shard))
+// A like or a reply whose shard and time are known from where it is.
+pub data Arrival { seat: Seat, id: NotificationId, post: PostId, is_reply: Bool }
+
+inline fn Arrival.new(entry: Entry) -> Arrival {
+  Arrival {
+    seat: entry.seat(),
+    id: entry.id,
+    post: entry.post,
+    is_reply: entry.kind() == codes.reply,
+  }
+}
+
+// What has arrived in the second in which the last batch ended.
+pub type Latest { sieves: List<Sieve> } where sieves.size == shard_count
+
+pub fn Latest.new() -> Latest { Latest { sieves: List.filled(shard_count, Sieve {}) } }
+
+// A list for each shard.
+pub fn Latest.arrivals(self) -> List<List<Arrival>> {
+  @sieves.map(sieve => sieve.indexed.keys() + sieve.listed)
+}
+
+// Takes what `arrivals` gave. Returns none if any is for a user who hasn't been added.
+pub fn Latest.restore(take arrivals: List<List<Arrival>>, user_count: Size) -> Latest? {
+  if arrivals.size != shard_count { return none }
+  var sieves = List<Sieve>()
+  for shard, listed in take arrivals {
+    if listed.any(each => user_at(shard, each.seat) >= user_count) { return none }
+    highest_id = listed.map(each => each.id).max() else 0
+    sieves.push(Sieve { listed, highest_id })
+  }
+
+  Latest { sieves }
+}
+
+// Also moves on to the batch's last second.
+pub fn Latest.remove_copies(edit self, edit batch: Batch) {
+  if batch.size < min_shared_size {
+    for shard, edit sieve in @sieves { sieve.sift(batch, shard) }
   } else {
-    parallel.filled_by(shard_count, shard => sift(batch, shard))
+    @sieves.parallel_each((shard, edit sieve) => sieve.sift(batch, shard))
   }
 
-  for shard, fresh in take sifted {
-    if take fresh is some(entries) { batch.replace_entries(shard, entries) }
+  for shard, edit sieve in @sieves {
+    if sieve.sifted.take() is some(entries) { batch.replace_entries(shard, entries) }
   }
 }
 
-// The shard's entries without the copies, or none if it plainly has no copies.
-fn sift(batch: Batch, shard: ShardNumber) -> List<Entry>? {
-  if ids_rise(batch, shard) { none } else { first_of_each(batch.gather(shard)) }
+// One shard's part of `Latest`. Most arrivals are never looked up, so they stay in `listed` until
+// one has to be.
+type Sieve {
+  listed: List<Arrival> = [],
+  indexed: Set<Arrival> = Set(),
+  highest_id: NotificationId = 0,
+
+  // The shard's entries without the copies. It's none between batches, or if there's plainly no
+  // copy.
+  sifted: List<Entry>? = none,
 }
 
-// Whether each like and reply has a higher id than the last, as when they come from a counter.
-fn ids_rise(batch: Batch, shard: ShardNumber) -> Bool {
-  var highest: NotificationId = 0
+fn Sieve.sift(edit self, batch: Batch, shard: ShardNumber) {
+  if ids_rise(batch, shard, @highest_id) {
+    if batch.until > batch.start { @forget() }
+    for piece in batch.pieces { @remember(piece.entries[shard], batch.until) }
+    return
+  }
+
+  var entries = first_of_each(batch.gather(shard))
+  @remove_remembered(edit entries, batch.start)
+  if batch.until > batch.start { @forget() }
+  @remember(entries, batch.until)
+  @sifted = entries
+}
+
+fn Sieve.forget(edit self) {
+  recycle(edit @listed)
+  @indexed = Set()
+  @highest_id = 0
+}
+
+fn Sieve.remember(edit self, entries: [Entry], now: Time) {
+  for entry in entries {
+    if entry.at == now and entry.is_notification() {
+      @listed.push(Arrival(entry))
+      @highest_id = max(@highest_id, entry.id)
+    }
+  }
+}
+
+fn Sieve.remove_remembered(edit self, edit entries: List<Entry>, now: Time) {
+  if not entries.any(entry => entry.at == now) { return }
+  @indexed.extend(@listed)
+  recycle(edit @listed)
+  entries.retain(
+    entry => not (entry.at == now and entry.is_notification() and @indexed.has(Arrival(entry)))
+  )
+}
+
+// Whether the likes' and replies' ids keep rising from `floor`, as when they come from a counter.
+fn ids_rise(batch: Batch, shard: ShardNumber, floor: NotificationId) -> Bool {
+  var highest = floor
   for piece in batch.pieces {
     for entry in piece.entries[shard] {
       if not entry.is_notification() { continue }

@@ -5,14 +5,15 @@
 // whether there's a queue (2), and the policy's position in the header (1, 2 or 4). Numbers are
 // little-endian. To change the number of shards is to change this format.
 //
-// All of that goes inside a seal. The second format had no seal and no resume time, and the third
-// had no mutes and no posts.
+// All of that goes inside a seal. The second format had no seal and no resume time, the third had
+// no mutes and no posts, and the fourth had no arrivals.
 
 part proofs/saving
 
 import bytes { Bytes }
 import parallel
 import ./batch { UserId, max_seat_count, max_user_count, seat_of, seats_in, shard_of, shard_count }
+import ./copies { Arrival, Latest }
 import ./limits { Count, Limits }
 import ./meter { Deadline, Meter }
 import ./mutes { Mutes, are_alike }
@@ -37,6 +38,9 @@ data Header {
 
   // One for each shard.
   mutes: List<Mutes> = no_mutes,
+
+  // For each shard, the likes and replies that arrived at `now`.
+  arrivals: List<List<Arrival>>? = none,
 }
 
 Header is Bytes
@@ -58,7 +62,7 @@ fn Header.record_size(self) -> Size {
   meter_size + if @policies.size <= 1 << 8 { 1 } else if @policies.size <= 1 << 16 { 2 } else { 4 }
 }
 
-pub fn save(now: Time, state: Users) -> List<u8> {
+pub fn save(now: Time, state: Users, latest: Latest) -> List<u8> {
   proved require state.is_sound(now), state.honors_mutes()
   claim is_saved(result, now, state)
 
@@ -70,6 +74,7 @@ pub fn save(now: Time, state: Users) -> List<u8> {
     user_count: state.size(),
     part_sizes: [],
     mutes: state.shards.map(shard => shard.mutes),
+    arrivals: latest.arrivals(),
   }
 
   record_size = header.record_size()
@@ -239,8 +244,8 @@ inline fn save_record(user: User, position: u32, edit record: [u8]) {
   }
 }
 
-// Returns where the last batch ended, and the users.
-pub fn load(saved: [u8]) -> (Time, Users) fails InvalidState {
+// Returns where the last batch ended, the users, and what arrived in that second.
+pub fn load(saved: [u8]) -> (Time, Users, Latest) fails InvalidState {
   claim if succeeds {
     result.1.is_sound(result.0) and result.1.honors_mutes() and seal.may_load(saved)
   }
@@ -257,7 +262,7 @@ pub fn load(saved: [u8]) -> (Time, Users) fails InvalidState {
     seal.open(saved) else fail InvalidState {}
   }
 
-  var (now, state, mutes) = load_contents(contents)
+  var (now, state, mutes, arrivals) = load_contents(contents)
   prove every was: Users {
     every time: Time {
       if is_saved(saved, time, was) { now == time and can_restore(state, mutes, was, now) }
@@ -273,10 +278,13 @@ pub fn load(saved: [u8]) -> (Time, Users) fails InvalidState {
   }
 
   if not state.restore_mutes(mutes, proof_only(now)) { fail InvalidState {} }
-  (now, state)
+  lists = arrivals else List.filled(shard_count, List<Arrival>())
+  latest = Latest.restore(lists, state.size()) else fail InvalidState {}
+  (now, state, latest)
 }
 
-fn load_contents(saved: [u8]) -> (Time, Users, List<Mutes>) fails InvalidState {
+fn load_contents(saved: [u8]) -> (Time, Users, List<Mutes>, List<List<Arrival>>?)
+    fails InvalidState {
   claim if succeeds { result.1.is_sound(result.0) }
   claim every image: Image {
     if image.is_in(saved) and image.is_valid() {
@@ -287,7 +295,7 @@ fn load_contents(saved: [u8]) -> (Time, Users, List<Mutes>) fails InvalidState {
   var start = 0
   header = bytes.try_decode_at<Header>(saved, edit start) else {
     first_format = bytes.try_decode<Snapshot>(saved) else fail InvalidState {}
-    return (first_format.now, first_format.restore_users(), no_mutes)
+    return (first_format.now, first_format.restore_users(), no_mutes, none)
   }
 
   prove every image: Image {
@@ -295,7 +303,7 @@ fn load_contents(saved: [u8]) -> (Time, Users, List<Mutes>) fails InvalidState {
   }
 
   state = load_shards(header, saved, start) else fail InvalidState {}
-  (header.now, state, header.mutes)
+  (header.now, state, header.mutes, header.arrivals)
 }
 
 fn load_shards(header: Header, saved: [u8], start: Int) -> Users? {

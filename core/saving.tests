@@ -78,3 +78,19 @@ test "mutes that contradict the rest of a state are refused" {
 
   expect load(sealed(bytes.encode(header) + users)) fails InvalidState {}
 }
+
+test "arrivals that contradict the rest of a state are refused" {
+  var (header, users) = header_and_users()
+  arrival = Arrival { seat: 0, id: 7, post: 0, is_reply: false }
+  header.arrivals = [[arrival], [], [], []]
+  expect load(sealed(bytes.encode(header) + users)) succeeds
+
+  header.arrivals = match each(0..4) {
+    0 => [[Arrival { ..arrival, seat: 1 }], [], [], []]
+    1 => [[], [arrival], [], []]
+    2 => [[arrival], [], [], [], []]
+    else => []
+  }
+
+  expect load(sealed(bytes.encode(header) + users)) fails InvalidState {}
+}

@@ -1,6 +1,6 @@
 // The cases for copies. Users have the default policy, and keep UTC.
 
-import saveup { Event, PostSummary, hour, minute }
+import saveup { Event, Planner, Policy, PostSummary, day, hour, minute }
 import ./cases { digests, like, mute, outcomes, planner_for, reply, take_back, unmute, visit }
 
 fn twice(events: [Event]) -> List<Event> { events.flat_map(event => [event, event]) }
@@ -108,4 +108,44 @@ test "a copy is found however the users' events are interleaved" {
   other = Event { ..like(2, 2 * hour), user: 4 }
   report = planner.advance([like(1, hour), other, like(1, hour), other], 3 * hour)
   expect outcomes(report).sorted() == ["1 waiting quiet_hours 01:00", "2 waiting quiet_hours 02:00"]
+}
+
+test "a copy is ignored in a later batch, whatever became of the first" {
+  var planner = planner_for(1)
+  at = each(hour, 12 * hour)
+  now = u32(at)
+  first = like(5, now, 10)
+  before = each(List<Event>(), [mute(10, now)])
+  after = each(List<Event>(), [visit(now)], [take_back(5, now)])
+  expect planner.advance(before + [first] + after, now).decisions.size == 1
+
+  // Nothing in between makes the planner forget it.
+  _ = planner.advance([], now)
+  _ = planner.advance([unmute(10, now), like(4, now), like(6, now)], now)
+  planner.set_policy(0, Policy { utc_offset: 0, allowance: 9 })
+  planner.set_resume_time(0)
+  _ = planner.add_user(Policy { utc_offset: 0 })
+  restarts = each(false, true)
+  if restarts { planner = Planner.load(planner.save()) }
+
+  var spared = copy planner
+  expect planner.advance([first], now).decisions.is_empty()
+  expect planner.advance([first, like(6, now)], day) == spared.advance([], day)
+}
+
+test "only what arrived in a batch's last second has copies in the next" {
+  var planner = planner_for(1)
+  _ = planner.advance([like(1, hour), like(2, 2 * hour)], 2 * hour)
+  expect outcomes(planner.advance([like(1, 2 * hour), like(2, 2 * hour)], 3 * hour))
+    == ["1 waiting quiet_hours 02:00"]
+  expect outcomes(planner.advance([like(2, 3 * hour)], 3 * hour)) == ["2 waiting quiet_hours 03:00"]
+  expect planner.advance([like(2, 2 * hour)], 3 * hour) fails :before_start(0)
+}
+
+test "what was in a refused batch doesn't count as earlier" {
+  var planner = planner_for(1)
+  _ = planner.advance([like(1, hour)], hour)
+  expect planner.advance([like(2, hour), like(3, 3 * hour)], 2 * hour) fails :after_end(1)
+  expect outcomes(planner.advance([like(1, hour), like(2, hour)], hour))
+    == ["2 waiting quiet_hours 01:00"]
 }

@@ -52,6 +52,9 @@ pub type PlainPlanner {
   resume_time: Time = 0,
   users: List<PlainUser> = [],
   event_count: Int = 0,
+
+  // Every like and reply that there has ever been.
+  given: Set<Event> = Set(),
 }
 
 pub fn PlainPlanner.new() -> PlainPlanner { PlainPlanner {} }
@@ -106,9 +109,8 @@ pub fn PlainPlanner.advance(edit self, events: [Event], until: Time) -> PlainRep
   require @refusal(events, until) is none
 
   var indexes = List.filled(@users.size, List<Int>()), report = PlainReport {}
-  var given = Set<Event>()
   for index, event in events {
-    is_copy = event.kind is :like | :reply and not given.add(event)
+    is_copy = event.kind is :like | :reply and not @given.add(event)
     if not is_copy { indexes[event.user].push(index) }
   }
 

@@ -158,7 +158,7 @@ test "a user with nothing waiting is saved in 14 bytes" {
     Event { user, at: u32(now), kind: :like, id: user }
   })
 
-  _ = planner.advance(events, u32(now))
+  _ = planner.advance(events, u32(now + 1))
   expect planner.save().size <= 14 * 1000
 }
 
@@ -168,9 +168,29 @@ test "a waiting notification is saved in 4 bytes, or in 20 if it has a post" {
   user = planner.add_user(Policy { utc_offset: 0 })
   _ = planner.advance(
     List.filled_by(1000, id => Event { user, at: hour, kind: :like, id: u64(id), post }),
-    hour,
+    hour + 1,
   )
   expect size * 1000 < planner.save().size < size * 1000 + 200
+}
+
+test "what arrived in the last second is saved once, in up to 25 bytes, until time moves on" {
+  var planner = Planner()
+  user = planner.add_user(Policy { utc_offset: 0, lifetime: 0 })
+  bare_size = planner.save().size
+  large = u64.max_value()
+  events = List.filled_by(1000, index => Event {
+    user,
+    at: 0,
+    kind: :like,
+    id: large - u64(index),
+    post: large,
+  })
+
+  for _ in 0..3 { _ = planner.advance(events + events, 0) }
+  expect planner.save().size <= bare_size + 25 * 1000
+
+  _ = planner.advance([], 1)
+  expect planner.save().size == bare_size
 }
 
 fn from_hex(lines: [Text]) -> List<u8> { codec.from_hex(lines.join("")) else panic("bad hex") }
