@@ -278,9 +278,30 @@ pub fn load(saved: [u8]) -> (Time, Users, Latest) fails InvalidState {
   }
 
   if not state.restore_mutes(mutes, proof_only(now)) { fail InvalidState {} }
-  lists = arrivals else List.filled(shard_count, List<Arrival>())
+  lists = arrivals else state.shards.map(shard => waiting_arrivals(shard, now))
   latest = Latest.restore(lists, state.size()) else fail InvalidState {}
   (now, state, latest)
+}
+
+// An earlier format doesn't say what arrived at `now`, apart from what's still waiting.
+fn waiting_arrivals(shard: Shard, now: Time) -> List<Arrival> {
+  proved require shard.is_intact()
+
+  var arrivals = List<Arrival>()
+  for seat, user in shard.users {
+    user.waiting.each(shard.pool, (_, item) => {
+      if item.at == now {
+        arrivals.push(Arrival {
+          seat: u32(seat),
+          id: item.id,
+          post: item.post,
+          is_reply: item.is_reply(),
+        })
+      }
+    })
+  }
+
+  arrivals
 }
 
 fn load_contents(saved: [u8]) -> (Time, Users, List<Mutes>, List<List<Arrival>>?)

@@ -290,3 +290,26 @@ test "what the third format saved has no posts and no mutes, and a refused batch
   expect report.posts_in(report.digests[0])
     == [PostSummary { post: 0, like_count: 1, reply_count: 1, ids: [41, 42] }]
 }
+
+test "what's waiting in the fourth format stays, and its copies are ignored" {
+  // For user 5, like 41 arrived at 01:00, and like 42 (twice) and reply 43 at 02:00, when the batch
+  // ended. They're all on post 10. User 0 has muted post 20.
+  var planner = Planner.load(from_hex([
+    "73767033fe0000000000000086bc3e0999cd9d9ca346b2c5bc06a401e242620061146060600044166e0b0b19",
+    "201ca10af7059107481e7122cf592d7ae388fd914cb2fcf919080719706202001a6035010603194038198403",
+    "1a80510100000000000000000000000000000000000000000000000000000000000000000000000000000000",
+    "00008000100e00000100008029000000000000000a0000000000000001e100802a000000000000000a000000",
+    "00000000010000802a000000000000000a00000000000000090000802b000000000000000a00000000000000",
+    "ffffffff000000000000000000000000000000000000000000003b17458f4df6d4a5",
+  ]))
+
+  restarts = each(false, true)
+  if restarts { planner = Planner.load(planner.save()) }
+  expect planner.muted_posts(0) == [20]
+
+  like = Event { user: 5, at: 2 * hour, kind: :like, id: 42, post: 10 }
+  copies = [like, Event { ..like, kind: :reply, id: 43 }]
+  others = [Event { ..like, id: 41 }, Event { ..like, id: 43 }]
+  report = planner.advance(copies[..] + others, 8 * hour)
+  expect report.digests.map(digest => copy report.ids_in(digest)) == [[41, 42, 42, 43, 41, 43]]
+}
