@@ -58,7 +58,8 @@ pub fn history_of(
         model.change(change, now)
         changed += 1
       } else if events.get(next) is some(event) and event.at == now {
-        model.arrive(event)
+        is_copy = event.kind is :like | :reply and events[..next].has(event)
+        if not is_copy { model.arrive(event) }
         model.expire(now)
         next += 1
       } else {

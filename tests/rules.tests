@@ -1,13 +1,13 @@
 // The rules in NOTES.md, on made-up worlds.
 
 import random { Rng }
-import saveup { Decision, Event, Kind, Planner, Policy, Report, day, hour }
+import saveup { Decision, Event, Kind, Planner, Policy, Report, Time, day, hour }
 import ./model { Change, History }
 import ./worlds { Cut, World, any_policy, any_world }
 
 test "the planner agrees with the plain model" (seed: u64) {
   var rng = random.new(seed)
-  world = any_world(edit rng)
+  world = any_world(edit rng).with_copies(edit rng)
   for user, history in world.play(world.whole()) {
     own = world.events.filter(event => event.user == user)
     expect history
@@ -19,7 +19,7 @@ test "the planner agrees with the model through cuts, restarts, outages and new 
   seed: u64,
 ) {
   var rng = random.new(seed)
-  world = any_world(edit rng)
+  world = any_world(edit rng).with_copies(edit rng)
   var planner = world.planner(), reports = List<Report>()
   var event_counts = List.filled(world.policies.size, 0)
   var changes = List.filled(world.policies.size, List<Change>())
@@ -84,6 +84,38 @@ test "splitting the events into batches changes no decision and no digest" (seed
   var rng = random.new(seed)
   world = any_world(edit rng)
   expect world.play(world.any_cuts(edit rng)) == world.play(world.whole())
+}
+
+test "copies change no decision and no digest, however the batches are cut" (seed: u64) {
+  var rng = random.new(seed)
+  world = any_world(edit rng)
+  doubled = world.with_copies(edit rng)
+  expect doubled.play(doubled.any_cuts(edit rng)) == world.play(world.whole())
+}
+
+test "among events that are nearly alike, each different one is decided once" (seed: u64) {
+  var rng = random.new(seed), planner = Planner()
+
+  // With no lifetime, a notification expires as it arrives, so its decision has its own time.
+  for _ in 0..6 { _ = planner.add_user(Policy { utc_offset: 0, lifetime: 0 }) }
+  var given = Set<Event>(), decided = List<(u32, Time, u64)>()
+  for _ in 0..30 {
+    until = planner.now + u32(rng.below(5) / 2)
+    events = List.filled_by(rng.below(1 << rng.below(7)), _ => Event {
+      user: u32(rng.below(6)),
+      at: u32(rng.between(planner.now, until)),
+      kind: Kind.all[rng.below(2)],
+      id: u64(rng.below(3)),
+      post: u64(rng.below(2)),
+    })
+
+    report = planner.advance(events.sorted_by(event => (event.user, event.at)), until)
+    given.extend(events)
+    decided.append(report.decisions.map(each => (each.user, each.at, each.id)))
+    if rng.chance(0.3) { planner = Planner.load(planner.save()) }
+  }
+
+  expect decided.sorted() == given.map(event => (event.user, event.at, event.id)).sorted()
 }
 
 test "each notification has one decision, and is in a digest only if that says so" (seed: u64) {

@@ -5,7 +5,7 @@ import ./worlds { any_world }
 
 test "a restart between batches changes no decision and no timer" (seed: u64) {
   var rng = random.new(seed)
-  world = any_world(edit rng)
+  world = any_world(edit rng).with_copies(edit rng)
   var kept = world.planner(), restarted = world.planner()
   for cut in world.any_cuts(edit rng) {
     expect restarted.advance(cut.events, cut.until) == kept.advance(cut.events, cut.until)

@@ -17,6 +17,9 @@ pub type Twins {
 
   // Some of the latest likes and replies, for requests to name.
   recent: List<Event> = [],
+
+  // The last few, for copies.
+  newest: Deque<Event> = Deque(),
 }
 
 pub fn Twins.new(seed: u64) -> Twins {
@@ -120,7 +123,13 @@ fn Twins.run_batch(edit self, largest_size: Int) {
 
   // The plain planner reads a whole queue for each request, so a large batch only has a few.
   request_chance = min(pick(edit @rng, [0.0, 0.0, 0.02, 0.3]), 300.0 / F64(size + 1))
+  copy_chance = pick(edit @rng, [0.0, 0.0, 0.01, 0.3])
   var events = times.map(at => {
+    // It's a copy if the time is the same, and otherwise differs only in that.
+    if @rng.chance(copy_chance) and not @newest.is_empty() {
+      return Event { ..@newest[@rng.below(@newest.size)], at }
+    }
+
     if @rng.chance(request_chance) and @rng.choice(@recent) is some(named) {
       return Event {
         ..named,
@@ -146,6 +155,8 @@ fn Twins.run_batch(edit self, largest_size: Int) {
     @last_id +%= u64(@rng.below(id_step))
     event = Event { user, at, kind, id: @last_id, post: @any_post(post_count) }
     if @recent.size < 50 { @recent.push(event) } else { @recent[@rng.below(50)] = event }
+    @newest.push_back(event)
+    if @newest.size > 8 { @newest.pop_front() }
     event
   })
 

@@ -53,6 +53,23 @@ fn id_near(events: [Event], index: Int, edit rng: Rng) -> u64 {
   pick(edit rng, own.last_items(pick(edit rng, [1, 3, 20]))).id
 }
 
+// The same world, with some likes and replies handed over again later in their second.
+pub fn World.with_copies(self, edit rng: Rng) -> World {
+  chance = pick(edit rng, [0.0, 0.02, 0.3])
+  var events = List<Event>()
+  for second in @events.chunks_by(event => event.at) {
+    for index, event in second {
+      events.push(event)
+      while rng.chance(chance) {
+        earlier = pick(edit rng, second[..=index])
+        if earlier.kind is :like | :reply { events.push(earlier) }
+      }
+    }
+  }
+
+  World { ..self, events }
+}
+
 pub fn any_policy(edit rng: Rng, start: Int, tick: Int) -> Policy {
   utc_offset = rng.below(47) * 1800 / tick * tick * pick(edit rng, [-1, 1])
   quiet_from = start + utc_offset + (rng.below(tick_count) - 10) * tick
