@@ -13,6 +13,7 @@ fn main() {
     play(user_count: size, events_each: 1, stride: 1)
     if size <= 70_000 { play(user_count: size, events_each: 1, stride: shard_count) }
     refuse_around(size)
+    copy_around(size)
   }
 
   // A user has up to 31 events in a lane, and a group has from 8 to 32 lanes.
@@ -75,6 +76,20 @@ fn refuse_around(size: Int) {
     events = List.filled(size, good) + [bad]
     twins.advance(events, 200)
     twins.advance(events + List.filled(size, good), 200)
+  }
+}
+
+// Follows `size` likes whose ids rise with a copy of the first or the last, in the same batch and
+// then in the next.
+fn copy_around(size: Int) {
+  likes = List.filled_by(size, index => Event { ..like(0, 100), id: u64(index + 1) })
+  for again in [likes[0], likes[size - 1]] {
+    var twins = Twins(0)
+    twins.add_user(Policy { utc_offset: 0 })
+    var cut = copy twins
+    twins.advance(likes + [again], 200)
+    cut.advance(likes, 100)
+    cut.advance([again], 200)
   }
 }
 
