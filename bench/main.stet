@@ -1,6 +1,6 @@
 // Times the planner on a day of made-up traffic, in several shapes. Pass the names of the loads
-// to run, or none for all. Add `posts` to give each notification a post, or `drops` to also take
-// back one in twenty.
+// to run, or none for all. Add `posts` to give each notification a post, `drops` to also take
+// back one in twenty, or `copies` to make one event in a hundred a copy.
 
 import random { Rng }
 import saveup { Event, Kind, Planner, Policy, day, hour }
@@ -16,7 +16,7 @@ table Load   | user_count: Int | batch_count: Int | batch_size: Int {
   one_batch  | 10_000          | 1                | 10_000_000
 }
 
-type Extras = nothing | posts | drops
+type Extras = nothing | posts | drops | copies
 
 fn main() {
   names = Env.args()
@@ -67,6 +67,14 @@ fn Load.batch(self, batch_index: Int, edit rng: Rng) -> List<Event> {
 
 fn Extras.add_to(self, edit events: [Event], edit rng: Rng) {
   if self is :nothing { return }
+  if self is :copies {
+    for index in 1..events.size {
+      if rng.below(100) == 0 { events[index] = events[index - 1] }
+    }
+
+    return
+  }
+
   for index in 0..events.size {
     event = events[index]
     events[index] = if self is :drops and rng.below(20) == 0 {
