@@ -14,6 +14,9 @@ const min_shared_size = 2000
 // With this many slots for each entry, about one entry in as many shares its slot by chance.
 const slots_per_entry = 16
 
+// Lower than any id.
+const no_id: i128 = -1
+
 // A like or a reply whose shard and time are known from where it is.
 pub data Arrival { seat: Seat, id: NotificationId, post: PostId, is_reply: Bool }
 
@@ -42,7 +45,7 @@ pub fn Latest.restore(take arrivals: List<List<Arrival>>, user_count: Size) -> L
   var sieves = List<Sieve>()
   for shard, listed in take arrivals {
     if listed.any(each => user_at(shard, each.seat) >= user_count) { return none }
-    highest_id = listed.map(each => each.id).max() else 0
+    highest_id = listed.map(each => i128(each.id)).max() else no_id
     sieves.push(Sieve { listed, highest_id })
   }
 
@@ -67,7 +70,7 @@ pub fn Latest.remove_copies(edit self, edit batch: Batch) {
 type Sieve {
   listed: List<Arrival> = [],
   indexed: Set<Arrival> = Set(),
-  highest_id: NotificationId = 0,
+  highest_id: i128 = no_id,
 
   // The shard's entries without the copies. It's none between batches, or if there's plainly no
   // copy.
@@ -91,7 +94,7 @@ fn Sieve.sift(edit self, batch: Batch, shard: ShardNumber) {
 fn Sieve.forget(edit self) {
   recycle(edit @listed)
   @indexed = Set()
-  @highest_id = 0
+  @highest_id = no_id
 }
 
 fn Sieve.remember(edit self, entries: [Entry], now: Time) {
@@ -113,7 +116,7 @@ fn Sieve.remove_remembered(edit self, edit entries: List<Entry>, now: Time) {
 }
 
 // Whether the likes' and replies' ids keep rising from `floor`, as when they come from a counter.
-fn ids_rise(batch: Batch, shard: ShardNumber, floor: NotificationId) -> Bool {
+fn ids_rise(batch: Batch, shard: ShardNumber, floor: i128) -> Bool {
   var highest = floor
   for piece in batch.pieces {
     for entry in piece.entries[shard] {
