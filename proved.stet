@@ -1,21 +1,24 @@
 // The rules in NOTES.md, as laws about the real planner. Each function makes the real calls, and is
 // proved to return true for every planner, batch and user. proofs/posts.stet has those
-// about posts, and proofs/steps.stet has some more.
+// about posts, proofs/copies.stet those about copies, and proofs/steps.stet has some more.
 
-part proofs/posts, proofs/steps, proofs/rates, proofs/events
+part proofs/posts, proofs/copies, proofs/steps, proofs/rates, proofs/events
 
 import ./core/batch { Entry, Notification, entries_of, no_post }
 import ./core/codes { KindCode }
+import ./core/copies { is_copy, without_copies }
 import ./core/limits { Limits }
 import ./core/meter { Meter }
 import ./core/policy { Policy, Refill, Time }
 import ./core/report as reports { digests_of, of_user }
 import ./core/seal
 import ./core/turn as turns
-import ./saveup { Decision, Event, NotificationId, Planner, PostId, Report, UserId, turn_is_sound }
+import ./saveup {
+  Decision, Event, NotificationId, Planner, PostId, Report, UserId, fresh_are_valid, turn_is_sound,
+}
 
 // What was waiting or has just arrived is either given a final decision or left waiting. Ids
-// needn't be unique, so this counts those that have one id.
+// needn't be unique, so this counts those that have one id. A copy doesn't count again.
 pub fn each_notification_has_one_outcome(
   edit planner: Planner,
   events: [Event],
@@ -30,11 +33,10 @@ pub fn each_notification_has_one_outcome(
   report = planner.advance(events, until) catch _ { return proof_only(true) }
   proof turn_is_sound(before, user, events, until)
   proof turns.nothing_is_lost(before.turn(user, events, until), id)
-  proof same_notifications(events, user, id)
+  proof same_notifications(before.fresh(events), user, id)
   proof_only(
-    before.person(user).waiting.count(item => item.id == id) + events.count(
-      event => event.user == user and event.id == id and event.kind is :like | :reply
-    )
+    before.person(user).waiting.count(item => item.id == id) + before.fresh(events)
+        .count(event => event.user == user and event.id == id and event.kind is :like | :reply)
       == of_user(report.decisions, user)
           .count(each => each.id == id and each.status is not :waiting)
         + planner.person(user).waiting.count(item => item.id == id)
@@ -106,7 +108,7 @@ pub fn nothing_buzzes_before_the_resume_time(
 
   proof turns.digests_match_decisions(
     before.turn(user, events, until),
-    entries_of(events, user).size,
+    before.turn(user, events, until).entries.size,
   )
   proof digests_are_listed(report, user)
   proof_only(
@@ -137,7 +139,7 @@ pub fn no_report_overspends_the_allowance(
   proof turns.buzzes_are_paid_for(before.turn(user, events, until))
   proof turns.digests_match_decisions(
     before.turn(user, events, until),
-    entries_of(events, user).size,
+    before.turn(user, events, until).entries.size,
   )
   spec buzz_count = of_user(report.decisions, user).count(each => each.status is :sent)
     + report.digests.count(digest => digest.user == user)
@@ -168,7 +170,7 @@ pub fn likes_never_use_the_reserve(
   proof turn_is_sound(before, user, events, until)
   proof turns.likes_leave_the_reserve(
     before.turn(user, events, until),
-    entries_of(events, user).size + 1,
+    before.turn(user, events, until).entries.size + 1,
   )
   spec had = before.person(user).meter.left(Limits(policy), before.now)
   spec reserve = Int(min(policy.reserved, policy.allowance)) * policy.refill_every
@@ -196,10 +198,18 @@ pub fn splitting_a_batch_changes_no_decision(
   first = split.advance(early, cut) catch _ { return proof_only(true) }
   spec between = split
   second = split.advance(late, until) catch _ { return proof_only(true) }
-  proof valid_batches_join(events, first_size, planner.user_count(), planner.now, cut, until, user)
+  proof valid_batches_join(events, first_size, planner.user_count(), planner.now, cut, until)
   report = whole.advance(events, until)
 
   proof turn_is_sound(planner, user, early, cut)
+  proof fresh_events_join(planner, between, early, late, until, user)
+  prove early + late == events
+  prove every event: Event { split.remembers(event) == whole.remembers(event) } by {
+    prove events.has(event) == (early.has(event) or late.has(event))
+    prove if early.has(event) { event.at <= cut }
+    prove if planner.remembers(event) { event.at == planner.now }
+  }
+
   proof turns.cutting_changes_nothing(
     planner.turn(user, events, until),
     planner.turn(user, early, cut),
@@ -208,6 +218,7 @@ pub fn splitting_a_batch_changes_no_decision(
   )
   proof_only(
     split.person(user).is_same_as(whole.person(user))
+      and split.remembers_as(whole)
       and of_user(first.decisions, user).count_of(decision)
           + of_user(second.decisions, user).count_of(decision)
         == of_user(report.decisions, user).count_of(decision)
@@ -231,6 +242,7 @@ pub fn a_restart_changes_no_decision(
 
   proof turn_is_sound(planner, user, events, until)
   proof turn_is_sound(loaded, user, events, until)
+  proof same_entries(planner, loaded, events, user)
   proof turns.expired_items_make_no_difference(
     planner.turn(user, events, until),
     loaded.turn(user, events, until),
@@ -240,6 +252,7 @@ pub fn a_restart_changes_no_decision(
       and of_user(report.decisions, user) == of_user(expected.decisions, user)
       and digests_of(report, user) == digests_of(expected, user)
       and restarted.person(user).is_like(kept.person(user))
+      and restarted.remembers_as(kept)
   )
 }
 

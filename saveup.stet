@@ -55,27 +55,38 @@ pub type Planner {
   users: state.Users,
   latest: Latest,
 }
-  claim @users.is_sound(@now), @users.honors_mutes()
+  claim @users.is_sound(@now), @users.honors_mutes(), @latest.is_for(@users.count())
 
 internal spec fn Planner.person(self, user: UserId) -> Person { @users.person(user) }
 
 internal spec fn Planner.resume_time(self) -> Time { @users.table.resume_time }
 
+// Whether this is a like or a reply that has already arrived, and that the next batch could repeat.
+internal spec fn Planner.remembers(self, event: Event) -> Bool { @latest.has(event, @now) }
+
+// A batch's events without the copies, whether the first is in that batch or in an earlier one.
+internal spec fn Planner.fresh(self, events: [Event]) -> [Event] { @latest.fresh(events, @now) }
+
+internal spec fn Planner.remembers_as(self, other: Planner) -> Bool {
+  every event: Event { @remembers(event) == other.remembers(event) }
+}
+
 // What a batch has to do for one user. core/turn.stet works that out.
 internal spec fn Planner.turn(self, user: UserId, events: [Event], until: Time) -> Turn {
-  @person(user).turn(user, batch.entries_of(events, user), @now, until)
+  @person(user).turn(user, batch.entries_of(@fresh(events), user), @now, until)
 }
 
 internal spec fn Planner.is_saved_in(self, saved: [u8]) -> Bool {
-  saving.is_saved(saved, @now, @users)
+  saving.is_saved(saved, @now, @users, @latest)
 }
 
 internal spec fn Planner.is_like(self, other: Planner) -> Bool {
-  @now == other.now and @users.is_like(other.users)
+  @now == other.now and @users.is_like(other.users) and @remembers_as(other)
 }
 
 pub fn Planner.new() -> Planner {
   claim result.now == 0, result.user_count() == 0, result.resume_time() == 0
+  claim every event: Event { not result.remembers(event) }
 
   Planner { now: 0, users: state.Users.empty(), latest: Latest() }
 }
@@ -83,7 +94,7 @@ pub fn Planner.new() -> Planner {
 // Adds a user with a full allowance, and returns their id. The ids are 0, 1, 2 and so on.
 pub fn Planner.add_user(edit self, policy: Policy) -> UserId {
   claim result == (old self).user_count(), @user_count() == result + 1, @now == old @now
-  claim @resume_time() == (old self).resume_time()
+  claim @resume_time() == (old self).resume_time(), @remembers_as(old self)
   claim @person(result)
     == Person { policy, resume_time: @resume_time(), meter: Meter {}, waiting: [], muted: [] }
   claim every other: UserId {
@@ -116,7 +127,7 @@ pub fn Planner.muted_posts(self, user: UserId) -> List<PostId> {
 pub fn Planner.set_policy(edit self, user: UserId, policy: Policy) {
   require user < @user_count()
   claim @user_count() == (old self).user_count(), @now == old @now
-  claim @resume_time() == (old self).resume_time()
+  claim @resume_time() == (old self).resume_time(), @remembers_as(old self)
   claim @person(user).has_changed((old self).person(user), policy, @now)
   claim every other: UserId {
     if other < @user_count() and other != user { @person(other) == (old self).person(other) }
@@ -130,6 +141,7 @@ pub fn Planner.set_policy(edit self, user: UserId, policy: Policy) {
 // outage. Call it before the batch that catches up.
 pub fn Planner.set_resume_time(edit self, resume_time: Time) {
   claim @resume_time() == resume_time, @user_count() == (old self).user_count(), @now == old @now
+  claim @remembers_as(old self)
   claim every user: UserId {
     @person(user) == Person { ..(old self).person(user), resume_time }
   }
@@ -155,8 +167,17 @@ pub fn Planner.advance(edit self, events: [Event], until: Time) -> Report fails 
     }
   }
 
+  claim if succeeds {
+    every event: Event {
+      @remembers(event)
+        == (event.at == until and ((old self).remembers(event) or copies.is_copy(event, events)))
+    }
+  }
+
   var checked = batch.Batch(events, @users.size(), @now, until)
-  @latest.remove_copies(edit checked)
+  @latest.remove_copies(edit checked, proof_only(events), proof_only(@users.count()))
+  proof copies.fresh_are_valid(old @latest, events, @users.count(), @now, until)
+  proof batch.is_dealt(checked, (old self).fresh(events), @users.count())
   report = @users.run(checked)
   @now = until
   report
@@ -205,5 +226,13 @@ internal proof fn turn_is_sound(planner: Planner, user: UserId, events: [Event],
     batch.is_valid(events, planner.user_count(), planner.now, until)
   claim planner.turn(user, events, until).is_sound()
 
-  batch.entries_are_in_order(events, planner.user_count(), planner.now, until, user)
+  fresh_are_valid(planner, events, until)
+  batch.entries_are_in_order(planner.fresh(events), planner.user_count(), planner.now, until, user)
+}
+
+internal proof fn fresh_are_valid(planner: Planner, events: [Event], until: Time) {
+  require batch.is_valid(events, planner.user_count(), planner.now, until)
+  claim batch.is_valid(planner.fresh(events), planner.user_count(), planner.now, until)
+
+  copies.fresh_are_valid(planner.latest, events, planner.user_count(), planner.now, until)
 }

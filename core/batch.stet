@@ -209,12 +209,7 @@ pub fn Batch.new(events: [Event], user_count: Size, start: Time, until: Time) ->
   claim succeeds == is_valid(events, user_count, start, until)
   claim if fails refusal { refusal.is_fair(events, user_count, start, until) }
   claim if succeeds { result.start == start and result.until == until }
-  claim if succeeds {
-    every user: UserId { result.entries_by(user) == entries_of(events, user) }
-  }
-
-  claim if succeeds { result.suits_users(user_count) }
-
+  claim if succeeds { result.is_of(events) }
   claim never panics
 
   if until < start { fail :ends_too_early }
@@ -240,10 +235,21 @@ pub fn Batch.new(events: [Event], user_count: Size, start: Time, until: Time) ->
   }
 
   has_requests = pieces.any(piece => piece.has_requests)
+  prove every shard: ShardNumber { has_requests or has_no_requests(joined(pieces, shard)) }
 
-  checked = Batch { start, until, size: events.size, pieces, has_requests }
-  proof is_dealt(checked, events, user_count)
-  checked
+  Batch { start, until, size: events.size, pieces, has_requests }
+}
+
+// Whether each shard has just its part of these events.
+pub spec fn Batch.is_of(self, events: [Event]) -> Bool {
+  every shard: ShardNumber {
+    @entries_for(shard) == dealt(events, shard)
+      and (@has_requests or has_no_requests(@entries_for(shard)))
+  }
+}
+
+pub spec fn Batch.has_terms_of(self, other: Batch) -> Bool {
+  @start == other.start and @until == other.until and @has_requests == other.has_requests
 }
 
 pub spec fn Batch.entries_for(self, shard: ShardNumber) -> [Entry] { joined(@pieces, shard) }
@@ -276,15 +282,52 @@ pub fn Batch.size_for(self, shard: ShardNumber) -> Size {
 
 // A shard's entries, in one list.
 pub fn Batch.gather(self, shard: ShardNumber) -> List<Entry> {
+  claim result == @entries_for(shard)
+
   var entries = List<Entry>()
   entries.reserve(@size_for(shard))
-  for piece in @pieces { entries.extend(piece.entries[shard]) }
+  for number, piece in @pieces {
+    invariant entries == joined(@pieces[..number], shard)
+
+    entries.extend(piece.entries[shard])
+  }
+
   entries
 }
 
 // Puts these in place of a shard's entries. They all go in the first piece.
 pub fn Batch.replace_entries(edit self, shard: ShardNumber, take entries: List<Entry>) {
-  for edit piece in @pieces { piece.entries[shard] = replace(edit entries, []) }
+  proved require entries.size <= @entries_for(shard).size
+  claim @has_terms_of(old self)
+  claim every each: ShardNumber {
+    @entries_for(each) == if each == shard { old entries } else { (old self).entries_for(each) }
+  }
+
+  for number, edit piece in @pieces {
+    invariant @pieces.size == old @pieces.size,
+      entries == if number == 0 { old entries } else { [] }
+    invariant every at in 0..number {
+      @pieces[at].entries[shard] == if at == 0 { old entries } else { [] }
+    }
+
+    invariant every at in 0..@pieces.size {
+      every each: ShardNumber {
+        each == shard or @pieces[at].entries[each] == (old @pieces)[at].entries[each]
+      }
+    }
+
+    piece.entries[shard] = replace(edit entries, [])
+  }
+
+  prove every each: ShardNumber {
+    @entries_for(each) == if each == shard { old entries } else { (old self).entries_for(each) }
+  } by {
+    if each == shard {
+      all_in_the_first(@pieces, shard)
+    } else {
+      joined_alike(@pieces, old @pieces, each)
+    }
+  }
 }
 
 fn deal(events: [Event], user_count: Size, start: Time, until: Time) -> Piece {

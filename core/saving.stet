@@ -12,7 +12,9 @@ part proofs/saving
 
 import bytes { Bytes }
 import parallel
-import ./batch { UserId, max_seat_count, max_user_count, seat_of, seats_in, shard_of, shard_count }
+import ./batch {
+  Seat, UserId, max_seat_count, max_user_count, seat_of, seats_in, shard_of, shard_count,
+}
 import ./copies { Arrival, Latest }
 import ./limits { Count, Limits }
 import ./meter { Deadline, Meter }
@@ -63,8 +65,8 @@ fn Header.record_size(self) -> Size {
 }
 
 pub fn save(now: Time, state: Users, latest: Latest) -> List<u8> {
-  proved require state.is_sound(now), state.honors_mutes()
-  claim is_saved(result, now, state)
+  proved require state.is_sound(now), state.honors_mutes(), latest.is_for(state.count())
+  claim is_saved(result, now, state, latest)
 
   (policies, positions) = used_policies(state.table)
   var header = Header {
@@ -247,12 +249,19 @@ inline fn save_record(user: User, position: u32, edit record: [u8]) {
 // Returns where the last batch ended, the users, and what arrived in that second.
 pub fn load(saved: [u8]) -> (Time, Users, Latest) fails InvalidState {
   claim if succeeds {
-    result.1.is_sound(result.0) and result.1.honors_mutes() and seal.may_load(saved)
+    result.1.is_sound(result.0)
+      and result.1.honors_mutes()
+      and result.2.is_for(result.1.count())
+      and seal.may_load(saved)
   }
 
   claim every state: Users {
     every now: Time {
-      if is_saved(saved, now, state) { succeeds and result.0 == now and result.1.is_like(state) }
+      every latest: Latest {
+        if is_saved(saved, now, state, latest) {
+          succeeds and result.0 == now and result.1.is_like(state) and result.2.is_like(latest)
+        }
+      }
     }
   }
 
@@ -265,15 +274,21 @@ pub fn load(saved: [u8]) -> (Time, Users, Latest) fails InvalidState {
   var (now, state, mutes, arrivals) = load_contents(contents)
   prove every was: Users {
     every time: Time {
-      if is_saved(saved, time, was) { now == time and can_restore(state, mutes, was, now) }
+      every seen: Latest {
+        if is_saved(saved, time, was, seen) {
+          now == time and can_restore(state, mutes, was, now) and can_recall(arrivals, seen, was)
+        }
+      }
     }
   } by {
     prove every image: Image {
-      if image.is_saving_of(contents, time, was) {
-        now == time and can_restore(state, mutes, was, now)
+      if image.is_saving_of(contents, time, was, seen) {
+        now == time and can_restore(state, mutes, was, now) and can_recall(arrivals, seen, was)
       }
     } by {
-      if image.is_saving_of(contents, time, was) { images_agree(image, state, mutes, was, now) }
+      if image.is_saving_of(contents, time, was, seen) {
+        images_agree(image, state, mutes, was, now)
+      }
     }
   }
 
@@ -288,15 +303,11 @@ fn waiting_arrivals(shard: Shard, now: Time) -> List<Arrival> {
   proved require shard.is_intact()
 
   var arrivals = List<Arrival>()
-  for seat, user in shard.users {
+  for index, user in shard.users {
+    seat: Seat = u32(index)
     user.waiting.each(shard.pool, (_, item) => {
       if item.at == now {
-        arrivals.push(Arrival {
-          seat: u32(seat),
-          id: item.id,
-          post: item.post,
-          is_reply: item.is_reply(),
-        })
+        arrivals.push(Arrival { seat, id: item.id, post: item.post, is_reply: item.is_reply() })
       }
     })
   }
@@ -309,7 +320,10 @@ fn load_contents(saved: [u8]) -> (Time, Users, List<Mutes>, List<List<Arrival>>?
   claim if succeeds { result.1.is_sound(result.0) }
   claim every image: Image {
     if image.is_in(saved) and image.is_valid() {
-      succeeds and image.is_of(result.0, result.1) and are_alike(result.2, image.header.mutes)
+      succeeds
+        and image.is_of(result.0, result.1)
+        and are_alike(result.2, image.header.mutes)
+        and result.3 == image.header.arrivals
     }
   }
 

@@ -26,14 +26,80 @@ proof fn valid_batches_join(
   start: Time,
   cut: Time,
   until: Time,
-  user: UserId,
 ) {
   require 0 <= size <= events.size
   require batch.is_valid(events[..size], user_count, start, cut),
     batch.is_valid(events[size..], user_count, cut, until)
   claim batch.is_valid(events, user_count, start, until)
-  claim entries_of(events, user)
-    == entries_of(events[..size], user) + entries_of(events[size..], user)
+}
+
+// `after` is what a batch of the `early` events left of `before`.
+proof fn fresh_events_join(
+  before: Planner,
+  after: Planner,
+  early: [Event],
+  late: [Event],
+  until: Time,
+  user: UserId,
+) {
+  require batch.is_valid(early, before.user_count(), before.now, after.now),
+    batch.is_valid(late, before.user_count(), after.now, until)
+  require every event: Event {
+    after.remembers(event)
+      == (event.at == after.now and (before.remembers(event) or is_copy(event, early)))
+  }
+
+  claim before.fresh(early + late) == before.fresh(early) + after.fresh(late)
+  claim entries_of(before.fresh(early + late), user)
+    == entries_of(before.fresh(early), user) + entries_of(after.fresh(late), user)
+
+  copies_join(early, late)
+  prove every event in late {
+    after.remembers(event) == (before.remembers(event) or is_copy(event, early))
+  }
+}
+
+proof fn copies_join(early: [Event], late: [Event]) {
+  claim without_copies(early + late)
+    == without_copies(early) + without_copies(late).filter(event => not is_copy(event, early))
+  decreases late.size
+
+  if late.size > 0 { copies_join(early, late[..late.size - 1]) }
+}
+
+proof fn fresh_events_count(planner: Planner, events: [Event], event: Event) {
+  claim planner.fresh(events).count_of(event)
+    == if event.kind is :like | :reply {
+      Int(events.has(event) and not planner.remembers(event))
+    } else {
+      events.count_of(event)
+    }
+
+  decreases events.size
+
+  if events.size > 0 {
+    fresh_events_count(planner, events[..events.size - 1], event)
+  }
+}
+
+proof fn same_entries(planner: Planner, other: Planner, events: [Event], user: UserId) {
+  require every event in events {
+    event.user != user or planner.remembers(event) == other.remembers(event)
+  }
+
+  claim entries_of(planner.fresh(events), user) == entries_of(other.fresh(events), user)
+  decreases events.size
+
+  if events.size > 0 {
+    same_entries(planner, other, events[..events.size - 1], user)
+  }
+}
+
+proof fn fresh_events_stay(planner: Planner, events: [Event]) {
+  claim planner.fresh(planner.fresh(events)) == planner.fresh(events)
+  decreases events.size
+
+  if events.size > 0 { fresh_events_stay(planner, events[..events.size - 1]) }
 }
 
 proof fn digests_are_listed(written: Report, user: UserId) {
@@ -45,4 +111,13 @@ proof fn digests_are_listed(written: Report, user: UserId) {
 proof fn first_items_are_listed(written: Report) {
   claim if written.decisions.first() is some(first) { of_user(written.decisions, first.user) != [] }
   claim if written.digests.first() is some(first) { digests_of(written, first.user) != [] }
+}
+
+proof fn arrivals_are_decided(turn: turns.Turn, entry: Entry, count: Int) {
+  require 0 <= count <= turn.entries.size
+  claim if entry.is_notification() and turn.entries[..count].has(entry) {
+    turn.new_decisions(count).any(each => each.id == entry.id)
+  }
+
+  if count > 0 { arrivals_are_decided(turn, entry, count - 1) }
 }

@@ -3,7 +3,8 @@
 part of proved
 
 // The post was muted before the batch, or by the event just before the user's own from `from` up to
-// `to`, and none of those unmutes it. They may be all the rest, and then it stays muted.
+// `to`, and none of those unmutes it. They may be all the rest, and then it stays muted. Copies
+// aren't counted among the user's own.
 pub fn nothing_on_a_muted_post_gets_through(
   edit planner: Planner,
   events: [Event],
@@ -13,7 +14,7 @@ pub fn nothing_on_a_muted_post_gets_through(
   from: Size,
   to: Size,
 ) -> ProofOnly<Bool> {
-  spec own = events.filter(event => event.user == user)
+  spec own = (old planner).fresh(events).filter(event => event.user == user)
 
   require user < planner.user_count(), post != no_post
   proved require from <= to <= own.size
@@ -69,7 +70,7 @@ pub fn nothing_that_is_taken_back_goes_on_waiting(
   spec turn = planner.turn(user, events, until)
   _ = planner.advance(events, until) catch _ { return proof_only(true) }
   proof turn_is_sound(before, user, events, until)
-  prove events == events[..events.size - 1] + [take_back]
+  prove before.fresh(events) == before.fresh(events[..events.size - 1]) + [take_back]
   proof turns.nothing_taken_back_is_left(turn, take_back.id)
   proof_only(every item in planner.person(user).waiting { item.id != take_back.id })
 }
@@ -82,6 +83,7 @@ pub fn a_notification_that_is_not_sent_changes_no_other(
   event: Event,
 ) -> ProofOnly<Bool> {
   require event.kind is :like | :reply, event.user < planner.user_count(), planner.now <= event.at
+  proved require not planner.remembers(event)
   claim succeeds and result
 
   user = event.user
@@ -110,7 +112,8 @@ pub fn a_notification_that_is_not_sent_changes_no_other(
 }
 
 // From then on, each batch in which it isn't digested gives both planners the same digests and the
-// same other decisions. Once it has expired, they're alike again.
+// same other decisions. Once it has expired, they're alike again. Neither is given a copy that only
+// the other knows for one.
 pub fn a_notification_that_is_not_digested_changes_no_other(
   edit given: Planner,
   edit spared: Planner,
@@ -125,6 +128,10 @@ pub fn a_notification_that_is_not_digested_changes_no_other(
   proved require index < given.person(user).waiting.size
   proved require spared.person(user).waiting == given.person(user).waiting.without(index)
   proved require given.person(user).is_like_but_for_waiting(spared.person(user))
+  proved require every event in events {
+    event.user != user or given.remembers(event) == spared.remembers(event)
+  }
+
   claim succeeds and result
 
   spec before = (given, spared)
@@ -136,6 +143,7 @@ pub fn a_notification_that_is_not_digested_changes_no_other(
 
   proof turn_is_sound(before.0, user, events, until)
   proof turn_is_sound(before.1, user, events, until)
+  proof same_entries(before.0, before.1, events, user)
   proof if decision.status is not :digested {
     turns.waiting_in_vain_changes_nothing(turn, before.1.turn(user, events, until), index)
   }
@@ -169,14 +177,15 @@ pub fn each_notification_keeps_its_post(
   claim result
 
   spec turn = planner.turn(user, events, until)
+  spec fresh = planner.fresh(events)
   report = planner.advance(events, until) catch _ { return proof_only(true) }
   proof turns.nothing_is_made_up(turn, notification, turn.entries.size)
-  proof same_arrivals(events, user, notification)
+  proof same_arrivals(fresh, user, notification)
   proof_only(
     digests_of(report, user).sum(digest => digest.notifications.count_of(notification))
         + planner.person(user).waiting.count(item => item.notification() == notification)
       <= turn.waiting.count(item => item.notification() == notification)
-        + events.count(event => is_arrival(event, user, notification))
+        + fresh.count(event => is_arrival(event, user, notification))
   )
 }
 

@@ -87,7 +87,7 @@ fn copy_around(size: Int) {
     var twins = Twins(0)
     twins.add_user(Policy { utc_offset: 0 })
     var cut = copy twins
-    twins.advance(likes + [again], 200)
+    twins.advance(likes[..] + [again], 200)
     cut.advance(likes, 100)
     cut.advance([again], 200)
   }

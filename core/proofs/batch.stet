@@ -30,6 +30,25 @@ pub proof fn joined_grows(pieces: [Piece], shard: ShardNumber, count: Int) {
   if count < pieces.size { joined_grows(pieces, shard, count + 1) }
 }
 
+proof fn joined_alike(pieces: [Piece], others: [Piece], shard: ShardNumber) {
+  require pieces.size == others.size,
+    every at, piece in pieces { piece.entries[shard] == others[at].entries[shard] }
+  claim joined(pieces, shard) == joined(others, shard)
+  decreases pieces.size
+
+  if pieces.size > 0 {
+    joined_alike(pieces[..pieces.size - 1], others[..pieces.size - 1], shard)
+  }
+}
+
+proof fn all_in_the_first(pieces: [Piece], shard: ShardNumber) {
+  require every at in 1..pieces.size { pieces[at].entries[shard] == [] }
+  claim joined(pieces, shard) == if pieces.size == 0 { [] } else { pieces[0].entries[shard] }
+  decreases pieces.size
+
+  if pieces.size > 0 { all_in_the_first(pieces[..pieces.size - 1], shard) }
+}
+
 proof fn dealt_pieces(events: [Event], pieces: [Piece], size: Int, shard: ShardNumber, count: Int) {
   require 0 <= count <= pieces.size, size > 0, (pieces.size - 1) * size < events.size
   require every number, piece in pieces {
@@ -80,13 +99,9 @@ proof fn entries_are_no_later(events: [Event], user: UserId, time: Time) {
   claim every entry in entries_of(events, user) { entry.at <= time }
 }
 
-proof fn is_dealt(checked: Batch, events: [Event], user_count: Int) {
+pub proof fn is_dealt(checked: Batch, events: [Event], user_count: Int) {
   require is_valid(events, user_count, checked.start, checked.until)
-  require every shard: ShardNumber { checked.entries_for(shard) == dealt(events, shard) }
-  require every shard: ShardNumber {
-    checked.has_requests or has_no_requests(checked.entries_for(shard))
-  }
-
+  require checked.is_of(events)
   claim checked.suits_users(user_count)
   claim every user: UserId { checked.entries_by(user) == entries_of(events, user) } by {
     own_entries(events, shard_of(user), seat_of(user))

@@ -7,18 +7,25 @@ spec data Slot { meter: Meter, policy: u32, waiting: List<Item>, from: Int, to: 
 
 spec data Image { header: Header, bounds: List<Int>, parts: List<List<Slot>> }
 
-pub spec fn is_saved(saved: [u8], now: Time, state: Users) -> Bool {
-  seal.is_sealed(saved)
-    and any image: Image { image.is_saving_of(seal.contents_of(saved), now, state) }
+pub spec fn is_saved(saved: [u8], now: Time, state: Users, latest: Latest) -> Bool {
+  seal.is_sealed(saved) and any image: Image {
+    image.is_saving_of(seal.contents_of(saved), now, state, latest)
+  }
 }
 
-spec fn Image.is_saving_of(self, contents: [u8], now: Time, state: Users) -> Bool {
+spec fn Image.is_saving_of(self, contents: [u8], now: Time, state: Users, latest: Latest) -> Bool {
   state.is_sound(now)
     and state.honors_mutes()
     and @is_in(contents)
     and @is_valid()
     and @is_of(now, state)
     and state.has_mutes(@header.mutes)
+    and can_recall(@header.arrivals, latest, state)
+}
+
+// Whether `arrivals` is what's saved of `latest`.
+spec fn can_recall(arrivals: List<List<Arrival>>?, latest: Latest, state: Users) -> Bool {
+  latest.is_for(state.count()) and arrivals is some(lists) and latest.is_listed_in(lists)
 }
 
 spec fn Image.is_in(self, saved: [u8]) -> Bool {
