@@ -203,12 +203,7 @@ pub fn splitting_a_batch_changes_no_decision(
 
   proof turn_is_sound(planner, user, early, cut)
   proof fresh_events_join(planner, between, early, late, until, user)
-  prove early + late == events
-  prove every event: Event { split.remembers(event) == whole.remembers(event) } by {
-    prove events.has(event) == (early.has(event) or late.has(event))
-    prove if early.has(event) { event.at <= cut }
-    prove if planner.remembers(event) { event.at == planner.now }
-  }
+  prove every event: Event { split.remembers(event) == whole.remembers(event) }
 
   proof turns.cutting_changes_nothing(
     planner.turn(user, events, until),

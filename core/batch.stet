@@ -286,11 +286,7 @@ pub fn Batch.gather(self, shard: ShardNumber) -> List<Entry> {
 
   var entries = List<Entry>()
   entries.reserve(@size_for(shard))
-  for number, piece in @pieces {
-    invariant entries == joined(@pieces[..number], shard)
-
-    entries.extend(piece.entries[shard])
-  }
+  for piece in @pieces { entries.extend(piece.entries[shard]) }
 
   entries
 }

@@ -101,16 +101,11 @@ pub fn Latest.remove_copies(
       sieve.sift(batch, shard)
     }
   } else {
-    @sieves.parallel_each((shard, edit sieve) => {
-      invariant have_sifted(@sieves, old @sieves, shard, batch)
-
-      sieve.sift(batch, shard)
-    })
+    @sieves.parallel_each((shard, edit sieve) => sieve.sift(batch, shard))
   }
 
   spec sifted = @sieves
   for shard, edit sieve in @sieves {
-    invariant batch.has_terms_of(old batch)
     invariant every each: ShardNumber {
       if each < shard {
         batch.entries_for(each) == (old @sieves)[each].fresh((old batch).entries_for(each), start)
@@ -184,11 +179,7 @@ fn Sieve.remember(edit self, entries: [Entry], now: Time) {
     @has(arrival) == ((old self).has(arrival) or arrives(arrival, entries, now))
   }
 
-  for index, entry in entries {
-    invariant every arrival: Arrival {
-      @has(arrival) == ((old self).has(arrival) or arrives(arrival, entries[..index], now))
-    }
-
+  for entry in entries {
     if entry.at == now and entry.is_notification() {
       @listed.push(Arrival(entry))
       @highest_id = max(@highest_id, entry.id)
@@ -223,8 +214,6 @@ fn ids_rise(batch: Batch, shard: ShardNumber, floor: i128) -> Bool {
 
   var highest = floor
   for number, piece in batch.pieces {
-    invariant rise_between(joined(batch.pieces[..number], shard), floor, highest)
-
     spec done = joined(batch.pieces[..number], shard)
     for index, entry in piece.entries[shard] {
       invariant rise_between(done + piece.entries[shard][..index], floor, highest)

@@ -24,7 +24,6 @@ pub fn just_the_copies_are_left_out(
   spec before = planner
   _ = planner.advance(events, until) catch _ { return proof_only(knows_of(planner, history)) }
   proof copies_join(history, events)
-  prove every event in events { before.remembers(event) == is_copy(event, history) }
   proof_only(
     without_copies(history + events) == without_copies(history) + before.fresh(events)
       and knows_of(planner, history + events)

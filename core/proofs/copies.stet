@@ -148,10 +148,7 @@ proof fn entry_is_dealt(events: [Event], event: Event) {
   claim dealt(events, shard_of(event.user)).has(Entry(event)) == events.has(event)
   decreases events.size
 
-  if events.last() is some(last) {
-    entry_is_dealt(events[..events.size - 1], event)
-    prove events == events[..events.size - 1] + [last]
-  }
+  if events.last() is some(last) { entry_is_dealt(events[..events.size - 1], event) }
 }
 
 proof fn fresh_are_dealt(latest: Latest, events: [Event], shard: ShardNumber, now: Time) {
@@ -173,10 +170,7 @@ proof fn arrival_is_dealt(events: [Event], event: Event) {
     == events.has(event)
   decreases events.size
 
-  if events.last() is some(last) {
-    arrival_is_dealt(events[..events.size - 1], event)
-    prove events == events[..events.size - 1] + [last]
-  }
+  if events.last() is some(last) { arrival_is_dealt(events[..events.size - 1], event) }
 }
 
 pub proof fn fresh_are_valid(
