@@ -5,7 +5,7 @@ None.
 
 ## Rules that must always hold
 1. No notification is lost or delivered twice. Each is exactly one of sent, waiting, in a digest or
-   expired, and only one that's waiting ever changes.
+   expired, and only one that's waiting ever changes. A copy is the same notification.
 2. My phone never buzzes in my quiet hours, not even for a digest.
 3. My phone never buzzes more often than my allowance permits.
 4. Likes never use up the room that's reserved for replies.

@@ -43,13 +43,27 @@ For a whole night with a popular post, run `stet build demo/main.stet -o tmp/dem
 | `policy(user)`, `set_policy(user, policy)` | Read and change a user's settings, as when their clocks change. |
 | `muted_posts(user)` | Lists the posts that a user has muted, as of the last `until`, in rising order. |
 | `set_resume_time(time)` | Says that you can't deliver from the last `until` up to that time, which makes those quiet hours for everyone. |
-| `save()`, `Planner.load(bytes)` | Write and read the state, at about 11 bytes a user, 25 for each different policy, 4 or 12 for each notification that's waiting, or 20 if it has a post, and up to 9 for each mute. |
+| `save()`, `Planner.load(bytes)` | Write and read the state, at about 11 bytes a user, 25 for each different policy, 4 or 12 for each notification that's waiting, or 20 if it has a post, up to 9 for each mute, and up to 25 for each like or reply from the very second of the last `until`. |
 
 A batch's events have to be from between the last `until` and this one, both included, and each
 user's have to be in order. Otherwise `advance` fails with a `Refusal` that names the event.
 
 Ask `next_due()` again after each batch, change of policy or new resume time. The last two can make
 something due at once, and then the answer is the last `until` itself. It's never earlier than that.
+
+### Copies
+A like or a reply is a *copy* if an earlier one has the same `user`, `at`, `kind`, `id` and `post`. It
+doesn't matter what became of that one, or what came between them, even the end of a batch or a restart.
+If any of the five differs, they're two notifications, so ids needn't be unique.
+
+A copy is ignored. It gets no decision, uses no allowance and isn't in any digest, and the first keeps
+its place. Visits, take-backs, mutes and unmutes are never copies.
+
+A copy is still checked like any event, and counts in the position that a `Refusal` gives. So one that
+comes after a later event for its user, or is from before the last `until`, refuses its batch.
+
+State from a version that didn't ignore copies only tells of what's waiting. So if you upgrade between
+an event and its copy, and the first was sent or has expired, the copy is taken as new.
 
 ### Posts, mutes and take-backs
 A like or a reply may name its `post`. The default is 0, which means none.
@@ -153,8 +167,8 @@ Saved state has its size and a CRC-64 in it. However large it is, `load` always 
 anywhere after its first 12 bytes. Any other accidental damage gets through about once in 2^64 times.
 
 That's no defense against someone who works out a new checksum, or against being given a whole state
-that's out of date. Whatever earlier versions saved still loads, with no posts and no mutes. The first
-two formats have no checksum, so damage to them can go unnoticed. Save such a state again to give it one.
+that's out of date. Whatever earlier versions saved still loads. The first two formats have no checksum,
+so damage to them can go unnoticed. Save such a state again to give it one.
 
 ## The rules
 A *buzz* is a notification that's sent, or a digest. Each user has a `Policy`, in seconds:
@@ -181,13 +195,16 @@ expires. A digest takes all that its user has waiting, at the first second that 
 ## What's proved, and what's tested
 core/turn.stet says what a batch has to do for one user, by taking the steps in core/meter.stet one
 event at a time. `advance` is proved to give every user just those decisions and digests, and to
-leave them in that state. That proof covers the sorting, the shards, the lanes, a busy user's runs,
-take-backs and mutes, the packed queues, the pool and the report.
+leave them in that state. That proof covers finding the copies, the sorting, the shards, the lanes, a
+busy user's runs, take-backs and mutes, the packed queues, the pool and the report.
 
 These are proved of the real planner's calls, for every state and batch (mostly in saveup.stet,
-proved.stet and proofs/posts.stet):
+proved.stet, proofs/posts.stet and proofs/copies.stet). A copy doesn't count as a notification in them.
 - A batch is refused exactly when it's bad. The refusal names the first event that's at fault, and
   the planner is left as it was.
+- A batch that's accepted gives the same decisions, digests and state as it would without its copies.
+- Just the copies are ignored, whether the first was in the same batch or any earlier one. Every other
+  like and reply is taken once and gets a decision, and every other event is taken each time.
 - Each notification that was waiting or has just arrived either gets one final decision or is left
   waiting. A user's digests have just the notifications that are reported as digested.
 - `ids_in` answers for each of its report's digests. Whatever it's given, it only returns ids that the
@@ -199,7 +216,8 @@ proved.stet and proofs/posts.stet):
   rising order.
 - A batch that ends with a take-back leaves nothing with that id waiting for its user.
 - A notification that's never sent or digested, as a dropped one isn't, changes no other decision and no
-  digest. That's proved of its arrival, and of each batch that it waits through.
+  digest, apart from making its copies count as copies. That's proved of its arrival, and of each batch
+  that it waits through.
 - No notification is sent, and no digest goes out, in quiet hours or before the resume time. Only
   `set_resume_time` changes that time, and it changes nobody's policy, allowance or queue.
 - A user's buzzes in a batch are paid for by what they had left and what has refilled since. A change
@@ -207,8 +225,8 @@ proved.stet and proofs/posts.stet):
 - While a user has no replies waiting or arriving, likes and their digests use none of the reserve.
 - Cutting a batch in two changes no final decision, and leaves each user in the same state.
 - `load` accepts whatever `save` wrote, and gives back the resume time and each user's policy,
-  allowance, back-off, mutes and waiting notifications, with their posts. The next batch gives the same
-  decisions and digests as without the restart.
+  allowance, back-off, mutes and waiting notifications, with their posts. The next batch has the same
+  copies, decisions and digests as without the restart.
 - `load` refuses whatever `save` wrote if one byte has changed, if it's cut short, or if its size has
   changed and its first 12 bytes haven't.
 - An empty batch reports something exactly if it ends at `next_due()` or later, and one that ends
@@ -235,13 +253,16 @@ These are only tested:
 - That the steps are the rest of the rules above: which other reason is given, how long a pause lasts,
   when a notification expires, and what a visit does. A plain model that shares no code with the package
   goes through the time tick by tick, and every decision is compared with its own, through random
-  cuts, restarts, outages, changes of policy, take-backs and mutes (tests/).
+  cuts, restarts, outages, changes of policy, take-backs, mutes and copies (tests/).
 - That cutting a batch never turns one digest into two, and that each user's items are next to each
   other in a report.
-- That what an earlier version saved still loads, and means what it did.
+- That what an earlier version saved still loads and means what it did, and that copies of what's
+  waiting in it are ignored.
 - That state with wider damage is refused.
 - That adding a user, changing a policy and asking `next_due()` stay quick among 500,000 users.
 - That hundreds of thousands of take-backs and mutes stay quick, for a queue of a million.
+- That a million likes for one user in one second, and their copies, stay quick with ids in several
+  orders, in one batch or in many.
 - That several cores give the same answers as one, which the proofs assume. The scripts in test/
   compare a built planner with a plain one, in batches of up to 400,000 events, and at each size
   where the planner changes how it works.
@@ -266,7 +287,7 @@ bench/week.stet plays a week of 100 million events for 200,000 users, reads ever
 hour and loads each day. `stet build bench/week.stet -o tmp/week && tmp/week` gave about these, on a
 shared server with AVX-512. They were much the same with only AVX2, and over half as long again in the
 worst runs. They leave out `save`'s checksum, which adds about 0.1 s to the week. They and the next
-table are also from before there were posts, whose cost is below.
+table are also from before there were posts and copies, whose costs are below.
 
 | Cores | In all | `advance` | `save` | Peak memory |
 |-|-|-|-|-|
@@ -307,3 +328,24 @@ with neither:
 - A mute takes about 30 bytes of memory, and up to 9 when it's saved. A user's first takes about 150, and
   up to 15 when it's saved.
 - `posts_in` does its work at each call, which takes about 0.1 s for a million different posts.
+
+### What finding copies costs
+It's quickest when ids rise through a batch, as they do if they come from a counter, since then there
+can't be a copy (core/copies.stet). That's so in the week above, which takes up to about 5% longer than it
+did without this. With ids in no order, or one event in a hundred doubled, it takes 10 to 25% longer.
+
+`tmp/bench copies` makes one event in a hundred a copy. On 4 cores, `advance` took about this many times
+as long as before it looked for them:
+
+| Users | Events in a batch | With rising ids | With copies |
+|-|-|-|-|
+| 10,000 | 100,000, spread evenly | 1.2 | 1.3 |
+| 10,000 | 100,000, mostly for one user | 1.2 | 1.8 |
+| 10,000 | 100 | 1.1 | 1.1 |
+| 10,000 | 10,000,000, mostly for one user | 1 | 4 |
+| 1,000,000 | 10,000 | 1.1 | 1.1 |
+
+- A batch whose ids don't rise takes 40 bytes or more for each event, on top of the rest, while it runs.
+- The likes and replies from the second of the last `until` are kept until time moves on, at 24 bytes or
+  more each.
+- A million likes for one user in one second, and then all their copies, take about 0.3 s.
