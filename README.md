@@ -203,25 +203,25 @@ proved.stet, proofs/posts.stet and proofs/copies.stet). A copy doesn't count as 
 - A batch is refused exactly when it's bad. The refusal names the first event that's at fault, and
   the planner is left as it was.
 - A batch that's accepted gives the same decisions, digests and state as it would without its copies.
-- Just the copies are ignored, whether the first was in the same batch or any earlier one. Every other
-  like and reply is taken once and gets a decision, and every other event is taken each time.
+- In a batch that's accepted, just the copies are ignored, even if the first was in an earlier batch.
+  Every other like and reply is taken once and gets a decision, and every other event is taken each
+  time. A copy that comes too late isn't ignored, but refuses its batch (see Copies, above).
 - Each notification that was waiting or has just arrived either gets one final decision or is left
   waiting. A user's digests have just the notifications that are reported as digested.
-- `ids_in` answers for each of its report's digests. Whatever it's given, it only returns ids that the
-  report has for that user at that time.
+- `ids_in` gives the ids of any digest in its report. Even if it's given another report's digest, it
+  never returns ids that were for another user or time.
 - `posts_in` lists each of a digest's notifications once, under the post that it was passed in with,
   with the right counts and in the order above.
 - Between a mute and its unmute, whatever arrives on the post expires as `muted`, and no digest has
   anything on it. Nothing is ever left waiting on a muted post. `muted_posts` lists just those posts, in
   rising order.
 - A batch that ends with a take-back leaves nothing with that id waiting for its user.
-- A notification that's never sent or digested, as a dropped one isn't, changes no other decision and no
-  digest, apart from making its copies count as copies. That's proved of its arrival, and of each batch
-  that it waits through.
+- If a notification is dropped, or expires in any other way, every other decision and digest is what it
+  would be if that one and its copies had never been passed in.
 - No notification is sent, and no digest goes out, in quiet hours or before the resume time. Only
   `set_resume_time` changes that time, and it changes nobody's policy, allowance or queue.
 - A user's buzzes in a batch are paid for by what they had left and what has refilled since. A change
-  of policy carries over what's left, and never adds to it.
+  of policy carries over what's left, up to the new allowance, and never adds to it.
 - While a user has no replies waiting or arriving, likes and their digests use none of the reserve.
 - Cutting a batch in two changes no final decision, and leaves each user in the same state.
 - `load` accepts whatever `save` wrote, and gives back the resume time and each user's policy,
@@ -233,7 +233,7 @@ proved.stet, proofs/posts.stet and proofs/copies.stet). A copy doesn't count as 
   then is never refused.
 
 These are proved of the steps for one user, which `advance` follows, whatever the resume time
-(proofs/steps.stet):
+(proofs/steps.stet). They leave out copies and notifications on a muted post, which are never sent or held.
 - A new notification is held for `quiet_hours` exactly if it arrives in the user's quiet hours or
   before the resume time.
 - In any stretch of time, there are no more buzzes than the allowance plus what refills in that time.
@@ -250,17 +250,18 @@ lists as 9 guards. What can still panic is a user who was never added, a digest 
 or running out of user ids or of room. Two more panics check sizes that are proved to be right.
 
 These are only tested:
-- That the steps are the rest of the rules above: which other reason is given, how long a pause lasts,
-  when a notification expires, and what a visit does. A plain model that shares no code with the package
-  goes through the time tick by tick, and every decision is compared with its own, through random
-  cuts, restarts, outages, changes of policy, take-backs, mutes and copies (tests/).
+- That the steps follow the rest of the rules above: which other reason is given, how long a pause lasts,
+  when a notification expires, what a visit does, and that a take-back or a mute drops only what it
+  names. Every decision is compared with that of a plain model, which shares no code with the package,
+  through random cuts, restarts, outages, changes of policy, take-backs, mutes and copies (tests/).
 - That cutting a batch never turns one digest into two, and that each user's items are next to each
   other in a report.
 - That what an earlier version saved still loads and means what it did, and that copies of what's
   waiting in it are ignored.
 - That state with wider damage is refused.
 - That adding a user, changing a policy and asking `next_due()` stay quick among 500,000 users.
-- That hundreds of thousands of take-backs and mutes stay quick, for a queue of a million.
+- That hundreds of thousands of take-backs and mutes in one batch stay quick, for a queue of a million.
+  Spread over many small batches, they can take minutes (see What posts cost, below).
 - That a million likes for one user in one second, and their copies, stay quick with ids in several
   orders, in one batch or in many.
 - That several cores give the same answers as one, which the proofs assume. The scripts in test/
