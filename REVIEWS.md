@@ -44,3 +44,52 @@ default policy and keep UTC.
 8. **Old state has two gaps, which only matter at an upgrade.** With one bit flipped, 172 of 728 states in
    the first format loaded, and 253 of 760 in the second. Of those, 35 and 94 then gave another report.
    And a like that the last version sent in its state's final second is sent again if its copy follows.
+
+## 2027-01-09, of 77481cd
+**No bug was found in the package, but one of README.md's examples doesn't compile for a caller.**
+
+### The example
+Add the package to an empty program as README.md says, and run the example under "Posts, mutes and
+take-backs". It should print the five lines that follow it. It stops at line 1, with "`saveup` isn't a
+standard library module or a package". With the import that the other two examples have, it's right.
+
+### What was tried
+The review above compared the rules with a model, so this one looked at how the package is built and called.
+- The same 120 random histories in a program that had added the package: a release, and plain, `--dev`,
+  `--min` and `--no-avx512` builds. The plain one also ran with 1, 3 and 64 cores, and with many planners
+  at once, in tasks and on threads. The histories had times that cross 2^31, extreme policies, restarts,
+  copies of a planner that took another path, and reports that were read after the next batch. Every run
+  gave the same hash of its reports, due times and saved bytes.
+- 2 million states that were altered and then given a right checksum. The 608,780 that loaded took a
+  batch, a restart and their timers without a panic. One that mutes post 0 is refused. So are two states
+  that are spliced or joined at any byte.
+- Other loads: a year of 88 million events (6 s, 32 MB), a change of clocks for 5 million users (1.4 s),
+  one like for each of 2 million users, given three times (0.7 s), a million ids and posts that differ only
+  in their high bits (0.5 s), 1.5 million digests in one report (1 s), and a timer that fires every second
+  of a day among 2 million users (15 s).
+- Not run: the JavaScript and Wasm builds, which do compile, and other processors than x86-64.
+
+### For the owner to decide
+These are besides the eight above. Each was seen, and the worst is first. Users have the default policy and
+keep UTC, unless it says otherwise.
+
+1. **A new policy can wake its user, if batches run on a timer.** A reply waits from 01:00, where the last
+   batch ended, and the timer is set for 07:00. At 03:00, its user moves the start of their quiet hours to
+   02:00. `next_due()` now gives 01:00, and the next batch has a digest for 01:00. The caller can only push
+   it at 03:00, which is quiet under both policies. An empty batch to 03:00 before `set_policy` keeps it
+   for 07:00. NOTES.md has the rule, but should README.md tell callers to run that batch?
+2. **One wrong `until` stops the planner for everyone.** A batch that ends decades ahead, as from a bad
+   clock, is accepted, and reports what's waiting at once, under future times. Each later batch at the
+   true time is refused as `ends_too_early`, even after a restart. Only an older state gets it back. Should
+   a caller be able to limit how far one batch goes?
+3. **`set_policy` is slow for a popular user, even if nothing changes.** One user gets 30 likes a second
+   from 22:00 to 07:00, with a batch each second. That takes 0.1 s in all. If the caller sets that user's
+   policy again before each batch, to keep it in step with a database, it takes 58 s. README.md doesn't
+   give this cost.
+4. **A decision doesn't say which notification it's for, if ids repeat.** Like 7 on post 10 and like 7 on
+   post 20 are waiting. Muting either post gives the very same report, that 7 has expired as `muted`. Since
+   ids needn't be unique, should a `Decision` have the post and the kind?
+5. **Steady replies can keep likes back until they expire.** A user with no quiet hours gets a reply every
+   three hours, and never visits. A like that arrives after the ninth expires as `too_old`, though the
+   phone buzzes eight times while it waits. Each reply restarts the four-hour pause, and goes out alone.
+   Should a reply that's sent take what's waiting with it?
