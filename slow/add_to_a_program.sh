@@ -1,6 +1,7 @@
 #!/bin/sh
 # Adds the package to an empty program, which proves its guards as a caller's toolchain would. That
-# can fail even though `stet prove` passes here. Run it from the package's folder.
+# can fail even though `stet prove` passes here. Then it runs README.md's examples in that program.
+# Run it from the package's folder.
 set -e
 package=$PWD
 program=$(mktemp -d)
@@ -8,3 +9,5 @@ trap 'rm -rf "$program"' EXIT
 cd "$program"
 stet new . tool empty >/dev/null
 stet add "$package" social/saveup
+cd "$package"
+slow/readme_examples.sh "$program"
