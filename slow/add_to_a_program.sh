@@ -10,4 +10,4 @@ cd "$program"
 stet new . tool empty >/dev/null
 stet add "$package" social/saveup
 cd "$package"
-slow/readme_examples.sh "$program"
+test/readme_examples.sh "$program"
