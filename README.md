@@ -69,7 +69,7 @@ an event and its copy, and the first was sent or has expired, the copy is taken 
 A like or a reply may name its `post`. The default is 0, which means none.
 
 ```stet
-import saveup { Event, Planner, Policy, hour }
+import social/saveup { Event, Planner, Policy, hour }
 
 fn main() {
   var planner = Planner()
