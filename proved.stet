@@ -121,6 +121,36 @@ pub fn nothing_buzzes_before_the_resume_time(
   )
 }
 
+// Once a batch has run up to the present, no policy makes anything due or reported for an earlier
+// time. No call takes `now` back, so the same holds after any more batches and changes.
+pub fn a_new_policy_reports_nothing_for_the_past(
+  edit planner: Planner,
+  arrived: [Event],
+  present: Time,
+  changed: UserId,
+  policy: Policy,
+  events: [Event],
+  until: Time,
+  user: UserId,
+) -> ProofOnly<Bool> {
+  require changed < planner.user_count(), user < planner.user_count()
+  claim result
+
+  _ = planner.advance(arrived, present) catch _ { return proof_only(true) }
+  planner.set_policy(changed, policy)
+  if planner.next_due() is some(due) and due < present { return proof_only(false) }
+
+  spec before = planner
+  report = planner.advance(events, until) catch _ { return proof_only(true) }
+  proof turn_is_sound(before, user, events, until)
+  proof turns.nothing_is_backdated(before.turn(user, events, until))
+  proof digests_are_listed(report, user)
+  proof_only(
+    (every each in report.decisions { each.user != user or each.at >= present })
+      and every digest in report.digests { digest.user != user or digest.at >= present }
+  )
+}
+
 // Each buzz uses up a refill's worth of what was left or has refilled since. What's left is never
 // negative or more than the allowance, so this adds up over any number of batches.
 pub fn no_report_overspends_the_allowance(

@@ -72,6 +72,43 @@ proof fn one_more_listed(digests: [Bundle], at: Time, added: Notification) {
   claim listings(with_more(digests, at, [added])) == with_id(listings(digests), at, added.id)
 }
 
+pub proof fn nothing_is_backdated(turn: Turn) {
+  require turn.is_valid()
+  claim every each in turn.decisions() { each.at >= turn.start }
+  claim every digest in turn.digests() { digest.at >= turn.start }
+
+  no_item_is_backdated(turn, turn.waiting)
+  no_entry_is_backdated(turn, turn.entries.size)
+}
+
+proof fn no_item_is_backdated(turn: Turn, items: [Item]) {
+  require turn.is_valid()
+  claim every each in turn.late_decisions(items) { each.at >= turn.start }
+  claim every digest in turn.late_digests(items) { digest.at >= turn.start }
+  decreases items.size
+
+  if items.last() is some(item) {
+    no_item_is_backdated(turn, items[..items.size - 1])
+    ending_is_in_range(turn, 0)
+    drop_is_in_range(turn, 0, item.notification())
+  }
+}
+
+proof fn no_entry_is_backdated(turn: Turn, count: Int) {
+  require turn.is_valid(), 0 <= count <= turn.entries.size
+  claim every each in turn.new_decisions(count) { each.at >= turn.start }
+  claim every digest in turn.digests_before(count) { digest.at >= turn.start }
+
+  if count == 0 {
+    no_item_is_backdated(turn, turn.waiting)
+  } else {
+    no_entry_is_backdated(turn, count - 1)
+    ending_is_in_range(turn, count)
+    drop_is_in_range(turn, count, turn.entries[count - 1].notification())
+    prove turn.verdict(count - 1).at >= turn.start
+  }
+}
+
 // Whether this time is outside both the user's quiet hours and the outage.
 pub spec fn is_awake(at: Int, policy: Policy, resume_time: Time) -> Bool {
   not policy.is_quiet(at) and at >= resume_time
