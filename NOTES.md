@@ -26,6 +26,8 @@ None.
 15. A digest's posts account for exactly its notifications, each once and under its own post.
 16. My decisions and digests are just what they'd be if the copies had been left out.
 17. A like or a reply that isn't a copy is never ignored.
+18. If a batch is run up to the present before my policy is changed, nothing is then reported for an
+    earlier time.
 
 ## Other rules
 - A digest counts as a message, since it buzzes the phone. It takes one from the allowance, and never

@@ -40,7 +40,7 @@ For a whole night with a popular post, run `stet build demo/main.stet -o tmp/dem
 | `add_user(policy)` | Adds a user with a full allowance. The ids are 0, 1, 2 and so on. |
 | `advance(events, until)` | Runs a batch, lets time pass for everyone up to `until`, and returns a `Report`. |
 | `next_due()` | Gives the earliest `until` at which an empty batch is accepted and reports something, or none, for setting a timer. |
-| `policy(user)`, `set_policy(user, policy)` | Read and change a user's settings, as when their clocks change. |
+| `policy(user)`, `set_policy(user, policy)` | Read and change a user's settings, as when their clocks change. Run a batch up to the present first (see Changing a policy). |
 | `muted_posts(user)` | Lists the posts that a user has muted, as of the last `until`, in rising order. |
 | `set_resume_time(time)` | Says that you can't deliver from the last `until` up to that time, which makes those quiet hours for everyone. |
 | `save()`, `Planner.load(bytes)` | Write and read the state, at about 11 bytes a user, 25 for each different policy, 4 or 12 for each notification that's waiting, or 20 if it has a post, up to 9 for each mute, and up to 25 for each like or reply from the very second of the last `until`. |
@@ -50,6 +50,39 @@ user's have to be in order. Otherwise `advance` fails with a `Refusal` that name
 
 Ask `next_due()` again after each batch, change of policy or new resume time. The last two can make
 something due at once, and then the answer is the last `until` itself. It's never earlier than that.
+
+### Changing a policy
+The planner has no clock, so a new policy applies from the end of the last batch, even to what's waiting.
+If that was hours ago, as it may be when batches run on a timer, the new policy can make a digest due at a
+time that has passed. You could only push it late, perhaps to someone who's asleep by then.
+
+So **first run a batch up to the present, with whatever has arrived,** and deliver what it reports. Then
+change the policy. Nothing is due or reported for an earlier time after that.
+
+```stet
+import social/saveup { Event, Planner, Policy, hour }
+
+fn main() {
+  var planner = Planner()
+  ada = planner.add_user(Policy { utc_offset: 0 })
+  _ = planner.advance([Event { user: ada, at: hour, kind: :reply, id: 1 }], hour)
+
+  // At 03:00, Ada moves the start of her quiet hours to 02:00. Without this batch, her digest
+  // would be due at 01:00, and you'd wake her with it now.
+  now: u32 = 3 * hour
+  arrived = [Event { user: ada, at: 2 * hour, kind: :like, id: 2 }]
+  for decision in planner.advance(arrived, now).decisions {
+    Console.print("{decision.id} is {decision.status.name}: {decision.reason.name}")
+  }
+
+  planner.set_policy(ada, Policy { ..planner.policy(ada), quiet_from: 2 * hour })
+  if planner.next_due() is some(due) { Console.print("her digest is due at {due / hour}:00") }
+}
+```
+```text
+2 is waiting: quiet_hours
+her digest is due at 7:00
+```
 
 ### Copies
 A like or a reply is a *copy* if an earlier one has the same `user`, `at`, `kind`, `id` and `post`. It
@@ -222,6 +255,8 @@ proved.stet, proofs/posts.stet and proofs/copies.stet). A copy doesn't count as 
   `set_resume_time` changes that time, and it changes nobody's policy, allowance or queue.
 - A user's buzzes in a batch are paid for by what they had left and what has refilled since. A change
   of policy carries over what's left, up to the new allowance, and never adds to it.
+- If a batch is run up to the present and then a policy is changed, `next_due()` and the next batch give
+  no earlier time, for any decision or digest.
 - While a user has no replies waiting or arriving, likes and their digests use none of the reserve.
 - Cutting a batch in two changes no final decision, and leaves each user in the same state.
 - `load` accepts whatever `save` wrote, and gives back the resume time and each user's policy,

@@ -124,6 +124,10 @@ pub fn Planner.muted_posts(self, user: UserId) -> List<PostId> {
 
 // Changes a user's policy from `now` on, even for what's already waiting. The user keeps the buzzes
 // that they had left, up to the new allowance, so a change never tops them up.
+//
+// `now` is where the last batch ended, since the planner has no clock. So first run a batch up to
+// the present, with whatever has arrived. Otherwise a digest may fall due at a time that has
+// passed, and you could only push it late, perhaps in the user's quiet hours.
 pub fn Planner.set_policy(edit self, user: UserId, policy: Policy) {
   require user < @user_count()
   claim @user_count() == (old self).user_count(), @now == old @now
