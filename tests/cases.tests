@@ -16,8 +16,8 @@ pub fn reply(id: NotificationId, at: Time, post: PostId = 0) -> Event {
   Event { user: 0, at, kind: :reply, id, post }
 }
 
-pub fn take_back(id: NotificationId, at: Time) -> Event {
-  Event { user: 0, at, kind: :take_back, id }
+pub fn take_back(id: NotificationId, at: Time, post: PostId = 0) -> Event {
+  Event { user: 0, at, kind: :take_back, id, post }
 }
 
 pub fn mute(post: PostId, at: Time) -> Event { Event { user: 0, at, kind: :mute, id: 0, post } }

@@ -121,6 +121,71 @@ test "a take-back drops all with its id that are waiting for its user, and post 
   expect planner.muted_posts(0) == []
 }
 
+fn three_sevens() -> List<Event> { [reply(7, hour, 10), like(7, hour, 20), like(7, hour)] }
+
+test "a take-back that names a post leaves the same id on other posts" {
+  var planner = planner_for(1), events = three_sevens()
+  restarts = each(false, true)
+  if restarts {
+    _ = planner.advance(replace(edit events, []), hour + 30 * minute)
+    planner = Planner.load(planner.save())
+  }
+
+  report = planner.advance(events + [take_back(7, 2 * hour, 20)], 8 * hour)
+  expect outcomes(report) == [
+    "7 digested quiet_hours 07:00",
+    "7 expired taken_back 02:00",
+    "7 digested quiet_hours 07:00",
+  ]
+
+  expect digests(report) == [(7 * hour, [7, 7])]
+  expect report.posts_in(report.digests[0]) == [
+    PostSummary { post: 10, like_count: 0, reply_count: 1, ids: [7] },
+    PostSummary { post: 0, like_count: 1, reply_count: 0, ids: [7] },
+  ]
+}
+
+test "a take-back with no post drops its id on every post" {
+  var planner = planner_for(1)
+  report = planner.advance(three_sevens() + [take_back(7, 2 * hour)], 8 * hour)
+  expect outcomes(report) == List.filled(3, "7 expired taken_back 02:00")
+  expect report.digests.is_empty()
+}
+
+test "a take-back on a post that hasn't that id is forgotten" {
+  post = each(u64(30), 1, 2, 3, 4, 5, u64.max_value())
+  var planner = planner_for(1)
+  events = three_sevens() + [take_back(7, 2 * hour, post), like(7, 3 * hour, post)]
+  report = planner.advance(events, 8 * hour)
+  expect outcomes(report) == List.filled(4, "7 digested quiet_hours 07:00")
+  expect digests(report) == [(7 * hour, [7, 7, 7, 7])]
+}
+
+test "a like and a reply with the same id and post are taken back together" {
+  var planner = planner_for(1)
+  events = [
+    like(7, hour, 10),
+    reply(7, hour, 10),
+    like(7, hour, 20),
+    like(7, hour, 30),
+    like(8, hour, 10),
+    take_back(7, 2 * hour, 20),
+    take_back(7, 3 * hour, 10),
+    take_back(7, 4 * hour),
+  ]
+
+  report = planner.advance(events, 8 * hour)
+  expect outcomes(report) == [
+    "7 expired taken_back 03:00",
+    "7 expired taken_back 03:00",
+    "7 expired taken_back 02:00",
+    "7 expired taken_back 04:00",
+    "8 digested quiet_hours 07:00",
+  ]
+
+  expect digests(report) == [(7 * hour, [8])]
+}
+
 test "mutes count in an outage, outlast a new policy, and are listed in rising order" {
   var planner = planner_for(1)
   planner.set_resume_time(day)
@@ -141,13 +206,14 @@ test "an event's other fields are ignored" {
     like(1, hour, 10),
     like(2, hour, 20),
     like(3, hour, 30),
-    Event { ..take_back(1, hour), post: 20 },
+    take_back(1, hour),
     Event { ..mute(30, hour), id: 2 },
+    Event { ..unmute(20, hour), id: 2 },
   ]
 
   expect outcomes(planner.advance(events, hour))
     == ["1 expired taken_back 01:00", "2 waiting quiet_hours 01:00", "3 expired muted 01:00"]
-  expect outcomes(planner.advance([Event { ..visit(hour), post: 30 }], hour))
+  expect outcomes(planner.advance([Event { ..visit(hour), id: 4, post: 30 }], hour))
     == ["2 expired seen_in_app 01:00"]
 }
 
