@@ -10,6 +10,7 @@ import ./core/copies { is_copy, without_copies }
 import ./core/limits { Limits }
 import ./core/meter { Meter }
 import ./core/policy { Policy, Refill, Time }
+import ./core/queue { Item }
 import ./core/report as reports { digests_of, of_user }
 import ./core/seal
 import ./core/turn as turns

@@ -121,3 +121,31 @@ proof fn arrivals_are_decided(turn: turns.Turn, entry: Entry, count: Int) {
 
   if count > 0 { arrivals_are_decided(turn, entry, count - 1) }
 }
+
+// `turn` has just the take-back, at its very end, and `other` is the same turn without it.
+proof fn taking_back_changes_nothing_else(
+  turn: turns.Turn,
+  other: turns.Turn,
+  take_back: Event,
+  items: [Item],
+) {
+  require turn.is_sound(), other == turns.Turn { ..turn, entries: [] }
+  require take_back.kind is :take_back, turn.entries == [Entry(take_back)]
+  require turn.user == take_back.user, turn.until == take_back.at
+
+  spec decisions = turn.late_decisions(items)
+
+  claim turn.kept(items) == other.kept(items).filter(item => not is_named(item, take_back))
+  claim decisions.filter(each => each.reason is :taken_back)
+    == taken_back(other.kept(items), take_back)
+  claim decisions.filter(each => each.reason is not :taken_back) == other.late_decisions(items)
+  claim turn.late_digests(items) == other.late_digests(items)
+
+  decreases items.size
+
+  if items.last() is some(item) {
+    taking_back_changes_nothing_else(turn, other, take_back, items[..items.size - 1])
+    turns.one_request_only_drops(turn, other, item)
+    prove (turn.drop_at(0, item.notification()) is not none) == is_named(item, take_back)
+  }
+}

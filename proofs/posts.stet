@@ -53,6 +53,46 @@ pub fn nothing_on_a_muted_post_gets_through(
   )
 }
 
+// A batch can be cut so that a take-back arrives alone. Beside a planner that isn't given it, what
+// it names has stopped waiting and is reported as taken back, and nothing else differs.
+pub fn a_take_back_drops_just_what_it_names(planner: Planner, take_back: Event) -> ProofOnly<Bool> {
+  require take_back.kind is :take_back,
+    take_back.user < planner.user_count(),
+    planner.now <= take_back.at
+  claim succeeds and result
+
+  Event { user, at, .. } = take_back
+  var given = copy planner, spared = copy planner
+  report = given.advance([take_back], at)
+  expected = spared.advance([], at)
+
+  spec turn = planner.turn(user, [take_back], at)
+  proof turn_is_sound(planner, user, [take_back], at)
+  prove turn.entries == [Entry(take_back)]
+  proof taking_back_changes_nothing_else(turn, planner.turn(user, [], at), take_back, turn.waiting)
+
+  spec (decisions, waiting) = (of_user(report.decisions, user), spared.person(user).waiting)
+  proof_only(
+    given.person(user).waiting == waiting.filter(item => not is_named(item, take_back))
+      and decisions.filter(each => each.reason is :taken_back) == taken_back(waiting, take_back)
+      and decisions.filter(each => each.reason is not :taken_back)
+        == of_user(expected.decisions, user)
+      and digests_of(report, user) == digests_of(expected, user)
+  )
+}
+
+spec fn is_named(item: Item, take_back: Event) -> Bool {
+  item.id == take_back.id and (take_back.post == 0 or item.post == take_back.post)
+}
+
+// A decision for each of these items that the take-back names.
+spec fn taken_back(items: [Item], take_back: Event) -> [Decision] {
+  Event { user, at, id, .. } = take_back
+  items
+    .filter(item => is_named(item, take_back))
+    .map(_ => Decision { id, user, at, status: :expired, reason: :taken_back })
+}
+
 // Any take-back is the last event of a batch that's cut just after it.
 pub fn nothing_that_is_taken_back_goes_on_waiting(
   edit planner: Planner,

@@ -138,7 +138,11 @@ fn Model.arrive(edit self, event: Event) {
     @ignored = 0
     for each in replace(edit @waiting, []) { @decide(each.event, :expired, :seen_in_app, event.at) }
   } else if event.kind is :take_back {
-    @drop(waiting => waiting.id == event.id, :taken_back, event.at)
+    if event.post == 0 {
+      @drop(waiting => waiting.id == event.id, :taken_back, event.at)
+    } else {
+      @drop(waiting => waiting.id == event.id and waiting.post == event.post, :taken_back, event.at)
+    }
   } else if event.kind is :mute {
     if event.post == 0 or @muted.has(event.post) { return }
     @muted.push(event.post)

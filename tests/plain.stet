@@ -182,7 +182,7 @@ fn posts_of(events: [Event]) -> List<PostSummary> {
 
 fn Turn.arrive(edit self, edit user: PlainUser, event: Event, position: Int) {
   match event.kind {
-    :take_back => @drop(edit user, waiting => waiting.id == event.id, :taken_back)
+    :take_back => @drop(edit user, waiting => takes_back(event, waiting), :taken_back)
     :mute => if event.post != 0 and user.muted.add(event.post) {
       @drop(edit user, waiting => waiting.post == event.post, :muted)
     }
@@ -191,6 +191,10 @@ fn Turn.arrive(edit self, edit user: PlainUser, event: Event, position: Int) {
       @decide(Waiting { event, reason: :muted, position }, :expired, :muted, event.at)
     :like | :reply | :visit => @take_step(edit user, event, position)
   }
+}
+
+fn takes_back(take_back: Event, waiting: Event) -> Bool {
+  waiting.id == take_back.id and (take_back.post == 0 or waiting.post == take_back.post)
 }
 
 fn Turn.take_step(edit self, edit user: PlainUser, event: Event, position: Int) {

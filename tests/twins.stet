@@ -135,6 +135,7 @@ fn Twins.run_batch(edit self, largest_size: Int) {
         ..named,
         at,
         kind: pick(edit @rng, [Kind.take_back, :take_back, :mute, :unmute]),
+        post: if @rng.chance(0.6) { named.post } else { @any_post(3) },
       }
     }
 

@@ -40,7 +40,12 @@ pub fn any_world(edit rng: Rng) -> World {
   events.sort_by(event => event.at)
   for index in 0..events.size { events[index].id = u64(index) }
   for index in 0..events.size {
-    if events[index].kind is :take_back { events[index].id = id_near(events, index, edit rng) }
+    if events[index].kind is not :take_back { continue }
+
+    // It names the right post, or else none or any.
+    id = id_near(events, index, edit rng)
+    events[index].id = id
+    if rng.chance(0.5) and id < events.size { events[index].post = events[Int(id)].post }
   }
 
   World { policies, events, start: u32(start), end: u32(start + tick_count * tick), tick }

@@ -149,3 +149,31 @@ pub proof fn nothing_is_made_up(turn: Turn, notification: Notification, count: I
     )
   }
 }
+
+// `turn` has one request, at its very end, and `other` is the same turn with none.
+pub proof fn one_request_only_drops(turn: Turn, other: Turn, item: Item) {
+  require turn.is_sound(), other == Turn { ..turn, entries: [] }
+  require turn.entries.size == 1, turn.request(0) is not none, turn.at(0) == turn.until
+
+  spec verdict = other.later_verdict(item)
+
+  claim turn.later_verdict(item)
+    == if verdict.status == codes.waiting and turn.drop_at(0, item.notification()) is some(drop) {
+      Verdict { status: codes.expired, reason: drop.reason, at: turn.until }
+    } else {
+      verdict
+    }
+
+  (left, lifetime) = (turn.queue_before(1), turn.limits.lifetime)
+  queue_goes_on(turn, 0)
+  steps_agree(turn, 1)
+  expiry_is_the_latest(turn.waiting, lifetime, false, turn.until)
+  expiry_is_the_latest(turn.waiting, lifetime, true, turn.until)
+  expiry_is_the_latest(left, lifetime, false, turn.until)
+  expiry_is_the_latest(left, lifetime, true, turn.until)
+  prove expiry(left, lifetime, false) <= expiry(turn.waiting, lifetime, false)
+  prove expiry(left, lifetime, true) <= expiry(turn.waiting, lifetime, true)
+  prove turn.due(0) == other.due(0)
+  prove turn.due(0) <= turn.until or turn.due(1) > turn.until
+  prove turn.ending(0) == other.ending(0)
+}
