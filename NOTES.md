@@ -9,7 +9,8 @@ None.
 2. My phone never buzzes in my quiet hours, not even for a digest.
 3. My phone never buzzes more often than my allowance permits.
 4. Likes never use up the room that's reserved for replies.
-5. Splitting the same events into different batches never changes a decision.
+5. How my events are split into batches, and any restart, never changes a decision, however much I have
+   waiting.
 6. What's saved up reaches me as soon as my limits allow, unless I've seen it, it's too old or
    it's dropped.
 7. A batch that's refused changes nothing.
@@ -28,6 +29,7 @@ None.
 17. A like or a reply that isn't a copy is never ignored.
 18. If a batch is run up to the present before my policy is changed, nothing is then reported for an
     earlier time.
+19. A take-back drops just the waiting notifications that it names, and no others.
 
 ## Other rules
 - A digest counts as a message, since it buzzes the phone. It takes one from the allowance, and never
@@ -59,17 +61,16 @@ None.
   last one ended. What was in a refused batch doesn't count as earlier.
 - A copy is checked and refused like any event, and counts in the position that a refusal gives.
   Visits, take-backs, mutes and unmutes are never copies.
-- Notification ids needn't be unique. Two that differ in anything else are two notifications, and a
-  take-back drops both.
+- Notification ids needn't be unique. Two that differ in anything else are two notifications.
 - A take-back, a mute or an unmute is ordered and refused like any event, and counts in quiet hours
   and outages. It gets no decision, and isn't a visit.
-- A take-back drops the user's waiting notifications with its id. If there are none, it's forgotten.
+- A take-back names the user's waiting notifications that have both its id and its post, likes and
+  replies alike. With post 0, it names all that have its id. If there are none, it's forgotten.
 - A mute drops the user's waiting notifications on its post, and later ones as they arrive, whatever
   else would have applied. It lasts until it's unmuted. Post 0 means no post, and can't be muted.
 - A dropped notification expires, as `taken_back` or `muted`, whichever came first. It uses no
   allowance and isn't an ignored buzz. Nothing is given back for a buzz that has gone out.
-- What an event doesn't need is ignored: a take-back's post, a mute's or an unmute's id, and both for
-  a visit.
+- What an event doesn't need is ignored: a mute's or an unmute's id, and a visit's id and post.
 - A digest's posts go from the most replies down, then from the most likes, then from the lowest
   number. Notifications with no post make one entry, as post 0.
 - Times run to the start of 2100. An allowance is at most 255, a refill at most a week, and a pause

@@ -115,7 +115,7 @@ fn main() {
     Event { user: ada, at: hour, kind: :like, id: 5, post: 30 },
 
     // Reply 4 is deleted, and Ada mutes post 30. A mute's id is ignored.
-    Event { user: ada, at: 2 * hour, kind: :take_back, id: 4 },
+    Event { user: ada, at: 2 * hour, kind: :take_back, id: 4, post: 20 },
     Event { user: ada, at: 3 * hour, kind: :mute, id: 0, post: 30 },
   ]
 
@@ -148,9 +148,12 @@ number. Each has its ids, oldest first, and notifications with no post are under
 
 | Kind | Names | What it does for its user |
 |-|-|-|
-| `take_back` | `id` | Each waiting notification with that id expires, as `taken_back`. If there's none, nothing is remembered. |
+| `take_back` | `id`, `post` | Each waiting notification with both that id and that post expires, as `taken_back`. With post 0, each with that id does, on any post. If there's none, nothing is remembered. |
 | `mute` | `post` | What's waiting on that post expires, as `muted`, and so does whatever arrives on it later. Post 0 can't be muted. |
 | `unmute` | `post` | Ends the mute, which lasts through visits, new policies and restarts. Nothing comes back. |
+
+A take-back doesn't say whether it's for a like or a reply. So a like and a reply with the same id and
+post go together. If you number them separately, keep their ids apart, as by making the replies' odd.
 
 These three are ordered and refused like any event, so a digest that's due in the same second goes out
 first. They count in quiet hours and outages, get no decision and aren't visits. What they drop uses no
@@ -248,7 +251,8 @@ proved.stet, proofs/posts.stet and proofs/copies.stet). A copy doesn't count as 
 - Between a mute and its unmute, whatever arrives on the post expires as `muted`, and no digest has
   anything on it. Nothing is ever left waiting on a muted post. `muted_posts` lists just those posts, in
   rising order.
-- A batch that ends with a take-back leaves nothing with that id waiting for its user.
+- A take-back drops just the waiting notifications that it names, by id and any post, and each is reported
+  as `taken_back`. All the others are decided, or left waiting, as they would be without it.
 - If a notification is dropped, or expires in any other way, every other decision and digest is what it
   would be if that one and its copies had never been passed in.
 - No notification is sent, and no digest goes out, in quiet hours or before the resume time. Only
@@ -286,7 +290,7 @@ or running out of user ids or of room. Two more panics check sizes that are prov
 
 These are only tested:
 - That the steps follow the rest of the rules above: which other reason is given, how long a pause lasts,
-  when a notification expires, what a visit does, and that a take-back or a mute drops only what it
+  when a notification expires, what a visit does, and that a mute drops only what it
   names. Every decision is compared with that of a plain model, which shares no code with the package,
   through random cuts, restarts, outages, changes of policy, take-backs, mutes and copies (tests/).
 - That cutting a batch never turns one digest into two, and that each user's items are next to each

@@ -18,20 +18,30 @@ pub type NotificationId = u64
 pub type PostId = u64
 pub const no_post: PostId = 0
 
-// A like or a reply for `user`, that user opening the app, a take-back of `id`, or a mute or an
-// unmute of `post`. Any field that its kind doesn't need is ignored.
+// A like or a reply for `user`, that user opening the app, a take-back of `id` on `post` (or
+// on any, if that's 0), or a mute or an unmute of `post`. Any field that its kind doesn't need is
+// ignored.
 pub data Event { user: UserId, at: Time, kind: Kind, id: NotificationId, post: PostId = no_post }
 
 // What a digest says of a like or a reply.
 pub data Notification { id: NotificationId, post: PostId, is_reply: Bool }
 
 // An event that changes which notifications are wanted.
-pub type Request = take_back(NotificationId) | mute(PostId) | unmute(PostId)
+pub type Request = take_back(NotificationId, PostId) | mute(PostId) | unmute(PostId)
+
+// Whether the request drops this notification, if it's waiting.
+pub spec fn Request.names(self, notification: Notification) -> Bool {
+  match self {
+    :take_back(id, post) => id == notification.id and (post == no_post or post == notification.post)
+    :mute(post) => post != no_post and post == notification.post
+    :unmute(_) => false
+  }
+}
 
 pub spec fn request_in(event: Event) -> Request? {
   match event.kind {
     :like | :reply | :visit => none
-    :take_back => :take_back(event.id)
+    :take_back => :take_back(event.id, event.post)
     :mute => :mute(event.post)
     :unmute => :unmute(event.post)
   }
@@ -118,9 +128,9 @@ pub spec fn seats_in(shard: Int, user_count: Int) -> Int {
   (user_count + (shard_count - 1 - shard)) / shard_count
 }
 
-// An event in 24 bytes, whose shard is known from where it is. There's no room for more kinds, so
-// a request is a tick, whose `id` is the id or the post that it names, and whose `post` is its
-// Kind.
+// An event in 24 bytes, whose shard is known from where it is. There's only room for four kinds,
+// and a take-back needs both `id` and `post`. So a mute or an unmute is stored as a visit whose
+// `id` is the post that it names. Those three have their Kind in `post`.
 pub type Entry {
   pub readonly id: NotificationId = 0,
   pub readonly post: PostId = no_post,
@@ -141,31 +151,38 @@ pub inline fn Entry.new(event: Event) -> Entry {
     :take_back | :mute | :unmute => codes.tick
   }
 
-  seat_and_kind = seat_of(event.user) * shard_count + u32(event.kind.code())
-  if event.kind.code() != codes.tick {
-    return Entry { id: event.id, post: event.post, at: event.at, seat_and_kind }
+  is_about_a_post = event.kind is :mute | :unmute
+  stored_kind = if is_about_a_post { codes.visit } else { event.kind.code() }
+  Entry {
+    id: if is_about_a_post { event.post } else { event.id },
+    post: if stored_kind == codes.visit { u64(Int(event.kind)) } else { event.post },
+    at: event.at,
+    seat_and_kind: seat_of(event.user) * shard_count + u32(stored_kind),
   }
-
-  named = if event.kind is :take_back { event.id } else { event.post }
-  Entry { id: named, post: u64(Int(event.kind)), at: event.at, seat_and_kind }
 }
 
 pub inline fn Entry.seat(self) -> Seat { @seat_and_kind / shard_count }
-pub inline fn Entry.kind(self) -> KindCode { KindCode(@seat_and_kind % 4) }
+inline fn Entry.stored_kind(self) -> KindCode { KindCode(@seat_and_kind % 4) }
 
-pub inline fn Entry.is_notification(self) -> Bool { @kind() <= codes.reply }
+// Every request is a tick.
+pub inline fn Entry.kind(self) -> KindCode {
+  is_about_a_post = (@stored_kind() == codes.visit) & (@post != u64(Int(Kind.visit)))
+  if is_about_a_post { codes.tick } else { @stored_kind() }
+}
+
+pub inline fn Entry.is_notification(self) -> Bool { @stored_kind() <= codes.reply }
 
 pub inline fn Entry.request(self) -> Request? {
   if @kind() != codes.tick { return none }
-  if @post == u64(Int(Kind.mute)) { return :mute(@id) }
-  if @post == u64(Int(Kind.unmute)) { :unmute(@id) } else { :take_back(@id) }
+  if @stored_kind() == codes.tick { return :take_back(@id, @post) }
+  if @post == u64(Int(Kind.mute)) { :mute(@id) } else { :unmute(@id) }
 }
 
 // Whether it could drop what's waiting.
-pub inline fn Entry.can_drop(self) -> Bool { @request() is some(:take_back(_) | :mute(_)) }
+pub inline fn Entry.can_drop(self) -> Bool { @request() is some(:take_back(_, _) | :mute(_)) }
 
 pub inline fn Entry.notification(self) -> Notification {
-  Notification { id: @id, post: @post, is_reply: @kind() == codes.reply }
+  Notification { id: @id, post: @post, is_reply: @stored_kind() == codes.reply }
 }
 
 // Whether only their times differ.

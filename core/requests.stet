@@ -3,9 +3,11 @@
 import ./batch { Entry, Notification, NotificationId, PostId, no_post }
 import ./turn { Turn }
 
-// The first step that takes back each id and mutes each post, from some step on.
+// From some step on, the first that takes back each id on any post, takes it back on one, and
+// mutes each post.
 pub type Requests {
   taken_back: Map<NotificationId, Size> = Map(),
+  taken_back_on: Map<(NotificationId, PostId), Size> = Map(),
   muted: Map<PostId, Size> = Map(),
   step_count: Size,
 }
@@ -50,7 +52,8 @@ pub fn index(entries: [Entry], turn: ProofOnly<Turn>) -> (Requests, List<Size>) 
 
     named_at[step] = requests.first_for(entry.notification())
     match entry.request() {
-      some(:take_back(id)) => requests.taken_back[id] = step
+      some(:take_back(id, post)) if post == no_post => requests.taken_back[id] = step
+      some(:take_back(id, post)) => requests.taken_back_on[(id, post)] = step
       some(:mute(post)) => if post != no_post { requests.muted[post] = step }
       else => {}
     }
@@ -60,8 +63,8 @@ pub fn index(entries: [Entry], turn: ProofOnly<Turn>) -> (Requests, List<Size>) 
 }
 
 pub inline fn Requests.first_for(self, notification: Notification) -> Size {
-  min(
-    @taken_back.get(notification.id) else @step_count,
-    @muted.get(notification.post) else @step_count,
-  )
+  Notification { id, post, .. } = notification
+  on_any_post = @taken_back.get(id) else @step_count
+  on_its_post = @taken_back_on.get((id, post)) else @step_count
+  min(min(on_any_post, on_its_post), @muted.get(post) else @step_count)
 }

@@ -75,13 +75,9 @@ pub spec fn Turn.is_muted(self, step: Int) -> Bool {
 
 // Whether this step drops the notification, if it's waiting, and why.
 pub spec fn Turn.drop_at(self, step: Int, notification: Notification) -> Drop? {
-  if @request(step) == :take_back(notification.id) {
-    Drop { reason: codes.taken_back, at: @at(step) }
-  } else if @request(step) == :mute(notification.post) and notification.post != no_post {
-    Drop { reason: codes.muted, at: @at(step) }
-  } else {
-    none
-  }
+  request = try @request(step)
+  if not request.names(notification) { return none }
+  Drop { reason: if request is :mute(_) { codes.muted } else { codes.taken_back }, at: @at(step) }
 }
 
 // There's a step for each entry. Any others are ticks at `until`. To the meter, a request or a

@@ -111,8 +111,8 @@ pub fn nothing_that_is_taken_back_goes_on_waiting(
   _ = planner.advance(events, until) catch _ { return proof_only(true) }
   proof turn_is_sound(before, user, events, until)
   prove before.fresh(events) == before.fresh(events[..events.size - 1]) + [take_back]
-  proof turns.nothing_taken_back_is_left(turn, take_back.id)
-  proof_only(every item in planner.person(user).waiting { item.id != take_back.id })
+  proof turns.nothing_taken_back_is_left(turn, take_back.id, take_back.post)
+  proof_only(every item in planner.person(user).waiting { not is_named(item, take_back) })
 }
 
 // The next two laws follow a notification that's dropped, from when it arrives until then, beside a

@@ -93,9 +93,11 @@ pub proof fn no_digest_has_a_muted_post(turn: Turn, post: PostId, from: Int, to:
   }
 }
 
-pub proof fn nothing_taken_back_is_left(turn: Turn, id: NotificationId) {
-  require turn.is_valid(), turn.request(turn.entries.size - 1) == :take_back(id)
-  claim every item in turn.last_waiting() { item.id != id }
+pub proof fn nothing_taken_back_is_left(turn: Turn, id: NotificationId, post: PostId) {
+  require turn.is_valid(), turn.request(turn.entries.size - 1) == :take_back(id, post)
+  claim every item in turn.last_waiting() {
+    item.id != id or (post != no_post and item.post != post)
+  }
 
   queue_is_left_waiting(turn)
   queue_goes_on(turn, turn.entries.size)

@@ -68,7 +68,7 @@ proof fn survivors_are_in_order(turn: Turn, step: Int, items: [Item], now: Int) 
 // The meter needn't be told of what only grows too old.
 proof fn survivors_agree(turn: Turn, step: Int, items: [Item], is_for_replies: Bool) {
   require queue.is_in_order(items, turn.at(step))
-  require turn.request(step) is not some(:take_back(_) | :mute(_))
+  require turn.request(step) is not some(:take_back(_, _) | :mute(_))
 
   spec lifetime = turn.limits.lifetime
 
@@ -98,7 +98,7 @@ proof fn steps_agree(turn: Turn, count: Int) {
     steps_agree(turn, step)
     queue_goes_on(turn, step)
     survivors_are_in_order(turn, step, items, turn.since(step))
-    if turn.request(step) is not some(:take_back(_) | :mute(_)) {
+    if turn.request(step) is not some(:take_back(_, _) | :mute(_)) {
       survivors_agree(turn, step, items, false)
       survivors_agree(turn, step, items, true)
       left = if turn.is_ending(step) { [] } else { turn.survivors(step, items) }
