@@ -134,7 +134,7 @@ pub fn Shard.set_policy(
   edit user = @users[seat]
   user.policy = policy
   user.meter.carry_over(before, limits, now)
-  user.recount_waiting(@pool, limits)
+  user.change_lifetime(@pool, before.lifetime, limits, proof_only(now))
   @wake_times[seat] = user.wake_time_from(limits, now)
   @block_times.update(@wake_times, seat, proof_only(old @wake_times))
   proof describe(@users[seat].waiting, @pool)

@@ -13,7 +13,7 @@ import ./pool { Pool }
 import ./queue { Item, Queue, count_until, describe }
 import ./report { Decision }
 import ./shares { Share }
-import ./turn { Bundle, Turn, ending_is_in_range, has_counted }
+import ./turn { Bundle, Turn, ending_is_in_range, expiry_moves, has_counted, is_counted_at }
 import ./verdict { Ending }
 
 // This takes 64 bytes, which is the size of a cache line.
@@ -36,6 +36,31 @@ pub fn User.recount_waiting(edit self, pool: Pool, limits: Limits) {
   })
 
   @meter = meter
+}
+
+// The same when the policy changes. The meter's deadlines only have to be moved from one lifetime
+// to the other, so this doesn't read the queue.
+pub fn User.change_lifetime(edit self, pool: Pool, from: Span, to: Limits, now: ProofOnly<Time>) {
+  spec items = (old @waiting).items(pool)
+
+  proved require pool.is_sound(), @waiting.is_in(pool), is_counted_at(@meter, items, from, now)
+  claim @policy == old @policy, @waiting == old @waiting, @meter.has_spent_as(old @meter)
+  claim has_counted(@meter, items, to.lifetime)
+
+  // A deadline of 0 means that there's none, unless the oldest item's is 0 too.
+  earliest = @waiting.oldest_at + from
+  if @waiting.is_empty() or earliest == 0 { return @recount_waiting(pool, to) }
+
+  proof describe(@waiting, pool)
+  proof expiry_moves(items, from, to.lifetime, false, now)
+  proof expiry_moves(items, from, to.lifetime, true, now)
+  Meter { waiting_until, reply_waiting_until, .. } = @meter
+  @meter.waiting_until = waiting_until - from + to.lifetime
+  @meter.reply_waiting_until = if reply_waiting_until < earliest {
+    0
+  } else {
+    reply_waiting_until - from + to.lifetime
+  }
 }
 
 // Reports those of the earlier batches' notifications that have stopped waiting. `place` is that of

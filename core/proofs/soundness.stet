@@ -23,12 +23,19 @@ pub spec fn has_counted(meter: Meter, items: [Item], lifetime: Span) -> Bool {
     and meter.reply_waiting_until == expiry(items, lifetime, true)
 }
 
+// Whether the meter knows what's waiting between batches. If a lifetime was cut, some of that may
+// have outlived it, and then the meter still knows of it, in case the lifetime is put back.
+pub spec fn is_counted_at(meter: Meter, items: [Item], lifetime: Span, now: Time) -> Bool {
+  queue.is_in_order(items, now)
+    and agrees(meter, items, lifetime, now)
+    and (items.is_empty() or items[0].at + lifetime > now or has_counted(meter, items, lifetime))
+}
+
 // What's true of every user between batches.
 pub spec fn is_at_rest(meter: Meter, items: [Item], limits: Limits, now: Time) -> Bool {
   limits.has_whole_buzzes()
     and meter.is_possible(limits, now)
-    and queue.is_in_order(items, now)
-    and agrees(meter, items, limits.lifetime, now)
+    and is_counted_at(meter, items, limits.lifetime, now)
 }
 
 pub spec fn Turn.is_sound(self) -> Bool {
@@ -42,6 +49,22 @@ pub proof fn ends_at_rest(turn: Turn) {
   buzzes_are_paid_for(turn)
   steps_agree(turn, turn.entries.size + 1)
   queue_is_left_waiting(turn)
+  waiting_is_recent(turn, turn.entries.size)
+}
+
+pub proof fn expiry_moves(items: [Item], from: Span, to: Span, is_for_replies: Bool, now: Time) {
+  require queue.is_in_order(items, now), not items.is_empty()
+
+  spec (before, after) = (expiry(items, from, is_for_replies), expiry(items, to, is_for_replies))
+
+  claim (is_for_replies and before == 0 and after == 0)
+    or (items[0].at + from <= before <= now + from and after == before - from + to)
+
+  decreases items.size
+
+  if items.size > 1 {
+    expiry_moves(items[..items.size - 1], from, to, is_for_replies, now)
+  }
 }
 
 proof fn expiry_is_bounded(items: [Item], lifetime: Span, is_for_replies: Bool, now: Time) {
