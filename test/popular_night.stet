@@ -1,7 +1,7 @@
 // Gives one user 30 likes a second from 22:00 to 07:00, in a batch each second. The night has to
 // stay quick, whatever else happens each second.
 
-import saveup { Event, NotificationId, Planner, Policy, Time, day, hour }
+import saveup { Decision, Event, NotificationId, Planner, Policy, PostId, Time, day, hour }
 
 const second_count = 9 * hour
 const likes_a_second = 30
@@ -10,7 +10,17 @@ const like_count = second_count * likes_a_second
 const usual = Policy { utc_offset: 0 }
 const other = Policy { utc_offset: 0, allowance: 7, lifetime: 12 * hour }
 
-type Night = same_policy | policies_by_turns
+const post = 10
+
+type Night =
+  | middle_like
+  | middle_like_on_its_post
+  | old_like
+  | newest_like
+  | unknown_id
+  | wrong_post
+  | same_policy
+  | policies_by_turns
 
 fn main() {
   for night in Night.all { night.play() }
@@ -21,23 +31,50 @@ fn Night.policy(self, second: Int) -> Policy? {
   match self {
     :same_policy => usual
     :policies_by_turns => if second % 2 == 1 { usual } else { other }
+    else => none
+  }
+}
+
+// The take-back that ends it.
+fn Night.take_back(self, second: Int) -> (Int, PostId)? {
+  match self {
+    :middle_like => (15 * second, 0)
+    :middle_like_on_its_post => (15 * second, post)
+    :old_like => (second, 0)
+    :newest_like => (30 * second, 0)
+    :unknown_id => (2_000_000 + second, 0)
+    :wrong_post => (15 * second, 20)
+    :same_policy | :policies_by_turns => none
   }
 }
 
 fn Night.play(self) {
   began = Clock.monotonic()
-  var planner = Planner()
+  var planner = Planner(), taken_back = Set<NotificationId>()
   user = planner.add_user(usual)
   for second in 1..=second_count {
     at: Time = u32(22 * hour + second - 1)
-    events = List.filled_by(likes_a_second, index => {
-      Event { user, at, kind: :like, id: u64((second - 1) * likes_a_second + index + 1), post: 10 }
+    var events = List.filled_by(likes_a_second, index => {
+      Event { user, at, kind: :like, id: u64((second - 1) * likes_a_second + index + 1), post }
     })
+
+    var expected = List<Decision>()
+    if @take_back(second) is some((number, named_post)) {
+      id = u64(number)
+      events.push(Event { user, at, kind: :take_back, id, post: named_post })
+      if self is not :unknown_id | :wrong_post {
+        expected.push(Decision { id, user, at, status: :expired, reason: :taken_back })
+        taken_back.add(id)
+      }
+    }
 
     // allow(slow-guard): it only adds up four shards' sizes.
     if @policy(second) is some(policy) { planner.set_policy(user, policy) }
     report = planner.advance(events, at)
-    if report.decisions.any(each => each.status is not :waiting) { panic("{@name} ended a wait") }
+    if report.decisions.filter(each => each.status is not :waiting) != expected {
+      panic("{@name} ended the wrong waits in batch {second}")
+    }
+
     if Clock.monotonic() - began > 10s { panic("{@name} took 10 s for {second} batches") }
   }
 
@@ -45,7 +82,7 @@ fn Night.play(self) {
   if Clock.monotonic() - began > 10s { panic("{@name} took {Clock.monotonic() - began}") }
   Console.print("{@name} took {(Clock.monotonic() - began).ms()} ms")
 
-  kept: List<NotificationId> = List.filled_by(like_count, index => u64(index + 1))
+  kept = List.filled_by(like_count, index => u64(index + 1)).filter(id => not taken_back.has(id))
   [digest] = report.digests else panic("{@name} should have one digest")
   if digest.at != day + 7 * hour or report.ids_in(digest) != kept {
     panic("{@name} has the wrong digest")
