@@ -18,7 +18,9 @@ import ./queue { Item, Queue }
 import ./requests { Requests, first_naming }
 import ./shares { Share }
 import ./solo { keeps_to }
-import ./turn { Turn, expiry, item_can_follow, kept_is_recent, one_more_step }
+import ./turn {
+  Turn, expiry, expiry_of_kind, item_can_follow, kept_is_recent, of_kind, one_more_step,
+}
 import ./user { User, are_decided, skipped_count }
 import ./verdict { Drop, Ending, Verdict }
 

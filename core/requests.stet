@@ -26,6 +26,13 @@ pub spec fn first_naming(turn: Turn, step: Int, notification: Notification) -> I
   }
 }
 
+// Whether any of these entries is a request that would drop the notification.
+pub spec fn is_named(notification: Notification, entries: [Entry]) -> Bool {
+  any entry in entries {
+    entry.request() is some(request) and request.names(notification)
+  }
+}
+
 pub spec fn Requests.start_at(self, turn: Turn, step: Int) -> Bool {
   @step_count == turn.entries.size
     and not @muted.has(no_post)
@@ -33,6 +40,8 @@ pub spec fn Requests.start_at(self, turn: Turn, step: Int) -> Bool {
       @first_for(notification) == first_naming(turn, step, notification)
     }
 }
+
+pub fn Requests.empty() -> Requests { Requests { step_count: 0 } }
 
 // Returns all of the requests, and for each entry, the first later step that would drop it.
 pub fn index(entries: [Entry], turn: ProofOnly<Turn>) -> (Requests, List<Size>) {
@@ -67,4 +76,8 @@ pub inline fn Requests.first_for(self, notification: Notification) -> Size {
   on_any_post = @taken_back.get(id) else @step_count
   on_its_post = @taken_back_on.get((id, post)) else @step_count
   min(min(on_any_post, on_its_post), @muted.get(post) else @step_count)
+}
+
+pub fn Requests.names(self, notification: Notification) -> Bool {
+  @first_for(notification) < @step_count
 }

@@ -81,12 +81,6 @@ spec fn still_waiting(held: [Held], turn: Turn, step: Int) -> [Item] {
   still_waiting(held[..held.size - 1], turn, step) + if is_waiting { [last.item] } else { [] }
 }
 
-spec fn of_kind(items: [Item], is_for_replies: Bool) -> [Item] {
-  last = items.last() else return []
-  of_kind(items[..items.size - 1], is_for_replies)
-    + if last.is_reply() or not is_for_replies { [last] } else { [] }
-}
-
 spec fn are_named(held: [Held], turn: Turn, step: Int) -> Bool {
   every each in held {
     each.named_at < step or each.named_at == first_naming(turn, step, each.item.notification())
@@ -97,16 +91,6 @@ spec fn are_named(held: [Held], turn: Turn, step: Int) -> Bool {
 spec fn tracks(held: [Held], turn: Turn, step: Int, is_for_replies: Bool) -> Bool {
   are_named(held, turn, step)
     and still_waiting(held, turn, step) == of_kind(turn.queue_before(step), is_for_replies)
-}
-
-proof fn expiry_of_kind(items: [Item], lifetime: Span, is_for_replies: Bool) {
-  claim expiry(items, lifetime, is_for_replies)
-    == if of_kind(items, is_for_replies).last() is some(last) { last.at + lifetime } else { 0 }
-  decreases items.size
-
-  if items.size > 0 {
-    expiry_of_kind(items[..items.size - 1], lifetime, is_for_replies)
-  }
 }
 
 proof fn start_tracking(turn: Turn, earlier: [Held]) {

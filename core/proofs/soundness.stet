@@ -11,6 +11,24 @@ pub spec fn expiry(items: [Item], lifetime: Span, is_for_replies: Bool) -> Int {
   expiry(items[..items.size - 1], lifetime, is_for_replies)
 }
 
+pub spec fn of_kind(items: [Item], is_for_replies: Bool) -> [Item] {
+  claim result == items.filter(item => item.is_reply() or not is_for_replies)
+
+  last = items.last() else return []
+  of_kind(items[..items.size - 1], is_for_replies)
+    + if last.is_reply() or not is_for_replies { [last] } else { [] }
+}
+
+pub proof fn expiry_of_kind(items: [Item], lifetime: Span, is_for_replies: Bool) {
+  claim expiry(items, lifetime, is_for_replies)
+    == if of_kind(items, is_for_replies).last() is some(last) { last.at + lifetime } else { 0 }
+  decreases items.size
+
+  if items.size > 0 {
+    expiry_of_kind(items[..items.size - 1], lifetime, is_for_replies)
+  }
+}
+
 // Whether the meter knows what's waiting. It may also remember what has expired by `now`.
 pub spec fn agrees(meter: Meter, items: [Item], lifetime: Span, now: Time) -> Bool {
   max(meter.waiting_until, now) == max(expiry(items, lifetime, false), now)
