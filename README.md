@@ -232,7 +232,7 @@ expires. A digest takes all that its user has waiting, at the first second that 
 core/turn.stet says what a batch has to do for one user, by taking the steps in core/meter.stet one
 event at a time. `advance` is proved to give every user just those decisions and digests, and to
 leave them in that state. That proof covers finding the copies, the sorting, the shards, the lanes, a
-busy user's runs, take-backs and mutes, the packed queues, the pool and the report.
+busy user's runs, take-backs and mutes, the packed queues, the backlogs, the pool and the report.
 
 These are proved of the real planner's calls, for every state and batch (mostly in saveup.stet,
 proved.stet, proofs/posts.stet and proofs/copies.stet). A copy doesn't count as a notification in them.
@@ -299,8 +299,9 @@ These are only tested:
   waiting in it are ignored.
 - That state with wider damage is refused.
 - That adding a user, changing a policy and asking `next_due()` stay quick among 500,000 users.
-- That hundreds of thousands of take-backs and mutes in one batch stay quick, for a queue of a million.
-  Spread over many small batches, they can take minutes (see What posts cost, below).
+- That take-backs, mutes and new policies stay quick for a queue of a million, in one batch or spread over
+  many small ones (see What a long queue costs, below).
+- That the examples here build for a caller, and print what's shown.
 - That a million likes for one user in one second, and their copies, stay quick with ids in several
   orders, in one batch or in many.
 - That several cores give the same answers as one, which the proofs assume. The scripts in test/
@@ -360,14 +361,32 @@ with neither:
 | 1,000,000 | 10,000 | 1 | 1.1 |
 
 - A user runs outside the lanes in a batch that has one of the three events for them, or a notification
-  that's muted (core/drops.stet).
-- A batch that has take-backs or mutes for a user reads that user's whole queue once, however many it
-  has. That takes about 13 ms for a queue of a million, and 64 bytes or more for each item while it
-  runs, so gather such events into batches.
+  that's muted, and while they have a backlog (core/drops.stet, and see below).
 - A waiting notification with a post takes 20 bytes, in memory and when it's saved, and not 4 or 12.
 - A mute takes about 30 bytes of memory, and up to 9 when it's saved. A user's first takes about 150, and
   up to 15 when it's saved.
 - `posts_in` does its work at each call, which takes about 0.1 s for a million different posts.
+
+### What a long queue costs
+One user gets 30 likes a second from 22:00 to 07:00, with a batch each second. That night takes about 0.2 s
+with a take-back in each batch, and under 0.1 s with a new policy before each (test/popular_night.stet).
+
+A batch that has a take-back or a mute for a user reads their whole queue. If it has 512 or more, it then
+becomes a *backlog* (core/backlog.stet), in which later ones only touch what they drop. These costs still
+grow with what's waiting. The times are for a million.
+
+- The batch that makes a backlog takes about 25 ms.
+- The next take-back takes about 70 ms, to build a lookup. Those that name a post, those that don't and
+  mutes each have their own, which is only built if it's needed. After that, a lookup only has to take in
+  what has arrived since it was last used.
+- A backlog takes about 40 bytes for each notification, and each lookup up to about 60 more.
+- It's packed again at a digest or a visit, when half of it has been dropped or has expired, and in
+  saved state. So after one of those or a restart, the first two costs are paid again.
+- While anyone has a backlog, `save` works on a packed copy of all the users' state. So it takes up to about
+  four times as long, and the memory for that copy.
+
+`set_policy` takes the same time however much is waiting. The one exception is a lifetime of 0 with a
+notification from time 0 still waiting, when the next call reads that user's queue.
 
 ### What finding copies costs
 It's quickest when ids rise through a batch, as they do if they come from a counter, since then there

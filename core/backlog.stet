@@ -32,7 +32,11 @@ type Store {
 }
 
 // What's waiting, oldest first.
-pub spec fn Backlog.items(self) -> [Item] { waiting_in(@store.slots) }
+pub spec fn Backlog.items(self) -> [Item] {
+  opaque
+
+  waiting_in(@store.slots)
+}
 
 // Takes all that's in the queue.
 pub fn Backlog.unpack(edit waiting: Queue, edit pool: Pool, now: ProofOnly<Time>) -> Backlog {

@@ -1,11 +1,14 @@
 // Runs a user who may have notifications dropped, which the lanes and solo.stet can't do.
 //
 // Like the lanes, it sweeps forward to see what's held and when digests go out, and then backward
-// to give each notification its verdict. Each sweep takes a fixed time for each event, and what's
-// waiting is read once, however many requests there are.
+// to give each notification its verdict. Each sweep takes a fixed time for each event. A packed
+// queue is read once, however many requests there are. If it's long, it then becomes a backlog, so
+// that the next batch needn't read it again.
 
 part proofs/drops
 
+import ./backlog { Backlog, ends_with, leaves }
+import ./backlogs { Backlogs }
 import ./batch { Batch, Entry, Notification, UserId }
 import ./codes { KindCode, ReasonCode, outcome_of }
 import ./draft { Draft }
@@ -15,14 +18,18 @@ import ./mutes { Mutes }
 import ./policy { Span, Time }
 import ./pool { Pool }
 import ./queue { Item, Queue }
-import ./requests { Requests, first_naming }
+import ./requests { Requests, first_naming, is_named }
 import ./shares { Share }
 import ./solo { keeps_to }
 import ./turn {
-  Turn, expiry, expiry_of_kind, item_can_follow, kept_is_recent, of_kind, one_more_step,
+  Turn, ending_is_in_range, queue_goes_on, expiry, expiry_of_kind, item_can_follow, kept_is_recent,
+  of_kind, one_more_step, waiting_is_recent,
 }
-import ./user { User, are_decided, skipped_count }
+import ./user { User, are_decided, is_noted, skipped_count }
 import ./verdict { Drop, Ending, Verdict }
+
+// A shorter queue than this is quick enough to read, and takes far less memory while it's packed.
+const min_backlog_size = 512
 
 // A notification that was held, and the first step that would drop it.
 data Held { item: Item, named_at: Size }
@@ -34,12 +41,15 @@ data Step { due: u32, reason: ReasonCode }
 // entries.
 data Outlook { ending: Ending, step: Size }
 
-// One user's part of a batch that began at `start`.
+// One user's part of a batch.
 data Part {
   id: UserId,
-  lifetime: Span,
+  limits: Limits,
+  share: Share,
   start: Time,
+  until: Time,
   entries: List<Entry>,
+  requests: Requests,
 
   // For each entry, its kind as the meter sees it, and the first later step that would drop it.
   kinds: List<KindCode>,
@@ -51,6 +61,7 @@ pub fn run(
   edit user: User,
   edit pool: Pool,
   edit mutes: Mutes,
+  edit backlogs: Backlogs,
   id: UserId,
   limits: Limits,
   share: Share,
@@ -58,50 +69,162 @@ pub fn run(
   edit draft: Draft,
   turn: ProofOnly<Turn>,
 ) {
-  proved require turn.is_valid(), turn.user == id, turn.limits == limits, share.count > 0
+  proved require turn.is_valid(), turn.user == id, turn.limits == limits
   proved require turn.start == batch.start, turn.until == batch.until, turn.meter == user.meter
-  proved require pool.is_sound(),
-    user.waiting.is_in(pool),
-    draft.is_sound(),
-    user.is_unreported(pool, draft, turn)
-  proved require share.end() <= draft.entries.size == draft.outcomes.size,
-    draft.entries[share.first..share.end()] == turn.entries
+  proved require pool.is_sound(), user.waiting.is_in(pool), can_report(draft, share, turn)
+  proved require backlogs.waiting(share.seat, user, pool) == turn.waiting
   proved require mutes.of(share.seat) == turn.muted
-  claim user.has_had(turn, pool, draft, share)
+  claim has_reported(draft, old draft, share, turn),
+    has_stepped(user, pool, old user, old pool, turn)
+  claim backlogs.waiting(share.seat, user, pool) == turn.last_waiting()
+  claim backlogs.keeps_others(old backlogs, share.seat)
   claim turn.leaves_muted(mutes.of(share.seat)), mutes.keeps_others(old mutes, share.seat)
-  claim user.waiting.follows(pool, (old user).waiting, old pool), user.policy == (old user).policy
-  claim keeps_to(share, id, draft, old draft)
-  claim draft.skipped_count == (old draft).skipped_count + skipped_count(turn.entries)
 
   entries = copy draft.entries[share.first..share.end()]
   kinds = mutes.apply(share.seat, entries, turn)
   (all_requests, named_at) = requests.index(entries, turn)
-  part = Part { id, lifetime: limits.lifetime, start: batch.start, entries, kinds, named_at }
+  part = Part {
+    id,
+    limits,
+    share,
+    start: batch.start,
+    until: batch.until,
+    entries,
+    requests: all_requests,
+    kinds,
+    named_at,
+  }
+
+  if take backlogs.remove(share.seat) is some(removed) {
+    var backlog = removed
+    has_run = part.try_backlog(edit user.meter, edit backlog, edit draft, turn)
+    if has_run and not backlog.is_worn_out() { return backlogs.put(share.seat, backlog) }
+    backlog.pack(edit user.waiting, edit pool)
+    if has_run { return }
+  }
+
+  is_long = part.run_packed(edit user, edit pool, edit draft, turn)
+  if is_long and not user.waiting.is_empty() {
+    proof waiting_is_recent(turn, turn.entries.size)
+    proof queue.describe(user.waiting, pool)
+    backlogs.put(share.seat, Backlog.unpack(edit user.waiting, edit pool, proof_only(turn.until)))
+  }
+}
+
+// Returns whether a long queue had to be read, and is still waiting.
+fn Part.run_packed(
+  self,
+  edit user: User,
+  edit pool: Pool,
+  edit draft: Draft,
+  turn: ProofOnly<Turn>,
+) -> Bool {
+  proved require @is_for(turn), turn.meter == user.meter, can_report(draft, @share, turn)
+  proved require pool.is_sound(), user.waiting.is_in(pool), user.waiting.items(pool) == turn.waiting
+  claim has_reported(draft, old draft, @share, turn),
+    has_stepped(user, pool, old user, old pool, turn)
+  claim user.waiting.items(pool) == turn.last_waiting()
 
   // A long queue isn't read just because a notification is muted.
-  can_drop = part.entries.any(entry => entry.can_drop())
-  earlier = if can_drop { read_queue(user.waiting, pool, all_requests, turn) } else { [] }
+  can_drop = @entries.any(entry => entry.can_drop())
+  earlier = if can_drop { read_queue(user.waiting, pool, @requests, turn) } else { [] }
+  replies = earlier.filter(each => each.item.is_reply())
+  proof if turn.can_drop() { start_tracking(turn, earlier) }
 
-  (steps, last_ending) = part.sweep_forward(edit user.meter, limits, earlier, batch.until, turn)
-  (verdicts, outlook) = part.sweep_backward(steps, last_ending, turn)
+  (steps, last_ending) = @sweep_forward(edit user.meter, earlier, replies, turn)
+  (verdicts, outlook) = @sweep_backward(steps, last_ending, turn)
 
   if earlier.any(held => held.named_at < outlook.step) {
-    part.sift_queue(earlier, outlook, share.first, edit user, edit pool, edit draft, turn)
+    @sift_queue(earlier, outlook, @share.first, edit user, edit pool, edit draft, turn)
   } else {
     proof none_is_dropped(turn, earlier)
     user.end_waits(
       edit pool,
-      id,
+      @id,
       outlook.ending,
-      part.lifetime,
-      part.start,
-      share.first,
+      @limits.lifetime,
+      @start,
+      @share.first,
       edit draft,
       turn,
     )
   }
 
-  part.report(verdicts, share, edit user, edit pool, edit draft, turn)
+  @report(verdicts, edit draft, turn)
+  for step, entry in @entries {
+    invariant user.waiting.items(pool) == turn.waiting_before(step)
+    invariant user.waiting.follows(pool, (old user).waiting, old pool)
+
+    proof one_more_step(turn, step)
+    if still_held(entry, verdicts[step]) is some(item) {
+      proof item_can_follow(turn, step)
+      user.waiting.push(edit pool, item)
+    }
+  }
+
+  earlier.size >= min_backlog_size and outlook.ending.status == codes.waiting
+}
+
+// Runs the turn without reading more of the backlog than it has to. If there's a digest or a visit,
+// all of it has to be read anyway, so this changes nothing and returns false.
+fn Part.try_backlog(
+  self,
+  edit meter: Meter,
+  edit backlog: Backlog,
+  edit draft: Draft,
+  turn: ProofOnly<Turn>,
+) -> Bool {
+  proved require @is_for(turn), turn.meter == meter, can_report(draft, @share, turn)
+  proved require backlog.items() == turn.waiting
+  claim if result {
+    has_reported(draft, old draft, @share, turn)
+      and meter == turn.last_meter()
+      and backlog.items() == turn.last_waiting()
+  } else {
+    identical(draft, old draft) and meter == old meter and backlog.items() == turn.waiting
+  }
+
+  var next = copy meter
+  (held, replies) = (@newest_in(backlog, false, turn), @newest_in(backlog, true, turn))
+  (steps, last_ending) = @sweep_forward(edit next, held, replies, turn)
+  (verdicts, outlook) = @sweep_backward(steps, last_ending, turn)
+  if outlook.ending.status != codes.waiting { return false }
+
+  meter = next
+  @sift_backlog(outlook, edit backlog, edit draft, turn)
+  @report(verdicts, edit draft, turn)
+  for step, entry in @entries {
+    invariant backlog.items() == turn.waiting_before(step)
+
+    proof one_more_step(turn, step)
+    if still_held(entry, verdicts[step]) is some(item) {
+      proof waiting_is_recent(turn, step)
+      backlog.push(item)
+    }
+  }
+
+  true
+}
+
+// As much of the end of the backlog, or of its replies, as the meter could have to know of.
+fn Part.newest_in(
+  self,
+  backlog: Backlog,
+  is_for_replies: Bool,
+  turn: ProofOnly<Turn>,
+) -> List<Held> {
+  proved require @is_for(turn), backlog.items() == turn.waiting
+  claim tracks(result, turn, 0, is_for_replies)
+
+  newest = backlog.newest(is_for_replies, @requests)
+  held = newest.map(item => Held { item, named_at: @requests.first_for(item.notification()) })
+  proof all_still_wait(held, newest, turn)
+  held
+}
+
+inline fn still_held(entry: Entry, verdict: Verdict) -> Item? {
+  is_held = entry.is_notification() and verdict.status == codes.waiting
+  if is_held { queue.item_for(entry, verdict.reason) } else { none }
 }
 
 fn read_queue(
@@ -125,23 +248,26 @@ fn read_queue(
 }
 
 // Takes the meter to `until`. Returns each entry's step, and the ending that follows the last.
+//
+// `held` has what's waiting, and `replies` the replies among it. Each need only go back to one that
+// no request names. They may also have some that have expired, which are only removed once they're
+// the newest.
 fn Part.sweep_forward(
   self,
   edit meter: Meter,
-  limits: Limits,
-  earlier: [Held],
-  until: Time,
+  take held: List<Held>,
+  take replies: List<Held>,
   turn: ProofOnly<Turn>,
 ) -> (List<Step>, Ending) {
-  proved require @is_for(turn), limits == turn.limits, until == turn.until, meter == turn.meter
-  proved require not turn.can_drop() or are_read(earlier, turn, turn.waiting.size)
+  proved require @is_for(turn), meter == turn.meter
+  proved require if turn.can_drop() {
+    tracks(held, turn, 0, false) and tracks(replies, turn, 0, true)
+  }
+
   claim meter == turn.last_meter(), result.1 == turn.ending(@entries.size)
   claim are_steps(result.0, turn, @entries.size)
 
-  // These have all that's waiting, and the replies among it. They may also have some that have
-  // expired, which are only removed once they're the newest.
-  var held = copy earlier, replies = earlier.filter(each => each.item.is_reply())
-  proof if turn.can_drop() { start_tracking(turn, earlier) }
+  (limits, until) = (@limits, @until)
   var steps = List<Step>(), since = @start
   for step, entry in @entries {
     invariant meter == turn.meter_before(step),
@@ -197,13 +323,13 @@ fn Part.newest_expiry(
 ) -> Deadline {
   proved require @is_for(turn), step < @entries.size, tracks(held, turn, step + 1, is_for_replies)
   claim tracks(held, turn, step + 1, is_for_replies)
-  claim result == expiry(turn.queue_before(step + 1), @lifetime, is_for_replies)
+  claim result == expiry(turn.queue_before(step + 1), @limits.lifetime, is_for_replies)
 
-  proof expiry_of_kind(turn.queue_before(step + 1), @lifetime, is_for_replies)
+  proof expiry_of_kind(turn.queue_before(step + 1), @limits.lifetime, is_for_replies)
   while held.last() is some(newest) {
     decreases held.size
 
-    expires_at = newest.item.at + @lifetime
+    expires_at = newest.item.at + @limits.lifetime
     if newest.named_at > step and expires_at > @entries[step].at { return expires_at }
     _ = held.pop()
   }
@@ -272,10 +398,13 @@ fn Part.verdict(
 
   proof drop_comes_first(turn, step, notification)
   waiting = Verdict { status: codes.waiting, reason: held.item.reason(), at: held.item.at }
-  if held.named_at >= outlook.step { return waiting.after(outlook.ending, @lifetime, @start) }
+  if held.named_at >= outlook.step {
+    return waiting.after(outlook.ending, @limits.lifetime, @start)
+  }
+
   entry = @entries[held.named_at]
   reason = if entry.request() is some(:mute(_)) { codes.muted } else { codes.taken_back }
-  waiting.after_drop(Drop { reason, at: entry.at }, @lifetime, @start)
+  waiting.after_drop(Drop { reason, at: entry.at }, @limits.lifetime, @start)
 }
 
 // Reports what has become of each earlier notification, and packs the queue again from the rest.
@@ -332,32 +461,46 @@ fn Part.sift_queue(
   }
 }
 
-// Gives the entries their verdicts, and puts them in the digests and the queue.
-fn Part.report(
+// The same for a backlog, when there's no digest or visit.
+fn Part.sift_backlog(
   self,
-  verdicts: [Verdict],
-  share: Share,
-  edit user: User,
-  edit pool: Pool,
+  outlook: Outlook,
+  edit backlog: Backlog,
   edit draft: Draft,
   turn: ProofOnly<Turn>,
 ) {
-  proved require @is_for(turn), verdicts.size == @entries.size == share.count
+  proved require @is_for(turn), outlook.is_for(turn, 0), outlook.ending.status == codes.waiting
+  proved require backlog.items() == turn.waiting, can_report(draft, @share, turn)
+  claim backlog.items() == turn.waiting_before(0)
+  claim is_noted(draft, turn, 0), draft.can_add(@id), draft.follows(old draft, @id, @share.first)
+
+  ended = backlog.remove(@entries, Int(@until) - @limits.lifetime)
+  proof the_rest_go_on_waiting(turn, turn.waiting)
+  proof no_late_digest(turn, turn.waiting)
+  for index, item in ended {
+    invariant draft.follows(old draft, @id, @share.first), draft.digests_of(@id) == []
+    invariant draft.late(@id) == turn.late_decisions(ended[..index]), draft.can_expire(@id)
+
+    held = Held { item, named_at: @requests.first_for(item.notification()) }
+    Verdict { status, reason, at } = @verdict(held, outlook, turn, proof_only(0))
+    proof who_leaves(turn, item)
+    prove Verdict { status, reason, at } == turn.later_verdict(item), status != codes.waiting
+    draft.add_late(@share.first, @id, item.notification(), at, outcome_of(status, reason))
+  }
+}
+
+// Gives the entries their verdicts, and puts them in the digests.
+fn Part.report(self, verdicts: [Verdict], edit draft: Draft, turn: ProofOnly<Turn>) {
+  proved require @is_for(turn), verdicts.size == @entries.size
   proved require every step, verdict in verdicts { verdict == turn.verdict(step) }
-  proved require pool.is_sound(), user.waiting.is_in(pool), draft.is_sound()
-  proved require share.end() <= draft.entries.size == draft.outcomes.size,
-    draft.entries[share.first..share.end()] == turn.entries
-  proved require user.is_reported(pool, draft, turn, 0)
-  claim user.is_reported(pool, draft, turn, share.count),
-    are_decided(draft.entries, draft.outcomes, share, turn)
-  claim user.waiting.follows(pool, (old user).waiting, old pool),
-    keeps_to(share, @id, draft, old draft)
-  claim draft.skipped_count == (old draft).skipped_count + skipped_count(turn.entries)
+  proved require draft.is_sound(), has_share(draft, @share, turn)
+  proved require is_noted(draft, turn, 0), draft.can_add(@id)
+  claim has_reported(draft, old draft, @share, turn)
 
   for step, entry in @entries {
-    invariant user.is_reported(pool, draft, turn, step)
-    invariant user.waiting.follows(pool, (old user).waiting, old pool),
-      keeps_to(share, @id, draft, old draft)
+    invariant is_noted(draft, turn, step),
+      draft.can_add(@id),
+      keeps_to(@share, @id, draft, old draft)
 
     proof one_more_step(turn, step)
     if not entry.is_notification() {
@@ -366,13 +509,8 @@ fn Part.report(
     }
 
     Verdict { status, reason, at } = verdicts[step]
-    draft.entries[share.first + step].at = at
-    draft.outcomes[share.first + step] = outcome_of(status, reason)
-    if status == codes.digested {
-      draft.add_one_to_digest(@id, at, entry.notification())
-    } else if status == codes.waiting {
-      proof item_can_follow(turn, step)
-      user.waiting.push(edit pool, queue.item_for(entry, reason))
-    }
+    draft.entries[@share.first + step].at = at
+    draft.outcomes[@share.first + step] = outcome_of(status, reason)
+    if status == codes.digested { draft.add_one_to_digest(@id, at, entry.notification()) }
   }
 }

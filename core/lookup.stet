@@ -36,14 +36,16 @@ pub fn Basis.request_for(self, item: Item) -> Request {
 
 const no_position = -1
 
+type Gap = Int where it >= 1
+
 // The slots that one request names make a chain, from the newest back. Slots are only added when a
 // request has to be looked up, so a basis that the caller never uses costs nothing.
 pub type Lookup {
   pub readonly basis: Basis,
   newest: Map<Request, Size> = Map(),
 
-  // For each slot so far, the next in its chain, or `no_position`.
-  earlier: List<Int> = [],
+  // For each slot so far, how far back the next in its chain is, or else `no_position`.
+  gaps: List<Gap> = [],
 }
 
 pub fn Lookup.new(basis: Basis) -> Lookup {
@@ -84,7 +86,7 @@ pub fn Lookup.take_named(edit self, slots: [Slot], request: Request) -> List<Siz
 
     prove full.is_linked(slots, next)
     positions.push(next)
-    next = @earlier[next]
+    next -= @gaps[next]
   }
 
   positions
@@ -92,13 +94,13 @@ pub fn Lookup.take_named(edit self, slots: [Slot], request: Request) -> List<Siz
 
 fn Lookup.catch_up(edit self, slots: [Slot]) {
   proved require @is_for(slots)
-  claim @basis == old @basis, @is_for(slots), @earlier.size == slots.size
+  claim @basis == old @basis, @is_for(slots), @gaps.size == slots.size
 
-  for position in @earlier.size..slots.size {
-    invariant @is_for(slots), @earlier.size == position
+  for position in @gaps.size..slots.size {
+    invariant @is_for(slots), @gaps.size == position
 
     request = @basis.request_for(slots[position].item)
-    @earlier.push(@newest.get(request) else no_position)
+    @gaps.push(position - (@newest.get(request) else no_position))
     @newest[request] = position
   }
 }

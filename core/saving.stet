@@ -68,6 +68,18 @@ pub fn save(now: Time, state: Users, latest: Latest) -> List<u8> {
   proved require state.is_sound(now), state.honors_mutes(), latest.is_for(state.count())
   claim is_saved(result, now, state, latest)
 
+  if not state.has_backlogs() { return save_packed(now, state, latest) }
+  packed = state.packed(proof_only(now))
+  saved = save_packed(now, packed, latest)
+  proof packing_saves_the_same(saved, now, packed, state, latest)
+  saved
+}
+
+fn save_packed(now: Time, state: Users, latest: Latest) -> List<u8> {
+  proved require state.is_sound(now), state.honors_mutes(), latest.is_for(state.count())
+  proved require state.is_packed()
+  claim is_saved(result, now, state, latest)
+
   (policies, positions) = used_policies(state.table)
   var header = Header {
     now,
@@ -317,7 +329,7 @@ fn waiting_arrivals(shard: Shard, now: Time) -> List<Arrival> {
 
 fn load_contents(saved: [u8]) -> (Time, Users, List<Mutes>, List<List<Arrival>>?)
     fails InvalidState {
-  claim if succeeds { result.1.is_sound(result.0) }
+  claim if succeeds { result.1.is_sound(result.0) and result.1.is_packed() }
   claim every image: Image {
     if image.is_in(saved) and image.is_valid() {
       succeeds
@@ -342,7 +354,7 @@ fn load_contents(saved: [u8]) -> (Time, Users, List<Mutes>, List<List<Arrival>>?
 }
 
 fn load_shards(header: Header, saved: [u8], start: Int) -> Users? {
-  claim if result is some(state) { state.is_sound(header.now) }
+  claim if result is some(state) { state.is_sound(header.now) and state.is_packed() }
   claim every image: Image {
     if image.starts_with(header, start, saved) {
       result is some(state) and image.is_of(header.now, state)

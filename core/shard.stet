@@ -3,6 +3,7 @@
 part proofs/group, proofs/shard
 
 import masks
+import ./backlogs { Backlogs }
 import ./batch {
   Batch, Entry, Seat, ShardNumber, UserId, has_no_requests, max_seat_count, own, seat_of, shard_of,
   user_at,
@@ -42,6 +43,7 @@ pub type Shard {
   pub readonly users: List<User>,
   pub readonly pool: Pool,
   pub mutes: Mutes = Mutes(),
+  pub readonly backlogs: Backlogs = Backlogs(),
 
   // When each user's next digest or expiry is due, or `not_ever`. A batch that ends earlier, and
   // has no events for that user, reads nothing else of theirs. If their lifetime has been cut, this
@@ -63,7 +65,7 @@ pub fn Shard.new(
 ) -> Shard {
   proved require contents.is_sound(all_limits, now)
   claim result.is_settled(all_limits, now), result.draft.is_blank(), result.number == number
-  claim every seat: Seat { result.mutes.of(seat) == [] }
+  claim every seat: Seat { result.mutes.of(seat) == [] }, result.is_packed()
   claim result.users == (old contents).users, identical(result.pool, (old contents).pool)
 
   Contents { users, pool } = take contents
@@ -91,7 +93,7 @@ pub fn Shard.add(edit self, policy: PolicyIndex) {
   claim @is_intact(),
     @users == old @users + [User { policy }],
     @keeps_others(old self, old @users.size)
-  claim @users[old @users.size].waiting.items(@pool) == []
+  claim @waiting(old @users.size) == []
   claim every limits: Limits {
     every now: Time {
       if limits.has_whole_buzzes() { @rests(old @users.size, limits, now) }
@@ -134,29 +136,79 @@ pub fn Shard.set_policy(
   edit user = @users[seat]
   user.policy = policy
   user.meter.carry_over(before, limits, now)
-  user.change_lifetime(@pool, before.lifetime, limits, proof_only(now))
-  @wake_times[seat] = user.wake_time_from(limits, now)
+  if @backlogs.get(seat) is some(backlog) {
+    backlog.recount(edit user.meter, limits)
+  } else {
+    user.change_lifetime(@pool, before.lifetime, limits, proof_only(now))
+  }
+
+  @wake_times[seat] = @wake_time_for(seat, limits, now)
   @block_times.update(@wake_times, seat, proof_only(old @wake_times))
-  proof describe(@users[seat].waiting, @pool)
 }
 
 // Call this when all the limits have a new resume time.
 pub fn Shard.reschedule(edit self, all_limits: [Limits], now: Time) {
-  proved require @is_intact(), Contents { users: @users, pool: @pool }.is_sound(all_limits, now)
+  proved require @is_intact(),
+    every seat, user in @users {
+      user.policy < all_limits.size
+        and is_at_rest(user.meter, @waiting(seat), all_limits[user.policy], now)
+    }
+
   claim @is_rescheduled(old self, all_limits, now)
 
-  @wake_times = @users.map(user => user.wake_time_from(all_limits[user.policy], now))
+  @wake_times = List.filled_by(@users.size, seat => {
+    @wake_time_for(u32(seat), all_limits[@users[seat].policy], now)
+  })
+
   @block_times.update_all(@wake_times)
+}
+
+inline fn Shard.wake_time_for(self, seat: Seat, limits: Limits, now: Time) -> u32 {
+  proved require seat < @users.size, @pool.is_sound(), @users[seat].waiting.is_in(@pool)
+  claim result == wake_time_of(@users[seat].meter, @waiting(seat), limits, now)
+
+  user = @users[seat]
+  proof describe(user.waiting, @pool)
+  backlog = @backlogs.get(seat) else return user.wake_time_from(limits, now)
+  backlog.wake_time(user.meter, limits, now)
+}
+
+// A copy in which every queue is packed, as they have to be to be saved.
+pub fn Shard.packed(self) -> Shard {
+  proved require @is_intact()
+  claim result.is_packing_of(self)
+
+  var users = copy @users, pool = copy @pool
+  for seat in 0..users.size {
+    invariant are_apart(users, pool), users.size == @users.size
+    invariant every each, user in users {
+      user == User { ..@users[each], waiting: user.waiting }
+        and (user.waiting.items(pool) == @waiting(each)
+          or (each >= seat and @backlogs.of(each) != []))
+    }
+
+    backlog = @backlogs.get(u32(seat)) else continue
+    spec before = (users, pool)
+    backlog.pack(edit users[seat].waiting, edit pool)
+    proof queue_replaced(before.0, before.1, users, pool, seat)
+  }
+
+  Shard { ..self, users, pool, backlogs: Backlogs() }
 }
 
 // Whether these mutes are all for the shard's users, and none has anything waiting on their post.
 pub fn Shard.honors(self, mutes: Mutes) -> Bool {
-  proved require @is_intact()
+  proved require @is_intact(), @is_packed()
   claim result == @honors_all(mutes)
 
   mutes.by_seat.all((seat, posts) => {
     @users.get(seat) is some(user) and not user.waiting.has_any_on(@pool, posts)
   })
+}
+
+// What the user in this seat has waiting.
+pub spec fn Shard.waiting(self, seat: Int) -> [Item] {
+  @backlogs.waiting(seat, @users.get(seat) else User { policy: 0 }, @pool)
 }
 
 // What a batch has to do for the user in this seat.
@@ -166,7 +218,7 @@ pub spec fn Shard.turn(self, seat: Seat, batch: Batch, all_limits: [Limits]) -> 
     user: user_at(@number, seat),
     limits: all_limits.get(user.policy) else no_limits,
     meter: user.meter,
-    waiting: user.waiting.items(@pool),
+    waiting: @waiting(seat),
     muted: @mutes.of(seat),
     entries: own(batch.entries_for(@number), seat),
     start: batch.start,
@@ -197,7 +249,7 @@ pub spec fn Shard.has_run(self, before: Shard, batch: Batch, all_limits: [Limits
 pub spec fn Shard.has_given(self, turn: Turn, seat: Seat) -> Bool {
   seat < @users.size
     and @users[seat].meter == turn.last_meter()
-    and @users[seat].waiting.items(@pool) == turn.last_waiting()
+    and @waiting(seat) == turn.last_waiting()
     and turn.leaves_muted(@mutes.of(seat))
     and @draft.decisions_of(turn.user) == turn.decisions()
     and @draft.digests_of(turn.user) == turn.digests()
@@ -225,13 +277,14 @@ pub fn Shard.run(edit self, batch: Batch, all_limits: [Limits]) {
   var lanes = Lanes<lane_count>.new()
   var rows = List<Row<lane_count>>(), done = 0
 
-  // The users from `done` up to this have nothing that could be dropped. Any user at it may.
-  may_drop = batch.has_requests or not @mutes.by_seat.is_empty()
-  var plain_end = if may_drop { plain_count(active, draft.entries, @mutes) } else { active.size }
+  // The users from `done` up to this have no backlog, and nothing that could be dropped. Any user
+  // at it may.
+  may_drop = batch.has_requests or not @mutes.by_seat.is_empty() or not @backlogs.is_empty()
+  var plain_end = if may_drop { @plain_count(active, draft.entries) } else { active.size }
   proof next_are_plain(plan, self, draft, 0, plain_end)
   while done < active.size {
     invariant plan.is_run_up_to(self, draft, done)
-    invariant plan.has_muted_up_to(@mutes, done), plan.is_plain_between(done, plain_end)
+    invariant plan.has_muted_up_to(@mutes, done), plan.is_plain_between(@backlogs, done, plain_end)
 
     spec before = (self, draft, done)
     group = active[done..plain_end].first_items(lane_count)
@@ -246,7 +299,7 @@ pub fn Shard.run(edit self, batch: Batch, all_limits: [Limits]) {
       done += 1
       proof more_have_run(plan, before.0, before.1, self, draft, before.2, done)
       proof one_more_has_muted(plan, before.0.mutes, @mutes, before.2)
-      plain_end = done + plain_count(active[done..], draft.entries, @mutes)
+      plain_end = done + @plain_count(active[done..], draft.entries)
       continue
     }
 
@@ -290,6 +343,7 @@ inline fn Shard.run_alone(
   turns: ProofOnly<List<Turn>>,
 ) {
   proved require @can_run([share], turns, draft, all_limits, batch), are_plain(turns)
+  proved require @backlogs.of(share.seat) == []
   claim @has_run_group([share], turns, draft, old self, old draft)
 
   edit user = @users[share.seat]
@@ -301,15 +355,16 @@ inline fn Shard.run_alone(
   proof one_more_drafted(old draft, draft, share, turns[0])
 }
 
-// How many of these users come before the first who may have something dropped.
-fn plain_count(active: [Share], entries: [Entry], mutes: Mutes) -> Size {
+// How many of these users come before the first who has a backlog, or may have something dropped.
+fn Shard.plain_count(self, active: [Share], entries: [Entry]) -> Size {
   proved require every share in active { share.end() <= entries.size }
-  claim result <= active.size, every share in active[..result] { is_plain(share, entries, mutes) }
-  claim result == active.size or active[result].count > 0
+  claim result <= active.size, every share in active[..result] { @is_plain(share, entries) }
 
   active.find_where(share => {
     given = entries[share.first..share.end()]
-    given.any(entry => entry.request() is not none) or mutes.covers_any(share.seat, given)
+    given.any(entry => entry.request() is not none)
+      or @mutes.covers_any(share.seat, given)
+      or @backlogs.has(share.seat)
   }) else active.size
 }
 
@@ -322,7 +377,7 @@ fn Shard.run_with_drops(
   turns: ProofOnly<List<Turn>>,
 ) {
   proved require @can_run([share], turns, draft, all_limits, batch)
-  proved require share.count > 0, @mutes.of(share.seat) == turns[0].muted
+  proved require @mutes.of(share.seat) == turns[0].muted
   claim @has_run_group([share], turns, draft, old self, old draft)
   claim turns[0].leaves_muted(@mutes.of(share.seat)), @mutes.keeps_others(old @mutes, share.seat)
 
@@ -333,6 +388,7 @@ fn Shard.run_with_drops(
     edit user,
     edit @pool,
     edit @mutes,
+    edit @backlogs,
     id,
     limits,
     share,
@@ -340,8 +396,7 @@ fn Shard.run_with_drops(
     edit draft,
     proof_only(turns[0]),
   )
-  @wake_times[share.seat] = user.wake_time_from(limits, batch.until)
-  proof describe(@users[share.seat].waiting, @pool)
+  @wake_times[share.seat] = @wake_time_for(share.seat, limits, batch.until)
   proof queue_replaced(old @users, old @pool, @users, @pool, share.seat)
   proof one_more_drafted(old draft, draft, share, turns[0])
 }
@@ -370,7 +425,7 @@ fn Shard.run_group(
   require 1 <= group.size <= lane_count
   proved require @can_run(group, turns, draft, all_limits, batch), are_plain(turns)
   proved require every share in group {
-    group[group.size - 1].count <= share.count <= group[0].count
+    group[group.size - 1].count <= share.count <= group[0].count and @backlogs.of(share.seat) == []
   }
 
   claim @has_run_group(group, turns, draft, old self, old draft)

@@ -36,7 +36,7 @@ InvalidState is Shown {
 }
 
 pub fn Snapshot.restore_users(self) -> Users fails InvalidState {
-  claim if succeeds { result.is_sound(@now) }
+  claim if succeeds { result.is_sound(@now) and result.is_packed() }
 
   if @users.size > max_user_count { fail InvalidState {} }
   var table = PolicyTable(), dealt = List.filled(shard_count, Contents {})

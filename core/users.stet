@@ -44,7 +44,7 @@ pub spec fn Users.person(self, id: UserId) -> Person {
     policy,
     resume_time: @table.resume_time,
     meter: user.meter,
-    waiting: user.waiting.items(shard.pool),
+    waiting: shard.waiting(seat_of(id)),
     muted: shard.mutes.of(seat_of(id)),
   }
 }
@@ -136,7 +136,7 @@ pub fn Users.empty() -> Users {
 pub fn Users.new(take table: PolicyTable, take dealt: List<Contents>, now: Time) -> Users {
   require dealt.size == shard_count
   proved require is_dealt(dealt, table, user_count_in(dealt), now)
-  claim result.is_sound(now), identical(result.table, old table)
+  claim result.is_sound(now), result.is_packed(), identical(result.table, old table)
   claim every id: UserId { result.person(id).muted == [] }
   claim every number, shard in result.shards {
     shard.users == (old dealt)[number].users and identical(shard.pool, (old dealt)[number].pool)
@@ -157,7 +157,7 @@ pub fn Users.new(take table: PolicyTable, take dealt: List<Contents>, now: Time)
 
 // Gives each shard its saved mutes. Returns false if they contradict the rest of the state.
 pub fn Users.restore_mutes(edit self, take saved: List<Mutes>, now: ProofOnly<Time>) -> Bool {
-  proved require @is_sound(now)
+  proved require @is_sound(now), @is_packed()
   claim if result { @is_sound(now) and @honors_mutes() }
   claim every state: Users {
     if can_restore(old self, old saved, state, now) { result and @is_like(state) }
@@ -182,6 +182,22 @@ pub fn Users.restore_mutes(edit self, take saved: List<Mutes>, now: ProofOnly<Ti
 
   proof mutes_are_restored(self, old self, old saved, now)
   true
+}
+
+pub fn Users.has_backlogs(self) -> Bool {
+  claim result or @is_packed()
+
+  @shards.any(shard => not shard.backlogs.is_empty())
+}
+
+// A copy in which every queue is packed.
+pub fn Users.packed(self, now: ProofOnly<Time>) -> Users {
+  proved require @is_sound(now)
+  claim result.is_sound(now), result.is_packed(), result.is_packing_of(self)
+
+  packed = Users { table: copy @table, shards: @shards.map(shard => shard.packed()) }
+  proof packing_changes_nobody(packed, self, now)
+  packed
 }
 
 pub fn Users.size(self) -> Size {

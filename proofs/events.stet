@@ -122,16 +122,37 @@ proof fn arrivals_are_decided(turn: turns.Turn, entry: Entry, count: Int) {
   if count > 0 { arrivals_are_decided(turn, entry, count - 1) }
 }
 
-// `turn` has just the take-back, at its very end, and `other` is the same turn without it.
-proof fn taking_back_changes_nothing_else(
+// Whether `turn` has just the take-back, at its very end, and `other` is the same turn without it.
+spec fn only_takes_back(turn: turns.Turn, other: turns.Turn, take_back: Event) -> Bool {
+  turn.is_sound()
+    and other == turns.Turn { ..turn, entries: [] }
+    and take_back.kind is :take_back
+    and turn.entries == [Entry(take_back)]
+    and turn.user == take_back.user
+    and turn.until == take_back.at
+}
+
+proof fn taking_back_changes_nothing_else(turn: turns.Turn, other: turns.Turn, take_back: Event) {
+  require only_takes_back(turn, other, take_back)
+  claim turn.last_waiting() == other.last_waiting().filter(item => not is_named(item, take_back))
+  claim turn.decisions().filter(each => each.reason is :taken_back)
+    == taken_back(other.last_waiting(), take_back)
+  claim turn.decisions().filter(each => each.reason is not :taken_back) == other.decisions()
+  claim turn.digests() == other.digests()
+
+  just_the_named_are_dropped(turn, other, take_back, turn.waiting)
+  prove turn.new_decisions(1) == [], turn.held(1) == [], other.held(0) == []
+  prove turn.decisions() == turn.late_decisions(turn.waiting)
+  prove other.last_waiting() == other.kept(turn.waiting)
+}
+
+proof fn just_the_named_are_dropped(
   turn: turns.Turn,
   other: turns.Turn,
   take_back: Event,
   items: [Item],
 ) {
-  require turn.is_sound(), other == turns.Turn { ..turn, entries: [] }
-  require take_back.kind is :take_back, turn.entries == [Entry(take_back)]
-  require turn.user == take_back.user, turn.until == take_back.at
+  require only_takes_back(turn, other, take_back)
 
   spec decisions = turn.late_decisions(items)
 
@@ -144,7 +165,7 @@ proof fn taking_back_changes_nothing_else(
   decreases items.size
 
   if items.last() is some(item) {
-    taking_back_changes_nothing_else(turn, other, take_back, items[..items.size - 1])
+    just_the_named_are_dropped(turn, other, take_back, items[..items.size - 1])
     turns.one_request_only_drops(turn, other, item)
     prove (turn.drop_at(0, item.notification()) is not none) == is_named(item, take_back)
   }

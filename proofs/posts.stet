@@ -66,12 +66,14 @@ pub fn a_take_back_drops_just_what_it_names(planner: Planner, take_back: Event) 
   report = given.advance([take_back], at)
   expected = spared.advance([], at)
 
-  spec turn = planner.turn(user, [take_back], at)
-  proof turn_is_sound(planner, user, [take_back], at)
-  prove turn.entries == [Entry(take_back)]
-  proof taking_back_changes_nothing_else(turn, planner.turn(user, [], at), take_back, turn.waiting)
-
+  spec (turn, other) = (planner.turn(user, [take_back], at), planner.turn(user, [], at))
   spec (decisions, waiting) = (of_user(report.decisions, user), spared.person(user).waiting)
+  proof turn_is_sound(planner, user, [take_back], at)
+  prove turn.entries == [Entry(take_back)], other == turns.Turn { ..turn, entries: [] }
+  prove planner.person(user).has_had(turn, report, given.person(user))
+  prove planner.person(user).has_had(other, expected, spared.person(user))
+  proof taking_back_changes_nothing_else(turn, other, take_back)
+
   proof_only(
     given.person(user).waiting == waiting.filter(item => not is_named(item, take_back))
       and decisions.filter(each => each.reason is :taken_back) == taken_back(waiting, take_back)

@@ -8,6 +8,8 @@ fn main() {
     twins.compare(seed, Scale { user_count: 50, largest_batch: 1000, batch_count: 30 })
   }
 
+  for seed in 0..u64(1000) { twins.compare_with_long_queues(seed, batch_count: 100) }
+
   for seed in 0..u64(10) {
     twins.compare(seed, Scale { user_count: 20_000, largest_batch: 100_000, batch_count: 20 })
   }

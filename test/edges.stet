@@ -14,6 +14,7 @@ fn main() {
     if size <= 70_000 { play(user_count: size, events_each: 1, stride: shard_count) }
     refuse_around(size)
     copy_around(size)
+    if size <= 5000 { take_back_around(size) }
   }
 
   // A user has up to 31 events in a lane, and a group has from 8 to 32 lanes.
@@ -91,6 +92,22 @@ fn copy_around(size: Int) {
     cut.advance(likes, 100)
     cut.advance([again], 200)
   }
+}
+
+// Takes back a queue of `size` from both ends, one in each batch, until a third is left. So a long
+// one becomes a backlog, and is packed again when half has gone.
+fn take_back_around(size: Int) {
+  var twins = Twins(0)
+  twins.add_user(Policy { utc_offset: 0 })
+  likes = List.filled_by(size, index => Event { ..like(0, 100), id: u64(index) })
+  twins.advance(likes, 100)
+  for done in 0..size * 2 / 3 {
+    named = likes[if done % 2 == 0 { done / 2 } else { size - 1 - done / 2 }]
+    twins.advance([Event { ..named, kind: :take_back }], 100)
+  }
+
+  twins.restart()
+  twins.advance([], day)
 }
 
 fn like(user: u32, at: Time) -> Event { Event { user, at, kind: :like, id: 0 } }

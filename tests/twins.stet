@@ -43,6 +43,64 @@ pub fn compare(seed: u64, scale: Scale) {
   twins.advance([], last_time)
 }
 
+// Makes random calls for a few users whose queues are long enough to become backlogs. Most batches
+// are small, and have a request or two for something that's waiting.
+pub fn compare_with_long_queues(seed: u64, batch_count: Int) {
+  var twins = Twins(seed), given = List<Event>()
+  twins.advance([], pick(edit twins.rng, [u32(0), 20_000 * day]))
+  for _ in 0..5 { twins.add_user(twins.any_strict_policy()) }
+  for number in 0..batch_count {
+    twins.run_batch_among(edit given, is_large: number % 20 == 0)
+    if twins.rng.chance(0.1) { twins.make_another_call() }
+    if twins.rng.chance(0.1) {
+      twins.set_policy(twins.any_user(), twins.any_strict_policy())
+    }
+  }
+
+  twins.advance([], last_time)
+}
+
+// It holds notifications for many batches, and likes for longer than replies.
+fn Twins.any_strict_policy(edit self) -> Policy {
+  Policy {
+    ..@any_policy(),
+    allowance: u8(@rng.between(1, 2)),
+    refill_every: u32(min(@rng.between(3, 30) * @unit, 7 * day)),
+    lifetime: u32(min(@rng.between(1, 60) * @unit, 366 * day)),
+  }
+}
+
+// Users 0 and 4 share a shard. `given` has their likes and replies so far.
+fn Twins.run_batch_among(edit self, edit given: List<Event>, is_large: Bool) {
+  start = Int(@real.now)
+  until = min(start + @rng.below(@unit * (if is_large { 10 } else { 2 }) + 1), last_time)
+  size = if is_large { @rng.between(1000, 1600) } else { @rng.below(6) }
+  reply_chance = pick(edit @rng, [0.0, 0.002, 0.3])
+  events = List.filled_by(size, _ => u32(@rng.between(start, until))).sorted().map(at => {
+    if is_large or @rng.chance(0.3) {
+      kind: Kind = if @rng.chance(reply_chance) { :reply } else { :like }
+      user = pick(edit @rng, [u32(0), 4])
+      event = Event { user, at, kind, id: u64(@rng.below(2000)), post: @any_post(8) }
+      given.push(event)
+      return event
+    }
+
+    latest = given.last_items(pick(edit @rng, [1, 5, 1000]))
+    newest_reply = given.last_where(event => event.kind is :reply) else given[0]
+    named = if @rng.chance(0.2) { newest_reply } else { pick(edit @rng, latest) }
+    kind: Kind = match @rng.below(40) {
+      0 => :visit
+      1..=3 => :mute
+      4..=9 => :unmute
+      else => :take_back
+    }
+
+    Event { ..named, at, kind, post: if @rng.chance(0.6) { named.post } else { @any_post(3) } }
+  })
+
+  @advance(events, u32(until))
+}
+
 fn pick<T: Copy>(edit rng: Rng, choices: [T]) -> T { choices[rng.below(choices.size)] }
 
 fn Twins.any_user(edit self) -> u32 { u32(@rng.below(@real.user_count())) }

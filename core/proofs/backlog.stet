@@ -21,6 +21,8 @@ pub spec fn ends_with(all: [Item], newest: [Item]) -> Bool {
 }
 
 spec fn Store.is_sound(self) -> Bool {
+  opaque
+
   are_in_order(@slots)
     and starts_at(@slots, @first)
     and @has_counted()

@@ -5,14 +5,44 @@ part of drops
 spec fn Part.is_for(self, turn: Turn) -> Bool {
   turn.is_valid()
     and @id == turn.user
-    and @lifetime == turn.limits.lifetime
+    and @limits == turn.limits
+    and @share.count == turn.entries.size
     and @start == turn.start
+    and @until == turn.until
     and @entries == turn.entries
+    and @requests.start_at(turn, 0)
     and @kinds.size == @named_at.size == @entries.size
     and (every step, kind in @kinds { kind == turn.kind(step) })
     and every step, entry in @entries {
       @named_at[step] == first_naming(turn, step + 1, entry.notification())
     }
+}
+
+spec fn has_share(draft: Draft, share: Share, turn: Turn) -> Bool {
+  share.end() <= draft.entries.size == draft.outcomes.size
+    and draft.entries[share.first..share.end()] == turn.entries
+}
+
+// Whether the draft has the turn's entries, and nothing else of the user's yet.
+pub spec fn can_report(draft: Draft, share: Share, turn: Turn) -> Bool {
+  draft.is_sound()
+    and has_share(draft, share, turn)
+    and draft.late(turn.user) == []
+    and draft.digests_of(turn.user) == []
+}
+
+// Whether this is the draft `before`, with the whole turn in it.
+pub spec fn has_reported(draft: Draft, before: Draft, share: Share, turn: Turn) -> Bool {
+  is_noted(draft, turn, turn.entries.size)
+    and are_decided(draft.entries, draft.outcomes, share, turn)
+    and keeps_to(share, turn.user, draft, before)
+    and draft.skipped_count == before.skipped_count + skipped_count(turn.entries)
+}
+
+pub spec fn has_stepped(user: User, pool: Pool, before: User, earlier: Pool, turn: Turn) -> Bool {
+  user.policy == before.policy
+    and user.meter == turn.last_meter()
+    and user.waiting.follows(pool, before.waiting, earlier)
 }
 
 // Whether these are the first `count` of what was waiting.
@@ -73,6 +103,52 @@ proof fn no_late_digest(turn: Turn, items: [Item]) {
   if items.size > 0 { no_late_digest(turn, items[..items.size - 1]) }
 }
 
+proof fn naming_finds(turn: Turn, step: Int, notification: Notification) {
+  require 0 <= step <= turn.entries.size
+  claim (first_naming(turn, step, notification) < turn.entries.size)
+    == is_named(notification, turn.entries[step..])
+  decreases turn.entries.size - step
+
+  if step < turn.entries.size { naming_finds(turn, step + 1, notification) }
+}
+
+proof fn has_no_ending(turn: Turn, step: Int) {
+  require 0 <= step, turn.ending(step).status == codes.waiting
+  claim ending_step(turn, step) == turn.entries.size
+  decreases turn.entries.size - step
+
+  if step < turn.entries.size { has_no_ending(turn, step + 1) }
+}
+
+// Without a digest or a visit, just what's named or too old stops waiting.
+proof fn who_leaves(turn: Turn, item: Item) {
+  require turn.is_valid(), turn.ending(0).status == codes.waiting
+  claim (turn.later_verdict(item).status != codes.waiting)
+    == leaves(item, turn.entries, turn.until - turn.limits.lifetime)
+
+  ending_is_in_range(turn, 0)
+  has_no_ending(turn, 0)
+  naming_finds(turn, 0, item.notification())
+  drop_comes_first(turn, 0, item.notification())
+}
+
+proof fn the_rest_go_on_waiting(turn: Turn, items: [Item]) {
+  require turn.is_valid(), turn.ending(0).status == codes.waiting
+
+  spec time = turn.until - turn.limits.lifetime
+
+  claim turn.kept(items) == items.filter(item => not leaves(item, turn.entries, time))
+  claim turn.late_decisions(items)
+    == turn.late_decisions(items.filter(item => leaves(item, turn.entries, time)))
+
+  decreases items.size
+
+  if items.last() is some(item) {
+    the_rest_go_on_waiting(turn, items[..items.size - 1])
+    who_leaves(turn, item)
+  }
+}
+
 // Those of these that are still waiting before this step.
 spec fn still_waiting(held: [Held], turn: Turn, step: Int) -> [Item] {
   last = held.last() else return []
@@ -87,10 +163,54 @@ spec fn are_named(held: [Held], turn: Turn, step: Int) -> Bool {
   }
 }
 
-// Whether these have all that's waiting before this step, or just the replies.
+// Whether these have what's waiting before this step, or just the replies.
 spec fn tracks(held: [Held], turn: Turn, step: Int, is_for_replies: Bool) -> Bool {
-  are_named(held, turn, step)
-    and still_waiting(held, turn, step) == of_kind(turn.queue_before(step), is_for_replies)
+  all = of_kind(turn.queue_before(step), is_for_replies)
+  are_named(held, turn, step) and is_enough(still_waiting(held, turn, step), all, turn, step)
+}
+
+// Whether `newest` is all of these, or goes back to one that will outlast the rest.
+spec fn is_enough(newest: [Item], all: [Item], turn: Turn, step: Int) -> Bool {
+  ends_with(all, newest)
+    and (newest.size == all.size
+      or first_naming(turn, step, newest[0].notification()) == turn.entries.size)
+}
+
+proof fn all_still_wait(held: [Held], items: [Item], turn: Turn) {
+  require held.size == items.size, every index, each in held { each.item == items[index] }
+  claim still_waiting(held, turn, 0) == items
+  decreases held.size
+
+  if held.size > 0 {
+    all_still_wait(held[..held.size - 1], items[..items.size - 1], turn)
+  }
+}
+
+proof fn survivors_join(turn: Turn, step: Int, first: [Item], second: [Item]) {
+  claim turn.survivors(step, first + second)
+    == turn.survivors(step, first) + turn.survivors(step, second)
+  decreases second.size
+
+  if second.size > 0 { survivors_join(turn, step, first, second[..second.size - 1]) }
+}
+
+proof fn survivors_are_enough(newest: [Item], all: [Item], turn: Turn, step: Int) {
+  require 0 <= step < turn.entries.size, is_enough(newest, all, turn, step)
+  claim is_enough(turn.survivors(step, newest), turn.survivors(step, all), turn, step + 1)
+
+  older = all[..all.size - newest.size]
+  survivors_join(turn, step, older, newest)
+  if turn.survivors(step, older).first() is some(survivor) {
+    prove older.has(survivor), turn.survives(step, newest[0])
+    survivors_join(turn, step, [newest[0]], newest[1..])
+    prove [newest[0]] + newest[1..] == newest
+    prove turn.survivors(step, newest).first() == newest[0]
+  }
+}
+
+proof fn one_more_is_enough(newest: [Item], all: [Item], item: Item, turn: Turn, step: Int) {
+  require is_enough(newest, all, turn, step)
+  claim is_enough(newest + [item], all + [item], turn, step)
 }
 
 proof fn start_tracking(turn: Turn, earlier: [Held]) {
@@ -150,4 +270,10 @@ proof fn go_on_tracking(before: [Held], held: [Held], turn: Turn, step: Int, is_
 
   survivors_still_wait(before, turn, step)
   survivors_of_kind(turn, step, turn.queue_before(step), is_for_replies)
+  all = of_kind(turn.queue_before(step), is_for_replies)
+  survivors_are_enough(still_waiting(before, turn, step), all, turn, step)
+  rest = if turn.is_ending(step) { [] } else { turn.survivors(step, all) }
+  prove is_enough(still_waiting(left, turn, step + 1), rest, turn, step + 1)
+  one_more_is_enough(still_waiting(left, turn, step + 1), rest, item, turn, step + 1)
+  queue_goes_on(turn, step)
 }

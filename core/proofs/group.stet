@@ -53,6 +53,12 @@ spec fn keeps_queues(
   }
 }
 
+spec fn keeps_backlogs(backlogs: Backlogs, before: Backlogs, group: [Share]) -> Bool {
+  every seat: Int {
+    has_share(group, seat) or backlogs.of(seat) == before.of(seat)
+  }
+}
+
 spec fn keeps_notes(draft: Draft, before: Draft, group: [Share]) -> Bool {
   draft.shard == before.shard and every user: UserId {
     (shard_of(user) == draft.shard and has_share(group, seat_of(user)))
@@ -166,13 +172,18 @@ spec fn starts_turn(user: User, all_limits: [Limits], turn: Turn) -> Bool {
 spec fn Shard.awaits(self, share: Share, turn: Turn, draft: Draft, all_limits: [Limits]) -> Bool {
   share.seat < @users.size
     and starts_turn(@users[share.seat], all_limits, turn)
-    and @users[share.seat].is_unreported(@pool, draft, turn)
+    and @backlogs.waiting(share.seat, @users[share.seat], @pool) == turn.waiting
+    and draft.late(turn.user) == []
+    and draft.digests_of(turn.user) == []
     and has_entries(draft.entries, share, turn)
 }
 
 spec fn Shard.has_had(self, share: Share, turn: Turn, draft: Draft) -> Bool {
   share.seat < @users.size
-    and @users[share.seat].has_had(turn, @pool, draft, share)
+    and @users[share.seat].meter == turn.last_meter()
+    and @backlogs.waiting(share.seat, @users[share.seat], @pool) == turn.last_waiting()
+    and is_noted(draft, turn, turn.entries.size)
+    and are_decided(draft.entries, draft.outcomes, share, turn)
     and @wake_times[share.seat]
       == wake_time_of(turn.last_meter(), turn.last_waiting(), turn.limits, turn.until)
 }
@@ -210,6 +221,7 @@ spec fn Shard.has_run_group(
     and is_drafted(draft, end_of(group))
     and (every lane, share in group { @has_had(share, turns[lane], draft) })
     and keeps_queues(@users, @pool, before.users, before.pool, group)
+    and keeps_backlogs(@backlogs, before.backlogs, group)
     and keeps_notes(draft, earlier, group)
     and only_decides(
       draft.entries,

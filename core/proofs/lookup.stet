@@ -3,29 +3,29 @@
 part of lookup
 
 pub spec fn Lookup.is_for(self, slots: [Slot]) -> Bool {
-  @has_chains(slots) and every position in 0..@earlier.size { @reaches(slots, position) }
+  @has_chains(slots) and every position in 0..@gaps.size { @reaches(slots, position) }
 }
 
 // The same, once what this request names has been forgotten.
 pub spec fn Lookup.is_for_all_but(self, slots: [Slot], request: Request) -> Bool {
-  @has_chains(slots) and every position in 0..@earlier.size {
+  @has_chains(slots) and every position in 0..@gaps.size {
     @basis.request_for(slots[position].item) == request or @reaches(slots, position)
   }
 }
 
 // Whether each chain goes back through slots that its request names.
 spec fn Lookup.has_chains(self, slots: [Slot]) -> Bool {
-  @earlier.size <= slots.size
+  @gaps.size <= slots.size
     and (every request, position in @newest {
-      position < @earlier.size and @basis.request_for(slots[position].item) == request
+      position < @gaps.size and @basis.request_for(slots[position].item) == request
     })
-    and every position in 0..@earlier.size { @is_linked(slots, position) }
+    and every position in 0..@gaps.size { @is_linked(slots, position) }
 }
 
 spec fn Lookup.is_linked(self, slots: [Slot], position: Int) -> Bool {
-  0 <= position < @earlier.size <= slots.size
-    and @earlier[position] < position
-    and (@earlier[position] < 0 or @are_alike(slots[@earlier[position]], slots[position]))
+  0 <= position < @gaps.size <= slots.size
+    and (position < @gaps[position]
+      or @are_alike(slots[position - @gaps[position]], slots[position]))
 }
 
 spec fn Lookup.are_alike(self, slot: Slot, other: Slot) -> Bool {
@@ -34,12 +34,12 @@ spec fn Lookup.are_alike(self, slot: Slot, other: Slot) -> Bool {
 
 // If this slot is waiting, its chain neither starts before it nor steps over it.
 spec fn Lookup.reaches(self, slots: [Slot], position: Int) -> Bool {
-  0 <= position < @earlier.size <= slots.size
+  0 <= position < @gaps.size <= slots.size
     and (not slots[position].is_waiting
       or (@newest.get(@basis.request_for(slots[position].item)) is some(newest)
         and position <= newest
-        and every later in position + 1..@earlier.size {
-          if @are_alike(slots[later], slots[position]) { position <= @earlier[later] }
+        and every later in position + 1..@gaps.size {
+          if @are_alike(slots[later], slots[position]) { position <= later - @gaps[later] }
         }))
 }
 

@@ -23,6 +23,25 @@ spec fn Image.is_saving_of(self, contents: [u8], now: Time, state: Users, latest
     and can_recall(@header.arrivals, latest, state)
 }
 
+proof fn packing_saves_the_same(
+  saved: [u8],
+  now: Time,
+  packed: Users,
+  state: Users,
+  latest: Latest,
+) {
+  require is_saved(saved, now, packed, latest), packed.is_packing_of(state)
+  require state.is_sound(now), state.honors_mutes()
+  claim is_saved(saved, now, state, latest)
+
+  contents = seal.contents_of(saved)
+  prove every image: Image {
+    if image.is_saving_of(contents, now, packed, latest) {
+      image.is_saving_of(contents, now, state, latest)
+    }
+  }
+}
+
 // Whether `arrivals` is what's saved of `latest`.
 spec fn can_recall(arrivals: List<List<Arrival>>?, latest: Latest, state: Users) -> Bool {
   latest.is_for(state.count()) and arrivals is some(lists) and latest.is_listed_in(lists)
@@ -311,7 +330,7 @@ proof fn has_a_holder(image: Image, state: Users, positions: [u32], index: Int) 
 proof fn image_is_fair(image: Image, state: Users, positions: [u32]) {
   spec header = image.header
 
-  require state.is_sound(header.now), header.user_count == state.count()
+  require state.is_sound(header.now), state.is_packed(), header.user_count == state.count()
   require header.resume_time == state.table.resume_time
   require lists_used(header.policies, positions, state.table),
     positions.size == state.table.policies.size
@@ -392,7 +411,7 @@ proof fn all_are_held(image: Image, dealt: [Contents]) {
 }
 
 proof fn is_restored(image: Image, state: Users) {
-  require image.is_valid(), state.table.policies == image.header.policies
+  require image.is_valid(), state.is_packed(), state.table.policies == image.header.policies
   require state.table.resume_time == image.header.resume_time
   require every number, shard in state.shards {
     are_loaded(shard.users, shard.pool, image.parts[number], image.parts[number].size)

@@ -24,9 +24,26 @@ pub spec fn Shard.is_settled(self, all_limits: [Limits], now: Time) -> Bool {
 pub spec fn Shard.is_intact(self) -> Bool {
   are_apart(@users, @pool)
     and @users.size <= max_seat_count
+    and (every seat: Int { seat < @users.size or @backlogs.of(seat) == [] })
     and @sorter.shares.is_empty()
     and @draft.shard == @number
     and @block_times.is_for(@wake_times)
+}
+
+// Whether nobody has a backlog.
+pub spec fn Shard.is_packed(self) -> Bool {
+  every seat: Int { @backlogs.of(seat) == [] }
+}
+
+// Whether this is the shard `before`, with what its backlogs had in the users' queues.
+pub spec fn Shard.is_packing_of(self, before: Shard) -> Bool {
+  @is_intact()
+    and @is_packed()
+    and identical(self, Shard { ..before, users: @users, pool: @pool, backlogs: @backlogs })
+    and every seat, user in @users {
+      user == User { ..before.users[seat], waiting: user.waiting }
+        and @waiting(seat) == before.waiting(seat)
+    }
 }
 
 // Whether this is the shard `before`, with its draft cleared.
@@ -51,6 +68,7 @@ pub spec fn Shard.keeps_others(self, before: Shard, changed: Int) -> Bool {
   @number == before.number
     and identical(@pool, before.pool)
     and identical(@mutes, before.mutes)
+    and identical(@backlogs, before.backlogs)
     and identical(@draft, before.draft)
     and before.users.size <= @users.size
     and every seat, user in before.users {
@@ -70,8 +88,8 @@ pub spec fn Shard.rests(self, seat: Int, limits: Limits, now: Time) -> Bool {
   require 0 <= seat < @users.size
 
   user = @users[seat]
-  is_at_rest(user.meter, user.waiting.items(@pool), limits, now)
-    and @wake_times[seat] == wake_time_of(user.meter, user.waiting.items(@pool), limits, now)
+  is_at_rest(user.meter, @waiting(seat), limits, now)
+    and @wake_times[seat] == wake_time_of(user.meter, @waiting(seat), limits, now)
 }
 
 proof fn all_are_idle(shard: Shard, batch: Batch, all_limits: [Limits]) {
@@ -155,6 +173,7 @@ spec fn Plan.is_run_up_to(self, shard: Shard, draft: Draft, done: Int) -> Bool {
     and draft.entries.size == @sorted.size
     and (every place, entry in draft.entries { entry.is_like(@sorted[place]) })
     and keeps_queues(shard.users, shard.pool, @before.users, @before.pool, @shares)
+    and keeps_backlogs(shard.backlogs, @before.backlogs, @shares)
     and (every seat, time in shard.wake_times {
       has_share(@shares, seat) or time == @before.wake_times[seat]
     })
@@ -185,32 +204,34 @@ spec fn Plan.has_muted_up_to(self, mutes: Mutes, done: Int) -> Bool {
     }
 }
 
-// Whether these shares' turns are plain, and any next one has entries.
-spec fn Plan.is_plain_between(self, from: Int, to: Int) -> Bool {
-  0 <= from <= to <= @shares.size
-    and (to == @shares.size or @shares[to].count > 0)
-    and every index in from..to { @turn(@shares[index].seat).is_plain() }
+// Whether these shares' turns are plain, and their queues are packed.
+spec fn Plan.is_plain_between(self, backlogs: Backlogs, from: Int, to: Int) -> Bool {
+  0 <= from <= to <= @shares.size and every index in from..to {
+    @turn(@shares[index].seat).is_plain() and backlogs.of(@shares[index].seat) == []
+  }
 }
 
-spec fn is_plain(share: Share, entries: [Entry], mutes: Mutes) -> Bool {
-  share.end() <= entries.size and every entry in entries[share.first..share.end()] {
-    entry.kind() != codes.tick
-      and not (entry.is_notification() and mutes.of(share.seat).has(entry.post))
-  }
+spec fn Shard.is_plain(self, share: Share, entries: [Entry]) -> Bool {
+  @backlogs.of(share.seat) == []
+    and share.end() <= entries.size
+    and every entry in entries[share.first..share.end()] {
+      entry.kind() != codes.tick
+        and not (entry.is_notification() and @mutes.of(share.seat).has(entry.post))
+    }
 }
 
 proof fn next_are_plain(plan: Plan, shard: Shard, draft: Draft, from: Int, to: Int) {
   require plan.is_run_up_to(shard, draft, from), plan.has_muted_up_to(shard.mutes, from)
-  require from <= to <= plan.shares.size, to == plan.shares.size or plan.shares[to].count > 0
-  require (not plan.batch.has_requests and shard.mutes.by_seat.is_empty())
-    or every share in plan.shares[from..to] { is_plain(share, draft.entries, shard.mutes) }
-  claim plan.is_plain_between(from, to)
+  require from <= to <= plan.shares.size
+  require (not plan.batch.has_requests and shard.mutes.by_seat.is_empty() and shard.is_packed())
+    or every share in plan.shares[from..to] { shard.is_plain(share, draft.entries) }
+  claim plan.is_plain_between(shard.backlogs, from, to)
 
   prove every index in from..to { plan.turn(plan.shares[index].seat).is_plain() } by {
     share = plan.shares[index]
     turn = plan.turn(share.seat)
     prove has_entries(draft.entries, share, turn), turn.muted == shard.mutes.of(share.seat)
-    prove is_plain(share, draft.entries, shard.mutes)
+    prove shard.is_plain(share, draft.entries)
     prove has_no_requests(turn.entries)
   }
 }
@@ -231,6 +252,7 @@ proof fn starts_running(plan: Plan, shard: Shard, draft: Draft) {
   require plan.is_valid(), shard.number == plan.before.number == draft.shard
   require shard.users == plan.before.users,
     identical(shard.pool, plan.before.pool),
+    identical(shard.backlogs, plan.before.backlogs),
     shard.wake_times == plan.before.wake_times
   require is_drafted(draft, 0), draft.entries == plan.sorted
   require every user: UserId { draft.late(user) == [] and draft.digests_of(user) == [] }
@@ -416,6 +438,6 @@ pub spec fn Shard.honors_all(self, mutes: Mutes) -> Bool {
 }
 
 pub spec fn Shard.honors_for(self, mutes: Mutes, seat: Seat) -> Bool {
-  user = @users.get(seat) else return mutes.of(seat) == []
-  every item in user.waiting.items(@pool) { not mutes.of(seat).has(item.post) }
+  if seat >= @users.size { return mutes.of(seat) == [] }
+  every item in @waiting(seat) { not mutes.of(seat).has(item.post) }
 }

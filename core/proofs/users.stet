@@ -27,6 +27,29 @@ pub spec fn Users.is_sound(self, now: Time) -> Bool {
     }
 }
 
+pub spec fn Users.is_packed(self) -> Bool {
+  every shard in @shards { shard.is_packed() }
+}
+
+pub spec fn Users.is_packing_of(self, before: Users) -> Bool {
+  @count() == before.count()
+    and @table.resume_time == before.table.resume_time
+    and (every number, shard in @shards { identical(shard.mutes, before.shards[number].mutes) })
+    and every id: UserId { @person(id) == before.person(id) }
+}
+
+proof fn packing_changes_nobody(users: Users, before: Users, now: Time) {
+  require before.is_sound(now), identical(users.table, before.table)
+  require every number, shard in users.shards { shard.is_packing_of(before.shards[number]) }
+  claim users.is_sound(now), users.is_packing_of(before)
+
+  prove every policy: Int { users.holder_count(policy) == before.holder_count(policy) } by {
+    prove every number, shard in users.shards {
+      holder_count(shard.users, policy) == holder_count(before.shards[number].users, policy)
+    }
+  }
+}
+
 pub spec fn user_count_in(dealt: [Contents]) -> Int {
   require dealt.size == shard_count
 
@@ -62,6 +85,7 @@ spec fn is_made_from(
 ) -> Bool {
   shard.is_settled(all_limits, now)
     and shard.draft.is_blank()
+    and shard.is_packed()
     and shard.number == number
     and shard.users == contents.users
     and (every seat: Seat { shard.mutes.of(seat) == [] })
