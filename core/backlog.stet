@@ -94,7 +94,6 @@ pub fn Backlog.push(edit self, item: Item) {
 pub fn Backlog.is_worn_out(self) -> Bool {
   claim result or @items() != []
 
-  proof some_are_waiting(@store.slots)
   2 * @store.ended_count >= @store.slots.size
 }
 
@@ -120,6 +119,7 @@ pub fn Backlog.newest(self, is_for_replies: Bool, requests: Requests) -> List<It
 pub fn Backlog.recount(self, edit meter: Meter, limits: Limits) {
   claim meter.has_spent_as(old meter), has_counted(meter, @items(), limits.lifetime)
 
+  // Each deadline is that of the last of its kind.
   proof expiry_of_kind(@items(), limits.lifetime, false)
   proof expiry_of_kind(@items(), limits.lifetime, true)
   meter.waiting_until = @last_expiry(false, limits.lifetime)
@@ -157,8 +157,6 @@ pub fn Backlog.remove(edit self, entries: [Entry], time: Int) -> List<Item> {
   spec before = store.slots
   var ended = List<Size>()
   for index, entry in entries {
-    invariant store.has_lookups(), has_ended(store.slots, before, ended)
-    invariant store.ended_count == store.slots.count(slot => not slot.is_waiting)
     invariant every position, slot in store.slots {
       slot.is_waiting
         == (before[position].is_waiting
@@ -196,7 +194,6 @@ fn Store.end_named(
   basis = basis_of(request) else return
   named = @lookups[Int(basis)].take_named(@slots, request)
   for index, position in named {
-    invariant has_ended(@slots, before, ended), @has_counted()
     invariant every each, slot in @slots {
       slot.is_waiting == ((old @slots)[each].is_waiting and not named[..index].has(each))
     }
@@ -204,7 +201,6 @@ fn Store.end_named(
     @end_wait(position, edit ended, before)
   }
 
-  prove go_on_from(@slots, old @slots)
   proof is_right_again(@lookups[Int(basis)], old @slots, @slots, request)
   proof lookups_stay_right(old @lookups, old @slots, @slots)
 }
@@ -219,7 +215,6 @@ fn Store.end_oldest(edit self, time: Int, edit ended: List<Size>, before: ProofO
   }
 
   while @slots.get(@first) is some(oldest) and (not oldest.is_waiting or oldest.item.at <= time) {
-    invariant has_ended(@slots, before, ended), @has_counted(), none_wait_before(@slots, @first)
     invariant every position, slot in @slots {
       slot.is_waiting
         == ((old @slots)[position].is_waiting and (position >= @first or slot.item.at > time))
@@ -230,8 +225,6 @@ fn Store.end_oldest(edit self, time: Int, edit ended: List<Size>, before: ProofO
     @end_wait(@first, edit ended, before)
     @first += 1
   }
-
-  proof lookups_stay_right(@lookups, old @slots, @slots)
 }
 
 fn Store.end_wait(
@@ -264,7 +257,6 @@ fn trim(
   claim lists(listed, slots, is_for_replies)
 
   while listed.last() is some(last) and not slots[last].is_waiting {
-    invariant lists(listed, slots, is_for_replies)
     decreases listed.size
 
     _ = listed.pop()
@@ -277,9 +269,7 @@ fn items_at(slots: [Slot], positions: [Size]) -> List<Item> {
   claim result == waiting_at(slots, positions)
 
   var items = List<Item>()
-  for index, position in positions {
-    invariant items == waiting_at(slots, positions[..index])
-
+  for position in positions {
     if slots[position].is_waiting { items.push(slots[position].item) }
   }
 

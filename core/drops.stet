@@ -22,8 +22,8 @@ import ./requests { Requests, first_naming, is_named }
 import ./shares { Share }
 import ./solo { keeps_to }
 import ./turn {
-  Turn, ending_is_in_range, queue_goes_on, expiry, expiry_of_kind, item_can_follow, kept_is_recent,
-  of_kind, one_more_step, waiting_is_recent,
+  Turn, ending_is_in_range, expiry, expiry_of_kind, item_can_follow, kept_is_recent, of_kind,
+  one_more_step, waiting_is_recent,
 }
 import ./user { User, are_decided, is_noted, skipped_count }
 import ./verdict { Drop, Ending, Verdict }
@@ -106,7 +106,6 @@ pub fn run(
   is_long = part.run_packed(edit user, edit pool, edit draft, turn)
   if is_long and not user.waiting.is_empty() {
     proof waiting_is_recent(turn, turn.entries.size)
-    proof queue.describe(user.waiting, pool)
     backlogs.put(share.seat, Backlog.unpack(edit user.waiting, edit pool, proof_only(turn.until)))
   }
 }
@@ -292,7 +291,6 @@ fn Part.sweep_forward(
 
     if kind <= codes.reply and not reason.is_for_sending() {
       new = Held { item: queue.item_for(entry, reason), named_at: @named_at[step] }
-      prove new.item == turn.item(step)
       held.push(new)
       if kind == codes.reply { replies.push(new) }
     }

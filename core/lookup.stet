@@ -68,13 +68,9 @@ pub fn Lookup.take_named(edit self, slots: [Slot], request: Request) -> List<Siz
   }
 
   @catch_up(slots)
-  spec full = self
   var positions = List<Size>(), next: Int = @newest.swap_remove(request) else no_position
   while next >= 0 {
     invariant next < slots.size, next < 0 or @basis.request_for(slots[next].item) == request
-    invariant every position in positions {
-      position < slots.size and @basis.request_for(slots[position].item) == request
-    }
 
     invariant every position, slot in slots {
       if slot.is_waiting and @basis.request_for(slot.item) == request {
@@ -84,7 +80,6 @@ pub fn Lookup.take_named(edit self, slots: [Slot], request: Request) -> List<Siz
 
     decreases next + 1
 
-    prove full.is_linked(slots, next)
     positions.push(next)
     next -= @gaps[next]
   }

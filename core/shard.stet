@@ -168,7 +168,6 @@ inline fn Shard.wake_time_for(self, seat: Seat, limits: Limits, now: Time) -> u3
   claim result == wake_time_of(@users[seat].meter, @waiting(seat), limits, now)
 
   user = @users[seat]
-  proof describe(user.waiting, @pool)
   backlog = @backlogs.get(seat) else return user.wake_time_from(limits, now)
   backlog.wake_time(user.meter, limits, now)
 }
@@ -651,10 +650,6 @@ fn enqueue(
     users[share.seat].waiting.push(edit pool, item)
     proof queue_replaced(before.0, before.1, users, pool, share.seat)
     spec done = lane + 1
-  }
-
-  prove every skipped in done..group.size {
-    not has_bit(rest, skipped) and not has_bit(row.waiting_lanes, skipped)
   }
 
   proof skip_unheld(users, pool, group, turns, step, done, group.size)

@@ -51,7 +51,7 @@ pub fn User.change_lifetime(edit self, pool: Pool, from: Span, to: Limits, now: 
   earliest = @waiting.oldest_at + from
   if @waiting.is_empty() or earliest == 0 { return @recount_waiting(pool, to) }
 
-  proof describe(@waiting, pool)
+  // A deadline that's really an item's is no earlier than the oldest's.
   proof expiry_moves(items, from, to.lifetime, false, now)
   proof expiry_moves(items, from, to.lifetime, true, now)
   Meter { waiting_until, reply_waiting_until, .. } = @meter

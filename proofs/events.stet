@@ -143,7 +143,6 @@ proof fn taking_back_changes_nothing_else(turn: turns.Turn, other: turns.Turn, t
   just_the_named_are_dropped(turn, other, take_back, turn.waiting)
   prove turn.new_decisions(1) == [], turn.held(1) == [], other.held(0) == []
   prove turn.decisions() == turn.late_decisions(turn.waiting)
-  prove other.last_waiting() == other.kept(turn.waiting)
 }
 
 proof fn just_the_named_are_dropped(

@@ -70,8 +70,6 @@ pub fn a_take_back_drops_just_what_it_names(planner: Planner, take_back: Event) 
   spec (decisions, waiting) = (of_user(report.decisions, user), spared.person(user).waiting)
   proof turn_is_sound(planner, user, [take_back], at)
   prove turn.entries == [Entry(take_back)], other == turns.Turn { ..turn, entries: [] }
-  prove planner.person(user).has_had(turn, report, given.person(user))
-  prove planner.person(user).has_had(other, expected, spared.person(user))
   proof taking_back_changes_nothing_else(turn, other, take_back)
 
   proof_only(
@@ -183,7 +181,6 @@ pub fn a_notification_that_is_not_digested_changes_no_other(
   report = given.advance(events, until) catch _ { return proof_only(true) }
   expected = spared.advance(events, until)
 
-  proof turn_is_sound(before.0, user, events, until)
   proof turn_is_sound(before.1, user, events, until)
   proof same_entries(before.0, before.1, events, user)
   proof if decision.status is not :digested {

@@ -91,13 +91,6 @@ proof fn who_is_waiting(slots: [Slot]) {
   if slots.size > 0 { who_is_waiting(slots[..slots.size - 1]) }
 }
 
-proof fn some_are_waiting(slots: [Slot]) {
-  claim waiting_in(slots).size == slots.size - slots.count(slot => not slot.is_waiting)
-  decreases slots.size
-
-  if slots.size > 0 { some_are_waiting(slots[..slots.size - 1]) }
-}
-
 proof fn oldest_is_first(slots: [Slot], first: Int) {
   require starts_at(slots, first)
   claim if first == slots.size {
@@ -144,30 +137,6 @@ proof fn all_are_listed(slots: [Slot], positions: [Size], is_for_replies: Bool) 
   listed_items(slots, positions, slots.size, item => item.is_reply() or not is_for_replies)
 }
 
-proof fn are_no_later(slots: [Slot], positions: [Size], limit: Int) {
-  require are_in_order(slots), 0 <= limit < slots.size, slots[limit].is_waiting
-  require every position in positions { position < limit }
-  claim every item in waiting_at(slots, positions) { item.at <= slots[limit].item.at }
-  decreases positions.size
-
-  if positions.size > 0 { are_no_later(slots, positions[..positions.size - 1], limit) }
-}
-
-proof fn positions_join(slots: [Slot], positions: [Size], from: Int) {
-  require 0 <= from <= positions.size
-  claim waiting_at(slots, positions)
-    == waiting_at(slots, positions[..from]) + waiting_at(slots, positions[from..])
-  claim if positions.get(from) is some(first)
-      and slots.get(first) is some(slot)
-      and slot.is_waiting {
-    waiting_at(slots, positions[from..]).first() == slot.item
-  }
-
-  decreases positions.size
-
-  if from < positions.size { positions_join(slots, positions[..positions.size - 1], from) }
-}
-
 proof fn listed_items_join(slots: [Slot], positions: [Size], from: Int) {
   require are_in_order(slots), rise_below(positions, slots.size)
   require from == 0 or (0 <= from < positions.size and slots[positions[from]].is_waiting)
@@ -180,9 +149,6 @@ proof fn listed_items_join(slots: [Slot], positions: [Size], from: Int) {
   } else {
     newest.first() == slots[positions[from]].item
   }
-
-  positions_join(slots, positions, from)
-  if from > 0 { are_no_later(slots, positions[..from], positions[from]) }
 }
 
 proof fn rest_are_waiting(before: [Slot], slots: [Slot], stays: fn(Item) -> Bool) {

@@ -203,8 +203,6 @@ proof fn survivors_are_enough(newest: [Item], all: [Item], turn: Turn, step: Int
   if turn.survivors(step, older).first() is some(survivor) {
     prove older.has(survivor), turn.survives(step, newest[0])
     survivors_join(turn, step, [newest[0]], newest[1..])
-    prove [newest[0]] + newest[1..] == newest
-    prove turn.survivors(step, newest).first() == newest[0]
   }
 }
 
@@ -273,7 +271,5 @@ proof fn go_on_tracking(before: [Held], held: [Held], turn: Turn, step: Int, is_
   all = of_kind(turn.queue_before(step), is_for_replies)
   survivors_are_enough(still_waiting(before, turn, step), all, turn, step)
   rest = if turn.is_ending(step) { [] } else { turn.survivors(step, all) }
-  prove is_enough(still_waiting(left, turn, step + 1), rest, turn, step + 1)
   one_more_is_enough(still_waiting(left, turn, step + 1), rest, item, turn, step + 1)
-  queue_goes_on(turn, step)
 }

@@ -100,7 +100,6 @@ pub proof fn nothing_taken_back_is_left(turn: Turn, id: NotificationId, post: Po
   }
 
   queue_is_left_waiting(turn)
-  queue_goes_on(turn, turn.entries.size)
 }
 
 pub spec fn count_in(digests: [Bundle], notification: Notification) -> Int {
@@ -169,7 +168,6 @@ pub proof fn one_request_only_drops(turn: Turn, other: Turn, item: Item) {
   (left, lifetime) = (turn.queue_before(1), turn.limits.lifetime)
   queue_goes_on(turn, 0)
   steps_agree(turn, 1)
-  expiry_is_the_latest(turn.waiting, lifetime, false, turn.until)
   expiry_is_the_latest(turn.waiting, lifetime, true, turn.until)
   expiry_is_the_latest(left, lifetime, false, turn.until)
   expiry_is_the_latest(left, lifetime, true, turn.until)
@@ -177,5 +175,4 @@ pub proof fn one_request_only_drops(turn: Turn, other: Turn, item: Item) {
   prove expiry(left, lifetime, true) <= expiry(turn.waiting, lifetime, true)
   prove turn.due(0) == other.due(0)
   prove turn.due(0) <= turn.until or turn.due(1) > turn.until
-  prove turn.ending(0) == other.ending(0)
 }

@@ -105,7 +105,6 @@ proof fn no_entry_is_backdated(turn: Turn, count: Int) {
     no_entry_is_backdated(turn, count - 1)
     ending_is_in_range(turn, count)
     drop_is_in_range(turn, count, turn.entries[count - 1].notification())
-    prove turn.verdict(count - 1).at >= turn.start
   }
 }
 
@@ -155,14 +154,6 @@ proof fn ending_is_awake(turn: Turn, policy: Policy, resume_time: Time, step: In
   claim turn.ending(step).status != codes.sent
   decreases turn.entries.size + 1 - step
 
-  step_is_awake(
-    turn.meter_before(step),
-    policy,
-    resume_time,
-    turn.since(step),
-    turn.kind(step),
-    turn.at(step),
-  )
   if step <= turn.entries.size { ending_is_awake(turn, policy, resume_time, step + 1) }
 }
 

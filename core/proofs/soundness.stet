@@ -67,6 +67,8 @@ pub proof fn ends_at_rest(turn: Turn) {
   buzzes_are_paid_for(turn)
   steps_agree(turn, turn.entries.size + 1)
   queue_is_left_waiting(turn)
+
+  // Nothing that's left has outlived its lifetime.
   waiting_is_recent(turn, turn.entries.size)
 }
 
@@ -255,7 +257,6 @@ proof fn twins_step_alike(turn: Turn, other: Turn, step: Int) {
   claim turn.due(step) == other.due(step), are_decided_alike(turn, step, other, step)
 
   if step > 0 { twins_step_alike(turn, other, step - 1) }
-  prove are_twins_before(turn, other, step)
   same_mutes_next(turn, step, other, step)
   one_step_alike(
     turn.meter_before(step),
