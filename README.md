@@ -252,7 +252,7 @@ proved.stet, proofs/posts.stet and proofs/copies.stet). A copy doesn't count as 
   anything on it. Nothing is ever left waiting on a muted post. `muted_posts` lists just those posts, in
   rising order.
 - A take-back drops just the waiting notifications that it names, by id and any post, and each is reported
-  as `taken_back`. All the others are decided, or left waiting, as they would be without it.
+  as `taken_back`. It leaves all the others waiting, and changes nothing that was decided before it.
 - If a notification is dropped, or expires in any other way, every other decision and digest is what it
   would be if that one and its copies had never been passed in.
 - No notification is sent, and no digest goes out, in quiet hours or before the resume time. Only
@@ -285,7 +285,7 @@ These are proved of the steps for one user, which `advance` follows, whatever th
 
 The proofs are about calls that return. Every index, conversion and sum in the package's own code is
 also proved safe, for any batch and any saved bytes, apart from some 64-bit counters that `stet add`
-lists as 9 guards. What can still panic is a user who was never added, a digest from another report,
+lists as 10 guards. What can still panic is a user who was never added, a digest from another report,
 or running out of user ids or of room. Two more panics check sizes that are proved to be right.
 
 These are only tested:
