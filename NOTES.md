@@ -4,32 +4,27 @@
 None.
 
 ## Rules that must always hold
-1. No notification is lost or delivered twice. Each is exactly one of sent, waiting, in a digest or
-   expired, and only one that's waiting ever changes. A copy is the same notification.
-2. My phone never buzzes in my quiet hours, not even for a digest.
+1. No notification is lost or delivered twice. Each like or reply that isn't a copy is exactly one of sent,
+   waiting, in a digest or expired, and only one that's waiting ever changes.
+2. My phone never buzzes in my quiet hours or in an outage, not even for a digest.
 3. My phone never buzzes more often than my allowance permits.
 4. Likes never use up the room that's reserved for replies.
-5. How my events are split into batches, and any restart, never changes a decision, however much I have
-   waiting.
+5. How my events are split into batches never changes a decision, however much I have waiting.
 6. What's saved up reaches me as soon as my limits allow, unless I've seen it, it's too old or
    it's dropped.
 7. A batch that's refused changes nothing.
-8. An empty batch that ends at the time that the planner gave me is always accepted, and reports
-   something, whatever I did before asking.
-9. No empty batch that ends sooner reports anything. If the planner gave me no time, none does.
+8. An empty batch that ends at the time that the planner gave me is always accepted and reports
+   something, whatever I did before asking. None that ends sooner reports anything, and if the planner
+   gave me no time, none does.
+9. Undamaged state always loads, and carries on just as if there had been no restart, even in an outage.
 10. State that's saved now never loads with a byte changed, cut short or with bytes added.
-11. Undamaged state always loads, and carries on just as if there had been no restart, even in
-    an outage.
-12. While an outage lasts, nothing is sent and no digest goes out, for any user.
-13. From when I mute a post until I unmute it, nothing about it is sent to me or put in my digest.
-14. A dropped notification never reaches me, and all my others are decided just as if it had never
-    been passed in.
-15. A digest's posts account for exactly its notifications, each once and under its own post.
-16. My decisions and digests are just what they'd be if the copies had been left out.
-17. A like or a reply that isn't a copy is never ignored.
-18. If a batch is run up to the present before my policy is changed, nothing is then reported for an
+11. From when I mute a post until I unmute it, nothing about it is sent to me or put in my digest.
+12. A take-back drops just the waiting notifications that it names.
+13. A copy or a dropped notification never reaches me, and all my others are decided just as if it had
+    never been passed in.
+14. A digest's posts account for exactly its notifications, each once and under its own post.
+15. If a batch is run up to the present before my policy is changed, nothing is then reported for an
     earlier time.
-19. A take-back drops just the waiting notifications that it names, and no others.
 
 ## Other rules
 - A digest counts as a message, since it buzzes the phone. It takes one from the allowance, and never
@@ -46,8 +41,8 @@ None.
   outage there. Nothing that has been reported changes.
 - A reserve that's the whole allowance means "replies only". Likes then only get through in a digest
   that has a reply.
-- A busy user may run outside the lanes, so long as the decisions are the same.
-- A user can't be removed. An allowance and a lifetime of 0 silence one, and empty their queue.
+- A user can't be removed. An allowance and a lifetime of 0 silence one. Their queue is only emptied
+  once a batch has run under that policy, so it's all still waiting if the policy is put back before then.
 - Within one second, old notifications expire first, then a digest goes out, and then that second's
   events are taken in the order given.
 - Replies and digests count as ignored buzzes too. A visit ends the back-off, and refills nothing.
