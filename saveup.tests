@@ -1,30 +1,18 @@
-fn like(id: NotificationId, at: Time) -> Event { Event { user: 0, at, kind: :like, id } }
-fn reply(id: NotificationId, at: Time) -> Event { Event { user: 0, at, kind: :reply, id } }
-fn visit(at: Time) -> Event { Event { user: 0, at, kind: :visit, id: 0 } }
-
-fn planner_for(policy: Policy) -> Planner {
-  var planner = Planner()
-  _ = planner.add_user(policy)
-  planner
-}
-
-fn outcomes(report: Report) -> List<Text> {
-  report.decisions.map(each => "{each.id} {each.status.name} {each.reason.name} {each.at}")
-}
+import ./tests/cases { clock, digests, like, outcomes, planner_for, reply, silenced, visit }
 
 test "the night's notifications wait, and then go out in one digest" {
-  var planner = planner_for(Policy { utc_offset: 0 })
+  var planner = planner_for(1)
   night = planner.advance([like(1, 100), reply(2, 200)], hour)
-  expect outcomes(night) == ["1 waiting quiet_hours 100", "2 waiting quiet_hours 200"]
+  expect outcomes(night) == ["1 waiting quiet_hours 00:01:40", "2 waiting quiet_hours 00:03:20"]
   expect night.digests.is_empty() and planner.next_due() == 7 * hour
   expect planner.advance([], 7 * hour - 1).decisions.is_empty()
 
   morning = planner.advance([like(3, 7 * hour - 1), like(4, 7 * hour)], 8 * hour)
   expect outcomes(morning) == [
-    "1 digested quiet_hours 25200",
-    "2 digested quiet_hours 25200",
-    "3 digested quiet_hours 25200",
-    "4 sent within_allowance 25200",
+    "1 digested quiet_hours 07:00",
+    "2 digested quiet_hours 07:00",
+    "3 digested quiet_hours 07:00",
+    "4 sent within_allowance 07:00",
   ]
 
   expect morning.digests.map(digest => (digest.user, digest.at, digest.size)) == [(0, 25_200, 3)]
@@ -33,30 +21,30 @@ test "the night's notifications wait, and then go out in one digest" {
 }
 
 test "a digest is due even if its user has no events" {
-  var planner = planner_for(Policy { utc_offset: 0 })
+  var planner = planner_for(1)
   _ = planner.advance([like(1, 100)], 100)
-  expect outcomes(planner.advance([], 7 * hour)) == ["1 digested quiet_hours 25200"]
+  expect outcomes(planner.advance([], 7 * hour)) == ["1 digested quiet_hours 07:00"]
 }
 
 test "a visit ends the wait, and no digest follows" {
-  var planner = planner_for(Policy { utc_offset: 0 })
+  var planner = planner_for(1)
   _ = planner.advance([like(1, 100)], 100)
   report = planner.advance([like(2, 200), visit(200)], day)
-  expect outcomes(report) == ["1 expired seen_in_app 200", "2 expired seen_in_app 200"]
+  expect outcomes(report) == ["1 expired seen_in_app 00:03:20", "2 expired seen_in_app 00:03:20"]
   expect report.digests.is_empty()
 }
 
 test "old notifications expire one by one, and the rest are digested" {
-  var planner = planner_for(Policy { utc_offset: 0, lifetime: 2 * hour })
+  var planner = planner_for(1, Policy { utc_offset: 0, lifetime: 2 * hour })
   _ = planner.advance([like(1, 4 * hour), like(2, 5 * hour), like(3, 5 * hour + 1)], 5 * hour + 1)
   expect planner.next_due() == 6 * hour
-  expect outcomes(planner.advance([], 6 * hour)) == ["1 expired too_old 21600"]
+  expect outcomes(planner.advance([], 6 * hour)) == ["1 expired too_old 06:00"]
   expect outcomes(planner.advance([], day))
-    == ["2 expired too_old 25200", "3 digested quiet_hours 25200"]
+    == ["2 expired too_old 07:00", "3 digested quiet_hours 07:00"]
 }
 
 test "a refused batch changes nothing" {
-  var planner = planner_for(Policy { utc_offset: 0 })
+  var planner = planner_for(1)
   _ = planner.advance([like(1, 100)], 100)
   before = copy planner
   expect planner.advance([visit(200), like(2, 150)], day) fails :out_of_order(1)
@@ -72,7 +60,7 @@ test "a planner with no users still keeps time" {
 }
 
 test "the largest limits work in the last second" {
-  var planner = planner_for(Policy {
+  var planner = planner_for(1, Policy {
     utc_offset: 12 * hour,
     allowance: 255,
     reserved: 0,
@@ -89,35 +77,33 @@ test "the largest limits work in the last second" {
 }
 
 test "a new time zone moves the digest of what's already waiting" {
-  var planner = planner_for(Policy { utc_offset: 0 })
+  var planner = planner_for(1)
   _ = planner.advance([like(1, 100)], hour)
   planner.set_policy(0, Policy { ..planner.policy(0), utc_offset: hour })
   expect planner.next_due() == 6 * hour
 
   planner.set_policy(0, Policy { utc_offset: 12 * hour })
-  expect outcomes(planner.advance([], hour)) == ["1 digested quiet_hours 3600"]
+  expect outcomes(planner.advance([], hour)) == ["1 digested quiet_hours 01:00"]
 }
 
 test "a shorter lifetime expires notifications when it's set, and no earlier" {
-  var planner = planner_for(Policy { utc_offset: 0 })
+  var planner = planner_for(1)
   _ = planner.advance([like(1, 100)], hour)
   planner.set_policy(0, Policy { utc_offset: 0, lifetime: minute })
-  expect outcomes(planner.advance([], day)) == ["1 expired too_old 3600"]
+  expect outcomes(planner.advance([], day)) == ["1 expired too_old 01:00"]
 }
 
 test "changing a policy and changing it back doesn't refill the allowance" (other: Policy) {
   policy = Policy { utc_offset: 12 * hour, allowance: 1 }
-  var planner = planner_for(policy)
+  var planner = planner_for(1, policy)
   _ = planner.advance([reply(1, 100)], 100)
   planner.set_policy(0, other)
   planner.set_policy(0, policy)
-  expect outcomes(planner.advance([reply(2, 100)], 100)) == ["2 waiting no_allowance 100"]
+  expect outcomes(planner.advance([reply(2, 100)], 100)) == ["2 waiting no_allowance 00:01:40"]
 }
 
-const silenced = Policy { utc_offset: 0, allowance: 0, lifetime: 0 }
-
 test "silencing a user makes their expiry due now, and the others still get their digests" {
-  var planner = planner_for(Policy { utc_offset: 0 })
+  var planner = planner_for(1)
   second = planner.add_user(Policy { utc_offset: 0 })
   _ = planner.advance([like(41, hour), Event { ..reply(42, hour), user: second }], 3 * hour)
   expect planner.next_due() == 7 * hour
@@ -127,30 +113,30 @@ test "silencing a user makes their expiry due now, and the others still get thei
   if restarts { planner = Planner.load(planner.save()) }
   expect planner.next_due() == 3 * hour
   night = planner.advance([], 3 * hour)
-  expect outcomes(night) == ["41 expired too_old 10800"] and night.digests.is_empty()
+  expect outcomes(night) == ["41 expired too_old 03:00"] and night.digests.is_empty()
 
   expect planner.next_due() == 7 * hour
   morning = planner.advance([], 7 * hour)
-  expect outcomes(morning) == ["42 digested quiet_hours 25200"]
+  expect outcomes(morning) == ["42 digested quiet_hours 07:00"]
   expect morning.digests.map(digest => (digest.user, digest.at)) == [(second, 7 * hour)]
   expect morning.ids_in(morning.digests[0]) == [42]
   expect planner.next_due() is none
 }
 
 test "after a lifetime is cut, what has outlived it is due now, and the rest later" {
-  var planner = planner_for(Policy { utc_offset: 0 })
+  var planner = planner_for(1)
   _ = planner.advance([like(1, hour), like(2, 2 * hour + 30 * minute)], 3 * hour)
   planner.set_policy(0, Policy { utc_offset: 0, lifetime: hour })
   expect planner.next_due() == 3 * hour
-  expect outcomes(planner.advance([], 3 * hour)) == ["1 expired too_old 10800"]
+  expect outcomes(planner.advance([], 3 * hour)) == ["1 expired too_old 03:00"]
   expect planner.next_due() == 3 * hour + 30 * minute
-  expect outcomes(planner.advance([], 3 * hour + 30 * minute)) == ["2 expired too_old 12600"]
+  expect outcomes(planner.advance([], 3 * hour + 30 * minute)) == ["2 expired too_old 03:30"]
   expect planner.next_due() is none
 }
 
 // At 03:00, a like has waited for 7,200 seconds.
 fn planner_with_an_old_like() -> Planner {
-  var planner = planner_for(Policy { utc_offset: 0 })
+  var planner = planner_for(1)
   _ = planner.advance([like(1, hour)], 3 * hour)
   planner
 }
@@ -167,11 +153,11 @@ test "a lifetime that's cut and put back before the next batch expires nothing" 
   planner.set_policy(0, Policy { utc_offset: 0, lifetime: 7199 })
   planner.set_policy(0, Policy { utc_offset: 0, lifetime: day })
   expect planner.next_due() == 7 * hour
-  expect outcomes(planner.advance([], 7 * hour)) == ["1 digested quiet_hours 25200"]
+  expect outcomes(planner.advance([], 7 * hour)) == ["1 digested quiet_hours 07:00"]
 }
 
 test "silencing a user who has nothing waiting makes nothing due" {
-  var planner = planner_for(Policy { utc_offset: 0 })
+  var planner = planner_for(1)
   _ = planner.advance([], 3 * hour)
   planner.set_policy(0, silenced)
   expect planner.next_due() is none
@@ -180,7 +166,7 @@ test "silencing a user who has nothing waiting makes nothing due" {
 test "the pause goes on doubling after hundreds of ignored buzzes, until a visit" {
   patience = each(u8(1), 100, 255)
   doublings = each(0, 1, 15, 24, 25, 300)
-  var planner = planner_for(Policy {
+  var planner = planner_for(1, Policy {
     utc_offset: 0,
     quiet_until: 22 * hour,
     allowance: 255,
@@ -204,34 +190,30 @@ test "the pause goes on doubling after hundreds of ignored buzzes, until a visit
 }
 
 test "a reserve that's the whole allowance means replies only" {
-  var planner = planner_for(Policy { utc_offset: 0, allowance: 2 })
+  var planner = planner_for(1, Policy { utc_offset: 0, allowance: 2 })
   expect outcomes(planner.advance([like(1, 12 * hour)], 12 * hour))
-    == ["1 waiting reserved_for_replies 43200"]
-  expect outcomes(planner.advance([], 2 * day)) == ["1 expired too_old 129600"]
-}
-
-fn digests(report: Report) -> List<(Time, List<NotificationId>)> {
-  report.digests.map(digest => (digest.at, copy report.ids_in(digest)))
+    == ["1 waiting reserved_for_replies 12:00"]
+  expect outcomes(planner.advance([], 2 * day)) == ["1 expired too_old 36:00"]
 }
 
 test "catching up after an outage buzzes nobody in the night" {
-  var planner = planner_for(Policy { utc_offset: 0 })
+  var planner = planner_for(1)
   _ = planner.advance([], 21 * hour)
   evening = [reply(1, 21 * hour + 10 * minute), like(2, 21 * hour + 20 * minute)]
   var unaware = copy planner
   expect outcomes(unaware.advance(evening, day + 3 * hour))
-    == ["1 sent within_allowance 76200", "2 sent within_allowance 76800"]
+    == ["1 sent within_allowance 21:10", "2 sent within_allowance 21:20"]
 
   planner.set_resume_time(day + 3 * hour)
   expect outcomes(planner.advance(evening, day + 3 * hour))
-    == ["1 waiting quiet_hours 76200", "2 waiting quiet_hours 76800"]
+    == ["1 waiting quiet_hours 21:10", "2 waiting quiet_hours 21:20"]
   expect planner.next_due() == day + 7 * hour
   expect digests(planner.advance([], day + 7 * hour)) == [(day + 7 * hour, [1, 2])]
 }
 
 test "an outage counts visits, and ends just before its resume time" {
   policy = each(Policy { utc_offset: 0 }, Policy { utc_offset: 0, quiet_until: 22 * hour })
-  var planner = planner_for(policy)
+  var planner = planner_for(1, policy)
   _ = planner.advance([], 10 * hour)
   planner.set_resume_time(12 * hour)
   var events: List<Event> = [
@@ -252,10 +234,10 @@ test "an outage counts visits, and ends just before its resume time" {
 
   report = planner.advance(events, 12 * hour)
   expect decided + outcomes(report) == [
-    "1 expired seen_in_app 39600",
-    "2 digested quiet_hours 43200",
-    "3 digested quiet_hours 43200",
-    "4 sent within_allowance 43200",
+    "1 expired seen_in_app 11:00",
+    "2 digested quiet_hours 12:00",
+    "3 digested quiet_hours 12:00",
+    "4 sent within_allowance 12:00",
   ]
 
   expect digests(report) == [(12 * hour, [2, 3])]
@@ -264,7 +246,7 @@ test "an outage counts visits, and ends just before its resume time" {
 
 // Like 41 was due at 07:00, and at 06:00 the resume time was set to 09:00.
 fn planner_in_an_outage(lifetime: Span) -> Planner {
-  var planner = planner_for(Policy { utc_offset: 0, lifetime })
+  var planner = planner_for(1, Policy { utc_offset: 0, lifetime })
   _ = planner.advance([like(41, hour)], 6 * hour)
   expect planner.next_due() == 7 * hour
   planner.set_resume_time(9 * hour)
@@ -280,7 +262,7 @@ test "an outage puts off a digest that was due in it" {
 test "a notification still grows too old in an outage" {
   var planner = planner_in_an_outage(7 * hour)
   expect planner.next_due() == 8 * hour
-  expect outcomes(planner.advance([], 8 * hour)) == ["41 expired too_old 28800"]
+  expect outcomes(planner.advance([], 8 * hour)) == ["41 expired too_old 08:00"]
   expect planner.next_due() is none
 }
 
@@ -302,7 +284,7 @@ test "an outage covers a user who's added in it, and their next policy" {
   if restarts { planner = Planner.load(planner.save()) }
   user = planner.add_user(Policy { utc_offset: 0 })
   expect outcomes(planner.advance([reply(7, 10 * hour)], 11 * hour))
-    == ["7 waiting quiet_hours 36000"]
+    == ["7 waiting quiet_hours 10:00"]
 
   planner.set_policy(user, Policy { utc_offset: 0, quiet_until: 22 * hour })
   expect planner.next_due() == 12 * hour
@@ -310,8 +292,8 @@ test "an outage covers a user who's added in it, and their next policy" {
 }
 
 test "an outage can last until the last second" {
-  var planner = planner_for(Policy { utc_offset: 12 * hour, lifetime: 366 * day })
+  var planner = planner_for(1, Policy { utc_offset: 12 * hour, lifetime: 366 * day })
   planner.set_resume_time(last_time)
   expect outcomes(planner.advance([reply(1, 0), reply(2, last_time - 1)], last_time))
-    == ["1 expired too_old {366 * day}", "2 digested quiet_hours {last_time}"]
+    == ["1 expired too_old {clock(366 * day)}", "2 digested quiet_hours {clock(last_time)}"]
 }

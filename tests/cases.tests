@@ -2,9 +2,12 @@
 
 import saveup { Event, NotificationId, Planner, Policy, PostId, Report, Time, hour, minute }
 
-pub fn planner_for(user_count: Int) -> Planner {
+pub const usual = Policy { utc_offset: 0 }
+pub const silenced = Policy { utc_offset: 0, allowance: 0, lifetime: 0 }
+
+pub fn planner_for(user_count: Int, policy: Policy = usual) -> Planner {
   var planner = Planner()
-  for _ in 0..user_count { _ = planner.add_user(Policy { utc_offset: 0 }) }
+  for _ in 0..user_count { _ = planner.add_user(policy) }
   planner
 }
 
@@ -24,8 +27,10 @@ pub fn mute(post: PostId, at: Time) -> Event { Event { user: 0, at, kind: :mute,
 pub fn unmute(post: PostId, at: Time) -> Event { Event { user: 0, at, kind: :unmute, id: 0, post } }
 pub fn visit(at: Time) -> Event { Event { user: 0, at, kind: :visit, id: 0 } }
 
-fn clock(at: Time) -> Text {
-  "{(at / hour).zero_pad(2)}:{(at % hour / minute).zero_pad(2)}"
+// The hours go on past 24, and the seconds are left out if they're 0.
+pub fn clock(at: Time) -> Text {
+  seconds = if at % minute == 0 { "" } else { ":{(at % minute).zero_pad(2)}" }
+  "{(at / hour).zero_pad(2)}:{(at % hour / minute).zero_pad(2)}{seconds}"
 }
 
 pub fn outcomes(report: Report) -> List<Text> {

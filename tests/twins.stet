@@ -2,6 +2,7 @@
 
 import random { Rng }
 import saveup { Event, Kind, Planner, Policy, Time, day, hour, last_time }
+import ./chance { pick }
 import ./plain { PlainPlanner, PlainReport }
 
 pub data Scale { user_count: Int, largest_batch: Int, batch_count: Int }
@@ -100,8 +101,6 @@ fn Twins.run_batch_among(edit self, edit given: List<Event>, is_large: Bool) {
 
   @advance(events, u32(until))
 }
-
-fn pick<T: Copy>(edit rng: Rng, choices: [T]) -> T { choices[rng.below(choices.size)] }
 
 fn Twins.any_user(edit self) -> u32 { u32(@rng.below(@real.user_count())) }
 

@@ -2,6 +2,7 @@
 
 import random { Rng }
 import saveup { Event, Kind, Planner, Policy, Report, Time, day, last_time }
+import ./chance { pick }
 import ./model { History, ModelDigest }
 
 const tick_count = 150
@@ -96,8 +97,6 @@ pub fn any_policy(edit rng: Rng, start: Int, tick: Int) -> Policy {
 pub fn World.any_resume_time(self, now: Time, edit rng: Rng) -> Time {
   u32((now + (rng.below(pick(edit rng, [5, 20, 80])) - 2) * @tick).clamp(0, last_time))
 }
-
-fn pick<T: Copy>(edit rng: Rng, choices: [T]) -> T { choices[rng.below(choices.size)] }
 
 pub data Cut { events: List<Event>, until: Time }
 

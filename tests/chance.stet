@@ -1,0 +1,5 @@
+// Random choices, for the tests and the scripts.
+
+import random { Rng }
+
+pub fn pick<T: Copy>(edit rng: Rng, choices: [T]) -> T { choices[rng.below(choices.size)] }
