@@ -1,6 +1,7 @@
 // Takes back and mutes much of a queue of a million notifications, which has to stay quick.
 
 import saveup { Decision, Event, Kind, Planner, Policy, PostSummary, Time, hour }
+import ./support/time_limit { TimeLimit }
 
 const size = 1_000_000
 const tenth = size / 10
@@ -13,9 +14,9 @@ fn main() {
 
 // Each takes about a second. Reading the queue or the mutes for each event would take minutes.
 fn within_seconds<E>(name: Str, work: fn() fails E) {
-  began = Clock.monotonic()
+  limit = TimeLimit.start(name, 20s)
   work()
-  if Clock.monotonic() - began > 20s { panic("{name} took {Clock.monotonic() - began}") }
+  limit.check()
 }
 
 // Its id and its post are both `number`.

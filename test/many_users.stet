@@ -2,6 +2,7 @@
 
 import random { Rng }
 import saveup { Event, Planner, Policy, day, hour }
+import ./support/time_limit { TimeLimit }
 
 const midnight = 20_000 * day
 
@@ -29,13 +30,13 @@ fn planner_at_night() -> Planner {
 
 // Follows README.md, which says to ask for the due time after each change of policy.
 fn put_the_clocks_back(take planner: Planner) {
-  began = Clock.monotonic()
+  limit = TimeLimit.start("putting the clocks back", 20s)
   for user in 0..u32(user_count) {
     // allow(slow-guard): it only adds up four shards' sizes.
     planner.set_policy(user, Policy { utc_offset: 0 })
     expected = midnight + if user == user_count - 1 { 7 * hour } else { 6 * hour }
     if planner.next_due() != u32(expected) { panic("the due time is wrong after user {user}") }
-    if Clock.monotonic() - began > 20s { panic("only {user} clocks were changed in 20 seconds") }
+    limit.check()
   }
 }
 

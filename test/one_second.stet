@@ -2,6 +2,7 @@
 
 import random
 import saveup { Event, NotificationId, Planner, Policy, hour }
+import ./support/time_limit { TimeLimit }
 
 const size = 1_000_000
 
@@ -38,7 +39,7 @@ fn Shape.likes(self) -> List<Event> {
 
 // Each takes under a second. Searching the earlier likes for each one would take many minutes.
 fn play(name: Str, likes: [Event], events: [Event], batch_size: Size) {
-  began = Clock.monotonic()
+  limit = TimeLimit.start(name, 20s)
   var planner = Planner(), rest = events
   _ = planner.add_user(Policy { utc_offset: 0 })
   while rest.size > batch_size {
@@ -48,7 +49,7 @@ fn play(name: Str, likes: [Event], events: [Event], batch_size: Size) {
   }
 
   report = planner.advance(rest, 8 * hour)
-  if Clock.monotonic() - began > 20s { panic("{name} took {Clock.monotonic() - began}") }
+  limit.check()
 
   ids = likes.map(like => like.id)
   if report.decisions.map(each => each.id) != ids { panic("the decisions are wrong for {name}") }

@@ -2,6 +2,7 @@
 // stay quick, whatever else happens each second.
 
 import saveup { Decision, Event, NotificationId, Planner, Policy, PostId, Time, day, hour }
+import ./support/time_limit { TimeLimit }
 
 const second_count = 9 * hour
 const likes_a_second = 30
@@ -49,7 +50,7 @@ fn Night.take_back(self, second: Int) -> (Int, PostId)? {
 }
 
 fn Night.play(self) {
-  began = Clock.monotonic()
+  limit = TimeLimit.start(@name, 10s)
   var planner = Planner(), taken_back = Set<NotificationId>()
   user = planner.add_user(usual)
   for second in 1..=second_count {
@@ -75,12 +76,12 @@ fn Night.play(self) {
       panic("{@name} ended the wrong waits in batch {second}")
     }
 
-    if Clock.monotonic() - began > 10s { panic("{@name} took 10 s for {second} batches") }
+    limit.check()
   }
 
   report = planner.advance([], day + 8 * hour)
-  if Clock.monotonic() - began > 10s { panic("{@name} took {Clock.monotonic() - began}") }
-  Console.print("{@name} took {(Clock.monotonic() - began).ms()} ms")
+  limit.check()
+  Console.print("{@name} took {limit.spent().ms()} ms")
 
   kept = List.filled_by(like_count, index => u64(index + 1)).filter(id => not taken_back.has(id))
   [digest] = report.digests else panic("{@name} should have one digest")

@@ -3,6 +3,7 @@
 
 import random { Rng }
 import saveup { Event, Kind, Planner, Policy, day }
+import ./support/time_limit { TimeLimit }
 
 const size = 1_000_000
 const call_count = 100_000
@@ -41,10 +42,10 @@ type Caller {
 fn main() {
   for shape in Shape.all {
     var caller = Caller(shape)
-    began = Clock.monotonic()
-    for done in 0..call_count {
+    limit = TimeLimit.start(shape.name, 20s)
+    for _ in 0..call_count {
       caller.make(Call.all[caller.rng.below(Call.all.size)])
-      if Clock.monotonic() - began > 20s { panic("{shape.name} took 20 s for {done} calls") }
+      limit.check()
     }
 
     caller.run([caller.event(:visit, 0, 0)], caller.waiting.size)
