@@ -32,7 +32,6 @@ fn planner_at_night() -> Planner {
 fn put_the_clocks_back(take planner: Planner) {
   limit = TimeLimit.start("putting the clocks back", 20s)
   for user in 0..u32(user_count) {
-    // allow(slow-guard): it only adds up four shards' sizes.
     planner.set_policy(user, Policy { utc_offset: 0 })
     expected = midnight + if user == user_count - 1 { 7 * hour } else { 6 * hour }
     if planner.next_due() != u32(expected) { panic("the due time is wrong after user {user}") }
@@ -76,7 +75,6 @@ fn best_time<E>(work: fn() fails E) -> Duration {
 fn make_call(edit planner: Planner, call: Call, edit rng: Rng) {
   user = u32(rng.below(user_count))
 
-  // allow(slow-guard): it only adds up four shards' sizes.
   var policy = planner.policy(user)
   match call {
     :add_user => {
@@ -87,7 +85,6 @@ fn make_call(edit planner: Planner, call: Call, edit rng: Rng) {
     else => policy.utc_offset = i32(rng.between(-hour, 2 * hour))
   }
 
-  // allow(slow-guard): as above.
   planner.set_policy(user, policy)
   if call is :change_and_run_empty_batch { _ = planner.advance([], planner.now + 1) }
 }

@@ -69,7 +69,6 @@ fn Night.play(self) {
       }
     }
 
-    // allow(slow-guard): it only adds up four shards' sizes.
     if @policy(second) is some(policy) { planner.set_policy(user, policy) }
     report = planner.advance(events, at)
     if report.decisions.filter(each => each.status is not :waiting) != expected {

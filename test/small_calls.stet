@@ -95,11 +95,11 @@ fn Caller.make(edit self, call: Call) {
   match call {
     :arrive => @run([@new_notification()], 0)
     :let_time_pass => @advance([], @planner.now + 1, 0)
-    :keep_policy => @set_policy(@planner.policy(0))
-    :change_policy => @set_policy(@any_policy(u32(@rng.between(2, 366) * day)))
+    :keep_policy => @planner.set_policy(0, @planner.policy(0))
+    :change_policy => @planner.set_policy(0, @any_policy(u32(@rng.between(2, 366) * day)))
     :cut_lifetime_and_restore => {
-      @set_policy(@any_policy(u32(@rng.below(3))))
-      @set_policy(usual)
+      @planner.set_policy(0, @any_policy(u32(@rng.below(3))))
+      @planner.set_policy(0, usual)
     }
     :take_back_any | :take_back_newest => {
       names_post = @shape is :one_id or @rng.chance(0.5)
@@ -129,11 +129,6 @@ fn Caller.any_policy(edit self, lifetime: u32) -> Policy {
     allowance: u8(@rng.below(10)),
     lifetime,
   }
-}
-
-fn Caller.set_policy(edit self, policy: Policy) {
-  // allow(slow-guard): it only adds up four shards' sizes.
-  @planner.set_policy(0, policy)
 }
 
 fn Caller.run(edit self, events: [Event], ended_count: Int) {

@@ -130,7 +130,6 @@ pub fn Twins.add_user(edit self, policy: Policy) {
 }
 
 fn Twins.set_policy(edit self, user: u32, policy: Policy) {
-  // allow(slow-guard): it only adds up four shards' sizes.
   @real.set_policy(user, policy)
   @plain.set_policy(user, policy)
   if @real.policy(user) != policy { panic("a policy wasn't kept") }
