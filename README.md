@@ -292,7 +292,7 @@ These are only tested:
 - That the steps follow the rest of the rules above: which other reason is given, how long a pause lasts,
   when a notification expires, what a visit does, and that a mute drops only what it
   names. Every decision is compared with that of a plain model, which shares no code with the package,
-  through random cuts, restarts, outages, changes of policy, take-backs, mutes and copies (tests/).
+  through random cuts, restarts, outages, changes of policy, take-backs, mutes and copies (planner_tests/).
 - That cutting a batch never turns one digest into two, and that each user's items are next to each
   other in a report.
 - That what an earlier version saved still loads and means what it did, and that copies of what's

@@ -1,4 +1,4 @@
-import ./tests/cases { clock, digests, like, outcomes, planner_for, reply, silenced, visit }
+import ./planner_tests/cases { clock, digests, like, outcomes, planner_for, reply, silenced, visit }
 
 test "the night's notifications wait, and then go out in one digest" {
   var planner = planner_for(1)

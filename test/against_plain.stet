@@ -1,7 +1,7 @@
 // Compares a built planner with the plain one, on batches as large as a busy network's.
 
 import saveup { Planner, Policy }
-import /tests/twins { Scale }
+import /planner_tests/twins { Scale }
 
 fn main() {
   for seed in 0..u64(300) {

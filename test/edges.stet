@@ -3,7 +3,7 @@
 
 import saveup { Event, Kind, Policy, Time, day, hour }
 import /core/batch { shard_count }
-import /tests/twins { Twins }
+import /planner_tests/twins { Twins }
 
 const midnight = 20_000 * day
 
