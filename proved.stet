@@ -4,9 +4,10 @@
 
 part proofs/posts, proofs/copies, proofs/steps, proofs/rates, proofs/events
 
-import ./core/batch { Entry, Notification, entries_of, no_post }
 import ./core/codes { KindCode }
 import ./core/copies { is_copy, without_copies }
+import ./core/entry { Entry, entries_of }
+import ./core/intake { Notification, no_post }
 import ./core/limits { Limits }
 import ./core/meter { Meter }
 import ./core/policy { Policy, Refill, Time }

@@ -10,6 +10,8 @@ must only panic explicitly
 import ./core/batch
 import ./core/codes
 import ./core/copies { Latest }
+import ./core/entry { entries_of }
+import ./core/intake
 import ./core/meter { Meter }
 import ./core/policy as policies
 import ./core/posts
@@ -32,12 +34,12 @@ pub type TimeOfDay = policies.TimeOfDay
 pub type Refill = policies.Refill
 pub type Span = policies.Span
 
-pub type UserId = batch.UserId
-pub type NotificationId = batch.NotificationId
-pub type PostId = batch.PostId
+pub type UserId = intake.UserId
+pub type NotificationId = intake.NotificationId
+pub type PostId = intake.PostId
 pub type Kind = codes.Kind
-pub type Event = batch.Event
-pub type Refusal = batch.Refusal
+pub type Event = intake.Event
+pub type Refusal = intake.Refusal
 
 pub type Status = codes.Status
 pub type Reason = codes.Reason
@@ -73,7 +75,7 @@ internal spec fn Planner.remembers_as(self, other: Planner) -> Bool {
 
 // What a batch has to do for one user. core/turn.stet works that out.
 internal spec fn Planner.turn(self, user: UserId, events: [Event], until: Time) -> Turn {
-  @person(user).turn(user, batch.entries_of(@fresh(events), user), @now, until)
+  @person(user).turn(user, entries_of(@fresh(events), user), @now, until)
 }
 
 internal spec fn Planner.is_saved_in(self, saved: [u8]) -> Bool {
@@ -157,7 +159,7 @@ pub fn Planner.set_resume_time(edit self, resume_time: Time) {
 // Each user's events have to be in order of time. A batch that's refused changes nothing.
 // A like or a reply that's equal to an earlier one, in any batch, is a copy and is ignored.
 pub fn Planner.advance(edit self, events: [Event], until: Time) -> Report fails Refusal {
-  claim succeeds == batch.is_valid(events, (old self).user_count(), old @now, until)
+  claim succeeds == intake.is_valid(events, (old self).user_count(), old @now, until)
   claim if fails refusal { refusal.is_fair(events, @user_count(), @now, until) }
   claim if fails { identical(self, old self) } else { @now == until }
   claim @user_count() == (old self).user_count(), @resume_time() == (old self).resume_time()
@@ -227,7 +229,7 @@ pub fn Planner.load(saved: [u8]) -> Planner fails InvalidState {
 // Any batch that's accepted gives each user a turn that the laws in core/proofs/ apply to.
 internal proof fn turn_is_sound(planner: Planner, user: UserId, events: [Event], until: Time) {
   require user < planner.user_count(),
-    batch.is_valid(events, planner.user_count(), planner.now, until)
+    intake.is_valid(events, planner.user_count(), planner.now, until)
   claim planner.turn(user, events, until).is_sound()
 
   fresh_are_valid(planner, events, until)
@@ -235,8 +237,8 @@ internal proof fn turn_is_sound(planner: Planner, user: UserId, events: [Event],
 }
 
 internal proof fn fresh_are_valid(planner: Planner, events: [Event], until: Time) {
-  require batch.is_valid(events, planner.user_count(), planner.now, until)
-  claim batch.is_valid(planner.fresh(events), planner.user_count(), planner.now, until)
+  require intake.is_valid(events, planner.user_count(), planner.now, until)
+  claim intake.is_valid(planner.fresh(events), planner.user_count(), planner.now, until)
 
   copies.fresh_are_valid(planner.latest, events, planner.user_count(), planner.now, until)
 }

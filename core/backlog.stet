@@ -3,7 +3,8 @@
 
 part proofs/backlog
 
-import ./batch { Entry, Request }
+import ./entry { Entry }
+import ./intake { Request }
 import ./limits { Limits, not_ever }
 import ./lookup { Basis, Lookup, Slot, basis_of, go_on_from, is_right_again, stays_right }
 import ./meter { Deadline, Meter }

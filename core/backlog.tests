@@ -1,6 +1,6 @@
 import random
-import ./batch { Event }
 import ./codes
+import ./intake { Event }
 
 fn items_in(backlog: Backlog) -> List<Item> {
   var pool = Pool(), packed = Queue(), items = List<Item>()

@@ -1,9 +1,9 @@
 // The backlogs of one shard's users.
 
 import ./backlog { Backlog }
-import ./batch { Seat }
 import ./pool { Pool }
 import ./queue { Item }
+import ./seating { Seat }
 import ./user { User }
 
 // Only a user who has a backlog is in the map. It then has all that they have waiting.

@@ -3,197 +3,12 @@
 part proofs/batch
 
 import parallel
-import ./codes { Kind, KindCode }
+import ./codes
+import ./entry { Entry, entries_of, has_no_requests, own }
+import ./intake { Event, Refusal, UserId, is_valid }
 import ./policy { Time }
+import ./seating { Seat, ShardNumber, seat_of, seats_in, shard_count, shard_of, user_at }
 import ./turn
-
-// Users are numbered from 0, in the order that they were added.
-pub type UserId = u32
-pub const max_user_count = 1 << 32
-
-// The caller's name for a notification. It needn't be unique.
-pub type NotificationId = u64
-
-// The caller's number for the post that a like or a reply is about.
-pub type PostId = u64
-pub const no_post: PostId = 0
-
-// A like or a reply for `user`, that user opening the app, a take-back of `id` on `post` (or
-// on any, if that's 0), or a mute or an unmute of `post`. Any field that its kind doesn't need is
-// ignored.
-pub data Event { user: UserId, at: Time, kind: Kind, id: NotificationId, post: PostId = no_post }
-
-// What a digest says of a like or a reply.
-pub data Notification { id: NotificationId, post: PostId, is_reply: Bool }
-
-// An event that changes which notifications are wanted.
-pub type Request = take_back(NotificationId, PostId) | mute(PostId) | unmute(PostId)
-
-// Whether the request drops this notification, if it's waiting.
-pub spec fn Request.names(self, notification: Notification) -> Bool {
-  match self {
-    :take_back(id, post) => id == notification.id and (post == no_post or post == notification.post)
-    :mute(post) => post != no_post and post == notification.post
-    :unmute(_) => false
-  }
-}
-
-pub spec fn request_in(event: Event) -> Request? {
-  match event.kind {
-    :like | :reply | :visit => none
-    :take_back => :take_back(event.id, event.post)
-    :mute => :mute(event.post)
-    :unmute => :unmute(event.post)
-  }
-}
-
-// Why a batch was refused. A number is the position of the first event that's at fault.
-pub type Refusal =
-  | ends_too_early
-  | unknown_user(Size)
-  | before_start(Size)
-  | after_end(Size)
-  | out_of_order(Size)
-
-Refusal is Shown {
-  fn text(self) -> Text {
-    match self {
-      :ends_too_early => "the batch ends before the last one did"
-      :unknown_user(index) => "event {index} is for a user who hasn't been added"
-      :before_start(index) => "event {index} is from before the end of the last batch"
-      :after_end(index) => "event {index} is from after the end of its batch"
-      :out_of_order(index) => "event {index} is older than the same user's previous event"
-    }
-  }
-}
-
-// What a batch has to be, for a planner that has this many users and has run up to `start`.
-pub spec fn is_valid(events: [Event], user_count: Int, start: Time, until: Time) -> Bool {
-  start <= until
-    and every index in 0..events.size { is_good(events, index, user_count, start, until) }
-}
-
-spec fn is_good(events: [Event], index: Int, user_count: Int, start: Time, until: Time) -> Bool {
-  require 0 <= index < events.size
-
-  events[index].user < user_count
-    and start <= events[index].at <= until
-    and is_latest(events, index)
-}
-
-spec fn is_latest(events: [Event], index: Int) -> Bool {
-  require 0 <= index < events.size
-
-  every earlier in 0..index {
-    if events[earlier].user == events[index].user { events[earlier].at <= events[index].at }
-  }
-}
-
-// Whether what a refusal says is true, and no earlier event is at fault.
-pub spec fn Refusal.is_fair(
-  self,
-  events: [Event],
-  user_count: Int,
-  start: Time,
-  until: Time,
-) -> Bool {
-  match self {
-    :ends_too_early => until < start
-    :unknown_user(index) | :before_start(index) | :after_end(index) | :out_of_order(index) => index
-        < events.size
-      and is_valid(events[..index], user_count, start, until)
-      and match self {
-        :unknown_user(_) => events[index].user >= user_count
-        :before_start(_) => events[index].at < start
-        :after_end(_) => events[index].at > until
-        else => not is_latest(events, index)
-      }
-  }
-}
-
-// Users are dealt to the shards in turn, so user 4 is the second in the first shard.
-pub const shard_count = 4
-pub type ShardNumber = Int where 0 <= it < shard_count
-
-// A user's position in their shard.
-pub type Seat = u32 where it < max_seat_count
-pub const max_seat_count = max_user_count / shard_count
-
-pub inline fn shard_of(user: UserId) -> ShardNumber { Int(user % shard_count) }
-pub inline fn seat_of(user: UserId) -> Seat { user / shard_count }
-pub inline fn user_at(shard: ShardNumber, seat: Seat) -> UserId { seat * shard_count + u32(shard) }
-
-// How many of this many users are in a shard.
-pub spec fn seats_in(shard: Int, user_count: Int) -> Int {
-  (user_count + (shard_count - 1 - shard)) / shard_count
-}
-
-// An event in 24 bytes, whose shard is known from where it is. There's only room for four kinds,
-// and a take-back needs both `id` and `post`. So a mute or an unmute is stored as a visit whose
-// `id` is the post that it names. Those three have their Kind in `post`.
-pub type Entry {
-  pub readonly id: NotificationId = 0,
-  pub readonly post: PostId = no_post,
-  pub at: Time = 0,
-  seat_and_kind: u32 = 0,
-}
-
-pub const no_entry = Entry {}
-
-pub inline fn Entry.new(event: Event) -> Entry {
-  claim result.request() == request_in(event)
-  claim if result.is_notification() { result.id == event.id and result.post == event.post }
-  claim result.at == event.at, result.seat() == seat_of(event.user)
-  claim result.kind() == match event.kind {
-    :like => codes.like
-    :reply => codes.reply
-    :visit => codes.visit
-    :take_back | :mute | :unmute => codes.tick
-  }
-
-  is_about_a_post = event.kind is :mute | :unmute
-  stored_kind = if is_about_a_post { codes.visit } else { event.kind.code() }
-  Entry {
-    id: if is_about_a_post { event.post } else { event.id },
-    post: if stored_kind == codes.visit { u64(Int(event.kind)) } else { event.post },
-    at: event.at,
-    seat_and_kind: seat_of(event.user) * shard_count + u32(stored_kind),
-  }
-}
-
-pub inline fn Entry.seat(self) -> Seat { @seat_and_kind / shard_count }
-inline fn Entry.stored_kind(self) -> KindCode { KindCode(@seat_and_kind % 4) }
-
-// Every request is a tick.
-pub inline fn Entry.kind(self) -> KindCode {
-  is_about_a_post = (@stored_kind() == codes.visit) & (@post != u64(Int(Kind.visit)))
-  if is_about_a_post { codes.tick } else { @stored_kind() }
-}
-
-pub inline fn Entry.is_notification(self) -> Bool { @stored_kind() <= codes.reply }
-
-pub inline fn Entry.request(self) -> Request? {
-  if @kind() != codes.tick { return none }
-  if @stored_kind() == codes.tick { return :take_back(@id, @post) }
-  if @post == u64(Int(Kind.mute)) { :mute(@id) } else { :unmute(@id) }
-}
-
-// Whether it could drop what's waiting.
-pub inline fn Entry.can_drop(self) -> Bool { @request() is some(:take_back(_, _) | :mute(_)) }
-
-pub inline fn Entry.notification(self) -> Notification {
-  Notification { id: @id, post: @post, is_reply: @stored_kind() == codes.reply }
-}
-
-// Whether only their times differ.
-pub spec fn Entry.is_like(self, other: Entry) -> Bool {
-  @id == other.id and @post == other.post and @seat_and_kind == other.seat_and_kind
-}
-
-// One user's events, in the order given.
-pub spec fn entries_of(events: [Event], user: UserId) -> [Entry] {
-  events.filter(event => event.user == user).map(event => Entry(event))
-}
 
 pub spec fn dealt(events: [Event], shard: ShardNumber) -> [Entry] {
   events.filter(event => shard_of(event.user) == shard).map(event => Entry(event))

@@ -5,13 +5,13 @@
 
 part proofs/copies
 
-import ./batch {
-  Batch, Entry, Event, NotificationId, PostId, Seat, ShardNumber, dealt, is_valid, joined,
-  shard_count, shard_of, user_at,
-}
+import ./batch { Batch, dealt, joined }
 import ./codes
+import ./entry { Entry }
+import ./intake { Event, NotificationId, PostId, is_valid }
 import ./policy { Time }
 import ./scratch { recycle }
+import ./seating { Seat, ShardNumber, shard_count, shard_of, user_at }
 
 // A batch with fewer events than this isn't worth sharing among the cores.
 const min_shared_size = 2000

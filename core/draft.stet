@@ -3,16 +3,16 @@
 
 part proofs/draft
 
-import ./batch {
-  Entry, Notification, NotificationId, ShardNumber, UserId, notifications_in, user_at,
-}
 import ./codes { Outcome, outcome_of, reason_in, status_in }
+import ./entry { Entry, notifications_in }
+import ./intake { Notification, NotificationId, UserId }
 import ./policy { Time }
 import ./pool { Pool }
 import ./queue { Item, Queue, describe }
 import ./report { Decision, of_user }
 import ./roster { Roster }
 import ./scratch { recycle }
+import ./seating { ShardNumber, user_at }
 import ./turn { Bundle, with_more }
 
 // Some of a user's notifications, which are `size` of the draft's roster from `first` on, and when

@@ -9,9 +9,11 @@ part proofs/drops
 
 import ./backlog { Backlog, ends_with, leaves }
 import ./backlogs { Backlogs }
-import ./batch { Batch, Entry, Notification, UserId }
+import ./batch { Batch }
 import ./codes { KindCode, ReasonCode, outcome_of }
 import ./draft { Draft }
+import ./entry { Entry }
+import ./intake { Notification, UserId }
 import ./limits { Limits }
 import ./meter { Deadline, Meter }
 import ./mutes { Mutes }

@@ -3,7 +3,7 @@
 
 part proofs/lookup
 
-import ./batch { Request, no_post }
+import ./intake { Request, no_post }
 import ./queue { Item }
 
 // One of a backlog's notifications. It keeps its position when it stops waiting.

@@ -1,8 +1,10 @@
 // The posts that one shard's users have muted.
 
 import bytes { Bytes }
-import ./batch { Entry, PostId, Seat, no_post }
 import ./codes { KindCode }
+import ./entry { Entry }
+import ./intake { PostId, no_post }
+import ./seating { Seat }
 import ./turn { Turn }
 
 // Only a user who has muted something is in the map.

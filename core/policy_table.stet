@@ -1,6 +1,6 @@
 // Keeps each distinct policy once, along with its limits, since most users share a few.
 
-import ./batch { max_user_count }
+import ./intake { max_user_count }
 import ./limits { Limits }
 import ./policy { Policy, Time }
 import ./room { out_of_room }

@@ -1,6 +1,6 @@
 // Sums up a digest by post.
 
-import ./batch { Notification, NotificationId, PostId }
+import ./intake { Notification, NotificationId, PostId }
 
 // What a digest has about one post. Post 0 has the notifications that named none.
 pub data PostSummary {

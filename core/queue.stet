@@ -11,8 +11,9 @@
 
 part proofs/queue
 
-import ./batch { Entry, Notification, NotificationId, PostId, no_post }
 import ./codes { ReasonCode }
+import ./entry { Entry }
+import ./intake { Notification, NotificationId, PostId, no_post }
 import ./policy { Span, Time, last_time, max_span }
 import ./pool { Extent, Pool, no_extent, writing_is_private }
 

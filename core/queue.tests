@@ -1,5 +1,5 @@
 import random
-import ./batch { Event }
+import ./intake { Event }
 
 fn items_in(queue: Queue, pool: Pool) -> List<Item> {
   var items = List<Item>()

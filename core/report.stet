@@ -3,12 +3,13 @@
 part proofs/report
 
 import parallel
-import ./batch { NotificationId, UserId, shard_count, shard_of }
 import ./codes { Reason, Status }
 import ./draft { Draft, Stretch, are_within, bundles_as_map, bundles_in, has_no_digests, part_of }
+import ./intake { NotificationId, UserId }
 import ./policy { Time }
 import ./posts { PostSummary, account_for, summarize }
 import ./roster { Roster }
+import ./seating { shard_count, shard_of }
 import ./shard { Shard }
 import ./turn { Bundle }
 

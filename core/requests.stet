@@ -1,6 +1,7 @@
 // Finds the request that would drop a notification, without searching one user's entries for it.
 
-import ./batch { Entry, Notification, NotificationId, PostId, no_post }
+import ./entry { Entry }
+import ./intake { Notification, NotificationId, PostId, no_post }
 import ./turn { Turn }
 
 // From some step on, the first that takes back each id on any post, takes it back on one, and

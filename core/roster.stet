@@ -1,7 +1,7 @@
 // A list of notifications, for a shard's part of a report. It has a list for each of their fields,
 // so that a digest's ids are next to each other, and posts take no room until there is one.
 
-import ./batch { Notification, NotificationId, PostId, no_post }
+import ./intake { Notification, NotificationId, PostId, no_post }
 
 pub type Roster {
   pub readonly ids: List<NotificationId> = [],

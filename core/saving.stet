@@ -12,10 +12,8 @@ part proofs/saving
 
 import bytes { Bytes }
 import parallel
-import ./batch {
-  Seat, UserId, max_seat_count, max_user_count, seat_of, seats_in, shard_of, shard_count,
-}
 import ./copies { Arrival, Latest }
+import ./intake { UserId, max_user_count }
 import ./limits { Count, Limits }
 import ./meter { Deadline, Meter }
 import ./mutes { Mutes, are_alike }
@@ -25,6 +23,7 @@ import ./pool { Pool }
 import ./queue { Item, Queue, describe, is_saved_queue, items_from, saved_items }
 import ./room { out_of_room }
 import ./seal
+import ./seating { Seat, max_seat_count, seat_of, seats_in, shard_count, shard_of }
 import ./shard { Contents, Shard, are_apart, one_more_user }
 import ./snapshot { InvalidState, Snapshot }
 import ./turn { has_counted, is_at_rest, one_more_expiry }

@@ -4,14 +4,13 @@ part proofs/group, proofs/shard
 
 import masks
 import ./backlogs { Backlogs }
-import ./batch {
-  Batch, Entry, Seat, ShardNumber, UserId, has_no_requests, max_seat_count, own, seat_of, shard_of,
-  user_at,
-}
+import ./batch { Batch }
 import ./codes { Outcome, outcome_of, status_in }
 import ./draft { Draft, decided, decided_joins, is_before_own, none_decided }
 import ./drops
 import ./earliest { BlockTimes, is_earliest }
+import ./entry { Entry, has_no_requests, own }
+import ./intake { UserId }
 import ./lanes { Lanes, Row, has_event, has_run, has_verdict }
 import ./limits { Limits, not_ever }
 import ./meter { is_carried }
@@ -21,6 +20,7 @@ import ./policy_table { PolicyIndex }
 import ./pool { Pool }
 import ./queue { Item, describe }
 import ./report { of_user }
+import ./seating { Seat, ShardNumber, max_seat_count, seat_of, shard_of, user_at }
 import ./shares {
   Share, Sorter, end_of, has_share, is_distinct, is_sorted, is_tiled, max_lane_events,
 }

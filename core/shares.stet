@@ -3,11 +3,11 @@
 part proofs/shares
 
 import masks
-import ./batch {
-  Batch, Entry, Seat, ShardNumber, joined, joined_grows, max_seat_count, no_entry, own,
-}
+import ./batch { Batch, joined, joined_grows }
+import ./entry { Entry, no_entry, own }
 import ./policy { Time }
 import ./scratch { recycle }
+import ./seating { Seat, ShardNumber, max_seat_count }
 
 // A user with more events than this in a batch is faster alone than in a lane.
 pub const max_lane_events = 31

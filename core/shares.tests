@@ -1,6 +1,7 @@
-import ./batch { Event, user_at }
 import ./codes { Kind }
+import ./intake { Event }
 import ./limits { not_ever }
+import ./seating { user_at }
 
 fn sort(batch: Batch, shard: ShardNumber, wake_times: [u32]) -> (List<Entry>, List<Share>) {
   var sorter = Sorter(), entries = List<Entry>()

@@ -1,14 +1,15 @@
 // The state as the first version saved it. It's still read, but no longer written.
 
 import bytes { Bytes }
-import ./batch { NotificationId, max_user_count, shard_count }
 import ./codes { Reason }
+import ./intake { NotificationId, max_user_count }
 import ./limits { Count, Limits }
 import ./meter { Deadline, Meter }
 import ./policy { Policy, Time, max_span }
 import ./policy_table { PolicyTable }
 import ./pool { Pool }
 import ./queue { Item, Queue }
+import ./seating { shard_count }
 import ./shard { Contents }
 import ./user { User }
 import ./users { Users, is_dealt, one_more_dealt }

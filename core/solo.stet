@@ -3,9 +3,11 @@
 
 part proofs/solo
 
-import ./batch { Batch, Entry, UserId, notifications_in }
+import ./batch { Batch }
 import ./codes { Outcome, ReasonCode, outcome_of }
 import ./draft { Draft }
+import ./entry { Entry, notifications_in }
+import ./intake { UserId }
 import ./limits { Limits }
 import ./meter { Meter }
 import ./policy { Span, Time }

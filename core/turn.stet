@@ -4,11 +4,9 @@
 part proofs/turn, proofs/splitting, proofs/rules, proofs/soundness
 part proofs/dropping, proofs/absence, proofs/posts
 
-import ./batch {
-  Entry, Notification, NotificationId, PostId, Request, UserId, has_no_requests, no_post,
-  notifications_in,
-}
 import ./codes { KindCode, ReasonCode }
+import ./entry { Entry, has_no_requests, no_entry, notifications_in }
+import ./intake { Notification, NotificationId, PostId, Request, UserId, no_post }
 import ./limits { Limits, not_ever }
 import ./meter { Meter }
 import ./policy { Policy, Span, Time }
@@ -209,7 +207,7 @@ pub spec fn Turn.verdict(self, step: Int) -> Verdict {
 
   reason = @reason(step)
   if reason.is_for_sending() { return Verdict { status: codes.sent, reason, at: @at(step) } }
-  notification = (@entries.get(step) else batch.no_entry).notification()
+  notification = (@entries.get(step) else no_entry).notification()
   @fate(step + 1, notification, Verdict { status: codes.waiting, reason, at: @at(step) })
 }
 

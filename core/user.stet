@@ -2,9 +2,10 @@
 
 part proofs/user
 
-import ./batch { Entry, UserId }
 import ./codes { Outcome, outcome_of }
 import ./draft { Draft, ended_by }
+import ./entry { Entry }
+import ./intake { UserId }
 import ./limits { Limits, not_ever }
 import ./meter { Meter }
 import ./policy { Span, Time }

@@ -2,10 +2,9 @@
 
 part proofs/users
 
-import ./batch {
-  Batch, Entry, PostId, Seat, ShardNumber, UserId, max_user_count, seat_of, seats_in, shard_count,
-  shard_of, user_at,
-}
+import ./batch { Batch }
+import ./entry { Entry }
+import ./intake { PostId, UserId, max_user_count }
 import ./limits { Limits, not_ever }
 import ./meter { Meter, is_carried }
 import ./mutes { Mutes, are_alike }
@@ -13,6 +12,7 @@ import ./policy { Policy, Time, last_time }
 import ./policy_table { PolicyTable }
 import ./queue { Item, Queue }
 import ./report { Report, digests_of, of_user }
+import ./seating { Seat, ShardNumber, seat_of, seats_in, shard_count, shard_of, user_at }
 import ./shard { Contents, Shard, one_more_user }
 import ./turn { Turn, is_at_rest, nothing_muted_is_left, wake_time_of }
 import ./user { User }

@@ -28,9 +28,9 @@ proof fn valid_batches_join(
   until: Time,
 ) {
   require 0 <= size <= events.size
-  require batch.is_valid(events[..size], user_count, start, cut),
-    batch.is_valid(events[size..], user_count, cut, until)
-  claim batch.is_valid(events, user_count, start, until)
+  require intake.is_valid(events[..size], user_count, start, cut),
+    intake.is_valid(events[size..], user_count, cut, until)
+  claim intake.is_valid(events, user_count, start, until)
 }
 
 // `after` is what a batch of the `early` events left of `before`.
@@ -42,8 +42,8 @@ proof fn fresh_events_join(
   until: Time,
   user: UserId,
 ) {
-  require batch.is_valid(early, before.user_count(), before.now, after.now),
-    batch.is_valid(late, before.user_count(), after.now, until)
+  require intake.is_valid(early, before.user_count(), before.now, after.now),
+    intake.is_valid(late, before.user_count(), after.now, until)
   require every event: Event {
     after.remembers(event)
       == (event.at == after.now and (before.remembers(event) or is_copy(event, early)))

@@ -2,7 +2,7 @@
 // traffic seldom has exactly those.
 
 import saveup { Event, Kind, Policy, Time, day, hour }
-import /core/batch { shard_count }
+import /core/seating { shard_count }
 import /planner_tests/twins { Twins }
 
 const midnight = 20_000 * day

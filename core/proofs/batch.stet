@@ -18,10 +18,6 @@ proof fn joined_size(pieces: [Piece], shard: ShardNumber) {
   claim joined(pieces, shard).size == pieces.sum(piece => piece.entries[shard].size)
 }
 
-pub spec fn has_no_requests(entries: [Entry]) -> Bool {
-  every entry in entries { entry.kind() != codes.tick }
-}
-
 pub proof fn joined_grows(pieces: [Piece], shard: ShardNumber, count: Int) {
   require 0 <= count <= pieces.size
   claim joined(pieces[..count], shard).is_prefix_of(joined(pieces, shard))
@@ -59,11 +55,6 @@ proof fn dealt_pieces(events: [Event], pieces: [Piece], size: Int, shard: ShardN
   claim joined(pieces[..count], shard) == dealt(events[..min(count * size, events.size)], shard)
 
   if count > 0 { dealt_pieces(events, pieces, size, shard, count - 1) }
-}
-
-// The entries for one of a shard's users.
-pub spec fn own(entries: [Entry], seat: Int) -> [Entry] {
-  entries.filter(entry => entry.seat() == seat)
 }
 
 pub proof fn own_entries(events: [Event], shard: ShardNumber, seat: Seat) {
@@ -114,8 +105,4 @@ pub proof fn is_dealt(checked: Batch, events: [Event], user_count: Int) {
       entries_are_in_order(events, user_count, checked.start, checked.until, user_at(shard, seat))
     }
   }
-}
-
-pub spec fn notifications_in(entries: [Entry]) -> [Notification] {
-  entries.map(entry => entry.notification())
 }
