@@ -3,7 +3,6 @@
 part proofs/batch
 
 import parallel
-import ./codes
 import ./entry { Entry, entries_of, has_no_requests, own }
 import ./intake { Event, Refusal, UserId, is_valid }
 import ./policy { Time }
@@ -177,7 +176,7 @@ fn deal(events: [Event], user_count: Size, start: Time, until: Time) -> Piece {
     previous = event.at
     last_user = max(last_user, Int(event.user))
     entry = Entry(event)
-    has_requests = has_requests | (entry.kind() == codes.tick)
+    has_requests = has_requests | entry.is_request()
     entries[shard_of(event.user)].push(entry)
   }
 

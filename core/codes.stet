@@ -30,7 +30,7 @@ pub const reply = KindCode(1)
 pub const visit = KindCode(2)
 
 // Only time passes. A lane is given these once its user's events have run out. It's also the code
-// for every kind after a visit.
+// for a take-back, a mute and an unmute.
 pub const tick = KindCode(3)
 
 pub const sent = StatusCode(0)
@@ -49,7 +49,6 @@ pub const too_old = ReasonCode(7)
 pub const taken_back = ReasonCode(8)
 pub const muted = ReasonCode(9)
 
-internal fn Kind.code(self) -> KindCode { KindCode(u32(min(Int(self), Int(tick)))) }
 internal fn Reason.code(self) -> ReasonCode { ReasonCode(u32(Int(self))) }
 pub fn StatusCode.status(self) -> Status { Status.all[Int(self)] }
 pub fn ReasonCode.reason(self) -> Reason { Reason.all[Int(self)] }

@@ -1,5 +1,4 @@
 test "each code stands for the case of the same name" {
-  expect [Kind.like.code(), Kind.reply.code(), Kind.visit.code()] == [like, reply, visit]
   expect [sent, waiting, digested, expired].map(code => code.status().name)
     == ["sent", "waiting", "digested", "expired"]
 

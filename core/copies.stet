@@ -6,7 +6,6 @@
 part proofs/copies
 
 import ./batch { Batch, dealt, joined }
-import ./codes
 import ./entry { Entry }
 import ./intake { Event, NotificationId, PostId, is_valid }
 import ./policy { Time }
@@ -26,12 +25,7 @@ const no_id: i128 = -1
 pub data Arrival { seat: Seat, id: NotificationId, post: PostId, is_reply: Bool }
 
 inline fn Arrival.new(entry: Entry) -> Arrival {
-  Arrival {
-    seat: entry.seat(),
-    id: entry.id,
-    post: entry.post,
-    is_reply: entry.kind() == codes.reply,
-  }
+  Arrival { seat: entry.seat(), id: entry.id(), post: entry.post, is_reply: entry.is_reply() }
 }
 
 // What has arrived in the second in which the last batch ended.
@@ -182,7 +176,7 @@ fn Sieve.remember(edit self, entries: [Entry], now: Time) {
   for entry in entries {
     if entry.at == now and entry.is_notification() {
       @listed.push(Arrival(entry))
-      @highest_id = max(@highest_id, entry.id)
+      @highest_id = max(@highest_id, entry.id())
     }
   }
 }
@@ -219,8 +213,8 @@ fn ids_rise(batch: Batch, shard: ShardNumber, floor: i128) -> Bool {
       invariant rise_between(done + piece.entries[shard][..index], floor, highest)
 
       if not entry.is_notification() { continue }
-      if entry.id <= highest { return false }
-      highest = entry.id
+      if entry.id() <= highest { return false }
+      highest = entry.id()
     }
   }
 
@@ -268,6 +262,6 @@ inline fn slot_of(entry: Entry, slot_count: Size) -> Size {
   claim slot_count == 0 or result < slot_count
 
   when_and_whom = (u64(entry.at) << 32) | u64(entry.seat())
-  sum = entry.id +% entry.post *% 0xd6e8_feb8_6659_fd93 +% when_and_whom *% 0xbf58_476d_1ce4_e5b9
+  sum = entry.id() +% entry.post *% 0xd6e8_feb8_6659_fd93 +% when_and_whom *% 0xbf58_476d_1ce4_e5b9
   Int((sum *% 0x9e37_79b9_7f4a_7c15).mul_high(u64(slot_count)))
 }

@@ -377,7 +377,7 @@ fn write_entries(
 
     // A visit is hard to predict, so it's written too if there's room, and then overwritten.
     if count >= out.size { break }
-    out[count] = decision(entry.id, user_at(shard, entry.seat()), entry.at, outcomes[index])
+    out[count] = decision(entry.id(), user_at(shard, entry.seat()), entry.at, outcomes[index])
     count += Int(entry.is_notification())
   }
 

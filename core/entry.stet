@@ -5,24 +5,30 @@ import ./intake {
   Event, Notification, NotificationId, PostId, Request, UserId, no_post, request_in,
 }
 import ./policy { Time }
-import ./seating { Seat, seat_of, shard_count }
+import ./seating { Seat, seat_of }
 
-// An event in 24 bytes, whose shard is known from where it is. There's only room for four kinds,
-// and a take-back needs both `id` and `post`. So a mute or an unmute is stored as a visit whose
-// `id` is the post that it names. Those three have their Kind in `post`.
+// An event in 24 bytes, whose shard is known from where it is. A seat takes 30 bits, which leaves
+// two for a tag. So the three kinds that have no id share a tag, and keep their Kind in its place.
 pub type Entry {
-  pub readonly id: NotificationId = 0,
+  id_or_kind: u64 = 0,
   pub readonly post: PostId = no_post,
   pub at: Time = 0,
-  seat_and_kind: u32 = 0,
+  seat_and_tag: u32 = 0,
 }
 
 pub const no_entry = Entry {}
 
+// So that an entry is made and read without a branch, a tag is the position in Kind of a like, a
+// reply or a take-back, and that of a visit for the rest.
+const tag_count = 4
+const reply_tag = 1
+const no_id_tag = 2
+const take_back_tag = 3
+
 pub inline fn Entry.new(event: Event) -> Entry {
   claim result.request() == request_in(event)
-  claim if result.is_notification() { result.id == event.id and result.post == event.post }
-  claim result.at == event.at, result.seat() == seat_of(event.user)
+  claim if result.is_notification() { result.id() == event.id }
+  claim result.post == event.post, result.at == event.at, result.seat() == seat_of(event.user)
   claim result.kind() == match event.kind {
     :like => codes.like
     :reply => codes.reply
@@ -30,43 +36,52 @@ pub inline fn Entry.new(event: Event) -> Entry {
     :take_back | :mute | :unmute => codes.tick
   }
 
-  is_about_a_post = event.kind is :mute | :unmute
-  stored_kind = if is_about_a_post { codes.visit } else { event.kind.code() }
+  has_id = event.kind is :like | :reply | :take_back
+  tag: u32 = if has_id { u32(Int(event.kind)) } else { no_id_tag }
   Entry {
-    id: if is_about_a_post { event.post } else { event.id },
-    post: if stored_kind == codes.visit { u64(Int(event.kind)) } else { event.post },
+    id_or_kind: if has_id { event.id } else { u64(Int(event.kind)) },
+    post: event.post,
     at: event.at,
-    seat_and_kind: seat_of(event.user) * shard_count + u32(stored_kind),
+    seat_and_tag: seat_of(event.user) * tag_count + tag,
   }
 }
 
-pub inline fn Entry.seat(self) -> Seat { @seat_and_kind / shard_count }
-inline fn Entry.stored_kind(self) -> KindCode { KindCode(@seat_and_kind % 4) }
+pub inline fn Entry.seat(self) -> Seat { @seat_and_tag / tag_count }
+inline fn Entry.tag(self) -> u32 { @seat_and_tag % tag_count }
 
-// Every request is a tick.
-pub inline fn Entry.kind(self) -> KindCode {
-  is_about_a_post = (@stored_kind() == codes.visit) & (@post != u64(Int(Kind.visit)))
-  if is_about_a_post { codes.tick } else { @stored_kind() }
+// It's 0 for a visit, a mute or an unmute.
+pub inline fn Entry.id(self) -> NotificationId {
+  if @tag() == no_id_tag { 0 } else { @id_or_kind }
 }
 
-pub inline fn Entry.is_notification(self) -> Bool { @stored_kind() <= codes.reply }
+// What the entry is to a meter, for which every request is a tick.
+pub inline fn Entry.kind(self) -> KindCode {
+  if @is_request() { codes.tick } else { KindCode(@tag()) }
+}
+
+pub inline fn Entry.is_notification(self) -> Bool { @tag() <= reply_tag }
+pub inline fn Entry.is_reply(self) -> Bool { @tag() == reply_tag }
+
+pub inline fn Entry.is_request(self) -> Bool {
+  (@tag() == take_back_tag) | ((@tag() == no_id_tag) & (@id_or_kind != u64(Int(Kind.visit))))
+}
 
 pub inline fn Entry.request(self) -> Request? {
-  if @kind() != codes.tick { return none }
-  if @stored_kind() == codes.tick { return :take_back(@id, @post) }
-  if @post == u64(Int(Kind.mute)) { :mute(@id) } else { :unmute(@id) }
+  if not @is_request() { return none }
+  if @tag() == take_back_tag { return :take_back(@id(), @post) }
+  if @id_or_kind == u64(Int(Kind.mute)) { :mute(@post) } else { :unmute(@post) }
 }
 
 // Whether it could drop what's waiting.
 pub inline fn Entry.can_drop(self) -> Bool { @request() is some(:take_back(_, _) | :mute(_)) }
 
 pub inline fn Entry.notification(self) -> Notification {
-  Notification { id: @id, post: @post, is_reply: @stored_kind() == codes.reply }
+  Notification { id: @id(), post: @post, is_reply: @is_reply() }
 }
 
 // Whether only their times differ.
 pub spec fn Entry.is_like(self, other: Entry) -> Bool {
-  @id == other.id and @post == other.post and @seat_and_kind == other.seat_and_kind
+  @id_or_kind == other.id_or_kind and @post == other.post and @seat_and_tag == other.seat_and_tag
 }
 
 // One user's events, in the order given.

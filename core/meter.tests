@@ -15,7 +15,7 @@ const plain = Policy {
 fn reasons(policy: Policy, events: [(Kind, Time)]) -> List<Reason> {
   var meter = Meter {}, found = List<Reason>()
   for (kind, at) in events {
-    reason = meter.arrive(Limits(policy), kind.code(), at)
+    reason = meter.arrive(Limits(policy), KindCode(u32(Int(kind))), at)
     if kind is not :visit { found.push(reason.reason()) }
   }
 
@@ -94,7 +94,7 @@ fn due_after(policy: Policy, events: [(Kind, Time)]) -> u32 {
   var meter = Meter {}, since: Time = 0
   for (kind, at) in events {
     _ = meter.catch_up(limits, since, at)
-    _ = meter.arrive(limits, kind.code(), at)
+    _ = meter.arrive(limits, KindCode(u32(Int(kind))), at)
     since = at
   }
 

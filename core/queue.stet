@@ -193,8 +193,8 @@ pub inline fn Queue.push_many(edit self, edit pool: Pool, entries: [Entry], reas
 }
 
 pub inline fn item_for(entry: Entry, reason: ReasonCode) -> Item {
-  tag = tag_of(reason, entry.kind() == codes.reply)
-  Item { id: entry.id, post: entry.post, at: entry.at, tag }
+  tag = tag_of(reason, entry.is_reply())
+  Item { id: entry.id(), post: entry.post, at: entry.at, tag }
 }
 
 pub spec fn items_for(entries: [Entry], reason: ReasonCode) -> [Item] {

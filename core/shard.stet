@@ -361,7 +361,7 @@ fn Shard.plain_count(self, active: [Share], entries: [Entry]) -> Size {
 
   active.find_where(share => {
     given = entries[share.first..share.end()]
-    given.any(entry => entry.request() is not none)
+    given.any(entry => entry.is_request())
       or @mutes.covers_any(share.seat, given)
       or @backlogs.has(share.seat)
   }) else active.size
@@ -643,7 +643,7 @@ fn enqueue(
     share = group[lane]
     tag = queue.tag_of(row.reason[lane], row.kind[lane] == codes.reply)
     entry = entries[share.first]
-    item = Item { id: entry.id, post: entry.post, at: row.at[lane], tag }
+    item = Item { id: entry.id(), post: entry.post, at: row.at[lane], tag }
     prove item == turns[lane].item(step)
     proof item_can_follow(turns[lane], step)
     spec before = (users, pool)

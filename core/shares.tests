@@ -21,8 +21,7 @@ test "each user's events stay in their order" (picks: List<(u8, Kind)>) {
     found = shares.filter(each => each.seat == seat)
     share = found.first() else Share { seat }
     expect share.count == own.size and found.size == Int(own.size > 0)
-    expect entries[share.first..share.end()].map(entry => (entry.id, entry.at, entry.kind()))
-      == own.map(event => (event.id, event.at, event.kind.code()))
+    expect entries[share.first..share.end()] == own.map(event => Entry(event))
   }
 }
 

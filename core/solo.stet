@@ -205,7 +205,7 @@ fn hold_more(
     if entry.at >= horizon or entry.kind() > last_kind { break }
     proof run_goes_on(turn, first + count, reason)
     count += 1
-    through_last_reply = if entry.kind() == codes.reply { count } else { through_last_reply }
+    through_last_reply = if entry.is_reply() { count } else { through_last_reply }
   }
 
   if through_last_reply > 0 { meter.hold(limits, true, entries[through_last_reply - 1].at) }

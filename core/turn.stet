@@ -236,7 +236,7 @@ pub spec fn Turn.new_decisions(self, count: Int) -> [Decision] {
   step = count - 1
   @new_decisions(step)
     + if @entries[step].is_notification() {
-      [@decision(@entries[step].id, @verdict(step))]
+      [@decision(@entries[step].id(), @verdict(step))]
     } else {
       []
     }
@@ -341,7 +341,7 @@ pub spec fn Turn.item(self, step: Int) -> Item {
 
 spec fn item_for(entry: Entry, reason: ReasonCode) -> Item {
   tag = (Int(reason) + 2) % 4 + 4 * Int(entry.kind() == codes.reply)
-  Item { id: entry.id, post: entry.post, at: entry.at, tag: u32(tag) }
+  Item { id: entry.id(), post: entry.post, at: entry.at, tag: u32(tag) }
 }
 
 // Whether this is the same user's turn in the batch after `last`.

@@ -3,7 +3,7 @@
 part of proved
 
 proof fn same_notifications(events: [Event], user: UserId, id: NotificationId) {
-  claim entries_of(events, user).count(entry => entry.id == id and entry.is_notification())
+  claim entries_of(events, user).count(entry => entry.id() == id and entry.is_notification())
     == events.count(event => event.user == user and event.id == id and event.kind is :like | :reply)
   decreases events.size
 
@@ -116,7 +116,7 @@ proof fn first_items_are_listed(written: Report) {
 proof fn arrivals_are_decided(turn: turns.Turn, entry: Entry, count: Int) {
   require 0 <= count <= turn.entries.size
   claim if entry.is_notification() and turn.entries[..count].has(entry) {
-    turn.new_decisions(count).any(each => each.id == entry.id)
+    turn.new_decisions(count).any(each => each.id == entry.id())
   }
 
   if count > 0 { arrivals_are_decided(turn, entry, count - 1) }

@@ -200,7 +200,8 @@ pub proof fn arriving_in_vain_changes_nothing(turn: Turn, other: Turn) {
   require turn.entries.size == 1, turn.entries[0].is_notification(), turn.at(0) == turn.until
   require turn.verdict(0).status != codes.sent
 
-  claim turn.decisions() == other.decisions() + [turn.decision(turn.entries[0].id, turn.verdict(0))]
+  claim turn.decisions()
+    == other.decisions() + [turn.decision(turn.entries[0].id(), turn.verdict(0))]
   claim turn.last_waiting()
     == other.last_waiting()
       + if turn.verdict(0).status == codes.waiting { [turn.item(0)] } else { [] }

@@ -117,7 +117,7 @@ spec fn have_sifted(sieves: [Sieve], before: [Sieve], count: Int, batch: Batch) 
 spec fn rise_between(entries: [Entry], floor: Int, highest: Int) -> Bool {
   floor <= highest and every index, entry in entries {
     if entry.is_notification() {
-      floor < entry.id <= highest and not entries[..index].has(entry)
+      floor < entry.id() <= highest and not entries[..index].has(entry)
     }
   }
 }

@@ -65,7 +65,7 @@ pub spec fn decided(shard: ShardNumber, entries: [Entry], outcomes: [Outcome]) -
     + if not last.is_notification() {
       []
     } else {
-      [decision(last.id, user_at(shard, last.seat()), last.at, outcome)]
+      [decision(last.id(), user_at(shard, last.seat()), last.at, outcome)]
     }
 }
 

@@ -21,7 +21,7 @@ pub proof fn muted_arrivals_expire(turn: Turn, count: Int) {
   claim every step in 0..count {
     if turn.is_muted(step) {
       turn.new_decisions(count).has(Decision {
-        id: turn.entries[step].id,
+        id: turn.entries[step].id(),
         user: turn.user,
         at: turn.at(step),
         status: :expired,

@@ -5,7 +5,7 @@ part of turn
 pub proof fn nothing_is_lost(turn: Turn, id: NotificationId) {
   require turn.is_valid()
   claim turn.waiting.count(item => item.id == id)
-      + turn.entries.count(entry => entry.id == id and entry.is_notification())
+      + turn.entries.count(entry => entry.id() == id and entry.is_notification())
     == turn.decisions().count(each => each.id == id and each.status is not :waiting)
       + turn.last_waiting().count(item => item.id == id)
 
@@ -29,7 +29,7 @@ proof fn no_item_is_lost(turn: Turn, items: [Item], id: NotificationId) {
 
 proof fn no_entry_is_lost(turn: Turn, count: Int, id: NotificationId) {
   require turn.is_valid(), 0 <= count <= turn.entries.size
-  claim turn.entries[..count].count(entry => entry.id == id and entry.is_notification())
+  claim turn.entries[..count].count(entry => entry.id() == id and entry.is_notification())
     == turn.new_decisions(count).count(each => each.id == id and each.status is not :waiting)
       + turn.held(count).count(item => item.id == id)
 
