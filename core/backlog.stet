@@ -5,14 +5,12 @@ part proofs/backlog
 
 import ./entry { Entry }
 import ./intake { Request }
-import ./limits { Limits, not_ever }
 import ./lookup { Basis, Lookup, Slot, basis_of, go_on_from, is_right_again, stays_right }
-import ./meter { Deadline, Meter }
-import ./policy { Span, Time, max_span }
+import ./policy { Time, max_span }
 import ./pool { Pool }
 import ./queue { Item, Queue, is_recent }
 import ./requests { Requests }
-import ./turn { expiry_of_kind, has_counted, of_kind, wake_time_of }
+import ./turn { of_kind }
 
 pub type Backlog { store: Store }
   claim @store.is_sound()
@@ -116,32 +114,11 @@ pub fn Backlog.newest(self, is_for_replies: Bool, requests: Requests) -> List<It
   items_at(slots, listed[from..])
 }
 
-// Makes the meter agree with what's waiting and the policy's lifetime.
-pub fn Backlog.recount(self, edit meter: Meter, limits: Limits) {
-  claim meter.has_spent_as(old meter), has_counted(meter, @items(), limits.lifetime)
-
-  // Each deadline is that of the last of its kind.
-  proof expiry_of_kind(@items(), limits.lifetime, false)
-  proof expiry_of_kind(@items(), limits.lifetime, true)
-  meter.waiting_until = @last_expiry(false, limits.lifetime)
-  meter.reply_waiting_until = @last_expiry(true, limits.lifetime)
-}
-
-fn Backlog.last_expiry(self, is_for_replies: Bool, lifetime: Span) -> Deadline {
-  claim result
-    == if of_kind(@items(), is_for_replies).last() is some(last) { last.at + lifetime } else { 0 }
-
-  newest = @newest(is_for_replies, Requests.empty())
-  if newest.last() is some(item) { item.at + lifetime } else { 0 }
-}
-
-// When the next digest or expiry is due, or `not_ever`.
-pub fn Backlog.wake_time(self, meter: Meter, limits: Limits, now: Time) -> u32 {
-  claim result == wake_time_of(meter, @items(), limits, now)
+pub fn Backlog.oldest_at(self) -> Time? {
+  claim result == @items().first()?.at
 
   proof oldest_is_first(@store.slots, @store.first)
-  oldest = @store.slots.get(@store.first) else return not_ever
-  min(meter.digest_due(limits, now), oldest.item.at + limits.lifetime)
+  @store.slots.get(@store.first)?.item.at
 }
 
 // Whether the item is from `time` or earlier, or a request among these entries names it.

@@ -21,7 +21,6 @@ test "a backlog gives back what a list would" (seed: u64) {
   var rng = random.new(seed), pool = Pool(), empty = Queue(), list = List<Item>(), at: Time = 0
   var backlog = Backlog.unpack(edit empty, edit pool, proof_only(at))
   (id_count, post_count) = (rng.between(1, 40), rng.between(1, 10))
-  limits = Limits(policy.Policy { utc_offset: 0, lifetime: 100 })
   for _ in 0..30 {
     for _ in 0..rng.below(20) {
       at += u32(rng.below(2))
@@ -41,12 +40,10 @@ test "a backlog gives back what a list would" (seed: u64) {
     expect backlog.remove(events.map(event => Entry(event)), time) == leaving
     list.retain(item => not leaving.has(item))
     expect items_in(backlog) == list
-
-    var meter = Meter {}, expected = Meter {}
-    backlog.recount(edit meter, limits)
-    for item in list { expected.hold(limits, item.is_reply(), item.at) }
-    expect meter == expected
-    expect backlog.wake_time(meter, limits, at)
-      == if list.first() is some(oldest) { oldest.at + 100 } else { not_ever }
+    expect backlog.oldest_at() == list.first()?.at
+    for is_for_replies in [false, true] {
+      expect backlog.newest(is_for_replies, Requests.empty()).last()
+        == list.last_where(item => item.is_reply() or not is_for_replies)
+    }
   }
 }

@@ -15,7 +15,7 @@ import ./draft { Draft }
 import ./entry { Entry }
 import ./intake { Notification, UserId }
 import ./limits { Limits }
-import ./meter { Deadline, Meter }
+import ./meter { HeldBefore, Meter }
 import ./mutes { Mutes }
 import ./policy { Span, Time }
 import ./pool { Pool }
@@ -24,7 +24,7 @@ import ./requests { Requests, first_naming, is_named }
 import ./shares { Share }
 import ./solo { keeps_to }
 import ./turn {
-  Turn, ending_is_in_range, expiry, expiry_of_kind, item_can_follow, kept_is_recent, of_kind,
+  Turn, ending_is_in_range, held_before, item_can_follow, kept_is_recent, newest_of_kind, of_kind,
   one_more_step, waiting_is_recent,
 }
 import ./user { User, are_decided, is_noted, skipped_count }
@@ -303,8 +303,8 @@ fn Part.sweep_forward(
     }
 
     if entry.can_drop() {
-      meter.waiting_until = @newest_expiry(edit held, step, turn, proof_only(false))
-      meter.reply_waiting_until = @newest_expiry(edit replies, step, turn, proof_only(true))
+      meter.held_before = @held_before(edit held, step, turn, proof_only(false))
+      meter.replies_held_before = @held_before(edit replies, step, turn, proof_only(true))
     }
   }
 
@@ -313,24 +313,24 @@ fn Part.sweep_forward(
   (steps, Ending { status, at: min(due, until) })
 }
 
-// When the newest of these that's still waiting after this step will expire, or 0 if none is.
-fn Part.newest_expiry(
+// What the meter has to know of the newest of these that's still waiting after this step.
+fn Part.held_before(
   self,
   edit held: List<Held>,
   step: Size,
   turn: ProofOnly<Turn>,
   is_for_replies: ProofOnly<Bool>,
-) -> Deadline {
+) -> HeldBefore {
   proved require @is_for(turn), step < @entries.size, tracks(held, turn, step + 1, is_for_replies)
   claim tracks(held, turn, step + 1, is_for_replies)
-  claim result == expiry(turn.queue_before(step + 1), @limits.lifetime, is_for_replies)
+  claim result == held_before(turn.queue_before(step + 1), is_for_replies)
 
-  proof expiry_of_kind(turn.queue_before(step + 1), @limits.lifetime, is_for_replies)
+  proof newest_of_kind(turn.queue_before(step + 1), is_for_replies)
   while held.last() is some(newest) {
     decreases held.size
 
     expires_at = newest.item.at + @limits.lifetime
-    if newest.named_at > step and expires_at > @entries[step].at { return expires_at }
+    if newest.named_at > step and expires_at > @entries[step].at { return newest.item.at + 1 }
     _ = held.pop()
   }
 

@@ -7,7 +7,7 @@ part proofs/lanes
 
 import ./codes { KindCode, ReasonCode, StatusCode }
 import ./limits { Capacity, Count, Limits, not_ever }
-import ./meter { Deadline, Meter }
+import ./meter { Deadline, HeldBefore, Meter }
 import ./policy { Refill, Span, Time, TimeOfDay }
 import ./turn { Turn, more_ticks }
 import ./verdict { Ending, Verdict }
@@ -57,8 +57,8 @@ pub type Lanes<n> {
   full_at: [Deadline; n] = [0; n],
   last_buzz: [Time; n] = [0; n],
   ignored: [Count; n] = [0; n],
-  waiting_until: [Deadline; n] = [0; n],
-  reply_waiting_until: [Deadline; n] = [0; n],
+  held_before: [HeldBefore; n] = [0; n],
+  replies_held_before: [HeldBefore; n] = [0; n],
   ending_status: [StatusCode; n] = [codes.waiting; n],
   ending_at: [Time; n] = [0; n],
 
@@ -282,8 +282,8 @@ pub inline fn Lanes.meter(self, lane: Size) -> Meter {
     full_at: @full_at[lane],
     last_buzz: @last_buzz[lane],
     ignored: @ignored[lane],
-    waiting_until: @waiting_until[lane],
-    reply_waiting_until: @reply_waiting_until[lane],
+    held_before: @held_before[lane],
+    replies_held_before: @replies_held_before[lane],
   }
 }
 
@@ -291,6 +291,6 @@ pub inline fn Lanes.set_meter(edit self, lane: Size, meter: Meter) {
   @full_at[lane] = meter.full_at
   @last_buzz[lane] = meter.last_buzz
   @ignored[lane] = meter.ignored
-  @waiting_until[lane] = meter.waiting_until
-  @reply_waiting_until[lane] = meter.reply_waiting_until
+  @held_before[lane] = meter.held_before
+  @replies_held_before[lane] = meter.replies_held_before
 }

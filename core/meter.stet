@@ -3,12 +3,15 @@
 
 import ./codes { KindCode, ReasonCode }
 import ./limits { Capacity, Count, Earliest, Limits, max_capacity, max_count, not_ever }
-import ./policy { Time, last_time }
+import ./policy { Span, Time, last_time }
 
 // A time that may be after the last one that an event can have.
 pub type Deadline = u32 where it <= last_time + max_capacity
 
-// All that the rules remember about a user. It holds deadlines and not amounts, so it doesn't
+// The second after a notification began to wait, or 0 if there's no such notification.
+pub type HeldBefore = u32 where it <= last_time + 1
+
+// All that the rules remember about a user. It holds times and not amounts, so it doesn't
 // change as time passes, and nothing is rounded where a batch ends.
 pub data Meter {
   // When the allowance will be full again. Each buzz puts this back by one refill.
@@ -18,10 +21,16 @@ pub data Meter {
   // The buzzes since the last visit. The count stops where more would make no difference.
   ignored: Count = 0,
 
-  // When the newest waiting notification expires, and the newest waiting reply. From those times
-  // on, none is waiting.
-  waiting_until: Deadline = 0,
-  reply_waiting_until: Deadline = 0,
+  // All the waiting notifications were held before the first of these, and all the waiting replies
+  // before the second. Each is set by the newest, which may have grown too old since.
+  held_before: HeldBefore = 0,
+  replies_held_before: HeldBefore = 0,
+}
+
+// When the newest waiting notification expires, or the newest reply. From then on, none is waiting.
+pub inline fn Meter.waiting_until(self, lifetime: Span, is_for_replies: Bool) -> Deadline {
+  held_before = if is_for_replies { @replies_held_before } else { @held_before }
+  if held_before == 0 { 0 } else { held_before - 1 + lifetime }
 }
 
 // Lets the time pass from `since` to `now`, and returns when the next digest is due, or `not_ever`.
@@ -31,8 +40,8 @@ pub inline fn Meter.catch_up(edit self, limits: Limits, since: Time, now: Time) 
   due = @digest_due(limits, since)
   if due <= now {
     @buzz(limits, due)
-    @waiting_until = 0
-    @reply_waiting_until = 0
+    @held_before = 0
+    @replies_held_before = 0
   }
 
   due
@@ -43,9 +52,9 @@ pub inline fn Meter.digest_due(self, limits: Limits, since: Time) -> u32 {
   pause_ends = max(since, @pause_ends(limits))
   as_reply = limits.awake_at(max(since, @room_at(limits, limits.capacity)))
   as_like = limits.awake_at(max(pause_ends, @room_at(limits, limits.like_capacity)))
-  if as_reply < @reply_waiting_until {
+  if as_reply < @waiting_until(limits.lifetime, is_for_replies: true) {
     as_reply
-  } else if as_like < @waiting_until {
+  } else if as_like < @waiting_until(limits.lifetime, is_for_replies: false) {
     as_like
   } else {
     not_ever
@@ -60,16 +69,24 @@ pub inline fn Meter.arrive(edit self, limits: Limits, kind: KindCode, now: Time)
   if kind == codes.visit {
     self = Meter { full_at: @full_at, last_buzz: @last_buzz }
   } else if kind != codes.tick {
-    if reason.is_for_sending() { @buzz(limits, now) } else { @hold(limits, is_reply, now) }
+    if reason.is_for_sending() { @buzz(limits, now) } else { @hold(is_reply, now) }
   }
 
   reason
 }
 
 // Notes a notification that began to wait at this time, which is no earlier than any other did.
-pub inline fn Meter.hold(edit self, limits: Limits, is_reply: Bool, at: Time) {
-  @waiting_until = at + limits.lifetime
-  if is_reply { @reply_waiting_until = at + limits.lifetime }
+pub inline fn Meter.hold(edit self, is_reply: Bool, at: Time) {
+  @held_before = at + 1
+  if is_reply { @replies_held_before = at + 1 }
+}
+
+// Forgets what has stopped waiting, so that a longer lifetime can't bring it back. `oldest_at` is
+// when the oldest notification that's still waiting was held.
+pub fn Meter.forget_expired(edit self, oldest_at: Time?) {
+  earliest = oldest_at else last_time + 1
+  if @held_before <= earliest { @held_before = 0 }
+  if @replies_held_before <= earliest { @replies_held_before = 0 }
 }
 
 // A notification was held at `now` for this reason. Until the time returned, no digest is due, and

@@ -142,3 +142,13 @@ test "a reason for holding lasts until it runs out, or the quiet hours begin" {
   expect Meter { ..busy, full_at: 0 }.holds_until(limits, codes.backing_off, 12 * hour)
     == 12 * hour + 900
 }
+
+test "a meter forgets just what's older than the oldest that's waiting" {
+  var meter = Meter {}
+  meter.hold(true, 0)
+  meter.hold(false, 5)
+  (oldest_at, expected): (Time?, [u32; 2]) =
+    each((u32(0), [105, 100]), (u32(1), [105, 0]), (u32(5), [105, 0]), (none, [0, 0]))
+  meter.forget_expired(oldest_at)
+  expect [meter.waiting_until(100, false), meter.waiting_until(100, true)] == expected
+}

@@ -26,7 +26,7 @@ import ./seal
 import ./seating { Seat, max_seat_count, seat_of, seats_in, shard_count, shard_of }
 import ./shard { Contents, Shard, are_apart, one_more_user }
 import ./snapshot { InvalidState, Snapshot }
-import ./turn { has_counted, is_at_rest, one_more_expiry }
+import ./turn { has_counted, is_at_rest, one_more_held }
 import ./user { User }
 import ./users { Users, can_restore, holder_count, holders_in, policies_are_used }
 
@@ -560,10 +560,10 @@ inline fn load_user(
   waiting = try Queue.load(edit pool, saved, edit queue_at, now, (index, item) => {
     invariant 0 <= index <= items.size,
       meter.has_spent_as(spent),
-      has_counted(meter, items[..index], limits.lifetime)
+      has_counted(meter, items[..index])
 
-    proof one_more_expiry(items[..index], item, limits.lifetime)
-    meter.hold(limits, item.is_reply(), item.at)
+    proof one_more_held(items[..index], item)
+    meter.hold(item.is_reply(), item.at)
   })
 
   User { policy, meter, waiting }

@@ -26,8 +26,8 @@ import ./shares {
 }
 import ./solo
 import ./turn {
-  Turn, all_are_kept, ends_at_rest, idle_turn, is_at_rest, item_can_follow, last_due, one_more_step,
-  wake_time_of,
+  Turn, all_are_kept, ends_at_rest, held_in_order, idle_turn, is_at_rest, item_can_follow, last_due,
+  one_more_step, wake_time_of,
 }
 import ./user { User, are_decided, is_noted, skipped_count }
 import ./verdict { Ending }
@@ -136,11 +136,9 @@ pub fn Shard.set_policy(
   edit user = @users[seat]
   user.policy = policy
   user.meter.carry_over(before, limits, now)
-  if @backlogs.get(seat) is some(backlog) {
-    backlog.recount(edit user.meter, limits)
-  } else {
-    user.change_lifetime(@pool, before.lifetime, limits, proof_only(now))
-  }
+  user.meter.forget_expired(@backlogs.oldest_at(seat, user, @pool))
+  proof held_in_order(@waiting(seat), false, now)
+  proof held_in_order(@waiting(seat), true, now)
 
   @wake_times[seat] = @wake_time_for(seat, limits, now)
   @block_times.update(@wake_times, seat, proof_only(old @wake_times))
@@ -168,8 +166,8 @@ inline fn Shard.wake_time_for(self, seat: Seat, limits: Limits, now: Time) -> u3
   claim result == wake_time_of(@users[seat].meter, @waiting(seat), limits, now)
 
   user = @users[seat]
-  backlog = @backlogs.get(seat) else return user.wake_time_from(limits, now)
-  backlog.wake_time(user.meter, limits, now)
+  oldest_at = @backlogs.oldest_at(seat, user, @pool) else return not_ever
+  min(user.meter.digest_due(limits, now), oldest_at + limits.lifetime)
 }
 
 // A copy in which every queue is packed, as they have to be to be saved.

@@ -11,6 +11,7 @@ import ./pool { Pool }
 import ./queue { Item, Queue }
 import ./seating { shard_count }
 import ./shard { Contents }
+import ./turn { has_counted, one_more_held }
 import ./user { User }
 import ./users { Users, is_dealt, one_more_dealt }
 
@@ -45,15 +46,14 @@ pub fn Snapshot.restore_users(self) -> Users fails InvalidState {
     invariant is_dealt(dealt, table, id, @now)
 
     policy = @policies.get(saved.policy_index) else fail InvalidState {}
-    meter = Meter { full_at: saved.full_at, last_buzz: saved.last_buzz, ignored: saved.ignored }
+    var meter = Meter { full_at: saved.full_at, last_buzz: saved.last_buzz, ignored: saved.ignored }
     if not meter.is_possible(Limits(policy), @now) { fail InvalidState {} }
     if not could_be_waiting(saved.waiting, @now) { fail InvalidState {} }
 
     spec before = (copy dealt, table)
     edit contents = dealt[id % shard_count]
-    waiting = pack(saved.waiting, edit contents.pool, @now)
-    var user = User { policy: table.acquire(policy), meter, waiting }
-    user.recount_waiting(contents.pool, Limits(policy))
+    waiting = pack(saved.waiting, edit meter, edit contents.pool, @now)
+    user = User { policy: table.acquire(policy), meter, waiting }
     contents.users.push(user)
     proof one_more_dealt(before.0, before.1, dealt, table, id, user, @now)
   }
@@ -61,9 +61,11 @@ pub fn Snapshot.restore_users(self) -> Users fails InvalidState {
   Users(table, dealt, @now)
 }
 
-fn pack(waiting: Deque<Held>, edit pool: Pool, now: Time) -> Queue {
-  proved require pool.is_sound(), is_in_order(waiting.items(), now)
+// Also tells the meter what's waiting.
+fn pack(waiting: Deque<Held>, edit meter: Meter, edit pool: Pool, now: Time) -> Queue {
+  proved require pool.is_sound(), is_in_order(waiting.items(), now), has_counted(meter, [])
   claim result.follows(pool, Queue(), old pool), queue.is_in_order(result.items(pool), now)
+  claim meter.has_spent_as(old meter), has_counted(meter, result.items(pool))
 
   // Whatever is this old expires as the next batch begins, under any policy. So an earlier time,
   // which a queue has no room for, would make no difference.
@@ -72,9 +74,13 @@ fn pack(waiting: Deque<Held>, edit pool: Pool, now: Time) -> Queue {
   var packed = Queue()
   for index, held in waiting {
     invariant packed.follows(pool, Queue(), old pool), packed.items(pool).size == index
+    invariant meter.has_spent_as(old meter), has_counted(meter, packed.items(pool))
 
     tag = queue.tag_of(held.reason.code(), held.is_reply)
-    packed.push(edit pool, Item { id: held.id, at: max(held.at, earliest), tag })
+    item = Item { id: held.id, at: max(held.at, earliest), tag }
+    proof one_more_held(packed.items(pool), item)
+    packed.push(edit pool, item)
+    meter.hold(item.is_reply(), item.at)
   }
 
   packed

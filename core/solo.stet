@@ -196,7 +196,7 @@ fn hold_more(
     }
 
     invariant turn.meter_before(first + count)
-      == after_holding(meter, limits, entries, count, through_last_reply)
+      == after_holding(meter, entries, count, through_last_reply)
 
     // Holding one more doesn't move the horizon, so it only has to be worked out once.
     invariant horizon
@@ -208,8 +208,8 @@ fn hold_more(
     through_last_reply = if entry.is_reply() { count } else { through_last_reply }
   }
 
-  if through_last_reply > 0 { meter.hold(limits, true, entries[through_last_reply - 1].at) }
-  if count > 0 { meter.hold(limits, false, entries[count - 1].at) }
+  if through_last_reply > 0 { meter.hold(true, entries[through_last_reply - 1].at) }
+  if count > 0 { meter.hold(false, entries[count - 1].at) }
   count
 }
 

@@ -101,7 +101,7 @@ pub spec fn Turn.meter_before(self, step: Int) -> Meter {
   if not (last < @entries.size and @entries[last].can_drop()) {
     meter
   } else {
-    recounted(meter, @queue_before(step), @limits.lifetime)
+    recounted(meter, @queue_before(step))
   }
 }
 
@@ -138,11 +138,11 @@ pub spec fn Turn.survives(self, step: Int, item: Item) -> Bool {
 }
 
 // The meter, knowing of just these items.
-pub spec fn recounted(meter: Meter, items: [Item], lifetime: Span) -> Meter {
+pub spec fn recounted(meter: Meter, items: [Item]) -> Meter {
   Meter {
     ..meter,
-    waiting_until: u32(expiry(items, lifetime, false)),
-    reply_waiting_until: u32(expiry(items, lifetime, true)),
+    held_before: u32(held_before(items, false)),
+    replies_held_before: u32(held_before(items, true)),
   }
 }
 

@@ -14,55 +14,11 @@ import ./pool { Pool }
 import ./queue { Item, Queue, count_until, describe }
 import ./report { Decision }
 import ./shares { Share }
-import ./turn { Bundle, Turn, ending_is_in_range, expiry_moves, has_counted, is_counted_at }
+import ./turn { Bundle, Turn, ending_is_in_range }
 import ./verdict { Ending }
 
 // This takes 64 bytes, which is the size of a cache line.
 pub data User { policy: PolicyIndex, meter: Meter = Meter {}, waiting: Queue = Queue() }
-
-// Makes the meter agree with `waiting` and the policy's lifetime.
-pub fn User.recount_waiting(edit self, pool: Pool, limits: Limits) {
-  proved require pool.is_sound(), @waiting.is_in(pool)
-  claim @policy == old @policy, @waiting == old @waiting, @meter.has_spent_as(old @meter)
-  claim has_counted(@meter, @waiting.items(pool), limits.lifetime)
-
-  spec items = @waiting.items(pool)
-  var meter = Meter { ..@meter, waiting_until: 0, reply_waiting_until: 0 }
-  @waiting.each(pool, (index, item) => {
-    invariant 0 <= index <= items.size,
-      meter.has_spent_as(@meter),
-      has_counted(meter, items[..index], limits.lifetime)
-
-    meter.hold(limits, item.is_reply(), item.at)
-  })
-
-  @meter = meter
-}
-
-// The same when the policy changes. The meter's deadlines only have to be moved from one lifetime
-// to the other, so this doesn't read the queue.
-pub fn User.change_lifetime(edit self, pool: Pool, from: Span, to: Limits, now: ProofOnly<Time>) {
-  spec items = (old @waiting).items(pool)
-
-  proved require pool.is_sound(), @waiting.is_in(pool), is_counted_at(@meter, items, from, now)
-  claim @policy == old @policy, @waiting == old @waiting, @meter.has_spent_as(old @meter)
-  claim has_counted(@meter, items, to.lifetime)
-
-  // A deadline of 0 means that there's none, unless the oldest item's is 0 too.
-  earliest = @waiting.oldest_at + from
-  if @waiting.is_empty() or earliest == 0 { return @recount_waiting(pool, to) }
-
-  // A deadline that's really an item's is no earlier than the oldest's.
-  proof expiry_moves(items, from, to.lifetime, false, now)
-  proof expiry_moves(items, from, to.lifetime, true, now)
-  Meter { waiting_until, reply_waiting_until, .. } = @meter
-  @meter.waiting_until = waiting_until - from + to.lifetime
-  @meter.reply_waiting_until = if reply_waiting_until < earliest {
-    0
-  } else {
-    reply_waiting_until - from + to.lifetime
-  }
-}
 
 // Reports those of the earlier batches' notifications that have stopped waiting. `place` is that of
 // the user's first entry in the draft. `start` is when the batch began, which only matters if the

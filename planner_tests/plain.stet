@@ -70,11 +70,9 @@ pub fn PlainPlanner.set_policy(edit self, id: u32, policy: Policy) {
 }
 
 fn PlainUser.recount(edit self) {
-  @meter.waiting_until = 0
-  @meter.reply_waiting_until = 0
-  for held in @waiting {
-    @meter.hold(Limits(@policy), held.event.kind is :reply, held.event.at)
-  }
+  @meter.held_before = 0
+  @meter.replies_held_before = 0
+  for held in @waiting { @meter.hold(held.event.kind is :reply, held.event.at) }
 }
 
 pub fn PlainPlanner.set_resume_time(edit self, resume_time: Time) { @resume_time = resume_time }

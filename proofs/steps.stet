@@ -176,7 +176,7 @@ pub fn a_digest_of_likes_leaves_room_for_the_reserved_replies(
   claim never panics
 
   limits = Limits(policy, resume_time)
-  replies_expire = meter.reply_waiting_until
+  replies_expire = meter.waiting_until(policy.lifetime, is_for_replies: true)
   due = meter.catch_up(limits, since, now)
   if due > now or due < replies_expire { return true }
   for sent in 0..Int(policy.reserved) {
@@ -219,7 +219,7 @@ pub fn no_digest_is_late(
 
   limits = Limits(policy, resume_time)
   due = meter.digest_due(limits, since)
-  is_waiting = now < if is_reply { meter.reply_waiting_until } else { meter.waiting_until }
+  is_waiting = now < meter.waiting_until(policy.lifetime, is_reply)
   reason = meter.arrive(limits, if is_reply { codes.reply } else { codes.like }, now)
   due <= now or not (is_waiting and reason.is_for_sending())
 }

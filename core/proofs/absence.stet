@@ -47,12 +47,14 @@ proof fn expiry_is_the_latest(items: [Item], lifetime: Span, is_for_replies: Boo
 }
 
 // Whether the meter knows of what `other` does, and perhaps of one more that expires by `limit`.
-spec fn knows_more(meter: Meter, other: Meter, since: Time, limit: Int) -> Bool {
+spec fn knows_more(meter: Meter, other: Meter, lifetime: Span, since: Time, limit: Int) -> Bool {
   meter.has_spent_as(other)
-    and other.waiting_until <= max(meter.waiting_until, since)
-    and other.reply_waiting_until <= max(meter.reply_waiting_until, since)
-    and meter.waiting_until <= max(max(other.waiting_until, since), limit)
-    and meter.reply_waiting_until <= max(max(other.reply_waiting_until, since), limit)
+    and other.waiting_until(lifetime, false) <= max(meter.waiting_until(lifetime, false), since)
+    and other.waiting_until(lifetime, true) <= max(meter.waiting_until(lifetime, true), since)
+    and meter.waiting_until(lifetime, false)
+      <= max(max(other.waiting_until(lifetime, false), since), limit)
+    and meter.waiting_until(lifetime, true)
+      <= max(max(other.waiting_until(lifetime, true), since), limit)
 }
 
 proof fn one_step_without(
@@ -67,7 +69,7 @@ proof fn one_step_without(
   spec due = meter.digest_due(limits, since)
 
   require limits.has_whole_buzzes(),
-    knows_more(meter, other, since, limit),
+    knows_more(meter, other, limits.lifetime, since, limit),
     due > now or due >= limit
 
   claim due == other.digest_due(limits, since) or min(due, other.digest_due(limits, since)) > now
@@ -100,7 +102,13 @@ proof fn meter_knows_more(turn: Turn, other: Turn, step: Int, item: Item) {
   spec lifetime = turn.limits.lifetime
   spec limit = if turn.passes_over(step, item) { item.at + lifetime } else { 0 }
 
-  claim knows_more(turn.meter_before(step), other.meter_before(step), turn.since(step), limit)
+  claim knows_more(
+    turn.meter_before(step),
+    other.meter_before(step),
+    lifetime,
+    turn.since(step),
+    limit,
+  )
 
   steps_agree(turn, step)
   steps_agree(other, step)

@@ -289,7 +289,7 @@ pub proof fn likes_leave_the_reserve(turn: Turn, count: Int) {
   require every item in turn.waiting { not item.is_reply() }
   require every entry in turn.entries { entry.kind() != codes.reply }
   claim keeps_reserve(turn, turn.meter_before(count), turn.since(count))
-  claim turn.meter_before(count).reply_waiting_until <= turn.since(count)
+  claim turn.meter_before(count).waiting_until(turn.limits.lifetime, true) <= turn.since(count)
   claim every item in turn.queue_before(count) { not item.is_reply() }
 
   if count > 0 { likes_leave_the_reserve(turn, count - 1) }

@@ -108,33 +108,27 @@ proof fn one_more_run(runs: [Run], share: Share, turn: Turn, from: Int, run: Run
   }
 }
 
-spec fn holding(meter: Meter, limits: Limits, is_reply: Bool, at: Time) -> Meter {
-  expiry = at + limits.lifetime
+spec fn holding(meter: Meter, is_reply: Bool, at: Time) -> Meter {
   Meter {
     ..meter,
-    waiting_until: expiry,
-    reply_waiting_until: if is_reply { expiry } else { meter.reply_waiting_until },
+    held_before: at + 1,
+    replies_held_before: if is_reply { at + 1 } else { meter.replies_held_before },
   }
 }
 
 spec fn after_holding(
   meter: Meter,
-  limits: Limits,
   entries: [Entry],
   count: Int,
   through_last_reply: Int,
 ) -> Meter {
   replied = if entries.get(through_last_reply - 1) is some(reply) {
-    holding(meter, limits, true, reply.at)
+    holding(meter, true, reply.at)
   } else {
     meter
   }
 
-  if entries.get(count - 1) is some(last) {
-    holding(replied, limits, false, last.at)
-  } else {
-    replied
-  }
+  if entries.get(count - 1) is some(last) { holding(replied, false, last.at) } else { replied }
 }
 
 proof fn run_goes_on(turn: Turn, step: Int, reason: ReasonCode) {
@@ -146,7 +140,7 @@ proof fn run_goes_on(turn: Turn, step: Int, reason: ReasonCode) {
 
   claim is_held_for(turn, step, reason), turn.due(step) > turn.at(step)
   claim turn.meter_before(step + 1)
-    == holding(turn.meter_before(step), turn.limits, turn.kind(step) == codes.reply, turn.at(step))
+    == holding(turn.meter_before(step), turn.kind(step) == codes.reply, turn.at(step))
   claim turn.meter_before(step + 1).holds_until(turn.limits, reason, turn.at(step)) == horizon
 }
 

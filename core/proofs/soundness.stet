@@ -2,13 +2,20 @@
 
 part of turn
 
-// When the newest of these items expires, or the newest reply among them, or 0 if there's none.
-pub spec fn expiry(items: [Item], lifetime: Span, is_for_replies: Bool) -> Int {
-  claim 0 <= result <= policy.last_time + lifetime
+// The second after the newest of these items was held, or the newest reply among them, or 0 if
+// there's none.
+pub spec fn held_before(items: [Item], is_for_replies: Bool) -> Int {
+  claim 0 <= result <= policy.last_time + 1
 
   last = items.last() else return 0
-  if last.is_reply() or not is_for_replies { return last.at + lifetime }
-  expiry(items[..items.size - 1], lifetime, is_for_replies)
+  if last.is_reply() or not is_for_replies { return last.at + 1 }
+  held_before(items[..items.size - 1], is_for_replies)
+}
+
+// When that item expires, or 0 if there's none.
+pub spec fn expiry(items: [Item], lifetime: Span, is_for_replies: Bool) -> Int {
+  after = held_before(items, is_for_replies)
+  if after == 0 { 0 } else { after - 1 + lifetime }
 }
 
 pub spec fn of_kind(items: [Item], is_for_replies: Bool) -> [Item] {
@@ -19,26 +26,24 @@ pub spec fn of_kind(items: [Item], is_for_replies: Bool) -> [Item] {
     + if last.is_reply() or not is_for_replies { [last] } else { [] }
 }
 
-pub proof fn expiry_of_kind(items: [Item], lifetime: Span, is_for_replies: Bool) {
-  claim expiry(items, lifetime, is_for_replies)
-    == if of_kind(items, is_for_replies).last() is some(last) { last.at + lifetime } else { 0 }
+pub proof fn newest_of_kind(items: [Item], is_for_replies: Bool) {
+  claim held_before(items, is_for_replies)
+    == if of_kind(items, is_for_replies).last() is some(last) { last.at + 1 } else { 0 }
   decreases items.size
 
-  if items.size > 0 {
-    expiry_of_kind(items[..items.size - 1], lifetime, is_for_replies)
-  }
+  if items.size > 0 { newest_of_kind(items[..items.size - 1], is_for_replies) }
 }
 
 // Whether the meter knows what's waiting. It may also remember what has expired by `now`.
 pub spec fn agrees(meter: Meter, items: [Item], lifetime: Span, now: Time) -> Bool {
-  max(meter.waiting_until, now) == max(expiry(items, lifetime, false), now)
-    and max(meter.reply_waiting_until, now) == max(expiry(items, lifetime, true), now)
+  max(meter.waiting_until(lifetime, false), now) == max(expiry(items, lifetime, false), now)
+    and max(meter.waiting_until(lifetime, true), now) == max(expiry(items, lifetime, true), now)
 }
 
 // Whether the meter knows of just these items.
-pub spec fn has_counted(meter: Meter, items: [Item], lifetime: Span) -> Bool {
-  meter.waiting_until == expiry(items, lifetime, false)
-    and meter.reply_waiting_until == expiry(items, lifetime, true)
+pub spec fn has_counted(meter: Meter, items: [Item]) -> Bool {
+  meter.held_before == held_before(items, false)
+    and meter.replies_held_before == held_before(items, true)
 }
 
 // Whether the meter knows what's waiting between batches. If a lifetime was cut, some of that may
@@ -46,7 +51,7 @@ pub spec fn has_counted(meter: Meter, items: [Item], lifetime: Span) -> Bool {
 pub spec fn is_counted_at(meter: Meter, items: [Item], lifetime: Span, now: Time) -> Bool {
   queue.is_in_order(items, now)
     and agrees(meter, items, lifetime, now)
-    and (items.is_empty() or items[0].at + lifetime > now or has_counted(meter, items, lifetime))
+    and (items.is_empty() or items[0].at + lifetime > now or has_counted(meter, items))
 }
 
 // What's true of every user between batches.
@@ -72,19 +77,18 @@ pub proof fn ends_at_rest(turn: Turn) {
   waiting_is_recent(turn, turn.entries.size)
 }
 
-pub proof fn expiry_moves(items: [Item], from: Span, to: Span, is_for_replies: Bool, now: Time) {
-  require queue.is_in_order(items, now), not items.is_empty()
+// Whatever sets one of the meter's times is no older than the oldest item, and isn't from the
+// future.
+pub proof fn held_in_order(items: [Item], is_for_replies: Bool, now: Time) {
+  require queue.is_in_order(items, now)
 
-  spec (before, after) = (expiry(items, from, is_for_replies), expiry(items, to, is_for_replies))
+  spec after = held_before(items, is_for_replies)
 
-  claim (is_for_replies and before == 0 and after == 0)
-    or (items[0].at + from <= before <= now + from and after == before - from + to)
+  claim after == 0 or (items.size > 0 and items[0].at < after <= now + 1)
 
   decreases items.size
 
-  if items.size > 1 {
-    expiry_moves(items[..items.size - 1], from, to, is_for_replies, now)
-  }
+  if items.size > 0 { held_in_order(items[..items.size - 1], is_for_replies, now) }
 }
 
 proof fn expiry_is_bounded(items: [Item], lifetime: Span, is_for_replies: Bool, now: Time) {
@@ -92,10 +96,10 @@ proof fn expiry_is_bounded(items: [Item], lifetime: Span, is_for_replies: Bool, 
   claim expiry(items, lifetime, is_for_replies) <= now + lifetime
 }
 
-pub proof fn one_more_expiry(items: [Item], item: Item, lifetime: Span) {
-  claim expiry(items + [item], lifetime, false) == item.at + lifetime
-  claim expiry(items + [item], lifetime, true)
-    == if item.is_reply() { item.at + lifetime } else { expiry(items, lifetime, true) }
+pub proof fn one_more_held(items: [Item], item: Item) {
+  claim held_before(items + [item], false) == item.at + 1
+  claim held_before(items + [item], true)
+    == if item.is_reply() { item.at + 1 } else { held_before(items, true) }
 }
 
 proof fn survivors_are_in_order(turn: Turn, step: Int, items: [Item], now: Int) {
@@ -193,10 +197,12 @@ pub proof fn woken_turn(turn: Turn) {
 }
 
 // Whether the meters differ only in notifications that have expired by `now`.
-spec fn are_alike(meter: Meter, other: Meter, now: Time) -> Bool {
+spec fn are_alike(meter: Meter, other: Meter, lifetime: Span, now: Time) -> Bool {
   meter.has_spent_as(other)
-    and max(meter.waiting_until, now) == max(other.waiting_until, now)
-    and max(meter.reply_waiting_until, now) == max(other.reply_waiting_until, now)
+    and max(meter.waiting_until(lifetime, false), now)
+      == max(other.waiting_until(lifetime, false), now)
+    and max(meter.waiting_until(lifetime, true), now)
+      == max(other.waiting_until(lifetime, true), now)
 }
 
 // Whether they differ only in their meters, and the order of their muted posts.
@@ -206,7 +212,9 @@ pub spec fn Turn.is_like(self, other: Turn) -> Bool {
 }
 
 spec fn are_twins(turn: Turn, other: Turn) -> Bool {
-  turn.is_valid() and turn.is_like(other) and are_alike(turn.meter, other.meter, turn.start)
+  turn.is_valid()
+    and turn.is_like(other)
+    and are_alike(turn.meter, other.meter, turn.limits.lifetime, turn.start)
 }
 
 pub proof fn expired_items_make_no_difference(turn: Turn, other: Turn) {
@@ -235,18 +243,24 @@ proof fn one_step_alike(
   kind: KindCode,
   now: Time,
 ) {
-  require are_alike(meter, other, since), since <= now
+  require are_alike(meter, other, limits.lifetime, since), since <= now
   claim meter.digest_due(limits, since) == other.digest_due(limits, since)
   claim reason_for(meter, limits, since, kind, now) == reason_for(other, limits, since, kind, now)
   claim are_alike(
     stepped(meter, limits, since, kind, now),
     stepped(other, limits, since, kind, now),
+    limits.lifetime,
     now,
   )
 }
 
 spec fn are_twins_before(turn: Turn, other: Turn, step: Int) -> Bool {
-  are_alike(turn.meter_before(step), other.meter_before(step), turn.since(step))
+  are_alike(
+    turn.meter_before(step),
+    other.meter_before(step),
+    turn.limits.lifetime,
+    turn.since(step),
+  )
     and turn.queue_before(step) == other.queue_before(step)
     and have_same_mutes(turn, step, other, step)
 }
