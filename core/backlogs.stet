@@ -1,11 +1,8 @@
 // The backlogs of one shard's users.
 
 import ./backlog { Backlog }
-import ./policy { Time }
-import ./pool { Pool }
-import ./queue { Item, describe }
+import ./queue { Item }
 import ./seating { Seat }
-import ./user { User }
 
 // Only a user who has a backlog is in the map. It then has all that they have waiting.
 pub type Backlogs { by_seat: Map<Seat, Backlog> = Map() }
@@ -25,21 +22,6 @@ pub spec fn Backlogs.of(self, seat: Int) -> [Item] {
   } else {
     []
   }
-}
-
-// What the user in this seat has waiting, wherever it is.
-pub spec fn Backlogs.waiting(self, seat: Int, user: User, pool: Pool) -> [Item] {
-  if @of(seat) == [] { user.waiting.items(pool) } else { @of(seat) }
-}
-
-// When the oldest of those was held.
-pub inline fn Backlogs.oldest_at(self, seat: Seat, user: User, pool: Pool) -> Time? {
-  proved require pool.is_sound(), user.waiting.is_in(pool)
-  claim result == @waiting(seat, user, pool).first()?.at
-
-  proof describe(user.waiting, pool)
-  if @get(seat) is some(backlog) { return backlog.oldest_at() }
-  if user.waiting.is_empty() { none } else { user.waiting.oldest_at }
 }
 
 pub spec fn Backlogs.keeps_others(self, before: Backlogs, changed: Seat) -> Bool {

@@ -8,7 +8,6 @@
 part proofs/drops
 
 import ./backlog { Backlog, ends_with, leaves }
-import ./backlogs { Backlogs }
 import ./batch { Batch }
 import ./codes { KindCode, ReasonCode, outcome_of }
 import ./draft { Draft }
@@ -20,6 +19,7 @@ import ./mutes { Mutes }
 import ./policy { Span, Time }
 import ./pool { Pool }
 import ./queue { Item, Queue }
+import ./queues { Queues }
 import ./requests { Requests, first_naming, is_named }
 import ./shares { Share }
 import ./solo { keeps_to }
@@ -61,9 +61,8 @@ data Part {
 // Runs the user's share of the draft's entries.
 pub fn run(
   edit user: User,
-  edit pool: Pool,
+  edit queues: Queues,
   edit mutes: Mutes,
-  edit backlogs: Backlogs,
   id: UserId,
   limits: Limits,
   share: Share,
@@ -73,13 +72,15 @@ pub fn run(
 ) {
   proved require turn.is_valid(), turn.user == id, turn.limits == limits
   proved require turn.start == batch.start, turn.until == batch.until, turn.meter == user.meter
-  proved require pool.is_sound(), user.waiting.is_in(pool), can_report(draft, share, turn)
-  proved require backlogs.waiting(share.seat, user, pool) == turn.waiting
+  proved require queues.pool.is_sound(),
+    user.packed.is_in(queues.pool),
+    can_report(draft, share, turn)
+  proved require queues.items(share.seat, user) == turn.waiting
   proved require mutes.of(share.seat) == turn.muted
   claim has_reported(draft, old draft, share, turn),
-    has_stepped(user, pool, old user, old pool, turn)
-  claim backlogs.waiting(share.seat, user, pool) == turn.last_waiting()
-  claim backlogs.keeps_others(old backlogs, share.seat)
+    has_stepped(user, queues.pool, old user, old queues.pool, turn)
+  claim queues.items(share.seat, user) == turn.last_waiting()
+  claim queues.backlogs.keeps_others(old queues.backlogs, share.seat)
   claim turn.leaves_muted(mutes.of(share.seat)), mutes.keeps_others(old mutes, share.seat)
 
   entries = copy draft.entries[share.first..share.end()]
@@ -97,18 +98,18 @@ pub fn run(
     named_at,
   }
 
-  if take backlogs.remove(share.seat) is some(removed) {
+  if take queues.take_backlog(share.seat) is some(removed) {
     var backlog = removed
     has_run = part.try_backlog(edit user.meter, edit backlog, edit draft, turn)
-    if has_run and not backlog.is_worn_out() { return backlogs.put(share.seat, backlog) }
-    backlog.pack(edit user.waiting, edit pool)
-    if has_run { return }
+    if has_run { return queues.put_back(share.seat, backlog, edit user) }
+    backlog.pack(edit user.packed, edit queues.pool)
   }
 
-  is_long = part.run_packed(edit user, edit pool, edit draft, turn)
-  if is_long and not user.waiting.is_empty() {
+  is_long = part.run_packed(edit user, edit queues.pool, edit draft, turn)
+  if is_long and not user.packed.is_empty() {
     proof waiting_is_recent(turn, turn.entries.size)
-    backlogs.put(share.seat, Backlog.unpack(edit user.waiting, edit pool, proof_only(turn.until)))
+    backlog = Backlog.unpack(edit user.packed, edit queues.pool, proof_only(turn.until))
+    queues.put_back(share.seat, backlog, edit user)
   }
 }
 
@@ -121,14 +122,14 @@ fn Part.run_packed(
   turn: ProofOnly<Turn>,
 ) -> Bool {
   proved require @is_for(turn), turn.meter == user.meter, can_report(draft, @share, turn)
-  proved require pool.is_sound(), user.waiting.is_in(pool), user.waiting.items(pool) == turn.waiting
+  proved require pool.is_sound(), user.packed.is_in(pool), user.packed.items(pool) == turn.waiting
   claim has_reported(draft, old draft, @share, turn),
     has_stepped(user, pool, old user, old pool, turn)
-  claim user.waiting.items(pool) == turn.last_waiting()
+  claim user.packed.items(pool) == turn.last_waiting()
 
   // A long queue isn't read just because a notification is muted.
   can_drop = @entries.any(entry => entry.can_drop())
-  earlier = if can_drop { read_queue(user.waiting, pool, @requests, turn) } else { [] }
+  earlier = if can_drop { read_queue(user.packed, pool, @requests, turn) } else { [] }
   replies = earlier.filter(each => each.item.is_reply())
   proof if turn.can_drop() { start_tracking(turn, earlier) }
 
@@ -153,13 +154,13 @@ fn Part.run_packed(
 
   @report(verdicts, edit draft, turn)
   for step, entry in @entries {
-    invariant user.waiting.items(pool) == turn.waiting_before(step)
-    invariant user.waiting.follows(pool, (old user).waiting, old pool)
+    invariant user.packed.items(pool) == turn.waiting_before(step)
+    invariant user.packed.follows(pool, (old user).packed, old pool)
 
     proof one_more_step(turn, step)
     if still_held(entry, verdicts[step]) is some(item) {
       proof item_can_follow(turn, step)
-      user.waiting.push(edit pool, item)
+      user.packed.push(edit pool, item)
     }
   }
 
@@ -420,18 +421,18 @@ fn Part.sift_queue(
 ) {
   proved require @is_for(turn), are_read(earlier, turn, turn.waiting.size), outlook.is_for(turn, 0)
   proved require pool.is_sound(),
-    user.waiting.is_in(pool),
+    user.packed.is_in(pool),
     draft.is_sound(),
     not draft.entries.is_empty()
   proved require user.is_unreported(pool, draft, turn)
   claim user.is_reported(pool, draft, turn, 0), draft.follows(old draft, @id, place)
-  claim user.waiting.follows(pool, (old user).waiting, old pool)
+  claim user.packed.follows(pool, (old user).packed, old pool)
 
-  user.waiting.clear(edit pool)
+  user.packed.clear(edit pool)
   for index, held in earlier {
-    invariant user.waiting.follows(pool, (old user).waiting, old pool),
+    invariant user.packed.follows(pool, (old user).packed, old pool),
       draft.follows(old draft, @id, place)
-    invariant user.waiting.items(pool) == turn.kept(turn.waiting[..index])
+    invariant user.packed.items(pool) == turn.kept(turn.waiting[..index])
     invariant draft.late(@id) == turn.late_decisions(turn.waiting[..index]), draft.can_expire(@id)
     invariant draft.digests_of(@id) == []
 
@@ -439,7 +440,7 @@ fn Part.sift_queue(
     prove Verdict { status, reason, at } == turn.later_verdict(turn.waiting[index])
     if status == codes.waiting {
       proof kept_is_recent(turn, turn.waiting[..index], held.item.at)
-      user.waiting.push(edit pool, held.item)
+      user.packed.push(edit pool, held.item)
     } else {
       draft.add_late(place, @id, held.item.notification(), at, outcome_of(status, reason))
     }

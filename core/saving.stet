@@ -24,10 +24,10 @@ import ./queue { Item, Queue, describe, is_saved_queue, items_from, saved_items 
 import ./room { out_of_room }
 import ./seal
 import ./seating { Seat, max_seat_count, seat_of, seats_in, shard_count, shard_of }
-import ./shard { Contents, Shard, are_apart, one_more_user }
+import ./shard { Contents, Shard }
 import ./snapshot { InvalidState, Snapshot }
 import ./turn { has_counted, is_at_rest, one_more_held }
-import ./user { User }
+import ./user { User, are_apart, one_more_user }
 import ./users { Users, can_restore, holder_count, holders_in, policies_are_used }
 
 data Header {
@@ -92,7 +92,8 @@ fn save_packed(now: Time, state: Users, latest: Latest) -> List<u8> {
 
   record_size = header.record_size()
   header.part_sizes = state.shards.map(shard => {
-    Size.of(i128(shard.users.size * record_size) + queue.saved_size(shard.pool)) else out_of_room()
+    Size.of(i128(shard.users.size * record_size) + queue.saved_size(shard.queues.pool))
+      else out_of_room()
   })
 
   head = bytes.encode(header)
@@ -110,7 +111,7 @@ fn save_packed(now: Time, state: Users, latest: Latest) -> List<u8> {
       == part_size(shard, record_size)
       >= shard.users.size * record_size
   } by {
-    queues_add_up(shard.users, shard.pool)
+    queues_add_up(shard.users, shard.queues.pool)
   }
 
   size = Size.of(i128(bounds[shard_count]) + seal.head_size + seal.tail_size) else out_of_room()
@@ -210,13 +211,13 @@ fn save_users(
 
       // Who has a queue is hard to predict.
       with_queues[queue_count] = seat
-      queue_count += Int(not user.waiting.is_empty())
+      queue_count += Int(not user.packed.is_empty())
     }
 
     seats = with_queues[..queue_count]
     for turn, seat in seats {
       if turn + prefetch_distance < queue_count {
-        shard.users[seats[turn + prefetch_distance]].waiting.prefetch_start(shard.pool)
+        shard.users[seats[turn + prefetch_distance]].packed.prefetch_start(shard.queues.pool)
       }
 
       spec before = (copy out, queue_at)
@@ -231,7 +232,7 @@ fn save_users(
         queue_at,
       )
       prove slots[seat].from == queue_at, slots[seat].to <= slots[slots.size - 1].to == out.size
-      shard.users[seat].waiting.save(shard.pool, edit out, edit queue_at)
+      shard.users[seat].packed.save(shard.queues.pool, edit out, edit queue_at)
       proof one_more_queue(before.0, out, slots, record_size, now, end, seat)
     }
 
@@ -245,11 +246,11 @@ fn save_users(
 inline fn save_record(user: User, position: u32, edit record: [u8]) {
   require record.size > meter_size
   proved require is_record_size(record.size), fits_in(record.size, position)
-  claim is_record(record, user.meter, not user.waiting.is_empty(), position)
+  claim is_record(record, user.meter, not user.packed.is_empty(), position)
 
   record.store_le32(0, user.meter.full_at)
   record.store_le32(4, user.meter.last_buzz)
-  record.store_le16(8, u16(user.meter.ignored + has_queue * Int(not user.waiting.is_empty())))
+  record.store_le16(8, u16(user.meter.ignored + has_queue * Int(not user.packed.is_empty())))
   match record.size - meter_size {
     1 => record[meter_size] = u8(position)
     2 => record.store_le16(meter_size, u16(position))
@@ -316,7 +317,7 @@ fn waiting_arrivals(shard: Shard, now: Time) -> List<Arrival> {
   var arrivals = List<Arrival>()
   for index, user in shard.users {
     seat: Seat = u32(index)
-    user.waiting.each(shard.pool, (_, item) => {
+    user.packed.each(shard.queues.pool, (_, item) => {
       if item.at == now {
         arrivals.push(Arrival { seat, id: item.id, post: item.post, is_reply: item.is_reply() })
       }
@@ -528,9 +529,9 @@ inline fn load_user(
   proved require every limits in all_limits { limits.has_whole_buzzes() }
   claim if result is some(user) {
     0 <= queue_at <= saved.size
-      and user.waiting.follows(pool, Queue(), old pool)
+      and user.packed.follows(pool, Queue(), old pool)
       and user.policy < all_limits.size
-      and is_at_rest(user.meter, user.waiting.items(pool), all_limits[user.policy], now)
+      and is_at_rest(user.meter, user.packed.items(pool), all_limits[user.policy], now)
   }
 
   claim every slot: Slot {
@@ -566,5 +567,5 @@ inline fn load_user(
     meter.hold(item.is_reply(), item.at)
   })
 
-  User { policy, meter, waiting }
+  User { policy, meter, packed: waiting }
 }

@@ -19,6 +19,7 @@ import ./policy { Policy, Span, Time }
 import ./policy_table { PolicyIndex }
 import ./pool { Pool }
 import ./queue { Item, describe }
+import ./queues { Queues }
 import ./report { of_user }
 import ./seating { Seat, ShardNumber, max_seat_count, seat_of, shard_of, user_at }
 import ./shares {
@@ -29,7 +30,9 @@ import ./turn {
   Turn, all_are_kept, ends_at_rest, held_in_order, idle_turn, is_at_rest, item_can_follow, last_due,
   one_more_step, wake_time_of,
 }
-import ./user { User, are_decided, is_noted, skipped_count }
+import ./user {
+  User, are_apart, are_decided, changes_one_queue, is_noted, queue_replaced, skipped_count,
+}
 import ./verdict { Ending }
 
 // These are two AVX-512 vectors, so that one's step can go ahead while the other's waits.
@@ -41,9 +44,8 @@ pub data Contents { users: List<User> = [], pool: Pool = Pool() }
 pub type Shard {
   pub readonly number: ShardNumber,
   pub readonly users: List<User>,
-  pub readonly pool: Pool,
+  pub readonly queues: Queues,
   pub mutes: Mutes = Mutes(),
-  pub readonly backlogs: Backlogs = Backlogs(),
 
   // When each user's next digest or expiry is due, or `not_ever`. A batch that ends earlier, and
   // has no events for that user, reads nothing else of theirs. If their lifetime has been cut, this
@@ -66,7 +68,7 @@ pub fn Shard.new(
   proved require contents.is_sound(all_limits, now)
   claim result.is_settled(all_limits, now), result.draft.is_blank(), result.number == number
   claim every seat: Seat { result.mutes.of(seat) == [] }, result.is_packed()
-  claim result.users == (old contents).users, identical(result.pool, (old contents).pool)
+  claim result.users == (old contents).users, identical(result.queues.pool, (old contents).pool)
 
   Contents { users, pool } = take contents
   wake_times = users.map(user => user.wake_time_from(all_limits[user.policy], now))
@@ -74,7 +76,7 @@ pub fn Shard.new(
   Shard {
     number,
     users,
-    pool,
+    queues: Queues(pool),
     block_times: BlockTimes(wake_times),
     wake_times,
     draft: Draft(number),
@@ -136,7 +138,7 @@ pub fn Shard.set_policy(
   edit user = @users[seat]
   user.policy = policy
   user.meter.carry_over(before, limits, now)
-  user.meter.forget_expired(@backlogs.oldest_at(seat, user, @pool))
+  user.meter.forget_expired(@queues.oldest_at(seat, user))
   proof held_in_order(@waiting(seat), false, now)
   proof held_in_order(@waiting(seat), true, now)
 
@@ -162,11 +164,13 @@ pub fn Shard.reschedule(edit self, all_limits: [Limits], now: Time) {
 }
 
 inline fn Shard.wake_time_for(self, seat: Seat, limits: Limits, now: Time) -> u32 {
-  proved require seat < @users.size, @pool.is_sound(), @users[seat].waiting.is_in(@pool)
+  proved require seat < @users.size,
+    @queues.pool.is_sound(),
+    @users[seat].packed.is_in(@queues.pool)
   claim result == wake_time_of(@users[seat].meter, @waiting(seat), limits, now)
 
   user = @users[seat]
-  oldest_at = @backlogs.oldest_at(seat, user, @pool) else return not_ever
+  oldest_at = @queues.oldest_at(seat, user) else return not_ever
   min(user.meter.digest_due(limits, now), oldest_at + limits.lifetime)
 }
 
@@ -175,22 +179,9 @@ pub fn Shard.packed(self) -> Shard {
   proved require @is_intact()
   claim result.is_packing_of(self)
 
-  var users = copy @users, pool = copy @pool
-  for seat in 0..users.size {
-    invariant are_apart(users, pool), users.size == @users.size
-    invariant every each, user in users {
-      user == User { ..@users[each], waiting: user.waiting }
-        and (user.waiting.items(pool) == @waiting(each)
-          or (each >= seat and @backlogs.of(each) != []))
-    }
-
-    backlog = @backlogs.get(u32(seat)) else continue
-    spec before = (users, pool)
-    backlog.pack(edit users[seat].waiting, edit pool)
-    proof queue_replaced(before.0, before.1, users, pool, seat)
-  }
-
-  Shard { ..self, users, pool, backlogs: Backlogs() }
+  var users = copy @users
+  queues = @queues.packed(edit users)
+  Shard { ..self, users, queues }
 }
 
 // Whether these mutes are all for the shard's users, and none has anything waiting on their post.
@@ -199,13 +190,13 @@ pub fn Shard.honors(self, mutes: Mutes) -> Bool {
   claim result == @honors_all(mutes)
 
   mutes.by_seat.all((seat, posts) => {
-    @users.get(seat) is some(user) and not user.waiting.has_any_on(@pool, posts)
+    @users.get(seat) is some(user) and not user.packed.has_any_on(@queues.pool, posts)
   })
 }
 
 // What the user in this seat has waiting.
 pub spec fn Shard.waiting(self, seat: Int) -> [Item] {
-  @backlogs.waiting(seat, @users.get(seat) else User { policy: 0 }, @pool)
+  @queues.items(seat, @users.get(seat) else User { policy: 0 })
 }
 
 // What a batch has to do for the user in this seat.
@@ -276,12 +267,13 @@ pub fn Shard.run(edit self, batch: Batch, all_limits: [Limits]) {
 
   // The users from `done` up to this have no backlog, and nothing that could be dropped. Any user
   // at it may.
-  may_drop = batch.has_requests or not @mutes.by_seat.is_empty() or not @backlogs.is_empty()
+  may_drop = batch.has_requests or not @mutes.by_seat.is_empty() or not @queues.backlogs.is_empty()
   var plain_end = if may_drop { @plain_count(active, draft.entries) } else { active.size }
   proof next_are_plain(plan, self, draft, 0, plain_end)
   while done < active.size {
     invariant plan.is_run_up_to(self, draft, done)
-    invariant plan.has_muted_up_to(@mutes, done), plan.is_plain_between(@backlogs, done, plain_end)
+    invariant plan.has_muted_up_to(@mutes, done),
+      plan.is_plain_between(@queues.backlogs, done, plain_end)
 
     spec before = (self, draft, done)
     group = active[done..plain_end].first_items(lane_count)
@@ -315,7 +307,7 @@ pub fn Shard.run(edit self, batch: Batch, all_limits: [Limits]) {
       done += group.size
     } else {
       if active.get(done + 2) is some(later) { @users.prefetch(later.seat) }
-      if active.get(done + 1) is some(next) { @users[next.seat].waiting.prefetch_end(@pool) }
+      if active.get(done + 1) is some(next) { @users[next.seat].packed.prefetch_end(@queues.pool) }
       @run_alone(group[0], batch, all_limits, edit draft, proof_only(plan.turns(done, done + 1)))
       done += 1
     }
@@ -340,15 +332,23 @@ inline fn Shard.run_alone(
   turns: ProofOnly<List<Turn>>,
 ) {
   proved require @can_run([share], turns, draft, all_limits, batch), are_plain(turns)
-  proved require @backlogs.of(share.seat) == []
+  proved require @queues.is_packed(share.seat)
   claim @has_run_group([share], turns, draft, old self, old draft)
 
   edit user = @users[share.seat]
   id = user_at(@number, share.seat)
   limits = all_limits[user.policy]
-  @wake_times[share.seat] =
-    solo.run(edit user, edit @pool, id, limits, share, batch, edit draft, proof_only(turns[0]))
-  proof queue_replaced(old @users, old @pool, @users, @pool, share.seat)
+  @wake_times[share.seat] = solo.run(
+    edit user,
+    edit @queues.pool,
+    id,
+    limits,
+    share,
+    batch,
+    edit draft,
+    proof_only(turns[0]),
+  )
+  proof queue_replaced(old @users, old @queues.pool, @users, @queues.pool, share.seat)
   proof one_more_drafted(old draft, draft, share, turns[0])
 }
 
@@ -361,7 +361,7 @@ fn Shard.plain_count(self, active: [Share], entries: [Entry]) -> Size {
     given = entries[share.first..share.end()]
     given.any(entry => entry.is_request())
       or @mutes.covers_any(share.seat, given)
-      or @backlogs.has(share.seat)
+      or @queues.backlogs.has(share.seat)
   }) else active.size
 }
 
@@ -383,9 +383,8 @@ fn Shard.run_with_drops(
   limits = all_limits[user.policy]
   drops.run(
     edit user,
-    edit @pool,
+    edit @queues,
     edit @mutes,
-    edit @backlogs,
     id,
     limits,
     share,
@@ -394,7 +393,7 @@ fn Shard.run_with_drops(
     proof_only(turns[0]),
   )
   @wake_times[share.seat] = @wake_time_for(share.seat, limits, batch.until)
-  proof queue_replaced(old @users, old @pool, @users, @pool, share.seat)
+  proof queue_replaced(old @users, old @queues.pool, @users, @queues.pool, share.seat)
   proof one_more_drafted(old draft, draft, share, turns[0])
 }
 
@@ -422,7 +421,7 @@ fn Shard.run_group(
   require 1 <= group.size <= lane_count
   proved require @can_run(group, turns, draft, all_limits, batch), are_plain(turns)
   proved require every share in group {
-    group[group.size - 1].count <= share.count <= group[0].count and @backlogs.of(share.seat) == []
+    group[group.size - 1].count <= share.count <= group[0].count and @queues.is_packed(share.seat)
   }
 
   claim @has_run_group(group, turns, draft, old self, old draft)
@@ -437,7 +436,7 @@ fn Shard.run_group(
     }
   }
 
-  outdated = load_users(group, @users, @pool, all_limits, batch.until, edit lanes, turns)
+  outdated = load_users(group, @users, @queues.pool, all_limits, batch.until, edit lanes, turns)
   load_entries(group, draft.entries, edit steps, turns)
   lanes.run(edit steps, batch.start, batch.until, turns)
   prove every lane, turn in turns {
@@ -454,26 +453,34 @@ fn Shard.run_group(
   }
 
   prove every lane, turn in turns { has_bit(ending_lanes, lane) or is_uneventful(turn) } by {
-    describe(@users[group[lane].seat].waiting, @pool)
+    describe(@users[group[lane].seat].packed, @queues.pool)
   }
 
-  prefetch_queues(group, ending_lanes, @users, @pool)
+  prefetch_queues(group, ending_lanes, @users, @queues.pool)
   store_verdicts(group, steps, edit draft.entries, edit draft.outcomes, turns)
   proof stays_drafted(old draft, draft, group[0].first)
   @end_lanes(group, ending_lanes, lanes, batch.start, edit draft, turns)
 
   spec ended = self
   for index, row in steps {
-    invariant has_queued(@users, @pool, group, turns, index, 0),
-      keeps_queues(@users, @pool, ended.users, ended.pool, group)
+    invariant has_queued(@users, @queues.pool, group, turns, index, 0),
+      keeps_queues(@users, @queues.pool, ended.users, ended.queues.pool, group)
 
-    enqueue(group, row, draft.entries[index..], edit @users, edit @pool, turns, proof_only(index))
+    enqueue(
+      group,
+      row,
+      draft.entries[index..],
+      edit @users,
+      edit @queues.pool,
+      turns,
+      proof_only(index),
+    )
   }
 
   store_users(group, lanes, edit @users, edit @wake_times)
   prove every lane, share in group { @has_had(share, turns[lane], draft) } by {
     last_due(turns[lane])
-    describe(@users[share.seat].waiting, @pool)
+    describe(@users[share.seat].packed, @queues.pool)
   }
 }
 
@@ -500,16 +507,16 @@ inline fn Shard.end_lanes(
   }
 
   proved require every lane in group.size..64 { not has_bit(ending_lanes, lane) }
-  proved require has_ended(@users, @pool, draft, group, turns, 0)
-  claim has_ended(@users, @pool, draft, group, turns, group.size)
-  claim keeps_queues(@users, @pool, old @users, old @pool, group),
+  proved require has_ended(@users, @queues.pool, draft, group, turns, 0)
+  claim has_ended(@users, @queues.pool, draft, group, turns, group.size)
+  claim keeps_queues(@users, @queues.pool, old @users, old @queues.pool, group),
     keeps_notes(draft, old draft, group)
 
   spec var done = 0
   var rest = ending_lanes
   while rest != 0 {
     invariant 0 <= done <= group.size, is_rest_of(rest, ending_lanes, done)
-    invariant has_ended(@users, @pool, draft, group, turns, done)
+    invariant has_ended(@users, @queues.pool, draft, group, turns, done)
 
     lane = masks.first_set_bit(rest)
     prove done <= lane < group.size, has_bit(ending_lanes, lane)
@@ -518,7 +525,7 @@ inline fn Shard.end_lanes(
     }
 
     rest = masks.clear_first_set_bit(rest)
-    proof skip_uneventful(@users, @pool, draft, group, turns, done, lane)
+    proof skip_uneventful(@users, @queues.pool, draft, group, turns, done, lane)
     spec before = (self, draft)
     @end_waits(
       group[lane],
@@ -536,7 +543,7 @@ inline fn Shard.end_lanes(
     not has_bit(rest, skipped) and not has_bit(ending_lanes, skipped)
   }
 
-  proof skip_uneventful(@users, @pool, draft, group, turns, done, group.size)
+  proof skip_uneventful(@users, @queues.pool, draft, group, turns, done, group.size)
 }
 
 // Returns a bit for each lane whose oldest notification would be too old by `until`.
@@ -551,7 +558,7 @@ fn load_users(
 ) -> u64 {
   require group.size <= lane_count
   proved require turns.size == group.size,
-    every user in users { user.waiting.extent.list < pool.lists.size }
+    every user in users { user.packed.extent.list < pool.lists.size }
   proved require every lane, share in group {
     share.seat < users.size and starts_turn(users[share.seat], all_limits, turns[lane])
   }
@@ -559,22 +566,22 @@ fn load_users(
   claim every lane, turn in turns { lanes.is_for(lane, turn) }
   claim every lane, share in group {
     has_bit(result, lane)
-      == users[share.seat].waiting.has_any_until(until - turns[lane].limits.lifetime)
+      == users[share.seat].packed.has_any_until(until - turns[lane].limits.lifetime)
   }
 
   var outdated: u64 = 0
   for lane, share in reverse group {
     invariant every each in lane..group.size {
       has_bit(outdated, each - lane)
-        == users[group[each].seat].waiting.has_any_until(until - turns[each].limits.lifetime)
+        == users[group[each].seat].packed.has_any_until(until - turns[each].limits.lifetime)
     }
 
     user = users[share.seat]
     limits = all_limits[user.policy]
     lanes.set_limits(lane, limits)
     lanes.set_meter(lane, user.meter)
-    user.waiting.prefetch_end(pool)
-    outdated = (outdated <<% 1) | u64(Int(user.waiting.has_any_until(Int(until) - limits.lifetime)))
+    user.packed.prefetch_end(pool)
+    outdated = (outdated <<% 1) | u64(Int(user.packed.has_any_until(Int(until) - limits.lifetime)))
   }
 
   outdated
@@ -645,7 +652,7 @@ fn enqueue(
     prove item == turns[lane].item(step)
     proof item_can_follow(turns[lane], step)
     spec before = (users, pool)
-    users[share.seat].waiting.push(edit pool, item)
+    users[share.seat].packed.push(edit pool, item)
     proof queue_replaced(before.0, before.1, users, pool, share.seat)
     spec done = lane + 1
   }
@@ -659,7 +666,7 @@ inline fn prefetch_queues(group: [Share], mask: u64, users: [User], pool: Pool) 
 
   var rest = mask
   while rest != 0 {
-    users[group[masks.first_set_bit(rest)].seat].waiting.prefetch_start(pool)
+    users[group[masks.first_set_bit(rest)].seat].packed.prefetch_start(pool)
     rest = masks.clear_first_set_bit(rest)
   }
 }
@@ -727,18 +734,19 @@ fn Shard.end_waits(
     turn.user == user_at(@number, share.seat),
     share.count == turn.entries.size
   proved require ending == turn.ending(0), lifetime == turn.limits.lifetime, start == turn.start
-  proved require are_apart(@users, @pool),
+  proved require are_apart(@users, @queues.pool),
     draft.is_sound(),
     are_decided(draft.entries, draft.outcomes, share, turn)
-  proved require share.seat < @users.size, @users[share.seat].is_unreported(@pool, draft, turn)
+  proved require share.seat < @users.size,
+    @users[share.seat].is_unreported(@queues.pool, draft, turn)
   claim is_noted(draft, turn, share.count), draft.follows(old draft, turn.user, share.first)
   claim draft.skipped_count == (old draft).skipped_count + skipped_count(turn.entries)
-  claim changes_one_queue(@users, @pool, old @users, old @pool, share.seat)
-  claim @users[share.seat].waiting.items(@pool) == turn.waiting_before(0)
+  claim changes_one_queue(@users, @queues.pool, old @users, old @queues.pool, share.seat)
+  claim @users[share.seat].packed.items(@queues.pool) == turn.waiting_before(0)
 
   id = user_at(@number, share.seat)
   @users[share.seat].end_waits(
-    edit @pool,
+    edit @queues.pool,
     id,
     ending,
     lifetime,
@@ -747,7 +755,7 @@ fn Shard.end_waits(
     edit draft,
     turn,
   )
-  proof queue_replaced(old @users, old @pool, @users, @pool, share.seat)
+  proof queue_replaced(old @users, old @queues.pool, @users, @queues.pool, share.seat)
   for place in share.first..share.end() {
     invariant is_noted(draft, turn, place - share.first),
       draft.can_add(id),

@@ -53,7 +53,7 @@ pub fn Snapshot.restore_users(self) -> Users fails InvalidState {
     spec before = (copy dealt, table)
     edit contents = dealt[id % shard_count]
     waiting = pack(saved.waiting, edit meter, edit contents.pool, @now)
-    user = User { policy: table.acquire(policy), meter, waiting }
+    user = User { policy: table.acquire(policy), meter, packed: waiting }
     contents.users.push(user)
     proof one_more_dealt(before.0, before.1, dealt, table, id, user, @now)
   }

@@ -49,13 +49,13 @@ pub fn run(
   proved require turn.is_plain(), turn.user == id, turn.limits == limits, limits.has_whole_buzzes()
   proved require turn.start == batch.start, turn.until == batch.until, turn.meter == user.meter
   proved require pool.is_sound(),
-    user.waiting.is_in(pool),
+    user.packed.is_in(pool),
     draft.is_sound(),
     user.is_unreported(pool, draft, turn)
   proved require share.end() <= draft.entries.size == draft.outcomes.size,
     draft.entries[share.first..share.end()] == turn.entries
   claim user.has_had(turn, pool, draft, share), result == user.wake_time_from(limits, batch.until)
-  claim user.waiting.follows(pool, (old user).waiting, old pool), user.policy == (old user).policy
+  claim user.packed.follows(pool, (old user).packed, old pool), user.policy == (old user).policy
   claim keeps_to(share, id, draft, old draft)
   claim draft.skipped_count == (old draft).skipped_count + skipped_count(turn.entries)
 
@@ -68,7 +68,7 @@ pub fn run(
       0 <= settled <= next - share.first <= share.count
     invariant user.meter == turn.meter_before(next - share.first),
       since == turn.since(next - share.first)
-    invariant user.waiting.follows(pool, (old user).waiting, old pool),
+    invariant user.packed.follows(pool, (old user).packed, old pool),
       keeps_to(share, id, draft, old draft)
     invariant draft.skipped_count
       == (old draft).skipped_count + skipped_count(turn.entries[..next - share.first])
@@ -122,7 +122,7 @@ pub fn run(
         proof_only(step),
       )
       proof last_due(turn)
-      proof describe(user.waiting, pool)
+      proof describe(user.packed, pool)
       return user.wake_time(due, limits.lifetime)
     }
 
@@ -227,14 +227,14 @@ fn Solo.settle(
   proved require @is_for(turn),
     0 <= from <= to <= @share.count,
     covers(@runs, @share, turn, from, to)
-  proved require pool.is_sound(), user.waiting.is_in(pool), draft.is_sound()
+  proved require pool.is_sound(), user.packed.is_in(pool), draft.is_sound()
   proved require is_decided_up_to(draft.entries, draft.outcomes, @share, turn, from, to)
   proved require can_settle(user, pool, draft, turn, from, to, ending)
   claim @runs.is_empty(), user.is_reported(pool, draft, turn, to)
   claim is_decided_up_to(draft.entries, draft.outcomes, @share, turn, to, to)
-  claim user.waiting.follows(pool, (old user).waiting, old pool),
+  claim user.packed.follows(pool, (old user).packed, old pool),
     keeps_to(@share, @id, draft, old draft)
-  claim ending.status == codes.waiting or user.waiting.is_empty()
+  claim ending.status == codes.waiting or user.packed.is_empty()
 
   user.end_waits(edit pool, @id, ending, @lifetime, @start, @share.first, edit draft, turn)
   for index, run in @runs {
@@ -248,7 +248,7 @@ fn Solo.settle(
       settled_by(@runs[..index], @share, from),
       to,
     )
-    invariant user.waiting.follows(pool, (old user).waiting, old pool),
+    invariant user.packed.follows(pool, (old user).packed, old pool),
       keeps_to(@share, @id, draft, old draft)
 
     proof skip_sent(turn, settled_by(@runs[..index], @share, from), run.first - @share.first)
@@ -273,15 +273,15 @@ inline fn Solo.settle_run(
   proved require @is_for(turn), 0 <= from < end <= to <= @share.count, is_run(run, @share, turn)
   proved require every step in from..end { turn.ending(step + 1) == ending }
   proved require pool.is_sound(),
-    user.waiting.is_in(pool),
+    user.packed.is_in(pool),
     draft.is_sound(),
     user.is_reported(pool, draft, turn, from)
   proved require is_decided_up_to(draft.entries, draft.outcomes, @share, turn, from, to)
   claim user.is_reported(pool, draft, turn, end)
   claim is_decided_up_to(draft.entries, draft.outcomes, @share, turn, end, to)
-  claim user.waiting.follows(pool, (old user).waiting, old pool),
+  claim user.packed.follows(pool, (old user).packed, old pool),
     keeps_to(@share, @id, draft, old draft)
-  claim ending.status == codes.waiting or user.waiting == (old user).waiting
+  claim ending.status == codes.waiting or user.packed == (old user).packed
 
   var first = run.first
   while first < run.end and draft.entries[first].at + @lifetime <= ending.at {
@@ -312,7 +312,7 @@ inline fn Solo.settle_run(
     enqueue(
       draft.entries[first..run.end],
       reason,
-      edit user.waiting,
+      edit user.packed,
       edit pool,
       proof_only(turn.until),
     )

@@ -13,9 +13,9 @@ import ./policy_table { PolicyTable }
 import ./queue { Item, Queue }
 import ./report { Report, digests_of, of_user }
 import ./seating { Seat, ShardNumber, seat_of, seats_in, shard_count, shard_of, user_at }
-import ./shard { Contents, Shard, one_more_user }
+import ./shard { Contents, Shard }
 import ./turn { Turn, is_at_rest, nothing_muted_is_left, wake_time_of }
-import ./user { User }
+import ./user { User, one_more_user }
 
 // A batch with less work than this many events isn't worth sharing among the cores. Looking for
 // what's due among this many users is about as much work as one event.
@@ -139,7 +139,8 @@ pub fn Users.new(take table: PolicyTable, take dealt: List<Contents>, now: Time)
   claim result.is_sound(now), result.is_packed(), identical(result.table, old table)
   claim every id: UserId { result.person(id).muted == [] }
   claim every number, shard in result.shards {
-    shard.users == (old dealt)[number].users and identical(shard.pool, (old dealt)[number].pool)
+    shard.users == (old dealt)[number].users
+      and identical(shard.queues.pool, (old dealt)[number].pool)
   }
 
   var shards = List<Shard>()
@@ -187,7 +188,7 @@ pub fn Users.restore_mutes(edit self, take saved: List<Mutes>, now: ProofOnly<Ti
 pub fn Users.has_backlogs(self) -> Bool {
   claim result or @is_packed()
 
-  @shards.any(shard => not shard.backlogs.is_empty())
+  @shards.any(shard => not shard.queues.backlogs.is_empty())
 }
 
 // A copy in which every queue is packed.

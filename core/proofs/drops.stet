@@ -42,7 +42,7 @@ pub spec fn has_reported(draft: Draft, before: Draft, share: Share, turn: Turn) 
 pub spec fn has_stepped(user: User, pool: Pool, before: User, earlier: Pool, turn: Turn) -> Bool {
   user.policy == before.policy
     and user.meter == turn.last_meter()
-    and user.waiting.follows(pool, before.waiting, earlier)
+    and user.packed.follows(pool, before.packed, earlier)
 }
 
 // Whether these are the first `count` of what was waiting.

@@ -2,42 +2,6 @@
 
 part of shard
 
-// Whether each user's queue is in the pool, and shares no bytes with another's.
-pub spec fn are_apart(users: [User], pool: Pool) -> Bool {
-  pool.is_sound()
-    and pool.used_size == users.sum(user => user.waiting.extent.size())
-    and pool.extent_count == users.count(user => not user.waiting.is_empty())
-    and (every user in users { user.waiting.is_in(pool) })
-    and every seat, user in users {
-      every other_seat, other in users {
-        seat == other_seat or user.waiting.extent.is_apart_from(other.waiting.extent)
-      }
-    }
-}
-
-spec fn changes_one_queue(
-  users: [User],
-  pool: Pool,
-  before: [User],
-  earlier: Pool,
-  changed: Int,
-) -> Bool {
-  are_apart(users, pool) and users.size == before.size and every seat, user in users {
-    user.policy == before[seat].policy
-      and (seat == changed
-        or (user == before[seat] and user.waiting.items(pool) == user.waiting.items(earlier)))
-  }
-}
-
-proof fn queue_replaced(before: [User], earlier: Pool, users: [User], pool: Pool, seat: Int) {
-  require are_apart(before, earlier),
-    0 <= seat < users.size == before.size,
-    users == before.with_item_at(seat, users[seat])
-  require users[seat].waiting.follows(pool, before[seat].waiting, earlier),
-    users[seat].policy == before[seat].policy
-  claim changes_one_queue(users, pool, before, earlier, seat)
-}
-
 // Whether the users who aren't in the group are as they were.
 spec fn keeps_queues(
   users: [User],
@@ -49,7 +13,7 @@ spec fn keeps_queues(
   users.size == before.size and every seat, user in users {
     user.policy == before[seat].policy
       and (has_share(group, seat)
-        or (user == before[seat] and user.waiting.items(pool) == user.waiting.items(earlier)))
+        or (user == before[seat] and user.packed.items(pool) == user.packed.items(earlier)))
   }
 }
 
@@ -172,7 +136,7 @@ spec fn starts_turn(user: User, all_limits: [Limits], turn: Turn) -> Bool {
 spec fn Shard.awaits(self, share: Share, turn: Turn, draft: Draft, all_limits: [Limits]) -> Bool {
   share.seat < @users.size
     and starts_turn(@users[share.seat], all_limits, turn)
-    and @backlogs.waiting(share.seat, @users[share.seat], @pool) == turn.waiting
+    and @queues.items(share.seat, @users[share.seat]) == turn.waiting
     and draft.late(turn.user) == []
     and draft.digests_of(turn.user) == []
     and has_entries(draft.entries, share, turn)
@@ -181,7 +145,7 @@ spec fn Shard.awaits(self, share: Share, turn: Turn, draft: Draft, all_limits: [
 spec fn Shard.has_had(self, share: Share, turn: Turn, draft: Draft) -> Bool {
   share.seat < @users.size
     and @users[share.seat].meter == turn.last_meter()
-    and @backlogs.waiting(share.seat, @users[share.seat], @pool) == turn.last_waiting()
+    and @queues.items(share.seat, @users[share.seat]) == turn.last_waiting()
     and is_noted(draft, turn, turn.entries.size)
     and are_decided(draft.entries, draft.outcomes, share, turn)
     and @wake_times[share.seat]
@@ -198,7 +162,7 @@ spec fn Shard.can_run(
 ) -> Bool {
   is_group(group, turns, @users.size, draft)
     and draft.shard == @number
-    and are_apart(@users, @pool)
+    and are_apart(@users, @queues.pool)
     and is_drafted(draft, group[0].first)
     and every lane, turn in turns {
       turn.start == batch.start
@@ -217,11 +181,11 @@ spec fn Shard.has_run_group(
   earlier: Draft,
 ) -> Bool {
   turns.size == group.size > 0
-    and are_apart(@users, @pool)
+    and are_apart(@users, @queues.pool)
     and is_drafted(draft, end_of(group))
     and (every lane, share in group { @has_had(share, turns[lane], draft) })
-    and keeps_queues(@users, @pool, before.users, before.pool, group)
-    and keeps_backlogs(@backlogs, before.backlogs, group)
+    and keeps_queues(@users, @queues.pool, before.users, before.queues.pool, group)
+    and keeps_backlogs(@queues.backlogs, before.queues.backlogs, group)
     and keeps_notes(draft, earlier, group)
     and only_decides(
       draft.entries,
@@ -302,7 +266,7 @@ spec fn has_ended(
       seat = group[lane].seat
       seat < users.size
         and if lane < count {
-          users[seat].waiting.items(pool) == turn.waiting_before(0)
+          users[seat].packed.items(pool) == turn.waiting_before(0)
             and is_noted(draft, turn, turn.entries.size)
         } else {
           users[seat].is_unreported(pool, draft, turn)
@@ -363,17 +327,19 @@ proof fn one_more_ended(
   spec share = group[lane]
   spec turn = turns[lane]
 
-  require has_ended(before.users, before.pool, earlier, group, turns, lane)
+  require has_ended(before.users, before.queues.pool, earlier, group, turns, lane)
   require draft.entries == earlier.entries,
     draft.outcomes == earlier.outcomes,
     are_decided(draft.entries, draft.outcomes, share, turn)
   require is_noted(draft, turn, share.count), draft.follows(earlier, turn.user, share.first)
   require draft.skipped_count == earlier.skipped_count + skipped_count(turn.entries)
-  require changes_one_queue(shard.users, shard.pool, before.users, before.pool, share.seat)
-  require shard.users[share.seat].waiting.items(shard.pool) == turn.waiting_before(0)
+  require changes_one_queue(
+    shard.users, shard.queues.pool, before.users, before.queues.pool, share.seat,
+  )
+  require shard.users[share.seat].packed.items(shard.queues.pool) == turn.waiting_before(0)
 
-  claim has_ended(shard.users, shard.pool, draft, group, turns, lane + 1)
-  claim keeps_queues(shard.users, shard.pool, before.users, before.pool, group),
+  claim has_ended(shard.users, shard.queues.pool, draft, group, turns, lane + 1)
+  claim keeps_queues(shard.users, shard.queues.pool, before.users, before.queues.pool, group),
     keeps_notes(draft, earlier, group)
 
   one_more_drafted(earlier, draft, share, turn)
@@ -392,7 +358,7 @@ spec fn has_queued(
   turns.size == group.size and are_apart(users, pool) and every lane, turn in turns {
     seat = group[lane].seat
     seat < users.size
-      and users[seat].waiting.items(pool)
+      and users[seat].packed.items(pool)
         == turn.waiting_before(min(step + Int(lane < count), turn.entries.size))
   }
 }

@@ -187,7 +187,7 @@ spec fn spells(part: [u8], slots: [Slot], record_size: Int, now: Time) -> Bool {
 }
 
 spec fn saved_size_of(users: [User]) -> Int {
-  users.sum(user => if user.waiting.is_empty() { 0 } else { 8 + user.waiting.extent.size() })
+  users.sum(user => if user.packed.is_empty() { 0 } else { 8 + user.packed.extent.size() })
 }
 
 spec fn part_size(shard: Shard, record_size: Int) -> Int {
@@ -205,7 +205,7 @@ spec fn slot_of(shard: Shard, positions: [u32], record_size: Int, seat: Int) -> 
   Slot {
     meter: user.meter,
     policy: positions.get(user.policy) else 0,
-    waiting: user.waiting.items(shard.pool),
+    waiting: user.packed.items(shard.queues.pool),
     from: start + saved_size_of(shard.users[..seat.clamp(0, shard.users.size)]),
     to: start + saved_size_of(shard.users[..(seat + 1).clamp(0, shard.users.size)]),
   }
@@ -220,7 +220,7 @@ spec fn slots_of(shard: Shard, positions: [u32], record_size: Int) -> [Slot] {
 
 spec fn can_save(shard: Shard, now: Time) -> Bool {
   shard.is_intact()
-    and every user in shard.users { queue.is_in_order(user.waiting.items(shard.pool), now) }
+    and every user in shard.users { queue.is_in_order(user.packed.items(shard.queues.pool), now) }
 }
 
 proof fn slots_are_tiled(shard: Shard, positions: [u32], record_size: Int) {
@@ -229,24 +229,23 @@ proof fn slots_are_tiled(shard: Shard, positions: [u32], record_size: Int) {
   spec slots = slots_of(shard, positions, record_size)
 
   claim every seat, user in shard.users {
-    slots[seat].waiting.is_empty() == user.waiting.is_empty()
+    slots[seat].waiting.is_empty() == user.packed.is_empty()
       and slots[seat].to
-        == slots[seat].from
-          + if user.waiting.is_empty() { 0 } else { 8 + user.waiting.extent.size() }
+        == slots[seat].from + if user.packed.is_empty() { 0 } else { 8 + user.packed.extent.size() }
   } by {
-    describe(user.waiting, shard.pool)
+    describe(user.packed, shard.queues.pool)
   }
 
   claim are_tiled(slots, record_size)
 
-  prove every user in shard.users { user.waiting.extent.size() >= 0 }
+  prove every user in shard.users { user.packed.extent.size() >= 0 }
 }
 
 // Whether `seats` has just those from `first` up to `end` that have queues, in order.
 spec fn lists_queues(seats: [Size], users: [User], first: Int, end: Int) -> Bool {
   have_no_queues(users, after(seats, first), end) and every turn, seat in seats {
     first <= seat < end
-      and not users[seat].waiting.is_empty()
+      and not users[seat].packed.is_empty()
       and have_no_queues(users, after(seats[..turn], first), seat)
   }
 }
@@ -256,7 +255,7 @@ spec fn after(seats: [Size], first: Int) -> Int {
 }
 
 spec fn have_no_queues(users: [User], from: Int, to: Int) -> Bool {
-  0 <= from <= to <= users.size and every seat in from..to { users[seat].waiting.is_empty() }
+  0 <= from <= to <= users.size and every seat in from..to { users[seat].packed.is_empty() }
 }
 
 spec fn only_differs_in(part: [u8], before: [u8], from: Int, to: Int) -> Bool {
@@ -350,7 +349,7 @@ proof fn image_is_fair(image: Image, state: Users, positions: [u32]) {
       slot = image.parts[number][seat]
       header.policies.get(slot.policy) == state.table.policies[user.policy]
         and slot.meter == user.meter
-        and slot.waiting == user.waiting.items(shard.pool)
+        and slot.waiting == user.packed.items(shard.queues.pool)
     }
   }
 
@@ -389,7 +388,7 @@ spec fn is_next(
 spec fn is_loaded(user: User, pool: Pool, slot: Slot) -> Bool {
   user.policy == slot.policy
     and slot.meter.has_spent_as(user.meter)
-    and user.waiting.items(pool) == slot.waiting
+    and user.packed.items(pool) == slot.waiting
 }
 
 spec fn are_loaded(users: [User], pool: Pool, slots: [Slot], count: Int) -> Bool {
@@ -414,7 +413,7 @@ proof fn is_restored(image: Image, state: Users) {
   require image.is_valid(), state.is_packed(), state.table.policies == image.header.policies
   require state.table.resume_time == image.header.resume_time
   require every number, shard in state.shards {
-    are_loaded(shard.users, shard.pool, image.parts[number], image.parts[number].size)
+    are_loaded(shard.users, shard.queues.pool, image.parts[number], image.parts[number].size)
   }
 
   claim image.is_of(image.header.now, state)

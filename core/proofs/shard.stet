@@ -5,14 +5,8 @@ part of shard
 pub spec fn Contents.is_sound(self, all_limits: [Limits], now: Time) -> Bool {
   are_apart(@users, @pool) and @users.size <= max_seat_count and every user in @users {
     user.policy < all_limits.size
-      and is_at_rest(user.meter, user.waiting.items(@pool), all_limits[user.policy], now)
+      and is_at_rest(user.meter, user.packed.items(@pool), all_limits[user.policy], now)
   }
-}
-
-pub proof fn one_more_user(users: [User], before: Pool, pool: Pool, user: User) {
-  require are_apart(users, before), user.waiting.follows(pool, queue.Queue(), before)
-  claim are_apart(users + [user], pool)
-  claim every each in users { each.waiting.items(pool) == each.waiting.items(before) }
 }
 
 pub spec fn Shard.is_settled(self, all_limits: [Limits], now: Time) -> Bool {
@@ -22,26 +16,24 @@ pub spec fn Shard.is_settled(self, all_limits: [Limits], now: Time) -> Bool {
 }
 
 pub spec fn Shard.is_intact(self) -> Bool {
-  are_apart(@users, @pool)
+  are_apart(@users, @queues.pool)
     and @users.size <= max_seat_count
-    and (every seat: Int { seat < @users.size or @backlogs.of(seat) == [] })
+    and (every seat: Int { seat < @users.size or @queues.is_packed(seat) })
     and @sorter.shares.is_empty()
     and @draft.shard == @number
     and @block_times.is_for(@wake_times)
 }
 
 // Whether nobody has a backlog.
-pub spec fn Shard.is_packed(self) -> Bool {
-  every seat: Int { @backlogs.of(seat) == [] }
-}
+pub spec fn Shard.is_packed(self) -> Bool { @queues.are_packed() }
 
 // Whether this is the shard `before`, with what its backlogs had in the users' queues.
 pub spec fn Shard.is_packing_of(self, before: Shard) -> Bool {
   @is_intact()
     and @is_packed()
-    and identical(self, Shard { ..before, users: @users, pool: @pool, backlogs: @backlogs })
+    and identical(self, Shard { ..before, users: @users, queues: @queues })
     and every seat, user in @users {
-      user == User { ..before.users[seat], waiting: user.waiting }
+      user == User { ..before.users[seat], packed: user.packed }
         and @waiting(seat) == before.waiting(seat)
     }
 }
@@ -66,9 +58,8 @@ pub spec fn Shard.is_but_for_mutes(self, other: Shard) -> Bool {
 // Whether only the user in this seat differs.
 pub spec fn Shard.keeps_others(self, before: Shard, changed: Int) -> Bool {
   @number == before.number
-    and identical(@pool, before.pool)
+    and identical(@queues, before.queues)
     and identical(@mutes, before.mutes)
-    and identical(@backlogs, before.backlogs)
     and identical(@draft, before.draft)
     and before.users.size <= @users.size
     and every seat, user in before.users {
@@ -168,12 +159,12 @@ spec fn Plan.is_run_up_to(self, shard: Shard, draft: Draft, done: Int) -> Bool {
   @is_valid()
     and 0 <= done <= @shares.size
     and shard.number == @before.number == draft.shard
-    and are_apart(shard.users, shard.pool)
+    and are_apart(shard.users, shard.queues.pool)
     and is_drafted(draft, boundary(@shares, done))
     and draft.entries.size == @sorted.size
     and (every place, entry in draft.entries { entry.is_like(@sorted[place]) })
-    and keeps_queues(shard.users, shard.pool, @before.users, @before.pool, @shares)
-    and keeps_backlogs(shard.backlogs, @before.backlogs, @shares)
+    and keeps_queues(shard.users, shard.queues.pool, @before.users, @before.queues.pool, @shares)
+    and keeps_backlogs(shard.queues.backlogs, @before.queues.backlogs, @shares)
     and (every seat, time in shard.wake_times {
       has_share(@shares, seat) or time == @before.wake_times[seat]
     })
@@ -212,7 +203,7 @@ spec fn Plan.is_plain_between(self, backlogs: Backlogs, from: Int, to: Int) -> B
 }
 
 spec fn Shard.is_plain(self, share: Share, entries: [Entry]) -> Bool {
-  @backlogs.of(share.seat) == []
+  @queues.is_packed(share.seat)
     and share.end() <= entries.size
     and every entry in entries[share.first..share.end()] {
       entry.kind() != codes.tick
@@ -225,7 +216,7 @@ proof fn next_are_plain(plan: Plan, shard: Shard, draft: Draft, from: Int, to: I
   require from <= to <= plan.shares.size
   require (not plan.batch.has_requests and shard.mutes.by_seat.is_empty() and shard.is_packed())
     or every share in plan.shares[from..to] { shard.is_plain(share, draft.entries) }
-  claim plan.is_plain_between(shard.backlogs, from, to)
+  claim plan.is_plain_between(shard.queues.backlogs, from, to)
 
   prove every index in from..to { plan.turn(plan.shares[index].seat).is_plain() } by {
     share = plan.shares[index]
@@ -251,8 +242,7 @@ proof fn one_more_has_muted(plan: Plan, before: Mutes, mutes: Mutes, index: Int)
 proof fn starts_running(plan: Plan, shard: Shard, draft: Draft) {
   require plan.is_valid(), shard.number == plan.before.number == draft.shard
   require shard.users == plan.before.users,
-    identical(shard.pool, plan.before.pool),
-    identical(shard.backlogs, plan.before.backlogs),
+    identical(shard.queues, plan.before.queues),
     shard.wake_times == plan.before.wake_times
   require is_drafted(draft, 0), draft.entries == plan.sorted
   require every user: UserId { draft.late(user) == [] and draft.digests_of(user) == [] }

@@ -81,7 +81,7 @@ spec fn can_settle(
   ending: Ending,
 ) -> Bool {
   (every step in from..to { turn.ending(step + 1) == ending })
-    and ((user.waiting.is_empty() and user.is_reported(pool, draft, turn, from))
+    and ((user.packed.is_empty() and user.is_reported(pool, draft, turn, from))
       or (from == 0 and user.is_unreported(pool, draft, turn) and turn.ending(0) == ending))
 }
 

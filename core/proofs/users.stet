@@ -89,7 +89,7 @@ spec fn is_made_from(
     and shard.number == number
     and shard.users == contents.users
     and (every seat: Seat { shard.mutes.of(seat) == [] })
-    and identical(shard.pool, contents.pool)
+    and identical(shard.queues.pool, contents.pool)
 }
 
 pub proof fn policies_are_used(users: Users, now: Time) {
@@ -294,9 +294,9 @@ pub proof fn one_more_dealt(
   }
 
   require contents.users == was.users + [user],
-    user.waiting.follows(contents.pool, Queue(), was.pool)
+    user.packed.follows(contents.pool, Queue(), was.pool)
   require table.follows(earlier, user.policy, 1), user.policy < table.limits.size
-  require is_at_rest(user.meter, user.waiting.items(contents.pool), table.limits[user.policy], now)
+  require is_at_rest(user.meter, user.packed.items(contents.pool), table.limits[user.policy], now)
 
   claim is_dealt(dealt, table, id + 1, now)
 
