@@ -34,7 +34,7 @@ import ./verdict { Drop, Ending, Verdict }
 const min_backlog_size = 512
 
 // A notification that was held, and the first step that would drop it.
-data Held { item: Item, named_at: Size }
+data Tracked { item: Item, named_at: Size }
 
 // What the rules said at one step.
 data Step { due: u32, reason: ReasonCode }
@@ -43,8 +43,8 @@ data Step { due: u32, reason: ReasonCode }
 // entries.
 data Outlook { ending: Ending, step: Size }
 
-// One user's part of a batch.
-data Part {
+// What a batch has for one user, with its requests looked up.
+data Job {
   id: UserId,
   limits: Limits,
   share: Share,
@@ -86,7 +86,7 @@ pub fn run(
   entries = copy draft.entries[share.first..share.end()]
   kinds = mutes.apply(share.seat, entries, turn)
   (all_requests, named_at) = requests.index(entries, turn)
-  part = Part {
+  job = Job {
     id,
     limits,
     share,
@@ -98,155 +98,79 @@ pub fn run(
     named_at,
   }
 
-  if take queues.take_backlog(share.seat) is some(removed) {
-    var backlog = removed
-    has_run = part.try_backlog(edit user.meter, edit backlog, edit draft, turn)
-    if has_run { return queues.put_back(share.seat, backlog, edit user) }
-    backlog.pack(edit user.packed, edit queues.pool)
-  }
-
-  is_long = part.run_packed(edit user, edit queues.pool, edit draft, turn)
-  if is_long and not user.packed.is_empty() {
-    proof waiting_is_recent(turn, turn.entries.size)
-    backlog = Backlog.unpack(edit user.packed, edit queues.pool, proof_only(turn.until))
-    queues.put_back(share.seat, backlog, edit user)
-  }
+  var backlog = queues.take_backlog(share.seat)
+  (earlier, replies) = job.track_earlier(backlog, user.packed, queues.pool, turn)
+  (steps, last_ending) = job.sweep_forward(edit user.meter, earlier, replies, turn)
+  (verdicts, outlook) = job.sweep_backward(steps, last_ending, turn)
+  job.end_waits(earlier, outlook, edit backlog, edit user, edit queues.pool, edit draft, turn)
+  job.report(verdicts, edit draft, turn)
+  job.enqueue(verdicts, edit backlog, edit user.packed, edit queues.pool, turn)
+  if take backlog is some(left) { queues.put_back(share.seat, left, edit user) }
 }
 
-// Returns whether a long queue had to be read, and is still waiting.
-fn Part.run_packed(
+// As much of what earlier batches left waiting as the meter could have to know of, and the same of
+// the replies. Here and below, the user's queue is `backlog` if there is one, and otherwise
+// `packed`.
+fn Job.track_earlier(
   self,
-  edit user: User,
-  edit pool: Pool,
-  edit draft: Draft,
+  backlog: Backlog?,
+  packed: Queue,
+  pool: Pool,
   turn: ProofOnly<Turn>,
-) -> Bool {
-  proved require @is_for(turn), turn.meter == user.meter, can_report(draft, @share, turn)
-  proved require pool.is_sound(), user.packed.is_in(pool), user.packed.items(pool) == turn.waiting
-  claim has_reported(draft, old draft, @share, turn),
-    has_stepped(user, pool, old user, old pool, turn)
-  claim user.packed.items(pool) == turn.last_waiting()
+) -> (List<Tracked>, List<Tracked>) {
+  proved require @is_for(turn), pool.is_sound(), packed.is_in(pool)
+  proved require items_in(backlog, packed, pool) == turn.waiting
+  claim if turn.can_drop() {
+    tracks(result.0, turn, 0, false) and tracks(result.1, turn, 0, true)
+  }
 
-  // A long queue isn't read just because a notification is muted.
-  can_drop = @entries.any(entry => entry.can_drop())
-  earlier = if can_drop { read_queue(user.packed, pool, @requests, turn) } else { [] }
-  replies = earlier.filter(each => each.item.is_reply())
+  claim backlog is not none or is_read(result.0, turn)
+
+  if backlog is some(long) {
+    return (@track_newest(long, false, turn), @track_newest(long, true, turn))
+  }
+
+  earlier = @track_packed(packed, pool, turn)
   proof if turn.can_drop() { start_tracking(turn, earlier) }
-
-  (steps, last_ending) = @sweep_forward(edit user.meter, earlier, replies, turn)
-  (verdicts, outlook) = @sweep_backward(steps, last_ending, turn)
-
-  if earlier.any(held => held.named_at < outlook.step) {
-    @sift_queue(earlier, outlook, @share.first, edit user, edit pool, edit draft, turn)
-  } else {
-    proof none_is_dropped(turn, earlier)
-    user.end_waits(
-      edit pool,
-      @id,
-      outlook.ending,
-      @limits.lifetime,
-      @start,
-      @share.first,
-      edit draft,
-      turn,
-    )
-  }
-
-  @report(verdicts, edit draft, turn)
-  for step, entry in @entries {
-    invariant user.packed.items(pool) == turn.waiting_before(step)
-    invariant user.packed.follows(pool, (old user).packed, old pool)
-
-    proof one_more_step(turn, step)
-    if still_held(entry, verdicts[step]) is some(item) {
-      proof item_can_follow(turn, step)
-      user.packed.push(edit pool, item)
-    }
-  }
-
-  earlier.size >= min_backlog_size and outlook.ending.status == codes.waiting
+  replies = earlier.filter(each => each.item.is_reply())
+  (earlier, replies)
 }
 
-// Runs the turn without reading more of the backlog than it has to. If there's a digest or a visit,
-// all of it has to be read anyway, so this changes nothing and returns false.
-fn Part.try_backlog(
-  self,
-  edit meter: Meter,
-  edit backlog: Backlog,
-  edit draft: Draft,
-  turn: ProofOnly<Turn>,
-) -> Bool {
-  proved require @is_for(turn), turn.meter == meter, can_report(draft, @share, turn)
-  proved require backlog.items() == turn.waiting
-  claim if result {
-    has_reported(draft, old draft, @share, turn)
-      and meter == turn.last_meter()
-      and backlog.items() == turn.last_waiting()
-  } else {
-    identical(draft, old draft) and meter == old meter and backlog.items() == turn.waiting
-  }
-
-  var next = copy meter
-  (held, replies) = (@newest_in(backlog, false, turn), @newest_in(backlog, true, turn))
-  (steps, last_ending) = @sweep_forward(edit next, held, replies, turn)
-  (verdicts, outlook) = @sweep_backward(steps, last_ending, turn)
-  if outlook.ending.status != codes.waiting { return false }
-
-  meter = next
-  @sift_backlog(outlook, edit backlog, edit draft, turn)
-  @report(verdicts, edit draft, turn)
-  for step, entry in @entries {
-    invariant backlog.items() == turn.waiting_before(step)
-
-    proof one_more_step(turn, step)
-    if still_held(entry, verdicts[step]) is some(item) {
-      proof waiting_is_recent(turn, step)
-      backlog.push(item)
-    }
-  }
-
-  true
-}
-
-// As much of the end of the backlog, or of its replies, as the meter could have to know of.
-fn Part.newest_in(
+fn Job.track_newest(
   self,
   backlog: Backlog,
   is_for_replies: Bool,
   turn: ProofOnly<Turn>,
-) -> List<Held> {
+) -> List<Tracked> {
   proved require @is_for(turn), backlog.items() == turn.waiting
   claim tracks(result, turn, 0, is_for_replies)
 
   newest = backlog.newest(is_for_replies, @requests)
-  held = newest.map(item => Held { item, named_at: @requests.first_for(item.notification()) })
-  proof all_still_wait(held, newest, turn)
-  held
+  tracked = newest.map(item => @track(item))
+  proof all_still_wait(tracked, newest, turn)
+  tracked
 }
 
-inline fn still_held(entry: Entry, verdict: Verdict) -> Item? {
-  is_held = entry.is_notification() and verdict.status == codes.waiting
-  if is_held { queue.item_for(entry, verdict.reason) } else { none }
-}
+// The whole queue, unless there's no take-back or mute. So a long one isn't read just because a
+// notification is muted.
+fn Job.track_packed(self, packed: Queue, pool: Pool, turn: ProofOnly<Turn>) -> List<Tracked> {
+  proved require @is_for(turn), pool.is_sound(), packed.is_in(pool)
+  proved require packed.items(pool) == turn.waiting
+  claim is_read(result, turn)
 
-fn read_queue(
-  waiting: Queue,
-  pool: Pool,
-  all_requests: Requests,
-  turn: ProofOnly<Turn>,
-) -> List<Held> {
-  proved require pool.is_sound(), waiting.is_in(pool), waiting.items(pool) == turn.waiting
-  proved require all_requests.start_at(turn, 0)
-  claim are_read(result, turn, turn.waiting.size)
+  var earlier = List<Tracked>()
+  if not @entries.any(entry => entry.can_drop()) { return earlier }
+  packed.each(pool, (index, item) => {
+    invariant 0 <= index <= turn.waiting.size, are_tracked(earlier, turn.waiting[..index], turn)
 
-  var earlier = List<Held>()
-  waiting.each(pool, (index, item) => {
-    invariant are_read(earlier, turn, index)
-
-    earlier.push(Held { item, named_at: all_requests.first_for(item.notification()) })
+    earlier.push(@track(item))
   })
 
   earlier
+}
+
+inline fn Job.track(self, item: Item) -> Tracked {
+  Tracked { item, named_at: @requests.first_for(item.notification()) }
 }
 
 // Takes the meter to `until`. Returns each entry's step, and the ending that follows the last.
@@ -254,11 +178,11 @@ fn read_queue(
 // `held` has what's waiting, and `replies` the replies among it. Each need only go back to one that
 // no request names. They may also have some that have expired, which are only removed once they're
 // the newest.
-fn Part.sweep_forward(
+fn Job.sweep_forward(
   self,
   edit meter: Meter,
-  take held: List<Held>,
-  take replies: List<Held>,
+  take held: List<Tracked>,
+  take replies: List<Tracked>,
   turn: ProofOnly<Turn>,
 ) -> (List<Step>, Ending) {
   proved require @is_for(turn), meter == turn.meter
@@ -293,7 +217,7 @@ fn Part.sweep_forward(
     }
 
     if kind <= codes.reply and not reason.is_for_sending() {
-      new = Held { item: queue.item_for(entry, reason), named_at: @named_at[step] }
+      new = Tracked { item: queue.item_for(entry, reason), named_at: @named_at[step] }
       held.push(new)
       if kind == codes.reply { replies.push(new) }
     }
@@ -315,9 +239,9 @@ fn Part.sweep_forward(
 }
 
 // What the meter has to know of the newest of these that's still waiting after this step.
-fn Part.held_before(
+fn Job.held_before(
   self,
-  edit held: List<Held>,
+  edit held: List<Tracked>,
   step: Size,
   turn: ProofOnly<Turn>,
   is_for_replies: ProofOnly<Bool>,
@@ -339,7 +263,7 @@ fn Part.held_before(
 }
 
 // Returns each entry's verdict, and the outlook for what earlier batches left waiting.
-fn Part.sweep_backward(
+fn Job.sweep_backward(
   self,
   steps: [Step],
   last_ending: Ending,
@@ -365,7 +289,7 @@ fn Part.sweep_backward(
     } else if reason.is_for_sending() {
       Verdict { status: codes.sent, reason, at: entry.at }
     } else {
-      held = Held { item: queue.item_for(entry, reason), named_at: @named_at[step] }
+      held = Tracked { item: queue.item_for(entry, reason), named_at: @named_at[step] }
       @verdict(held, outlook, turn, proof_only(step + 1))
     }
 
@@ -380,9 +304,9 @@ fn Part.sweep_backward(
 }
 
 // `step` is the one after it was held, or 0 if that was in an earlier batch.
-fn Part.verdict(
+inline fn Job.verdict(
   self,
-  held: Held,
+  held: Tracked,
   outlook: Outlook,
   turn: ProofOnly<Turn>,
   step: ProofOnly<Int>,
@@ -408,90 +332,139 @@ fn Part.verdict(
   waiting.after_drop(Drop { reason, at: entry.at }, @limits.lifetime, @start)
 }
 
-// Reports what has become of each earlier notification, and packs the queue again from the rest.
-fn Part.sift_queue(
+// Takes out of the queue those from earlier batches that have stopped waiting, and reports them.
+// That may change which form the queue is in.
+fn Job.end_waits(
   self,
-  earlier: [Held],
+  take earlier: List<Tracked>,
   outlook: Outlook,
-  place: Size,
+  edit backlog: Backlog?,
   edit user: User,
   edit pool: Pool,
   edit draft: Draft,
   turn: ProofOnly<Turn>,
 ) {
-  proved require @is_for(turn), are_read(earlier, turn, turn.waiting.size), outlook.is_for(turn, 0)
-  proved require pool.is_sound(),
-    user.packed.is_in(pool),
-    draft.is_sound(),
-    not draft.entries.is_empty()
-  proved require user.is_unreported(pool, draft, turn)
-  claim user.is_reported(pool, draft, turn, 0), draft.follows(old draft, @id, place)
+  proved require @is_for(turn), outlook.is_for(turn, 0), can_report(draft, @share, turn)
+  proved require pool.is_sound(), user.packed.is_in(pool)
+  proved require items_in(backlog, user.packed, pool) == turn.waiting
+  proved require backlog is not none or is_read(earlier, turn)
+  claim items_in(backlog, user.packed, pool) == turn.waiting_before(0)
+  claim is_noted(draft, turn, 0), draft.can_add(@id), draft.follows(old draft, @id, @share.first)
+  claim user == User { ..old user, packed: user.packed }
   claim user.packed.follows(pool, (old user).packed, old pool)
 
-  user.packed.clear(edit pool)
-  for index, held in earlier {
-    invariant user.packed.follows(pool, (old user).packed, old pool),
-      draft.follows(old draft, @id, place)
-    invariant user.packed.items(pool) == turn.kept(turn.waiting[..index])
-    invariant draft.late(@id) == turn.late_decisions(turn.waiting[..index]), draft.can_expire(@id)
-    invariant draft.digests_of(@id) == []
+  goes_on = outlook.ending.status == codes.waiting
+  if edit backlog is some(long) {
+    if goes_on {
+      ended = long.remove(@entries, Int(@until) - @limits.lifetime)
+      proof the_rest_go_on_waiting(turn, turn.waiting)
+      proof no_late_digest(turn, turn.waiting)
+      proof no_late_digest(turn, ended)
+      return @report_earlier(
+        ended.map(item => @track(item)),
+        outlook,
+        edit draft,
+        turn,
+        proof_only(ended),
+      )
+    }
 
-    Verdict { status, reason, at } = @verdict(held, outlook, turn, proof_only(0))
-    prove Verdict { status, reason, at } == turn.later_verdict(turn.waiting[index])
-    if status == codes.waiting {
-      proof kept_is_recent(turn, turn.waiting[..index], held.item.at)
-      user.packed.push(edit pool, held.item)
-    } else {
-      draft.add_late(place, @id, held.item.notification(), at, outcome_of(status, reason))
+    // A digest or a visit ends every wait, which is quicker to report from a packed queue.
+    long.pack(edit user.packed, edit pool)
+    backlog = none
+    earlier = @track_packed(user.packed, pool, turn)
+  }
+
+  @sift(earlier, outlook, edit user, edit pool, edit draft, turn)
+  if goes_on and earlier.size >= min_backlog_size {
+    proof waiting_is_recent(turn, 0)
+    backlog = Backlog.unpack(edit user.packed, edit pool, proof_only(turn.until))
+  }
+}
+
+// Does that for a packed queue, which is only packed again if something is dropped from it.
+fn Job.sift(
+  self,
+  earlier: [Tracked],
+  outlook: Outlook,
+  edit user: User,
+  edit pool: Pool,
+  edit draft: Draft,
+  turn: ProofOnly<Turn>,
+) {
+  proved require @is_for(turn), is_read(earlier, turn), outlook.is_for(turn, 0)
+  proved require pool.is_sound(), user.packed.is_in(pool), user.packed.items(pool) == turn.waiting
+  proved require can_report(draft, @share, turn)
+  claim user.is_reported(pool, draft, turn, 0), draft.follows(old draft, @id, @share.first)
+  claim user == User { ..old user, packed: user.packed }
+  claim user.packed.follows(pool, (old user).packed, old pool)
+
+  if not earlier.any(each => each.named_at < outlook.step) {
+    proof none_is_dropped(turn, earlier)
+    lifetime = @limits.lifetime
+    user.end_waits(edit pool, @id, outlook.ending, lifetime, @start, @share.first, edit draft, turn)
+    return
+  }
+
+  @report_earlier(earlier, outlook, edit draft, turn, proof_only(turn.waiting))
+  user.packed.clear(edit pool)
+  for index, each in earlier {
+    invariant user.packed.follows(pool, (old user).packed, old pool)
+    invariant user.packed.items(pool) == turn.kept(turn.waiting[..index])
+
+    verdict = @verdict(each, outlook, turn, proof_only(0))
+    prove verdict == turn.later_verdict(turn.waiting[index])
+    if verdict.status == codes.waiting {
+      proof kept_is_recent(turn, turn.waiting[..index], each.item.at)
+      user.packed.push(edit pool, each.item)
+    }
+  }
+}
+
+// Reports those of these `items`, from earlier batches, that have stopped waiting.
+fn Job.report_earlier(
+  self,
+  earlier: [Tracked],
+  outlook: Outlook,
+  edit draft: Draft,
+  turn: ProofOnly<Turn>,
+  items: ProofOnly<List<Item>>,
+) {
+  proved require @is_for(turn), are_tracked(earlier, items, turn), outlook.is_for(turn, 0)
+  proved require can_report(draft, @share, turn)
+  claim draft.late(@id) == turn.late_decisions(items)
+  claim draft.digests_of(@id) == turn.late_digests(items)
+  claim draft.can_add(@id), draft.follows(old draft, @id, @share.first)
+
+  for index, each in earlier {
+    invariant draft.follows(old draft, @id, @share.first), draft.digests_of(@id) == []
+    invariant draft.late(@id) == turn.late_decisions(items[..index]), draft.can_expire(@id)
+
+    Verdict { status, reason, at } = @verdict(each, outlook, turn, proof_only(0))
+    prove Verdict { status, reason, at } == turn.later_verdict(items[index])
+    if status != codes.waiting {
+      draft.add_late(@share.first, @id, each.item.notification(), at, outcome_of(status, reason))
     }
   }
 
   // A digest's notifications have to be next to each other, so they're listed again.
-  proof no_late_digest(turn, turn.waiting)
+  proof no_late_digest(turn, items)
   if outlook.ending.status != codes.digested { return }
-  for index, held in earlier {
-    invariant draft.follows(old draft, @id, place),
-      draft.late(@id) == turn.late_decisions(turn.waiting)
-    invariant draft.digests_of(@id) == turn.late_digests(turn.waiting[..index]), draft.can_add(@id)
+  for index, each in earlier {
+    invariant draft.follows(old draft, @id, @share.first), draft.can_add(@id)
+    invariant draft.late(@id) == turn.late_decisions(items)
+    invariant draft.digests_of(@id) == turn.late_digests(items[..index])
 
-    verdict = @verdict(held, outlook, turn, proof_only(0))
-    prove verdict == turn.later_verdict(turn.waiting[index])
+    verdict = @verdict(each, outlook, turn, proof_only(0))
+    prove verdict == turn.later_verdict(items[index])
     if verdict.status == codes.digested {
-      draft.add_one_to_digest(@id, verdict.at, held.item.notification())
+      draft.add_one_to_digest(@id, verdict.at, each.item.notification())
     }
   }
 }
 
-// The same for a backlog, when there's no digest or visit.
-fn Part.sift_backlog(
-  self,
-  outlook: Outlook,
-  edit backlog: Backlog,
-  edit draft: Draft,
-  turn: ProofOnly<Turn>,
-) {
-  proved require @is_for(turn), outlook.is_for(turn, 0), outlook.ending.status == codes.waiting
-  proved require backlog.items() == turn.waiting, can_report(draft, @share, turn)
-  claim backlog.items() == turn.waiting_before(0)
-  claim is_noted(draft, turn, 0), draft.can_add(@id), draft.follows(old draft, @id, @share.first)
-
-  ended = backlog.remove(@entries, Int(@until) - @limits.lifetime)
-  proof the_rest_go_on_waiting(turn, turn.waiting)
-  proof no_late_digest(turn, turn.waiting)
-  for index, item in ended {
-    invariant draft.follows(old draft, @id, @share.first), draft.digests_of(@id) == []
-    invariant draft.late(@id) == turn.late_decisions(ended[..index]), draft.can_expire(@id)
-
-    held = Held { item, named_at: @requests.first_for(item.notification()) }
-    Verdict { status, reason, at } = @verdict(held, outlook, turn, proof_only(0))
-    proof who_leaves(turn, item)
-    prove Verdict { status, reason, at } == turn.later_verdict(item), status != codes.waiting
-    draft.add_late(@share.first, @id, item.notification(), at, outcome_of(status, reason))
-  }
-}
-
 // Gives the entries their verdicts, and puts them in the digests.
-fn Part.report(self, verdicts: [Verdict], edit draft: Draft, turn: ProofOnly<Turn>) {
+fn Job.report(self, verdicts: [Verdict], edit draft: Draft, turn: ProofOnly<Turn>) {
   proved require @is_for(turn), verdicts.size == @entries.size
   proved require every step, verdict in verdicts { verdict == turn.verdict(step) }
   proved require draft.is_sound(), has_share(draft, @share, turn)
@@ -513,5 +486,35 @@ fn Part.report(self, verdicts: [Verdict], edit draft: Draft, turn: ProofOnly<Tur
     draft.entries[@share.first + step].at = at
     draft.outcomes[@share.first + step] = outcome_of(status, reason)
     if status == codes.digested { draft.add_one_to_digest(@id, at, entry.notification()) }
+  }
+}
+
+// Adds the entries that are left waiting to the queue.
+fn Job.enqueue(
+  self,
+  verdicts: [Verdict],
+  edit backlog: Backlog?,
+  edit packed: Queue,
+  edit pool: Pool,
+  turn: ProofOnly<Turn>,
+) {
+  proved require @is_for(turn), verdicts.size == @entries.size
+  proved require every step, verdict in verdicts { verdict == turn.verdict(step) }
+  proved require pool.is_sound(), packed.is_in(pool)
+  proved require items_in(backlog, packed, pool) == turn.waiting_before(0)
+  claim items_in(backlog, packed, pool) == turn.last_waiting()
+  claim packed.follows(pool, old packed, old pool)
+
+  for step, entry in @entries {
+    invariant items_in(backlog, packed, pool) == turn.waiting_before(step)
+    invariant packed.follows(pool, old packed, old pool)
+
+    proof one_more_step(turn, step)
+    Verdict { status, reason, .. } = verdicts[step]
+    if not entry.is_notification() or status != codes.waiting { continue }
+    item = queue.item_for(entry, reason)
+    proof waiting_is_recent(turn, step)
+    proof item_can_follow(turn, step)
+    if edit backlog is some(long) { long.push(item) } else { packed.push(edit pool, item) }
   }
 }

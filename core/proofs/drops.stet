@@ -2,7 +2,7 @@
 
 part of drops
 
-spec fn Part.is_for(self, turn: Turn) -> Bool {
+spec fn Job.is_for(self, turn: Turn) -> Bool {
   turn.is_valid()
     and @id == turn.user
     and @limits == turn.limits
@@ -45,12 +45,20 @@ pub spec fn has_stepped(user: User, pool: Pool, before: User, earlier: Pool, tur
     and user.packed.follows(pool, before.packed, earlier)
 }
 
-// Whether these are the first `count` of what was waiting.
-spec fn are_read(earlier: [Held], turn: Turn, count: Int) -> Bool {
-  earlier.size == count <= turn.waiting.size and every index, held in earlier {
-    held.item == turn.waiting[index]
-      and held.named_at == first_naming(turn, 0, held.item.notification())
+spec fn items_in(backlog: Backlog?, packed: Queue, pool: Pool) -> [Item] {
+  if backlog is some(long) { long.items() } else { packed.items(pool) }
+}
+
+// Whether these are the items, each with the first step that would drop it.
+spec fn are_tracked(earlier: [Tracked], items: [Item], turn: Turn) -> Bool {
+  earlier.size == items.size and every index, each in earlier {
+    each.item == items[index] and each.named_at == first_naming(turn, 0, each.item.notification())
   }
+}
+
+// Whether these are all that was waiting, or else none of it can be dropped.
+spec fn is_read(earlier: [Tracked], turn: Turn) -> Bool {
+  if turn.can_drop() { are_tracked(earlier, turn.waiting, turn) } else { earlier.is_empty() }
 }
 
 spec fn are_steps(steps: [Step], turn: Turn, count: Int) -> Bool {
@@ -85,8 +93,8 @@ proof fn drop_comes_first(turn: Turn, step: Int, notification: Notification) {
   if step < turn.entries.size { drop_comes_first(turn, step + 1, notification) }
 }
 
-proof fn none_is_dropped(turn: Turn, earlier: [Held]) {
-  require not turn.can_drop() or are_read(earlier, turn, turn.waiting.size)
+proof fn none_is_dropped(turn: Turn, earlier: [Tracked]) {
+  require is_read(earlier, turn)
   require every held in earlier { held.named_at >= ending_step(turn, 0) }
   claim turn.spares(turn.waiting)
 
@@ -150,21 +158,21 @@ proof fn the_rest_go_on_waiting(turn: Turn, items: [Item]) {
 }
 
 // Those of these that are still waiting before this step.
-spec fn still_waiting(held: [Held], turn: Turn, step: Int) -> [Item] {
+spec fn still_waiting(held: [Tracked], turn: Turn, step: Int) -> [Item] {
   last = held.last() else return []
   is_waiting =
     last.named_at >= step and (step == 0 or last.item.at + turn.limits.lifetime > turn.since(step))
   still_waiting(held[..held.size - 1], turn, step) + if is_waiting { [last.item] } else { [] }
 }
 
-spec fn are_named(held: [Held], turn: Turn, step: Int) -> Bool {
+spec fn are_named(held: [Tracked], turn: Turn, step: Int) -> Bool {
   every each in held {
     each.named_at < step or each.named_at == first_naming(turn, step, each.item.notification())
   }
 }
 
 // Whether these have what's waiting before this step, or just the replies.
-spec fn tracks(held: [Held], turn: Turn, step: Int, is_for_replies: Bool) -> Bool {
+spec fn tracks(held: [Tracked], turn: Turn, step: Int, is_for_replies: Bool) -> Bool {
   all = of_kind(turn.queue_before(step), is_for_replies)
   are_named(held, turn, step) and is_enough(still_waiting(held, turn, step), all, turn, step)
 }
@@ -176,7 +184,7 @@ spec fn is_enough(newest: [Item], all: [Item], turn: Turn, step: Int) -> Bool {
       or first_naming(turn, step, newest[0].notification()) == turn.entries.size)
 }
 
-proof fn all_still_wait(held: [Held], items: [Item], turn: Turn) {
+proof fn all_still_wait(held: [Tracked], items: [Item], turn: Turn) {
   require held.size == items.size, every index, each in held { each.item == items[index] }
   claim still_waiting(held, turn, 0) == items
   decreases held.size
@@ -211,8 +219,9 @@ proof fn one_more_is_enough(newest: [Item], all: [Item], item: Item, turn: Turn,
   claim is_enough(newest + [item], all + [item], turn, step)
 }
 
-proof fn start_tracking(turn: Turn, earlier: [Held]) {
-  require are_read(earlier, turn, earlier.size)
+proof fn start_tracking(turn: Turn, earlier: [Tracked]) {
+  require earlier.size <= turn.waiting.size
+  require are_tracked(earlier, turn.waiting[..earlier.size], turn)
 
   spec items = turn.waiting[..earlier.size]
   spec replies = earlier.filter(each => each.item.is_reply())
@@ -237,7 +246,7 @@ proof fn survivors_of_kind(turn: Turn, step: Int, items: [Item], is_for_replies:
   }
 }
 
-proof fn survivors_still_wait(held: [Held], turn: Turn, step: Int) {
+proof fn survivors_still_wait(held: [Tracked], turn: Turn, step: Int) {
   require turn.is_valid(), 0 <= step < turn.entries.size, are_named(held, turn, step)
   claim are_named(held, turn, step + 1)
   claim still_waiting(held, turn, step + 1) == turn.survivors(step, still_waiting(held, turn, step))
@@ -249,7 +258,13 @@ proof fn survivors_still_wait(held: [Held], turn: Turn, step: Int) {
   }
 }
 
-proof fn go_on_tracking(before: [Held], held: [Held], turn: Turn, step: Int, is_for_replies: Bool) {
+proof fn go_on_tracking(
+  before: [Tracked],
+  held: [Tracked],
+  turn: Turn,
+  step: Int,
+  is_for_replies: Bool,
+) {
   require turn.is_valid(), 0 <= step < turn.entries.size, tracks(before, turn, step, is_for_replies)
 
   spec left = if turn.is_ending(step) { [] } else { before }
