@@ -1,24 +1,27 @@
 // Keeps some of the users between batches, and takes their part of a batch through the lanes.
 
-part proofs/group, proofs/shard
+part proofs/shard
 
-import masks
 import ./backlogs { Backlogs }
 import ./batch { Batch }
-import ./codes { Outcome, outcome_of, status_in }
-import ./draft { Draft, decided, decided_joins, is_before_own, none_decided }
+import ./codes { Outcome }
+import ./draft { Draft, decided, decided_joins, none_decided }
 import ./drops
 import ./earliest { BlockTimes, is_earliest }
 import ./entry { Entry, has_no_requests, own }
 import ./intake { UserId }
-import ./lanes { Lanes, Row, has_event, has_run, has_verdict }
+import ./lane_group {
+  are_plain, boundary, has_drafted, has_entries, is_consecutive, is_drafted, is_group, keeps_queues,
+  keeps_wake_times, lane_count, last_wake_time, one_more_drafted, starts_turn,
+}
+import ./lanes { Lanes, Row }
 import ./limits { Limits, not_ever }
 import ./meter { is_carried }
 import ./mutes { Mutes }
-import ./policy { Policy, Span, Time }
+import ./policy { Policy, Time }
 import ./policy_table { PolicyIndex }
 import ./pool { Pool }
-import ./queue { Item, describe }
+import ./queue { Item }
 import ./queues { Queues }
 import ./report { of_user }
 import ./seating { Seat, ShardNumber, max_seat_count, seat_of, shard_of, user_at }
@@ -26,17 +29,8 @@ import ./shares {
   Share, Sorter, end_of, has_share, is_distinct, is_sorted, is_tiled, max_lane_events,
 }
 import ./solo
-import ./turn {
-  Turn, all_are_kept, ends_at_rest, held_in_order, idle_turn, is_at_rest, item_can_follow, last_due,
-  one_more_step, wake_time_of,
-}
-import ./user {
-  User, are_apart, are_decided, changes_one_queue, is_noted, queue_replaced, skipped_count,
-}
-import ./verdict { Ending }
-
-// These are two AVX-512 vectors, so that one's step can go ahead while the other's waits.
-const lane_count = 32
+import ./turn { Turn, ends_at_rest, held_in_order, idle_turn, is_at_rest, wake_time_of }
+import ./user { User, are_apart, are_decided, is_noted, queue_replaced }
 
 // A shard's users, and the pool that their queues are in.
 pub data Contents { users: List<User> = [], pool: Pool = Pool() }
@@ -295,7 +289,7 @@ pub fn Shard.run(edit self, batch: Batch, all_limits: [Limits]) {
     if suits_the_lanes(group) {
       for next in active[done + group.size..].first_items(lane_count) { @users.prefetch(next.seat) }
       proof next_can_run(plan, self, draft, done, done + group.size)
-      @run_group(
+      @run_in_lanes(
         group,
         batch,
         all_limits,
@@ -321,6 +315,38 @@ pub fn Shard.run(edit self, batch: Batch, all_limits: [Limits]) {
   @sorter = sorter
   @draft = draft
   proof all_have_run(plan, last, self)
+}
+
+inline fn Shard.run_in_lanes(
+  edit self,
+  group: [Share],
+  batch: Batch,
+  all_limits: [Limits],
+  edit lanes: Lanes<lane_count>,
+  edit rows: List<Row<lane_count>>,
+  edit draft: Draft,
+  turns: ProofOnly<List<Turn>>,
+) {
+  require 1 <= group.size <= lane_count
+  proved require @can_run(group, turns, draft, all_limits, batch), are_plain(turns)
+  proved require every share in group {
+    group[group.size - 1].count <= share.count <= group[0].count and @queues.is_packed(share.seat)
+  }
+
+  claim @has_run_group(group, turns, draft, old self, old draft)
+
+  lane_group.run(
+    group,
+    edit @users,
+    edit @queues.pool,
+    edit @wake_times,
+    all_limits,
+    batch,
+    edit lanes,
+    edit rows,
+    edit draft,
+    turns,
+  )
 }
 
 inline fn Shard.run_alone(
@@ -405,370 +431,4 @@ fn suits_the_lanes(group: [Share]) -> Bool {
 
   group[0].count <= max_lane_events
     and 4 * group.sum(share => share.count + 1) >= lane_count * (group[0].count + 1)
-}
-
-// The group's busiest user has to be first. `lanes` and `rows` are scratch space.
-fn Shard.run_group(
-  edit self,
-  group: [Share],
-  batch: Batch,
-  all_limits: [Limits],
-  edit lanes: Lanes<lane_count>,
-  edit rows: List<Row<lane_count>>,
-  edit draft: Draft,
-  turns: ProofOnly<List<Turn>>,
-) {
-  require 1 <= group.size <= lane_count
-  proved require @can_run(group, turns, draft, all_limits, batch), are_plain(turns)
-  proved require every share in group {
-    group[group.size - 1].count <= share.count <= group[0].count and @queues.is_packed(share.seat)
-  }
-
-  claim @has_run_group(group, turns, draft, old self, old draft)
-
-  if rows.size < group[0].count { rows.grow_to(group[0].count, Row<lane_count>.ticks(0)) }
-  edit steps = rows[..group[0].count]
-  if group.size < lane_count or group[lane_count - 1].count < steps.size {
-    for index, edit row in steps {
-      invariant every earlier in 0..index { is_clear(steps[earlier], batch.until) }
-
-      row.clear(batch.until)
-    }
-  }
-
-  outdated = load_users(group, @users, @queues.pool, all_limits, batch.until, edit lanes, turns)
-  load_entries(group, draft.entries, edit steps, turns)
-  lanes.run(edit steps, batch.start, batch.until, turns)
-  prove every lane, turn in turns {
-    has_run(lanes, steps, lane, turn) and lanes.lifetime_in(lane) == turn.limits.lifetime
-  }
-
-  prove every index, row in steps { has_verdicts(row, index, turns) }
-
-  // Most users have no digest, visit or expiry.
-  ending_lanes = (outdated | lanes.ending_lanes) & ((u64(1) << group.size) - 1)
-  prove every lane in 0..64 {
-    has_bit(ending_lanes, lane)
-      == (lane < group.size and (has_bit(outdated, lane) or has_bit(lanes.ending_lanes, lane)))
-  }
-
-  prove every lane, turn in turns { has_bit(ending_lanes, lane) or is_uneventful(turn) } by {
-    describe(@users[group[lane].seat].packed, @queues.pool)
-  }
-
-  prefetch_queues(group, ending_lanes, @users, @queues.pool)
-  store_verdicts(group, steps, edit draft.entries, edit draft.outcomes, turns)
-  proof stays_drafted(old draft, draft, group[0].first)
-  @end_lanes(group, ending_lanes, lanes, batch.start, edit draft, turns)
-
-  spec ended = self
-  for index, row in steps {
-    invariant has_queued(@users, @queues.pool, group, turns, index, 0),
-      keeps_queues(@users, @queues.pool, ended.users, ended.queues.pool, group)
-
-    enqueue(
-      group,
-      row,
-      draft.entries[index..],
-      edit @users,
-      edit @queues.pool,
-      turns,
-      proof_only(index),
-    )
-  }
-
-  store_users(group, lanes, edit @users, edit @wake_times)
-  prove every lane, share in group { @has_had(share, turns[lane], draft) } by {
-    last_due(turns[lane])
-    describe(@users[share.seat].packed, @queues.pool)
-  }
-}
-
-// Ends the waits of the users in `ending_lanes`. The others have nothing to end.
-inline fn Shard.end_lanes(
-  edit self,
-  group: [Share],
-  ending_lanes: u64,
-  lanes: Lanes<lane_count>,
-  start: Time,
-  edit draft: Draft,
-  turns: ProofOnly<List<Turn>>,
-) {
-  proved require group.size <= lane_count,
-    is_group(group, turns, @users.size, draft),
-    are_plain(turns),
-    draft.shard == @number
-  proved require every lane, turn in turns {
-    turn.start == start
-      and lanes.ending(lane) == turn.ending(0)
-      and lanes.lifetime_in(lane) == turn.limits.lifetime
-      and (has_bit(ending_lanes, lane) or is_uneventful(turn))
-      and are_decided(draft.entries, draft.outcomes, group[lane], turn)
-  }
-
-  proved require every lane in group.size..64 { not has_bit(ending_lanes, lane) }
-  proved require has_ended(@users, @queues.pool, draft, group, turns, 0)
-  claim has_ended(@users, @queues.pool, draft, group, turns, group.size)
-  claim keeps_queues(@users, @queues.pool, old @users, old @queues.pool, group),
-    keeps_notes(draft, old draft, group)
-
-  spec var done = 0
-  var rest = ending_lanes
-  while rest != 0 {
-    invariant 0 <= done <= group.size, is_rest_of(rest, ending_lanes, done)
-    invariant has_ended(@users, @queues.pool, draft, group, turns, done)
-
-    lane = masks.first_set_bit(rest)
-    prove done <= lane < group.size, has_bit(ending_lanes, lane)
-    prove every skipped in done..lane {
-      not has_bit(rest, skipped) and not has_bit(ending_lanes, skipped)
-    }
-
-    rest = masks.clear_first_set_bit(rest)
-    proof skip_uneventful(@users, @queues.pool, draft, group, turns, done, lane)
-    spec before = (self, draft)
-    @end_waits(
-      group[lane],
-      lanes.ending(lane),
-      lanes.lifetime_in(lane),
-      start,
-      edit draft,
-      proof_only(turns[lane]),
-    )
-    proof one_more_ended(before.0, before.1, self, draft, group, turns, lane)
-    spec done = lane + 1
-  }
-
-  prove every skipped in done..group.size {
-    not has_bit(rest, skipped) and not has_bit(ending_lanes, skipped)
-  }
-
-  proof skip_uneventful(@users, @queues.pool, draft, group, turns, done, group.size)
-}
-
-// Returns a bit for each lane whose oldest notification would be too old by `until`.
-fn load_users(
-  group: [Share],
-  users: [User],
-  pool: Pool,
-  all_limits: [Limits],
-  until: Time,
-  edit lanes: Lanes<lane_count>,
-  turns: ProofOnly<List<Turn>>,
-) -> u64 {
-  require group.size <= lane_count
-  proved require turns.size == group.size,
-    every user in users { user.packed.extent.list < pool.lists.size }
-  proved require every lane, share in group {
-    share.seat < users.size and starts_turn(users[share.seat], all_limits, turns[lane])
-  }
-
-  claim every lane, turn in turns { lanes.is_for(lane, turn) }
-  claim every lane, share in group {
-    has_bit(result, lane)
-      == users[share.seat].packed.has_any_until(until - turns[lane].limits.lifetime)
-  }
-
-  var outdated: u64 = 0
-  for lane, share in reverse group {
-    invariant every each in lane..group.size {
-      has_bit(outdated, each - lane)
-        == users[group[each].seat].packed.has_any_until(until - turns[each].limits.lifetime)
-    }
-
-    user = users[share.seat]
-    limits = all_limits[user.policy]
-    lanes.set_limits(lane, limits)
-    lanes.set_meter(lane, user.meter)
-    user.packed.prefetch_end(pool)
-    outdated = (outdated <<% 1) | u64(Int(user.packed.has_any_until(Int(until) - limits.lifetime)))
-  }
-
-  outdated
-}
-
-fn store_users(
-  group: [Share],
-  lanes: Lanes<lane_count>,
-  edit users: [User],
-  edit wake_times: [u32],
-) {
-  require group.size <= lane_count, wake_times.size == users.size
-  proved require is_distinct(group), every share in group { share.seat < users.size }
-  claim every seat, user in users {
-    user == User { ..(old users)[seat], meter: user.meter }
-      and (has_share(group, seat)
-        or (user == (old users)[seat] and wake_times[seat] == (old wake_times)[seat]))
-  }
-
-  claim every lane, share in group {
-    is_stored(users[share.seat], wake_times[share.seat], lanes, lane)
-  }
-
-  for lane, share in group {
-    edit user = users[share.seat]
-    user.meter = lanes.meter(lane)
-    wake_times[share.seat] = user.wake_time(lanes.due[lane], lanes.lifetime_in(lane))
-  }
-}
-
-// Adds what a row left waiting to the queues. A lane's entry is at its share's `first`.
-fn enqueue(
-  group: [Share],
-  row: Row<lane_count>,
-  entries: [Entry],
-  edit users: [User],
-  edit pool: Pool,
-  turns: ProofOnly<List<Turn>>,
-  step: ProofOnly<Int>,
-) {
-  proved require 0 <= step,
-    is_distinct(group),
-    has_queued(users, pool, group, turns, step, 0),
-    has_verdicts(row, step, turns)
-  proved require every lane, turn in turns {
-    turn.is_plain()
-      and (step >= turn.entries.size
-        or (entries.get(group[lane].first) is some(entry) and entry.is_like(turn.entries[step])))
-  }
-
-  claim has_queued(users, pool, group, turns, step + 1, 0),
-    keeps_queues(users, pool, old users, old pool, group)
-
-  spec var done = 0
-  var rest = row.waiting_lanes
-  while rest != 0 {
-    invariant 0 <= done <= group.size, is_rest_of(rest, row.waiting_lanes, done)
-
-    lane = masks.first_set_bit(rest)
-    prove done <= lane < group.size, has_bit(row.waiting_lanes, lane)
-
-    rest = masks.clear_first_set_bit(rest)
-    proof skip_unheld(users, pool, group, turns, step, done, lane)
-    share = group[lane]
-    tag = queue.tag_of(row.reason[lane], row.kind[lane] == codes.reply)
-    entry = entries[share.first]
-    item = Item { id: entry.id(), post: entry.post, at: row.at[lane], tag }
-    prove item == turns[lane].item(step)
-    proof item_can_follow(turns[lane], step)
-    spec before = (users, pool)
-    users[share.seat].packed.push(edit pool, item)
-    proof queue_replaced(before.0, before.1, users, pool, share.seat)
-    spec done = lane + 1
-  }
-
-  proof skip_unheld(users, pool, group, turns, step, done, group.size)
-}
-
-inline fn prefetch_queues(group: [Share], mask: u64, users: [User], pool: Pool) {
-  proved require every lane in 0..64 { lane < group.size or not has_bit(mask, lane) }
-  proved require are_apart(users, pool), every share in group { share.seat < users.size }
-
-  var rest = mask
-  while rest != 0 {
-    users[group[masks.first_set_bit(rest)].seat].packed.prefetch_start(pool)
-    rest = masks.clear_first_set_bit(rest)
-  }
-}
-
-fn load_entries(
-  group: [Share],
-  entries: [Entry],
-  edit rows: [Row<lane_count>],
-  turns: ProofOnly<List<Turn>>,
-) {
-  require group.size <= lane_count
-  proved require turns.size == group.size, are_plain(turns)
-  proved require every lane, share in group {
-    share.count <= rows.size and has_entries(entries, share, turns[lane])
-  }
-
-  claim every index, row in rows {
-    every lane in 0..lane_count { has_loaded(row, (old rows)[index], index, lane, turns, true) }
-  }
-
-  for lane, share in group {
-    for index, entry in entries[share.first..share.end()] {
-      rows[index].kind[lane] = entry.kind()
-      rows[index].at[lane] = entry.at
-    }
-  }
-}
-
-fn store_verdicts(
-  group: [Share],
-  rows: [Row<lane_count>],
-  edit entries: [Entry],
-  edit outcomes: [Outcome],
-  turns: ProofOnly<List<Turn>>,
-) {
-  require group.size <= lane_count
-  proved require turns.size == group.size, is_consecutive(group), outcomes.size == entries.size
-  proved require every lane, share in group {
-    share.count <= rows.size and has_entries(entries, share, turns[lane])
-  }
-
-  proved require every index, row in rows { has_verdicts(row, index, turns) }
-  claim every lane, share in group { are_decided(entries, outcomes, share, turns[lane]) }
-  claim only_decides(entries, outcomes, old entries, old outcomes, group[0].first, end_of(group))
-
-  for lane, share in group {
-    for index, row in rows[..share.count] {
-      entries[share.first + index].at = row.at[lane]
-      outcomes[share.first + index] = outcome_of(row.status[lane], row.reason[lane])
-    }
-  }
-}
-
-// Reports what has stopped waiting, and the visits and digests among the user's entries.
-fn Shard.end_waits(
-  edit self,
-  share: Share,
-  ending: Ending,
-  lifetime: Span,
-  start: Time,
-  edit draft: Draft,
-  turn: ProofOnly<Turn>,
-) {
-  proved require turn.is_plain(),
-    turn.user == user_at(@number, share.seat),
-    share.count == turn.entries.size
-  proved require ending == turn.ending(0), lifetime == turn.limits.lifetime, start == turn.start
-  proved require are_apart(@users, @queues.pool),
-    draft.is_sound(),
-    are_decided(draft.entries, draft.outcomes, share, turn)
-  proved require share.seat < @users.size,
-    @users[share.seat].is_unreported(@queues.pool, draft, turn)
-  claim is_noted(draft, turn, share.count), draft.follows(old draft, turn.user, share.first)
-  claim draft.skipped_count == (old draft).skipped_count + skipped_count(turn.entries)
-  claim changes_one_queue(@users, @queues.pool, old @users, old @queues.pool, share.seat)
-  claim @users[share.seat].packed.items(@queues.pool) == turn.waiting_before(0)
-
-  id = user_at(@number, share.seat)
-  @users[share.seat].end_waits(
-    edit @queues.pool,
-    id,
-    ending,
-    lifetime,
-    start,
-    share.first,
-    edit draft,
-    turn,
-  )
-  proof queue_replaced(old @users, old @queues.pool, @users, @queues.pool, share.seat)
-  for place in share.first..share.end() {
-    invariant is_noted(draft, turn, place - share.first),
-      draft.can_add(id),
-      draft.follows(old draft, id, share.first)
-    invariant draft.skipped_count
-      == (old draft).skipped_count + skipped_count(turn.entries[..place - share.first])
-
-    proof one_more_step(turn, place - share.first)
-    entry = draft.entries[place]
-    if entry.kind() == codes.visit {
-      draft.count_skipped()
-    } else if status_in(draft.outcomes[place]) is :digested {
-      draft.add_to_digest(id, entry.at, place, place + 1)
-    }
-  }
 }

@@ -124,6 +124,67 @@ proof fn idle_seat(shard: Shard, seat: Seat, batch: Batch, all_limits: [Limits])
   idle_turn(shard.turn(seat, batch, all_limits))
 }
 
+spec fn keeps_backlogs(backlogs: Backlogs, before: Backlogs, group: [Share]) -> Bool {
+  every seat: Int {
+    has_share(group, seat) or backlogs.of(seat) == before.of(seat)
+  }
+}
+
+spec fn Shard.awaits(self, share: Share, turn: Turn, draft: Draft, all_limits: [Limits]) -> Bool {
+  share.seat < @users.size
+    and starts_turn(@users[share.seat], all_limits, turn)
+    and @queues.items(share.seat, @users[share.seat]) == turn.waiting
+    and draft.late(turn.user) == []
+    and draft.digests_of(turn.user) == []
+    and has_entries(draft.entries, share, turn)
+}
+
+spec fn Shard.has_had(self, share: Share, turn: Turn, draft: Draft) -> Bool {
+  share.seat < @users.size
+    and @users[share.seat].meter == turn.last_meter()
+    and @queues.items(share.seat, @users[share.seat]) == turn.last_waiting()
+    and is_noted(draft, turn, turn.entries.size)
+    and are_decided(draft.entries, draft.outcomes, share, turn)
+    and @wake_times[share.seat] == last_wake_time(turn)
+}
+
+spec fn Shard.can_run(
+  self,
+  group: [Share],
+  turns: [Turn],
+  draft: Draft,
+  all_limits: [Limits],
+  batch: Batch,
+) -> Bool {
+  is_group(group, turns, @users.size, draft)
+    and draft.shard == @number
+    and are_apart(@users, @queues.pool)
+    and is_drafted(draft, group[0].first)
+    and every lane, turn in turns {
+      turn.start == batch.start
+        and turn.until == batch.until
+        and turn.limits.has_whole_buzzes()
+        and @awaits(group[lane], turn, draft, all_limits)
+    }
+}
+
+spec fn Shard.has_run_group(
+  self,
+  group: [Share],
+  turns: [Turn],
+  draft: Draft,
+  before: Shard,
+  earlier: Draft,
+) -> Bool {
+  turns.size == group.size > 0
+    and are_apart(@users, @queues.pool)
+    and (every lane, share in group { @has_had(share, turns[lane], draft) })
+    and keeps_queues(@users, @queues.pool, before.users, before.queues.pool, group)
+    and keeps_backlogs(@queues.backlogs, before.queues.backlogs, group)
+    and has_drafted(draft, earlier, group)
+    and keeps_wake_times(@wake_times, before.wake_times, group)
+}
+
 // A shard as it was before a batch, and the batch once it's sorted.
 spec data Plan {
   before: Shard,

@@ -1,9 +1,9 @@
 // How far a group of lanes has got through its users' turns.
 
-part of shard
+part of lane_group
 
 // Whether the users who aren't in the group are as they were.
-spec fn keeps_queues(
+pub spec fn keeps_queues(
   users: [User],
   pool: Pool,
   before: [User],
@@ -14,12 +14,6 @@ spec fn keeps_queues(
     user.policy == before[seat].policy
       and (has_share(group, seat)
         or (user == before[seat] and user.packed.items(pool) == user.packed.items(earlier)))
-  }
-}
-
-spec fn keeps_backlogs(backlogs: Backlogs, before: Backlogs, group: [Share]) -> Bool {
-  every seat: Int {
-    has_share(group, seat) or backlogs.of(seat) == before.of(seat)
   }
 }
 
@@ -47,11 +41,35 @@ spec fn only_decides(
 }
 
 // Whether the draft would be ready to write, if it had no entries from `limit` on.
-spec fn is_drafted(draft: Draft, limit: Int) -> Bool {
+pub spec fn is_drafted(draft: Draft, limit: Int) -> Bool {
   draft.is_sound()
     and 0 <= limit <= draft.entries.size == draft.outcomes.size
     and draft.is_placed(draft.entries, limit)
     and draft.skipped_count == skipped_count(draft.entries[..limit])
+}
+
+// Whether this is the draft `before`, once the group's part of it is done.
+pub spec fn has_drafted(draft: Draft, before: Draft, group: [Share]) -> Bool {
+  not group.is_empty()
+    and is_drafted(draft, end_of(group))
+    and keeps_notes(draft, before, group)
+    and only_decides(
+      draft.entries,
+      draft.outcomes,
+      before.entries,
+      before.outcomes,
+      group[0].first,
+      end_of(group),
+    )
+}
+
+pub spec fn keeps_wake_times(times: [u32], before: [u32], group: [Share]) -> Bool {
+  times.size == before.size
+    and every seat, time in times { has_share(group, seat) or time == before[seat] }
+}
+
+pub spec fn last_wake_time(turn: Turn) -> Int {
+  wake_time_of(turn.last_meter(), turn.last_waiting(), turn.limits, turn.until)
 }
 
 proof fn same_skips(entries: [Entry], others: [Entry]) {
@@ -76,7 +94,7 @@ proof fn stays_drafted(before: Draft, draft: Draft, limit: Int) {
   claim is_drafted(draft, limit)
 }
 
-proof fn one_more_drafted(before: Draft, draft: Draft, share: Share, turn: Turn) {
+pub proof fn one_more_drafted(before: Draft, draft: Draft, share: Share, turn: Turn) {
   require is_drafted(before, share.first), draft.follows(before, turn.user, share.first)
   require only_decides(
     draft.entries,
@@ -94,7 +112,7 @@ proof fn one_more_drafted(before: Draft, draft: Draft, share: Share, turn: Turn)
   same_skips(draft.entries[..share.first], before.entries[..share.first])
 }
 
-spec fn is_consecutive(group: [Share]) -> Bool {
+pub spec fn is_consecutive(group: [Share]) -> Bool {
   not group.is_empty() and every lane, share in group {
     (lane == 0 or share.first == group[lane - 1].end())
       and every earlier in 0..lane { group[earlier].end() <= share.first }
@@ -102,11 +120,11 @@ spec fn is_consecutive(group: [Share]) -> Bool {
 }
 
 // Where the entries of the first `count` lanes end.
-spec fn boundary(group: [Share], count: Int) -> Int {
+pub spec fn boundary(group: [Share], count: Int) -> Int {
   if 0 <= count < group.size { group[count].first } else { end_of(group) }
 }
 
-spec fn is_group(group: [Share], turns: [Turn], seat_count: Int, draft: Draft) -> Bool {
+pub spec fn is_group(group: [Share], turns: [Turn], seat_count: Int, draft: Draft) -> Bool {
   turns.size == group.size
     and is_consecutive(group)
     and is_distinct(group)
@@ -119,85 +137,18 @@ spec fn is_group(group: [Share], turns: [Turn], seat_count: Int, draft: Draft) -
     }
 }
 
-spec fn are_plain(turns: [Turn]) -> Bool {
+pub spec fn are_plain(turns: [Turn]) -> Bool {
   every turn in turns { turn.is_plain() }
 }
 
-spec fn has_entries(entries: [Entry], share: Share, turn: Turn) -> Bool {
+pub spec fn has_entries(entries: [Entry], share: Share, turn: Turn) -> Bool {
   share.end() <= entries.size and entries[share.first..share.end()] == turn.entries
 }
 
-spec fn starts_turn(user: User, all_limits: [Limits], turn: Turn) -> Bool {
+pub spec fn starts_turn(user: User, all_limits: [Limits], turn: Turn) -> Bool {
   user.policy < all_limits.size
     and all_limits[user.policy] == turn.limits
     and user.meter == turn.meter
-}
-
-spec fn Shard.awaits(self, share: Share, turn: Turn, draft: Draft, all_limits: [Limits]) -> Bool {
-  share.seat < @users.size
-    and starts_turn(@users[share.seat], all_limits, turn)
-    and @queues.items(share.seat, @users[share.seat]) == turn.waiting
-    and draft.late(turn.user) == []
-    and draft.digests_of(turn.user) == []
-    and has_entries(draft.entries, share, turn)
-}
-
-spec fn Shard.has_had(self, share: Share, turn: Turn, draft: Draft) -> Bool {
-  share.seat < @users.size
-    and @users[share.seat].meter == turn.last_meter()
-    and @queues.items(share.seat, @users[share.seat]) == turn.last_waiting()
-    and is_noted(draft, turn, turn.entries.size)
-    and are_decided(draft.entries, draft.outcomes, share, turn)
-    and @wake_times[share.seat]
-      == wake_time_of(turn.last_meter(), turn.last_waiting(), turn.limits, turn.until)
-}
-
-spec fn Shard.can_run(
-  self,
-  group: [Share],
-  turns: [Turn],
-  draft: Draft,
-  all_limits: [Limits],
-  batch: Batch,
-) -> Bool {
-  is_group(group, turns, @users.size, draft)
-    and draft.shard == @number
-    and are_apart(@users, @queues.pool)
-    and is_drafted(draft, group[0].first)
-    and every lane, turn in turns {
-      turn.start == batch.start
-        and turn.until == batch.until
-        and turn.limits.has_whole_buzzes()
-        and @awaits(group[lane], turn, draft, all_limits)
-    }
-}
-
-spec fn Shard.has_run_group(
-  self,
-  group: [Share],
-  turns: [Turn],
-  draft: Draft,
-  before: Shard,
-  earlier: Draft,
-) -> Bool {
-  turns.size == group.size > 0
-    and are_apart(@users, @queues.pool)
-    and is_drafted(draft, end_of(group))
-    and (every lane, share in group { @has_had(share, turns[lane], draft) })
-    and keeps_queues(@users, @queues.pool, before.users, before.queues.pool, group)
-    and keeps_backlogs(@queues.backlogs, before.queues.backlogs, group)
-    and keeps_notes(draft, earlier, group)
-    and only_decides(
-      draft.entries,
-      draft.outcomes,
-      earlier.entries,
-      earlier.outcomes,
-      group[0].first,
-      end_of(group),
-    )
-    and every seat, time in @wake_times {
-      has_share(group, seat) or time == before.wake_times[seat]
-    }
 }
 
 // Whether `rest` has the lanes of `mask` from `first` on.
@@ -251,7 +202,7 @@ spec fn is_uneventful(turn: Turn) -> Bool {
 }
 
 // Whether the waits of the first `count` lanes have been ended.
-spec fn has_ended(
+pub spec fn has_ended(
   users: [User],
   pool: Pool,
   draft: Draft,
@@ -314,33 +265,32 @@ proof fn skip_uneventful(
 }
 
 proof fn one_more_ended(
-  before: Shard,
+  before: [User],
+  earlier_pool: Pool,
   earlier: Draft,
-  shard: Shard,
+  users: [User],
+  pool: Pool,
   draft: Draft,
   group: [Share],
   turns: [Turn],
   lane: Int,
 ) {
-  require is_group(group, turns, before.users.size, earlier), 0 <= lane < group.size
+  require is_group(group, turns, before.size, earlier), 0 <= lane < group.size
 
   spec share = group[lane]
   spec turn = turns[lane]
 
-  require has_ended(before.users, before.queues.pool, earlier, group, turns, lane)
+  require has_ended(before, earlier_pool, earlier, group, turns, lane)
   require draft.entries == earlier.entries,
     draft.outcomes == earlier.outcomes,
     are_decided(draft.entries, draft.outcomes, share, turn)
   require is_noted(draft, turn, share.count), draft.follows(earlier, turn.user, share.first)
   require draft.skipped_count == earlier.skipped_count + skipped_count(turn.entries)
-  require changes_one_queue(
-    shard.users, shard.queues.pool, before.users, before.queues.pool, share.seat,
-  )
-  require shard.users[share.seat].packed.items(shard.queues.pool) == turn.waiting_before(0)
+  require changes_one_queue(users, pool, before, earlier_pool, share.seat)
+  require users[share.seat].packed.items(pool) == turn.waiting_before(0)
 
-  claim has_ended(shard.users, shard.queues.pool, draft, group, turns, lane + 1)
-  claim keeps_queues(shard.users, shard.queues.pool, before.users, before.queues.pool, group),
-    keeps_notes(draft, earlier, group)
+  claim has_ended(users, pool, draft, group, turns, lane + 1)
+  claim keeps_queues(users, pool, before, earlier_pool, group), keeps_notes(draft, earlier, group)
 
   one_more_drafted(earlier, draft, share, turn)
 }
