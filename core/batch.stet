@@ -19,7 +19,7 @@ pub type Piece {
 
   // Whether they're all for known users, and in order of time. They needn't be in order to be
   // valid.
-  is_plainly_valid: Bool,
+  is_orderly: Bool,
   has_requests: Bool,
 }
 
@@ -51,14 +51,14 @@ pub fn Batch.new(events: [Event], user_count: Size, start: Time, until: Time) ->
     deal(events.chunk_up_to(number, piece_size), user_count, earliest, until)
   })
 
-  if not pieces.all(piece => piece.is_plainly_valid) {
+  if not pieces.all(piece => piece.is_orderly) {
     check(events, user_count, start, until)
   } else {
     prove every number in 0..pieces.size + 1 {
-      is_plain(events[..min(number * piece_size, events.size)], user_count, start, until)
+      is_orderly(events[..min(number * piece_size, events.size)], user_count, start, until)
     }
 
-    prove is_plain(events[..min(pieces.size * piece_size, events.size)], user_count, start, until)
+    prove is_orderly(events[..min(pieces.size * piece_size, events.size)], user_count, start, until)
   }
 
   prove every shard: ShardNumber { joined(pieces, shard) == dealt(events, shard) } by {
@@ -158,7 +158,7 @@ pub fn Batch.replace_entries(edit self, shard: ShardNumber, take entries: List<E
 }
 
 fn deal(events: [Event], user_count: Size, start: Time, until: Time) -> Piece {
-  claim if result.is_plainly_valid { is_plain(events, user_count, start, until) }
+  claim if result.is_orderly { is_orderly(events, user_count, start, until) }
   claim every shard: ShardNumber { result.entries[shard] == dealt(events, shard) }
   claim result.has_requests or every shard: ShardNumber { has_no_requests(result.entries[shard]) }
 
@@ -169,7 +169,7 @@ fn deal(events: [Event], user_count: Size, start: Time, until: Time) -> Piece {
   for index, event in events {
     invariant every shard: ShardNumber { entries[shard] == dealt(events[..index], shard) }
     invariant if is_in_order {
-      start <= previous and is_plain(events[..index], last_user + 1, start, previous)
+      start <= previous and is_orderly(events[..index], last_user + 1, start, previous)
     }
 
     is_in_order = is_in_order & (event.at >= previous)
@@ -180,8 +180,8 @@ fn deal(events: [Event], user_count: Size, start: Time, until: Time) -> Piece {
     entries[shard_of(event.user)].push(entry)
   }
 
-  is_plainly_valid = is_in_order and previous <= until and last_user < user_count
-  Piece { entries, is_plainly_valid, has_requests }
+  is_orderly = is_in_order and previous <= until and last_user < user_count
+  Piece { entries, is_orderly, has_requests }
 }
 
 fn check(events: [Event], user_count: Size, start: Time, until: Time) fails Refusal {

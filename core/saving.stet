@@ -476,7 +476,7 @@ fn load_users(header: Header, all_limits: [Limits], count: Size, saved: [u8]) ->
     contents.users.size == count and contents.is_sound(all_limits, header.now)
   }
 
-  claim every part: Part {
+  claim every part: SavedPart {
     if part.is_in(saved, header, all_limits, count) {
       result is some(contents) and are_loaded(contents.users, contents.pool, part.slots, count)
     }
@@ -491,7 +491,7 @@ fn load_users(header: Header, all_limits: [Limits], count: Size, saved: [u8]) ->
     invariant users.size == seat,
       0 <= queue_at <= saved.size,
       Contents { users, pool }.is_sound(all_limits, header.now)
-    invariant every part: Part {
+    invariant every part: SavedPart {
       if part.is_in(saved, header, all_limits, count) {
         queue_at == queues_end(part.slots, record_size, seat)
           and are_loaded(users, pool, part.slots, seat)
@@ -501,7 +501,7 @@ fn load_users(header: Header, all_limits: [Limits], count: Size, saved: [u8]) ->
     spec before = pool
     at = seat * record_size
     record = saved[at..at + record_size]
-    prove every part: Part {
+    prove every part: SavedPart {
       if part.is_in(saved, header, all_limits, count) {
         is_next(part.slots[seat], record, saved, queue_at, all_limits, header.now)
       }
@@ -534,7 +534,7 @@ inline fn load_user(
       and is_at_rest(user.meter, user.packed.items(pool), all_limits[user.policy], now)
   }
 
-  claim every slot: Slot {
+  claim every slot: SavedSlot {
     if is_next(slot, record, saved, old queue_at, all_limits, now) {
       result is some(user) and is_loaded(user, pool, slot) and queue_at == slot.to
     }

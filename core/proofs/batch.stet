@@ -1,7 +1,7 @@
 part of batch
 
 // Whether all the events are in order, whoever they're for, and good in every other way.
-spec fn is_plain(events: [Event], user_count: Int, start: Time, until: Time) -> Bool {
+spec fn is_orderly(events: [Event], user_count: Int, start: Time, until: Time) -> Bool {
   every index in 0..events.size {
     events[index].user < user_count
       and start <= events[index].at <= until

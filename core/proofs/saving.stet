@@ -3,9 +3,9 @@
 part of saving
 
 // A saved user. Their queue is from `from` up to `to` in their shard's part.
-spec data Slot { meter: Meter, policy: u32, waiting: List<Item>, from: Int, to: Int }
+spec data SavedSlot { meter: Meter, policy: u32, waiting: List<Item>, from: Int, to: Int }
 
-spec data Image { header: Header, bounds: List<Int>, parts: List<List<Slot>> }
+spec data Image { header: Header, bounds: List<Int>, parts: List<List<SavedSlot>> }
 
 pub spec fn is_saved(saved: [u8], now: Time, state: Users, latest: Latest) -> Bool {
   seal.is_sealed(saved) and any image: Image {
@@ -90,7 +90,7 @@ spec fn Image.is_used(self, position: Int) -> Bool {
   }
 }
 
-spec fn are_possible(slots: [Slot], all_limits: [Limits], now: Time) -> Bool {
+spec fn are_possible(slots: [SavedSlot], all_limits: [Limits], now: Time) -> Bool {
   every slot in slots {
     slot.policy < all_limits.size and slot.meter.is_possible(all_limits[slot.policy], now)
   }
@@ -133,12 +133,12 @@ spec fn is_record(record: [u8], meter: Meter, is_waiting: Bool, policy: u32) -> 
     }
 }
 
-spec fn has_record(part: [u8], at: Int, size: Int, slot: Slot) -> Bool {
+spec fn has_record(part: [u8], at: Int, size: Int, slot: SavedSlot) -> Bool {
   0 <= at <= at + size <= part.size
     and is_record(part[at..at + size], slot.meter, not slot.waiting.is_empty(), slot.policy)
 }
 
-spec fn has_items(part: [u8], slot: Slot, now: Time) -> Bool {
+spec fn has_items(part: [u8], slot: SavedSlot, now: Time) -> Bool {
   0 <= slot.from <= slot.to <= part.size
     and if slot.waiting.is_empty() {
       slot.from == slot.to
@@ -149,11 +149,11 @@ spec fn has_items(part: [u8], slot: Slot, now: Time) -> Bool {
 }
 
 // Where the queues of the first `count` users end.
-spec fn queues_end(slots: [Slot], record_size: Int, count: Int) -> Int {
+spec fn queues_end(slots: [SavedSlot], record_size: Int, count: Int) -> Int {
   if 0 < count <= slots.size { slots[count - 1].to } else { slots.size * record_size }
 }
 
-spec fn are_tiled(slots: [Slot], record_size: Int) -> Bool {
+spec fn are_tiled(slots: [SavedSlot], record_size: Int) -> Bool {
   every seat, slot in slots {
     slot.from == queues_end(slots, record_size, seat)
       and slots.size * record_size <= slot.from <= slot.to
@@ -164,7 +164,7 @@ spec fn are_tiled(slots: [Slot], record_size: Int) -> Bool {
 
 spec fn is_saved_up_to(
   part: [u8],
-  slots: [Slot],
+  slots: [SavedSlot],
   record_size: Int,
   now: Time,
   records: Int,
@@ -182,7 +182,7 @@ spec fn is_saved_up_to(
     and every seat in 0..queues { has_items(part, slots[seat], now) }
 }
 
-spec fn spells(part: [u8], slots: [Slot], record_size: Int, now: Time) -> Bool {
+spec fn spells(part: [u8], slots: [SavedSlot], record_size: Int, now: Time) -> Bool {
   is_saved_up_to(part, slots, record_size, now, slots.size, slots.size, part.size)
 }
 
@@ -199,10 +199,10 @@ proof fn queues_add_up(users: [User], pool: Pool) {
   claim 0 <= saved_size_of(users) == pool.used_size + 8 * pool.extent_count
 }
 
-spec fn slot_of(shard: Shard, positions: [u32], record_size: Int, seat: Int) -> Slot {
+spec fn slot_of(shard: Shard, positions: [u32], record_size: Int, seat: Int) -> SavedSlot {
   user = shard.users.get(seat) else User { policy: 0 }
   start = shard.users.size * record_size
-  Slot {
+  SavedSlot {
     meter: user.meter,
     policy: positions.get(user.policy) else 0,
     waiting: user.packed.items(shard.queues.pool),
@@ -211,7 +211,7 @@ spec fn slot_of(shard: Shard, positions: [u32], record_size: Int, seat: Int) -> 
   }
 }
 
-spec fn slots_of(shard: Shard, positions: [u32], record_size: Int) -> [Slot] {
+spec fn slots_of(shard: Shard, positions: [u32], record_size: Int) -> [SavedSlot] {
   claim result.size == shard.users.size
     and every seat, slot in result { slot == slot_of(shard, positions, record_size, seat) }
 
@@ -266,7 +266,7 @@ spec fn only_differs_in(part: [u8], before: [u8], from: Int, to: Int) -> Bool {
 proof fn one_more_queue(
   before: [u8],
   part: [u8],
-  slots: [Slot],
+  slots: [SavedSlot],
   record_size: Int,
   now: Time,
   records: Int,
@@ -281,7 +281,7 @@ proof fn one_more_queue(
 
 proof fn skip_empty(
   part: [u8],
-  slots: [Slot],
+  slots: [SavedSlot],
   record_size: Int,
   now: Time,
   records: Int,
@@ -362,16 +362,22 @@ spec fn Image.starts_with(self, header: Header, size: Int, saved: [u8]) -> Bool 
   @is_in(saved) and @is_valid() and @header == header and @bounds[0] == size
 }
 
-spec data Part { slots: List<Slot> }
+spec data SavedPart { slots: List<SavedSlot> }
 
-spec fn Part.is_in(self, saved: [u8], header: Header, all_limits: [Limits], count: Int) -> Bool {
+spec fn SavedPart.is_in(
+  self,
+  saved: [u8],
+  header: Header,
+  all_limits: [Limits],
+  count: Int,
+) -> Bool {
   @slots.size == count
     and spells(saved, @slots, header.record_size(), header.now)
     and are_possible(@slots, all_limits, header.now)
 }
 
 spec fn is_next(
-  slot: Slot,
+  slot: SavedSlot,
   record: [u8],
   saved: [u8],
   queue_at: Int,
@@ -385,13 +391,13 @@ spec fn is_next(
     and slot.meter.is_possible(all_limits[slot.policy], now)
 }
 
-spec fn is_loaded(user: User, pool: Pool, slot: Slot) -> Bool {
+spec fn is_loaded(user: User, pool: Pool, slot: SavedSlot) -> Bool {
   user.policy == slot.policy
     and slot.meter.has_spent_as(user.meter)
     and user.packed.items(pool) == slot.waiting
 }
 
-spec fn are_loaded(users: [User], pool: Pool, slots: [Slot], count: Int) -> Bool {
+spec fn are_loaded(users: [User], pool: Pool, slots: [SavedSlot], count: Int) -> Bool {
   count == users.size <= slots.size
     and every seat, user in users { is_loaded(user, pool, slots[seat]) }
 }
