@@ -7,6 +7,7 @@ part proofs/posts, proofs/copies, proofs/steps, proofs/rates, proofs/events
 import ./core/codes { KindCode }
 import ./core/copies { is_copy, without_copies }
 import ./core/entry { Entry, entries_of }
+import ./core/formats
 import ./core/intake { Notification, no_post }
 import ./core/limits { Limits }
 import ./core/meter { Meter }
@@ -288,7 +289,7 @@ pub fn a_state_with_a_changed_byte_is_refused(planner: Planner, at: Size, byte: 
 
   var saved = planner.save()
   if at >= saved.size or saved[at] == byte { return true }
-  proof seal.a_changed_byte_shows(saved, at, byte)
+  proof formats.a_changed_byte_shows(saved, at, byte)
   saved[at] = byte
   _ = Planner.load(saved) catch _ { return true }
   false

@@ -11,14 +11,13 @@ import ./core/batch
 import ./core/codes
 import ./core/copies { Latest }
 import ./core/entry { entries_of }
+import ./core/formats
 import ./core/intake
 import ./core/meter { Meter }
 import ./core/policy as policies
 import ./core/posts
 import ./core/report as reports
 import ./core/saving
-import ./core/seal
-import ./core/snapshot as snapshots
 import ./core/turn { Turn }
 import ./core/users as state { Person }
 
@@ -48,7 +47,7 @@ pub type Digest = reports.Digest
 pub type PostSummary = posts.PostSummary
 pub type Report = reports.Report
 
-pub type InvalidState = snapshots.InvalidState
+pub type InvalidState = formats.InvalidState
 
 // The state that one batch leaves for the next.
 pub type Planner {
@@ -217,7 +216,7 @@ pub fn Planner.save(self) -> List<u8> {
 
 // Refuses a damaged state, though damage can go unnoticed in one from before there was a checksum.
 pub fn Planner.load(saved: [u8]) -> Planner fails InvalidState {
-  claim if succeeds { seal.may_load(saved) }
+  claim if succeeds { formats.may_load(saved) }
   claim every planner: Planner {
     if planner.is_saved_in(saved) { succeeds and result.is_like(planner) }
   }

@@ -5,14 +5,14 @@
 // whether there's a queue (2), and the policy's position in the header (1, 2 or 4). Numbers are
 // little-endian. To change the number of shards is to change this format.
 //
-// All of that goes inside a seal. The second format had no seal and no resume time, the third had
-// no mutes and no posts, and the fourth had no arrivals.
+// All of that goes inside a seal. formats.stet lists the earlier formats.
 
 part proofs/saving
 
 import bytes { Bytes }
 import parallel
 import ./copies { Arrival, Latest }
+import ./formats { InvalidState }
 import ./intake { UserId, max_user_count }
 import ./limits { Count, Limits }
 import ./meter { Deadline, Meter }
@@ -25,7 +25,7 @@ import ./room { out_of_room }
 import ./seal
 import ./seating { Seat, max_seat_count, seat_of, seats_in, shard_count, shard_of }
 import ./shard { Contents, Shard }
-import ./snapshot { InvalidState, Snapshot }
+import ./snapshot
 import ./turn { has_counted, is_at_rest, one_more_held }
 import ./user { User, are_apart, one_more_user }
 import ./users { Users, can_restore, holder_count, holders_in, policies_are_used }
@@ -40,7 +40,7 @@ data Header {
   // One for each shard.
   mutes: List<Mutes> = no_mutes,
 
-  // For each shard, the likes and replies that arrived at `now`.
+  // For each shard, the likes and replies that arrived at `now`. It's none in an earlier format.
   arrivals: List<List<Arrival>>? = none,
 }
 
@@ -264,7 +264,7 @@ pub fn load(saved: [u8]) -> (Time, Users, Latest) fails InvalidState {
     result.1.is_sound(result.0)
       and result.1.honors_mutes()
       and result.2.is_for(result.1.count())
-      and seal.may_load(saved)
+      and formats.may_load(saved)
   }
 
   claim every state: Users {
@@ -277,17 +277,41 @@ pub fn load(saved: [u8]) -> (Time, Users, Latest) fails InvalidState {
     }
   }
 
-  contents = if seal.is_from_before_seals(saved) {
-    saved
-  } else {
-    seal.open(saved) else fail InvalidState {}
+  match formats.format_of(saved) {
+    :first => snapshot.load(saved)
+    :second => load_contents(saved)
+    :sealed => load_contents(seal.open(saved) else fail InvalidState {})
+  }
+}
+
+// Reads a header and the parts that follow it.
+fn load_contents(contents: [u8]) -> (Time, Users, Latest) fails InvalidState {
+  claim if succeeds {
+    result.1.is_sound(result.0) and result.1.honors_mutes() and result.2.is_for(result.1.count())
   }
 
-  var (now, state, mutes, arrivals) = load_contents(contents)
+  claim every state: Users {
+    every now: Time {
+      every latest: Latest {
+        if are_contents(contents, now, state, latest) {
+          succeeds and result.0 == now and result.1.is_like(state) and result.2.is_like(latest)
+        }
+      }
+    }
+  }
+
+  var start = 0
+  header = bytes.try_decode_at<Header>(contents, edit start) else fail InvalidState {}
+  prove every image: Image {
+    if image.is_in(contents) { header == image.header and start == image.bounds[0] }
+  }
+
+  var state = load_shards(header, contents, start) else fail InvalidState {}
+  Header { now, mutes, arrivals, .. } = take header
   prove every was: Users {
     every time: Time {
       every seen: Latest {
-        if is_saved(saved, time, was, seen) {
+        if are_contents(contents, time, was, seen) {
           now == time and can_restore(state, mutes, was, now) and can_recall(arrivals, seen, was)
         }
       }
@@ -304,53 +328,10 @@ pub fn load(saved: [u8]) -> (Time, Users, Latest) fails InvalidState {
     }
   }
 
+  lists = arrivals else formats.waiting_arrivals(state, now)
   if not state.restore_mutes(mutes, proof_only(now)) { fail InvalidState {} }
-  lists = arrivals else state.shards.map(shard => waiting_arrivals(shard, now))
   latest = Latest.restore(lists, state.size()) else fail InvalidState {}
   (now, state, latest)
-}
-
-// An earlier format doesn't say what arrived at `now`, apart from what's still waiting.
-fn waiting_arrivals(shard: Shard, now: Time) -> List<Arrival> {
-  proved require shard.is_intact()
-
-  var arrivals = List<Arrival>()
-  for index, user in shard.users {
-    seat: Seat = u32(index)
-    user.packed.each(shard.queues.pool, (_, item) => {
-      if item.at == now {
-        arrivals.push(Arrival { seat, id: item.id, post: item.post, is_reply: item.is_reply() })
-      }
-    })
-  }
-
-  arrivals
-}
-
-fn load_contents(saved: [u8]) -> (Time, Users, List<Mutes>, List<List<Arrival>>?)
-    fails InvalidState {
-  claim if succeeds { result.1.is_sound(result.0) and result.1.is_packed() }
-  claim every image: Image {
-    if image.is_in(saved) and image.is_valid() {
-      succeeds
-        and image.is_of(result.0, result.1)
-        and are_alike(result.2, image.header.mutes)
-        and result.3 == image.header.arrivals
-    }
-  }
-
-  var start = 0
-  header = bytes.try_decode_at<Header>(saved, edit start) else {
-    first_format = bytes.try_decode<Snapshot>(saved) else fail InvalidState {}
-    return (first_format.now, first_format.restore_users(), no_mutes, none)
-  }
-
-  prove every image: Image {
-    if image.is_in(saved) { header == image.header and start == image.bounds[0] }
-  }
-
-  state = load_shards(header, saved, start) else fail InvalidState {}
-  (header.now, state, header.mutes, header.arrivals)
 }
 
 fn load_shards(header: Header, saved: [u8], start: Int) -> Users? {

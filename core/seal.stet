@@ -12,10 +12,6 @@ const mark: [u8] = "svp3"
 pub const head_size = 12
 pub const tail_size = 8
 
-// How the first and the second format begin, which had no seal. Both bytes differ from the mark's,
-// so that changing one byte can't pass sealed bytes off as those.
-pub fn is_from_before_seals(saved: [u8]) -> Bool { saved.be16(0) is some(0x836f | 0x84bc) }
-
 pub spec fn is_sealed(saved: [u8]) -> Bool {
   end = saved.size - tail_size
   head_size <= end
@@ -52,12 +48,9 @@ pub fn open(saved: [u8]) -> [u8]? {
   saved[head_size..end]
 }
 
-// Whether these bytes have a whole seal, or are too old to need one.
-pub spec fn may_load(saved: [u8]) -> Bool { is_sealed(saved) or is_from_before_seals(saved) }
-
 pub proof fn a_changed_byte_shows(saved: [u8], at: Int, byte: u8) {
   require is_sealed(saved), 0 <= at < saved.size, byte != saved[at]
-  claim not may_load(saved.with_item_at(at, byte))
+  claim not is_sealed(saved.with_item_at(at, byte))
 
   end = saved.size - tail_size
   if at < end { crc64_shows_change(0, saved[..end], at, byte) }

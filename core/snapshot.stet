@@ -2,6 +2,8 @@
 
 import bytes { Bytes }
 import ./codes { Reason }
+import ./copies { Latest }
+import ./formats { InvalidState, waiting_arrivals }
 import ./intake { NotificationId, max_user_count }
 import ./limits { Count, Limits }
 import ./meter { Deadline, Meter }
@@ -30,15 +32,23 @@ pub data SavedUser {
 // A notification that was still waiting.
 pub data Held { id: NotificationId, at: Time, is_reply: Bool, reason: Reason }
 
-// The bytes aren't a saved state, or have one that's damaged or contradicts itself.
-pub data InvalidState {}
+// Returns the same as `saving.load`.
+pub fn load(saved: [u8]) -> (Time, Users, Latest) fails InvalidState {
+  claim if succeeds {
+    result.1.is_sound(result.0) and result.1.honors_mutes() and result.2.is_for(result.1.count())
+  }
 
-InvalidState is Shown {
-  fn text(self) -> Text { "the bytes aren't a planner's saved state" }
+  snapshot = bytes.try_decode<Snapshot>(saved) else fail InvalidState {}
+  state = snapshot.restore_users()
+  arrivals = waiting_arrivals(state, snapshot.now)
+  latest = Latest.restore(arrivals, state.size()) else fail InvalidState {}
+  (snapshot.now, state, latest)
 }
 
-pub fn Snapshot.restore_users(self) -> Users fails InvalidState {
-  claim if succeeds { result.is_sound(@now) and result.is_packed() }
+fn Snapshot.restore_users(self) -> Users fails InvalidState {
+  claim if succeeds {
+    result.is_sound(@now) and result.is_packed() and result.honors_mutes()
+  }
 
   if @users.size > max_user_count { fail InvalidState {} }
   var table = PolicyTable(), dealt = List.filled(shard_count, Contents {})

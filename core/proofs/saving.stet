@@ -8,9 +8,11 @@ spec data SavedSlot { meter: Meter, policy: u32, waiting: List<Item>, from: Int,
 spec data Image { header: Header, bounds: List<Int>, parts: List<List<SavedSlot>> }
 
 pub spec fn is_saved(saved: [u8], now: Time, state: Users, latest: Latest) -> Bool {
-  seal.is_sealed(saved) and any image: Image {
-    image.is_saving_of(seal.contents_of(saved), now, state, latest)
-  }
+  seal.is_sealed(saved) and are_contents(seal.contents_of(saved), now, state, latest)
+}
+
+spec fn are_contents(contents: [u8], now: Time, state: Users, latest: Latest) -> Bool {
+  any image: Image { image.is_saving_of(contents, now, state, latest) }
 }
 
 spec fn Image.is_saving_of(self, contents: [u8], now: Time, state: Users, latest: Latest) -> Bool {
