@@ -63,7 +63,9 @@ pub fn digests_have_just_what_is_reported_as_digested(
   )
 }
 
-pub fn no_report_has_a_buzz_in_quiet_hours(
+// `set_resume_time` claims to set `resume_time()`. Every other call claims to keep it, and so does
+// a restart. So this holds of every batch until it's set again, whoever has been added since.
+pub fn nothing_buzzes_in_quiet_hours_or_an_outage(
   edit planner: Planner,
   events: [Event],
   until: Time,
@@ -73,53 +75,20 @@ pub fn no_report_has_a_buzz_in_quiet_hours(
   claim result
 
   policy = planner.policy(user)
+  spec resume_time = planner.resume_time()
   spec turn = planner.turn(user, events, until)
   report = planner.advance(events, until) catch _ { return proof_only(true) }
-  proof turns.nothing_buzzes_in_quiet_hours(turn, policy, turn.limits.resume_time)
-
+  proof turns.nothing_buzzes_in_quiet_hours(turn, policy, resume_time)
   proof turns.digests_match_decisions(turn, turn.entries.size)
   proof digests_are_listed(report, user)
   proof_only(
     (every each in report.decisions {
-      if each.user == user and each.status is :sent | :digested { not policy.is_quiet(each.at) }
-    })
-      and every digest in report.digests {
-        if digest.user == user { not policy.is_quiet(digest.at) }
+      if each.user == user and each.status is :sent | :digested {
+        not policy.is_quiet(each.at) and each.at >= resume_time
       }
-  )
-}
-
-// `set_resume_time` claims to set `resume_time()`. Every other call claims to keep it, and so does
-// a restart. So this holds of every batch until it's set again, whoever has been added since.
-pub fn nothing_buzzes_before_the_resume_time(
-  edit planner: Planner,
-  events: [Event],
-  until: Time,
-  user: UserId,
-) -> ProofOnly<Bool> {
-  require user < planner.user_count()
-  claim result
-
-  spec before = planner
-  spec resume_time = planner.resume_time()
-  report = planner.advance(events, until) catch _ { return proof_only(true) }
-  proof turns.nothing_buzzes_in_quiet_hours(
-    before.turn(user, events, until),
-    before.person(user).policy,
-    resume_time,
-  )
-
-  proof turns.digests_match_decisions(
-    before.turn(user, events, until),
-    before.turn(user, events, until).entries.size,
-  )
-  proof digests_are_listed(report, user)
-  proof_only(
-    (every each in report.decisions {
-      if each.user == user and each.status is :sent | :digested { each.at >= resume_time }
     })
       and every digest in report.digests {
-        if digest.user == user { digest.at >= resume_time }
+        if digest.user == user { not policy.is_quiet(digest.at) and digest.at >= resume_time }
       }
   )
 }
@@ -306,13 +275,14 @@ pub fn a_shorter_or_longer_state_is_refused(planner: Planner, other: [u8]) -> Bo
   false
 }
 
-// An empty batch reports something if it ends at the due time or later, and otherwise nothing.
+// An empty batch that ends at the due time or later is accepted, and reports something. Any other
+// reports nothing.
 pub fn the_timer_is_exact(edit planner: Planner, until: Time) -> Bool {
-  require planner.now <= until
   claim succeeds and result
 
   spec before = planner
   is_due = planner.next_due() is some(due) and due <= until
+  if until < planner.now { return not is_due }
   report = planner.advance([], until)
   prove every user: UserId {
     if user < before.user_count() {
@@ -335,15 +305,6 @@ pub fn the_timer_is_exact(edit planner: Planner, until: Time) -> Bool {
   } else {
     report.decisions.is_empty() and report.digests.is_empty()
   }
-}
-
-// A caller who waits until the due time, and then runs an empty batch, is never refused.
-pub fn the_timers_batch_is_accepted(edit planner: Planner) -> Bool {
-  claim result
-
-  due = planner.next_due() else return true
-  _ = planner.advance([], due) catch _ { return false }
-  true
 }
 
 // `ids_in` may panic for another report's digest, but never for one of its own.

@@ -33,7 +33,8 @@ pub data Policy {
   quiet_from: TimeOfDay = 22 * hour,
   quiet_until: TimeOfDay = 7 * hour,
 
-  // How many buzzes can be saved up, and how long each takes to come back. 0 mutes the user.
+  // How many buzzes can be saved up, and how long each takes to come back. With an allowance of 0,
+  // nothing ever buzzes.
   allowance: u8 = 6,
   refill_every: Refill = 30 * minute,
 

@@ -93,7 +93,8 @@ spec fn taken_back(items: [Item], take_back: Event) -> [Decision] {
     .map(_ => Decision { id, user, at, status: :expired, reason: :taken_back })
 }
 
-// Any take-back is the last event of a batch that's cut just after it.
+// Any take-back is the last event of a batch that's cut just after it. Unlike the law above, this
+// allows other events before it, and any later `until`.
 pub fn nothing_that_is_taken_back_goes_on_waiting(
   edit planner: Planner,
   events: [Event],

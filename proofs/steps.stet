@@ -225,6 +225,8 @@ pub fn no_digest_is_late(
 }
 
 // Ending a batch at `cut` gives the same state and the same digest as running straight on to `now`.
+// `splitting_a_batch_changes_no_decision` says nothing of digests, or of a meter that no planner
+// has.
 pub fn ending_a_batch_changes_nothing(
   policy: Policy,
   resume_time: Time,

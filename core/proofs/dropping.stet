@@ -23,11 +23,6 @@ pub proof fn queue_goes_on(turn: Turn, step: Int) {
       + if turn.holds(step) and turn.limits.lifetime > 0 { [turn.item(step)] } else { [] }
 }
 
-pub proof fn one_more_survivor(turn: Turn, step: Int, items: [Item], item: Item) {
-  claim turn.survivors(step, items + [item])
-    == turn.survivors(step, items) + if turn.survives(step, item) { [item] } else { [] }
-}
-
 proof fn drop_is_in_range(turn: Turn, step: Int, notification: Notification) {
   require is_in_order(turn.entries, turn.start, turn.until), 0 <= step
   claim if turn.drop(step, notification) is some(drop) { turn.since(step) <= drop.at <= turn.until }
