@@ -18,8 +18,8 @@ pub type Entry {
 
 pub const no_entry = Entry {}
 
-// So that an entry is made and read without a branch, a tag is the position in Kind of a like, a
-// reply or a take-back, and that of a visit for the rest.
+// A tag is the position in Kind of a like, a reply or a take-back, or that of a visit for the rest.
+// So it's also the KindCode of all but a mute and an unmute, and neither way takes a branch.
 const tag_count = 4
 const reply_tag = 1
 const no_id_tag = 2
@@ -56,14 +56,16 @@ pub inline fn Entry.id(self) -> NotificationId {
 
 // What the entry is to a meter, for which every request is a tick.
 pub inline fn Entry.kind(self) -> KindCode {
-  if @is_request() { codes.tick } else { KindCode(@tag()) }
+  if @is_mute_or_unmute() { codes.tick } else { KindCode(@tag()) }
 }
 
 pub inline fn Entry.is_notification(self) -> Bool { @tag() <= reply_tag }
 pub inline fn Entry.is_reply(self) -> Bool { @tag() == reply_tag }
 
-pub inline fn Entry.is_request(self) -> Bool {
-  (@tag() == take_back_tag) | ((@tag() == no_id_tag) & (@id_or_kind != u64(Int(Kind.visit))))
+pub inline fn Entry.is_request(self) -> Bool { @kind() == codes.tick }
+
+inline fn Entry.is_mute_or_unmute(self) -> Bool {
+  (@tag() == no_id_tag) & (@id_or_kind != u64(Int(Kind.visit)))
 }
 
 pub inline fn Entry.request(self) -> Request? {
