@@ -432,6 +432,7 @@ fn Job.report_earlier(
 ) {
   proved require @is_for(turn), are_tracked(earlier, items, turn), outlook.is_for(turn, 0)
   proved require can_report(draft, @share, turn)
+  proved require outlook.ending.status == codes.waiting or not draft.entries.is_empty()
   claim draft.late(@id) == turn.late_decisions(items)
   claim draft.digests_of(@id) == turn.late_digests(items)
   claim draft.can_add(@id), draft.follows(old draft, @id, @share.first)

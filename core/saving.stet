@@ -284,7 +284,7 @@ pub fn load(saved: [u8]) -> (Time, Users, Latest) fails InvalidState {
   }
 }
 
-// Reads a header and the parts that follow it.
+// Reads any format but the first, without its seal.
 fn load_contents(contents: [u8]) -> (Time, Users, Latest) fails InvalidState {
   claim if succeeds {
     result.1.is_sound(result.0) and result.1.honors_mutes() and result.2.is_for(result.1.count())
@@ -300,13 +300,7 @@ fn load_contents(contents: [u8]) -> (Time, Users, Latest) fails InvalidState {
     }
   }
 
-  var start = 0
-  header = bytes.try_decode_at<Header>(contents, edit start) else fail InvalidState {}
-  prove every image: Image {
-    if image.is_in(contents) { header == image.header and start == image.bounds[0] }
-  }
-
-  var state = load_shards(header, contents, start) else fail InvalidState {}
+  var (header, state) = load_header_and_shards(contents)
   Header { now, mutes, arrivals, .. } = take header
   prove every was: Users {
     every time: Time {
@@ -332,6 +326,27 @@ fn load_contents(contents: [u8]) -> (Time, Users, Latest) fails InvalidState {
   if not state.restore_mutes(mutes, proof_only(now)) { fail InvalidState {} }
   latest = Latest.restore(lists, state.size()) else fail InvalidState {}
   (now, state, latest)
+}
+
+fn load_header_and_shards(saved: [u8]) -> (Header, Users) fails InvalidState {
+  claim if succeeds { result.1.is_sound(result.0.now) and result.1.is_packed() }
+  claim every image: Image {
+    if image.is_in(saved) and image.is_valid() {
+      succeeds
+        and image.is_of(result.0.now, result.1)
+        and are_alike(result.0.mutes, image.header.mutes)
+        and result.0.arrivals == image.header.arrivals
+    }
+  }
+
+  var start = 0
+  header = bytes.try_decode_at<Header>(saved, edit start) else fail InvalidState {}
+  prove every image: Image {
+    if image.is_in(saved) { header == image.header and start == image.bounds[0] }
+  }
+
+  state = load_shards(header, saved, start) else fail InvalidState {}
+  (header, state)
 }
 
 fn load_shards(header: Header, saved: [u8], start: Int) -> Users? {

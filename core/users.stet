@@ -13,7 +13,7 @@ import ./policy_table { PolicyTable }
 import ./queue { Item, Queue }
 import ./report { Report, digests_of, of_user }
 import ./seating { Seat, ShardNumber, seat_of, seats_in, shard_count, shard_of, user_at }
-import ./shard { Contents, Shard }
+import ./shard { Contents, Shard, stays_settled }
 import ./turn { Turn, is_at_rest, nothing_muted_is_left, wake_time_of }
 import ./user { User, one_more_user }
 
@@ -224,7 +224,10 @@ pub fn Users.add(edit self, policy: Policy, now: ProofOnly<Time>) -> UserId {
   proof policies_are_used(self, now)
   @shards[shard_of(id)].add(@table.acquire(policy))
   prove every number, shard in @shards { shard.users.size == seats_in(number, @count()) }
-  prove every shard in @shards { shard.is_settled(@table.limits, now) }
+  prove every number, shard in @shards { shard.is_settled(@table.limits, now) } by {
+    stays_settled((old @shards)[number], shard, old @table.limits, @table.limits, now)
+  }
+
   id
 }
 

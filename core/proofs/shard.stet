@@ -67,6 +67,26 @@ pub spec fn Shard.keeps_others(self, before: Shard, changed: Int) -> Bool {
     }
 }
 
+// A shard that has had at most one user added is still settled, if nobody else's limits have
+// changed.
+pub proof fn stays_settled(
+  before: Shard,
+  shard: Shard,
+  earlier: [Limits],
+  all_limits: [Limits],
+  now: Time,
+) {
+  spec added = before.users.size
+
+  require before.is_settled(earlier, now), shard.is_intact(), shard.keeps_others(before, added)
+  require every user in before.users { all_limits.get(user.policy) == earlier[user.policy] }
+  require every seat in added..shard.users.size {
+    all_limits.get(shard.users[seat].policy) is some(limits) and shard.rests(seat, limits, now)
+  }
+
+  claim shard.is_settled(all_limits, now)
+}
+
 pub spec fn Shard.wakes_at(self, time: u32) -> Bool { is_earliest(time, @wake_times) }
 
 pub spec fn Shard.sleeps_until(self, time: u32) -> Bool {
