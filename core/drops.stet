@@ -360,9 +360,16 @@ fn Job.end_waits(
       proof the_rest_go_on_waiting(turn, turn.waiting)
       proof no_late_digest(turn, turn.waiting)
       proof no_late_digest(turn, ended)
-      return @report_earlier(
-        ended.map(item => @track(item)),
+      prove every item in ended { turn.later_verdict(item).status != codes.waiting } by {
+        who_leaves(turn, item)
+      }
+
+      tracked = ended.map(item => @track(item))
+      return @sift(
+        tracked,
         outlook,
+        edit user.packed,
+        edit pool,
         edit draft,
         turn,
         proof_only(ended),
@@ -375,57 +382,28 @@ fn Job.end_waits(
     earlier = @track_packed(user.packed, pool, turn)
   }
 
-  @sift(earlier, outlook, edit user, edit pool, edit draft, turn)
+  if earlier.any(each => each.named_at < outlook.step) {
+    @sift(earlier, outlook, edit user.packed, edit pool, edit draft, turn, proof_only(turn.waiting))
+  } else {
+    proof none_is_dropped(turn, earlier)
+    lifetime = @limits.lifetime
+    user.end_waits(edit pool, @id, outlook.ending, lifetime, @start, @share.first, edit draft, turn)
+  }
+
   if goes_on and earlier.size >= min_backlog_size {
     proof waiting_is_recent(turn, 0)
     backlog = Backlog.unpack(edit user.packed, edit pool, proof_only(turn.until))
   }
 }
 
-// Does that for a packed queue, which is only packed again if something is dropped from it.
+// Reports those of these earlier `items` that have stopped waiting, and packs the queue again from
+// any that haven't.
 fn Job.sift(
   self,
   earlier: [Tracked],
   outlook: Outlook,
-  edit user: User,
+  edit packed: Queue,
   edit pool: Pool,
-  edit draft: Draft,
-  turn: ProofOnly<Turn>,
-) {
-  proved require @is_for(turn), is_read(earlier, turn), outlook.is_for(turn, 0)
-  proved require pool.is_sound(), user.packed.is_in(pool), user.packed.items(pool) == turn.waiting
-  proved require can_report(draft, @share, turn)
-  claim user.is_reported(pool, draft, turn, 0), draft.follows(old draft, @id, @share.first)
-  claim user == User { ..old user, packed: user.packed }
-  claim user.packed.follows(pool, (old user).packed, old pool)
-
-  if not earlier.any(each => each.named_at < outlook.step) {
-    proof none_is_dropped(turn, earlier)
-    lifetime = @limits.lifetime
-    user.end_waits(edit pool, @id, outlook.ending, lifetime, @start, @share.first, edit draft, turn)
-    return
-  }
-
-  @report_earlier(earlier, outlook, edit draft, turn, proof_only(turn.waiting))
-  user.packed.clear(edit pool)
-  for index, each in earlier {
-    invariant user.packed.follows(pool, (old user).packed, old pool)
-    invariant user.packed.items(pool) == turn.kept(turn.waiting[..index])
-
-    verdict = @verdict(each, outlook, turn, proof_only(0))
-    prove verdict == turn.later_verdict(turn.waiting[index])
-    if verdict.status == codes.waiting {
-      proof kept_is_recent(turn, turn.waiting[..index], each.item.at)
-      user.packed.push(edit pool, each.item)
-    }
-  }
-}
-
-// Reports those of these `items`, from earlier batches, that have stopped waiting.
-fn Job.report_earlier(
-  self,
-  earlier: [Tracked],
-  outlook: Outlook,
   edit draft: Draft,
   turn: ProofOnly<Turn>,
   items: ProofOnly<List<Item>>,
@@ -433,17 +411,27 @@ fn Job.report_earlier(
   proved require @is_for(turn), are_tracked(earlier, items, turn), outlook.is_for(turn, 0)
   proved require can_report(draft, @share, turn)
   proved require outlook.ending.status == codes.waiting or not draft.entries.is_empty()
+  proved require pool.is_sound(), packed.is_in(pool)
+  proved require items == turn.waiting
+    or every item in items { turn.later_verdict(item).status != codes.waiting }
+  claim packed.items(pool) == turn.kept(items), packed.follows(pool, old packed, old pool)
   claim draft.late(@id) == turn.late_decisions(items)
   claim draft.digests_of(@id) == turn.late_digests(items)
   claim draft.can_add(@id), draft.follows(old draft, @id, @share.first)
 
+  packed.clear(edit pool)
   for index, each in earlier {
+    invariant packed.items(pool) == turn.kept(items[..index]),
+      packed.follows(pool, old packed, old pool)
     invariant draft.follows(old draft, @id, @share.first), draft.digests_of(@id) == []
     invariant draft.late(@id) == turn.late_decisions(items[..index]), draft.can_expire(@id)
 
     Verdict { status, reason, at } = @verdict(each, outlook, turn, proof_only(0))
     prove Verdict { status, reason, at } == turn.later_verdict(items[index])
-    if status != codes.waiting {
+    if status == codes.waiting {
+      proof kept_is_recent(turn, items[..index], each.item.at)
+      packed.push(edit pool, each.item)
+    } else {
       draft.add_late(@share.first, @id, each.item.notification(), at, outcome_of(status, reason))
     }
   }
