@@ -358,7 +358,6 @@ fn Job.end_waits(
     if goes_on {
       ended = long.remove(@entries, Int(@until) - @limits.lifetime)
       proof the_rest_go_on_waiting(turn, turn.waiting)
-      proof no_late_digest(turn, turn.waiting)
       proof no_late_digest(turn, ended)
       prove every item in ended { turn.later_verdict(item).status != codes.waiting } by {
         who_leaves(turn, item)

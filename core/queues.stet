@@ -5,7 +5,7 @@ import ./backlog { Backlog }
 import ./backlogs { Backlogs }
 import ./policy { Time }
 import ./pool { Pool }
-import ./queue { Item, describe }
+import ./queue { Item }
 import ./seating { Seat, max_seat_count }
 import ./user { User, are_apart, queue_replaced }
 
@@ -33,7 +33,6 @@ pub inline fn Queues.oldest_at(self, seat: Seat, user: User) -> Time? {
   proved require @pool.is_sound(), user.packed.is_in(@pool)
   claim result == @items(seat, user).first()?.at
 
-  proof describe(user.packed, @pool)
   if @backlogs.get(seat) is some(backlog) { return backlog.oldest_at() }
   if user.packed.is_empty() { none } else { user.packed.oldest_at }
 }

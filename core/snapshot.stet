@@ -13,7 +13,7 @@ import ./pool { Pool }
 import ./queue { Item, Queue }
 import ./seating { shard_count }
 import ./shard { Contents }
-import ./turn { has_counted, one_more_held }
+import ./turn { has_counted }
 import ./user { User }
 import ./users { Users, is_dealt, one_more_dealt }
 
@@ -82,13 +82,9 @@ fn pack(waiting: Deque<Held>, edit meter: Meter, edit pool: Pool, now: Time) -> 
   earliest = max(now, max_span) - max_span
 
   var packed = Queue()
-  for index, held in waiting {
-    invariant packed.follows(pool, Queue(), old pool), packed.items(pool).size == index
-    invariant meter.has_spent_as(old meter), has_counted(meter, packed.items(pool))
-
+  for held in waiting {
     tag = queue.tag_of(held.reason.code(), held.is_reply)
     item = Item { id: held.id, at: max(held.at, earliest), tag }
-    proof one_more_held(packed.items(pool), item)
     packed.push(edit pool, item)
     meter.hold(item.is_reply(), item.at)
   }
