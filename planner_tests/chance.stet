@@ -2,4 +2,8 @@
 
 import random { Rng }
 
-pub fn pick<T: Copy>(edit rng: Rng, choices: [T]) -> T { choices[rng.below(choices.size)] }
+pub fn pick<T: Copy>(edit rng: Rng, choices: [T]) -> T {
+  require not choices.is_empty()
+
+  choices[rng.below(choices.size)]
+}
